@@ -1,0 +1,94 @@
+// What can happen in the play, and what has happened so far.
+import ./cast { Character, Couple }
+
+// What can befall one character. `worth` is how good that is for them.
+pub table Fate | worth: Int | can_befall_the_dead: Bool {
+  dead         | -6         | true
+  jailed       | -4         | false
+  banished     | -4         | false
+  ruined       | -4         | false
+  sick         | -2         | false
+  wounded      | -2         | false
+  betrayed     | -2         | false
+  disgraced    | -2         | true
+  honored      | 2          | true
+  rich         | 4          | false
+  crowned      | 4          | false
+}
+
+const love_worth = 2
+const marriage_worth = 4
+
+// Something that either is so or isn't.
+pub type Matter =
+  | fate(Fate, Character)
+  | love(lover: Character, beloved: Character)
+  | marriage(Couple)
+
+// One of the two ways that a matter can stand.
+pub data Outcome { matter: Matter, holds: Bool }
+
+pub fn Matter.affirmed(self) -> Outcome { Outcome { matter: self, holds: true } }
+pub fn Matter.denied(self) -> Outcome { Outcome { matter: self, holds: false } }
+pub fn Outcome.opposite(self) -> Outcome { Outcome { matter: @matter, holds: not @holds } }
+
+pub fn Matter.involves(self, who: Character) -> Bool {
+  match self {
+    :fate(_, subject) => subject == who
+    :love(lover, beloved) => lover == who or beloved == who
+    :marriage(pair) => pair.has(who)
+  }
+}
+
+// How good it is for those involved if the matter holds.
+pub fn Matter.worth(self) -> Int {
+  match self {
+    :fate(fate, _) => fate.worth
+    :love(_, _) => love_worth
+    :marriage(_) => marriage_worth
+  }
+}
+
+// Whether the matter can't come about while this character is dead. The dead can still be loved.
+pub fn Matter.needs_alive(self, who: Character) -> Bool {
+  match self {
+    :fate(fate, subject) => subject == who and not fate.can_befall_the_dead
+    :love(lover, _) => lover == who
+    :marriage(pair) => pair.has(who)
+  }
+}
+
+table are_opposed(one: Fate, other: Fate) -> Bool {
+  :rich      | :ruined    => true
+  :ruined    | :rich      => true
+  :honored   | :disgraced => true
+  :disgraced | :honored   => true
+  _          | _          => false
+}
+
+// Whether the two can't both hold: there's one throne, and nobody has two spouses.
+pub fn Matter.excludes(self, other: Matter) -> Bool {
+  match (self, other) {
+    (:fate(:crowned, one), :fate(:crowned, rival)) => one != rival
+    (:fate(fate, who), :fate(other_fate, other_who)) =>
+      who == other_who and are_opposed(fate, other_fate)
+    (:marriage(pair), :marriage(rival)) =>
+      pair != rival and (rival.has(pair.first) or rival.has(pair.second))
+    else => false
+  }
+}
+
+// What the stage has shown to be so. When the curtain rises, nothing holds.
+pub type Plot { pub readonly facts: Set<Matter> = Set() }
+
+pub fn Plot.new() -> Plot { Plot {} }
+
+pub fn Plot.is_so(self, outcome: Outcome) -> Bool { @facts.has(outcome.matter) == outcome.holds }
+
+pub fn Plot.is_dead(self, who: Character) -> Bool { @facts.has(:fate(:dead, who)) }
+
+pub fn Plot.settle(edit self, outcome: Outcome) {
+  claim @is_so(outcome)
+
+  if outcome.holds { @facts.add(outcome.matter) } else { _ = @facts.swap_remove(outcome.matter) }
+}
