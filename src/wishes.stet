@@ -1,0 +1,77 @@
+// What a mask wants, and how much an outcome matters to each thing that it wants.
+import random
+import ./cast { Character, couple }
+import ./plot { Matter, Outcome }
+
+pub type Wish =
+  | well(Character)  // that things go well for someone it loves
+  | ill(Character)   // that things go badly for someone
+  | dream(Matter)    // that one particular thing comes about
+
+const dream_worth = 8
+const obstacle_worth = -5
+
+// How far an outcome serves a wish, or thwarts it if it's negative.
+pub type Stake = Int where -dream_worth <= it <= dream_worth
+
+// Whether the dream can't come about while the matter holds.
+pub fn is_obstacle(matter: Matter, dream: Matter) -> Bool {
+  matter.excludes(dream) or (matter is :fate(:dead, who) and dream.needs_alive(who))
+}
+
+fn Wish.stake_in(self, matter: Matter) -> Stake {
+  match self {
+    :well(who) => if matter.involves(who) { matter.worth() } else { 0 }
+    :ill(who) => if matter.involves(who) { -matter.worth() } else { 0 }
+    :dream(dream) if matter == dream => dream_worth
+    :dream(dream) => if is_obstacle(matter, dream) { obstacle_worth } else { 0 }
+  }
+}
+
+pub fn Wish.stake(self, outcome: Outcome) -> Stake {
+  if outcome.holds { @stake_in(outcome.matter) } else { -@stake_in(outcome.matter) }
+}
+
+// What a mask privately cares about when the curtain rises.
+pub data Loyalties { darling: Character, friend: Character, foe: Character, dream: Matter }
+  where darling != friend and foe != darling and foe != friend and dream.worth() > 0
+
+pub fn Loyalties.loves(self, who: Character) -> Bool { who == @darling or who == @friend }
+
+pub fn Loyalties.wishes(self) -> List<Wish> {
+  [:well(@darling), :well(@friend), :ill(@foe), :dream(@dream)]
+}
+
+pub data Deal { comedy: Loyalties, tragedy: Loyalties }
+
+// The masks always have one friend in common, and Tragedy's foe is nobody that Comedy loves. So the
+// faces can't be traded just by tormenting one character.
+pub fn deal(seed: Int) -> Deal {
+  var rng = random.new(seed), order = copy Character.all[..]
+  rng.shuffle(edit order)
+  [friend, comedy_darling, tragedy_darling, villain, bystander] = order else panic("a cast of five")
+
+  comedy_foe = pick(edit rng, [tragedy_darling, villain, bystander])
+  matches = order.filter(who => who != comedy_darling and who != comedy_foe)
+  wedding = couple(comedy_darling, pick(edit rng, matches)) else panic("the darling was left out")
+
+  tragedy_dream: Matter = match rng.below(3) {
+    0 => :fate(:crowned, pick(edit rng, [tragedy_darling, bystander]))
+    1 => :fate(:honored, pick(edit rng, [tragedy_darling, bystander]))
+    else => :love(pick(edit rng, [friend, bystander]), tragedy_darling)
+  }
+
+  Deal {
+    comedy: Loyalties {
+      darling: comedy_darling,
+      friend,
+      foe: comedy_foe,
+      dream: :marriage(wedding),
+    },
+    tragedy: Loyalties { darling: tragedy_darling, friend, foe: villain, dream: tragedy_dream },
+  }
+}
+
+fn pick(edit rng: random.Rng, choices: [Character]) -> Character {
+  rng.choice(choices) else panic("there is always someone to choose")
+}
