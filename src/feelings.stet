@@ -1,0 +1,70 @@
+// The emotions, which one an outcome calls for, and how they show on a face.
+import ./plot { Outcome }
+import ./wishes { Stake, Wish }
+
+pub table Emotion | is_pleasant: Bool {
+  joy             | true
+  sorrow          | false
+  gladness        | true
+  pity            | false
+  gloating        | true
+  resentment      | false
+}
+
+// The emotion for something that the stage has shown.
+pub table reaction(wish: Wish, is_welcome: Bool) -> Emotion {
+  :dream(_) | true  => :joy
+  :dream(_) | false => :sorrow
+  :well(_)  | true  => :gladness
+  :well(_)  | false => :pity
+  :ill(_)   | true  => :gloating
+  :ill(_)   | false => :resentment
+}
+
+pub type Force = Int where 1 <= it <= 16
+
+// An emotion, with the outcome and the wish that it came from.
+pub data Feeling { emotion: Emotion, outcome: Outcome, wish: Wish, force: Force }
+
+// How far the feeling moves a face toward laughter.
+pub fn Feeling.lift(self) -> Int {
+  if @emotion.is_pleasant { @force } else { -@force }
+}
+
+// A mask takes a plain fact at half its weight if it goes against the mask's nature.
+pub fn full_force(emotion: Emotion, stake: Stake, is_cheerful: Bool) -> Force {
+  require stake != 0
+
+  if emotion.is_pleasant == is_cheerful { stake.abs() } else { stake.abs().ceil_div(2) }
+}
+
+// The same twist has half the force each time that it's used again, but always has some.
+pub fn worn(force: Force, times_felt: Int) -> Force {
+  match times_felt {
+    0 => force
+    1 => force.ceil_div(2)
+    2 => force.ceil_div(4)
+    3 => force.ceil_div(8)
+    else => 1
+  }
+}
+
+pub const max_spirits = 15
+pub const extreme_spirits = 10
+
+pub type Spirits = Int where -max_spirits <= it <= max_spirits
+pub type Face = weeping | downcast | wavering | smiling | laughing
+
+pub fn face_of(spirits: Spirits) -> Face {
+  if spirits >= extreme_spirits { return :laughing }
+  if spirits <= -extreme_spirits { return :weeping }
+  if spirits >= 4 { :smiling } else if spirits <= -4 { :downcast } else { :wavering }
+}
+
+// A face can only stretch so far, so spirits stop at the ends of their range.
+pub fn moved(spirits: Spirits, feeling: Feeling) -> Spirits {
+  (spirits + feeling.lift()).clamp(-max_spirits, max_spirits)
+}
+
+expect [-10, -9, -4, -3, 3, 4, 9, 10].map(spirits => face_of(spirits))
+  == [:weeping, :downcast, :downcast, :wavering, :wavering, :smiling, :smiling, :laughing]
