@@ -2,13 +2,20 @@
 import ./plot { Outcome }
 import ./wishes { Stake, Wish }
 
-pub table Emotion | is_pleasant: Bool {
-  joy             | true
-  sorrow          | false
-  gladness        | true
-  pity            | false
-  gloating        | true
-  resentment      | false
+// What brings an emotion on: a fact, a rumor, or a rumor that turns out to be false.
+pub type Occasion = fact | rumor | reversal
+
+pub table Emotion | is_pleasant: Bool | occasion: Occasion {
+  joy             | true              | :fact
+  sorrow          | false             | :fact
+  gladness        | true              | :fact
+  pity            | false             | :fact
+  gloating        | true              | :fact
+  resentment      | false             | :fact
+  hope            | true              | :rumor
+  fear            | false             | :rumor
+  relief          | true              | :reversal
+  disappointment  | false             | :reversal
 }
 
 // The emotion for something that the stage has shown.
@@ -31,11 +38,17 @@ pub fn Feeling.lift(self) -> Int {
   if @emotion.is_pleasant { @force } else { -@force }
 }
 
-// A mask takes a plain fact at half its weight if it goes against the mask's nature.
+// A rumor has half the weight of its stake, and so does a fact that goes against the mask's nature.
+// A reversal has double, which makes it the best way to turn a face.
 pub fn full_force(emotion: Emotion, stake: Stake, is_cheerful: Bool) -> Force {
   require stake != 0
 
-  if emotion.is_pleasant == is_cheerful { stake.abs() } else { stake.abs().ceil_div(2) }
+  weight = stake.abs()
+  match emotion.occasion {
+    :fact => if emotion.is_pleasant == is_cheerful { weight } else { weight.ceil_div(2) }
+    :rumor => weight.ceil_div(2)
+    :reversal => 2 * weight
+  }
 }
 
 // The same twist has half the force each time that it's used again, but always has some.

@@ -25,9 +25,13 @@ fn summary(felt: Feeling?) -> Text {
 }
 
 fn Listener.sees(edit self, outcome: Outcome) -> Text {
-  felt = @mask.hear(outcome, @plot)
+  felt = @mask.hear(News { outcome, source: :stage }, @plot)
   @plot.settle(outcome)
   summary(felt)
+}
+
+fn Listener.hears(edit self, outcome: Outcome, teller: Character? = none) -> Text {
+  summary(@mask.hear(News { outcome, source: :rumor(teller) }, @plot))
 }
 
 test "feelings follow from love, spite and dreams" {
@@ -61,4 +65,40 @@ test "old news is nothing, and a twist wears thin" {
     expect tragedy.sees(now(:viola, :dead)) == "nothing"
     _ = tragedy.sees(not_now(:viola, :dead))
   }
+}
+
+test "a fear that proves false is a relief, once" {
+  var tragedy = listener(:tragedy)
+  expect tragedy.hears(now(:viola, :dead)) == "fear -3"
+  expect tragedy.hears(now(:viola, :dead)) == "nothing"
+  expect tragedy.sees(not_now(:viola, :dead)) == "relief 12"
+  expect tragedy.sees(not_now(:viola, :dead)) == "nothing"
+}
+
+test "a hope that proves false is a disappointment" {
+  var comedy = listener(:comedy)
+  expect comedy.sees(now(:viola, :jailed)) == "pity -2"
+  expect comedy.hears(not_now(:viola, :jailed)) == "hope 2"
+  expect comedy.sees(now(:viola, :jailed)) == "disappointment -8"
+}
+
+test "a fear that came true is over, so good news afterward isn't relief" {
+  var tragedy = listener(:tragedy)
+  expect tragedy.hears(now(:viola, :dead)) == "fear -3"
+  expect tragedy.sees(now(:viola, :dead)) == "pity -6"
+  expect tragedy.sees(not_now(:viola, :dead)) == "gladness 3"
+}
+
+test "one rumor doesn't settle another" {
+  var tragedy = listener(:tragedy)
+  expect tragedy.hears(now(:viola, :dead)) == "fear -3"
+  expect tragedy.hears(not_now(:viola, :dead)) == "nothing"
+  expect tragedy.sees(not_now(:viola, :dead)) == "relief 12"
+}
+
+test "a foe's rumor isn't believed, so its denial is no relief" {
+  var tragedy = listener(:tragedy)
+  expect tragedy.hears(now(:viola, :dead), teller: :oswald) == "nothing"
+  expect tragedy.sees(not_now(:viola, :dead)) == "nothing"
+  expect tragedy.hears(now(:viola, :dead), teller: :bruno) == "fear -3"
 }

@@ -78,6 +78,11 @@ pub fn Matter.excludes(self, other: Matter) -> Bool {
   }
 }
 
+// A rumor may have a teller. Anything else is shown on the stage, and can't be doubted.
+pub type Source = stage | rumor(teller: Character?)
+
+pub data News { outcome: Outcome, source: Source }
+
 // What the stage has shown to be so. When the curtain rises, nothing holds.
 pub type Plot { pub readonly facts: Set<Matter> = Set() }
 
