@@ -1,8 +1,9 @@
 // The emotions, which one an outcome calls for, and how they show on a face.
-import ./plot { Outcome }
+import ./cast { Character }
+import ./plot { Fate, Outcome }
 import ./wishes { Stake, Wish }
 
-// What brings an emotion on: a fact, a rumor, or a rumor that turns out to be false.
+// What brings an emotion on: a fact, a rumor, or a turn that undoes what the mask felt before.
 pub type Occasion = fact | rumor | reversal
 
 pub table Emotion | is_pleasant: Bool | occasion: Occasion {
@@ -12,6 +13,8 @@ pub table Emotion | is_pleasant: Bool | occasion: Occasion {
   pity            | false             | :fact
   gloating        | true              | :fact
   resentment      | false             | :fact
+  anger           | false             | :fact
+  remorse         | false             | :reversal
   hope            | true              | :rumor
   fear            | false             | :rumor
   relief          | true              | :reversal
@@ -30,8 +33,18 @@ pub table reaction(wish: Wish, is_welcome: Bool) -> Emotion {
 
 pub type Force = Int where 1 <= it <= 16
 
-// An emotion, with the outcome and the wish that it came from.
-pub data Feeling { emotion: Emotion, outcome: Outcome, wish: Wish, force: Force }
+// A misfortune that a mask wished on someone, and the reason why it shouldn't have: either they're
+// innocent, or they're dear to someone it loves.
+pub data Regret { victim: Character, fate: Fate, reason: Outcome }
+
+// An emotion, with the outcome and the wish that it came from. Only remorse has a regret.
+pub data Feeling {
+  emotion: Emotion,
+  outcome: Outcome,
+  wish: Wish,
+  force: Force,
+  regret: Regret? = none,
+}
 
 // How far the feeling moves a face toward laughter.
 pub fn Feeling.lift(self) -> Int {

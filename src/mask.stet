@@ -1,7 +1,10 @@
 // One mask's mind: what it makes of each piece of news, and all that it has felt.
-import ./feelings { Emotion, Feeling, Spirits, extreme_spirits, full_force, moved, reaction, worn }
-import ./plot { Matter, News, Outcome, Plot }
-import ./wishes { Loyalties, Wish }
+import ./cast { Character }
+import ./feelings {
+  Emotion, Feeling, Force, Regret, Spirits, extreme_spirits, full_force, moved, reaction, worn,
+}
+import ./plot { Fate, Matter, News, Outcome, Plot }
+import ./wishes { Loyalties, Stake, Wish }
 
 pub table Muse | title: Str | is_cheerful: Bool {
   comedy       | "Comedy"   | true
@@ -15,6 +18,8 @@ pub type Mask {
   pub readonly feelings: List<Feeling> = [],            // oldest first
   pub readonly rumors: Set<Matter> = Set(),             // what it has heard will change, and awaits
   pub readonly suspense: Map<Matter, Feeling> = Map(),  // the hopes and fears that those stirred
+  // the latest misfortune that it gloated over, until it repents
+  mocked: Map<Character, Fate> = Map(),
   times_felt: Map<(Emotion, Matter), Int> = Map(),
 }
 
@@ -37,47 +42,101 @@ pub fn Mask.already_believes(self, news: News, plot: Plot) -> Bool {
 }
 
 // A mask won't take the word of someone it wishes ill.
-pub fn Mask.distrusts(self, news: News) -> Bool {
-  news.source is :rumor(some(teller)) and @loyalties.wishes().has(:ill(teller))
+pub fn Mask.distrusts(self, news: News, plot: Plot) -> Bool {
+  news.source is :rumor(some(teller)) and @loyalties.wishes_ill(teller, plot)
 }
 
-// The wish with the most at stake, or none if the mask doesn't care. The first wins a tie.
-fn Mask.keenest_wish(self, outcome: Outcome) -> Wish? {
-  wish = try @loyalties.wishes().max_by(each_wish => each_wish.stake(outcome).abs())
-  if wish.stake(outcome) == 0 { none } else { wish }
+fn Mask.force(self, emotion: Emotion, matter: Matter, stake: Stake) -> Force {
+  times_felt = @times_felt.get((emotion, matter)) else 0
+  worn(full_force(emotion, stake, @muse.is_cheerful), times_felt)
 }
 
 fn Mask.feeling(self, emotion: Emotion, outcome: Outcome, wish: Wish) -> Feeling {
-  force = full_force(emotion, wish.stake(outcome), @muse.is_cheerful)
-  times_felt = @times_felt.get((emotion, outcome.matter)) else 0
-  Feeling { emotion, outcome, wish, force: worn(force, times_felt) }
+  Feeling { emotion, outcome, wish, force: @force(emotion, outcome.matter, wish.stake(outcome)) }
 }
 
-fn Mask.anticipate(self, outcome: Outcome) -> Feeling? {
-  wish = try @keenest_wish(outcome)
+fn Mask.remorse(self, outcome: Outcome, regret: Regret) -> Feeling {
+  force = @force(:remorse, outcome.matter, regret.fate.worth)
+  Feeling { emotion: :remorse, outcome, wish: :ill(regret.victim), force, regret }
+}
+
+fn Mask.anticipate(self, outcome: Outcome, plot: Plot) -> Feeling? {
+  wish = try @loyalties.keenest_wish(outcome, plot)
   @feeling(if wish.stake(outcome) > 0 { :hope } else { :fear }, outcome, wish)
 }
 
-// What it feels when a rumor proves false, and `outcome` is the truth.
-fn Mask.reconsider(self, outcome: Outcome) -> Feeling? {
+// What it feels when a rumor proves false, and `outcome` is the truth. If a grudge has lifted since
+// the rumor came, it no longer cares.
+fn Mask.reconsider(self, outcome: Outcome, plot: Plot) -> Feeling? {
   awaited = try @suspense.get(outcome.matter)
-  if awaited.outcome != outcome.opposite() { return none }
+  if awaited.outcome != outcome.opposite() or not @loyalties.holds(awaited.wish, plot) {
+    return none
+  }
+
   @feeling(if awaited.emotion == :fear { :relief } else { :disappointment }, outcome, awaited.wish)
 }
 
-fn Mask.react(self, outcome: Outcome) -> Feeling? {
-  wish = try @keenest_wish(outcome)
-  @feeling(reaction(wish, wish.stake(outcome) > 0), outcome, wish)
+// Whether the matter is that someone the mask loves is in love with this character, or married to
+// them.
+fn Mask.is_bond(self, matter: Matter, who: Character) -> Bool {
+  match matter {
+    :love(lover, beloved) => beloved == who and @loyalties.loves(lover)
+    :marriage(pair) =>
+      pair.has(who) and (pair.has(@loyalties.darling) or pair.has(@loyalties.friend))
+    :fate(_, _) | :wrong(_, _) => false
+  }
+}
+
+// Whether the outcome takes away the mask's only reason to wish this character ill.
+fn Mask.is_acquittal(self, outcome: Outcome, who: Character, plot: Plot) -> Bool {
+  if outcome.matter is not :wrong(_, _) { return false }
+  var afterward = copy plot
+  afterward.settle(outcome)
+  @loyalties.wishes_ill(who, plot) and not @loyalties.wishes_ill(who, afterward)
+}
+
+// Finds a misfortune that it once gloated over, and that the outcome puts in a new light.
+fn Mask.second_thoughts(self, outcome: Outcome, plot: Plot) -> Regret? {
+  for victim, fate in @mocked {
+    is_suffering = plot.facts.has(:fate(fate, victim))
+    is_newly_dear = outcome.holds and @is_bond(outcome.matter, victim)
+    if (is_suffering and is_newly_dear) or @is_acquittal(outcome, victim, plot) {
+      return Regret { victim, fate, reason: outcome }
+    }
+  }
+
+  none
+}
+
+// A foe's misfortune is no pleasure if someone that the mask loves will grieve over it.
+fn Mask.scruple(self, outcome: Outcome, plot: Plot) -> Regret? {
+  (victim, fate) = try outcome.misfortune()
+  if not @loyalties.wishes_ill(victim, plot) { return none }
+  for matter in plot.facts {
+    if @is_bond(matter, victim) { return Regret { victim, fate, reason: matter.affirmed() } }
+  }
+
+  none
+}
+
+fn Mask.react(self, outcome: Outcome, plot: Plot) -> Feeling? {
+  regret = @second_thoughts(outcome, plot) else @scruple(outcome, plot)
+  if regret is some(found) { return @remorse(outcome, found) }
+
+  wish = try @loyalties.keenest_wish(outcome, plot)
+  is_wrong = outcome.holds and outcome.matter is :wrong(_, _)
+  @feeling(if is_wrong { :anger } else { reaction(wish, wish.stake(outcome) > 0) }, outcome, wish)
 }
 
 fn Mask.appraise(self, news: News, plot: Plot) -> Feeling? {
-  if news.source != :stage { return @anticipate(news.outcome) }
-  if plot.is_so(news.outcome) { @reconsider(news.outcome) } else { @react(news.outcome) }
+  outcome = news.outcome
+  if news.source != :stage { return @anticipate(outcome, plot) }
+  if plot.is_so(outcome) { @reconsider(outcome, plot) } else { @react(outcome, plot) }
 }
 
 // Takes in the news, and returns what it feels. `plot` is how things stood before.
 pub fn Mask.hear(edit self, news: News, plot: Plot) -> Feeling? {
-  if @already_believes(news, plot) or @distrusts(news) { return none }
+  if @already_believes(news, plot) or @distrusts(news, plot) { return none }
 
   felt = @appraise(news, plot)
   matter = news.outcome.matter
@@ -93,5 +152,10 @@ pub fn Mask.hear(edit self, news: News, plot: Plot) -> Feeling? {
   @spirits = moved(@spirits, feeling)
   @times_felt.increment((feeling.emotion, matter))
   if news.source != :stage { @suspense[matter] = feeling }
+  if feeling.regret is some(regret) { @mocked.swap_remove(regret.victim) }
+  if feeling.emotion == :gloating and news.outcome.misfortune() is some((victim, fate)) {
+    @mocked[victim] = fate
+  }
+
   feeling
 }

@@ -102,3 +102,52 @@ test "a foe's rumor isn't believed, so its denial is no relief" {
   expect tragedy.sees(not_now(:viola, :dead)) == "nothing"
   expect tragedy.hears(now(:viola, :dead), teller: :bruno) == "fear -3"
 }
+
+test "a wrong to someone it loves makes a grudge, which lifts with the blame" {
+  var tragedy = listener(:tragedy)
+  expect tragedy.sees(Matter.wrong(:bruno, :ada).affirmed()) == "nothing"
+  expect tragedy.sees(now(:bruno, :sick)) == "nothing"
+  expect tragedy.sees(Matter.wrong(:bruno, :viola).affirmed()) == "anger -2"
+  expect tragedy.hears(now(:viola, :dead), teller: :bruno) == "nothing"
+  expect tragedy.hears(now(:bruno, :jailed)) == "hope 2"
+  expect tragedy.sees(Matter.wrong(:bruno, :viola).denied()) == "gladness 1"
+  expect tragedy.sees(not_now(:bruno, :jailed)) == "nothing"
+}
+
+test "it holds no grudge against someone it loves" {
+  var tragedy = listener(:tragedy)
+  expect tragedy.sees(Matter.wrong(:felix, :viola).affirmed()) == "anger -2"
+  expect tragedy.sees(now(:felix, :jailed)) == "pity -4"
+}
+
+test "remorse comes of gloating over the innocent" {
+  var comedy = listener(:comedy)
+  expect comedy.sees(Matter.wrong(:bruno, :viola).affirmed()) == "anger -1"
+  expect comedy.sees(Matter.wrong(:bruno, :felix).affirmed()) == "anger -1"
+  expect comedy.sees(now(:bruno, :dead)) == "gloating 6"
+  expect comedy.sees(Matter.wrong(:bruno, :felix).denied()) == "gladness 2"
+  expect comedy.sees(Matter.wrong(:bruno, :viola).denied()) == "remorse -12"
+}
+
+test "remorse comes of learning that its darling loves the one it mocked, once" {
+  var comedy = listener(:comedy)
+  expect comedy.sees(now(:oswald, :jailed)) == "gloating 4"
+  expect comedy.sees(Matter.love(:viola, :oswald).affirmed()) == "remorse -8"
+  expect comedy.sees(Matter.love(:felix, :oswald).affirmed()) == "gladness 2"
+}
+
+test "remorse comes of a spiteful wish that's granted at its darling's cost" {
+  var comedy = listener(:comedy)
+  expect comedy.sees(Matter.love(:viola, :oswald).affirmed()) == "gladness 2"
+  expect comedy.hears(now(:oswald, :dead)) == "hope 3"
+  expect comedy.sees(now(:oswald, :dead)) == "remorse -12"
+}
+
+test "there's no remorse over a misfortune that's past, or that it never wished" {
+  var comedy = listener(:comedy)
+  expect comedy.sees(now(:oswald, :jailed)) == "gloating 4"
+  expect comedy.sees(not_now(:oswald, :jailed)) == "resentment -2"
+  expect comedy.sees(Matter.love(:viola, :oswald).affirmed()) == "gladness 2"
+  expect comedy.sees(Matter.love(:viola, :bruno).affirmed()) == "gladness 2"
+  expect comedy.sees(now(:bruno, :dead)) == "nothing"
+}

@@ -18,12 +18,14 @@ pub table Fate | worth: Int | can_befall_the_dead: Bool {
 
 const love_worth = 2
 const marriage_worth = 4
+const wrong_worth = -2
 
 // Something that either is so or isn't.
 pub type Matter =
   | fate(Fate, Character)
   | love(lover: Character, beloved: Character)
   | marriage(Couple)
+  | wrong(culprit: Character, victim: Character)
 
 // One of the two ways that a matter can stand.
 pub data Outcome { matter: Matter, holds: Bool }
@@ -32,11 +34,18 @@ pub fn Matter.affirmed(self) -> Outcome { Outcome { matter: self, holds: true } 
 pub fn Matter.denied(self) -> Outcome { Outcome { matter: self, holds: false } }
 pub fn Outcome.opposite(self) -> Outcome { Outcome { matter: @matter, holds: not @holds } }
 
+// If the outcome is that something bad befalls a character, returns who and what.
+pub fn Outcome.misfortune(self) -> (Character, Fate)? {
+  if @holds and @matter is :fate(fate, who) and fate.worth < 0 { (who, fate) } else { none }
+}
+
+// Whether the matter is good or bad for this character. A wrong only counts for its victim.
 pub fn Matter.involves(self, who: Character) -> Bool {
   match self {
     :fate(_, subject) => subject == who
     :love(lover, beloved) => lover == who or beloved == who
     :marriage(pair) => pair.has(who)
+    :wrong(_, victim) => victim == who
   }
 }
 
@@ -46,6 +55,7 @@ pub fn Matter.worth(self) -> Int {
     :fate(fate, _) => fate.worth
     :love(_, _) => love_worth
     :marriage(_) => marriage_worth
+    :wrong(_, _) => wrong_worth
   }
 }
 
@@ -55,6 +65,7 @@ pub fn Matter.needs_alive(self, who: Character) -> Bool {
     :fate(fate, subject) => subject == who and not fate.can_befall_the_dead
     :love(lover, _) => lover == who
     :marriage(pair) => pair.has(who)
+    :wrong(_, _) => false
   }
 }
 

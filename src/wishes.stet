@@ -1,7 +1,7 @@
 // What a mask wants, and how much an outcome matters to each thing that it wants.
 import random
 import ./cast { Character, couple }
-import ./plot { Matter, Outcome }
+import ./plot { Matter, Outcome, Plot }
 
 pub type Wish =
   | well(Character)  // that things go well for someone it loves
@@ -22,6 +22,7 @@ pub fn is_obstacle(matter: Matter, dream: Matter) -> Bool {
 fn Wish.stake_in(self, matter: Matter) -> Stake {
   match self {
     :well(who) => if matter.involves(who) { matter.worth() } else { 0 }
+    :ill(_) if matter is :wrong(_, _) => 0  // Spite enjoys the harm, whoever did it.
     :ill(who) => if matter.involves(who) { -matter.worth() } else { 0 }
     :dream(dream) if matter == dream => dream_worth
     :dream(dream) => if is_obstacle(matter, dream) { obstacle_worth } else { 0 }
@@ -38,8 +39,36 @@ pub data Loyalties { darling: Character, friend: Character, foe: Character, drea
 
 pub fn Loyalties.loves(self, who: Character) -> Bool { who == @darling or who == @friend }
 
-pub fn Loyalties.wishes(self) -> List<Wish> {
-  [:well(@darling), :well(@friend), :ill(@foe), :dream(@dream)]
+// Besides its foe, a mask wishes ill to whoever has wronged someone it loves. It can't bring itself
+// to if it loves the culprit too.
+pub fn Loyalties.wishes_ill(self, who: Character, plot: Plot) -> Bool {
+  is_culprit = plot.facts.has(:wrong(who, @darling)) or plot.facts.has(:wrong(who, @friend))
+  who == @foe or (is_culprit and not @loves(who))
+}
+
+pub fn Loyalties.holds(self, wish: Wish, plot: Plot) -> Bool {
+  match wish {
+    :well(who) => @loves(who)
+    :ill(who) => @wishes_ill(who, plot)
+    :dream(dream) => dream == @dream
+  }
+}
+
+// The wish with the most at stake, or none if the mask doesn't care. In a tie, love comes before
+// spite, and spite before the dream.
+pub fn Loyalties.keenest_wish(self, outcome: Outcome, plot: Plot) -> Wish? {
+  var keenest = Wish.well(@darling)
+  keenest = keener(keenest, :well(@friend), outcome)
+  for who in Character.all {
+    if @wishes_ill(who, plot) { keenest = keener(keenest, :ill(who), outcome) }
+  }
+
+  keenest = keener(keenest, :dream(@dream), outcome)
+  if keenest.stake(outcome) == 0 { none } else { keenest }
+}
+
+fn keener(first: Wish, second: Wish, outcome: Outcome) -> Wish {
+  if second.stake(outcome).abs() > first.stake(outcome).abs() { second } else { first }
 }
 
 pub data Deal { comedy: Loyalties, tragedy: Loyalties }
