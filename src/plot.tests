@@ -1,8 +1,4 @@
-import ./cast { couple }
-
-fn wedding(one: Character, other: Character) -> Matter {
-  :marriage(couple(one, other) else panic("two characters"))
-}
+import ./fixtures { wedding }
 
 test "the latest word on a matter stands" (outcomes: List<Outcome>, matter: Matter) {
   var plot = Plot()

@@ -1,0 +1,101 @@
+// The play as a whole: one plot, and two masks that hear the same news of it.
+import ./cast { Character }
+import ./feelings { Feeling, face_of }
+import ./mask { Mask, Muse }
+import ./plot { Matter, News, Outcome, Plot }
+import ./wishes { Deal }
+
+pub type Response = felt(Feeling) | unmoved | already_believed | distrusted(teller: Character)
+
+// One piece of news, and how each mask took it.
+pub data Beat { news: News, comedy: Response, tragedy: Response }
+
+pub fn Beat.response(self, muse: Muse) -> Response {
+  match muse {
+    :comedy => @comedy
+    :tragedy => @tragedy
+  }
+}
+
+pub type Reception =
+  | old_news
+  | impossible(dead: Character)
+  | heard(List<Beat>)  // the news itself, and then whatever follows from it
+
+pub type Play { pub readonly plot: Plot, pub readonly comedy: Mask, pub readonly tragedy: Mask }
+
+pub fn Play.new(deal: Deal) -> Play {
+  Play { plot: Plot(), comedy: Mask(:comedy, deal.comedy), tragedy: Mask(:tragedy, deal.tragedy) }
+}
+
+pub fn Play.mask(self, muse: Muse) -> read Mask {
+  match muse {
+    :comedy => @comedy
+    :tragedy => @tragedy
+  }
+}
+
+pub fn Play.are_faces_traded(self) -> Bool {
+  face_of(@tragedy.spirits) == :laughing and face_of(@comedy.spirits) == :weeping
+}
+
+// The rumors that either mask awaits the truth of, each as it was told.
+pub fn Play.rumors(self) -> List<Outcome> {
+  awaited = @comedy.rumors.union(@tragedy.rumors)
+  awaited.map(matter => Outcome { matter, holds: not @plot.facts.has(matter) })
+}
+
+pub fn Play.is_old_news(self, news: News) -> Bool {
+  @comedy.already_believes(news, @plot) and @tragedy.already_believes(news, @plot)
+}
+
+// The dead can lose what they had, but they can't gain anything, suffer more, or recover.
+fn Play.dead_in_the_way(self, outcome: Outcome) -> Character? {
+  if @plot.is_so(outcome) or (not outcome.holds and outcome.matter.worth() > 0) { return none }
+  Character.all.first_where(who => @plot.is_dead(who) and outcome.matter.needs_alive(who))
+}
+
+// The facts and rumors that can't be so once this matter is. A wedding ends other marriages, for
+// example, and a death ends the talk of a wedding.
+fn Play.ruled_out_by(self, matter: Matter) -> List<Matter> {
+  var ruled_out = @plot.facts.keys().filter(fact => matter.excludes(fact))
+  for rumor in @rumors() {
+    is_too_late =
+      matter is :fate(:dead, who) and rumor.matter.needs_alive(who) and rumor.matter.worth() > 0
+    if rumor.holds and (is_too_late or matter.excludes(rumor.matter)) {
+      ruled_out.push(rumor.matter)
+    }
+  }
+
+  ruled_out
+}
+
+fn respond(edit mask: Mask, news: News, plot: Plot) -> Response {
+  if mask.already_believes(news, plot) { return :already_believed }
+  if mask.distrusts(news, plot) and news.source is :rumor(some(teller)) {
+    return :distrusted(teller)
+  }
+
+  if mask.hear(news, plot) is some(feeling) { :felt(feeling) } else { :unmoved }
+}
+
+fn Play.announce(edit self, news: News) -> Beat {
+  comedy = respond(edit @comedy, news, @plot)
+  tragedy = respond(edit @tragedy, news, @plot)
+  if news.source == :stage { @plot.settle(news.outcome) }
+  Beat { news, comedy, tragedy }
+}
+
+pub fn Play.tell(edit self, news: News) -> Reception {
+  if @is_old_news(news) { return :old_news }
+  if @dead_in_the_way(news.outcome) is some(who) { return :impossible(who) }
+
+  var beats: List<Beat> = [@announce(news)]
+  if news.source == :stage and news.outcome.holds {
+    for matter in @ruled_out_by(news.outcome.matter) {
+      beats.push(@announce(News { outcome: matter.denied(), source: :stage }))
+    }
+  }
+
+  :heard(beats)
+}
