@@ -1,0 +1,161 @@
+// Turns a line of English into the tokens that matter to the plot.
+import ./cast { Character, Gender }
+import ./vocabulary { Verb, entries, inflections }
+
+pub type Token =
+  | person(Character)
+  | everyone
+  | subject_pronoun(Gender)
+  | object_pronoun(Gender)
+  | they
+  | oneself
+  | verb(Verb)
+  | be     // makes the next verb passive
+  | cause  // as in "throws Felix in prison"
+  | by
+  | preposition
+  | negation
+  | falsehood  // as in "it was a lie"
+  | truth
+  | rumor
+  | says
+  | forecast  // as in "will" or "plans to"
+  | and_
+  | pause  // any other break between clauses
+  | stop   // the end of a sentence
+  | other
+
+// Phrases are spelled as in the vocabulary, but aren't inflected.
+const grammar_words: List<(Token, Text)> = [
+  (:everyone, "everyone,everybody"),
+  (:subject_pronoun(:man), "he"),
+  (:subject_pronoun(:woman), "she"),
+  (:object_pronoun(:man), "him"),
+  (:object_pronoun(:woman), "her"),
+  (:they, "they,them"),
+  (:oneself, "himself,herself,themselves"),
+  (:be, "is,are,was,were,be,been,being,'s,get,gets,got,found"),
+  (:cause, "has,had,make,makes,made,send,sends,sent,put,puts,throw,throws,threw,sets,drives,locks"),
+  (:by, "by"),
+  (:preposition, "in,into,at,on,to,for,from,with,before,over,near,under"),
+  (:negation, "not,no,never,cannot,no longer,no more,no one,nobody,neither,nearly,almost,out"),
+  (:negation, "fails to,failed to,refuses to,refused to,stops,stopped,avoids,denies"),
+  (:falsehood, "false,untrue,not true,lie,lied,lying,is lies,are lies,was lies,hoax,mistake"),
+  (:falsehood, "is off,called off,calls off,cancel,cancels,canceled,cancelled,annulled,kidding"),
+  (:truth, "true,confirmed,confirms"),
+  (
+    :rumor,
+    "rumor,rumour,rumors,rumours,rumored,rumoured,gossip,word is,word has it,i hear,i heard",
+  ),
+  (:rumor, "they say,is said,are said,perhaps,maybe,supposedly,reportedly,allegedly,apparently"),
+  (:rumor, "probably,possibly,seems,feared,if"),
+  (:says, "say,says,said,claims,whispers,swears,tells,told,reports,thinks,suspects,according to"),
+  (:forecast, "will,'ll,shall,may,might,could,would,going to,about to,is to be,soon,tomorrow"),
+  (:forecast, "plans,plots,wants,hopes,tries,tried,threatens,vows,intends,promises,swears to"),
+  (:forecast, "sentences,sentenced,condemns,condemned,asks"),
+  (:and_, "and"),
+  (:pause, "but,then,while,because,after,when,who"),
+]
+
+// These are dropped before phrases are matched. "wo" and "ca" are what's left of won't and can't.
+const fillers: Set<Text> = Set.of(
+  "a an the his their own of all both so still now also just again do does did wo ca".words()
+    .map(word => copy word)
+)
+
+const longest_phrase = 3
+
+fn make_dictionary() -> Map<Text, Token> {
+  var known = Map<Text, Token>()
+  for who in Character.all {
+    known[who.name] = :person(who)
+    known[who.role] = :person(who)
+  }
+
+  for entry in entries {
+    for phrase in entry.phrases.split(',') {
+      forms: List<Text> = if entry.verb.grammar == :state { [phrase] } else { inflections(phrase) }
+      for form in forms { known[form] = :verb(entry.verb) }
+    }
+  }
+
+  for (token, phrases) in grammar_words {
+    for phrase in phrases.split(',') { known[phrase] = token }
+  }
+
+  known["."] = :stop
+  known[","] = :pause
+  known
+}
+
+const dictionary: Map<Text, Token> = make_dictionary()
+
+// The line's words in lower case, with "." for each end of a sentence and "," for each pause.
+pub fn words_of(line: Str) -> List<Text> {
+  var spaced = ""
+  for letter in line.lower_ascii().replace("’", "'").replace("n't", " not").chars {
+    match letter {
+      'a'..='z' | '0'..='9' => spaced.push_char(letter)
+      '\'' => spaced.add(" '")
+      '.' | '!' | '?' | ';' => spaced.add(" . ")
+      ',' | ':' | '—' => spaced.add(" , ")
+      else => spaced.add(" ")
+    }
+  }
+
+  // Any other apostrophe is a quotation mark.
+  bare = spaced.words()
+    .map(word => if word == "'s" or word == "'ll" { word } else { word.trim_prefix("'") })
+  bare.filter(word => not word.is_empty()).map(word => copy word)
+}
+
+// Whether "her" is as in "loses her fortune", and not "marries her" or "makes her queen".
+fn is_possessive_her(words: [Text], at: Int) -> Bool {
+  if words[at] != "her" { return false }
+  if words.get(at - 1) is some(before) and dictionary.get(before) == :cause { return false }
+  after = words.get(at + 1) else return false
+  if fillers.has(after) { return after == "own" }
+  dictionary.get(after) is none | some(:verb(_))
+}
+
+fn is_filler(words: [Text], at: Int) -> Bool {
+  word = words[at]
+  is_adverb = word.ends_with("ly") and not dictionary.has(word)
+  is_exclamation =
+    word == "no" and (at == 0 or words[at - 1] == "oh") and words.get(at + 1) != "one"
+  fillers.has(word) or is_adverb or is_exclamation or is_possessive_her(words, at)
+}
+
+// The token for the longest phrase that the words begin with, and how many words that is.
+fn first_token(words: [Text]) -> (Token, Int) {
+  for size in reverse 1..=min(longest_phrase, words.size) {
+    if dictionary.get(words[..size].join(" ")) is some(token) { return (token, size) }
+  }
+
+  (:other, 1)
+}
+
+fn is_unknown_possession(words: [Text]) -> Bool {
+  words.size >= 2 and words[0] == "'s" and first_token(words[1..]).0 == :other
+}
+
+pub fn scan(line: Str) -> List<Token> {
+  all_words = words_of(line)
+  var words = List<Text>()
+  for at, word in all_words {
+    if not is_filler(all_words, at) { words.push(word) }
+  }
+
+  var tokens = List<Token>(), at = 0
+  while at < words.size {
+    (token, size) = first_token(words[at..])
+    at += size
+
+    // "Felix's dog" isn't Felix.
+    is_owner = token is :person(_) and is_unknown_possession(words[at..])
+    if is_owner { at += 1 }
+    tokens.push(if is_owner { :other } else { token })
+  }
+
+  tokens
+}

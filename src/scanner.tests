@@ -1,0 +1,16 @@
+const dies = Token.verb(Verb { sense: :fate(:dead), holds: true, grammar: :intransitive })
+const is_ruined = Token.verb(Verb { sense: :fate(:ruined), holds: true, grammar: :intransitive })
+
+expect words_of("“Felix’s dead,” 'they' say!") == ["felix", "'s", "dead", ",", "they", "say", "."]
+expect scan("The POET suddenly died.") == [:person(:felix), dies, :stop]
+expect scan("Felix doesn't die") == [:person(:felix), :negation, dies]
+expect scan("No, Felix dies") == [:pause, :person(:felix), dies]
+expect scan("Viola loses all her money") == [:person(:viola), is_ruined]
+expect scan("Felix's dog dies") == [:other, :other, dies]
+expect scan("Felix's") == [:person(:felix), :be]
+
+test "every phrase in the dictionary can be typed" {
+  for phrase, token in dictionary {
+    expect (phrase, scan("x {phrase}")) == (phrase, [:other, token])
+  }
+}

@@ -1,0 +1,145 @@
+// The words for things that can happen. Each list is of phrases, with commas between them, and
+// without the little words that the scanner drops, so "take throne" matches "takes the throne".
+import ./plot { Fate }
+
+pub type Sense =
+  | fate(Fate)
+  | peril  // any danger that someone can be rescued from
+  | love
+  | marriage
+  | bond  // love or marriage, whichever there is
+  | wrong
+
+pub type Grammar =
+  | transitive  // "Bruno kills Felix", "Felix is killed"
+  | intransitive  // "Felix dies"
+  | either  // "Felix drowns", "Bruno drowns Felix"
+  | state  // "Felix is dead". It isn't inflected, and gives way to a verb in the same clause.
+
+// A promise, such as an engagement, says what's to come, and so counts as a rumor.
+pub data Verb { sense: Sense, holds: Bool, grammar: Grammar, is_promise: Bool = false }
+
+pub data Entry { verb: Verb, phrases: Text }
+
+fn starts(sense: Sense, grammar: Grammar, phrases: Str) -> Entry {
+  Entry { verb: Verb { sense, holds: true, grammar }, phrases }
+}
+
+fn ends(sense: Sense, grammar: Grammar, phrases: Str) -> Entry {
+  Entry { verb: Verb { sense, holds: false, grammar }, phrases }
+}
+
+fn promises(sense: Sense, grammar: Grammar, phrases: Str) -> Entry {
+  Entry { verb: Verb { sense, holds: true, grammar, is_promise: true }, phrases }
+}
+
+// If two entries have the same word, the later one wins.
+pub const entries: List<Entry> = [
+  starts(:fate(:dead), :transitive, "kill,murder,slay,slew,slain,poison,execute,behead,strangle"),
+  starts(:fate(:dead), :transitive, "assassinate,smother,bury,eat,eaten,devour"),
+  starts(:fate(:dead), :either, "drown,hang"),
+  starts(:fate(:dead), :intransitive, "die,perish,pass away,lie dead,drink poison,take poison"),
+  starts(:fate(:dead), :intransitive, "lose life,take life,commit suicide"),
+  starts(:fate(:dead), :state, "dead,death,deceased,corpse,funeral"),
+  promises(:fate(:dead), :transitive, "challenge,hunt"),
+  promises(:fate(:dead), :state, "dying,doomed,in danger,missing,lost at sea,shipwrecked"),
+  ends(:fate(:dead), :transitive, "resurrect,spare"),
+  ends(:fate(:dead), :either, "revive"),
+  ends(:fate(:dead), :intransitive, "survive,escape death,cheat death,fake death,feign death"),
+  ends(
+    :fate(:dead),
+    :intransitive,
+    "rise from dead,rise from grave,return from dead,return to life",
+  ),
+  ends(:fate(:dead), :state, "alive,lives,live,lived,back to life,back from dead"),
+
+  starts(:fate(:jailed), :transitive, "jail,arrest,imprison,capture,kidnap,abduct,lock up"),
+  starts(:fate(:jailed), :state, "jail,prison,prisoner,dungeon,in chains,behind bars"),
+  ends(:fate(:jailed), :transitive, "free,release,liberate,ransom"),
+  ends(:fate(:jailed), :intransitive, "escape,break out,break free,leave prison,leave jail"),
+  ends(:fate(:jailed), :state, "free"),
+
+  starts(:fate(:banished), :transitive, "banish,exile,deport,cast out"),
+  starts(:fate(:banished), :intransitive, "flee,fled,run away,leave town,leave city"),
+  starts(:fate(:banished), :state, "exile,banishment"),
+  ends(:fate(:banished), :transitive, "recall"),
+  ends(:fate(:banished), :intransitive, "return,come back,came back"),
+  ends(:fate(:banished), :state, "home,is back"),
+
+  starts(:fate(:ruined), :transitive, "ruin,rob,swindle,bankrupt,disinherit,steal,stole,stolen"),
+  starts(:fate(:ruined), :transitive, "steal from,stole from"),
+  starts(:fate(:ruined), :intransitive, "lose fortune,lose money,lose everything,gamble away"),
+  starts(:fate(:ruined), :intransitive, "lost fortune,lost money,lost everything,squander"),
+  starts(:fate(:ruined), :state, "ruin,bankrupt,penniless,poor,broke,destitute,beggar,no money"),
+  ends(:fate(:ruined), :intransitive, "regain fortune,recover fortune,pay debts"),
+
+  starts(:fate(:sick), :transitive, "infect"),
+  starts(:fate(:sick), :state, "sick,ill,illness,plague,fever,pox,unwell"),
+  ends(:fate(:sick), :transitive, "cure"),
+
+  starts(:fate(:wounded), :transitive, "wound,stab,shoot,shot,injure,hurt,attack,maim,punch"),
+  starts(:fate(:wounded), :transitive, "beat,beaten,hit,slap"),
+  ends(:fate(:wounded), :state, "unhurt,unharmed"),
+
+  starts(:fate(:betrayed), :transitive, "betray,deceive,trick,cheat,cheat on,blackmail"),
+
+  starts(:fate(:disgraced), :transitive, "disgrace,shame,humiliate,expose,denounce,slander,insult"),
+  starts(:fate(:disgraced), :transitive, "dishonor,dishonour,mock,accuse"),
+  starts(:fate(:disgraced), :state, "disgrace,scandal,fraud,coward,traitor"),
+  ends(:fate(:disgraced), :transitive, "vindicate,redeem"),
+
+  starts(:fate(:honored), :transitive, "honor,honour,knight,praise,reward,promote,celebrate"),
+  starts(:fate(:honored), :state, "famous,fame,hero,heroine,knight,medal,prize"),
+
+  starts(:fate(:rich), :transitive, "enrich"),
+  starts(:fate(:rich), :intransitive, "inherit,win lottery"),
+  starts(:fate(:rich), :state, "rich,wealthy,fortune,treasure,gold,money,inheritance"),
+
+  starts(:fate(:crowned), :transitive, "crown,enthrone"),
+  starts(
+    :fate(:crowned),
+    :intransitive,
+    "reign,steal crown,steal throne,inherit crown,inherit throne",
+  ),
+  starts(:fate(:crowned), :state, "crown,throne,king,queen,coronation"),
+  ends(:fate(:crowned), :transitive, "depose,dethrone,overthrow,overthrew,overthrown"),
+  ends(:fate(:crowned), :intransitive, "abdicate,lose crown,lose throne,lost crown,lost throne"),
+  ends(:fate(:crowned), :intransitive, "refuse crown,refuse throne,give up crown,give up throne"),
+
+  ends(:peril, :transitive, "rescue,save,pardon"),
+  ends(:peril, :either, "heal"),
+  ends(:peril, :intransitive, "recover,get better,get well"),
+  ends(:peril, :state, "safe,is well,are well,is fine,are fine,healthy"),
+
+  starts(:love, :transitive, "love,adore,kiss,woo,fall for,fell for"),
+  ends(:love, :transitive, "hate,despise,loathe"),
+  starts(:marriage, :transitive, "marry,wed,elope"),
+  starts(:marriage, :state, "marriage,wedding"),
+  promises(:marriage, :transitive, "propose,engage,betroth"),
+  ends(:marriage, :transitive, "divorce"),
+  ends(:bond, :transitive, "jilt,leave,left,abandon,reject,spurn,refuse,dump,break up,broke up"),
+
+  starts(:wrong, :transitive, "wrong"),
+  ends(:wrong, :transitive, "exonerate,acquit"),
+  ends(:wrong, :state, "innocent,blameless,not guilty,was framed,is framed"),
+]
+
+// The phrase as it is, and with each regular ending on its first word. Some of these aren't
+// English, which does no harm, since nobody types them.
+pub fn inflections(phrase: Str) -> List<Text> {
+  (word, rest) = phrase.cut(' ')
+  all_but_last = word.first_bytes(word.size - 1)
+  doubled = word + word.last_bytes(1)
+  var forms: List<Text> = [word, "{word}s", "{word}es"]
+  if word.ends_with("e") {
+    forms.append(["{word}d", "{all_but_last}ing"])
+  } else {
+    forms.append(["{word}ed", "{word}ing", "{doubled}ed", "{doubled}ing"])
+  }
+
+  if word.ends_with("y") { forms.append(["{all_but_last}ies", "{all_but_last}ied"]) }
+  if rest is some(tail) { forms.map(form => "{form} {tail}") } else { forms }
+}
+
+expect inflections("lock up").has("locked up") and inflections("stab").has("stabbed")
+expect inflections("marry").has("marries") and inflections("elope").has("eloping")
