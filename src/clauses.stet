@@ -1,0 +1,89 @@
+// Splits tokens into clauses, and works out whom each name and pronoun stands for.
+import ./cast { Character }
+import ./scanner { Token }
+
+pub type Part = people(List<Character>) | word(Token)
+
+pub data Clause { parts: List<Part>, ends_sentence: Bool }
+
+fn is_break(token: Token) -> Bool { token is :and_ | :pause | :stop }
+
+// Replaces each name and pronoun by the people it means. A pronoun only reaches back within its own
+// line, so that a line means the same whenever it's typed.
+fn with_people(tokens: [Token]) -> List<Part> {
+  var parts = List<Part>()
+  var mentioned = List<Character>()  // the latest last
+  var subject: Character? = none, is_clause_start = true
+  for token in tokens {
+    people: List<Character> = match token {
+      :person(who) => [who]
+      :everyone => copy Character.all[..]
+      :they => copy mentioned.last_items(2)
+      :oneself => listed(subject)
+      :subject_pronoun(gender) => listed(mentioned.last_where(who => who.gender == gender))
+      :object_pronoun(gender) =>
+        listed(mentioned.last_where(who => who.gender == gender and who != subject))
+      else => []
+    }
+
+    if is_clause_start and people.first() is some(who) { subject = who }
+    if is_break(token) { is_clause_start = true }
+    if token is :verb(_) or not people.is_empty() { is_clause_start = false }
+
+    mentioned.retain(who => not people.has(who))
+    mentioned.extend(people)
+    parts.push(if people.is_empty() { :word(token) } else { :people(people) })
+  }
+
+  parts
+}
+
+fn listed(who: Character?) -> List<Character> {
+  if who is some(one) { [one] } else { [] }
+}
+
+// Whether the people who come after `link` belong with those before it, as in "Bruno kills Felix
+// and Ada", or begin a clause of their own, as in "Bruno kills Felix and Ada flees".
+fn continues_list(link: Token, is_first_part: Bool, has_verb: Bool, next: Part?) -> Bool {
+  if link != :and_ and link != :pause { return false }
+  if not has_verb { return link == :and_ or is_first_part }
+  match next {
+    none => true
+    some(:word(:preposition)) => link == :and_
+    some(:word(token)) => is_break(token)
+    some(:people(_)) => false
+  }
+}
+
+pub fn split(tokens: [Token]) -> List<Clause> {
+  all_parts = with_people(tokens)
+  var clauses = List<Clause>(), parts = List<Part>(), has_verb = false, at = 0
+  while at < all_parts.size {
+    part = all_parts[at]
+    at += 1
+    match part {
+      :people(_) => if parts.last() != part { parts.push(part) }  // "Duke Oswald" is one man.
+      :word(token) if is_break(token) => {
+        // In "the wedding of Ada and Felix is off", what follows the names is no new clause.
+        next = if all_parts.get(at + 1) == :word(:falsehood) { none } else { all_parts.get(at + 1) }
+        if all_parts.get(at) is some(:people(more))
+            and parts.last() is some(:people(so_far))
+            and continues_list(token, parts.size == 1, has_verb, next) {
+          joined = so_far + more.filter(who => not so_far.has(who))
+          parts[parts.size - 1] = :people(joined)
+          at += 1
+        } else {
+          clauses.push(Clause { parts: replace(edit parts, []), ends_sentence: token == :stop })
+          has_verb = false
+        }
+      }
+      :word(token) => {
+        if token is :verb(_) { has_verb = true }
+        parts.push(part)
+      }
+    }
+  }
+
+  clauses.push(Clause { parts, ends_sentence: true })
+  clauses
+}
