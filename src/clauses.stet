@@ -55,6 +55,13 @@ fn continues_list(link: Token, is_first_part: Bool, has_verb: Bool, next: Part?)
   }
 }
 
+// The part at this position, unless the clause only goes on to deny itself, as in "the wedding of
+// Ada and Felix is called off".
+fn next_part(parts: [Part], at: Int) -> Part? {
+  after_be = if parts.get(at) == :word(:be) { at + 1 } else { at }
+  if parts.get(after_be) == :word(:falsehood) { none } else { parts.get(at) }
+}
+
 pub fn split(tokens: [Token]) -> List<Clause> {
   all_parts = with_people(tokens)
   var clauses = List<Clause>(), parts = List<Part>(), has_verb = false, at = 0
@@ -64,8 +71,7 @@ pub fn split(tokens: [Token]) -> List<Clause> {
     match part {
       :people(_) => if parts.last() != part { parts.push(part) }  // "Duke Oswald" is one man.
       :word(token) if is_break(token) => {
-        // In "the wedding of Ada and Felix is off", what follows the names is no new clause.
-        next = if all_parts.get(at + 1) == :word(:falsehood) { none } else { all_parts.get(at + 1) }
+        next = next_part(all_parts, at + 1)
         if all_parts.get(at) is some(:people(more))
             and parts.last() is some(:people(so_far))
             and continues_list(token, parts.size == 1, has_verb, next) {

@@ -48,8 +48,9 @@ const grammar_words: List<(Token, Text)> = [
     "rumor,rumour,rumors,rumours,rumored,rumoured,gossip,word is,word has it,i hear,i heard",
   ),
   (:rumor, "they say,is said,are said,perhaps,maybe,supposedly,reportedly,allegedly,apparently"),
-  (:rumor, "probably,possibly,seems,feared,if"),
+  (:rumor, "probably,possibly,seems,feared,believed,reported,if"),
   (:says, "say,says,said,claims,whispers,swears,tells,told,reports,thinks,suspects,according to"),
+  (:says, "spreads rumor,spreads rumour,starts rumor,starts rumour"),
   (:forecast, "will,'ll,shall,may,might,could,would,going to,about to,is to be,soon,tomorrow"),
   (:forecast, "plans,plots,wants,hopes,tries,tried,threatens,vows,intends,promises,swears to"),
   (:forecast, "sentences,sentenced,condemns,condemned,asks"),

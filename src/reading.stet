@@ -1,0 +1,243 @@
+// Reads a line as developments in the plot. It knows nothing of what has happened so far.
+import ./cast { Character, couple }
+import ./clauses { Part }
+import ./plot { Matter, Outcome, Source }
+import ./scanner { Token, scan }
+import ./vocabulary { Sense, Verb }
+
+// What one clause says. The culprits are those who did the harm, or who are said not to have.
+pub data Development { outcomes: List<Outcome>, culprits: List<Character> = [], source: Source }
+
+// A judgment on earlier news, as in "that was a lie" or "the rumor is true".
+pub data Verdict { is_true: Bool, is_of_rumor: Bool, source: Source }
+
+pub type Reading = developments(List<Development>) | verdict(Verdict)
+
+pub type Confusion = no_event | no_one_named | needs_two
+
+// Who does a thing, and to whom. For "Felix dies", Felix is the target and there's no doer.
+data Roles { doers: List<Character>, targets: List<Character> }
+
+// What a clause inherits from those before it in its sentence.
+data Context {
+  subject: List<Character> = [],
+  source: Source = :stage,
+  is_passive: Bool = false,
+  is_forecast: Bool = false,
+}
+
+fn has(parts: [Part], token: Token) -> Bool { parts.has(:word(token)) }
+
+fn people_at(parts: [Part], at: Int) -> List<Character> {
+  if parts.get(at) is some(:people(people)) { people } else { [] }
+}
+
+fn first_people(parts: [Part]) -> List<Character> {
+  people_at(parts, parts.find_where(part => part is :people(_)) else return [])
+}
+
+fn last_people(parts: [Part]) -> List<Character> {
+  people_at(parts, parts.find_last_where(part => part is :people(_)) else return [])
+}
+
+fn people_after(parts: [Part], token: Token) -> List<Character> {
+  people_at(parts, 1 + (parts.find(:word(token)) else return []))
+}
+
+fn or_else(first: [Character], second: [Character]) -> List<Character> {
+  if first.is_empty() { copy second } else { copy first }
+}
+
+// The first true verb, or failing that the first word for a state, and where it is.
+fn main_verb(parts: [Part]) -> (Int, Verb)? {
+  strong = parts.find_where(part => part is :word(:verb(verb)) and verb.grammar != :state)
+  at = try (strong else parts.find_where(part => part is :word(:verb(_))))
+  :word(:verb(verb)) = parts[at] else panic("a verb was found here")
+  (at, verb)
+}
+
+// Whether the words before a verb make it passive, as "is", "is not" and "is rumored" do.
+fn ends_with_be(before: [Part]) -> Bool {
+  before.last_where(part => part is not :word(:negation | :rumor)) == :word(:be)
+}
+
+// The doer in "Bruno throws Felix in prison" or "Bruno has Felix killed".
+fn causer(before: [Part]) -> List<Character> {
+  at = before.find_last_where(part => part == :word(:cause)) else return []
+  if people_at(before, at + 1).is_empty() { [] } else { people_at(before, at - 1) }
+}
+
+fn roles(verb: Verb, before: [Part], after: [Part], context: Context) -> Roles {
+  subject = context.subject
+  if has(after, :by) and verb.grammar != :intransitive {
+    return Roles { doers: people_after(after, :by), targets: or_else(people_at(after, 0), subject) }
+  }
+
+  // A lover's object may follow a preposition, as in "is in love with Felix".
+  object = if verb.sense is :love | :marriage | :bond {
+    first_people(after)
+  } else {
+    people_at(after, 0)
+  }
+
+  if not object.is_empty() and verb.grammar != :intransitive {
+    return Roles { doers: subject, targets: object }
+  }
+
+  doers = causer(before)
+  if verb.grammar != :transitive or context.is_passive or not doers.is_empty() {
+    return Roles {
+      doers,
+      targets: or_else(subject, if verb.grammar == :state { first_people(after) } else { [] }),
+    }
+  }
+
+  Roles { doers: subject, targets: [] }
+}
+
+// Each lover with each beloved. "Ada and Felix are in love" goes both ways.
+fn pairs(cast: Roles) -> List<(Character, Character)> {
+  lovers = or_else(cast.doers, cast.targets)
+  beloved = or_else(cast.targets, cast.doers)
+  lovers.flat_map(lover => beloved.filter(who => who != lover).map(who => (lover, who)))
+}
+
+fn marriages(cast: Roles) -> List<Matter> {
+  var found = List<Matter>()
+  for (one, other) in pairs(cast) {
+    found.push_unique(:marriage(couple(one, other) else panic("a pair is two people")))
+  }
+
+  found
+}
+
+fn loves(cast: Roles) -> List<Matter> {
+  pairs(cast).map(((lover, beloved)) => Matter.love(lover, beloved))
+}
+
+fn matters(sense: Sense, holds: Bool, cast: Roles) -> List<Matter> {
+  match sense {
+    :fate(fate) => cast.targets.map(who => Matter.fate(fate, who))
+    :peril => {
+      // "Felix isn't safe" doesn't say what's wrong with him.
+      if holds { fail Confusion.no_event }
+      cast.targets.flat_map(who => perils(who))
+    }
+    :love => loves(cast)
+    :marriage => {
+      found = marriages(cast)
+      if found.size > 1 { fail Confusion.needs_two }
+      found
+    }
+    :bond => if holds { fail Confusion.no_event } else { marriages(cast) + loves(cast) }
+    :wrong => wrongs(cast, holds)
+  }
+}
+
+fn perils(who: Character) -> List<Matter> {
+  [:fate(:dead, who), :fate(:jailed, who), :fate(:sick, who), :fate(:wounded, who)]
+}
+
+fn wrongs(cast: Roles, holds: Bool) -> List<Matter> {
+  if holds and cast.doers.is_empty() { fail Confusion.needs_two }
+  if cast.targets.is_empty() { return [] }
+  pairs(cast).map(((culprit, victim)) => Matter.wrong(culprit, victim))
+}
+
+fn development(parts: [Part], at: Int, verb: Verb, context: Context) -> Development {
+  before = parts[..at]
+  after = parts[at + 1..]
+  var cast = roles(verb, before, after, context)
+
+  // Whoever is declared innocent has wronged nobody.
+  if verb.sense == :wrong and not verb.holds {
+    cast = Roles {
+      doers: cast.targets,
+      targets: if cast.targets.is_empty() { [] } else { Character.all },
+    }
+  }
+
+  is_negated = has(before, :negation) or after.last() == :word(:negation)
+  is_denied = is_negated != has(parts, :falsehood)
+  holds = verb.holds != is_denied
+  if verb.sense == :wrong and holds and not verb.holds { fail Confusion.needs_two }
+
+  // A blow is fatal in "shoots Felix dead" and "is stabbed to death".
+  is_fatal = verb.sense == :fate(:wounded) and after.any(part => is_death(part))
+  sense = if is_fatal { Sense.fate(:dead) } else { verb.sense }
+  found = matters(sense, holds, cast)
+  if found.is_empty() {
+    fail if sense is :fate(_) | :peril { Confusion.no_one_named } else { Confusion.needs_two }
+  }
+
+  // "Felix won't die" is a plain denial, and not a rumor.
+  is_forecast = (context.is_forecast or verb.is_promise) and not is_denied
+  is_harm = sense is :fate(fate) and fate.worth < 0 and verb.holds
+  Development {
+    outcomes: found.map(matter => Outcome { matter, holds }),
+    culprits: if is_harm { cast.doers } else { [] },
+    source: if is_forecast and context.source == :stage { :rumor(none) } else { context.source },
+  }
+}
+
+fn is_death(part: Part) -> Bool {
+  part == :word(:verb(Verb { sense: :fate(:dead), holds: true, grammar: :state }))
+}
+
+// Notes whose word the clause is, and returns the clause without "Ada says".
+fn Context.read_source(edit self, parts: [Part]) -> List<Part> {
+  if parts.find(:word(:says)) is some(at) {
+    named_after = if main_verb(parts) is none and at == 0 { people_at(parts, 1) } else { [] }
+    @source = :rumor(or_else(people_at(parts, at - 1), named_after).first())
+    if main_verb(parts[..at]) is none { return copy parts[at + 1 + min(named_after.size, 1)..] }
+  } else if has(parts, :falsehood) or has(parts, :truth) {
+    @source = :stage
+  } else if has(parts, :rumor) and @source == :stage {
+    @source = :rumor(none)
+  }
+
+  copy parts
+}
+
+// A clause with no subject of its own shares the last one, as in "Felix is robbed and banished".
+fn Context.read_subject(edit self, before: [Part]) {
+  named = last_people(before)
+  is_shared = named.is_empty() and not has(before, :other)
+  if not is_shared { @subject = named }
+  @is_passive = ends_with_be(before) or (before.is_empty() and @is_passive)
+  @is_forecast = has(before, :forecast) or (before.is_empty() and @is_forecast)
+}
+
+fn verdict_in(parts: [Part], context: Context) -> Verdict? {
+  if not has(parts, :falsehood) and not has(parts, :truth) { return none }
+  is_true = has(parts, :falsehood) == has(parts, :negation)
+  Verdict { is_true, is_of_rumor: has(parts, :rumor), source: context.source }
+}
+
+pub fn read_line(line: Str) -> Reading {
+  var developments = List<Development>(), verdict: Verdict? = none
+  var context = Context {}, sentence_start = 0
+  for clause in clauses.split(scan(line)) {
+    parts = context.read_source(clause.parts)
+    if main_verb(parts) is some((at, verb)) {
+      context.read_subject(parts[..at])
+      developments.push(development(parts, at, verb, context))
+    } else {
+      context.subject = or_else(first_people(parts), context.subject)
+      verdict = verdict_in(parts, context) else verdict
+
+      // "Felix is dead, says Ada" makes a rumor of all that came before.
+      if clause.ends_sentence and context.source != :stage {
+        for edit earlier in developments[sentence_start..] { earlier.source = context.source }
+      }
+    }
+
+    if clause.ends_sentence {
+      context = Context {}
+      sentence_start = developments.size
+    }
+  }
+
+  if not developments.is_empty() { return :developments(developments) }
+  :verdict(verdict else fail Confusion.no_event)
+}

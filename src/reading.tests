@@ -1,0 +1,125 @@
+fn brief(outcome: Outcome) -> Text {
+  matter = match outcome.matter {
+    :fate(fate, who) => "{who} {fate}"
+    :love(lover, beloved) => "{lover} loves {beloved}"
+    :marriage(pair) => "{pair.first} weds {pair.second}"
+    :wrong(culprit, victim) => "{culprit} wrongs {victim}"
+  }
+
+  if outcome.holds { matter } else { "not {matter}" }
+}
+
+fn heading(source: Source) -> Text {
+  match source {
+    :stage => ""
+    :rumor(none) => "rumor: "
+    :rumor(some(teller)) => "{teller}: "
+  }
+}
+
+// What the line was understood to say, as in "rumor: felix dead by bruno".
+fn gist(line: Str) -> Text {
+  match read_line(line) {
+    :verdict(it) =>
+      "{heading(it.source)}{if it.is_of_rumor { "rumor" } else { "that" }} is {it.is_true}"
+    :developments(all) => all
+      .map(one => {
+        by = one.culprits.map(who => " by {who}").join("")
+        heading(one.source) + one.outcomes.map(outcome => brief(outcome)).join(", ") + by
+      })
+      .join("; ")
+  }
+}
+
+test "events, in the active and the passive" {
+  expect gist("Felix dies") == "felix dead"
+  expect gist("At midnight, Bruno brutally murders the poet in the garden!")
+    == "felix dead by bruno"
+  expect gist("Felix is killed by Bruno") == "felix dead by bruno"
+  expect gist("Felix was arrested") == "felix jailed"
+  expect gist("Felix drowns") == "felix dead"
+  expect gist("Ada drowns Felix") == "felix dead by ada"
+  expect gist("The plague kills Felix") == "felix dead"
+  expect gist("Felix falls ill") == "felix sick"
+  expect gist("Bruno stabs Felix to death") == "felix dead by bruno"
+  expect gist("Oswald throws Felix in prison") == "felix jailed by oswald"
+  expect gist("Oswald has Felix killed") == "felix dead by oswald"
+  expect gist("Viola learns that Felix is in prison") == "felix jailed"
+  expect gist("Bruno steals Felix's money") == "felix ruined by bruno"
+  expect gist("Bruno steals the crown") == "bruno crowned"
+  expect gist("Ada gives Bruno the crown") == "bruno crowned"
+  expect gist("Viola inherits a fortune") == "viola rich"
+  expect gist("Felix escapes from prison") == "not felix jailed"
+}
+
+test "love and marriage" {
+  expect gist("Viola falls in love with Felix") == "viola loves felix"
+  expect gist("Felix is loved by Viola") == "viola loves felix"
+  expect gist("Viola and Felix are in love") == "viola loves felix, felix loves viola"
+  expect gist("Felix marries Viola") == "viola weds felix"
+  expect gist("Felix and Viola get married") == "viola weds felix"
+  expect gist("Felix proposes to Viola") == "rumor: viola weds felix"
+  expect gist("Viola jilts Felix") == "not viola weds felix, not viola loves felix"
+}
+
+test "rumors" {
+  expect gist("Rumor has it that Felix is dead") == "rumor: felix dead"
+  expect gist("rumor: Felix is free") == "rumor: not felix jailed"
+  expect gist("Felix is said to be dead") == "rumor: felix dead"
+  expect gist("Bruno plans to kill Felix and marry Viola")
+    == "rumor: felix dead by bruno; rumor: viola weds bruno"
+  expect gist("Oswald will jail Felix") == "rumor: felix jailed by oswald"
+  expect gist("Ada says Felix is dead") == "ada: felix dead"
+  expect gist("Ada tells Viola that Felix is dead") == "ada: felix dead"
+  expect gist("According to Ada, Felix is dead") == "ada: felix dead"
+  expect gist("Felix is dead, says Ada.") == "ada: felix dead"
+  expect gist("Ada says she loves Bruno") == "ada: ada loves bruno"
+  expect gist("They say Felix is ill. Bruno dies.") == "rumor: felix sick; bruno dead"
+}
+
+test "reversals" {
+  expect gist("No, Felix is alive after all!") == "not felix dead"
+  expect gist("Felix isn't dead") == "not felix dead"
+  expect gist("Felix won't die") == "not felix dead"
+  expect gist("Felix does not survive") == "felix dead"
+  expect gist("Felix's death was a hoax") == "not felix dead"
+  expect gist("The rumor that Felix died is false") == "not felix dead"
+  expect gist("The rumor that Felix died is true") == "felix dead"
+  expect gist("The wedding of Viola and Felix is called off") == "not viola weds felix"
+  expect gist("Viola no longer loves Felix") == "not viola loves felix"
+  expect gist("Bruno did not kill Felix") == "not felix dead by bruno"
+  expect gist("Ada saves Felix")
+    == "not felix dead, not felix jailed, not felix sick, not felix wounded"
+  expect gist("Bruno is innocent")
+    == "not bruno wrongs viola, not bruno wrongs felix, not bruno wrongs ada, not bruno wrongs oswald"
+}
+
+test "verdicts on earlier news" {
+  expect gist("It was all a lie") == "that is false"
+  expect gist("That's not true") == "that is false"
+  expect gist("It's true!") == "that is true"
+  expect gist("The rumor is false") == "rumor is false"
+  expect gist("Ada says it's a lie") == "ada: that is false"
+  expect gist("Felix is alive, it was a lie") == "not felix dead"
+}
+
+test "several things at once" {
+  expect gist("Bruno kills Felix and marries Viola") == "felix dead by bruno; viola weds bruno"
+  expect gist("Felix is robbed and banished") == "felix ruined; felix banished"
+  expect gist("Felix is not dead but wounded") == "not felix dead; felix wounded"
+  expect gist("Viola, mad with grief, poisons herself") == "viola dead by viola"
+  expect gist("Felix and Ada die") == "felix dead, ada dead"
+}
+
+test "what can't be followed is refused, and not guessed at" {
+  expect gist("") fails Confusion.no_event
+  expect gist("Felix juggles") fails Confusion.no_event
+  expect gist("Hamlet dies") fails Confusion.no_one_named
+  expect gist("Felix's dog dies") fails Confusion.no_one_named
+  expect gist("Bruno kills the dog") fails Confusion.no_one_named
+  expect gist("Viola weeps and Hamlet dies") fails Confusion.no_one_named
+  expect gist("Felix marries") fails Confusion.needs_two
+  expect gist("Felix marries himself") fails Confusion.needs_two
+  expect gist("Felix marries Ada and Viola") fails Confusion.needs_two
+  expect gist("Bruno is not innocent") fails Confusion.needs_two
+}
