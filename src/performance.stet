@@ -1,0 +1,88 @@
+// Stages what the player says, a scene for each development.
+import ./cast { Character }
+import ./plot { Matter, News, Outcome, Source }
+import ./play { Beat, Play }
+import ./reading { Development, Verdict }
+import ./wishes { Deal }
+
+// A scene with no beats and nobody in the way was old news.
+pub data Scene {
+  development: Development,
+  beats: List<Beat> = [],
+  dead_in_the_way: Character? = none,
+}
+
+// A development, and those of its outcomes that were news at the time.
+data Told { development: Development, news: List<Outcome> }
+
+pub type Performance {
+  pub readonly play: Play,
+  pub readonly scene_count: Int = 0,  // only those that changed something
+  latest: Told? = none,               // what "that" means
+  latest_rumor: Told? = none,         // what "the rumor" means
+}
+
+pub fn Performance.new(deal: Deal) -> Performance { Performance { play: Play(deal) } }
+
+// The outcome, followed by the blame for it. Nobody is blamed on hearsay.
+fn Performance.with_blame(self, outcome: Outcome, development: Development) -> List<Outcome> {
+  :fate(_, victim) = outcome.matter else return [outcome]
+  culprits = development.culprits.filter(who => who != victim)
+  if culprits.is_empty() or development.source != :stage { return [outcome] }
+
+  blame = culprits.map(culprit => Outcome { matter: :wrong(culprit, victim), holds: outcome.holds })
+
+  // "Bruno didn't kill Felix" clears Bruno and ends a rumor, but doesn't raise the dead.
+  if outcome.holds or @play.plot.is_so(outcome) { [outcome] + blame } else { blame }
+}
+
+fn is_taken_in(beat: Beat) -> Bool {
+  beat.comedy is :felt(_) | :unmoved or beat.tragedy is :felt(_) | :unmoved
+}
+
+// Returns the scene, and the outcomes that were news.
+fn Performance.enact(edit self, development: Development) -> (Scene, List<Outcome>) {
+  var scene = Scene { development }, news = List<Outcome>()
+  for stated in development.outcomes {
+    for outcome in @with_blame(stated, development) {
+      match @play.tell(News { outcome, source: development.source }) {
+        :old_news => {}
+        :impossible(who) => {
+          scene.dead_in_the_way = who
+          break  // Nobody is to blame for what can't happen.
+        }
+        :heard(beats) => {
+          scene.beats.append(beats)
+          news.push(outcome)
+        }
+      }
+    }
+  }
+
+  if scene.beats.any(beat => is_taken_in(beat)) { @scene_count += 1 }
+  (scene, news)
+}
+
+pub fn Performance.stage(edit self, development: Development) -> Scene {
+  (scene, news) = @enact(development)
+  if not news.is_empty() {
+    @latest = Told { development, news }
+    if development.source != :stage { @latest_rumor = @latest }
+  } else if @latest?.development != development {
+    @latest = none  // Or else "that's a lie" would undo something from further back.
+  }
+
+  scene
+}
+
+// Confirms or takes back earlier news. Returns none if there's nothing for the verdict to be about.
+pub fn Performance.judge(edit self, verdict: Verdict) -> Scene? {
+  told = try (if verdict.is_of_rumor { @latest_rumor } else { @latest })
+  development = if verdict.is_true {
+    Development { outcomes: told.news, culprits: told.development.culprits, source: verdict.source }
+  } else {
+    Development { outcomes: told.news.map(outcome => outcome.opposite()), source: verdict.source }
+  }
+
+  @enact(development).0
+}

@@ -1,0 +1,54 @@
+import ./fixtures { known_deal }
+
+fn Performance.say(edit self, line: Str) -> Scene? {
+  match reading.read_line(line) {
+    :verdict(verdict) => @judge(verdict)
+    :developments(all) => @stage(all[0])
+  }
+}
+
+fn after(lines: [Str]) -> Performance {
+  var performance = Performance(known_deal())
+  for line in lines { _ = performance.say(line) }
+  performance
+}
+
+fn facts_after(lines: [Str]) -> List<Matter> { after(lines).play.plot.facts.keys() }
+
+const death = Matter.fate(:dead, :felix)
+const blame = Matter.wrong(:bruno, :felix)
+
+test "a deed is blamed on its doer, once it's a fact" {
+  expect facts_after(["Bruno kills Felix"]) == [death, blame]
+  expect facts_after(["Felix kills himself"]) == [death]
+  expect after(["Bruno will kill Felix"]).play.rumors() == [death.affirmed()]
+  expect facts_after(["Bruno will kill Felix", "It's true"]) == [death, blame]
+  expect facts_after(["Felix dies", "Bruno jails Felix"]) == [death]
+}
+
+test "clearing the doer ends a rumor, but doesn't undo a fact" {
+  expect facts_after(["Bruno kills Felix", "Bruno didn't kill Felix", "Bruno didn't kill Felix"])
+    == [death]
+  expect after(["Bruno will kill Felix", "Bruno doesn't kill Felix"]).play.rumors() == []
+}
+
+test "a lie is taken back whole, however often it's said" {
+  expect facts_after(["Bruno kills Felix", "That was a lie"]) == []
+  expect facts_after(["Bruno kills Felix", "Bruno kills Felix", "A lie", "A lie"]) == []
+  expect facts_after(["Felix dies", "Ada saves Felix", "That was a lie"]) == [death]
+}
+
+test "`the rumor` reaches past other news, and `that` doesn't" {
+  performance = after(["Ada may die", "Felix dies", "The rumor is false"])
+  expect performance.play.rumors() == [] and performance.play.plot.facts.keys() == [death]
+  expect facts_after(["Felix dies", "Ada is alive", "That's a lie"]) == [death]
+}
+
+test "only news that's taken in makes a scene" {
+  expect after([
+    "Felix dies",
+    "Felix dies",
+    "Felix is jailed",
+    "Oswald says Ada is ill",
+  ]).scene_count == 1
+}
