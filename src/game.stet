@@ -1,0 +1,122 @@
+// The game as the player meets it: a line goes in, and lines come out.
+import ./cast { Character }
+import ./layout { direction, gauge, hanging, paragraph, speech }
+import ./mask { Muse }
+import ./performance { Performance, Scene }
+import ./plot { Matter }
+import ./reading { Confusion, Reading, read_line }
+import ./script { aside }
+import ./voice { Voice, distrust, indifference }
+import ./wishes { Deal }
+import ./wording { announcement }
+
+pub type Game { pub readonly performance: Performance, voice: Voice }
+
+pub fn Game.new(deal: Deal) -> Game { Game { performance: Performance(deal), voice: Voice() } }
+
+fn cast_list() -> List<Text> {
+  Character.all.flat_map(who => hanging("  {who.title.pad_end(8)}", "the {who.role}, {who.sketch}"))
+}
+
+// Gives away what kind of thing a mask dreams of, but not for whom.
+fn teaser(dream: Matter) -> Str {
+  match dream {
+    :marriage(_) => "a wedding"
+    :love(_, _) => "to see a certain heart fall in love"
+    :fate(:crowned, _) => "to see a certain head crowned"
+    :fate(:honored, _) => "to see a certain name honored"
+    :fate(_, _) | :wrong(_, _) => "one small twist of fate"
+  }
+}
+
+fn Game.faces(self) -> List<Text> { Muse.all.map(muse => gauge(@performance.play.mask(muse))) }
+
+pub fn Game.prologue(self) -> List<Text> {
+  play = @performance.play
+  var out = paragraph("MAKE THE MASKS TRADE FACES") + [""]
+  out += paragraph("The old king is dead, the throne is empty, and five people are on the stage:")
+  out += [""] + cast_list() + [""]
+  out += paragraph(
+    "Above them hang two masks. Each secretly loves two of the cast, loathes one, and has one dearest wish. Tell them what happens, learn what they care about, and leave Tragedy laughing and Comedy in tears."
+  )
+  out += [""]
+    + speech(:comedy, "All I want is {teaser(play.comedy.loyalties.dream)}. The right one, mind.")
+  out += speech(
+    :tragedy,
+    "I want nothing. Except, perhaps, {teaser(play.tragedy.loyalties.dream)}.",
+  )
+  out += [""] + @faces() + [""]
+  out + paragraph(
+    `Try "Bruno stabs Felix", "Rumor has it that Ada is dead", "That was a lie", "why" or "help".`
+  )
+}
+
+// A mask speaks each of its feelings in turn. If it has none, it says why not.
+fn Game.speeches(edit self, muse: Muse, scene: Scene) -> List<Text> {
+  var out = List<Text>()
+  for beat in scene.beats {
+    :felt(feeling) = beat.response(muse) else continue
+    out += speech(muse, "({feeling.emotion.name}) {@voice.express(muse, feeling)}")
+  }
+
+  if not out.is_empty() { return out }
+
+  beat = scene.beats.first() else return speech(muse, aside(muse, :old_news))
+  speech(muse, match beat.response(muse) {
+    :already_believed => aside(muse, :old_news)
+    :distrusted(teller) => distrust(muse, teller)
+    :unmoved | :felt(_) => indifference(@performance.play.mask(muse), beat.news)
+  })
+}
+
+fn Game.show(edit self, scene: Scene) -> List<Text> {
+  var notes = scene.beats.map(beat => announcement(beat.news))
+  if scene.dead_in_the_way is some(who) {
+    notes.push("{who.title} is dead, and would have to be brought back for that.")
+    if scene.beats.is_empty() { return direction(notes.join(" ")) }
+  } else if scene.beats.is_empty() {
+    notes.push(@why_nothing_changed(scene))
+  }
+
+  direction(notes.join(" ")) + @speeches(:comedy, scene) + @speeches(:tragedy, scene)
+}
+
+fn Game.why_nothing_changed(self, scene: Scene) -> Text {
+  outcome = scene.development.outcomes.first() else panic("a development has an outcome")
+  play = @performance.play
+  if scene.development.source != :stage and play.rumors().has(outcome.opposite()) {
+    return "One rumor can't settle another. Say it as a fact."
+  }
+
+  "Nothing changes: the masks have heard that already, or never thought otherwise."
+}
+
+table complaint(confusion: Confusion) -> Str {
+  :no_event     => `The masks can't make out an event in that. Type "help" for what they follow.`
+  :no_one_named => "To whom? It has to happen to Viola, Felix, Bruno, Ada or Oswald."
+  :needs_two    => `That takes two of the cast, as in "Felix marries Viola".`
+}
+
+fn Game.perform(edit self, reading: Reading) -> List<Text> {
+  faces_before = @faces()
+  var out = List<Text>()
+  match reading {
+    :developments(developments) => for development in developments {
+      scene = @performance.stage(development)
+      out += @show(scene)
+    }
+    :verdict(verdict) => {
+      scene = @performance.judge(verdict)
+        else return direction(`Which news do you mean? Say it in full, as in "Felix is alive".`)
+      out += @show(scene)
+    }
+  }
+
+  if @faces() == faces_before { out } else { out + @faces() }
+}
+
+pub fn Game.respond(edit self, line: Str) -> List<Text> {
+  if line.is_blank() { return [] }
+  reading = read_line(line) catch confusion { return direction(complaint(confusion)) }
+  @perform(reading)
+}

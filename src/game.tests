@@ -1,0 +1,42 @@
+import ./fixtures { known_deal }
+
+fn game_after(lines: [Str]) -> Game {
+  var game = Game(known_deal())
+  for line in lines { _ = game.respond(line) }
+  game
+}
+
+// The reply to the last of the lines, unwrapped.
+fn reply(lines: [Str]) -> Text {
+  var game = game_after(lines[..lines.size - 1])
+  game.respond(lines[lines.size - 1]).join(" ").words().list().join(" ")
+}
+
+test "a scene is what was understood, what each mask says, and their faces" {
+  var game = game_after([])
+  expect game.respond("Oswald murders the poet") == [
+    "[Felix is dead. Oswald is guilty of wronging Felix.]",
+    "COMEDY:  (pity) Not Felix! There's a joke in this somewhere. Give me a moment.",
+    "         No.",
+    "COMEDY:  (anger) Oswald is guilty of wronging Felix! That is not slapstick.",
+    "         Slapstick has rules.",
+    "TRAGEDY: All flesh is grass. That was not my lawn.",
+    "  Comedy  (^_^) smiling   tears ======...............@...====== laughter",
+    "  Tragedy (T_T) weeping   tears =====@...................====== laughter",
+  ]
+}
+
+test "the player is told why nothing changed" {
+  expect reply(["Felix dies", "Felix is dead"]).starts_with("[Nothing changes")
+  expect reply(["Ada may die", "They say Ada is alive"]).starts_with("[One rumor can't settle")
+  expect reply(["Felix dies", "Felix marries Ada"])
+    == "[Felix is dead, and would have to be brought back for that.]"
+  expect reply(["Oswald says Ada is dead"]).contains("I wouldn't believe Oswald")
+  expect reply(["That's a lie"]).starts_with("[Which news")
+}
+
+test "a line that can't be followed changes nothing, even in part" {
+  var game = game_after([])
+  expect game.respond(each("Felix juggles", "Ada dies and Felix marries", "Hamlet dies")).size == 1
+  expect game == game_after([])
+}
