@@ -4,15 +4,26 @@ import ./layout { direction, gauge, hanging, paragraph, speech }
 import ./mask { Muse }
 import ./performance { Performance, Scene }
 import ./plot { Matter }
+import ./questions { Question, read_question }
 import ./reading { Confusion, Reading, read_line }
 import ./script { aside }
-import ./voice { Voice, distrust, indifference }
+import ./voice { Voice, distrust, explanation, indifference }
 import ./wishes { Deal }
 import ./wording { announcement }
 
-pub type Game { pub readonly performance: Performance, voice: Voice }
+pub type Game {
+  pub readonly performance: Performance,
+  voice: Voice,
+
+  // How many feelings each mask had before the last line that stirred either of them.
+  earlier_feelings: [Size; 2] = [0, 0],
+}
 
 pub fn Game.new(deal: Deal) -> Game { Game { performance: Performance(deal), voice: Voice() } }
+
+fn Game.feeling_counts(self) -> [Size; 2] {
+  [@performance.play.comedy.feelings.size, @performance.play.tragedy.feelings.size]
+}
 
 fn cast_list() -> List<Text> {
   Character.all.flat_map(who => hanging("  {who.title.pad_end(8)}", "the {who.role}, {who.sketch}"))
@@ -98,7 +109,7 @@ table complaint(confusion: Confusion) -> Str {
 }
 
 fn Game.perform(edit self, reading: Reading) -> List<Text> {
-  faces_before = @faces()
+  counts_before = @feeling_counts()
   var out = List<Text>()
   match reading {
     :developments(developments) => for development in developments {
@@ -112,11 +123,27 @@ fn Game.perform(edit self, reading: Reading) -> List<Text> {
     }
   }
 
-  if @faces() == faces_before { out } else { out + @faces() }
+  if @feeling_counts() == counts_before { return out }
+  @earlier_feelings = counts_before
+  out + @faces()
+}
+
+fn Game.answer(self, question: Question) -> List<Text> {
+  var out = List<Text>()
+  for muse in Muse.all {
+    if question.muse is some(asked) and asked != muse { continue }
+    mask = @performance.play.mask(muse)
+    feelings = question.feelings_in(mask, @earlier_feelings[Int(muse)])
+    if feelings.is_empty() { out += speech(muse, aside(muse, :no_such_feeling)) }
+    for feeling in feelings { out += speech(muse, explanation(mask, feeling)) }
+  }
+
+  out
 }
 
 pub fn Game.respond(edit self, line: Str) -> List<Text> {
   if line.is_blank() { return [] }
+  if read_question(line) is some(question) { return @answer(question) }
   reading = read_line(line) catch confusion { return direction(complaint(confusion)) }
   @perform(reading)
 }

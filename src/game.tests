@@ -40,3 +40,23 @@ test "a line that can't be followed changes nothing, even in part" {
   expect game.respond(each("Felix juggles", "Ada dies and Felix marries", "Hamlet dies")).size == 1
   expect game == game_after([])
 }
+
+test "a bare `why` explains all that was just felt" {
+  expect reply(["Bruno dies", "Oswald robs Felix", "Oswald robs Felix", "why"])
+    == [
+      "COMEDY: I felt pity because Felix was ruined. You see, I love Felix and wish him well.",
+      "COMEDY: I felt anger because Oswald was guilty of wronging Felix.",
+      "You see, I love Felix and wish him well.",
+      "TRAGEDY: There is nothing to explain. I was not moved.",
+    ].join(" ")
+}
+
+test "a question can pick out a mask, an emotion or a character" {
+  story = ["Bruno takes the throne", "Oswald may die", "Oswald survives", "Felix is ill"]
+  expect reply(story[..] + ["Tragedy, why are you happy?"])
+    .contains("hope because I heard a rumor that Oswald was dead")
+  expect reply(story[..] + ["why tragedy"]).contains("when I had hoped that Oswald was dead")
+  expect reply(story[..] + ["Explain Bruno"])
+    .contains("my dearest wish is to see Bruno on the throne")
+  expect reply(story[..] + ["why comedy relief"]) == "COMEDY: Me? I didn't feel a thing."
+}

@@ -161,19 +161,28 @@ pub table shrug(muse: Muse, theme: Theme) -> Str {
 }
 
 // Why else a mask may have nothing to feel, or a hint of its dream.
-pub type Aside = idle_rumor | idle_reversal | old_news | distrust | right_kind | right_person
+pub type Aside =
+  | idle_rumor
+  | idle_reversal
+  | old_news
+  | distrust
+  | right_kind
+  | right_person
+  | no_such_feeling
 
 pub table aside(muse: Muse, kind: Aside) -> Str {
-  :comedy  | :idle_rumor    => "Lovely gossip. I don't mind which way it goes."
-  :comedy  | :idle_reversal => "Fancy that. I wasn't losing any sleep."
-  :comedy  | :old_news      => "Heard it. It's never as good the second time."
-  :comedy  | :distrust      => "Says NAME! I wouldn't believe NAME about the weather, outdoors."
-  :comedy  | :right_kind    => "Ooh! That's just the sort of thing I want. Wrong people, though."
-  :comedy  | :right_person  => "That's neither here nor there, but do keep NAME handy. I have plans."
-  :tragedy | :idle_rumor    => "Let them whisper. True or false, it cannot touch me."
-  :tragedy | :idle_reversal => "So it is not so. I had not troubled to care."
-  :tragedy | :old_news      => "This is known to me. I do not suffer encores."
-  :tragedy | :distrust      => "On the word of NAME? I would sooner trust a wooden horse."
-  :tragedy | :right_kind    => "For a moment I thought... but no. That, yes. But not for them."
-  :tragedy | :right_person  => "It is nothing. I had another destiny in mind for NAME."
+  :comedy  | :idle_rumor      => "Lovely gossip. I don't mind which way it goes."
+  :comedy  | :idle_reversal   => "Fancy that. I wasn't losing any sleep."
+  :comedy  | :old_news        => "Heard it. It's never as good the second time."
+  :comedy  | :distrust        => "Says NAME! I wouldn't believe NAME about the weather, outdoors."
+  :comedy  | :right_kind      => "Ooh! That's just the sort of thing I want. Wrong people, though."
+  :comedy  | :right_person    => "That's neither here nor there, but do keep NAME handy. I have plans."
+  :comedy  | :no_such_feeling => "Me? I didn't feel a thing."
+  :tragedy | :no_such_feeling => "There is nothing to explain. I was not moved."
+  :tragedy | :idle_rumor      => "Let them whisper. True or false, it cannot touch me."
+  :tragedy | :idle_reversal   => "So it is not so. I had not troubled to care."
+  :tragedy | :old_news        => "This is known to me. I do not suffer encores."
+  :tragedy | :distrust        => "On the word of NAME? I would sooner trust a wooden horse."
+  :tragedy | :right_kind      => "For a moment I thought... but no. That, yes. But not for them."
+  :tragedy | :right_person    => "It is nothing. I had another destiny in mind for NAME."
 }
