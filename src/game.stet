@@ -1,19 +1,21 @@
 // The game as the player meets it: a line goes in, and lines come out.
-import ./cast { Character }
-import ./layout { direction, gauge, hanging, paragraph, speech }
+import ./layout { direction, gauge, paragraph, speech }
 import ./mask { Muse }
 import ./performance { Performance, Scene }
 import ./plot { Matter }
+import ./programme { cast_list }
 import ./questions { Question, read_question }
 import ./reading { Confusion, Reading, read_line }
+import ./scanner { words_of }
 import ./script { aside }
 import ./voice { Voice, distrust, explanation, indifference }
-import ./wishes { Deal }
+import ./wishes { Deal, Wish }
 import ./wording { announcement }
 
 pub type Game {
   pub readonly performance: Performance,
   voice: Voice,
+  admitted: Set<(Muse, Wish)> = Set(),  // the wishes that explanations have named
 
   // How many feelings each mask had before the last line that stirred either of them.
   earlier_feelings: [Size; 2] = [0, 0],
@@ -23,10 +25,6 @@ pub fn Game.new(deal: Deal) -> Game { Game { performance: Performance(deal), voi
 
 fn Game.feeling_counts(self) -> [Size; 2] {
   [@performance.play.comedy.feelings.size, @performance.play.tragedy.feelings.size]
-}
-
-fn cast_list() -> List<Text> {
-  Character.all.flat_map(who => hanging("  {who.title.pad_end(8)}", "the {who.role}, {who.sketch}"))
 }
 
 // Gives away what kind of thing a mask dreams of, but not for whom.
@@ -128,22 +126,50 @@ fn Game.perform(edit self, reading: Reading) -> List<Text> {
   out + @faces()
 }
 
-fn Game.answer(self, question: Question) -> List<Text> {
+fn Game.answer(edit self, question: Question) -> List<Text> {
   var out = List<Text>()
   for muse in Muse.all {
     if question.muse is some(asked) and asked != muse { continue }
     mask = @performance.play.mask(muse)
     feelings = question.feelings_in(mask, @earlier_feelings[Int(muse)])
     if feelings.is_empty() { out += speech(muse, aside(muse, :no_such_feeling)) }
-    for feeling in feelings { out += speech(muse, explanation(mask, feeling)) }
+    for feeling in feelings {
+      out += speech(muse, explanation(mask, feeling))
+      @admitted.add((muse, feeling.wish))
+    }
   }
 
   out
 }
 
+type Command = help | cast | plot | notes | faces
+
+fn read_command(line: Str) -> Command? {
+  if line.trim() == "?" { return :help }
+  [word] = words_of(line).filter(word => word != ".") else return none
+  Command.from_name(word)
+}
+
+fn Game.obey(self, command: Command) -> List<Text> {
+  match command {
+    :help => programme.help()
+    :cast => cast_list()
+    :plot => programme.plot_so_far(@performance.play)
+    :notes => programme.notes(@performance.play, @admitted)
+    :faces => @faces()
+  }
+}
+
 pub fn Game.respond(edit self, line: Str) -> List<Text> {
   if line.is_blank() { return [] }
+  if read_command(line) is some(command) { return @obey(command) }
   if read_question(line) is some(question) { return @answer(question) }
+
+  // "Is Felix dead?" mustn't kill him.
+  if line.has('?') {
+    return direction(`The masks only answer "why". Tell them what happens, or type "plot".`)
+  }
+
   reading = read_line(line) catch confusion { return direction(complaint(confusion)) }
   @perform(reading)
 }

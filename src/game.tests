@@ -60,3 +60,22 @@ test "a question can pick out a mask, an emotion or a character" {
     .contains("my dearest wish is to see Bruno on the throne")
   expect reply(story[..] + ["why comedy relief"]) == "COMEDY: Me? I didn't feel a thing."
 }
+
+test "the notes have only what the masks have admitted, and drop a grudge that has lifted" {
+  expect reply(["Felix dies", "notes"]).count("Nothing yet") == 2
+  story = ["Viola stabs Felix", "why", "Viola is jailed", "why"]
+  expect reply(story[..] + ["Notes"])
+    .starts_with("Comedy: Loves Felix. Wishes Viola ill. Tragedy: Nothing")
+  expect reply(story[..] + ["Viola is innocent", "notes"])
+    .starts_with("Comedy: Loves Felix. Tragedy:")
+}
+
+test "the plot lists facts and rumors" {
+  expect reply(["Felix dies", "Ada may marry Bruno", "plot"])
+    == "So far: Felix is dead. Rumored: Bruno is married to Ada."
+}
+
+test "looking and asking change nothing" {
+  expect game_after([each("help", "?", "cast", "plot", "notes", "faces", "", "Is Felix dead?")])
+    == game_after([])
+}
