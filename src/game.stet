@@ -6,6 +6,7 @@ import ./plot { Matter }
 import ./programme { cast_list }
 import ./questions { Question, read_question }
 import ./reading { Confusion, Reading, read_line }
+import ./review { review }
 import ./scanner { words_of }
 import ./script { aside }
 import ./voice { Voice, distrust, explanation, indifference }
@@ -14,6 +15,7 @@ import ./wording { announcement }
 
 pub type Game {
   pub readonly performance: Performance,
+  pub readonly is_over: Bool = false,
   voice: Voice,
   admitted: Set<(Muse, Wish)> = Set(),  // the wishes that explanations have named
 
@@ -123,7 +125,20 @@ fn Game.perform(edit self, reading: Reading) -> List<Text> {
 
   if @feeling_counts() == counts_before { return out }
   @earlier_feelings = counts_before
-  out + @faces()
+  out += @faces()
+  if @performance.play.are_faces_traded() { out + [""] + @curtain() } else { out }
+}
+
+// Ends the game, won or not, and returns the reviews.
+pub fn Game.curtain(edit self) -> List<Text> {
+  @is_over = true
+  closing = if @performance.play.are_faces_traded() {
+    "Tragedy is laughing. Comedy is in tears. The masks have traded faces, and the curtain falls."
+  } else {
+    "The curtain falls before the masks have traded faces."
+  }
+
+  direction(closing) + [""] + review(:comedy, @performance) + [""] + review(:tragedy, @performance)
 }
 
 fn Game.answer(edit self, question: Question) -> List<Text> {
@@ -142,21 +157,22 @@ fn Game.answer(edit self, question: Question) -> List<Text> {
   out
 }
 
-type Command = help | cast | plot | notes | faces
+type Command = help | cast | plot | notes | faces | curtain
 
 fn read_command(line: Str) -> Command? {
   if line.trim() == "?" { return :help }
   [word] = words_of(line).filter(word => word != ".") else return none
-  Command.from_name(word)
+  if word == "quit" or word == "exit" { :curtain } else { Command.from_name(word) }
 }
 
-fn Game.obey(self, command: Command) -> List<Text> {
+fn Game.obey(edit self, command: Command) -> List<Text> {
   match command {
     :help => programme.help()
     :cast => cast_list()
     :plot => programme.plot_so_far(@performance.play)
     :notes => programme.notes(@performance.play, @admitted)
     :faces => @faces()
+    :curtain => @curtain()
   }
 }
 

@@ -79,3 +79,37 @@ test "looking and asking change nothing" {
   expect game_after([each("help", "?", "cast", "plot", "notes", "faces", "", "Is Felix dead?")])
     == game_after([])
 }
+
+const winning_story: List<Text> = [
+  "Felix proposes to Viola",
+  "Viola jilts Felix",
+  "Felix will be rich",
+  "That's a lie",
+  "Bruno is dying",
+  "Bruno survives",
+  "Bruno may be jailed",
+  "The rumor is false",
+  "Oswald plans to rob Bruno",
+  "Oswald fails to rob Bruno",
+]
+
+test "the curtain falls once both faces have turned, and both masks review the play" {
+  var game = Game(known_deal())
+  for line in winning_story { _ = game.respond(line) }
+  expect not game.is_over
+
+  ending = game.respond("Felix is jailed").join(" ").words().list().join(" ")
+  expect game.is_over and ending.contains("The masks have traded faces")
+  expect ending.contains("COMEDY'S REVIEW ****-") and ending.contains("TRAGEDY'S REVIEW ****-")
+  expect ending.contains("my disappointment on hearing that Viola was not married to Felix")
+  expect ending.contains("my relief on hearing that Bruno was alive")
+  expect ending.contains(
+    "I love Bruno and Ada, can't abide Oswald, and came hoping to see Bruno on the throne"
+  )
+}
+
+test "a play that's cut short is reviewed too" {
+  ending = reply([each("curtain", "quit")])
+  expect ending.starts_with("[The curtain falls before")
+  expect ending.contains("COMEDY'S REVIEW -----") and ending.contains("TRAGEDY'S REVIEW -----")
+}

@@ -19,7 +19,12 @@ fn print_reply(lines: [Text]) {
 fn play(seed: Int) {
   var game = Game(deal(seed)), input = io.stdin()
   print_reply(game.prologue())
-  while input.read_line() is some(line) { print_reply(game.respond(line.utf8_lossy())) }
+  while not game.is_over {
+    line = input.read_line()
+    print_reply(if line is some(typed) { game.respond(typed.utf8_lossy()) } else { game.curtain() })
+  }
+
+  print_reply(["[To face the same masks again, pass --seed {seed}.]"])
 }
 
 fn main() -> u8 {

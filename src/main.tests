@@ -11,6 +11,7 @@ test "each line is answered before the next is typed" with scenarios {
     expect becomes_true(1s, () => process.stdout().contains("[Felix is dead.]"))
     process.close_input()
     expect process.wait_for_exit(1s) == 0
+    expect process.stdout().contains("TRAGEDY'S REVIEW")
   })
 }
 

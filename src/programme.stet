@@ -24,7 +24,10 @@ const examples: List<(Text, List<Text>)> = [
 pub fn help() -> List<Text> {
   var out = List<Text>()
   for (heading, lines) in examples { out += hanging("{heading}:".pad_end(11), lines.join(" / ")) }
-  out += hanging("Commands:  ", "notes (the wishes they've admitted), plot, cast, faces, help")
+  out += hanging(
+    "Commands:  ",
+    "notes (the wishes they've admitted), plot, cast, faces, help, curtain (to end the play now)",
+  )
   out += [""] + paragraph(
     "People can die, be wounded, fall ill, be jailed, banished, ruined, betrayed or disgraced, grow rich, be honored or crowned, fall in love and marry. All of it can be undone."
   )
