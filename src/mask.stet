@@ -87,12 +87,12 @@ fn Mask.is_bond(self, matter: Matter, who: Character) -> Bool {
   }
 }
 
-// Whether the outcome takes away the mask's only reason to wish this character ill.
+// Whether the outcome clears this character of the last thing that the mask blames them for.
 fn Mask.is_acquittal(self, outcome: Outcome, who: Character, plot: Plot) -> Bool {
   if outcome.matter is not :wrong(_, _) { return false }
   var afterward = copy plot
   afterward.settle(outcome)
-  @loyalties.wishes_ill(who, plot) and not @loyalties.wishes_ill(who, afterward)
+  @loyalties.blames(who, plot) and not @loyalties.blames(who, afterward)
 }
 
 // Finds a misfortune that it once gloated over, and that the outcome puts in a new light.
@@ -153,6 +153,9 @@ pub fn Mask.hear(edit self, news: News, plot: Plot) -> Feeling? {
   @times_felt.increment((feeling.emotion, matter))
   if news.source != :stage { @suspense[matter] = feeling }
   if feeling.regret is some(regret) { @mocked.swap_remove(regret.victim) }
+
+  // Clearing someone of a new charge won't make it sorry for what it enjoyed before.
+  if feeling.emotion == :anger and matter is :wrong(culprit, _) { @mocked.swap_remove(culprit) }
   if feeling.emotion == :gloating and news.outcome.misfortune() is some((victim, fate)) {
     @mocked[victim] = fate
   }

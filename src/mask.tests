@@ -151,3 +151,13 @@ test "there's no remorse over a misfortune that's past, or that it never wished"
   expect comedy.sees(Matter.love(:viola, :bruno).affirmed()) == "gladness 2"
   expect comedy.sees(now(:bruno, :dead)) == "nothing"
 }
+
+test "even a lifelong foe can be wronged, but only by gloating that followed the charge" {
+  var comedy = listener(:comedy)
+  expect comedy.sees(now(:oswald, :sick)) == "gloating 2"
+  expect comedy.sees(Matter.wrong(:oswald, :viola).affirmed()) == "anger -1"
+  expect comedy.sees(Matter.wrong(:oswald, :viola).denied()) == "gladness 2"
+  expect comedy.sees(Matter.wrong(:oswald, :felix).affirmed()) == "anger -1"
+  expect comedy.sees(now(:oswald, :dead)) == "gloating 6"
+  expect comedy.sees(Matter.wrong(:oswald, :felix).denied()) == "remorse -12"
+}

@@ -39,11 +39,14 @@ pub data Loyalties { darling: Character, friend: Character, foe: Character, drea
 
 pub fn Loyalties.loves(self, who: Character) -> Bool { who == @darling or who == @friend }
 
-// Besides its foe, a mask wishes ill to whoever has wronged someone it loves. It can't bring itself
-// to if it loves the culprit too.
+// Whether this character has wronged someone that the mask loves.
+pub fn Loyalties.blames(self, who: Character, plot: Plot) -> Bool {
+  plot.facts.has(:wrong(who, @darling)) or plot.facts.has(:wrong(who, @friend))
+}
+
+// Besides its foe, a mask wishes ill to whoever it blames, unless it loves them too.
 pub fn Loyalties.wishes_ill(self, who: Character, plot: Plot) -> Bool {
-  is_culprit = plot.facts.has(:wrong(who, @darling)) or plot.facts.has(:wrong(who, @friend))
-  who == @foe or (is_culprit and not @loves(who))
+  who == @foe or (@blames(who, plot) and not @loves(who))
 }
 
 pub fn Loyalties.holds(self, wish: Wish, plot: Plot) -> Bool {
