@@ -49,6 +49,8 @@ test "events, in the active and the passive" {
   expect gist("Bruno steals the crown") == "bruno crowned"
   expect gist("Ada gives Bruno the crown") == "bruno crowned"
   expect gist("Viola inherits a fortune") == "viola rich"
+  expect gist("Felix wins the duel") == "felix honored"
+  expect gist("Felix dies in a duel") == "felix dead"
   expect gist("Felix escapes from prison") == "not felix jailed"
 }
 

@@ -41,7 +41,7 @@ pub const entries: List<Entry> = [
   starts(:fate(:dead), :intransitive, "die,perish,pass away,lie dead,drink poison,take poison"),
   starts(:fate(:dead), :intransitive, "lose life,take life,commit suicide"),
   starts(:fate(:dead), :state, "dead,death,deceased,corpse,funeral"),
-  promises(:fate(:dead), :transitive, "challenge,hunt"),
+  promises(:fate(:dead), :transitive, "challenge,duel,fight,hunt"),
   promises(:fate(:dead), :state, "dying,doomed,in danger,missing,lost at sea,shipwrecked"),
   ends(:fate(:dead), :transitive, "resurrect,spare"),
   ends(:fate(:dead), :either, "revive"),
@@ -79,6 +79,7 @@ pub const entries: List<Entry> = [
 
   starts(:fate(:wounded), :transitive, "wound,stab,shoot,shot,injure,hurt,attack,maim,punch"),
   starts(:fate(:wounded), :transitive, "beat,beaten,hit,slap"),
+  starts(:fate(:wounded), :intransitive, "lose duel,lose fight,lose battle,bleed"),
   ends(:fate(:wounded), :state, "unhurt,unharmed"),
 
   starts(:fate(:betrayed), :transitive, "betray,deceive,trick,cheat,cheat on,blackmail"),
@@ -89,6 +90,7 @@ pub const entries: List<Entry> = [
   ends(:fate(:disgraced), :transitive, "vindicate,redeem"),
 
   starts(:fate(:honored), :transitive, "honor,honour,knight,praise,reward,promote,celebrate"),
+  starts(:fate(:honored), :intransitive, "triumph,win duel,win fight,win battle,win war"),
   starts(:fate(:honored), :state, "famous,fame,hero,heroine,knight,medal,prize"),
 
   starts(:fate(:rich), :transitive, "enrich"),

@@ -57,11 +57,17 @@ pub fn to_see(matter: Matter) -> Text {
   "to see {subject} {state}"
 }
 
+// This suits both what's said to have happened and what's said to be coming.
+fn doubtful(outcome: Outcome) -> Text {
+  (subject, state) = halves(outcome)
+  "{subject} may be {state}".replace("be not", "not be")
+}
+
 pub fn announcement(news: News) -> Text {
   match news.source {
     :stage => "{present(news.outcome)}."
-    :rumor(none) => "Rumor has it that {present(news.outcome)}."
-    :rumor(some(teller)) => "{teller.title} puts it about that {present(news.outcome)}."
+    :rumor(none) => "Rumor has it that {doubtful(news.outcome)}."
+    :rumor(some(teller)) => "{teller.title} puts it about that {doubtful(news.outcome)}."
   }
 }
 
@@ -78,6 +84,7 @@ pub fn confession(wish: Wish, loyalties: Loyalties) -> Text {
 
 expect present(Matter.fate(:jailed, :felix).denied()) == "Felix is free"
 expect past(Matter.love(:ada, :felix).denied()) == "Ada was not in love with Felix"
+expect doubtful(Matter.fate(:rich, :ada).denied()) == "Ada may not be rich"
 expect to_see(:fate(:crowned, :ada)) == "to see Ada on the throne"
 
 test "no two outcomes read the same" (one: Outcome, other: Outcome) {
