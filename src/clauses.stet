@@ -49,7 +49,7 @@ fn continues_list(link: Token, is_first_part: Bool, has_verb: Bool, next: Part?)
   if not has_verb { return link == :and_ or is_first_part }
   match next {
     none => true
-    some(:word(:preposition)) => link == :and_
+    some(:word(:preposition | :to)) => link == :and_
     some(:word(token)) => is_break(token)
     some(:people(_)) => false
   }

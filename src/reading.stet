@@ -48,12 +48,31 @@ fn or_else(first: [Character], second: [Character]) -> List<Character> {
   if first.is_empty() { copy second } else { copy first }
 }
 
-// The first true verb, or failing that the first word for a state, and where it is.
+// How likely a verb is to be its clause's main one. One that follows a preposition mostly gives the
+// setting, as in "in a duel" or "for killing Felix".
+fn prominence(verb: Verb, before: Part?) -> Int {
+  if verb.grammar == :state { 2 } else if before == :word(:preposition) { 1 } else { 3 }
+}
+
+// The first of the most prominent verbs, and where it is.
 fn main_verb(parts: [Part]) -> (Int, Verb)? {
-  strong = parts.find_where(part => part is :word(:verb(verb)) and verb.grammar != :state)
-  at = try (strong else parts.find_where(part => part is :word(:verb(_))))
-  :word(:verb(verb)) = parts[at] else panic("a verb was found here")
-  (at, verb)
+  var best: (Int, Verb)? = none, highest = 0
+  for at, part in parts {
+    :word(:verb(verb)) = part else continue
+    rank = prominence(verb, parts.get(at - 1))
+    if rank > highest {
+      best = (at, verb)
+      highest = rank
+    }
+  }
+
+  best
+}
+
+// Whether the clause is like "at the funeral" or "in a duel", when nobody has been named yet.
+fn is_setting(parts: [Part], context: Context) -> Bool {
+  is_bare = parts.size == 1 or (parts.size == 2 and parts[0] == :word(:preposition))
+  is_bare and context.subject.is_empty()
 }
 
 // Whether the words before a verb make it passive, as "is", "is not" and "is rumored" do.
@@ -219,7 +238,7 @@ pub fn read_line(line: Str) -> Reading {
   var context = Context {}, sentence_start = 0
   for clause in clauses.split(scan(line)) {
     parts = context.read_source(clause.parts)
-    if main_verb(parts) is some((at, verb)) {
+    if not is_setting(parts, context) and main_verb(parts) is some((at, verb)) {
       context.read_subject(parts[..at])
       developments.push(development(parts, at, verb, context))
     } else {

@@ -54,6 +54,16 @@ test "events, in the active and the passive" {
   expect gist("Felix escapes from prison") == "not felix jailed"
 }
 
+test "a setting or a motive isn't taken for the event" {
+  expect gist("In a duel Bruno kills Felix") == "felix dead by bruno"
+  expect gist("After the wedding, Ada dies") == "ada dead"
+  expect gist("At the funeral, Viola falls in love with Bruno") == "viola loves bruno"
+  expect gist("Oswald is in prison for killing Felix") == "oswald jailed"
+  expect gist("Ada takes Oswald's crown") == "ada crowned"
+  expect gist("Oswald loses all his gold") == "oswald ruined"
+  expect gist("Viola fears that Felix is dead") == "viola: felix dead"
+}
+
 test "love and marriage" {
   expect gist("Viola falls in love with Felix") == "viola loves felix"
   expect gist("Felix is loved by Viola") == "viola loves felix"
@@ -110,6 +120,7 @@ test "several things at once" {
   expect gist("Felix is robbed and banished") == "felix ruined; felix banished"
   expect gist("Felix is not dead but wounded") == "not felix dead; felix wounded"
   expect gist("Viola, mad with grief, poisons herself") == "viola dead by viola"
+  expect gist("Felix and Ada kill each other") == "felix dead, ada dead by felix by ada"
   expect gist("Felix and Ada die") == "felix dead, ada dead"
 }
 

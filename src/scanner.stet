@@ -14,6 +14,7 @@ pub type Token =
   | cause  // as in "throws Felix in prison"
   | by
   | preposition
+  | to
   | negation
   | falsehood  // as in "it was a lie"
   | truth
@@ -32,12 +33,13 @@ const grammar_words: List<(Token, Text)> = [
   (:subject_pronoun(:woman), "she"),
   (:object_pronoun(:man), "him"),
   (:object_pronoun(:woman), "her"),
-  (:they, "they,them"),
+  (:they, "they,them,each other,one another"),
   (:oneself, "himself,herself,themselves"),
   (:be, "is,are,was,were,be,been,being,'s,get,gets,got,found"),
   (:cause, "has,had,make,makes,made,send,sends,sent,put,puts,throw,throws,threw,sets,drives,locks"),
   (:by, "by"),
-  (:preposition, "in,into,at,on,to,for,from,with,before,over,near,under"),
+  (:preposition, "in,into,at,on,for,from,with,before,during,over,near,under"),
+  (:to, "to"),
   (:negation, "not,no,never,cannot,no longer,no more,no one,nobody,neither,nearly,almost,out"),
   (:negation, "fails to,failed to,refuses to,refused to,stops,stopped,avoids,denies"),
   (:falsehood, "false,untrue,not true,lie,lied,lying,is lies,are lies,was lies,hoax,mistake"),
@@ -48,9 +50,12 @@ const grammar_words: List<(Token, Text)> = [
     "rumor,rumour,rumors,rumours,rumored,rumoured,gossip,word is,word has it,i hear,i heard",
   ),
   (:rumor, "they say,is said,are said,perhaps,maybe,supposedly,reportedly,allegedly,apparently"),
-  (:rumor, "probably,possibly,seems,feared,believed,reported,if"),
+  (:rumor, "probably,possibly,seems,feared,believed,reported,pretends,if"),
   (:says, "say,says,said,claims,whispers,swears,tells,told,reports,thinks,suspects,according to"),
-  (:says, "spreads rumor,spreads rumour,starts rumor,starts rumour"),
+  (
+    :says,
+    "spreads rumor,spreads rumour,starts rumor,starts rumour,fears,is afraid,dreams,believes",
+  ),
   (:forecast, "will,'ll,shall,may,might,could,would,going to,about to,is to be,soon,tomorrow"),
   (:forecast, "plans,plots,wants,hopes,tries,tried,threatens,vows,intends,promises,swears to"),
   (:forecast, "sentences,sentenced,condemns,condemned,asks"),
@@ -119,12 +124,22 @@ fn is_possessive_her(words: [Text], at: Int) -> Bool {
   dictionary.get(after) is none | some(:verb(_))
 }
 
+// Whose crown it was doesn't matter in "Ada takes Oswald's crown", since there's only one.
+fn names_crown_owner(words: [Text], at: Int) -> Bool {
+  apostrophe = if words[at] == "'s" { at } else { at + 1 }
+  words.get(apostrophe) == "'s" and words.get(apostrophe + 1) is some("crown" | "throne")
+}
+
 fn is_filler(words: [Text], at: Int) -> Bool {
   word = words[at]
   is_adverb = word.ends_with("ly") and not dictionary.has(word)
   is_exclamation =
     word == "no" and (at == 0 or words[at - 1] == "oh") and words.get(at + 1) != "one"
-  fillers.has(word) or is_adverb or is_exclamation or is_possessive_her(words, at)
+  fillers.has(word)
+    or is_adverb
+    or is_exclamation
+    or is_possessive_her(words, at)
+    or names_crown_owner(words, at)
 }
 
 // The token for the longest phrase that the words begin with, and how many words that is.

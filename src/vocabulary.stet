@@ -70,6 +70,11 @@ pub const entries: List<Entry> = [
   starts(:fate(:ruined), :transitive, "steal from,stole from"),
   starts(:fate(:ruined), :intransitive, "lose fortune,lose money,lose everything,gamble away"),
   starts(:fate(:ruined), :intransitive, "lost fortune,lost money,lost everything,squander"),
+  starts(
+    :fate(:ruined),
+    :intransitive,
+    "lose gold,lost gold,lose wealth,lost wealth,lose treasure",
+  ),
   starts(:fate(:ruined), :state, "ruin,bankrupt,penniless,poor,broke,destitute,beggar,no money"),
   ends(:fate(:ruined), :intransitive, "regain fortune,recover fortune,pay debts"),
 
@@ -78,8 +83,8 @@ pub const entries: List<Entry> = [
   ends(:fate(:sick), :transitive, "cure"),
 
   starts(:fate(:wounded), :transitive, "wound,stab,shoot,shot,injure,hurt,attack,maim,punch"),
-  starts(:fate(:wounded), :transitive, "beat,beaten,hit,slap"),
-  starts(:fate(:wounded), :intransitive, "lose duel,lose fight,lose battle,bleed"),
+  starts(:fate(:wounded), :transitive, "beat,beaten,hit,slap,strike,struck"),
+  starts(:fate(:wounded), :intransitive, "lose duel,lose fight,lose battle,bleed,fall off"),
   ends(:fate(:wounded), :state, "unhurt,unharmed"),
 
   starts(:fate(:betrayed), :transitive, "betray,deceive,trick,cheat,cheat on,blackmail"),
@@ -113,7 +118,7 @@ pub const entries: List<Entry> = [
   ends(:peril, :intransitive, "recover,get better,get well"),
   ends(:peril, :state, "safe,is well,are well,is fine,are fine,healthy"),
 
-  starts(:love, :transitive, "love,adore,kiss,woo,fall for,fell for"),
+  starts(:love, :transitive, "love,in love,adore,kiss,woo,fall for,fell for"),
   ends(:love, :transitive, "hate,despise,loathe"),
   starts(:marriage, :transitive, "marry,wed,elope"),
   starts(:marriage, :state, "marriage,wedding"),
