@@ -1,7 +1,8 @@
 // One mask's mind: what it makes of each piece of news, and all that it has felt.
 import ./cast { Character }
 import ./feelings {
-  Emotion, Feeling, Force, Regret, Spirits, extreme_spirits, full_force, moved, reaction, worn,
+  Emotion, Feeling, Force, Regret, Spirits, extreme_spirits, full_force, max_spirits, moved,
+  reaction, worn,
 }
 import ./plot { Fate, Matter, News, Outcome, Plot }
 import ./wishes { Loyalties, Stake, Wish }
@@ -21,6 +22,33 @@ pub type Mask {
   // the latest misfortune that it gloated over, until it repents
   mocked: Map<Character, Fate> = Map(),
   times_felt: Map<(Emotion, Matter), Int> = Map(),
+}
+  // Relief comes only after a fear, and disappointment only after a hope.
+  claim every at, feeling in @feelings {
+    if feeling.emotion is :relief | :disappointment {
+      any earlier in @feelings[..at] { answers(feeling, earlier) }
+    }
+  }
+
+  claim every _, awaited in @suspense {
+    @feelings.has(awaited) and awaited.emotion is :hope | :fear and suits_its_wish(awaited)
+  }
+
+// Whether the later feeling is relief from the earlier fear, or the disappointment of the earlier
+// hope: the same wish, and the same matter turning out the other way.
+spec fn answers(later: Feeling, earlier: Feeling) -> Bool {
+  is_pair = (later.emotion == :relief and earlier.emotion == :fear)
+    or (later.emotion == :disappointment and earlier.emotion == :hope)
+  is_pair
+    and later.wish == earlier.wish
+    and later.outcome.matter == earlier.outcome.matter
+    and later.outcome.holds != earlier.outcome.holds
+}
+
+// A pleasant feeling is of an outcome that serves its wish, and any other of one that thwarts it.
+spec fn suits_its_wish(feeling: Feeling) -> Bool {
+  stake = feeling.wish.stake(feeling.outcome)
+  if feeling.emotion.is_pleasant { stake > 0 } else { stake < 0 }
 }
 
 pub fn Mask.new(muse: Muse, loyalties: Loyalties) -> Mask {
@@ -136,6 +164,43 @@ fn Mask.appraise(self, news: News, plot: Plot) -> Feeling? {
 
 // Takes in the news, and returns what it feels. `plot` is how things stood before.
 pub fn Mask.hear(edit self, news: News, plot: Plot) -> Feeling? {
+  claim if (old self).already_believes(news, plot) { result is none and identical(self, old self) }
+  claim @loyalties == old @loyalties and @muse == old @muse
+
+  // A feeling is remembered, is about this news, and comes of a wish that the mask has.
+  claim @feelings == if result is some(felt) { old @feelings + [felt] } else { old @feelings }
+  claim if result is some(felt) {
+    felt.outcome == news.outcome
+      and (felt.emotion == :remorse or (@loyalties.holds(felt.wish, plot) and suits_its_wish(felt)))
+  }
+
+  // It never enjoys a misfortune of someone it loves, whether that's a fact or a rumor.
+  claim if result is some(felt) and news.outcome.matter is :fate(fate, who) {
+    not (news.outcome.holds
+      and fate.worth < 0
+      and @loyalties.loves(who)
+      and felt.emotion.is_pleasant)
+  }
+
+  // The face moves only by a feeling, and always its way, unless it can go no further.
+  claim match result {
+    none => @spirits == old @spirits
+    some(felt) if felt.emotion.is_pleasant => @spirits > old @spirits or @spirits == max_spirits
+    some(_) => @spirits < old @spirits or @spirits == -max_spirits
+  }
+
+  // A fact ends the suspense, so each fear is relieved at most once, and not after it has come
+  // true.
+  claim if news.source == :stage and not (old self).already_believes(news, plot) {
+    not @suspense.has(news.outcome.matter)
+  }
+
+  claim if result is some(felt) and felt.emotion is :relief | :disappointment {
+    news.source == :stage
+      and (old @suspense).get(news.outcome.matter) is some(awaited)
+      and answers(felt, awaited)
+  }
+
   if @already_believes(news, plot) or @distrusts(news, plot) { return none }
 
   felt = @appraise(news, plot)

@@ -60,9 +60,13 @@ pub fn Loyalties.holds(self, wish: Wish, plot: Plot) -> Bool {
 // The wish with the most at stake, or none if the mask doesn't care. In a tie, love comes before
 // spite, and spite before the dream.
 pub fn Loyalties.keenest_wish(self, outcome: Outcome, plot: Plot) -> Wish? {
+  claim if result is some(wish) { @holds(wish, plot) and wish.stake(outcome) != 0 }
+
   var keenest = Wish.well(@darling)
   keenest = keener(keenest, :well(@friend), outcome)
   for who in Character.all {
+    invariant @holds(keenest, plot)
+
     if @wishes_ill(who, plot) { keenest = keener(keenest, :ill(who), outcome) }
   }
 
