@@ -33,6 +33,8 @@ pub type Mask {
   claim every _, awaited in @suspense {
     @feelings.has(awaited) and awaited.emotion is :hope | :fear and suits_its_wish(awaited)
   }
+  claim every matter, _ in @suspense { @rumors.has(matter) }
+  claim every victim, fate in @mocked { not @loyalties.loves(victim) and fate.worth < 0 }
 
 // Whether the later feeling is relief from the earlier fear, or the disappointment of the earlier
 // hope: the same wish, and the same matter turning out the other way.
@@ -164,7 +166,10 @@ fn Mask.appraise(self, news: News, plot: Plot) -> Feeling? {
 
 // Takes in the news, and returns what it feels. `plot` is how things stood before.
 pub fn Mask.hear(edit self, news: News, plot: Plot) -> Feeling? {
-  claim if (old self).already_believes(news, plot) { result is none and identical(self, old self) }
+  claim if (old self).already_believes(news, plot) or @distrusts(news, plot) {
+    result is none and identical(self, old self)
+  }
+
   claim @loyalties == old @loyalties and @muse == old @muse
 
   // A feeling is remembered, is about this news, and comes of a wish that the mask has.
@@ -172,6 +177,37 @@ pub fn Mask.hear(edit self, news: News, plot: Plot) -> Feeling? {
   claim if result is some(felt) {
     felt.outcome == news.outcome
       and (felt.emotion == :remorse or (@loyalties.holds(felt.wish, plot) and suits_its_wish(felt)))
+  }
+
+  // Pity is for those it loves. Gloating and remorse are over those it doesn't.
+  claim if result is some(felt) and felt.emotion is :pity | :gladness | :anger {
+    felt.wish is :well(who) and @loyalties.loves(who)
+  }
+
+  claim if result is some(felt) and felt.emotion is :gloating | :resentment | :remorse {
+    felt.wish is :ill(who) and not @loyalties.loves(who)
+  }
+
+  // It isn't made of stone. Any change that it believes, and that touches a wish, is felt.
+  claim if not plot.is_so(news.outcome)
+      and not (old self).already_believes(news, plot)
+      and not @distrusts(news, plot) {
+    every wish: Wish {
+      if @loyalties.holds(wish, plot) and wish.stake(news.outcome) != 0 { result is not none }
+    }
+  }
+
+  // So is the denial of a rumor that it hoped or feared was true, while it still has that wish.
+  claim if (old @suspense).get(news.outcome.matter) is some(awaited) and news.source == :stage {
+    if plot.is_so(news.outcome)
+        and awaited.outcome == news.outcome.opposite()
+        and @loyalties.holds(awaited.wish, plot) {
+      result is some(felt) and answers(felt, awaited)
+    }
+  }
+
+  claim if result is some(felt) and felt.emotion is :hope | :fear {
+    @suspense.get(news.outcome.matter) == felt
   }
 
   // It never enjoys a misfortune of someone it loves, whether that's a fact or a rumor.

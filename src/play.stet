@@ -58,6 +58,8 @@ fn Play.dead_in_the_way(self, outcome: Outcome) -> Character? {
 // The facts and rumors that can't be so once this matter is. A wedding ends other marriages, for
 // example, and a death ends the talk of a wedding.
 fn Play.ruled_out_by(self, matter: Matter) -> List<Matter> {
+  claim not result.has(matter)
+
   var ruled_out = @plot.facts.keys().filter(fact => matter.excludes(fact))
   for rumor in @rumors() {
     is_too_late =
@@ -87,12 +89,27 @@ fn Play.announce(edit self, news: News) -> Beat {
 }
 
 pub fn Play.tell(edit self, news: News) -> Reception {
+  // News that both masks believe changes nothing, and no other news is taken for old.
+  claim (result == :old_news) == (old self).is_old_news(news)
+  claim if result is :old_news | :impossible(_) { identical(self, old self) }
+
+  // A fact that has been heard is believed, so to repeat it is old news.
+  claim if result is :heard(_) and news.source == :stage { @is_old_news(news) }
+
+  // So is a rumor, by each mask that trusts its teller.
+  claim if result is :heard(_) and news.source != :stage {
+    (@comedy.already_believes(news, @plot) or @comedy.distrusts(news, @plot))
+      and (@tragedy.already_believes(news, @plot) or @tragedy.distrusts(news, @plot))
+  }
+
   if @is_old_news(news) { return :old_news }
   if @dead_in_the_way(news.outcome) is some(who) { return :impossible(who) }
 
   var beats: List<Beat> = [@announce(news)]
   if news.source == :stage and news.outcome.holds {
     for matter in @ruled_out_by(news.outcome.matter) {
+      invariant @is_old_news(news)
+
       beats.push(@announce(News { outcome: matter.denied(), source: :stage }))
     }
   }

@@ -61,6 +61,11 @@ pub fn Loyalties.holds(self, wish: Wish, plot: Plot) -> Bool {
 // spite, and spite before the dream.
 pub fn Loyalties.keenest_wish(self, outcome: Outcome, plot: Plot) -> Wish? {
   claim if result is some(wish) { @holds(wish, plot) and wish.stake(outcome) != 0 }
+  claim every wish: Wish {
+    if @holds(wish, plot) and wish.stake(outcome) != 0 {
+      result is some(found) and found.stake(outcome).abs() >= wish.stake(outcome).abs()
+    }
+  }
 
   var keenest = Wish.well(@darling)
   keenest = keener(keenest, :well(@friend), outcome)
