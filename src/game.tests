@@ -1,4 +1,6 @@
+import ./cast { Character }
 import ./fixtures { known_deal }
+import ./wishes { deal }
 
 fn game_after(lines: [Str]) -> Game {
   var game = Game(known_deal())
@@ -112,4 +114,109 @@ test "a play that's cut short is reviewed too" {
   ending = reply([each("curtain", "quit")])
   expect ending.starts_with("[The curtain falls before")
   expect ending.contains("COMEDY'S REVIEW -----") and ending.contains("TRAGEDY'S REVIEW -----")
+}
+
+// A player who knows the loyalties dashes Comedy's hopes, and lifts Tragedy's fears.
+fn can_be_won(dealt: Deal) -> Bool {
+  adored = dealt.comedy.darling.title
+  doomed = dealt.tragedy.darling.title
+  var game = Game(dealt)
+  rumors: List<Text> = [
+    wording.present(dealt.comedy.dream.affirmed()),
+    "{doomed} is dead",  // This relieves Comedy too, if its dream needs them, so it comes early.
+    "{doomed} is jailed",
+    "{doomed} is banished",
+    "{doomed} is ruined",
+    "{adored} is rich",
+    "{adored} is crowned",
+    "{adored} is honored",
+  ]
+  for rumor in rumors {
+    for line in ["They say {rumor}", "That was a lie"] {
+      _ = game.respond(line)
+      if game.is_over { return game.performance.play.are_faces_traded() }
+    }
+  }
+
+  false
+}
+
+test "every deal can be won" {
+  for seed in 0..500 { expect (seed, can_be_won(deal(seed))) == (seed, true) }
+}
+
+table Preface | text: Str {
+  plain       | ""
+  gossip      | "They say "
+  from_ada    | "Ada says "
+}
+
+// A and B stand for characters.
+table Statement | text: Str {
+  kills         | "A kills B"
+  did_not_kill  | "A didn't kill B"
+  alive         | "A is alive"
+  jails         | "A jails B"
+  saves         | "A saves B"
+  loves         | "A loves B"
+  marries       | "A marries B"
+  jilts         | "A jilts B"
+  crowned       | "A takes the throne"
+  innocent      | "A is innocent"
+  lie           | "it was a lie"
+  truth         | "it is true"
+}
+
+type Move { preface: Preface, statement: Statement, one: Character, other: Character }
+
+fn Move.line(self) -> Text {
+  @preface.text + @statement.text.replace("B", @other.name).replace("A", @one.name)
+}
+
+test "a line said twice changes nothing the second time" (seed: u8, moves: List<Move>) {
+  var game = Game(deal(seed))
+  for move in moves {
+    _ = game.respond(move.line())
+    if game.is_over { return }
+    once = copy game
+    _ = game.respond(move.line())
+    expect game == once
+  }
+}
+
+test "any feeling can be explained, and the game ends just when the faces are traded" (
+  seed: u8,
+  moves: List<Move>,
+) {
+  var game = Game(deal(seed))
+  for move in moves {
+    expect game.respond(move.line()).all(row => row.size <= 78)
+    play = copy game.performance.play
+    expect game.is_over == (play.comedy.spirits <= -10 and play.tragedy.spirits >= 10)
+    if game.is_over { return }
+
+    for muse in Muse.all {
+      feeling = play.mask(muse).feelings.last() else continue
+      answer =
+        game.respond("why {muse.name} {feeling.emotion.name}").join(" ").words().list().join(" ")
+      expect answer.contains(wording.past(feeling.outcome))
+      expect answer.contains(wording.confession(feeling.wish, play.mask(muse).loyalties))
+    }
+  }
+}
+
+const loose_words: List<Text> = "Felix Ada Bruno everyone he her they himself 's is not by and , . kills dies loves marries saves innocent wrongs jilts dead stabs crown throws in to says will rumor lie true why dog".words()
+  .map(word => copy word)
+
+test "words in any order get an answer" (lines: List<List<u8>>) {
+  var game = game_after([])
+  for picks in lines {
+    line = picks.map(pick => loose_words[Int(pick) % loose_words.size]).join(" ")
+    expect game.respond(line).is_empty() == picks.is_empty()
+  }
+}
+
+test "any text gets an answer" (line: Text) {
+  var game = game_after([])
+  expect game.respond(line).is_empty() == line.is_blank()
 }
