@@ -18,3 +18,30 @@
 6. I win just when Tragedy is laughing and Comedy is in tears, every deal can be won, and both masks
    then review the play.
 7. A line that the game can't follow changes nothing, and I'm told why.
+
+## Other rules
+- A fact is believed by both masks. A rumor is too, unless a mask wishes its teller ill.
+- A plan, a threat, a proposal or anything in the future tense counts as a rumor.
+- Only a fact settles a rumor. A second rumor, for or against, changes nothing.
+- Undoing a fact that nobody was in suspense about brings gladness or pity and the like, and never
+  relief or disappointment.
+- A mask has one feeling for each outcome, from the wish with the most at stake.
+- A rumor has half its event's weight, as has a fact that goes against the mask's nature. Relief,
+  disappointment and remorse have double. The same feeling about the same matter halves each time.
+- A mask is angry at whoever harms someone it loves, and wishes them ill until they're cleared,
+  unless it loves them too. Nobody is blamed on a rumor.
+- Remorse comes when someone a mask gloated over is cleared, or, while still suffering, turns out to
+  be loved by or married to someone it loves. If it knew of that bond, it feels remorse in place of
+  gloating.
+- "Bruno didn't kill Felix" clears Bruno and ends a rumor, but leaves a dead Felix dead. "That was a
+  lie" takes back all of the last clause that was told.
+- There's one throne and one spouse each, and nobody is both rich and ruined, or both honored and
+  disgraced. A new fact ends the facts and rumors that it rules out.
+- The dead can be loved, honored, disgraced and brought back, and can lose what they had. Other
+  events are refused for them, and a death ends the rumors of their good fortune.
+- The masks share one friend, and Tragedy's foe is nobody that Comedy loves.
+- A clause with no known event is passed over if the line has another. A pronoun only reaches back
+  within its line. A line with a question mark is never taken as news.
+- The faces are judged after each whole line. The end of input brings the curtain down.
+- A review has a star each for moving that mask, drawing five different emotions from it, turning its
+  face, winning, and winning within 20 scenes.

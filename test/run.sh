@@ -2,7 +2,37 @@
 # Plays the built program, $PROGRAM, through a pipe.
 set -eu
 
-printf 'Bruno stabs Felix\n' | "$PROGRAM" --seed 1 > out
-grep -qF '[Felix is wounded. Bruno is guilty of wronging Felix.]' out
+expect_text() {
+  grep -qF -- "$1" out || { echo "expected '$1', but the output ended:"; tail -20 out; exit 1; }
+}
 
-"$PROGRAM" --help | grep -q usage
+# A whole game, which is won before the last line is read.
+"$PROGRAM" --seed 1 > out <<'STORY'
+Oswald proposes to Viola
+Viola jilts Oswald
+Ada says Felix is dying
+Felix survives
+Bruno plans to seize the throne
+Felix takes the throne
+Ada is arrested
+Viola falls in love with Ada
+why comedy
+Bruno is banished
+Viola is robbed and banished
+Felix dies
+STORY
+expect_text 'I felt remorse because Ada was in prison'
+expect_text 'The masks have traded faces'
+expect_text "COMEDY'S REVIEW  *****"
+expect_text "TRAGEDY'S REVIEW  *****"
+if grep -qF '[Felix is dead.]' out; then echo "the game went on after the curtain"; exit 1; fi
+
+# A very long play, first on many lines and then on one.
+yes 'Bruno kills Felix. Felix is alive.' | head -50000 > story
+"$PROGRAM" --seed 1 < story > out
+expect_text '100,000 scenes'
+tr '\n' ' ' < story | "$PROGRAM" --seed 1 > out
+expect_text '100,000 scenes'
+
+"$PROGRAM" --help > out
+expect_text usage
