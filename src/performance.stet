@@ -65,13 +65,16 @@ fn Performance.enact(edit self, development: Development) -> (Scene, List<Outcom
 
 pub fn Performance.stage(edit self, development: Development) -> Scene {
   (scene, news) = @enact(development)
+  is_rumor = development.source != :stage
   if not news.is_empty() {
     @latest = Told { development, news }
-    if development.source != :stage { @latest_rumor = @latest }
-  } else if @latest?.development != development {
-    @latest = none  // Or else "that's a lie" would undo something from further back.
+    if is_rumor { @latest_rumor = @latest }
+    return scene
   }
 
+  // Without this, "that's a lie" would undo something from further back.
+  if @latest?.development != development { @latest = none }
+  if is_rumor and @latest_rumor?.development != development { @latest_rumor = none }
   scene
 }
 

@@ -52,3 +52,8 @@ test "only news that's taken in makes a scene" {
     "Oswald says Ada is ill",
   ]).scene_count == 1
 }
+
+test "`the rumor` doesn't reach past a rumor that came to nothing" {
+  performance = after(["Ada may die", "Felix dies", "Felix may be jailed", "The rumor is false"])
+  expect performance.play.rumors() == [Matter.fate(:dead, :ada).affirmed()]
+}
