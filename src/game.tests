@@ -37,6 +37,78 @@ test "the player is told why nothing changed" {
   expect reply(["That's a lie"]).starts_with("[Which news")
 }
 
+fn emotions_since(before: Game, now: Game, muse: Muse) -> Text {
+  known = before.performance.play.mask(muse).feelings.size
+  felt = now.performance.play.mask(muse).feelings[known..].map(feeling => feeling.emotion.name)
+  if felt.is_empty() { "-" } else { felt.join("+") }
+}
+
+// For each line of the game of `--seed 1`, what was staged and what Comedy and Tragedy felt. Comedy
+// loves Viola and Oswald, hates Ada, and wants Viola to marry Oswald. Tragedy loves Felix and
+// Oswald, hates Bruno, and wants Felix crowned.
+fn account(lines: [Str]) -> List<Text> {
+  var game = Game(deal(1)), scenes = List<Text>()
+  for line in lines {
+    before = copy game
+    said = game.respond(line).join(" ").words().list().join(" ")
+    felt = Muse.all.map(muse => emotions_since(before, game, muse)).join("/")
+    scenes.push("{said.cut(']').0}] {felt}")
+  }
+
+  scenes
+}
+
+test "a plan raises a fear that can be lifted" {
+  expect account([
+    "Felix and Viola plan to elope",
+    "That was a lie",
+    "Oswald is plotting to kill Felix",
+    "Bruno and Ada threatened to rob Viola",
+  ])
+    == [
+      "[Rumor has it that Viola may be married to Felix.] fear/hope",
+      "[Viola is not married to Felix.] relief/disappointment",
+      "[Rumor has it that Felix may be dead.] -/fear",
+      "[Rumor has it that Viola may be ruined.] fear/-",
+    ]
+}
+
+test "hearsay is believed or not by who says it" {
+  expect account([
+    "Ada claimed that Oswald was dead",
+    "Bruno is spreading a rumor that Felix is ill",
+    "It is whispered that Viola is rich",
+    "Ada hears that Viola is in prison",
+    "Oswald is alive",
+  ])
+    == [
+      "[Ada puts it about that Oswald may be dead.] -/fear",
+      "[Bruno puts it about that Felix may be ill.] -/-",
+      "[Rumor has it that Viola may be rich.] hope/-",
+      "[Rumor has it that Viola may be in prison.] fear/-",
+      "[Oswald is alive.] -/relief",
+    ]
+}
+
+test "a deed after `to` is a plan, unless it's managed or failed at" {
+  expect account([
+    "Oswald hires Bruno to kill Felix",
+    "Oswald fails to kill Felix",
+    "Felix schemes to seize the throne",
+    "Bruno manages to rob Viola",
+    "Ada goes to prison",
+    "Bruno stabs Oswald to death",
+  ])
+    == [
+      "[Rumor has it that Felix may be dead.] -/fear",
+      "[Felix is alive.] -/relief",
+      "[Rumor has it that Felix may be on the throne.] -/hope",
+      "[Viola is ruined. Bruno is guilty of wronging Viola.] pity+anger/-",
+      "[Ada is in prison.] gloating/-",
+      "[Oswald is dead. Bruno is guilty of wronging Oswald.] pity+anger/pity+anger",
+    ]
+}
+
 test "a line that can't be followed changes nothing, even in part" {
   var game = game_after([])
   expect game.respond(each("Felix juggles", "Ada dies and Felix marries", "Hamlet dies")).size == 1
