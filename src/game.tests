@@ -1,5 +1,5 @@
 import ./cast { Character }
-import ./fixtures { known_deal }
+import ./fixtures { intents, known_deal, tellings, unsourced }
 import ./wishes { deal }
 
 fn game_after(lines: [Str]) -> Game {
@@ -274,6 +274,60 @@ test "any feeling can be explained, and the game ends just when the faces are tr
       expect answer.contains(wording.past(feeling.outcome))
       expect answer.contains(wording.confession(feeling.wish, play.mask(muse).loyalties))
     }
+  }
+}
+
+// A and B stand for characters.
+table Deed    | text: Str {
+  kill        | "kill B"
+  jail        | "throw B in prison"
+  free        | "free B"
+  resurrect   | "resurrect B"
+  survive     | "survive"
+  marry       | "marry B"
+  jilt        | "jilt B"
+  seize       | "seize the throne"
+  cancel      | "cancel the wedding"
+  call_off    | "cancel the wedding of A and B"
+  waylay      | "lie in wait and kill B"
+  king_making | "kill B and make A king"
+}
+
+// A line that's only talk. Each u8 picks the words that make it so.
+type Talk =
+  | plan(u8, is_negated: Bool, Deed)
+  | told(u8, Statement)
+  | told_after(u8, Statement)
+  | heard(u8, Statement)
+
+fn one_of(phrases: Str, pick: u8) -> Text {
+  all = phrases.split(',').list()
+  all[Int(pick) % all.size]
+}
+
+fn Talk.line(self, one: Character, other: Character) -> Text {
+  text = match self {
+    :plan(pick, is_negated, deed) =>
+      "A {one_of(intents, pick)} to {if is_negated { "not " } else { "" }}{deed.text}"
+    :told(pick, statement) => "ada {one_of(tellings, pick)} that {statement.text}"
+    :told_after(pick, statement) => "{statement.text}, ada {one_of(tellings, pick)}"
+    :heard(pick, statement) => "{one_of(unsourced, pick).lower_ascii()} that {statement.text}"
+  }
+
+  text.replace("B", other.name).replace("A", one.name)
+}
+
+test "talk never changes what has happened, or makes anyone guilty" (
+  seed: u8,
+  turns: List<(Move, Talk)>,
+) {
+  var game = Game(deal(seed))
+  for (move, talk) in turns {
+    _ = game.respond(move.line())
+    before = copy game.performance.play.plot
+    line = talk.line(move.one, move.other)
+    _ = game.respond(line)
+    expect (line, game.performance.play.plot.facts.keys()) == (line, before.facts.keys())
   }
 }
 

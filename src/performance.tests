@@ -1,4 +1,5 @@
 import ./fixtures { known_deal }
+import ./plot { Plot }
 
 fn Performance.say(edit self, line: Str) -> Scene? {
   match reading.read_line(line) {
@@ -30,6 +31,15 @@ test "clearing the doer ends a rumor, but doesn't undo a fact" {
   expect facts_after(["Bruno kills Felix", "Bruno didn't kill Felix", "Bruno didn't kill Felix"])
     == [death]
   expect after(["Bruno will kill Felix", "Bruno doesn't kill Felix"]).play.rumors() == []
+}
+
+test "what won't happen may end a rumor, but changes no fact" {
+  expect after(["Felix may die", "Felix won't die"]).play.rumors() == []
+  expect facts_after(["Bruno kills Felix", "Felix won't die"]) == [death, blame]
+  expect facts_after(["Bruno robs Felix", "Bruno doesn't plan to kill Felix"]).has(blame)
+
+  performance = after([each("Felix may not survive", "Ada threatens not to spare Felix")])
+  expect performance.play.rumors() == [death.affirmed()] and performance.play.plot == Plot()
 }
 
 test "a lie is taken back whole, however often it's said" {

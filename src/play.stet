@@ -93,6 +93,9 @@ pub fn Play.tell(edit self, news: News) -> Reception {
   claim (result == :old_news) == (old self).is_old_news(news)
   claim if result is :old_news | :impossible(_) { identical(self, old self) }
 
+  // A rumor never changes what has really happened.
+  claim if news.source != :stage { identical(@plot, old @plot) }
+
   // A fact that has been heard is believed, so to repeat it is old news.
   claim if result is :heard(_) and news.source == :stage { @is_old_news(news) }
 

@@ -1,3 +1,5 @@
+import ./fixtures { intents, tellings, unsourced }
+
 fn brief(outcome: Outcome) -> Text {
   matter = match outcome.matter {
     :fate(fate, who) => "{who} {fate}"
@@ -87,6 +89,129 @@ test "rumors" {
   expect gist("Felix is dead, says Ada.") == "ada: felix dead"
   expect gist("Ada says she loves Bruno") == "ada: ada loves bruno"
   expect gist("They say Felix is ill. Bruno dies.") == "rumor: felix sick; bruno dead"
+}
+
+// Each deed of Oswald's, and its gist.
+const deeds: List<(Text, Text)> = [
+  ("kill Felix", "felix dead by oswald"),
+  ("jail the poet", "felix jailed by oswald"),
+  ("throw Felix in prison", "felix jailed"),
+  ("have Felix drowned", "felix dead"),
+  ("make Ada queen", "ada crowned"),
+  ("marry Viola", "viola weds oswald"),
+  ("seize the throne", "oswald crowned"),
+  ("become king", "oswald crowned"),
+  ("be king", "oswald crowned"),
+  ("flee", "oswald banished"),
+  ("live", "not oswald dead"),
+  ("free Ada", "not ada jailed"),
+]
+
+test "a deed after `to` is a plan, whatever leads up to it" {
+  for lead in intents.split(',') {
+    for (deed, plain) in deeds {
+      line = "Oswald {lead} to {deed}"
+      expect (line, gist(line)) == (line, "rumor: {plain}")
+    }
+  }
+}
+
+test "what's managed is a fact, and what's failed at or refused is denied" {
+  for lead in ["manage", "manages", "managed", "is managing"] {
+    for (deed, plain) in deeds { expect gist("Oswald {lead} to {deed}") == plain }
+  }
+
+  for lead in "fail,fails,failed,is failing,refuse,refuses,refused,is refusing".split(',') {
+    for (deed, _) in deeds {
+      expect gist("Oswald {lead} to {deed}") == gist("Oswald does not {deed}")
+    }
+  }
+}
+
+test "a place or a result is no deed" {
+  expect gist("Ada goes to prison") == "ada jailed"
+  expect gist("Ada goes to jail") == "ada jailed"
+  expect gist("Ada is sent to the royal dungeon") == "ada jailed"
+  expect gist("Felix returns to life") == "not felix dead"
+  expect gist("Felix starves to death") == "felix dead"
+  expect gist("Felix falls to his untimely death") == "felix dead"
+  expect gist("Felix ascends to the throne") == "felix crowned"
+  expect gist("Felix goes to bed with a fever") == "felix sick"
+  expect gist("Felix goes to Venice and dies") == "felix dead"
+  expect gist("On the way to Venice Felix dies") == "felix dead"
+  expect gist("The voyage to Venice kills Felix") == "felix dead"
+  expect gist("Viola and Felix go to Venice and marry") == "viola weds felix"
+  expect gist("Viola is married to Felix") == "viola weds felix"
+}
+
+test "a plan takes in all its deeds, and nothing else" {
+  expect gist("Oswald plans to hide and kill Felix") == "rumor: felix dead by oswald"
+  expect gist("Oswald schemes to find Viola and kiss her") == "rumor: oswald loves viola"
+  expect gist("Oswald vows to kill Felix and make Ada queen")
+    == "rumor: felix dead by oswald; rumor: ada crowned"
+  expect gist("Oswald schemes to kill Felix, then seize the throne")
+    == "rumor: felix dead by oswald; rumor: oswald crowned"
+  expect gist("Bruno kills Felix and schemes to marry Viola")
+    == "felix dead by bruno; rumor: viola weds bruno"
+  expect gist("The wedding of Viola and Felix is planned") == "rumor: viola weds felix"
+  expect gist("Viola and Felix marry tomorrow") == "rumor: viola weds felix"
+  expect gist("Oswald plans to flee and is arrested") == "rumor: oswald banished; oswald jailed"
+  expect gist("Oswald plans to hide. Viola and Felix meet and marry") == "viola weds felix"
+  expect gist("Felix tries the wine and dies") == "felix dead"
+  expect gist("Bruno kills Felix to marry Viola") == "felix dead by bruno"
+  expect gist("Bruno kills Felix as planned") == "felix dead by bruno"
+}
+
+test "hearsay has its teller, in any form" {
+  for telling in tellings.split(',') {
+    for frame in ["Ada X that Felix is dead", "Ada X Felix died", "Felix is dead, Ada X"] {
+      line = frame.replace("X", telling)
+      expect (line, gist(line)) == (line, "ada: felix dead")
+    }
+  }
+
+  expect gist("Ada arrives and says that Felix is dead") == "ada: felix dead"
+  expect gist("Viola heard Ada say that Felix is dead") == "ada: felix dead"
+  expect gist("According to Ada, Viola heard that Felix is dead") == "ada: felix dead"
+  expect gist("Felix is dead, Ada says, and Viola is ill") == "ada: felix dead; ada: viola sick"
+  expect gist("Ada claimed to be queen") == "ada: ada crowned"
+  expect gist("Ada doesn't think that Felix is dead") == "ada: not felix dead"
+}
+
+test "what's only heard, or said in the passive, has no teller" {
+  for opening in unsourced.split(',') {
+    line = "{opening} that Felix is dead"
+    expect (line, gist(line)) == (line, "rumor: felix dead")
+  }
+
+  for be in ["is", "was", "has been", "is often", ""] {
+    for said in "said,claimed,reported,thought,suspected,feared,believed,rumored".split(',') {
+      for state in ["dead", "to be dead", "to have died"] {
+        line = "Felix {be} {said} {state}"
+        if be != "" or state == "dead" { expect (line, gist(line)) == (line, "rumor: felix dead") }
+      }
+    }
+  }
+
+  expect gist("Ada hears that Hamlet is dead") fails Confusion.no_one_named
+  expect gist("Ada is told that Hamlet is dead") fails Confusion.no_one_named
+}
+
+test "a verdict is a fact only if it's the player's own" {
+  expect gist("Ada heard that it was a lie") == "rumor: that is false"
+  expect gist("That may be true") == "rumor: that is true"
+  expect gist("It's true, claimed Ada") == "ada: that is true"
+  expect gist("According to Ada, the rumor is true") == "ada: rumor is true"
+  expect gist("Oswald schemes to cancel it") == "rumor: that is false"
+  expect gist("The plan was a hoax") == "that is false"
+  expect gist("Ada says so, but it's a lie") == "that is false"
+  expect gist("The rumor, alas, proves to be true") == "rumor is true"
+  expect gist("The report that Felix is dead is false") == "not felix dead"
+}
+
+test "a fright isn't hearsay" {
+  expect gist("Felix dies of fear") == "felix dead"
+  expect gist("Viola lives in fear that Felix died") == "rumor: felix dead"
 }
 
 test "reversals" {
