@@ -77,7 +77,7 @@ fn is_setting(parts: [Part], context: Context) -> Bool {
 
 // Whether the words before a verb make it passive, as "is", "is not" and "is rumored" do.
 fn ends_with_be(before: [Part]) -> Bool {
-  before.last_where(part => part is not :word(:negation | :rumor)) == :word(:be)
+  before.last_where(part => part is not :word(:negation | :hearsay)) == :word(:be)
 }
 
 // The doer in "Bruno throws Felix in prison" or "Bruno has Felix killed".
@@ -203,19 +203,49 @@ fn is_death(part: Part) -> Bool {
   part == :word(:verb(Verb { sense: :fate(:dead), holds: true, grammar: :state }))
 }
 
-// Notes whose word the clause is, and returns the clause without "Ada says".
+fn is_auxiliary(part: Part) -> Bool {
+  part is :word(:be | :cause | :helper | :forecast | :to | :negation)
+}
+
+// Whoever does the saying at this position.
+fn speakers(parts: [Part], at: Int, context: Context) -> List<Character> {
+  if at > 0 {
+    return people_at(
+      parts,
+      parts[..at].find_last_where(part => not is_auxiliary(part)) else return [],
+    )
+  }
+
+  // The clause is like "says Ada", or else like "and says that Felix is dead".
+  if main_verb(parts) is none { return people_at(parts, 1) }
+  if parts.get(1) is some(:people(_) | :word(:other)) { context.subject } else { [] }
+}
+
+// The clause without the "Ada says" or "Ada hears" whose verb is at this position.
+fn what_is_said(parts: [Part], at: Int) -> List<Part> {
+  if main_verb(parts[..at]) is not none { return copy parts }
+
+  // "Ada doesn't think that he's dead" is her word that he isn't.
+  negation = parts[..at].last_items(1).filter(part => part == :word(:negation))
+  is_teller_next = at == 0 and main_verb(parts) is none and parts.get(1) is some(:people(_))
+  negation + parts[at + if is_teller_next { 2 } else { 1 }..]
+}
+
+// Notes whose word the clause is, and returns what it says.
 fn Context.read_source(edit self, parts: [Part]) -> List<Part> {
   if parts.find(:word(:says)) is some(at) {
-    named_after = if main_verb(parts) is none and at == 0 { people_at(parts, 1) } else { [] }
-    @source = :rumor(or_else(people_at(parts, at - 1), named_after).first())
-    if main_verb(parts[..at]) is none { return copy parts[at + 1 + min(named_after.size, 1)..] }
-  } else if has(parts, :falsehood) or has(parts, :truth) {
+    @source = :rumor(speakers(parts, at, self).first())
+    return what_is_said(parts, at)
+  }
+
+  is_hearsay = has(parts, :hears) or has(parts, :hearsay)
+  if has(parts, :falsehood) or has(parts, :truth) {
     @source = :stage
-  } else if has(parts, :rumor) and @source == :stage {
+  } else if (is_hearsay or has(parts, :rumor)) and @source == :stage {
     @source = :rumor(none)
   }
 
-  copy parts
+  if parts.find(:word(:hears)) is some(at) { what_is_said(parts, at) } else { copy parts }
 }
 
 // A clause with no subject of its own shares the last one, as in "Felix is robbed and banished".

@@ -1,5 +1,6 @@
 // Turns a line of English into the tokens that matter to the plot.
 import ./cast { Character, Gender }
+import ./phrases { Phrase, tokens_of }
 import ./vocabulary { Verb, entries, inflections }
 
 pub type Token =
@@ -10,16 +11,19 @@ pub type Token =
   | they
   | oneself
   | verb(Verb)
-  | be     // makes the next verb passive
-  | cause  // as in "throws Felix in prison"
+  | be      // makes the next verb passive
+  | cause   // as in "throws Felix in prison"
+  | helper  // may come between a verb and its subject, as in "Ada keeps saying"
   | by
   | preposition
   | to
   | negation
   | falsehood  // as in "it was a lie"
   | truth
-  | rumor
+  | rumor    // the thing itself, which may be called true or false
+  | hearsay  // as in "perhaps" or "it is said"
   | says
+  | hears
   | forecast  // as in "will" or "plans to"
   | and_
   | pause  // any other break between clauses
@@ -37,30 +41,34 @@ const grammar_words: List<(Token, Text)> = [
   (:oneself, "himself,herself,themselves"),
   (:be, "is,are,was,were,be,been,being,'s,get,gets,got,found"),
   (:cause, "has,had,make,makes,made,send,sends,sent,put,puts,throw,throws,threw,sets,drives,locks"),
+  (:helper, "have,having,keep,keeps,kept,always,often,once,even,already,very"),
   (:by, "by"),
   (:preposition, "in,into,at,on,for,from,with,before,during,over,near,under"),
   (:to, "to"),
   (:negation, "not,no,never,cannot,no longer,no more,no one,nobody,neither,nearly,almost,out"),
-  (:negation, "fails to,failed to,refuses to,refused to,stops,stopped,avoids,denies"),
+  (:negation, "stops,stopped,avoids,denies"),
   (:falsehood, "false,untrue,not true,lie,lied,lying,is lies,are lies,was lies,hoax,mistake"),
   (:falsehood, "is off,called off,calls off,cancel,cancels,canceled,cancelled,annulled,kidding"),
   (:truth, "true,confirmed,confirms"),
-  (
-    :rumor,
-    "rumor,rumour,rumors,rumours,rumored,rumoured,gossip,word is,word has it,i hear,i heard",
-  ),
-  (:rumor, "they say,is said,are said,perhaps,maybe,supposedly,reportedly,allegedly,apparently"),
-  (:rumor, "probably,possibly,seems,feared,believed,reported,pretends,if"),
-  (:says, "say,says,said,claims,whispers,swears,tells,told,reports,thinks,suspects,according to"),
-  (
-    :says,
-    "spreads rumor,spreads rumour,starts rumor,starts rumour,fears,is afraid,dreams,believes",
-  ),
+  (:rumor, "rumor,rumour,rumors,rumours,gossip"),
+  (:hearsay, "rumored,rumoured,rumor has it,rumour has it,rumor had it,rumour had it"),
+  (:hearsay, "word is,word was,word has it,word had it,i hear,i heard,they say,if"),
+  (:hearsay, "perhaps,maybe,supposedly,reportedly,allegedly,apparently,probably,possibly"),
+  (:says, "according to,afraid"),
   (:forecast, "will,'ll,shall,may,might,could,would,going to,about to,is to be,soon,tomorrow"),
-  (:forecast, "plans,plots,wants,hopes,tries,tried,threatens,vows,intends,promises,swears to"),
-  (:forecast, "sentences,sentenced,condemns,condemned,asks"),
   (:and_, "and"),
   (:pause, "but,then,while,because,after,when,who"),
+]
+
+// These count in each of their forms, except one that's listed above.
+const grammar_verbs: List<(Token, Text)> = [
+  (:negation, "fail to,refuse to"),
+  (:hearsay, "seem,pretend"),
+  (:says, "say,claim,whisper,swear,tell,report,gossip,think,suspect,fear,dream,believe"),
+  (:says, "spread rumor,spread rumour,spread rumors,spread rumours"),
+  (:says, "start rumor,start rumour,start rumors,start rumours"),
+  (:hears, "hear"),
+  (:forecast, "plan,plot,want,hope,try,threaten,vow,intend,promise,swear to,sentence,condemn,ask"),
 ]
 
 // These are dropped before phrases are matched. "wo" and "ca" are what's left of won't and can't.
@@ -82,6 +90,12 @@ fn make_dictionary() -> Map<Text, Token> {
     for phrase in entry.phrases.split(',') {
       forms: List<Text> = if entry.verb.grammar == :state { [phrase] } else { inflections(phrase) }
       for form in forms { known[form] = :verb(entry.verb) }
+    }
+  }
+
+  for (token, verbs) in grammar_verbs {
+    for verb in verbs.split(',') {
+      for form in inflections(verb) { known[form] = token }
     }
   }
 
@@ -130,6 +144,13 @@ fn names_crown_owner(words: [Text], at: Int) -> Bool {
   words.get(apostrophe) == "'s" and words.get(apostrophe + 1) is some("crown" | "throne")
 }
 
+// Whether "fear" is as in "dies of fear", and reports nothing.
+fn is_fright(words: [Text], at: Int) -> Bool {
+  words[at] == "fear"
+    and words.get(at - 1) is some("of" | "in" | "with" | "from" | "without")
+    and words.get(at + 1) != "that"
+}
+
 fn is_filler(words: [Text], at: Int) -> Bool {
   word = words[at]
   is_adverb = word.ends_with("ly") and not dictionary.has(word)
@@ -140,10 +161,16 @@ fn is_filler(words: [Text], at: Int) -> Bool {
     or is_exclamation
     or is_possessive_her(words, at)
     or names_crown_owner(words, at)
+    or is_fright(words, at)
 }
 
 // The token for the longest phrase that the words begin with, and how many words that is.
 fn first_token(words: [Text]) -> (Token, Int) {
+  // It doesn't matter what kind of rumor is spread, as in "spreads a nasty rumor".
+  if words is [verb, _, noun, ..] and dictionary.get(noun) == :rumor {
+    if dictionary.get("{verb} {noun}") == :says { return (:says, 3) }
+  }
+
   for size in reverse 1..=min(longest_phrase, words.size) {
     if dictionary.get(words[..size].join(" ")) is some(token) { return (token, size) }
   }
@@ -157,21 +184,25 @@ fn is_unknown_possession(words: [Text]) -> Bool {
 
 pub fn scan(line: Str) -> List<Token> {
   all_words = words_of(line)
-  var words = List<Text>()
+  var words = List<Text>(), follows_article = List<Bool>()
   for at, word in all_words {
-    if not is_filler(all_words, at) { words.push(word) }
+    if is_filler(all_words, at) { continue }
+    words.push(word)
+    follows_article.push(
+      all_words.get(at - 1) is some("a" | "an" | "the" | "his" | "her" | "their" | "own")
+    )
   }
 
-  var tokens = List<Token>(), at = 0
+  var phrases = List<Phrase>(), at = 0
   while at < words.size {
     (token, size) = first_token(words[at..])
-    at += size
 
     // "Felix's dog" isn't Felix.
-    is_owner = token is :person(_) and is_unknown_possession(words[at..])
-    if is_owner { at += 1 }
-    tokens.push(if is_owner { :other } else { token })
+    is_owner = token is :person(_) and is_unknown_possession(words[at + size..])
+    is_noun = is_owner or follows_article[at]
+    phrases.push(Phrase { token: if is_owner { :other } else { token }, word: words[at], is_noun })
+    at += if is_owner { size + 1 } else { size }
   }
 
-  tokens
+  tokens_of(phrases)
 }

@@ -131,8 +131,20 @@ pub const entries: List<Entry> = [
   ends(:wrong, :state, "innocent,blameless,not guilty,was framed,is framed"),
 ]
 
-// The phrase as it is, and with each regular ending on its first word. Some of these aren't
-// English, which does no harm, since nobody types them.
+// The irregular past forms of the verbs that mark a plan, a threat or hearsay.
+const irregular_pasts: List<(Text, Text)> = [
+  ("dream", "dreamt"),
+  ("fight", "fought"),
+  ("hear", "heard"),
+  ("say", "said"),
+  ("swear", "swore"),
+  ("swear", "sworn"),
+  ("tell", "told"),
+  ("think", "thought"),
+]
+
+// The phrase as it is, and with each ending on its first word. Some of these aren't English, which
+// does no harm, since nobody types them.
 pub fn inflections(phrase: Str) -> List<Text> {
   (word, rest) = phrase.cut(' ')
   all_but_last = word.first_bytes(word.size - 1)
@@ -145,7 +157,20 @@ pub fn inflections(phrase: Str) -> List<Text> {
   }
 
   if word.ends_with("y") { forms.append(["{all_but_last}ies", "{all_but_last}ied"]) }
+  for (plain, past) in irregular_pasts {
+    if plain == word { forms.push(past) }
+  }
+
   if rest is some(tail) { forms.map(form => "{form} {tail}") } else { forms }
+}
+
+// As in kill, kills, killed and killing.
+pub type Form = plain | present | past | progressive
+
+// Which form a word is in, supposing that it's a verb.
+pub fn form_of(word: Str) -> Form {
+  if word.ends_with("ed") or irregular_pasts.any(((_, past)) => past == word) { return :past }
+  if word.ends_with("ing") { :progressive } else if word.ends_with("s") { :present } else { :plain }
 }
 
 expect inflections("lock up").has("locked up") and inflections("stab").has("stabbed")
