@@ -6,8 +6,6 @@ pub type Part = people(List<Character>) | word(Token)
 
 pub data Clause { parts: List<Part>, ends_sentence: Bool }
 
-fn is_break(token: Token) -> Bool { token is :and_ | :pause | :stop }
-
 // Replaces each name and pronoun by the people it means. A pronoun only reaches back within its own
 // line, so that a line means the same whenever it's typed.
 fn with_people(tokens: [Token]) -> List<Part> {
@@ -27,7 +25,7 @@ fn with_people(tokens: [Token]) -> List<Part> {
     }
 
     if is_clause_start and people.first() is some(who) { subject = who }
-    if is_break(token) { is_clause_start = true }
+    if token.is_break() { is_clause_start = true }
     if token is :verb(_) or not people.is_empty() { is_clause_start = false }
 
     mentioned.retain(who => not people.has(who))
@@ -49,8 +47,8 @@ fn continues_list(link: Token, is_first_part: Bool, has_verb: Bool, next: Part?)
   if not has_verb { return link == :and_ or is_first_part }
   match next {
     none => true
-    some(:word(:preposition | :to)) => link == :and_
-    some(:word(token)) => is_break(token)
+    some(:word(:preposition | :to | :infinitive)) => link == :and_
+    some(:word(token)) => token.is_break()
     some(:people(_)) => false
   }
 }
@@ -70,7 +68,7 @@ pub fn split(tokens: [Token]) -> List<Clause> {
     at += 1
     match part {
       :people(_) => if parts.last() != part { parts.push(part) }  // "Duke Oswald" is one man.
-      :word(token) if is_break(token) => {
+      :word(token) if token.is_break() => {
         next = next_part(all_parts, at + 1)
         if all_parts.get(at) is some(:people(more))
             and parts.last() is some(:people(so_far))

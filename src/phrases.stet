@@ -1,5 +1,5 @@
 // Settles the tokens whose meaning depends on their neighbors, as "feared" in "Ada feared that
-// Felix was dead" and "Felix is feared dead".
+// Felix was dead" and "Felix is feared dead", or "to" in "schemes to flee" and "goes to prison".
 import ./scanner { Token }
 import ./vocabulary { form_of }
 
@@ -21,14 +21,78 @@ fn is_passive(phrases: [Phrase], at: Int) -> Bool {
   phrases.get(at + 1) is some(next) and next.token is :verb(_) and not next.is_noun
 }
 
-fn token_at(phrases: [Phrase], at: Int) -> Token {
+fn is_someone(phrase: Phrase?) -> Bool {
+  phrase?.token
+    is some(:person(_) | :everyone | :subject_pronoun(_) | :object_pronoun(_) | :they | :oneself)
+}
+
+// Whether the word looks like a verb with a tense, which a deed that's only planned doesn't have.
+fn has_tense(phrase: Phrase?) -> Bool {
+  phrase is some(it) and form_of(it.word) is :present | :past
+}
+
+// Whether the phrases begin with a verb that the game knows. A word like "jail" is one only if it's
+// done to someone.
+fn begins_with_verb(phrases: [Phrase]) -> Bool {
+  first = phrases.first() else return false
+  match first.token {
+    _ if first.is_noun => false
+    :verb(verb) => verb.grammar != :state or first.word == "live" or is_someone(phrases.get(1))
+    :be | :cause | :helper | :negation | :falsehood | :hearsay | :says | :hears | :forecast => true
+    else => false
+  }
+}
+
+// Whether the phrases after a "to" are a deed, and not a place or a result. An unknown word is
+// taken for a deed, unless the sentence goes on without it, as in "the voyage to Venice kills
+// Felix".
+fn is_deed(rest: [Phrase], has_subject: Bool) -> Bool {
+  [Phrase { token: :other, is_noun: false, .. }, next, ..] = rest else return begins_with_verb(rest)
+  if is_someone(next) { return has_subject or not has_tense(rest.get(2)) }
+  not (next.token.is_break()
+    or next.word == "where"
+    or (begins_with_verb(rest[1..]) and has_tense(next)))
+}
+
+// Whether the phrases after an "and" are another deed of the same plan, as "kill Felix" is in
+// "plans to hide and kill Felix", and "kills Felix" wouldn't be.
+fn is_further_deed(rest: [Phrase]) -> Bool {
+  [first, ..] = rest else return false
+  if first.is_noun or form_of(first.word) != :plain { return false }
+  match first.token {
+    :verb(_) => begins_with_verb(rest)
+    :be | :cause | :helper =>
+      first.word is "be" | "get" | "make" | "send" | "put" | "have" | "become"
+    :other if is_someone(rest.get(1)) => not has_tense(rest.get(2))
+    :other => rest.get(1)?.token is some(:verb(verb)) and verb.grammar == :state
+    else => false
+  }
+}
+
+fn token_at(phrases: [Phrase], at: Int, has_subject: Bool) -> Token {
   match phrases[at].token {
     :says if is_noun(phrases, at) => :rumor
     :says if is_passive(phrases, at) => if phrases[at].word == "told" { :hears } else { :hearsay }
+    :to if is_deed(phrases[at + 1..], has_subject) => :infinitive
     else => phrases[at].token
   }
 }
 
 pub fn tokens_of(phrases: [Phrase]) -> List<Token> {
-  List.filled_by(phrases.size, at => token_at(phrases, at))
+  var tokens = List<Token>(), has_subject = false, has_plan = false  // in this sentence
+  for at, phrase in phrases {
+    token = token_at(phrases, at, has_subject)
+    if has_plan and tokens.last() is some(:and_ | :pause) and is_further_deed(phrases[at..]) {
+      tokens.push(:infinitive)
+    }
+
+    // The unknown words in "schemes to seize" are verbs, so neither is a new subject.
+    if token == :infinitive and tokens.last() == :other { _ = tokens.pop() }
+    if token != :other or tokens.last() != :infinitive { tokens.push(token) }
+
+    has_subject = token != :stop and (has_subject or is_someone(phrase))
+    has_plan = token != :stop and (has_plan or token is :forecast | :infinitive)
+  }
+
+  tokens
 }

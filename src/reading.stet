@@ -49,8 +49,10 @@ fn or_else(first: [Character], second: [Character]) -> List<Character> {
 }
 
 // How likely a verb is to be its clause's main one. One that follows a preposition mostly gives the
-// setting, as in "in a duel" or "for killing Felix".
-fn prominence(verb: Verb, before: Part?) -> Int {
+// setting, as in "in a duel" or "for killing Felix". Some only lead up to a deed, as in "proposes
+// to kill" or "would love to rob".
+fn prominence(verb: Verb, before: Part?, after: Part?) -> Int {
+  if after == :word(:infinitive) and (verb.is_promise or verb.sense is :love | :bond) { return 1 }
   if verb.grammar == :state { 2 } else if before == :word(:preposition) { 1 } else { 3 }
 }
 
@@ -59,7 +61,7 @@ fn main_verb(parts: [Part]) -> (Int, Verb)? {
   var best: (Int, Verb)? = none, highest = 0
   for at, part in parts {
     :word(:verb(verb)) = part else continue
-    rank = prominence(verb, parts.get(at - 1))
+    rank = prominence(verb, parts.get(at - 1), parts.get(at + 1))
     if rank > highest {
       best = (at, verb)
       highest = rank
@@ -78,6 +80,11 @@ fn is_setting(parts: [Part], context: Context) -> Bool {
 // Whether the words before a verb make it passive, as "is", "is not" and "is rumored" do.
 fn ends_with_be(before: [Part]) -> Bool {
   before.last_where(part => part is not :word(:negation | :hearsay)) == :word(:be)
+}
+
+// Whether the words after an event are like "is planned", and unlike "as planned".
+fn is_called_planned(after: [Part]) -> Bool {
+  after.find(:word(:forecast)) is some(at) and ends_with_be(after[..at])
 }
 
 // The doer in "Bruno throws Felix in prison" or "Bruno has Felix killed".
@@ -204,7 +211,7 @@ fn is_death(part: Part) -> Bool {
 }
 
 fn is_auxiliary(part: Part) -> Bool {
-  part is :word(:be | :cause | :helper | :forecast | :to | :negation)
+  part is :word(:be | :cause | :helper | :forecast | :infinitive | :negation)
 }
 
 // Whoever does the saying at this position.
@@ -224,6 +231,9 @@ fn speakers(parts: [Part], at: Int, context: Context) -> List<Character> {
 // The clause without the "Ada says" or "Ada hears" whose verb is at this position.
 fn what_is_said(parts: [Part], at: Int) -> List<Part> {
   if main_verb(parts[..at]) is not none { return copy parts }
+
+  // In "Ada claims to be queen", it's said of Ada.
+  if parts.get(at + 1) == :word(:infinitive) { return copy parts }
 
   // "Ada doesn't think that he's dead" is her word that he isn't.
   negation = parts[..at].last_items(1).filter(part => part == :word(:negation))
@@ -249,12 +259,15 @@ fn Context.read_source(edit self, parts: [Part]) -> List<Part> {
 }
 
 // A clause with no subject of its own shares the last one, as in "Felix is robbed and banished".
-fn Context.read_subject(edit self, before: [Part]) {
+fn Context.read_subject(edit self, before: [Part], after: [Part]) {
   named = last_people(before)
   is_shared = named.is_empty() and not has(before, :other)
   if not is_shared { @subject = named }
-  @is_passive = ends_with_be(before) or (before.is_empty() and @is_passive)
-  @is_forecast = has(before, :forecast) or (before.is_empty() and @is_forecast)
+  @is_passive = ends_with_be(before) or (before is [] | [:word(:infinitive)] and @is_passive)
+  @is_forecast = has(before, :forecast)
+    or has(before, :infinitive)
+    or is_called_planned(after)
+    or (before.is_empty() and @is_forecast)
 }
 
 fn verdict_in(parts: [Part], context: Context) -> Verdict? {
@@ -269,7 +282,7 @@ pub fn read_line(line: Str) -> Reading {
   for clause in clauses.split(scan(line)) {
     parts = context.read_source(clause.parts)
     if not is_setting(parts, context) and main_verb(parts) is some((at, verb)) {
-      context.read_subject(parts[..at])
+      context.read_subject(parts[..at], parts[at + 1..])
       developments.push(development(parts, at, verb, context))
     } else {
       context.subject = or_else(first_people(parts), context.subject)

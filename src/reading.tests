@@ -153,7 +153,7 @@ test "a plan takes in all its deeds, and nothing else" {
     == "rumor: felix dead by oswald; rumor: oswald crowned"
   expect gist("Bruno kills Felix and schemes to marry Viola")
     == "felix dead by bruno; rumor: viola weds bruno"
-  expect gist("The wedding of Viola and Felix is planned") == "rumor: viola weds felix"
+  expect gist("A wedding is planned for Viola and Felix") == "rumor: viola weds felix"
   expect gist("Viola and Felix marry tomorrow") == "rumor: viola weds felix"
   expect gist("Oswald plans to flee and is arrested") == "rumor: oswald banished; oswald jailed"
   expect gist("Oswald plans to hide. Viola and Felix meet and marry") == "viola weds felix"

@@ -17,6 +17,7 @@ pub type Token =
   | by
   | preposition
   | to
+  | infinitive  // the "to" before a deed
   | negation
   | falsehood  // as in "it was a lie"
   | truth
@@ -30,6 +31,8 @@ pub type Token =
   | stop   // the end of a sentence
   | other
 
+pub fn Token.is_break(self) -> Bool { self is :and_ | :pause | :stop }
+
 // Phrases are spelled as in the vocabulary, but aren't inflected.
 const grammar_words: List<(Token, Text)> = [
   (:everyone, "everyone,everybody"),
@@ -41,10 +44,11 @@ const grammar_words: List<(Token, Text)> = [
   (:oneself, "himself,herself,themselves"),
   (:be, "is,are,was,were,be,been,being,'s,get,gets,got,found"),
   (:cause, "has,had,make,makes,made,send,sends,sent,put,puts,throw,throws,threw,sets,drives,locks"),
-  (:helper, "have,having,keep,keeps,kept,always,often,once,even,already,very"),
+  (:helper, "have,having,become,keep,keeps,kept,always,often,once,even,already,very"),
   (:by, "by"),
   (:preposition, "in,into,at,on,for,from,with,before,during,over,near,under"),
-  (:to, "to"),
+  (:to, "to,out to,stops to,stopped to"),
+  (:preposition, "to bed,to town,to church,to school,to market,to hospital,to sea,to war"),
   (:negation, "not,no,never,cannot,no longer,no more,no one,nobody,neither,nearly,almost,out"),
   (:negation, "stops,stopped,avoids,denies"),
   (:falsehood, "false,untrue,not true,lie,lied,lying,is lies,are lies,was lies,hoax,mistake"),
@@ -53,9 +57,9 @@ const grammar_words: List<(Token, Text)> = [
   (:rumor, "rumor,rumour,rumors,rumours,gossip"),
   (:hearsay, "rumored,rumoured,rumor has it,rumour has it,rumor had it,rumour had it"),
   (:hearsay, "word is,word was,word has it,word had it,i hear,i heard,they say,if"),
-  (:hearsay, "perhaps,maybe,supposedly,reportedly,allegedly,apparently,probably,possibly"),
+  (:hearsay, "perhaps,maybe,supposedly,reportedly,allegedly,apparently,probably,possibly,tomorrow"),
   (:says, "according to,afraid"),
-  (:forecast, "will,'ll,shall,may,might,could,would,going to,about to,is to be,soon,tomorrow"),
+  (:forecast, "will,'ll,shall,may,might,could,would,going to,about to,soon"),
   (:and_, "and"),
   (:pause, "but,then,while,because,after,when,who"),
 ]
@@ -63,6 +67,7 @@ const grammar_words: List<(Token, Text)> = [
 // These count in each of their forms, except one that's listed above.
 const grammar_verbs: List<(Token, Text)> = [
   (:negation, "fail to,refuse to"),
+  (:helper, "manage to"),
   (:hearsay, "seem,pretend"),
   (:says, "say,claim,whisper,swear,tell,report,gossip,think,suspect,fear,dream,believe"),
   (:says, "spread rumor,spread rumour,spread rumors,spread rumours"),

@@ -164,11 +164,19 @@ pub fn inflections(phrase: Str) -> List<Text> {
   if rest is some(tail) { forms.map(form => "{form} {tail}") } else { forms }
 }
 
+// The first word of each verb, as it's listed. Some of them look inflected, as "kiss" and "wed" do.
+const listed_verbs: Set<Text> = Set.of(
+  entries
+    .filter(entry => entry.verb.grammar != :state)
+    .flat_map(entry => entry.phrases.split(',').map(phrase => copy phrase.cut(' ').0))
+)
+
 // As in kill, kills, killed and killing.
 pub type Form = plain | present | past | progressive
 
 // Which form a word is in, supposing that it's a verb.
 pub fn form_of(word: Str) -> Form {
+  if listed_verbs.has(word) { return :plain }
   if word.ends_with("ed") or irregular_pasts.any(((_, past)) => past == word) { return :past }
   if word.ends_with("ing") { :progressive } else if word.ends_with("s") { :present } else { :plain }
 }
