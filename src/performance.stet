@@ -63,7 +63,16 @@ fn Performance.enact(edit self, development: Development) -> (Scene, List<Outcom
   (scene, news)
 }
 
-pub fn Performance.stage(edit self, development: Development) -> Scene {
+// "Felix won't die" ends a rumor of his death. But if he's dead, it's only talk, and it never
+// clears anyone.
+fn Performance.as_staged(self, told: Development) -> Development {
+  if not told.is_denied_plan or told.source != :stage { return told }
+  is_so = told.outcomes.all(outcome => @play.plot.is_so(outcome))
+  Development { outcomes: told.outcomes, source: if is_so { :stage } else { :rumor(none) } }
+}
+
+pub fn Performance.stage(edit self, told: Development) -> Scene {
+  development = @as_staged(told)
   (scene, news) = @enact(development)
   is_rumor = development.source != :stage
   if not news.is_empty() {

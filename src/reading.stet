@@ -6,7 +6,12 @@ import ./scanner { Token, scan }
 import ./vocabulary { Sense, Verb }
 
 // What one clause says. The culprits are those who did the harm, or who are said not to have.
-pub data Development { outcomes: List<Outcome>, culprits: List<Character> = [], source: Source }
+pub data Development {
+  outcomes: List<Outcome>,
+  culprits: List<Character> = [],
+  source: Source,
+  is_denied_plan: Bool = false,  // as in "Felix won't die" or "Felix may not survive"
+}
 
 // A judgment on earlier news, as in "that was a lie" or "the rumor is true".
 pub data Verdict { is_true: Bool, is_of_rumor: Bool, source: Source }
@@ -196,13 +201,14 @@ fn development(parts: [Part], at: Int, verb: Verb, context: Context) -> Developm
     fail if sense is :fate(_) | :peril { Confusion.no_one_named } else { Confusion.needs_two }
   }
 
-  // "Felix won't die" is a plain denial, and not a rumor.
+  // "Felix won't die" is a denial, and whether it's a rumor depends on the plot.
   is_forecast = (context.is_forecast or verb.is_promise) and not is_denied
   is_harm = sense is :fate(fate) and fate.worth < 0 and verb.holds
   Development {
     outcomes: found.map(matter => Outcome { matter, holds }),
     culprits: if is_harm { cast.doers } else { [] },
     source: if is_forecast and context.source == :stage { :rumor(none) } else { context.source },
+    is_denied_plan: context.is_forecast and is_denied,
   }
 }
 

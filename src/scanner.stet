@@ -60,6 +60,7 @@ const grammar_words: List<(Token, Text)> = [
   (:hearsay, "perhaps,maybe,supposedly,reportedly,allegedly,apparently,probably,possibly,tomorrow"),
   (:says, "according to,afraid"),
   (:forecast, "will,'ll,shall,may,might,could,would,going to,about to,soon"),
+  (:forecast, "wo,sha"),  // what's left of won't and shan't
   (:and_, "and"),
   (:pause, "but,then,while,because,after,when,who"),
 ]
@@ -76,9 +77,9 @@ const grammar_verbs: List<(Token, Text)> = [
   (:forecast, "plan,plot,want,hope,try,threaten,vow,intend,promise,swear to,sentence,condemn,ask"),
 ]
 
-// These are dropped before phrases are matched. "wo" and "ca" are what's left of won't and can't.
+// These are dropped before phrases are matched. "ca" is what's left of can't.
 const fillers: Set<Text> = Set.of(
-  "a an the his their own of all both so still now also just again do does did wo ca".words()
+  "a an the his their own of all both so still now also just again do does did ca".words()
     .map(word => copy word)
 )
 
