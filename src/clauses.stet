@@ -4,7 +4,8 @@ import ./scanner { Token }
 
 pub type Part = people(List<Character>) | word(Token)
 
-pub data Clause { parts: List<Part>, ends_sentence: Bool }
+// `end` is the break that follows the clause.
+pub data Clause { parts: List<Part>, end: Token }
 
 // Replaces each name and pronoun by the people it means. A pronoun only reaches back within its own
 // line, so that a line means the same whenever it's typed.
@@ -43,7 +44,7 @@ fn listed(who: Character?) -> List<Character> {
 // Whether the people who come after `link` belong with those before it, as in "Bruno kills Felix
 // and Ada", or begin a clause of their own, as in "Bruno kills Felix and Ada flees".
 fn continues_list(link: Token, is_first_part: Bool, has_verb: Bool, next: Part?) -> Bool {
-  if link != :and_ and link != :pause { return false }
+  if link == :stop { return false }
   if not has_verb { return link == :and_ or is_first_part }
   match next {
     none => true
@@ -77,7 +78,7 @@ pub fn split(tokens: [Token]) -> List<Clause> {
           parts[parts.size - 1] = :people(joined)
           at += 1
         } else {
-          clauses.push(Clause { parts: replace(edit parts, []), ends_sentence: token == :stop })
+          clauses.push(Clause { parts: replace(edit parts, []), end: token })
           has_verb = false
         }
       }
@@ -88,6 +89,6 @@ pub fn split(tokens: [Token]) -> List<Clause> {
     }
   }
 
-  clauses.push(Clause { parts, ends_sentence: true })
+  clauses.push(Clause { parts, end: :stop })
   clauses
 }

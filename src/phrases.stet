@@ -73,6 +73,7 @@ fn token_at(phrases: [Phrase], at: Int, has_subject: Bool) -> Token {
   match phrases[at].token {
     :says if is_noun(phrases, at) => :rumor
     :says if is_passive(phrases, at) => if phrases[at].word == "told" { :hears } else { :hearsay }
+    :forecast if is_noun(phrases, at) => :plan
     :to if is_deed(phrases[at + 1..], has_subject) => :infinitive
     else => phrases[at].token
   }
@@ -82,7 +83,9 @@ pub fn tokens_of(phrases: [Phrase]) -> List<Token> {
   var tokens = List<Token>(), has_subject = false, has_plan = false  // in this sentence
   for at, phrase in phrases {
     token = token_at(phrases, at, has_subject)
-    if has_plan and tokens.last() is some(:and_ | :pause) and is_further_deed(phrases[at..]) {
+    if has_plan
+        and tokens.last() is some(:and_ | :but | :pause)
+        and is_further_deed(phrases[at..]) {
       tokens.push(:infinitive)
     }
 
@@ -91,7 +94,7 @@ pub fn tokens_of(phrases: [Phrase]) -> List<Token> {
     if token != :other or tokens.last() != :infinitive { tokens.push(token) }
 
     has_subject = token != :stop and (has_subject or is_someone(phrase))
-    has_plan = token != :stop and (has_plan or token is :forecast | :infinitive)
+    has_plan = token != :stop and (has_plan or token is :forecast | :plan | :infinitive)
   }
 
   tokens

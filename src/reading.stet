@@ -27,8 +27,15 @@ data Roles { doers: List<Character>, targets: List<Character> }
 data Context {
   subject: List<Character> = [],
   source: Source = :stage,
+  is_reported: Bool = false,  // so that even "it's true" is only somebody's word
   is_passive: Bool = false,
   is_forecast: Bool = false,
+  verdict: Verdict? = none,
+}
+
+// What's only forecast is a rumor, even if nobody is quoted.
+fn Context.source_of(self, is_forecast: Bool) -> Source {
+  if is_forecast and @source == :stage { :rumor(none) } else { @source }
 }
 
 fn has(parts: [Part], token: Token) -> Bool { parts.has(:word(token)) }
@@ -207,7 +214,7 @@ fn development(parts: [Part], at: Int, verb: Verb, context: Context) -> Developm
   Development {
     outcomes: found.map(matter => Outcome { matter, holds }),
     culprits: if is_harm { cast.doers } else { [] },
-    source: if is_forecast and context.source == :stage { :rumor(none) } else { context.source },
+    source: context.source_of(is_forecast),
     is_denied_plan: context.is_forecast and is_denied,
   }
 }
@@ -251,13 +258,14 @@ fn what_is_said(parts: [Part], at: Int) -> List<Part> {
 fn Context.read_source(edit self, parts: [Part]) -> List<Part> {
   if parts.find(:word(:says)) is some(at) {
     @source = :rumor(speakers(parts, at, self).first())
+    @is_reported = true
     return what_is_said(parts, at)
   }
 
-  is_hearsay = has(parts, :hears) or has(parts, :hearsay)
-  if has(parts, :falsehood) or has(parts, :truth) {
+  if has(parts, :hears) or has(parts, :hearsay) { @is_reported = true }
+  if (has(parts, :falsehood) or has(parts, :truth)) and not @is_reported {
     @source = :stage
-  } else if (is_hearsay or has(parts, :rumor)) and @source == :stage {
+  } else if (@is_reported or has(parts, :rumor)) and @source == :stage {
     @source = :rumor(none)
   }
 
@@ -271,36 +279,50 @@ fn Context.read_subject(edit self, before: [Part], after: [Part]) {
   if not is_shared { @subject = named }
   @is_passive = ends_with_be(before) or (before is [] | [:word(:infinitive)] and @is_passive)
   @is_forecast = has(before, :forecast)
+    or has(before, :plan)
     or has(before, :infinitive)
     or is_called_planned(after)
     or (before.is_empty() and @is_forecast)
 }
 
 fn verdict_in(parts: [Part], context: Context) -> Verdict? {
-  if not has(parts, :falsehood) and not has(parts, :truth) { return none }
+  at = try parts.find_where(part => part is :word(:falsehood | :truth))
   is_true = has(parts, :falsehood) == has(parts, :negation)
-  Verdict { is_true, is_of_rumor: has(parts, :rumor), source: context.source }
+
+  // "It may be true" and "Ada schemes to cancel it" settle nothing.
+  is_forecast = has(parts[..at], :forecast)
+    or parts[..at].last_where(part => part != :word(:negation)) == :word(:infinitive)
+  Verdict { is_true, is_of_rumor: has(parts, :rumor), source: context.source_of(is_forecast) }
 }
 
 pub fn read_line(line: Str) -> Reading {
   var developments = List<Development>(), verdict: Verdict? = none
-  var context = Context {}, sentence_start = 0
+  var context = Context {}, sentence_start = 0, is_after_event = false
   for clause in clauses.split(scan(line)) {
     parts = context.read_source(clause.parts)
-    if not is_setting(parts, context) and main_verb(parts) is some((at, verb)) {
+    event = if is_setting(parts, context) { none } else { main_verb(parts) }
+    if event is some((at, verb)) {
       context.read_subject(parts[..at], parts[at + 1..])
       developments.push(development(parts, at, verb, context))
     } else {
       context.subject = or_else(first_people(parts), context.subject)
-      verdict = verdict_in(parts, context) else verdict
+      context.verdict = verdict_in(parts, context) else context.verdict
 
       // "Felix is dead, says Ada" makes a rumor of all that came before.
-      if clause.ends_sentence and context.source != :stage {
+      is_tag =
+        clause.end == :stop or (is_after_event and parts.all(part => part == :word(:hearsay)))
+      if is_tag and context.source != :stage {
         for edit earlier in developments[sentence_start..] { earlier.source = context.source }
+        if context.is_reported and edit context.verdict is some(earlier) {
+          earlier.source = context.source
+        }
       }
     }
 
-    if clause.ends_sentence {
+    is_after_event = event is not none and clause.end == :pause
+    if clause.end == :but { context.is_reported = false }
+    if clause.end == :stop {
+      verdict = context.verdict else verdict
       context = Context {}
       sentence_start = developments.size
     }

@@ -205,7 +205,8 @@ test "a verdict is a fact only if it's the player's own" {
   expect gist("Oswald schemes to cancel it") == "rumor: that is false"
   expect gist("The plan was a hoax") == "that is false"
   expect gist("Ada says so, but it's a lie") == "that is false"
-  expect gist("The rumor, alas, proves to be true") == "rumor is true"
+  expect gist("The rumor proves to be true") == "rumor is true"
+  expect gist("The rumor, alas, is true") == "that is true"
   expect gist("The report that Felix is dead is false") == "not felix dead"
 }
 

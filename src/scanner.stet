@@ -26,12 +26,14 @@ pub type Token =
   | says
   | hears
   | forecast  // as in "will" or "plans to"
+  | plan      // as in "the plot", which may be called off
   | and_
+  | but
   | pause  // any other break between clauses
   | stop   // the end of a sentence
   | other
 
-pub fn Token.is_break(self) -> Bool { self is :and_ | :pause | :stop }
+pub fn Token.is_break(self) -> Bool { self is :and_ | :but | :pause | :stop }
 
 // Phrases are spelled as in the vocabulary, but aren't inflected.
 const grammar_words: List<(Token, Text)> = [
@@ -62,7 +64,8 @@ const grammar_words: List<(Token, Text)> = [
   (:forecast, "will,'ll,shall,may,might,could,would,going to,about to,soon"),
   (:forecast, "wo,sha"),  // what's left of won't and shan't
   (:and_, "and"),
-  (:pause, "but,then,while,because,after,when,who"),
+  (:but, "but"),
+  (:pause, "then,while,because,after,when,who"),
 ]
 
 // These count in each of their forms, except one that's listed above.
