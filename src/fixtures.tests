@@ -39,12 +39,12 @@ pub const intents: Text = [
 
 // What may stand between a teller and "that Felix is dead".
 pub const tellings: Text = [
-  "say,says,said,is saying,has said,has been saying,keeps saying,will say,once said",
+  "say,says,said,is saying,has said,has been saying,keeps saying,will say,starts saying",
   "claim,claims,claimed,is claiming,whisper,whispers,whispered,was whispering",
   "swear,swears,swore,has sworn,is swearing,report,reports,reported,is reporting",
   "tell us,tells Viola,told Viola,is telling everyone,gossips,gossiped,is gossiping",
   "think,thinks,thought,is thinking,suspect,suspects,suspected,is suspecting",
-  "fear,fears,feared,is fearing,is afraid,was afraid,is very afraid",
+  "fear,fears,feared,is fearing,is afraid,was afraid,is very afraid,once feared",
   "dream,dreams,dreamed,dreamt,is dreaming,believe,believes,believed,is believing",
   "spread a rumor,spreads rumors,is spreading the rumour,has spread a nasty rumor",
   "start a rumor,starts rumours,started a rumor,is starting a false rumor",

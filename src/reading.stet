@@ -94,6 +94,11 @@ fn ends_with_be(before: [Part]) -> Bool {
   before.last_where(part => part is not :word(:negation | :hearsay)) == :word(:be)
 }
 
+// Whether the words before a verb are as in "schemes to have Felix killed".
+fn is_arranged(before: [Part]) -> Bool {
+  before.last_items(3) is [:word(:infinitive), :word(:helper | :be), :people(_)]
+}
+
 // Whether the words after an event are like "is planned", and unlike "as planned".
 fn is_called_planned(after: [Part]) -> Bool {
   after.find(:word(:forecast)) is some(at) and ends_with_be(after[..at])
@@ -277,7 +282,9 @@ fn Context.read_subject(edit self, before: [Part], after: [Part]) {
   named = last_people(before)
   is_shared = named.is_empty() and not has(before, :other)
   if not is_shared { @subject = named }
-  @is_passive = ends_with_be(before) or (before is [] | [:word(:infinitive)] and @is_passive)
+  @is_passive = ends_with_be(before)
+    or is_arranged(before)
+    or (before is [] | [:word(:infinitive)] and @is_passive)
   @is_forecast = has(before, :forecast)
     or has(before, :plan)
     or has(before, :infinitive)

@@ -151,6 +151,8 @@ test "a plan takes in all its deeds, and nothing else" {
     == "rumor: felix dead by oswald; rumor: ada crowned"
   expect gist("Oswald schemes to kill Felix, then seize the throne")
     == "rumor: felix dead by oswald; rumor: oswald crowned"
+  expect gist("Oswald schemes to have Felix killed and get Ada arrested")
+    == "rumor: felix dead; rumor: ada jailed"
   expect gist("Bruno kills Felix and schemes to marry Viola")
     == "felix dead by bruno; rumor: viola weds bruno"
   expect gist("A wedding is planned for Viola and Felix") == "rumor: viola weds felix"

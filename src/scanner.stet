@@ -46,7 +46,8 @@ const grammar_words: List<(Token, Text)> = [
   (:oneself, "himself,herself,themselves"),
   (:be, "is,are,was,were,be,been,being,'s,get,gets,got,found"),
   (:cause, "has,had,make,makes,made,send,sends,sent,put,puts,throw,throws,threw,sets,drives,locks"),
-  (:helper, "have,having,become,keep,keeps,kept,always,often,once,even,already,very"),
+  (:helper, "have,having,become,keep,keeps,kept,begin,begins,began,start,starts,started"),
+  (:helper, "always,often,once,even,already,very"),
   (:by, "by"),
   (:preposition, "in,into,at,on,for,from,with,before,during,over,near,under"),
   (:to, "to,out to,stops to,stopped to"),
