@@ -109,6 +109,35 @@ test "a deed after `to` is a plan, unless it's managed or failed at" {
     ]
 }
 
+test "a darling's death is no relief, then or later" {
+  story = ["Viola proposes to Felix", "Viola dies", "Viola is not married to Felix"]
+  expect account(story)[1..] == [
+    "[Viola is dead. Viola is not married to Felix.] pity/disappointment",
+    "[Nothing changes: the masks have heard that already, or never thought otherwise.] -/-",
+  ]
+  expect account(["Oswald plans to seize the throne", "Oswald dies"])[1]
+    == "[Oswald is dead. Oswald is not on the throne.] pity+disappointment/pity"
+}
+
+test "nor is it a relief when someone else dies first in the same breath" {
+  expect account(["Viola proposes to Felix", "Felix and Viola die"])[1]
+    == "[Felix is dead. Viola is not married to Felix. Viola is dead.] pity/pity+disappointment"
+}
+
+test "one wrong wedding is no joy for ending another" {
+  expect account(["Viola marries Felix", "Viola marries Bruno"])[1]
+    == "[Viola is married to Bruno. Viola is not married to Felix.] sorrow/resentment+pity"
+}
+
+test "a mask may still be pleased by a stranger's death, or a lost throne" {
+  story = ["Viola proposes to Felix", "Felix dies", "Oswald takes the throne", "Oswald is deposed"]
+  expect account(story)[1..] == [
+    "[Felix is dead. Viola is not married to Felix.] relief/pity+disappointment",
+    "[Oswald is on the throne.] gladness/sorrow",
+    "[Oswald is not on the throne.] pity/joy",
+  ]
+}
+
 test "a line that can't be followed changes nothing, even in part" {
   var game = game_after([])
   expect game.respond(each("Felix juggles", "Ada dies and Felix marries", "Hamlet dies")).size == 1
