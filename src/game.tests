@@ -360,6 +360,42 @@ test "talk never changes what has happened, or makes anyone guilty" (
   }
 }
 
+// A stands for the culprit, and B for the victim.
+table Misfortune | text: Str {
+  dies           | "B dies"
+  killed         | "A kills B"
+  may_die        | "B may die"
+  jailed         | "A jails B"
+  banished       | "A banishes B"
+  ruined         | "A robs B"
+  ill            | "B falls ill"
+  wounded        | "A stabs B"
+  betrayed       | "A betrays B"
+  disgraced      | "A shames B"
+}
+
+test "a loved one's misfortune never cheers a mask, whatever came before" (
+  seed: u8,
+  moves: List<Move>,
+  culprit: Character,
+) {
+  var game = Game(deal(seed))
+  for move in moves { _ = game.respond(move.line()) }
+  for muse in Muse.all {
+    before = game.performance.play.mask(muse)
+    for victim in [before.loyalties.darling, before.loyalties.friend] {
+      for misfortune in Misfortune.all {
+        var afterward = copy game
+        line = misfortune.text.replace("B", victim.name).replace("A", culprit.name)
+        _ = afterward.respond(line)
+        mask = afterward.performance.play.mask(muse)
+        pleasures = mask.feelings[before.feelings.size..].filter(felt => felt.emotion.is_pleasant)
+        expect (line, pleasures.size, mask.spirits <= before.spirits) == (line, 0, true)
+      }
+    }
+  }
+}
+
 const loose_words: List<Text> = "Felix Ada Bruno everyone he her they himself 's is not by and , . kills dies loves marries saves innocent wrongs jilts dead stabs crown throws in to says will rumor lie true why dog".words()
   .map(word => copy word)
 

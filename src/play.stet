@@ -88,6 +88,24 @@ fn Play.announce(edit self, news: News) -> Beat {
   Beat { news, comedy, tragedy }
 }
 
+spec fn is_loved_ones_misfortune(outcome: Outcome, mask: Mask) -> Bool {
+  outcome.holds
+    and outcome.matter is :fate(fate, who)
+    and fate is :dead | :jailed | :banished | :ruined | :sick | :wounded | :betrayed | :disgraced
+    and (who == mask.loyalties.darling or who == mask.loyalties.friend)
+}
+
+spec fn is_pity_or_sorrow(response: Response) -> Bool {
+  response is :felt(feeling) and feeling.emotion is :pity | :sorrow
+}
+
+// Whether the mask has felt nothing pleasant since then, and its face is no nearer to laughter.
+spec fn is_uncheered(mask: Mask, before: Mask) -> Bool {
+  mask.spirits <= before.spirits
+    and mask.feelings.count(felt => felt.emotion.is_pleasant)
+      == before.feelings.count(felt => felt.emotion.is_pleasant)
+}
+
 pub fn Play.tell(edit self, news: News) -> Reception {
   // News that both masks believe changes nothing, and no other news is taken for old.
   claim (result == :old_news) == (old self).is_old_news(news)
@@ -103,6 +121,16 @@ pub fn Play.tell(edit self, news: News) -> Reception {
   claim if result is :heard(_) and news.source != :stage {
     (@comedy.already_believes(news, @plot) or @comedy.distrusts(news, @plot))
       and (@tragedy.already_believes(news, @plot) or @tragedy.distrusts(news, @plot))
+  }
+
+  // A misfortune of someone that a mask loves never cheers it, and nor does anything that follows.
+  claim if is_loved_ones_misfortune(news.outcome, @comedy) { is_uncheered(@comedy, old @comedy) }
+  claim if is_loved_ones_misfortune(news.outcome, @tragedy) { is_uncheered(@tragedy, old @tragedy) }
+
+  // Nor does anything that follows from a fact that brings it pity or sorrow.
+  claim if result is :heard([first, ..]) {
+    (if is_pity_or_sorrow(first.comedy) { is_uncheered(@comedy, old @comedy) })
+      and (if is_pity_or_sorrow(first.tragedy) { is_uncheered(@tragedy, old @tragedy) })
   }
 
   if @is_old_news(news) { return :old_news }
