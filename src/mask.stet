@@ -164,8 +164,9 @@ fn Mask.appraise(self, news: News, plot: Plot) -> Feeling? {
   if plot.is_so(outcome) { @reconsider(outcome, plot) } else { @react(outcome, plot) }
 }
 
-// Takes in the news, and returns what it feels. `plot` is how things stood before.
-pub fn Mask.hear(edit self, news: News, plot: Plot) -> Feeling? {
+// Takes in the news, and returns what it feels. `plot` is how things stood before. While it's
+// grieving over what brought the news about, it takes the news in without any pleasure.
+pub fn Mask.hear(edit self, news: News, plot: Plot, is_grieving: Bool = false) -> Feeling? {
   claim if (old self).already_believes(news, plot) or @distrusts(news, plot) {
     result is none and identical(self, old self)
   }
@@ -188,12 +189,20 @@ pub fn Mask.hear(edit self, news: News, plot: Plot) -> Feeling? {
     felt.wish is :ill(who) and not @loyalties.loves(who)
   }
 
-  // It isn't made of stone. Any change that it believes, and that touches a wish, is felt.
+  claim if is_grieving and result is some(felt) { not felt.emotion.is_pleasant }
+
+  // It isn't made of stone. Any change that it believes, and that touches a wish, is felt, unless
+  // it's grieving and the change is welcome.
   claim if not plot.is_so(news.outcome)
       and not (old self).already_believes(news, plot)
       and not @distrusts(news, plot) {
     every wish: Wish {
-      if @loyalties.holds(wish, plot) and wish.stake(news.outcome) != 0 { result is not none }
+      if @loyalties.holds(wish, plot) and wish.stake(news.outcome) != 0 {
+        result is not none
+          or (is_grieving
+            and @loyalties.keenest_wish(news.outcome, plot) is some(keenest)
+            and keenest.stake(news.outcome) > 0)
+      }
     }
   }
 
@@ -201,7 +210,8 @@ pub fn Mask.hear(edit self, news: News, plot: Plot) -> Feeling? {
   claim if (old @suspense).get(news.outcome.matter) is some(awaited) and news.source == :stage {
     if plot.is_so(news.outcome)
         and awaited.outcome == news.outcome.opposite()
-        and @loyalties.holds(awaited.wish, plot) {
+        and @loyalties.holds(awaited.wish, plot)
+        and not (is_grieving and awaited.emotion == :fear) {
       result is some(felt) and answers(felt, awaited)
     }
   }
@@ -249,6 +259,8 @@ pub fn Mask.hear(edit self, news: News, plot: Plot) -> Feeling? {
   }
 
   feeling = try felt
+  if is_grieving and feeling.emotion.is_pleasant { return none }
+
   @feelings.push(feeling)
   @spirits = moved(@spirits, feeling)
   @times_felt.increment((feeling.emotion, matter))

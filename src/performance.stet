@@ -45,7 +45,7 @@ fn Performance.enact(edit self, development: Development) -> (Scene, List<Outcom
   var scene = Scene { development }, news = List<Outcome>()
   for stated in development.outcomes {
     for outcome in @with_blame(stated, development) {
-      match @play.tell(News { outcome, source: development.source }) {
+      match @play.tell(News { outcome, source: development.source }, development.outcomes) {
         :old_news => {}
         :impossible(who) => {
           scene.dead_in_the_way = who

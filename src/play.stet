@@ -72,18 +72,41 @@ fn Play.ruled_out_by(self, matter: Matter) -> List<Matter> {
   ruled_out
 }
 
-fn respond(edit mask: Mask, news: News, plot: Plot) -> Response {
+// Whether the mask grieves over what ends this matter: either the news that it gave this response
+// to, or a death that's told along with it, as in "Felix and Viola die".
+fn grieves(
+  mask: Mask,
+  response: Response,
+  cause: Outcome,
+  alongside: [Outcome],
+  ended: Matter,
+) -> Bool {
+  (response is :felt(feeling) and feeling.emotion is :pity | :sorrow)
+    or (cause.misfortune() is some((victim, _)) and mask.loyalties.loves(victim))
+    or alongside.any(
+      other => other.misfortune() is some((who, :dead))
+        and mask.loyalties.loves(who)
+        and ended.needs_alive(who)
+    )
+}
+
+fn respond(edit mask: Mask, news: News, plot: Plot, is_grieving: Bool) -> Response {
   if mask.already_believes(news, plot) { return :already_believed }
   if mask.distrusts(news, plot) and news.source is :rumor(some(teller)) {
     return :distrusted(teller)
   }
 
-  if mask.hear(news, plot) is some(feeling) { :felt(feeling) } else { :unmoved }
+  if mask.hear(news, plot, is_grieving) is some(feeling) { :felt(feeling) } else { :unmoved }
 }
 
-fn Play.announce(edit self, news: News) -> Beat {
-  comedy = respond(edit @comedy, news, @plot)
-  tragedy = respond(edit @tragedy, news, @plot)
+fn Play.announce(
+  edit self,
+  news: News,
+  comedy_grieves: Bool = false,
+  tragedy_grieves: Bool = false,
+) -> Beat {
+  comedy = respond(edit @comedy, news, @plot, comedy_grieves)
+  tragedy = respond(edit @tragedy, news, @plot, tragedy_grieves)
   if news.source == :stage { @plot.settle(news.outcome) }
   Beat { news, comedy, tragedy }
 }
@@ -106,7 +129,8 @@ spec fn is_uncheered(mask: Mask, before: Mask) -> Bool {
       == before.feelings.count(felt => felt.emotion.is_pleasant)
 }
 
-pub fn Play.tell(edit self, news: News) -> Reception {
+// `alongside` is all that the same clause tells.
+pub fn Play.tell(edit self, news: News, alongside: [Outcome] = []) -> Reception {
   // News that both masks believe changes nothing, and no other news is taken for old.
   claim (result == :old_news) == (old self).is_old_news(news)
   claim if result is :old_news | :impossible(_) { identical(self, old self) }
@@ -136,12 +160,16 @@ pub fn Play.tell(edit self, news: News) -> Reception {
   if @is_old_news(news) { return :old_news }
   if @dead_in_the_way(news.outcome) is some(who) { return :impossible(who) }
 
-  var beats: List<Beat> = [@announce(news)]
+  first = @announce(news)
+  var beats: List<Beat> = [first]
   if news.source == :stage and news.outcome.holds {
     for matter in @ruled_out_by(news.outcome.matter) {
       invariant @is_old_news(news)
 
-      beats.push(@announce(News { outcome: matter.denied(), source: :stage }))
+      comedy_grieves = grieves(@comedy, first.comedy, news.outcome, alongside, matter)
+      tragedy_grieves = grieves(@tragedy, first.tragedy, news.outcome, alongside, matter)
+      ending = News { outcome: matter.denied(), source: :stage }
+      beats.push(@announce(ending, comedy_grieves, tragedy_grieves))
     }
   }
 
