@@ -7,25 +7,43 @@
   ill will, when that turns out to be unjust or to hurt someone it loves.
 - It doesn't say how a play is lost. There's no limit on scenes: the player may bring the curtain
   down early, and the masks review that play too.
+- Is "Felix won't die" a plan or a denial? Here a denied plan ends a rumor if it agrees with the facts,
+  and is a rumor itself if it doesn't, so it never changes them.
+- Is one line one misfortune? Here each outcome is felt by itself, so a mask that loves Viola and hates
+  Ada still gloats over Ada in "Viola and Ada die". But "Felix and Viola die" brings it no relief that
+  their wedding is off.
 
 ## Rules that must always hold
 1. A mask is relieved only when something that it feared turns out not to be so, and disappointed
    only when something that it hoped for does.
 2. Telling the masks what they already believe changes nothing.
 3. Every feeling can be explained by an event that I told and a wish that the mask really has.
-4. A mask never enjoys a misfortune of someone it loves.
+4. When I tell of a misfortune of someone a mask loves, that mask feels nothing pleasant at it or at
+   anything that follows from it, and its face never moves toward laughter. A misfortune is dying, or
+   being jailed, banished, ruined, ill, wounded, betrayed or disgraced, and not merely losing a throne
+   or a spouse.
 5. A face moves only by a feeling, and in that feeling's direction.
 6. I win just when Tragedy is laughing and Comedy is in tears, every deal can be won, and both masks
    then review the play.
 7. A line that the game can't follow changes nothing, and I'm told why.
+8. A plan, a threat or hearsay, in any form of the words that mark one, never changes what has really
+   happened in the play, and never makes anyone guilty.
 
 ## Other rules
 - A fact is believed by both masks. A rumor is too, unless a mask wishes its teller ill.
-- A plan, a threat, a proposal or anything in the future tense counts as a rumor.
+- A plan, a threat, a proposal or anything in the future tense counts as a rumor. So does "to be"
+  anything, as in "Felix proves to be alive". A plan takes in its further deeds, as in "plans to hide
+  and kill Felix", but the motive in "Bruno kills Felix to marry Viola" is passed over.
+- A rumor's teller is whoever does the saying. Someone who only hears it isn't its teller, and a
+  passive has none.
+- Hearsay lasts to the end of its sentence. "It's true" or "it's a lie" is hearsay there too, unless
+  it follows a "but".
 - Only a fact settles a rumor. A second rumor, for or against, changes nothing.
 - Undoing a fact that nobody was in suspense about brings gladness or pity and the like, and never
   relief or disappointment.
 - A mask has one feeling for each outcome, from the wish with the most at stake.
+- When a fact brings a mask pity or sorrow, it has no pleasant feeling about any fact or rumor that the
+  fact ends. That's still ended and shown, and any fear of it is over. Its unpleasant feelings stay.
 - A rumor has half its event's weight, as has a fact that goes against the mask's nature. Relief,
   disappointment and remorse have double. The same feeling about the same matter halves each time.
 - A mask is angry at whoever harms someone it loves, and wishes them ill until they're cleared,
