@@ -21,6 +21,15 @@ fn is_passive(phrases: [Phrase], at: Int) -> Bool {
   phrases.get(at + 1) is some(next) and next.token is :verb(_) and not next.is_noun
 }
 
+// Whether a rumor is being passed on, as in "there is a rumor", "a rumor is spread" or "Rumor:",
+// and not judged, as in "the rumor is true".
+fn is_passed_on(phrases: [Phrase], at: Int) -> Bool {
+  next = phrases[at + 1..].first_where(phrase => phrase.token != :be) else return false
+  phrases.get(at - 2)?.word == "there"
+    or next.word is "spread" | "spreads" | "spreading" | "starts" | "started"
+    or (next.token == :pause and at == 0 and not phrases[at].is_noun)
+}
+
 fn is_someone(phrase: Phrase?) -> Bool {
   phrase?.token
     is some(:person(_) | :everyone | :subject_pronoun(_) | :object_pronoun(_) | :they | :oneself)
@@ -71,7 +80,8 @@ fn is_further_deed(rest: [Phrase]) -> Bool {
 
 fn token_at(phrases: [Phrase], at: Int, has_subject: Bool) -> Token {
   match phrases[at].token {
-    :says if is_noun(phrases, at) => :rumor
+    :rumor if is_passed_on(phrases, at) => :hearsay
+    :says if is_noun(phrases, at) => if is_passed_on(phrases, at) { :hearsay } else { :rumor }
     :says if is_passive(phrases, at) => if phrases[at].word == "told" { :hears } else { :hearsay }
     :forecast if is_noun(phrases, at) => :plan
     :to if is_deed(phrases[at + 1..], has_subject) => :infinitive

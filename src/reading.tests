@@ -201,6 +201,13 @@ test "what's only heard, or said in the passive, has no teller" {
 
 test "a verdict is a fact only if it's the player's own" {
   expect gist("Ada heard that it was a lie") == "rumor: that is false"
+  for opening in unsourced.split(',') {
+    line = "{opening} that it's true"
+    expect (line, gist(line).starts_with("rumor: ")) == (line, true)
+  }
+
+  expect gist("There is a report that it is true") == "rumor: that is true"
+  expect gist("Rumor: the wedding of Viola and Felix is off") == "rumor: not viola weds felix"
   expect gist("That may be true") == "rumor: that is true"
   expect gist("It's true, claimed Ada") == "ada: that is true"
   expect gist("According to Ada, the rumor is true") == "ada: rumor is true"
