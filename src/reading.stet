@@ -304,7 +304,7 @@ fn verdict_in(parts: [Part], context: Context) -> Verdict? {
 
 pub fn read_line(line: Str) -> Reading {
   var developments = List<Development>(), verdict: Verdict? = none
-  var context = Context {}, sentence_start = 0, is_after_event = false
+  var context = Context {}, first_untagged = 0, is_after_event = false
   for clause in clauses.split(scan(line)) {
     parts = context.read_source(clause.parts)
     event = if is_setting(parts, context) { none } else { main_verb(parts) }
@@ -319,7 +319,8 @@ pub fn read_line(line: Str) -> Reading {
       is_tag =
         clause.end == :stop or (is_after_event and parts.all(part => part == :word(:hearsay)))
       if is_tag and context.source != :stage {
-        for edit earlier in developments[sentence_start..] { earlier.source = context.source }
+        for edit earlier in developments[first_untagged..] { earlier.source = context.source }
+        first_untagged = developments.size
         if context.is_reported and edit context.verdict is some(earlier) {
           earlier.source = context.source
         }
@@ -331,7 +332,7 @@ pub fn read_line(line: Str) -> Reading {
     if clause.end == :stop {
       verdict = context.verdict else verdict
       context = Context {}
-      sentence_start = developments.size
+      first_untagged = developments.size
     }
   }
 

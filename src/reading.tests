@@ -176,6 +176,8 @@ test "hearsay has its teller, in any form" {
   expect gist("Viola heard Ada say that Felix is dead") == "ada: felix dead"
   expect gist("According to Ada, Viola heard that Felix is dead") == "ada: felix dead"
   expect gist("Felix is dead, Ada says, and Viola is ill") == "ada: felix dead; ada: viola sick"
+  expect gist("Felix is dead, Ada says, and Viola is ill, says Bruno")
+    == "ada: felix dead; bruno: viola sick"
   expect gist("Ada claimed to be queen") == "ada: ada crowned"
   expect gist("Ada doesn't think that Felix is dead") == "ada: not felix dead"
 }
