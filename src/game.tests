@@ -360,6 +360,30 @@ test "talk never changes what has happened, or makes anyone guilty" (
   }
 }
 
+test "no wording of talk changes these plays" {
+  game = game_after(
+    each(
+      ["Felix may marry Viola"][..],
+      ["Viola loves Felix", "Viola marries Felix", "Viola jails Felix"][..],
+      ["Felix kills Viola", "Viola kills Felix"][..],
+    )
+  )
+  var talks = List<Talk>()
+  for pick in u8(0)..u8(max(intents.count(","), tellings.count(",")) + 1) {
+    for deed in Deed.all { talks += [:plan(pick, false, deed), :plan(pick, true, deed)] }
+    for said in Statement.all {
+      talks += [:told(pick, said), :told_after(pick, said), :heard(pick, said)]
+    }
+  }
+
+  for talk in talks {
+    var afterward = copy game
+    line = talk.line(:viola, :felix)
+    _ = afterward.respond(line)
+    expect (line, afterward.performance.play.plot) == (line, game.performance.play.plot)
+  }
+}
+
 // A stands for the culprit, and B for the victim.
 table Misfortune | text: Str {
   dies           | "B dies"

@@ -36,6 +36,7 @@ test "clearing the doer ends a rumor, but doesn't undo a fact" {
 test "what won't happen may end a rumor, but changes no fact" {
   expect after(["Felix may die", "Felix won't die"]).play.rumors() == []
   expect facts_after(["Bruno kills Felix", "Felix won't die"]) == [death, blame]
+  expect facts_after(["Felix dies", "Felix is dying to lie in wait"]) == [death]
   expect facts_after(["Bruno robs Felix", "Bruno doesn't plan to kill Felix"]).has(blame)
 
   performance = after([each("Felix may not survive", "Ada threatens not to spare Felix")])

@@ -214,13 +214,13 @@ fn development(parts: [Part], at: Int, verb: Verb, context: Context) -> Developm
   }
 
   // "Felix won't die" is a denial, and whether it's a rumor depends on the plot.
-  is_forecast = (context.is_forecast or verb.is_promise) and not is_denied
+  is_forecast = context.is_forecast or verb.is_promise
   is_harm = sense is :fate(fate) and fate.worth < 0 and verb.holds
   Development {
     outcomes: found.map(matter => Outcome { matter, holds }),
     culprits: if is_harm { cast.doers } else { [] },
-    source: context.source_of(is_forecast),
-    is_denied_plan: context.is_forecast and is_denied,
+    source: context.source_of(is_forecast and not is_denied),
+    is_denied_plan: is_forecast and is_denied,
   }
 }
 
