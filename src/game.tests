@@ -109,6 +109,58 @@ test "a deed after `to` is a plan, unless it's managed or failed at" {
     ]
 }
 
+test "a twist is staged as it's told" {
+  expect account([
+    "Rumor has it that Felix is dead",
+    "It turns out that Felix is alive",
+    "It turns out Felix isn't dead",
+  ])[1..]
+    == [
+      "[Felix is alive.] -/relief",
+      "[Nothing changes: the masks have heard that already, or never thought otherwise.] -/-",
+    ]
+  expect account([
+    "Ada says Felix is dead",
+    "Turns out it was a lie",
+    "Rumor has it that Viola is ill",
+    "It turned out the rumor was true",
+  ])[1..]
+    == [
+      "[Felix is alive.] -/relief",
+      "[Rumor has it that Viola may be ill.] fear/-",
+      "[Viola is ill.] pity/-",
+    ]
+  expect account([
+    "Viola finds out that Bruno killed Felix",
+    "Bruno turns out to be innocent",
+    "Felix is alive it turns out",
+    "Ada may turn out to be rich",
+    "Ada says it turns out that Oswald is dead",
+  ])
+    == [
+      "[Felix is dead. Bruno is guilty of wronging Felix.] -/pity+anger",
+      "[Bruno is innocent of wronging Felix.] -/gladness",
+      "[Felix is alive.] -/gladness",
+      "[Rumor has it that Ada may be rich.] fear/-",
+      "[Ada puts it about that Oswald may be dead.] -/fear",
+    ]
+}
+
+test "`out of` reverses a prison or a fortune, and not a deed done out of jealousy" {
+  expect account([
+    "Out of jealousy Bruno jails Felix",
+    "Felix gets out of prison",
+    "Viola is rich",
+    "It turns out Viola has run out of money",
+  ])
+    == [
+      "[Felix is in prison. Bruno is guilty of wronging Felix.] -/pity+anger",
+      "[Felix is free.] -/gladness",
+      "[Viola is rich.] gladness/-",
+      "[Viola is not rich.] pity/-",
+    ]
+}
+
 test "a darling's death is no relief, then or later" {
   story = ["Viola proposes to Felix", "Viola dies", "Viola is not married to Felix"]
   expect account(story)[1..] == [
