@@ -243,6 +243,161 @@ test "reversals" {
     == "not bruno wrongs viola, not bruno wrongs felix, not bruno wrongs ada, not bruno wrongs oswald"
 }
 
+// Lines of every kind, some of which are refused.
+const plain_lines: List<Text> = [
+  "Felix is dead,Felix is alive,Felix is not dead,Felix is well,Bruno is not guilty",
+  "Bruno killed Felix,Bruno did not kill Felix,Felix was killed by Bruno,Bruno killed himself",
+  "Oswald has Felix killed,Felix and Viola are married,Viola no longer loves Felix",
+  "Felix is out of prison,Felix may be ill,Oswald plans to kill Felix and marry Viola",
+  "Ada says Felix is dead,Felix is dead but Ada says Viola is ill,Felix's death was a hoax",
+  "Felix is robbed and banished,the wedding of Viola and Felix is off,it was a lie",
+  "the rumor is true,the rumor is not true,the cook is dead,the king is dead,Felix juggles",
+].join(",")
+    .split(',')
+    .map(line => copy line)
+  + ["Felix, Bruno and Ada die"]
+
+// What the line was understood to say, or why it wasn't.
+fn answer(line: Str) -> Text {
+  gist(line) catch confusion { "refused: {confusion}" }
+}
+
+test "what turns out or is found out is told as it would be plainly" {
+  for frame in [
+    "It turns out that X",
+    "It turned out X",
+    "Turns out X",
+    "It has turned out that X",
+    "It's turning out that X",
+    "As it turns out, X",
+    "X it turns out",
+    "X, as it turned out.",
+    "Viola finds out that X",
+    "Oswald found out X",
+    "Viola and Ada find out that X",
+    "Ada has found out that X",
+    "Ada is finding out that X",
+    "We find out that X",
+    "It is found out that X",
+  ] {
+    for plain in plain_lines {
+      line = frame.replace("X", plain)
+      expect (line, answer(line)) == (line, answer(plain))
+    }
+  }
+}
+
+test "`it turns out` may stand between any two words" {
+  for aside in ["it turns out", ", it turned out,", ", as it turns out,", ", Ada finds out,"] {
+    for plain in plain_lines {
+      words = plain.words().list()
+      for at in 1..words.size {
+        // Before a name, the commas could as well end a clause.
+        if aside.has(',') and words[at] is "Felix" | "Viola" | "Ada" | "Bruno" { continue }
+        if aside.contains("Ada") and words[at] is "and" | "but" { continue }
+        line = "{words[..at].join(" ")} {aside} {words[at..].join(" ")}"
+        expect (line, answer(line)) == (line, answer(plain))
+      }
+    }
+  }
+}
+
+test "what someone turns out to be or do is no plan" {
+  for turn in [
+    "turns out",
+    "turned out",
+    "has turned out",
+    "is found out",
+    "was found out by Ada",
+  ] {
+    for (twist, plain) in [
+      ("to be alive", "is alive"),
+      ("to be well", "is well"),
+      ("to be banished", "is banished"),
+      ("after all to be king", "is king"),
+      ("not to be dead", "is not dead"),
+      ("to not be guilty", "is not guilty"),
+      ("to love Viola", "loves Viola"),
+      ("to have killed Felix", "has killed Felix"),
+      ("never to have died", "has never died"),
+      ("to have been framed", "was framed"),
+      ("to have Felix killed", "has Felix killed"),
+      ("to be planning to kill Felix", "is planning to kill Felix"),
+    ] {
+      for lead in ["Bruno", "Ada says Bruno", "Bruno is stabbed but"] {
+        line = "{lead} {turn} {twist}"
+        expect (line, answer(line)) == (line, answer("{lead} {plain}"))
+      }
+    }
+  }
+}
+
+test "the rest of a twist keeps its force" {
+  expect gist("Bruno doesn't turn out to be guilty") == gist("Bruno is not guilty")
+  expect gist("Felix and Viola turn out to be well") == gist("Felix and Viola are well")
+  expect gist("It may turn out that Felix is dead") == "rumor: felix dead"
+  expect gist("Viola will find out that Felix is dead") == "rumor: felix dead"
+  expect gist("Viola sneaks off to find out that Felix is dead") == "rumor: felix dead"
+  expect gist("Ada says Viola found out that Felix is dead") == "ada: felix dead"
+  expect gist("Ada schemes to turn out rich") == "rumor: ada rich"
+  expect gist("Ada may flee and turn out to be rich") == "rumor: ada banished; rumor: ada rich"
+  expect gist("Ada may flee but turns out to be rich") == "rumor: ada banished; ada rich"
+  expect gist("It turns out Felix wants to be king") == "rumor: felix crowned"
+  expect gist("When Viola flees, it turns out, Felix dies") == "viola banished; felix dead"
+  expect gist("Felix proves to be alive") == "rumor: not felix dead"
+}
+
+test "whoever finds out is neither the victim nor the culprit" {
+  expect gist("Bruno kills Felix and Viola finds out") == "felix dead by bruno"
+  expect gist("Bruno kills Felix and everyone turns out") == "felix dead by bruno"
+  expect gist("Viola finds out who killed Felix") == "felix dead"
+  expect gist("Viola finds out that she is rich") == "viola rich"
+  expect gist("Viola finds out that Bruno robbed her") == "viola ruined by bruno"
+  expect gist("Viola finds out the truth and dies") == "viola dead"
+}
+
+test "`out` reverses nothing that isn't left behind" {
+  for frame in [
+    "Out of X Bruno Y",
+    "Out of X, Bruno Y",
+    "Bruno out of X Y",
+    "Bruno Y out of X",
+    "Out in the garden Bruno Y",
+    "Bruno Y out in the garden",
+    "Bruno Y out",
+  ] {
+    for motive in ["jealousy", "sheer spite", "fear", "shame", "love", "nowhere", "the blue"] {
+      for deed in ["kills Felix", "kills Felix and Ada", "frees Ada", "marries Viola", "dies"] {
+        line = frame.replace("X", motive).replace("Y", deed)
+        expect (line, answer(line)) == (line, answer("Bruno {deed}"))
+      }
+    }
+  }
+
+  expect gist("Felix is stabbed and bleeds out") == "felix wounded; felix wounded"
+  expect gist("Out of grief Viola falls ill") == "viola sick"
+  expect gist("Out of love Viola falls ill") == "viola sick"
+  expect gist("Felix falls out of the window to his death") == "felix dead"
+  expect gist("Felix comes out of the war rich") == "felix rich"
+  expect gist("Out of money Felix robs Viola") == "viola ruined by felix"
+  expect gist("Viola, out of love for Felix, dies") == "viola loves felix; viola dead"
+}
+
+test "`out of` reverses what's left behind or lost" {
+  for place in ["prison", "jail", "the dungeon", "the cold dark dungeon", "Oswald's prison"] {
+    expect (place, gist("Felix gets out of {place}")) == (place, "not felix jailed")
+  }
+
+  expect gist("Felix comes out of exile") == "not felix banished"
+  expect gist("Viola falls out of love with Felix") == "not viola loves felix"
+  expect gist("Viola runs out of money") == "not viola rich"
+  expect gist("Viola and Felix back out of the wedding") == "not viola weds felix"
+  expect gist("Ada talks Bruno out of killing Felix") == "not felix dead by bruno"
+  expect gist("Felix is cast out") == "felix banished"
+  expect gist("Felix breaks out") == "not felix jailed"
+  expect gist("Felix breaks out of prison") == "not felix jailed"
+}
+
 test "verdicts on earlier news" {
   expect gist("It was all a lie") == "that is false"
   expect gist("That's not true") == "that is false"
