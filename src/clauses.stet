@@ -48,7 +48,7 @@ fn continues_list(link: Token, is_first_part: Bool, has_verb: Bool, next: Part?)
   if not has_verb { return link == :and_ or is_first_part }
   match next {
     none => true
-    some(:word(:preposition | :to | :infinitive)) => link == :and_
+    some(:word(:preposition | :out_of | :to | :infinitive)) => link == :and_
     some(:word(token)) => token.is_break()
     some(:people(_)) => false
   }

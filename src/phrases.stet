@@ -78,6 +78,44 @@ fn is_further_deed(rest: [Phrase]) -> Bool {
   }
 }
 
+// Whether the phrase only describes a noun that follows, as in "Oswald's" or "the cold dark".
+fn is_modifier(phrases: [Phrase], at: Int) -> Bool {
+  phrase = phrases[at]
+  if phrase.word == "'s" or phrases.get(at + 1)?.word == "'s" { return true }
+  if at == 0 {
+    phrase.is_noun or phrase.token == :other
+  } else {
+    phrase.token == :other and not phrase.is_noun and not has_tense(phrase)
+  }
+}
+
+// Where the phrases after an "out of" name what's left behind or lost. Returns none for a motive,
+// or for anything else that's no part of the plot, as in "out of spite" or "out of the window".
+fn left_behind_at(rest: [Phrase]) -> Int? {
+  for at, phrase in rest.first_items(3) {
+    is_described = at > 0 and not phrase.is_noun and not begins_with_verb(rest[at..])
+    if is_described
+        and phrase.word is "prison" | "jail" | "dungeon" | "exile" | "money" | "gold" | "marriage"
+          | "wedding" {
+      return at
+    }
+
+    if not is_modifier(rest, at) { break }
+  }
+
+  first = try rest.first()
+  :verb(verb) = first.token else return none
+  if first.word == "love" {
+    return if rest.get(1)?.word == "for" { none } else { 0 }
+  }
+
+  if verb.grammar == :state or first.is_noun or form_of(first.word) == :progressive {
+    0
+  } else {
+    none
+  }
+}
+
 fn token_at(phrases: [Phrase], at: Int, has_subject: Bool) -> Token {
   match phrases[at].token {
     :rumor if is_passed_on(phrases, at) => :hearsay
@@ -85,14 +123,24 @@ fn token_at(phrases: [Phrase], at: Int, has_subject: Bool) -> Token {
     :says if is_passive(phrases, at) => if phrases[at].word == "told" { :hears } else { :hearsay }
     :forecast if is_noun(phrases, at) => :plan
     :to if is_deed(phrases[at + 1..], has_subject) => :infinitive
+    :preposition if phrases[at].word == "out" and left_behind_at(phrases[at + 1..]) is not none =>
+      :out_of
     else => phrases[at].token
   }
 }
 
 pub fn tokens_of(phrases: [Phrase]) -> List<Token> {
   var tokens = List<Token>(), has_subject = false, has_plan = false  // in this sentence
+  var resume_at = 0
   for at, phrase in phrases {
+    // A lone "out", as in "bleeds out", says nothing.
+    if at < resume_at or (phrase.word == "out" and phrase.token == :other) { continue }
+
     token = token_at(phrases, at, has_subject)
+    if token == :out_of and left_behind_at(phrases[at + 1..]) is some(left) {
+      resume_at = at + 1 + left
+    }
+
     if has_plan
         and tokens.last() is some(:and_ | :but | :pause)
         and is_further_deed(phrases[at..]) {

@@ -65,7 +65,13 @@ fn or_else(first: [Character], second: [Character]) -> List<Character> {
 // to kill" or "would love to rob".
 fn prominence(verb: Verb, before: Part?, after: Part?) -> Int {
   if after == :word(:infinitive) and (verb.is_promise or verb.sense is :love | :bond) { return 1 }
-  if verb.grammar == :state { 2 } else if before == :word(:preposition) { 1 } else { 3 }
+  if verb.grammar == :state {
+    2
+  } else if before is some(:word(:preposition | :out_of)) {
+    1
+  } else {
+    3
+  }
 }
 
 // The first of the most prominent verbs, and where it is.
@@ -85,7 +91,7 @@ fn main_verb(parts: [Part]) -> (Int, Verb)? {
 
 // Whether the clause is like "at the funeral" or "in a duel", when nobody has been named yet.
 fn is_setting(parts: [Part], context: Context) -> Bool {
-  is_bare = parts.size == 1 or (parts.size == 2 and parts[0] == :word(:preposition))
+  is_bare = parts.size == 1 or (parts.size == 2 and parts[0] is :word(:preposition | :out_of))
   is_bare and context.subject.is_empty()
 }
 
@@ -200,7 +206,8 @@ fn development(parts: [Part], at: Int, verb: Verb, context: Context) -> Developm
     }
   }
 
-  is_negated = has(before, :negation) or after.last() == :word(:negation)
+  is_negated =
+    has(before, :negation) or before.last() == :word(:out_of) or after.last() == :word(:negation)
   is_denied = is_negated != has(parts, :falsehood)
   holds = verb.holds != is_denied
   if verb.sense == :wrong and holds and not verb.holds { fail Confusion.needs_two }

@@ -16,6 +16,7 @@ pub type Token =
   | helper  // may come between a verb and its subject, as in "Ada keeps saying"
   | by
   | preposition
+  | out_of  // before what's left behind or lost, as in "out of prison"
   | to
   | infinitive  // the "to" before a deed
   | negation
@@ -49,10 +50,10 @@ const grammar_words: List<(Token, Text)> = [
   (:helper, "have,having,become,keep,keeps,kept,begin,begins,began,start,starts,started"),
   (:helper, "always,often,once,even,already,very"),
   (:by, "by"),
-  (:preposition, "in,into,at,on,for,from,with,before,during,over,near,under"),
+  (:preposition, "in,into,at,on,for,from,with,before,during,over,near,under,out of"),
   (:to, "to,out to,stops to,stopped to"),
   (:preposition, "to bed,to town,to church,to school,to market,to hospital,to sea,to war"),
-  (:negation, "not,no,never,cannot,no longer,no more,no one,nobody,neither,nearly,almost,out"),
+  (:negation, "not,no,never,cannot,no longer,no more,no one,nobody,neither,nearly,almost"),
   (:negation, "stops,stopped,avoids,denies"),
   (:falsehood, "false,untrue,not true,lie,lied,lying,is lies,are lies,was lies,hoax,mistake"),
   (:falsehood, "is off,called off,calls off,cancel,cancels,canceled,cancelled,annulled,kidding"),
@@ -163,6 +164,7 @@ fn is_fright(words: [Text], at: Int) -> Bool {
 
 fn is_filler(words: [Text], at: Int) -> Bool {
   word = words[at]
+  if word == "of" and words.get(at - 1) == "out" { return false }
   is_adverb = word.ends_with("ly") and not dictionary.has(word)
   is_exclamation =
     word == "no" and (at == 0 or words[at - 1] == "oh") and words.get(at + 1) != "one"
