@@ -26,7 +26,7 @@ fn with_people(tokens: [Token]) -> List<Part> {
     }
 
     if is_clause_start and people.first() is some(who) { subject = who }
-    if token.is_break() { is_clause_start = true }
+    if token.is_break() or token == :finds_out { is_clause_start = true }
     if token is :verb(_) or not people.is_empty() { is_clause_start = false }
 
     mentioned.retain(who => not people.has(who))
@@ -71,9 +71,10 @@ pub fn split(tokens: [Token]) -> List<Clause> {
       :people(_) => if parts.last() != part { parts.push(part) }  // "Duke Oswald" is one man.
       :word(token) if token.is_break() => {
         next = next_part(all_parts, at + 1)
+        is_first_part = parts.size == 1 or parts.get(parts.size - 2) == :word(:finds_out)
         if all_parts.get(at) is some(:people(more))
             and parts.last() is some(:people(so_far))
-            and continues_list(token, parts.size == 1, has_verb, next) {
+            and continues_list(token, is_first_part, has_verb, next) {
           joined = so_far + more.filter(who => not so_far.has(who))
           parts[parts.size - 1] = :people(joined)
           at += 1

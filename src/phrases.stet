@@ -30,10 +30,7 @@ fn is_passed_on(phrases: [Phrase], at: Int) -> Bool {
     or (next.token == :pause and at == 0 and not phrases[at].is_noun)
 }
 
-fn is_someone(phrase: Phrase?) -> Bool {
-  phrase?.token
-    is some(:person(_) | :everyone | :subject_pronoun(_) | :object_pronoun(_) | :they | :oneself)
-}
+fn is_someone(phrase: Phrase?) -> Bool { phrase is some(it) and it.token.is_someone() }
 
 // Whether the word looks like a verb with a tense, which a deed that's only planned doesn't have.
 fn has_tense(phrase: Phrase?) -> Bool {
@@ -48,6 +45,7 @@ fn begins_with_verb(phrases: [Phrase]) -> Bool {
     _ if first.is_noun => false
     :verb(verb) => verb.grammar != :state or first.word == "live" or is_someone(phrases.get(1))
     :be | :cause | :helper | :negation | :falsehood | :hearsay | :says | :hears | :forecast => true
+    :finds_out => true
     else => false
   }
 }
@@ -69,7 +67,7 @@ fn is_further_deed(rest: [Phrase]) -> Bool {
   [first, ..] = rest else return false
   if first.is_noun or form_of(first.word) != :plain { return false }
   match first.token {
-    :verb(_) => begins_with_verb(rest)
+    :verb(_) | :finds_out => begins_with_verb(rest)
     :be | :cause | :helper =>
       first.word is "be" | "get" | "make" | "send" | "put" | "have" | "become"
     :other if is_someone(rest.get(1)) => not has_tense(rest.get(2))

@@ -284,10 +284,15 @@ fn Context.read_source(edit self, parts: [Part]) -> List<Part> {
   if parts.find(:word(:hears)) is some(at) { what_is_said(parts, at) } else { copy parts }
 }
 
+// The parts without whoever finds out, who is no subject of what's found out.
+fn found_out(parts: [Part]) -> [Part] {
+  parts[parts.find_last_where(part => part == :word(:finds_out)) else 0..]
+}
+
 // A clause with no subject of its own shares the last one, as in "Felix is robbed and banished".
 fn Context.read_subject(edit self, before: [Part], after: [Part]) {
-  named = last_people(before)
-  is_shared = named.is_empty() and not has(before, :other)
+  named = last_people(found_out(before))
+  is_shared = named.is_empty() and not has(before, :other) and not has(before, :finds_out)
   if not is_shared { @subject = named }
   @is_passive = ends_with_be(before)
     or is_arranged(before)
@@ -319,7 +324,8 @@ pub fn read_line(line: Str) -> Reading {
       context.read_subject(parts[..at], parts[at + 1..])
       developments.push(development(parts, at, verb, context))
     } else {
-      context.subject = or_else(first_people(parts), context.subject)
+      named = or_else(first_people(found_out(parts)), first_people(parts))
+      context.subject = or_else(named, context.subject)
       context.verdict = verdict_in(parts, context) else context.verdict
 
       // "Felix is dead, says Ada" makes a rumor of all that came before.

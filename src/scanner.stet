@@ -1,6 +1,7 @@
 // Turns a line of English into the tokens that matter to the plot.
 import ./cast { Character, Gender }
 import ./phrases { Phrase, tokens_of }
+import ./twists { without_twists }
 import ./vocabulary { Verb, entries, inflections }
 
 pub type Token =
@@ -26,8 +27,9 @@ pub type Token =
   | hearsay  // as in "perhaps" or "it is said"
   | says
   | hears
-  | forecast  // as in "will" or "plans to"
-  | plan      // as in "the plot", which may be called off
+  | finds_out  // what follows is a fact, with a subject of its own
+  | forecast   // as in "will" or "plans to"
+  | plan       // as in "the plot", which may be called off
   | and_
   | but
   | pause  // any other break between clauses
@@ -35,6 +37,10 @@ pub type Token =
   | other
 
 pub fn Token.is_break(self) -> Bool { self is :and_ | :but | :pause | :stop }
+
+pub fn Token.is_someone(self) -> Bool {
+  self is :person(_) | :everyone | :subject_pronoun(_) | :object_pronoun(_) | :they | :oneself
+}
 
 // Phrases are spelled as in the vocabulary, but aren't inflected.
 const grammar_words: List<(Token, Text)> = [
@@ -79,6 +85,7 @@ const grammar_verbs: List<(Token, Text)> = [
   (:says, "spread rumor,spread rumour,spread rumors,spread rumours"),
   (:says, "start rumor,start rumour,start rumors,start rumours"),
   (:hears, "hear"),
+  (:finds_out, "find out,find out that,find out who"),
   (:forecast, "plan,plot,want,hope,try,threaten,vow,intend,promise,swear to,sentence,condemn,ask"),
 ]
 
@@ -121,6 +128,8 @@ fn make_dictionary() -> Map<Text, Token> {
 
 const dictionary: Map<Text, Token> = make_dictionary()
 
+pub fn token_of(word: Str) -> Token { dictionary.get(word) else :other }
+
 // The line's words in lower case, with "." for each end of a sentence and "," for each pause.
 pub fn words_of(line: Str) -> List<Text> {
   var spaced = ""
@@ -162,14 +171,17 @@ fn is_fright(words: [Text], at: Int) -> Bool {
     and words.get(at + 1) != "that"
 }
 
+// Whether the word adds nothing to the plot wherever it stands, as "the" and "brutally" don't.
+pub fn is_empty_word(word: Str) -> Bool {
+  fillers.has(word) or (word.ends_with("ly") and not dictionary.has(word))
+}
+
 fn is_filler(words: [Text], at: Int) -> Bool {
   word = words[at]
   if word == "of" and words.get(at - 1) == "out" { return false }
-  is_adverb = word.ends_with("ly") and not dictionary.has(word)
   is_exclamation =
     word == "no" and (at == 0 or words[at - 1] == "oh") and words.get(at + 1) != "one"
-  fillers.has(word)
-    or is_adverb
+  is_empty_word(word)
     or is_exclamation
     or is_possessive_her(words, at)
     or names_crown_owner(words, at)
@@ -195,7 +207,7 @@ fn is_unknown_possession(words: [Text]) -> Bool {
 }
 
 pub fn scan(line: Str) -> List<Token> {
-  all_words = words_of(line)
+  all_words = without_twists(words_of(line))
   var words = List<Text>(), follows_article = List<Bool>()
   for at, word in all_words {
     if is_filler(all_words, at) { continue }

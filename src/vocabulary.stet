@@ -131,10 +131,11 @@ pub const entries: List<Entry> = [
   ends(:wrong, :state, "innocent,blameless,not guilty,was framed,is framed"),
 ]
 
-// The irregular past forms of the verbs that mark a plan, a threat or hearsay.
+// The irregular past forms of the verbs that count in all their forms.
 const irregular_pasts: List<(Text, Text)> = [
   ("dream", "dreamt"),
   ("fight", "fought"),
+  ("find", "found"),
   ("hear", "heard"),
   ("say", "said"),
   ("swear", "swore"),
