@@ -161,6 +161,20 @@ test "`out of` reverses a prison or a fortune, and not a deed done out of jealou
     ]
 }
 
+test "a second deed is staged after the first" {
+  expect reply(["Oswald kills Felix and takes the throne", "plot"])
+    == "So far: Felix is dead. Oswald is guilty of wronging Felix. Oswald is on the throne. Rumored: Nothing."
+  expect reply(["Bruno stabs Ada, then goes to prison", "plot"])
+    == "So far: Ada is wounded. Bruno is guilty of wronging Ada. Bruno is in prison. Rumored: Nothing."
+  expect reply(["Felix and Viola marry and grow rich", "Felix was stabbed but became king", "plot"])
+    == "So far: Viola is married to Felix. Felix is rich. Viola is rich. Felix is wounded. Felix is on the throne. Rumored: Nothing."
+  expect reply([
+    "Ada says Oswald robbed Felix and took the throne",
+    "Felix marries Viola and the cook falls ill",
+    "plot",
+  ]) == "So far: Nothing has happened. Rumored: Felix is ruined. Oswald is on the throne."
+}
+
 test "a darling's death is no relief, then or later" {
   story = ["Viola proposes to Felix", "Viola dies", "Viola is not married to Felix"]
   expect account(story)[1..] == [
