@@ -416,6 +416,140 @@ test "several things at once" {
   expect gist("Felix and Ada die") == "felix dead, ada dead"
 }
 
+// What Oswald may do first. In several of these, someone else is named just before the event.
+const first_deeds: List<Text> = [
+  "kills Felix,robs Felix and Ada,marries Viola,is stabbed,is robbed by Bruno,takes the throne",
+  "arrives,throws Felix in prison,has Felix killed,makes Ada queen,finds Felix dead",
+  "gives Bruno the crown,mourns Felix's death,plans to kill Felix,hires Bruno to kill Felix",
+  "may die,proposes to Viola,does not kill Felix,turns out to be rich,finds out the truth",
+].join(",")
+  .split(',')
+  .map(deed => copy deed)
+
+// Each has a tense, so that it's no part of a plan that comes before it.
+const second_deeds: List<Text> = [
+  "takes the throne,took the throne,has taken the throne,takes poison,took poison,is taken ill",
+  "seizes the crown,seized the crown,becomes king,became the new king,has become rich",
+  "goes to prison,went straight to prison,has gone to prison,falls ill,fell gravely ill",
+  "has fallen ill,falls in love with Ada,fell in love with Ada,grows rich,grew very rich",
+  "wins a great prize,won the duel,catches a terrible fever,caught the plague,finds a treasure",
+  "found a hidden treasure,finds Bruno dead,ends up in prison,ended up dead,ends up killing Bruno",
+  "never becomes king,will take the throne,soon falls ill,plans to seize the throne",
+  "dies,marries Ada,kills himself,throws Bruno in prison,has Bruno killed,is the new king",
+  "is back,is sent to the royal dungeon,gets out of prison,says Bruno is ill,turns out to be ill",
+].join(",")
+  .split(',')
+  .map(deed => copy deed)
+
+const links: List<Text> = [" and", " but", " then", ",", ", and", ", then", " and then"]
+
+test "two deeds are read as if their doer were named before each" {
+  for first in first_deeds {
+    for second in second_deeds {
+      expected = gist("Oswald {first}, and Oswald {second}")
+      for link in links {
+        line = "Oswald {first}{link} {second}"
+        expect (line, answer(line)) == (line, expected)
+      }
+    }
+  }
+}
+
+test "a second deed has the subject of the part before it" {
+  for (first, subject) in [
+    ("Felix and Viola marry", "Felix and Viola"),
+    ("Felix, Bruno and Ada are robbed", "Felix, Bruno and Ada"),
+    ("Felix and Viola throw Ada in prison", "Felix and Viola"),
+    ("Viola loves Felix and they marry", "Viola and Felix"),
+    ("Bruno stabs Felix and Ada flees", "Ada"),
+    ("Bruno stabs Felix, weeps", "Bruno"),
+    ("Bruno stabs Felix, runs to the hills", "Bruno"),
+    ("Bruno has Felix arrested and sent to prison", "Bruno"),
+    ("At midnight Bruno arrives", "Bruno"),
+    ("Viola weeps as Bruno takes the throne", "Bruno"),
+    ("Viola finds out that Bruno is king", "Bruno"),
+    ("Ada says Bruno robbed Felix", "Bruno"),
+    ("Ada tells Viola that Bruno is king", "Bruno"),
+    ("Bruno robbed Felix, says Ada", "Bruno"),
+    ("Ada hears the news", "Ada"),
+    ("Ada tells Viola", "Ada"),
+  ] {
+    for second in ["grew rich", "fell ill", "went to prison", "died"] {
+      line = "{first} and {second}"
+      expect (line, answer(line)) == (line, gist("{first}, and {subject} {second}"))
+    }
+  }
+}
+
+test "a passive goes on about its victim" {
+  expect gist("Oswald has Felix arrested and hanged") == "felix jailed by oswald; felix dead"
+  expect gist("Oswald has Felix robbed and taken to prison")
+    == "felix ruined by oswald; felix jailed"
+  expect gist("Felix is robbed and beaten") == "felix ruined; felix wounded"
+  expect gist("Felix is seized and taken to the royal dungeon") == "felix jailed"
+}
+
+test "in a plan or hearsay, the second deed is a rumor like the first" {
+  for (opening, teller, seconds) in [
+    ("Oswald plans to rob Felix", "rumor", "take the throne,become the new king,win the crown"),
+    ("Oswald will throw Felix in prison", "rumor", "seize the throne,end up king,be the new king"),
+    ("Oswald may have robbed Felix", "rumor", "taken the throne,seized the crown,become king"),
+    ("Oswald may have slipped away", "rumor", "taken the throne,won the crown,found a crown"),
+    ("Oswald will be robbing Felix", "rumor", "taking the throne,becoming king,ending up king"),
+    ("Oswald will be pardoned", "rumor", "crowned,made king,taken to the throne"),
+    ("Ada hires Oswald to rob Felix", "rumor", "take the throne,become king"),
+    ("They say Oswald robbed Felix", "rumor", "took the throne,became king"),
+    ("Ada says Oswald robbed Felix", "ada", "took the throne,became king,is taking the throne"),
+  ] {
+    for second in seconds.split(',') {
+      for link in links {
+        line = "{opening}{link} {second}"
+        expect (line, answer(line).split(';').last()?.trim()) == (line, "{teller}: oswald crowned")
+      }
+    }
+  }
+
+  expect gist("Oswald will flee and catch a bad fever")
+    == "rumor: oswald banished; rumor: oswald sick"
+  expect gist("Oswald robbed Felix and took the throne, says Ada")
+    == "ada: felix ruined by oswald; ada: oswald crowned"
+  expect gist("Oswald may flee, but Felix and Viola marry and grow rich")
+    == "rumor: oswald banished; viola weds felix; felix rich, viola rich"
+  expect gist("Oswald may have fled but is arrested and sent to prison")
+    == "rumor: oswald banished; oswald jailed; oswald jailed"
+  expect read_line("Oswald will flee and not take the throne")
+    is :developments([_, Development { is_denied_plan: true, .. }])
+}
+
+test "a part with a subject from outside the cast is refused" {
+  for stranger in [
+    "the cook", "Hamlet", "his old dog", "the king", "the poor cook", "the catch",
+    "fallen soldiers",
+  ] {
+    for deed in ["falls ill", "took the throne", "dies", "is dead"] {
+      for link in links {
+        line = "Felix marries Viola{link} {stranger} {deed}"
+        expect (line, answer(line)) == (line, "refused: no_one_named")
+      }
+    }
+  }
+
+  for line in [
+    "Felix marries Viola and nobody takes the throne",
+    "Felix marries Viola and the cook arrives and dies",
+    "Felix marries Viola and guards arrive and fall ill",
+    "Felix marries Viola and finds out that the cook is dead",
+    "The cook kills Felix and takes the throne",
+    "The cook meets Ada and falls ill",
+    "The guards throw Felix in prison and flee",
+    "Ada says the cook arrived and fell ill",
+    "Bruno stabs Felix, who falls ill",
+    "Oswald kills Felix. Takes the throne",
+  ] {
+    expect (line, answer(line)) == (line, "refused: no_one_named")
+  }
+}
+
 test "what can't be followed is refused, and not guessed at" {
   expect gist("") fails Confusion.no_event
   expect gist("Felix juggles") fails Confusion.no_event
