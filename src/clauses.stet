@@ -13,7 +13,7 @@ fn with_people(tokens: [Token]) -> List<Part> {
   var parts = List<Part>()
   var mentioned = List<Character>()  // the latest last
   var subject: Character? = none, is_clause_start = true
-  for token in tokens {
+  for at, token in tokens {
     people: List<Character> = match token {
       :person(who) => [who]
       :everyone => copy Character.all[..]
@@ -25,9 +25,12 @@ fn with_people(tokens: [Token]) -> List<Part> {
       else => []
     }
 
-    if is_clause_start and people.first() is some(who) { subject = who }
-    if token.is_break() or token == :finds_out { is_clause_start = true }
-    if token is :verb(_) or not people.is_empty() { is_clause_start = false }
+    if is_clause_start and people.first() is some(who) and not ends_list(tokens, at) {
+      subject = who
+    }
+
+    if token.is_break() or token is :says | :hears | :finds_out | :that { is_clause_start = true }
+    if token is :verb(_) | :unnamed(_) or not people.is_empty() { is_clause_start = false }
 
     mentioned.retain(who => not people.has(who))
     mentioned.extend(people)
@@ -35,6 +38,13 @@ fn with_people(tokens: [Token]) -> List<Part> {
   }
 
   parts
+}
+
+// Whether the name is like Ada's in "Bruno kills Felix and Ada, and hangs himself".
+fn ends_list(tokens: [Token], at: Int) -> Bool {
+  tokens[..at].last_items(2) is [first, :and_]
+    and first.is_someone()
+    and tokens[at + 1..].first_where(token => not token.is_break()) is some(:unnamed(_))
 }
 
 fn listed(who: Character?) -> List<Character> {

@@ -1,5 +1,6 @@
 // Settles the tokens whose meaning depends on their neighbors, as "feared" in "Ada feared that
 // Felix was dead" and "Felix is feared dead", or "to" in "schemes to flee" and "goes to prison".
+import ./openings { Plan }
 import ./scanner { Token }
 import ./vocabulary { form_of }
 
@@ -30,16 +31,16 @@ fn is_passed_on(phrases: [Phrase], at: Int) -> Bool {
     or (next.token == :pause and at == 0 and not phrases[at].is_noun)
 }
 
-fn is_someone(phrase: Phrase?) -> Bool { phrase is some(it) and it.token.is_someone() }
+pub fn is_someone(phrase: Phrase?) -> Bool { phrase is some(it) and it.token.is_someone() }
 
 // Whether the word looks like a verb with a tense, which a deed that's only planned doesn't have.
-fn has_tense(phrase: Phrase?) -> Bool {
+pub fn has_tense(phrase: Phrase?) -> Bool {
   phrase is some(it) and form_of(it.word) is :present | :past
 }
 
 // Whether the phrases begin with a verb that the game knows. A word like "jail" is one only if it's
 // done to someone.
-fn begins_with_verb(phrases: [Phrase]) -> Bool {
+pub fn begins_with_verb(phrases: [Phrase]) -> Bool {
   first = phrases.first() else return false
   match first.token {
     _ if first.is_noun => false
@@ -53,27 +54,12 @@ fn begins_with_verb(phrases: [Phrase]) -> Bool {
 // Whether the phrases after a "to" are a deed, and not a place or a result. An unknown word is
 // taken for a deed, unless the sentence goes on without it, as in "the voyage to Venice kills
 // Felix".
-fn is_deed(rest: [Phrase], has_subject: Bool) -> Bool {
+pub fn is_deed(rest: [Phrase], has_subject: Bool) -> Bool {
   [Phrase { token: :other, is_noun: false, .. }, next, ..] = rest else return begins_with_verb(rest)
   if is_someone(next) { return has_subject or not has_tense(rest.get(2)) }
   not (next.token.is_break()
     or next.word == "where"
     or (begins_with_verb(rest[1..]) and has_tense(next)))
-}
-
-// Whether the phrases after an "and" are another deed of the same plan, as "kill Felix" is in
-// "plans to hide and kill Felix", and "kills Felix" wouldn't be.
-fn is_further_deed(rest: [Phrase]) -> Bool {
-  [first, ..] = rest else return false
-  if first.is_noun or form_of(first.word) != :plain { return false }
-  match first.token {
-    :verb(_) | :finds_out => begins_with_verb(rest)
-    :be | :cause | :helper =>
-      first.word is "be" | "get" | "make" | "send" | "put" | "have" | "become"
-    :other if is_someone(rest.get(1)) => not has_tense(rest.get(2))
-    :other => rest.get(1)?.token is some(:verb(verb)) and verb.grammar == :state
-    else => false
-  }
 }
 
 // Whether the phrase only describes a noun that follows, as in "Oswald's" or "the cold dark".
@@ -114,6 +100,14 @@ fn left_behind_at(rest: [Phrase]) -> Int? {
   }
 }
 
+// Whether the phrases begin like "that Felix is dead" or "as Felix dies".
+fn opens_inner_clause(rest: [Phrase]) -> Bool {
+  rest is [first, second, third, ..]
+    and first.word is "that" | "as" | "until" | "since"
+    and is_someone(second)
+    and (first.word == "that" or not third.token.is_break())
+}
+
 fn token_at(phrases: [Phrase], at: Int, has_subject: Bool) -> Token {
   match phrases[at].token {
     :rumor if is_passed_on(phrases, at) => :hearsay
@@ -123,12 +117,13 @@ fn token_at(phrases: [Phrase], at: Int, has_subject: Bool) -> Token {
     :to if is_deed(phrases[at + 1..], has_subject) => :infinitive
     :preposition if phrases[at].word == "out" and left_behind_at(phrases[at + 1..]) is not none =>
       :out_of
+    :other if opens_inner_clause(phrases[at..]) => :that
     else => phrases[at].token
   }
 }
 
 pub fn tokens_of(phrases: [Phrase]) -> List<Token> {
-  var tokens = List<Token>(), has_subject = false, has_plan = false  // in this sentence
+  var tokens = List<Token>(), has_subject = false, plan = Plan.absent  // in this sentence
   var resume_at = 0
   for at, phrase in phrases {
     // A lone "out", as in "bleeds out", says nothing.
@@ -139,10 +134,8 @@ pub fn tokens_of(phrases: [Phrase]) -> List<Token> {
       resume_at = at + 1 + left
     }
 
-    if has_plan
-        and tokens.last() is some(:and_ | :but | :pause)
-        and is_further_deed(phrases[at..]) {
-      tokens.push(:infinitive)
+    if phrases.get(at - 1)?.token is some(:and_ | :but | :pause) {
+      tokens.append(plan.implied_tokens(phrases, at))
     }
 
     // The unknown words in "schemes to seize" are verbs, so neither is a new subject.
@@ -150,7 +143,7 @@ pub fn tokens_of(phrases: [Phrase]) -> List<Token> {
     if token != :other or tokens.last() != :infinitive { tokens.push(token) }
 
     has_subject = token != :stop and (has_subject or is_someone(phrase))
-    has_plan = token != :stop and (has_plan or token is :forecast | :plan | :infinitive)
+    plan = plan.after(token, phrases[at..])
   }
 
   tokens

@@ -25,7 +25,12 @@ data Roles { doers: List<Character>, targets: List<Character> }
 
 // What a clause inherits from those before it in its sentence.
 data Context {
-  subject: List<Character> = [],
+  subject: List<Character> = [],  // whoever was named last before the event
+
+  // Who acts, and who's to carry out a plan. Each is empty for someone who isn't in the cast, and
+  // none if there's no telling.
+  doers: List<Character>? = none,
+  agents: List<Character>? = none,
   source: Source = :stage,
   is_reported: Bool = false,  // so that even "it's true" is only somebody's word
   is_passive: Bool = false,
@@ -250,7 +255,7 @@ fn speakers(parts: [Part], at: Int, context: Context) -> List<Character> {
 
   // The clause is like "says Ada", or else like "and says that Felix is dead".
   if main_verb(parts) is none { return people_at(parts, 1) }
-  if parts.get(1) is some(:people(_) | :word(:other)) { context.subject } else { [] }
+  if parts.get(1) is some(:people(_) | :word(:other | :that)) { context.subject } else { [] }
 }
 
 // The clause without the "Ada says" or "Ada hears" whose verb is at this position.
@@ -284,15 +289,82 @@ fn Context.read_source(edit self, parts: [Part]) -> List<Part> {
   if parts.find(:word(:hears)) is some(at) { what_is_said(parts, at) } else { copy parts }
 }
 
-// The parts without whoever finds out, who is no subject of what's found out.
-fn found_out(parts: [Part]) -> [Part] {
-  parts[parts.find_last_where(part => part == :word(:finds_out)) else 0..]
+// The parts without a "Viola learns that" or "Viola finds out", since what follows has its own
+// subject.
+fn innermost(parts: [Part]) -> [Part] {
+  parts[parts.find_last_where(part => part is :word(:that | :finds_out)) else 0..]
+}
+
+// The clause with its subject named, if it leaves that out and we can tell who's meant.
+fn Context.with_subject(self, take parts: List<Part>) -> List<Part> {
+  some(:word(:unnamed(role))) = parts.first() else return parts
+  meant = match role {
+    :doer => @doers
+    :agent => @agents
+    :victim => @subject
+  }
+
+  match meant {
+    none => _ = parts.remove(0)
+    some([]) => parts[0] = :word(:other)
+    some(people) => parts[0] = :people(people)
+  }
+
+  parts
+}
+
+// The names that could be a subject, which Felix's can't in "has Felix killed" or "tells Felix Ada
+// is ill".
+fn subjects(parts: [Part]) -> List<List<Character>> {
+  var found = List<List<Character>>()
+  for at, part in parts {
+    :people(people) = part else continue
+    if parts.get(at - 1) != :word(:cause) and parts.get(at + 1) is not some(:people(_)) {
+      found.push(people)
+    }
+  }
+
+  found
+}
+
+// Notes who acts in a clause with an event. Before a state or a plan it's whoever is named first,
+// as in "Oswald finds Felix dead" or "Oswald hires Bruno to kill Felix".
+fn Context.read_doers(edit self, before: [Part], verb: Verb) {
+  own = innermost(before)
+  if first_people(own).is_empty() and not @subject.is_empty() { return }
+  plan_at = own.find(:word(:infinitive))
+  named = subjects(own)
+  doers = (if verb.grammar == :state or plan_at is not none { named.first() } else { named.last() })
+    else []
+  @agents = or_else(last_people(own[..plan_at else 0]), doers)
+  @doers = doers
+}
+
+// Notes who acts in a clause with no event. `said` is the clause without its "Ada says".
+fn Context.read_idle_doers(edit self, whole: [Part], said: [Part], end: Token) {
+  own = if first_people(innermost(said)).is_empty() { said } else { innermost(said) }
+  if said.size <= 1 and end != :pause and whole.first() is some(:people(people)) {
+    @doers = people  // as in "Ada hears the news"
+  } else if own.find_where(part => part is :people(_)) is some(at) {
+    // Ada may be the subject of "meanwhile Ada", but she isn't of "meets Ada".
+    is_unclear = at == own.size - 1
+      and own.get(at - 1) is some(:word(token))
+      and token is not :that | :finds_out
+    @doers = if is_unclear { none } else { subjects(own).first() }
+  } else if own is [:word(:other), :word(:other | :be), ..] {
+    @doers = none  // There's no telling "guards arrive" from "drinks wine".
+  } else {
+    return
+  }
+
+  @agents = @doers
 }
 
 // A clause with no subject of its own shares the last one, as in "Felix is robbed and banished".
-fn Context.read_subject(edit self, before: [Part], after: [Part]) {
-  named = last_people(found_out(before))
-  is_shared = named.is_empty() and not has(before, :other) and not has(before, :finds_out)
+fn Context.read_subject(edit self, before: [Part], after: [Part], goes_on: Bool) {
+  named = last_people(innermost(before))
+  is_shared =
+    named.is_empty() and not before.any(part => part is :word(:other | :that | :finds_out))
   if not is_shared { @subject = named }
   @is_passive = ends_with_be(before)
     or is_arranged(before)
@@ -301,7 +373,7 @@ fn Context.read_subject(edit self, before: [Part], after: [Part]) {
     or has(before, :plan)
     or has(before, :infinitive)
     or is_called_planned(after)
-    or (before.is_empty() and @is_forecast)
+    or ((before.is_empty() or goes_on) and @is_forecast)
 }
 
 fn verdict_in(parts: [Part], context: Context) -> Verdict? {
@@ -318,14 +390,19 @@ pub fn read_line(line: Str) -> Reading {
   var developments = List<Development>(), verdict: Verdict? = none
   var context = Context {}, first_untagged = 0, is_after_event = false
   for clause in clauses.split(scan(line)) {
-    parts = context.read_source(clause.parts)
+    // A part such as "and taking the throne" goes on with the last one, and has no doer of its own.
+    goes_on = clause.parts.first() is some(:word(:unnamed(:agent | :victim)))
+    whole = context.with_subject(clause.parts)
+    parts = context.read_source(whole)
     event = if is_setting(parts, context) { none } else { main_verb(parts) }
     if event is some((at, verb)) {
-      context.read_subject(parts[..at], parts[at + 1..])
+      context.read_subject(parts[..at], parts[at + 1..], goes_on)
+      if not goes_on { context.read_doers(parts[..at], verb) }
       developments.push(development(parts, at, verb, context))
     } else {
-      named = or_else(first_people(found_out(parts)), first_people(parts))
-      context.subject = or_else(named, context.subject)
+      named = or_else(first_people(innermost(parts)), first_people(parts))
+      context.subject = or_else(people_after(parts, :cause), or_else(named, context.subject))
+      if not goes_on { context.read_idle_doers(whole, parts, clause.end) }
       context.verdict = verdict_in(parts, context) else context.verdict
 
       // "Felix is dead, says Ada" makes a rumor of all that came before.

@@ -435,6 +435,7 @@ const second_deeds: List<Text> = [
   "wins a great prize,won the duel,catches a terrible fever,caught the plague,finds a treasure",
   "found a hidden treasure,finds Bruno dead,ends up in prison,ended up dead,ends up killing Bruno",
   "never becomes king,will take the throne,soon falls ill,plans to seize the throne",
+  "schemes to seize the throne,wants to be king,does not take the throne",
   "dies,marries Ada,kills himself,throws Bruno in prison,has Bruno killed,is the new king",
   "is back,is sent to the royal dungeon,gets out of prison,says Bruno is ill,turns out to be ill",
 ].join(",")

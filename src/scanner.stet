@@ -1,5 +1,6 @@
 // Turns a line of English into the tokens that matter to the plot.
 import ./cast { Character, Gender }
+import ./openings { Role }
 import ./phrases { Phrase, tokens_of }
 import ./twists { without_twists }
 import ./vocabulary { Verb, entries, inflections }
@@ -11,10 +12,12 @@ pub type Token =
   | object_pronoun(Gender)
   | they
   | oneself
+  | unnamed(Role)  // the subject that's left out after "and", as in "and takes the throne"
   | verb(Verb)
   | be      // makes the next verb passive
   | cause   // as in "throws Felix in prison"
   | helper  // may come between a verb and its subject, as in "Ada keeps saying"
+  | that    // before a subject, as in "learns that Felix is dead"
   | by
   | preposition
   | out_of  // before what's left behind or lost, as in "out of prison"
@@ -60,7 +63,7 @@ const grammar_words: List<(Token, Text)> = [
   (:to, "to,out to,stops to,stopped to"),
   (:preposition, "to bed,to town,to church,to school,to market,to hospital,to sea,to war"),
   (:negation, "not,no,never,cannot,no longer,no more,no one,nobody,neither,nearly,almost"),
-  (:negation, "stops,stopped,avoids,denies"),
+  (:negation, "do not,does not,did not,stops,stopped,avoids,denies"),
   (:falsehood, "false,untrue,not true,lie,lied,lying,is lies,are lies,was lies,hoax,mistake"),
   (:falsehood, "is off,called off,calls off,cancel,cancels,canceled,cancelled,annulled,kidding"),
   (:truth, "true,confirmed,confirms"),
@@ -178,6 +181,7 @@ pub fn is_empty_word(word: Str) -> Bool {
 
 fn is_filler(words: [Text], at: Int) -> Bool {
   word = words[at]
+  if word is "do" | "does" | "did" and words.get(at + 1) == "not" { return false }
   if word == "of" and words.get(at - 1) == "out" { return false }
   is_exclamation =
     word == "no" and (at == 0 or words[at - 1] == "oh") and words.get(at + 1) != "one"

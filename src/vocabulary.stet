@@ -118,7 +118,7 @@ pub const entries: List<Entry> = [
   ends(:peril, :intransitive, "recover,get better,get well"),
   ends(:peril, :state, "safe,is well,are well,is fine,are fine,healthy"),
 
-  starts(:love, :transitive, "love,in love,adore,kiss,woo,fall for,fell for"),
+  starts(:love, :transitive, "love,in love,adore,kiss,woo,fall for"),
   ends(:love, :transitive, "hate,despise,loathe"),
   starts(:marriage, :transitive, "marry,wed,elope"),
   starts(:marriage, :state, "marriage,wedding"),
@@ -131,17 +131,35 @@ pub const entries: List<Entry> = [
   ends(:wrong, :state, "innocent,blameless,not guilty,was framed,is framed"),
 ]
 
+// Verbs that name no event, but lead up to one, as in "takes the throne" or "ends up in prison".
+pub const light_verbs: Set<Text> = Set.of(
+  "take seize become go fall grow win catch find end".words()
+    .list()
+    .flat_map(verb => inflections(verb))
+)
+
 // The irregular past forms of the verbs that count in all their forms.
 const irregular_pasts: List<(Text, Text)> = [
+  ("become", "became"),
+  ("catch", "caught"),
   ("dream", "dreamt"),
+  ("fall", "fell"),
+  ("fall", "fallen"),
   ("fight", "fought"),
   ("find", "found"),
+  ("go", "went"),
+  ("go", "gone"),
+  ("grow", "grew"),
+  ("grow", "grown"),
   ("hear", "heard"),
   ("say", "said"),
   ("swear", "swore"),
   ("swear", "sworn"),
+  ("take", "took"),
+  ("take", "taken"),
   ("tell", "told"),
   ("think", "thought"),
+  ("win", "won"),
 ]
 
 // The phrase as it is, and with each ending on its first word. Some of these aren't English, which

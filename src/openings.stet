@@ -1,0 +1,134 @@
+// Works out, from how a part of a sentence opens, whose deed it tells if it names nobody, and
+// whether it goes on with a plan.
+import ./phrases { Phrase, begins_with_verb, has_tense, is_deed, is_someone }
+import ./scanner { Token }
+import ./vocabulary { form_of, light_verbs }
+
+// Whom a part leaves unnamed. In "Oswald hires Bruno to have Felix killed", Oswald is the doer,
+// Bruno the agent and Felix the victim.
+pub type Role = doer | agent | victim
+
+// How far a plan reaches. It takes in "sent to prison" after "will be arrested", and "taken the
+// throne" after "may have fled".
+pub type Plan = absent | active | passive | perfect
+
+// The plan once the first of these phrases has been read as this token.
+pub fn Plan.after(self, token: Token, rest: [Phrase]) -> Plan {
+  if token == :stop { return :absent }
+  if self == :absent {
+    return if token is :forecast | :plan | :infinitive { :active } else { self }
+  }
+
+  if rest[0].word == "have" and not has_object(rest) { return :perfect }
+  if self == :active and rest[0].word is "be" | "get" | "have" { :passive } else { self }
+}
+
+fn has_object(rest: [Phrase]) -> Bool { is_someone(rest.get(1)) or rest.get(1)?.is_noun == true }
+
+fn is_light_verb(rest: [Phrase]) -> Bool {
+  [first, ..] = rest else return false
+  light_verbs.has(first.word)
+    and not first.is_noun
+    and (not first.word.starts_with("end") or rest.get(1)?.word == "up")
+}
+
+// Whether the phrase may stand before its part's verb, as "never", "will" and "perhaps" may.
+fn leads_to_verb(phrase: Phrase) -> Bool {
+  match phrase.token {
+    _ if phrase.is_noun => false
+    :negation => phrase.word is not "no" | "nobody" | "neither"
+    :helper => phrase.word is "always" | "often" | "once" | "even" | "already" | "very"
+    :forecast | :hearsay | :to => true
+    else => false
+  }
+}
+
+fn opens_with_verb(part: [Phrase]) -> Bool {
+  at = part.find_where(phrase => not leads_to_verb(phrase)) else return false
+  rest = part[at..]
+  first = rest[0]
+  match first.token {
+    _ if first.is_noun => false
+    :be | :cause | :helper => true
+    :verb(_) => begins_with_verb(rest) or first.word is "is" | "are" | "was" | "lives" | "lived"
+
+    // The teller comes last in "says Ada".
+    :says => (rest.get(1)?.token is some(:other | :to) or is_someone(rest.get(1)))
+      and rest.any(phrase => phrase.token is :verb(_))
+    :other if rest.get(1)?.token == :to and is_deed(rest[2..], true) => true  // "schemes to flee"
+    else => is_light_verb(rest)
+  }
+}
+
+// Whether the part is like "hanged" or "taken to prison", and so may go on with a passive.
+fn is_participle(part: [Phrase]) -> Bool {
+  first = part[0]
+  :verb(verb) =
+    first.token else return first.word is "sent" | "put" | "made" | "taken" and not has_object(part)
+
+  // Some of them look plain, as "shot" does.
+  is_past = match form_of(first.word) {
+    :past => true
+    :plain => verb.sense is :fate(_) | :peril
+    else => false
+  }
+
+  is_past and verb.grammar is :transitive | :either and not is_someone(part.get(1))
+}
+
+// Whether the part is another deed of the same plan, as "kill Felix" is in "plans to hide and kill
+// Felix", and "kills Felix" wouldn't be.
+fn is_further_deed(part: [Phrase]) -> Bool {
+  rest = if part[0].word is "not" | "never" { part[1..] } else { part }
+  [first, ..] = rest else return false
+  if first.is_noun or form_of(first.word) != :plain { return false }
+  match first.token {
+    :verb(_) | :finds_out => begins_with_verb(rest)
+    :be | :cause | :helper =>
+      first.word is "be" | "get" | "make" | "send" | "put" | "have" | "become" | "throw"
+    :other if is_light_verb(rest) => true
+    :other if is_someone(rest.get(1)) => not has_tense(rest.get(2))
+    :other => rest.get(1)?.token is some(:verb(verb)) and verb.grammar == :state
+    else => false
+  }
+}
+
+// Whether the part is like "Felix dies" or "Felix and Viola marry", and not the end of a list.
+fn names_subject(before: [Phrase], part: [Phrase]) -> Bool {
+  is_listed = is_someone(before.get(before.size - 2)) and before.last()?.token != :but
+  is_someone(part.first()) and not is_listed and (part.size == 1 or opens_with_verb(part[1..]))
+}
+
+// The tokens that the part at this position leaves unsaid. It follows a break.
+pub fn Plan.implied_tokens(edit self, phrases: [Phrase], at: Int) -> List<Token> {
+  rest = phrases[at..]
+  part = rest[..rest.find_where(phrase => phrase.token.is_break()) else rest.size]
+  if part.is_empty() { return [] }
+
+  is_further = self != :absent and is_further_deed(part)
+  if phrases[at - 1].word is not "and" | "but" | "then" | "," {
+    return if is_further { [:infinitive] } else { [] }
+  }
+
+  is_passive_plan = self is :passive | :perfect
+  if is_participle(part) and (is_passive_plan or not is_further) {
+    // With no token, a verb such as "hanged" is passive if the last one was.
+    implied: List<Token> = if part[0].token is :verb(_) { [] } else { [:unnamed(:victim)] }
+    return if is_passive_plan { implied + [:infinitive] } else { implied }
+  }
+
+  if is_further { return [:unnamed(:agent), :infinitive] }
+  if not opens_with_verb(part) {
+    if names_subject(phrases[..at], part) { self = :absent }
+    return []
+  }
+
+  form = form_of(part[0].word)
+  if form == :progressive or part[0].token == :to { return [:unnamed(:agent)] }
+  if self == :perfect and form != :present and part[0].word is not "are" | "were" {
+    return [:unnamed(:agent), :infinitive]
+  }
+
+  self = :absent
+  [:unnamed(:doer)]
+}
