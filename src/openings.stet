@@ -99,9 +99,45 @@ fn names_subject(before: [Phrase], part: [Phrase]) -> Bool {
   is_someone(part.first()) and not is_listed and (part.size == 1 or opens_with_verb(part[1..]))
 }
 
-// The tokens that the part at this position leaves unsaid. It follows a break.
+// Words for events that may also begin the name of someone outside the cast.
+const titles: Set<Text> = Set.of(
+  "king queen knight hero heroine prisoner beggar traitor coward poor rich wealthy famous".words()
+    .map(word => copy word)
+)
+
+// Whether the part is like "the cook arrives", "the king dies", "fallen soldiers die" or "Hamlet
+// meets Ada".
+fn names_stranger(part: [Phrase]) -> Bool {
+  [first, second, ..] = part else return false
+  if first.token != :other and not (first.is_noun and titles.has(first.word)) { return false }
+  is_adjective = is_light_verb(part) and (first.word.ends_with("ing") or first.word == "fallen")
+  if not first.is_noun and not is_adjective {
+    return not has_tense(first)
+      and not is_light_verb(part)
+      and has_tense(second)
+      and is_someone(part.get(2))
+  }
+
+  for at in 1..min(part.size, 4) {
+    phrase = part[at]
+    if phrase.is_noun or phrase.word is "'s" | "to" | "up" { return false }
+    is_verb = opens_with_verb(part[at..])
+      or (first.is_noun and phrase.token == :other and has_tense(phrase))
+    if is_verb { return first.is_noun or at > 1 }
+    if phrase.token != :other { return false }
+  }
+
+  false
+}
+
+// The tokens that are left unsaid before this position, if a part of a sentence begins there.
 pub fn Plan.implied_tokens(edit self, phrases: [Phrase], at: Int) -> List<Token> {
+  link = phrases.get(at - 1)?.token else Token.stop
+  if not link.is_break() and link != :finds_out { return [] }
   rest = phrases[at..]
+  if names_stranger(rest.first_items(6)) { return [:stranger] }
+  if link is :stop | :finds_out { return [] }
+
   part = rest[..rest.find_where(phrase => phrase.token.is_break()) else rest.size]
   if part.is_empty() { return [] }
 

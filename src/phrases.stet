@@ -134,9 +134,7 @@ pub fn tokens_of(phrases: [Phrase]) -> List<Token> {
       resume_at = at + 1 + left
     }
 
-    if phrases.get(at - 1)?.token is some(:and_ | :but | :pause) {
-      tokens.append(plan.implied_tokens(phrases, at))
-    }
+    tokens.append(plan.implied_tokens(phrases, at))
 
     // The unknown words in "schemes to seize" are verbs, so neither is a new subject.
     if token == :infinitive and tokens.last() == :other { _ = tokens.pop() }

@@ -334,10 +334,18 @@ fn Context.read_doers(edit self, before: [Part], verb: Verb) {
   if first_people(own).is_empty() and not @subject.is_empty() { return }
   plan_at = own.find(:word(:infinitive))
   named = subjects(own)
-  doers = (if verb.grammar == :state or plan_at is not none { named.first() } else { named.last() })
-    else []
-  @agents = or_else(last_people(own[..plan_at else 0]), doers)
-  @doers = doers
+  @doers = if named.is_empty() {
+    []
+  } else if verb.grammar != :state and plan_at is none {
+    named.last()
+  } else if has(own, :stranger) {
+    none
+  } else {
+    named.first()
+  }
+
+  agents = last_people(own[..plan_at else 0])
+  @agents = if agents.is_empty() { @doers } else { agents }
 }
 
 // Notes who acts in a clause with no event. `said` is the clause without its "Ada says".
@@ -345,6 +353,9 @@ fn Context.read_idle_doers(edit self, whole: [Part], said: [Part], end: Token) {
   own = if first_people(innermost(said)).is_empty() { said } else { innermost(said) }
   if said.size <= 1 and end != :pause and whole.first() is some(:people(people)) {
     @doers = people  // as in "Ada hears the news"
+  } else if has(own, :stranger) {
+    // Between commas, it may only be an aside, as in "Bruno, his sword raised, kills Felix".
+    @doers = if end != :pause and first_people(own).is_empty() { [] } else { none }
   } else if own.find_where(part => part is :people(_)) is some(at) {
     // Ada may be the subject of "meanwhile Ada", but she isn't of "meets Ada".
     is_unclear = at == own.size - 1
@@ -363,8 +374,8 @@ fn Context.read_idle_doers(edit self, whole: [Part], said: [Part], end: Token) {
 // A clause with no subject of its own shares the last one, as in "Felix is robbed and banished".
 fn Context.read_subject(edit self, before: [Part], after: [Part], goes_on: Bool) {
   named = last_people(innermost(before))
-  is_shared =
-    named.is_empty() and not before.any(part => part is :word(:other | :that | :finds_out))
+  is_shared = named.is_empty()
+    and not before.any(part => part is :word(:other | :stranger | :that | :finds_out))
   if not is_shared { @subject = named }
   @is_passive = ends_with_be(before)
     or is_arranged(before)

@@ -482,6 +482,13 @@ test "a second deed has the subject of the part before it" {
   }
 }
 
+test "an aside or an object is no new subject" {
+  expect gist("Bruno, his sword raised, kills Felix") == "felix dead by bruno"
+  expect gist("Felix, the old fool, drinks wine and dies") == "felix dead"
+  expect gist("Felix takes the throne and a fortune") == "felix crowned; felix rich"
+  expect gist("Felix is ill but the fever is cured") == "felix sick; not felix sick"
+}
+
 test "a passive goes on about its victim" {
   expect gist("Oswald has Felix arrested and hanged") == "felix jailed by oswald; felix dead"
   expect gist("Oswald has Felix robbed and taken to prison")
@@ -542,6 +549,9 @@ test "a part with a subject from outside the cast is refused" {
     "Felix marries Viola and finds out that the cook is dead",
     "The cook kills Felix and takes the throne",
     "The cook meets Ada and falls ill",
+    "Hamlet gives Ada a drink and falls ill",
+    "The cook finds Felix dead and takes the throne",
+    "Viola finds out that the cook arrived and fell ill",
     "The guards throw Felix in prison and flee",
     "Ada says the cook arrived and fell ill",
     "Bruno stabs Felix, who falls ill",

@@ -13,6 +13,7 @@ pub type Token =
   | they
   | oneself
   | unnamed(Role)  // the subject that's left out after "and", as in "and takes the throne"
+  | stranger       // comes before a subject who isn't in the cast, as in "the cook arrives"
   | verb(Verb)
   | be      // makes the next verb passive
   | cause   // as in "throws Felix in prison"

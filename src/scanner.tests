@@ -6,7 +6,7 @@ expect scan("The POET suddenly died.") == [:person(:felix), dies, :stop]
 expect scan("Felix doesn't die") == [:person(:felix), :negation, dies]
 expect scan("No, Felix dies") == [:pause, :person(:felix), dies]
 expect scan("Viola loses all her money") == [:person(:viola), is_ruined]
-expect scan("Felix's dog dies") == [:other, :other, dies]
+expect scan("Felix's dog dies") == [:stranger, :other, :other, dies]
 expect scan("Felix's") == [:person(:felix), :be]
 
 test "every phrase in the dictionary can be typed" {
