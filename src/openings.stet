@@ -9,17 +9,18 @@ import ./vocabulary { form_of, light_verbs }
 pub type Role = doer | agent | victim
 
 // How far a plan reaches. It takes in "sent to prison" after "will be arrested", and "taken the
-// throne" after "may have fled".
-pub type Plan = absent | active | passive | perfect
+// throne" after "may have fled". After "hopes that Oswald wins", it takes in any verb.
+pub type Plan = absent | active | passive | perfect | tensed
 
 // The plan once the first of these phrases has been read as this token.
 pub fn Plan.after(self, token: Token, rest: [Phrase]) -> Plan {
   if token == :stop { return :absent }
+  if rest[0].word == (if self == :absent { "soon" } else { "that" }) { return :tensed }
   if self == :absent {
     return if token is :forecast | :plan | :infinitive { :active } else { self }
   }
 
-  if rest[0].word == "have" and not has_object(rest) { return :perfect }
+  if self != :tensed and rest[0].word == "have" and not has_object(rest) { return :perfect }
   if self == :active and rest[0].word is "be" | "get" | "have" { :passive } else { self }
 }
 
@@ -99,6 +100,15 @@ fn names_subject(before: [Phrase], part: [Phrase]) -> Bool {
   is_someone(part.first()) and not is_listed and (part.size == 1 or opens_with_verb(part[1..]))
 }
 
+// Whether the phrases after "hopes" are like "Oswald wins", and unlike "Oswald to win" or "Oswald
+// hanged".
+fn is_statement(rest: [Phrase]) -> Bool {
+  at = rest.find_where(phrase => not phrase.token.is_someone() and phrase.token != :and_)
+    else return false
+  if at == 0 or not is_someone(rest[at - 1]) or rest[at].token == :to { return false }
+  (opens_with_verb(rest[at..]) or has_tense(rest[at])) and not is_participle(rest[at..])
+}
+
 // Words for events that may also begin the name of someone outside the cast.
 const titles: Set<Text> = Set.of(
   "king queen knight hero heroine prisoner beggar traitor coward poor rich wealthy famous".words()
@@ -133,6 +143,11 @@ fn names_stranger(part: [Phrase]) -> Bool {
 // The tokens that are left unsaid before this position, if a part of a sentence begins there.
 pub fn Plan.implied_tokens(edit self, phrases: [Phrase], at: Int) -> List<Token> {
   link = phrases.get(at - 1)?.token else Token.stop
+  if link == :forecast and is_statement(phrases[at..].first_items(6)) {
+    self = :tensed
+    return [:that]
+  }
+
   if not link.is_break() and link != :finds_out { return [] }
   rest = phrases[at..]
   if names_stranger(rest.first_items(6)) { return [:stranger] }
@@ -146,7 +161,7 @@ pub fn Plan.implied_tokens(edit self, phrases: [Phrase], at: Int) -> List<Token>
     return if is_further { [:infinitive] } else { [] }
   }
 
-  is_passive_plan = self is :passive | :perfect
+  is_passive_plan = self is :passive | :perfect | :tensed
   if is_participle(part) and (is_passive_plan or not is_further) {
     // With no token, a verb such as "hanged" is passive if the last one was.
     implied: List<Token> = if part[0].token is :verb(_) { [] } else { [:unnamed(:victim)] }
@@ -160,10 +175,15 @@ pub fn Plan.implied_tokens(edit self, phrases: [Phrase], at: Int) -> List<Token>
   }
 
   form = form_of(part[0].word)
-  if form == :progressive or part[0].token == :to { return [:unnamed(:agent)] }
-  if self == :perfect and form != :present and part[0].word is not "are" | "were" {
-    return [:unnamed(:agent), :infinitive]
+  is_planned = match self {
+    :absent | :active => false
+    :passive => form == :progressive
+    :perfect => form != :present and part[0].word is not "are" | "were"
+    :tensed => true
   }
+
+  if is_planned { return [:unnamed(:agent), :infinitive] }
+  if form == :progressive or part[0].token == :to { return [:unnamed(:agent)] }
 
   self = :absent
   [:unnamed(:doer)]

@@ -372,7 +372,7 @@ fn Context.read_idle_doers(edit self, whole: [Part], said: [Part], end: Token) {
 }
 
 // A clause with no subject of its own shares the last one, as in "Felix is robbed and banished".
-fn Context.read_subject(edit self, before: [Part], after: [Part], goes_on: Bool) {
+fn Context.read_subject(edit self, before: [Part], after: [Part], is_same_plan: Bool) {
   named = last_people(innermost(before))
   is_shared = named.is_empty()
     and not before.any(part => part is :word(:other | :stranger | :that | :finds_out))
@@ -384,7 +384,7 @@ fn Context.read_subject(edit self, before: [Part], after: [Part], goes_on: Bool)
     or has(before, :plan)
     or has(before, :infinitive)
     or is_called_planned(after)
-    or ((before.is_empty() or goes_on) and @is_forecast)
+    or ((before.is_empty() or is_same_plan) and @is_forecast)
 }
 
 fn verdict_in(parts: [Part], context: Context) -> Verdict? {
@@ -402,12 +402,13 @@ pub fn read_line(line: Str) -> Reading {
   var context = Context {}, first_untagged = 0, is_after_event = false
   for clause in clauses.split(scan(line)) {
     // A part such as "and taking the throne" goes on with the last one, and has no doer of its own.
-    goes_on = clause.parts.first() is some(:word(:unnamed(:agent | :victim)))
+    is_same_plan = clause.parts.first() == :word(:unnamed(:agent))
+    goes_on = is_same_plan or clause.parts.first() == :word(:unnamed(:victim))
     whole = context.with_subject(clause.parts)
     parts = context.read_source(whole)
     event = if is_setting(parts, context) { none } else { main_verb(parts) }
     if event is some((at, verb)) {
-      context.read_subject(parts[..at], parts[at + 1..], goes_on)
+      context.read_subject(parts[..at], parts[at + 1..], is_same_plan)
       if not goes_on { context.read_doers(parts[..at], verb) }
       developments.push(development(parts, at, verb, context))
     } else {

@@ -422,6 +422,7 @@ const first_deeds: List<Text> = [
   "arrives,throws Felix in prison,has Felix killed,makes Ada queen,finds Felix dead",
   "gives Bruno the crown,mourns Felix's death,plans to kill Felix,hires Bruno to kill Felix",
   "may die,proposes to Viola,does not kill Felix,turns out to be rich,finds out the truth",
+  "wants Felix dead,threatens Felix,will rob Felix",
 ].join(",")
   .split(',')
   .map(deed => copy deed)
@@ -506,6 +507,12 @@ test "in a plan or hearsay, the second deed is a rumor like the first" {
     ("Oswald will be robbing Felix", "rumor", "taking the throne,becoming king,ending up king"),
     ("Oswald will be pardoned", "rumor", "crowned,made king,taken to the throne"),
     ("Ada hires Oswald to rob Felix", "rumor", "take the throne,become king"),
+    ("Viola hopes that Oswald robs Felix", "rumor", "takes the throne,is crowned,becomes king"),
+    ("Viola hopes Oswald is alive", "rumor", "takes the throne,is crowned,becomes king"),
+    ("Viola hopes Oswald arrives", "rumor", "takes the throne,is crowned"),
+    ("The plan is that Oswald robs Felix", "rumor", "takes the throne,is crowned"),
+    ("Oswald soon robs Felix", "rumor", "takes the throne,is crowned"),
+    ("Oswald will be hiding", "rumor", "taking the throne"),
     ("They say Oswald robbed Felix", "rumor", "took the throne,became king"),
     ("Ada says Oswald robbed Felix", "ada", "took the throne,became king,is taking the throne"),
   ] {
@@ -523,6 +530,8 @@ test "in a plan or hearsay, the second deed is a rumor like the first" {
     == "ada: felix ruined by oswald; ada: oswald crowned"
   expect gist("Oswald may flee, but Felix and Viola marry and grow rich")
     == "rumor: oswald banished; viola weds felix; felix rich, viola rich"
+  expect gist("Felix is caught trying to flee and sent to prison")
+    == "rumor: felix banished; felix jailed"
   expect gist("Oswald may have fled but is arrested and sent to prison")
     == "rumor: oswald banished; oswald jailed; oswald jailed"
   expect read_line("Oswald will flee and not take the throne")
