@@ -13,7 +13,9 @@ fn with_people(tokens: [Token]) -> List<Part> {
   var parts = List<Part>()
   var mentioned = List<Character>()  // the latest last
   var subject: Character? = none, is_clause_start = true
+  var doer: Character? = none, is_said_next = false  // In "Ada says Bruno flees", it's Bruno.
   for at, token in tokens {
+    if token is :unnamed(_) { subject = doer }
     people: List<Character> = match token {
       :person(who) => [who]
       :everyone => copy Character.all[..]
@@ -25,11 +27,13 @@ fn with_people(tokens: [Token]) -> List<Part> {
       else => []
     }
 
-    if is_clause_start and people.first() is some(who) and not ends_list(tokens, at) {
-      subject = who
+    if people.first() is some(who) {
+      if is_clause_start { subject = who }
+      if is_said_next or (is_clause_start and not ends_list(tokens, at)) { doer = who }
     }
 
-    if token.is_break() or token is :says | :hears | :finds_out | :that { is_clause_start = true }
+    is_said_next = token is :says | :hears | :that
+    if token.is_break() or token == :finds_out { is_clause_start = true }
     if token is :verb(_) | :unnamed(_) or not people.is_empty() { is_clause_start = false }
 
     mentioned.retain(who => not people.has(who))

@@ -386,6 +386,8 @@ table Deed    | text: Str {
   call_off    | "cancel the wedding of A and B"
   waylay      | "lie in wait and kill B"
   king_making | "kill B and make A king"
+  usurping    | "rob B, then take the throne and end up in prison"
+  twist       | "turn out to be dead"
 }
 
 // A line that's only talk. Each u8 picks the words that make it so.
@@ -486,7 +488,7 @@ test "a loved one's misfortune never cheers a mask, whatever came before" (
   }
 }
 
-const loose_words: List<Text> = "Felix Ada Bruno everyone he her they himself 's is not by and , . kills dies loves marries saves innocent wrongs jilts dead stabs crown throws in to says will rumor lie true why dog".words()
+const loose_words: List<Text> = "Felix Ada Bruno everyone he her they himself 's is not by and , . kills dies loves marries saves innocent wrongs jilts dead stabs crown throws in to says will rumor lie true why dog it turns found out of that be have takes taken the king prison then".words()
   .map(word => copy word)
 
 test "words in any order get an answer" (lines: List<List<u8>>) {

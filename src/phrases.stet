@@ -108,6 +108,15 @@ fn opens_inner_clause(rest: [Phrase]) -> Bool {
     and (first.word == "that" or not third.token.is_break())
 }
 
+// Whether the phrase at this position is like "tells" in "Ada tells Viola", who only listens.
+fn is_addressed(phrases: [Phrase], at: Int) -> Bool {
+  is_someone(phrases.get(at - 1))
+    and phrases[at].word is "tell" | "tells" | "told"
+    and phrases[at + 1..] is [hearer, next, ..]
+    and is_someone(hearer)
+    and (next.token.is_break() or next.is_noun)
+}
+
 fn token_at(phrases: [Phrase], at: Int, has_subject: Bool) -> Token {
   match phrases[at].token {
     :rumor if is_passed_on(phrases, at) => :hearsay
@@ -139,6 +148,8 @@ pub fn tokens_of(phrases: [Phrase]) -> List<Token> {
     // The unknown words in "schemes to seize" are verbs, so neither is a new subject.
     if token == :infinitive and tokens.last() == :other { _ = tokens.pop() }
     if token != :other or tokens.last() != :infinitive { tokens.push(token) }
+
+    if token == :says and is_addressed(phrases, at) { tokens.push(:to) }
 
     has_subject = token != :stop and (has_subject or is_someone(phrase))
     plan = plan.after(token, phrases[at..])

@@ -351,8 +351,10 @@ fn Context.read_doers(edit self, before: [Part], verb: Verb) {
 // Notes who acts in a clause with no event. `said` is the clause without its "Ada says".
 fn Context.read_idle_doers(edit self, whole: [Part], said: [Part], end: Token) {
   own = if first_people(innermost(said)).is_empty() { said } else { innermost(said) }
-  if said.size <= 1 and end != :pause and whole.first() is some(:people(people)) {
-    @doers = people  // as in "Ada hears the news"
+  is_only_talk =
+    said is [:word(_)] | [:word(:to), :people(_), ..] or (said.is_empty() and end != :pause)
+  if is_only_talk and whole.first() is some(:people(people)) {
+    @doers = people  // as in "Ada hears the news" or "Ada tells Viola a lie"
   } else if has(own, :stranger) {
     // Between commas, it may only be an aside, as in "Bruno, his sword raised, kills Felix".
     @doers = if end != :pause and first_people(own).is_empty() { [] } else { none }

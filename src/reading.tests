@@ -475,12 +475,21 @@ test "a second deed has the subject of the part before it" {
     ("Bruno robbed Felix, says Ada", "Bruno"),
     ("Ada hears the news", "Ada"),
     ("Ada tells Viola", "Ada"),
+    ("Ada tells Viola the news", "Ada"),
+    ("Ada says Bruno arrived", "Bruno"),
   ] {
     for second in ["grew rich", "fell ill", "went to prison", "died"] {
       line = "{first} and {second}"
       expect (line, answer(line)) == (line, gist("{first}, and {subject} {second}"))
     }
   }
+}
+
+test "`himself` in a second deed is its doer, and `him` is someone else" {
+  expect gist("Ada says Oswald robbed Felix and killed himself")
+    == "ada: felix ruined by oswald; ada: oswald dead by oswald"
+  expect gist("Bruno tells Oswald, then kills him") == "bruno: oswald dead by bruno"
+  expect gist("Bruno tells Oswald a lie and kills him") == "bruno: oswald dead by bruno"
 }
 
 test "an aside or an object is no new subject" {
@@ -556,6 +565,7 @@ test "a part with a subject from outside the cast is refused" {
     "Felix marries Viola and the cook arrives and dies",
     "Felix marries Viola and guards arrive and fall ill",
     "Felix marries Viola and finds out that the cook is dead",
+    "Felix marries Viola and both fall ill",
     "The cook kills Felix and takes the throne",
     "The cook meets Ada and falls ill",
     "Hamlet gives Ada a drink and falls ill",

@@ -3,7 +3,7 @@ import ./cast { Character, Gender }
 import ./openings { Role }
 import ./phrases { Phrase, tokens_of }
 import ./twists { without_twists }
-import ./vocabulary { Verb, entries, inflections }
+import ./vocabulary { Verb, entries, inflections, light_verbs }
 
 pub type Token =
   | person(Character)
@@ -180,9 +180,20 @@ pub fn is_empty_word(word: Str) -> Bool {
   fillers.has(word) or (word.ends_with("ly") and not dictionary.has(word))
 }
 
+// Whether "both" is a subject, as in "Felix marries Viola and both grow rich". The game can't tell
+// who's meant.
+fn is_vague_subject(words: [Text], at: Int) -> Bool {
+  words[at] is "both" | "all"
+    and words.get(at - 1) is some("and" | "but" | "then" | ",")
+    and words.get(at + 1) is some(next)
+    and light_verbs.has(next)
+    and not dictionary.has(next)
+}
+
 fn is_filler(words: [Text], at: Int) -> Bool {
   word = words[at]
   if word is "do" | "does" | "did" and words.get(at + 1) == "not" { return false }
+  if is_vague_subject(words, at) { return false }
   if word == "of" and words.get(at - 1) == "out" { return false }
   is_exclamation =
     word == "no" and (at == 0 or words[at - 1] == "oh") and words.get(at + 1) != "one"

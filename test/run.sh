@@ -34,5 +34,12 @@ expect_text '100,000 scenes'
 tr '\n' ' ' < story | "$PROGRAM" --seed 1 > out
 expect_text '100,000 scenes'
 
+# One very long sentence of twists and second deeds.
+{
+  printf 'Oswald arrives'
+  yes ' and, it turns out, goes to prison but gets out of prison' | head -50000 | tr -d '\n'
+} | "$PROGRAM" --seed 1 > out
+expect_text '100,000 scenes'
+
 "$PROGRAM" --help > out
 expect_text usage
