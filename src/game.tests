@@ -351,6 +351,29 @@ test "a line said twice changes nothing the second time" (seed: u8, moves: List<
   }
 }
 
+test "a play of twists goes just as the plain one does" (seed: u8, moves: List<(Move, u8)>) {
+  var plain = Game(deal(seed)), twisted = Game(deal(seed))
+  for (move, pick) in moves {
+    frame = one_of("It turns out that X,Turned out X,X it turns out,Viola finds out that X", pick)
+    expect twisted.respond(frame.replace("X", move.line())) == plain.respond(move.line())
+    expect twisted == plain
+  }
+}
+
+test "a play goes the same whether or not a second deed's doer is named" (
+  seed: u8,
+  moves: List<(Move, u8)>,
+) {
+  var named = Game(deal(seed)), joined = Game(deal(seed))
+  for (move, pick) in moves {
+    if move.statement is :lie | :truth { continue }
+    deed = one_of("takes the throne,falls ill,grew rich,ends up in prison,has Ada killed", pick)
+    expect joined.respond("{move.line()} and {deed}")
+      == named.respond("{move.line()}, and {move.one.name} {deed}")
+    expect joined == named
+  }
+}
+
 test "any feeling can be explained, and the game ends just when the faces are traded" (
   seed: u8,
   moves: List<Move>,

@@ -341,6 +341,8 @@ test "the rest of a twist keeps its force" {
   expect gist("Ada says Viola found out that Felix is dead") == "ada: felix dead"
   expect gist("Ada schemes to turn out rich") == "rumor: ada rich"
   expect gist("Ada may flee and turn out to be rich") == "rumor: ada banished; rumor: ada rich"
+  expect read_line("Ada may flee and not turn out to be rich")
+    == read_line("Ada may flee and not be rich")
   expect gist("Ada may flee but turns out to be rich") == "rumor: ada banished; ada rich"
   expect gist("It turns out Felix wants to be king") == "rumor: felix crowned"
   expect gist("When Viola flees, it turns out, Felix dies") == "viola banished; felix dead"

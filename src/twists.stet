@@ -94,7 +94,10 @@ fn remove_twist(edit plain: List<Text>, rest: [Text]) -> Int? {
   opens_clause = is_link(plain.get(start - 2)) or plain.get(start - 2) == "that"
   if (opens_clause or not is_impersonal) and own_to(after) is some(to) {
     plain.truncate(start)
-    is_bare = verb == "turn" and (is_link(plain.last()) or plain.last() == "to")
+
+    // It has no tense in "may flee and turn out to be rich".
+    lead = plain.get(plain.size - if plain.last() == "not" { 2 } else { 1 })
+    is_bare = verb == "turn" and (is_link(lead) or lead == "to")
     return 2 + add_plain_verb(edit plain, not is_bare, after, to)
   }
 
