@@ -20,7 +20,8 @@ pub fn Plan.after(self, token: Token, rest: [Phrase]) -> Plan {
     return if token is :forecast | :plan | :infinitive { :active } else { self }
   }
 
-  if self != :tensed and rest[0].word == "have" and not has_object(rest) { return :perfect }
+  // "ve" is what's left of "might've".
+  if self != :tensed and rest[0].word is "have" | "ve" and not has_object(rest) { return :perfect }
   if self == :active and rest[0].word is "be" | "get" | "have" { :passive } else { self }
 }
 
@@ -105,7 +106,7 @@ fn names_subject(before: [Phrase], part: [Phrase]) -> Bool {
 fn is_statement(rest: [Phrase]) -> Bool {
   at = rest.find_where(phrase => not phrase.token.is_someone() and phrase.token != :and_)
     else return false
-  if at == 0 or not is_someone(rest[at - 1]) or rest[at].token == :to { return false }
+  if at == 0 or not is_someone(rest[at - 1]) or rest[at].word is "to" | "'s" { return false }
   (opens_with_verb(rest[at..]) or has_tense(rest[at])) and not is_participle(rest[at..])
 }
 
@@ -143,13 +144,15 @@ fn names_stranger(part: [Phrase]) -> Bool {
 // The tokens that are left unsaid before this position, if a part of a sentence begins there.
 pub fn Plan.implied_tokens(edit self, phrases: [Phrase], at: Int) -> List<Token> {
   link = phrases.get(at - 1)?.token else Token.stop
-  if link == :forecast and is_statement(phrases[at..].first_items(6)) {
+  rest = phrases[at..]
+  is_inside_plan =
+    link == :forecast or (self != :absent and not link.is_break() and rest.get(1)?.token != :and_)
+  if is_inside_plan and is_statement(rest.first_items(6)) {
     self = :tensed
-    return [:that]
+    if link == :forecast { return [:that] }
   }
 
   if not link.is_break() and link != :finds_out { return [] }
-  rest = phrases[at..]
   if names_stranger(rest.first_items(6)) { return [:stranger] }
   if link is :stop | :finds_out { return [] }
 

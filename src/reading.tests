@@ -424,7 +424,7 @@ const first_deeds: List<Text> = [
   "arrives,throws Felix in prison,has Felix killed,makes Ada queen,finds Felix dead",
   "gives Bruno the crown,mourns Felix's death,plans to kill Felix,hires Bruno to kill Felix",
   "may die,proposes to Viola,does not kill Felix,turns out to be rich,finds out the truth",
-  "wants Felix dead,threatens Felix,will rob Felix",
+  "wants Felix's money,wants Felix dead,threatens Felix,will rob Felix",
 ].join(",")
   .split(',')
   .map(deed => copy deed)
@@ -522,6 +522,9 @@ test "in a plan or hearsay, the second deed is a rumor like the first" {
     ("Viola hopes Oswald is alive", "rumor", "takes the throne,is crowned,becomes king"),
     ("Viola hopes Oswald arrives", "rumor", "takes the throne,is crowned"),
     ("The plan is that Oswald robs Felix", "rumor", "takes the throne,is crowned"),
+    ("Viola hopes one day Oswald robs Felix", "rumor", "takes the throne,is crowned"),
+    ("In the plan Oswald robs Felix", "rumor", "takes the throne,is crowned"),
+    ("Oswald might've robbed Felix", "rumor", "taken the throne,been crowned"),
     ("Oswald soon robs Felix", "rumor", "takes the throne,is crowned"),
     ("Oswald will be hiding", "rumor", "taking the throne"),
     ("They say Oswald robbed Felix", "rumor", "took the throne,became king"),
