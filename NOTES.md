@@ -7,11 +7,10 @@
   ill will, when that turns out to be unjust or to hurt someone it loves.
 - It doesn't say how a play is lost. There's no limit on scenes: the player may bring the curtain
   down early, and the masks review that play too.
-- Is "Felix won't die" a plan or a denial? Here a denied plan ends a rumor if it agrees with the facts,
-  and is a rumor itself if it doesn't, so it never changes them.
-- Is one line one misfortune? Here each outcome is felt by itself, so a mask that loves Viola and hates
-  Ada still gloats over Ada in "Viola and Ada die". But "Felix and Viola die" brings it no relief that
-  their wedding is off.
+- Is the second deed in "Oswald plans to kill Felix and takes the throne" part of the plan? Here it's a
+  fact, as it is when Oswald is named again. "And take the throne" is part of the plan.
+- Does "Viola doesn't find out that Felix is dead" deny his death? Here it does, since the rest of a
+  twist keeps its force.
 
 ## Rules that must always hold
 1. A mask is relieved only when something that it feared turns out not to be so, and disappointed
@@ -28,12 +27,23 @@
 7. A line that the game can't follow changes nothing, and I'm told why.
 8. A plan, a threat or hearsay, in any form of the words that mark one, never changes what has really
    happened in the play, and never makes anyone guilty.
+9. Saying that something turns out, or is found out, to be so has the same effect on the plot and the
+   masks as saying it plainly.
+10. Two deeds that one person does, joined by "and", "but", "then" or a comma, have the same effect as
+    when I name that person before each. But a deed that's part of a plan stays a rumor.
 
 ## Other rules
 - A fact is believed by both masks. A rumor is too, unless a mask wishes its teller ill.
 - A plan, a threat, a proposal or anything in the future tense counts as a rumor. So does "to be"
-  anything, as in "Felix proves to be alive". A plan takes in its further deeds, as in "plans to hide
-  and kill Felix", but the motive in "Bruno kills Felix to marry Viola" is passed over.
+  anything, as in "Felix proves to be alive", except after "turn out" or "found out". A plan takes in
+  its further deeds, as in "plans to hide and kill Felix" or "hopes that Oswald flees and falls ill",
+  but the motive in "Bruno kills Felix to marry Viola" is passed over.
+- A denied plan, such as "Felix won't die", ends a rumor if it agrees with the facts, and is a rumor
+  itself if it doesn't, so it never changes them.
+- Whoever finds something out is neither its teller nor its subject.
+- A second deed belongs to whoever acted, so Oswald flees in "Oswald has Felix arrested and flees". A
+  passive goes on about its victim, as in "has Felix arrested and hanged", and a plan about whoever is
+  to carry it out, as in "hires Bruno to kill Felix and take the throne".
 - A rumor's teller is whoever does the saying. Someone who only hears it isn't its teller, and a
   passive has none.
 - Hearsay lasts to the end of its sentence. "It's true" or "it's a lie" is hearsay there too, unless
@@ -42,6 +52,8 @@
 - Undoing a fact that nobody was in suspense about brings gladness or pity and the like, and never
   relief or disappointment.
 - A mask has one feeling for each outcome, from the wish with the most at stake.
+- Each person's fate is an event of its own, so a mask that loves Viola and hates Ada still gloats over
+  Ada in "Viola and Ada die". But "Felix and Viola die" brings it no relief that their wedding is off.
 - When a fact brings a mask pity or sorrow, it has no pleasant feeling about any fact or rumor that the
   fact ends. That's still ended and shown, and any fear of it is over. Its unpleasant feelings stay.
 - A rumor has half its event's weight, as has a fact that goes against the mask's nature. Relief,
