@@ -97,7 +97,9 @@ fn is_further_deed(part: [Phrase]) -> Bool {
 
 // Whether the part is like "Felix dies" or "Felix and Viola marry", and not the end of a list.
 fn names_subject(before: [Phrase], part: [Phrase]) -> Bool {
-  is_listed = is_someone(before.get(before.size - 2)) and before.last()?.token != :but
+  is_singular = part.get(1) is some(verb) and verb.word != "'s" and form_of(verb.word) == :present
+  is_listed =
+    is_someone(before.get(before.size - 2)) and before.last()?.token != :but and not is_singular
   is_someone(part.first()) and not is_listed and (part.size == 1 or opens_with_verb(part[1..]))
 }
 
@@ -106,7 +108,10 @@ fn names_subject(before: [Phrase], part: [Phrase]) -> Bool {
 fn is_statement(rest: [Phrase]) -> Bool {
   at = rest.find_where(phrase => not phrase.token.is_someone() and phrase.token != :and_)
     else return false
-  if at == 0 or not is_someone(rest[at - 1]) or rest[at].word is "to" | "'s" { return false }
+  if not is_someone(rest[0]) or not is_someone(rest[at - 1]) or rest[at].word is "to" | "'s" {
+    return false
+  }
+
   (opens_with_verb(rest[at..]) or has_tense(rest[at])) and not is_participle(rest[at..])
 }
 

@@ -546,6 +546,11 @@ test "in a plan or hearsay, the second deed is a rumor like the first" {
     == "rumor: oswald banished; viola weds felix; felix rich, viola rich"
   expect gist("Felix is caught trying to flee and sent to prison")
     == "rumor: felix banished; felix jailed"
+  for plan in ["plans to kill", "may have killed"] {
+    expect gist("Oswald {plan} Felix and Viola is robbed and sent to prison, then flees")
+      == "rumor: felix dead by oswald; viola ruined; viola jailed; viola banished"
+  }
+
   expect gist("Oswald may have fled but is arrested and sent to prison")
     == "rumor: oswald banished; oswald jailed; oswald jailed"
   expect read_line("Oswald will flee and not take the throne")
