@@ -1,6 +1,9 @@
 # Notes
 
 ## Open questions about the spec
+- What does "That was a lie" mean just after old news? Old news changes nothing, so here it takes back
+  the last news that was new: after "Felix dies" and "Ada is alive", it brings Felix back. Asking
+  "Which news do you mean?" would be more careful, but then a repeat would have changed something.
 - It doesn't say how much English the player may type. The game knows a fixed cast and a list of
   things that can befall them, and prints what it understood of each line.
 - It doesn't say where remorse comes from, since a mask can't act. Here a mask is sorry for its own
@@ -15,7 +18,7 @@
 ## Rules that must always hold
 1. A mask is relieved only when something that it feared turns out not to be so, and disappointed
    only when something that it hoped for does.
-2. Telling the masks what they already believe changes nothing.
+2. Telling the masks what they already believe changes nothing, not even what a later line means.
 3. Every feeling can be explained by an event that I told and a wish that the mask really has.
 4. When I tell of a misfortune of someone a mask loves, that mask feels nothing pleasant at it or at
    anything that follows from it, and its face never moves toward laughter. A misfortune is dying, or
@@ -64,7 +67,8 @@
   be loved by or married to someone it loves. If it knew of that bond, it feels remorse in place of
   gloating.
 - "Bruno didn't kill Felix" clears Bruno and ends a rumor, but leaves a dead Felix dead. "That was a
-  lie" takes back all of the last clause that was told.
+  lie" takes back all that was new in the last clause that wasn't old news. If that clause was refused
+  because someone is dead, the game asks which news is meant.
 - There's one throne and one spouse each, and nobody is both rich and ruined, or both honored and
   disgraced. A new fact ends the facts and rumors that it rules out.
 - The dead can be loved, honored, disgraced and brought back, and can lose what they had. Other

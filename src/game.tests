@@ -351,6 +351,30 @@ test "a line said twice changes nothing the second time" (seed: u8, moves: List<
   }
 }
 
+test "a repeat doesn't change what `the rumor` or `that` means" {
+  (first, second) = ("Rumor has it that Felix is dead", "Rumor has it that Ada is ill")
+  verdict = each("The rumor is false", "That was a lie")
+  old_news = each(first, second, "Felix may die", "They say Felix is alive", "Viola is alive")
+  expect account([first, second, old_news, verdict])[3] == "[Ada is well.] disappointment/-"
+}
+
+test "whenever a line is called old news, the game is just as it was" (
+  seed: u8,
+  moves: List<Move>,
+) {
+  var game = Game(deal(seed))
+  for at, move in moves {
+    _ = game.respond(move.line())
+    for earlier in moves[..at].last_items(6) {
+      var repeated = copy game
+      said = repeated.respond(earlier.line())[0]
+      if said.starts_with("[Nothing changes") or said.starts_with("[One rumor can't") {
+        expect repeated == game
+      }
+    }
+  }
+}
+
 test "a play of twists goes just as the plain one does" (seed: u8, moves: List<(Move, u8)>) {
   var plain = Game(deal(seed)), twisted = Game(deal(seed))
   for (move, pick) in moves {

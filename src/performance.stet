@@ -81,7 +81,10 @@ pub fn Performance.stage(edit self, told: Development) -> Scene {
     return scene
   }
 
-  // Without this, "that's a lie" would undo something from further back.
+  // Old news changes nothing, not even what "that" means.
+  if scene.dead_in_the_way is none { return scene }
+
+  // Without this, calling the impossible a lie would undo something from further back.
   if @latest?.development != development { @latest = none }
   if is_rumor and @latest_rumor?.development != development { @latest_rumor = none }
   scene

@@ -52,7 +52,12 @@ test "a lie is taken back whole, however often it's said" {
 test "`the rumor` reaches past other news, and `that` doesn't" {
   performance = after(["Ada may die", "Felix dies", "The rumor is false"])
   expect performance.play.rumors() == [] and performance.play.plot.facts.keys() == [death]
-  expect facts_after(["Felix dies", "Ada is alive", "That's a lie"]) == [death]
+  expect facts_after(["Felix dies", "Ada is ill", "That's a lie"]) == [death]
+}
+
+test "`that` reaches past old news, but not past what can't happen" {
+  expect facts_after(["Felix dies", "Ada is alive", "That's a lie"]) == []
+  expect facts_after(["Felix dies", "Felix is jailed", "That's a lie"]) == [death]
 }
 
 test "only news that's taken in makes a scene" {
