@@ -34,7 +34,11 @@ pub type Mask {
     @feelings.has(awaited) and awaited.emotion is :hope | :fear and suits_its_wish(awaited)
   }
   claim every matter, _ in @suspense { @rumors.has(matter) }
-  claim every victim, fate in @mocked { not @loyalties.loves(victim) and fate.worth < 0 }
+  claim every victim, fate in @mocked {
+    not @loyalties.loves(victim) and fate.worth < 0 and any felt in @feelings {
+      felt.emotion == :gloating and felt.outcome == Matter.fate(fate, victim).affirmed()
+    }
+  }
 
 // Whether the later feeling is relief from the earlier fear, or the disappointment of the earlier
 // hope: the same wish, and the same matter turning out the other way.
@@ -51,6 +55,60 @@ spec fn answers(later: Feeling, earlier: Feeling) -> Bool {
 spec fn suits_its_wish(feeling: Feeling) -> Bool {
   stake = feeling.wish.stake(feeling.outcome)
   if feeling.emotion.is_pleasant { stake > 0 } else { stake < 0 }
+}
+
+// Whether the mask has followed the plot: it still wishes ill to everyone it has gloated over and
+// not repented of, and what it hopes or fears hasn't happened.
+pub spec fn Mask.is_in_step(self, plot: Plot) -> Bool {
+  (every victim, _ in @mocked { @loyalties.wishes_ill(victim, plot) })
+    and every matter, awaited in @suspense {
+      awaited.outcome.matter == matter and not plot.is_so(awaited.outcome)
+    }
+}
+
+// Whether the outcome takes back the only wrong that this character has done to the mask's loved
+// ones.
+pub spec fn acquits(outcome: Outcome, who: Character, loyalties: Loyalties, plot: Plot) -> Bool {
+  outcome.matter is :wrong(culprit, wronged)
+    and not outcome.holds
+    and culprit == who
+    and loyalties.loves(wronged)
+    and plot.facts.has(outcome.matter)
+    and not plot.facts.has(
+      :wrong(who, if wronged == loyalties.darling { loyalties.friend } else { loyalties.darling })
+    )
+}
+
+// Whether the mask would still be in step if the plot took this turn.
+pub spec fn Mask.is_ready_for(self, outcome: Outcome, plot: Plot) -> Bool {
+  not @suspense.has(outcome.matter)
+    and every victim, _ in @mocked { not acquits(outcome, victim, @loyalties, plot) }
+}
+
+// Whether the reason is one for sparing the victim: they're innocent of a wrong to someone that the
+// mask loves, or such a person loves them or is married to them.
+spec fn speaks_for(reason: Outcome, victim: Character, loyalties: Loyalties) -> Bool {
+  match reason.matter {
+    :wrong(culprit, wronged) => not reason.holds and culprit == victim and loyalties.loves(wronged)
+    :love(lover, beloved) => reason.holds and beloved == victim and loyalties.loves(lover)
+    :marriage(pair) => reason.holds
+      and ((pair.first == victim and loyalties.loves(pair.second))
+        or (pair.second == victim and loyalties.loves(pair.first)))
+    :fate(_, _) => false
+  }
+}
+
+// Remorse is for a misfortune that it wished on someone. Either it gloated over that and the
+// outcome speaks for them, or the outcome is that misfortune and a fact already spoke for them.
+spec fn Mask.has_cause_to_regret(self, regret: Regret, outcome: Outcome, plot: Plot) -> Bool {
+  regret.fate.worth < 0
+    and @loyalties.wishes_ill(regret.victim, plot)
+    and speaks_for(regret.reason, regret.victim, @loyalties)
+    and if regret.reason == outcome {
+      @mocked.get(regret.victim) == regret.fate
+    } else {
+      outcome == Matter.fate(regret.fate, regret.victim).affirmed() and plot.is_so(regret.reason)
+    }
 }
 
 pub fn Mask.new(muse: Muse, loyalties: Loyalties) -> Mask {
@@ -119,6 +177,8 @@ fn Mask.is_bond(self, matter: Matter, who: Character) -> Bool {
 
 // Whether the outcome clears this character of the last thing that the mask blames them for.
 fn Mask.is_acquittal(self, outcome: Outcome, who: Character, plot: Plot) -> Bool {
+  claim result == acquits(outcome, who, @loyalties, plot)
+
   if outcome.matter is not :wrong(_, _) { return false }
   var afterward = copy plot
   afterward.settle(outcome)
@@ -127,6 +187,14 @@ fn Mask.is_acquittal(self, outcome: Outcome, who: Character, plot: Plot) -> Bool
 
 // Finds a misfortune that it once gloated over, and that the outcome puts in a new light.
 fn Mask.second_thoughts(self, outcome: Outcome, plot: Plot) -> Regret? {
+  claim if result is some(regret) and @is_in_step(plot) {
+    @has_cause_to_regret(regret, outcome, plot)
+  }
+
+  claim every victim, _ in @mocked {
+    if acquits(outcome, victim, @loyalties, plot) { result?.victim == victim }
+  }
+
   for victim, fate in @mocked {
     is_suffering = plot.facts.has(:fate(fate, victim))
     is_newly_dear = outcome.holds and @is_bond(outcome.matter, victim)
@@ -140,6 +208,8 @@ fn Mask.second_thoughts(self, outcome: Outcome, plot: Plot) -> Regret? {
 
 // A foe's misfortune is no pleasure if someone that the mask loves will grieve over it.
 fn Mask.scruple(self, outcome: Outcome, plot: Plot) -> Regret? {
+  claim if result is some(regret) { @has_cause_to_regret(regret, outcome, plot) }
+
   (victim, fate) = try outcome.misfortune()
   if not @loyalties.wishes_ill(victim, plot) { return none }
   for matter in plot.facts {
@@ -167,6 +237,12 @@ fn Mask.appraise(self, news: News, plot: Plot) -> Feeling? {
 // Takes in the news, and returns what it feels. `plot` is how things stood before. While it's
 // grieving over what brought the news about, it takes the news in without any pleasure.
 pub fn Mask.hear(edit self, news: News, plot: Plot, is_grieving: Bool = false) -> Feeling? {
+  proved require @is_in_step(plot)
+
+  // It stays in step, whether or not the news goes on to change the plot.
+  claim @is_in_step(plot)
+  claim if news.source == :stage { @is_ready_for(news.outcome, plot) }
+
   claim if (old self).already_believes(news, plot) or @distrusts(news, plot) {
     result is none and identical(self, old self)
   }
@@ -177,7 +253,24 @@ pub fn Mask.hear(edit self, news: News, plot: Plot, is_grieving: Bool = false) -
   claim @feelings == if result is some(felt) { old @feelings + [felt] } else { old @feelings }
   claim if result is some(felt) {
     felt.outcome == news.outcome
-      and (felt.emotion == :remorse or (@loyalties.holds(felt.wish, plot) and suits_its_wish(felt)))
+      and @loyalties.holds(felt.wish, plot)
+      and (felt.emotion == :remorse or suits_its_wish(felt))
+  }
+
+  claim if result is some(felt) and felt.emotion == :remorse {
+    news.source == :stage
+      and felt.regret is some(regret)
+      and felt.wish == :ill(regret.victim)
+      and (old self).has_cause_to_regret(regret, news.outcome, plot)
+  }
+
+  // It always repents when someone it gloated over is cleared.
+  claim if news.source == :stage {
+    every victim, _ in old @mocked {
+      if acquits(news.outcome, victim, @loyalties, plot) {
+        result is some(felt) and felt.emotion == :remorse and felt.wish == :ill(victim)
+      }
+    }
   }
 
   // Pity is for those it loves. Gloating and remorse are over those it doesn't.

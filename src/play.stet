@@ -23,6 +23,7 @@ pub type Reception =
   | heard(List<Beat>)  // the news itself, and then whatever follows from it
 
 pub type Play { pub readonly plot: Plot, pub readonly comedy: Mask, pub readonly tragedy: Mask }
+  claim @comedy.is_in_step(@plot) and @tragedy.is_in_step(@plot)
 
 pub fn Play.new(deal: Deal) -> Play {
   Play { plot: Plot(), comedy: Mask(:comedy, deal.comedy), tragedy: Mask(:tragedy, deal.tragedy) }
@@ -91,6 +92,8 @@ fn grieves(
 }
 
 fn respond(edit mask: Mask, news: News, plot: Plot, is_grieving: Bool) -> Response {
+  proved require mask.is_in_step(plot)
+
   if mask.already_believes(news, plot) { return :already_believed }
   if mask.distrusts(news, plot) and news.source is :rumor(some(teller)) {
     return :distrusted(teller)

@@ -105,6 +105,11 @@ pub fn Plot.is_dead(self, who: Character) -> Bool { @facts.has(:fate(:dead, who)
 
 pub fn Plot.settle(edit self, outcome: Outcome) {
   claim @is_so(outcome)
+  claim every other: Matter {
+    other == outcome.matter or @facts.has(other) == (old @facts).has(other)
+  }
+
+  claim if (old self).is_so(outcome) { identical(self, old self) }
 
   if outcome.holds { @facts.add(outcome.matter) } else { _ = @facts.swap_remove(outcome.matter) }
 }
