@@ -328,6 +328,15 @@ pub fn Mask.hear(edit self, news: News, plot: Plot, is_grieving: Bool = false) -
     some(_) => @spirits < old @spirits or @spirits == -max_spirits
   }
 
+  // It awaits the truth of each rumor that it takes in, until a fact settles that very matter.
+  claim every other: Matter {
+    other == news.outcome.matter
+      or (@rumors.has(other) == (old @rumors).has(other)
+        and @suspense.get(other) == (old @suspense).get(other))
+  }
+
+  claim if news.source == :stage { not @rumors.has(news.outcome.matter) }
+
   // A fact ends the suspense, so each fear is relieved at most once, and not after it has come
   // true.
   claim if news.source == :stage and not (old self).already_believes(news, plot) {

@@ -3,6 +3,7 @@ import ./cast { Character }
 import ./feelings { Feeling, face_of }
 import ./mask { Mask, Muse }
 import ./plot { Matter, News, Outcome, Plot }
+import ./rules { ends, is_consistent, is_hardship_of, is_prospect_of }
 import ./wishes { Deal }
 
 pub type Response = felt(Feeling) | unmoved | already_believed | distrusted(teller: Character)
@@ -40,8 +41,19 @@ pub fn Play.are_faces_traded(self) -> Bool {
   face_of(@tragedy.spirits) == :laughing and face_of(@comedy.spirits) == :weeping
 }
 
+pub spec fn Play.awaits(self, matter: Matter) -> Bool {
+  @comedy.rumors.has(matter) or @tragedy.rumors.has(matter)
+}
+
 // The rumors that either mask awaits the truth of, each as it was told.
 pub fn Play.rumors(self) -> List<Outcome> {
+  claim every rumor in result { @awaits(rumor.matter) and not @plot.is_so(rumor) }
+  claim every matter: Matter {
+    if @awaits(matter) {
+      result.has(Outcome { matter, holds: not @plot.facts.has(matter) })
+    }
+  }
+
   awaited = @comedy.rumors.union(@tragedy.rumors)
   awaited.map(matter => Outcome { matter, holds: not @plot.facts.has(matter) })
 }
@@ -51,7 +63,19 @@ pub fn Play.is_old_news(self, news: News) -> Bool {
 }
 
 // The dead can lose what they had, but they can't gain anything, suffer more, or recover.
+pub spec fn Play.is_too_late_for(self, who: Character, outcome: Outcome) -> Bool {
+  @plot.facts.has(:fate(:dead, who))
+    and @plot.facts.has(outcome.matter) != outcome.holds
+    and (is_hardship_of(outcome.matter, who)
+      or (outcome.holds and is_prospect_of(outcome.matter, who)))
+}
+
 fn Play.dead_in_the_way(self, outcome: Outcome) -> Character? {
+  claim if result is some(who) { @is_too_late_for(who, outcome) }
+  claim every who: Character {
+    if @is_too_late_for(who, outcome) { result is not none }
+  }
+
   if @plot.is_so(outcome) or (not outcome.holds and outcome.matter.worth() > 0) { return none }
   Character.all.first_where(who => @plot.is_dead(who) and outcome.matter.needs_alive(who))
 }
@@ -59,10 +83,20 @@ fn Play.dead_in_the_way(self, outcome: Outcome) -> Character? {
 // The facts and rumors that can't be so once this matter is. A wedding ends other marriages, for
 // example, and a death ends the talk of a wedding.
 fn Play.ruled_out_by(self, matter: Matter) -> List<Matter> {
-  claim not result.has(matter)
+  claim every other: Matter {
+    result.has(other)
+      == (ends(matter.affirmed(), other, @plot) and (@plot.facts.has(other) or @awaits(other)))
+  }
 
   var ruled_out = @plot.facts.keys().filter(fact => matter.excludes(fact))
-  for rumor in @rumors() {
+  rumors = @rumors()
+  for done, rumor in rumors {
+    invariant every other: Matter {
+      ruled_out.has(other)
+        == (ends(matter.affirmed(), other, @plot)
+          and (@plot.facts.has(other) or rumors[..done].has(other.affirmed())))
+    }
+
     is_too_late =
       matter is :fate(:dead, who) and rumor.matter.needs_alive(who) and rumor.matter.worth() > 0
     if rumor.holds and (is_too_late or matter.excludes(rumor.matter)) {
@@ -108,6 +142,11 @@ fn Play.announce(
   comedy_grieves: Bool = false,
   tragedy_grieves: Bool = false,
 ) -> Beat {
+  claim every other: Matter { other == news.outcome.matter or @agrees_on(other, old self) }
+  claim if news.source == :stage {
+    @plot.is_so(news.outcome) and not @awaits(news.outcome.matter)
+  }
+
   comedy = respond(edit @comedy, news, @plot, comedy_grieves)
   tragedy = respond(edit @tragedy, news, @plot, tragedy_grieves)
   if news.source == :stage { @plot.settle(news.outcome) }
@@ -132,11 +171,38 @@ spec fn is_uncheered(mask: Mask, before: Mask) -> Bool {
       == before.feelings.count(felt => felt.emotion.is_pleasant)
 }
 
+// Whether the matter stands as it did, both as a fact and as a rumor.
+spec fn Play.agrees_on(self, matter: Matter, before: Play) -> Bool {
+  @plot.facts.has(matter) == before.plot.facts.has(matter)
+    and @comedy.rumors.has(matter) == before.comedy.rumors.has(matter)
+    and @tragedy.rumors.has(matter) == before.tragedy.rumors.has(matter)
+}
+
 // `alongside` is all that the same clause tells.
 pub fn Play.tell(edit self, news: News, alongside: [Outcome] = []) -> Reception {
   // News that both masks believe changes nothing, and no other news is taken for old.
   claim (result == :old_news) == (old self).is_old_news(news)
   claim if result is :old_news | :impossible(_) { identical(self, old self) }
+
+  // Any other news is heard, unless it comes too late for someone who's dead.
+  claim if result is :impossible(who) { @is_too_late_for(who, news.outcome) }
+  claim every who: Character {
+    if result is :heard(_) { not (old self).is_too_late_for(who, news.outcome) }
+  }
+
+  // A fact that's heard is so, and it ends just the facts and rumors that it rules out.
+  claim if result is :heard(_) and news.source == :stage {
+    @plot.is_so(news.outcome) and every other: Matter {
+      other == news.outcome.matter
+        or if ends(news.outcome, other, old @plot) {
+          not @plot.facts.has(other) and not @awaits(other)
+        } else {
+          @agrees_on(other, old self)
+        }
+    }
+  }
+
+  claim if is_consistent(old @plot) { is_consistent(@plot) }
 
   // A rumor never changes what has really happened.
   claim if news.source != :stage { identical(@plot, old @plot) }
@@ -166,8 +232,17 @@ pub fn Play.tell(edit self, news: News, alongside: [Outcome] = []) -> Reception 
   first = @announce(news)
   var beats: List<Beat> = [first]
   if news.source == :stage and news.outcome.holds {
-    for matter in @ruled_out_by(news.outcome.matter) {
+    ruled_out = @ruled_out_by(news.outcome.matter)
+    for done, matter in ruled_out {
       invariant @is_old_news(news)
+      invariant every other: Matter {
+        other == news.outcome.matter
+          or if ruled_out[..done].has(other) {
+            not @plot.facts.has(other) and not @awaits(other)
+          } else {
+            @agrees_on(other, old self)
+          }
+      }
 
       comedy_grieves = grieves(@comedy, first.comedy, news.outcome, alongside, matter)
       tragedy_grieves = grieves(@tragedy, first.tragedy, news.outcome, alongside, matter)

@@ -1,5 +1,6 @@
 // What can happen in the play, and what has happened so far.
 import ./cast { Character, Couple }
+import ./rules
 
 // What can befall one character. `worth` is how good that is for them.
 pub table Fate | worth: Int | can_befall_the_dead: Bool {
@@ -61,6 +62,8 @@ pub fn Matter.worth(self) -> Int {
 
 // Whether the matter can't come about while this character is dead. The dead can still be loved.
 pub fn Matter.needs_alive(self, who: Character) -> Bool {
+  claim result == (rules.is_prospect_of(self, who) or rules.is_hardship_of(self, who))
+
   match self {
     :fate(fate, subject) => subject == who and not fate.can_befall_the_dead
     :love(lover, _) => lover == who
@@ -79,6 +82,8 @@ table are_opposed(one: Fate, other: Fate) -> Bool {
 
 // Whether the two can't both hold: there's one throne, and nobody has two spouses.
 pub fn Matter.excludes(self, other: Matter) -> Bool {
+  claim result == rules.contradicts(self, other)
+
   match (self, other) {
     (:fate(:crowned, one), :fate(:crowned, rival)) => one != rival
     (:fate(fate, who), :fate(other_fate, other_who)) =>
