@@ -111,6 +111,13 @@ spec fn Mask.has_cause_to_regret(self, regret: Regret, outcome: Outcome, plot: P
     }
 }
 
+// Whether it has felt just what it had before, and perhaps more since.
+pub spec fn Mask.continues(self, before: Mask) -> Bool {
+  @muse == before.muse
+    and @loyalties == before.loyalties
+    and before.feelings.is_prefix_of(@feelings)
+}
+
 pub fn Mask.new(muse: Muse, loyalties: Loyalties) -> Mask {
   Mask {
     muse,

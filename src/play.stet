@@ -3,8 +3,10 @@ import ./cast { Character }
 import ./feelings { Feeling, face_of }
 import ./mask { Mask, Muse }
 import ./plot { Matter, News, Outcome, Plot }
-import ./rules { ends, is_consistent, is_hardship_of, is_prospect_of }
-import ./wishes { Deal }
+import ./rules {
+  ends, is_consistent, is_hardship_of, is_loved_ones_misfortune, is_mourned, is_prospect_of,
+}
+import ./wishes { Deal, Loyalties, Wish }
 
 pub type Response = felt(Feeling) | unmoved | already_believed | distrusted(teller: Character)
 
@@ -116,6 +118,9 @@ fn grieves(
   alongside: [Outcome],
   ended: Matter,
 ) -> Bool {
+  claim result
+    == (is_pity_or_sorrow(response) or is_mourned(ended, cause, alongside, mask.loyalties))
+
   (response is :felt(feeling) and feeling.emotion is :pity | :sorrow)
     or (cause.misfortune() is some((victim, _)) and mask.loyalties.loves(victim))
     or alongside.any(
@@ -142,10 +147,14 @@ fn Play.announce(
   comedy_grieves: Bool = false,
   tragedy_grieves: Bool = false,
 ) -> Beat {
+  claim result.news == news
+  claim @comedy.continues(old @comedy) and @tragedy.continues(old @tragedy)
   claim every other: Matter { other == news.outcome.matter or @agrees_on(other, old self) }
   claim if news.source == :stage {
     @plot.is_so(news.outcome) and not @awaits(news.outcome.matter)
   }
+
+  claim if news.source != :stage { identical(@plot, old @plot) }
 
   comedy = respond(edit @comedy, news, @plot, comedy_grieves)
   tragedy = respond(edit @tragedy, news, @plot, tragedy_grieves)
@@ -153,11 +162,13 @@ fn Play.announce(
   Beat { news, comedy, tragedy }
 }
 
-spec fn is_loved_ones_misfortune(outcome: Outcome, mask: Mask) -> Bool {
-  outcome.holds
-    and outcome.matter is :fate(fate, who)
-    and fate is :dead | :jailed | :banished | :ruined | :sick | :wounded | :betrayed | :disgraced
-    and (who == mask.loyalties.darling or who == mask.loyalties.friend)
+// Whether the matter stands as it did, as a fact, as a rumor, and as a hope or a fear.
+spec fn Play.agrees_on(self, matter: Matter, before: Play) -> Bool {
+  @plot.facts.has(matter) == before.plot.facts.has(matter)
+    and @comedy.rumors.has(matter) == before.comedy.rumors.has(matter)
+    and @tragedy.rumors.has(matter) == before.tragedy.rumors.has(matter)
+    and @comedy.suspense.get(matter) == before.comedy.suspense.get(matter)
+    and @tragedy.suspense.get(matter) == before.tragedy.suspense.get(matter)
 }
 
 spec fn is_pity_or_sorrow(response: Response) -> Bool {
@@ -171,11 +182,153 @@ spec fn is_uncheered(mask: Mask, before: Mask) -> Bool {
       == before.feelings.count(felt => felt.emotion.is_pleasant)
 }
 
-// Whether the matter stands as it did, both as a fact and as a rumor.
-spec fn Play.agrees_on(self, matter: Matter, before: Play) -> Bool {
-  @plot.facts.has(matter) == before.plot.facts.has(matter)
-    and @comedy.rumors.has(matter) == before.comedy.rumors.has(matter)
-    and @tragedy.rumors.has(matter) == before.tragedy.rumors.has(matter)
+// A mask has two causes to grieve over what the first beat ends: the pity or sorrow that it felt at
+// that beat, and a loved one's misfortune.
+spec fn has_cause_to_grieve(
+  muse: Muse,
+  loyalties: Loyalties,
+  ended: Matter,
+  first: Beat,
+  alongside: [Outcome],
+) -> Bool {
+  opaque
+  is_pity_or_sorrow(first.response(muse))
+    or is_mourned(ended, first.news.outcome, alongside, loyalties)
+}
+
+// Whether the mask should feel something when this matter is shown not to be so: it's a fact that
+// touches the wish, or a rumor that it hoped or feared was true. Grief never spares it the loss of
+// a hope.
+spec fn is_stirred(mask: Mask, wish: Wish, ended: Matter, plot: Plot, is_grieving: Bool) -> Bool {
+  mask.loyalties.holds(wish, plot)
+    and if plot.facts.has(ended) {
+      wish.stake(ended.denied()) != 0 and not is_grieving
+    } else {
+      mask.suspense.get(ended) is some(awaited)
+        and awaited.wish == wish
+        and (awaited.emotion == :hope or not is_grieving)
+    }
+}
+
+spec fn is_felt_in(beats: [Beat], muse: Muse, outcome: Outcome) -> Bool {
+  any beat in beats {
+    beat.response(muse) is :felt(feeling) and feeling.outcome == outcome
+  }
+}
+
+// Shows that a matter isn't so, since the news of the first beat has ruled it out.
+fn Play.end(edit self, ended: Matter, first: Beat, alongside: [Outcome]) -> Beat {
+  claim @comedy.continues(old @comedy) and @tragedy.continues(old @tragedy)
+  claim every other: Matter { other == ended or @agrees_on(other, old self) }
+  claim not @plot.facts.has(ended) and not @awaits(ended)
+  claim every muse: Muse {
+    mask = (old self).mask(muse)
+    is_grieving = has_cause_to_grieve(muse, mask.loyalties, ended, first, alongside)
+    every wish: Wish {
+      if is_stirred(mask, wish, ended, old @plot, is_grieving) {
+        result.response(muse) is :felt(feeling) and feeling.outcome == ended.denied()
+      }
+    }
+  }
+
+  claim every muse: Muse {
+    if has_cause_to_grieve(muse, @mask(muse).loyalties, ended, first, alongside) {
+      is_uncheered(@mask(muse), (old self).mask(muse))
+    }
+  }
+
+  comedy_grieves = grieves(@comedy, first.comedy, first.news.outcome, alongside, ended)
+  tragedy_grieves = grieves(@tragedy, first.tragedy, first.news.outcome, alongside, ended)
+  @announce(News { outcome: ended.denied(), source: :stage }, comedy_grieves, tragedy_grieves)
+}
+
+// Whether just the facts and rumors that this fact rules out are gone, leaving its own matter
+// aside.
+spec fn Play.has_ended(self, fact: Outcome, before: Play) -> Bool {
+  every other: Matter {
+    other == fact.matter
+      or if ends(fact, other, before.plot) {
+        not @plot.facts.has(other) and not @awaits(other)
+      } else {
+        @agrees_on(other, before)
+      }
+  }
+}
+
+// Whether the mask feels, in these beats, the end of this matter if it has any reason to.
+spec fn Play.feels_end(
+  self,
+  muse: Muse,
+  ended: Matter,
+  first: Beat,
+  alongside: [Outcome],
+  beats: [Beat],
+) -> Bool {
+  mask = @mask(muse)
+  is_grieving = has_cause_to_grieve(muse, mask.loyalties, ended, first, alongside)
+  every wish: Wish {
+    if is_stirred(mask, wish, ended, @plot, is_grieving) { is_felt_in(beats, muse, ended.denied()) }
+  }
+}
+
+// Returns the first beat, which has shown a fact, and then one for each thing that the fact ends.
+fn Play.follow(edit self, first: Beat, alongside: [Outcome]) -> List<Beat> {
+  proved require first.news.outcome.holds
+  claim result.first() == first
+  claim @comedy.continues(old @comedy) and @tragedy.continues(old @tragedy)
+  claim @has_ended(first.news.outcome, old self)
+  claim @agrees_on(first.news.outcome.matter, old self)
+  claim every muse: Muse {
+    every ended: Matter {
+      if ends(first.news.outcome, ended, old @plot) {
+        (old self).feels_end(muse, ended, first, alongside, result)
+      }
+    }
+  }
+
+  claim every muse: Muse {
+    if is_pity_or_sorrow(first.response(muse))
+        or is_loved_ones_misfortune(first.news.outcome, @mask(muse).loyalties) {
+      is_uncheered(@mask(muse), (old self).mask(muse))
+    }
+  }
+
+  var beats: List<Beat> = [first]
+  ruled_out = @ruled_out_by(first.news.outcome.matter)
+  for done, ended in ruled_out {
+    invariant beats.first() == first
+    invariant @comedy.continues(old @comedy) and @tragedy.continues(old @tragedy)
+    invariant every other: Matter {
+      if ruled_out[..done].has(other) {
+        not @plot.facts.has(other) and not @awaits(other)
+      } else {
+        @agrees_on(other, old self)
+      }
+    }
+
+    invariant every muse: Muse {
+      every other in ruled_out[..done] {
+        (old self).feels_end(muse, other, first, alongside, beats)
+      }
+    }
+
+    invariant every muse: Muse {
+      if is_pity_or_sorrow(first.response(muse))
+          or is_loved_ones_misfortune(first.news.outcome, @mask(muse).loyalties) {
+        is_uncheered(@mask(muse), (old self).mask(muse))
+      }
+    }
+
+    prove every muse: Muse {
+      every wish: Wish {
+        @mask(muse).loyalties.holds(wish, @plot) == @mask(muse).loyalties.holds(wish, old @plot)
+      }
+    }
+
+    beats.push(@end(ended, first, alongside))
+  }
+
+  beats
 }
 
 // `alongside` is all that the same clause tells.
@@ -192,14 +345,7 @@ pub fn Play.tell(edit self, news: News, alongside: [Outcome] = []) -> Reception 
 
   // A fact that's heard is so, and it ends just the facts and rumors that it rules out.
   claim if result is :heard(_) and news.source == :stage {
-    @plot.is_so(news.outcome) and every other: Matter {
-      other == news.outcome.matter
-        or if ends(news.outcome, other, old @plot) {
-          not @plot.facts.has(other) and not @awaits(other)
-        } else {
-          @agrees_on(other, old self)
-        }
-    }
+    @plot.is_so(news.outcome) and @has_ended(news.outcome, old self)
   }
 
   claim if is_consistent(old @plot) { is_consistent(@plot) }
@@ -217,8 +363,13 @@ pub fn Play.tell(edit self, news: News, alongside: [Outcome] = []) -> Reception 
   }
 
   // A misfortune of someone that a mask loves never cheers it, and nor does anything that follows.
-  claim if is_loved_ones_misfortune(news.outcome, @comedy) { is_uncheered(@comedy, old @comedy) }
-  claim if is_loved_ones_misfortune(news.outcome, @tragedy) { is_uncheered(@tragedy, old @tragedy) }
+  claim if is_loved_ones_misfortune(news.outcome, @comedy.loyalties) {
+    is_uncheered(@comedy, old @comedy)
+  }
+
+  claim if is_loved_ones_misfortune(news.outcome, @tragedy.loyalties) {
+    is_uncheered(@tragedy, old @tragedy)
+  }
 
   // Nor does anything that follows from a fact that brings it pity or sorrow.
   claim if result is :heard([first, ..]) {
@@ -226,30 +377,22 @@ pub fn Play.tell(edit self, news: News, alongside: [Outcome] = []) -> Reception 
       and (if is_pity_or_sorrow(first.tragedy) { is_uncheered(@tragedy, old @tragedy) })
   }
 
+  // A mask grieves only with cause. Without one, it feels the end of all that it cares about.
+  claim if result is :heard(beats) and news.source == :stage {
+    beats.first() is some(first) and first.news == news and every muse: Muse {
+      every ended: Matter {
+        if ends(news.outcome, ended, old @plot) {
+          (old self).feels_end(muse, ended, first, alongside, beats)
+        }
+      }
+    }
+  }
+
   if @is_old_news(news) { return :old_news }
   if @dead_in_the_way(news.outcome) is some(who) { return :impossible(who) }
 
   first = @announce(news)
-  var beats: List<Beat> = [first]
-  if news.source == :stage and news.outcome.holds {
-    ruled_out = @ruled_out_by(news.outcome.matter)
-    for done, matter in ruled_out {
-      invariant @is_old_news(news)
-      invariant every other: Matter {
-        other == news.outcome.matter
-          or if ruled_out[..done].has(other) {
-            not @plot.facts.has(other) and not @awaits(other)
-          } else {
-            @agrees_on(other, old self)
-          }
-      }
-
-      comedy_grieves = grieves(@comedy, first.comedy, news.outcome, alongside, matter)
-      tragedy_grieves = grieves(@tragedy, first.tragedy, news.outcome, alongside, matter)
-      ending = News { outcome: matter.denied(), source: :stage }
-      beats.push(@announce(ending, comedy_grieves, tragedy_grieves))
-    }
-  }
-
-  :heard(beats)
+  :heard(
+    if news.source == :stage and news.outcome.holds { @follow(first, alongside) } else { [first] }
+  )
 }

@@ -2,6 +2,7 @@
 // tables and helpers, so that a slip in one of those can't change a claim along with the code.
 import ./cast { Character }
 import ./plot { Matter, Outcome, Plot }
+import ./wishes { Loyalties }
 
 // There's one throne and one spouse each, and nobody is both rich and ruined, or both honored and
 // disgraced.
@@ -54,4 +55,26 @@ pub spec fn cuts_short(fact: Outcome, matter: Matter) -> Bool {
 pub spec fn ends(fact: Outcome, matter: Matter, plot: Plot) -> Bool {
   (fact.holds and contradicts(fact.matter, matter))
     or (cuts_short(fact, matter) and not plot.facts.has(matter))
+}
+
+pub spec fn is_loved_ones_misfortune(outcome: Outcome, loyalties: Loyalties) -> Bool {
+  outcome.holds
+    and outcome.matter is :fate(fate, who)
+    and fate is :dead | :jailed | :banished | :ruined | :sick | :wounded | :betrayed | :disgraced
+    and (who == loyalties.darling or who == loyalties.friend)
+}
+
+// Whether the end of this matter comes of a loved one's misfortune: either the fact that ends it,
+// or a death that's told alongside and would have ended it too.
+pub spec fn is_mourned(
+  ended: Matter,
+  fact: Outcome,
+  alongside: [Outcome],
+  loyalties: Loyalties,
+) -> Bool {
+  is_loved_ones_misfortune(fact, loyalties) or any other in alongside {
+    is_loved_ones_misfortune(other, loyalties)
+      and other.matter is :fate(:dead, who)
+      and (is_prospect_of(ended, who) or is_hardship_of(ended, who))
+  }
 }
