@@ -1,5 +1,6 @@
 // The game as the player meets it: a line goes in, and lines come out.
 import ./layout { direction, gauge, paragraph, speech }
+import ./line_rules { are_changes_shown, have_same_facts, is_talk }
 import ./mask { Muse }
 import ./performance { Performance, Scene }
 import ./plot { Matter }
@@ -109,10 +110,18 @@ table complaint(confusion: Confusion) -> Str {
 }
 
 fn Game.perform(edit self, reading: Reading) -> List<Text> {
+  claim are_changes_shown(
+    old @performance.play.plot,
+    @performance.play.plot,
+    (old @performance).clauses_of(reading),
+  )
+
   counts_before = @feeling_counts()
   var out = List<Text>()
   match reading {
     :developments(developments) => for development in developments {
+      invariant are_changes_shown(old @performance.play.plot, @performance.play.plot, developments)
+
       scene = @performance.stage(development)
       out += @show(scene)
     }
@@ -177,6 +186,14 @@ fn Game.obey(edit self, command: Command) -> List<Text> {
 }
 
 pub fn Game.respond(edit self, line: Str) -> List<Text> {
+  // What has really happened changes only as the line shows it to, so talk never changes it.
+  claim if read_line(line) returns reading {
+    clauses = (old @performance).clauses_of(reading)
+    before = old @performance.play.plot
+    are_changes_shown(before, @performance.play.plot, clauses)
+      and if clauses.all(told => is_talk(told)) { have_same_facts(before, @performance.play.plot) }
+  }
+
   if line.is_blank() { return [] }
   if read_command(line) is some(command) { return @obey(command) }
   if read_question(line) is some(question) { return @answer(question) }

@@ -1,8 +1,10 @@
 // Stages what the player says, a scene for each development.
 import ./cast { Character }
-import ./plot { Matter, News, Outcome, Source }
+import ./line_rules { are_changes_shown, have_same_facts, is_blame }
+import ./plot { Matter, News, Outcome, Plot, Source }
 import ./play { Beat, Play }
-import ./reading { Development, Verdict }
+import ./reading { Development, Reading, Verdict }
+import ./rules { is_consistent }
 import ./wishes { Deal }
 
 // A scene with no beats and nobody in the way was old news.
@@ -21,11 +23,16 @@ pub type Performance {
   latest: Told? = none,               // what "that" means
   latest_rumor: Told? = none,         // what "the rumor" means
 }
+  claim is_consistent(@play.plot)
 
 pub fn Performance.new(deal: Deal) -> Performance { Performance { play: Play(deal) } }
 
 // The outcome, followed by the blame for it. Nobody is blamed on hearsay.
 fn Performance.with_blame(self, outcome: Outcome, development: Development) -> List<Outcome> {
+  proved require development.source != :stage or not development.is_denied_plan
+  claim every found in result { found == outcome or is_blame(found, outcome, development) }
+  claim if development.culprits.is_empty() { result == [outcome] }
+
   :fate(_, victim) = outcome.matter else return [outcome]
   culprits = development.culprits.filter(who => who != victim)
   if culprits.is_empty() or development.source != :stage { return [outcome] }
@@ -40,11 +47,31 @@ fn is_taken_in(beat: Beat) -> Bool {
   beat.comedy is :felt(_) | :unmoved or beat.tragedy is :felt(_) | :unmoved
 }
 
+spec fn is_already_so(development: Development, plot: Plot) -> Bool {
+  development.culprits.is_empty() and every outcome in development.outcomes { plot.is_so(outcome) }
+}
+
 // Returns the scene, and the outcomes that were news.
 fn Performance.enact(edit self, development: Development) -> (Scene, List<Outcome>) {
+  proved require development.source != :stage or not development.is_denied_plan
+  claim are_changes_shown(old @play.plot, @play.plot, [development])
+  claim if is_already_so(development, old @play.plot) {
+    have_same_facts(old @play.plot, @play.plot)
+  }
+
   var scene = Scene { development }, news = List<Outcome>()
   for stated in development.outcomes {
+    invariant are_changes_shown(old @play.plot, @play.plot, [development])
+    invariant if is_already_so(development, old @play.plot) {
+      have_same_facts(old @play.plot, @play.plot)
+    }
+
     for outcome in @with_blame(stated, development) {
+      invariant are_changes_shown(old @play.plot, @play.plot, [development])
+      invariant if is_already_so(development, old @play.plot) {
+        have_same_facts(old @play.plot, @play.plot)
+      }
+
       match @play.tell(News { outcome, source: development.source }, development.outcomes) {
         :old_news => {}
         :impossible(who) => {
@@ -72,6 +99,8 @@ fn Performance.as_staged(self, told: Development) -> Development {
 }
 
 pub fn Performance.stage(edit self, told: Development) -> Scene {
+  claim are_changes_shown(old @play.plot, @play.plot, [told])
+
   development = @as_staged(told)
   (scene, news) = @enact(development)
   is_rumor = development.source != :stage
@@ -90,14 +119,30 @@ pub fn Performance.stage(edit self, told: Development) -> Scene {
   scene
 }
 
-// Confirms or takes back earlier news. Returns none if there's nothing for the verdict to be about.
-pub fn Performance.judge(edit self, verdict: Verdict) -> Scene? {
+// What the verdict says in full. Returns none if there's nothing for it to be about.
+fn Performance.spell_out(self, verdict: Verdict) -> Development? {
+  // A verdict that's only somebody's word is hearsay, whatever it's about.
+  claim if result is some(meant) { meant.source == verdict.source }
+
   told = try (if verdict.is_of_rumor { @latest_rumor } else { @latest })
-  development = if verdict.is_true {
+  if verdict.is_true {
     Development { outcomes: told.news, culprits: told.development.culprits, source: verdict.source }
   } else {
     Development { outcomes: told.news.map(outcome => outcome.opposite()), source: verdict.source }
   }
+}
 
-  @enact(development).0
+// The clauses that a line would tell if it were typed now.
+pub spec fn Performance.clauses_of(self, reading: Reading) -> [Development] {
+  match reading {
+    :developments(all) => all
+    :verdict(verdict) => if @spell_out(verdict) is some(meant) { [meant] } else { [] }
+  }
+}
+
+// Confirms or takes back earlier news. Returns none if there's nothing for the verdict to be about.
+pub fn Performance.judge(edit self, verdict: Verdict) -> Scene? {
+  claim are_changes_shown(old @play.plot, @play.plot, (old self).clauses_of(:verdict(verdict)))
+
+  @enact(try @spell_out(verdict)).0
 }
