@@ -30,6 +30,9 @@ pub type Mask {
     }
   }
 
+  // Its face is where its feelings have taken it, so nothing else ever moves it.
+  claim @spirits == spirits_after(@feelings, @muse)
+
   claim every _, awaited in @suspense {
     @feelings.has(awaited) and awaited.emotion is :hope | :fear and suits_its_wish(awaited)
   }
@@ -39,6 +42,44 @@ pub type Mask {
       felt.emotion == :gloating and felt.outcome == Matter.fate(fate, victim).affirmed()
     }
   }
+
+// Comedy begins laughing and Tragedy weeping. Each feeling moves the face its own way by its force,
+// as far as the scale goes.
+spec fn spirits_after(feelings: [Feeling], muse: Muse) -> Int {
+  claim -15 <= result <= 15
+
+  latest = feelings.last() else return if muse == :comedy { 10 } else { -10 }
+  before = spirits_after(feelings[..feelings.size - 1], muse)
+  if latest.emotion is :joy | :gladness | :gloating | :hope | :relief {
+    min(before + latest.force, 15)
+  } else {
+    max(before - latest.force, -15)
+  }
+}
+
+proof fn no_pleasure_lifts_nothing(earlier: [Feeling], all: [Feeling], muse: Muse) {
+  require earlier.is_prefix_of(all)
+  require every at in earlier.size..all.size { not all[at].emotion.is_pleasant }
+  claim spirits_after(all, muse) <= spirits_after(earlier, muse)
+
+  if all.size > earlier.size {
+    no_pleasure_lifts_nothing(earlier, all[..all.size - 1], muse)
+  }
+}
+
+// Whether the mask has felt nothing pleasant since then.
+pub spec fn Mask.is_joyless_since(self, before: Mask) -> Bool {
+  @continues(before)
+    and every at in before.feelings.size..@feelings.size { not @feelings[at].emotion.is_pleasant }
+}
+
+pub proof fn only_pleasure_lifts(before: Mask, after: Mask) {
+  claim if after.is_joyless_since(before) { after.spirits <= before.spirits }
+
+  if after.is_joyless_since(before) {
+    no_pleasure_lifts_nothing(before.feelings, after.feelings, after.muse)
+  }
+}
 
 // Whether the later feeling is relief from the earlier fear, or the disappointment of the earlier
 // hope: the same wish, and the same matter turning out the other way.

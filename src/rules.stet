@@ -2,7 +2,7 @@
 // tables and helpers, so that a slip in one of those can't change a claim along with the code.
 import ./cast { Character }
 import ./plot { Matter, Outcome, Plot }
-import ./wishes { Loyalties }
+import ./wishes { Loyalties, Wish }
 
 // There's one throne and one spouse each, and nobody is both rich and ruined, or both honored and
 // disgraced.
@@ -55,6 +55,44 @@ pub spec fn cuts_short(fact: Outcome, matter: Matter) -> Bool {
 pub spec fn ends(fact: Outcome, matter: Matter, plot: Plot) -> Bool {
   (fact.holds and contradicts(fact.matter, matter))
     or (cuts_short(fact, matter) and not plot.facts.has(matter))
+}
+
+// A mask wishes well to its darling and its friend. It wishes ill to its foe, and to anyone else
+// who has wronged one of those two.
+pub spec fn has_wish(loyalties: Loyalties, wish: Wish, plot: Plot) -> Bool {
+  match wish {
+    :well(who) => who == loyalties.darling or who == loyalties.friend
+    :ill(who) => who != loyalties.darling
+      and who != loyalties.friend
+      and (who == loyalties.foe
+        or plot.facts.has(:wrong(who, loyalties.darling))
+        or plot.facts.has(:wrong(who, loyalties.friend)))
+    :dream(dream) => dream == loyalties.dream
+  }
+}
+
+// 1 if the matter is good for this character, -1 if it's bad, and 0 if it's nothing to them.
+pub spec fn fortune(matter: Matter, who: Character) -> Int {
+  match matter {
+    :fate(:honored | :rich | :crowned, subject) => if subject == who { 1 } else { 0 }
+    :fate(_, subject) | :wrong(_, subject) => if subject == who { -1 } else { 0 }
+    :love(lover, beloved) => if lover == who or beloved == who { 1 } else { 0 }
+    :marriage(pair) => if pair.first == who or pair.second == who { 1 } else { 0 }
+  }
+}
+
+// 1 if the wish is served when the matter holds, -1 if it's thwarted, and 0 if it's untouched.
+pub spec fn leaning(wish: Wish, matter: Matter) -> Int {
+  match wish {
+    :well(who) => fortune(matter, who)
+    :ill(who) => if matter is :wrong(_, _) { 0 } else { -fortune(matter, who) }
+    :dream(dream) => {
+      is_in_the_way = contradicts(matter, dream)
+        or (matter is :fate(:dead, who)
+          and (is_prospect_of(dream, who) or is_hardship_of(dream, who)))
+      if matter == dream { 1 } else if is_in_the_way { -1 } else { 0 }
+    }
+  }
 }
 
 pub spec fn is_loved_ones_misfortune(outcome: Outcome, loyalties: Loyalties) -> Bool {

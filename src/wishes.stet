@@ -2,6 +2,7 @@
 import random
 import ./cast { Character, couple }
 import ./plot { Matter, Outcome, Plot }
+import ./rules { has_wish, leaning }
 
 pub type Wish =
   | well(Character)  // that things go well for someone it loves
@@ -30,6 +31,9 @@ fn Wish.stake_in(self, matter: Matter) -> Stake {
 }
 
 pub fn Wish.stake(self, outcome: Outcome) -> Stake {
+  claim result.sign()
+    == if outcome.holds { leaning(self, outcome.matter) } else { -leaning(self, outcome.matter) }
+
   if outcome.holds { @stake_in(outcome.matter) } else { -@stake_in(outcome.matter) }
 }
 
@@ -50,6 +54,8 @@ pub fn Loyalties.wishes_ill(self, who: Character, plot: Plot) -> Bool {
 }
 
 pub fn Loyalties.holds(self, wish: Wish, plot: Plot) -> Bool {
+  claim result == has_wish(self, wish, plot)
+
   match wish {
     :well(who) => @loves(who)
     :ill(who) => @wishes_ill(who, plot)
