@@ -1,7 +1,9 @@
 // The game as the player meets it: a line goes in, and lines come out.
 import ./layout { direction, gauge, paragraph, speech }
-import ./line_rules { are_changes_shown, have_same_facts, is_talk }
-import ./mask { Muse }
+import ./line_rules {
+  explain_next, have_same_facts, is_explained_by, is_talk, tells_only_misfortunes,
+}
+import ./mask { Muse, only_pleasure_lifts }
 import ./performance { Performance, Scene }
 import ./plot { Matter }
 import ./programme { cast_list }
@@ -110,9 +112,9 @@ table complaint(confusion: Confusion) -> Str {
 }
 
 fn Game.perform(edit self, reading: Reading) -> List<Text> {
-  claim are_changes_shown(
-    old @performance.play.plot,
-    @performance.play.plot,
+  claim is_explained_by(
+    old @performance.play,
+    @performance.play,
     (old @performance).clauses_of(reading),
   )
 
@@ -120,9 +122,17 @@ fn Game.perform(edit self, reading: Reading) -> List<Text> {
   var out = List<Text>()
   match reading {
     :developments(developments) => for development in developments {
-      invariant are_changes_shown(old @performance.play.plot, @performance.play.plot, developments)
+      invariant is_explained_by(old @performance.play, @performance.play, developments)
 
+      spec earlier = @performance.play
       scene = @performance.stage(development)
+      proof explain_next(
+        old @performance.play,
+        earlier,
+        @performance.play,
+        developments,
+        development,
+      )
       out += @show(scene)
     }
     :verdict(verdict) => {
@@ -186,12 +196,24 @@ fn Game.obey(edit self, command: Command) -> List<Text> {
 }
 
 pub fn Game.respond(edit self, line: Str) -> List<Text> {
-  // What has really happened changes only as the line shows it to, so talk never changes it.
   claim if read_line(line) returns reading {
     clauses = (old @performance).clauses_of(reading)
-    before = old @performance.play.plot
-    are_changes_shown(before, @performance.play.plot, clauses)
-      and if clauses.all(told => is_talk(told)) { have_same_facts(before, @performance.play.plot) }
+    before = old @performance.play
+    after = @performance.play
+
+    // The line accounts for each change in the facts, and for each feeling. So talk changes no
+    // fact, and the misfortunes of those a mask loves never cheer it.
+    is_explained_by(before, after, clauses)
+      and (if clauses.all(told => is_talk(told)) { have_same_facts(before.plot, after.plot) })
+      and every muse: Muse {
+        if tells_only_misfortunes(clauses, before.mask(muse).loyalties) {
+          after.mask(muse).is_joyless_since(before.mask(muse))
+            and after.mask(muse).spirits <= before.mask(muse).spirits
+        }
+      }
+  } by {
+    only_pleasure_lifts(old @performance.play.comedy, @performance.play.comedy)
+    only_pleasure_lifts(old @performance.play.tragedy, @performance.play.tragedy)
   }
 
   if line.is_blank() { return [] }

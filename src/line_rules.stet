@@ -1,7 +1,11 @@
 // The terms for claims about a whole line, with its blame and all that follows from it.
+import ./feelings { Feeling }
+import ./mask { Mask }
+import ./play { Play }
 import ./plot { Matter, Outcome, Plot }
 import ./reading { Development }
-import ./rules { contradicts, cuts_short }
+import ./rules { comes_of, has_wish, is_knock_on, is_loved_ones_misfortune }
+import ./wishes { Loyalties, Wish }
 
 // Hearsay and plans are only talk, and so is a plan that's denied.
 pub spec fn is_talk(told: Development) -> Bool { told.source != :stage or told.is_denied_plan }
@@ -15,13 +19,6 @@ pub spec fn is_blame(outcome: Outcome, deed: Outcome, told: Development) -> Bool
     and who == victim
     and culprit != victim
     and told.culprits.has(culprit)
-}
-
-// Whether the outcome is the end of something that the fact leaves no room for.
-pub spec fn is_knock_on(outcome: Outcome, fact: Outcome) -> Bool {
-  not outcome.holds
-    and ((fact.holds and contradicts(fact.matter, outcome.matter))
-      or cuts_short(fact, outcome.matter))
 }
 
 // Whether the clause shows this outcome on the stage: as it's told, as blame, or as a knock-on.
@@ -42,4 +39,73 @@ pub spec fn are_changes_shown(before: Plot, after: Plot, clauses: [Development])
 
 pub spec fn have_same_facts(one: Plot, other: Plot) -> Bool {
   every matter: Matter { one.facts.has(matter) == other.facts.has(matter) }
+}
+
+// Whether the feeling comes of an event that the clause tells, or is about the blame for one.
+pub spec fn accounts_for(told: Development, feeling: Feeling, loyalties: Loyalties) -> Bool {
+  any event in told.outcomes {
+    comes_of(feeling, event, told.source == :stage, told.outcomes, loyalties)
+      or (is_blame(feeling.outcome, event, told)
+        and not (event.holds and feeling.emotion.is_pleasant))
+  }
+}
+
+// Whether the wish is a grudge against someone whom the clause shows to have wronged a loved one.
+pub spec fn starts_grudge(told: Development, wish: Wish, loyalties: Loyalties) -> Bool {
+  wish is :ill(who)
+    and who != loyalties.darling
+    and who != loyalties.friend
+    and (shows(told, Matter.wrong(who, loyalties.darling).affirmed())
+      or shows(told, Matter.wrong(who, loyalties.friend).affirmed()))
+}
+
+// Whether the feeling comes of an event in these clauses, and of a wish that the mask either had in
+// the plot before them, or that they gave it.
+pub spec fn is_explained(
+  feeling: Feeling,
+  loyalties: Loyalties,
+  plot: Plot,
+  clauses: [Development],
+) -> Bool {
+  clauses.any(told => accounts_for(told, feeling, loyalties))
+    and (has_wish(loyalties, feeling.wish, plot)
+      or clauses.any(told => starts_grudge(told, feeling.wish, loyalties)))
+}
+
+pub spec fn are_feelings_explained(
+  before: Mask,
+  after: Mask,
+  plot: Plot,
+  clauses: [Development],
+) -> Bool {
+  after.continues(before) and every at in before.feelings.size..after.feelings.size {
+    is_explained(after.feelings[at], before.loyalties, plot, clauses)
+  }
+}
+
+// Whether these clauses account for all that has changed in the facts, and all that's been felt.
+pub spec fn is_explained_by(before: Play, after: Play, clauses: [Development]) -> Bool {
+  are_changes_shown(before.plot, after.plot, clauses)
+    and are_feelings_explained(before.comedy, after.comedy, before.plot, clauses)
+    and are_feelings_explained(before.tragedy, after.tragedy, before.plot, clauses)
+}
+
+// What one clause of a line explains, the line does.
+pub proof fn explain_next(
+  first: Play,
+  middle: Play,
+  last: Play,
+  clauses: [Development],
+  told: Development,
+) {
+  require is_explained_by(first, middle, clauses),
+    is_explained_by(middle, last, [told]),
+    clauses.has(told)
+  claim is_explained_by(first, last, clauses)
+}
+
+pub spec fn tells_only_misfortunes(clauses: [Development], loyalties: Loyalties) -> Bool {
+  every told in clauses {
+    every event in told.outcomes { is_loved_ones_misfortune(event, loyalties) }
+  }
 }

@@ -1,6 +1,6 @@
 // Stages what the player says, a scene for each development.
 import ./cast { Character }
-import ./line_rules { are_changes_shown, have_same_facts, is_blame }
+import ./line_rules { have_same_facts, is_blame, is_explained_by }
 import ./plot { Matter, News, Outcome, Plot, Source }
 import ./play { Beat, Play }
 import ./reading { Development, Reading, Verdict }
@@ -54,20 +54,20 @@ spec fn is_already_so(development: Development, plot: Plot) -> Bool {
 // Returns the scene, and the outcomes that were news.
 fn Performance.enact(edit self, development: Development) -> (Scene, List<Outcome>) {
   proved require development.source != :stage or not development.is_denied_plan
-  claim are_changes_shown(old @play.plot, @play.plot, [development])
+  claim is_explained_by(old @play, @play, [development])
   claim if is_already_so(development, old @play.plot) {
     have_same_facts(old @play.plot, @play.plot)
   }
 
   var scene = Scene { development }, news = List<Outcome>()
   for stated in development.outcomes {
-    invariant are_changes_shown(old @play.plot, @play.plot, [development])
+    invariant is_explained_by(old @play, @play, [development])
     invariant if is_already_so(development, old @play.plot) {
       have_same_facts(old @play.plot, @play.plot)
     }
 
     for outcome in @with_blame(stated, development) {
-      invariant are_changes_shown(old @play.plot, @play.plot, [development])
+      invariant is_explained_by(old @play, @play, [development])
       invariant if is_already_so(development, old @play.plot) {
         have_same_facts(old @play.plot, @play.plot)
       }
@@ -99,7 +99,7 @@ fn Performance.as_staged(self, told: Development) -> Development {
 }
 
 pub fn Performance.stage(edit self, told: Development) -> Scene {
-  claim are_changes_shown(old @play.plot, @play.plot, [told])
+  claim is_explained_by(old @play, @play, [told])
 
   development = @as_staged(told)
   (scene, news) = @enact(development)
@@ -142,7 +142,7 @@ pub spec fn Performance.clauses_of(self, reading: Reading) -> [Development] {
 
 // Confirms or takes back earlier news. Returns none if there's nothing for the verdict to be about.
 pub fn Performance.judge(edit self, verdict: Verdict) -> Scene? {
-  claim are_changes_shown(old @play.plot, @play.plot, (old self).clauses_of(:verdict(verdict)))
+  claim is_explained_by(old @play, @play, (old self).clauses_of(:verdict(verdict)))
 
   @enact(try @spell_out(verdict)).0
 }

@@ -4,7 +4,8 @@ import ./feelings { Feeling, face_of }
 import ./mask { Mask, Muse }
 import ./plot { Matter, News, Outcome, Plot }
 import ./rules {
-  ends, is_consistent, is_hardship_of, is_loved_ones_misfortune, is_mourned, is_prospect_of,
+  is_knock_on, comes_of, has_wish, ends, is_consistent, is_hardship_of, is_loved_ones_misfortune,
+  is_mourned, is_prospect_of,
 }
 import ./wishes { Deal, Loyalties, Wish }
 
@@ -148,7 +149,7 @@ fn Play.announce(
   tragedy_grieves: Bool = false,
 ) -> Beat {
   claim result.news == news
-  claim @comedy.continues(old @comedy) and @tragedy.continues(old @tragedy)
+  claim every muse: Muse { @has_felt_only(muse, news, [], old self) }
   claim every other: Matter { other == news.outcome.matter or @agrees_on(other, old self) }
   claim if news.source == :stage {
     @plot.is_so(news.outcome) and not @awaits(news.outcome.matter)
@@ -216,11 +217,28 @@ spec fn is_felt_in(beats: [Beat], muse: Muse, outcome: Outcome) -> Bool {
   }
 }
 
+// Whether all that the mask has felt since then comes of this news, and of a wish that it had.
+pub spec fn Play.has_felt_only(
+  self,
+  muse: Muse,
+  news: News,
+  alongside: [Outcome],
+  before: Play,
+) -> Bool {
+  was = before.mask(muse)
+  now = @mask(muse)
+  now.continues(was) and every at in was.feelings.size..now.feelings.size {
+    comes_of(now.feelings[at], news.outcome, news.source == :stage, alongside, was.loyalties)
+      and has_wish(was.loyalties, now.feelings[at].wish, before.plot)
+  }
+}
+
 // Shows that a matter isn't so, since the news of the first beat has ruled it out.
 fn Play.end(edit self, ended: Matter, first: Beat, alongside: [Outcome]) -> Beat {
-  claim @comedy.continues(old @comedy) and @tragedy.continues(old @tragedy)
+  proved require first.news.source == :stage and is_knock_on(ended.denied(), first.news.outcome)
   claim every other: Matter { other == ended or @agrees_on(other, old self) }
   claim not @plot.facts.has(ended) and not @awaits(ended)
+  claim every muse: Muse { @has_felt_only(muse, first.news, alongside, old self) }
   claim every muse: Muse {
     mask = (old self).mask(muse)
     is_grieving = has_cause_to_grieve(muse, mask.loyalties, ended, first, alongside)
@@ -255,6 +273,12 @@ spec fn Play.has_ended(self, fact: Outcome, before: Play) -> Bool {
   }
 }
 
+proof fn stays_consistent(before: Play, after: Play, fact: Outcome) {
+  claim if is_consistent(before.plot) and after.plot.is_so(fact) and after.has_ended(fact, before) {
+    is_consistent(after.plot)
+  }
+}
+
 // Whether the mask feels, in these beats, the end of this matter if it has any reason to.
 spec fn Play.feels_end(
   self,
@@ -273,9 +297,10 @@ spec fn Play.feels_end(
 
 // Returns the first beat, which has shown a fact, and then one for each thing that the fact ends.
 fn Play.follow(edit self, first: Beat, alongside: [Outcome]) -> List<Beat> {
-  proved require first.news.outcome.holds
+  proved require first.news.source == :stage and first.news.outcome.holds
   claim result.first() == first
-  claim @comedy.continues(old @comedy) and @tragedy.continues(old @tragedy)
+  claim if first.news.outcome.matter is :wrong(_, _) { identical(self, old self) }
+  claim every muse: Muse { @has_felt_only(muse, first.news, alongside, old self) }
   claim @has_ended(first.news.outcome, old self)
   claim @agrees_on(first.news.outcome.matter, old self)
   claim every muse: Muse {
@@ -297,7 +322,8 @@ fn Play.follow(edit self, first: Beat, alongside: [Outcome]) -> List<Beat> {
   ruled_out = @ruled_out_by(first.news.outcome.matter)
   for done, ended in ruled_out {
     invariant beats.first() == first
-    invariant @comedy.continues(old @comedy) and @tragedy.continues(old @tragedy)
+    invariant if first.news.outcome.matter is :wrong(_, _) { identical(self, old self) }
+    invariant every muse: Muse { @has_felt_only(muse, first.news, alongside, old self) }
     invariant every other: Matter {
       if ruled_out[..done].has(other) {
         not @plot.facts.has(other) and not @awaits(other)
@@ -348,7 +374,9 @@ pub fn Play.tell(edit self, news: News, alongside: [Outcome] = []) -> Reception 
     @plot.is_so(news.outcome) and @has_ended(news.outcome, old self)
   }
 
-  claim if is_consistent(old @plot) { is_consistent(@plot) }
+  claim if is_consistent(old @plot) { is_consistent(@plot) } by {
+    stays_consistent(old self, self, news.outcome)
+  }
 
   // A rumor never changes what has really happened.
   claim if news.source != :stage { identical(@plot, old @plot) }
@@ -361,6 +389,9 @@ pub fn Play.tell(edit self, news: News, alongside: [Outcome] = []) -> Reception 
     (@comedy.already_believes(news, @plot) or @comedy.distrusts(news, @plot))
       and (@tragedy.already_believes(news, @plot) or @tragedy.distrusts(news, @plot))
   }
+
+  // Each feeling comes of this news or of what it ends, and of a wish that the mask had.
+  claim every muse: Muse { @has_felt_only(muse, news, alongside, old self) }
 
   // A misfortune of someone that a mask loves never cheers it, and nor does anything that follows.
   claim if is_loved_ones_misfortune(news.outcome, @comedy.loyalties) {
@@ -392,7 +423,16 @@ pub fn Play.tell(edit self, news: News, alongside: [Outcome] = []) -> Reception 
   if @dead_in_the_way(news.outcome) is some(who) { return :impossible(who) }
 
   first = @announce(news)
-  :heard(
-    if news.source == :stage and news.outcome.holds { @follow(first, alongside) } else { [first] }
-  )
+  prove every muse: Muse { @has_felt_only(muse, news, alongside, old self) }
+  if news.source != :stage or not news.outcome.holds { return :heard([first]) }
+
+  prove every muse: Muse {
+    every wish: Wish {
+      loyalties = @mask(muse).loyalties
+      news.outcome.matter is :wrong(_, _)
+        or has_wish(loyalties, wish, @plot) == has_wish(loyalties, wish, old @plot)
+    }
+  }
+
+  :heard(@follow(first, alongside))
 }

@@ -1,6 +1,7 @@
 // The terms that the claims are written in. They spell the rules out apart from the code's own
 // tables and helpers, so that a slip in one of those can't change a claim along with the code.
 import ./cast { Character }
+import ./feelings { Feeling }
 import ./plot { Matter, Outcome, Plot }
 import ./wishes { Loyalties, Wish }
 
@@ -55,6 +56,13 @@ pub spec fn cuts_short(fact: Outcome, matter: Matter) -> Bool {
 pub spec fn ends(fact: Outcome, matter: Matter, plot: Plot) -> Bool {
   (fact.holds and contradicts(fact.matter, matter))
     or (cuts_short(fact, matter) and not plot.facts.has(matter))
+}
+
+// Whether the outcome is the end of something that the fact leaves no room for.
+pub spec fn is_knock_on(outcome: Outcome, fact: Outcome) -> Bool {
+  not outcome.holds
+    and ((fact.holds and contradicts(fact.matter, outcome.matter))
+      or cuts_short(fact, outcome.matter))
 }
 
 // A mask wishes well to its darling and its friend. It wishes ill to its foe, and to anyone else
@@ -114,5 +122,26 @@ pub spec fn is_mourned(
     is_loved_ones_misfortune(other, loyalties)
       and other.matter is :fate(:dead, who)
       and (is_prospect_of(ended, who) or is_hardship_of(ended, who))
+  }
+}
+
+// Whether the feeling is about this event, or about something that it ends if it's a fact. A loved
+// one's misfortune accounts for no pleasant feeling, and nor does anyone's guilt.
+pub spec fn comes_of(
+  feeling: Feeling,
+  event: Outcome,
+  is_fact: Bool,
+  alongside: [Outcome],
+  loyalties: Loyalties,
+) -> Bool {
+  opaque
+  is_pleasant = feeling.emotion.is_pleasant
+  if feeling.outcome == event {
+    is_guilt = event.holds and event.matter is :wrong(_, _)
+    not (is_pleasant and (is_guilt or is_loved_ones_misfortune(event, loyalties)))
+  } else {
+    is_fact
+      and is_knock_on(feeling.outcome, event)
+      and not (is_pleasant and is_mourned(feeling.outcome.matter, event, alongside, loyalties))
   }
 }
