@@ -111,12 +111,18 @@ table complaint(confusion: Confusion) -> Str {
   :needs_two    => `That takes two of the cast, as in "Felix marries Viola".`
 }
 
+const which_news = `Which news do you mean? Say it in full, as in "Felix is alive".`
+
 fn Game.perform(edit self, reading: Reading) -> List<Text> {
   claim is_explained_by(
     old @performance.play,
     @performance.play,
     (old @performance).clauses_of(reading),
   )
+
+  claim if reading is :verdict(_) and (old @performance).clauses_of(reading).is_empty() {
+    identical(self, old self) and result == direction(which_news)
+  }
 
   counts_before = @feeling_counts()
   var out = List<Text>()
@@ -136,8 +142,7 @@ fn Game.perform(edit self, reading: Reading) -> List<Text> {
       out += @show(scene)
     }
     :verdict(verdict) => {
-      scene = @performance.judge(verdict)
-        else return direction(`Which news do you mean? Say it in full, as in "Felix is alive".`)
+      scene = @performance.judge(verdict) else return direction(which_news)
       out += @show(scene)
     }
   }
@@ -195,14 +200,49 @@ fn Game.obey(edit self, command: Command) -> List<Text> {
   }
 }
 
+// What the player wants of a line.
+type Request = nothing | command(Command) | question(Question) | news(Reading) | refused(why: Text)
+
+fn read_request(line: Str) -> Request {
+  // Only a line that's followed from end to end is news, and a refusal always has a reason.
+  claim if result is :news(reading) { read_line(line) returns reading and not line.has('?') }
+  claim if result is :refused(why) { not why.is_empty() }
+  claim (result is :nothing) == line.is_blank()
+
+  if line.is_blank() { return :nothing }
+  if read_command(line) is some(command) { return :command(command) }
+  if read_question(line) is some(question) { return :question(question) }
+
+  // "Is Felix dead?" mustn't kill him.
+  if line.has('?') {
+    return :refused(`The masks only answer "why". Tell them what happens, or type "plot".`)
+  }
+
+  :news(read_line(line) catch confusion { return :refused(complaint(confusion)) })
+}
+
 pub fn Game.respond(edit self, line: Str) -> List<Text> {
-  claim if read_line(line) returns reading {
+  // A line that the game can't follow changes nothing, and the reply says why.
+  claim if read_request(line) is :refused(why) {
+    identical(self, old self) and result == direction(why)
+  }
+
+  // Nor does a verdict that has nothing to be about.
+  claim if read_request(line) is :news(reading) and reading is :verdict(_) {
+    if (old @performance).clauses_of(reading).is_empty() {
+      identical(self, old self) and result == direction(which_news)
+    }
+  }
+
+  // Looking and asking leave the play alone.
+  claim read_request(line) is :news(_) or identical(@performance, old @performance)
+
+  // The line accounts for each change in the facts, and for each feeling. So talk changes no fact,
+  // and the misfortunes of those a mask loves never cheer it.
+  claim if read_request(line) is :news(reading) {
     clauses = (old @performance).clauses_of(reading)
     before = old @performance.play
     after = @performance.play
-
-    // The line accounts for each change in the facts, and for each feeling. So talk changes no
-    // fact, and the misfortunes of those a mask loves never cheer it.
     is_explained_by(before, after, clauses)
       and (if clauses.all(told => is_talk(told)) { have_same_facts(before.plot, after.plot) })
       and every muse: Muse {
@@ -216,15 +256,11 @@ pub fn Game.respond(edit self, line: Str) -> List<Text> {
     only_pleasure_lifts(old @performance.play.tragedy, @performance.play.tragedy)
   }
 
-  if line.is_blank() { return [] }
-  if read_command(line) is some(command) { return @obey(command) }
-  if read_question(line) is some(question) { return @answer(question) }
-
-  // "Is Felix dead?" mustn't kill him.
-  if line.has('?') {
-    return direction(`The masks only answer "why". Tell them what happens, or type "plot".`)
+  match read_request(line) {
+    :nothing => []
+    :command(command) => @obey(command)
+    :question(question) => @answer(question)
+    :news(reading) => @perform(reading)
+    :refused(why) => direction(why)
   }
-
-  reading = read_line(line) catch confusion { return direction(complaint(confusion)) }
-  @perform(reading)
 }

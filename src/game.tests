@@ -210,6 +210,36 @@ test "a line that can't be followed changes nothing, even in part" {
   expect game == game_after([])
 }
 
+// Lines that can't be followed, and how the reason for each begins.
+const refusals: List<(Text, Text)> = [
+  ("Hamlet dies", "[To whom?"),
+  ("Bruno kills the dog", "[To whom?"),
+  ("Felix's horse is stolen", "[To whom?"),
+  ("They say the cook is ill", "[To whom?"),
+  ("Felix marries", "[That takes two"),
+  ("Ada loves herself", "[That takes two"),
+  ("Felix marries Ada and Viola", "[That takes two"),
+  ("Felix isn't safe", "[The masks can't make out an event"),
+  ("Is Felix dead?", "[The masks only answer"),
+]
+
+test "one part that can't be followed spoils its line, in any play" (
+  seed: u8,
+  moves: List<Move>,
+  good: Move,
+) {
+  var game = Game(deal(seed))
+  for move in moves { _ = game.respond(move.line()) }
+  before = copy game
+  for (bad, reason) in refusals {
+    for line in [bad, "{bad}. {good.line()}", "Bruno jails Ada. {bad}", "Viola dies, and {bad}"] {
+      said = game.respond(line)
+      expect (line, said.size, said[0].starts_with(reason)) == (line, 1, true)
+      expect game == before
+    }
+  }
+}
+
 test "a bare `why` explains all that was just felt" {
   expect reply(["Bruno dies", "Oswald robs Felix", "Oswald robs Felix", "why"])
     == [

@@ -144,5 +144,8 @@ pub spec fn Performance.clauses_of(self, reading: Reading) -> [Development] {
 pub fn Performance.judge(edit self, verdict: Verdict) -> Scene? {
   claim is_explained_by(old @play, @play, (old self).clauses_of(:verdict(verdict)))
 
+  claim (result is none) == (old self).clauses_of(:verdict(verdict)).is_empty()
+  claim if result is none { identical(self, old self) }
+
   @enact(try @spell_out(verdict)).0
 }
