@@ -1,7 +1,7 @@
 // The game as the player meets it: a line goes in, and lines come out.
 import ./layout { direction, gauge, paragraph, speech }
 import ./line_rules {
-  explain_next, have_same_facts, is_explained_by, is_talk, tells_only_misfortunes,
+  explain_next, have_same_facts, is_explained_by, is_old_news, is_talk, tells_only_misfortunes,
 }
 import ./mask { Muse, only_pleasure_lifts }
 import ./performance { Performance, Scene }
@@ -84,6 +84,8 @@ fn Game.speeches(edit self, muse: Muse, scene: Scene) -> List<Text> {
 }
 
 fn Game.show(edit self, scene: Scene) -> List<Text> {
+  claim if scene.is_idle() { identical(self, old self) }
+
   var notes = scene.beats.map(beat => announcement(beat.news))
   if scene.dead_in_the_way is some(who) {
     notes.push("{who.title} is dead, and would have to be brought back for that.")
@@ -124,11 +126,20 @@ fn Game.perform(edit self, reading: Reading) -> List<Text> {
     identical(self, old self) and result == direction(which_news)
   }
 
+  claim if (old @performance).clauses_of(reading)
+      .all(told => is_old_news(told, old @performance.play)) {
+    identical(self, old self)
+  }
+
   counts_before = @feeling_counts()
   var out = List<Text>()
   match reading {
     :developments(developments) => for development in developments {
       invariant is_explained_by(old @performance.play, @performance.play, developments)
+
+      invariant if developments.all(told => is_old_news(told, old @performance.play)) {
+        identical(self, old self)
+      }
 
       spec earlier = @performance.play
       scene = @performance.stage(development)
@@ -232,6 +243,12 @@ pub fn Game.respond(edit self, line: Str) -> List<Text> {
     if (old @performance).clauses_of(reading).is_empty() {
       identical(self, old self) and result == direction(which_news)
     }
+  }
+
+  // Nor does old news. The whole game is as it was, so any later line gets the same answer.
+  claim if read_request(line) is :news(reading) {
+    clauses = (old @performance).clauses_of(reading)
+    if clauses.all(told => is_old_news(told, old @performance.play)) { identical(self, old self) }
   }
 
   // Looking and asking leave the play alone.

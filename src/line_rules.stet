@@ -109,3 +109,38 @@ pub spec fn tells_only_misfortunes(clauses: [Development], loyalties: Loyalties)
     every event in told.outcomes { is_loved_ones_misfortune(event, loyalties) }
   }
 }
+
+// Both masks believe a fact that's so, unless a rumor has put it in doubt. They've no use for a
+// rumor of what's so, or for more talk of a matter that they both await the truth of.
+pub spec fn is_believed(outcome: Outcome, is_fact: Bool, play: Play) -> Bool {
+  is_so = play.plot.facts.has(outcome.matter) == outcome.holds
+  in_comedy = play.comedy.rumors.has(outcome.matter)
+  in_tragedy = play.tragedy.rumors.has(outcome.matter)
+  if is_fact {
+    is_so and not in_comedy and not in_tragedy
+  } else {
+    is_so or (in_comedy and in_tragedy)
+  }
+}
+
+// "Bruno didn't kill Felix" only clears Bruno, if Felix is dead.
+pub spec fn only_clears(event: Outcome, told: Development, plot: Plot) -> Bool {
+  not is_talk(told)
+    and not event.holds
+    and plot.facts.has(event.matter)
+    and event.matter is :fate(_, victim)
+    and told.culprits.any(who => who != victim)
+}
+
+// Whether both masks already believe all that the clause tells, blame included. A denied plan
+// counts as a fact if it agrees with the facts.
+pub spec fn is_old_news(told: Development, play: Play) -> Bool {
+  is_fact = told.source == :stage
+    and (not told.is_denied_plan or told.outcomes.all(event => play.plot.is_so(event)))
+  every event in told.outcomes {
+    (is_believed(event, is_fact, play) or only_clears(event, told, play.plot))
+      and every blame: Outcome {
+        if is_blame(blame, event, told) { is_believed(blame, true, play) }
+      }
+  }
+}

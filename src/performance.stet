@@ -1,6 +1,6 @@
 // Stages what the player says, a scene for each development.
 import ./cast { Character }
-import ./line_rules { have_same_facts, is_blame, is_explained_by }
+import ./line_rules { have_same_facts, is_blame, is_explained_by, is_old_news, only_clears }
 import ./plot { Matter, News, Outcome, Plot, Source }
 import ./play { Beat, Play }
 import ./reading { Development, Reading, Verdict }
@@ -13,6 +13,8 @@ pub data Scene {
   beats: List<Beat> = [],
   dead_in_the_way: Character? = none,
 }
+
+pub spec fn Scene.is_idle(self) -> Bool { @beats.is_empty() and @dead_in_the_way is none }
 
 // A development, and those of its outcomes that were news at the time.
 data Told { development: Development, news: List<Outcome> }
@@ -32,6 +34,10 @@ fn Performance.with_blame(self, outcome: Outcome, development: Development) -> L
   proved require development.source != :stage or not development.is_denied_plan
   claim every found in result { found == outcome or is_blame(found, outcome, development) }
   claim if development.culprits.is_empty() { result == [outcome] }
+  claim result.has(outcome) == not only_clears(outcome, development, @play.plot)
+  claim every blame: Outcome {
+    if is_blame(blame, outcome, development) { result.has(blame) }
+  }
 
   :fate(_, victim) = outcome.matter else return [outcome]
   culprits = development.culprits.filter(who => who != victim)
@@ -59,15 +65,22 @@ fn Performance.enact(edit self, development: Development) -> (Scene, List<Outcom
     have_same_facts(old @play.plot, @play.plot)
   }
 
+  claim if is_old_news(development, old @play) { result.0.is_idle() }
+  claim if result.0.is_idle() { result.1.is_empty() and identical(self, old self) }
+
   var scene = Scene { development }, news = List<Outcome>()
   for stated in development.outcomes {
     invariant is_explained_by(old @play, @play, [development])
+    invariant if is_old_news(development, old @play) { scene.is_idle() }
+    invariant if scene.is_idle() { news.is_empty() and identical(self, old self) }
     invariant if is_already_so(development, old @play.plot) {
       have_same_facts(old @play.plot, @play.plot)
     }
 
     for outcome in @with_blame(stated, development) {
       invariant is_explained_by(old @play, @play, [development])
+      invariant if is_old_news(development, old @play) { scene.is_idle() }
+      invariant if scene.is_idle() { news.is_empty() and identical(self, old self) }
       invariant if is_already_so(development, old @play.plot) {
         have_same_facts(old @play.plot, @play.plot)
       }
@@ -100,6 +113,10 @@ fn Performance.as_staged(self, told: Development) -> Development {
 
 pub fn Performance.stage(edit self, told: Development) -> Scene {
   claim is_explained_by(old @play, @play, [told])
+
+  // What both masks believe is taken for old news, and whatever is taken for that changes nothing.
+  claim if is_old_news(told, old @play) { result.is_idle() }
+  claim if result.is_idle() { identical(self, old self) }
 
   development = @as_staged(told)
   (scene, news) = @enact(development)
@@ -146,6 +163,10 @@ pub fn Performance.judge(edit self, verdict: Verdict) -> Scene? {
 
   claim (result is none) == (old self).clauses_of(:verdict(verdict)).is_empty()
   claim if result is none { identical(self, old self) }
+  claim if result is some(scene)
+      and (old self).clauses_of(:verdict(verdict)).all(told => is_old_news(told, old @play)) {
+    scene.is_idle() and identical(self, old self)
+  }
 
   @enact(try @spell_out(verdict)).0
 }
