@@ -82,6 +82,8 @@ pub type Spirits = Int where -max_spirits <= it <= max_spirits
 pub type Face = weeping | downcast | wavering | smiling | laughing
 
 pub fn face_of(spirits: Spirits) -> Face {
+  claim (result == :laughing) == (spirits >= 10) and (result == :weeping) == (spirits <= -10)
+
   if spirits >= extreme_spirits { return :laughing }
   if spirits <= -extreme_spirits { return :weeping }
   if spirits >= 4 { :smiling } else if spirits <= -4 { :downcast } else { :wavering }

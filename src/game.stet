@@ -1,7 +1,8 @@
 // The game as the player meets it: a line goes in, and lines come out.
 import ./layout { direction, gauge, paragraph, speech }
 import ./line_rules {
-  explain_next, have_same_facts, is_explained_by, is_old_news, is_talk, tells_only_misfortunes,
+  explain_next, have_same_facts, is_explained_by, is_old_news, is_talk, is_won,
+  tells_only_misfortunes,
 }
 import ./mask { Muse, only_pleasure_lifts }
 import ./performance { Performance, Scene }
@@ -26,7 +27,11 @@ pub type Game {
   earlier_feelings: [Size; 2] = [0, 0],
 }
 
-pub fn Game.new(deal: Deal) -> Game { Game { performance: Performance(deal), voice: Voice() } }
+pub fn Game.new(deal: Deal) -> Game {
+  claim not result.is_over and not is_won(result.performance.play)
+
+  Game { performance: Performance(deal), voice: Voice() }
+}
 
 fn Game.feeling_counts(self) -> [Size; 2] {
   [@performance.play.comedy.feelings.size, @performance.play.tragedy.feelings.size]
@@ -131,6 +136,11 @@ fn Game.perform(edit self, reading: Reading) -> List<Text> {
     identical(self, old self)
   }
 
+  claim if not old @is_over and not is_won(old @performance.play) {
+    @is_over == is_won(@performance.play)
+      and if @is_over { ends_with(result, finale(@performance)) }
+  }
+
   counts_before = @feeling_counts()
   var out = List<Text>()
   match reading {
@@ -140,6 +150,8 @@ fn Game.perform(edit self, reading: Reading) -> List<Text> {
       invariant if developments.all(told => is_old_news(told, old @performance.play)) {
         identical(self, old self)
       }
+
+      invariant @is_over == old @is_over
 
       spec earlier = @performance.play
       scene = @performance.stage(development)
@@ -164,16 +176,34 @@ fn Game.perform(edit self, reading: Reading) -> List<Text> {
   if @performance.play.are_faces_traded() { out + [""] + @curtain() } else { out }
 }
 
+const victory =
+  "Tragedy is laughing. Comedy is in tears. The masks have traded faces, and the curtain falls."
+
+const early_curtain = "The curtain falls before the masks have traded faces."
+
+// Whether the play was won, and then both reviews.
+fn finale(performance: Performance) -> List<Text> {
+  claim result
+    == direction(if is_won(performance.play) { victory } else { early_curtain })
+      + [""]
+      + review(:comedy, performance)
+      + [""]
+      + review(:tragedy, performance)
+
+  closing = if performance.play.are_faces_traded() { victory } else { early_curtain }
+  direction(closing) + [""] + review(:comedy, performance) + [""] + review(:tragedy, performance)
+}
+
+spec fn ends_with(lines: [Text], last: [Text]) -> Bool {
+  last.size <= lines.size and lines[lines.size - last.size..] == last
+}
+
 // Ends the game, won or not, and returns the reviews.
 pub fn Game.curtain(edit self) -> List<Text> {
-  @is_over = true
-  closing = if @performance.play.are_faces_traded() {
-    "Tragedy is laughing. Comedy is in tears. The masks have traded faces, and the curtain falls."
-  } else {
-    "The curtain falls before the masks have traded faces."
-  }
+  claim @is_over and identical(@performance, old @performance) and result == finale(@performance)
 
-  direction(closing) + [""] + review(:comedy, @performance) + [""] + review(:tragedy, @performance)
+  @is_over = true
+  finale(@performance)
 }
 
 fn Game.answer(edit self, question: Question) -> List<Text> {
@@ -249,6 +279,13 @@ pub fn Game.respond(edit self, line: Str) -> List<Text> {
   claim if read_request(line) is :news(reading) {
     clauses = (old @performance).clauses_of(reading)
     if clauses.all(told => is_old_news(told, old @performance.play)) { identical(self, old self) }
+  }
+
+  // The game ends just when it's won or the player brings the curtain down, and the reply then ends
+  // with both reviews. So a game that goes on is still to be won.
+  claim if not old @is_over and not is_won(old @performance.play) {
+    @is_over == (is_won(@performance.play) or read_request(line) is :command(:curtain))
+      and if @is_over { ends_with(result, finale(@performance)) }
   }
 
   // Looking and asking leave the play alone.

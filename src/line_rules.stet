@@ -144,3 +144,6 @@ pub spec fn is_old_news(told: Development, play: Play) -> Bool {
       }
   }
 }
+
+// Tragedy is laughing, and Comedy is in tears.
+pub spec fn is_won(play: Play) -> Bool { play.tragedy.spirits >= 10 and play.comedy.spirits <= -10 }

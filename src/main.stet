@@ -17,6 +17,11 @@ fn print_reply(lines: [Text]) {
 }
 
 fn play(seed: Int) {
+  // No line is played after the curtain, and the program doesn't finish without one.
+  claim before Game.respond(playing, _) { not playing.is_over }
+  claim before Game.curtain(playing) { not playing.is_over }
+  claim if succeeds { Game.curtain called }
+
   var game = Game(deal(seed)), input = io.stdin()
   print_reply(game.prologue())
   while not game.is_over {
