@@ -1,6 +1,7 @@
-import ./cast { Character }
+import ./cast { Character, couple }
 import ./fixtures { intents, known_deal, tellings, unsourced }
-import ./wishes { deal }
+import ./plot { Fate }
+import ./wishes { Loyalties, deal }
 
 fn game_after(lines: [Str]) -> Game {
   var game = Game(known_deal())
@@ -338,8 +339,42 @@ fn can_be_won(dealt: Deal) -> Bool {
   false
 }
 
+fn every_matter() -> List<Matter> {
+  var matters = List<Matter>()
+  for one in Character.all {
+    for fate in Fate.all { matters.push(:fate(fate, one)) }
+    for other in Character.all {
+      matters += [:love(one, other), :wrong(one, other)]
+      if couple(one, other) is some(pair) { matters.push_unique(:marriage(pair)) }
+    }
+  }
+
+  matters
+}
+
+fn every_loyalties(friend: Character) -> List<Loyalties> {
+  dreams = every_matter().filter(matter => matter.worth() > 0)
+  var found = List<Loyalties>()
+  for darling in Character.all {
+    for foe in Character.all {
+      if Set.of([darling, friend, foe]).size < 3 { continue }
+      for dream in dreams { found.push(Loyalties { darling, friend, foe, dream }) }
+    }
+  }
+
+  found
+}
+
+// `deal` is proved to make only fair deals, so this covers every seed.
 test "every deal can be won" {
-  for seed in 0..500 { expect (seed, can_be_won(deal(seed))) == (seed, true) }
+  choices = every_loyalties(each(Character.all))
+  var deals = List<Deal>()
+  for comedy in choices {
+    deals += choices.map(tragedy => Deal { comedy, tragedy }).filter(dealt => dealt.is_fair())
+  }
+
+  expect deals.size == 1296
+  for dealt in deals { expect (dealt, can_be_won(dealt)) == (dealt, true) }
 }
 
 table Preface | text: Str {

@@ -91,9 +91,29 @@ fn keener(first: Wish, second: Wish, outcome: Outcome) -> Wish {
 
 pub data Deal { comedy: Loyalties, tragedy: Loyalties }
 
-// The masks always have one friend in common, and Tragedy's foe is nobody that Comedy loves. So the
-// faces can't be traded just by tormenting one character.
+// The masks have one friend in common, and Tragedy's foe is nobody that Comedy loves. So the faces
+// can't be traded just by tormenting one character. A test plays every such deal to a win.
+pub fn Deal.is_fair(self) -> Bool {
+  is_tragic_dream = match @tragedy.dream {
+    :fate(:crowned | :honored, who) => not @comedy.loves(who)
+    :love(lover, beloved) =>
+      beloved == @tragedy.darling and lover != beloved and lover != @comedy.darling
+    else => false
+  }
+
+  @comedy.friend == @tragedy.friend
+    and @comedy.darling != @tragedy.darling
+    and not @comedy.loves(@tragedy.foe)
+    and @comedy.dream is :marriage(pair)
+    and pair.has(@comedy.darling)
+    and not pair.has(@comedy.foe)
+    and is_tragic_dream
+    and not @tragedy.dream.involves(@tragedy.foe)
+}
+
 pub fn deal(seed: Int) -> Deal {
+  claim result.is_fair()
+
   var rng = random.new(seed), order = copy Character.all[..]
   rng.shuffle(edit order)
   [friend, comedy_darling, tragedy_darling, villain, bystander] = order else panic("a cast of five")
