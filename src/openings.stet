@@ -2,7 +2,7 @@
 // whether it goes on with a plan.
 import ./phrases { Phrase, begins_with_verb, has_tense, is_deed, is_someone }
 import ./scanner { Token }
-import ./vocabulary { form_of, light_verbs }
+import ./vocabulary { form_of, light_verbs, linking_verbs }
 
 // Whom a part leaves unnamed. In "Oswald hires Bruno to have Felix killed", Oswald is the doer,
 // Bruno the agent and Felix the victim.
@@ -22,7 +22,8 @@ pub fn Plan.after(self, token: Token, rest: [Phrase]) -> Plan {
 
   // "ve" is what's left of "might've".
   if self != :tensed and rest[0].word is "have" | "ve" and not has_object(rest) { return :perfect }
-  if self == :active and rest[0].word is "be" | "get" | "have" { :passive } else { self }
+  is_passive = rest[0].word is "be" | "get" | "have" or link_size(rest) is not none
+  if self == :active and is_passive { :passive } else { self }
 }
 
 fn has_object(rest: [Phrase]) -> Bool { is_someone(rest.get(1)) or rest.get(1)?.is_noun == true }
@@ -76,6 +77,18 @@ fn is_participle(part: [Phrase]) -> Bool {
   }
 
   is_past and verb.grammar is :transitive | :either and not is_someone(part.get(1))
+}
+
+// If the phrases are like "ends up ruined" or "falls wounded", how many of them stand for "is".
+pub fn link_size(rest: [Phrase]) -> Int? {
+  if not is_light_verb(rest) or not linking_verbs.has(rest[0].word) { return none }
+  size = if rest.get(1)?.word == "up" { 2 } else { 1 }
+  state = try rest.get(size)
+  if state.token is :verb(_) and not state.is_noun and is_participle(rest[size..]) {
+    size
+  } else {
+    none
+  }
 }
 
 // Whether the part is another deed of the same plan, as "kill Felix" is in "plans to hide and kill

@@ -1,6 +1,6 @@
 // Settles the tokens whose meaning depends on their neighbors, as "feared" in "Ada feared that
 // Felix was dead" and "Felix is feared dead", or "to" in "schemes to flee" and "goes to prison".
-import ./openings { Plan }
+import ./openings { Plan, link_size }
 import ./scanner { Token }
 import ./vocabulary { form_of }
 
@@ -138,9 +138,14 @@ pub fn tokens_of(phrases: [Phrase]) -> List<Token> {
     // A lone "out", as in "bleeds out", says nothing.
     if at < resume_at or (phrase.word == "out" and phrase.token == :other) { continue }
 
-    token = token_at(phrases, at, has_subject)
+    var token = token_at(phrases, at, has_subject)
     if token == :out_of and left_behind_at(phrases[at + 1..]) is some(left) {
       resume_at = at + 1 + left
+    }
+
+    if link_size(phrases[at..]) is some(size) {
+      token = :be
+      resume_at = at + size
     }
 
     tokens.append(plan.implied_tokens(phrases, at))

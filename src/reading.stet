@@ -211,10 +211,10 @@ fn development(parts: [Part], at: Int, verb: Verb, context: Context) -> Developm
     }
   }
 
-  is_negated =
-    has(before, :negation) or before.last() == :word(:out_of) or after.last() == :word(:negation)
+  is_left_behind = before.last() == :word(:out_of)
+  is_negated = has(before, :negation) or after.last() == :word(:negation)
   is_denied = is_negated != has(parts, :falsehood)
-  holds = verb.holds != is_denied
+  holds = (verb.holds != is_left_behind) != is_denied
   if verb.sense == :wrong and holds and not verb.holds { fail Confusion.needs_two }
 
   // A blow is fatal in "shoots Felix dead" and "is stabbed to death".
@@ -225,14 +225,16 @@ fn development(parts: [Part], at: Int, verb: Verb, context: Context) -> Developm
     fail if sense is :fate(_) | :peril { Confusion.no_one_named } else { Confusion.needs_two }
   }
 
-  // "Felix won't die" is a denial, and whether it's a rumor depends on the plot.
+  // "Felix won't die" is a denial, and whether it's a rumor depends on the plot. So is backing out
+  // of an engagement, but "Felix will get out of prison" is a plan like any other.
   is_forecast = context.is_forecast or verb.is_promise
+  is_called_off = is_denied != (verb.is_promise and is_left_behind)
   is_harm = sense is :fate(fate) and fate.worth < 0 and verb.holds
   Development {
     outcomes: found.map(matter => Outcome { matter, holds }),
     culprits: if is_harm { cast.doers } else { [] },
-    source: context.source_of(is_forecast and not is_denied),
-    is_denied_plan: is_forecast and is_denied,
+    source: context.source_of(is_forecast and not is_called_off),
+    is_denied_plan: is_forecast and is_called_off,
   }
 }
 

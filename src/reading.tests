@@ -395,6 +395,10 @@ test "`out of` reverses what's left behind or lost" {
   expect gist("Viola runs out of money") == "not viola rich"
   expect gist("Viola and Felix back out of the wedding") == "not viola weds felix"
   expect gist("Ada talks Bruno out of killing Felix") == "not felix dead by bruno"
+  expect gist("Felix isn't out of prison") == "felix jailed"
+  expect read_line("Felix won't get out of prison") == read_line("Felix won't escape")
+  expect read_line("Ada talks Felix out of proposing to Viola")
+    is :developments([Development { is_denied_plan: true, .. }])
   expect gist("Felix is cast out") == "felix banished"
   expect gist("Felix breaks out") == "not felix jailed"
   expect gist("Felix breaks out of prison") == "not felix jailed"
@@ -457,6 +461,105 @@ test "two deeds are read as if their doer were named before each" {
       }
     }
   }
+}
+
+// What someone may do, and its gist, written out by hand. A is the doer, and B someone else. The
+// tests above compare one wording with another, and so can't see when both are misread.
+table Deed         | present: Str               | plain: Str                | meaning: Str {
+  kill             | "kills B"                  | "kill B"                  | "B dead by A"
+  rob              | "robs B"                   | "rob B"                   | "B ruined by A"
+  jail             | "throws B in prison"       | ""                        | "B jailed by A"
+  have_killed      | "has B killed"             | ""                        | "B dead by A"
+  free             | "frees B"                  | "free B"                  | "not B jailed"
+  make_king        | "makes B king"             | "make B king"             | "B crowned"
+  love             | "falls in love with B"     | "fall in love with B"     | "A loves B"
+  cool             | "falls out of love with B" | "fall out of love with B" | "not A loves B"
+  find_dead        | "finds B dead"             | "find B dead"             | "B dead"
+  end_up_killing   | "ends up killing B"        | "end up killing B"        | "B dead by A"
+  die              | "dies"                     | "die"                     | "A dead"
+  survive          | "survives"                 | "survive"                 | "not A dead"
+  flee             | "flees"                    | "flee"                    | "A banished"
+  take             | "takes the throne"         | "take the throne"         | "A crowned"
+  seize            | "seized the crown"         | "seize the crown"         | "A crowned"
+  become           | "becomes king"             | "become king"             | "A crowned"
+  go               | "goes to prison"           | "go to prison"            | "A jailed"
+  get_out          | "gets out of prison"       | "get out of prison"       | "not A jailed"
+  fall             | "fell ill"                 | "fall ill"                | "A sick"
+  grow             | "grows rich"               | "grow rich"               | "A rich"
+  win              | "wins the duel"            | "win the duel"            | "A honored"
+  catch_fever      | "catches a fever"          | "catch a fever"           | "A sick"
+  find             | "finds a hidden treasure"  | "find a hidden treasure"  | "A rich"
+  be_ruined        | "is ruined"                | "be ruined"               | "A ruined"
+  be_robbed        | "is robbed by B"           | "be robbed by B"          | "A ruined by B"
+  end_up_poor      | "ends up poor"             | "end up poor"             | "A ruined"
+  end_up_in_jail   | "ended up in jail"         | "end up in jail"          | "A jailed"
+  end_up_ruined    | "ends up ruined"           | "end up ruined"           | "A ruined"
+  end_up_shot      | "has ended up shot"        | "end up shot"             | "A wounded"
+  end_up_robbed    | "ends up robbed by B"      | "end up robbed by B"      | "A ruined by B"
+  end_up_crowned   | "ended up crowned"         | "end up crowned"          | "A crowned"
+  become_disgraced | "became disgraced"         | "become disgraced"        | "A disgraced"
+  fall_wounded     | "falls wounded"            | "fall wounded"            | "A wounded"
+  turn_out_rich    | "turns out rich"           | "turn out rich"           | "A rich"
+  turn_out_alive   | "turns out to be alive"    | "turn out to be alive"    | "not A dead"
+  turn_out_ruined  | "turns out ruined"         | "turn out ruined"         | "A ruined"
+}
+
+// How deeds may be told, and what their gists then begin with. X stands for the deeds, and C for a
+// third person. A plan takes their plain forms.
+table Frame        | text: Str                          | heading: Str | is_plan: Bool {
+  bare             | "A X"                              | ""           | false
+  turns_out        | "It turns out that A X"            | ""           | false
+  as_it_turned_out | "A X, as it turned out"            | ""           | false
+  aside            | "A, it turns out, X"               | ""           | false
+  found_out        | "C finds out that A X"             | ""           | false
+  gossip           | "They say A X"                     | "rumor: "    | false
+  heard            | "C hears that A X"                 | "rumor: "    | false
+  said             | "C says A X"                       | "C: "        | false
+  said_of_twist    | "C claimed it turned out that A X" | "C: "        | false
+  twist_of_said    | "It turns out that C says A X"     | "C: "        | false
+  tagged           | "A X, says C"                      | "C: "        | false
+  will             | "A will X"                         | "rumor: "    | true
+  twist_of_may     | "It turns out A may X"             | "rumor: "    | true
+  plans            | "A plans to X"                     | "rumor: "    | true
+}
+
+type Parts { a: Character, b: Character, c: Character } where a != b and b != c and c != a
+
+fn Parts.fill(self, text: Str) -> Text {
+  text.replace("A", @a.name).replace("B", @b.name).replace("C", @c.name)
+}
+
+// The line that tells the deeds, and the gist that it should have. A deed with no plain form is
+// left out of a plan.
+fn story(frame: Frame, told: [Deed], link: Str, parts: Parts) -> (Text, Text)? {
+  wordings = told.map(deed => if frame.is_plan { deed.plain } else { deed.present })
+  if wordings.has("") { return none }
+  line = frame.text.replace("X", wordings.join("{link} "))
+  (parts.fill(line), parts.fill(told.map(deed => "{frame.heading}{deed.meaning}").join("; ")))
+}
+
+test "each deed means what it says, alone or after any other" {
+  frame = each(Frame.all)
+  parts = Parts { a: :oswald, b: :felix, c: :ada }
+  for last in Deed.all {
+    var stories: List<List<Deed>> = [[last]]
+    for first in Deed.all { stories.push([first, last]) }
+    for told in stories {
+      (line, meaning) = story(frame, told, " and", parts) else continue
+      expect (line, answer(line)) == (line, meaning)
+    }
+  }
+}
+
+test "a run of deeds means what it says, whoever does them and however they're joined" (
+  frame: Frame,
+  told: (Deed, Deed, Deed),
+  pick: u8,
+  parts: Parts,
+) {
+  link = links[Int(pick) % links.size]
+  (line, meaning) = story(frame, [told.0, told.1, told.2], link, parts) else return
+  expect (line, answer(line)) == (line, meaning)
 }
 
 test "a second deed has the subject of the part before it" {
@@ -551,6 +654,8 @@ test "in a plan or hearsay, the second deed is a rumor like the first" {
       == "rumor: felix dead by oswald; viola ruined; viola jailed; viola banished"
   }
 
+  expect gist("Oswald will end up ruined and sent to prison")
+    == "rumor: oswald ruined; rumor: oswald jailed"
   expect gist("Oswald may have fled but is arrested and sent to prison")
     == "rumor: oswald banished; oswald jailed; oswald jailed"
   expect read_line("Oswald will flee and not take the throne")

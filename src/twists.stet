@@ -73,6 +73,14 @@ fn add_plain_verb(edit plain: List<Text>, has_tense: Bool, after: [Text], to: In
   verb_at + size
 }
 
+// Whether the words begin like "rich" or "ruined" after "turns out", and unlike "the king is dead".
+fn is_bare_state(words: [Text]) -> Bool {
+  first = words.first() else return false
+  token_of(first) is :verb(verb)
+    and (verb.grammar == :state or form_of(first) == :past)
+    and not (words.get(1) is some(next) and token_of(next).is_someone())
+}
+
 // If `rest` begins with a twist, mends the end of `plain`, and returns how many words to pass over.
 fn remove_twist(edit plain: List<Text>, rest: [Text]) -> Int? {
   [verb, "out", ..] = rest else return none
@@ -101,7 +109,14 @@ fn remove_twist(edit plain: List<Text>, rest: [Text]) -> Int? {
     return 2 + add_plain_verb(edit plain, not is_bare, after, to)
   }
 
-  // Nothing turns out to be so in "everyone turns out", and "schemes to turn out rich" is a plan.
+  // "Felix turns out ruined" needs a verb in the twist's place.
+  if not is_impersonal and start > 0 and is_bare_state(after) {
+    plain.truncate(start)
+    plain.push(if verb == "turn" { "be" } else { "is" })
+    return 2
+  }
+
+  // Nothing turns out to be so in "everyone turns out", and "schemes to turn out a king" is a plan.
   if not is_impersonal and (is_link(after.first()) or plain.last() == "to") { return none }
 
   plain.truncate(if is_impersonal { start - 1 } else { start })

@@ -138,6 +138,10 @@ pub const light_verbs: Set<Text> = Set.of(
     .flat_map(verb => inflections(verb))
 )
 
+// Those of them that make a passive, as in "ends up ruined".
+pub const linking_verbs: Set<Text> =
+  Set.of("become fall grow end".words().list().flat_map(verb => inflections(verb)))
+
 // The irregular past forms of the verbs that count in all their forms.
 const irregular_pasts: List<(Text, Text)> = [
   ("become", "became"),
