@@ -28,11 +28,12 @@ fn with_people(tokens: [Token]) -> List<Part> {
     }
 
     if people.first() is some(who) {
-      if is_clause_start { subject = who }
+      if is_clause_start or is_said_next { subject = who }
       if is_said_next or (is_clause_start and not ends_list(tokens, at)) { doer = who }
     }
 
-    is_said_next = token is :says | :hears | :that
+    // It's Bruno in "Ada tells Felix Bruno flees" too.
+    is_said_next = token is :says | :hears | :that or (is_said_next and token.is_someone())
     if token.is_break() or token == :finds_out { is_clause_start = true }
     if token is :verb(_) | :unnamed(_) or not people.is_empty() { is_clause_start = false }
 

@@ -477,6 +477,7 @@ table Deed         | present: Str               | plain: Str                | me
   find_dead        | "finds B dead"             | "find B dead"             | "B dead"
   end_up_killing   | "ends up killing B"        | "end up killing B"        | "B dead by A"
   die              | "dies"                     | "die"                     | "A dead"
+  kill_self        | "poisons himself"          | "poison himself"          | "A dead by A"
   survive          | "survives"                 | "survive"                 | "not A dead"
   flee             | "flees"                    | "flee"                    | "A banished"
   take             | "takes the throne"         | "take the throne"         | "A crowned"
@@ -593,6 +594,9 @@ test "a second deed has the subject of the part before it" {
 test "`himself` in a second deed is its doer, and `him` is someone else" {
   expect gist("Ada says Oswald robbed Felix and killed himself")
     == "ada: felix ruined by oswald; ada: oswald dead by oswald"
+  expect gist("Ada says Viola robbed her") == "ada: ada ruined by viola"
+  expect gist("Ada tells Felix Bruno killed himself") == "ada: bruno dead by bruno"
+  expect gist("Viola learns that Felix killed himself") == "felix dead by felix"
   expect gist("Bruno tells Oswald, then kills him") == "bruno: oswald dead by bruno"
   expect gist("Bruno tells Oswald a lie and kills him") == "bruno: oswald dead by bruno"
 }
@@ -680,6 +684,8 @@ test "a part with a subject from outside the cast is refused" {
     "Felix marries Viola and the cook arrives and dies",
     "Felix marries Viola and guards arrive and fall ill",
     "Felix marries Viola and finds out that the cook is dead",
+    "Felix marries Viola and finds the cook dead",
+    "Felix found his old dog ill",
     "Felix marries Viola and both fall ill",
     "The cook kills Felix and takes the throne",
     "The cook meets Ada and falls ill",
