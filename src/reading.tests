@@ -346,6 +346,7 @@ test "the rest of a twist keeps its force" {
   expect gist("Ada may flee but turns out to be rich") == "rumor: ada banished; ada rich"
   expect gist("It turns out Felix wants to be king") == "rumor: felix crowned"
   expect gist("When Viola flees, it turns out, Felix dies") == "viola banished; felix dead"
+  expect gist("Felix turns out not ruined") == "not felix ruined"
   expect gist("Felix proves to be alive") == "rumor: not felix dead"
 }
 
@@ -503,6 +504,7 @@ table Deed         | present: Str               | plain: Str                | me
   turn_out_rich    | "turns out rich"           | "turn out rich"           | "A rich"
   turn_out_alive   | "turns out to be alive"    | "turn out to be alive"    | "not A dead"
   turn_out_ruined  | "turns out ruined"         | "turn out ruined"         | "A ruined"
+  turn_out_traitor | "turns out a traitor"      | "turn out a traitor"      | "A disgraced"
 }
 
 // How deeds may be told, and what their gists then begin with. X stands for the deeds, and C for a

@@ -73,12 +73,13 @@ fn add_plain_verb(edit plain: List<Text>, has_tense: Bool, after: [Text], to: In
   verb_at + size
 }
 
-// Whether the words begin like "rich" or "ruined" after "turns out", and unlike "the king is dead".
+// Whether the words after "turns out" are like "rich", "not ruined" or "a traitor", and unlike "the
+// king is dead".
 fn is_bare_state(words: [Text]) -> Bool {
-  first = words.first() else return false
-  token_of(first) is :verb(verb)
-    and (verb.grammar == :state or form_of(first) == :past)
-    and not (words.get(1) is some(next) and token_of(next).is_someone())
+  at = words.find_where(word => not is_denial(word) and word is not "a" | "very") else return false
+  token_of(words[at]) is :verb(verb)
+    and (verb.grammar == :state or form_of(words[at]) == :past)
+    and not (words.get(at + 1) is some(next) and token_of(next).is_someone())
 }
 
 // If `rest` begins with a twist, mends the end of `plain`, and returns how many words to pass over.
@@ -116,7 +117,8 @@ fn remove_twist(edit plain: List<Text>, rest: [Text]) -> Int? {
     return 2
   }
 
-  // Nothing turns out to be so in "everyone turns out", and "schemes to turn out a king" is a plan.
+  // Nothing turns out to be so in "everyone turns out", and "schemes to turn out the king" is a
+  // plan.
   if not is_impersonal and (is_link(after.first()) or plain.last() == "to") { return none }
 
   plain.truncate(if is_impersonal { start - 1 } else { start })
