@@ -152,6 +152,19 @@ spec fn Mask.has_cause_to_regret(self, regret: Regret, outcome: Outcome, plot: P
     }
 }
 
+// Whether this new fact shows that its spite has cost someone it loves.
+spec fn Mask.hurts_loved_one(self, fact: Outcome, plot: Plot) -> Bool {
+  is_learned = any victim, fate in @mocked {
+    plot.facts.has(:fate(fate, victim)) and speaks_for(fact, victim, @loyalties)
+  }
+
+  is_known = fact.matter is :fate(fate, victim)
+    and fate.worth < 0
+    and @loyalties.wishes_ill(victim, plot)
+    and any bond in plot.facts { speaks_for(bond.affirmed(), victim, @loyalties) }
+  is_learned or is_known
+}
+
 // Whether it has felt just what it had before, and perhaps more since.
 pub spec fn Mask.continues(self, before: Mask) -> Bool {
   @muse == before.muse
@@ -239,8 +252,10 @@ fn Mask.second_thoughts(self, outcome: Outcome, plot: Plot) -> Regret? {
     @has_cause_to_regret(regret, outcome, plot)
   }
 
-  claim every victim, _ in @mocked {
-    if acquits(outcome, victim, @loyalties, plot) { result?.victim == victim }
+  claim every victim, fate in @mocked {
+    is_dear = outcome.holds and speaks_for(outcome, victim, @loyalties)
+    (if acquits(outcome, victim, @loyalties, plot) { result?.victim == victim })
+      and (if is_dear and plot.facts.has(:fate(fate, victim)) { result is not none })
   }
 
   for victim, fate in @mocked {
@@ -257,6 +272,11 @@ fn Mask.second_thoughts(self, outcome: Outcome, plot: Plot) -> Regret? {
 // A foe's misfortune is no pleasure if someone that the mask loves will grieve over it.
 fn Mask.scruple(self, outcome: Outcome, plot: Plot) -> Regret? {
   claim if result is some(regret) { @has_cause_to_regret(regret, outcome, plot) }
+  claim if outcome.misfortune() is some((victim, _)) and @loyalties.wishes_ill(victim, plot) {
+    every bond in plot.facts {
+      if speaks_for(bond.affirmed(), victim, @loyalties) { result is not none }
+    }
+  }
 
   (victim, fate) = try outcome.misfortune()
   if not @loyalties.wishes_ill(victim, plot) { return none }
@@ -319,6 +339,12 @@ pub fn Mask.hear(edit self, news: News, plot: Plot, is_grieving: Bool = false) -
         result is some(felt) and felt.emotion == :remorse and felt.wish == :ill(victim)
       }
     }
+  }
+
+  // It also repents on learning that someone who still suffers what it gloated over is dear to one
+  // it loves, and at a misfortune that it wished on someone it knew was.
+  claim if news.source == :stage and news.outcome.holds and not plot.is_so(news.outcome) {
+    if (old self).hurts_loved_one(news.outcome, plot) { result?.emotion == :remorse }
   }
 
   // Pity is for those it loves. Gloating and remorse are over those it doesn't.
