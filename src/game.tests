@@ -270,6 +270,11 @@ test "the notes have only what the masks have admitted, and drop a grudge that h
     .starts_with("Comedy: Loves Felix. Tragedy:")
 }
 
+test "the notes keep each mask's wishes apart" {
+  expect reply(["Bruno is crowned", "why", "Felix is jailed", "why", "notes"])
+    == "Comedy: Loves Felix. Tragedy: Longs to see Bruno on the throne."
+}
+
 test "the plot lists facts and rumors" {
   expect reply(["Felix dies", "Ada may marry Bruno", "plot"])
     == "So far: Felix is dead. Rumored: Bruno is married to Ada."
@@ -482,6 +487,41 @@ test "any feeling can be explained, and the game ends just when the faces are tr
       expect answer.contains(wording.confession(feeling.wish, play.mask(muse).loyalties))
     }
   }
+}
+
+// The emotions in the speeches of this mask, as in "COMEDY:  (pity) Not Felix!".
+fn spoken_by(muse: Muse, rows: [Text]) -> List<Text> {
+  rows.filter_map(row => {
+    speech = try row.strip_prefix("{muse.title.upper_ascii()}:")
+    copy (try speech.trim().strip_prefix("(")).cut(')').0
+  })
+}
+
+test "a mask speaks just what it feels in a line, and `why` then explains all of it" (
+  seed: u8,
+  lines: List<(Move, Move)>,
+) {
+  var game = Game(deal(seed))
+  for (first, second) in lines {
+    before = copy game.performance.play
+    said = game.respond("{first.line()}. {second.line()}")
+    if game.is_over { return }
+
+    for muse in Muse.all {
+      mask = copy game.performance.play.mask(muse)
+      felt = mask.feelings[before.mask(muse).feelings.size..]
+      expect spoken_by(muse, said) == felt.map(feeling => copy feeling.emotion.name)
+      if felt.is_empty() { continue }
+      expect game.respond("why {muse.name}")
+        == felt.flat_map(feeling => speech(muse, explanation(mask, feeling)))
+    }
+  }
+}
+
+test "a long run of feelings is spoken to the end" {
+  var game = game_after([])
+  expect spoken_by(:comedy, game.respond("Bruno and Viola kill everyone"))
+    == ["sorrow", "pity", "anger", "anger", "gloating", "pity", "anger", "anger", "gloating"]
 }
 
 // A and B stand for characters.
