@@ -94,5 +94,7 @@ pub fn moved(spirits: Spirits, feeling: Feeling) -> Spirits {
   (spirits + feeling.lift()).clamp(-max_spirits, max_spirits)
 }
 
+expect [0, 1, 2, 3, 4, 100].map(times_felt => worn(16, times_felt)) == [16, 8, 4, 2, 1, 1]
+
 expect [-10, -9, -4, -3, 3, 4, 9, 10].map(spirits => face_of(spirits))
   == [:weeping, :downcast, :downcast, :wavering, :wavering, :smiling, :smiling, :laughing]

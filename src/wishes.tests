@@ -1,3 +1,26 @@
+import ./fixtures { wedding }
+import ./plot { Fate }
+
+test "what each event is worth to a mask that loves the one it befalls" {
+  love = Wish.well(:ada)
+  for (fates, worth) in [
+    ("dead", -6),
+    ("jailed banished ruined", -4),
+    ("sick wounded betrayed disgraced", -2),
+    ("honored", 2),
+    ("rich crowned", 4),
+  ] {
+    for name in fates.words() {
+      fate = Fate.from_name(name) else panic("no such fate")
+      expect (fate, love.stake(Matter.fate(fate, :ada).affirmed())) == (fate, worth)
+    }
+  }
+
+  expect love.stake(Matter.love(:felix, :ada).affirmed()) == 2
+  expect love.stake(wedding(:felix, :ada).affirmed()) == 4
+  expect love.stake(Matter.wrong(:felix, :ada).affirmed()) == -2
+}
+
 test "a misfortune thwarts love, serves spite, and is nothing to a stranger" {
   jailed = Matter.fate(:jailed, :felix).affirmed()
   expect Wish.well(:felix).stake(jailed) == -4
