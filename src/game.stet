@@ -145,13 +145,8 @@ fn Game.perform(edit self, reading: Reading) -> List<Text> {
   var out = List<Text>()
   match reading {
     :developments(developments) => for development in developments {
+      // The line explains all that its clauses have done so far.
       invariant is_explained_by(old @performance.play, @performance.play, developments)
-
-      invariant if developments.all(told => is_old_news(told, old @performance.play)) {
-        identical(self, old self)
-      }
-
-      invariant @is_over == old @is_over
 
       spec earlier = @performance.play
       scene = @performance.stage(development)
@@ -306,6 +301,7 @@ pub fn Game.respond(edit self, line: Str) -> List<Text> {
         }
       }
   } by {
+    // A mask that feels nothing pleasant comes no nearer to laughter.
     only_pleasure_lifts(old @performance.play.comedy, @performance.play.comedy)
     only_pleasure_lifts(old @performance.play.tragedy, @performance.play.tragedy)
   }

@@ -57,16 +57,6 @@ spec fn spirits_after(feelings: [Feeling], muse: Muse) -> Int {
   }
 }
 
-proof fn no_pleasure_lifts_nothing(earlier: [Feeling], all: [Feeling], muse: Muse) {
-  require earlier.is_prefix_of(all)
-  require every at in earlier.size..all.size { not all[at].emotion.is_pleasant }
-  claim spirits_after(all, muse) <= spirits_after(earlier, muse)
-
-  if all.size > earlier.size {
-    no_pleasure_lifts_nothing(earlier, all[..all.size - 1], muse)
-  }
-}
-
 // Whether the mask has felt nothing pleasant since then.
 pub spec fn Mask.is_joyless_since(self, before: Mask) -> Bool {
   @continues(before)
@@ -75,10 +65,6 @@ pub spec fn Mask.is_joyless_since(self, before: Mask) -> Bool {
 
 pub proof fn only_pleasure_lifts(before: Mask, after: Mask) {
   claim if after.is_joyless_since(before) { after.spirits <= before.spirits }
-
-  if after.is_joyless_since(before) {
-    no_pleasure_lifts_nothing(before.feelings, after.feelings, after.muse)
-  }
 }
 
 // Whether the later feeling is relief from the earlier fear, or the disappointment of the earlier

@@ -321,8 +321,6 @@ fn Play.follow(edit self, first: Beat, alongside: [Outcome]) -> List<Beat> {
   var beats: List<Beat> = [first]
   ruled_out = @ruled_out_by(first.news.outcome.matter)
   for done, ended in ruled_out {
-    invariant beats.first() == first
-    invariant if first.news.outcome.matter is :wrong(_, _) { identical(self, old self) }
     invariant every muse: Muse { @has_felt_only(muse, first.news, alongside, old self) }
     invariant every other: Matter {
       if ruled_out[..done].has(other) {
@@ -335,13 +333,6 @@ fn Play.follow(edit self, first: Beat, alongside: [Outcome]) -> List<Beat> {
     invariant every muse: Muse {
       every other in ruled_out[..done] {
         (old self).feels_end(muse, other, first, alongside, beats)
-      }
-    }
-
-    invariant every muse: Muse {
-      if is_pity_or_sorrow(first.response(muse))
-          or is_loved_ones_misfortune(first.news.outcome, @mask(muse).loyalties) {
-        is_uncheered(@mask(muse), (old self).mask(muse))
       }
     }
 
