@@ -68,6 +68,9 @@ fn Performance.enact(edit self, development: Development) -> (Scene, List<Outcom
   claim if is_old_news(development, old @play) { result.0.is_idle() }
   claim if result.0.is_idle() { result.1.is_empty() and identical(self, old self) }
 
+  // Only this clause's own deaths can give a mask cause to grieve.
+  claim before Play.tell(_, _, alongside) { alongside == development.outcomes }
+
   var scene = Scene { development }, news = List<Outcome>()
   for stated in development.outcomes {
     invariant is_explained_by(old @play, @play, [development])
@@ -160,7 +163,6 @@ pub spec fn Performance.clauses_of(self, reading: Reading) -> [Development] {
 // Confirms or takes back earlier news. Returns none if there's nothing for the verdict to be about.
 pub fn Performance.judge(edit self, verdict: Verdict) -> Scene? {
   claim is_explained_by(old @play, @play, (old self).clauses_of(:verdict(verdict)))
-
   claim (result is none) == (old self).clauses_of(:verdict(verdict)).is_empty()
   claim if result is none { identical(self, old self) }
   claim if result is some(scene)

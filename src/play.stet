@@ -149,6 +149,7 @@ fn Play.announce(
   tragedy_grieves: Bool = false,
 ) -> Beat {
   claim result.news == news
+  claim comedy_grieves or tragedy_grieves or (old self).feels_news(result)
   claim every muse: Muse { @has_felt_only(muse, news, [], old self) }
   claim every other: Matter { other == news.outcome.matter or @agrees_on(other, old self) }
   claim if news.source == :stage {
@@ -348,6 +349,27 @@ fn Play.follow(edit self, first: Beat, alongside: [Outcome]) -> List<Beat> {
   beats
 }
 
+// Whether the mask should feel something at the news, for this wish: it's a change that the mask
+// takes in and that touches the wish, or a fact that denies what it hoped or feared.
+spec fn is_touched(mask: Mask, wish: Wish, news: News, plot: Plot) -> Bool {
+  has_wish(mask.loyalties, wish, plot)
+    and if plot.is_so(news.outcome) {
+      news.source == :stage and mask.suspense.get(news.outcome.matter)?.wish == wish
+    } else {
+      wish.stake(news.outcome) != 0
+        and not mask.already_believes(news, plot)
+        and not mask.distrusts(news, plot)
+    }
+}
+
+spec fn Play.feels_news(self, beat: Beat) -> Bool {
+  every muse: Muse {
+    every wish: Wish {
+      if is_touched(@mask(muse), wish, beat.news, @plot) { beat.response(muse) is :felt(_) }
+    }
+  }
+}
+
 // `alongside` is all that the same clause tells.
 pub fn Play.tell(edit self, news: News, alongside: [Outcome] = []) -> Reception {
   // News that both masks believe changes nothing, and no other news is taken for old.
@@ -398,6 +420,9 @@ pub fn Play.tell(edit self, news: News, alongside: [Outcome] = []) -> Reception 
     (if is_pity_or_sorrow(first.comedy) { is_uncheered(@comedy, old @comedy) })
       and (if is_pity_or_sorrow(first.tragedy) { is_uncheered(@tragedy, old @tragedy) })
   }
+
+  // Grief never dulls it to the news itself.
+  claim if result is :heard([first, ..]) { (old self).feels_news(first) }
 
   // A mask grieves only with cause. Without one, it feels the end of all that it cares about.
   claim if result is :heard(beats) and news.source == :stage {
