@@ -46,6 +46,7 @@ test "a star for turning its own face, and two more for a win within 20 scenes" 
 test "each mask reviews the play from behind its own face" {
   expect remarks(:comedy, comedy_dashed).starts_with("I came for the custard pies")
   expect remarks(:tragedy, comedy_dashed).starts_with("I wept, as I do at everything")
+  expect remarks(:tragedy, "Viola is ill").starts_with("I wept, as I do at everything")
   expect remarks(:comedy, tragedy_relieved).starts_with("I laughed, but then I arrived laughing")
   expect remarks(:tragedy, tragedy_relieved).starts_with("I have sat through the fall of Troy")
 }
