@@ -43,6 +43,9 @@
   but the motive in "Bruno kills Felix to marry Viola" is passed over.
 - A denied plan, such as "Felix won't die", ends a rumor if it agrees with the facts, and is a rumor
   itself if it doesn't, so it never changes them.
+- "Out of" counts as part of its verb, so "Felix will get out of prison" is a plan, and "Felix isn't out
+  of prison" says that he's in it.
+- In hearsay, "himself" is whoever is said to act, and "him" or "her" is someone else.
 - Whoever finds something out is neither its teller nor its subject.
 - A second deed belongs to whoever acted, so Oswald flees in "Oswald has Felix arrested and flees". A
   passive goes on about its victim, as in "has Felix arrested and hanged", and a plan about whoever is
