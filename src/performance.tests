@@ -73,3 +73,24 @@ test "`the rumor` doesn't reach past a rumor that came to nothing" {
   performance = after(["Ada may die", "Felix dies", "Felix may be jailed", "The rumor is false"])
   expect performance.play.rumors() == [Matter.fate(:dead, :ada).affirmed()]
 }
+
+test "after a verdict, `that` means the news that was judged" {
+  riches = Matter.fate(:rich, :viola)
+  expect facts_after(["Felix may die", "Viola is rich", "The rumor is true", "That was a lie"])
+    == [riches]
+  expect facts_after(["Felix may die", "Viola is rich", "The rumor is false", "That was a lie"])
+    == [riches]
+  expect facts_after(["Felix may be jailed", "Felix dies", "The rumor is true", "That was a lie"])
+    == [death]
+}
+
+test "a confirmed plan is taken back with its blame" {
+  retraction = each("That was a lie", "The rumor is false")
+  expect facts_after(["Bruno will kill Felix", "It's true", retraction]) == []
+}
+
+test "a verdict that's somebody's word is the latest rumor" {
+  story = ["Viola may be ill", "Felix dies", "Ada says that's a lie"]
+  expect facts_after(story[..] + [each("The rumor is true", "It's true")]) == []
+  expect facts_after(story[..] + [each("The rumor is false", "That's a lie")]) == [death]
+}
