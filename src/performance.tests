@@ -94,3 +94,48 @@ test "a verdict that's somebody's word is the latest rumor" {
   expect facts_after(story[..] + [each("The rumor is true", "It's true")]) == []
   expect facts_after(story[..] + [each("The rumor is false", "That's a lie")]) == [death]
 }
+
+// A few lines, so that drawn plays often judge one piece of news after another.
+table Line     | text: Str {
+  killing      | "Bruno kills Felix"
+  plot         | "Bruno will kill Felix"
+  riches       | "Viola is rich"
+  illness      | "Oswald says Viola is ill"
+  arrest       | "Felix may be jailed"
+  lie          | "That was a lie"
+  truth        | "It's true"
+  false_rumor  | "The rumor is false"
+  true_rumor   | "The rumor is true"
+  called_a_lie | "Ada says that's a lie"
+}
+
+// The matters that a scene is about: those that it tells, and those that it shows.
+fn Scene.matters(self) -> List<Matter> {
+  @development.outcomes.map(outcome => outcome.matter)
+    + @beats.map(beat => beat.news.outcome.matter)
+}
+
+fn Performance.meant_by(self, line: Str) -> List<Matter> {
+  var tried = copy self
+  scene = tried.say(line) else return []
+  scene.development.outcomes.map(outcome => outcome.matter)
+}
+
+test "`that` is the last scene that wasn't old news, and `the rumor` the last such talk" (
+  lines: List<Line>,
+) {
+  var performance = Performance(known_deal())
+  for line in lines {
+    scene = performance.say(line.text) else continue
+    if scene.beats.is_empty() and scene.dead_in_the_way is none { continue }
+
+    meant = performance.meant_by("That was a lie")
+    expect meant.all(matter => scene.matters().has(matter))
+    expect scene.beats.all(
+      beat => meant.has(beat.news.outcome.matter) or not beat.news.outcome.holds
+    )
+    if scene.development.source != :stage {
+      expect performance.meant_by("The rumor is false") == meant
+    }
+  }
+}
