@@ -123,20 +123,34 @@ pub fn Performance.stage(edit self, told: Development) -> Scene {
 
   development = @as_staged(told)
   (scene, news) = @enact(development)
+  @remember(scene, news)
+  scene
+}
+
+// Makes the scene what "that" means, and what "the rumor" does if it's talk.
+fn Performance.remember(edit self, scene: Scene, news: [Outcome]) {
+  claim identical(@play, old @play)
+  claim if scene.is_idle() and news.is_empty() { identical(self, old self) }
+
+  development = scene.development
   is_rumor = development.source != :stage
   if not news.is_empty() {
     @latest = Told { development, news }
     if is_rumor { @latest_rumor = @latest }
-    return scene
+    return
   }
 
   // Old news changes nothing, not even what "that" means.
-  if scene.dead_in_the_way is none { return scene }
+  if scene.dead_in_the_way is none { return }
 
   // Without this, calling the impossible a lie would undo something from further back.
   if @latest?.development != development { @latest = none }
   if is_rumor and @latest_rumor?.development != development { @latest_rumor = none }
-  scene
+}
+
+// The news that the verdict is about.
+fn Performance.subject_of(self, verdict: Verdict) -> Told? {
+  if verdict.is_of_rumor { @latest_rumor } else { @latest }
 }
 
 // What the verdict says in full. Returns none if there's nothing for it to be about.
@@ -144,7 +158,7 @@ fn Performance.spell_out(self, verdict: Verdict) -> Development? {
   // A verdict that's only somebody's word is hearsay, whatever it's about.
   claim if result is some(meant) { meant.source == verdict.source }
 
-  told = try (if verdict.is_of_rumor { @latest_rumor } else { @latest })
+  told = try @subject_of(verdict)
   if verdict.is_true {
     Development { outcomes: told.news, culprits: told.development.culprits, source: verdict.source }
   } else {
@@ -170,5 +184,21 @@ pub fn Performance.judge(edit self, verdict: Verdict) -> Scene? {
     scene.is_idle() and identical(self, old self)
   }
 
-  @enact(try @spell_out(verdict)).0
+  judged = try @subject_of(verdict)
+  (scene, news) = @enact(try @spell_out(verdict))
+  if scene.beats.is_empty() and scene.dead_in_the_way is none { return scene }
+
+  if verdict.source == :stage and not verdict.is_true {
+    // "That" is the lie, and not its denial, so calling it a lie again is old news.
+    @latest = judged
+  } else if not news.is_empty() or @latest != judged {
+    @remember(scene, news)
+  }
+
+  // A rumor that has come true includes the blame for it.
+  if verdict.is_true and @latest_rumor == judged and edit @latest_rumor is some(rumor) {
+    for outcome in news { rumor.news.push_unique(outcome) }
+  }
+
+  scene
 }

@@ -135,7 +135,9 @@ test "`that` is the last scene that wasn't old news, and `the rumor` the last su
       beat => meant.has(beat.news.outcome.matter) or not beat.news.outcome.holds
     )
     if scene.development.source != :stage {
-      expect performance.meant_by("The rumor is false") == meant
+      rumored = performance.meant_by("The rumor is false")
+      expect rumored.all(matter => scene.matters().has(matter))
+      expect rumored == meant or scene.beats.is_empty()
     }
   }
 }
