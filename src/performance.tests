@@ -141,3 +141,9 @@ test "`that` is the last scene that wasn't old news, and `the rumor` the last su
     }
   }
 }
+
+test "denying one deed doesn't clear its doer of another" {
+  denial = each("Bruno fails to kill Felix", "Bruno almost kills Felix", "Bruno didn't kill Felix")
+  expect facts_after(["Bruno stabs Felix", denial]) == [:fate(:wounded, :felix), blame]
+  expect facts_after(["Bruno robs Felix", "Oswald kills Felix", denial]).has(blame)
+}
