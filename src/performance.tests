@@ -147,3 +147,21 @@ test "denying one deed doesn't clear its doer of another" {
   expect facts_after(["Bruno stabs Felix", denial]) == [:fate(:wounded, :felix), blame]
   expect facts_after(["Bruno robs Felix", "Oswald kills Felix", denial]).has(blame)
 }
+
+const harms: List<Text> = ["kill", "jail", "banish", "rob", "infect", "stab", "betray", "shame"]
+
+test "a denial clears its doer just when it denies what they're blamed for" {
+  (done, denied) = (each(harms), each(harms))
+  openings: List<List<Text>> = [
+    [],
+    ["Bruno will {denied} Felix"],
+    ["Bruno {denied}s Ada"],
+    ["Bruno {denied}s Felix", "That was a lie"],
+  ]
+  for before in openings {
+    for since in ["Ada is rich", "Ada saves Felix", "Oswald {denied}s Felix"] {
+      story = before + ["Bruno {done}s Felix", since, "Bruno didn't {denied} Felix"]
+      expect (story, facts_after(story.map(line => line[..])).has(blame)) == (story, done != denied)
+    }
+  }
+}
