@@ -69,10 +69,11 @@
 - Remorse comes when someone a mask gloated over is cleared, or, while still suffering, turns out to
   be loved by or married to someone it loves. If it knew of that bond, it feels remorse in place of
   gloating.
-- "Bruno didn't kill Felix" clears Bruno and ends a rumor, but leaves a dead Felix dead. "That was a
-  lie" takes back all that was new in the last clause that wasn't old news. If that clause was refused
-  because someone is dead, the game asks which news is meant. After a verdict, "that" is the news that
-  it judged. But "Ada says it's a lie" is a new rumor, which can be judged in its turn.
+- "Bruno didn't kill Felix" ends a rumor, but leaves a dead Felix dead. It clears Bruno, unless he's
+  blamed only for other harm to Felix. Guilt isn't divided, so if he did both, he's cleared of both.
+- "That was a lie" takes back all that was new in the last clause that wasn't old news. If that
+  clause was refused because someone is dead, the game asks which news is meant. After a verdict, "that"
+  is the news that it judged. But "Ada says it's a lie" is a new rumor, which can be judged in its turn.
 - There's one throne and one spouse each, and nobody is both rich and ruined, or both honored and
   disgraced. A new fact ends the facts and rumors that it rules out.
 - The dead can be loved, honored, disgraced and brought back, and can lose what they had. Other

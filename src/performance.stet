@@ -1,7 +1,7 @@
 // Stages what the player says, a scene for each development.
 import ./cast { Character }
 import ./line_rules { have_same_facts, is_blame, is_explained_by, is_old_news, only_clears }
-import ./plot { Matter, News, Outcome, Plot, Source }
+import ./plot { Fate, Matter, News, Outcome, Plot, Source }
 import ./play { Beat, Play }
 import ./reading { Development, Reading, Verdict }
 import ./rules { is_consistent }
@@ -24,10 +24,35 @@ pub type Performance {
   pub readonly scene_count: Int = 0,  // only those that changed something
   latest: Told? = none,               // what "that" means
   latest_rumor: Told? = none,         // what "the rumor" means
+
+  // For each wrong, what its culprit was shown to have done.
+  charges: Map<Matter, Set<Fate>> = Map(),
 }
   claim is_consistent(@play.plot)
 
 pub fn Performance.new(deal: Deal) -> Performance { Performance { play: Play(deal) } }
+
+// Whether the blame is for deeds that don't include this one.
+fn Performance.is_for_other_deeds(self, blame: Matter, deed: Fate) -> Bool {
+  @play.plot.facts.has(blame) and @charges.get(blame) is some(deeds) and not deeds.has(deed)
+}
+
+// Notes what each culprit is blamed for. `news` is what the development has just changed.
+fn Performance.note_charges(edit self, development: Development, news: [Outcome]) {
+  claim identical(@play, old @play)
+
+  if development.source != :stage { return }
+  for deed in development.outcomes {
+    :fate(fate, victim) = deed.matter else continue
+    if not deed.holds or not @play.plot.is_so(deed) { continue }
+    for culprit in development.culprits {
+      blame = Matter.wrong(culprit, victim)
+      edit deeds = @charges.get_or_insert(blame, Set())
+      if news.has(blame.affirmed()) { deeds.clear() }
+      deeds.add(fate)
+    }
+  }
+}
 
 // The outcome, followed by the blame for it. Nobody is blamed on hearsay.
 fn Performance.with_blame(self, outcome: Outcome, development: Development) -> List<Outcome> {
@@ -36,14 +61,19 @@ fn Performance.with_blame(self, outcome: Outcome, development: Development) -> L
   claim if development.culprits.is_empty() { result == [outcome] }
   claim result.has(outcome) == not only_clears(outcome, development, @play.plot)
   claim every blame: Outcome {
-    if is_blame(blame, outcome, development) { result.has(blame) }
+    if is_blame(blame, outcome, development) and outcome.matter is :fate(deed, _) {
+      result.has(blame) == (outcome.holds or not @is_for_other_deeds(blame.matter, deed))
+    }
   }
 
-  :fate(_, victim) = outcome.matter else return [outcome]
+  :fate(deed, victim) = outcome.matter else return [outcome]
   culprits = development.culprits.filter(who => who != victim)
   if culprits.is_empty() or development.source != :stage { return [outcome] }
 
-  blame = culprits.map(culprit => Outcome { matter: :wrong(culprit, victim), holds: outcome.holds })
+  // "Bruno fails to kill Felix" doesn't clear him of a stabbing.
+  blame = culprits
+    .filter(culprit => outcome.holds or not @is_for_other_deeds(:wrong(culprit, victim), deed))
+    .map(culprit => Outcome { matter: :wrong(culprit, victim), holds: outcome.holds })
 
   // "Bruno didn't kill Felix" clears Bruno and ends a rumor, but doesn't raise the dead.
   if outcome.holds or @play.plot.is_so(outcome) { [outcome] + blame } else { blame }
@@ -102,6 +132,7 @@ fn Performance.enact(edit self, development: Development) -> (Scene, List<Outcom
     }
   }
 
+  if not news.is_empty() { @note_charges(development, news) }
   if scene.beats.any(beat => is_taken_in(beat)) { @scene_count += 1 }
   (scene, news)
 }
