@@ -655,3 +655,11 @@ test "any text gets an answer" (line: Text) {
   var game = game_after([])
   expect game.respond(line).is_empty() == line.is_blank()
 }
+
+test "a mistake, a false beard or lying down calls nothing a lie" {
+  expect reply(["Bruno kills Felix by mistake"]).starts_with("[Felix is dead. Bruno is guilty")
+  expect reply(["Felix is lying dead"]).starts_with("[Felix is dead.]")
+  expect reply(["Felix lies wounded"]).starts_with("[Felix is wounded.]")
+  expect reply(["Felix dies", "Viola wears a false beard"]).starts_with("[The masks can't")
+  expect reply(["Felix may die", "Viola finds true happiness"]).starts_with("[The masks can't")
+}
