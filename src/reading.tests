@@ -715,3 +715,48 @@ test "what can't be followed is refused, and not guessed at" {
   expect gist("Felix marries Ada and Viola") fails Confusion.needs_two
   expect gist("Bruno is not innocent") fails Confusion.needs_two
 }
+
+test "a setting changes no deed, even if it sounds like a verdict or a culprit" {
+  parts = Parts { a: :oswald, b: :felix, c: :ada }
+  setting = each(
+    "by mistake",
+    "by the river",
+    "in a false beard",
+    "under false pretenses",
+    "with true courage",
+    "while lying on the sofa",
+  )
+  for deed in Deed.all {
+    for frame in [Frame.bare, :gossip, :will] {
+      (line, meaning) = story(frame, [deed], "", parts) else continue
+      expect (line, answer("{line} {setting}")) == (line, meaning)
+    }
+  }
+}
+
+test "a verdict's word is none when it's used of something else" {
+  for who in ["Viola", "The cook", "Viola and Felix"] {
+    for doing in [
+      "wears a false beard",
+      "finds true happiness",
+      "is a true friend",
+      "makes a mistake",
+      "is lying on the sofa",
+      "will lie down",
+      "is off to Venice",
+      "cancels the party",
+    ] {
+      expect (who, doing, answer("{who} {doing}")) == (who, doing, "refused: no_event")
+    }
+  }
+
+  for lies in ["lies", "lay", "is lying"] {
+    for state in ["dead", "ill", "wounded", "in prison"] {
+      expect (lies, answer("Felix {lies} {state}")) == (lies, gist("Felix is {state}"))
+    }
+  }
+
+  for verdict in ["was a false alarm", "was a mistake", "is false though", "proves false today"] {
+    expect (verdict, answer("It {verdict}")) == (verdict, "that is false")
+  }
+}
