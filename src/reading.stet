@@ -123,8 +123,13 @@ fn causer(before: [Part]) -> List<Character> {
 
 fn roles(verb: Verb, before: [Part], after: [Part], context: Context) -> Roles {
   subject = context.subject
-  if has(after, :by) and verb.grammar != :intransitive {
-    return Roles { doers: people_after(after, :by), targets: or_else(people_at(after, 0), subject) }
+  if after.find(:word(:by)) is some(at) and verb.grammar != :intransitive {
+    // It makes no passive of "kills Felix by the river".
+    is_active = not or_else(first_people(after[..at]), causer(before)).is_empty()
+    agents = people_at(after, at + 1)
+    if not (is_active and agents.is_empty()) {
+      return Roles { doers: agents, targets: or_else(people_at(after, 0), subject) }
+    }
   }
 
   // A lover's object may follow a preposition, as in "is in love with Felix".

@@ -3,6 +3,7 @@ import ./cast { Character, Gender }
 import ./openings { Role }
 import ./phrases { Phrase, tokens_of }
 import ./twists { without_twists }
+import ./verdict_words { everyday_token }
 import ./vocabulary { Verb, entries, inflections, light_verbs }
 
 pub type Token =
@@ -244,5 +245,6 @@ pub fn scan(line: Str) -> List<Token> {
     at += if is_owner { size + 1 } else { size }
   }
 
+  for place in 0..phrases.size { phrases[place].token = everyday_token(phrases, place) }
   tokens_of(phrases)
 }
