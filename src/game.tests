@@ -663,3 +663,9 @@ test "a mistake, a false beard or lying down calls nothing a lie" {
   expect reply(["Felix dies", "Viola wears a false beard"]).starts_with("[The masks can't")
   expect reply(["Felix may die", "Viola finds true happiness"]).starts_with("[The masks can't")
 }
+
+test "a verdict that names someone isn't about someone else's rumor" {
+  story = ["Ada says Felix is dead", "Bruno says Viola is ill"]
+  verdict = each("Ada lied", "Ada's rumor is false", "The rumor about Felix is true")
+  expect reply(story[..] + [verdict]).starts_with("[Which news do you mean?")
+}
