@@ -165,3 +165,27 @@ test "a denial clears its doer just when it denies what they're blamed for" {
     }
   }
 }
+
+test "a verdict that names someone is taken just when they have a part in the news" {
+  (teller, victim, named) = (each(Character.all), each(Character.all), each(Character.all))
+  story = ["Oswald may be rich", "{teller} says Bruno jailed {victim}"[..]]
+  for frame in [
+    "X lied",
+    "X was lying",
+    "X's rumor is false",
+    "X's claim was true",
+    "The rumor about X is false",
+    "It turns out the report about X is true",
+  ] {
+    var performance = after(story)
+    line = frame.replace("X", named.name)
+    has_part = named == teller or named == victim or named == :bruno
+    expect (line, performance.say(line) is not none) == (line, has_part)
+  }
+
+  // Anyone may vouch for it.
+  for frame in ["X confirms the rumor", "X learns it was a lie", "X says it's true"] {
+    var performance = after(story)
+    expect performance.say(frame.replace("X", named.name)) is not none
+  }
+}
