@@ -19,6 +19,16 @@ pub spec fn Scene.is_idle(self) -> Bool { @beats.is_empty() and @dead_in_the_way
 // A development, and those of its outcomes that were news at the time.
 data Told { development: Development, news: List<Outcome> }
 
+// Whether this character told it or did it, or it's about them.
+fn Told.has_part(self, who: Character) -> Bool {
+  @development.source == :rumor(who)
+    or @development.culprits.has(who)
+    or @news.any(
+      outcome => outcome.matter.involves(who)
+        or (outcome.matter is :wrong(culprit, _) and culprit == who)
+    )
+}
+
 pub type Performance {
   pub readonly play: Play,
   pub readonly scene_count: Int = 0,  // only those that changed something
@@ -181,7 +191,8 @@ fn Performance.remember(edit self, scene: Scene, news: [Outcome]) {
 
 // The news that the verdict is about.
 fn Performance.subject_of(self, verdict: Verdict) -> Told? {
-  if verdict.is_of_rumor { @latest_rumor } else { @latest }
+  told = try (if verdict.is_of_rumor { @latest_rumor } else { @latest })
+  if verdict.named.all(who => told.has_part(who)) { told } else { none }
 }
 
 // What the verdict says in full. Returns none if there's nothing for it to be about.

@@ -14,7 +14,8 @@ pub data Development {
 }
 
 // A judgment on earlier news, as in "that was a lie" or "the rumor is true".
-pub data Verdict { is_true: Bool, is_of_rumor: Bool, source: Source }
+// `named` is who must have a part in that news, as Ada must in "Ada lied".
+pub data Verdict { is_true: Bool, is_of_rumor: Bool, source: Source, named: List<Character> = [] }
 
 pub type Reading = developments(List<Development>) | verdict(Verdict)
 
@@ -396,6 +397,16 @@ fn Context.read_subject(edit self, before: [Part], after: [Part], is_same_plan: 
     or ((before.is_empty() or is_same_plan) and @is_forecast)
 }
 
+// Who's named in "Ada lied", "Ada was lying", "Ada's rumor" or "the rumor about Ada".
+fn named_in_verdict(parts: [Part]) -> List<Character> {
+  match parts {
+    [:people(people), :word(:falsehood)] => people
+    [:people(people), :word(:be), :word(:falsehood | :rumor), ..] => people
+    [:word(:rumor), :word(:other | :preposition), :people(people), ..] => people
+    else => []
+  }
+}
+
 fn verdict_in(parts: [Part], context: Context) -> Verdict? {
   at = try parts.find_where(part => part is :word(:falsehood | :truth))
   is_true = has(parts, :falsehood) == has(parts, :negation)
@@ -403,7 +414,12 @@ fn verdict_in(parts: [Part], context: Context) -> Verdict? {
   // "It may be true" and "Ada schemes to cancel it" settle nothing.
   is_forecast = has(parts[..at], :forecast)
     or parts[..at].last_where(part => part != :word(:negation)) == :word(:infinitive)
-  Verdict { is_true, is_of_rumor: has(parts, :rumor), source: context.source_of(is_forecast) }
+  Verdict {
+    is_true,
+    is_of_rumor: has(parts, :rumor),
+    source: context.source_of(is_forecast),
+    named: named_in_verdict(parts),
+  }
 }
 
 pub fn read_line(line: Str) -> Reading {
