@@ -669,3 +669,20 @@ test "a verdict that names someone isn't about someone else's rumor" {
   verdict = each("Ada lied", "Ada's rumor is false", "The rumor about Felix is true")
   expect reply(story[..] + [verdict]).starts_with("[Which news do you mean?")
 }
+
+test "a quotation, a hope or a denial is only talk" {
+  for line in [
+    `"Felix is dead!" says Ada.`,
+    "Rumor has it... Felix is dead",
+    "Felix is dead, Viola hopes",
+    "Bruno plots Ada's ruin and Felix's death",
+    "Felix gets a death threat",
+    "Ada writes that Felix is dead",
+  ] {
+    expect (line, reply([line, "plot"]).starts_with("So far: Nothing has happened."))
+      == (line, true)
+  }
+
+  expect reply(["Felix dies", "Bruno denies that Felix is dead", "plot"])
+    == "So far: Felix is dead. Rumored: Felix is alive."
+}
