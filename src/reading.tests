@@ -760,3 +760,58 @@ test "a verdict's word is none when it's used of something else" {
     expect (verdict, answer("It {verdict}")) == (verdict, "that is false")
   }
 }
+
+test "talk is talk, however it's punctuated or ordered" {
+  parts = Parts { a: :oswald, b: :felix, c: :ada }
+  (frame, source) = each(
+    (`"X!" says C.`, "C"),
+    (`“X.” C whispers`, "C"),
+    (`"X!" says C, weeping.`, "C"),
+    ("X; so says C", "C"),
+    ("X. Or so they say.", "rumor"),
+    ("X... perhaps", "rumor"),
+    ("C says... X", "C"),
+    ("C says that… X", "C"),
+    ("Rumor has it... X", "rumor"),
+    ("C says Mr. X", "C"),
+    ("C says that at 9.30 X", "C"),
+    ("C writes that X", "C"),
+    ("C announced that X", "C"),
+    ("C doesn't deny that X", "C"),
+    ("X, C hopes", "rumor"),
+    ("X, or so C plans.", "rumor"),
+    ("C wishes that X", "rumor"),
+    ("C hopes that it rains and that X", "rumor"),
+  )
+  for deed in Deed.all {
+    line = parts.fill(frame.replace("X", "A {deed.present}"))
+    expect (line, answer(line)) == (line, parts.fill("{source}: {deed.meaning}"))
+  }
+}
+
+test "a plan takes in each thing that it lists" {
+  for (line, last) in [
+    ("Bruno plots Ada's ruin and Felix's death", "felix dead"),
+    ("Bruno plots Ada's ruin, Viola's death and Felix's exile", "felix banished"),
+    ("Bruno threatens Ada with ruin and Felix with death", "felix dead"),
+    ("Bruno wants Ada dead and Felix in prison", "felix jailed"),
+    ("Bruno threatens to kill Ada and Felix with poison", "ada dead, felix dead by bruno"),
+    ("Bruno makes threats of killing Felix", "felix dead by bruno"),
+    ("Bruno must kill Felix", "felix dead by bruno"),
+    ("Bruno is gonna kill Felix", "felix dead by bruno"),
+  ] {
+    told = answer(line).split(';').map(one => one.trim())
+    expect (line, told.all(one => one.starts_with("rumor: "))) == (line, true)
+    expect told.last() == "rumor: {last}"
+  }
+}
+
+test "a fact stays one beside a plan or a telling" {
+  expect gist(`Felix dies. Ada says, "Viola is ill"`) == "felix dead; ada: viola sick"
+  expect gist("Felix dies. Ada says... Viola is ill") == "felix dead; ada: viola sick"
+  expect gist("Felix is dead, Ada says... Viola is ill") == "ada: felix dead; viola sick"
+  expect gist("Oswald may flee and Felix's dead") == "rumor: oswald banished; felix dead"
+  for sequel in [". Ada can't believe it", ", as Ada planned", " while Ada plots"] {
+    expect (sequel, gist("Felix dies{sequel}")) == (sequel, "felix dead")
+  }
+}
