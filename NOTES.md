@@ -53,7 +53,9 @@
 - A rumor's teller is whoever does the saying. Someone who only hears it isn't its teller, and a
   passive has none.
 - Hearsay lasts to the end of its sentence. "It's true" or "it's a lie" is hearsay there too, unless
-  it follows a "but".
+  it follows a "but". A sentence that only gives a source, such as "Ada whispers." or "Or so they
+  say.", belongs to the one before it.
+- What a character denies or doubts is a rumor that it isn't so.
 - Only a fact settles a rumor. A second rumor, for or against, changes nothing.
 - Undoing a fact that nobody was in suspense about brings gladness or pity and the like, and never
   relief or disappointment.

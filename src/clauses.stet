@@ -14,6 +14,7 @@ fn with_people(tokens: [Token]) -> List<Part> {
   var mentioned = List<Character>()  // the latest last
   var subject: Character? = none, is_clause_start = true
   var doer: Character? = none, is_said_next = false  // In "Ada says Bruno flees", it's Bruno.
+  var is_in_speech = false                           // in this clause
   for at, token in tokens {
     if token is :unnamed(_) { subject = doer }
     people: List<Character> = match token {
@@ -28,12 +29,15 @@ fn with_people(tokens: [Token]) -> List<Part> {
     }
 
     if people.first() is some(who) {
-      if is_clause_start or is_said_next { subject = who }
-      if is_said_next or (is_clause_start and not ends_list(tokens, at)) { doer = who }
+      // It's Bruno in "Ada says that at dawn Bruno flees" too.
+      is_said = is_said_next or (is_in_speech and tokens.get(at + 1) is some(:verb(_)))
+      if is_clause_start or is_said { subject = who }
+      if is_said or (is_clause_start and not ends_list(tokens, at)) { doer = who }
     }
 
     // It's Bruno in "Ada tells Felix Bruno flees" too.
     is_said_next = token is :says | :hears | :that or (is_said_next and token.is_someone())
+    is_in_speech = token is :says | :hears or (is_in_speech and token is :other | :preposition)
     if token.is_break() or token == :finds_out { is_clause_start = true }
     if token is :verb(_) | :unnamed(_) or not people.is_empty() { is_clause_start = false }
 

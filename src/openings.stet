@@ -108,6 +108,20 @@ fn is_further_deed(part: [Phrase]) -> Bool {
   }
 }
 
+// Whether the part is one more thing that's planned, as in "hopes that it rains and that Ada dies",
+// "plots Felix's ruin and Ada's death" or "wants Felix dead and Ada in prison".
+fn is_further_aim(before: [Phrase], part: [Phrase]) -> Bool {
+  if part[0].word == "that" { return is_someone(part.get(1)) }
+  if not is_someone(part[0]) or is_someone(before.get(before.size - 2)) { return false }
+  match part[1..] {
+    [Phrase { word: "'s", .. }, aim] =>
+      aim.word is "death" | "murder" | "ruin" | "exile" | "banishment" | "disgrace" | "coronation"
+    [aim] | [Phrase { token: :preposition, .. }, aim] =>
+      aim.token is :verb(verb) and verb.grammar == :state and not opens_with_verb([aim])
+    else => false
+  }
+}
+
 // Whether the part is like "Felix dies" or "Felix and Viola marry", and not the end of a list.
 fn names_subject(before: [Phrase], part: [Phrase]) -> Bool {
   is_singular = part.get(1) is some(verb) and verb.word != "'s" and form_of(verb.word) == :present
@@ -193,6 +207,8 @@ pub fn Plan.implied_tokens(edit self, phrases: [Phrase], at: Int) -> List<Token>
   if phrases[at - 1].word is not "and" | "but" | "then" | "," {
     return if is_further { [:infinitive] } else { [] }
   }
+
+  if self != :absent and is_further_aim(phrases[..at], part) { return [:infinitive] }
 
   is_passive_plan = self is :passive | :perfect | :tensed
   if is_participle(part) and (is_passive_plan or not is_further) {

@@ -28,7 +28,7 @@ fn is_passed_on(phrases: [Phrase], at: Int) -> Bool {
   next = phrases[at + 1..].first_where(phrase => phrase.token != :be) else return false
   phrases.get(at - 2)?.word == "there"
     or next.word is "spread" | "spreads" | "spreading" | "starts" | "started"
-    or (next.token == :pause and at == 0 and not phrases[at].is_noun)
+    or (next.token is :pause(_) and at == 0 and not phrases[at].is_noun)
 }
 
 pub fn is_someone(phrase: Phrase?) -> Bool { phrase is some(it) and it.token.is_someone() }

@@ -360,12 +360,12 @@ fn Context.read_doers(edit self, before: [Part], verb: Verb) {
 fn Context.read_idle_doers(edit self, whole: [Part], said: [Part], end: Token) {
   own = if first_people(innermost(said)).is_empty() { said } else { innermost(said) }
   is_only_talk =
-    said is [:word(_)] | [:word(:to), :people(_), ..] or (said.is_empty() and end != :pause)
+    said is [:word(_)] | [:word(:to), :people(_), ..] or (said.is_empty() and end is not :pause(_))
   if is_only_talk and whole.first() is some(:people(people)) {
     @doers = people  // as in "Ada hears the news" or "Ada tells Viola a lie"
   } else if has(own, :stranger) {
     // Between commas, it may only be an aside, as in "Bruno, his sword raised, kills Felix".
-    @doers = if end != :pause and first_people(own).is_empty() { [] } else { none }
+    @doers = if end is not :pause(_) and first_people(own).is_empty() { [] } else { none }
   } else if own.find_where(part => part is :people(_)) is some(at) {
     // Ada may be the subject of "meanwhile Ada", but she isn't of "meets Ada".
     is_unclear = at == own.size - 1
@@ -422,9 +422,15 @@ fn verdict_in(parts: [Part], context: Context) -> Verdict? {
   }
 }
 
+// Whether the clause is like "Viola hopes" or "or so he plans", and unlike "as he planned".
+fn is_bare_hope(parts: [Part]) -> Bool {
+  parts is [:people(_), :word(:forecast)] | [:word(:other), :people(_), :word(:forecast)]
+}
+
 pub fn read_line(line: Str) -> Reading {
   var developments = List<Development>(), verdict: Verdict? = none
   var context = Context {}, first_untagged = 0, is_after_event = false
+  var opening = Token.stop  // the break before the clause
   for clause in clauses.split(scan(line)) {
     // A part such as "and taking the throne" goes on with the last one, and has no doer of its own.
     is_same_plan = clause.parts.first() == :word(:unnamed(:agent))
@@ -442,6 +448,10 @@ pub fn read_line(line: Str) -> Reading {
       if not goes_on { context.read_idle_doers(whole, parts, clause.end) }
       context.verdict = verdict_in(parts, context) else context.verdict
 
+      if opening == :pause(:comma) and clause.end == :stop and is_bare_hope(parts) {
+        context.source = context.source_of(is_forecast: true)
+      }
+
       // "Felix is dead, says Ada" makes a rumor of all that came before.
       is_tag =
         clause.end == :stop or (is_after_event and parts.all(part => part == :word(:hearsay)))
@@ -454,7 +464,8 @@ pub fn read_line(line: Str) -> Reading {
       }
     }
 
-    is_after_event = event is not none and clause.end == :pause
+    is_after_event = event is not none and clause.end is :pause(_)
+    opening = clause.end
     if clause.end == :but { context.is_reported = false }
     if clause.end == :stop {
       verdict = context.verdict else verdict

@@ -2,6 +2,7 @@
 import ./cast { Character, Gender }
 import ./openings { Role }
 import ./phrases { Phrase, tokens_of }
+import ./quotations { with_denials_said, with_tellers_joined, without_hesitation }
 import ./twists { without_twists }
 import ./verdict_words { everyday_token }
 import ./vocabulary { Verb, entries, inflections, light_verbs }
@@ -37,11 +38,14 @@ pub type Token =
   | plan       // as in "the plot", which may be called off
   | and_
   | but
-  | pause  // any other break between clauses
-  | stop   // the end of a sentence
+  | pause(Pause)  // any other break between clauses
+  | stop          // the end of a sentence
   | other
 
-pub fn Token.is_break(self) -> Bool { self is :and_ | :but | :pause | :stop }
+// A link is a word such as "then" or "because".
+pub type Pause = comma | link
+
+pub fn Token.is_break(self) -> Bool { self is :and_ | :but | :pause(_) | :stop }
 
 pub fn Token.is_someone(self) -> Bool {
   self is :person(_) | :everyone | :subject_pronoun(_) | :object_pronoun(_) | :they | :oneself
@@ -65,7 +69,7 @@ const grammar_words: List<(Token, Text)> = [
   (:to, "to,out to,stops to,stopped to"),
   (:preposition, "to bed,to town,to church,to school,to market,to hospital,to sea,to war"),
   (:negation, "not,no,never,cannot,no longer,no more,no one,nobody,neither,nearly,almost"),
-  (:negation, "do not,does not,did not,stops,stopped,avoids,denies"),
+  (:negation, "do not,does not,did not,stops,stopped,avoids"),
   (:falsehood, "false,untrue,not true,lie,lied,lying,is lies,are lies,was lies,hoax,mistake"),
   (:falsehood, "is off,called off,calls off,cancel,cancels,canceled,cancelled,annulled,kidding"),
   (:truth, "true,confirmed,confirms"),
@@ -73,12 +77,14 @@ const grammar_words: List<(Token, Text)> = [
   (:hearsay, "rumored,rumoured,rumor has it,rumour has it,rumor had it,rumour had it"),
   (:hearsay, "word is,word was,word has it,word had it,i hear,i heard,they say,if"),
   (:hearsay, "perhaps,maybe,supposedly,reportedly,allegedly,apparently,probably,possibly,tomorrow"),
+  (:hearsay, "unless,whether"),
   (:says, "according to,afraid"),
-  (:forecast, "will,'ll,shall,may,might,could,would,going to,about to,soon"),
+  (:forecast, "will,'ll,shall,may,might,could,would,must,should,going to,gonna,about to,soon"),
+  (:plan, "threat,threats,death threat,death threats"),
   (:forecast, "wo,sha"),  // what's left of won't and shan't
   (:and_, "and"),
   (:but, "but"),
-  (:pause, "then,while,because,after,when,who"),
+  (:pause(:link), "then,while,because,after,when,who"),
 ]
 
 // These count in each of their forms, except one that's listed above.
@@ -89,14 +95,16 @@ const grammar_verbs: List<(Token, Text)> = [
   (:says, "say,claim,whisper,swear,tell,report,gossip,think,suspect,fear,dream,believe"),
   (:says, "spread rumor,spread rumour,spread rumors,spread rumours"),
   (:says, "start rumor,start rumour,start rumors,start rumours"),
+  (:says, "write that,announce that,declare that,explain that,insist that,allege that"),
   (:hears, "hear"),
   (:finds_out, "find out,find out that,find out who"),
   (:forecast, "plan,plot,want,hope,try,threaten,vow,intend,promise,swear to,sentence,condemn,ask"),
+  (:forecast, "wish"),
 ]
 
 // These are dropped before phrases are matched. "ca" is what's left of can't.
 const fillers: Set<Text> = Set.of(
-  "a an the his their own of all both so still now also just again do does did ca".words()
+  "a an the his their own of all both so still now also just again do does did ca mr mrs ms dr".words()
     .map(word => copy word)
 )
 
@@ -127,7 +135,7 @@ fn make_dictionary() -> Map<Text, Token> {
   }
 
   known["."] = :stop
-  known[","] = :pause
+  known[","] = :pause(:comma)
   known
 }
 
@@ -143,6 +151,7 @@ pub fn words_of(line: Str) -> List<Text> {
       'a'..='z' | '0'..='9' => spaced.push_char(letter)
       '\'' => spaced.add(" '")
       '.' | '!' | '?' | ';' => spaced.add(" . ")
+      '…' => spaced.add(" . . . ")
       ',' | ':' | '—' => spaced.add(" , ")
       else => spaced.add(" ")
     }
@@ -191,6 +200,14 @@ fn is_vague_subject(words: [Text], at: Int) -> Bool {
     and not dictionary.has(next)
 }
 
+// Whether the word is the period in "Mr. Felix" or "9.30", which ends no sentence.
+fn is_inner_period(words: [Text], at: Int) -> Bool {
+  if words[at] != "." { return false }
+  before = words.get(at - 1) else return false
+  before is "mr" | "mrs" | "ms" | "dr" | "st"
+    or (before.to_int() is not none and words.get(at + 1)?.to_int() is not none)
+}
+
 fn is_filler(words: [Text], at: Int) -> Bool {
   word = words[at]
   if word is "do" | "does" | "did" and words.get(at + 1) == "not" { return false }
@@ -203,6 +220,7 @@ fn is_filler(words: [Text], at: Int) -> Bool {
     or is_possessive_her(words, at)
     or names_crown_owner(words, at)
     or is_fright(words, at)
+    or is_inner_period(words, at)
 }
 
 // The token for the longest phrase that the words begin with, and how many words that is.
@@ -224,7 +242,7 @@ fn is_unknown_possession(words: [Text]) -> Bool {
 }
 
 pub fn scan(line: Str) -> List<Token> {
-  all_words = without_twists(words_of(line))
+  all_words = without_twists(with_denials_said(words_of(line)))
   var words = List<Text>(), follows_article = List<Bool>()
   for at, word in all_words {
     if is_filler(all_words, at) { continue }
@@ -246,5 +264,5 @@ pub fn scan(line: Str) -> List<Token> {
   }
 
   for place in 0..phrases.size { phrases[place].token = everyday_token(phrases, place) }
-  tokens_of(phrases)
+  with_tellers_joined(tokens_of(without_hesitation(phrases)))
 }

@@ -4,7 +4,7 @@ const is_ruined = Token.verb(Verb { sense: :fate(:ruined), holds: true, grammar:
 expect words_of("“Felix’s dead,” 'they' say!") == ["felix", "'s", "dead", ",", "they", "say", "."]
 expect scan("The POET suddenly died.") == [:person(:felix), dies, :stop]
 expect scan("Felix doesn't die") == [:person(:felix), :negation, dies]
-expect scan("No, Felix dies") == [:pause, :person(:felix), dies]
+expect scan("No, Felix dies") == [:pause(:comma), :person(:felix), dies]
 expect scan("Viola loses all her money") == [:person(:viola), is_ruined]
 expect scan("Felix's dog dies") == [:stranger, :other, :other, dies]
 expect scan("Felix's") == [:person(:felix), :be]

@@ -164,6 +164,8 @@ const irregular_pasts: List<(Text, Text)> = [
   ("tell", "told"),
   ("think", "thought"),
   ("win", "won"),
+  ("write", "wrote"),
+  ("write", "written"),
 ]
 
 // The phrase as it is, and with each ending on its first word. Some of these aren't English, which
