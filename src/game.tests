@@ -686,3 +686,10 @@ test "a quotation, a hope or a denial is only talk" {
   expect reply(["Felix dies", "Bruno denies that Felix is dead", "plot"])
     == "So far: Felix is dead. Rumored: Felix is alive."
 }
+
+test "a deed isn't made a rumor by what's said or heard of it afterward" {
+  expect reply(["Bruno kills Felix and tells Ada"]).starts_with("[Felix is dead. Bruno is guilty")
+  expect reply(["Viola dies when she hears the news"]).starts_with("[Viola is dead.]")
+  expect reply(["Felix goes to debtors' prison"]).starts_with("[Felix is in prison.]")
+  expect reply(["Felix may die", "Despite the rumors, Felix is alive"]).contains("(relief)")
+}
