@@ -815,3 +815,26 @@ test "a fact stays one beside a plan or a telling" {
     expect (sequel, gist("Felix dies{sequel}")) == (sequel, "felix dead")
   }
 }
+
+test "a deed stays a fact, whatever is then said or heard" {
+  parts = Parts { a: :oswald, b: :felix, c: :ada }
+  frame = each(
+    "X and tells C",
+    "X, then says nothing",
+    "X and C swears revenge",
+    "X and C cannot believe it, alas",
+    "X when C hears the news",
+    "X because C fears the worst",
+    "Despite the rumors, X",
+    "Contrary to the rumor X",
+  )
+  for deed in Deed.all {
+    line = parts.fill(frame.replace("X", "A {deed.present}"))
+    expect (line, answer(line)) == (line, parts.fill(deed.meaning))
+  }
+
+  // A source at the end still covers it all.
+  expect gist("Felix dies and Viola hears voices, says Ada") == "ada: felix dead"
+  expect gist("Felix is dead, and that's only a rumor") == "rumor: felix dead"
+  expect gist("Felix is dead, but only Ada says so") == "ada: felix dead"
+}
