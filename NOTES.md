@@ -55,6 +55,8 @@
 - Hearsay lasts to the end of its sentence. "It's true" or "it's a lie" is hearsay there too, unless
   it follows a "but". A sentence that only gives a source, such as "Ada whispers." or "Or so they
   say.", belongs to the one before it.
+- A telling after "and", "then", "when" or the like is what happens next, so "Bruno kills Felix and
+  tells Ada" is a fact. After a comma or "but", it gives the source of what came before.
 - What a character denies or doubts is a rumor that it isn't so.
 - Only a fact settles a rumor. A second rumor, for or against, changes nothing.
 - Undoing a fact that nobody was in suspense about brings gladness or pity and the like, and never

@@ -36,6 +36,7 @@ data Context {
   is_reported: Bool = false,  // so that even "it's true" is only somebody's word
   is_passive: Bool = false,
   is_forecast: Bool = false,
+  is_sourced: Bool = false,  // whether a clause may give the source of those before it
   verdict: Verdict? = none,
 }
 
@@ -427,6 +428,13 @@ fn is_bare_hope(parts: [Part]) -> Bool {
   parts is [:people(_), :word(:forecast)] | [:word(:other), :people(_), :word(:forecast)]
 }
 
+// Whether the clause is like ", says Ada", and unlike "and tells Ada" or "when she hears the news",
+// which only say what happens next. `opening` is the break before it.
+fn gives_source(parts: [Part], opening: Token) -> Bool {
+  if has(parts, :says) or has(parts, :hears) { return opening is not :and_ | :pause(:link) }
+  has(parts, :hearsay) or has(parts, :rumor)
+}
+
 pub fn read_line(line: Str) -> Reading {
   var developments = List<Development>(), verdict: Verdict? = none
   var context = Context {}, first_untagged = 0, is_after_event = false
@@ -437,6 +445,7 @@ pub fn read_line(line: Str) -> Reading {
     goes_on = is_same_plan or clause.parts.first() == :word(:unnamed(:victim))
     whole = context.with_subject(clause.parts)
     parts = context.read_source(whole)
+    if gives_source(whole, opening) { context.is_sourced = true }
     event = if is_setting(parts, context) { none } else { main_verb(parts) }
     if event is some((at, verb)) {
       context.read_subject(parts[..at], parts[at + 1..], is_same_plan)
@@ -450,12 +459,13 @@ pub fn read_line(line: Str) -> Reading {
 
       if opening == :pause(:comma) and clause.end == :stop and is_bare_hope(parts) {
         context.source = context.source_of(is_forecast: true)
+        context.is_sourced = true
       }
 
       // "Felix is dead, says Ada" makes a rumor of all that came before.
       is_tag =
         clause.end == :stop or (is_after_event and parts.all(part => part == :word(:hearsay)))
-      if is_tag and context.source != :stage {
+      if is_tag and context.is_sourced and context.source != :stage {
         for edit earlier in developments[first_untagged..] { earlier.source = context.source }
         first_untagged = developments.size
         if context.is_reported and edit context.verdict is some(earlier) {

@@ -826,7 +826,7 @@ test "a deed stays a fact, whatever is then said or heard" {
     "X when C hears the news",
     "X because C fears the worst",
     "Despite the rumors, X",
-    "Contrary to the rumor X",
+    "contrary to the rumor X",
   )
   for deed in Deed.all {
     line = parts.fill(frame.replace("X", "A {deed.present}"))

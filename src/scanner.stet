@@ -68,6 +68,7 @@ const grammar_words: List<(Token, Text)> = [
   (:preposition, "in,into,at,on,for,from,with,before,during,over,near,under,out of"),
   (:to, "to,out to,stops to,stopped to"),
   (:preposition, "to bed,to town,to church,to school,to market,to hospital,to sea,to war"),
+  (:preposition, "to debtors,to debtor,to debtor 's"),
   (:negation, "not,no,never,cannot,no longer,no more,no one,nobody,neither,nearly,almost"),
   (:negation, "do not,does not,did not,stops,stopped,avoids"),
   (:falsehood, "false,untrue,not true,lie,lied,lying,is lies,are lies,was lies,hoax,mistake"),
@@ -78,6 +79,8 @@ const grammar_words: List<(Token, Text)> = [
   (:hearsay, "word is,word was,word has it,word had it,i hear,i heard,they say,if"),
   (:hearsay, "perhaps,maybe,supposedly,reportedly,allegedly,apparently,probably,possibly,tomorrow"),
   (:hearsay, "unless,whether"),
+  (:other, "despite rumor,despite rumors,contrary to rumor,contrary to rumors"),
+  (:other, "despite rumour,despite rumours,contrary to rumour,contrary to rumours"),
   (:says, "according to,afraid"),
   (:forecast, "will,'ll,shall,may,might,could,would,must,should,going to,gonna,about to,soon"),
   (:plan, "threat,threats,death threat,death threats"),
