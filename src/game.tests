@@ -693,3 +693,13 @@ test "a deed isn't made a rumor by what's said or heard of it afterward" {
   expect reply(["Felix goes to debtors' prison"]).starts_with("[Felix is in prison.]")
   expect reply(["Felix may die", "Despite the rumors, Felix is alive"]).contains("(relief)")
 }
+
+test "a denial isn't missed, or taken from another verb" {
+  expect reply(["Felix may die", "Bruno doesnt kill Felix"]).starts_with("[Felix is alive.]")
+  expect reply(["Bruno kills Felix", "Bruno is innocent of killing Felix"])
+    .starts_with("[Bruno is innocent of wronging Felix.]")
+  expect reply(["Felix dies", "Viola doesn't know that Felix is dead"])
+    .starts_with("[Nothing changes")
+  expect reply(["With no warning Bruno kills Felix"]).starts_with("[Felix is dead.")
+  expect reply(["Felix may die", "None of it is true"]).starts_with("[Felix is alive.]")
+}
