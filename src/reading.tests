@@ -1,4 +1,5 @@
 import ./fixtures { intents, tellings, unsourced }
+import ./wording { present }
 
 fn brief(outcome: Outcome) -> Text {
   matter = match outcome.matter {
@@ -837,4 +838,52 @@ test "a deed stays a fact, whatever is then said or heard" {
   expect gist("Felix dies and Viola hears voices, says Ada") == "ada: felix dead"
   expect gist("Felix is dead, and that's only a rumor") == "rumor: felix dead"
   expect gist("Felix is dead, but only Ada says so") == "ada: felix dead"
+}
+
+test "a denial is read the same with any apostrophe, or none" {
+  for plain in [
+    "Felix isn't dead,Felix and Ada aren't ill,Felix wasn't robbed,Felix and Ada weren't robbed",
+    "Bruno doesn't kill Felix,Bruno didn't kill Felix,Felix and Ada don't marry,Felix hasn't fled",
+    "Felix won't die,Felix can't escape,Felix couldn't escape,Felix wouldn't die,It isn't true",
+  ].join(",").split(',') {
+    for mark in ["", "’", "‘", "`", "´"] {
+      line = plain.replace("'", mark)
+      expect (line, read_line(line)) == (line, read_line(plain))
+    }
+  }
+}
+
+test "a `not` that belongs to another word denies no deed" {
+  parts = Parts { a: :oswald, b: :felix, c: :ada }
+  frame = each(
+    "C doesn't know that A X",
+    "Nobody knows A X",
+    "C never realizes that A X",
+    "C doesn't find out that A X",
+    "With no warning A X",
+    "A not only X",
+    "A almost certainly X",
+  )
+  for deed in Deed.all {
+    line = parts.fill(frame.replace("X", deed.present))
+    expect (line, answer(line)) == (line, parts.fill(deed.meaning))
+  }
+
+  for line in ["Felix is in no way dead", "It is not the case that Felix is dead"] {
+    expect (line, gist(line)) == (line, "not felix dead")
+  }
+}
+
+test "whoever is innocent of a deed is cleared of it" {
+  for cleared in ["is innocent of", "is not guilty of", "is acquitted of", "was framed for"] {
+    expect (cleared, gist("Bruno {cleared} killing Felix")) == (cleared, "not felix dead by bruno")
+    expect (cleared, gist("Bruno {cleared} Felix's murder")) == (cleared, "not bruno wrongs felix")
+  }
+}
+
+test "what the game prints in brackets can be typed back" (outcome: Outcome) {
+  if outcome.matter is :love(one, other) | :wrong(one, other) and one == other { return }
+  expect read_line(present(outcome)) is :developments([told])
+    and told.source == :stage
+    and told.outcomes.has(outcome)
 }
