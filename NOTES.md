@@ -12,8 +12,6 @@
   down early, and the masks review that play too.
 - Is the second deed in "Oswald plans to kill Felix and takes the throne" part of the plan? Here it's a
   fact, as it is when Oswald is named again. "And take the throne" is part of the plan.
-- Does "Viola doesn't find out that Felix is dead" deny his death? Here it does, since the rest of a
-  twist keeps its force.
 
 ## Rules that must always hold
 1. A mask is relieved only when something that it feared turns out not to be so, and disappointed
@@ -46,7 +44,8 @@
 - "Out of" counts as part of its verb, so "Felix will get out of prison" is a plan, and "Felix isn't out
   of prison" says that he's in it.
 - In hearsay, "himself" is whoever is said to act, and "him" or "her" is someone else.
-- Whoever finds something out is neither its teller nor its subject.
+- Whoever finds something out is neither its teller nor its subject. What someone doesn't know or find
+  out is still so, as in "Viola doesn't know that Felix is dead".
 - A second deed belongs to whoever acted, so Oswald flees in "Oswald has Felix arrested and flees". A
   passive goes on about its victim, as in "has Felix arrested and hanged", and a plan about whoever is
   to carry it out, as in "hires Bruno to kill Felix and take the throne".

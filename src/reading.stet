@@ -72,6 +72,9 @@ fn or_else(first: [Character], second: [Character]) -> List<Character> {
 // to kill" or "would love to rob".
 fn prominence(verb: Verb, before: Part?, after: Part?) -> Int {
   if after == :word(:infinitive) and (verb.is_promise or verb.sense is :love | :bond) { return 1 }
+
+  // What follows "is innocent" is only the charge.
+  if verb.sense == :wrong and before is some(:word(:be) | :people(_)) { return 3 }
   if verb.grammar == :state {
     2
   } else if before is some(:word(:preposition | :out_of)) {
@@ -205,18 +208,22 @@ fn wrongs(cast: Roles, holds: Bool) -> List<Matter> {
   pairs(cast).map(((culprit, victim)) => Matter.wrong(culprit, victim))
 }
 
+// Whoever is declared innocent has wronged nobody, or not Felix if it's "of Felix's murder".
+fn acquittal(cast: Roles, after: [Part], context: Context) -> Roles {
+  is_charge_next = after is [:people(_), :word(:be), :word(:verb(_)), ..]
+  accused = if is_charge_next { context.subject } else { cast.targets }
+  if accused.is_empty() { return Roles { doers: [], targets: [] } }
+
+  charge = after[..after.find(:word(:by)) else after.size]
+  named = last_people(charge).filter(who => not accused.has(who) and main_verb(charge) is not none)
+  Roles { doers: accused, targets: or_else(named, Character.all) }
+}
+
 fn development(parts: [Part], at: Int, verb: Verb, context: Context) -> Development {
   before = parts[..at]
   after = parts[at + 1..]
   var cast = roles(verb, before, after, context)
-
-  // Whoever is declared innocent has wronged nobody.
-  if verb.sense == :wrong and not verb.holds {
-    cast = Roles {
-      doers: cast.targets,
-      targets: if cast.targets.is_empty() { [] } else { Character.all },
-    }
-  }
+  if verb.sense == :wrong and not verb.holds { cast = acquittal(cast, after, context) }
 
   is_left_behind = before.last() == :word(:out_of)
   is_negated = has(before, :negation) or after.last() == :word(:negation)

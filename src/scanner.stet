@@ -3,8 +3,8 @@ import ./cast { Character, Gender }
 import ./openings { Role }
 import ./phrases { Phrase, tokens_of }
 import ./quotations { with_denials_said, with_tellers_joined, without_hesitation }
+import ./senses { token_in_place, without_emphasis }
 import ./twists { without_twists }
-import ./verdict_words { everyday_token }
 import ./vocabulary { Verb, entries, inflections, light_verbs }
 
 pub type Token =
@@ -69,7 +69,7 @@ const grammar_words: List<(Token, Text)> = [
   (:to, "to,out to,stops to,stopped to"),
   (:preposition, "to bed,to town,to church,to school,to market,to hospital,to sea,to war"),
   (:preposition, "to debtors,to debtor,to debtor 's"),
-  (:negation, "not,no,never,cannot,no longer,no more,no one,nobody,neither,nearly,almost"),
+  (:negation, "not,no,never,cannot,no longer,no more,no one,nobody,none,neither,nearly,almost"),
   (:negation, "do not,does not,did not,stops,stopped,avoids"),
   (:falsehood, "false,untrue,not true,lie,lied,lying,is lies,are lies,was lies,hoax,mistake"),
   (:falsehood, "is off,called off,calls off,cancel,cancels,canceled,cancelled,annulled,kidding"),
@@ -149,7 +149,9 @@ pub fn token_of(word: Str) -> Token { dictionary.get(word) else :other }
 // The line's words in lower case, with "." for each end of a sentence and "," for each pause.
 pub fn words_of(line: Str) -> List<Text> {
   var spaced = ""
-  for letter in line.lower_ascii().replace("’", "'").replace("n't", " not").chars {
+  var plain = line.lower_ascii()
+  for mark in ["’", "‘", "`", "´"] { plain = plain.replace(mark, "'") }
+  for letter in plain.replace("n't", " not").chars {
     match letter {
       'a'..='z' | '0'..='9' => spaced.push_char(letter)
       '\'' => spaced.add(" '")
@@ -163,7 +165,22 @@ pub fn words_of(line: Str) -> List<Text> {
   // Any other apostrophe is a quotation mark.
   bare = spaced.words()
     .map(word => if word == "'s" or word == "'ll" { word } else { word.trim_prefix("'") })
-  bare.filter(word => not word.is_empty()).map(word => copy word)
+  var words = List<Text>()
+  for word in bare {
+    if word.strip_suffix("nt") is some(verb) and takes_not(verb) {
+      words.append([copy verb, "not"])
+    } else if not word.is_empty() {
+      words.push(word)
+    }
+  }
+
+  words
+}
+
+// Whether the word is what's left of "isnt", "doesnt" or the like, typed without its apostrophe.
+fn takes_not(word: Str) -> Bool {
+  word is "is" | "are" | "was" | "were" | "do" | "does" | "did" | "has" | "have" | "had" | "ca"
+    | "wo" | "could" | "would" | "should" | "must"
 }
 
 // Whether "her" is as in "loses her fortune", and not "marries her" or "makes her queen".
@@ -245,7 +262,7 @@ fn is_unknown_possession(words: [Text]) -> Bool {
 }
 
 pub fn scan(line: Str) -> List<Token> {
-  all_words = without_twists(with_denials_said(words_of(line)))
+  all_words = without_twists(with_denials_said(without_emphasis(words_of(line))))
   var words = List<Text>(), follows_article = List<Bool>()
   for at, word in all_words {
     if is_filler(all_words, at) { continue }
@@ -266,6 +283,6 @@ pub fn scan(line: Str) -> List<Token> {
     at += if is_owner { size + 1 } else { size }
   }
 
-  for place in 0..phrases.size { phrases[place].token = everyday_token(phrases, place) }
+  for place in 0..phrases.size { phrases[place].token = token_in_place(phrases, place) }
   with_tellers_joined(tokens_of(without_hesitation(phrases)))
 }

@@ -1,0 +1,88 @@
+// Settles whether a word judges or denies the news. It doesn't in "a false beard", "is lying dead"
+// or "doesn't know that Felix is dead".
+import ./phrases { Phrase, has_tense, is_someone }
+import ./scanner { Token }
+import ./vocabulary { form_of, inflections }
+
+// Whether the word is as in "wears a false beard" or "finds true love", and not "a false alarm".
+fn describes_thing(before: [Phrase], phrase: Phrase, next: Phrase) -> Bool {
+  if next.token is not :other | :verb(_) { return false }
+  if next.word is "that" | "alarm" | "news" | "story" | "tale" { return false }
+  lead = before.last() else return phrase.is_noun
+  is_object = lead.token == :other
+    and not lead.word.starts_with("prove")
+    and (has_tense(lead) or is_someone(before.get(before.size - 2)))
+  phrase.is_noun or is_object or lead.token is :preposition | :verb(_) | :cause
+}
+
+fn is_posture(phrase: Phrase, next: Phrase) -> Bool {
+  not phrase.is_noun
+    and not next.is_noun
+    and (next.token is :preposition | :verb(_)
+      or next.word is "down" | "there" | "awake" | "asleep")
+}
+
+// The words without the first of "not only" or "almost certainly", which denies nothing.
+pub fn without_emphasis(words: [Text]) -> List<Text> {
+  var kept = List<Text>()
+  for at, word in words {
+    if words[at..] is not ["not", "only" | "merely", ..] | ["almost", "certainly" | "surely", ..] {
+      kept.push(word)
+    }
+  }
+
+  kept
+}
+
+// What's known or noticed is so, whoever doesn't know it.
+const knowing_verbs: Set<Text> = Set.of(
+  "know knew known realize realise notice discover learn".words()
+    .list()
+    .flat_map(verb => inflections(verb))
+)
+
+// Whether the phrases after a "not" are like "know that Felix is dead".
+fn is_knowing(rest: [Phrase]) -> Bool {
+  [verb, next, ..] = rest else return false
+  verb.token == :finds_out
+    or (knowing_verbs.has(verb.word) and (next.word is "that" | "about" or is_someone(next)))
+}
+
+// Whether the phrases begin like "innocent of killing" or "acquitted of killing".
+fn clears_of_deed(rest: [Phrase]) -> Bool {
+  [first, ..] = rest else return false
+  deed = rest.get(if rest.get(1)?.word == "for" { 2 } else { 1 }) else return false
+  first.token is :verb(verb)
+    and verb.sense == :wrong
+    and not verb.holds
+    and deed.token is :verb(_)
+    and form_of(deed.word) == :progressive
+}
+
+// The token that the phrase at this position stands for.
+pub fn token_in_place(phrases: [Phrase], at: Int) -> Token {
+  (before, phrase) = (phrases[..at], phrases[at])
+  if phrase.word == "mistake" and before.last()?.token is some(:by | :cause) { return :other }
+
+  next = phrases.get(at + 1) else return phrase.token
+  if clears_of_deed(phrases[at..]) { return :negation }
+  if phrase.token == :negation {
+    is_manner =
+      phrase.word == "no" and before.last()?.word is some("with" | "for") and next.token == :other
+    return if is_manner or is_knowing(phrases[at + 1..]) { :helper } else { :negation }
+  }
+
+  if phrase.token is :falsehood | :other and phrase.word is "lie" | "lies" | "lay" | "lying" {
+    return if is_posture(phrase, next) { :be } else { phrase.token }
+  }
+
+  is_everyday = phrase.token is :falsehood | :truth and match phrase.word {
+    "true" | "false" => describes_thing(before, phrase, next)
+    "is" => next.token == :to  // "is off to Venice"
+    "cancel" | "cancels" | "canceled" | "cancelled" | "calls" | "called" =>
+      next.token == :other and next.is_noun
+    else => false
+  }
+
+  if is_everyday { :other } else { phrase.token }
+}
