@@ -703,3 +703,11 @@ test "a denial isn't missed, or taken from another verb" {
   expect reply(["With no warning Bruno kills Felix"]).starts_with("[Felix is dead.")
   expect reply(["Felix may die", "None of it is true"]).starts_with("[Felix is alive.]")
 }
+
+test "an event befalls whoever it's told of" {
+  expect reply(["Bruno stabs Felix, who dies", "plot"]).contains("Felix is dead.")
+  expect reply(["Viola meets Felix and Ada dies"]).starts_with("[Ada is dead.]")
+  expect reply(["Bruno, not Oswald, kills Felix"]).starts_with("[Felix is dead. Bruno is guilty")
+  expect reply([each("Everyone but Felix dies", "Everyone except Felix dies")])
+    .starts_with("[Viola is dead. Bruno is dead. Ada is dead. Oswald is dead.]")
+}
