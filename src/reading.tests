@@ -887,3 +887,41 @@ test "what the game prints in brackets can be typed back" (outcome: Outcome) {
     and told.source == :stage
     and told.outcomes.has(outcome)
 }
+
+test "a deed is its own doer's, whoever else is named" {
+  parts = Parts { a: :oswald, b: :felix, c: :ada }
+  (frame, lead) = each(
+    ("C stabs A, who X", "A wounded by C; "),
+    ("C meets A who X", ""),
+    ("A, who loves C, X", "A loves C; "),
+    ("Viola meets C and A X", ""),
+    ("A, not C, X", ""),
+    ("A and not C X", ""),
+  )
+  for deed in Deed.all {
+    line = parts.fill(frame.replace("X", deed.present))
+    expect (line, answer(line)) == (line, parts.fill(lead + deed.meaning))
+  }
+}
+
+test "a `who` between commas leaves the subject as it was" {
+  expect gist("Bruno stabs Felix, who dies, and flees")
+    == "felix wounded by bruno; felix dead; bruno banished"
+  expect gist("Viola, who is loved by Felix, who is poor, dies").ends_with("; viola dead")
+}
+
+test "an exception is spared, and the rest aren't" {
+  spared = each(Character.all)
+  but = each("but", "except", "except for", "apart from", ", except")
+  others = Character.all.filter(who => who != spared).map(who => "{who} sick").join(", ")
+  expect gist("Everyone {but} {spared} falls ill") == others
+  expect gist("The plague infects everyone {but} {spared}") == others
+}
+
+test "several may be excepted, but a new clause is no exception" {
+  expect gist("Everyone but Felix, Ada and Viola dies") == "bruno dead, oswald dead"
+  expect gist("Bruno warns everyone but Felix dies") == "felix dead"
+  expect gist("Bruno robs everyone else") == gist("Bruno robs Viola, Felix, Ada and Oswald")
+  expect gist("Meanwhile Felix and Ada die") == "felix dead, ada dead"
+  expect gist("Viola weeps as Felix and Ada die") == "felix dead, ada dead"
+}
