@@ -49,6 +49,7 @@
 - A second deed belongs to whoever acted, so Oswald flees in "Oswald has Felix arrested and flees". A
   passive goes on about its victim, as in "has Felix arrested and hanged", and a plan about whoever is
   to carry it out, as in "hires Bruno to kill Felix and take the throne".
+- "Who" is whoever was just named, and "everyone else" is all whom the line hasn't named yet.
 - A rumor's teller is whoever does the saying. Someone who only hears it isn't its teller, and a
   passive has none.
 - Hearsay lasts to the end of its sentence. "It's true" or "it's a lie" is hearsay there too, unless

@@ -14,12 +14,15 @@ fn with_people(tokens: [Token]) -> List<Part> {
   var mentioned = List<Character>()  // the latest last
   var subject: Character? = none, is_clause_start = true
   var doer: Character? = none, is_said_next = false  // In "Ada says Bruno flees", it's Bruno.
-  var is_in_speech = false                           // in this clause
+  var is_in_speech = false                           // and nobody has been named in it yet
+  var outer_doer: Character? = none                  // the doer from before a "who"
   for at, token in tokens {
     if token is :unnamed(_) { subject = doer }
     people: List<Character> = match token {
       :person(who) => [who]
       :everyone => copy Character.all[..]
+      :everyone_else if not mentioned.is_empty() =>
+        Character.all.filter(who => not mentioned.has(who))
       :they => copy mentioned.last_items(2)
       :oneself => listed(subject)
       :subject_pronoun(gender) => listed(mentioned.last_where(who => who.gender == gender))
@@ -40,6 +43,15 @@ fn with_people(tokens: [Token]) -> List<Part> {
     is_in_speech = token is :says | :hears or (is_in_speech and token is :other | :preposition)
     if token.is_break() or token == :finds_out { is_clause_start = true }
     if token is :verb(_) | :unnamed(_) or not people.is_empty() { is_clause_start = false }
+    if is_relative(tokens, at) {
+      outer_doer = doer
+      doer = mentioned.last()
+      subject = doer
+      is_clause_start = false
+    } else if outer_doer is not none and token.is_break() {
+      if tokens[at..] is [:pause(:comma), :and_ | :but | :pause(:link), ..] { doer = outer_doer }
+      outer_doer = none
+    }
 
     mentioned.retain(who => not people.has(who))
     mentioned.extend(people)
@@ -47,6 +59,15 @@ fn with_people(tokens: [Token]) -> List<Part> {
   }
 
   parts
+}
+
+// Whether the token is a "who" that's a subject, and stands for whoever was just named.
+fn is_relative(tokens: [Token], at: Int) -> Bool {
+  tokens[at] == :pause(:who)
+    and tokens[..at].last_where(token => token != :pause(:comma)) is some(named)
+    and named.is_someone()
+    and tokens.get(at + 1) is some(next)
+    and not next.is_someone()
 }
 
 // Whether the name is like Ada's in "Bruno kills Felix and Ada, and hangs himself".
@@ -80,6 +101,11 @@ fn next_part(parts: [Part], at: Int) -> Part? {
   if parts.get(after_be) == :word(:falsehood) { none } else { parts.get(at) }
 }
 
+fn last_named(clauses: [Clause]) -> Part {
+  clause = clauses.last_where(one => not one.parts.is_empty()) else panic("someone was named")
+  clause.parts[clause.parts.size - 1]
+}
+
 pub fn split(tokens: [Token]) -> List<Clause> {
   all_parts = with_people(tokens)
   var clauses = List<Clause>(), parts = List<Part>(), has_verb = false, at = 0
@@ -100,6 +126,7 @@ pub fn split(tokens: [Token]) -> List<Clause> {
         } else {
           clauses.push(Clause { parts: replace(edit parts, []), end: token })
           has_verb = false
+          if is_relative(tokens, at - 1) { parts.push(last_named(clauses)) }
         }
       }
       :word(token) => {

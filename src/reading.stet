@@ -1,6 +1,6 @@
 // Reads a line as developments in the plot. It knows nothing of what has happened so far.
 import ./cast { Character, couple }
-import ./clauses { Part }
+import ./clauses { Clause, Part }
 import ./plot { Matter, Outcome, Source }
 import ./scanner { Token, scan }
 import ./vocabulary { Sense, Verb }
@@ -209,7 +209,7 @@ fn wrongs(cast: Roles, holds: Bool) -> List<Matter> {
 }
 
 // Whoever is declared innocent has wronged nobody, or not Felix if it's "of Felix's murder".
-fn acquittal(cast: Roles, after: [Part], context: Context) -> Roles {
+fn acquittal(take cast: Roles, after: [Part], context: Context) -> Roles {
   is_charge_next = after is [:people(_), :word(:be), :word(:verb(_)), ..]
   accused = if is_charge_next { context.subject } else { cast.targets }
   if accused.is_empty() { return Roles { doers: [], targets: [] } }
@@ -442,11 +442,21 @@ fn gives_source(parts: [Part], opening: Token) -> Bool {
   has(parts, :hearsay) or has(parts, :rumor)
 }
 
+// Whether the sentence goes back to its subject, as it does after "Bruno stabs Felix, who dies,"
+// with "and flees".
+fn resumes(rest: [Clause]) -> Bool {
+  rest.first() is some(next) and next.parts.is_empty() and next.end is :and_ | :but | :pause(:link)
+}
+
 pub fn read_line(line: Str) -> Reading {
   var developments = List<Development>(), verdict: Verdict? = none
   var context = Context {}, first_untagged = 0, is_after_event = false
   var opening = Token.stop  // the break before the clause
-  for clause in clauses.split(scan(line)) {
+  var awaits_verb = false   // as "Viola" does before ", who is poor, dies"
+  all = clauses.split(scan(line))
+  for place, clause in all {
+    outer = copy context
+
     // A part such as "and taking the throne" goes on with the last one, and has no doer of its own.
     is_same_plan = clause.parts.first() == :word(:unnamed(:agent))
     goes_on = is_same_plan or clause.parts.first() == :word(:unnamed(:victim))
@@ -478,6 +488,17 @@ pub fn read_line(line: Str) -> Reading {
         if context.is_reported and edit context.verdict is some(earlier) {
           earlier.source = context.source
         }
+      }
+    }
+
+    if opening != :pause(:who) {
+      if not clause.parts.is_empty() { awaits_verb = clause.parts is [:people(_)] }
+    } else if clause.end == :pause(:comma) and (awaits_verb or resumes(all[place + 1..])) {
+      context = Context {
+        ..context,
+        subject: outer.subject,
+        doers: outer.doers,
+        agents: outer.agents,
       }
     }
 

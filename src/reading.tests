@@ -697,7 +697,6 @@ test "a part with a subject from outside the cast is refused" {
     "Viola finds out that the cook arrived and fell ill",
     "The guards throw Felix in prison and flee",
     "Ada says the cook arrived and fell ill",
-    "Bruno stabs Felix, who falls ill",
     "Oswald kills Felix. Takes the throne",
   ] {
     expect (line, answer(line)) == (line, "refused: no_one_named")
@@ -899,12 +898,19 @@ test "a deed is its own doer's, whoever else is named" {
     ("A and not C X", ""),
   )
   for deed in Deed.all {
+    // Only a singular verb tells "meets Ada and Oswald dies" from "learns Ada and Oswald died".
+    if frame.contains("C and A") and not deed.present.cut(' ').0.ends_with("s") { continue }
+
     line = parts.fill(frame.replace("X", deed.present))
     expect (line, answer(line)) == (line, parts.fill(lead + deed.meaning))
   }
 }
 
 test "a `who` between commas leaves the subject as it was" {
+  expect gist("Bruno meets Felix, who flees and hangs himself").ends_with("felix dead by felix")
+  expect gist("Bruno meets Felix, who flees, and hangs himself").ends_with("bruno dead by bruno")
+  expect gist("Bruno stabs Felix, who falls ill") == "felix wounded by bruno; felix sick"
+  expect gist("Bruno meets Felix, who staggers, falls ill and dies") == "felix sick; felix dead"
   expect gist("Bruno stabs Felix, who dies, and flees")
     == "felix wounded by bruno; felix dead; bruno banished"
   expect gist("Viola, who is loved by Felix, who is poor, dies").ends_with("; viola dead")

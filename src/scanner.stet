@@ -1,5 +1,6 @@
 // Turns a line of English into the tokens that matter to the plot.
 import ./cast { Character, Gender }
+import ./lists { with_plain_lists }
 import ./openings { Role }
 import ./phrases { Phrase, tokens_of }
 import ./quotations { with_denials_said, with_tellers_joined, without_hesitation }
@@ -10,6 +11,7 @@ import ./vocabulary { Verb, entries, inflections, light_verbs }
 pub type Token =
   | person(Character)
   | everyone
+  | everyone_else
   | subject_pronoun(Gender)
   | object_pronoun(Gender)
   | they
@@ -43,17 +45,24 @@ pub type Token =
   | other
 
 // A link is a word such as "then" or "because".
-pub type Pause = comma | link
+pub type Pause = comma | link | who
 
 pub fn Token.is_break(self) -> Bool { self is :and_ | :but | :pause(_) | :stop }
 
 pub fn Token.is_someone(self) -> Bool {
-  self is :person(_) | :everyone | :subject_pronoun(_) | :object_pronoun(_) | :they | :oneself
+  self is :person(_)
+    | :everyone
+    | :everyone_else
+    | :subject_pronoun(_)
+    | :object_pronoun(_)
+    | :they
+    | :oneself
 }
 
 // Phrases are spelled as in the vocabulary, but aren't inflected.
 const grammar_words: List<(Token, Text)> = [
   (:everyone, "everyone,everybody"),
+  (:everyone_else, "everyone else,everybody else"),
   (:subject_pronoun(:man), "he"),
   (:subject_pronoun(:woman), "she"),
   (:object_pronoun(:man), "him"),
@@ -87,7 +96,8 @@ const grammar_words: List<(Token, Text)> = [
   (:forecast, "wo,sha"),  // what's left of won't and shan't
   (:and_, "and"),
   (:but, "but"),
-  (:pause(:link), "then,while,because,after,when,who"),
+  (:pause(:link), "then,while,because,after,when"),
+  (:pause(:who), "who"),
 ]
 
 // These count in each of their forms, except one that's listed above.
@@ -284,5 +294,5 @@ pub fn scan(line: Str) -> List<Token> {
   }
 
   for place in 0..phrases.size { phrases[place].token = token_in_place(phrases, place) }
-  with_tellers_joined(tokens_of(without_hesitation(phrases)))
+  with_tellers_joined(tokens_of(with_plain_lists(without_hesitation(phrases))))
 }
