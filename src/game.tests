@@ -711,3 +711,15 @@ test "an event befalls whoever it's told of" {
   expect reply([each("Everyone but Felix dies", "Everyone except Felix dies")])
     .starts_with("[Viola is dead. Bruno is dead. Ada is dead. Oswald is dead.]")
 }
+
+test "a stranger's fate isn't given to the cast" {
+  for line in [
+    "Felix is murdering the cook",
+    "Felix drowns the cat",
+    "Felix sees the cook die",
+    "Felix learns that the cook is dead",
+    "Felix meets the king",
+  ] {
+    expect (line, game_after([line]) == game_after([])) == (line, true)
+  }
+}
