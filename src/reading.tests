@@ -1,4 +1,5 @@
 import ./fixtures { intents, tellings, unsourced }
+import ./vocabulary
 import ./wording { present }
 
 fn brief(outcome: Outcome) -> Text {
@@ -930,4 +931,51 @@ test "several may be excepted, but a new clause is no exception" {
   expect gist("Bruno robs everyone else") == gist("Bruno robs Viola, Felix, Ada and Oswald")
   expect gist("Meanwhile Felix and Ada die") == "felix dead, ada dead"
   expect gist("Viola weeps as Felix and Ada die") == "felix dead, ada dead"
+}
+
+test "what's done to a stranger is refused, for every verb and in every tense" {
+  for entry in vocabulary.entries {
+    verb = entry.verb
+    if verb.grammar is :intransitive | :state or verb.is_promise { continue }
+    for phrase in entry.phrases.split(',') {
+      for form in vocabulary.inflections(phrase) {
+        lead = if form.cut(' ').0.ends_with("ing") { "Felix is" } else { "Felix" }
+        line = "{lead} {form} the cook"
+        expect (line, answer(line).starts_with("refused")) == (line, true)
+      }
+    }
+  }
+}
+
+test "what a stranger is seen or known to do is refused" {
+  for stranger in ["the cook", "his old dog", "a guard"] {
+    for (lead, events) in [
+      ("sees", "die,drown,flee,dead,dying,fall ill"),
+      ("watches", "die,escape"),
+      ("lets", "die,escape"),
+      ("makes", "rich,king"),
+      ("learns that", "is dead,died,has fled,is rich"),
+      ("knows", "is dead,died"),
+    ] {
+      for event in events.split(',') {
+        line = "Felix {lead} {stranger} {event}"
+        expect (line, answer(line)) == (line, "refused: no_one_named")
+      }
+    }
+  }
+
+  expect gist("Felix learns that the plague killed Ada") == "ada dead"
+  expect gist("Felix makes a great fortune") == "felix rich"
+}
+
+test "a title is someone's only if they are or become it" {
+  for title in ["the king", "the new queen", "a beggar", "a hero", "the traitor", "a prisoner"] {
+    for lead in ["meets", "visited", "bows to", "dines with"] {
+      expect (lead, title, answer("Felix {lead} {title}")) == (lead, title, "refused: no_event")
+    }
+
+    for lead in ["becomes", "ends up", "is named", "remains", "proves", "turns into"] {
+      expect (lead, answer("Felix {lead} {title}")) == (lead, gist("Felix is {title}"))
+    }
+  }
 }
