@@ -2,6 +2,7 @@
 // whether it goes on with a plan.
 import ./phrases { Phrase, begins_with_verb, has_tense, is_deed, is_someone }
 import ./scanner { Token }
+import ./strangers { opens_stranger_clause }
 import ./vocabulary { form_of, light_verbs, linking_verbs }
 
 // Whom a part leaves unnamed. In "Oswald hires Bruno to have Felix killed", Oswald is the doer,
@@ -173,15 +174,6 @@ fn names_stranger(part: [Phrase]) -> Bool {
   false
 }
 
-// Whether the phrases after "finds" are like "the cook dead", and unlike "a hidden treasure".
-fn is_stranger_found(rest: [Phrase]) -> Bool {
-  at = rest.find_where(phrase => phrase.token != :other) else return false
-  at > 0
-    and rest[0].is_noun
-    and not rest[at].is_noun
-    and rest[at].word is "dead" | "alive" | "ill" | "sick" | "unwell" | "unhurt" | "unharmed"
-}
-
 // The tokens that are left unsaid before this position, if a part of a sentence begins there.
 pub fn Plan.implied_tokens(edit self, phrases: [Phrase], at: Int) -> List<Token> {
   link = phrases.get(at - 1)?.token else Token.stop
@@ -193,9 +185,7 @@ pub fn Plan.implied_tokens(edit self, phrases: [Phrase], at: Int) -> List<Token>
     if link == :forecast { return [:that] }
   }
 
-  is_found = phrases.get(at - 1)?.word is some("find" | "finds" | "finding" | "found")
-    and phrases.get(at - 2)?.word is not some("is" | "are" | "was" | "were" | "be" | "been")
-  if is_found and is_stranger_found(rest.first_items(3)) { return [:that, :stranger] }
+  if opens_stranger_clause(phrases, at) { return [:that, :stranger] }
   if not link.is_break() and link != :finds_out { return [] }
   if names_stranger(rest.first_items(6)) { return [:stranger] }
   if link is :stop | :finds_out { return [] }

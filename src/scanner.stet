@@ -5,6 +5,7 @@ import ./openings { Role }
 import ./phrases { Phrase, tokens_of }
 import ./quotations { with_denials_said, with_tellers_joined, without_hesitation }
 import ./senses { token_in_place, without_emphasis }
+import ./strangers { token_beside_stranger }
 import ./twists { without_twists }
 import ./vocabulary { Verb, entries, inflections, light_verbs }
 
@@ -294,5 +295,6 @@ pub fn scan(line: Str) -> List<Token> {
   }
 
   for place in 0..phrases.size { phrases[place].token = token_in_place(phrases, place) }
+  for place in 0..phrases.size { phrases[place].token = token_beside_stranger(phrases, place) }
   with_tellers_joined(tokens_of(with_plain_lists(without_hesitation(phrases))))
 }

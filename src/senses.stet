@@ -35,7 +35,7 @@ pub fn without_emphasis(words: [Text]) -> List<Text> {
 }
 
 // What's known or noticed is so, whoever doesn't know it.
-const knowing_verbs: Set<Text> = Set.of(
+pub const knowing_verbs: Set<Text> = Set.of(
   "know knew known realize realise notice discover learn".words()
     .list()
     .flat_map(verb => inflections(verb))
