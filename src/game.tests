@@ -723,3 +723,14 @@ test "a stranger's fate isn't given to the cast" {
     expect (line, game_after([line]) == game_after([])) == (line, true)
   }
 }
+
+test "a remedy ends the trouble that it's for" {
+  expect reply(["Felix is jailed", "Felix is ill", "Felix recovers", "plot"])
+    .starts_with("So far: Felix is in prison. Rumored")
+  expect reply(["Felix is banished", "Felix is pardoned"]).starts_with("[Felix is home.]")
+  expect reply(["Felix dies", "Felix comes back from the dead"]).starts_with("[Felix is alive.]")
+}
+
+test "to leave someone ruined is no jilting" {
+  expect reply(["Bruno leaves Felix ruined"]).starts_with("[Felix is ruined. Bruno is guilty")
+}
