@@ -979,3 +979,39 @@ test "a title is someone's only if they are or become it" {
     }
   }
 }
+
+// Any of these may end the fear of a death.
+test "each remedy ends just the troubles that it's for" {
+  for (remedies, troubles) in [
+    ("recovers,gets better,gets well,is well,is healthy,is healed", "dead,sick,wounded"),
+    ("is pardoned", "dead,jailed,banished"),
+    ("is saved,is rescued,is safe,is fine", "dead,jailed,sick,wounded"),
+    ("returns,comes back,is back", "banished"),
+  ] {
+    ended = troubles.split(',').map(trouble => "not felix {trouble}").join(", ")
+    for remedy in remedies.split(',') { expect (remedy, gist("Felix {remedy}")) == (remedy, ended) }
+  }
+
+  for verb in ["comes back", "came back", "is back", "returns", "is brought back", "rises"] {
+    for whence in ["from the dead", "from the grave", "to life"] {
+      line = "Felix {verb} {whence}"
+      expect (line, answer(line)) == (line, "not felix dead")
+    }
+  }
+
+  expect gist("Felix is brought back") == "not felix dead"
+  expect gist("Felix returns from exile") == "not felix banished"
+}
+
+test "whoever is left in some state is put in it, and isn't jilted" {
+  for leaves in ["leaves", "left", "has left"] {
+    for state in ["ruined", "penniless", "dead", "wounded", "disgraced", "rich", "a fortune"] {
+      line = "Bruno {leaves} Felix {state}"
+      expect (line, answer(line)) == (line, gist("Bruno makes Felix {state}"))
+    }
+
+    for sequel in ["", " for Ada", " at the altar"] {
+      expect gist("Bruno {leaves} Viola{sequel}") == gist("Bruno jilts Viola")
+    }
+  }
+}
