@@ -80,6 +80,8 @@
   is the news that it judged. But "Ada says it's a lie" is a new rumor, which can be judged in its turn.
 - "Ada lied" or "the rumor about Ada is false" is about the latest news only if Ada has a part in it.
   Otherwise the game asks which news is meant.
+- A cure ends illness and wounds, a pardon prison and exile, and a rescue all of those but exile. Each
+  also ends the fear of a death, or the death itself.
 - There's one throne and one spouse each, and nobody is both rich and ruined, or both honored and
   disgraced. A new fact ends the facts and rumors that it rules out.
 - The dead can be loved, honored, disgraced and brought back, and can lose what they had. Other

@@ -73,7 +73,7 @@ fn is_participle(part: [Phrase]) -> Bool {
   // Some of them look plain, as "shot" does.
   is_past = match form_of(first.word) {
     :past => true
-    :plain => verb.sense is :fate(_) | :peril
+    :plain => verb.sense is :fate(_) | :peril(_)
     else => false
   }
 

@@ -120,10 +120,11 @@ fn is_called_planned(after: [Part]) -> Bool {
   after.find(:word(:forecast)) is some(at) and ends_with_be(after[..at])
 }
 
-// The doer in "Bruno throws Felix in prison" or "Bruno has Felix killed".
+// The doer in "Bruno has Felix killed" or "Bruno has put Felix in prison".
 fn causer(before: [Part]) -> List<Character> {
   at = before.find_last_where(part => part == :word(:cause)) else return []
-  if people_at(before, at + 1).is_empty() { [] } else { people_at(before, at - 1) }
+  if people_at(before, at + 1).is_empty() { return [] }
+  people_at(before, before[..at].find_last_where(part => part != :word(:cause)) else return [])
 }
 
 fn roles(verb: Verb, before: [Part], after: [Part], context: Context) -> Roles {
@@ -182,10 +183,10 @@ fn loves(cast: Roles) -> List<Matter> {
 fn matters(sense: Sense, holds: Bool, cast: Roles) -> List<Matter> {
   match sense {
     :fate(fate) => cast.targets.map(who => Matter.fate(fate, who))
-    :peril => {
+    :peril(remedy) => {
       // "Felix isn't safe" doesn't say what's wrong with him.
       if holds { fail Confusion.no_event }
-      cast.targets.flat_map(who => perils(who))
+      cast.targets.flat_map(who => remedy.troubles().map(fate => Matter.fate(fate, who)))
     }
     :love => loves(cast)
     :marriage => {
@@ -196,10 +197,6 @@ fn matters(sense: Sense, holds: Bool, cast: Roles) -> List<Matter> {
     :bond => if holds { fail Confusion.no_event } else { marriages(cast) + loves(cast) }
     :wrong => wrongs(cast, holds)
   }
-}
-
-fn perils(who: Character) -> List<Matter> {
-  [:fate(:dead, who), :fate(:jailed, who), :fate(:sick, who), :fate(:wounded, who)]
 }
 
 fn wrongs(cast: Roles, holds: Bool) -> List<Matter> {
@@ -236,7 +233,7 @@ fn development(parts: [Part], at: Int, verb: Verb, context: Context) -> Developm
   sense = if is_fatal { Sense.fate(:dead) } else { verb.sense }
   found = matters(sense, holds, cast)
   if found.is_empty() {
-    fail if sense is :fate(_) | :peril { Confusion.no_one_named } else { Confusion.needs_two }
+    fail if sense is :fate(_) | :peril(_) { Confusion.no_one_named } else { Confusion.needs_two }
   }
 
   // "Felix won't die" is a denial, and whether it's a rumor depends on the plot. So is backing out

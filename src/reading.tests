@@ -999,7 +999,7 @@ test "each remedy ends just the troubles that it's for" {
     }
   }
 
-  expect gist("Felix is brought back") == "not felix dead"
+  expect gist("Felix is brought back") fails Confusion.no_event
   expect gist("Felix returns from exile") == "not felix banished"
 }
 

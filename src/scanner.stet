@@ -122,7 +122,7 @@ const fillers: Set<Text> = Set.of(
     .map(word => copy word)
 )
 
-const longest_phrase = 3
+const longest_phrase = 4
 
 fn make_dictionary() -> Map<Text, Token> {
   var known = Map<Text, Token>()

@@ -1,5 +1,5 @@
-// Settles whether a word judges or denies the news. It doesn't in "a false beard", "is lying dead"
-// or "doesn't know that Felix is dead".
+// Settles the words that have a second sense. Nothing is judged or denied in "a false beard" or
+// "doesn't know that Felix is dead", and nobody is jilted in "leaves Felix ruined".
 import ./phrases { Phrase, has_tense, is_someone }
 import ./scanner { Token }
 import ./vocabulary { form_of, inflections }
@@ -59,12 +59,18 @@ fn clears_of_deed(rest: [Phrase]) -> Bool {
     and form_of(deed.word) == :progressive
 }
 
+fn is_state(phrase: Phrase) -> Bool {
+  phrase.token is :verb(verb) and (verb.grammar == :state or form_of(phrase.word) == :past)
+}
+
 // The token that the phrase at this position stands for.
 pub fn token_in_place(phrases: [Phrase], at: Int) -> Token {
   (before, phrase) = (phrases[..at], phrases[at])
   if phrase.word == "mistake" and before.last()?.token is some(:by | :cause) { return :other }
 
   next = phrases.get(at + 1) else return phrase.token
+  is_leaving = phrase.word is "leave" | "leaves" | "leaving" | "left" and is_someone(next)
+  if is_leaving and phrases.get(at + 2) is some(state) and is_state(state) { return :cause }
   if clears_of_deed(phrases[at..]) { return :negation }
   if phrase.token == :negation {
     is_manner =

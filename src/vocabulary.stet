@@ -2,9 +2,20 @@
 // without the little words that the scanner drops, so "take throne" matches "takes the throne".
 import ./plot { Fate }
 
+pub type Remedy = rescue | cure | pardon
+
+// The troubles that a remedy ends. Each may come in time to save a life.
+pub fn Remedy.troubles(self) -> List<Fate> {
+  match self {
+    :rescue => [:dead, :jailed, :sick, :wounded]
+    :cure => [:dead, :sick, :wounded]
+    :pardon => [:dead, :jailed, :banished]
+  }
+}
+
 pub type Sense =
   | fate(Fate)
-  | peril  // any danger that someone can be rescued from
+  | peril(Remedy)  // any trouble that the remedy ends
   | love
   | marriage
   | bond  // love or marriage, whichever there is
@@ -51,7 +62,10 @@ pub const entries: List<Entry> = [
     :intransitive,
     "rise from dead,rise from grave,return from dead,return to life",
   ),
-  ends(:fate(:dead), :state, "alive,lives,live,lived,back to life,back from dead"),
+  ends(:fate(:dead), :intransitive, "return from grave,rise to life"),
+  ends(:fate(:dead), :intransitive, "come back to life,come back from dead,come back from grave"),
+  ends(:fate(:dead), :state, "alive,lives,live,lived,back to life,back from dead,back from grave"),
+  ends(:fate(:dead), :state, "is back to life,is back from dead,is back from grave"),
 
   starts(:fate(:jailed), :transitive, "jail,arrest,imprison,capture,kidnap,abduct,lock up"),
   starts(:fate(:jailed), :state, "jail,prison,prisoner,dungeon,in chains,behind bars"),
@@ -63,7 +77,7 @@ pub const entries: List<Entry> = [
   starts(:fate(:banished), :intransitive, "flee,fled,run away,leave town,leave city"),
   starts(:fate(:banished), :state, "exile,banishment"),
   ends(:fate(:banished), :transitive, "recall"),
-  ends(:fate(:banished), :intransitive, "return,come back,came back"),
+  ends(:fate(:banished), :intransitive, "return,come back"),
   ends(:fate(:banished), :state, "home,is back"),
 
   starts(:fate(:ruined), :transitive, "ruin,rob,swindle,bankrupt,disinherit,steal,stole,stolen"),
@@ -113,10 +127,12 @@ pub const entries: List<Entry> = [
   ends(:fate(:crowned), :intransitive, "abdicate,lose crown,lose throne,lost crown,lost throne"),
   ends(:fate(:crowned), :intransitive, "refuse crown,refuse throne,give up crown,give up throne"),
 
-  ends(:peril, :transitive, "rescue,save,pardon"),
-  ends(:peril, :either, "heal"),
-  ends(:peril, :intransitive, "recover,get better,get well"),
-  ends(:peril, :state, "safe,is well,are well,is fine,are fine,healthy"),
+  ends(:peril(:rescue), :transitive, "rescue,save"),
+  ends(:peril(:rescue), :state, "safe,is fine,are fine"),
+  ends(:peril(:pardon), :transitive, "pardon"),
+  ends(:peril(:cure), :either, "heal"),
+  ends(:peril(:cure), :intransitive, "recover,get better,get well"),
+  ends(:peril(:cure), :state, "is well,are well,healthy"),
 
   starts(:love, :transitive, "love,in love,adore,kiss,woo,fall for"),
   ends(:love, :transitive, "hate,despise,loathe"),
@@ -146,6 +162,7 @@ pub const linking_verbs: Set<Text> =
 const irregular_pasts: List<(Text, Text)> = [
   ("become", "became"),
   ("catch", "caught"),
+  ("come", "came"),
   ("dream", "dreamt"),
   ("fall", "fell"),
   ("fall", "fallen"),
