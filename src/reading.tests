@@ -1015,3 +1015,35 @@ test "whoever is left in some state is put in it, and isn't jilted" {
     }
   }
 }
+
+test "talk isn't made a fact by an `and` or a `who`" {
+  for source in ["and Ada says so", "because Ada said so", ", and that is what Ada says"] {
+    expect (source, gist("Felix is dead {source}")) == (source, "ada: felix dead")
+  }
+
+  expect gist("Viola hopes that Bruno stabs Felix, who dies").ends_with("; rumor: felix dead")
+}
+
+test "an exception may come after the verb, and ends where a new clause begins" {
+  for but in ["but", "except", ", except for"] {
+    expect gist("Everyone falls ill {but} Felix and Ada")
+      == gist("Viola, Bruno and Oswald fall ill")
+  }
+
+  expect gist("Bruno robs everyone but himself") == gist("Bruno robs everyone else")
+  for die in ["die", "died"] {
+    expect gist("Bruno warns everyone but Felix and Ada {die}") == "felix dead, ada dead"
+  }
+
+  expect gist("Bruno robs everyone but Felix and Ada flees")
+    == gist("Bruno robs everyone but Felix. Ada flees")
+}
+
+test "less usual verdicts and titles are still followed" {
+  expect gist("The rumor came true yesterday") == "rumor is true"
+  expect gist("It was a false accusation") == "that is false"
+  expect gist("Felix turns a traitor") == "felix disgraced"
+  for line in ["Viola learns that Ada lied", "Oswald says that Ada lied"] {
+    expect read_line(line) is :verdict(verdict) and verdict.named == [:ada]
+  }
+}
