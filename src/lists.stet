@@ -3,6 +3,9 @@ import ./cast { Character }
 import ./phrases { Phrase, has_tense, is_someone }
 import ./vocabulary { form_of }
 
+// How far an exception may be from its "everyone", as in "everyone is thrown in prison but Felix".
+const max_words_between = 6
+
 // How many phrases stand for "except" at the start of these.
 fn except_size(rest: [Phrase]) -> Int? {
   words = rest.first_items(3).map(phrase => phrase.word)
@@ -19,23 +22,48 @@ fn takes_object(lead: Phrase) -> Bool {
   lead.token is :verb(_) | :cause | :preposition | :to or (lead.token == :other and has_tense(lead))
 }
 
-// If "everyone but Felix" begins at this position, who's left out, and where that ends.
-fn exceptions(phrases: [Phrase], at: Int) -> (List<Character>, Int)? {
-  if phrases[at].token != :everyone { return none }
-  is_object = phrases.get(at - 1) is some(lead) and takes_object(lead)
-  var spared = List<Character>(), end = at, next = at + 1 + try except_size(phrases[at + 1..])
-  while phrases.get(next)?.token is some(:person(who)) {
-    // Felix begins a clause of his own in "Bruno warns everyone but Felix dies".
-    after = phrases.get(next + 1)
-    if is_object and has_tense(after) and phrases[next - 1].token.is_break() { break }
+// Whether the names before these phrases have no deed of their own in them.
+fn ends_names(rest: [Phrase]) -> Bool {
+  next = rest.first_items(2).first_where(phrase => phrase.word != ",") else return true
+  next.token is :stop | :and_ | :but | :pause(:link) | :preposition
+}
 
-    spared.push(who)
-    end = next + 1
-    if after?.word is not some("," | "and") { break }
+// Whom an "everyone" leaves out, and which phrases say so.
+data Exception { spared: List<Character>, start: Int, end: Int }
+
+// The exception to an "everyone" at this position, as in "everyone but Felix dies" or "everyone
+// dies but Felix".
+fn exception(phrases: [Phrase], at: Int) -> Exception? {
+  if phrases[at].token != :everyone { return none }
+  var start = at + 1
+  while start < at + max_words_between and except_size(phrases[start..]) is none {
+    if (try phrases.get(start)).token.is_break() { return none }
+    start += 1
+  }
+
+  var names = List<(Character, Int)>(), next = start + try except_size(phrases[start..])
+  while named_at(phrases, next, at) is some(who) {
+    names.push((who, next + 1))
+    if phrases.get(next + 1)?.word is not some("," | "and") { break }
     next += if phrases.get(next + 2)?.word == "and" { 3 } else { 2 }
   }
 
-  if spared.is_empty() { none } else { (spared, end) }
+  // A verb after the names is their own in "warns everyone but Felix and Ada die". It's only Ada's
+  // in "robs everyone but Felix and Ada flees".
+  is_subject = start == at + 1 and not (phrases.get(at - 1) is some(lead) and takes_object(lead))
+  after = phrases[(try names.last()).1..]
+  if not is_subject and not ends_names(after) {
+    if form_of(after[0].word) != :present { return none }
+    _ = names.pop()
+  }
+
+  Exception { spared: names.map(name => name.0), start, end: (try names.last()).1 }
+}
+
+// Who's named at this position. "Himself" is the doer in "Bruno robs everyone but himself".
+fn named_at(phrases: [Phrase], at: Int, everyone_at: Int) -> Character? {
+  place = if phrases.get(at)?.token == :oneself { everyone_at - 2 } else { at }
+  if phrases.get(place)?.token is some(:person(who)) { who } else { none }
 }
 
 // Whether the phrases begin like the ", not Oswald" of "Bruno, not Oswald, kills Felix".
@@ -65,7 +93,7 @@ fn parts_names(before: [Phrase], rest: [Phrase]) -> Bool {
 pub fn with_plain_lists(phrases: [Phrase]) -> List<Phrase> {
   var plain = List<Phrase>(), at = 0
   while at < phrases.size {
-    if exceptions(phrases, at) is some((spared, end)) {
+    if exception(phrases, at) is some(Exception { spared, start, end }) {
       for place, who in Character.all.filter(one => not spared.has(one)) {
         if place > 0 {
           plain.push(Phrase { token: :and_, word: "and", is_noun: false })
@@ -74,6 +102,7 @@ pub fn with_plain_lists(phrases: [Phrase]) -> List<Phrase> {
         plain.push(Phrase { token: :person(who), word: who.name, is_noun: false })
       }
 
+      plain.extend(phrases[at + 1..start])
       at = end
     } else if is_contrast(phrases[..at], phrases[at..]) {
       at += 3

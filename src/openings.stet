@@ -195,7 +195,8 @@ pub fn Plan.implied_tokens(edit self, phrases: [Phrase], at: Int) -> List<Token>
 
   is_further = self != :absent and is_further_deed(part)
   if phrases[at - 1].word is not "and" | "but" | "then" | "," {
-    return if is_further { [:infinitive] } else { [] }
+    is_hoped_too = self == :tensed and link == :pause(:who)
+    return if is_further or is_hoped_too { [:infinitive] } else { [] }
   }
 
   if self != :absent and is_further_aim(phrases[..at], part) { return [:infinitive] }

@@ -404,7 +404,8 @@ fn Context.read_subject(edit self, before: [Part], after: [Part], is_same_plan: 
 
 // Who's named in "Ada lied", "Ada was lying", "Ada's rumor" or "the rumor about Ada".
 fn named_in_verdict(parts: [Part]) -> List<Character> {
-  match parts {
+  own = innermost(parts)
+  match if own.first() is some(:word(:that | :finds_out)) { own[1..] } else { own } {
     [:people(people), :word(:falsehood)] => people
     [:people(people), :word(:be), :word(:falsehood | :rumor), ..] => people
     [:word(:rumor), :word(:other | :preposition), :people(people), ..] => people
@@ -435,6 +436,7 @@ fn is_bare_hope(parts: [Part]) -> Bool {
 // Whether the clause is like ", says Ada", and unlike "and tells Ada" or "when she hears the news",
 // which only say what happens next. `opening` is the break before it.
 fn gives_source(parts: [Part], opening: Token) -> Bool {
+  if parts.last() == :word(:says) { return true }  // "and Ada says so"
   if has(parts, :says) or has(parts, :hears) { return opening is not :and_ | :pause(:link) }
   has(parts, :hearsay) or has(parts, :rumor)
 }

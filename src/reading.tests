@@ -1031,6 +1031,11 @@ test "an exception may come after the verb, and ends where a new clause begins" 
   }
 
   expect gist("Bruno robs everyone but himself") == gist("Bruno robs everyone else")
+  for rest in [" dies", " too dies", ", the poet, dies"] {
+    expect gist("Everyone cheers but Felix{rest}") == "felix dead"
+    expect gist("Bruno warns everyone but Felix{rest}") == "felix dead"
+  }
+
   for die in ["die", "died"] {
     expect gist("Bruno warns everyone but Felix and Ada {die}") == "felix dead, ada dead"
   }

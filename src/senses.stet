@@ -7,10 +7,13 @@ import ./vocabulary { form_of, inflections }
 // Whether the word is as in "wears a false beard" or "finds true love", and not "a false alarm".
 fn describes_thing(before: [Phrase], phrase: Phrase, next: Phrase) -> Bool {
   if next.token is not :other | :verb(_) { return false }
-  if next.word is "that" | "alarm" | "news" | "story" | "tale" { return false }
+  if next.word is "that" | "alarm" | "news" | "story" | "tale" | "accusation" | "charge" {
+    return false
+  }
+
   lead = before.last() else return phrase.is_noun
   is_object = lead.token == :other
-    and not lead.word.starts_with("prove")
+    and lead.word is not "proves" | "proved" | "comes" | "came"
     and (has_tense(lead) or is_someone(before.get(before.size - 2)))
   phrase.is_noun or is_object or lead.token is :preposition | :verb(_) | :cause
 }

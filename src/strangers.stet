@@ -52,7 +52,7 @@ fn is_strangers_title(phrases: [Phrase], at: Int) -> Bool {
   lead.token == :other
     and is_someone(phrases.get(start - 2))
     and not linking_verbs.has(lead.word)
-    and not ["prove", "remain", "stay"].any(verb => lead.word.starts_with(verb))
+    and not ["prove", "remain", "stay", "turn", "look"].any(verb => lead.word.starts_with(verb))
 }
 
 // Whether the phrases after "is" are like "murdering", which makes no passive.
