@@ -21,6 +21,7 @@ fn with_people(tokens: [Token]) -> List<Part> {
     people: List<Character> = match token {
       :person(who) => [who]
       :everyone => copy Character.all[..]
+      :everyone_but(spared) => Character.all.filter(who => not spared.has(who))
       :everyone_else if not mentioned.is_empty() =>
         Character.all.filter(who => not mentioned.has(who))
       :they => copy mentioned.last_items(2)

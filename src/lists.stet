@@ -53,8 +53,11 @@ fn exception(phrases: [Phrase], at: Int) -> Exception? {
   is_subject = start == at + 1 and not (phrases.get(at - 1) is some(lead) and takes_object(lead))
   after = phrases[(try names.last()).1..]
   if not is_subject and not ends_names(after) {
-    if form_of(after[0].word) != :present { return none }
-    _ = names.pop()
+    if form_of(after[0].word) == :present {
+      _ = names.pop()
+    } else if phrases[start].token == :but {
+      return none
+    }
   }
 
   Exception { spared: names.map(name => name.0), start, end: (try names.last()).1 }
@@ -94,14 +97,7 @@ pub fn with_plain_lists(phrases: [Phrase]) -> List<Phrase> {
   var plain = List<Phrase>(), at = 0
   while at < phrases.size {
     if exception(phrases, at) is some(Exception { spared, start, end }) {
-      for place, who in Character.all.filter(one => not spared.has(one)) {
-        if place > 0 {
-          plain.push(Phrase { token: :and_, word: "and", is_noun: false })
-        }
-
-        plain.push(Phrase { token: :person(who), word: who.name, is_noun: false })
-      }
-
+      plain.push(Phrase { ..phrases[at], token: :everyone_but(spared) })
       plain.extend(phrases[at + 1..start])
       at = end
     } else if is_contrast(phrases[..at], phrases[at..]) {

@@ -1030,6 +1030,7 @@ test "an exception may come after the verb, and ends where a new clause begins" 
       == gist("Viola, Bruno and Oswald fall ill")
   }
 
+  expect gist("Bruno robs everyone except Ada today") == gist("Bruno robs everyone but Ada")
   expect gist("Bruno robs everyone but himself") == gist("Bruno robs everyone else")
   for rest in [" dies", " too dies", ", the poet, dies"] {
     expect gist("Everyone cheers but Felix{rest}") == "felix dead"

@@ -12,6 +12,7 @@ import ./vocabulary { Verb, entries, inflections, light_verbs }
 pub type Token =
   | person(Character)
   | everyone
+  | everyone_but(List<Character>)
   | everyone_else
   | subject_pronoun(Gender)
   | object_pronoun(Gender)
@@ -53,6 +54,7 @@ pub fn Token.is_break(self) -> Bool { self is :and_ | :but | :pause(_) | :stop }
 pub fn Token.is_someone(self) -> Bool {
   self is :person(_)
     | :everyone
+    | :everyone_but(_)
     | :everyone_else
     | :subject_pronoun(_)
     | :object_pronoun(_)
