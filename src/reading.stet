@@ -447,6 +447,13 @@ fn resumes(rest: [Clause]) -> Bool {
   rest.first() is some(next) and next.parts.is_empty() and next.end is :and_ | :but | :pause(:link)
 }
 
+// Goes back to the people that the sentence was about before a "who".
+fn Context.resume(edit self, outer: Context) {
+  @subject = outer.subject
+  @doers = outer.doers
+  @agents = outer.agents
+}
+
 pub fn read_line(line: Str) -> Reading {
   var developments = List<Development>(), verdict: Verdict? = none
   var context = Context {}, first_untagged = 0, is_after_event = false
@@ -493,12 +500,7 @@ pub fn read_line(line: Str) -> Reading {
     if opening != :pause(:who) {
       if not clause.parts.is_empty() { awaits_verb = clause.parts is [:people(_)] }
     } else if clause.end == :pause(:comma) and (awaits_verb or resumes(all[place + 1..])) {
-      context = Context {
-        ..context,
-        subject: outer.subject,
-        doers: outer.doers,
-        agents: outer.agents,
-      }
+      context.resume(outer)
     }
 
     is_after_event = event is not none and clause.end is :pause(_)
