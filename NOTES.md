@@ -1,6 +1,21 @@
 # Notes
 
 ## Open questions about the spec
+- May two take the throne at once? Here "Felix and Ada take the throne" crowns each in turn, so the line
+  stirs the masks afresh each time that it's repeated. It could be refused, as two spouses are.
+- Should a death end the rumors of that person's troubles? Here it doesn't. After "Viola may be ill" and
+  "Viola dies", "Viola is not ill" still brings relief, and a hope that she's cured or freed stays open.
+- Should a verdict count in a line that also has an event? Here "The rumor is false. Ada is rich" only
+  makes Ada rich, with no word of the rumor. Staging both would also judge the "it was a lie" in "Felix
+  is alive, it was a lie".
+- Can a rumor put the blame on someone? Here it can't, so "Ada says Bruno killed Felix" is old news once
+  Felix is dead, and "It's true" then blames nobody. Suspicion could be a rumor of its own.
+- Can the dead act? Here a dead Felix can kill Bruno or start a rumor. That could be refused.
+- Where does talk end? Here Felix is really rich in "Viola hopes that Bruno dies and Felix is rich", and
+  in `Ada says "Bruno is dead. Felix is rich."` Reading on would make rumors of some facts.
+- Should news that came to nothing change what "that" means? Here an event that's refused for the dead
+  makes the game ask which news is meant, and a repeated rumor that one mask distrusts becomes the latest
+  news again. Both could be passed over, as old news is.
 - What does "That was a lie" mean just after old news? Old news changes nothing, so here it takes back
   the last news that was new: after "Felix dies" and "Ada is alive", it brings Felix back. Asking
   "Which news do you mean?" would be more careful, but then a repeat would have changed something.
@@ -56,7 +71,7 @@
   it follows a "but". A sentence that only gives a source, such as "Ada whispers." or "Or so they
   say.", belongs to the one before it.
 - A telling after "and", "then", "when" or the like is what happens next, so "Bruno kills Felix and
-  tells Ada" is a fact. After a comma or "but", it gives the source of what came before.
+  tells Ada" is a fact. After a comma or "but", or as a bare "and Ada says so", it gives the source.
 - What a character denies or doubts is a rumor that it isn't so.
 - Only a fact settles a rumor. A second rumor, for or against, changes nothing.
 - Undoing a fact that nobody was in suspense about brings gladness or pity and the like, and never
@@ -85,7 +100,7 @@
 - There's one throne and one spouse each, and nobody is both rich and ruined, or both honored and
   disgraced. A new fact ends the facts and rumors that it rules out.
 - The dead can be loved, honored, disgraced and brought back, and can lose what they had. Other
-  events are refused for them, and a death ends the rumors of their good fortune.
+  events are refused for them, and a death ends the rumors of their riches, crown, love or wedding.
 - The masks share one friend, and Tragedy's foe is nobody that Comedy loves.
 - A clause with no known event is passed over if the line has another. A pronoun only reaches back
   within its line. A line with a question mark is never taken as news.
