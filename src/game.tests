@@ -734,3 +734,8 @@ test "a remedy ends the trouble that it's for" {
 test "to leave someone ruined is no jilting" {
   expect reply(["Bruno leaves Felix ruined"]).starts_with("[Felix is ruined. Bruno is guilty")
 }
+
+test "a mourner isn't guilty, and a murderer is" {
+  expect account(["Viola mourns the death of Felix", "Ada commits the murder of Viola"])
+    == ["[Felix is dead.] -/pity", "[Viola is dead. Ada is guilty of wronging Viola.] pity+anger/-"]
+}
