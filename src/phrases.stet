@@ -4,9 +4,13 @@ import ./openings { Plan, link_size }
 import ./scanner { Token }
 import ./vocabulary { form_of }
 
-// A token, the first word that it was made from, and whether an article or an owner marks it as a
-// noun.
-pub data Phrase { token: Token, word: Text, is_noun: Bool }
+// A token, the first word that it was made from, and what the little words around it showed.
+pub data Phrase {
+  token: Token,
+  word: Text,
+  is_noun: Bool = false,  // by its article or its owner
+  precedes_of: Bool = false,
+}
 
 // Whether the phrase is like "the claim" or "Ada's claim", and unlike "Ada's claiming".
 fn is_noun(phrases: [Phrase], at: Int) -> Bool {
@@ -46,7 +50,7 @@ pub fn begins_with_verb(phrases: [Phrase]) -> Bool {
     _ if first.is_noun => false
     :verb(verb) => verb.grammar != :state or first.word == "live" or is_someone(phrases.get(1))
     :be | :cause | :helper | :negation | :falsehood | :hearsay | :says | :hears | :forecast => true
-    :finds_out => true
+    :finds_out | :commits => true
     else => false
   }
 }

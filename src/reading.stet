@@ -35,6 +35,7 @@ data Context {
   source: Source = :stage,
   is_reported: Bool = false,  // so that even "it's true" is only somebody's word
   is_passive: Bool = false,
+  is_committing: Bool = false,  // as in "orders the death of Felix and the ruin of Ada"
   is_forecast: Bool = false,
   is_sourced: Bool = false,  // whether a clause may give the source of those before it
   verdict: Verdict? = none,
@@ -72,6 +73,12 @@ fn or_else(first: [Character], second: [Character]) -> List<Character> {
 // to kill" or "would love to rob".
 fn prominence(verb: Verb, before: Part?, after: Part?) -> Int {
   if after == :word(:infinitive) and (verb.is_promise or verb.sense is :love | :bond) { return 1 }
+
+  // The event is the death in "celebrates the death of Felix" and "a fever causes the death of
+  // Felix".
+  is_opinion = verb.sense is :fate(:honored | :disgraced) and verb.grammar == :transitive
+  if is_opinion and after is some(:word(:verb(next))) and next.is_noun { return 1 }
+  if before == :word(:commits) { return 3 }
 
   // What follows "is innocent" is only the charge.
   if verb.sense == :wrong and before is some(:word(:be) | :people(_)) { return 3 }
@@ -127,7 +134,20 @@ fn causer(before: [Part]) -> List<Character> {
   people_at(before, before[..at].find_last_where(part => part != :word(:cause)) else return [])
 }
 
+// The subject has no part in "the death of Felix", unless it's said to have caused that, or not to.
+fn noun_roles(noun: Verb, before: [Part], after: [Part], context: Context) -> Roles {
+  is_disowned =
+    has(before, :negation) and not has(before, :falsehood) and not has(after, :falsehood)
+  subject = if context.is_committing or is_disowned { context.subject } else { [] }
+  Roles {
+    doers: if noun.sense == :marriage { [] } else { or_else(people_after(after, :by), subject) },
+    targets: people_at(after, 0),
+  }
+}
+
 fn roles(verb: Verb, before: [Part], after: [Part], context: Context) -> Roles {
+  if verb.is_noun { return noun_roles(verb, before, after, context) }
+
   subject = context.subject
   if after.find(:word(:by)) is some(at) and verb.grammar != :intransitive {
     // It makes no passive of "kills Felix by the river".
@@ -395,6 +415,7 @@ fn Context.read_subject(edit self, before: [Part], after: [Part], is_same_plan: 
   @is_passive = ends_with_be(before)
     or is_arranged(before)
     or (before is [] | [:word(:infinitive)] and @is_passive)
+  @is_committing = has(before, :commits) or (before.is_empty() and @is_committing)
   @is_forecast = has(before, :forecast)
     or has(before, :plan)
     or has(before, :infinitive)

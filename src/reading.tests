@@ -1061,7 +1061,7 @@ const harm_nouns: List<(Text, Text)> = [
   ("exile,banishment", "banished"),
   ("ruin,robbing,robbery", "ruined"),
   ("illness", "sick"),
-  ("stabbing,cruel beating,wounds", "wounded"),
+  ("stabbing,cold-blooded stabbing,cruel beating,wounds", "wounded"),
   ("betrayal,blackmail", "betrayed"),
   ("disgrace,shame", "disgraced"),
 ]
@@ -1070,6 +1070,8 @@ test "an event that's told as a noun is blamed only on whoever is said to bring 
   (frame, culprit) = each(
     ("Viola mourns X", ""),
     ("Viola has witnessed X", ""),
+    ("Viola celebrates X", ""),
+    ("A fever causes X", ""),
     ("Viola and Ada weep over X", ""),
     ("Viola is shocked by X", ""),
     ("Viola learns the cause of X", ""),

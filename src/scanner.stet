@@ -1,6 +1,7 @@
 // Turns a line of English into the tokens that matter to the plot.
 import ./cast { Character, Gender }
 import ./lists { with_plain_lists }
+import ./nouns { with_event_nouns }
 import ./openings { Role }
 import ./phrases { Phrase, tokens_of }
 import ./quotations { with_denials_said, with_tellers_joined, without_hesitation }
@@ -21,10 +22,11 @@ pub type Token =
   | unnamed(Role)  // the subject that's left out after "and", as in "and takes the throne"
   | stranger       // comes before a subject who isn't in the cast, as in "the cook arrives"
   | verb(Verb)
-  | be      // makes the next verb passive
-  | cause   // as in "throws Felix in prison"
-  | helper  // may come between a verb and its subject, as in "Ada keeps saying"
-  | that    // before a subject, as in "learns that Felix is dead"
+  | be       // makes the next verb passive
+  | cause    // as in "throws Felix in prison"
+  | commits  // as in "orders the death of Felix"
+  | helper   // may come between a verb and its subject, as in "Ada keeps saying"
+  | that     // before a subject, as in "learns that Felix is dead"
   | by
   | preposition
   | out_of  // before what's left behind or lost, as in "out of prison"
@@ -276,13 +278,14 @@ fn is_unknown_possession(words: [Text]) -> Bool {
 
 pub fn scan(line: Str) -> List<Token> {
   all_words = without_twists(with_denials_said(without_emphasis(words_of(line))))
-  var words = List<Text>(), follows_article = List<Bool>()
+  var words = List<Text>(), follows_article = List<Bool>(), precedes_of = List<Bool>()
   for at, word in all_words {
     if is_filler(all_words, at) { continue }
     words.push(word)
     follows_article.push(
       all_words.get(at - 1) is some("a" | "an" | "the" | "his" | "her" | "their" | "own")
     )
+    precedes_of.push(all_words.get(at + 1) == "of")
   }
 
   var phrases = List<Phrase>(), at = 0
@@ -292,11 +295,17 @@ pub fn scan(line: Str) -> List<Token> {
     // "Felix's dog" isn't Felix.
     is_owner = token is :person(_) and is_unknown_possession(words[at + size..])
     is_noun = is_owner or follows_article[at]
-    phrases.push(Phrase { token: if is_owner { :other } else { token }, word: words[at], is_noun })
+    phrases.push(Phrase {
+      token: if is_owner { :other } else { token },
+      word: words[at],
+      is_noun,
+      precedes_of: precedes_of[at + size - 1],
+    })
+
     at += if is_owner { size + 1 } else { size }
   }
 
   for place in 0..phrases.size { phrases[place].token = token_in_place(phrases, place) }
   for place in 0..phrases.size { phrases[place].token = token_beside_stranger(phrases, place) }
-  with_tellers_joined(tokens_of(with_plain_lists(without_hesitation(phrases))))
+  with_tellers_joined(tokens_of(with_plain_lists(with_event_nouns(without_hesitation(phrases)))))
 }

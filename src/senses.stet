@@ -2,7 +2,7 @@
 // "doesn't know that Felix is dead", and nobody is jilted in "leaves Felix ruined".
 import ./phrases { Phrase, has_tense, is_someone }
 import ./scanner { Token }
-import ./vocabulary { form_of, inflections }
+import ./vocabulary { form_of, forms_of }
 
 // Whether the word is as in "wears a false beard" or "finds true love", and not "a false alarm".
 fn describes_thing(before: [Phrase], phrase: Phrase, next: Phrase) -> Bool {
@@ -38,11 +38,8 @@ pub fn without_emphasis(words: [Text]) -> List<Text> {
 }
 
 // What's known or noticed is so, whoever doesn't know it.
-pub const knowing_verbs: Set<Text> = Set.of(
-  "know knew known realize realise notice discover learn".words()
-    .list()
-    .flat_map(verb => inflections(verb))
-)
+pub const knowing_verbs: Set<Text> =
+  forms_of("know knew known realize realise notice discover learn")
 
 // Whether the phrases after a "not" are like "know that Felix is dead".
 fn is_knowing(rest: [Phrase]) -> Bool {

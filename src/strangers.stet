@@ -2,11 +2,10 @@
 import ./phrases { Phrase, is_someone }
 import ./scanner { Token }
 import ./senses { knowing_verbs }
-import ./vocabulary { Verb, form_of, inflections, linking_verbs }
+import ./vocabulary { Verb, form_of, forms_of, linking_verbs }
 
 // Verbs whose object may have an event of its own, as in "sees the cook die".
-const witness_verbs: Set<Text> =
-  Set.of("find see saw seen watch let make made".words().list().flat_map(verb => inflections(verb)))
+const witness_verbs: Set<Text> = forms_of("find see saw seen watch let make made")
 
 // Whether the phrases begin like "the cook die" or "his dog is dead", and unlike "a hidden
 // treasure".

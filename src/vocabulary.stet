@@ -28,7 +28,13 @@ pub type Grammar =
   | state  // "Felix is dead". It isn't inflected, and gives way to a verb in the same clause.
 
 // A promise, such as an engagement, says what's to come, and so counts as a rumor.
-pub data Verb { sense: Sense, holds: Bool, grammar: Grammar, is_promise: Bool = false }
+pub data Verb {
+  sense: Sense,
+  holds: Bool,
+  grammar: Grammar,
+  is_promise: Bool = false,
+  is_noun: Bool = false,  // as in "the death of Felix"
+}
 
 pub data Entry { verb: Verb, phrases: Text }
 
@@ -148,15 +154,10 @@ pub const entries: List<Entry> = [
 ]
 
 // Verbs that name no event, but lead up to one, as in "takes the throne" or "ends up in prison".
-pub const light_verbs: Set<Text> = Set.of(
-  "take seize become go fall grow win catch find end".words()
-    .list()
-    .flat_map(verb => inflections(verb))
-)
+pub const light_verbs: Set<Text> = forms_of("take seize become go fall grow win catch find end")
 
 // Those of them that make a passive, as in "ends up ruined".
-pub const linking_verbs: Set<Text> =
-  Set.of("become fall grow end".words().list().flat_map(verb => inflections(verb)))
+pub const linking_verbs: Set<Text> = forms_of("become fall grow end")
 
 // The irregular past forms of the verbs that count in all their forms.
 const irregular_pasts: List<(Text, Text)> = [
@@ -204,6 +205,11 @@ pub fn inflections(phrase: Str) -> List<Text> {
   }
 
   if rest is some(tail) { forms.map(form => "{form} {tail}") } else { forms }
+}
+
+// Every form of these verbs, which have spaces between them.
+pub fn forms_of(verbs: Str) -> Set<Text> {
+  Set.of(verbs.words().list().flat_map(verb => inflections(verb)))
 }
 
 // The first word of each verb, as it's listed. Some of them look inflected, as "kiss" and "wed" do.
