@@ -739,3 +739,20 @@ test "a mourner isn't guilty, and a murderer is" {
   expect account(["Viola mourns the death of Felix", "Ada commits the murder of Viola"])
     == ["[Felix is dead.] -/pity", "[Viola is dead. Ada is guilty of wronging Viola.] pity+anger/-"]
 }
+
+test "a murder that's prevented, or only considered, kills nobody" {
+  expect account([
+    "Oswald considers killing Felix",
+    "Ada prevents Oswald from killing Felix",
+    "Felix proposes to Viola",
+    "Bruno kept Felix from marrying Viola",
+    "Ada fails to stop Oswald from killing Felix",
+  ])
+    == [
+      "[Rumor has it that Felix may be dead.] -/fear",
+      "[Felix is alive.] -/relief",
+      "[Rumor has it that Viola may be married to Felix.] fear/hope",
+      "[Viola is not married to Felix.] relief/disappointment",
+      "[Felix is dead. Oswald is guilty of wronging Felix.] -/pity+anger",
+    ]
+}
