@@ -14,10 +14,12 @@ fn with_people(tokens: [Token]) -> List<Part> {
   var mentioned = List<Character>()  // the latest last
   var subject: Character? = none, is_clause_start = true
   var doer: Character? = none, is_said_next = false  // In "Ada says Bruno flees", it's Bruno.
-  var is_in_speech = false                           // and nobody has been named in it yet
-  var outer_doer: Character? = none                  // the doer from before a "who"
+  var is_in_speech = false  // and nobody has been named in it yet
+  var outer_doer: Character? = none  // the doer from before a "who"
+  var hindered: Character? = none  // in "stops Oswald from fleeing and hanging himself"
   for at, token in tokens {
     if token is :unnamed(_) { subject = doer }
+    if tokens[at..] is [:unnamed(:agent), :prevents(_), ..] { subject = hindered else doer }
     people: List<Character> = match token {
       :person(who) => [who]
       :everyone => copy Character.all[..]
@@ -36,7 +38,11 @@ fn with_people(tokens: [Token]) -> List<Part> {
       // It's Bruno in "Ada says that at dawn Bruno flees" too.
       is_said = is_said_next or (is_in_speech and tokens.get(at + 1) is some(:verb(_)))
       if is_clause_start or is_said { subject = who }
-      if is_said or (is_clause_start and not ends_list(tokens, at)) { doer = who }
+      if is_hindered(tokens, at) { hindered = who }
+      if (is_said and not is_hindered(tokens, at))
+          or (is_clause_start and not ends_list(tokens, at)) {
+        doer = who
+      }
     }
 
     // It's Bruno in "Ada tells Felix Bruno flees" too.
@@ -70,6 +76,9 @@ fn is_relative(tokens: [Token], at: Int) -> Bool {
     and tokens.get(at + 1) is some(next)
     and not next.is_someone()
 }
+
+// Whether the name is like Oswald's in "Ada stops Oswald from killing Felix".
+fn is_hindered(tokens: [Token], at: Int) -> Bool { tokens[..at] is [.., :prevents(_), :that] }
 
 // Whether the name is like Ada's in "Bruno kills Felix and Ada, and hangs himself".
 fn ends_list(tokens: [Token], at: Int) -> Bool {
@@ -117,7 +126,9 @@ pub fn split(tokens: [Token]) -> List<Clause> {
       :people(_) => if parts.last() != part { parts.push(part) }  // "Duke Oswald" is one man.
       :word(token) if token.is_break() => {
         next = next_part(all_parts, at + 1)
-        is_first_part = parts.size == 1 or parts.get(parts.size - 2) == :word(:finds_out)
+        is_first_part = parts.size == 1
+          or parts.get(parts.size - 2) == :word(:finds_out)
+          or parts is [.., :word(:prevents(_)), :word(:that), _]
         if all_parts.get(at) is some(:people(more))
             and parts.last() is some(:people(so_far))
             and continues_list(token, is_first_part, has_verb, next) {

@@ -53,7 +53,7 @@ fn opens_with_verb(part: [Phrase]) -> Bool {
   first = rest[0]
   match first.token {
     _ if first.is_noun => false
-    :be | :cause | :helper | :commits => true
+    :be | :cause | :helper | :commits | :prevents(_) => true
     :verb(_) => begins_with_verb(rest) or first.word is "is" | "are" | "was" | "lives" | "lived"
 
     // The teller comes last in "says Ada".
@@ -99,7 +99,7 @@ fn is_further_deed(part: [Phrase]) -> Bool {
   [first, ..] = rest else return false
   if first.is_noun or form_of(first.word) != :plain { return false }
   match first.token {
-    :verb(_) | :finds_out | :commits => begins_with_verb(rest)
+    :verb(_) | :finds_out | :commits | :prevents(_) => begins_with_verb(rest)
     :be | :cause | :helper =>
       first.word is "be" | "get" | "make" | "send" | "put" | "have" | "become" | "throw"
     :other if is_light_verb(rest) => true
@@ -180,7 +180,7 @@ pub fn Plan.implied_tokens(edit self, phrases: [Phrase], at: Int) -> List<Token>
   rest = phrases[at..]
   is_inside_plan =
     link == :forecast or (self != :absent and not link.is_break() and rest.get(1)?.token != :and_)
-  if is_inside_plan and is_statement(rest.first_items(6)) {
+  if is_inside_plan and link != :that and is_statement(rest.first_items(6)) {
     self = :tensed
     if link == :forecast { return [:that] }
   }

@@ -50,7 +50,7 @@ pub fn begins_with_verb(phrases: [Phrase]) -> Bool {
     _ if first.is_noun => false
     :verb(verb) => verb.grammar != :state or first.word == "live" or is_someone(phrases.get(1))
     :be | :cause | :helper | :negation | :falsehood | :hearsay | :says | :hears | :forecast => true
-    :finds_out | :commits => true
+    :finds_out | :commits | :prevents(_) => true
     else => false
   }
 }

@@ -1,6 +1,7 @@
 // Reads a line as developments in the plot. It knows nothing of what has happened so far.
 import ./cast { Character, couple }
 import ./clauses { Clause, Part }
+import ./openings { Role }
 import ./plot { Matter, Outcome, Source }
 import ./scanner { Token, scan }
 import ./vocabulary { Sense, Verb }
@@ -35,6 +36,7 @@ data Context {
   source: Source = :stage,
   is_reported: Bool = false,  // so that even "it's true" is only somebody's word
   is_passive: Bool = false,
+  is_prevented: Bool = false,   // as in "keeps Felix from being robbed and killed"
   is_committing: Bool = false,  // as in "orders the death of Felix and the ruin of Ada"
   is_forecast: Bool = false,
   is_sourced: Bool = false,  // whether a clause may give the source of those before it
@@ -94,9 +96,16 @@ fn prominence(verb: Verb, before: Part?, after: Part?) -> Int {
 // The first of the most prominent verbs, and where it is.
 fn main_verb(parts: [Part]) -> (Int, Verb)? {
   var best: (Int, Verb)? = none, highest = 0
+
+  // What's prevented is the clause's news, unless that's only a motive, as in "to keep him from".
+  var prevented_rank: Int? = none
   for at, part in parts {
+    if part is :word(:prevents(_)) {
+      prevented_rank = if parts.get(at - 1) == :word(:infinitive) { 1 } else { 3 }
+    }
+
     :word(:verb(verb)) = part else continue
-    rank = prominence(verb, parts.get(at - 1), parts.get(at + 1))
+    rank = prevented_rank.take() else prominence(verb, parts.get(at - 1), parts.get(at + 1))
     if rank > highest {
       best = (at, verb)
       highest = rank
@@ -119,7 +128,7 @@ fn ends_with_be(before: [Part]) -> Bool {
 
 // Whether the words before a verb are as in "schemes to have Felix killed".
 fn is_arranged(before: [Part]) -> Bool {
-  before.last_items(3) is [:word(:infinitive), :word(:helper | :be), :people(_)]
+  before.last_items(3) is [:word(:infinitive), :word(:helper | :be | :cause), :people(_)]
 }
 
 // Whether the words after an event are like "is planned", and unlike "as planned".
@@ -131,6 +140,7 @@ fn is_called_planned(after: [Part]) -> Bool {
 fn causer(before: [Part]) -> List<Character> {
   at = before.find_last_where(part => part == :word(:cause)) else return []
   if people_at(before, at + 1).is_empty() { return [] }
+  if before.get(at - 1) is some(:word(:prevents(_))) { return last_people(before[..at]) }
   people_at(before, before[..at].find_last_where(part => part != :word(:cause)) else return [])
 }
 
@@ -236,6 +246,18 @@ fn acquittal(take cast: Roles, after: [Part], context: Context) -> Roles {
   Roles { doers: accused, targets: or_else(named, Character.all) }
 }
 
+// Whether the words before a verb prevent it. Stopping someone from stopping it doesn't.
+fn is_prevented(before: [Part]) -> Bool {
+  own = before[before.find_last_where(part => part is :word(:verb(_))) else 0..]
+  own.count(part => part == :word(:prevents(true))) % 2 == 1
+}
+
+// Whether the clause says that it's false, and doesn't just tell of a lie.
+fn is_called_false(parts: [Part]) -> Bool {
+  at = parts.find(:word(:falsehood)) else return false
+  ends_with_be(parts[..at]) and parts.get(at + 1) is none | some(:word(:that) | :people(_))
+}
+
 fn development(parts: [Part], at: Int, verb: Verb, context: Context) -> Development {
   before = parts[..at]
   after = parts[at + 1..]
@@ -244,7 +266,12 @@ fn development(parts: [Part], at: Int, verb: Verb, context: Context) -> Developm
 
   is_left_behind = before.last() == :word(:out_of)
   is_negated = has(before, :negation) or after.last() == :word(:negation)
-  is_denied = is_negated != has(parts, :falsehood)
+  is_denied = if context.is_prevented {
+    is_negated or not is_called_false(parts)
+  } else {
+    is_negated != has(parts, :falsehood)
+  }
+
   holds = (verb.holds != is_left_behind) != is_denied
   if verb.sense == :wrong and holds and not verb.holds { fail Confusion.needs_two }
 
@@ -406,8 +433,22 @@ fn Context.read_idle_doers(edit self, whole: [Part], said: [Part], end: Token) {
   @agents = @doers
 }
 
+// In "Ada stops Oswald from killing Felix", Ada acts, and any further deed that's stopped is
+// Oswald's. `outer` is the context before the clause.
+fn Context.read_preventer(edit self, parts: [Part], outer: Context, goes_on: Bool) {
+  at = parts.find_where(part => part is :word(:prevents(_))) else return
+  is_suffered = @is_passive or has(parts[at..], :cause)
+  if not is_suffered { @is_prevented = false }
+
+  is_motive = main_verb(parts) is some((event, _)) and event < at
+  if is_motive or parts.get(at + 1) != :word(:that) { return }
+  @doers = if goes_on { outer.doers } else { first_people(innermost(parts[..at])) }
+  @agents = people_at(parts, at + 2)
+  if not is_suffered { @subject = @doers else [] }
+}
+
 // A clause with no subject of its own shares the last one, as in "Felix is robbed and banished".
-fn Context.read_subject(edit self, before: [Part], after: [Part], is_same_plan: Bool) {
+fn Context.read_subject(edit self, before: [Part], after: [Part], unnamed: Role?) {
   named = last_people(innermost(before))
   is_shared = named.is_empty()
     and not before.any(part => part is :word(:other | :stranger | :that | :finds_out))
@@ -415,12 +456,14 @@ fn Context.read_subject(edit self, before: [Part], after: [Part], is_same_plan: 
   @is_passive = ends_with_be(before)
     or is_arranged(before)
     or (before is [] | [:word(:infinitive)] and @is_passive)
+  @is_prevented = is_prevented(before)
+    or ((before is [] | [:word(:infinitive)] or unnamed == :victim) and @is_prevented)
   @is_committing = has(before, :commits) or (before.is_empty() and @is_committing)
   @is_forecast = has(before, :forecast)
     or has(before, :plan)
     or has(before, :infinitive)
     or is_called_planned(after)
-    or ((before.is_empty() or is_same_plan) and @is_forecast)
+    or ((before.is_empty() or unnamed == :agent) and @is_forecast)
 }
 
 // Who's named in "Ada lied", "Ada was lying", "Ada's rumor" or "the rumor about Ada".
@@ -485,14 +528,14 @@ pub fn read_line(line: Str) -> Reading {
     outer = copy context
 
     // A part such as "and taking the throne" goes on with the last one, and has no doer of its own.
-    is_same_plan = clause.parts.first() == :word(:unnamed(:agent))
-    goes_on = is_same_plan or clause.parts.first() == :word(:unnamed(:victim))
+    unnamed = if clause.parts.first() is some(:word(:unnamed(role))) { role } else { none }
+    goes_on = unnamed is some(:agent | :victim)
     whole = context.with_subject(clause.parts)
     parts = context.read_source(whole)
     if gives_source(whole, opening) { context.is_sourced = true }
     event = if is_setting(parts, context) { none } else { main_verb(parts) }
     if event is some((at, verb)) {
-      context.read_subject(parts[..at], parts[at + 1..], is_same_plan)
+      context.read_subject(parts[..at], parts[at + 1..], unnamed)
       if not goes_on { context.read_doers(parts[..at], verb) }
       developments.push(development(parts, at, verb, context))
     } else {
@@ -518,6 +561,7 @@ pub fn read_line(line: Str) -> Reading {
       }
     }
 
+    context.read_preventer(parts, outer, goes_on)
     if opening != :pause(:who) {
       if not clause.parts.is_empty() { awaits_verb = clause.parts is [:people(_)] }
     } else if clause.end == :pause(:comma) and (awaits_verb or resumes(all[place + 1..])) {

@@ -1130,7 +1130,7 @@ const gerunds: List<(Text, Text, Text)> = [
   ("throwing Felix in prison", "felix jailed by oswald", "not felix jailed by oswald"),
   ("ordering the death of Felix", "felix dead by oswald", "not felix dead by oswald"),
   ("being stabbed by Felix", "oswald wounded by felix", "not oswald wounded by felix"),
-  ("getting robbed", "oswald ruined", "not oswald ruined"),
+  ("getting robbed by Felix", "oswald ruined by felix", "not oswald ruined by felix"),
   ("dying", "oswald dead", "not oswald dead"),
   ("drowning", "oswald dead", "not oswald dead"),
   ("fleeing", "oswald banished", "not oswald banished"),
@@ -1154,6 +1154,7 @@ test "a deed that's prevented is denied, however that's put" {
     "Ada doesn't hesitate to stop Oswald from X",
     "Ada, not Bruno, stops Oswald from X",
     "Ada stops Oswald, her master, from X",
+    "Ada stops Oswald who is angry from X",
     "Ada stops Oswald from X with a lie",
     "Ada's lie prevents Oswald from X",
     "Ada meets Bruno and keeps Oswald from X",
@@ -1211,11 +1212,23 @@ test "every deed in a list is prevented, or not, along with the first" {
   }
 }
 
+test "a passive that's prevented takes in all that goes on with it" {
+  expect gist("Ada keeps Felix from being stabbed, robbed and sent to prison")
+    == "not felix wounded; not felix ruined; not felix jailed"
+  expect gist("Felix is kept from being robbed and killed") == "not felix ruined; not felix dead"
+  expect gist("Ada stops Oswald from having Felix arrested and hanged")
+    == "not felix jailed by oswald; not felix dead"
+  expect gist("Ada stopped Oswald from killing Felix and drowned")
+    == "not felix dead by oswald; ada dead"
+}
+
 test "an event that's told as a noun may be prevented" {
   (frame, lead) = each(
     ("Ada prevents X", "not "),
     ("Ada puts a stop to X", "not "),
+    ("Ada prevents, at last, X", "not "),
     ("X is prevented", "not "),
+    ("X, thank heaven, is prevented", "not "),
     ("X has been stopped by Ada", "not "),
     ("Ada says X was prevented in time", "ada: not "),
     ("Ada fails to prevent X", ""),
@@ -1225,6 +1238,11 @@ test "an event that's told as a noun may be prevented" {
   for (event, meaning) in [
     ("the murder of Felix", "felix dead"),
     ("the tragic death of Felix", "felix dead"),
+    (
+      "the murder of Felix and Viola",
+      "felix dead, {lead.cut_text(": ").1 else lead}viola dead"[..],
+    ),
+    ("the murder of Felix by Oswald", "felix dead by oswald"),
     ("Felix's murder", "felix dead"),
     ("Oswald's murder of Felix", "felix dead by oswald"),
     ("the wedding of Viola and Felix", "viola weds felix"),
@@ -1267,7 +1285,7 @@ test "stopping and keeping deny nothing but what's prevented" {
     "Bruno stops at the inn and robs Felix",
     "At the next stop Bruno robs Felix",
     "Bruno prevents a war by robbing Felix",
-    "To prevent a scandal Bruno robs Felix",
+    "Bruno robs Felix to prevent a scandal",
     "Bruno robs Felix to keep him from marrying Viola",
     "Bruno makes Felix poor to stop him from marrying Viola",
     "Ada stops Oswald from singing, and Bruno robs Felix",

@@ -4,6 +4,7 @@ import ./lists { with_plain_lists }
 import ./nouns { with_event_nouns }
 import ./openings { Role }
 import ./phrases { Phrase, tokens_of }
+import ./preventions { with_preventions }
 import ./quotations { with_denials_said, with_tellers_joined, without_hesitation }
 import ./senses { token_in_place, without_emphasis }
 import ./strangers { token_beside_stranger }
@@ -33,7 +34,8 @@ pub type Token =
   | to
   | infinitive  // the "to" before a deed
   | negation
-  | falsehood  // as in "it was a lie"
+  | prevents(is_done: Bool)  // before a deed that someone stops, or fails to
+  | falsehood                // as in "it was a lie"
   | truth
   | rumor    // the thing itself, which may be called true or false
   | hearsay  // as in "perhaps" or "it is said"
@@ -117,7 +119,7 @@ const grammar_verbs: List<(Token, Text)> = [
   (:hears, "hear"),
   (:finds_out, "find out,find out that,find out who"),
   (:forecast, "plan,plot,want,hope,try,threaten,vow,intend,promise,swear to,sentence,condemn,ask"),
-  (:forecast, "wish"),
+  (:forecast, "wish,consider"),
 ]
 
 // These are dropped before phrases are matched. "ca" is what's left of can't.
@@ -307,5 +309,6 @@ pub fn scan(line: Str) -> List<Token> {
 
   for place in 0..phrases.size { phrases[place].token = token_in_place(phrases, place) }
   for place in 0..phrases.size { phrases[place].token = token_beside_stranger(phrases, place) }
-  with_tellers_joined(tokens_of(with_plain_lists(with_event_nouns(without_hesitation(phrases)))))
+  plain = with_preventions(with_plain_lists(with_event_nouns(without_hesitation(phrases))))
+  with_tellers_joined(tokens_of(plain))
 }
