@@ -756,3 +756,20 @@ test "a murder that's prevented, or only considered, kills nobody" {
       "[Felix is dead. Oswald is guilty of wronging Felix.] -/pity+anger",
     ]
 }
+
+const only_one_throne = "[There's only one throne. Say who takes it.]"
+
+test "two can't take the throne at once, though they may be rumored to" {
+  expect account([
+    "Felix and Ada take the throne",
+    "Felix and Ada plot to seize the throne",
+    "It's true",
+    "Felix takes the throne",
+  ])
+    == [
+      "{only_one_throne} -/-",
+      "[Rumor has it that Felix may be on the throne. Rumor has it that Ada may be on the throne.] fear/hope+fear",
+      "{only_one_throne} -/-",
+      "[Felix is on the throne. Ada is not on the throne.] relief/joy+relief",
+    ]
+}
