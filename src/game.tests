@@ -773,3 +773,28 @@ test "two can't take the throne at once, though they may be rumored to" {
       "[Felix is on the throne. Ada is not on the throne.] relief/joy+relief",
     ]
 }
+
+test "a line is refused whole just when it would crown several at once" {
+  (one, other) = (each(Character.all), each(Character.all))
+  for (earlier, last, is_crowning) in [
+    ("", "X take the throne", true),
+    ("", "Bruno crowns X", true),
+    ("", "Viola is rich. X become king and queen. Oswald dies", true),
+    ("", "X are not deposed", true),
+    ("", "Nobody stops X from seizing the crown", true),
+    ("They say X reign", "It's true", true),
+    ("X may be crowned. Viola is rich", "The rumor is true", true),
+    ("X may be crowned. X are not crowned", "That was a lie", true),
+    ("", "X take the throne, says Ada", false),
+    ("", "X don't take the throne", false),
+    ("", "X won't be deposed", false),
+    ("X may be crowned", "That was a lie", false),
+    ("X may be crowned", "Ada says it's true", false),
+  ] {
+    both = "{one} and {other}"
+    before = game_after([earlier.replace("X", both)])
+    var game = copy before
+    is_refused = game.respond(last.replace("X", both)) == [only_one_throne] and game == before
+    expect (earlier, last, is_refused) == (earlier, last, is_crowning and one != other)
+  }
+}

@@ -10,6 +10,15 @@ import ./wishes { Loyalties, Wish }
 // Hearsay and plans are only talk, and so is a plan that's denied.
 pub spec fn is_talk(told: Development) -> Bool { told.source != :stage or told.is_denied_plan }
 
+// Whether the clause tells, as a fact, that two different people are on the throne.
+pub spec fn crowns_several(told: Development) -> Bool {
+  not is_talk(told) and any one in told.outcomes {
+    one.holds and one.matter is :fate(:crowned, who) and any other in told.outcomes {
+      other.holds and other.matter is :fate(:crowned, rival) and rival != who
+    }
+  }
+}
+
 // Whether the outcome is the blame for a deed that's told as a fact, or the clearing of its doer.
 pub spec fn is_blame(outcome: Outcome, deed: Outcome, told: Development) -> Bool {
   not is_talk(told)

@@ -1,6 +1,8 @@
 // Stages what the player says, a scene for each development.
 import ./cast { Character }
-import ./line_rules { have_same_facts, is_blame, is_explained_by, is_old_news, only_clears }
+import ./line_rules {
+  crowns_several, have_same_facts, is_blame, is_explained_by, is_old_news, only_clears,
+}
 import ./plot { Fate, Matter, News, Outcome, Plot, Source }
 import ./play { Beat, Play }
 import ./reading { Development, Reading, Verdict }
@@ -100,6 +102,9 @@ spec fn is_already_so(development: Development, plot: Plot) -> Bool {
 // Returns the scene, and the outcomes that were news.
 fn Performance.enact(edit self, development: Development) -> (Scene, List<Outcome>) {
   proved require development.source != :stage or not development.is_denied_plan
+
+  // Every clause is staged here, so none ever crowns more than one person.
+  proved require not crowns_several(development)
   claim is_explained_by(old @play, @play, [development])
   claim if is_already_so(development, old @play.plot) {
     have_same_facts(old @play.plot, @play.plot)
