@@ -1,7 +1,7 @@
 // The game as the player meets it: a line goes in, and lines come out.
 import ./layout { direction, gauge, paragraph, speech }
 import ./line_rules {
-  explain_next, have_same_facts, is_explained_by, is_old_news, is_talk, is_won,
+  crowns_several, explain_next, have_same_facts, is_explained_by, is_old_news, is_talk, is_won,
   tells_only_misfortunes,
 }
 import ./mask { Muse, only_pleasure_lifts }
@@ -119,6 +119,7 @@ table complaint(confusion: Confusion) -> Str {
 }
 
 const which_news = `Which news do you mean? Say it in full, as in "Felix is alive".`
+const one_throne = "There's only one throne. Say who takes it."
 
 fn Game.perform(edit self, reading: Reading) -> List<Text> {
   claim is_explained_by(
@@ -131,6 +132,10 @@ fn Game.perform(edit self, reading: Reading) -> List<Text> {
     identical(self, old self) and result == direction(which_news)
   }
 
+  claim if (old @performance).clauses_of(reading).any(told => crowns_several(told)) {
+    identical(self, old self) and result == direction(one_throne)
+  }
+
   claim if (old @performance).clauses_of(reading)
       .all(told => is_old_news(told, old @performance.play)) {
     identical(self, old self)
@@ -140,6 +145,8 @@ fn Game.perform(edit self, reading: Reading) -> List<Text> {
     @is_over == is_won(@performance.play)
       and if @is_over { ends_with(result, finale(@performance)) }
   }
+
+  if @performance.would_crowd_throne(reading) { return direction(one_throne) }
 
   counts_before = @feeling_counts()
   var out = List<Text>()
@@ -267,6 +274,13 @@ pub fn Game.respond(edit self, line: Str) -> List<Text> {
   claim if read_request(line) is :news(reading) and reading is :verdict(_) {
     if (old @performance).clauses_of(reading).is_empty() {
       identical(self, old self) and result == direction(which_news)
+    }
+  }
+
+  // Nor does a line that would crown several people at once.
+  claim if read_request(line) is :news(reading) {
+    if (old @performance).clauses_of(reading).any(told => crowns_several(told)) {
+      identical(self, old self) and result == direction(one_throne)
     }
   }
 

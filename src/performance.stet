@@ -155,12 +155,15 @@ fn Performance.enact(edit self, development: Development) -> (Scene, List<Outcom
 // "Felix won't die" ends a rumor of his death. But if he's dead, it's only talk, and it never
 // clears anyone.
 fn Performance.as_staged(self, told: Development) -> Development {
+  claim if crowns_several(result) { crowns_several(told) }
+
   if not told.is_denied_plan or told.source != :stage { return told }
   is_so = told.outcomes.all(outcome => @play.plot.is_so(outcome))
   Development { outcomes: told.outcomes, source: if is_so { :stage } else { :rumor(none) } }
 }
 
 pub fn Performance.stage(edit self, told: Development) -> Scene {
+  proved require not crowns_several(told)
   claim is_explained_by(old @play, @play, [told])
 
   // What both masks believe is taken for old news, and whatever is taken for that changes nothing.
@@ -221,8 +224,29 @@ pub spec fn Performance.clauses_of(self, reading: Reading) -> [Development] {
   }
 }
 
+fn crowds_throne(told: Development) -> Bool {
+  claim result == crowns_several(told)
+
+  if told.source != :stage or told.is_denied_plan { return false }
+  first = told.outcomes.first_where(outcome => is_crowning(outcome)) else return false
+  told.outcomes.any(outcome => is_crowning(outcome) and outcome != first)
+}
+
+fn is_crowning(outcome: Outcome) -> Bool { outcome.holds and outcome.matter is :fate(:crowned, _) }
+
+// Whether the line would put several people on the throne at once.
+pub fn Performance.would_crowd_throne(self, reading: Reading) -> Bool {
+  claim result == @clauses_of(reading).any(told => crowns_several(told))
+
+  match reading {
+    :developments(all) => all.any(told => crowds_throne(told))
+    :verdict(verdict) => @spell_out(verdict) is some(meant) and crowds_throne(meant)
+  }
+}
+
 // Confirms or takes back earlier news. Returns none if there's nothing for the verdict to be about.
 pub fn Performance.judge(edit self, verdict: Verdict) -> Scene? {
+  proved require not @clauses_of(:verdict(verdict)).any(told => crowns_several(told))
   claim is_explained_by(old @play, @play, (old self).clauses_of(:verdict(verdict)))
   claim (result is none) == (old self).clauses_of(:verdict(verdict)).is_empty()
   claim if result is none { identical(self, old self) }
