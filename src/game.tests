@@ -798,3 +798,17 @@ test "a line is refused whole just when it would crown several at once" {
     expect (earlier, last, is_refused) == (earlier, last, is_crowning and one != other)
   }
 }
+
+test "the dead bring no relief by being well" {
+  expect account(["Viola may be ill", "Viola dies", "Viola is not ill"])[1..] == [
+    "[Viola is dead.] pity/-",
+    "[Nothing changes: the masks have heard that already, or never thought otherwise.] -/-",
+  ]
+}
+
+test "a pardon ends the fear of a death, but raises nobody" {
+  expect account(["Felix is sentenced to death", "Oswald pardons Felix"])[1]
+    == "[Felix is alive.] -/relief"
+  expect account(["Viola dies", "Oswald pardons Viola"])[1]
+    == "[Viola is dead, and would have to be brought back for that.] -/-"
+}
