@@ -812,3 +812,44 @@ test "a pardon ends the fear of a death, but raises nobody" {
   expect account(["Viola dies", "Oswald pardons Viola"])[1]
     == "[Viola is dead, and would have to be brought back for that.] -/-"
 }
+
+test "a death drops the rumors of that person's troubles, unfelt and unsaid, and no others" {
+  who = each(Character.all)
+  trouble = each("ill", "wounded", "jailed", "banished", "ruined", "betrayed")
+  others = "Everyone but {who} may be {trouble}. {who} may be disgraced"
+  for (fact, rumor) in [
+    ("", "{who} may be {trouble}"),
+    ("", "Ada says {who} is {trouble}"),
+    ("{who} is {trouble}"[..], "They say {who} is not {trouble}"),
+  ] {
+    expect account([others, fact, rumor, "{who} dies"])[3]
+      == account([others, fact, "{who} dies"])[2]
+    expect reply([others, fact, rumor, "{who} dies", "plot"])
+      == reply([others, fact, "{who} dies", "plot"])
+  }
+}
+
+test "a pardon for the dead goes just as riches do, in any play" (
+  seed: u8,
+  moves: List<Move>,
+  who: Character,
+) {
+  var game = Game(deal(seed))
+  for move in moves { _ = game.respond(move.line()) }
+  for line in ["{who} dies", "{who} may be alive"] {
+    _ = game.respond(line)
+    for frame in ["{who} is X", "{who} may be X", "Ada says {who} was X by Oswald"] {
+      var pardoned = copy game, enriched = copy game
+      expect pardoned.respond(frame.replace("X", "pardoned"))
+        == enriched.respond(frame.replace("X", "enriched"))
+      expect pardoned == enriched
+    }
+  }
+}
+
+test "a pardon raises nobody when it's shared or confirmed" {
+  expect reply(["Viola dies", "Felix is jailed", "Oswald pardons Viola and Felix"])
+    .starts_with("[Felix is free. Viola is dead, and would have")
+  expect reply(["Viola may die", "Viola is pardoned", "That was a lie", "It's true"])
+    .starts_with("[Viola is dead, and would have")
+}

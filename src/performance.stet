@@ -41,6 +41,7 @@ pub type Performance {
   charges: Map<Matter, Set<Fate>> = Map(),
 }
   claim is_consistent(@play.plot)
+  claim @play.lets_the_dead_rest()
 
 pub fn Performance.new(deal: Deal) -> Performance { Performance { play: Play(deal) } }
 

@@ -48,6 +48,19 @@ pub spec fn Play.awaits(self, matter: Matter) -> Bool {
   @comedy.rumors.has(matter) or @tragedy.rumors.has(matter)
 }
 
+// Whether neither mask awaits, hopes or fears any change in the troubles of the dead.
+pub spec fn Play.lets_the_dead_rest(self) -> Bool {
+  every who: Character {
+    every matter: Matter {
+      if @plot.facts.has(:fate(:dead, who)) and is_hardship_of(matter, who) {
+        not @awaits(matter)
+          and not @comedy.suspense.has(matter)
+          and not @tragedy.suspense.has(matter)
+      }
+    }
+  }
+}
+
 // The rumors that either mask awaits the truth of, each as it was told.
 pub fn Play.rumors(self) -> List<Outcome> {
   claim every rumor in result { @awaits(rumor.matter) and not @plot.is_so(rumor) }
@@ -390,6 +403,8 @@ pub fn Play.tell(edit self, news: News, alongside: [Outcome] = []) -> Reception 
   claim if is_consistent(old @plot) { is_consistent(@plot) } by {
     stays_consistent(old self, self, news.outcome)
   }
+
+  claim if (old self).lets_the_dead_rest() { @lets_the_dead_rest() }
 
   // A rumor never changes what has really happened.
   claim if news.source != :stage { identical(@plot, old @plot) }
