@@ -141,6 +141,11 @@ pub spec fn only_clears(event: Outcome, told: Development, plot: Plot) -> Bool {
     and told.culprits.any(who => who != victim)
 }
 
+// Whether the event is a pardon for someone who's dead, which is never believed.
+spec fn pardons_the_dead(event: Outcome, told: Development, plot: Plot) -> Bool {
+  told.is_pardon and event.matter is :fate(:dead, _) and plot.facts.has(event.matter)
+}
+
 // Whether both masks already believe all that the clause tells, blame included. A denied plan
 // counts as a fact if it agrees with the facts.
 pub spec fn is_old_news(told: Development, play: Play) -> Bool {
@@ -148,6 +153,7 @@ pub spec fn is_old_news(told: Development, play: Play) -> Bool {
     and (not told.is_denied_plan or told.outcomes.all(event => play.plot.is_so(event)))
   every event in told.outcomes {
     (is_believed(event, is_fact, play) or only_clears(event, told, play.plot))
+      and not pardons_the_dead(event, told, play.plot)
       and every blame: Outcome {
         if is_blame(blame, event, told) { is_believed(blame, true, play) }
       }

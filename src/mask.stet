@@ -5,6 +5,7 @@ import ./feelings {
   reaction, worn,
 }
 import ./plot { Fate, Matter, News, Outcome, Plot }
+import ./rules { is_hardship_of }
 import ./wishes { Loyalties, Stake, Wish }
 
 pub table Muse | title: Str | is_cheerful: Bool {
@@ -286,6 +287,22 @@ fn Mask.appraise(self, news: News, plot: Plot) -> Feeling? {
   outcome = news.outcome
   if news.source != :stage { return @anticipate(outcome, plot) }
   if plot.is_so(outcome) { @reconsider(outcome, plot) } else { @react(outcome, plot) }
+}
+
+// Stops awaiting any news of this character's troubles, and feels nothing about it.
+pub fn Mask.forget_troubles(edit self, who: Character) {
+  claim identical(self, Mask { ..old self, rumors: @rumors, suspense: @suspense })
+  claim every matter: Matter {
+    if is_hardship_of(matter, who) {
+      not @rumors.has(matter) and not @suspense.has(matter)
+    } else {
+      @rumors.has(matter) == (old @rumors).has(matter)
+        and @suspense.get(matter) == (old @suspense).get(matter)
+    }
+  }
+
+  @suspense.retain((matter, _) => not matter.is_trouble_of(who))
+  @rumors.retain(matter => not matter.is_trouble_of(who))
 }
 
 // Takes in the news, and returns what it feels. `plot` is how things stood before. While it's

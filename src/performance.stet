@@ -126,6 +126,11 @@ fn Performance.enact(edit self, development: Development) -> (Scene, List<Outcom
       have_same_facts(old @play.plot, @play.plot)
     }
 
+    if development.is_pardon and stated.matter is :fate(:dead, who) and @play.plot.is_dead(who) {
+      scene.dead_in_the_way = who
+      continue
+    }
+
     for outcome in @with_blame(stated, development) {
       invariant is_explained_by(old @play, @play, [development])
       invariant if is_old_news(development, old @play) { scene.is_idle() }
@@ -160,7 +165,8 @@ fn Performance.as_staged(self, told: Development) -> Development {
 
   if not told.is_denied_plan or told.source != :stage { return told }
   is_so = told.outcomes.all(outcome => @play.plot.is_so(outcome))
-  Development { outcomes: told.outcomes, source: if is_so { :stage } else { :rumor(none) } }
+  source: Source = if is_so { :stage } else { :rumor(none) }
+  Development { ..told, culprits: [], source, is_denied_plan: false }
 }
 
 pub fn Performance.stage(edit self, told: Development) -> Scene {
@@ -211,7 +217,12 @@ fn Performance.spell_out(self, verdict: Verdict) -> Development? {
 
   told = try @subject_of(verdict)
   if verdict.is_true {
-    Development { outcomes: told.news, culprits: told.development.culprits, source: verdict.source }
+    Development {
+      ..told.development,
+      outcomes: told.news,
+      source: verdict.source,
+      is_denied_plan: false,
+    }
   } else {
     Development { outcomes: told.news.map(outcome => outcome.opposite()), source: verdict.source }
   }

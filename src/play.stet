@@ -4,8 +4,8 @@ import ./feelings { Feeling, face_of }
 import ./mask { Mask, Muse }
 import ./plot { Matter, News, Outcome, Plot }
 import ./rules {
-  is_knock_on, comes_of, has_wish, ends, is_consistent, is_hardship_of, is_loved_ones_misfortune,
-  is_mourned, is_prospect_of,
+  is_knock_on, comes_of, has_wish, drops, ends, is_consistent, is_hardship_of,
+  is_loved_ones_misfortune, is_mourned, is_prospect_of,
 }
 import ./wishes { Deal, Loyalties, Wish }
 
@@ -274,13 +274,15 @@ fn Play.end(edit self, ended: Matter, first: Beat, alongside: [Outcome]) -> Beat
   @announce(News { outcome: ended.denied(), source: :stage }, comedy_grieves, tragedy_grieves)
 }
 
-// Whether just the facts and rumors that this fact rules out are gone, leaving its own matter
-// aside.
+// Whether just the facts and rumors that this fact rules out or drops are gone, leaving its own
+// matter aside.
 spec fn Play.has_ended(self, fact: Outcome, before: Play) -> Bool {
   every other: Matter {
     other == fact.matter
       or if ends(fact, other, before.plot) {
         not @plot.facts.has(other) and not @awaits(other)
+      } else if drops(fact, other) {
+        @plot.facts.has(other) == before.plot.facts.has(other) and not @awaits(other)
       } else {
         @agrees_on(other, before)
       }
@@ -359,6 +361,11 @@ fn Play.follow(edit self, first: Beat, alongside: [Outcome]) -> List<Beat> {
     beats.push(@end(ended, first, alongside))
   }
 
+  if first.news.outcome.matter is :fate(:dead, who) {
+    @comedy.forget_troubles(who)
+    @tragedy.forget_troubles(who)
+  }
+
   beats
 }
 
@@ -395,7 +402,7 @@ pub fn Play.tell(edit self, news: News, alongside: [Outcome] = []) -> Reception 
     if result is :heard(_) { not (old self).is_too_late_for(who, news.outcome) }
   }
 
-  // A fact that's heard is so, and it ends just the facts and rumors that it rules out.
+  // A fact that's heard is so, and it ends just the facts and rumors that it rules out or drops.
   claim if result is :heard(_) and news.source == :stage {
     @plot.is_so(news.outcome) and @has_ended(news.outcome, old self)
   }

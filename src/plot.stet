@@ -72,6 +72,13 @@ pub fn Matter.needs_alive(self, who: Character) -> Bool {
   }
 }
 
+// Whether the matter is a misfortune that this character can only suffer while alive.
+pub fn Matter.is_trouble_of(self, who: Character) -> Bool {
+  claim result == rules.is_hardship_of(self, who)
+
+  @needs_alive(who) and @worth() < 0
+}
+
 table are_opposed(one: Fate, other: Fate) -> Bool {
   :rich      | :ruined    => true
   :ruined    | :rich      => true

@@ -12,6 +12,7 @@ pub data Development {
   culprits: List<Character> = [],
   source: Source,
   is_denied_plan: Bool = false,  // as in "Felix won't die" or "Felix may not survive"
+  is_pardon: Bool = false,       // which may save a life, but can't restore one
 }
 
 // A judgment on earlier news, as in "that was a lie" or "the rumor is true".
@@ -293,6 +294,7 @@ fn development(parts: [Part], at: Int, verb: Verb, context: Context) -> Developm
     culprits: if is_harm { cast.doers } else { [] },
     source: context.source_of(is_forecast and not is_called_off),
     is_denied_plan: is_forecast and is_called_off,
+    is_pardon: sense == :peril(:pardon),
   }
 }
 

@@ -58,6 +58,11 @@ pub spec fn ends(fact: Outcome, matter: Matter, plot: Plot) -> Bool {
     or (cuts_short(fact, matter) and not plot.facts.has(matter))
 }
 
+// A death drops the rumors of that person's troubles, and leaves the facts of them.
+pub spec fn drops(fact: Outcome, matter: Matter) -> Bool {
+  fact.holds and fact.matter is :fate(:dead, who) and is_hardship_of(matter, who)
+}
+
 // Whether the outcome is the end of something that the fact leaves no room for.
 pub spec fn is_knock_on(outcome: Outcome, fact: Outcome) -> Bool {
   not outcome.holds
