@@ -853,3 +853,8 @@ test "a pardon raises nobody when it's shared or confirmed" {
   expect reply(["Viola may die", "Viola is pardoned", "That was a lie", "It's true"])
     .starts_with("[Viola is dead, and would have")
 }
+
+test "a verdict isn't dropped for the event after it" {
+  expect account(["Rumor has it that Felix is dead", "The rumor is false. Ada is rich"])[1]
+    == "[Felix is alive.] resentment/relief"
+}
