@@ -858,3 +858,42 @@ test "a verdict isn't dropped for the event after it" {
   expect account(["Rumor has it that Felix is dead", "The rumor is false. Ada is rich"])[1]
     == "[Felix is alive.] resentment/relief"
 }
+
+test "verdicts before an event go as they would on lines of their own, in any play" (
+  seed: u8,
+  turns: List<(Move, u8, u8?)>,
+) {
+  var game = Game(deal(seed))
+  verdicts =
+    "That was a lie,It's true,The rumor is false,The rumor is true,Ada lied,Ada says it's a lie"
+  for (move, first, second) in turns {
+    _ = read_line(move.line()) catch _ { continue }
+    if move.statement is :lie | :truth { continue }
+    var sentences: List<Text> = [one_of(verdicts, first)]
+    if second is some(pick) { sentences.push(one_of(verdicts, pick)) }
+    sentences.push(move.line())
+
+    var apart = copy game
+    for sentence in sentences { _ = apart.respond(sentence) }
+    _ = game.respond(sentences.join(". "))
+    expect (sentences, game.performance) == (sentences, apart.performance)
+  }
+}
+
+test "any other verdict beside an event is passed over, as is one about nothing" {
+  expect reply(["The rumor is false. Ada is rich"]) == reply(["Ada is rich"])
+  line = each("Ada is rich. The rumor is false", "The rumor is false, and Ada is rich")
+  expect reply(["Felix may die", line]) == reply(["Felix may die", "Ada is rich"])
+}
+
+test "a line that's refused takes its verdicts with it" {
+  story = ["Felix and Ada may be crowned", "Viola is ill"]
+  for line in [
+    "The rumor is true. Bruno dies",
+    "That was a lie. The rumor is true. Bruno dies",
+    "That was a lie. Bruno and Oswald take the throne",
+    "That was a lie. Hamlet dies",
+  ] {
+    expect (line, game_after(story[..] + [line]) == game_after(story)) == (line, true)
+  }
+}
