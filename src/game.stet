@@ -5,7 +5,7 @@ import ./line_rules {
   tells_only_misfortunes,
 }
 import ./mask { Muse, only_pleasure_lifts }
-import ./performance { Performance, Scene }
+import ./performance { Performance, Scene, is_meant }
 import ./plot { Matter }
 import ./programme { cast_list }
 import ./questions { Question, read_question }
@@ -121,6 +121,44 @@ table complaint(confusion: Confusion) -> Str {
 const which_news = `Which news do you mean? Say it in full, as in "Felix is alive".`
 const one_throne = "There's only one throne. Say who takes it."
 
+// Stages each of the line's verdicts that has something to be about.
+fn Game.pass_verdicts(edit self, reading: Reading) -> List<Text> {
+  proved require not @performance.clauses_of(reading).any(told => crowns_several(told))
+  claim is_explained_by(
+    old @performance.play,
+    @performance.play,
+    (old @performance).clauses_of(reading),
+  )
+  claim if (old @performance).clauses_of(reading)
+      .all(told => is_old_news(told, old @performance.play)) {
+    identical(self, old self)
+  }
+
+  var out = List<Text>()
+  spec clauses = @performance.clauses_of(reading)
+  for at, verdict in reading.verdicts {
+    invariant identical(@performance, (old @performance).after_verdicts(reading.verdicts[..at]))
+    invariant is_explained_by(old @performance.play, @performance.play, clauses)
+    invariant if clauses.all(told => is_old_news(told, old @performance.play)) {
+      identical(self, old self)
+    }
+
+    spec earlier = @performance
+    proof is_meant(old @performance, reading.verdicts, at)
+    scene = @performance.judge(verdict) else continue
+    proof explain_next(
+      old @performance.play,
+      earlier.play,
+      @performance.play,
+      clauses,
+      earlier.meaning_of(verdict)[0],
+    )
+    out += @show(scene)
+  }
+
+  out
+}
+
 fn Game.perform(edit self, reading: Reading) -> List<Text> {
   claim is_explained_by(
     old @performance.play,
@@ -128,7 +166,7 @@ fn Game.perform(edit self, reading: Reading) -> List<Text> {
     (old @performance).clauses_of(reading),
   )
 
-  claim if reading is :verdict(_) and (old @performance).clauses_of(reading).is_empty() {
+  claim if (old @performance).clauses_of(reading).is_empty() {
     identical(self, old self) and result == direction(which_news)
   }
 
@@ -146,30 +184,20 @@ fn Game.perform(edit self, reading: Reading) -> List<Text> {
       and if @is_over { ends_with(result, finale(@performance)) }
   }
 
+  if @performance.finds_nothing_in(reading) { return direction(which_news) }
   if @performance.would_crowd_throne(reading) { return direction(one_throne) }
 
   counts_before = @feeling_counts()
-  var out = List<Text>()
-  match reading {
-    :developments(developments) => for development in developments {
-      // The line explains all that its clauses have done so far.
-      invariant is_explained_by(old @performance.play, @performance.play, developments)
+  spec clauses = @performance.clauses_of(reading)
+  var out = @pass_verdicts(reading)
+  for development in reading.developments {
+    // The line explains all that its clauses have done so far.
+    invariant is_explained_by(old @performance.play, @performance.play, clauses)
 
-      spec earlier = @performance.play
-      scene = @performance.stage(development)
-      proof explain_next(
-        old @performance.play,
-        earlier,
-        @performance.play,
-        developments,
-        development,
-      )
-      out += @show(scene)
-    }
-    :verdict(verdict) => {
-      scene = @performance.judge(verdict) else return direction(which_news)
-      out += @show(scene)
-    }
+    spec earlier = @performance.play
+    scene = @performance.stage(development)
+    proof explain_next(old @performance.play, earlier, @performance.play, clauses, development)
+    out += @show(scene)
   }
 
   if @feeling_counts() == counts_before { return out }
@@ -271,7 +299,7 @@ pub fn Game.respond(edit self, line: Str) -> List<Text> {
   }
 
   // Nor does a verdict that has nothing to be about.
-  claim if read_request(line) is :news(reading) and reading is :verdict(_) {
+  claim if read_request(line) is :news(reading) {
     if (old @performance).clauses_of(reading).is_empty() {
       identical(self, old self) and result == direction(which_news)
     }

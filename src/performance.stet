@@ -228,12 +228,55 @@ fn Performance.spell_out(self, verdict: Verdict) -> Development? {
   }
 }
 
+// The clause that the verdict would tell if it were typed now, if any.
+pub spec fn Performance.meaning_of(self, verdict: Verdict) -> [Development] {
+  if @spell_out(verdict) is some(meant) { [meant] } else { [] }
+}
+
+// How things would stand after these verdicts, since each may change what the next is about.
+pub spec fn Performance.after_verdicts(self, verdicts: [Verdict]) -> Performance {
+  last = verdicts.last() else return self
+  before = @after_verdicts(verdicts[..verdicts.size - 1])
+  if before.meaning_of(last).is_empty() { before } else { rehearsed(before, last) }
+}
+
+pub spec fn Performance.meanings_of(self, verdicts: [Verdict]) -> [Development] {
+  last = verdicts.last() else return []
+  earlier = verdicts[..verdicts.size - 1]
+  @meanings_of(earlier) + @after_verdicts(earlier).meaning_of(last)
+}
+
+// What any one of the verdicts means in its turn is among the meanings of them all.
+pub proof fn is_meant(performance: Performance, verdicts: [Verdict], at: Int) {
+  require 0 <= at < verdicts.size
+  claim every told in performance.after_verdicts(verdicts[..at]).meaning_of(verdicts[at]) {
+    performance.meanings_of(verdicts).has(told)
+  }
+
+  if at < verdicts.size - 1 { is_meant(performance, verdicts[..verdicts.size - 1], at) }
+}
+
 // The clauses that a line would tell if it were typed now.
 pub spec fn Performance.clauses_of(self, reading: Reading) -> [Development] {
-  match reading {
-    :developments(all) => all
-    :verdict(verdict) => if @spell_out(verdict) is some(meant) { [meant] } else { [] }
+  @meanings_of(reading.verdicts) + reading.developments
+}
+
+// Verdicts that are each about nothing leave nothing for one another to be about.
+proof fn mean_nothing(performance: Performance, verdicts: [Verdict]) {
+  claim performance.meanings_of(verdicts).is_empty()
+    == every verdict in verdicts { performance.meaning_of(verdict).is_empty() }
+  claim if performance.meanings_of(verdicts).is_empty() {
+    identical(performance.after_verdicts(verdicts), performance)
   }
+
+  if not verdicts.is_empty() { mean_nothing(performance, verdicts[..verdicts.size - 1]) }
+}
+
+// Whether the line tells no event, and has no verdict with anything to be about.
+pub fn Performance.finds_nothing_in(self, reading: Reading) -> Bool {
+  claim result == @clauses_of(reading).is_empty() by { mean_nothing(self, reading.verdicts) }
+
+  reading.developments.is_empty() and reading.verdicts.all(verdict => @spell_out(verdict) is none)
 }
 
 fn crowds_throne(told: Development) -> Bool {
@@ -246,24 +289,55 @@ fn crowds_throne(told: Development) -> Bool {
 
 fn is_crowning(outcome: Outcome) -> Bool { outcome.holds and outcome.matter is :fate(:crowned, _) }
 
+fn Performance.is_crowded_by(self, verdict: Verdict) -> Bool {
+  claim result == @meaning_of(verdict).any(told => crowns_several(told))
+
+  @spell_out(verdict) is some(meant) and crowds_throne(meant)
+}
+
+// The performance as it would be after the verdict.
+fn rehearsed(take performance: Performance, verdict: Verdict) -> Performance {
+  if not performance.is_crowded_by(verdict) { _ = performance.judge(verdict) }
+  performance
+}
+
 // Whether the line would put several people on the throne at once.
 pub fn Performance.would_crowd_throne(self, reading: Reading) -> Bool {
   claim result == @clauses_of(reading).any(told => crowns_several(told))
 
-  match reading {
-    :developments(all) => all.any(told => crowds_throne(told))
-    :verdict(verdict) => @spell_out(verdict) is some(meant) and crowds_throne(meant)
+  if reading.developments.any(told => crowds_throne(told)) { return true }
+  match reading.verdicts {
+    [] => false
+    [only] => @is_crowded_by(only)
+    else => rehearse(self, reading.verdicts)
   }
+}
+
+// Whether any of the verdicts would crowd the throne. Each may change what the next is about.
+fn rehearse(performance: Performance, verdicts: [Verdict]) -> Bool {
+  claim result == performance.meanings_of(verdicts).any(told => crowns_several(told))
+
+  var rehearsal = copy performance, is_crowded = false
+  for done, verdict in verdicts {
+    invariant identical(rehearsal, performance.after_verdicts(verdicts[..done]))
+    invariant is_crowded
+      == performance.meanings_of(verdicts[..done]).any(told => crowns_several(told))
+
+    if rehearsal.is_crowded_by(verdict) { is_crowded = true }
+    rehearsal = rehearsed(rehearsal, verdict)
+  }
+
+  is_crowded
 }
 
 // Confirms or takes back earlier news. Returns none if there's nothing for the verdict to be about.
 pub fn Performance.judge(edit self, verdict: Verdict) -> Scene? {
-  proved require not @clauses_of(:verdict(verdict)).any(told => crowns_several(told))
-  claim is_explained_by(old @play, @play, (old self).clauses_of(:verdict(verdict)))
-  claim (result is none) == (old self).clauses_of(:verdict(verdict)).is_empty()
+  proved require not @meaning_of(verdict).any(told => crowns_several(told))
+  claim is_explained_by(old @play, @play, (old self).meaning_of(verdict))
+  claim (result is none) == (old self).meaning_of(verdict).is_empty()
   claim if result is none { identical(self, old self) }
   claim if result is some(scene)
-      and (old self).clauses_of(:verdict(verdict)).all(told => is_old_news(told, old @play)) {
+      and (old self).meaning_of(verdict).all(told => is_old_news(told, old @play)) {
     scene.is_idle() and identical(self, old self)
   }
 

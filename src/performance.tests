@@ -2,10 +2,8 @@ import ./fixtures { known_deal }
 import ./plot { Plot }
 
 fn Performance.say(edit self, line: Str) -> Scene? {
-  match reading.read_line(line) {
-    :verdict(verdict) => @judge(verdict)
-    :developments(all) => @stage(all[0])
-  }
+  said = reading.read_line(line)
+  if said.verdicts is [verdict] { @judge(verdict) } else { @stage(said.developments[0]) }
 }
 
 fn after(lines: [Str]) -> Performance {

@@ -1,10 +1,11 @@
 import ./questions { read_question }
-import ./reading { read_line }
+import ./reading { Reading, read_line }
 
 test "every example in the help is understood" {
   for (_, lines) in examples {
     for line in lines {
-      expect read_question(line) is not none or read_line(line) is :developments(_) | :verdict(_)
+      expect read_question(line) is not none
+        or read_line(line) != Reading { verdicts: [], developments: [] }
     }
   }
 }

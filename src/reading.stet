@@ -19,7 +19,8 @@ pub data Development {
 // `named` is who must have a part in that news, as Ada must in "Ada lied".
 pub data Verdict { is_true: Bool, is_of_rumor: Bool, source: Source, named: List<Character> = [] }
 
-pub type Reading = developments(List<Development>) | verdict(Verdict)
+// The verdicts are staged first.
+pub data Reading { verdicts: List<Verdict>, developments: List<Development> }
 
 pub type Confusion = no_event | no_one_named | needs_two
 
@@ -521,7 +522,7 @@ fn Context.resume(edit self, outer: Context) {
 }
 
 pub fn read_line(line: Str) -> Reading {
-  var developments = List<Development>(), verdict: Verdict? = none
+  var developments = List<Development>(), verdicts = List<Verdict>()
   var context = Context {}, first_untagged = 0, is_after_event = false
   var opening = Token.stop  // the break before the clause
   var awaits_verb = false   // as "Viola" does before ", who is poor, dies"
@@ -574,12 +575,14 @@ pub fn read_line(line: Str) -> Reading {
     opening = clause.end
     if clause.end == :but { context.is_reported = false }
     if clause.end == :stop {
-      verdict = context.verdict else verdict
+      if developments.is_empty() and context.verdict is some(verdict) { verdicts.push(verdict) }
       context = Context {}
       first_untagged = developments.size
     }
   }
 
-  if not developments.is_empty() { return :developments(developments) }
-  :verdict(verdict else fail Confusion.no_event)
+  if not developments.is_empty() { return Reading { verdicts, developments } }
+
+  // With no event, the last word stands, as in "It's true. No, it's a lie."
+  Reading { verdicts: [verdicts.last() else fail Confusion.no_event], developments }
 }

@@ -23,16 +23,16 @@ fn heading(source: Source) -> Text {
 
 // What the line was understood to say, as in "rumor: felix dead by bruno".
 fn gist(line: Str) -> Text {
-  match read_line(line) {
-    :verdict(it) =>
-      "{heading(it.source)}{if it.is_of_rumor { "rumor" } else { "that" }} is {it.is_true}"
-    :developments(all) => all
-      .map(one => {
-        by = one.culprits.map(who => " by {who}").join("")
-        heading(one.source) + one.outcomes.map(outcome => brief(outcome)).join(", ") + by
-      })
-      .join("; ")
-  }
+  said = read_line(line)
+  verdicts = said.verdicts.map(
+    it => "{heading(it.source)}{if it.is_of_rumor { "rumor" } else { "that" }} is {it.is_true}"
+  )
+  events = said.developments.map(one => {
+    by = one.culprits.map(who => " by {who}").join("")
+    heading(one.source) + one.outcomes.map(outcome => brief(outcome)).join(", ") + by
+  })
+
+  (verdicts + events).join("; ")
 }
 
 test "events, in the active and the passive" {
@@ -400,8 +400,8 @@ test "`out of` reverses what's left behind or lost" {
   expect gist("Ada talks Bruno out of killing Felix") == "not felix dead by bruno"
   expect gist("Felix isn't out of prison") == "felix jailed"
   expect read_line("Felix won't get out of prison") == read_line("Felix won't escape")
-  expect read_line("Ada talks Felix out of proposing to Viola")
-    is :developments([Development { is_denied_plan: true, .. }])
+  expect read_line("Ada talks Felix out of proposing to Viola").developments
+    is [Development { is_denied_plan: true, .. }]
   expect gist("Felix is cast out") == "felix banished"
   expect gist("Felix breaks out") == "not felix jailed"
   expect gist("Felix breaks out of prison") == "not felix jailed"
@@ -666,8 +666,8 @@ test "in a plan or hearsay, the second deed is a rumor like the first" {
     == "rumor: oswald ruined; rumor: oswald jailed"
   expect gist("Oswald may have fled but is arrested and sent to prison")
     == "rumor: oswald banished; oswald jailed; oswald jailed"
-  expect read_line("Oswald will flee and not take the throne")
-    is :developments([_, Development { is_denied_plan: true, .. }])
+  expect read_line("Oswald will flee and not take the throne").developments
+    is [_, Development { is_denied_plan: true, .. }]
 }
 
 test "a part with a subject from outside the cast is refused" {
@@ -883,7 +883,7 @@ test "whoever is innocent of a deed is cleared of it" {
 
 test "what the game prints in brackets can be typed back" (outcome: Outcome) {
   if outcome.matter is :love(one, other) | :wrong(one, other) and one == other { return }
-  expect read_line(present(outcome)) is :developments([told])
+  expect read_line(present(outcome)).developments is [told]
     and told.source == :stage
     and told.outcomes.has(outcome)
 }
@@ -1050,7 +1050,7 @@ test "less usual verdicts and titles are still followed" {
   expect gist("It was a false accusation") == "that is false"
   expect gist("Felix turns a traitor") == "felix disgraced"
   for line in ["Viola learns that Ada lied", "Oswald says that Ada lied"] {
-    expect read_line(line) is :verdict(verdict) and verdict.named == [:ada]
+    expect read_line(line).verdicts is [verdict] and verdict.named == [:ada]
   }
 }
 

@@ -4,7 +4,7 @@ import ./reading { read_line }
 // Each clause is a scene.
 fn performed(story: Str) -> Performance {
   var performance = Performance(known_deal())
-  :developments(clauses) = read_line(story) else panic("a story tells events")
+  clauses = read_line(story).developments
   for clause in clauses { _ = performance.stage(clause) }
   performance
 }

@@ -87,6 +87,6 @@ test "an event that a mask names is read back as that event" {
     Fate.all.map(fate => Matter.fate(fate, :ada)) + [:love(:ada, :felix), wedding(:ada, :felix)]
   matter = each(matters)
   outcome = each(matter.affirmed(), matter.denied())
-  expect read_line(present(outcome)) is :developments([told]) and told.outcomes.has(outcome)
+  expect read_line(present(outcome)).developments is [told] and told.outcomes.has(outcome)
   expect past(outcome) == present(outcome).replace(" is ", " was ")
 }
