@@ -897,3 +897,8 @@ test "a line that's refused takes its verdicts with it" {
     expect (line, game_after(story[..] + [line]) == game_after(story)) == (line, true)
   }
 }
+
+test "a quotation's second sentence is only talk too" {
+  expect reply([`Ada says "Bruno is dead. Felix is rich." Viola falls ill.`, "plot"])
+    == "So far: Viola is ill. Rumored: Bruno is dead. Felix is rich."
+}
