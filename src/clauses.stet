@@ -1,11 +1,23 @@
 // Splits tokens into clauses, and works out whom each name and pronoun stands for.
 import ./cast { Character }
+import ./passages { is_quoted }
 import ./scanner { Token }
 
 pub type Part = people(List<Character>) | word(Token)
 
-// `end` is the break that follows the clause.
-pub data Clause { parts: List<Part>, end: Token }
+pub fn Part.is_auxiliary(self) -> Bool {
+  self is :word(:be | :cause | :helper | :forecast | :infinitive | :negation)
+}
+
+pub data Clause {
+  parts: List<Part>,
+  end: Token,       // the break that follows it
+  quotation: Int?,  // which passage of the line it's quoted in, wholly or partly
+  narration_size: Size,
+}
+
+// The parts that come before any quotation.
+pub fn Clause.narration(self) -> [Part] { @parts[..@narration_size] }
 
 // Replaces each name and pronoun by the people it means. A pronoun only reaches back within its own
 // line, so that a line means the same whenever it's typed.
@@ -116,11 +128,26 @@ fn last_named(clauses: [Clause]) -> Part {
   clause.parts[clause.parts.size - 1]
 }
 
-pub fn split(tokens: [Token]) -> List<Clause> {
+// The tokens without their quotation marks, and the passage that each is in.
+fn without_marks(marked: [Token]) -> (List<Token>, List<Int>) {
+  var tokens = List<Token>(), passages = List<Int>()
+  for at, token in marked {
+    if token == :quotation_mark { continue }
+    passages.push(at - tokens.size)
+    tokens.push(token)
+  }
+
+  (tokens, passages)
+}
+
+pub fn split(marked: [Token]) -> List<Clause> {
+  (tokens, passages) = without_marks(marked)
   all_parts = with_people(tokens)
   var clauses = List<Clause>(), parts = List<Part>(), has_verb = false, at = 0
+  var quotation: Int? = none, narration_size: Size = 0
   while at < all_parts.size {
     part = all_parts[at]
+    if is_quoted(passages[at]) { quotation = passages[at] }
     at += 1
     match part {
       :people(_) => if parts.last() != part { parts.push(part) }  // "Duke Oswald" is one man.
@@ -131,12 +158,21 @@ pub fn split(tokens: [Token]) -> List<Clause> {
           or parts is [.., :word(:prevents(_)), :word(:that), _]
         if all_parts.get(at) is some(:people(more))
             and parts.last() is some(:people(so_far))
+            and not (token == :pause(:comma)
+              and quotation is some(inside)
+              and passages[at] != inside)
             and continues_list(token, is_first_part, has_verb, next) {
           joined = so_far + more.filter(who => not so_far.has(who))
           parts[parts.size - 1] = :people(joined)
           at += 1
         } else {
-          clauses.push(Clause { parts: replace(edit parts, []), end: token })
+          clauses.push(Clause {
+            parts: replace(edit parts, []),
+            end: token,
+            quotation: quotation.take(),
+            narration_size,
+          })
+
           has_verb = false
           if is_relative(tokens, at - 1) { parts.push(last_named(clauses)) }
         }
@@ -146,8 +182,10 @@ pub fn split(tokens: [Token]) -> List<Clause> {
         parts.push(part)
       }
     }
+
+    if quotation is none { narration_size = parts.size }
   }
 
-  clauses.push(Clause { parts, end: :stop })
+  clauses.push(Clause { parts, end: :stop, quotation, narration_size })
   clauses
 }

@@ -10,6 +10,7 @@ pub data Phrase {
   word: Text,
   is_noun: Bool = false,  // by its article or its owner
   precedes_of: Bool = false,
+  passage: Int = 0,  // how many quotation marks come before it, if it was typed
 }
 
 // Whether the phrase is like "the claim" or "Ada's claim", and unlike "Ada's claiming".
@@ -137,8 +138,13 @@ fn token_at(phrases: [Phrase], at: Int, has_subject: Bool) -> Token {
 
 pub fn tokens_of(phrases: [Phrase]) -> List<Token> {
   var tokens = List<Token>(), has_subject = false, plan = Plan.absent  // in this sentence
-  var resume_at = 0
+  var resume_at = 0, passage = 0
   for at, phrase in phrases {
+    while passage < phrase.passage {
+      tokens.push(:quotation_mark)
+      passage += 1
+    }
+
     // A lone "out", as in "bleeds out", says nothing.
     if at < resume_at or (phrase.word == "out" and phrase.token == :other) { continue }
 

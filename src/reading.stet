@@ -4,6 +4,7 @@ import ./clauses { Clause, Part }
 import ./openings { Role }
 import ./plot { Matter, Outcome, Source }
 import ./scanner { Token, scan }
+import ./sources { quoted_sources }
 import ./vocabulary { Sense, Verb }
 
 // What one clause says. The culprits are those who did the harm, or who are said not to have.
@@ -303,16 +304,12 @@ fn is_death(part: Part) -> Bool {
   part == :word(:verb(Verb { sense: :fate(:dead), holds: true, grammar: :state }))
 }
 
-fn is_auxiliary(part: Part) -> Bool {
-  part is :word(:be | :cause | :helper | :forecast | :infinitive | :negation)
-}
-
 // Whoever does the saying at this position.
 fn speakers(parts: [Part], at: Int, context: Context) -> List<Character> {
   if at > 0 {
     return people_at(
       parts,
-      parts[..at].find_last_where(part => not is_auxiliary(part)) else return [],
+      parts[..at].find_last_where(part => not part.is_auxiliary()) else return [],
     )
   }
 
@@ -508,6 +505,15 @@ fn gives_source(parts: [Part], opening: Token) -> Bool {
   has(parts, :hearsay) or has(parts, :rumor)
 }
 
+// Whether the clauses begin like `and Ada cries, "Alas!"` or `crying "Alas!"`, which give no source
+// for what came before.
+fn only_quotes(rest: [Clause], opening: Token) -> Bool {
+  rest.first_items(2).any(clause => clause.quotation is not none)
+    and (rest[0].quotation is not none or rest[0].end != :stop)
+    and has(rest[0].narration(), :says)
+    and (opening is :and_ | :pause(:link) or first_people(rest[0].narration()).is_empty())
+}
+
 // Whether the sentence goes back to its subject, as it does after "Bruno stabs Felix, who dies,"
 // with "and flees".
 fn resumes(rest: [Clause]) -> Bool {
@@ -527,6 +533,10 @@ pub fn read_line(line: Str) -> Reading {
   var opening = Token.stop  // the break before the clause
   var awaits_verb = false   // as "Viola" does before ", who is poor, dies"
   all = clauses.split(scan(line))
+  quoted = quoted_sources(all)
+
+  // A quotation's source has the last word, whatever is said inside it or after it.
+  var quoted_events = List<(Int, Source)>(), quoted_verdict: Source? = none
   for place, clause in all {
     outer = copy context
 
@@ -535,17 +545,24 @@ pub fn read_line(line: Str) -> Reading {
     goes_on = unnamed is some(:agent | :victim)
     whole = context.with_subject(clause.parts)
     parts = context.read_source(whole)
-    if gives_source(whole, opening) { context.is_sourced = true }
+    if gives_source(whole, opening) and not only_quotes(all[place..], opening) {
+      context.is_sourced = true
+    }
+
     event = if is_setting(parts, context) { none } else { main_verb(parts) }
     if event is some((at, verb)) {
       context.read_subject(parts[..at], parts[at + 1..], unnamed)
       if not goes_on { context.read_doers(parts[..at], verb) }
+      if quoted[place] is some(source) { quoted_events.push((developments.size, source)) }
       developments.push(development(parts, at, verb, context))
     } else {
       named = or_else(first_people(innermost(parts)), first_people(parts))
       context.subject = or_else(people_after(parts, :cause), or_else(named, context.subject))
       if not goes_on { context.read_idle_doers(whole, parts, clause.end) }
-      context.verdict = verdict_in(parts, context) else context.verdict
+      if verdict_in(parts, context) is some(verdict) {
+        context.verdict = verdict
+        quoted_verdict = quoted[place]
+      }
 
       if opening == :pause(:comma) and clause.end == :stop and is_bare_hope(parts) {
         context.source = context.source_of(is_forecast: true)
@@ -575,12 +592,16 @@ pub fn read_line(line: Str) -> Reading {
     opening = clause.end
     if clause.end == :but { context.is_reported = false }
     if clause.end == :stop {
-      if developments.is_empty() and context.verdict is some(verdict) { verdicts.push(verdict) }
+      if developments.is_empty() and context.verdict is some(verdict) {
+        verdicts.push(Verdict { ..verdict, source: quoted_verdict else verdict.source })
+      }
+
       context = Context {}
       first_untagged = developments.size
     }
   }
 
+  for (at, source) in quoted_events { developments[at].source = source }
   if not developments.is_empty() { return Reading { verdicts, developments } }
 
   // With no event, the last word stands, as in "It's true. No, it's a lie."

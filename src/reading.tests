@@ -1314,6 +1314,7 @@ test "all that's in a quotation is its source's rumor, and what's around it isn'
     ("Viola meets Ada, who announces <X.>", "ada"),
     ("According to Ada, <X.>", "ada"),
     ("Ada: <X.>", "ada"),
+    ("<X,> Ada and Oswald say.", "ada"),
     ("<X,> says Ada.", "ada"),
     ("<X> says Ada.", "ada"),
     ("<X.> Ada says.", "ada"),
@@ -1354,6 +1355,11 @@ test "a quotation may be left open, or have another inside it" {
   expect gist(`Ada says "Bruno is dead. Felix is rich.`) == "ada: bruno dead; ada: felix rich"
   expect gist(`Ada says "Oswald says "Bruno is dead." Felix is rich."`)
     == "ada: bruno dead; ada: felix rich"
+}
+
+test "a deed stays a fact, whatever its doer then cries" {
+  sequel = each(` and cries, "Victory!"`, `, shouting "Victory!"`, ` and Ada says, "Alas!"`)
+  expect gist("Bruno stabs Viola{sequel}") == "viola wounded by bruno"
 }
 
 test "quotation marks change nothing without a source" {

@@ -3,9 +3,10 @@ import ./cast { Character, Gender }
 import ./lists { with_plain_lists }
 import ./nouns { with_event_nouns }
 import ./openings { Role }
+import ./passages { is_quoted, passages_of }
 import ./phrases { Phrase, tokens_of }
 import ./preventions { with_preventions }
-import ./quotations { with_denials_said, with_tellers_joined, without_hesitation }
+import ./quotations { with_denials_said, with_speakers, with_tellers_joined, without_hesitation }
 import ./senses { token_in_place, without_emphasis }
 import ./strangers { token_beside_stranger }
 import ./twists { without_twists }
@@ -48,6 +49,7 @@ pub type Token =
   | but
   | pause(Pause)  // any other break between clauses
   | stop          // the end of a sentence
+  | quotation_mark
   | other
 
 // A link is a word such as "then" or "because".
@@ -278,16 +280,31 @@ fn is_unknown_possession(words: [Text]) -> Bool {
   words.size >= 2 and words[0] == "'s" and first_token(words[1..]).0 == :other
 }
 
+// The line's words, put plainly, and the passage that each is in.
+fn plain_words(line: Str) -> (List<Text>, List<Int>) {
+  var words = List<Text>(), passages = List<Int>()
+  for passage, text in passages_of(line) {
+    more = without_twists(with_denials_said(without_emphasis(words_of(text))))
+
+    // The punctuation that ends a quotation belongs to the sentence around it.
+    last = more.find_last_where(word => word is not "." | ",") else 0
+    for at in 0..more.size {
+      passages.push(if is_quoted(passage) and at > last { passage + 1 } else { passage })
+    }
+
+    words.append(more)
+  }
+
+  (words, passages)
+}
+
 pub fn scan(line: Str) -> List<Token> {
-  all_words = without_twists(with_denials_said(without_emphasis(words_of(line))))
-  var words = List<Text>(), follows_article = List<Bool>(), precedes_of = List<Bool>()
+  (all_words, passages) = plain_words(line)
+  var words = List<Text>(), places = List<Int>()  // where each is in all_words
   for at, word in all_words {
     if is_filler(all_words, at) { continue }
     words.push(word)
-    follows_article.push(
-      all_words.get(at - 1) is some("a" | "an" | "the" | "his" | "her" | "their" | "own")
-    )
-    precedes_of.push(all_words.get(at + 1) == "of")
+    places.push(at)
   }
 
   var phrases = List<Phrase>(), at = 0
@@ -296,12 +313,14 @@ pub fn scan(line: Str) -> List<Token> {
 
     // "Felix's dog" isn't Felix.
     is_owner = token is :person(_) and is_unknown_possession(words[at + size..])
-    is_noun = is_owner or follows_article[at]
+    is_noun = is_owner
+      or all_words.get(places[at] - 1) is some("a" | "an" | "the" | "his" | "her" | "their" | "own")
     phrases.push(Phrase {
       token: if is_owner { :other } else { token },
       word: words[at],
       is_noun,
-      precedes_of: precedes_of[at + size - 1],
+      precedes_of: all_words.get(places[at + size - 1] + 1) == "of",
+      passage: passages[places[at]],
     })
 
     at += if is_owner { size + 1 } else { size }
@@ -309,6 +328,7 @@ pub fn scan(line: Str) -> List<Token> {
 
   for place in 0..phrases.size { phrases[place].token = token_in_place(phrases, place) }
   for place in 0..phrases.size { phrases[place].token = token_beside_stranger(phrases, place) }
-  plain = with_preventions(with_plain_lists(with_event_nouns(without_hesitation(phrases))))
+  said = without_hesitation(with_speakers(phrases))
+  plain = with_preventions(with_plain_lists(with_event_nouns(said)))
   with_tellers_joined(tokens_of(plain))
 }
