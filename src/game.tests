@@ -902,3 +902,8 @@ test "a quotation's second sentence is only talk too" {
   expect reply([`Ada says "Bruno is dead. Felix is rich." Viola falls ill.`, "plot"])
     == "So far: Viola is ill. Rumored: Bruno is dead. Felix is rich."
 }
+
+test "a time is no victim, and ends no list" {
+  expect reply(["Felix drowns the next day"]).starts_with("[Felix is dead.]")
+  expect reply(["Bruno robs Felix and Ada today"]).contains("Ada is ruined.")
+}
