@@ -1399,6 +1399,14 @@ test "a time changes nothing about a line, wherever it stands" {
     "Felix turns out to be alive",
     "Felix is dead, says Ada",
     "Everyone but Felix dies",
+    "Oswald throws Felix in prison, Ada dies",
+    "Ada dies, Felix and Viola marry",
+    "Felix is robbed, the cook falls ill",
+    "It was a lie, Felix is alive",
+    "The murder of Ada is prevented",
+    "Ada prevents Oswald from killing Viola, robbing Bruno",
+    "The rumor that Felix died is false",
+    "Ada is ill, according to Bruno",
     "Ada lied",
     "No, Felix is alive",
     "The rumor is false. Ada is rich",

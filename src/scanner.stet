@@ -9,6 +9,7 @@ import ./preventions { with_preventions }
 import ./quotations { with_denials_said, with_speakers, with_tellers_joined, without_hesitation }
 import ./senses { token_in_place, without_emphasis }
 import ./strangers { token_beside_stranger }
+import ./times { without_times }
 import ./twists { without_twists }
 import ./vocabulary { Verb, entries, inflections, light_verbs }
 
@@ -284,7 +285,7 @@ fn is_unknown_possession(words: [Text]) -> Bool {
 fn plain_words(line: Str) -> (List<Text>, List<Int>) {
   var words = List<Text>(), passages = List<Int>()
   for passage, text in passages_of(line) {
-    more = without_twists(with_denials_said(without_emphasis(words_of(text))))
+    more = without_twists(with_denials_said(without_emphasis(without_times(words_of(text)))))
 
     // The punctuation that ends a quotation belongs to the sentence around it.
     last = more.find_last_where(word => word is not "." | ",") else 0

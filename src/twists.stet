@@ -12,7 +12,7 @@ fn is_be(word: Str) -> Bool {
 
 fn is_denial(word: Str) -> Bool { word is "not" | "never" | "no" | "longer" }
 
-fn is_link(word: Text?) -> Bool { word is none | some("." | "," | "and" | "but" | "then") }
+pub fn is_link(word: Text?) -> Bool { word is none | some("." | "," | "and" | "but" | "then") }
 
 // Whether the words begin like "Felix dies".
 fn is_new_clause(words: [Text]) -> Bool {
