@@ -50,19 +50,69 @@ fn Performance.is_for_other_deeds(self, blame: Matter, deed: Fate) -> Bool {
   @play.plot.facts.has(blame) and @charges.get(blame) is some(deeds) and not deeds.has(deed)
 }
 
+spec fn Performance.is_charged(self, culprit: Character, deed: Fate, victim: Character) -> Bool {
+  @charges.get(:wrong(culprit, victim)) is some(deeds) and deeds.has(deed)
+}
+
+// Whether the only new charges are against these culprits, for those of the events that are so. All
+// of those are made, and no old one is forgotten, unless the blame itself is news.
+spec fn Performance.has_charged(
+  self,
+  culprits: [Character],
+  events: [Outcome],
+  news: [Outcome],
+  before: Performance,
+) -> Bool {
+  every culprit: Character {
+    every deed: Fate {
+      every victim: Character {
+        is_shown = culprits.has(culprit)
+          and events.has(Matter.fate(deed, victim).affirmed())
+          and before.play.plot.facts.has(:fate(deed, victim))
+        is_due = is_shown or before.is_charged(culprit, deed, victim)
+        if @is_charged(culprit, deed, victim) {
+          is_due
+        } else {
+          not is_due or news.has(Matter.wrong(culprit, victim).affirmed())
+        }
+      }
+    }
+  }
+}
+
 // Notes what each culprit is blamed for. `news` is what the development has just changed.
 fn Performance.note_charges(edit self, development: Development, news: [Outcome]) {
   claim identical(@play, old @play)
+  claim if development.source == :stage {
+    @has_charged(development.culprits, development.outcomes, news, old self)
+  } else {
+    identical(self, old self)
+  }
 
   if development.source != :stage { return }
-  for deed in development.outcomes {
+  for done, deed in development.outcomes {
+    invariant @has_charged(development.culprits, development.outcomes[..done], news, old self)
+
     :fate(fate, victim) = deed.matter else continue
     if not deed.holds or not @play.plot.is_so(deed) { continue }
-    for culprit in development.culprits {
+    spec earlier = self
+    for named, culprit in development.culprits {
+      invariant @has_charged(development.culprits[..named], [deed], news, earlier)
+
       blame = Matter.wrong(culprit, victim)
+      spec was = self
       edit deeds = @charges.get_or_insert(blame, Set())
       if news.has(blame.affirmed()) { deeds.clear() }
       deeds.add(fate)
+      prove every other: Matter {
+        other == blame or identical(@charges.get(other), was.charges.get(other))
+      }
+
+      prove every other: Fate {
+        @is_charged(culprit, other, victim)
+          == (other == fate
+            or (was.is_charged(culprit, other, victim) and not news.has(blame.affirmed())))
+      }
     }
   }
 }

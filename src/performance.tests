@@ -187,3 +187,18 @@ test "a verdict that names someone is taken just when they have a part in the ne
     expect performance.say(frame.replace("X", named.name)) is not none
   }
 }
+
+test "a culprit is blamed for each deed that was shown, and for none that was refused or rumored" {
+  for (since, denial, is_cleared) in [
+    (["Bruno robs Felix"][..], "Bruno did not stab Felix", true),
+    (["Felix dies", "Bruno robs Felix and Viola"][..], "Bruno did not rob Felix", false),
+    (
+      ["Felix is ruined", "Ada says Bruno robbed Felix and Viola"][..],
+      "Bruno did not rob Felix",
+      false,
+    ),
+  ] {
+    story = ["Bruno stabs Felix"][..] + since + [denial]
+    expect (story, facts_after(story).has(blame)) == (story, not is_cleared)
+  }
+}
