@@ -55,8 +55,11 @@ fn is_speech(text: Str) -> Bool {
 // The text outside and inside the line's quotations, by turns. It begins and ends outside.
 pub fn passages_of(line: Str) -> List<Text> {
   letters = line.char_list()
+  quotations = quotations_in(letters)
+  if quotations.is_empty() { return [line] }
+
   var passages = List<Text>(), start = 0
-  for (open, close) in quotations_in(letters) {
+  for (open, close) in quotations {
     quoted = text_of(letters[open + 1..close])
     if not is_speech(quoted) { continue }
     passages.append([text_of(letters[start..open]), quoted])

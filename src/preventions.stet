@@ -4,6 +4,9 @@ import ./phrases { Phrase, has_tense, is_someone }
 import ./scanner { Token, token_of }
 import ./vocabulary { form_of, forms_of }
 
+// How far to look for the next deed of a list, or back for the little words before a verb.
+const max_words_near = 16
+
 const stopping_verbs: Set<Text> = forms_of("prevent prevention stop")
 const keeping_verbs: Set<Text> = forms_of("keep kept")
 const considering_verbs: Set<Text> = forms_of("consider")
@@ -210,12 +213,13 @@ fn auxiliaries_start(before: [Phrase]) -> Size {
     return before.size - 4
   }
 
-  last_other = before.find_last_where(phrase => {
+  start = max(before.size - max_words_near, 0)
+  last_other = before[start..].find_last_where(phrase => {
     phrase.token is not :be | :cause | :helper | :negation | :forecast | :to
       and phrase.word is not "can" | "ever" | "able" | "unable" | "nothing" | "without"
   })
 
-  1 + (last_other else return 0)
+  start + 1 + (last_other else return start)
 }
 
 // Whether a prevention succeeds after these phrases. Their denials are spent on it, so that "fails
@@ -288,20 +292,21 @@ fn mark_passive(edit before: List<Phrase>, verb: Phrase) -> Bool {
     if before[end].word != "," { return false }
   }
 
-  starts = event_starts(before[..end])
+  var starts = event_starts(before[..end])
   first = starts.last() else return false
 
   var marks = before[end..].filter(phrase => phrase.token == :forecast)
   marks.push(Phrase { token: :prevents(spend_denials(edit before)), word: verb.word })
   before.truncate(end)
 
-  // With the verb gone, "Felix and Viola is" begins no new clause.
-  for edit phrase in before[first..] {
-    if phrase.word == "and" { phrase.token = :and_ }
-  }
+  for at, phrase in before.split_off(first) {
+    if starts.last() == first + at {
+      before.extend(marks)
+      _ = starts.pop()
+    }
 
-  for start in starts {
-    for _, mark in reverse marks { before.insert(start, mark) }
+    // With the verb gone, "Felix and Viola is" begins no new clause.
+    before.push(if phrase.word == "and" { Phrase { ..phrase, token: :and_ } } else { phrase })
   }
 
   true
@@ -340,7 +345,7 @@ fn link_size(rest: [Phrase]) -> Int {
 fn add_further_deed(edit plain: List<Phrase>, governor: Token, rest: [Phrase]) -> Int? {
   size = link_size(rest)
   if size == 0 { return none }
-  found = try further_deed(rest[size..])
+  found = try further_deed(rest[size..].first_items(max_words_near))
   plain.push(Phrase { token: :and_, word: "and" })
   var token = governor
   if rest[size - 1].word == "not" {

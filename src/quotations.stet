@@ -109,7 +109,8 @@ fn is_bare_source(rest: [Phrase]) -> Bool {
 
 // The phrases with a plain "says" beside each quotation that someone utters, and a comma between a
 // quotation and the source after it.
-pub fn with_speakers(phrases: [Phrase]) -> List<Phrase> {
+pub fn with_speakers(take phrases: List<Phrase>) -> List<Phrase> {
+  if not phrases.any(phrase => is_quoted(phrase.passage)) { return phrases }
   var plain = List<Phrase>()
   for at, phrase in phrases {
     plain.push(phrase)

@@ -164,13 +164,20 @@ fn make_dictionary() -> Map<Text, Token> {
 
 const dictionary: Map<Text, Token> = make_dictionary()
 
+// The first word of each phrase that has several.
+const phrase_openers: Set<Text> =
+  Set.of(dictionary.keys().filter(phrase => phrase.has(' ')).map(phrase => copy phrase.cut(' ').0))
+
 pub fn token_of(word: Str) -> Token { dictionary.get(word) else :other }
 
 // The line's words in lower case, with "." for each end of a sentence and "," for each pause.
 pub fn words_of(line: Str) -> List<Text> {
   var spaced = ""
   var plain = line.lower_ascii()
-  for mark in ["’", "‘", "`", "´"] { plain = plain.replace(mark, "'") }
+  for mark in ["’", "‘", "`", "´"] {
+    if plain.contains(mark) { plain = plain.replace(mark, "'") }
+  }
+
   for letter in plain.replace("n't", " not").chars {
     match letter {
       'a'..='z' | '0'..='9' => spaced.push_char(letter)
@@ -270,6 +277,7 @@ fn first_token(words: [Text]) -> (Token, Int) {
     if dictionary.get("{verb} {noun}") == :says { return (:says, 3) }
   }
 
+  if not phrase_openers.has(words[0]) { return (token_of(words[0]), 1) }
   for size in reverse 1..=min(longest_phrase, words.size) {
     if dictionary.get(words[..size].join(" ")) is some(token) { return (token, size) }
   }

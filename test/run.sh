@@ -41,5 +41,21 @@ expect_text '100,000 scenes'
 } | "$PROGRAM" --seed 1 > out
 expect_text '100,000 scenes'
 
+# Very long lists of what's prevented, and a very long quotation.
+long_line() {
+  printf '%s' "$1"
+  yes "$2" | head -50000 | tr -d '\n'
+  echo "$3"
+}
+{
+  long_line 'Ada stops Oswald from killing Felix' ' and Viola' ''
+  long_line 'Ada stops Oswald from killing Felix' ' or robbing Viola' ''
+  long_line 'The murder of Felix' ' and the ruin of Ada' ' are prevented'
+  long_line '"' 'Felix dies. ' '" says Ada'
+  echo plot
+} | "$PROGRAM" --seed 1 > out
+expect_text 'So far:  Nothing has happened.'
+expect_text 'Rumored: Felix is dead.'
+
 "$PROGRAM" --help > out
 expect_text usage
