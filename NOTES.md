@@ -1,32 +1,12 @@
 # Notes
 
 ## Open questions about the spec
-- May two take the throne at once? Here "Felix and Ada take the throne" crowns each in turn, so the line
-  stirs the masks afresh each time that it's repeated. It could be refused, as two spouses are.
-- Should a death end the rumors of that person's troubles? Here it doesn't. After "Viola may be ill" and
-  "Viola dies", "Viola is not ill" still brings relief, and a hope that she's cured or freed stays open.
-- Should a verdict count in a line that also has an event? Here "The rumor is false. Ada is rich" only
-  makes Ada rich, with no word of the rumor. Staging both would also judge the "it was a lie" in "Felix
-  is alive, it was a lie".
-- Can a rumor put the blame on someone? Here it can't, so "Ada says Bruno killed Felix" is old news once
-  Felix is dead, and "It's true" then blames nobody. Suspicion could be a rumor of its own.
-- Can the dead act? Here a dead Felix can kill Bruno or start a rumor. That could be refused.
-- Where does talk end? Here Felix is really rich in "Viola hopes that Bruno dies and Felix is rich", and
-  in `Ada says "Bruno is dead. Felix is rich."` Reading on would make rumors of some facts.
-- Should news that came to nothing change what "that" means? Here an event that's refused for the dead
-  makes the game ask which news is meant, and a repeated rumor that one mask distrusts becomes the latest
-  news again. Both could be passed over, as old news is.
-- What does "That was a lie" mean just after old news? Old news changes nothing, so here it takes back
-  the last news that was new: after "Felix dies" and "Ada is alive", it brings Felix back. Asking
-  "Which news do you mean?" would be more careful, but then a repeat would have changed something.
-- It doesn't say how much English the player may type. The game knows a fixed cast and a list of
-  things that can befall them, and prints what it understood of each line.
-- It doesn't say where remorse comes from, since a mask can't act. Here a mask is sorry for its own
-  ill will, when that turns out to be unjust or to hurt someone it loves.
-- It doesn't say how a play is lost. There's no limit on scenes: the player may bring the curtain
-  down early, and the masks review that play too.
-- Is the second deed in "Oswald plans to kill Felix and takes the throne" part of the plan? Here it's a
-  fact, as it is when Oswald is named again. "And take the throne" is part of the plan.
+- Should a line with several verdicts and no event stage them all? Here only the last counts, as in
+  "It's true. No, it's a lie." Before an event, each is staged in turn.
+- Should "Ada couldn't stop Oswald from killing Felix" kill him? Here it's a rumor, since "could" marks
+  a plan (rule 8). "Can't stop" and "didn't stop" are facts.
+- Should a denial clear someone who's blamed for no deed in particular? Here, after just "Bruno wrongs
+  Felix", "Bruno didn't kill Felix" clears him.
 
 ## Rules that must always hold
 1. A mask is relieved only when something that it feared turns out not to be so, and disappointed
@@ -47,6 +27,10 @@
    masks as saying it plainly.
 10. Two deeds that one person does, joined by "and", "but", "then" or a comma, have the same effect as
     when I name that person before each. But a deed that's part of a plan stays a rumor.
+11. A deed that I say was prevented never happens, and never makes anyone guilty.
+12. No mask is left hoping or fearing that someone who's dead is, or is no longer, ill, wounded, jailed,
+    banished, ruined or betrayed.
+13. No clause crowns more than one person.
 
 ## Other rules
 - A fact is believed by both masks. A rumor is too, unless a mask wishes its teller ill.
@@ -54,13 +38,17 @@
   anything, as in "Felix proves to be alive", except after "turn out" or "found out". A plan takes in
   its further deeds, as in "plans to hide and kill Felix" or "hopes that Oswald flees and falls ill",
   but the motive in "Bruno kills Felix to marry Viola" is passed over.
+- A plan ends at a new subject, or at a verb with a tense after "to". So the last event is a fact in
+  "Viola hopes that Bruno dies and Felix is rich" and in "Oswald plans to kill Felix and takes the throne".
+- Preventing a deed denies it, so it ends a rumor or clears a culprit as any denial does. "Tries to stop"
+  is a denied plan. Whoever prevents is the doer of a second deed, as in "stops him from dying and flees".
 - A denied plan, such as "Felix won't die", ends a rumor if it agrees with the facts, and is a rumor
   itself if it doesn't, so it never changes them.
 - "Out of" counts as part of its verb, so "Felix will get out of prison" is a plan, and "Felix isn't out
   of prison" says that he's in it.
 - In hearsay, "himself" is whoever is said to act, and "him" or "her" is someone else.
 - Whoever finds something out is neither its teller nor its subject. What someone doesn't know or find
-  out is still so, as in "Viola doesn't know that Felix is dead".
+  out is still so, as in "Viola doesn't know that Felix is dead". So is what they don't mourn.
 - A second deed belongs to whoever acted, so Oswald flees in "Oswald has Felix arrested and flees". A
   passive goes on about its victim, as in "has Felix arrested and hanged", and a plan about whoever is
   to carry it out, as in "hires Bruno to kill Felix and take the throne".
@@ -72,6 +60,9 @@
   say.", belongs to the one before it.
 - A telling after "and", "then", "when" or the like is what happens next, so "Bruno kills Felix and
   tells Ada" is a fact. After a comma or "but", or as a bare "and Ada says so", it gives the source.
+- A quotation is its source's rumor even where it cites someone else, and one that's never closed runs
+  to the end of the line. In `"Alas," says Ada. "Felix is dead."` both are hers. One with no source is
+  read as if it had no quotation marks.
 - What a character denies or doubts is a rumor that it isn't so.
 - Only a fact settles a rumor. A second rumor, for or against, changes nothing.
 - Undoing a fact that nobody was in suspense about brings gladness or pity and the like, and never
@@ -84,26 +75,36 @@
 - A rumor has half its event's weight, as has a fact that goes against the mask's nature. Relief,
   disappointment and remorse have double. The same feeling about the same matter halves each time.
 - A mask is angry at whoever harms someone it loves, and wishes them ill until they're cleared,
-  unless it loves them too. Nobody is blamed on a rumor.
-- Remorse comes when someone a mask gloated over is cleared, or, while still suffering, turns out to
-  be loved by or married to someone it loves. If it knew of that bond, it feels remorse in place of
-  gloating.
+  unless it loves them too. Nobody is blamed on a rumor, so "Ada says Bruno killed Felix" is old news
+  once Felix is dead.
+- A mask can't act, so its remorse is for its own ill will. That comes when someone it gloated over is
+  cleared, or, while still suffering, turns out to be loved by or married to someone it loves. If it knew
+  of that bond, it feels remorse in place of gloating.
 - "Bruno didn't kill Felix" ends a rumor, but leaves a dead Felix dead. It clears Bruno, unless he's
   blamed only for other harm to Felix. Guilt isn't divided, so if he did both, he's cleared of both.
 - "That was a lie" takes back all that was new in the last clause that wasn't old news. If that
-  clause was refused because someone is dead, the game asks which news is meant. After a verdict, "that"
-  is the news that it judged. But "Ada says it's a lie" is a new rumor, which can be judged in its turn.
+  clause was refused because someone is dead, the game asks which news is meant. A rumor that a mask
+  distrusts is the latest news again each time it's repeated. After a verdict, "that" is the news that it
+  judged. But "Ada says it's a lie" is a new rumor, which can be judged in its turn.
+- A verdict that's a whole sentence, before any event in its line, is staged first. One with nothing to
+  be about, and any other beside an event, is passed over.
 - "Ada lied" or "the rumor about Ada is false" is about the latest news only if Ada has a part in it.
   Otherwise the game asks which news is meant.
 - A cure ends illness and wounds, a pardon prison and exile, and a rescue all of those but exile. Each
-  also ends the fear of a death, or the death itself.
+  also ends the fear of a death. A cure or a rescue ends the death itself, but a pardon is refused for
+  the dead, even as a rumor.
 - There's one throne and one spouse each, and nobody is both rich and ruined, or both honored and
   disgraced. A new fact ends the facts and rumors that it rules out.
+- A line that would crown several people at once, even by a verdict, is refused whole. A rumor or a
+  denial of that is allowed, and so is crowning them in turn, in clauses of their own.
 - The dead can be loved, honored, disgraced and brought back, and can lose what they had. Other
-  events are refused for them, and a death ends the rumors of their riches, crown, love or wedding.
+  events are refused for them, and a death ends the rumors of their riches, crown, love or wedding. It
+  drops the rumors of the troubles in rule 12, with no feeling and no word in the brackets.
+- The dead may act, and start rumors, since this is theatre.
 - The masks share one friend, and Tragedy's foe is nobody that Comedy loves.
 - A clause with no known event is passed over if the line has another. A pronoun only reaches back
   within its line. A line with a question mark is never taken as news.
-- The faces are judged after each whole line. The end of input brings the curtain down.
+- The faces are judged after each whole line. There's no limit on scenes. The end of input brings the
+  curtain down, and a play that's cut short is reviewed too.
 - A review has a star each for moving that mask, drawing five different emotions from it, turning its
   face, winning, and winning within 20 scenes.
