@@ -1,12 +1,12 @@
 # Notes
 
 ## Open questions about the spec
-- Should a line with several verdicts and no event stage them all? Here only the last counts, as in
-  "It's true. No, it's a lie." Before an event, each is staged in turn.
-- Should "Ada couldn't stop Oswald from killing Felix" kill him? Here it's a rumor, since "could" marks
-  a plan (rule 8). "Can't stop" and "didn't stop" are facts.
-- Should a denial clear someone who's blamed for no deed in particular? Here, after just "Bruno wrongs
-  Felix", "Bruno didn't kill Felix" clears him.
+- A mask loves two suspects, and one confesses. Should its pity spoil its relief for the other, as pity
+  does when a fact ends any other rumor? Here it feels both, since only love of the victim is said to.
+- Should the hearsay in "Ada accuses Oswald of killing Felix, but Bruno confesses" end at the comma? Here
+  it lasts to the end of the sentence, as it does after "Ada says", so Bruno is only accused.
+- Bruno has already wronged Felix, and confesses to his murder while nobody else is suspected of it. Should
+  that be news? Here it isn't, so by rule 2 it's forgotten, and saying it again clears any later suspect.
 
 ## Rules that must always hold
 1. A mask is relieved only when something that it feared turns out not to be so, and disappointed
@@ -31,6 +31,10 @@
 12. No mask is left hoping or fearing that someone who's dead is, or is no longer, ill, wounded, jailed,
     banished, ruined or betrayed.
 13. No clause crowns more than one person.
+14. A mask never wishes ill to someone it loves, and holds no accusation against anyone once they're
+    cleared of it.
+15. An accusation never changes what has happened, or makes anyone guilty.
+16. Repeating an accusation or a confession that the masks believe changes nothing.
 
 ## Other rules
 - A fact is believed by both masks. A rumor is too, unless a mask wishes its teller ill.
@@ -42,6 +46,7 @@
   "Viola hopes that Bruno dies and Felix is rich" and in "Oswald plans to kill Felix and takes the throne".
 - Preventing a deed denies it, so it ends a rumor or clears a culprit as any denial does. "Tries to stop"
   is a denied plan. Whoever prevents is the doer of a second deed, as in "stops him from dying and flees".
+  "Couldn't stop" means "didn't stop", so the deed happens.
 - A denied plan, such as "Felix won't die", ends a rumor if it agrees with the facts, and is a rumor
   itself if it doesn't, so it never changes them.
 - "Out of" counts as part of its verb, so "Felix will get out of prison" is a plan, and "Felix isn't out
@@ -75,19 +80,48 @@
 - A rumor has half its event's weight, as has a fact that goes against the mask's nature. Relief,
   disappointment and remorse have double. The same feeling about the same matter halves each time.
 - A mask is angry at whoever harms someone it loves, and wishes them ill until they're cleared,
-  unless it loves them too. Nobody is blamed on a rumor, so "Ada says Bruno killed Felix" is old news
-  once Felix is dead.
+  unless it loves them too.
+- Hearsay that someone did a harm that's already so is an accusation, and so is any rumor that one wronged
+  another. A plan or a threat isn't, even a plan to wrong someone. An accusation follows the rules for
+  rumors, even if someone else is guilty, and outlasts both the harm and the suspect's life. It's old news
+  against someone who's already guilty or suspected of wronging that victim, whatever the deed.
+- A mask that takes in an accusation feels the first of these that fits. Anger and remorse weigh as they do
+  for any culprit, and the rest as for a jailing. Guilt that it didn't await is felt as if nobody was accused.
+  - If it loves the suspect, fear. Their clearing brings relief, and their guilt pity, in place of any anger.
+  - If it loves the victim, suspicion. Until that's settled it wishes the suspect ill and distrusts them.
+    Their guilt brings anger. Their clearing brings remorse where a culprit's would, and otherwise a remark,
+    if it has no feeling to speak in that scene.
+  - If it wishes the suspect ill, hope. While it still does, their clearing brings disappointment, and their
+    guilt gloating.
+- When a deed is newly shown to be someone's, its other suspects are cleared, after all of that clause's
+  guilt and in the order accused. That holds even if the culprit had already wronged the victim in another
+  way. A mask that loves the victim feels no relief at it, though its fear ends. Someone who's suspected of
+  no deed in particular stays suspected.
+- "It's true" convicts a suspect of the deed, and doesn't stage the harm again. Calling a confession a lie
+  clears whoever made it, and leaves the other suspects cleared. If their clearing was all that was new,
+  the game asks which news is meant.
+- "Ada accuses Oswald of killing Felix", or "suspects", means "Ada says Oswald killed Felix". "Bruno
+  confesses to killing Felix", or "to the murder of Felix", means "Bruno killed Felix". An accusing or a
+  confessing that's only planned, or is denied or prevented, accuses, convicts and clears nobody.
+- The crime is the latest harm to be named in an accusation that isn't old news, or the latest death, wound,
+  ruin or betrayal to happen while neither mask held an accusation, whichever came last.
+- A short form, such as "Bruno confesses", accuses, convicts or clears as the full form would for the crime,
+  but never stages the harm again if it's been undone. With no crime, or when it's said of the victim alone,
+  "accuse" disgraces. Any other then asks which crime is meant, and the rest of its line is still staged.
 - A mask can't act, so its remorse is for its own ill will. That comes when someone it gloated over is
   cleared, or, while still suffering, turns out to be loved by or married to someone it loves. If it knew
   of that bond, it feels remorse in place of gloating.
 - "Bruno didn't kill Felix" ends a rumor, but leaves a dead Felix dead. It clears Bruno, unless he's
   blamed only for other harm to Felix. Guilt isn't divided, so if he did both, he's cleared of both.
+  It clears a suspect in just the same cases. Any denial clears someone who's blamed or suspected for no
+  deed in particular.
 - "That was a lie" takes back all that was new in the last clause that wasn't old news. If that
   clause was refused because someone is dead, the game asks which news is meant. A rumor that a mask
   distrusts is the latest news again each time it's repeated. After a verdict, "that" is the news that it
   judged. But "Ada says it's a lie" is a new rumor, which can be judged in its turn.
 - A verdict that's a whole sentence, before any event in its line, is staged first. One with nothing to
-  be about, and any other beside an event, is passed over.
+  be about, and any other beside an event, is passed over. Of several verdicts with no event, only the
+  last counts.
 - "Ada lied" or "the rumor about Ada is false" is about the latest news only if Ada has a part in it.
   Otherwise the game asks which news is meant.
 - A cure ends illness and wounds, a pardon prison and exile, and a rescue all of those but exile. Each
