@@ -223,12 +223,14 @@ fn auxiliaries_start(before: [Phrase]) -> Size {
 }
 
 // Whether a prevention succeeds after these phrases. Their denials are spent on it, so that "fails
-// to stop" doesn't deny the deed as well.
+// to stop" doesn't deny the deed as well. "Couldn't stop" is "didn't stop", and no plan.
 fn spend_denials(edit before: List<Phrase>) -> Bool {
   var is_done = true
   for at in auxiliaries_start(before)..before.size {
     if before[at].token == :negation or before[at].word is "unable" | "nothing" | "without" {
       is_done = not is_done
+      before[at].token = :helper
+    } else if before[at].word == "could" and before.get(at + 1)?.word == "not" {
       before[at].token = :helper
     } else if before[at].token == :to
         and before.get(at - 1)?.word is some("able" | "unable" | "nothing") {
@@ -295,8 +297,9 @@ fn mark_passive(edit before: List<Phrase>, verb: Phrase) -> Bool {
   var starts = event_starts(before[..end])
   first = starts.last() else return false
 
+  is_done = spend_denials(edit before)
   var marks = before[end..].filter(phrase => phrase.token == :forecast)
-  marks.push(Phrase { token: :prevents(spend_denials(edit before)), word: verb.word })
+  marks.push(Phrase { token: :prevents(is_done), word: verb.word })
   before.truncate(end)
 
   for at, phrase in before.split_off(first) {

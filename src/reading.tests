@@ -1179,6 +1179,9 @@ test "a deed that isn't prevented happens" {
     "Ada tries and fails to keep Oswald from X",
     "Ada didn't prevent Oswald X",
     "Ada can't stop Oswald from X",
+    "Ada couldn't stop Oswald from X",
+    "Ada could not keep Oswald from X",
+    "Oswald couldn't be prevented from X",
     "Ada doesn't manage to stop Oswald from X",
     "Ada is unable to stop Oswald from X",
     "Ada almost stopped Oswald from X",
@@ -1194,6 +1197,15 @@ test "a deed that isn't prevented happens" {
     line = frame.replace("X", deed)
     expect (line, answer(line)) == (line, meaning)
   }
+}
+
+test "what couldn't be stopped happens, but what could be is only talk" {
+  expect gist("The murder of Felix couldn't be prevented") == "felix dead"
+  expect gist("Ada couldn't stop Bruno from robbing Felix and fleeing")
+    == "felix ruined by bruno; bruno banished"
+  expect read_line("Ada could stop Bruno from killing Felix").developments[0].is_denied_plan
+  expect gist("Viola says Ada couldn't stop Bruno from killing Felix")
+    == "viola: felix dead by bruno"
 }
 
 test "every deed in a list is prevented, or not, along with the first" {
