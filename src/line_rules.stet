@@ -30,6 +30,21 @@ pub spec fn is_blame(outcome: Outcome, deed: Outcome, told: Development) -> Bool
     and told.culprits.has(culprit)
 }
 
+// Whether the clause tells this wrong as a fact, outright or by a deed that's so, and it stands.
+pub spec fn convicts(told: Development, blame: Matter, plot: Plot) -> Bool {
+  told.source == :stage
+    and plot.facts.has(blame)
+    and blame is :wrong(culprit, victim)
+    and any event in told.outcomes {
+      is_deed = event.matter is :fate(deed, who)
+        and who == victim
+        and told.deed == deed
+        and told.culprits.has(culprit)
+        and plot.facts.has(event.matter)
+      event.holds and (event.matter == blame or is_deed)
+    }
+}
+
 // Whether the clause shows this outcome on the stage: as it's told, as blame, or as a knock-on.
 pub spec fn shows(told: Development, outcome: Outcome) -> Bool {
   not is_talk(told) and any stated in told.outcomes {

@@ -1,4 +1,5 @@
 // Stages what the player says, a scene for each development.
+import ./casebook { Casebook, convictions }
 import ./cast { Character }
 import ./line_rules {
   crowns_several, have_same_facts, is_blame, is_explained_by, is_old_news, only_clears,
@@ -36,85 +37,13 @@ pub type Performance {
   pub readonly scene_count: Int = 0,  // only those that changed something
   latest: Told? = none,               // what "that" means
   latest_rumor: Told? = none,         // what "the rumor" means
-
-  // For each wrong, what its culprit was shown to have done.
-  charges: Map<Matter, Set<Fate>> = Map(),
+  pub readonly casebook: Casebook,
 }
   claim is_consistent(@play.plot)
   claim @play.lets_the_dead_rest()
 
-pub fn Performance.new(deal: Deal) -> Performance { Performance { play: Play(deal) } }
-
-// Whether the blame is for deeds that don't include this one.
-fn Performance.is_for_other_deeds(self, blame: Matter, deed: Fate) -> Bool {
-  @play.plot.facts.has(blame) and @charges.get(blame) is some(deeds) and not deeds.has(deed)
-}
-
-spec fn Performance.is_charged(self, culprit: Character, deed: Fate, victim: Character) -> Bool {
-  @charges.get(:wrong(culprit, victim)) is some(deeds) and deeds.has(deed)
-}
-
-// Whether the only new charges are against these culprits, for those of the events that are so. All
-// of those are made, and no old one is forgotten, unless the blame itself is news.
-spec fn Performance.has_charged(
-  self,
-  culprits: [Character],
-  events: [Outcome],
-  news: [Outcome],
-  before: Performance,
-) -> Bool {
-  every culprit: Character {
-    every deed: Fate {
-      every victim: Character {
-        is_shown = culprits.has(culprit)
-          and events.has(Matter.fate(deed, victim).affirmed())
-          and before.play.plot.facts.has(:fate(deed, victim))
-        is_due = is_shown or before.is_charged(culprit, deed, victim)
-        if @is_charged(culprit, deed, victim) {
-          is_due
-        } else {
-          not is_due or news.has(Matter.wrong(culprit, victim).affirmed())
-        }
-      }
-    }
-  }
-}
-
-// Notes what each culprit is blamed for. `news` is what the development has just changed.
-fn Performance.note_charges(edit self, development: Development, news: [Outcome]) {
-  claim identical(@play, old @play)
-  claim if development.source == :stage {
-    @has_charged(development.culprits, development.outcomes, news, old self)
-  } else {
-    identical(self, old self)
-  }
-
-  if development.source != :stage { return }
-  for done, deed in development.outcomes {
-    invariant @has_charged(development.culprits, development.outcomes[..done], news, old self)
-
-    :fate(fate, victim) = deed.matter else continue
-    if not deed.holds or not @play.plot.is_so(deed) { continue }
-    spec earlier = self
-    for named, culprit in development.culprits {
-      invariant @has_charged(development.culprits[..named], [deed], news, earlier)
-
-      blame = Matter.wrong(culprit, victim)
-      spec was = self
-      edit deeds = @charges.get_or_insert(blame, Set())
-      if news.has(blame.affirmed()) { deeds.clear() }
-      deeds.add(fate)
-      prove every other: Matter {
-        other == blame or identical(@charges.get(other), was.charges.get(other))
-      }
-
-      prove every other: Fate {
-        @is_charged(culprit, other, victim)
-          == (other == fate
-            or (was.is_charged(culprit, other, victim) and not news.has(blame.affirmed())))
-      }
-    }
-  }
+pub fn Performance.new(deal: Deal) -> Performance {
+  Performance { play: Play(deal), casebook: Casebook() }
 }
 
 // The outcome, followed by the blame for it. Nobody is blamed on hearsay.
@@ -125,7 +54,8 @@ fn Performance.with_blame(self, outcome: Outcome, development: Development) -> L
   claim result.has(outcome) == not only_clears(outcome, development, @play.plot)
   claim every blame: Outcome {
     if is_blame(blame, outcome, development) and outcome.matter is :fate(deed, _) {
-      result.has(blame) == (outcome.holds or not @is_for_other_deeds(blame.matter, deed))
+      result.has(blame)
+        == (outcome.holds or not @casebook.is_for_other_deeds(blame.matter, deed, @play.plot))
     }
   }
 
@@ -135,7 +65,10 @@ fn Performance.with_blame(self, outcome: Outcome, development: Development) -> L
 
   // "Bruno fails to kill Felix" doesn't clear him of a stabbing.
   blame = culprits
-    .filter(culprit => outcome.holds or not @is_for_other_deeds(:wrong(culprit, victim), deed))
+    .filter(
+      culprit => outcome.holds
+        or not @casebook.is_for_other_deeds(:wrong(culprit, victim), deed, @play.plot)
+    )
     .map(culprit => Outcome { matter: :wrong(culprit, victim), holds: outcome.holds })
 
   // "Bruno didn't kill Felix" clears Bruno and ends a rumor, but doesn't raise the dead.
@@ -167,6 +100,7 @@ fn Performance.enact(edit self, development: Development) -> (Scene, List<Outcom
   // Only this clause's own deaths can give a mask cause to grieve.
   claim before Play.tell(_, _, alongside) { alongside == development.outcomes }
 
+  plot_before = copy @play.plot
   var scene = Scene { development }, news = List<Outcome>()
   for stated in development.outcomes {
     invariant is_explained_by(old @play, @play, [development])
@@ -203,7 +137,10 @@ fn Performance.enact(edit self, development: Development) -> (Scene, List<Outcom
     }
   }
 
-  if not news.is_empty() { @note_charges(development, news) }
+  if not news.is_empty() {
+    @casebook.note_charges(convictions(development, @play.plot), development, plot_before)
+  }
+
   if scene.beats.any(beat => is_taken_in(beat)) { @scene_count += 1 }
   (scene, news)
 }
@@ -216,7 +153,7 @@ fn Performance.as_staged(self, told: Development) -> Development {
   if not told.is_denied_plan or told.source != :stage { return told }
   is_so = told.outcomes.all(outcome => @play.plot.is_so(outcome))
   source: Source = if is_so { :stage } else { :rumor(none) }
-  Development { ..told, culprits: [], source, is_denied_plan: false }
+  Development { ..told, culprits: [], deed: none, source, is_denied_plan: false }
 }
 
 pub fn Performance.stage(edit self, told: Development) -> Scene {
@@ -274,7 +211,12 @@ fn Performance.spell_out(self, verdict: Verdict) -> Development? {
       is_denied_plan: false,
     }
   } else {
-    Development { outcomes: told.news.map(outcome => outcome.opposite()), source: verdict.source }
+    Development {
+      outcomes: told.news.map(outcome => outcome.opposite()),
+      deed: told.development.deed,
+      source: verdict.source,
+      is_retraction: true,
+    }
   }
 }
 

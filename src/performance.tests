@@ -202,3 +202,21 @@ test "a culprit is blamed for each deed that was shown, and for none that was re
     expect (story, facts_after(story).has(blame)) == (story, not is_cleared)
   }
 }
+
+test "any denial clears someone who's blamed for no deed in particular, whatever they once did" {
+  past = each("Ada is rich", "Bruno stabs Felix")
+  story = [past, "Bruno is innocent", "Bruno wrongs Felix", "Bruno didn't {each(harms)} Felix"[..]]
+  expect not facts_after(story).has(blame)
+}
+
+test "a culprit's deeds outlast a doubt, or a clearing that's called a lie" {
+  for since in [
+    ["Bruno robs Felix", "Bruno is innocent", "That was a lie"],
+    ["Bruno robs Felix", "Bruno didn't rob Felix", "That was a lie"],
+    ["Ada is rich", "Ada says Bruno is innocent", "Bruno robs Felix"],
+  ] {
+    story = ["Bruno stabs Felix"][..] + since[..]
+    expect (story, facts_after(story + ["Bruno didn't kill Felix"]).has(blame)) == (story, true)
+    expect (story, facts_after(story + ["Bruno didn't stab Felix"]).has(blame)) == (story, false)
+  }
+}

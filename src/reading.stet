@@ -2,7 +2,7 @@
 import ./cast { Character, couple }
 import ./clauses { Clause, Part }
 import ./openings { Role }
-import ./plot { Matter, Outcome, Source }
+import ./plot { Fate, Matter, Outcome, Source }
 import ./scanner { Token, scan }
 import ./sources { quoted_sources }
 import ./vocabulary { Sense, Verb }
@@ -11,9 +11,11 @@ import ./vocabulary { Sense, Verb }
 pub data Development {
   outcomes: List<Outcome>,
   culprits: List<Character> = [],
+  deed: Fate? = none,  // the harm that any blame is for
   source: Source,
   is_denied_plan: Bool = false,  // as in "Felix won't die" or "Felix may not survive"
   is_pardon: Bool = false,       // which may save a life, but can't restore one
+  is_retraction: Bool = false,   // what "that was a lie" stands for
 }
 
 // A judgment on earlier news, as in "that was a lie" or "the rumor is true".
@@ -290,10 +292,12 @@ fn development(parts: [Part], at: Int, verb: Verb, context: Context) -> Developm
   // of an engagement, but "Felix will get out of prison" is a plan like any other.
   is_forecast = context.is_forecast or verb.is_promise
   is_called_off = is_denied != (verb.is_promise and is_left_behind)
-  is_harm = sense is :fate(fate) and fate.worth < 0 and verb.holds
+  is_blamed = verb.holds and not cast.doers.is_empty()
+  deed: Fate? = if sense is :fate(fate) and fate.worth < 0 and is_blamed { fate } else { none }
   Development {
     outcomes: found.map(matter => Outcome { matter, holds }),
-    culprits: if is_harm { cast.doers } else { [] },
+    culprits: if deed is none { [] } else { cast.doers },
+    deed,
     source: context.source_of(is_forecast and not is_called_off),
     is_denied_plan: is_forecast and is_called_off,
     is_pardon: sense == :peril(:pardon),
