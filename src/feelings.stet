@@ -17,6 +17,7 @@ pub table Emotion | is_pleasant: Bool | occasion: Occasion {
   remorse         | false             | :reversal
   hope            | true              | :rumor
   fear            | false             | :rumor
+  suspicion       | false             | :rumor
   relief          | true              | :reversal
   disappointment  | false             | :reversal
 }

@@ -80,10 +80,13 @@ fn Game.speeches(edit self, muse: Muse, scene: Scene) -> List<Text> {
 
   if not out.is_empty() { return out }
 
-  beat = scene.beats.first() else return speech(muse, aside(muse, :old_news))
+  beat = (scene.beats.first_where(one => one.response(muse) == :dropped_suspicion)
+      else scene.beats.first())
+    else return speech(muse, aside(muse, :old_news))
   speech(muse, match beat.response(muse) {
     :already_believed => aside(muse, :old_news)
     :distrusted(teller) => distrust(muse, teller)
+    :dropped_suspicion => aside(muse, :wrong_suspect)
     :unmoved | :felt(_) => indifference(@performance.play.mask(muse), beat.news)
   })
 }

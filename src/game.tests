@@ -270,6 +270,13 @@ test "the notes have only what the masks have admitted, and drop a grudge that h
     .starts_with("Comedy: Loves Felix. Tragedy:")
 }
 
+test "a suspicion is noted as a grudge, and ends in a remark" {
+  story = ["They say Viola wronged Felix", "Viola is rich", "why"]
+  expect reply(story[..] + ["notes"]).starts_with("Comedy: Wishes Viola ill.")
+  expect reply(story[..] + ["Viola is innocent"]).contains("COMEDY: Innocent? I never thought")
+  expect reply(story[..] + ["Viola is innocent", "notes"]).starts_with("Comedy: Nothing yet.")
+}
+
 test "the notes keep each mask's wishes apart" {
   expect reply(["Bruno is crowned", "why", "Felix is jailed", "why", "notes"])
     == "Comedy: Loves Felix. Tragedy: Longs to see Bruno on the throne."

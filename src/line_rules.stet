@@ -4,7 +4,7 @@ import ./mask { Mask }
 import ./play { Play }
 import ./plot { Matter, Outcome, Plot }
 import ./reading { Development }
-import ./rules { comes_of, has_wish, is_knock_on, is_loved_ones_misfortune }
+import ./rules { comes_of, has_wish, is_knock_on, is_loved_ones_misfortune, wrongs_loved_one }
 import ./wishes { Loyalties, Wish }
 
 // Hearsay and plans are only talk, and so is a plan that's denied.
@@ -70,29 +70,35 @@ pub spec fn accounts_for(told: Development, feeling: Feeling, loyalties: Loyalti
   any event in told.outcomes {
     comes_of(feeling, event, told.source == :stage, told.outcomes, loyalties)
       or (is_blame(feeling.outcome, event, told)
-        and not (event.holds and feeling.emotion.is_pleasant))
+        and not (event.holds
+          and feeling.emotion.is_pleasant
+          and wrongs_loved_one(feeling.outcome.matter, loyalties)))
   }
 }
 
-// Whether the wish is a grudge against someone whom the clause shows to have wronged a loved one.
+// Whether the clause is talk that this wrong was done.
+pub spec fn accuses(told: Development, blame: Matter) -> Bool {
+  is_talk(told) and told.outcomes.has(blame.affirmed())
+}
+
+// Whether the wish is a grudge against someone whom the clause shows or says to have wronged a
+// loved one.
 pub spec fn starts_grudge(told: Development, wish: Wish, loyalties: Loyalties) -> Bool {
   wish is :ill(who)
     and who != loyalties.darling
     and who != loyalties.friend
     and (shows(told, Matter.wrong(who, loyalties.darling).affirmed())
-      or shows(told, Matter.wrong(who, loyalties.friend).affirmed()))
+      or shows(told, Matter.wrong(who, loyalties.friend).affirmed())
+      or accuses(told, :wrong(who, loyalties.darling))
+      or accuses(told, :wrong(who, loyalties.friend)))
 }
 
 // Whether the feeling comes of an event in these clauses, and of a wish that the mask either had in
 // the plot before them, or that they gave it.
-pub spec fn is_explained(
-  feeling: Feeling,
-  loyalties: Loyalties,
-  plot: Plot,
-  clauses: [Development],
-) -> Bool {
+pub spec fn is_explained(feeling: Feeling, mask: Mask, plot: Plot, clauses: [Development]) -> Bool {
+  loyalties = mask.loyalties
   clauses.any(told => accounts_for(told, feeling, loyalties))
-    and (has_wish(loyalties, feeling.wish, plot)
+    and (has_wish(loyalties, feeling.wish, plot, mask.suspicions)
       or clauses.any(told => starts_grudge(told, feeling.wish, loyalties)))
 }
 
@@ -102,9 +108,15 @@ pub spec fn are_feelings_explained(
   plot: Plot,
   clauses: [Development],
 ) -> Bool {
-  after.continues(before) and every at in before.feelings.size..after.feelings.size {
-    is_explained(after.feelings[at], before.loyalties, plot, clauses)
+  are_suspicions_told = every blame in after.suspicions {
+    before.suspicions.has(blame) or clauses.any(told => accuses(told, blame))
   }
+
+  after.continues(before)
+    and are_suspicions_told
+    and every at in before.feelings.size..after.feelings.size {
+      is_explained(after.feelings[at], before, plot, clauses)
+    }
 }
 
 // Whether these clauses account for all that has changed in the facts, and all that's been felt.

@@ -5,7 +5,7 @@ import ./feelings {
   reaction, worn,
 }
 import ./plot { Fate, Matter, News, Outcome, Plot }
-import ./rules { is_hardship_of }
+import ./rules { is_hardship_of, wrongs_loved_one }
 import ./wishes { Loyalties, Stake, Wish }
 
 pub table Muse | title: Str | is_cheerful: Bool {
@@ -20,6 +20,7 @@ pub type Mask {
   pub readonly feelings: List<Feeling> = [],            // oldest first
   pub readonly rumors: Set<Matter> = Set(),             // what it has heard will change, and awaits
   pub readonly suspense: Map<Matter, Feeling> = Map(),  // the hopes and fears that those stirred
+  pub readonly suspicions: Set<Matter> = Set(),         // the accusations that stirred suspicion
   // the latest misfortune that it gloated over, until it repents
   mocked: Map<Character, Fate> = Map(),
   times_felt: Map<(Emotion, Matter), Int> = Map(),
@@ -38,6 +39,17 @@ pub type Mask {
     @feelings.has(awaited) and awaited.emotion is :hope | :fear and suits_its_wish(awaited)
   }
   claim every matter, _ in @suspense { @rumors.has(matter) }
+
+  // It suspects only on a rumor that it still awaits, and never hopes that its own were wronged.
+  claim every matter in @suspicions {
+    wrongs_loved_one(matter, @loyalties) and @rumors.has(matter) and not @suspense.has(matter)
+  }
+  claim every _, awaited in @suspense {
+    if awaited.outcome.holds and wrongs_loved_one(awaited.outcome.matter, @loyalties) {
+      awaited.emotion == :fear
+    }
+  }
+
   claim every victim, fate in @mocked {
     not @loyalties.loves(victim) and fate.worth < 0 and any felt in @feelings {
       felt.emotion == :gloating and felt.outcome == Matter.fate(fate, victim).affirmed()
@@ -81,36 +93,33 @@ spec fn answers(later: Feeling, earlier: Feeling) -> Bool {
 
 // A pleasant feeling is of an outcome that serves its wish, and any other of one that thwarts it.
 spec fn suits_its_wish(feeling: Feeling) -> Bool {
-  stake = feeling.wish.stake(feeling.outcome)
+  stake = feeling.wish.awaited_stake(feeling.outcome)
   if feeling.emotion.is_pleasant { stake > 0 } else { stake < 0 }
 }
 
 // Whether the mask has followed the plot: it still wishes ill to everyone it has gloated over and
-// not repented of, and what it hopes or fears hasn't happened.
+// not repented of, and what it hopes, fears or suspects hasn't happened.
 pub spec fn Mask.is_in_step(self, plot: Plot) -> Bool {
-  (every victim, _ in @mocked { @loyalties.wishes_ill(victim, plot) })
+  (every victim, _ in @mocked { @wishes_ill(victim, plot) })
+    and (every matter in @suspicions { not plot.facts.has(matter) })
     and every matter, awaited in @suspense {
       awaited.outcome.matter == matter and not plot.is_so(awaited.outcome)
     }
 }
 
-// Whether the outcome takes back the only wrong that this character has done to the mask's loved
-// ones.
-pub spec fn acquits(outcome: Outcome, who: Character, loyalties: Loyalties, plot: Plot) -> Bool {
-  outcome.matter is :wrong(culprit, wronged)
-    and not outcome.holds
+// Whether the outcome takes back the only wrong to the mask's loved ones that this character has
+// done, or that it suspects them of.
+spec fn Mask.acquits(self, outcome: Outcome, who: Character, plot: Plot) -> Bool {
+  :wrong(culprit, wronged) = outcome.matter else return false
+  other = Matter.wrong(
+    who,
+    if wronged == @loyalties.darling { @loyalties.friend } else { @loyalties.darling },
+  )
+  not outcome.holds
     and culprit == who
-    and loyalties.loves(wronged)
-    and plot.facts.has(outcome.matter)
-    and not plot.facts.has(
-      :wrong(who, if wronged == loyalties.darling { loyalties.friend } else { loyalties.darling })
-    )
-}
-
-// Whether the mask would still be in step if the plot took this turn.
-pub spec fn Mask.is_ready_for(self, outcome: Outcome, plot: Plot) -> Bool {
-  not @suspense.has(outcome.matter)
-    and every victim, _ in @mocked { not acquits(outcome, victim, @loyalties, plot) }
+    and @loyalties.loves(wronged)
+    and (plot.facts.has(outcome.matter) or @suspicions.has(outcome.matter))
+    and not (plot.facts.has(other) or @suspicions.has(other))
 }
 
 // Whether the reason is one for sparing the victim: they're innocent of a wrong to someone that the
@@ -130,7 +139,7 @@ spec fn speaks_for(reason: Outcome, victim: Character, loyalties: Loyalties) -> 
 // outcome speaks for them, or the outcome is that misfortune and a fact already spoke for them.
 spec fn Mask.has_cause_to_regret(self, regret: Regret, outcome: Outcome, plot: Plot) -> Bool {
   regret.fate.worth < 0
-    and @loyalties.wishes_ill(regret.victim, plot)
+    and @wishes_ill(regret.victim, plot)
     and speaks_for(regret.reason, regret.victim, @loyalties)
     and if regret.reason == outcome {
       @mocked.get(regret.victim) == regret.fate
@@ -147,7 +156,7 @@ spec fn Mask.hurts_loved_one(self, fact: Outcome, plot: Plot) -> Bool {
 
   is_known = fact.matter is :fate(fate, victim)
     and fate.worth < 0
-    and @loyalties.wishes_ill(victim, plot)
+    and @wishes_ill(victim, plot)
     and any bond in plot.facts { speaks_for(bond.affirmed(), victim, @loyalties) }
   is_learned or is_known
 }
@@ -167,6 +176,14 @@ pub fn Mask.new(muse: Muse, loyalties: Loyalties) -> Mask {
   }
 }
 
+pub fn Mask.holds(self, wish: Wish, plot: Plot) -> Bool {
+  @loyalties.holds(wish, plot, @suspicions)
+}
+
+fn Mask.wishes_ill(self, who: Character, plot: Plot) -> Bool {
+  @loyalties.wishes_ill(who, plot, @suspicions)
+}
+
 // Whether the news would tell the mask nothing. While it awaits the truth of a rumor, more talk
 // either way is nothing new, and a fact either way is.
 pub fn Mask.already_believes(self, news: News, plot: Plot) -> Bool {
@@ -179,7 +196,7 @@ pub fn Mask.already_believes(self, news: News, plot: Plot) -> Bool {
 
 // A mask won't take the word of someone it wishes ill.
 pub fn Mask.distrusts(self, news: News, plot: Plot) -> Bool {
-  news.source is :rumor(some(teller)) and @loyalties.wishes_ill(teller, plot)
+  news.source is :rumor(some(teller)) and @wishes_ill(teller, plot)
 }
 
 fn Mask.force(self, emotion: Emotion, matter: Matter, stake: Stake) -> Force {
@@ -188,7 +205,8 @@ fn Mask.force(self, emotion: Emotion, matter: Matter, stake: Stake) -> Force {
 }
 
 fn Mask.feeling(self, emotion: Emotion, outcome: Outcome, wish: Wish) -> Feeling {
-  Feeling { emotion, outcome, wish, force: @force(emotion, outcome.matter, wish.stake(outcome)) }
+  stake = if emotion == :suspicion { Fate.jailed.worth } else { wish.awaited_stake(outcome) }
+  Feeling { emotion, outcome, wish, force: @force(emotion, outcome.matter, stake) }
 }
 
 fn Mask.remorse(self, outcome: Outcome, regret: Regret) -> Feeling {
@@ -197,17 +215,32 @@ fn Mask.remorse(self, outcome: Outcome, regret: Regret) -> Feeling {
 }
 
 fn Mask.anticipate(self, outcome: Outcome, plot: Plot) -> Feeling? {
-  wish = try @loyalties.keenest_wish(outcome, plot)
+  wish = try @loyalties.keenest_wish(outcome, plot, @suspicions)
   @feeling(if wish.stake(outcome) > 0 { :hope } else { :fear }, outcome, wish)
+}
+
+fn Mask.weigh_accusation(self, suspect: Character, victim: Character, plot: Plot) -> Feeling? {
+  guilt = Matter.wrong(suspect, victim).affirmed()
+  if @loyalties.loves(suspect) { return @feeling(:fear, guilt, :well(suspect)) }
+  if @loyalties.loves(victim) { return @feeling(:suspicion, guilt, :well(victim)) }
+  if @wishes_ill(suspect, plot) { @feeling(:hope, guilt, :ill(suspect)) } else { none }
+}
+
+// What it feels for a suspect whose guilt it hoped or feared, when that's shown.
+fn Mask.see_convicted(self, outcome: Outcome, plot: Plot) -> Feeling? {
+  wish = (try @suspense.get(outcome.matter)).wish
+  if not (outcome.holds and wish.is_about_culprit(outcome.matter) and @holds(wish, plot)) {
+    return none
+  }
+
+  @feeling(reaction(wish, wish.awaited_stake(outcome) > 0), outcome, wish)
 }
 
 // What it feels when a rumor proves false, and `outcome` is the truth. If a grudge has lifted since
 // the rumor came, it no longer cares.
 fn Mask.reconsider(self, outcome: Outcome, plot: Plot) -> Feeling? {
   awaited = try @suspense.get(outcome.matter)
-  if awaited.outcome != outcome.opposite() or not @loyalties.holds(awaited.wish, plot) {
-    return none
-  }
+  if awaited.outcome != outcome.opposite() or not @holds(awaited.wish, plot) { return none }
 
   @feeling(if awaited.emotion == :fear { :relief } else { :disappointment }, outcome, awaited.wish)
 }
@@ -225,12 +258,12 @@ fn Mask.is_bond(self, matter: Matter, who: Character) -> Bool {
 
 // Whether the outcome clears this character of the last thing that the mask blames them for.
 fn Mask.is_acquittal(self, outcome: Outcome, who: Character, plot: Plot) -> Bool {
-  claim result == acquits(outcome, who, @loyalties, plot)
+  claim result == @acquits(outcome, who, plot)
 
-  if outcome.matter is not :wrong(_, _) { return false }
-  var afterward = copy plot
-  afterward.settle(outcome)
-  @loyalties.blames(who, plot) and not @loyalties.blames(who, afterward)
+  if outcome.holds or outcome.matter is not :wrong(_, _) { return false }
+  remaining = @suspicions.filter(matter => matter != outcome.matter)
+  @loyalties.blames(who, plot, @suspicions)
+    and not @loyalties.blames(who, plot.after(outcome), remaining)
 }
 
 // Finds a misfortune that it once gloated over, and that the outcome puts in a new light.
@@ -241,7 +274,7 @@ fn Mask.second_thoughts(self, outcome: Outcome, plot: Plot) -> Regret? {
 
   claim every victim, fate in @mocked {
     is_dear = outcome.holds and speaks_for(outcome, victim, @loyalties)
-    (if acquits(outcome, victim, @loyalties, plot) { result?.victim == victim })
+    (if @acquits(outcome, victim, plot) { result?.victim == victim })
       and (if is_dear and plot.facts.has(:fate(fate, victim)) { result is not none })
   }
 
@@ -259,14 +292,14 @@ fn Mask.second_thoughts(self, outcome: Outcome, plot: Plot) -> Regret? {
 // A foe's misfortune is no pleasure if someone that the mask loves will grieve over it.
 fn Mask.scruple(self, outcome: Outcome, plot: Plot) -> Regret? {
   claim if result is some(regret) { @has_cause_to_regret(regret, outcome, plot) }
-  claim if outcome.misfortune() is some((victim, _)) and @loyalties.wishes_ill(victim, plot) {
+  claim if outcome.misfortune() is some((victim, _)) and @wishes_ill(victim, plot) {
     every bond in plot.facts {
       if speaks_for(bond.affirmed(), victim, @loyalties) { result is not none }
     }
   }
 
   (victim, fate) = try outcome.misfortune()
-  if not @loyalties.wishes_ill(victim, plot) { return none }
+  if not @wishes_ill(victim, plot) { return none }
   for matter in plot.facts {
     if @is_bond(matter, victim) { return Regret { victim, fate, reason: matter.affirmed() } }
   }
@@ -278,15 +311,24 @@ fn Mask.react(self, outcome: Outcome, plot: Plot) -> Feeling? {
   regret = @second_thoughts(outcome, plot) else @scruple(outcome, plot)
   if regret is some(found) { return @remorse(outcome, found) }
 
-  wish = try @loyalties.keenest_wish(outcome, plot)
+  wish = try @loyalties.keenest_wish(outcome, plot, @suspicions)
   is_wrong = outcome.holds and outcome.matter is :wrong(_, _)
   @feeling(if is_wrong { :anger } else { reaction(wish, wish.stake(outcome) > 0) }, outcome, wish)
 }
 
 fn Mask.appraise(self, news: News, plot: Plot) -> Feeling? {
   outcome = news.outcome
+  if news.accusation() is some((suspect, victim)) {
+    return @weigh_accusation(suspect, victim, plot)
+  }
+
   if news.source != :stage { return @anticipate(outcome, plot) }
-  if plot.is_so(outcome) { @reconsider(outcome, plot) } else { @react(outcome, plot) }
+  if not plot.is_so(outcome) {
+    return @see_convicted(outcome, plot) else @react(outcome, plot)
+  }
+
+  if not @suspicions.has(outcome.matter) { return @reconsider(outcome, plot) }
+  @remorse(outcome, try @second_thoughts(outcome, plot))
 }
 
 // Stops awaiting any news of this character's troubles, and feels nothing about it.
@@ -310,11 +352,10 @@ pub fn Mask.forget_troubles(edit self, who: Character) {
 pub fn Mask.hear(edit self, news: News, plot: Plot, is_grieving: Bool = false) -> Feeling? {
   proved require @is_in_step(plot)
 
-  // It stays in step, whether or not the news goes on to change the plot.
-  claim @is_in_step(plot)
-  claim if news.source == :stage { @is_ready_for(news.outcome, plot) }
+  // It's in step with the plot as the news leaves it.
+  claim @is_in_step(if news.source == :stage { plot.after(news.outcome) } else { plot })
 
-  claim if (old self).already_believes(news, plot) or @distrusts(news, plot) {
+  claim if (old self).already_believes(news, plot) or (old self).distrusts(news, plot) {
     result is none and identical(self, old self)
   }
 
@@ -324,7 +365,7 @@ pub fn Mask.hear(edit self, news: News, plot: Plot, is_grieving: Bool = false) -
   claim @feelings == if result is some(felt) { old @feelings + [felt] } else { old @feelings }
   claim if result is some(felt) {
     felt.outcome == news.outcome
-      and @loyalties.holds(felt.wish, plot)
+      and (old self).holds(felt.wish, plot)
       and (felt.emotion == :remorse or suits_its_wish(felt))
   }
 
@@ -338,7 +379,7 @@ pub fn Mask.hear(edit self, news: News, plot: Plot, is_grieving: Bool = false) -
   // It always repents when someone it gloated over is cleared.
   claim if news.source == :stage {
     every victim, _ in old @mocked {
-      if acquits(news.outcome, victim, @loyalties, plot) {
+      if (old self).acquits(news.outcome, victim, plot) {
         result is some(felt) and felt.emotion == :remorse and felt.wish == :ill(victim)
       }
     }
@@ -351,7 +392,7 @@ pub fn Mask.hear(edit self, news: News, plot: Plot, is_grieving: Bool = false) -
   }
 
   // Pity is for those it loves. Gloating and remorse are over those it doesn't.
-  claim if result is some(felt) and felt.emotion is :pity | :gladness | :anger {
+  claim if result is some(felt) and felt.emotion is :pity | :gladness | :anger | :suspicion {
     felt.wish is :well(who) and @loyalties.loves(who)
   }
 
@@ -365,12 +406,12 @@ pub fn Mask.hear(edit self, news: News, plot: Plot, is_grieving: Bool = false) -
   // it's grieving and the change is welcome.
   claim if not plot.is_so(news.outcome)
       and not (old self).already_believes(news, plot)
-      and not @distrusts(news, plot) {
+      and not (old self).distrusts(news, plot) {
     every wish: Wish {
-      if @loyalties.holds(wish, plot) and wish.stake(news.outcome) != 0 {
+      if (old self).holds(wish, plot) and wish.stake(news.outcome) != 0 {
         result is not none
           or (is_grieving
-            and @loyalties.keenest_wish(news.outcome, plot) is some(keenest)
+            and @loyalties.keenest_wish(news.outcome, plot, old @suspicions) is some(keenest)
             and keenest.stake(news.outcome) > 0)
       }
     }
@@ -380,7 +421,7 @@ pub fn Mask.hear(edit self, news: News, plot: Plot, is_grieving: Bool = false) -
   claim if (old @suspense).get(news.outcome.matter) is some(awaited) and news.source == :stage {
     if plot.is_so(news.outcome)
         and awaited.outcome == news.outcome.opposite()
-        and @loyalties.holds(awaited.wish, plot)
+        and (old self).holds(awaited.wish, plot)
         and not (is_grieving and awaited.emotion == :fear) {
       result is some(felt) and answers(felt, awaited)
     }
@@ -409,10 +450,16 @@ pub fn Mask.hear(edit self, news: News, plot: Plot, is_grieving: Bool = false) -
   claim every other: Matter {
     other == news.outcome.matter
       or (@rumors.has(other) == (old @rumors).has(other)
-        and @suspense.get(other) == (old @suspense).get(other))
+        and @suspense.get(other) == (old @suspense).get(other)
+        and @suspicions.has(other) == (old @suspicions).has(other))
   }
 
   claim if news.source == :stage { not @rumors.has(news.outcome.matter) }
+
+  // Only an accusation makes it suspect anyone.
+  claim if @suspicions.has(news.outcome.matter) {
+    (old @suspicions).has(news.outcome.matter) or news.accusation() is not none
+  }
 
   // A fact ends the suspense, so each fear is relieved at most once, and not after it has come
   // true.
@@ -430,7 +477,9 @@ pub fn Mask.hear(edit self, news: News, plot: Plot, is_grieving: Bool = false) -
 
   felt = @appraise(news, plot)
   matter = news.outcome.matter
+  was_suspected = @suspicions.has(matter)
   if news.source == :stage {
+    @suspicions.swap_remove(matter)
     @rumors.swap_remove(matter)
     @suspense.swap_remove(matter)
   } else {
@@ -443,11 +492,17 @@ pub fn Mask.hear(edit self, news: News, plot: Plot, is_grieving: Bool = false) -
   @feelings.push(feeling)
   @spirits = moved(@spirits, feeling)
   @times_felt.increment((feeling.emotion, matter))
-  if news.source != :stage { @suspense[matter] = feeling }
+  if feeling.emotion == :suspicion {
+    @suspicions.add(matter)
+  } else if news.source != :stage {
+    @suspense[matter] = feeling
+  }
+
   if feeling.regret is some(regret) { @mocked.swap_remove(regret.victim) }
 
   // Clearing someone of a new charge won't make it sorry for what it enjoyed before.
-  if feeling.emotion == :anger and matter is :wrong(culprit, _) { @mocked.swap_remove(culprit) }
+  is_new_charge = feeling.emotion is :anger | :suspicion and not was_suspected
+  if is_new_charge and matter is :wrong(culprit, _) { @mocked.swap_remove(culprit) }
   if feeling.emotion == :gloating and news.outcome.misfortune() is some((victim, fate)) {
     @mocked[victim] = fate
   }

@@ -161,3 +161,61 @@ test "even a lifelong foe can be wronged, but only by gloating that followed the
   expect comedy.sees(now(:oswald, :dead)) == "gloating 6"
   expect comedy.sees(Matter.wrong(:oswald, :felix).denied()) == "remorse -12"
 }
+
+fn guilty(suspect: Character, victim: Character) -> Outcome {
+  Matter.wrong(suspect, victim).affirmed()
+}
+
+test "an accusation brings the first feeling that fits, and its settling the one that answers it" {
+  (suspect, victim, at_first, if_cleared, if_guilty) = each(
+    (Character.viola, Character.felix, "fear -2", "relief 8", "pity -4"),
+    (:viola, :oswald, "fear -2", "relief 8", "pity -4"),
+    (:bruno, :felix, "suspicion -2", "nothing", "anger -2"),
+    (:oswald, :felix, "suspicion -2", "nothing", "anger -2"),
+    (:oswald, :bruno, "hope 2", "disappointment -8", "gloating 2"),
+    (:bruno, :oswald, "nothing", "nothing", "nothing"),
+  )
+  var tragedy = listener(:tragedy)
+  expect tragedy.hears(guilty(suspect, victim)) == at_first
+  expect tragedy.hears(guilty(suspect, victim)) == "nothing"
+  var convinced = copy tragedy
+  expect convinced.sees(guilty(suspect, victim)) == if_guilty
+  expect tragedy.sees(guilty(suspect, victim).opposite()) == if_cleared
+  expect tragedy.mask.rumors.is_empty() and tragedy.mask.suspicions.is_empty()
+}
+
+test "guilt that it didn't await is only anger for a victim that it loves" {
+  var tragedy = listener(:tragedy)
+  expect tragedy.hears(guilty(:viola, :felix), teller: :oswald) == "nothing"
+  expect tragedy.sees(guilty(:viola, :felix)) == "anger -2"
+  expect tragedy.sees(guilty(:viola, :bruno)) == "nothing"
+  expect tragedy.sees(guilty(:oswald, :bruno)) == "nothing"
+}
+
+test "a suspect is wished ill and distrusted, until they're cleared" {
+  var comedy = listener(:comedy)
+  expect comedy.hears(guilty(:bruno, :felix)) == "suspicion -2"
+  expect comedy.hears(now(:viola, :dead), teller: :bruno) == "nothing"
+  expect comedy.sees(now(:bruno, :rich)) == "resentment -2"
+  expect comedy.hears(guilty(:bruno, :ada)) == "hope 2"
+  expect comedy.sees(guilty(:bruno, :felix).opposite()) == "nothing"
+  expect comedy.sees(each(guilty(:bruno, :ada), guilty(:bruno, :ada).opposite())) == "nothing"
+  expect comedy.hears(now(:viola, :dead), teller: :bruno) == "fear -3"
+}
+
+test "remorse comes when the last charge against a mocked suspect is dropped" {
+  var comedy = listener(:comedy)
+  expect comedy.sees(guilty(:bruno, :viola)) == "anger -1"
+  expect comedy.hears(guilty(:bruno, :felix)) == "suspicion -2"
+  expect comedy.sees(now(:bruno, :dead)) == "gloating 6"
+  expect comedy.sees(guilty(:bruno, :viola).opposite()) == "gladness 2"
+  if each(true, false) { expect comedy.sees(guilty(:bruno, :felix)) == "anger -1" }
+  expect comedy.sees(guilty(:bruno, :felix).opposite()) == "remorse -12"
+}
+
+test "there's no remorse for gloating that came before the accusation" {
+  var comedy = listener(:comedy)
+  expect comedy.sees(now(:oswald, :dead)) == "gloating 6"
+  expect comedy.hears(guilty(:oswald, :felix)) == "suspicion -2"
+  expect comedy.sees(guilty(:oswald, :felix).opposite()) == "nothing"
+}

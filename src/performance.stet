@@ -76,7 +76,7 @@ fn Performance.with_blame(self, outcome: Outcome, development: Development) -> L
 }
 
 fn is_taken_in(beat: Beat) -> Bool {
-  beat.comedy is :felt(_) | :unmoved or beat.tragedy is :felt(_) | :unmoved
+  [beat.comedy, beat.tragedy].any(response => response is :felt(_) | :unmoved | :dropped_suspicion)
 }
 
 spec fn is_already_so(development: Development, plot: Plot) -> Bool {

@@ -9,7 +9,12 @@ import ./rules {
 }
 import ./wishes { Deal, Loyalties, Wish }
 
-pub type Response = felt(Feeling) | unmoved | already_believed | distrusted(teller: Character)
+pub type Response =
+  | felt(Feeling)
+  | unmoved
+  | dropped_suspicion  // with nothing to be sorry for
+  | already_believed
+  | distrusted(teller: Character)
 
 // One piece of news, and how each mask took it.
 pub data Beat { news: News, comedy: Response, tragedy: Response }
@@ -152,7 +157,9 @@ fn respond(edit mask: Mask, news: News, plot: Plot, is_grieving: Bool) -> Respon
     return :distrusted(teller)
   }
 
-  if mask.hear(news, plot, is_grieving) is some(feeling) { :felt(feeling) } else { :unmoved }
+  was_suspicious = mask.suspicions.has(news.outcome.matter)
+  if mask.hear(news, plot, is_grieving) is some(feeling) { return :felt(feeling) }
+  if was_suspicious { :dropped_suspicion } else { :unmoved }
 }
 
 fn Play.announce(
@@ -177,13 +184,15 @@ fn Play.announce(
   Beat { news, comedy, tragedy }
 }
 
-// Whether the matter stands as it did, as a fact, as a rumor, and as a hope or a fear.
+// Whether the matter stands as it did, as a fact, as a rumor, and as a hope, a fear or a suspicion.
 spec fn Play.agrees_on(self, matter: Matter, before: Play) -> Bool {
   @plot.facts.has(matter) == before.plot.facts.has(matter)
     and @comedy.rumors.has(matter) == before.comedy.rumors.has(matter)
     and @tragedy.rumors.has(matter) == before.tragedy.rumors.has(matter)
     and @comedy.suspense.get(matter) == before.comedy.suspense.get(matter)
     and @tragedy.suspense.get(matter) == before.tragedy.suspense.get(matter)
+    and @comedy.suspicions.has(matter) == before.comedy.suspicions.has(matter)
+    and @tragedy.suspicions.has(matter) == before.tragedy.suspicions.has(matter)
 }
 
 spec fn is_pity_or_sorrow(response: Response) -> Bool {
@@ -215,7 +224,7 @@ spec fn has_cause_to_grieve(
 // touches the wish, or a rumor that it hoped or feared was true. Grief never spares it the loss of
 // a hope.
 spec fn is_stirred(mask: Mask, wish: Wish, ended: Matter, plot: Plot, is_grieving: Bool) -> Bool {
-  mask.loyalties.holds(wish, plot)
+  mask.holds(wish, plot)
     and if plot.facts.has(ended) {
       wish.stake(ended.denied()) != 0 and not is_grieving
     } else {
@@ -243,7 +252,7 @@ pub spec fn Play.has_felt_only(
   now = @mask(muse)
   now.continues(was) and every at in was.feelings.size..now.feelings.size {
     comes_of(now.feelings[at], news.outcome, news.source == :stage, alongside, was.loyalties)
-      and has_wish(was.loyalties, now.feelings[at].wish, before.plot)
+      and has_wish(was.loyalties, now.feelings[at].wish, before.plot, was.suspicions)
   }
 }
 
@@ -354,7 +363,7 @@ fn Play.follow(edit self, first: Beat, alongside: [Outcome]) -> List<Beat> {
 
     prove every muse: Muse {
       every wish: Wish {
-        @mask(muse).loyalties.holds(wish, @plot) == @mask(muse).loyalties.holds(wish, old @plot)
+        @mask(muse).holds(wish, @plot) == (old self).mask(muse).holds(wish, old @plot)
       }
     }
 
@@ -372,7 +381,7 @@ fn Play.follow(edit self, first: Beat, alongside: [Outcome]) -> List<Beat> {
 // Whether the mask should feel something at the news, for this wish: it's a change that the mask
 // takes in and that touches the wish, or a fact that denies what it hoped or feared.
 spec fn is_touched(mask: Mask, wish: Wish, news: News, plot: Plot) -> Bool {
-  has_wish(mask.loyalties, wish, plot)
+  has_wish(mask.loyalties, wish, plot, mask.suspicions)
     and if plot.is_so(news.outcome) {
       news.source == :stage and mask.suspense.get(news.outcome.matter)?.wish == wish
     } else {
@@ -466,9 +475,8 @@ pub fn Play.tell(edit self, news: News, alongside: [Outcome] = []) -> Reception 
 
   prove every muse: Muse {
     every wish: Wish {
-      loyalties = @mask(muse).loyalties
       news.outcome.matter is :wrong(_, _)
-        or has_wish(loyalties, wish, @plot) == has_wish(loyalties, wish, old @plot)
+        or @mask(muse).holds(wish, @plot) == (old self).mask(muse).holds(wish, old @plot)
     }
   }
 

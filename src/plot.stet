@@ -106,6 +106,13 @@ pub type Source = stage | rumor(teller: Character?)
 
 pub data News { outcome: Outcome, source: Source }
 
+// If the news is a rumor that one character has wronged another, returns the suspect and the
+// victim.
+pub fn News.accusation(self) -> (Character, Character)? {
+  :wrong(suspect, victim) = @outcome.matter else return none
+  if @outcome.holds and @source != :stage { (suspect, victim) } else { none }
+}
+
 // What the stage has shown to be so. When the curtain rises, nothing holds.
 pub type Plot { pub readonly facts: Set<Matter> = Set() }
 
@@ -114,6 +121,13 @@ pub fn Plot.new() -> Plot { Plot {} }
 pub fn Plot.is_so(self, outcome: Outcome) -> Bool { @facts.has(outcome.matter) == outcome.holds }
 
 pub fn Plot.is_dead(self, who: Character) -> Bool { @facts.has(:fate(:dead, who)) }
+
+// How things would stand once the outcome was shown.
+pub fn Plot.after(self, outcome: Outcome) -> Plot {
+  var afterward = copy self
+  afterward.settle(outcome)
+  afterward
+}
 
 pub fn Plot.settle(edit self, outcome: Outcome) {
   claim @is_so(outcome)

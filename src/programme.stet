@@ -61,11 +61,7 @@ fn note(wish: Wish) -> Text {
 pub fn notes(play: Play, admitted: Set<(Muse, Wish)>) -> List<Text> {
   Muse.all.flat_map(muse => {
     known = admitted.filter_map(((owner, wish)) => {
-      if owner == muse and play.mask(muse).loyalties.holds(wish, play.plot) {
-        note(wish)
-      } else {
-        none
-      }
+      if owner == muse and play.mask(muse).holds(wish, play.plot) { note(wish) } else { none }
     })
 
     hanging(

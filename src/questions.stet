@@ -17,6 +17,7 @@ fn emotions_named(word: Str) -> List<Emotion> {
     "sorry" | "remorseful" => [:remorse]
     "hopeful" | "hoping" => [:hope]
     "afraid" | "scared" => [:fear]
+    "suspicious" | "suspect" => [:suspicion]
     "relieved" => [:relief]
     "disappointed" => [:disappointment]
     "happy" | "laugh" | "laughing" | "smiling" => Emotion.all.filter(emotion => emotion.is_pleasant)

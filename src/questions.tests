@@ -11,6 +11,7 @@ test "each emotion can be asked about by its name, or by how it feels" {
     ("sorry remorseful", :remorse),
     ("hopeful hoping", :hope),
     ("afraid scared", :fear),
+    ("suspicious suspect", :suspicion),
     ("relieved", :relief),
     ("disappointed", :disappointment),
   ] {
@@ -21,5 +22,5 @@ test "each emotion can be asked about by its name, or by how it feels" {
 
   expect read_question("Why so happy?")?.emotions == [:joy, :gladness, :gloating, :hope, :relief]
   expect read_question("Why so sad?")?.emotions
-    == [:sorrow, :pity, :resentment, :anger, :remorse, :fear, :disappointment]
+    == [:sorrow, :pity, :resentment, :anger, :remorse, :fear, :suspicion, :disappointment]
 }

@@ -71,15 +71,22 @@ pub spec fn is_knock_on(outcome: Outcome, fact: Outcome) -> Bool {
 }
 
 // A mask wishes well to its darling and its friend. It wishes ill to its foe, and to anyone else
-// who has wronged one of those two.
-pub spec fn has_wish(loyalties: Loyalties, wish: Wish, plot: Plot) -> Bool {
+// who has wronged one of those two, or whom it suspects of that.
+pub spec fn has_wish(
+  loyalties: Loyalties,
+  wish: Wish,
+  plot: Plot,
+  suspicions: Set<Matter>,
+) -> Bool {
   match wish {
     :well(who) => who == loyalties.darling or who == loyalties.friend
     :ill(who) => who != loyalties.darling
       and who != loyalties.friend
       and (who == loyalties.foe
         or plot.facts.has(:wrong(who, loyalties.darling))
-        or plot.facts.has(:wrong(who, loyalties.friend)))
+        or plot.facts.has(:wrong(who, loyalties.friend))
+        or suspicions.has(:wrong(who, loyalties.darling))
+        or suspicions.has(:wrong(who, loyalties.friend)))
     :dream(dream) => dream == loyalties.dream
   }
 }
@@ -115,6 +122,10 @@ pub spec fn is_loved_ones_misfortune(outcome: Outcome, loyalties: Loyalties) -> 
     and (who == loyalties.darling or who == loyalties.friend)
 }
 
+pub spec fn wrongs_loved_one(matter: Matter, loyalties: Loyalties) -> Bool {
+  matter is :wrong(_, victim) and (victim == loyalties.darling or victim == loyalties.friend)
+}
+
 // Whether the end of this matter comes of a loved one's misfortune: either the fact that ends it,
 // or a death that's told alongside and would have ended it too.
 pub spec fn is_mourned(
@@ -131,7 +142,7 @@ pub spec fn is_mourned(
 }
 
 // Whether the feeling is about this event, or about something that it ends if it's a fact. A loved
-// one's misfortune accounts for no pleasant feeling, and nor does anyone's guilt.
+// one's misfortune accounts for no pleasant feeling, and nor does anyone's guilt toward them.
 pub spec fn comes_of(
   feeling: Feeling,
   event: Outcome,
@@ -142,7 +153,7 @@ pub spec fn comes_of(
   opaque
   is_pleasant = feeling.emotion.is_pleasant
   if feeling.outcome == event {
-    is_guilt = event.holds and event.matter is :wrong(_, _)
+    is_guilt = event.holds and wrongs_loved_one(event.matter, loyalties)
     not (is_pleasant and (is_guilt or is_loved_ones_misfortune(event, loyalties)))
   } else {
     is_fact

@@ -57,6 +57,7 @@ fn comedy_lines(emotion: Emotion) -> List<Text> {
       "If NEWS... no. Not in my kind of play. Surely?",
       "NEWS, you hear? Is it cold up here, or is my paint running?",
     ]
+    :suspicion => ["NEWS? I always said that those eyes were too close together."]
     :relief => [
       "NEWS! I knew it all along! Ignore the tooth marks on my ribbon.",
       "NEWS! So it was twins! It's always twins!",
@@ -116,6 +117,7 @@ fn tragedy_lines(emotion: Emotion) -> List<Text> {
       "If NEWS, then let the sky fall. It has been meaning to.",
       "NEWS, you hear? Here comes the messenger. They never run with good news.",
     ]
+    :suspicion => ["NEWS? Then I shall watch. I have no eyelids."]
     :relief => [
       "NEWS? The axe... missed? Hah. Hah! Is that the noise? Am I doing it?",
       "NEWS! I had the dirge half written, and I have never been so glad to waste a rhyme.",
@@ -166,6 +168,7 @@ pub type Aside =
   | idle_reversal
   | old_news
   | distrust
+  | wrong_suspect
   | right_kind
   | right_person
   | no_such_feeling
@@ -175,6 +178,7 @@ pub table aside(muse: Muse, kind: Aside) -> Str {
   :comedy  | :idle_reversal   => "Fancy that. I wasn't losing any sleep."
   :comedy  | :old_news        => "Heard it. It's never as good the second time."
   :comedy  | :distrust        => "Says NAME! I wouldn't believe NAME about the weather, outdoors."
+  :comedy  | :wrong_suspect   => "Innocent? I never thought otherwise. Stop looking at me."
   :comedy  | :right_kind      => "Ooh! That's just the sort of thing I want. Wrong people, though."
   :comedy  | :right_person    => "That's neither here nor there, but do keep NAME handy. I have plans."
   :comedy  | :no_such_feeling => "Me? I didn't feel a thing."
@@ -183,6 +187,7 @@ pub table aside(muse: Muse, kind: Aside) -> Str {
   :tragedy | :idle_reversal   => "So it is not so. I had not troubled to care."
   :tragedy | :old_news        => "This is known to me. I do not suffer encores."
   :tragedy | :distrust        => "On the word of NAME? I would sooner trust a wooden horse."
+  :tragedy | :wrong_suspect   => "Then I have been glaring at the wrong person. It will not go to waste."
   :tragedy | :right_kind      => "For a moment I thought... but no. That, yes. But not for them."
   :tragedy | :right_person    => "It is nothing. I had another destiny in mind for NAME."
 }

@@ -56,7 +56,7 @@ pub fn explanation(mask: Mask, feeling: Feeling) -> Text {
   event = past(feeling.outcome)
   rumor = past(feeling.outcome.opposite())
   cause = match feeling.emotion {
-    :hope | :fear => "I heard a rumor that {event}"
+    :hope | :fear | :suspicion => "I heard a rumor that {event}"
     :relief => "{event}, when I had feared that {rumor}"
     :disappointment => "{event}, when I had hoped that {rumor}"
     :remorse => {

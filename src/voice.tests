@@ -68,6 +68,7 @@ test "every emotion is explained by its own event and its own wish" {
     (:anger, "I felt anger because Felix was dead"),
     (:hope, "I felt hope because I heard a rumor that Felix was dead"),
     (:fear, "I felt fear because I heard a rumor that Felix was dead"),
+    (:suspicion, "I felt suspicion because I heard a rumor that Felix was dead"),
     (:relief, "I felt relief because Felix was dead, when I had feared that Felix was alive"),
     (
       :disappointment,

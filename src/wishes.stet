@@ -37,38 +37,63 @@ pub fn Wish.stake(self, outcome: Outcome) -> Stake {
   if outcome.holds { @stake_in(outcome.matter) } else { -@stake_in(outcome.matter) }
 }
 
+// Whether the wish is for or against whoever the matter blames.
+pub fn Wish.is_about_culprit(self, matter: Matter) -> Bool {
+  matter is :wrong(culprit, _) and (self == :well(culprit) or self == :ill(culprit))
+}
+
+// The stake for a mask that has taken in any accusation behind the outcome. A suspect's guilt then
+// matters as their jailing would.
+pub fn Wish.awaited_stake(self, outcome: Outcome) -> Stake {
+  if outcome.matter is :wrong(suspect, _) and @is_about_culprit(outcome.matter) {
+    @stake(Outcome { matter: :fate(:jailed, suspect), holds: outcome.holds })
+  } else {
+    @stake(outcome)
+  }
+}
+
 // What a mask privately cares about when the curtain rises.
 pub data Loyalties { darling: Character, friend: Character, foe: Character, dream: Matter }
   where darling != friend and foe != darling and foe != friend and dream.worth() > 0
 
 pub fn Loyalties.loves(self, who: Character) -> Bool { who == @darling or who == @friend }
 
-// Whether this character has wronged someone that the mask loves.
-pub fn Loyalties.blames(self, who: Character, plot: Plot) -> Bool {
-  plot.facts.has(:wrong(who, @darling)) or plot.facts.has(:wrong(who, @friend))
+// Whether this character has wronged someone that the mask loves, or it suspects so.
+pub fn Loyalties.blames(self, who: Character, plot: Plot, suspicions: Set<Matter>) -> Bool {
+  plot.facts.has(:wrong(who, @darling))
+    or plot.facts.has(:wrong(who, @friend))
+    or suspicions.has(:wrong(who, @darling))
+    or suspicions.has(:wrong(who, @friend))
 }
 
 // Besides its foe, a mask wishes ill to whoever it blames, unless it loves them too.
-pub fn Loyalties.wishes_ill(self, who: Character, plot: Plot) -> Bool {
-  who == @foe or (@blames(who, plot) and not @loves(who))
+pub fn Loyalties.wishes_ill(self, who: Character, plot: Plot, suspicions: Set<Matter>) -> Bool {
+  claim if result { who != @darling and who != @friend }
+
+  who == @foe or (@blames(who, plot, suspicions) and not @loves(who))
 }
 
-pub fn Loyalties.holds(self, wish: Wish, plot: Plot) -> Bool {
-  claim result == has_wish(self, wish, plot)
+pub fn Loyalties.holds(self, wish: Wish, plot: Plot, suspicions: Set<Matter>) -> Bool {
+  claim result == has_wish(self, wish, plot, suspicions)
 
   match wish {
     :well(who) => @loves(who)
-    :ill(who) => @wishes_ill(who, plot)
+    :ill(who) => @wishes_ill(who, plot, suspicions)
     :dream(dream) => dream == @dream
   }
 }
 
 // The wish with the most at stake, or none if the mask doesn't care. In a tie, love comes before
 // spite, and spite before the dream.
-pub fn Loyalties.keenest_wish(self, outcome: Outcome, plot: Plot) -> Wish? {
-  claim if result is some(wish) { @holds(wish, plot) and wish.stake(outcome) != 0 }
+pub fn Loyalties.keenest_wish(
+  self,
+  outcome: Outcome,
+  plot: Plot,
+  suspicions: Set<Matter>,
+) -> Wish? {
+  claim if result is some(wish) { @holds(wish, plot, suspicions) and wish.stake(outcome) != 0 }
   claim every wish: Wish {
-    if @holds(wish, plot) and wish.stake(outcome) != 0 {
+    if @holds(wish, plot, suspicions) and wish.stake(outcome) != 0 {
       result is some(found) and found.stake(outcome).abs() >= wish.stake(outcome).abs()
     }
   }
@@ -76,9 +101,9 @@ pub fn Loyalties.keenest_wish(self, outcome: Outcome, plot: Plot) -> Wish? {
   var keenest = Wish.well(@darling)
   keenest = keener(keenest, :well(@friend), outcome)
   for who in Character.all {
-    invariant @holds(keenest, plot)
+    invariant @holds(keenest, plot, suspicions)
 
-    if @wishes_ill(who, plot) { keenest = keener(keenest, :ill(who), outcome) }
+    if @wishes_ill(who, plot, suspicions) { keenest = keener(keenest, :ill(who), outcome) }
   }
 
   keenest = keener(keenest, :dream(@dream), outcome)
