@@ -914,3 +914,70 @@ test "a time is no victim, and ends no list" {
   expect reply(["Felix drowns the next day"]).starts_with("[Felix is dead.]")
   expect reply(["Bruno robs Felix and Ada today"]).contains("Ada is ruined.")
 }
+
+const nothing_changes =
+  "[Nothing changes: the masks have heard that already, or never thought otherwise.] -/-"
+
+test "hearsay of who did a harm is an accusation, but only once that harm is so" {
+  for line in [
+    "They say Ada killed Felix",
+    "Felix was allegedly murdered by Ada",
+    "Ada is said to have killed Felix",
+    "Ada seems to have killed Felix",
+    "Ada may have stabbed Felix to death",
+    "Ada must've ordered the death of Felix",
+    "Ada might be guilty of killing Felix",
+    "Perhaps Ada killed Felix, and it will rain tomorrow",
+  ] {
+    expect (line, account(["Felix dies", line])[1])
+      == (line, "[Rumor has it that Ada may be guilty of wronging Felix.] hope/suspicion")
+    expect (line, account([line])[0].starts_with("[Rumor has it that Felix may be dead.]"))
+      == (line, true)
+  }
+}
+
+test "a plan or a threat is no accusation" {
+  for line in intents.split(',').map(intent => "Ada {intent} to kill Felix") + [
+    "Ada will kill Felix",
+    "Ada may kill Felix",
+    "Ada schemes to have Felix killed",
+    "Ada would have killed Felix",
+    "Ada hopes to have killed Felix",
+    "Ada may have hired Bruno to kill Felix",
+    "Viola says Ada plans to kill Felix",
+    "Viola says Ada challenges Felix",
+    "Ada kills Felix tomorrow",
+    "Tomorrow, Ada kills Felix",
+    "If Ada kills Felix",
+    "Ada kills Felix, Viola hopes",
+  ] {
+    expect (line, account(["Felix dies", line])[1]) == (line, nothing_changes)
+  }
+}
+
+test "any rumor of a wrong is an accusation, though a plan to do one is only feared" {
+  accused = "[Rumor has it that Ada may be guilty of wronging Felix.]"
+  expect account([each("They say Ada wronged Felix", "Ada may be guilty of wronging Felix")])
+    == ["{accused} hope/suspicion"]
+  expect account(["Ada plans to wrong Felix"]) == ["{accused} -/fear"]
+}
+
+test "an accusation is old news against the guilty or the suspected, but not against another" {
+  expect account([
+    "Bruno robs Felix",
+    "Oswald kills Felix",
+    "Viola says Bruno killed Felix",
+    "Viola says Ada killed Felix",
+    "Viola says Ada robbed Felix",
+  ])[2..]
+    == [
+      nothing_changes,
+      "[Viola puts it about that Ada may be guilty of wronging Felix.] hope/suspicion",
+      nothing_changes,
+    ]
+}
+
+test "an accusation outlasts both the harm and the suspect's life" {
+  expect reply(["Felix dies", "They say Ada killed Felix", "Felix is alive", "Ada dies", "plot"])
+    == "So far: Ada is dead. Rumored: Ada is guilty of wronging Felix."
+}

@@ -30,6 +30,20 @@ pub spec fn is_blame(outcome: Outcome, deed: Outcome, told: Development) -> Bool
     and told.culprits.has(culprit)
 }
 
+// Whether the outcome is the blame for a deed that's told as hearsay. That's only an accusation if
+// the deed is so.
+pub spec fn is_accusation(outcome: Outcome, deed: Outcome, told: Development) -> Bool {
+  told.source != :stage
+    and not told.is_plan
+    and outcome.holds
+    and deed.holds
+    and outcome.matter is :wrong(culprit, victim)
+    and deed.matter is :fate(_, who)
+    and who == victim
+    and culprit != victim
+    and told.culprits.has(culprit)
+}
+
 // Whether the clause tells this wrong as a fact, outright or by a deed that's so, and it stands.
 pub spec fn convicts(told: Development, blame: Matter, plot: Plot) -> Bool {
   told.source == :stage
@@ -69,16 +83,18 @@ pub spec fn have_same_facts(one: Plot, other: Plot) -> Bool {
 pub spec fn accounts_for(told: Development, feeling: Feeling, loyalties: Loyalties) -> Bool {
   any event in told.outcomes {
     comes_of(feeling, event, told.source == :stage, told.outcomes, loyalties)
-      or (is_blame(feeling.outcome, event, told)
+      or ((is_blame(feeling.outcome, event, told) or is_accusation(feeling.outcome, event, told))
         and not (event.holds
           and feeling.emotion.is_pleasant
           and wrongs_loved_one(feeling.outcome.matter, loyalties)))
   }
 }
 
-// Whether the clause is talk that this wrong was done.
+// Whether the clause is hearsay that this wrong was done.
 pub spec fn accuses(told: Development, blame: Matter) -> Bool {
-  is_talk(told) and told.outcomes.has(blame.affirmed())
+  is_talk(told) and not told.is_plan and any event in told.outcomes {
+    event == blame.affirmed() or is_accusation(blame.affirmed(), event, told)
+  }
 }
 
 // Whether the wish is a grudge against someone whom the clause shows or says to have wronged a
@@ -182,7 +198,10 @@ pub spec fn is_old_news(told: Development, play: Play) -> Bool {
     (is_believed(event, is_fact, play) or only_clears(event, told, play.plot))
       and not pardons_the_dead(event, told, play.plot)
       and every blame: Outcome {
-        if is_blame(blame, event, told) { is_believed(blame, true, play) }
+        (if is_blame(blame, event, told) { is_believed(blame, true, play) })
+          and if is_accusation(blame, event, told) and play.plot.is_so(event) {
+            is_believed(blame, false, play)
+          }
       }
   }
 }

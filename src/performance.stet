@@ -2,7 +2,8 @@
 import ./casebook { Casebook, convictions }
 import ./cast { Character }
 import ./line_rules {
-  crowns_several, have_same_facts, is_blame, is_explained_by, is_old_news, only_clears,
+  crowns_several, have_same_facts, is_accusation, is_blame, is_explained_by, is_old_news,
+  only_clears,
 }
 import ./plot { Fate, Matter, News, Outcome, Plot, Source }
 import ./play { Beat, Play }
@@ -46,10 +47,16 @@ pub fn Performance.new(deal: Deal) -> Performance {
   Performance { play: Play(deal), casebook: Casebook() }
 }
 
-// The outcome, followed by the blame for it. Nobody is blamed on hearsay.
+// The outcome, followed by the blame for it. Hearsay only blames anyone for a harm that's already
+// so.
 fn Performance.with_blame(self, outcome: Outcome, development: Development) -> List<Outcome> {
   proved require development.source != :stage or not development.is_denied_plan
-  claim every found in result { found == outcome or is_blame(found, outcome, development) }
+  claim every found in result {
+    found == outcome
+      or is_blame(found, outcome, development)
+      or (is_accusation(found, outcome, development) and @play.plot.is_so(outcome))
+  }
+
   claim if development.culprits.is_empty() { result == [outcome] }
   claim result.has(outcome) == not only_clears(outcome, development, @play.plot)
   claim every blame: Outcome {
@@ -59,9 +66,15 @@ fn Performance.with_blame(self, outcome: Outcome, development: Development) -> L
     }
   }
 
+  claim every blame: Outcome {
+    if is_accusation(blame, outcome, development) { result.has(blame) == @play.plot.is_so(outcome) }
+  }
+
   :fate(deed, victim) = outcome.matter else return [outcome]
   culprits = development.culprits.filter(who => who != victim)
-  if culprits.is_empty() or development.source != :stage { return [outcome] }
+  is_so = @play.plot.is_so(outcome)
+  is_accusing = outcome.holds and is_so and not development.is_plan
+  if culprits.is_empty() or (development.source != :stage and not is_accusing) { return [outcome] }
 
   // "Bruno fails to kill Felix" doesn't clear him of a stabbing.
   blame = culprits
@@ -72,7 +85,7 @@ fn Performance.with_blame(self, outcome: Outcome, development: Development) -> L
     .map(culprit => Outcome { matter: :wrong(culprit, victim), holds: outcome.holds })
 
   // "Bruno didn't kill Felix" clears Bruno and ends a rumor, but doesn't raise the dead.
-  if outcome.holds or @play.plot.is_so(outcome) { [outcome] + blame } else { blame }
+  if outcome.holds or is_so { [outcome] + blame } else { blame }
 }
 
 fn is_taken_in(beat: Beat) -> Bool {
@@ -123,7 +136,8 @@ fn Performance.enact(edit self, development: Development) -> (Scene, List<Outcom
         have_same_facts(old @play.plot, @play.plot)
       }
 
-      match @play.tell(News { outcome, source: development.source }, development.outcomes) {
+      item = News { outcome, source: development.source, is_plan: development.is_plan }
+      match @play.tell(item, development.outcomes) {
         :old_news => {}
         :impossible(who) => {
           scene.dead_in_the_way = who

@@ -104,13 +104,13 @@ pub fn Matter.excludes(self, other: Matter) -> Bool {
 // A rumor may have a teller. Anything else is shown on the stage, and can't be doubted.
 pub type Source = stage | rumor(teller: Character?)
 
-pub data News { outcome: Outcome, source: Source }
+pub data News { outcome: Outcome, source: Source, is_plan: Bool = false }
 
 // If the news is a rumor that one character has wronged another, returns the suspect and the
 // victim.
 pub fn News.accusation(self) -> (Character, Character)? {
   :wrong(suspect, victim) = @outcome.matter else return none
-  if @outcome.holds and @source != :stage { (suspect, victim) } else { none }
+  if @outcome.holds and @source != :stage and not @is_plan { (suspect, victim) } else { none }
 }
 
 // What the stage has shown to be so. When the curtain rises, nothing holds.

@@ -13,6 +13,7 @@ pub data Development {
   culprits: List<Character> = [],
   deed: Fate? = none,  // the harm that any blame is for
   source: Source,
+  is_plan: Bool = false,         // or a threat, and so no accusation
   is_denied_plan: Bool = false,  // as in "Felix won't die" or "Felix may not survive"
   is_pardon: Bool = false,       // which may save a life, but can't restore one
   is_retraction: Bool = false,   // what "that was a lie" stands for
@@ -299,13 +300,17 @@ fn development(parts: [Part], at: Int, verb: Verb, context: Context) -> Developm
     culprits: if deed is none { [] } else { cast.doers },
     deed,
     source: context.source_of(is_forecast and not is_called_off),
+    is_plan: (is_forecast and verb.tense != :surmised)
+      or verb.is_promise
+      or verb.tense == :foretold,
     is_denied_plan: is_forecast and is_called_off,
     is_pardon: sense == :peril(:pardon),
   }
 }
 
 fn is_death(part: Part) -> Bool {
-  part == :word(:verb(Verb { sense: :fate(:dead), holds: true, grammar: :state }))
+  part is :word(:verb(verb))
+    and Verb { ..verb, tense: :plain } == Verb { sense: :fate(:dead), holds: true, grammar: :state }
 }
 
 // Whoever does the saying at this position.
@@ -569,6 +574,7 @@ pub fn read_line(line: Str) -> Reading {
       }
 
       if opening == :pause(:comma) and clause.end == :stop and is_bare_hope(parts) {
+        for edit earlier in developments[first_untagged..] { earlier.is_plan = true }
         context.source = context.source_of(is_forecast: true)
         context.is_sourced = true
       }

@@ -9,6 +9,7 @@ import ./preventions { with_preventions }
 import ./quotations { with_denials_said, with_speakers, with_tellers_joined, without_hesitation }
 import ./senses { token_in_place, without_emphasis }
 import ./strangers { token_beside_stranger }
+import ./tenses { with_tenses }
 import ./times { without_times }
 import ./twists { without_twists }
 import ./vocabulary { Verb, entries, inflections, light_verbs }
@@ -339,5 +340,5 @@ pub fn scan(line: Str) -> List<Token> {
   for place in 0..phrases.size { phrases[place].token = token_beside_stranger(phrases, place) }
   said = without_hesitation(with_speakers(phrases))
   plain = with_preventions(with_plain_lists(with_event_nouns(said)))
-  with_tellers_joined(tokens_of(plain))
+  with_tellers_joined(tokens_of(with_tenses(plain)))
 }

@@ -27,6 +27,9 @@ pub type Grammar =
   | either  // "Felix drowns", "Bruno drowns Felix"
   | state  // "Felix is dead". It isn't inflected, and gives way to a verb in the same clause.
 
+// "May have killed" is surmised, and "kills tomorrow" foretold.
+pub type Tense = plain | surmised | foretold
+
 // A promise, such as an engagement, says what's to come, and so counts as a rumor.
 pub data Verb {
   sense: Sense,
@@ -34,6 +37,7 @@ pub data Verb {
   grammar: Grammar,
   is_promise: Bool = false,
   is_noun: Bool = false,  // as in "the death of Felix"
+  tense: Tense = :plain,
 }
 
 pub data Entry { verb: Verb, phrases: Text }
