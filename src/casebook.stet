@@ -1,17 +1,20 @@
-// Remembers which deeds lie behind each wrong, since the plot only says who has wronged whom.
+// Remembers which deeds lie behind each wrong, done or suspected, since the plot only says who has
+// wronged whom.
 import ./line_rules { convicts }
+import ./play { Beat }
 import ./plot { Fate, Matter, Plot }
 import ./reading { Development }
 
 pub type Casebook {
-  // For each wrong, what its culprit was last shown to have done. That's kept after a clearing,
-  // which may yet be called a lie.
+  // For each wrong, what its culprit was last shown or said to have done. That's kept after a
+  // clearing, which may yet be called a lie.
   charges: Map<Matter, Set<Fate>> = Map(),
+  pub readonly accusations: List<Matter> = [],  // those that a mask holds, in the order made
 }
 
 pub fn Casebook.new() -> Casebook { Casebook {} }
 
-pub spec fn Casebook.is_charged(self, blame: Matter, deed: Fate) -> Bool {
+pub fn Casebook.is_charged(self, blame: Matter, deed: Fate) -> Bool {
   @charges.get(blame) is some(deeds) and deeds.has(deed)
 }
 
@@ -19,7 +22,9 @@ pub spec fn Casebook.is_charged(self, blame: Matter, deed: Fate) -> Bool {
 pub fn Casebook.is_for_other_deeds(self, blame: Matter, deed: Fate?, plot: Plot) -> Bool {
   denied = deed else return false
   deeds = @charges.get(blame) else return false
-  plot.facts.has(blame) and not deeds.is_empty() and not deeds.has(denied)
+  (plot.facts.has(blame) or @accusations.has(blame))
+    and not deeds.is_empty()
+    and not deeds.has(denied)
 }
 
 // The wrongs that the clause has shown to be so. `plot` is how things stand after it.
@@ -35,6 +40,29 @@ pub fn convictions(told: Development, plot: Plot) -> List<Matter> {
         and told.outcomes.has(Matter.fate(deed, victim).affirmed())
         and plot.facts.has(:fate(deed, victim)))
   })
+}
+
+// The accusations that these wrongs disprove, by newly showing the same deed to be another's.
+// `before` and `after` are the plot on either side of their clause.
+pub fn Casebook.disproved_by(
+  self,
+  blames: [Matter],
+  deed: Fate?,
+  before: Plot,
+  after: Plot,
+) -> List<Matter> {
+  shown = deed else return []
+  victims = blames.filter_map(blame => {
+    is_new = not (before.facts.has(blame) and @is_charged(blame, shown))
+    if is_new and blame is :wrong(_, victim) { victim } else { none }
+  })
+
+  @accusations.filter(
+    accusation => accusation is :wrong(_, victim)
+      and victims.has(victim)
+      and @is_charged(accusation, shown)
+      and not after.facts.has(accusation)
+  )
 }
 
 fn Casebook.charge(edit self, blame: Matter, deed: Fate?, is_fresh: Bool) {
@@ -75,10 +103,24 @@ spec fn Casebook.has_charged(
 // Notes what the clause's culprits are blamed for. `plot` is how things stood before it.
 pub fn Casebook.note_charges(edit self, blames: [Matter], told: Development, plot: Plot) {
   claim @has_charged(blames, told, plot, old self)
+  claim @accusations == old @accusations
 
   for done, blame in blames {
     invariant @has_charged(blames[..done], told, plot, old self)
 
     @charge(blame, told.deed, not plot.facts.has(blame) and not told.is_retraction)
+  }
+}
+
+// Notes each accusation that a mask took in during the clause, and drops those that it settled.
+pub fn Casebook.note_accusations(edit self, beats: [Beat], told: Development) {
+  for beat in beats {
+    blame = beat.news.outcome.matter
+    if beat.news.source == :stage {
+      @accusations.retain(accusation => accusation != blame)
+    } else if beat.news.accusation() is not none and beat.is_taken_in() {
+      @charge(blame, told.deed, not @accusations.has(blame) and not told.is_retraction)
+      @accusations.push_unique(blame)
+    }
   }
 }

@@ -981,3 +981,32 @@ test "an accusation outlasts both the harm and the suspect's life" {
   expect reply(["Felix dies", "They say Ada killed Felix", "Felix is alive", "Ada dies", "plot"])
     == "So far: Ada is dead. Rumored: Ada is guilty of wronging Felix."
 }
+
+test "the other suspects are cleared after all the guilt, in the order accused" {
+  expect account([
+    "Felix dies",
+    "They say Bruno killed Felix",
+    "Ada says Oswald killed Felix",
+    "They say Viola killed Felix",
+    "They say Ada killed Felix",
+    "They say Oswald killed Felix",
+    "Bruno didn't kill Felix",
+    "They say Bruno killed Felix",
+    "Ada and Viola killed Felix",
+  ])[8]
+    == [
+      "[Ada is guilty of wronging Felix. Viola is guilty of wronging Felix.",
+      "Oswald is innocent of wronging Felix. Bruno is innocent of wronging Felix.]",
+      "gloating+pity+relief/anger+anger",
+    ].join(" ")
+}
+
+test "a mask that loves the victim is relieved by a denial, but not by another's guilt" {
+  story = ["Felix dies", "They say Oswald killed Felix"]
+  cleared = "Oswald is innocent of wronging Felix."
+  expect account(story[..] + ["Oswald didn't kill Felix"])[2] == "[{cleared}] relief/relief"
+  expect account(story[..] + ["Bruno killed Felix", "Oswald is innocent"])[2..]
+    == ["[Bruno is guilty of wronging Felix. {cleared}] relief/anger", nothing_changes]
+  expect account(["Bruno insults Felix"][..] + story[..] + ["Bruno killed Felix"])[3]
+    == "[{cleared}] relief/-"
+}

@@ -18,7 +18,7 @@ pub data Scene {
   dead_in_the_way: Character? = none,
 }
 
-pub spec fn Scene.is_idle(self) -> Bool { @beats.is_empty() and @dead_in_the_way is none }
+pub fn Scene.is_idle(self) -> Bool { @beats.is_empty() and @dead_in_the_way is none }
 
 // A development, and those of its outcomes that were news at the time.
 data Told { development: Development, news: List<Outcome> }
@@ -70,6 +70,11 @@ fn Performance.with_blame(self, outcome: Outcome, development: Development) -> L
     if is_accusation(blame, outcome, development) { result.has(blame) == @play.plot.is_so(outcome) }
   }
 
+  if not outcome.holds
+      and @casebook.is_for_other_deeds(outcome.matter, development.deed, @play.plot) {
+    return []
+  }
+
   :fate(deed, victim) = outcome.matter else return [outcome]
   culprits = development.culprits.filter(who => who != victim)
   is_so = @play.plot.is_so(outcome)
@@ -88,16 +93,12 @@ fn Performance.with_blame(self, outcome: Outcome, development: Development) -> L
   if outcome.holds or is_so { [outcome] + blame } else { blame }
 }
 
-fn is_taken_in(beat: Beat) -> Bool {
-  [beat.comedy, beat.tragedy].any(response => response is :felt(_) | :unmoved | :dropped_suspicion)
-}
-
 spec fn is_already_so(development: Development, plot: Plot) -> Bool {
   development.culprits.is_empty() and every outcome in development.outcomes { plot.is_so(outcome) }
 }
 
-// Returns the scene, and the outcomes that were news.
-fn Performance.enact(edit self, development: Development) -> (Scene, List<Outcome>) {
+// Tells each event and its blame. Returns the scene so far, and the outcomes that were news.
+fn Performance.tell_events(edit self, development: Development) -> (Scene, List<Outcome>) {
   proved require development.source != :stage or not development.is_denied_plan
 
   // Every clause is staged here, so none ever crowns more than one person.
@@ -113,7 +114,6 @@ fn Performance.enact(edit self, development: Development) -> (Scene, List<Outcom
   // Only this clause's own deaths can give a mask cause to grieve.
   claim before Play.tell(_, _, alongside) { alongside == development.outcomes }
 
-  plot_before = copy @play.plot
   var scene = Scene { development }, news = List<Outcome>()
   for stated in development.outcomes {
     invariant is_explained_by(old @play, @play, [development])
@@ -151,11 +151,42 @@ fn Performance.enact(edit self, development: Development) -> (Scene, List<Outcom
     }
   }
 
-  if not news.is_empty() {
-    @casebook.note_charges(convictions(development, @play.plot), development, plot_before)
+  (scene, news)
+}
+
+// Clears the other suspects of any deed that the clause has newly shown to be someone's. `before`
+// is the plot as the clause found it.
+fn Performance.clear_others(edit self, development: Development, before: Plot) -> List<Beat> {
+  blames = convictions(development, @play.plot)
+  var beats = List<Beat>()
+  for accusation in @casebook.disproved_by(blames, development.deed, before, @play.plot) {
+    :wrong(suspect, victim) = accusation else panic("an accusation is of a wrong")
+    beats.push(@play.clear(suspect, victim))
   }
 
-  if scene.beats.any(beat => is_taken_in(beat)) { @scene_count += 1 }
+  beats
+}
+
+// Returns the scene, and the outcomes that were news.
+fn Performance.enact(edit self, development: Development) -> (Scene, List<Outcome>) {
+  proved require development.source != :stage or not development.is_denied_plan
+  proved require not crowns_several(development)
+  claim is_explained_by(old @play, @play, [development])
+  claim if is_already_so(development, old @play.plot) {
+    have_same_facts(old @play.plot, @play.plot)
+  }
+
+  claim if is_old_news(development, old @play) { result.0.is_idle() }
+  claim if result.0.is_idle() { result.1.is_empty() and identical(self, old self) }
+
+  before = copy @play.plot
+  var (scene, news) = @tell_events(development)
+  scene.beats.append(@clear_others(development, before))
+  if scene.beats.is_empty() { return (scene, news) }
+
+  @casebook.note_charges(convictions(development, @play.plot), development, before)
+  @casebook.note_accusations(scene.beats, development)
+  if scene.beats.any(beat => beat.is_taken_in()) { @scene_count += 1 }
   (scene, news)
 }
 
@@ -198,9 +229,10 @@ fn Performance.remember(edit self, scene: Scene, news: [Outcome]) {
   }
 
   // Old news changes nothing, not even what "that" means.
-  if scene.dead_in_the_way is none { return }
+  if scene.is_idle() { return }
 
-  // Without this, calling the impossible a lie would undo something from further back.
+  // Without this, calling the impossible a lie would undo something from further back. So it would
+  // after a confession that only cleared others.
   if @latest?.development != development { @latest = none }
   if is_rumor and @latest_rumor?.development != development { @latest_rumor = none }
 }

@@ -220,3 +220,56 @@ test "a culprit's deeds outlast a doubt, or a clearing that's called a lie" {
     expect (story, facts_after(story + ["Bruno didn't stab Felix"]).has(blame)) == (story, false)
   }
 }
+
+fn suspects_after(lines: [Str]) -> List<Character> {
+  after(lines).play
+    .rumors()
+    .filter_map(rumor => if rumor.matter is :wrong(who, _) { who } else { none })
+    .sorted_by(who => Int(who))
+}
+
+test "a denial clears a suspect just when it would clear a culprit" {
+  (done, denied) = (each(harms), each(harms))
+  for since in ["Ada is rich", "Ada saves Felix", "Someone {denied}s Felix"] {
+    story = [
+      "Someone {done}s Felix",
+      "They say Bruno {done}s Felix",
+      since,
+      "Bruno didn't {denied} Felix",
+    ]
+    expect (story, suspects_after(story.map(line => line[..])) == []) == (story, done == denied)
+  }
+
+  expect suspects_after(["They say Bruno wronged Felix", "Bruno didn't {denied} Felix"]) == []
+}
+
+const accused: [Str] = ["Felix dies", "They say Viola killed Felix", "They say Bruno killed Felix"]
+
+test "a deed clears only its own other suspects, and only when it's newly shown" {
+  expect suspects_after(accused + ["Oswald killed Felix"]) == []
+  expect suspects_after(
+    accused + [each("Oswald shames Felix", "Oswald kills Ada", "Oswald wrongs Felix")]
+  ) == [:viola, :bruno]
+  expect suspects_after(accused + ["Bruno shames Felix"]) == [:viola]
+  expect suspects_after(["Oswald kills Felix"][..] + accused + ["Oswald killed Felix"])
+    == [:viola, :bruno]
+  expect suspects_after(["They say Viola wronged Felix", "Oswald kills Felix"]) == [:viola]
+}
+
+test "a verdict on an accusation convicts of its deed or clears of it, and leaves the harm alone" {
+  expect facts_after(accused + ["Felix is alive", "The rumor is true"]) == [blame]
+  expect suspects_after(accused + ["It's true"]) == []
+  expect facts_after(accused + ["It's true", "Bruno didn't rob Felix"]) == [death, blame]
+  expect suspects_after(accused + ["That was a lie"]) == [:viola]
+  expect facts_after(accused + ["That was a lie"]) == [death]
+  expect facts_after(accused + ["Bruno shames Felix", "The rumor is false"]).has(blame)
+}
+
+test "taking a confession back makes none of the cleared guilty" {
+  expect facts_after(accused + ["Bruno killed Felix", "That was a lie"]) == [death]
+
+  // Here the clearing is all that's new.
+  var performance = after(["Oswald shames Felix"][..] + accused + ["Oswald killed Felix"])
+  expect performance.play.rumors() == []
+  expect performance.say(each("That was a lie", "It's true")) is none
+}

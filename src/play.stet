@@ -26,6 +26,10 @@ pub fn Beat.response(self, muse: Muse) -> Response {
   }
 }
 
+pub fn Beat.is_taken_in(self) -> Bool {
+  [@comedy, @tragedy].any(response => response is :felt(_) | :unmoved | :dropped_suspicion)
+}
+
 pub type Reception =
   | old_news
   | impossible(dead: Character)
@@ -397,6 +401,17 @@ spec fn Play.feels_news(self, beat: Beat) -> Bool {
       if is_touched(@mask(muse), wish, beat.news, @plot) { beat.response(muse) is :felt(_) }
     }
   }
+}
+
+// Clears a suspect, since the deed has been shown to be another's. That's no relief to a mask that
+// loves the victim.
+pub fn Play.clear(edit self, suspect: Character, victim: Character) -> Beat {
+  innocence = Matter.wrong(suspect, victim).denied()
+  @announce(
+    News { outcome: innocence, source: :stage },
+    @comedy.loyalties.loves(victim),
+    @tragedy.loyalties.loves(victim),
+  )
 }
 
 // `alongside` is all that the same clause tells.
