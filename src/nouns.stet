@@ -37,7 +37,7 @@ fn name_at(rest: [Phrase]) -> Int? {
 }
 
 // The event, if the phrase at this position is like "death" in "the death of Felix".
-fn noun_before_of(phrases: [Phrase], at: Int) -> Verb? {
+pub fn noun_before_of(phrases: [Phrase], at: Int) -> Verb? {
   phrase = phrases[at]
 
   // "Bruno's murder of Felix" has a subject of its own, as a verb does.

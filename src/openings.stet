@@ -47,7 +47,7 @@ fn leads_to_verb(phrase: Phrase) -> Bool {
   }
 }
 
-fn opens_with_verb(part: [Phrase]) -> Bool {
+pub fn opens_with_verb(part: [Phrase]) -> Bool {
   at = part.find_where(phrase => not leads_to_verb(phrase)) else return false
   rest = part[at..]
   first = rest[0]

@@ -11,11 +11,11 @@ const stopping_verbs: Set<Text> = forms_of("prevent prevention stop")
 const keeping_verbs: Set<Text> = forms_of("keep kept")
 const considering_verbs: Set<Text> = forms_of("consider")
 
-fn may_prevent(phrase: Phrase) -> Bool {
+pub fn may_prevent(phrase: Phrase) -> Bool {
   phrase.token != :to and (stopping_verbs.has(phrase.word) or keeping_verbs.has(phrase.word))
 }
 
-fn is_gerund(phrase: Phrase) -> Bool {
+pub fn is_gerund(phrase: Phrase) -> Bool {
   not phrase.is_noun
     and form_of(phrase.word) == :progressive
     and phrase.word is not "king" | "wedding" | "morning" | "evening" | "during"
@@ -32,7 +32,7 @@ fn is_finite(phrase: Phrase) -> Bool {
 }
 
 // The phrase as a deed, since "dying" is elsewhere only a danger, and "going to" a plan.
-fn as_deed(phrase: Phrase) -> Phrase {
+pub fn as_deed(phrase: Phrase) -> Phrase {
   word = match phrase.word {
     "dying" => "dies"
     "fleeing" => "flees"
@@ -60,7 +60,7 @@ fn joins_names(phrases: [Phrase], at: Int) -> Bool {
 }
 
 // How many of these phrases are a list of names, as in "Felix, Ada and Viola".
-fn names_size(rest: [Phrase]) -> Int {
+pub fn names_size(rest: [Phrase]) -> Int {
   if not is_someone(rest.first()) { return 0 }
   var size = 1
   while joins_names(rest, size) { size += 2 }

@@ -147,7 +147,11 @@ fn causer(before: [Part]) -> List<Character> {
   at = before.find_last_where(part => part == :word(:cause)) else return []
   if people_at(before, at + 1).is_empty() { return [] }
   if before.get(at - 1) is some(:word(:prevents(_))) { return last_people(before[..at]) }
-  people_at(before, before[..at].find_last_where(part => part != :word(:cause)) else return [])
+  people_at(
+    before,
+    before[..at].find_last_where(part => part is not :word(:cause | :commits | :hearsay))
+      else return [],
+  )
 }
 
 // The subject has no part in "the death of Felix", unless it's said to have caused that, or not to.

@@ -1437,3 +1437,79 @@ test "a time changes nothing about a line, wherever it stands" {
     }
   }
 }
+
+// Each charge, and the deed that it stands for.
+const charges: List<(Text, Text)> = [
+  ("killing Felix", "killed Felix"),
+  ("having robbed Felix and Viola", "robbed Felix and Viola"),
+  ("stabbing the poet to death", "stabbed the poet to death"),
+  ("having Felix arrested", "had Felix arrested"),
+  ("throwing Felix in prison", "threw Felix in prison"),
+  ("killing Felix and robbing Viola", "killed Felix and robbed Viola"),
+  ("plotting to kill Felix", "plotted to kill Felix"),
+  ("wronging Felix", "wronged Felix"),
+  ("the murder of Felix", "killed Felix"),
+  ("the cold-blooded murder of poor Felix", "killed Felix"),
+  ("the betrayal of Felix", "betrayed Felix"),
+  ("Felix's murder", "killed Felix"),
+]
+
+test "an accusation is hearsay of the deed, and a confession is the deed" {
+  (frame, meaning) = each(
+    ("Ada accuses Oswald of X", "Ada says Oswald X"),
+    ("Ada suspects Duke Oswald and Bruno of X", "Ada says Oswald and Bruno X"),
+    ("Ada has accused Oswald of X", "Ada says Oswald X"),
+    ("Ada is accusing Oswald of X", "Ada says Oswald X"),
+    ("Ada meets Bruno and accuses him of X", "Ada says Bruno X"),
+    ("Ada and Bruno accuse Oswald of X", "Ada and Bruno say Oswald X"),
+    ("Oswald is accused of X", "They say Oswald X"),
+    ("Oswald has been suspected of X", "They say Oswald X"),
+    ("Oswald is accused by Ada of X", "They say Oswald X"),
+    ("Oswald is arrested and accused of X", "Oswald is arrested. They say Oswald X"),
+    ("Bruno confesses to X", "Bruno X"),
+    ("It turns out that Bruno has confessed to X", "Bruno X"),
+    ("Bruno flees but confesses to X", "Bruno flees. Bruno X"),
+    ("Ada says Bruno confessed to X", "Ada says Bruno X"),
+  )
+  for (charge, deed) in charges {
+    line = frame.replace("X", charge)
+    expect (line, read_line(line)) == (line, read_line(meaning.replace("X", deed)))
+  }
+}
+
+test "an accuser is no culprit, and has their own second deed" {
+  expect gist("Oswald is accused of killing Felix by Ada") == "rumor: felix dead by oswald"
+  expect gist("Ada accuses Oswald of killing Felix and accuses Bruno of robbing Viola")
+    == "ada: felix dead by oswald; ada: viola ruined by bruno"
+  for deed in ["flees", "takes the throne", "hangs herself"] {
+    expect read_line("Ada accuses Oswald of killing Felix and {deed}")
+      == read_line("Ada accuses Oswald of killing Felix, and Ada {deed}")
+  }
+}
+
+test "an accusing or a confessing that isn't done blames and clears nobody" {
+  charge = each("killing Felix", "the murder of Felix")
+  for frame in [
+    "Ada doesn't X",
+    "Ada refuses to X",
+    "Ada will X",
+    "Ada threatens to X",
+    "Ada plans to hide and X",
+    "Viola stops Ada from Y",
+    "Viola stops Ada from fleeing and Y",
+  ] {
+    for (verb, gerund) in [
+      ("accuse Oswald of", "accusing Oswald of"),
+      ("confess to", "confessing to"),
+    ] {
+      line = frame.replace("X", verb).replace("Y", gerund) + " {charge}"
+      is_harmless = read_line(line).developments.all(told => told.deed != :dead or told.is_plan)
+      expect (line, is_harmless) == (line, true)
+    }
+  }
+}
+
+test "a charge that names no victim is a disgrace" {
+  expect gist("Ada accuses Oswald of {each("cowardice", "cheating at cards")}")
+    == "oswald disgraced by ada"
+}

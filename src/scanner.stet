@@ -1,4 +1,5 @@
 // Turns a line of English into the tokens that matter to the plot.
+import ./accusations { with_accusations }
 import ./cast { Character, Gender }
 import ./lists { with_plain_lists }
 import ./nouns { with_event_nouns }
@@ -339,6 +340,6 @@ pub fn scan(line: Str) -> List<Token> {
   for place in 0..phrases.size { phrases[place].token = token_in_place(phrases, place) }
   for place in 0..phrases.size { phrases[place].token = token_beside_stranger(phrases, place) }
   said = without_hesitation(with_speakers(phrases))
-  plain = with_preventions(with_plain_lists(with_event_nouns(said)))
+  plain = with_preventions(with_plain_lists(with_event_nouns(with_accusations(said))))
   with_tellers_joined(tokens_of(with_tenses(plain)))
 }

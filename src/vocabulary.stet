@@ -228,7 +228,7 @@ pub type Form = plain | present | past | progressive
 
 // Which form a word is in, supposing that it's a verb.
 pub fn form_of(word: Str) -> Form {
-  if listed_verbs.has(word) { return :plain }
+  if listed_verbs.has(word) or word == "confess" { return :plain }
   if word.ends_with("ed") or irregular_pasts.any(((_, past)) => past == word) { return :past }
   if word.ends_with("ing") { :progressive } else if word.ends_with("s") { :present } else { :plain }
 }

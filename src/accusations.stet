@@ -1,0 +1,186 @@
+// Puts accusations and confessions plainly. "Ada accuses Oswald of killing Felix" is her word that
+// he did, and "Bruno confesses to killing Felix" says that he did.
+import ./nouns { noun_before_of }
+import ./openings { opens_with_verb }
+import ./phrases { Phrase, has_tense, is_deed, is_someone }
+import ./preventions { as_deed, is_gerund, may_prevent, names_size }
+import ./vocabulary { form_of, forms_of }
+
+// How far to look for the event and the victim in a charge, or for the verb of a second deed.
+const max_words_near = 16
+
+const accusing_verbs: Set<Text> = forms_of("accuse suspect")
+const confessing_verbs: Set<Text> = forms_of("confess")
+
+// What the sentence has said so far that may keep a verb from being done.
+data Scope {
+  is_denied: Bool = false,    // in this part of it
+  is_planned: Bool = false,   // in this part of it
+  is_governed: Bool = false,  // by a plan or a prevention, which takes in any verb with no tense
+}
+
+// The scope once the first of these phrases has been read.
+fn Scope.after(self, rest: [Phrase]) -> Scope {
+  token = rest[0].token
+  if token.is_break() {
+    return Scope { is_governed: @is_governed and token != :stop }
+  }
+
+  is_plan = token == :forecast or (token == :to and is_deed(rest[1..], true))
+  Scope {
+    is_denied: @is_denied or token == :negation,
+    is_planned: @is_planned or is_plan,
+    is_governed: @is_governed or is_plan or may_prevent(rest[0]),
+  }
+}
+
+fn Scope.allows(self, verb: Phrase) -> Bool {
+  not (verb.is_noun or @is_denied or (@is_governed and not has_tense(verb)))
+}
+
+// The phrases as far as the end of their clause.
+fn first_part(rest: [Phrase]) -> [Phrase] {
+  near = rest.first_items(max_words_near)
+  near[..near.find_where(phrase => phrase.token.is_break()) else near.size]
+}
+
+// Whether the phrases begin like "killing Felix", "the murder of Felix" or "Felix's murder".
+fn is_charge(rest: [Phrase]) -> Bool {
+  part = first_part(rest)
+  for at, phrase in part {
+    if phrase.token is :preposition | :by or phrase.word == "that" { return false }
+    if noun_before_of(part, at) is not none or (at > 0 and part[at - 1].word == "'s") {
+      return phrase.token is :verb(_) or phrase.precedes_of
+    }
+
+    if is_gerund(phrase) {
+      return part.any(one => one.token is :verb(_)) and part.any(one => is_someone(one))
+    }
+  }
+
+  false
+}
+
+// How many of these phrases name suspects, as in "Duke Oswald and Ada" or "everyone but Felix".
+fn suspects_size(rest: [Phrase]) -> Int {
+  var size = 0
+  while is_someone(rest.get(size)) {
+    size += 1
+    if rest[size - 1].precedes_of { break }
+    is_joined = rest.get(size) is some(link)
+      and (link.word is "and" | ","
+        or (link.word is "but" | "except" and rest[size - 1].token == :everyone))
+
+    // Bruno is no suspect in "accuses Oswald and Bruno flees".
+    has_own_verb = rest.get(size + 2) is some(verb)
+      and (form_of(verb.word) == :present or verb.token == :says)
+      and not rest[size + 1].precedes_of
+    if is_joined and is_someone(rest.get(size + 1)) and not has_own_verb { size += 1 }
+  }
+
+  size
+}
+
+// What follows a verb of accusing: its suspects, or else the "by Ada" of a passive.
+data Accused { size: Int, is_passive: Bool, has_of: Bool }
+
+fn accused_by(verb: Phrase, rest: [Phrase]) -> Accused? {
+  is_passive = verb.precedes_of or not is_someone(rest.first())
+  if is_passive and form_of(verb.word) != :past { return none }
+  skipped = if rest.first()?.token == :by { 1 } else { 0 }
+  size = if verb.precedes_of { 0 } else { skipped + suspects_size(rest[skipped..]) }
+  Accused {
+    size,
+    is_passive,
+    has_of: if size == 0 { verb.precedes_of } else { rest[size - 1].precedes_of },
+  }
+}
+
+// The names that the sentence's latest part, or else the sentence, begins with.
+fn subject_of(before: [Phrase]) -> List<Phrase> {
+  near = before.last_items(max_words_near)
+  named = near.last_where(phrase => phrase.token is not :be | :cause | :helper)
+  if named is some(who) and is_someone(who) {
+    var start = near.find_last_where(phrase => is_someone(phrase)) else panic("someone is named")
+    while start >= 2 and near[start - 1].token == :and_ and is_someone(near[start - 2]) {
+      start -= 2
+    }
+
+    return copy near[start..start + names_size(near[start..])]
+  }
+
+  sentence = near[1 + (near.find_last_where(phrase => phrase.token == :stop) else -1)..]
+  copy sentence[..names_size(sentence)]
+}
+
+// Whether the phrases after an "and" are like "flees", which is the accuser's deed and no charge.
+fn is_second_deed(rest: [Phrase]) -> Bool {
+  [verb, ..] = rest else return false
+  is_known = accusing_verbs.has(verb.word) or confessing_verbs.has(verb.word)
+  has_tense(verb) and (is_known or opens_with_verb(first_part(rest)))
+}
+
+// Adds the first word of a charge, as the deed of whoever was just named.
+fn add_charge(edit plain: List<Phrase>, first: Phrase) {
+  plain.push(Phrase { token: :commits, word: "commits", passage: first.passage })
+  plain.push(as_deed(first))
+}
+
+pub fn with_accusations(take phrases: List<Phrase>) -> List<Phrase> {
+  if not phrases.any(
+    phrase => accusing_verbs.has(phrase.word) or confessing_verbs.has(phrase.word)
+  ) {
+    return phrases
+  }
+
+  var plain = List<Phrase>(), scope = Scope {}, at = 0
+  var accusers = List<Phrase>()  // of the charge that we're in
+  var is_by_accuser = false      // as in "Oswald is accused of killing Felix by Ada"
+  while at < phrases.size {
+    (phrase, rest) = (phrases[at], phrases[at + 1..])
+    is_done = scope.allows(phrase)
+    is_accusing = accusing_verbs.has(phrase.word) and is_done and not scope.is_planned
+    accused = if is_accusing { accused_by(phrase, rest) } else { none }
+    scope = scope.after(phrases[at..])
+    if accused is some(found) and found.has_of and is_charge(rest[found.size..]) {
+      if found.is_passive {
+        while plain.last()?.token == :be { _ = plain.pop() }
+        plain.push(Phrase { ..phrase, token: :hearsay, word: "allegedly" })
+        is_by_accuser = rest[found.size].token != :be
+      } else {
+        accusers = subject_of(plain)
+        plain.push(Phrase { ..phrase, token: :says })
+        plain.extend(rest[..found.size])
+      }
+
+      add_charge(edit plain, rest[found.size])
+      at += found.size + 2
+    } else if confessing_verbs.has(phrase.word)
+        and rest.first()?.token == :to
+        and is_charge(rest[1..]) {
+      // With its "to" left in, the deed is only talk, and so "doesn't confess" clears nobody.
+      if not is_done { plain.append([phrase, rest[0]]) }
+      add_charge(edit plain, rest[1])
+      at += 3
+    } else if phrase.token == :by and is_by_accuser and is_someone(rest.first()) {
+      at += 1 + suspects_size(rest)
+    } else {
+      plain.push(phrase)
+      if phrase.token.is_break() { is_by_accuser = false }
+      if phrase.word is "and" | "but" | "then" | ","
+          and not accusers.is_empty()
+          and is_second_deed(rest) {
+        plain.extend(accusers.map(name => Phrase { ..name, passage: phrase.passage }))
+        accusers.clear()
+      }
+
+      if phrase.token is :stop | :pause(:who) or (is_someone(phrase) and is_second_deed(rest)) {
+        accusers.clear()
+      }
+
+      at += 1
+    }
+  }
+
+  plain
+}
