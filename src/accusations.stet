@@ -9,18 +9,18 @@ import ./vocabulary { form_of, forms_of }
 // How far to look for the event and the victim in a charge, or for the verb of a second deed.
 const max_words_near = 16
 
-const accusing_verbs: Set<Text> = forms_of("accuse suspect")
-const confessing_verbs: Set<Text> = forms_of("confess")
+pub const accusing_verbs: Set<Text> = forms_of("accuse suspect")
+pub const confessing_verbs: Set<Text> = forms_of("confess")
 
 // What the sentence has said so far that may keep a verb from being done.
-data Scope {
+pub data Scope {
   is_denied: Bool = false,    // in this part of it
   is_planned: Bool = false,   // in this part of it
   is_governed: Bool = false,  // by a plan or a prevention, which takes in any verb with no tense
 }
 
 // The scope once the first of these phrases has been read.
-fn Scope.after(self, rest: [Phrase]) -> Scope {
+pub fn Scope.after(self, rest: [Phrase]) -> Scope {
   token = rest[0].token
   if token.is_break() {
     return Scope { is_governed: @is_governed and token != :stop }
@@ -34,7 +34,7 @@ fn Scope.after(self, rest: [Phrase]) -> Scope {
   }
 }
 
-fn Scope.allows(self, verb: Phrase) -> Bool {
+pub fn Scope.allows(self, verb: Phrase) -> Bool {
   not (verb.is_noun or @is_denied or (@is_governed and not has_tense(verb)))
 }
 
@@ -82,9 +82,9 @@ fn suspects_size(rest: [Phrase]) -> Int {
 }
 
 // What follows a verb of accusing: its suspects, or else the "by Ada" of a passive.
-data Accused { size: Int, is_passive: Bool, has_of: Bool }
+pub data Accused { size: Int, is_passive: Bool, has_of: Bool }
 
-fn accused_by(verb: Phrase, rest: [Phrase]) -> Accused? {
+pub fn accused_by(verb: Phrase, rest: [Phrase]) -> Accused? {
   is_passive = verb.precedes_of or not is_someone(rest.first())
   if is_passive and form_of(verb.word) != :past { return none }
   skipped = if rest.first()?.token == :by { 1 } else { 0 }

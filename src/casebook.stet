@@ -1,15 +1,20 @@
 // Remembers which deeds lie behind each wrong, done or suspected, since the plot only says who has
 // wronged whom.
+import ./cast { Character }
 import ./line_rules { convicts }
 import ./play { Beat }
 import ./plot { Fate, Matter, Plot }
 import ./reading { Development }
+
+// The harm that a short form such as "Bruno confesses" is about.
+pub data Crime { deed: Fate, victim: Character }
 
 pub type Casebook {
   // For each wrong, what its culprit was last shown or said to have done. That's kept after a
   // clearing, which may yet be called a lie.
   charges: Map<Matter, Set<Fate>> = Map(),
   pub readonly accusations: List<Matter> = [],  // those that a mask holds, in the order made
+  pub readonly crime: Crime? = none,
 }
 
 pub fn Casebook.new() -> Casebook { Casebook {} }
@@ -109,6 +114,21 @@ pub fn Casebook.note_charges(edit self, blames: [Matter], told: Development, plo
     invariant @has_charged(blames[..done], told, plot, old self)
 
     @charge(blame, told.deed, not plot.facts.has(blame) and not told.is_retraction)
+  }
+}
+
+// Notes the clause's last harm that's named in an accusation, or that happens with nobody
+// suspected. `plot` is how things stood before it.
+pub fn Casebook.note_crime(edit self, beats: [Beat], told: Development, plot: Plot) {
+  for beat in beats {
+    outcome = beat.news.outcome
+    if beat.news.accusation() is some((_, victim)) and told.deed is some(deed) {
+      @crime = Crime { deed, victim }
+    } else if outcome.misfortune() is some((victim, deed))
+        and deed is :dead | :wounded | :ruined | :betrayed {
+      has_happened = beat.news.source == :stage and not plot.is_so(outcome)
+      if has_happened and @accusations.is_empty() { @crime = Crime { deed, victim } }
+    }
   }
 }
 

@@ -94,6 +94,8 @@ fn Game.speeches(edit self, muse: Muse, scene: Scene) -> List<Text> {
 fn Game.show(edit self, scene: Scene) -> List<Text> {
   claim if scene.is_idle() { identical(self, old self) }
 
+  if scene.development.outcomes.is_empty() { return direction(which_crime) }
+
   var notes = scene.beats.map(beat => announcement(beat.news))
   if scene.dead_in_the_way is some(who) {
     notes.push("{who.title} is dead, and would have to be brought back for that.")
@@ -122,6 +124,7 @@ table complaint(confusion: Confusion) -> Str {
 }
 
 const which_news = `Which news do you mean? Say it in full, as in "Felix is alive".`
+const which_crime = `Which crime? Say it in full, as in "Bruno killed Felix".`
 const one_throne = "There's only one throne. Say who takes it."
 
 // Stages each of the line's verdicts that has something to be about.

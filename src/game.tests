@@ -1010,3 +1010,95 @@ test "a mask that loves the victim is relieved by a denial, but not by another's
   expect account(["Bruno insults Felix"][..] + story[..] + ["Bruno killed Felix"])[3]
     == "[{cleared}] relief/-"
 }
+
+const no_crime = `[Which crime? Say it in full, as in "Bruno killed Felix".]`
+
+// Whom "Bruno confesses" would be about after these lines.
+fn victim_after(lines: [Str]) -> Text {
+  said = reply(lines + ["Bruno confesses"])
+  (_, victim) = said.cut_text("Bruno is guilty of wronging ")
+  (victim else return "nobody").cut('.').0
+}
+
+test "the crime is the latest harm to be named in an accusation, or to happen with no suspect" {
+  for (story, victim) in [
+    ("Felix is stabbed|Viola is robbed", "Viola"),
+    ("Felix dies|Viola is betrayed|Viola is not betrayed", "Viola"),
+    ("Felix is jailed|Viola is ill|Ada is banished|Oswald is shamed|Felix may die", "nobody"),
+    ("Felix dies|Ada is suspected|Viola is robbed", "Felix"),
+    ("Felix dies|Ada is suspected|Viola is robbed|Ada is innocent", "Felix"),
+    ("Felix dies|Ada is suspected|Ada is innocent|Viola is robbed", "Viola"),
+    ("Felix is jailed|Viola dies|Ada is accused of jailing Felix", "Felix"),
+    ("Felix dies|Ada is suspected|They say Ada wronged Viola", "Felix"),
+    (
+      "Felix dies|Ada is suspected|Viola is robbed|Ada is accused of robbing Viola|Ada is accused of killing Felix",
+      "Viola",
+    ),
+    ("Felix dies|Viola is robbed|Felix may be alive|Felix is dead", "Viola"),
+    ("Felix dies|Ada plans to wrong Felix|Viola is robbed", "Viola"),
+
+    // Neither mask believes Oswald, so nobody is suspected.
+    ("Felix dies|Oswald accuses Ada|Viola is robbed", "Viola"),
+  ] {
+    expect (story, victim_after(story.split('|').list())) == (story, victim)
+  }
+}
+
+test "a short form goes just as the full one does" {
+  (short, full) = each(
+    ("Viola accuses Ada", "Viola says Ada stabbed Felix"),
+    ("Ada is suspected of the murder", "They say Ada stabbed Felix"),
+    ("Bruno confesses", "Bruno stabbed Felix"),
+    ("Bruno and Felix did it", "Bruno and Felix stabbed Felix"),
+    ("Oswald didn't do it", "Oswald didn't stab Felix"),
+  )
+  for since in [
+    "",
+    "Oswald is suspected",
+    "Oswald did it",
+    "Oswald shames Felix",
+    "Felix may be unhurt",
+  ] {
+    for next in ["plot", "That was a lie", "It's true", "The rumor is true"] {
+      var one = game_after(["Felix is stabbed", since]), other = copy one
+      expect (since, one.respond(short)) == (since, other.respond(full))
+      expect (since, one.respond(next)) == (since, other.respond(next))
+    }
+  }
+}
+
+test "a short form never stages a harm that's been undone" {
+  story = [
+    "Felix dies",
+    "Felix is alive",
+    "Viola accuses Ada",
+    "Oswald is suspected",
+    "Ada didn't do it",
+  ]
+  expect reply(story[..] + ["plot"])
+    == "So far: Nothing has happened. Rumored: Oswald is guilty of wronging Felix."
+  expect reply(story[..] + ["Bruno confesses", "plot"])
+    == "So far: Bruno is guilty of wronging Felix. Rumored: Nothing."
+}
+
+test "with no crime, or of its victim, `accuse` disgraces and the others change nothing" {
+  before = game_after([each("Felix is jailed", "Felix is stabbed")])
+  for line in [
+    "Felix confesses", "Felix didn't do it", "Ada suspects Felix", "Felix is suspected",
+  ] {
+    var game = copy before
+    expect (line, game.respond(line), game == before) == (line, [no_crime], true)
+  }
+
+  for line in ["Ada accuses Felix", "Felix is accused by Ada"] {
+    var game = copy before, shamed = copy before
+    expect game.respond(line) == shamed.respond("Ada shames Felix")
+  }
+}
+
+test "each short form in a line is about the crime as it then stands" {
+  expect reply(["Ada confesses. Felix dies. Bruno confesses"])
+    .starts_with("{no_crime} [Felix is dead.]")
+  expect reply(["Ada confesses. Felix dies. Bruno confesses", "plot"])
+    == "So far: Felix is dead. Bruno is guilty of wronging Felix. Rumored: Nothing."
+}

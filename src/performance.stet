@@ -1,5 +1,5 @@
 // Stages what the player says, a scene for each development.
-import ./casebook { Casebook, convictions }
+import ./casebook { Casebook, Crime, convictions }
 import ./cast { Character }
 import ./line_rules {
   crowns_several, have_same_facts, is_accusation, is_blame, is_explained_by, is_old_news,
@@ -185,9 +185,30 @@ fn Performance.enact(edit self, development: Development) -> (Scene, List<Outcom
   if scene.beats.is_empty() { return (scene, news) }
 
   @casebook.note_charges(convictions(development, @play.plot), development, before)
+  @casebook.note_crime(scene.beats, development, before)
   @casebook.note_accusations(scene.beats, development)
   if scene.beats.any(beat => beat.is_taken_in()) { @scene_count += 1 }
   (scene, news)
+}
+
+// What a short form says in full. With no crime, or of its victim, it only has its own outcomes.
+pub fn Performance.in_full(self, told: Development) -> Development {
+  claim if crowns_several(result) { crowns_several(told) }
+
+  alleged = told.allegation else return told
+  Crime { deed, victim } = @casebook.crime else return told
+  culprits = alleged.suspects.filter(who => who != victim)
+  if culprits.is_empty() { return told }
+
+  // A harm that has been undone isn't staged again.
+  harm = Matter.fate(deed, victim).affirmed()
+  outcomes: List<Outcome> = if alleged.holds and @play.plot.is_so(harm) {
+    [harm]
+  } else {
+    culprits.map(culprit => Outcome { matter: :wrong(culprit, victim), holds: alleged.holds })
+  }
+
+  Development { outcomes, culprits, deed, source: alleged.source, is_plan: told.is_plan }
 }
 
 // "Felix won't die" ends a rumor of his death. But if he's dead, it's only talk, and it never
@@ -203,13 +224,13 @@ fn Performance.as_staged(self, told: Development) -> Development {
 
 pub fn Performance.stage(edit self, told: Development) -> Scene {
   proved require not crowns_several(told)
-  claim is_explained_by(old @play, @play, [told])
+  claim is_explained_by(old @play, @play, [(old self).in_full(told)])
 
   // What both masks believe is taken for old news, and whatever is taken for that changes nothing.
-  claim if is_old_news(told, old @play) { result.is_idle() }
+  claim if is_old_news((old self).in_full(told), old @play) { result.is_idle() }
   claim if result.is_idle() { identical(self, old self) }
 
-  development = @as_staged(told)
+  development = @as_staged(@in_full(told))
   (scene, news) = @enact(development)
   @remember(scene, news)
   scene

@@ -18,6 +18,7 @@ const examples: List<(Text, List<Text>)> = [
     ["Rumor has it that Ada is ill", "Bruno says Felix is in prison", "Oswald plans to rob Viola"],
   ),
   ("Reversals", ["Felix is alive after all", "The rumor is false", "Oswald is innocent"]),
+  ("Whodunits", ["Ada accuses Oswald of killing Felix", "Bruno confesses"]),
   ("Questions", ["why", "Tragedy, why were you afraid?", "why Felix"]),
 ]
 

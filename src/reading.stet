@@ -7,16 +7,25 @@ import ./scanner { Token, scan }
 import ./sources { quoted_sources }
 import ./vocabulary { Sense, Verb }
 
+// What a short form such as "Ada accuses Oswald" or "Bruno didn't do it" says about the crime.
+pub data Allegation { suspects: List<Character>, holds: Bool, source: Source }
+
 // What one clause says. The culprits are those who did the harm, or who are said not to have.
 pub data Development {
   outcomes: List<Outcome>,
   culprits: List<Character> = [],
   deed: Fate? = none,  // the harm that any blame is for
   source: Source,
-  is_plan: Bool = false,         // or a threat, and so no accusation
-  is_denied_plan: Bool = false,  // as in "Felix won't die" or "Felix may not survive"
-  is_pardon: Bool = false,       // which may save a life, but can't restore one
-  is_retraction: Bool = false,   // what "that was a lie" stands for
+  is_plan: Bool = false,           // or a threat, and so no accusation
+  is_denied_plan: Bool = false,    // as in "Felix won't die" or "Felix may not survive"
+  is_pardon: Bool = false,         // which may save a life, but can't restore one
+  is_retraction: Bool = false,     // what "that was a lie" stands for
+  allegation: Allegation? = none,  // which takes the place of any outcomes, if there's a crime
+}
+
+fn Development.attribute_to(edit self, source: Source) {
+  @source = source
+  if edit @allegation is some(alleged) { alleged.source = source }
 }
 
 // A judgment on earlier news, as in "that was a lie" or "the rumor is true".
@@ -236,6 +245,7 @@ fn matters(sense: Sense, holds: Bool, cast: Roles) -> List<Matter> {
     }
     :bond => if holds { fail Confusion.no_event } else { marriages(cast) + loves(cast) }
     :wrong => wrongs(cast, holds)
+    :crime => []
   }
 }
 
@@ -289,7 +299,7 @@ fn development(parts: [Part], at: Int, verb: Verb, context: Context) -> Developm
   is_fatal = verb.sense == :fate(:wounded) and after.any(part => is_death(part))
   sense = if is_fatal { Sense.fate(:dead) } else { verb.sense }
   found = matters(sense, holds, cast)
-  if found.is_empty() {
+  if found.is_empty() and sense != :crime {
     fail if sense is :fate(_) | :peril(_) { Confusion.no_one_named } else { Confusion.needs_two }
   }
 
@@ -310,6 +320,30 @@ fn development(parts: [Part], at: Int, verb: Verb, context: Context) -> Developm
     is_denied_plan: is_forecast and is_called_off,
     is_pardon: sense == :peril(:pardon),
   }
+}
+
+// What the clause says about the crime, if it's a short form that isn't planned or prevented.
+// `is_cited` is whether someone says it, as Bruno does in "Bruno says Ada accuses Oswald".
+fn allegation(parts: [Part], at: Int, verb: Verb, context: Context, is_cited: Bool) -> Allegation? {
+  if verb.sense != :crime and not verb.is_accusing { return none }
+  cast = roles(verb, parts[..at], parts[at + 1..], context)
+  holds = has(parts[..at], :negation) == has(parts, :falsehood)
+  is_plan =
+    verb.tense == :foretold or (context.is_forecast and not (holds and verb.tense == :surmised))
+  if cast.targets.is_empty()
+      or is_plan
+      or context.is_prevented
+      or (verb.is_accusing and not holds) {
+    return none
+  }
+
+  source = if verb.is_accusing and not is_cited {
+    Source.rumor(if context.is_passive { none } else { cast.doers.first() })
+  } else {
+    context.source_of(context.is_forecast)
+  }
+
+  Allegation { suspects: cast.targets, holds, source }
 }
 
 fn is_death(part: Part) -> Bool {
@@ -566,8 +600,12 @@ pub fn read_line(line: Str) -> Reading {
     if event is some((at, verb)) {
       context.read_subject(parts[..at], parts[at + 1..], unnamed)
       if not goes_on { context.read_doers(parts[..at], verb) }
-      if quoted[place] is some(source) { quoted_events.push((developments.size, source)) }
-      developments.push(development(parts, at, verb, context))
+      var told = development(parts, at, verb, context)
+      told.allegation = allegation(parts, at, verb, context, is_cited: has(whole, :says))
+      if not told.outcomes.is_empty() or told.allegation is not none {
+        if quoted[place] is some(source) { quoted_events.push((developments.size, source)) }
+        developments.push(told)
+      }
     } else {
       named = or_else(first_people(innermost(parts)), first_people(parts))
       context.subject = or_else(people_after(parts, :cause), or_else(named, context.subject))
@@ -587,7 +625,7 @@ pub fn read_line(line: Str) -> Reading {
       is_tag =
         clause.end == :stop or (is_after_event and parts.all(part => part == :word(:hearsay)))
       if is_tag and context.is_sourced and context.source != :stage {
-        for edit earlier in developments[first_untagged..] { earlier.source = context.source }
+        for edit earlier in developments[first_untagged..] { earlier.attribute_to(context.source) }
         first_untagged = developments.size
         if context.is_reported and edit context.verdict is some(earlier) {
           earlier.source = context.source
@@ -615,7 +653,7 @@ pub fn read_line(line: Str) -> Reading {
     }
   }
 
-  for (at, source) in quoted_events { developments[at].source = source }
+  for (at, source) in quoted_events { developments[at].attribute_to(source) }
   if not developments.is_empty() { return Reading { verdicts, developments } }
 
   // With no event, the last word stands, as in "It's true. No, it's a lie."

@@ -29,7 +29,11 @@ fn gist(line: Str) -> Text {
   )
   events = said.developments.map(one => {
     by = one.culprits.map(who => " by {who}").join("")
-    heading(one.source) + one.outcomes.map(outcome => brief(outcome)).join(", ") + by
+    told = heading(one.source) + one.outcomes.map(outcome => brief(outcome)).join(", ") + by
+    alleged = one.allegation else return told
+    verb = if alleged.holds { "did" } else { "didn't" }
+    short = "{heading(alleged.source)}{alleged.suspects.map(who => who.name).join(", ")} {verb}"
+    if one.outcomes.is_empty() { short } else { "{short}, or else {told}" }
   })
 
   (verdicts + events).join("; ")
@@ -1512,4 +1516,83 @@ test "an accusing or a confessing that isn't done blames and clears nobody" {
 test "a charge that names no victim is a disgrace" {
   expect gist("Ada accuses Oswald of {each("cowardice", "cheating at cards")}")
     == "oswald disgraced by ada"
+}
+
+test "short forms" {
+  for (lines, meaning) in [
+    ("Bruno confesses|Bruno did it|Bruno is guilty|Bruno is the murderer", "bruno did"),
+    (
+      "Bruno confesses to the murder|Bruno has confessed everything|Bruno confesses to Ada",
+      "bruno did",
+    ),
+    (
+      "Bruno is found guilty of the crime|Bruno confesses in prison|Bruno did it for money",
+      "bruno did",
+    ),
+    (
+      "Bruno turns out to have done it|Ada finds out that Bruno did it|Bruno, not Ada, did it",
+      "bruno did",
+    ),
+    ("Bruno and Ada confess", "bruno, ada did"),
+    ("Bruno didn't do it|Bruno never did it|Bruno isn't the killer", "bruno didn't"),
+    (
+      "Ada suspects Bruno|Ada suspects Bruno of the murder|Ada suspects that Bruno did it",
+      "ada: bruno did",
+    ),
+    (
+      `Ada says Bruno confessed|Bruno is guilty, says Ada|"Bruno did it!" cries Ada`,
+      "ada: bruno did",
+    ),
+    (
+      "Bruno is suspected|Bruno is suspected of murder|Bruno is suspected by Ada",
+      "rumor: bruno did",
+    ),
+    (
+      "Bruno may have done it|Bruno must be the murderer|Bruno is said to be guilty",
+      "rumor: bruno did",
+    ),
+    (
+      "Ada accuses Bruno|Ada accuses Bruno of the murder",
+      "ada: bruno did, or else bruno disgraced by ada",
+    ),
+    ("Bruno is accused|Bruno is accused of it", "rumor: bruno did, or else bruno disgraced"),
+    ("Viola says Ada suspects Bruno", "viola: bruno did"),
+    ("Ada suspects Bruno and Viola suspects Oswald", "ada: bruno did; viola: oswald did"),
+    ("Ada suspects Bruno but Oswald confesses", "ada: bruno did; oswald did"),
+    ("Bruno is arrested and confesses", "bruno jailed; bruno did"),
+    ("Bruno confesses and flees", "bruno did; bruno banished"),
+  ] {
+    for line in lines.split('|') { expect (line, answer(line)) == (line, meaning) }
+  }
+}
+
+test "what only looks like a short form says nothing about the crime" {
+  for line in [
+    "Bruno doesn't confess",
+    "Bruno refuses to confess",
+    "Bruno will confess",
+    "Bruno plans to flee and confess",
+    "Bruno confesses tomorrow",
+    "Ada stops Bruno from confessing",
+    "Viola hopes that Bruno did it",
+    "Bruno may not be guilty",
+    "Bruno confesses his love for Viola",
+    "Bruno confesses to Viola that he loves her",
+    "Bruno feels guilty",
+    "Bruno is guilty of pride",
+    "Bruno is Ada's murderer",
+    "Bruno meets the murderer",
+    "The cook confesses",
+    "Bruno flees, but nobody did it",
+    "Nobody knows who did it",
+    "Ada threatens to accuse Bruno",
+    "Ada doesn't accuse Bruno",
+    "Bruno will be accused",
+    "Bruno is not suspected",
+    "Ada suspects Bruno is ill",
+    "Bruno is ill, suspects Ada",
+  ] {
+    told = read_line("Felix dies. {line}").developments
+    expect (line, told.all(one => one.allegation is none)) == (line, true)
+  }
 }

@@ -9,6 +9,7 @@ import ./phrases { Phrase, tokens_of }
 import ./preventions { with_preventions }
 import ./quotations { with_denials_said, with_speakers, with_tellers_joined, without_hesitation }
 import ./senses { token_in_place, without_emphasis }
+import ./short_forms { with_culprits, with_short_forms }
 import ./strangers { token_beside_stranger }
 import ./tenses { with_tenses }
 import ./times { without_times }
@@ -295,7 +296,8 @@ fn is_unknown_possession(words: [Text]) -> Bool {
 fn plain_words(line: Str) -> (List<Text>, List<Int>) {
   var words = List<Text>(), passages = List<Int>()
   for passage, text in passages_of(line) {
-    more = without_twists(with_denials_said(without_emphasis(without_times(words_of(text)))))
+    said = with_denials_said(without_emphasis(without_times(words_of(text))))
+    more = with_culprits(without_twists(said))
 
     // The punctuation that ends a quotation belongs to the sentence around it.
     last = more.find_last_where(word => word is not "." | ",") else 0
@@ -340,6 +342,7 @@ pub fn scan(line: Str) -> List<Token> {
   for place in 0..phrases.size { phrases[place].token = token_in_place(phrases, place) }
   for place in 0..phrases.size { phrases[place].token = token_beside_stranger(phrases, place) }
   said = without_hesitation(with_speakers(phrases))
-  plain = with_preventions(with_plain_lists(with_event_nouns(with_accusations(said))))
+  charged = with_short_forms(with_accusations(said))
+  plain = with_preventions(with_plain_lists(with_event_nouns(charged)))
   with_tellers_joined(tokens_of(with_tenses(plain)))
 }

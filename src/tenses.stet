@@ -10,7 +10,8 @@ const max_words_after = 12
 fn looks_back(rest: [Phrase]) -> Bool {
   match if rest.first()?.word is some("well" | "even") { rest[1..] } else { rest } {
     [Phrase { word: "have" | "ve", .. }, next, ..] => not (is_someone(next) or next.is_noun)
-    [Phrase { word: "be", .. }, next, ..] => next.word == "guilty"
+    [Phrase { word: "be", .. }, next, ..] =>
+      next.word == "guilty" or next.token is :verb(Verb { sense: :crime, is_accusing: false, .. })
     else => false
   }
 }

@@ -20,6 +20,7 @@ pub type Sense =
   | marriage
   | bond  // love or marriage, whichever there is
   | wrong
+  | crime  // whichever harm is the crime when the line is staged
 
 pub type Grammar =
   | transitive  // "Bruno kills Felix", "Felix is killed"
@@ -36,7 +37,8 @@ pub data Verb {
   holds: Bool,
   grammar: Grammar,
   is_promise: Bool = false,
-  is_noun: Bool = false,  // as in "the death of Felix"
+  is_noun: Bool = false,      // as in "the death of Felix"
+  is_accusing: Bool = false,  // as in "Ada accuses Oswald"
   tense: Tense = :plain,
 }
 
