@@ -1556,6 +1556,7 @@ test "short forms" {
       "ada: bruno did, or else bruno disgraced by ada",
     ),
     ("Bruno is accused|Bruno is accused of it", "rumor: bruno did, or else bruno disgraced"),
+    ("Ada suspects Bruno of doing it|Ada suspects Bruno of being the murderer", "ada: bruno did"),
     ("Viola says Ada suspects Bruno", "viola: bruno did"),
     ("Ada suspects Bruno and Viola suspects Oswald", "ada: bruno did; viola: oswald did"),
     ("Ada suspects Bruno but Oswald confesses", "ada: bruno did; oswald did"),

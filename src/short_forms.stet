@@ -46,13 +46,19 @@ fn is_bare(rest: [Phrase]) -> Bool {
     or next.word is "too" | "instead" | "anyway" | "along"
 }
 
-// Whether the phrases are like "the murder", and unlike "the murder of Felix".
-fn is_the_crime(rest: [Phrase]) -> Bool {
-  [noun, ..] = rest else return false
-  not noun.precedes_of
-    and is_bare(rest[1..])
-    and noun.word is "murder" | "killing" | "poisoning" | "stabbing" | "attack" | "robbery"
-      | "theft" | "betrayal" | "crime" | "deed" | "it" | "everything"
+fn is_culprit(phrase: Phrase) -> Bool {
+  phrase.is_noun and phrase.word is "murderer" | "killer" | "culprit"
+}
+
+// How many phrases stand for the crime, if they're like "the murder" or "doing it", and unlike "the
+// murder of Felix".
+fn crime_size(rest: [Phrase]) -> Int? {
+  size = if rest.first()?.word is some("being" | "doing") { 2 } else { 1 }
+  last = try rest.get(size - 1)
+  is_crime = is_culprit(last)
+    or last.word is "murder" | "killing" | "poisoning" | "stabbing" | "attack" | "robbery" | "theft"
+      | "betrayal" | "crime" | "deed" | "it" | "everything"
+  if is_crime and not last.precedes_of and is_bare(rest[size..]) { size } else { none }
 }
 
 // Whether the phrases before a verb end with one of the cast, or leave its subject to an earlier
@@ -79,8 +85,7 @@ fn short_accusation(before: [Phrase], verb: Phrase, rest: [Phrase]) -> ShortForm
   accused = try accused_by(verb, rest)
   if accused.is_passive and not has_subject(before) { return none }
   after = rest[accused.size..]
-  if accused.has_of and not is_the_crime(after) { return none }
-  dropped = if accused.has_of { 1 } else { 0 }
+  dropped = if accused.has_of { try crime_size(after) } else { 0 }
 
   // It's still a disgrace if there turns out to be no crime.
   if verb.token is :verb(disgraces) {
@@ -107,7 +112,9 @@ fn short_accusation(before: [Phrase], verb: Phrase, rest: [Phrase]) -> ShortForm
 
 fn short_confession(rest: [Phrase]) -> ShortForm? {
   to = if rest.first()?.token == :to { 1 } else { 0 }
-  if is_the_crime(rest[to..]) { return ShortForm { token: is_guilty, dropped: to + 1 } }
+  if crime_size(rest[to..]) is some(size) {
+    return ShortForm { token: is_guilty, dropped: to + size }
+  }
 
   // It doesn't matter who hears it.
   dropped = if to == 1 and is_someone(rest.get(1)) { 1 + names_size(rest[1..]) } else { 0 }
@@ -116,12 +123,11 @@ fn short_confession(rest: [Phrase]) -> ShortForm? {
 
 // As in "is guilty" or "is not the murderer".
 fn short_verdict(before: [Phrase], phrase: Phrase, rest: [Phrase]) -> ShortForm? {
-  is_culprit = phrase.word is "murderer" | "killer" | "culprit" and phrase.is_noun
-  if not is_culprit and phrase.word != "guilty" { return none }
+  if not is_culprit(phrase) and phrase.word != "guilty" { return none }
   verb = before.last_items(max_auxiliaries).last_where(one => one.token is not :negation | :helper)
-  is_whole = if phrase.precedes_of { is_the_crime(rest) } else { is_bare(rest) }
-  if verb?.token != :be or not is_whole or not has_subject(before) { return none }
-  ShortForm { token: is_guilty, dropped: if phrase.precedes_of { 1 } else { 0 } }
+  dropped = if phrase.precedes_of { try crime_size(rest) } else { 0 }
+  if verb?.token != :be or not is_bare(rest[dropped..]) or not has_subject(before) { return none }
+  ShortForm { token: is_guilty, dropped }
 }
 
 fn short_form_at(phrases: [Phrase], at: Int, scope: Scope) -> ShortForm? {
@@ -138,7 +144,8 @@ fn short_form_at(phrases: [Phrase], at: Int, scope: Scope) -> ShortForm? {
 fn may_be_short_form(phrase: Phrase) -> Bool {
   accusing_verbs.has(phrase.word)
     or confessing_verbs.has(phrase.word)
-    or phrase.word is "guilty" | "murderer" | "killer" | "culprit"
+    or phrase.word == "guilty"
+    or is_culprit(phrase)
 }
 
 pub fn with_short_forms(take phrases: List<Phrase>) -> List<Phrase> {
