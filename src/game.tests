@@ -1102,3 +1102,278 @@ test "each short form in a line is about the crime as it then stands" {
   expect reply(["Ada confesses. Felix dies. Bruno confesses", "plot"])
     == "So far: Felix is dead. Bruno is guilty of wronging Felix. Rumored: Nothing."
 }
+
+// For each line of the game of `--seed 1`, what was said in reply, and where the faces then stood.
+fn transcript(lines: [Str]) -> List<Text> {
+  var game = Game(deal(1)), replies = List<Text>()
+  for line in lines {
+    rows = game.respond(line).filter(row => not row.ends_with(" laughter"))
+    play = game.performance.play
+    replies.push(
+      "{rows.join(" ").words().list().join(" ")} {play.comedy.spirits}/{play.tragedy.spirits}"
+    )
+  }
+
+  replies
+}
+
+fn expect_scenes(scenes: [(Str, Str)]) {
+  replies = transcript(scenes.map(scene => scene.0))
+  for at, (line, expected) in scenes { expect (line, replies[at][..]) == (line, expected) }
+}
+
+test "a mask is sorry for the suspect that it saw hanged" {
+  expect_scenes([
+    (
+      "Felix is found dead",
+      "[Felix is dead.] COMEDY: Dead, eh? Well, it's a shorter queue for the dressing room. TRAGEDY: (pity) O Felix! Of all the doomed, the one I would have doomed last! 10/-15",
+    ),
+    (
+      "Viola says Ada killed Felix",
+      "[Viola puts it about that Ada may be guilty of wronging Felix.] COMEDY: (hope) Ada is guilty of wronging Felix? Oh, say it's so! I've already told the orchestra. TRAGEDY: (suspicion) Ada is guilty of wronging Felix? Then I shall watch. I have no eyelids. 12/-15",
+    ),
+    (
+      "why",
+      "COMEDY: I felt hope because I heard a rumor that Ada was guilty of wronging Felix. You see, I have always wished Ada ill. TRAGEDY: I felt suspicion because I heard a rumor that Ada was guilty of wronging Felix. You see, I love Felix and wish him well. 12/-15",
+    ),
+    (
+      "Ada is hanged",
+      "[Ada is dead.] COMEDY: (gloating) Ha! Ada, meet banana skin. Banana skin, Ada. TRAGEDY: (gloating) So the wheel turns, and Ada is under it. Heh. That was a cough. 15/-12",
+    ),
+    (
+      "Bruno confesses",
+      "[Bruno is guilty of wronging Felix. Ada is innocent of wronging Felix.] COMEDY: (disappointment) Ada is innocent of wronging Felix? But you said... I had believed it so nicely. TRAGEDY: (anger) Bruno is guilty of wronging Felix! Furies, wake up. I have a name for you. TRAGEDY: (remorse) I called this down on Ada, and it has fallen on the undeserving. The flaw was mine. 7/-15",
+    ),
+    (
+      "why",
+      "COMEDY: I felt disappointment because Ada was innocent of wronging Felix, when I had hoped that Ada was guilty of wronging Felix. You see, I have always wished Ada ill. TRAGEDY: I felt anger because Bruno was guilty of wronging Felix. You see, I love Felix and wish him well. TRAGEDY: I felt remorse because Ada was dead, just as I wanted, and yet Ada was innocent of wronging Felix. You see, I wished Ada ill for wronging someone I love. 7/-15",
+    ),
+    (
+      "Bruno confesses",
+      "[Nothing changes: the masks have heard that already, or never thought otherwise.] COMEDY: Heard it. It's never as good the second time. TRAGEDY: This is known to me. I do not suffer encores. 7/-15",
+    ),
+  ])
+}
+
+test "a loved suspect's clearing is a relief, except to a mask that loves the victim" {
+  expect_scenes([
+    (
+      "Felix dies",
+      "[Felix is dead.] COMEDY: Dead, eh? Well, it's a shorter queue for the dressing room. TRAGEDY: (pity) O Felix! Of all the doomed, the one I would have doomed last! 10/-15",
+    ),
+    (
+      "Viola accuses Oswald of the murder",
+      "[Viola puts it about that Oswald may be guilty of wronging Felix.] COMEDY: (fear) Oswald is guilty of wronging Felix? Ha. Ha ha. It's a mix-up with twins. Tell me there are twins. TRAGEDY: (fear) Oswald is guilty of wronging Felix? I heard an owl this morning. I knew it was not a social call. 8/-15",
+    ),
+    (
+      "why",
+      "COMEDY: I felt fear because I heard a rumor that Oswald was guilty of wronging Felix. You see, I love Oswald and wish him well. TRAGEDY: I felt fear because I heard a rumor that Oswald was guilty of wronging Felix. You see, I love Oswald and wish him well. 8/-15",
+    ),
+    (
+      "Viola accuses Oswald",
+      "[Nothing changes: the masks have heard that already, or never thought otherwise.] COMEDY: Heard it. It's never as good the second time. TRAGEDY: This is known to me. I do not suffer encores. 8/-15",
+    ),
+    ("plot", "So far: Felix is dead. Rumored: Oswald is guilty of wronging Felix. 8/-15"),
+    (
+      "Bruno confesses to killing Felix",
+      "[Bruno is guilty of wronging Felix. Oswald is innocent of wronging Felix.] COMEDY: (relief) Oswald is innocent of wronging Felix! I knew it all along! Ignore the tooth marks on my ribbon. TRAGEDY: (anger) Bruno is guilty of wronging Felix! Furies, wake up. I have a name for you. 15/-15",
+    ),
+    ("plot", "So far: Felix is dead. Bruno is guilty of wronging Felix. Rumored: Nothing. 15/-15"),
+  ])
+}
+
+test "a suspect's guilt brings pity, anger or gloating" {
+  expect_scenes([
+    (
+      "Viola is robbed",
+      "[Viola is ruined.] COMEDY: (pity) Not Viola! There's a joke in this somewhere. Give me a moment. No. TRAGEDY: Gold, dust. I can never tell them apart from up here. 8/-10",
+    ),
+    (
+      "Oswald is suspected",
+      "[Rumor has it that Oswald may be guilty of wronging Viola.] COMEDY: (fear) Oswald is guilty of wronging Viola? Ha. Ha ha. It's a mix-up with twins. Tell me there are twins. TRAGEDY: (fear) Oswald is guilty of wronging Viola? I heard an owl this morning. I knew it was not a social call. 6/-12",
+    ),
+    (
+      "It's true",
+      "[Oswald is guilty of wronging Viola.] COMEDY: (pity) Oh, poor Oswald. It's only funny when they get up again. TRAGEDY: (pity) O Oswald! Of all the doomed, the one I would have doomed last! 4/-15",
+    ),
+    (
+      "why",
+      "COMEDY: I felt pity because Oswald was guilty of wronging Viola. You see, I love Oswald and wish him well. TRAGEDY: I felt pity because Oswald was guilty of wronging Viola. You see, I love Oswald and wish him well. 4/-15",
+    ),
+    (
+      "Felix suspects Bruno of robbing Viola",
+      "[Felix puts it about that Bruno may be guilty of wronging Viola.] COMEDY: (suspicion) Bruno is guilty of wronging Viola? I always said that those eyes were too close together. TRAGEDY: (hope) Bruno is guilty of wronging Viola? No. I refuse to hope. ...When will we know? 2/-13",
+    ),
+    (
+      "Bruno did it",
+      "[Bruno is guilty of wronging Viola.] COMEDY: (anger) Bruno is guilty of wronging Viola! That is not slapstick. Slapstick has rules. TRAGEDY: (gloating) So the wheel turns, and Bruno is under it. Heh. That was a cough. 1/-11",
+    ),
+    (
+      "plot",
+      "So far: Viola is ruined. Oswald is guilty of wronging Viola. Bruno is guilty of wronging Viola. Rumored: Nothing. 1/-11",
+    ),
+  ])
+}
+
+test "a suspect is distrusted until they're cleared" {
+  expect_scenes([
+    (
+      "Felix is stabbed",
+      "[Felix is wounded.] COMEDY: Send for a doctor. The one with the enormous syringe. TRAGEDY: (pity) O Felix! Of all the doomed, the one I would have doomed last! 10/-12",
+    ),
+    (
+      "Bruno accuses Ada",
+      "[Bruno puts it about that Ada may be guilty of wronging Felix.] COMEDY: (hope) Ada is guilty of wronging Felix? Oh, say it's so! I've already told the orchestra. TRAGEDY: On the word of Bruno? I would sooner trust a wooden horse. 12/-12",
+    ),
+    (
+      "Rumor has it that Viola stabbed Felix",
+      "[Rumor has it that Viola may be guilty of wronging Felix.] COMEDY: (fear) Viola is guilty of wronging Felix? Ha. Ha ha. It's a mix-up with twins. Tell me there are twins. TRAGEDY: (suspicion) Viola is guilty of wronging Felix? Then I shall watch. I have no eyelids. 10/-14",
+    ),
+    (
+      "Viola says Felix is rich",
+      "[Viola puts it about that Felix may be rich.] COMEDY: Lovely gossip. I don't mind which way it goes. TRAGEDY: On the word of Viola? I would sooner trust a wooden horse. 10/-14",
+    ),
+    (
+      "Viola didn't do it",
+      "[Viola is innocent of wronging Felix.] COMEDY: (relief) Viola is innocent of wronging Felix! I knew it all along! Ignore the tooth marks on my ribbon. TRAGEDY: Then I have been glaring at the wrong person. It will not go to waste. 15/-14",
+    ),
+    (
+      "Viola says Felix is rich",
+      "[Viola puts it about that Felix may be rich.] COMEDY: Heard it. It's never as good the second time. TRAGEDY: (hope) Felix is rich? No. I refuse to hope. ...When will we know? 15/-12",
+    ),
+  ])
+}
+
+test "a short form needs a crime, and someone other than its victim" {
+  expect_scenes([
+    ("Bruno confesses", `[Which crime? Say it in full, as in "Bruno killed Felix".] 10/-10`),
+    (
+      "Viola accuses Bruno",
+      "[Bruno is in disgrace. Viola is guilty of wronging Bruno.] COMEDY: Tut tut. Is there an interval soon? TRAGEDY: (gloating) So the wheel turns, and Bruno is under it. Heh. That was a cough. 10/-9",
+    ),
+    (
+      "Ada accuses Bruno of stabbing Felix",
+      "[Ada puts it about that Felix may be wounded.] COMEDY: Says Ada! I wouldn't believe Ada about the weather, outdoors. TRAGEDY: (fear) Felix is wounded? I heard an owl this morning. I knew it was not a social call. 10/-10",
+    ),
+    (
+      "Felix is wounded",
+      "[Felix is wounded.] COMEDY: Send for a doctor. The one with the enormous syringe. TRAGEDY: (pity) O Felix! Of all the doomed, the one I would have doomed last! 10/-12",
+    ),
+    (
+      "Bruno plans to stab Felix",
+      "[Nothing changes: the masks have heard that already, or never thought otherwise.] COMEDY: Heard it. It's never as good the second time. TRAGEDY: This is known to me. I do not suffer encores. 10/-12",
+    ),
+    ("Felix confesses", `[Which crime? Say it in full, as in "Bruno killed Felix".] 10/-12`),
+    (
+      "Felix is unhurt",
+      "[Felix is unhurt.] COMEDY: Fancy that. I wasn't losing any sleep. TRAGEDY: (gladness) Something has gone right for Felix. It cannot last. Still. 10/-11",
+    ),
+    (
+      "Bruno is guilty",
+      "[Bruno is guilty of wronging Felix.] COMEDY: Tut tut. Is there an interval soon? TRAGEDY: (anger) Bruno is guilty of wronging Felix! Furies, wake up. I have a name for you. 10/-13",
+    ),
+    (
+      "plot",
+      "So far: Bruno is in disgrace. Viola is guilty of wronging Bruno. Bruno is guilty of wronging Felix. Rumored: Nothing. 10/-13",
+    ),
+  ])
+}
+
+test "a deed clears its other suspects, even if its culprit was already guilty" {
+  expect_scenes([
+    (
+      "Bruno insults Felix",
+      "[Felix is in disgrace. Bruno is guilty of wronging Felix.] COMEDY: Tut tut. Is there an interval soon? TRAGEDY: (pity) O Felix! Of all the doomed, the one I would have doomed last! TRAGEDY: (anger) Bruno is guilty of wronging Felix! Furies, wake up. I have a name for you. 10/-14",
+    ),
+    (
+      "Felix dies",
+      "[Felix is dead.] COMEDY: Dead, eh? Well, it's a shorter queue for the dressing room. TRAGEDY: (pity) Howl, rafters! Weep, sandbags! It has come to Felix. 10/-15",
+    ),
+    (
+      "Viola accuses Bruno",
+      "[Nothing changes: the masks have heard that already, or never thought otherwise.] COMEDY: Heard it. It's never as good the second time. TRAGEDY: This is known to me. I do not suffer encores. 10/-15",
+    ),
+    (
+      "Viola accuses Ada",
+      "[Viola puts it about that Ada may be guilty of wronging Felix.] COMEDY: (hope) Ada is guilty of wronging Felix? Oh, say it's so! I've already told the orchestra. TRAGEDY: (suspicion) Ada is guilty of wronging Felix? Then I shall watch. I have no eyelids. 12/-15",
+    ),
+    (
+      "Ada didn't rob Felix",
+      "[Nothing changes: the masks have heard that already, or never thought otherwise.] COMEDY: Heard it. It's never as good the second time. TRAGEDY: This is known to me. I do not suffer encores. 12/-15",
+    ),
+    (
+      "Oswald insults Felix",
+      "[Oswald is guilty of wronging Felix.] COMEDY: Tut tut. Is there an interval soon? TRAGEDY: (anger) Oswald is guilty of wronging Felix. I shall carve it on the inside of my face, where I can read it. 12/-15",
+    ),
+    (
+      "Bruno is the murderer",
+      "[Ada is innocent of wronging Felix.] COMEDY: (disappointment) Ada is innocent of wronging Felix? But you said... I had believed it so nicely. TRAGEDY: Then I have been glaring at the wrong person. It will not go to waste. 4/-15",
+    ),
+    (
+      "plot",
+      "So far: Felix is in disgrace. Bruno is guilty of wronging Felix. Felix is dead. Oswald is guilty of wronging Felix. Rumored: Nothing. 4/-15",
+    ),
+  ])
+}
+
+test "a suspicion ends in a remark, or in remorse" {
+  expect_scenes([
+    (
+      "Viola is betrayed",
+      "[Viola is betrayed.] COMEDY: (pity) Not Viola! There's a joke in this somewhere. Give me a moment. No. TRAGEDY: In Thebes we called that a quiet breakfast. 9/-10",
+    ),
+    (
+      "Felix accuses Bruno",
+      "[Felix puts it about that Bruno may be guilty of wronging Viola.] COMEDY: (suspicion) Bruno is guilty of wronging Viola? I always said that those eyes were too close together. TRAGEDY: (hope) Bruno is guilty of wronging Viola? No. I refuse to hope. ...When will we know? 7/-8",
+    ),
+    (
+      "That was a lie",
+      "[Bruno is innocent of wronging Viola.] COMEDY: Innocent? I never thought otherwise. Stop looking at me. TRAGEDY: (disappointment) Bruno is innocent of wronging Viola. There. I hoped, and was punished. The system works. 7/-15",
+    ),
+    (
+      "Felix is accused of betraying Viola",
+      "[Rumor has it that Felix may be guilty of wronging Viola.] COMEDY: (suspicion) Felix is guilty of wronging Viola? I always said that those eyes were too close together. TRAGEDY: (fear) Felix is guilty of wronging Viola? I heard an owl this morning. I knew it was not a social call. 5/-15",
+    ),
+    (
+      "Felix is arrested",
+      "[Felix is in prison.] COMEDY: (gloating) Ha! Felix, meet banana skin. Banana skin, Felix. TRAGEDY: (pity) O Felix! Of all the doomed, the one I would have doomed last! 9/-15",
+    ),
+    (
+      "Felix is innocent",
+      "[Felix is innocent of wronging Viola.] COMEDY: (remorse) I wanted that for Felix. I thought it would be funny. Oh, what a cheap little face I am. TRAGEDY: (relief) Felix is innocent of wronging Viola? The axe... missed? Hah. Hah! Is that the noise? Am I doing it? 1/-7",
+    ),
+    (
+      "why",
+      "COMEDY: I felt remorse because Felix was in prison, just as I wanted, and yet Felix was innocent of wronging Viola. You see, I wished Felix ill for wronging someone I love. TRAGEDY: I felt relief because Felix was innocent of wronging Viola, when I had feared that Felix was guilty of wronging Viola. You see, I love Felix and wish him well. 1/-7",
+    ),
+  ])
+}
+
+test "a second culprit clears the suspects, and a repeated one doesn't" {
+  expect_scenes([
+    (
+      "Ada couldn't stop Bruno from killing Felix",
+      "[Felix is dead. Bruno is guilty of wronging Felix.] COMEDY: Dead, eh? Well, it's a shorter queue for the dressing room. TRAGEDY: (pity) O Felix! Of all the doomed, the one I would have doomed last! TRAGEDY: (anger) Bruno is guilty of wronging Felix! Furies, wake up. I have a name for you. 10/-15",
+    ),
+    (
+      "Oswald accuses Viola",
+      "[Oswald puts it about that Viola may be guilty of wronging Felix.] COMEDY: (fear) Viola is guilty of wronging Felix? Ha. Ha ha. It's a mix-up with twins. Tell me there are twins. TRAGEDY: (suspicion) Viola is guilty of wronging Felix? Then I shall watch. I have no eyelids. 8/-15",
+    ),
+    (
+      "Oswald accuses Ada",
+      "[Oswald puts it about that Ada may be guilty of wronging Felix.] COMEDY: (hope) Ada is guilty of wronging Felix? Oh, say it's so! I've already told the orchestra. TRAGEDY: (suspicion) Ada is guilty of wronging Felix? Then I shall watch. I have no eyelids. 10/-15",
+    ),
+    (
+      "Bruno killed Felix",
+      "[Nothing changes: the masks have heard that already, or never thought otherwise.] COMEDY: Heard it. It's never as good the second time. TRAGEDY: This is known to me. I do not suffer encores. 10/-15",
+    ),
+    (
+      "Oswald confesses to the murder of Felix",
+      "[Oswald is guilty of wronging Felix. Viola is innocent of wronging Felix. Ada is innocent of wronging Felix.] COMEDY: (relief) Viola is innocent of wronging Felix! I knew it all along! Ignore the tooth marks on my ribbon. COMEDY: (disappointment) Ada is innocent of wronging Felix? But you said... I had believed it so nicely. TRAGEDY: (anger) Oswald is guilty of wronging Felix. I shall carve it on the inside of my face, where I can read it. 7/-15",
+    ),
+    (
+      "plot",
+      "So far: Felix is dead. Bruno is guilty of wronging Felix. Oswald is guilty of wronging Felix. Rumored: Nothing. 7/-15",
+    ),
+  ])
+}
