@@ -407,6 +407,10 @@ table Statement | text: Str {
   jilts         | "A jilts B"
   crowned       | "A takes the throne"
   innocent      | "A is innocent"
+  accuses       | "A accuses B"
+  suspected     | "A is suspected of killing B"
+  confesses     | "A confesses"
+  did_not_do_it | "A didn't do it"
   lie           | "it was a lie"
   truth         | "it is true"
 }
@@ -647,7 +651,7 @@ test "a loved one's misfortune never cheers a mask, whatever came before" (
   }
 }
 
-const loose_words: List<Text> = "Felix Ada Bruno everyone he her they himself 's is not by and , . kills dies loves marries saves innocent wrongs jilts dead stabs crown throws in to says will rumor lie true why dog it turns found out of that be have takes taken the king prison then stop stopped kept from killing death orders considers today \" ' cries".words()
+const loose_words: List<Text> = "Felix Ada Bruno everyone he her they himself 's is not by and , . kills dies loves marries saves innocent wrongs jilts dead stabs crown throws in to says will rumor lie true why dog it turns found out of that be have takes taken the king prison then stop stopped kept from killing death orders considers today \" ' cries accuses accused suspects suspected confesses guilty murderer murder did do may could".words()
   .map(word => copy word)
 
 test "words in any order get an answer" (lines: List<List<u8>>) {
@@ -1376,4 +1380,31 @@ test "a second culprit clears the suspects, and a repeated one doesn't" {
       "So far: Felix is dead. Bruno is guilty of wronging Felix. Oswald is guilty of wronging Felix. Rumored: Nothing. 7/-15",
     ),
   ])
+}
+
+test "no mask wishes ill to one it loves, or goes on accusing one who's cleared" (
+  seed: u8,
+  moves: List<Move>,
+) {
+  var game = Game(deal(seed))
+  for move in moves {
+    said = game.respond(move.line()).join(" ").words().list().join(" ").cut(']').0
+    play = game.performance.play
+    for mask in [play.comedy, play.tragedy] {
+      for who in Character.all {
+        expect not (mask.loyalties.loves(who) and mask.holds(:ill(who), play.plot))
+        for victim in Character.all {
+          blame = Matter.wrong(who, victim)
+          if said.contains(wording.present(blame.denied())) {
+            expect not (mask.rumors.has(blame)
+              or mask.suspicions.has(blame)
+              or mask.suspense.has(blame))
+          }
+        }
+      }
+    }
+
+    held = play.rumors().filter(rumor => rumor.holds and rumor.matter is :wrong(_, _))
+    expect Set.of(game.performance.casebook.accusations) == Set.of(held.map(rumor => rumor.matter))
+  }
 }

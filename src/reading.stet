@@ -625,7 +625,10 @@ pub fn read_line(line: Str) -> Reading {
       is_tag =
         clause.end == :stop or (is_after_event and parts.all(part => part == :word(:hearsay)))
       if is_tag and context.is_sourced and context.source != :stage {
-        for edit earlier in developments[first_untagged..] { earlier.attribute_to(context.source) }
+        for edit earlier in developments[first_untagged..] {
+          if earlier.source != context.source { earlier.attribute_to(context.source) }
+        }
+
         first_untagged = developments.size
         if context.is_reported and edit context.verdict is some(earlier) {
           earlier.source = context.source

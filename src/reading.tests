@@ -1557,6 +1557,8 @@ test "short forms" {
     ),
     ("Bruno is accused|Bruno is accused of it", "rumor: bruno did, or else bruno disgraced"),
     ("Ada suspects Bruno of doing it|Ada suspects Bruno of being the murderer", "ada: bruno did"),
+    ("They say Ada suspects Bruno, and Viola flees", "ada: bruno did; rumor: viola banished"),
+    (`Viola says, "Ada suspects Bruno"|Ada suspects Bruno, says Viola`, "viola: bruno did"),
     ("Viola says Ada suspects Bruno", "viola: bruno did"),
     ("Ada suspects Bruno and Viola suspects Oswald", "ada: bruno did; viola: oswald did"),
     ("Ada suspects Bruno but Oswald confesses", "ada: bruno did; oswald did"),
