@@ -1,7 +1,7 @@
 // Remembers which deeds lie behind each wrong, done or suspected, since the plot only says who has
 // wronged whom.
 import ./cast { Character }
-import ./line_rules { convicts }
+import ./line_rules { convicts, disproves }
 import ./play { Beat }
 import ./plot { Fate, Matter, Plot }
 import ./reading { Development }
@@ -47,26 +47,21 @@ pub fn convictions(told: Development, plot: Plot) -> List<Matter> {
   })
 }
 
-// The accusations that these wrongs disprove, by newly showing the same deed to be another's.
-// `before` and `after` are the plot on either side of their clause.
-pub fn Casebook.disproved_by(
-  self,
-  blames: [Matter],
-  deed: Fate?,
-  before: Plot,
-  after: Plot,
-) -> List<Matter> {
-  shown = deed else return []
-  victims = blames.filter_map(blame => {
-    is_new = not (before.facts.has(blame) and @is_charged(blame, shown))
-    if is_new and blame is :wrong(_, victim) { victim } else { none }
-  })
+// The accusations that the clause disproves, by newly showing the same deed to be another's.
+// `before` and `after` are the plot on either side of it.
+pub fn Casebook.disproved_by(self, told: Development, before: Plot, after: Plot) -> List<Matter> {
+  claim every accusation: Matter {
+    result.has(accusation) == disproves(told, accusation, self, before, after)
+  }
 
+  shown = told.deed else return []
+  blames = convictions(told, after)
+    .filter(blame => not (before.facts.has(blame) and @is_charged(blame, shown)))
   @accusations.filter(
     accusation => accusation is :wrong(_, victim)
-      and victims.has(victim)
       and @is_charged(accusation, shown)
       and not after.facts.has(accusation)
+      and blames.any(blame => blame is :wrong(_, wronged) and wronged == victim)
   )
 }
 

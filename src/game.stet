@@ -5,7 +5,7 @@ import ./line_rules {
   tells_only_misfortunes,
 }
 import ./mask { Muse, only_pleasure_lifts }
-import ./performance { Performance, Scene, is_meant }
+import ./performance { Performance, Scene, is_meant, is_said }
 import ./plot { Matter }
 import ./programme { cast_list }
 import ./questions { Question, read_question }
@@ -133,19 +133,23 @@ fn Game.pass_verdicts(edit self, reading: Reading) -> List<Text> {
   claim is_explained_by(
     old @performance.play,
     @performance.play,
-    (old @performance).clauses_of(reading),
+    (old @performance).full_clauses_of(reading),
   )
-  claim if (old @performance).clauses_of(reading)
-      .all(told => is_old_news(told, old @performance.play)) {
+  claim if (old @performance).full_clauses_of(reading)
+      .all(told => is_old_news(told, old @performance.play, old @performance.casebook)) {
     identical(self, old self)
   }
 
+  claim identical(@performance, (old @performance).after_verdicts(reading.verdicts))
+
   var out = List<Text>()
-  spec clauses = @performance.clauses_of(reading)
+  spec clauses = @performance.full_clauses_of(reading)
   for at, verdict in reading.verdicts {
     invariant identical(@performance, (old @performance).after_verdicts(reading.verdicts[..at]))
     invariant is_explained_by(old @performance.play, @performance.play, clauses)
-    invariant if clauses.all(told => is_old_news(told, old @performance.play)) {
+    invariant if clauses.all(
+      told => is_old_news(told, old @performance.play, old @performance.casebook)
+    ) {
       identical(self, old self)
     }
 
@@ -169,7 +173,7 @@ fn Game.perform(edit self, reading: Reading) -> List<Text> {
   claim is_explained_by(
     old @performance.play,
     @performance.play,
-    (old @performance).clauses_of(reading),
+    (old @performance).full_clauses_of(reading),
   )
 
   claim if (old @performance).clauses_of(reading).is_empty() {
@@ -180,8 +184,8 @@ fn Game.perform(edit self, reading: Reading) -> List<Text> {
     identical(self, old self) and result == direction(one_throne)
   }
 
-  claim if (old @performance).clauses_of(reading)
-      .all(told => is_old_news(told, old @performance.play)) {
+  claim if (old @performance).full_clauses_of(reading)
+      .all(told => is_old_news(told, old @performance.play, old @performance.casebook)) {
     identical(self, old self)
   }
 
@@ -194,15 +198,30 @@ fn Game.perform(edit self, reading: Reading) -> List<Text> {
   if @performance.would_crowd_throne(reading) { return direction(one_throne) }
 
   counts_before = @feeling_counts()
-  spec clauses = @performance.clauses_of(reading)
+  spec clauses = @performance.full_clauses_of(reading)
   var out = @pass_verdicts(reading)
-  for development in reading.developments {
+  spec judged = @performance
+  for at, development in reading.developments {
+    invariant identical(@performance, judged.after_clauses(reading.developments[..at]))
+    invariant if clauses.all(
+      told => is_old_news(told, old @performance.play, old @performance.casebook)
+    ) {
+      identical(self, old self)
+    }
+
     // The line explains all that its clauses have done so far.
     invariant is_explained_by(old @performance.play, @performance.play, clauses)
 
-    spec earlier = @performance.play
+    spec earlier = @performance
+    proof is_said(judged, reading.developments, at)
     scene = @performance.stage(development)
-    proof explain_next(old @performance.play, earlier, @performance.play, clauses, development)
+    proof explain_next(
+      old @performance.play,
+      earlier.play,
+      @performance.play,
+      clauses,
+      earlier.in_full(development),
+    )
     out += @show(scene)
   }
 
@@ -320,8 +339,10 @@ pub fn Game.respond(edit self, line: Str) -> List<Text> {
 
   // Nor does old news. The whole game is as it was, so any later line gets the same answer.
   claim if read_request(line) is :news(reading) {
-    clauses = (old @performance).clauses_of(reading)
-    if clauses.all(told => is_old_news(told, old @performance.play)) { identical(self, old self) }
+    clauses = (old @performance).full_clauses_of(reading)
+    if clauses.all(told => is_old_news(told, old @performance.play, old @performance.casebook)) {
+      identical(self, old self)
+    }
   }
 
   // The game ends just when it's won or the player brings the curtain down, and the reply then ends
@@ -337,7 +358,7 @@ pub fn Game.respond(edit self, line: Str) -> List<Text> {
   // The line accounts for each change in the facts, and for each feeling. So talk changes no fact,
   // and the misfortunes of those a mask loves never cheer it.
   claim if read_request(line) is :news(reading) {
-    clauses = (old @performance).clauses_of(reading)
+    clauses = (old @performance).full_clauses_of(reading)
     before = old @performance.play
     after = @performance.play
     is_explained_by(before, after, clauses)

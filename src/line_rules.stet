@@ -1,8 +1,10 @@
 // The terms for claims about a whole line, with its blame and all that follows from it.
+import ./casebook { Casebook }
+import ./cast { Character }
 import ./feelings { Feeling }
-import ./mask { Mask }
+import ./mask { Mask, Muse }
 import ./play { Play }
-import ./plot { Matter, Outcome, Plot }
+import ./plot { Matter, News, Outcome, Plot }
 import ./reading { Development }
 import ./rules { comes_of, has_wish, is_knock_on, is_loved_ones_misfortune, wrongs_loved_one }
 import ./wishes { Loyalties, Wish }
@@ -79,11 +81,25 @@ pub spec fn have_same_facts(one: Plot, other: Plot) -> Bool {
   every matter: Matter { one.facts.has(matter) == other.facts.has(matter) }
 }
 
-// Whether the feeling comes of an event that the clause tells, or is about the blame for one.
+// Whether the outcome clears someone of wronging the victim of an event that's told as a fact.
+spec fn is_clearing(outcome: Outcome, event: Outcome, told: Development) -> Bool {
+  not is_talk(told)
+    and told.deed is not none
+    and event.holds
+    and not outcome.holds
+    and outcome.matter is :wrong(_, victim)
+    and event.matter is :fate(_, who) | :wrong(_, who)
+    and who == victim
+}
+
+// Whether the feeling comes of an event that the clause tells, or is about the blame for one or the
+// clearing of its other suspects. Neither pleases a mask that loves the victim.
 pub spec fn accounts_for(told: Development, feeling: Feeling, loyalties: Loyalties) -> Bool {
   any event in told.outcomes {
     comes_of(feeling, event, told.source == :stage, told.outcomes, loyalties)
-      or ((is_blame(feeling.outcome, event, told) or is_accusation(feeling.outcome, event, told))
+      or ((is_blame(feeling.outcome, event, told)
+          or is_accusation(feeling.outcome, event, told)
+          or is_clearing(feeling.outcome, event, told))
         and not (event.holds
           and feeling.emotion.is_pleasant
           and wrongs_loved_one(feeling.outcome.matter, loyalties)))
@@ -156,6 +172,66 @@ pub proof fn explain_next(
   claim is_explained_by(first, last, clauses)
 }
 
+// A clause explains what's felt at one of its events, or at the blame for that.
+pub proof fn explain_news(
+  before: Play,
+  after: Play,
+  told: Development,
+  event: Outcome,
+  news: News,
+) {
+  require told.outcomes.has(event), news.source == told.source, news.is_plan == told.is_plan
+  require news.outcome == event
+    or is_blame(news.outcome, event, told)
+    or is_accusation(news.outcome, event, told)
+  require every muse: Muse {
+    after.has_felt_only(muse, news, told.outcomes, before)
+      and after.suspects_only(muse, news, before)
+  }
+
+  claim are_feelings_explained(before.comedy, after.comedy, before.plot, [told])
+  claim are_feelings_explained(before.tragedy, after.tragedy, before.plot, [told])
+
+  prove after.has_felt_only(:comedy, news, told.outcomes, before)
+    and after.suspects_only(:comedy, news, before)
+  prove after.has_felt_only(:tragedy, news, told.outcomes, before)
+    and after.suspects_only(:tragedy, news, before)
+  prove every feeling: Feeling {
+    every loyalties: Loyalties {
+      if comes_of(feeling, news.outcome, news.source == :stage, told.outcomes, loyalties) {
+        accounts_for(told, feeling, loyalties)
+      }
+    }
+  }
+}
+
+// It also explains what's felt when it clears another suspect.
+pub proof fn explain_clearing(
+  before: Play,
+  after: Play,
+  told: Development,
+  suspect: Character,
+  victim: Character,
+) {
+  spec news = News { outcome: Matter.wrong(suspect, victim).denied(), source: :stage }
+
+  require any event in told.outcomes { is_clearing(news.outcome, event, told) }
+  require every muse: Muse {
+    mask = after.mask(muse)
+    after.has_felt_only(muse, news, [], before)
+      and after.suspects_only(muse, news, before)
+      and if mask.loyalties.loves(victim) { mask.is_joyless_since(before.mask(muse)) }
+  }
+
+  claim are_feelings_explained(before.comedy, after.comedy, before.plot, [told])
+  claim are_feelings_explained(before.tragedy, after.tragedy, before.plot, [told])
+
+  prove after.has_felt_only(:comedy, news, [], before)
+    and after.suspects_only(:comedy, news, before)
+  prove after.has_felt_only(:tragedy, news, [], before)
+    and after.suspects_only(:tragedy, news, before)
+}
+
 pub spec fn tells_only_misfortunes(clauses: [Development], loyalties: Loyalties) -> Bool {
   every told in clauses {
     every event in told.outcomes { is_loved_ones_misfortune(event, loyalties) }
@@ -191,7 +267,7 @@ spec fn pardons_the_dead(event: Outcome, told: Development, plot: Plot) -> Bool 
 
 // Whether both masks already believe all that the clause tells, blame included. A denied plan
 // counts as a fact if it agrees with the facts.
-pub spec fn is_old_news(told: Development, play: Play) -> Bool {
+pub spec fn are_events_believed(told: Development, play: Play) -> Bool {
   is_fact = told.source == :stage
     and (not told.is_denied_plan or told.outcomes.all(event => play.plot.is_so(event)))
   every event in told.outcomes {
@@ -203,6 +279,35 @@ pub spec fn is_old_news(told: Development, play: Play) -> Bool {
             is_believed(blame, false, play)
           }
       }
+  }
+}
+
+// Whether the clause's deed is one that this suspect is accused of, and is newly shown to be the
+// culprit's, who isn't the same. `before` and `after` are the plot on either side of the clause.
+pub spec fn disproves(
+  told: Development,
+  accusation: Matter,
+  casebook: Casebook,
+  before: Plot,
+  after: Plot,
+) -> Bool {
+  told.deed is some(deed)
+    and accusation is :wrong(_, victim)
+    and casebook.accusations.has(accusation)
+    and casebook.is_charged(accusation, deed)
+    and not after.facts.has(accusation)
+    and any blame in after.facts {
+      blame is :wrong(_, wronged)
+        and wronged == victim
+        and convicts(told, blame, after)
+        and not (before.facts.has(blame) and casebook.is_charged(blame, deed))
+    }
+}
+
+// A deed by someone who's already guilty is still news if it clears another.
+pub spec fn is_old_news(told: Development, play: Play, casebook: Casebook) -> Bool {
+  are_events_believed(told, play) and every accusation in casebook.accusations {
+    not disproves(told, accusation, casebook, play.plot, play.plot)
   }
 }
 

@@ -5,7 +5,7 @@ import ./feelings {
   reaction, worn,
 }
 import ./plot { Fate, Matter, News, Outcome, Plot }
-import ./rules { is_hardship_of, wrongs_loved_one }
+import ./rules { has_wish, is_hardship_of, wrongs_loved_one }
 import ./wishes { Loyalties, Stake, Wish }
 
 pub table Muse | title: Str | is_cheerful: Bool {
@@ -45,8 +45,8 @@ pub type Mask {
     wrongs_loved_one(matter, @loyalties) and @rumors.has(matter) and not @suspense.has(matter)
   }
   claim every _, awaited in @suspense {
-    if awaited.outcome.holds and wrongs_loved_one(awaited.outcome.matter, @loyalties) {
-      awaited.emotion == :fear
+    if wrongs_loved_one(awaited.outcome.matter, @loyalties) {
+      (awaited.emotion == :fear) == awaited.outcome.holds
     }
   }
 
@@ -120,6 +120,31 @@ spec fn Mask.acquits(self, outcome: Outcome, who: Character, plot: Plot) -> Bool
     and @loyalties.loves(wronged)
     and (plot.facts.has(outcome.matter) or @suspicions.has(outcome.matter))
     and not (plot.facts.has(other) or @suspicions.has(other))
+}
+
+spec fn holds_after(matter: Matter, news: News, plot: Plot) -> Bool {
+  if news.source == :stage and matter == news.outcome.matter {
+    news.outcome.holds
+  } else {
+    plot.facts.has(matter)
+  }
+}
+
+spec fn Mask.blames_after(self, blame: Matter, news: News, plot: Plot) -> Bool {
+  holds_after(blame, news, plot) or @suspicions.has(blame)
+}
+
+// Whether the mask will be in step once the plot has taken any turn that the news shows.
+pub spec fn Mask.is_ready_for(self, news: News, plot: Plot) -> Bool {
+  (every victim, _ in @mocked {
+    victim == @loyalties.foe
+      or @blames_after(:wrong(victim, @loyalties.darling), news, plot)
+      or @blames_after(:wrong(victim, @loyalties.friend), news, plot)
+  })
+    and (every matter in @suspicions { not holds_after(matter, news, plot) })
+    and every matter, awaited in @suspense {
+      awaited.outcome.matter == matter and holds_after(matter, news, plot) != awaited.outcome.holds
+    }
 }
 
 // Whether the reason is one for sparing the victim: they're innocent of a wrong to someone that the
@@ -261,9 +286,10 @@ fn Mask.is_acquittal(self, outcome: Outcome, who: Character, plot: Plot) -> Bool
   claim result == @acquits(outcome, who, plot)
 
   if outcome.holds or outcome.matter is not :wrong(_, _) { return false }
+  var afterward = copy plot
+  afterward.settle(outcome)
   remaining = @suspicions.filter(matter => matter != outcome.matter)
-  @loyalties.blames(who, plot, @suspicions)
-    and not @loyalties.blames(who, plot.after(outcome), remaining)
+  @loyalties.blames(who, plot, @suspicions) and not @loyalties.blames(who, afterward, remaining)
 }
 
 // Finds a misfortune that it once gloated over, and that the outcome puts in a new light.
@@ -353,7 +379,7 @@ pub fn Mask.hear(edit self, news: News, plot: Plot, is_grieving: Bool = false) -
   proved require @is_in_step(plot)
 
   // It's in step with the plot as the news leaves it.
-  claim @is_in_step(if news.source == :stage { plot.after(news.outcome) } else { plot })
+  claim @is_ready_for(news, plot)
 
   claim if (old self).already_believes(news, plot) or (old self).distrusts(news, plot) {
     result is none and identical(self, old self)
@@ -427,6 +453,44 @@ pub fn Mask.hear(edit self, news: News, plot: Plot, is_grieving: Bool = false) -
     }
   }
 
+  // An accusation that it takes in brings fear for a suspect it loves, or else suspicion for a
+  // victim it loves, or else hope against a suspect it wishes ill.
+  claim if news.outcome.matter is :wrong(suspect, victim)
+      and news.outcome.holds
+      and news.source != :stage
+      and not news.is_plan
+      and not (old self).already_believes(news, plot)
+      and not (old self).distrusts(news, plot)
+      and not is_grieving {
+    if has_wish(@loyalties, :well(suspect), plot, old @suspicions) {
+      result is some(felt) and felt.emotion == :fear and felt.wish == :well(suspect)
+    } else if has_wish(@loyalties, :well(victim), plot, old @suspicions) {
+      result?.emotion == :suspicion and has_wish(@loyalties, :ill(suspect), plot, @suspicions)
+    } else if has_wish(@loyalties, :ill(suspect), plot, old @suspicions) {
+      result is some(felt) and felt.emotion == :hope and felt.wish == :ill(suspect)
+    } else {
+      result is none
+    }
+  }
+
+  // The suspect's guilt then brings pity, anger or gloating. The end of a suspicion brings remorse
+  // or nothing.
+  claim if news.outcome.matter is :wrong(suspect, _) and news.source == :stage and not is_grieving {
+    wish = (old @suspense).get(news.outcome.matter)?.wish
+    if (old @suspicions).has(news.outcome.matter) {
+      if news.outcome.holds {
+        result?.emotion == :anger
+      } else {
+        result?.emotion is none | some(:remorse)
+      }
+    } else if news.outcome.holds and not plot.is_so(news.outcome) {
+      (if wish == :well(suspect) and @loyalties.loves(suspect) { result?.emotion == :pity })
+        and if wish == :ill(suspect) and (old self).wishes_ill(suspect, plot) {
+          result?.emotion == :gloating
+        }
+    }
+  }
+
   claim if result is some(felt) and felt.emotion is :hope | :fear {
     @suspense.get(news.outcome.matter) == felt
   }
@@ -437,6 +501,13 @@ pub fn Mask.hear(edit self, news: News, plot: Plot, is_grieving: Bool = false) -
       and fate.worth < 0
       and @loyalties.loves(who)
       and felt.emotion.is_pleasant)
+  }
+
+  // Nor does it enjoy anyone's guilt toward them.
+  claim if result is some(felt)
+      and news.outcome.holds
+      and wrongs_loved_one(news.outcome.matter, @loyalties) {
+    not felt.emotion.is_pleasant
   }
 
   // The face moves only by a feeling, and always its way, unless it can go no further.
@@ -454,7 +525,9 @@ pub fn Mask.hear(edit self, news: News, plot: Plot, is_grieving: Bool = false) -
         and @suspicions.has(other) == (old @suspicions).has(other))
   }
 
-  claim if news.source == :stage { not @rumors.has(news.outcome.matter) }
+  claim if news.source == :stage {
+    not @rumors.has(news.outcome.matter) and not @suspicions.has(news.outcome.matter)
+  }
 
   // Only an accusation makes it suspect anyone.
   claim if @suspicions.has(news.outcome.matter) {
@@ -476,6 +549,7 @@ pub fn Mask.hear(edit self, news: News, plot: Plot, is_grieving: Bool = false) -
   if @already_believes(news, plot) or @distrusts(news, plot) { return none }
 
   felt = @appraise(news, plot)
+
   matter = news.outcome.matter
   was_suspected = @suspicions.has(matter)
   if news.source == :stage {

@@ -1,10 +1,12 @@
 // Stages what the player says, a scene for each development.
 import ./casebook { Casebook, Crime, convictions }
 import ./cast { Character }
+import ./feelings { Feeling }
 import ./line_rules {
-  crowns_several, have_same_facts, is_accusation, is_blame, is_explained_by, is_old_news,
-  only_clears,
+  are_events_believed, crowns_several, disproves, explain_clearing, explain_news, explain_next,
+  have_same_facts, is_accusation, is_blame, is_explained, is_explained_by, is_old_news, only_clears,
 }
+import ./mask { Muse }
 import ./plot { Fate, Matter, News, Outcome, Plot, Source }
 import ./play { Beat, Play }
 import ./reading { Development, Reading, Verdict }
@@ -57,8 +59,12 @@ fn Performance.with_blame(self, outcome: Outcome, development: Development) -> L
       or (is_accusation(found, outcome, development) and @play.plot.is_so(outcome))
   }
 
-  claim if development.culprits.is_empty() { result == [outcome] }
-  claim result.has(outcome) == not only_clears(outcome, development, @play.plot)
+  spec is_beside_the_charge = outcome.matter is :wrong(_, _)
+    and not outcome.holds
+    and @casebook.is_for_other_deeds(outcome.matter, development.deed, @play.plot)
+  claim if development.culprits.is_empty() and not is_beside_the_charge { result == [outcome] }
+  claim result.has(outcome)
+    == not (only_clears(outcome, development, @play.plot) or is_beside_the_charge)
   claim every blame: Outcome {
     if is_blame(blame, outcome, development) and outcome.matter is :fate(deed, _) {
       result.has(blame)
@@ -70,7 +76,9 @@ fn Performance.with_blame(self, outcome: Outcome, development: Development) -> L
     if is_accusation(blame, outcome, development) { result.has(blame) == @play.plot.is_so(outcome) }
   }
 
-  if not outcome.holds
+  // "Bruno didn't do it" says nothing about his other deeds.
+  if outcome.matter is :wrong(_, _)
+      and not outcome.holds
       and @casebook.is_for_other_deeds(outcome.matter, development.deed, @play.plot) {
     return []
   }
@@ -108,8 +116,10 @@ fn Performance.tell_events(edit self, development: Development) -> (Scene, List<
     have_same_facts(old @play.plot, @play.plot)
   }
 
-  claim if is_old_news(development, old @play) { result.0.is_idle() }
+  claim if are_events_believed(development, old @play) { result.0.is_idle() }
   claim if result.0.is_idle() { result.1.is_empty() and identical(self, old self) }
+
+  claim identical(@casebook, old @casebook)
 
   // Only this clause's own deaths can give a mask cause to grieve.
   claim before Play.tell(_, _, alongside) { alongside == development.outcomes }
@@ -117,7 +127,7 @@ fn Performance.tell_events(edit self, development: Development) -> (Scene, List<
   var scene = Scene { development }, news = List<Outcome>()
   for stated in development.outcomes {
     invariant is_explained_by(old @play, @play, [development])
-    invariant if is_old_news(development, old @play) { scene.is_idle() }
+    invariant if are_events_believed(development, old @play) { scene.is_idle() }
     invariant if scene.is_idle() { news.is_empty() and identical(self, old self) }
     invariant if is_already_so(development, old @play.plot) {
       have_same_facts(old @play.plot, @play.plot)
@@ -130,14 +140,18 @@ fn Performance.tell_events(edit self, development: Development) -> (Scene, List<
 
     for outcome in @with_blame(stated, development) {
       invariant is_explained_by(old @play, @play, [development])
-      invariant if is_old_news(development, old @play) { scene.is_idle() }
+      invariant if are_events_believed(development, old @play) { scene.is_idle() }
       invariant if scene.is_idle() { news.is_empty() and identical(self, old self) }
       invariant if is_already_so(development, old @play.plot) {
         have_same_facts(old @play.plot, @play.plot)
       }
 
       item = News { outcome, source: development.source, is_plan: development.is_plan }
-      match @play.tell(item, development.outcomes) {
+      spec earlier = @play
+      reception = @play.tell(item, development.outcomes)
+      proof explain_news(earlier, @play, development, stated, item)
+      proof explain_next(old @play, earlier, @play, [development], development)
+      match reception {
         :old_news => {}
         :impossible(who) => {
           scene.dead_in_the_way = who
@@ -157,11 +171,41 @@ fn Performance.tell_events(edit self, development: Development) -> (Scene, List<
 // Clears the other suspects of any deed that the clause has newly shown to be someone's. `before`
 // is the plot as the clause found it.
 fn Performance.clear_others(edit self, development: Development, before: Plot) -> List<Beat> {
-  blames = convictions(development, @play.plot)
+  proved require development.source != :stage or not development.is_denied_plan
+  claim identical(self, Performance { ..old self, play: @play })
+    and identical(@play.plot, old @play.plot)
+  claim is_explained_by(old @play, @play, [development])
+  claim if result.is_empty() { identical(self, old self) }
+
+  // Just those suspects are cleared, and neither mask goes on accusing them.
+  claim every accusation: Matter {
+    if disproves(development, accusation, @casebook, before, @play.plot) {
+      not @play.awaits(accusation)
+    }
+  }
+
+  claim every beat in result {
+    not beat.news.outcome.holds
+      and disproves(development, beat.news.outcome.matter, @casebook, before, @play.plot)
+  }
+
   var beats = List<Beat>()
-  for accusation in @casebook.disproved_by(blames, development.deed, before, @play.plot) {
+  disproved = @casebook.disproved_by(development, before, @play.plot)
+  for done, accusation in disproved {
+    invariant identical(self, Performance { ..old self, play: @play })
+      and identical(@play.plot, old @play.plot)
+    invariant is_explained_by(old @play, @play, [development])
+    invariant if beats.is_empty() { identical(self, old self) }
+    invariant every cleared in disproved[..done] { not @play.awaits(cleared) }
+    invariant every beat in beats {
+      not beat.news.outcome.holds and disproved.has(beat.news.outcome.matter)
+    }
+
     :wrong(suspect, victim) = accusation else panic("an accusation is of a wrong")
+    spec earlier = @play
     beats.push(@play.clear(suspect, victim))
+    proof explain_clearing(earlier, @play, development, suspect, victim)
+    proof explain_next(old @play, earlier, @play, [development], development)
   }
 
   beats
@@ -176,7 +220,7 @@ fn Performance.enact(edit self, development: Development) -> (Scene, List<Outcom
     have_same_facts(old @play.plot, @play.plot)
   }
 
-  claim if is_old_news(development, old @play) { result.0.is_idle() }
+  claim if is_old_news(development, old @play, old @casebook) { result.0.is_idle() }
   claim if result.0.is_idle() { result.1.is_empty() and identical(self, old self) }
 
   before = copy @play.plot
@@ -227,11 +271,22 @@ pub fn Performance.stage(edit self, told: Development) -> Scene {
   claim is_explained_by(old @play, @play, [(old self).in_full(told)])
 
   // What both masks believe is taken for old news, and whatever is taken for that changes nothing.
-  claim if is_old_news((old self).in_full(told), old @play) { result.is_idle() }
+  claim if is_old_news((old self).in_full(told), old @play, old @casebook) { result.is_idle() }
   claim if result.is_idle() { identical(self, old self) }
 
-  development = @as_staged(@in_full(told))
+  full = @in_full(told)
+  development = @as_staged(full)
+  prove if is_old_news(full, @play, @casebook) { is_old_news(development, @play, @casebook) }
   (scene, news) = @enact(development)
+  prove every feeling: Feeling {
+    every muse: Muse {
+      mask = (old @play).mask(muse)
+      if is_explained(feeling, mask, old @play.plot, [development]) {
+        is_explained(feeling, mask, old @play.plot, [full])
+      }
+    }
+  }
+
   @remember(scene, news)
   scene
 }
@@ -320,6 +375,38 @@ pub spec fn Performance.clauses_of(self, reading: Reading) -> [Development] {
   @meanings_of(reading.verdicts) + reading.developments
 }
 
+// How things would stand after these clauses, since each may change what the crime is.
+pub spec fn Performance.after_clauses(self, clauses: [Development]) -> Performance {
+  last = clauses.last() else return self
+  staged(@after_clauses(clauses[..clauses.size - 1]), last)
+}
+
+fn staged(take performance: Performance, told: Development) -> Performance {
+  if not crowds_throne(told) { _ = performance.stage(told) }
+  performance
+}
+
+pub spec fn Performance.each_in_full(self, clauses: [Development]) -> [Development] {
+  last = clauses.last() else return []
+  earlier = clauses[..clauses.size - 1]
+  @each_in_full(earlier) + [@after_clauses(earlier).in_full(last)]
+}
+
+// What any one of the clauses says in its turn is among what they all say.
+pub proof fn is_said(performance: Performance, clauses: [Development], at: Int) {
+  require 0 <= at < clauses.size
+  claim performance.each_in_full(clauses)
+    .has(performance.after_clauses(clauses[..at]).in_full(clauses[at]))
+
+  if at < clauses.size - 1 { is_said(performance, clauses[..clauses.size - 1], at) }
+}
+
+// The same as `clauses_of`, with each short form put in full.
+pub spec fn Performance.full_clauses_of(self, reading: Reading) -> [Development] {
+  @meanings_of(reading.verdicts)
+    + @after_verdicts(reading.verdicts).each_in_full(reading.developments)
+}
+
 // Verdicts that are each about nothing leave nothing for one another to be about.
 proof fn mean_nothing(performance: Performance, verdicts: [Verdict]) {
   claim performance.meanings_of(verdicts).is_empty()
@@ -396,7 +483,7 @@ pub fn Performance.judge(edit self, verdict: Verdict) -> Scene? {
   claim (result is none) == (old self).meaning_of(verdict).is_empty()
   claim if result is none { identical(self, old self) }
   claim if result is some(scene)
-      and (old self).meaning_of(verdict).all(told => is_old_news(told, old @play)) {
+      and (old self).meaning_of(verdict).all(told => is_old_news(told, old @play, old @casebook)) {
     scene.is_idle() and identical(self, old self)
   }
 

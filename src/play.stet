@@ -260,6 +260,14 @@ pub spec fn Play.has_felt_only(
   }
 }
 
+// Whether the mask suspects nobody new since then, except as this news accuses them.
+pub spec fn Play.suspects_only(self, muse: Muse, news: News, before: Play) -> Bool {
+  every blame in @mask(muse).suspicions {
+    before.mask(muse).suspicions.has(blame)
+      or (blame == news.outcome.matter and news.accusation() is not none)
+  }
+}
+
 // Shows that a matter isn't so, since the news of the first beat has ruled it out.
 fn Play.end(edit self, ended: Matter, first: Beat, alongside: [Outcome]) -> Beat {
   proved require first.news.source == :stage and is_knock_on(ended.denied(), first.news.outcome)
@@ -406,6 +414,21 @@ spec fn Play.feels_news(self, beat: Beat) -> Bool {
 // Clears a suspect, since the deed has been shown to be another's. That's no relief to a mask that
 // loves the victim.
 pub fn Play.clear(edit self, suspect: Character, victim: Character) -> Beat {
+  proved require not @plot.facts.has(:wrong(suspect, victim))
+  claim result.news == News { outcome: Matter.wrong(suspect, victim).denied(), source: :stage }
+  claim identical(@plot, old @plot) and not @awaits(:wrong(suspect, victim))
+  claim every other: Matter {
+    other == :wrong(suspect, victim) or @agrees_on(other, old self)
+  }
+
+  claim every muse: Muse {
+    @has_felt_only(muse, result.news, [], old self) and @suspects_only(muse, result.news, old self)
+  }
+
+  claim every muse: Muse {
+    if @mask(muse).loyalties.loves(victim) { @mask(muse).is_joyless_since((old self).mask(muse)) }
+  }
+
   innocence = Matter.wrong(suspect, victim).denied()
   @announce(
     News { outcome: innocence, source: :stage },
@@ -439,6 +462,8 @@ pub fn Play.tell(edit self, news: News, alongside: [Outcome] = []) -> Reception 
 
   // A rumor never changes what has really happened.
   claim if news.source != :stage { identical(@plot, old @plot) }
+
+  claim every muse: Muse { @suspects_only(muse, news, old self) }
 
   // A fact that has been heard is believed, so to repeat it is old news.
   claim if result is :heard(_) and news.source == :stage { @is_old_news(news) }

@@ -122,13 +122,6 @@ pub fn Plot.is_so(self, outcome: Outcome) -> Bool { @facts.has(outcome.matter) =
 
 pub fn Plot.is_dead(self, who: Character) -> Bool { @facts.has(:fate(:dead, who)) }
 
-// How things would stand once the outcome was shown.
-pub fn Plot.after(self, outcome: Outcome) -> Plot {
-  var afterward = copy self
-  afterward.settle(outcome)
-  afterward
-}
-
 pub fn Plot.settle(edit self, outcome: Outcome) {
   claim @is_so(outcome)
   claim every other: Matter {

@@ -45,6 +45,12 @@ pub fn Wish.is_about_culprit(self, matter: Matter) -> Bool {
 // The stake for a mask that has taken in any accusation behind the outcome. A suspect's guilt then
 // matters as their jailing would.
 pub fn Wish.awaited_stake(self, outcome: Outcome) -> Stake {
+  claim result.sign() == match (self, outcome.matter) {
+    (:well(who), :wrong(suspect, _)) if who == suspect => if outcome.holds { -1 } else { 1 }
+    (:ill(who), :wrong(suspect, _)) if who == suspect => if outcome.holds { 1 } else { -1 }
+    else => @stake(outcome).sign()
+  }
+
   if outcome.matter is :wrong(suspect, _) and @is_about_culprit(outcome.matter) {
     @stake(Outcome { matter: :fate(:jailed, suspect), holds: outcome.holds })
   } else {
