@@ -194,15 +194,6 @@ pub proof fn explain_news(
 
   prove after.has_felt_only(:comedy, news, told.outcomes, before)
     and after.suspects_only(:comedy, news, before)
-  prove after.has_felt_only(:tragedy, news, told.outcomes, before)
-    and after.suspects_only(:tragedy, news, before)
-  prove every feeling: Feeling {
-    every loyalties: Loyalties {
-      if comes_of(feeling, news.outcome, news.source == :stage, told.outcomes, loyalties) {
-        accounts_for(told, feeling, loyalties)
-      }
-    }
-  }
 }
 
 // It also explains what's felt when it clears another suspect.
@@ -225,11 +216,6 @@ pub proof fn explain_clearing(
 
   claim are_feelings_explained(before.comedy, after.comedy, before.plot, [told])
   claim are_feelings_explained(before.tragedy, after.tragedy, before.plot, [told])
-
-  prove after.has_felt_only(:comedy, news, [], before)
-    and after.suspects_only(:comedy, news, before)
-  prove after.has_felt_only(:tragedy, news, [], before)
-    and after.suspects_only(:tragedy, news, before)
 }
 
 pub spec fn tells_only_misfortunes(clauses: [Development], loyalties: Loyalties) -> Bool {

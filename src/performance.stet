@@ -194,12 +194,10 @@ fn Performance.clear_others(edit self, development: Development, before: Plot) -
   for done, accusation in disproved {
     invariant identical(self, Performance { ..old self, play: @play })
       and identical(@play.plot, old @play.plot)
-    invariant is_explained_by(old @play, @play, [development])
-    invariant if beats.is_empty() { identical(self, old self) }
     invariant every cleared in disproved[..done] { not @play.awaits(cleared) }
-    invariant every beat in beats {
-      not beat.news.outcome.holds and disproved.has(beat.news.outcome.matter)
-    }
+
+    // The clause explains each clearing so far.
+    invariant is_explained_by(old @play, @play, [development])
 
     :wrong(suspect, victim) = accusation else panic("an accusation is of a wrong")
     spec earlier = @play
