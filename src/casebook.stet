@@ -54,6 +54,7 @@ pub fn Casebook.disproved_by(self, told: Development, before: Plot, after: Plot)
     result.has(accusation) == disproves(told, accusation, self, before, after)
   }
 
+  if @accusations.is_empty() { return [] }
   shown = told.deed else return []
   blames = convictions(told, after)
     .filter(blame => not (before.facts.has(blame) and @is_charged(blame, shown)))

@@ -57,5 +57,16 @@ long_line() {
 expect_text 'So far:  Nothing has happened.'
 expect_text 'Rumored: Felix is dead.'
 
+# A very long whodunit, and very long lists of suspects and charges.
+{
+  echo 'Felix dies'
+  long_line '' 'Ada is suspected. Bruno confesses. Bruno did not do it. ' ''
+  long_line 'Viola accuses Ada' ' and Bruno' ' of killing Felix'
+  long_line 'Viola accuses Ada of killing Felix' ' and accuses Oswald of the murder of Felix' ''
+  echo plot
+} | "$PROGRAM" --seed 2 > out
+expect_text 'So far:  Felix is dead.'
+expect_text 'Rumored: Ada is guilty of wronging Felix. Bruno is guilty'
+
 "$PROGRAM" --help > out
 expect_text usage
