@@ -76,7 +76,8 @@
 - Each person's fate is an event of its own, so a mask that loves Viola and hates Ada still gloats over
   Ada in "Viola and Ada die". But "Felix and Viola die" brings it no relief that their wedding is off.
 - When a fact brings a mask pity or sorrow, it has no pleasant feeling about any fact or rumor that the
-  fact ends. That's still ended and shown, and any fear of it is over. Its unpleasant feelings stay.
+  fact ends. That's still ended and shown, and any fear of it is over. Its unpleasant feelings stay. The
+  clearing of other suspects has its own rule, below.
 - A rumor has half its event's weight, as has a fact that goes against the mask's nature. Relief,
   disappointment and remorse have double. The same feeling about the same matter halves each time.
 - A mask is angry at whoever harms someone it loves, and wishes them ill until they're cleared,
@@ -84,7 +85,8 @@
 - Hearsay that someone did a harm that's already so is an accusation, and so is any rumor that one wronged
   another. A plan or a threat isn't, even a plan to wrong someone. An accusation follows the rules for
   rumors, even if someone else is guilty, and outlasts both the harm and the suspect's life. It's old news
-  against someone who's already guilty or suspected of wronging that victim, whatever the deed.
+  against someone who's already guilty of wronging that victim, whatever the deed, and to a mask that
+  already holds one against them for that victim.
 - A mask that takes in an accusation feels the first of these that fits. Anger and remorse weigh as they do
   for any culprit, and the rest as for a jailing. Guilt that it didn't await is felt as if nobody was accused.
   - If it loves the suspect, fear. Their clearing brings relief, and their guilt pity, in place of any anger.
@@ -102,7 +104,8 @@
   the game asks which news is meant.
 - "Ada accuses Oswald of killing Felix", or "suspects", means "Ada says Oswald killed Felix". "Bruno
   confesses to killing Felix", or "to the murder of Felix", means "Bruno killed Felix". An accusing or a
-  confessing that's only planned, or is denied or prevented, accuses, convicts and clears nobody.
+  confessing that's only planned, or is denied or prevented, accuses, convicts and clears nobody. A second
+  deed with a tense is the accuser's own, as in "accuses Oswald of killing Felix and flees".
 - The crime is the latest harm to be named in an accusation that isn't old news, or the latest death, wound,
   ruin or betrayal to happen while neither mask held an accusation, whichever came last.
 - A short form, such as "Bruno confesses", accuses, convicts or clears as the full form would for the crime,
