@@ -223,7 +223,11 @@ fn Performance.enact(edit self, development: Development) -> (Scene, List<Outcom
 
   before = copy @play.plot
   var (scene, news) = @tell_events(development)
+  spec after_events = @play
   scene.beats.append(@clear_others(development, before))
+
+  // The clause explains both its events and the clearing that follows them.
+  proof explain_next(old @play, after_events, @play, [development], development)
   if scene.beats.is_empty() { return (scene, news) }
 
   @casebook.note_charges(convictions(development, @play.plot), development, before)
