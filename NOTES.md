@@ -1,12 +1,7 @@
 # Notes
 
 ## Open questions about the spec
-- A mask loves two suspects, and one confesses. Should its pity spoil its relief for the other, as pity
-  does when a fact ends any other rumor? Here it feels both, since only love of the victim is said to.
-- Should the hearsay in "Ada accuses Oswald of killing Felix, but Bruno confesses" end at the comma? Here
-  it lasts to the end of the sentence, as it does after "Ada says", so Bruno is only accused.
-- Bruno has already wronged Felix, and confesses to his murder while nobody else is suspected of it. Should
-  that be news? Here it isn't, so by rule 2 it's forgotten, and saying it again clears any later suspect.
+None.
 
 ## Rules that must always hold
 1. A mask is relieved only when something that it feared turns out not to be so, and disappointed
@@ -98,14 +93,17 @@
 - When a deed is newly shown to be someone's, its other suspects are cleared, after all of that clause's
   guilt and in the order accused. That holds even if the culprit had already wronged the victim in another
   way. A mask that loves the victim feels no relief at it, though its fear ends. Someone who's suspected of
-  no deed in particular stays suspected.
+  no deed in particular stays suspected. A mask may feel both pity for the culprit and relief for another
+  suspect.
+- A confession that's old news is forgotten, so saying it again clears anyone who's been suspected since.
 - "It's true" convicts a suspect of the deed, and doesn't stage the harm again. Calling a confession a lie
   clears whoever made it, and leaves the other suspects cleared. If their clearing was all that was new,
   the game asks which news is meant.
 - "Ada accuses Oswald of killing Felix", or "suspects", means "Ada says Oswald killed Felix". "Bruno
   confesses to killing Felix", or "to the murder of Felix", means "Bruno killed Felix". An accusing or a
   confessing that's only planned, or is denied or prevented, accuses, convicts and clears nobody. A second
-  deed with a tense is the accuser's own, as in "accuses Oswald of killing Felix and flees".
+  deed with a tense is the accuser's own, as in "accuses Oswald of killing Felix and flees". The hearsay of
+  such an accusation lasts to the end of its sentence, so a "but Bruno confesses" after it only accuses him.
 - The crime is the latest harm to be named in an accusation that isn't old news, or the latest death, wound,
   ruin or betrayal to happen while neither mask held an accusation, whichever came last.
 - A short form, such as "Bruno confesses", accuses, convicts or clears as the full form would for the crime,
