@@ -1408,3 +1408,95 @@ test "no mask wishes ill to one it loves, or goes on accusing one who's cleared"
     expect Set.of(game.performance.casebook.accusations) == Set.of(held.map(rumor => rumor.matter))
   }
 }
+
+test "a suspect's denial settles nothing, and leaves the victim dead" {
+  expect_scenes([
+    (
+      "Felix dies",
+      "[Felix is dead.] COMEDY: Dead, eh? Well, it's a shorter queue for the dressing room. TRAGEDY: (pity) O Felix! Of all the doomed, the one I would have doomed last! 10/-15",
+    ),
+    (
+      "Ada accuses Oswald",
+      "[Ada puts it about that Oswald may be guilty of wronging Felix.] COMEDY: Says Ada! I wouldn't believe Ada about the weather, outdoors. TRAGEDY: (fear) Oswald is guilty of wronging Felix? I heard an owl this morning. I knew it was not a social call. 10/-15",
+    ),
+    (
+      "Oswald denies killing Felix",
+      "[One rumor can't settle another. Say it as a fact.] COMEDY: Heard it. It's never as good the second time. TRAGEDY: This is known to me. I do not suffer encores. 10/-15",
+    ),
+    (
+      "Viola doubts that Oswald killed Felix",
+      "[One rumor can't settle another. Say it as a fact.] COMEDY: Heard it. It's never as good the second time. TRAGEDY: This is known to me. I do not suffer encores. 10/-15",
+    ),
+    (
+      "Oswald couldn't have killed Felix",
+      "[One rumor can't settle another. Say it as a fact.] COMEDY: Heard it. It's never as good the second time. TRAGEDY: This is known to me. I do not suffer encores. 10/-15",
+    ),
+    ("plot", "So far: Felix is dead. Rumored: Oswald is guilty of wronging Felix. 10/-15"),
+    (
+      "Bruno confesses",
+      "[Bruno is guilty of wronging Felix. Oswald is innocent of wronging Felix.] COMEDY: Tut tut. Is there an interval soon? TRAGEDY: (anger) Bruno is guilty of wronging Felix! Furies, wake up. I have a name for you. 10/-15",
+    ),
+  ])
+}
+
+test "hearsay that the culprit didn't do it is a rumor of his innocence" {
+  expect_scenes([
+    (
+      "Bruno kills Felix",
+      "[Felix is dead. Bruno is guilty of wronging Felix.] COMEDY: Dead, eh? Well, it's a shorter queue for the dressing room. TRAGEDY: (pity) O Felix! Of all the doomed, the one I would have doomed last! TRAGEDY: (anger) Bruno is guilty of wronging Felix! Furies, wake up. I have a name for you. 10/-15",
+    ),
+    (
+      "Bruno swears he did not kill Felix",
+      "[Bruno puts it about that Bruno may be innocent of wronging Felix.] COMEDY: Lovely gossip. I don't mind which way it goes. TRAGEDY: On the word of Bruno? I would sooner trust a wooden horse. 10/-15",
+    ),
+    (
+      "Viola says Bruno didn't kill Felix",
+      "[Viola puts it about that Bruno may be innocent of wronging Felix.] COMEDY: Heard it. It's never as good the second time. TRAGEDY: (hope) Bruno is innocent of wronging Felix? No. I refuse to hope. ...When will we know? 10/-14",
+    ),
+    (
+      "plot",
+      "So far: Felix is dead. Bruno is guilty of wronging Felix. Rumored: Bruno is innocent of wronging Felix. 10/-14",
+    ),
+    (
+      "It's true",
+      "[Bruno is innocent of wronging Felix.] COMEDY: Fancy that. I wasn't losing any sleep. TRAGEDY: (gladness) Something has gone right for Felix. It cannot last. Still. 10/-13",
+    ),
+  ])
+}
+
+test "a denial is about its own deed, and doesn't change what the crime is" {
+  expect_scenes([
+    (
+      "Bruno robs Viola",
+      "[Viola is ruined. Bruno is guilty of wronging Viola.] COMEDY: (pity) Not Viola! There's a joke in this somewhere. Give me a moment. No. COMEDY: (anger) Bruno is guilty of wronging Viola! That is not slapstick. Slapstick has rules. TRAGEDY: Gold, dust. I can never tell them apart from up here. 7/-10",
+    ),
+    (
+      "Viola is stabbed",
+      "[Viola is wounded.] COMEDY: (pity) Oh, poor Viola. It's only funny when they get up again. TRAGEDY: I have seen a king put out his own eyes. This is a sniffle. 6/-10",
+    ),
+    (
+      "Oswald says Bruno didn't stab Viola",
+      "[Nothing changes: the masks have heard that already, or never thought otherwise.] COMEDY: Heard it. It's never as good the second time. TRAGEDY: This is known to me. I do not suffer encores. 6/-10",
+    ),
+    (
+      "Felix denies robbing Viola",
+      "[Nothing changes: the masks have heard that already, or never thought otherwise.] COMEDY: Heard it. It's never as good the second time. TRAGEDY: This is known to me. I do not suffer encores. 6/-10",
+    ),
+    (
+      "Felix dies",
+      "[Felix is dead.] COMEDY: Dead, eh? Well, it's a shorter queue for the dressing room. TRAGEDY: (pity) O Felix! Of all the doomed, the one I would have doomed last! 6/-15",
+    ),
+    (
+      "Oswald says Bruno didn't rob Viola",
+      "[Oswald puts it about that Bruno may be innocent of wronging Viola.] COMEDY: (hope) Bruno is innocent of wronging Viola? Oh, say it's so! I've already told the orchestra. TRAGEDY: Let them whisper. True or false, it cannot touch me. 7/-15",
+    ),
+    (
+      "Ada confesses",
+      "[Ada is guilty of wronging Felix.] COMEDY: Tut tut. Is there an interval soon? TRAGEDY: (anger) Ada is guilty of wronging Felix! Furies, wake up. I have a name for you. 7/-15",
+    ),
+    (
+      "plot",
+      "So far: Viola is ruined. Bruno is guilty of wronging Viola. Viola is wounded. Felix is dead. Ada is guilty of wronging Felix. Rumored: Bruno is innocent of wronging Viola. 7/-15",
+    ),
+  ])
+}
