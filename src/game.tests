@@ -1500,3 +1500,108 @@ test "a denial is about its own deed, and doesn't change what the crime is" {
     ),
   ])
 }
+
+// Each harm, as it's planned, done and being done.
+const harms: List<(Text, Text, Text)> = [
+  ("kill Felix", "killed Felix", "killing Felix"),
+  ("stab Felix to death", "stabbed Felix to death", "stabbing Felix to death"),
+  ("order the death of Felix", "ordered the death of Felix", "ordering the death of Felix"),
+  ("jail Felix", "jailed Felix", "jailing Felix"),
+  ("put Felix in prison", "put Felix in prison", "putting Felix in prison"),
+  ("banish Felix", "banished Felix", "banishing Felix"),
+  ("rob Felix", "robbed Felix", "robbing Felix"),
+  ("infect Felix", "infected Felix", "infecting Felix"),
+  ("stab Felix", "stabbed Felix", "stabbing Felix"),
+  ("betray Felix", "betrayed Felix", "betraying Felix"),
+  ("shame Felix", "shamed Felix", "shaming Felix"),
+]
+
+fn with_harm(frame: Str, harm: (Text, Text, Text)) -> Text {
+  frame.replace("HARMING", harm.2).replace("HARMED", harm.1).replace("HARM", harm.0)
+}
+
+// The harm is the crime, and Oswald is a bystander, a suspect, its culprit or another harm's.
+fn whodunits(harm: (Text, Text, Text)) -> List<Game> {
+  crime = ["Bruno {harm.1}", "They say Ada {harm.1}"]
+  other = if harm.0 == "shame Felix" { "Oswald robs Felix" } else { "Oswald shames Felix" }
+  ["", "Oswald is suspected", "Oswald did it", other].map(since => game_after([
+    crime[0],
+    crime[1],
+    since,
+  ]))
+}
+
+test "talk that someone didn't do a harm goes just as `didn't do it` does" {
+  harm = each(harms)
+  games = whodunits(harm)
+  for (frame, teller) in [
+    ("Viola says Oswald didn't HARM", "Viola"),
+    ("Viola doubts that Oswald HARMED", "Viola"),
+    ("Viola doesn't think Oswald HARMED", "Viola"),
+    ("Viola says it's false that Oswald HARMED", "Viola"),
+    ("Viola says Oswald couldn't have HARMED", "Viola"),
+    ("Oswald never HARMED, says Viola", "Viola"),
+    (`"Oswald didn't HARM!" cries Viola`, "Viola"),
+    ("Oswald swears he did not HARM", "Oswald"),
+    ("Oswald claims not to have HARMED", "Oswald"),
+    ("Oswald denies that he HARMED", "Oswald"),
+    ("Oswald denies HARMING", "Oswald"),
+    ("Oswald has denied HARMING", "Oswald"),
+    ("Oswald denies ever having HARMED", "Oswald"),
+    ("Oswald weeps and denies HARMING", "Oswald"),
+    ("Bruno arrives and Oswald denies HARMING", "Oswald"),
+    ("Viola meets Oswald, who denies HARMING", "Oswald"),
+    ("Perhaps Oswald didn't HARM", "Someone"),
+    ("Oswald couldn't have HARMED", "Someone"),
+    ("Oswald could not possibly have HARMED", "Someone"),
+    ("Oswald may not have HARMED", "Someone"),
+    ("Oswald would never have HARMED", "Someone"),
+    ("Oswald is said not to have HARMED", "Someone"),
+  ] {
+    line = with_harm(frame, harm)
+    for game in games {
+      var full = copy game, short = copy game
+      expect (line, full.respond(line))
+        == (line, short.respond("{teller} says Oswald didn't do it"))
+      for next in ["plot", "That was a lie", "It's true"] {
+        var one = copy full, other = copy short
+        expect (line, one.respond(next)) == (line, other.respond(next))
+      }
+    }
+  }
+}
+
+test "talk that a stranger or the victim didn't do a harm is old news" {
+  before = game_after(["Oswald kills Felix"])
+  for line in [
+    "Viola says the cook didn't kill Felix",
+    "Viola says the cook didn't order the death of Felix",
+    "Viola says Felix wasn't killed by the cook",
+    "Viola says Felix didn't kill himself",
+    "Oswald arrives and the cook denies killing Felix",
+    "The cook couldn't have killed Felix",
+  ] {
+    var game = copy before
+    is_old_news = game.respond(line)[0].starts_with("[Nothing changes")
+    expect (line, is_old_news, game == before) == (line, true, true)
+  }
+}
+
+test "a denial of the harm itself, or of a plan, is still a rumor against it" {
+  for line in [
+    "Viola denies that Felix is dead",
+    "Viola denies the death of Felix",
+    "Viola weeps and denies the death of Felix",
+    "Viola denies Felix's death",
+    "Viola doubts the murder of Felix",
+    "Viola says Felix wasn't killed",
+    "Viola says it's a lie",
+    "Felix couldn't have died",
+    "Oswald won't kill Felix",
+    "Viola says Oswald won't kill Felix",
+    "Viola hopes that Oswald didn't kill Felix",
+  ] {
+    expect (line, reply(["Oswald kills Felix", line]).contains("Felix may be alive."))
+      == (line, true)
+  }
+}

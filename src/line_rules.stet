@@ -12,6 +12,18 @@ import ./wishes { Loyalties, Wish }
 // Hearsay and plans are only talk, and so is a plan that's denied.
 pub spec fn is_talk(told: Development) -> Bool { told.source != :stage or told.is_denied_plan }
 
+// Whether the clause is hearsay or a guess about what someone did or didn't do, and no plan.
+pub spec fn is_talk_of_doer(told: Development) -> Bool {
+  is_talk(told) and not told.is_plan and not told.culprits.is_empty()
+}
+
+// Whether nothing that had befallen anyone has since been put in doubt, for either mask.
+pub spec fn doubts_no_fate(before: Play, after: Play) -> Bool {
+  every matter in before.plot.facts {
+    if matter is :fate(_, _) { after.doubts_no_more(matter, before) }
+  }
+}
+
 // Whether the clause tells, as a fact, that two different people are on the throne.
 pub spec fn crowns_several(told: Development) -> Bool {
   not is_talk(told) and any one in told.outcomes {

@@ -3,8 +3,9 @@ import ./casebook { Casebook, Crime, convictions }
 import ./cast { Character }
 import ./feelings { Feeling }
 import ./line_rules {
-  are_events_believed, crowns_several, disproves, explain_clearing, explain_news, explain_next,
-  have_same_facts, is_accusation, is_blame, is_explained, is_explained_by, is_old_news, only_clears,
+  are_events_believed, crowns_several, disproves, doubts_no_fate, explain_clearing, explain_news,
+  explain_next, have_same_facts, is_accusation, is_blame, is_explained, is_explained_by,
+  is_old_news, is_talk_of_doer, only_clears,
 }
 import ./mask { Muse }
 import ./plot { Fate, Matter, News, Outcome, Plot, Source }
@@ -271,6 +272,9 @@ fn Performance.as_staged(self, told: Development) -> Development {
 pub fn Performance.stage(edit self, told: Development) -> Scene {
   proved require not crowns_several(told)
   claim is_explained_by(old @play, @play, [(old self).in_full(told)])
+
+  // Talk of who did a harm, or didn't, never puts one that has happened in doubt.
+  claim if is_talk_of_doer((old self).in_full(told)) { doubts_no_fate(old @play, @play) }
 
   // What both masks believe is taken for old news, and whatever is taken for that changes nothing.
   claim if is_old_news((old self).in_full(told), old @play, old @casebook) { result.is_idle() }

@@ -57,6 +57,12 @@ pub spec fn Play.awaits(self, matter: Matter) -> Bool {
   @comedy.rumors.has(matter) or @tragedy.rumors.has(matter)
 }
 
+// Whether each mask that awaits the truth of this matter already did so then.
+pub spec fn Play.doubts_no_more(self, matter: Matter, before: Play) -> Bool {
+  (before.comedy.rumors.has(matter) or not @comedy.rumors.has(matter))
+    and (before.tragedy.rumors.has(matter) or not @tragedy.rumors.has(matter))
+}
+
 // Whether neither mask awaits, hopes or fears any change in the troubles of the dead.
 pub spec fn Play.lets_the_dead_rest(self) -> Bool {
   every who: Character {
