@@ -1,7 +1,10 @@
 # Notes
 
 ## Open questions about the spec
-None.
+- Oswald is suspected of robbing Felix, and not of killing him. "Oswald denies killing Felix" is old news, as
+  it is for anyone who's no suspect of that deed. But were the killing the crime, "Oswald says he didn't do it"
+  would get "One rumor can't settle another". Should that be old news too? Neither line changes anything.
+- Is "Oswald can't have killed Felix" a guess, as "couldn't have" is? Here "can't" is a plain "not", so it clears him.
 
 ## Rules that must always hold
 1. A mask is relieved only when something that it feared turns out not to be so, and disappointed
@@ -30,6 +33,7 @@ None.
     cleared of it.
 15. An accusation never changes what has happened, or makes anyone guilty.
 16. Repeating an accusation or a confession that the masks believe changes nothing.
+17. Hearsay that someone didn't do a harm never puts the harm itself in doubt, once it has happened.
 
 ## Other rules
 - A fact is believed by both masks. A rumor is too, unless a mask wishes its teller ill.
@@ -116,6 +120,11 @@ None.
   blamed only for other harm to Felix. Guilt isn't divided, so if he did both, he's cleared of both.
   It clears a suspect in just the same cases. Any denial clears someone who's blamed or suspected for no
   deed in particular.
+- Hearsay or a guess that someone didn't do a harm that's so is about their guilt alone, and leaves the crime
+  as it is. It settles nothing for a suspect of that deed, is a rumor of its culprit's innocence, and is old
+  news of anyone else, even the victim or a stranger. With no doer, as in "Ada says Felix wasn't killed" or
+  "says nobody killed Felix", it's a rumor against the harm. "Oswald denies the murder of Felix" is about
+  Oswald, but "denies the death of Felix" isn't.
 - "That was a lie" takes back all that was new in the last clause that wasn't old news. If that
   clause was refused because someone is dead, the game asks which news is meant. A rumor that a mask
   distrusts is the latest news again each time it's repeated. After a verdict, "that" is the news that it

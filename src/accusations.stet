@@ -1,10 +1,12 @@
-// Puts accusations and confessions plainly. "Ada accuses Oswald of killing Felix" is her word that
-// he did, and "Bruno confesses to killing Felix" says that he did.
-import ./nouns { noun_before_of }
+// Puts accusations, denials and confessions plainly. "Ada accuses Oswald of killing Felix" is her
+// word that he did, "Oswald denies killing Felix" is his that he didn't, and "Bruno confesses to
+// killing Felix" says that he did.
+import ./nouns { event_token, noun_before_of }
 import ./openings { opens_with_verb }
 import ./phrases { Phrase, has_tense, is_deed, is_someone }
 import ./preventions { as_deed, is_gerund, may_prevent, names_size }
-import ./vocabulary { form_of, forms_of }
+import ./quotations { is_denying }
+import ./vocabulary { Verb, form_of, forms_of }
 
 // How far to look for the event and the victim in a charge, or for the verb of a second deed.
 const max_words_near = 16
@@ -59,6 +61,28 @@ fn is_charge(rest: [Phrase]) -> Bool {
   }
 
   false
+}
+
+// The harm, if the phrases begin with a charge of one, which "marrying Ada" isn't.
+pub fn charged_harm(rest: [Phrase]) -> Verb? {
+  if not is_charge(rest) { return none }
+  for phrase in first_part(rest) {
+    :verb(verb) = event_token(as_deed(phrase)) else continue
+    is_harm = verb.sense == :wrong or (verb.sense is :fate(fate) and fate.worth < 0)
+    return if is_harm and verb.holds { verb } else { none }
+  }
+
+  none
+}
+
+// Whether the phrases after "denies" are like "killing Felix" or "the murder of Felix", and unlike
+// "the death of Felix" or "Felix is dying".
+fn is_own_deed(rest: [Phrase]) -> Bool {
+  harm = charged_harm(rest) else return false
+  first = rest[if rest[0].word == "ever" { 1 } else { 0 }]
+  is_noun = first.is_noun
+    or (rest is [_, Phrase { word: "'s", .. }, noun, ..] and form_of(noun.word) == :plain)
+  is_gerund(first) or (is_noun and harm.grammar == :transitive)
 }
 
 // How many of these phrases name suspects, as in "Duke Oswald and Ada" or "everyone but Felix".
@@ -128,7 +152,9 @@ fn add_charge(edit plain: List<Phrase>, first: Phrase) {
 
 pub fn with_accusations(take phrases: List<Phrase>) -> List<Phrase> {
   if not phrases.any(
-    phrase => accusing_verbs.has(phrase.word) or confessing_verbs.has(phrase.word)
+    phrase => accusing_verbs.has(phrase.word)
+      or confessing_verbs.has(phrase.word)
+      or is_denying(phrase.word)
   ) {
     return phrases
   }
@@ -162,6 +188,12 @@ pub fn with_accusations(take phrases: List<Phrase>) -> List<Phrase> {
       if not is_done { plain.append([phrase, rest[0]]) }
       add_charge(edit plain, rest[1])
       at += 3
+    } else if is_denying(phrase.word) and plain.last()?.token == :negation and is_own_deed(rest) {
+      // A "not" would only deny the first of a list of charges, but a prevention denies them all.
+      plain[plain.size - 1] = Phrase { ..phrase, word: "says" }
+      plain.push(Phrase { token: :prevents(true), word: "not", passage: phrase.passage })
+      at += if rest[0].word == "ever" { 3 } else { 2 }
+      add_charge(edit plain, phrases[at - 1])
     } else if phrase.token == :by and is_by_accuser and is_someone(rest.first()) {
       at += 1 + suspects_size(rest)
     } else {

@@ -14,7 +14,7 @@ table Victim | who: Character {
   viola      | :viola
 }
 
-type Act = accuse | convict | clear
+type Act = accuse | convict | clear | deny
 
 type Step =
   | happen(Harm, Victim)
@@ -29,9 +29,11 @@ fn Step.line(self) -> Text {
     :full(:accuse, who, harm, victim) => "{who} is accused of {harm.verb}ing {victim}"
     :full(:convict, who, harm, victim) => "{who} confesses to {harm.verb}ing {victim}"
     :full(:clear, who, harm, victim) => "{who} didn't {harm.verb} {victim}"
+    :full(:deny, who, harm, victim) => "{who} denies {harm.verb}ing {victim}"
     :short(:accuse, who) => "{who} is suspected"
     :short(:convict, who) => "{who} confesses"
     :short(:clear, who) => "{who} didn't do it"
+    :short(:deny, who) => "{who} couldn't have done it"
   }
 }
 
@@ -60,6 +62,7 @@ fn Model.act(edit self, act: Act, charge: Charge, is_harm_new: Bool) {
       @suspected.push(charge)
       @crime = (charge.harm, charge.victim)
     }
+    :deny => {}
     :clear => if (@guilty + @suspected).has(charge) {
       @guilty.retain(one => one.blame() != blame)
       @suspected.retain(one => one.blame() != blame)
@@ -103,6 +106,7 @@ test "a whodunit goes as the model's does" (steps: List<Step>) {
     facts = model.harms.map(((harm, victim)) => Matter.fate(harm.fate, victim.who))
       + model.guilty.map(charge => charge.blame())
     expect performance.play.plot.facts == Set.of(facts)
+    expect performance.play.rumors().all(rumor => rumor.holds or rumor.matter is :wrong(_, _))
     expect performance.casebook.accusations == model.suspected.map(charge => charge.blame())
     expect performance.casebook.crime
       == model.crime.map(((harm, victim)) => Crime { deed: harm.fate, victim: victim.who })

@@ -108,10 +108,13 @@ fn Game.show(edit self, scene: Scene) -> List<Text> {
 }
 
 fn Game.why_nothing_changed(self, scene: Scene) -> Text {
-  outcome = scene.development.outcomes.first() else panic("a development has an outcome")
-  play = @performance.play
-  if scene.development.source != :stage and play.rumors().has(outcome.opposite()) {
-    return "One rumor can't settle another. Say it as a fact."
+  told = scene.development
+  stated = told.outcomes.first() else panic("a development has an outcome")
+  if told.source != :stage {
+    meant = @performance.with_blame(stated, told).first() else stated
+    if @performance.play.rumors().has(meant.opposite()) {
+      return "One rumor can't settle another. Say it as a fact."
+    }
   }
 
   "Nothing changes: the masks have heard that already, or never thought otherwise."

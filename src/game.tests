@@ -1595,6 +1595,8 @@ test "a denial of the harm itself, or of a plan, is still a rumor against it" {
     "Viola denies Felix's death",
     "Viola doubts the murder of Felix",
     "Viola says Felix wasn't killed",
+    "Viola says nobody killed Felix",
+    "Viola says that no one killed Felix",
     "Viola says it's a lie",
     "Felix couldn't have died",
     "Oswald won't kill Felix",

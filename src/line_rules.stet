@@ -14,7 +14,7 @@ pub spec fn is_talk(told: Development) -> Bool { told.source != :stage or told.i
 
 // Whether the clause is hearsay or a guess about what someone did or didn't do, and no plan.
 pub spec fn is_talk_of_doer(told: Development) -> Bool {
-  is_talk(told) and not told.is_plan and not told.culprits.is_empty()
+  is_talk(told) and not told.is_plan and (told.has_unknown_doer or not told.culprits.is_empty())
 }
 
 // Whether nothing that had befallen anyone has since been put in doubt, for either mask.
@@ -44,13 +44,12 @@ pub spec fn is_blame(outcome: Outcome, deed: Outcome, told: Development) -> Bool
     and told.culprits.has(culprit)
 }
 
-// Whether the outcome is the blame for a deed that's told as hearsay. That's only an accusation if
-// the deed is so.
-pub spec fn is_accusation(outcome: Outcome, deed: Outcome, told: Development) -> Bool {
-  told.source != :stage
+// Whether the outcome is the guilt for a deed that's told as hearsay, or the innocence of one
+// that's so denied. Either only counts if the harm has happened.
+pub spec fn is_rumored_blame(outcome: Outcome, deed: Outcome, told: Development) -> Bool {
+  is_talk(told)
     and not told.is_plan
-    and outcome.holds
-    and deed.holds
+    and outcome.holds == deed.holds
     and outcome.matter is :wrong(culprit, victim)
     and deed.matter is :fate(_, who)
     and who == victim
@@ -110,7 +109,7 @@ pub spec fn accounts_for(told: Development, feeling: Feeling, loyalties: Loyalti
   any event in told.outcomes {
     comes_of(feeling, event, told.source == :stage, told.outcomes, loyalties)
       or ((is_blame(feeling.outcome, event, told)
-          or is_accusation(feeling.outcome, event, told)
+          or is_rumored_blame(feeling.outcome, event, told)
           or is_clearing(feeling.outcome, event, told))
         and not (event.holds
           and feeling.emotion.is_pleasant
@@ -121,7 +120,7 @@ pub spec fn accounts_for(told: Development, feeling: Feeling, loyalties: Loyalti
 // Whether the clause is hearsay that this wrong was done.
 pub spec fn accuses(told: Development, blame: Matter) -> Bool {
   is_talk(told) and not told.is_plan and any event in told.outcomes {
-    event == blame.affirmed() or is_accusation(blame.affirmed(), event, told)
+    event == blame.affirmed() or is_rumored_blame(blame.affirmed(), event, told)
   }
 }
 
@@ -195,7 +194,7 @@ pub proof fn explain_news(
   require told.outcomes.has(event), news.source == told.source, news.is_plan == told.is_plan
   require news.outcome == event
     or is_blame(news.outcome, event, told)
-    or is_accusation(news.outcome, event, told)
+    or is_rumored_blame(news.outcome, event, told)
   require every muse: Muse {
     after.has_felt_only(muse, news, told.outcomes, before)
       and after.suspects_only(muse, news, before)
@@ -249,13 +248,12 @@ pub spec fn is_believed(outcome: Outcome, is_fact: Bool, play: Play) -> Bool {
   }
 }
 
-// "Bruno didn't kill Felix" only clears Bruno, if Felix is dead.
-pub spec fn only_clears(event: Outcome, told: Development, plot: Plot) -> Bool {
-  not is_talk(told)
-    and not event.holds
+// "Bruno didn't kill Felix" is only about Bruno, if Felix is dead.
+pub spec fn only_denies_guilt(event: Outcome, told: Development, plot: Plot) -> Bool {
+  not event.holds
     and plot.facts.has(event.matter)
     and event.matter is :fate(_, victim)
-    and told.culprits.any(who => who != victim)
+    and if is_talk(told) { is_talk_of_doer(told) } else { told.culprits.any(who => who != victim) }
 }
 
 // Whether the event is a pardon for someone who's dead, which is never believed.
@@ -269,11 +267,11 @@ pub spec fn are_events_believed(told: Development, play: Play) -> Bool {
   is_fact = told.source == :stage
     and (not told.is_denied_plan or told.outcomes.all(event => play.plot.is_so(event)))
   every event in told.outcomes {
-    (is_believed(event, is_fact, play) or only_clears(event, told, play.plot))
+    (is_believed(event, is_fact, play) or only_denies_guilt(event, told, play.plot))
       and not pardons_the_dead(event, told, play.plot)
       and every blame: Outcome {
         (if is_blame(blame, event, told) { is_believed(blame, true, play) })
-          and if is_accusation(blame, event, told) and play.plot.is_so(event) {
+          and if is_rumored_blame(blame, event, told) and play.plot.facts.has(event.matter) {
             is_believed(blame, false, play)
           }
       }

@@ -1,7 +1,7 @@
 // Settles an event that's told as a noun, as in "the death of Felix". The subject of its clause may
 // have ordered that, or may only mourn it.
 import ./phrases { Phrase, has_tense, is_someone }
-import ./scanner { token_of }
+import ./scanner { Token, token_of }
 import ./senses { knowing_verbs }
 import ./vocabulary { Verb, form_of, forms_of }
 
@@ -25,6 +25,11 @@ table verb_for(noun: Str) -> Str? {
   else                           => none
 }
 
+// The phrase's token, even if it's one of those nouns.
+pub fn event_token(phrase: Phrase) -> Token {
+  if verb_for(phrase.word) is some(word) { token_of(word) } else { phrase.token }
+}
+
 // Where the name is, if the phrases begin like "Felix" or "poor old Felix".
 fn name_at(rest: [Phrase]) -> Int? {
   at = try rest.first_items(max_epithets + 1).find_where(phrase => is_someone(phrase))
@@ -42,8 +47,7 @@ pub fn noun_before_of(phrases: [Phrase], at: Int) -> Verb? {
 
   // "Bruno's murder of Felix" has a subject of its own, as a verb does.
   if not phrase.precedes_of or phrases.get(at - 1)?.word == "'s" { return none }
-  token = if verb_for(phrase.word) is some(word) { token_of(word) } else { phrase.token }
-  :verb(verb) = token else return none
+  :verb(verb) = event_token(phrase) else return none
   is_event = verb.sense != :love
     and form_of(phrase.word) != :past
     and (phrase.is_noun or verb.grammar != :intransitive)

@@ -57,7 +57,7 @@ pub fn opens_with_verb(part: [Phrase]) -> Bool {
     :verb(_) => begins_with_verb(rest) or first.word is "is" | "are" | "was" | "lives" | "lived"
 
     // The teller comes last in "says Ada".
-    :says => (rest.get(1)?.token is some(:other | :to) or is_someone(rest.get(1)))
+    :says => (rest.get(1)?.token is some(:other | :to | :prevents(_)) or is_someone(rest.get(1)))
       and rest.any(phrase => phrase.token is :verb(_))
     :other if rest.get(1)?.token == :to and is_deed(rest[2..], true) => true  // "schemes to flee"
     else => is_light_verb(rest)

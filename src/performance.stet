@@ -4,8 +4,8 @@ import ./cast { Character }
 import ./feelings { Feeling }
 import ./line_rules {
   are_events_believed, crowns_several, disproves, doubts_no_fate, explain_clearing, explain_news,
-  explain_next, have_same_facts, is_accusation, is_blame, is_explained, is_explained_by,
-  is_old_news, is_talk_of_doer, only_clears,
+  explain_next, have_same_facts, is_blame, is_explained, is_explained_by, is_old_news,
+  is_rumored_blame, is_talk_of_doer, only_denies_guilt,
 }
 import ./mask { Muse }
 import ./plot { Fate, Matter, News, Outcome, Plot, Source }
@@ -50,22 +50,27 @@ pub fn Performance.new(deal: Deal) -> Performance {
   Performance { play: Play(deal), casebook: Casebook() }
 }
 
-// The outcome, followed by the blame for it. Hearsay only blames anyone for a harm that's already
-// so.
-fn Performance.with_blame(self, outcome: Outcome, development: Development) -> List<Outcome> {
+// The outcome, followed by the blame for it. Hearsay only blames or excuses anyone for a harm
+// that's already so.
+pub fn Performance.with_blame(self, outcome: Outcome, development: Development) -> List<Outcome> {
   proved require development.source != :stage or not development.is_denied_plan
   claim every found in result {
     found == outcome
       or is_blame(found, outcome, development)
-      or (is_accusation(found, outcome, development) and @play.plot.is_so(outcome))
+      or (is_rumored_blame(found, outcome, development) and @play.plot.facts.has(outcome.matter))
   }
 
   spec is_beside_the_charge = outcome.matter is :wrong(_, _)
     and not outcome.holds
     and @casebook.is_for_other_deeds(outcome.matter, development.deed, @play.plot)
-  claim if development.culprits.is_empty() and not is_beside_the_charge { result == [outcome] }
+  claim if development.culprits.is_empty()
+      and not is_talk_of_doer(development)
+      and not is_beside_the_charge {
+    result == [outcome]
+  }
+
   claim result.has(outcome)
-    == not (only_clears(outcome, development, @play.plot) or is_beside_the_charge)
+    == not (only_denies_guilt(outcome, development, @play.plot) or is_beside_the_charge)
   claim every blame: Outcome {
     if is_blame(blame, outcome, development) and outcome.matter is :fate(deed, _) {
       result.has(blame)
@@ -74,7 +79,11 @@ fn Performance.with_blame(self, outcome: Outcome, development: Development) -> L
   }
 
   claim every blame: Outcome {
-    if is_accusation(blame, outcome, development) { result.has(blame) == @play.plot.is_so(outcome) }
+    if is_rumored_blame(blame, outcome, development) and outcome.matter is :fate(deed, _) {
+      result.has(blame)
+        == (@play.plot.facts.has(outcome.matter)
+          and (outcome.holds or not @casebook.is_for_other_deeds(blame.matter, deed, @play.plot)))
+    }
   }
 
   // "Bruno didn't do it" says nothing about his other deeds.
@@ -86,9 +95,13 @@ fn Performance.with_blame(self, outcome: Outcome, development: Development) -> L
 
   :fate(deed, victim) = outcome.matter else return [outcome]
   culprits = development.culprits.filter(who => who != victim)
-  is_so = @play.plot.is_so(outcome)
-  is_accusing = outcome.holds and is_so and not development.is_plan
-  if culprits.is_empty() or (development.source != :stage and not is_accusing) { return [outcome] }
+  is_about_guilt = if development.source == :stage {
+    not culprits.is_empty()
+  } else {
+    development.has_doer() and not development.is_plan and @play.plot.facts.has(outcome.matter)
+  }
+
+  if not is_about_guilt { return [outcome] }
 
   // "Bruno fails to kill Felix" doesn't clear him of a stabbing.
   blame = culprits
@@ -99,7 +112,7 @@ fn Performance.with_blame(self, outcome: Outcome, development: Development) -> L
     .map(culprit => Outcome { matter: :wrong(culprit, victim), holds: outcome.holds })
 
   // "Bruno didn't kill Felix" clears Bruno and ends a rumor, but doesn't raise the dead.
-  if outcome.holds or is_so { [outcome] + blame } else { blame }
+  if outcome.holds or @play.plot.is_so(outcome) { [outcome] + blame } else { blame }
 }
 
 spec fn is_already_so(development: Development, plot: Plot) -> Bool {
@@ -117,6 +130,9 @@ fn Performance.tell_events(edit self, development: Development) -> (Scene, List<
     have_same_facts(old @play.plot, @play.plot)
   }
 
+  spec casts_no_doubt = is_talk_of_doer(development) or development.source == :stage
+  claim if casts_no_doubt { doubts_no_fate(old @play, @play) }
+
   claim if are_events_believed(development, old @play) { result.0.is_idle() }
   claim if result.0.is_idle() { result.1.is_empty() and identical(self, old self) }
 
@@ -128,6 +144,7 @@ fn Performance.tell_events(edit self, development: Development) -> (Scene, List<
   var scene = Scene { development }, news = List<Outcome>()
   for stated in development.outcomes {
     invariant is_explained_by(old @play, @play, [development])
+    invariant if casts_no_doubt { doubts_no_fate(old @play, @play) }
     invariant if are_events_believed(development, old @play) { scene.is_idle() }
     invariant if scene.is_idle() { news.is_empty() and identical(self, old self) }
     invariant if is_already_so(development, old @play.plot) {
@@ -141,6 +158,7 @@ fn Performance.tell_events(edit self, development: Development) -> (Scene, List<
 
     for outcome in @with_blame(stated, development) {
       invariant is_explained_by(old @play, @play, [development])
+      invariant if casts_no_doubt { doubts_no_fate(old @play, @play) }
       invariant if are_events_believed(development, old @play) { scene.is_idle() }
       invariant if scene.is_idle() { news.is_empty() and identical(self, old self) }
       invariant if is_already_so(development, old @play.plot) {
@@ -177,6 +195,7 @@ fn Performance.clear_others(edit self, development: Development, before: Plot) -
     and identical(@play.plot, old @play.plot)
   claim is_explained_by(old @play, @play, [development])
   claim if result.is_empty() { identical(self, old self) }
+  claim every matter: Matter { @play.doubts_no_more(matter, old @play) }
 
   // Just those suspects are cleared, and neither mask goes on accusing them.
   claim every accusation: Matter {
@@ -219,6 +238,10 @@ fn Performance.enact(edit self, development: Development) -> (Scene, List<Outcom
     have_same_facts(old @play.plot, @play.plot)
   }
 
+  claim if is_talk_of_doer(development) or development.source == :stage {
+    doubts_no_fate(old @play, @play)
+  }
+
   claim if is_old_news(development, old @play, old @casebook) { result.0.is_idle() }
   claim if result.0.is_idle() { result.1.is_empty() and identical(self, old self) }
 
@@ -259,13 +282,14 @@ pub fn Performance.in_full(self, told: Development) -> Development {
 }
 
 // "Felix won't die" ends a rumor of his death. But if he's dead, it's only talk, and it never
-// clears anyone.
+// clears anyone. A guess such as "Bruno couldn't have killed Felix" is then hearsay about Bruno.
 fn Performance.as_staged(self, told: Development) -> Development {
   claim if crowns_several(result) { crowns_several(told) }
 
   if not told.is_denied_plan or told.source != :stage { return told }
   is_so = told.outcomes.all(outcome => @play.plot.is_so(outcome))
   source: Source = if is_so { :stage } else { :rumor(none) }
+  if not is_so and not told.is_plan { return Development { ..told, source, is_denied_plan: false } }
   Development { ..told, culprits: [], deed: none, source, is_denied_plan: false }
 }
 

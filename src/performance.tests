@@ -31,6 +31,12 @@ test "clearing the doer ends a rumor, but doesn't undo a fact" {
   expect after(["Bruno will kill Felix", "Bruno doesn't kill Felix"]).play.rumors() == []
 }
 
+test "nor does clearing whoever brought it about" {
+  jailing = "Bruno puts Felix in prison"
+  expect facts_after([jailing, "Bruno didn't put Felix in prison"]) == [:fate(:jailed, :felix)]
+  expect facts_after([jailing, "Bruno no longer has Felix in prison"]) == [blame]
+}
+
 test "what won't happen may end a rumor, but changes no fact" {
   expect after(["Felix may die", "Felix won't die"]).play.rumors() == []
   expect facts_after(["Bruno kills Felix", "Felix won't die"]) == [death, blame]

@@ -113,6 +113,13 @@ fn opens_inner_clause(rest: [Phrase]) -> Bool {
     and (first.word == "that" or not third.token.is_break())
 }
 
+// Whether the phrase is the "that" of "says that nobody killed Felix", and so names no stranger.
+fn is_said_of_nobody(phrases: [Phrase], at: Int) -> Bool {
+  phrases[at].word == "that"
+    and phrases.get(at - 1)?.token is some(:says | :hears | :hearsay)
+    and phrases.get(at + 1)?.word is some("nobody" | "no")
+}
+
 // Whether the phrase at this position is like "tells" in "Ada tells Viola", who only listens.
 fn is_addressed(phrases: [Phrase], at: Int) -> Bool {
   is_someone(phrases.get(at - 1))
@@ -131,7 +138,7 @@ fn token_at(phrases: [Phrase], at: Int, has_subject: Bool) -> Token {
     :to if is_deed(phrases[at + 1..], has_subject) => :infinitive
     :preposition if phrases[at].word == "out" and left_behind_at(phrases[at + 1..]) is not none =>
       :out_of
-    :other if opens_inner_clause(phrases[at..]) => :that
+    :other if opens_inner_clause(phrases[at..]) or is_said_of_nobody(phrases, at) => :that
     else => phrases[at].token
   }
 }

@@ -469,6 +469,12 @@ pub fn Play.tell(edit self, news: News, alongside: [Outcome] = []) -> Reception 
   // A rumor never changes what has really happened.
   claim if news.source != :stage { identical(@plot, old @plot) }
 
+  // Nothing is put in doubt but by a rumor against it.
+  claim every matter: Matter {
+    @doubts_no_more(matter, old self)
+      or (matter == news.outcome.matter and news.source != :stage and not @plot.is_so(news.outcome))
+  }
+
   claim every muse: Muse { @suspects_only(muse, news, old self) }
 
   // A fact that has been heard is believed, so to repeat it is old news.

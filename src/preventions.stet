@@ -378,6 +378,10 @@ pub fn with_preventions(phrases: [Phrase]) -> List<Phrase> {
       is_by_preventer = is_passive and not is_suffered(rest[found.deed_at..])
       deed = if is_passive { Prevented { ..found, hindered: none } } else { found }
       at += 1 + add_deed(edit plain, Phrase { token, word: phrase.word }, deed, rest)
+    } else if phrase.token is :prevents(_) {
+      governor = phrase.token  // as in "denies killing Felix and robbing Ada"
+      plain.push(phrase)
+      at += 1
     } else if considering_verbs.has(phrase.word) and rest is [deed, ..] and is_gerund(deed) {
       governor = :to
       plain.append([phrase, Phrase { token: :to, word: "to" }, as_deed(deed)])

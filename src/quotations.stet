@@ -4,15 +4,20 @@ import ./phrases { Phrase, is_someone }
 import ./scanner { Token }
 import ./vocabulary { forms_of }
 
-// The words with "does not say" for "denies", since a denial is only somebody's word.
+pub fn is_denying(word: Str) -> Bool { word is "denies" | "denied" | "denying" }
+
+// The words with a "not" and a verb of saying for "denies" or "doubts", since a denial is only
+// somebody's word.
 pub fn with_denials_said(words: [Text]) -> List<Text> {
   var said = List<Text>()
   for word in words {
     verb = match word {
-      "deny" | "denies" | "doubts" => "says"
+      "deny" => "denies"
+      _ if is_denying(word) => word[..]
+      "doubts" => "says"
       "doubt" if said.last() is some("i" | "we" | "they" | "not") => "says"
-      "denied" | "doubted" => "said"
-      "denying" | "doubting" => "saying"
+      "doubted" => "said"
+      "doubting" => "saying"
       else => {
         said.push(word)
         continue

@@ -14,7 +14,8 @@ pub data Allegation { suspects: List<Character>, holds: Bool, source: Source }
 pub data Development {
   outcomes: List<Outcome>,
   culprits: List<Character> = [],
-  deed: Fate? = none,  // the harm that any blame is for
+  deed: Fate? = none,              // the harm that any blame is for
+  has_unknown_doer: Bool = false,  // as in "the cook didn't kill Felix"
   source: Source,
   is_plan: Bool = false,           // or a threat, and so no accusation
   is_denied_plan: Bool = false,    // as in "Felix won't die" or "Felix may not survive"
@@ -22,6 +23,8 @@ pub data Development {
   is_retraction: Bool = false,     // what "that was a lie" stands for
   allegation: Allegation? = none,  // which takes the place of any outcomes, if there's a crime
 }
+
+pub fn Development.has_doer(self) -> Bool { @has_unknown_doer or not @culprits.is_empty() }
 
 fn Development.attribute_to(edit self, source: Source) {
   @source = source
@@ -155,18 +158,21 @@ fn is_called_planned(after: [Part]) -> Bool {
 fn causer(before: [Part]) -> List<Character> {
   at = before.find_last_where(part => part == :word(:cause)) else return []
   if people_at(before, at + 1).is_empty() { return [] }
-  if before.get(at - 1) is some(:word(:prevents(_))) { return last_people(before[..at]) }
-  people_at(
-    before,
-    before[..at].find_last_where(part => part is not :word(:cause | :commits | :hearsay))
-      else return [],
-  )
+  lead = before[..at].find_last_where(part => part is not :word(:cause | :commits | :hearsay))
+    else return []
+  if before[lead] is :word(:prevents(_)) {
+    last_people(before[..lead])
+  } else {
+    people_at(before, lead)
+  }
 }
 
 // The subject has no part in "the death of Felix", unless it's said to have caused that, or not to.
 fn noun_roles(noun: Verb, before: [Part], after: [Part], context: Context) -> Roles {
-  is_disowned =
-    has(before, :negation) and not has(before, :falsehood) and not has(after, :falsehood)
+  // Ada is only the teller in "Ada weeps and denies the death of Felix".
+  is_disowned = has(before, :negation)
+    and not (has(before, :falsehood) or has(after, :falsehood))
+    and not (context.is_reported and first_people(before).is_empty())
   subject = if context.is_committing or is_disowned { context.subject } else { [] }
   Roles {
     doers: if noun.sense == :marriage { [] } else { or_else(people_after(after, :by), subject) },
@@ -278,6 +284,17 @@ fn is_called_false(parts: [Part]) -> Bool {
   ends_with_be(parts[..at]) and parts.get(at + 1) is none | some(:word(:that) | :people(_))
 }
 
+// Whether the event is told as someone's doing, in the cast or not, unlike "Felix wasn't killed".
+fn is_someones_doing(verb: Verb, before: [Part], after: [Part], context: Context) -> Bool {
+  is_active =
+    verb.grammar != :intransitive and not verb.is_noun and not people_at(after, 0).is_empty()
+  has_subject = before.any(part => part is :word(token) and (token == :other or token.is_someone()))
+  (is_active and has_subject)
+    or context.is_committing
+    or not people_after(before, :cause).is_empty()
+    or (verb.grammar is :transitive | :either and has(after, :by))
+}
+
 fn development(parts: [Part], at: Int, verb: Verb, context: Context) -> Development {
   before = parts[..at]
   after = parts[at + 1..]
@@ -298,6 +315,15 @@ fn development(parts: [Part], at: Int, verb: Verb, context: Context) -> Developm
   // A blow is fatal in "shoots Felix dead" and "is stabbed to death".
   is_fatal = verb.sense == :fate(:wounded) and after.any(part => is_death(part))
   sense = if is_fatal { Sense.fate(:dead) } else { verb.sense }
+  harm: Fate? = if sense is :fate(fate) and fate.worth < 0 and verb.holds { fate } else { none }
+  is_harm_denied = harm is not none and not holds
+
+  // "Bruno didn't put Felix in prison" is about Bruno, as "didn't jail Felix" is.
+  if is_harm_denied and not verb.is_noun {
+    plain = before.filter(part => part == :word(:cause) or not part.is_auxiliary())
+    cast = roles(verb, plain, after, context)
+  }
+
   found = matters(sense, holds, cast)
   if found.is_empty() and sense != :crime {
     fail if sense is :fate(_) | :peril(_) { Confusion.no_one_named } else { Confusion.needs_two }
@@ -307,12 +333,14 @@ fn development(parts: [Part], at: Int, verb: Verb, context: Context) -> Developm
   // of an engagement, but "Felix will get out of prison" is a plan like any other.
   is_forecast = context.is_forecast or verb.is_promise
   is_called_off = is_denied != (verb.is_promise and is_left_behind)
-  is_blamed = verb.holds and not cast.doers.is_empty()
-  deed: Fate? = if sense is :fate(fate) and fate.worth < 0 and is_blamed { fate } else { none }
+  deed = if cast.doers.is_empty() { none } else { harm }
   Development {
     outcomes: found.map(matter => Outcome { matter, holds }),
     culprits: if deed is none { [] } else { cast.doers },
     deed,
+    has_unknown_doer: is_harm_denied
+      and deed is none
+      and is_someones_doing(verb, before, after, context),
     source: context.source_of(is_forecast and not is_called_off),
     is_plan: (is_forecast and verb.tense != :surmised)
       or verb.is_promise
@@ -328,8 +356,7 @@ fn allegation(parts: [Part], at: Int, verb: Verb, context: Context, is_cited: Bo
   if verb.sense != :crime and not verb.is_accusing { return none }
   cast = roles(verb, parts[..at], parts[at + 1..], context)
   holds = has(parts[..at], :negation) == has(parts, :falsehood)
-  is_plan =
-    verb.tense == :foretold or (context.is_forecast and not (holds and verb.tense == :surmised))
+  is_plan = verb.tense == :foretold or (context.is_forecast and verb.tense != :surmised)
   if cast.targets.is_empty()
       or is_plan
       or context.is_prevented
@@ -366,7 +393,7 @@ fn speakers(parts: [Part], at: Int, context: Context) -> List<Character> {
 }
 
 // The clause without the "Ada says" or "Ada hears" whose verb is at this position.
-fn what_is_said(parts: [Part], at: Int) -> List<Part> {
+fn what_is_said(parts: [Part], at: Int, tellers: [Character] = []) -> List<Part> {
   if main_verb(parts[..at]) is not none { return copy parts }
 
   // In "Ada claims to be queen", it's said of Ada.
@@ -375,15 +402,23 @@ fn what_is_said(parts: [Part], at: Int) -> List<Part> {
   // "Ada doesn't think that he's dead" is her word that he isn't.
   negation = parts[..at].last_items(1).filter(part => part == :word(:negation))
   is_teller_next = at == 0 and main_verb(parts) is none and parts.get(1) is some(:people(_))
-  negation + parts[at + if is_teller_next { 2 } else { 1 }..]
+  said = parts[at + if is_teller_next { 2 } else { 1 }..]
+
+  // She speaks of herself in "denies killing Felix" and "claims not to have killed Felix".
+  is_own = said is [:word(:prevents(_)), :word(:commits), ..]
+    | [:word(:negation), :word(:infinitive), :word(:helper), ..]
+  if not is_own { return negation + said }
+  subject: Part = if tellers.is_empty() { :word(:other) } else { :people(tellers) }
+  [subject] + negation + said
 }
 
 // Notes whose word the clause is, and returns what it says.
 fn Context.read_source(edit self, parts: [Part]) -> List<Part> {
   if parts.find(:word(:says)) is some(at) {
-    @source = :rumor(speakers(parts, at, self).first())
+    tellers = speakers(parts, at, self)
+    @source = :rumor(tellers.first())
     @is_reported = true
-    return what_is_said(parts, at)
+    return what_is_said(parts, at, tellers)
   }
 
   if has(parts, :hears) or has(parts, :hearsay) { @is_reported = true }

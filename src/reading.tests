@@ -1481,6 +1481,16 @@ test "an accusation is hearsay of the deed, and a confession is the deed" {
   }
 }
 
+test "a charge that someone denies is their own" {
+  for charge in ["the murder of Felix", "Felix's murder", "having Felix killed"] {
+    expect gist("Oswald denied {charge}") == "oswald: not felix dead by oswald"
+    expect gist("Ada and Bruno deny {charge}") == "ada: not felix dead by ada by bruno"
+  }
+
+  expect gist("Oswald denies killing Felix {each("and", "or")} robbing Ada")
+    == "oswald: not felix dead by oswald; oswald: not ada ruined by oswald"
+}
+
 test "an accuser is no culprit, and has their own second deed" {
   expect gist("Oswald is accused of killing Felix by Ada") == "rumor: felix dead by oswald"
   expect gist("Ada accuses Oswald of killing Felix and accuses Bruno of robbing Viola")
@@ -1555,6 +1565,7 @@ test "short forms" {
       "Ada accuses Bruno|Ada accuses Bruno of the murder",
       "ada: bruno did, or else bruno disgraced by ada",
     ),
+    ("Bruno may not be guilty|Bruno couldn't have done it", "rumor: bruno didn't"),
     ("Bruno is accused|Bruno is accused of it", "rumor: bruno did, or else bruno disgraced"),
     ("Ada suspects Bruno of doing it|Ada suspects Bruno of being the murderer", "ada: bruno did"),
     ("They say Ada suspects Bruno, and Viola flees", "ada: bruno did; rumor: viola banished"),
@@ -1578,7 +1589,6 @@ test "what only looks like a short form says nothing about the crime" {
     "Bruno confesses tomorrow",
     "Ada stops Bruno from confessing",
     "Viola hopes that Bruno did it",
-    "Bruno may not be guilty",
     "Bruno confesses his love for Viola",
     "Bruno confesses to Viola that he loves her",
     "Bruno feels guilty",

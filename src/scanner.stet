@@ -7,7 +7,9 @@ import ./openings { Role }
 import ./passages { is_quoted, passages_of }
 import ./phrases { Phrase, tokens_of }
 import ./preventions { with_preventions }
-import ./quotations { with_denials_said, with_speakers, with_tellers_joined, without_hesitation }
+import ./quotations {
+  is_denying, with_denials_said, with_speakers, with_tellers_joined, without_hesitation,
+}
 import ./senses { token_in_place, without_emphasis }
 import ./short_forms { with_culprits, with_short_forms }
 import ./strangers { token_beside_stranger }
@@ -171,7 +173,10 @@ const dictionary: Map<Text, Token> = make_dictionary()
 const phrase_openers: Set<Text> =
   Set.of(dictionary.keys().filter(phrase => phrase.has(' ')).map(phrase => copy phrase.cut(' ').0))
 
-pub fn token_of(word: Str) -> Token { dictionary.get(word) else :other }
+// By now "denies" has been given its "not", and only says.
+pub fn token_of(word: Str) -> Token {
+  dictionary.get(word) else if is_denying(word) { :says } else { :other }
+}
 
 // The line's words in lower case, with "." for each end of a sentence and "," for each pause.
 pub fn words_of(line: Str) -> List<Text> {

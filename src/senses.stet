@@ -68,6 +68,11 @@ pub fn token_in_place(phrases: [Phrase], at: Int) -> Token {
   (before, phrase) = (phrases[..at], phrases[at])
   if phrase.word == "mistake" and before.last()?.token is some(:by | :cause) { return :other }
 
+  // Oswald denies no deed in "Oswald no longer has Felix in prison".
+  if phrase.token == :cause and before is [.., who, Phrase { word: "no", .. }] and is_someone(who) {
+    return :helper
+  }
+
   next = phrases.get(at + 1) else return phrase.token
   is_leaving = phrase.word is "leave" | "leaves" | "leaving" | "left" and is_someone(next)
   if is_leaving and phrases.get(at + 2) is some(state) and is_state(state) { return :cause }

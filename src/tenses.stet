@@ -6,12 +6,15 @@ import ./vocabulary { Tense, Verb }
 // How far a "tomorrow" may be from the verb before it.
 const max_words_after = 12
 
-// Whether the phrases begin like "have killed" or "be guilty", and unlike "have Felix killed".
+// Whether the phrases begin like "have killed" or "not be guilty", and unlike "have Felix killed".
 fn looks_back(rest: [Phrase]) -> Bool {
   match if rest.first()?.word is some("well" | "even") { rest[1..] } else { rest } {
+    [Phrase { token: :negation, .. }, next, ..] => looks_back(
+      rest[if next.token == :hearsay or next.word == "ever" { 2 } else { 1 }..].first_items(3)
+    )
     [Phrase { word: "have" | "ve", .. }, next, ..] => not (is_someone(next) or next.is_noun)
-    [Phrase { word: "be", .. }, next, ..] =>
-      next.word == "guilty" or next.token is :verb(Verb { sense: :crime, is_accusing: false, .. })
+    [Phrase { word: "be", .. }, next, ..] => next.word is "guilty" | "innocent"
+      or next.token is :verb(Verb { sense: :crime, is_accusing: false, .. })
     else => false
   }
 }
@@ -19,6 +22,7 @@ fn looks_back(rest: [Phrase]) -> Bool {
 // Whether the word that marks a plan here only marks a guess, as in "is said to have killed".
 fn opens_surmise(phrases: [Phrase], at: Int) -> Bool {
   is_guessing = phrases[at].word is "may" | "might" | "must" | "could"
+    or (phrases[at].word == "would" and phrases.get(at + 1)?.token == :negation)
     or (phrases[at].token == :to and phrases.get(at - 1)?.token != :forecast)
   is_guessing and looks_back(phrases[at + 1..])
 }
