@@ -1607,3 +1607,25 @@ test "a denial of the harm itself, or of a plan, is still a rumor against it" {
       == (line, true)
   }
 }
+
+test "not confessing is old news" {
+  expect_scenes([
+    (
+      "Felix dies",
+      "[Felix is dead.] COMEDY: Dead, eh? Well, it's a shorter queue for the dressing room. TRAGEDY: (pity) O Felix! Of all the doomed, the one I would have doomed last! 10/-15",
+    ),
+    (
+      "Bruno refuses to confess to killing Felix",
+      "[Nothing changes: the masks have heard that already, or never thought otherwise.] COMEDY: Heard it. It's never as good the second time. TRAGEDY: This is known to me. I do not suffer encores. 10/-15",
+    ),
+    (
+      "Bruno doesn't confess to the murder of Felix",
+      "[Nothing changes: the masks have heard that already, or never thought otherwise.] COMEDY: Heard it. It's never as good the second time. TRAGEDY: This is known to me. I do not suffer encores. 10/-15",
+    ),
+    ("plot", "So far: Felix is dead. Rumored: Nothing. 10/-15"),
+    (
+      "Ada denies that Felix is dead",
+      "[Ada puts it about that Felix may be alive.] COMEDY: Says Ada! I wouldn't believe Ada about the weather, outdoors. TRAGEDY: (hope) Felix is alive? No. I refuse to hope. ...When will we know? 10/-12",
+    ),
+  ])
+}
