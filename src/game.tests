@@ -1629,3 +1629,29 @@ test "not confessing is old news" {
     ),
   ])
 }
+
+// Each frame is old news of each harm, whatever Oswald's part in it.
+fn expect_old_news(frames: [Str]) {
+  harm = each(harms)
+  for before in whodunits(harm) {
+    for frame in frames {
+      line = with_harm(frame, harm)
+      var game = copy before
+      is_old_news = game.respond(line)[0].starts_with("[Nothing changes")
+      expect (line, is_old_news, game == before) == (line, true, true)
+    }
+  }
+}
+
+test "a confession that isn't made changes nothing" {
+  expect_old_news([
+    "Oswald refuses to confess to HARMING",
+    "Oswald doesn't confess to HARMING",
+    "Oswald never confessed to having HARMED",
+    "Oswald won't confess to HARMING",
+    "Nobody confesses to HARMING",
+    "Viola stops Oswald from confessing to HARMING",
+    "Viola says Oswald didn't confess to HARMING",
+    "Oswald denies confessing to HARMING",
+  ])
+}
