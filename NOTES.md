@@ -99,6 +99,7 @@
   way. A mask that loves the victim feels no relief at it, though its fear ends. Someone who's suspected of
   no deed in particular stays suspected. A mask may feel both pity for the culprit and relief for another
   suspect.
+- Not confessing to a harm that's so, or being kept from it, is old news.
 - A confession that's old news is forgotten, so saying it again clears anyone who's been suspected since.
 - "It's true" convicts a suspect of the deed, and doesn't stage the harm again. Calling a confession a lie
   clears whoever made it, and leaves the other suspects cleared. If their clearing was all that was new,

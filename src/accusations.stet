@@ -6,6 +6,7 @@ import ./openings { opens_with_verb }
 import ./phrases { Phrase, has_tense, is_deed, is_someone }
 import ./preventions { as_deed, is_gerund, may_prevent, names_size }
 import ./quotations { is_denying }
+import ./scanner { Commission }
 import ./vocabulary { Verb, form_of, forms_of }
 
 // How far to look for the event and the victim in a charge, or for the verb of a second deed.
@@ -82,7 +83,7 @@ fn is_own_deed(rest: [Phrase]) -> Bool {
   first = rest[if rest[0].word == "ever" { 1 } else { 0 }]
   is_noun = first.is_noun
     or (rest is [_, Phrase { word: "'s", .. }, noun, ..] and form_of(noun.word) == :plain)
-  is_gerund(first) or (is_noun and harm.grammar == :transitive)
+  (is_gerund(first) and first.word != "confessing") or (is_noun and harm.grammar == :transitive)
 }
 
 // How many of these phrases name suspects, as in "Duke Oswald and Ada" or "everyone but Felix".
@@ -145,8 +146,8 @@ fn is_second_deed(rest: [Phrase]) -> Bool {
 }
 
 // Adds the first word of a charge, as the deed of whoever was just named.
-fn add_charge(edit plain: List<Phrase>, first: Phrase) {
-  plain.push(Phrase { token: :commits, word: "commits", passage: first.passage })
+fn add_charge(edit plain: List<Phrase>, first: Phrase, commission: Commission = :done) {
+  plain.push(Phrase { token: :commits(commission), word: "commits", passage: first.passage })
   plain.push(as_deed(first))
 }
 
@@ -186,7 +187,7 @@ pub fn with_accusations(take phrases: List<Phrase>) -> List<Phrase> {
         and is_charge(rest[1..]) {
       // With its "to" left in, the deed is only talk, and so "doesn't confess" clears nobody.
       if not is_done { plain.append([phrase, rest[0]]) }
-      add_charge(edit plain, rest[1])
+      add_charge(edit plain, rest[1], if is_done { :done } else { :unconfessed })
       at += 3
     } else if is_denying(phrase.word) and plain.last()?.token == :negation and is_own_deed(rest) {
       // A "not" would only deny the first of a list of charges, but a prevention denies them all.

@@ -84,12 +84,13 @@ fn mark_committing(edit before: List<Phrase>) -> Bool {
     before is [.., verb, Phrase { word: "out", .. }] and carrying_verbs.has(verb.word)
   if is_carried_out { _ = before.pop() }
   lead = before.last() else return false
+  if lead.token is :commits(_) { return true }
 
   // Bruno may be "the cause", but Viola only "learns the cause".
   is_subjects = not lead.is_noun or before.get(before.size - 2)?.token == :be
   is_committing = is_carried_out or lead.word == "guilty" or committing_verbs.has(lead.word)
   if not (is_committing and is_subjects) { return false }
-  before[before.size - 1].token = :commits
+  before[before.size - 1].token = :commits(:done)
   true
 }
 

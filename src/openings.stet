@@ -53,7 +53,7 @@ pub fn opens_with_verb(part: [Phrase]) -> Bool {
   first = rest[0]
   match first.token {
     _ if first.is_noun => false
-    :be | :cause | :helper | :commits | :prevents(_) => true
+    :be | :cause | :helper | :commits(_) | :prevents(_) => true
     :verb(_) => begins_with_verb(rest) or first.word is "is" | "are" | "was" | "lives" | "lived"
 
     // The teller comes last in "says Ada".
@@ -99,7 +99,7 @@ fn is_further_deed(part: [Phrase]) -> Bool {
   [first, ..] = rest else return false
   if first.is_noun or form_of(first.word) != :plain { return false }
   match first.token {
-    :verb(_) | :finds_out | :commits | :prevents(_) => begins_with_verb(rest)
+    :verb(_) | :finds_out | :commits(_) | :prevents(_) => begins_with_verb(rest)
     :be | :cause | :helper =>
       first.word is "be" | "get" | "make" | "send" | "put" | "have" | "become" | "throw"
     :other if is_light_verb(rest) => true

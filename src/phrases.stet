@@ -51,7 +51,7 @@ pub fn begins_with_verb(phrases: [Phrase]) -> Bool {
     _ if first.is_noun => false
     :verb(verb) => verb.grammar != :state or first.word == "live" or is_someone(phrases.get(1))
     :be | :cause | :helper | :negation | :falsehood | :hearsay | :says | :hears | :forecast => true
-    :finds_out | :commits | :prevents(_) => true
+    :finds_out | :commits(_) | :prevents(_) => true
     else => false
   }
 }

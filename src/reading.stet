@@ -26,6 +26,11 @@ pub data Development {
 
 pub fn Development.has_doer(self) -> Bool { @has_unknown_doer or not @culprits.is_empty() }
 
+// The denial as one that touches neither anyone's guilt, nor a harm that has happened.
+fn Development.about_nobody(self) -> Development {
+  Development { ..self, culprits: [], deed: none, has_unknown_doer: true, is_plan: false }
+}
+
 fn Development.attribute_to(edit self, source: Source) {
   @source = source
   if edit @allegation is some(alleged) { alleged.source = source }
@@ -98,7 +103,7 @@ fn prominence(verb: Verb, before: Part?, after: Part?) -> Int {
   // Felix".
   is_opinion = verb.sense is :fate(:honored | :disgraced) and verb.grammar == :transitive
   if is_opinion and after is some(:word(:verb(next))) and next.is_noun { return 1 }
-  if before == :word(:commits) { return 3 }
+  if before is some(:word(:commits(_))) { return 3 }
 
   // What follows "is innocent" is only the charge.
   if verb.sense == :wrong and before is some(:word(:be) | :people(_)) { return 3 }
@@ -158,7 +163,7 @@ fn is_called_planned(after: [Part]) -> Bool {
 fn causer(before: [Part]) -> List<Character> {
   at = before.find_last_where(part => part == :word(:cause)) else return []
   if people_at(before, at + 1).is_empty() { return [] }
-  lead = before[..at].find_last_where(part => part is not :word(:cause | :commits | :hearsay))
+  lead = before[..at].find_last_where(part => part is not :word(:cause | :commits(_) | :hearsay))
     else return []
   if before[lead] is :word(:prevents(_)) {
     last_people(before[..lead])
@@ -334,7 +339,7 @@ fn development(parts: [Part], at: Int, verb: Verb, context: Context) -> Developm
   is_forecast = context.is_forecast or verb.is_promise
   is_called_off = is_denied != (verb.is_promise and is_left_behind)
   deed = if cast.doers.is_empty() { none } else { harm }
-  Development {
+  told = Development {
     outcomes: found.map(matter => Outcome { matter, holds }),
     culprits: if deed is none { [] } else { cast.doers },
     deed,
@@ -348,6 +353,8 @@ fn development(parts: [Part], at: Int, verb: Verb, context: Context) -> Developm
     is_denied_plan: is_forecast and is_called_off,
     is_pardon: sense == :peril(:pardon),
   }
+
+  if is_harm_denied and has(before, :commits(:unconfessed)) { told.about_nobody() } else { told }
 }
 
 // What the clause says about the crime, if it's a short form that isn't planned or prevented.
@@ -405,7 +412,7 @@ fn what_is_said(parts: [Part], at: Int, tellers: [Character] = []) -> List<Part>
   said = parts[at + if is_teller_next { 2 } else { 1 }..]
 
   // She speaks of herself in "denies killing Felix" and "claims not to have killed Felix".
-  is_own = said is [:word(:prevents(_)), :word(:commits), ..]
+  is_own = said is [:word(:prevents(_)), :word(:commits(_)), ..]
     | [:word(:negation), :word(:infinitive), :word(:helper), ..]
   if not is_own { return negation + said }
   subject: Part = if tellers.is_empty() { :word(:other) } else { :people(tellers) }
@@ -540,7 +547,8 @@ fn Context.read_subject(edit self, before: [Part], after: [Part], unnamed: Role?
     or (before is [] | [:word(:infinitive)] and @is_passive)
   @is_prevented = is_prevented(before)
     or ((before is [] | [:word(:infinitive)] or unnamed == :victim) and @is_prevented)
-  @is_committing = has(before, :commits) or (before.is_empty() and @is_committing)
+  @is_committing =
+    before.any(part => part is :word(:commits(_))) or (before.is_empty() and @is_committing)
   @is_forecast = has(before, :forecast)
     or has(before, :plan)
     or has(before, :infinitive)

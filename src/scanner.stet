@@ -30,11 +30,11 @@ pub type Token =
   | unnamed(Role)  // the subject that's left out after "and", as in "and takes the throne"
   | stranger       // comes before a subject who isn't in the cast, as in "the cook arrives"
   | verb(Verb)
-  | be       // makes the next verb passive
-  | cause    // as in "throws Felix in prison"
-  | commits  // as in "orders the death of Felix"
-  | helper   // may come between a verb and its subject, as in "Ada keeps saying"
-  | that     // before a subject, as in "learns that Felix is dead"
+  | be                   // makes the next verb passive
+  | cause                // as in "throws Felix in prison"
+  | commits(Commission)  // as in "orders the death of Felix"
+  | helper               // may come between a verb and its subject, as in "Ada keeps saying"
+  | that                 // before a subject, as in "learns that Felix is dead"
   | by
   | preposition
   | out_of  // before what's left behind or lost, as in "out of prison"
@@ -57,6 +57,9 @@ pub type Token =
   | stop          // the end of a sentence
   | quotation_mark
   | other
+
+// What's said of someone and a deed. It's unconfessed in "doesn't confess to killing Felix".
+pub type Commission = done | unconfessed
 
 // A link is a word such as "then" or "because".
 pub type Pause = comma | link | who
