@@ -1655,3 +1655,33 @@ test "a confession that isn't made changes nothing" {
     "Oswald denies confessing to HARMING",
   ])
 }
+
+test "a suspect who's cleared of the deed is innocent" {
+  expect_scenes([
+    (
+      "Felix dies",
+      "[Felix is dead.] COMEDY: Dead, eh? Well, it's a shorter queue for the dressing room. TRAGEDY: (pity) O Felix! Of all the doomed, the one I would have doomed last! 10/-15",
+    ),
+    (
+      "Ada accuses Oswald",
+      "[Ada puts it about that Oswald may be guilty of wronging Felix.] COMEDY: Says Ada! I wouldn't believe Ada about the weather, outdoors. TRAGEDY: (fear) Oswald is guilty of wronging Felix? I heard an owl this morning. I knew it was not a social call. 10/-15",
+    ),
+    (
+      "Viola accuses Ada",
+      "[Viola puts it about that Ada may be guilty of wronging Felix.] COMEDY: (hope) Ada is guilty of wronging Felix? Oh, say it's so! I've already told the orchestra. TRAGEDY: (suspicion) Ada is guilty of wronging Felix? Then I shall watch. I have no eyelids. 12/-15",
+    ),
+    (
+      "Oswald is cleared of killing Felix",
+      "[Oswald is innocent of wronging Felix.] COMEDY: Heard it. It's never as good the second time. TRAGEDY: (relief) Oswald is innocent of wronging Felix? The axe... missed? Hah. Hah! Is that the noise? Am I doing it? 12/-7",
+    ),
+    (
+      "Viola clears Ada of the murder",
+      "[Ada is innocent of wronging Felix.] COMEDY: (disappointment) Ada is innocent of wronging Felix? But you said... I had believed it so nicely. TRAGEDY: Then I have been glaring at the wrong person. It will not go to waste. 4/-7",
+    ),
+    (
+      "Oswald is cleared of the murder of Felix",
+      "[Nothing changes: the masks have heard that already, or never thought otherwise.] COMEDY: Heard it. It's never as good the second time. TRAGEDY: This is known to me. I do not suffer encores. 4/-7",
+    ),
+    ("plot", "So far: Felix is dead. Rumored: Nothing. 4/-7"),
+  ])
+}
