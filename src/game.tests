@@ -1685,3 +1685,79 @@ test "a suspect who's cleared of the deed is innocent" {
     ("plot", "So far: Felix is dead. Rumored: Nothing. 4/-7"),
   ])
 }
+
+// Each charge, and the deed that it stands for, as it's planned and done.
+const charges: List<(Text, Text, Text)> = harms + [
+  ("kill Felix", "killed Felix", "the murder of Felix"),
+  ("kill Felix", "killed Felix", "the death of poor Felix"),
+  ("kill Felix", "killed Felix", "Felix's murder"),
+  ("kill Felix", "killed Felix", "having Felix killed"),
+  ("rob Felix", "robbed Felix", "having robbed Felix"),
+  ("betray Felix", "betrayed Felix", "the betrayal of Felix"),
+  ("kill Felix", "killed Felix", "the murder"),
+  ("rob Felix", "robbed Felix", "the crime"),
+  ("stab Felix", "stabbed Felix", "it"),
+]
+
+// Each frame goes just as its meaning does, for each charge and whatever Oswald's part in it.
+fn expect_meanings(frames: [(Str, Str)]) {
+  charge = each(charges)
+  for game in whodunits(charge) {
+    for (frame, meaning) in frames {
+      line = with_harm(frame, charge)
+      var one = copy game, other = copy game
+      expect (line, one.respond(line)) == (line, other.respond(with_harm(meaning, charge)))
+      for next in ["plot", "It's true", "That was a lie"] {
+        expect (line, one.respond(next)) == (line, other.respond(next))
+      }
+    }
+  }
+}
+
+test "to clear someone of a harm is to say that they didn't do it" {
+  expect_meanings([
+    ("Oswald is cleared of HARMING", "Oswald didn't HARM"),
+    ("Oswald has been cleared entirely of HARMING", "Oswald didn't HARM"),
+    ("Oswald is cleared by Viola of HARMING", "Oswald didn't HARM"),
+    ("Oswald is cleared of HARMING by Viola", "Oswald didn't HARM"),
+    ("Oswald is cleared, by the judge, of HARMING", "Oswald didn't HARM"),
+    ("Viola clears Oswald of HARMING", "Oswald didn't HARM"),
+    ("Viola manages to clear poor Oswald of HARMING", "Oswald didn't HARM"),
+    ("The judge cleared Duke Oswald and Ada of HARMING", "Oswald and Ada didn't HARM"),
+    ("Viola clears Oswald of HARMING and flees", "Oswald didn't HARM. Viola flees"),
+    ("Oswald is cleared of HARMING and flees", "Oswald didn't HARM. Oswald flees"),
+    ("Oswald is cleared of HARMING but banished", "Oswald didn't HARM. Oswald is banished"),
+    ("Oswald is arrested and cleared of HARMING", "Oswald is arrested. Oswald didn't HARM"),
+    ("Viola says Oswald was cleared of HARMING", "Viola says Oswald didn't HARM"),
+  ])
+}
+
+test "a clearing that's planned, denied or prevented changes nothing" {
+  charge = each(charges)
+  for before in whodunits(charge) + [game_after([]), game_after(["They say Oswald {charge.1}"])] {
+    for frame in [
+      "Oswald will be cleared of HARMING",
+      "Oswald is cleared of HARMING tomorrow",
+      "If Oswald is cleared of HARMING",
+      "Viola plans to hide and clear Oswald of HARMING",
+      "Viola considers clearing Oswald of HARMING",
+      "Viola hopes that Oswald and Ada are cleared of HARMING",
+      "Oswald isn't cleared of HARMING",
+      "Oswald isn't cleared of robbing Viola and HARMING",
+      "Viola refuses to clear Oswald of HARMING",
+      "Viola couldn't clear Oswald of HARMING",
+      "Nothing clears Oswald of HARMING",
+      "It's false that Oswald was cleared of HARMING",
+      "Viola denies that Oswald was cleared of HARMING",
+      "Ada stops Viola from clearing Oswald of HARMING",
+      "Ada stops Viola from clearing Oswald of robbing Viola and HARMING",
+      "Oswald is kept from being cleared of HARMING",
+      "Viola clears the cook of HARMING",
+    ] {
+      line = with_harm(frame, charge)
+      var game = copy before
+      _ = game.respond(line)
+      expect (line, game == before) == (line, true)
+    }
+  }
+}
