@@ -99,6 +99,8 @@
   way. A mask that loves the victim feels no relief at it, though its fear ends. Someone who's suspected of
   no deed in particular stays suspected. A mask may feel both pity for the culprit and relief for another
   suspect.
+- To clear someone of a harm is to say that they didn't do it, and of a list, that they did none. A clearing
+  that's only planned, or is denied or prevented, changes nothing, and nor does a stranger's.
 - Not confessing to a harm that's so, or being kept from it, is old news.
 - A confession that's old news is forgotten, so saying it again clears anyone who's been suspected since.
 - "It's true" convicts a suspect of the deed, and doesn't stage the harm again. Calling a confession a lie

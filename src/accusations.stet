@@ -87,7 +87,7 @@ fn is_own_deed(rest: [Phrase]) -> Bool {
 }
 
 // How many of these phrases name suspects, as in "Duke Oswald and Ada" or "everyone but Felix".
-fn suspects_size(rest: [Phrase]) -> Int {
+pub fn suspects_size(rest: [Phrase]) -> Int {
   var size = 0
   while is_someone(rest.get(size)) {
     size += 1
@@ -146,7 +146,7 @@ fn is_second_deed(rest: [Phrase]) -> Bool {
 }
 
 // Adds the first word of a charge, as the deed of whoever was just named.
-fn add_charge(edit plain: List<Phrase>, first: Phrase, commission: Commission = :done) {
+pub fn add_charge(edit plain: List<Phrase>, first: Phrase, commission: Commission = :done) {
   plain.push(Phrase { token: :commits(commission), word: "commits", passage: first.passage })
   plain.push(as_deed(first))
 }

@@ -31,7 +31,7 @@ pub fn event_token(phrase: Phrase) -> Token {
 }
 
 // Where the name is, if the phrases begin like "Felix" or "poor old Felix".
-fn name_at(rest: [Phrase]) -> Int? {
+pub fn name_at(rest: [Phrase]) -> Int? {
   at = try rest.first_items(max_epithets + 1).find_where(phrase => is_someone(phrase))
   is_described = rest[..at].all(phrase => {
     phrase.word is "poor" | "beloved" | "king" | "queen"

@@ -224,7 +224,7 @@ fn auxiliaries_start(before: [Phrase]) -> Size {
 
 // Whether a prevention succeeds after these phrases. Their denials are spent on it, so that "fails
 // to stop" doesn't deny the deed as well. "Couldn't stop" is "didn't stop", and no plan.
-fn spend_denials(edit before: List<Phrase>) -> Bool {
+pub fn spend_denials(edit before: List<Phrase>) -> Bool {
   var is_done = true
   for at in auxiliaries_start(before)..before.size {
     if before[at].token == :negation or before[at].word is "unable" | "nothing" | "without" {
@@ -380,6 +380,7 @@ pub fn with_preventions(phrases: [Phrase]) -> List<Phrase> {
       at += 1 + add_deed(edit plain, Phrase { token, word: phrase.word }, deed, rest)
     } else if phrase.token is :prevents(_) {
       governor = phrase.token  // as in "denies killing Felix and robbing Ada"
+      is_by_preventer = rest.first()?.token == :commits(:cleared)
       plain.push(phrase)
       at += 1
     } else if considering_verbs.has(phrase.word) and rest is [deed, ..] and is_gerund(deed) {

@@ -59,8 +59,9 @@ data Context {
   source: Source = :stage,
   is_reported: Bool = false,  // so that even "it's true" is only somebody's word
   is_passive: Bool = false,
-  is_prevented: Bool = false,   // as in "keeps Felix from being robbed and killed"
+  is_prevented: Bool = false,  // as in "keeps Felix from being robbed and killed"
   is_committing: Bool = false,  // as in "orders the death of Felix and the ruin of Ada"
+  is_cleared: Bool? = none,  // if the clause tells of a clearing, which may be denied or prevented
   is_forecast: Bool = false,
   is_sourced: Bool = false,  // whether a clause may give the source of those before it
   verdict: Verdict? = none,
@@ -178,7 +179,12 @@ fn noun_roles(noun: Verb, before: [Part], after: [Part], context: Context) -> Ro
   is_disowned = has(before, :negation)
     and not (has(before, :falsehood) or has(after, :falsehood))
     and not (context.is_reported and first_people(before).is_empty())
-  subject = if context.is_committing or is_disowned { context.subject } else { [] }
+  subject = if context.is_committing or context.is_cleared == true or is_disowned {
+    context.subject
+  } else {
+    []
+  }
+
   Roles {
     doers: if noun.sense == :marriage { [] } else { or_else(people_after(after, :by), subject) },
     targets: people_at(after, 0),
@@ -308,7 +314,9 @@ fn development(parts: [Part], at: Int, verb: Verb, context: Context) -> Developm
 
   is_left_behind = before.last() == :word(:out_of)
   is_negated = has(before, :negation) or after.last() == :word(:negation)
-  is_denied = if context.is_prevented {
+  is_denied = if context.is_cleared is not none {
+    true
+  } else if context.is_prevented {
     is_negated or not is_called_false(parts)
   } else {
     is_negated != has(parts, :falsehood)
@@ -354,6 +362,12 @@ fn development(parts: [Part], at: Int, verb: Verb, context: Context) -> Developm
     is_pardon: sense == :peril(:pardon),
   }
 
+  // A clearing that isn't made, or isn't of one of the cast, is only talk.
+  if context.is_cleared is some(is_made)
+      and (not is_made or told.is_plan or told.has_unknown_doer) {
+    return Development { ..told.about_nobody(), source: context.source_of(is_forecast: true) }
+  }
+
   if is_harm_denied and has(before, :commits(:unconfessed)) { told.about_nobody() } else { told }
 }
 
@@ -362,11 +376,12 @@ fn development(parts: [Part], at: Int, verb: Verb, context: Context) -> Developm
 fn allegation(parts: [Part], at: Int, verb: Verb, context: Context, is_cited: Bool) -> Allegation? {
   if verb.sense != :crime and not verb.is_accusing { return none }
   cast = roles(verb, parts[..at], parts[at + 1..], context)
-  holds = has(parts[..at], :negation) == has(parts, :falsehood)
+  holds = has(parts[..at], :negation) == has(parts, :falsehood) and not context.is_prevented
   is_plan = verb.tense == :foretold or (context.is_forecast and verb.tense != :surmised)
   if cast.targets.is_empty()
       or is_plan
-      or context.is_prevented
+      or (context.is_prevented and not context.is_committing)
+      or context.is_cleared == false
       or (verb.is_accusing and not holds) {
     return none
   }
@@ -526,6 +541,15 @@ fn Context.read_idle_doers(edit self, whole: [Part], said: [Part], end: Token) {
 // Oswald's. `outer` is the context before the clause.
 fn Context.read_preventer(edit self, parts: [Part], outer: Context, goes_on: Bool) {
   at = parts.find_where(part => part is :word(:prevents(_))) else return
+
+  // The passive goes on in "Oswald is cleared of killing Felix and released".
+  if @is_cleared is not none and ends_with_be(parts[..at]) {
+    @subject = last_people(parts[..at])
+    @is_passive = true
+    @is_prevented = false
+    return
+  }
+
   is_suffered = @is_passive or has(parts[at..], :cause)
   if not is_suffered { @is_prevented = false }
 
@@ -549,6 +573,15 @@ fn Context.read_subject(edit self, before: [Part], after: [Part], unnamed: Role?
     or ((before is [] | [:word(:infinitive)] or unnamed == :victim) and @is_prevented)
   @is_committing =
     before.any(part => part is :word(:commits(_))) or (before.is_empty() and @is_committing)
+  @is_cleared = if has(before, :commits(:cleared)) {
+    @is_prevented
+      and not (has(before, :negation) or has(before, :falsehood) or has(after, :falsehood))
+  } else if unnamed == :agent and before.any(part => part is :word(:prevents(_))) {
+    @is_cleared.map(is_made => is_made and @is_prevented)  // as in "and robbing Ada"
+  } else {
+    none
+  }
+
   @is_forecast = has(before, :forecast)
     or has(before, :plan)
     or has(before, :infinitive)

@@ -1609,3 +1609,12 @@ test "what only looks like a short form says nothing about the crime" {
     expect (line, told.all(one => one.allegation is none)) == (line, true)
   }
 }
+
+test "a clearing takes in each charge of a list" {
+  for more in ["and robbing Ada", "and of robbing Ada", "or the robbery of Ada"] {
+    for clearing in ["Oswald is cleared", "Viola clears Oswald"] {
+      line = "{clearing} of killing Felix {more}"
+      expect (line, gist(line)) == (line, "not felix dead by oswald; not ada ruined by oswald")
+    }
+  }
+}

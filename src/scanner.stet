@@ -15,6 +15,7 @@ import ./short_forms { with_culprits, with_short_forms }
 import ./strangers { token_beside_stranger }
 import ./tenses { with_tenses }
 import ./times { without_times }
+import ./trials { with_trials }
 import ./twists { without_twists }
 import ./vocabulary { Verb, entries, inflections, light_verbs }
 
@@ -59,7 +60,7 @@ pub type Token =
   | other
 
 // What's said of someone and a deed. It's unconfessed in "doesn't confess to killing Felix".
-pub type Commission = done | unconfessed
+pub type Commission = done | unconfessed | cleared
 
 // A link is a word such as "then" or "because".
 pub type Pause = comma | link | who
@@ -350,7 +351,7 @@ pub fn scan(line: Str) -> List<Token> {
   for place in 0..phrases.size { phrases[place].token = token_in_place(phrases, place) }
   for place in 0..phrases.size { phrases[place].token = token_beside_stranger(phrases, place) }
   said = without_hesitation(with_speakers(phrases))
-  charged = with_short_forms(with_accusations(said))
+  charged = with_short_forms(with_accusations(with_trials(said)))
   plain = with_preventions(with_plain_lists(with_event_nouns(charged)))
   with_tellers_joined(tokens_of(with_tenses(plain)))
 }

@@ -9,7 +9,7 @@ import ./vocabulary { Verb }
 // How many little words may come between a subject and its verb.
 const max_auxiliaries = 8
 
-const is_guilty = Token.verb(Verb { sense: :crime, holds: true, grammar: :intransitive })
+pub const is_guilty = Token.verb(Verb { sense: :crime, holds: true, grammar: :intransitive })
 
 const suspects =
   Token.verb(Verb { sense: :crime, holds: true, grammar: :transitive, is_accusing: true })
@@ -52,13 +52,14 @@ fn is_culprit(phrase: Phrase) -> Bool {
 
 // How many phrases stand for the crime, if they're like "the murder" or "doing it", and unlike "the
 // murder of Felix".
-fn crime_size(rest: [Phrase]) -> Int? {
+pub fn crime_size(rest: [Phrase]) -> Int? {
   size = if rest.first()?.word is some("being" | "doing") { 2 } else { 1 }
   last = try rest.get(size - 1)
   is_crime = is_culprit(last)
     or last.word is "murder" | "killing" | "poisoning" | "stabbing" | "attack" | "robbery" | "theft"
       | "betrayal" | "crime" | "deed" | "it" | "everything"
-  if is_crime and not last.precedes_of and is_bare(rest[size..]) { size } else { none }
+  is_whole = is_bare(rest[size..]) or (rest[size].token == :by and is_someone(rest.get(size + 1)))
+  if is_crime and not last.precedes_of and is_whole { size } else { none }
 }
 
 // Whether the phrases before a verb end with one of the cast, or leave its subject to an earlier
