@@ -1761,3 +1761,32 @@ test "a clearing that's planned, denied or prevented changes nothing" {
     }
   }
 }
+
+test "to blame or charge someone is only to accuse them" {
+  expect_scenes([
+    (
+      "Felix dies",
+      "[Felix is dead.] COMEDY: Dead, eh? Well, it's a shorter queue for the dressing room. TRAGEDY: (pity) O Felix! Of all the doomed, the one I would have doomed last! 10/-15",
+    ),
+    (
+      "Viola blames Bruno for killing Felix",
+      "[Viola puts it about that Bruno may be guilty of wronging Felix.] COMEDY: Lovely gossip. I don't mind which way it goes. TRAGEDY: (suspicion) Bruno is guilty of wronging Felix? Then I shall watch. I have no eyelids. 10/-15",
+    ),
+    (
+      "Oswald is charged with the murder of Felix",
+      "[Rumor has it that Oswald may be guilty of wronging Felix.] COMEDY: (fear) Oswald is guilty of wronging Felix? Ha. Ha ha. It's a mix-up with twins. Tell me there are twins. TRAGEDY: (fear) Oswald is guilty of wronging Felix? I heard an owl this morning. I knew it was not a social call. 8/-15",
+    ),
+    (
+      "Oswald blames Ada for the murder",
+      "[Oswald puts it about that Ada may be guilty of wronging Felix.] COMEDY: (hope) Ada is guilty of wronging Felix? Oh, say it's so! I've already told the orchestra. TRAGEDY: (suspicion) Ada is guilty of wronging Felix? Then I shall watch. I have no eyelids. 10/-15",
+    ),
+    (
+      "plot",
+      "So far: Felix is dead. Rumored: Bruno is guilty of wronging Felix. Oswald is guilty of wronging Felix. Ada is guilty of wronging Felix. 10/-15",
+    ),
+    (
+      "Bruno charges at Oswald and stabs him",
+      "[Oswald is wounded. Bruno is guilty of wronging Oswald.] COMEDY: (pity) Not Oswald! There's a joke in this somewhere. Give me a moment. No. COMEDY: (anger) Bruno is guilty of wronging Oswald! That is not slapstick. Slapstick has rules. TRAGEDY: (pity) Howl, rafters! Weep, sandbags! It has come to Oswald. TRAGEDY: (anger) Bruno is guilty of wronging Oswald! Furies, wake up. I have a name for you. 8/-15",
+    ),
+  ])
+}
