@@ -1790,3 +1790,27 @@ test "to blame or charge someone is only to accuse them" {
     ),
   ])
 }
+
+test "blaming someone for a harm, or charging them with it, goes just as accusing does" {
+  expect_meanings([
+    ("Viola blames Oswald for HARMING", "Viola says Oswald HARMED"),
+    ("Viola has charged Oswald with HARMING", "Viola says Oswald HARMED"),
+    ("Viola is blaming poor Oswald in public for HARMING", "Viola says Oswald HARMED"),
+    ("Viola blames Oswald, not Bruno, for HARMING", "Viola says Oswald HARMED"),
+    ("Viola meets Oswald and charges him with HARMING", "Viola says Oswald HARMED"),
+    ("Ada blames Viola and Oswald for HARMING", "Ada says Viola and Oswald HARMED"),
+    ("Oswald is blamed for HARMING", "They say Oswald HARMED"),
+    ("Oswald is blamed by Viola for HARMING", "They say Oswald HARMED"),
+    ("Oswald is charged with HARMING by Viola", "They say Oswald HARMED"),
+    ("Oswald has been charged by the guards with HARMING", "They say Oswald HARMED"),
+    ("Oswald is arrested and charged with HARMING", "Oswald is arrested and accused of HARMING"),
+    ("Viola blames Oswald for HARMING and flees", "Viola accuses Oswald of HARMING and flees"),
+    ("Viola doesn't blame Oswald for HARMING", "Viola doesn't accuse Oswald of HARMING"),
+    ("Oswald will be charged with HARMING", "Oswald will be accused of HARMING"),
+    (
+      "Ada stops Viola from blaming Oswald for HARMING",
+      "Ada stops Viola from accusing Oswald of HARMING",
+    ),
+    ("Viola blames the cook for HARMING", "Viola accuses the cook of HARMING"),
+  ])
+}

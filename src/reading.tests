@@ -1618,3 +1618,23 @@ test "a clearing takes in each charge of a list" {
     }
   }
 }
+
+test "with no harm after them, `clear`, `blame` and `charge` are unknown words" {
+  for frame in [
+    "Bruno X Oswald",
+    "Bruno X at Oswald and stabs him",
+    "Bruno X at Oswald with the aim of killing him",
+    "Bruno X Oswald with a sword, killing him",
+    "Bruno X the table of dishes before killing Felix",
+    "Bruno X the room killing Felix",
+    "Bruno X Felix's corpse",
+    "Viola X Bruno for marrying Ada",
+    "Viola X Bruno with saving Felix from death",
+    "Viola X Bruno and Ada hangs him for killing Felix",
+  ] {
+    for verb in ["clears", "blames", "charges"] {
+      line = frame.replace("X", verb)
+      expect (line, answer(line)) == (line, answer(frame.replace("X", "greets")))
+    }
+  }
+}
