@@ -99,6 +99,8 @@
   way. A mask that loves the victim feels no relief at it, though its fear ends. Someone who's suspected of
   no deed in particular stays suspected. A mask may feel both pity for the culprit and relief for another
   suspect.
+- To blame someone for a harm, or charge them with it, is to accuse them of it in every way. So it disgraces
+  them where "accuse" would, as with "for the murder" when there's no crime.
 - To clear someone of a harm is to say that they didn't do it, and of a list, that they did none. A clearing
   that's only planned, or is denied or prevented, changes nothing, and nor does a stranger's.
 - Not confessing to a harm that's so, or being kept from it, is old news.

@@ -1725,6 +1725,7 @@ test "to clear someone of a harm is to say that they didn't do it" {
     ("Viola manages to clear poor Oswald of HARMING", "Oswald didn't HARM"),
     ("The judge cleared Duke Oswald and Ada of HARMING", "Oswald and Ada didn't HARM"),
     ("Viola clears Oswald of HARMING and flees", "Oswald didn't HARM. Viola flees"),
+    ("Viola is clearing Oswald of HARMING but flees", "Oswald didn't HARM. Viola flees"),
     ("Oswald is cleared of HARMING and flees", "Oswald didn't HARM. Oswald flees"),
     ("Oswald is cleared of HARMING but banished", "Oswald didn't HARM. Oswald is banished"),
     ("Oswald is arrested and cleared of HARMING", "Oswald is arrested. Oswald didn't HARM"),

@@ -543,7 +543,7 @@ fn Context.read_preventer(edit self, parts: [Part], outer: Context, goes_on: Boo
   at = parts.find_where(part => part is :word(:prevents(_))) else return
 
   // The passive goes on in "Oswald is cleared of killing Felix and released".
-  if @is_cleared is not none and ends_with_be(parts[..at]) {
+  if @is_cleared is not none and ends_with_be(parts[..at]) and parts[at + 1] != :word(:that) {
     @subject = last_people(parts[..at])
     @is_passive = true
     @is_prevented = false

@@ -349,9 +349,10 @@ pub fn scan(line: Str) -> List<Token> {
   }
 
   for place in 0..phrases.size { phrases[place].token = token_in_place(phrases, place) }
+  phrases = with_trials(phrases)
   for place in 0..phrases.size { phrases[place].token = token_beside_stranger(phrases, place) }
   said = without_hesitation(with_speakers(phrases))
-  charged = with_short_forms(with_accusations(with_trials(said)))
+  charged = with_short_forms(with_accusations(said))
   plain = with_preventions(with_plain_lists(with_event_nouns(charged)))
   with_tellers_joined(tokens_of(with_tenses(plain)))
 }

@@ -3,14 +3,19 @@ import ./accusations { add_charge, charged_harm, suspects_size }
 import ./nouns { name_at }
 import ./phrases { Phrase, has_tense, is_someone }
 import ./preventions { spend_denials }
-import ./scanner { Commission }
+import ./scanner { Commission, token_of }
 import ./short_forms { crime_size, is_guilty }
-import ./vocabulary { form_of, forms_of }
+import ./vocabulary { form_of, inflections }
 
 // How far a harm may be from its suspects, as in "clears Oswald in open court of killing Felix".
 const max_words_between = 8
 
-const clearing_verbs: Set<Text> = forms_of("clear")
+// Each verb, and the word that leads from its suspects to their harm.
+const links: Map<Text, Text> = Map.of_pairs(
+  [("clear", "of"), ("blame", "for"), ("charge", "with")].flat_map(
+    ((verb, link)) => inflections(verb).map(form => (copy form, copy link))
+  )
+)
 
 fn is_harm(rest: [Phrase]) -> Bool {
   charged_harm(rest) is not none or crime_size(rest) is not none
@@ -26,14 +31,16 @@ fn ends_case(phrase: Phrase) -> Bool {
   phrase.token is :stop | :pause(:link | :who) or (is_verb and not phrase.is_noun)
 }
 
-// Where the harm begins in the phrases after a verb, if there's one at or just past `start`.
+// Where the harm begins in the phrases after a verb, if its link is at or just past `start`.
 fn harm_at(verb: Phrase, rest: [Phrase], start: Int) -> Int? {
+  link = try links.get(verb.word)
   for at in start..min(start + max_words_between, rest.size) {
-    lead = rest.get(at - 1) else verb
+    if rest[at].word == link and is_harm(rest[at + 1..]) { return at + 1 }
 
-    // An adverb hides the "of" in "is cleared entirely of killing Felix".
+    // An "of" is no phrase, and an adverb hides it in "is cleared entirely of killing Felix".
+    lead = rest.get(at - 1) else verb
     follows_of = lead.precedes_of or (at == start and not lead.is_noun and rest[at].word != "'s")
-    if follows_of and is_harm(rest[at..]) { return at }
+    if link == "of" and follows_of and is_harm(rest[at..]) { return at }
     if ends_case(rest[at]) { break }
   }
 
@@ -42,10 +49,11 @@ fn harm_at(verb: Phrase, rest: [Phrase], start: Int) -> Int? {
 
 fn case_after(before: [Phrase], verb: Phrase, rest: [Phrase]) -> Case? {
   first = try rest.first()
-  if verb.is_noun { return none }
+  if verb.is_noun or not links.has(verb.word) { return none }
   follows_be =
     before.last_items(3).last_where(phrase => phrase.token is not :helper | :negation)?.token == :be
-  if form_of(verb.word) == :past and (follows_be or verb.precedes_of or first.token == :by) {
+  if form_of(verb.word) == :past
+      and (follows_be or verb.precedes_of or first.word is "by" | "for" | "with") {
     return Case { suspects: none, harm_at: try harm_at(verb, rest, 0) }
   }
 
@@ -80,16 +88,43 @@ fn add_clearing(edit plain: List<Phrase>, verb: Phrase, found: Case, rest: [Phra
   found.harm_at + add_harm(edit plain, rest[found.harm_at..], :cleared)
 }
 
+// The verb in the same form as this phrase. Its present must end in "es".
+fn in_place_of(phrase: Phrase, verb: Str) -> Phrase {
+  stem = verb.trim_suffix("e")
+  word: Text = match form_of(phrase.word) {
+    :plain => verb
+    :present => "{stem}es"
+    :past => "{stem}ed"
+    :progressive => "{stem}ing"
+  }
+
+  Phrase { ..phrase, token: token_of(word), word }
+}
+
+// Adds "accuses Bruno of" for "blames Bruno for", and returns how many of `rest` that stands for.
+fn add_accusing(edit plain: List<Phrase>, verb: Phrase, found: Case, rest: [Phrase]) -> Int {
+  plain.push(in_place_of(verb, "accuse"))
+  match found.suspects {
+    some([]) => plain.push(Phrase { ..rest[0], token: :other })
+    some(names) => plain.extend(names)
+    none => if rest[0].token == :by { plain.extend(rest[..1 + suspects_size(rest[1..])]) }
+  }
+
+  plain[plain.size - 1].precedes_of = true
+  found.harm_at
+}
+
 pub fn with_trials(take phrases: List<Phrase>) -> List<Phrase> {
-  if not phrases.any(phrase => clearing_verbs.has(phrase.word)) { return phrases }
+  if not phrases.any(phrase => links.has(phrase.word)) { return phrases }
   var plain = List<Phrase>(), at = 0
   while at < phrases.size {
     (phrase, rest) = (phrases[at], phrases[at + 1..])
     at += 1
-    if clearing_verbs.has(phrase.word) and case_after(plain, phrase, rest) is some(found) {
-      at += add_clearing(edit plain, phrase, found, rest)
-    } else {
-      plain.push(phrase)
+    match case_after(plain, phrase, rest) {
+      none => plain.push(phrase)
+      some(found) if phrase.word.starts_with("clear") =>
+        at += add_clearing(edit plain, phrase, found, rest)
+      some(found) => at += add_accusing(edit plain, phrase, found, rest)
     }
   }
 
