@@ -1815,3 +1815,40 @@ test "blaming someone for a harm, or charging them with it, goes just as accusin
     ("Viola blames the cook for HARMING", "Viola accuses the cook of HARMING"),
   ])
 }
+
+test "a plea of innocence is only talk, and a plea of guilt is a confession" {
+  expect_scenes([
+    (
+      "Felix dies",
+      "[Felix is dead.] COMEDY: Dead, eh? Well, it's a shorter queue for the dressing room. TRAGEDY: (pity) O Felix! Of all the doomed, the one I would have doomed last! 10/-15",
+    ),
+    (
+      "Ada accuses Oswald",
+      "[Ada puts it about that Oswald may be guilty of wronging Felix.] COMEDY: Says Ada! I wouldn't believe Ada about the weather, outdoors. TRAGEDY: (fear) Oswald is guilty of wronging Felix? I heard an owl this morning. I knew it was not a social call. 10/-15",
+    ),
+    (
+      "Oswald pleads not guilty",
+      "[One rumor can't settle another. Say it as a fact.] COMEDY: Heard it. It's never as good the second time. TRAGEDY: This is known to me. I do not suffer encores. 10/-15",
+    ),
+    (
+      "Oswald pleads not guilty to killing Felix",
+      "[One rumor can't settle another. Say it as a fact.] COMEDY: Heard it. It's never as good the second time. TRAGEDY: This is known to me. I do not suffer encores. 10/-15",
+    ),
+    (
+      "Oswald is found guilty",
+      "[Oswald is guilty of wronging Felix.] COMEDY: Tut tut. Is there an interval soon? TRAGEDY: (pity) Howl, rafters! Weep, sandbags! It has come to Oswald. 10/-15",
+    ),
+    (
+      "Oswald pleads innocent",
+      "[Oswald puts it about that Oswald may be innocent of wronging Felix.] COMEDY: Lovely gossip. I don't mind which way it goes. TRAGEDY: (hope) Oswald is innocent of wronging Felix? No. I refuse to hope. ...When will we know? 10/-14",
+    ),
+    (
+      "Bruno pleads guilty",
+      "[Bruno is guilty of wronging Felix.] COMEDY: Tut tut. Is there an interval soon? TRAGEDY: (anger) Bruno is guilty of wronging Felix! Furies, wake up. I have a name for you. 10/-15",
+    ),
+    (
+      "plot",
+      "So far: Felix is dead. Oswald is guilty of wronging Felix. Bruno is guilty of wronging Felix. Rumored: Oswald is innocent of wronging Felix. 10/-15",
+    ),
+  ])
+}
