@@ -1852,3 +1852,39 @@ test "a plea of innocence is only talk, and a plea of guilt is a confession" {
     ),
   ])
 }
+
+test "a plea goes just as a denial or a confession does" {
+  expect_meanings([
+    ("Oswald pleads not guilty", "Oswald says he didn't do it"),
+    ("Oswald has pleaded innocent in court", "Oswald says he didn't do it"),
+    (`Oswald pleads, "Not guilty!"`, "Oswald says he didn't do it"),
+    ("Oswald and Ada plead innocent", "Oswald says Oswald and Ada didn't do it"),
+    ("Oswald is jailed but pleads not guilty", "Oswald is jailed. Oswald says he didn't do it"),
+    ("Oswald pled not guilty to HARMING", "Oswald says he didn't HARM"),
+    ("Oswald is pleading innocent of HARMING", "Oswald says he didn't HARM"),
+    ("Oswald pleads guilty", "Oswald confesses"),
+    ("Oswald pleaded guilty and fled", "Oswald confesses and flees"),
+    ("Oswald pleads guilty to HARMING", "Oswald HARMED"),
+    ("Oswald and Viola plead guilty of HARMING", "Oswald and Viola HARMED"),
+    ("Oswald will plead guilty to HARMING", "Oswald will confess to HARMING"),
+    ("Oswald refuses to plead guilty to HARMING", "Oswald refuses to confess to HARMING"),
+  ])
+}
+
+test "no plea clears anyone, however it's put" {
+  story = ["Felix dies", each("Oswald is suspected", "Oswald did it")]
+  for line in [
+    "Oswald pleads that he is innocent",
+    "Oswald pleads he didn't do it",
+    "Oswald pleads with Viola that he didn't kill Felix",
+    "Oswald pleads himself blameless",
+    "Oswald pleads not guilty for killing Felix",
+    "Oswald pleads not guilty to all charges",
+    "Oswald enters a plea of not guilty",
+    "Oswald refuses to plead not guilty",
+    `Oswald pleads, "I didn't kill Felix"`,
+  ] {
+    (before, after) = (game_after(story).performance, game_after(story[..] + [line]).performance)
+    expect (line, after.play.plot, after.casebook) == (line, before.play.plot, before.casebook)
+  }
+}
