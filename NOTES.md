@@ -34,6 +34,7 @@
 15. An accusation never changes what has happened, or makes anyone guilty.
 16. Repeating an accusation or a confession that the masks believe changes nothing.
 17. Hearsay that someone didn't do a harm never puts the harm itself in doubt, once it has happened.
+18. Nobody becomes guilty by being blamed, charged or cleared, or innocent by their own plea.
 
 ## Other rules
 - A fact is believed by both masks. A rumor is too, unless a mask wishes its teller ill.
@@ -103,6 +104,7 @@
   them where "accuse" would, as with "for the murder" when there's no crime.
 - To clear someone of a harm is to say that they didn't do it, and of a list, that they did none. A clearing
   that's only planned, or is denied or prevented, changes nothing, and nor does a stranger's.
+- A plea of innocence in other words, such as "pleads that he didn't do it", is hearsay too.
 - Not confessing to a harm that's so, or being kept from it, is old news.
 - A confession that's old news is forgotten, so saying it again clears anyone who's been suspected since.
 - "It's true" convicts a suspect of the deed, and doesn't stage the harm again. Calling a confession a lie

@@ -42,7 +42,7 @@ pub fn Scope.allows(self, verb: Phrase) -> Bool {
 }
 
 // The phrases as far as the end of their clause.
-fn first_part(rest: [Phrase]) -> [Phrase] {
+pub fn first_part(rest: [Phrase]) -> [Phrase] {
   near = rest.first_items(max_words_near)
   near[..near.find_where(phrase => phrase.token.is_break()) else near.size]
 }
@@ -151,6 +151,13 @@ pub fn add_charge(edit plain: List<Phrase>, first: Phrase, commission: Commissio
   plain.push(as_deed(first))
 }
 
+// Adds "says he didn't". That's read as a prevention, since a "not" would only deny the first of a
+// list of charges.
+pub fn add_denying(edit plain: List<Phrase>, verb: Phrase) {
+  plain.push(Phrase { token: :says, word: "says", passage: verb.passage })
+  plain.push(Phrase { token: :prevents(true), word: "not", passage: verb.passage })
+}
+
 pub fn with_accusations(take phrases: List<Phrase>) -> List<Phrase> {
   if not phrases.any(
     phrase => accusing_verbs.has(phrase.word)
@@ -190,9 +197,8 @@ pub fn with_accusations(take phrases: List<Phrase>) -> List<Phrase> {
       add_charge(edit plain, rest[1], if is_done { :done } else { :unconfessed })
       at += 3
     } else if is_denying(phrase.word) and plain.last()?.token == :negation and is_own_deed(rest) {
-      // A "not" would only deny the first of a list of charges, but a prevention denies them all.
-      plain[plain.size - 1] = Phrase { ..phrase, word: "says" }
-      plain.push(Phrase { token: :prevents(true), word: "not", passage: phrase.passage })
+      _ = plain.pop()
+      add_denying(edit plain, phrase)
       at += if rest[0].word == "ever" { 3 } else { 2 }
       add_charge(edit plain, phrases[at - 1])
     } else if phrase.token == :by and is_by_accuser and is_someone(rest.first()) {

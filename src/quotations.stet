@@ -80,7 +80,7 @@ pub fn with_tellers_joined(tokens: [Token]) -> List<Token> {
 
 // These tell something only beside a quotation.
 const quoting_verbs: Set<Text> =
-  forms_of("write announce declare insist allege cry shout exclaim reply answer add")
+  forms_of("write announce declare insist allege cry shout exclaim reply answer add plead")
 
 // Whether a quotation begins after this position, with at most its hearer between.
 fn precedes_quotation(phrases: [Phrase], at: Int) -> Bool {

@@ -1,11 +1,12 @@
-// Puts the talk of a trial in words that the reader already knows.
-import ./accusations { add_charge, charged_harm, suspects_size }
+// Puts the talk of a trial in words that the reader already knows. To blame or charge is to accuse,
+// to clear is to deny the deed, and to plead is to deny it or confess.
+import ./accusations { add_charge, add_denying, charged_harm, first_part, suspects_size }
 import ./nouns { name_at }
 import ./phrases { Phrase, has_tense, is_someone }
 import ./preventions { spend_denials }
-import ./scanner { Commission, token_of }
+import ./scanner { Commission, Token, token_of }
 import ./short_forms { crime_size, is_guilty }
-import ./vocabulary { form_of, inflections }
+import ./vocabulary { Verb, form_of, inflections }
 
 // How far a harm may be from its suspects, as in "clears Oswald in open court of killing Felix".
 const max_words_between = 8
@@ -67,12 +68,24 @@ fn case_after(before: [Phrase], verb: Phrase, rest: [Phrase]) -> Case? {
   Case { suspects: List<Phrase>(), harm_at: try harm_at(verb, rest, 1) }
 }
 
+// Adds "did it", beside this phrase.
+fn add_crime(edit plain: List<Phrase>, beside: Phrase, commission: Commission) {
+  add_charge(
+    edit plain,
+    Phrase { token: is_guilty, word: "it", passage: beside.passage },
+    commission,
+  )
+}
+
 // Adds the harm that these phrases begin with, and returns how many of them that stands for.
 fn add_harm(edit plain: List<Phrase>, harm: [Phrase], commission: Commission) -> Int {
-  size = crime_size(harm)
-  crime = Phrase { token: is_guilty, word: "culpable", passage: harm[0].passage }
-  add_charge(edit plain, if size is none { harm[0] } else { crime }, commission)
-  size else 1
+  if crime_size(harm) is some(size) {
+    add_crime(edit plain, harm[0], commission)
+    return size
+  }
+
+  add_charge(edit plain, harm[0], commission)
+  1
 }
 
 // A clearing is read as a prevention, which also denies a deed and may be denied in turn. Returns
@@ -114,17 +127,70 @@ fn add_accusing(edit plain: List<Phrase>, verb: Phrase, found: Case, rest: [Phra
   found.harm_at
 }
 
+fn is_pleading(word: Str) -> Bool {
+  word is "plead" | "pleads" | "pleaded" | "pled" | "pleading" | "plea"
+}
+
+fn is_innocence(token: Token) -> Bool { token is :verb(Verb { sense: :wrong, holds: false, .. }) }
+
+// The token for any other pleading. One like "pleads that he's innocent" is only talk.
+fn other_plea(plea: Phrase, rest: [Phrase]) -> Token {
+  part = first_part(rest)
+  if not part.any(phrase => is_innocence(phrase.token) or phrase.token == :negation) {
+    return plea.token
+  }
+
+  if plea.word == "plea" { return :hearsay }
+  if is_someone(part[0]) or part.any(phrase => phrase.word == "that") { :says } else { plea.token }
+}
+
+// Adds a plea of guilty or not guilty, if `rest` begins with one, and returns how many phrases that
+// stands for.
+fn add_plea(edit plain: List<Phrase>, verb: Phrase, rest: [Phrase]) -> Int? {
+  if verb.word == "plea" { return none }
+  end = if rest.first()?.word == "," { 2 } else { 1 }
+  plea = try rest.get(end - 1)
+  if plea.word == "guilty" {
+    plain.push(in_place_of(verb, "confess"))
+    if plea.precedes_of {
+      plain.push(Phrase { token: :to, word: "to", passage: verb.passage })
+    }
+
+    return end
+  }
+
+  // By now, the "innocent" of "innocent of killing Felix" is a plain denial.
+  start = end + if rest.get(end)?.word is some("to" | "for") { 1 } else { 0 }
+  has_harm = is_harm(rest[start..])
+  if not is_innocence(plea.token) and not (plea.token == :negation and has_harm) { return none }
+
+  add_denying(edit plain, verb)
+  if has_harm { return start + add_harm(edit plain, rest[start..], :done) }
+  add_crime(edit plain, verb, :done)
+  end
+}
+
 pub fn with_trials(take phrases: List<Phrase>) -> List<Phrase> {
-  if not phrases.any(phrase => links.has(phrase.word)) { return phrases }
+  if not phrases.any(phrase => links.has(phrase.word) or is_pleading(phrase.word)) {
+    return phrases
+  }
+
   var plain = List<Phrase>(), at = 0
   while at < phrases.size {
     (phrase, rest) = (phrases[at], phrases[at + 1..])
     at += 1
-    match case_after(plain, phrase, rest) {
-      none => plain.push(phrase)
-      some(found) if phrase.word.starts_with("clear") =>
-        at += add_clearing(edit plain, phrase, found, rest)
-      some(found) => at += add_accusing(edit plain, phrase, found, rest)
+    if case_after(plain, phrase, rest) is some(found) {
+      at += if phrase.word.starts_with("clear") {
+        add_clearing(edit plain, phrase, found, rest)
+      } else {
+        add_accusing(edit plain, phrase, found, rest)
+      }
+    } else if not is_pleading(phrase.word) {
+      plain.push(phrase)
+    } else if add_plea(edit plain, phrase, rest) is some(size) {
+      at += size
+    } else {
+      plain.push(Phrase { ..phrase, token: other_plea(phrase, rest) })
     }
   }
 
