@@ -1888,3 +1888,24 @@ test "no plea clears anyone, however it's put" {
     expect (line, after.play.plot, after.casebook) == (line, before.play.plot, before.casebook)
   }
 }
+
+test "an accusation of lying is a disgrace" {
+  expect_scenes([
+    (
+      "Felix dies",
+      "[Felix is dead.] COMEDY: Dead, eh? Well, it's a shorter queue for the dressing room. TRAGEDY: (pity) O Felix! Of all the doomed, the one I would have doomed last! 10/-15",
+    ),
+    (
+      "Ada accuses Oswald",
+      "[Ada puts it about that Oswald may be guilty of wronging Felix.] COMEDY: Says Ada! I wouldn't believe Ada about the weather, outdoors. TRAGEDY: (fear) Oswald is guilty of wronging Felix? I heard an owl this morning. I knew it was not a social call. 10/-15",
+    ),
+    (
+      "Oswald accuses Ada of lying",
+      "[Ada is in disgrace. Oswald is guilty of wronging Ada.] COMEDY: (gloating) Ha! Ada, meet banana skin. Banana skin, Ada. TRAGEDY: In Thebes we called that a quiet breakfast. 12/-15",
+    ),
+    (
+      "plot",
+      "So far: Felix is dead. Ada is in disgrace. Oswald is guilty of wronging Ada. Rumored: Oswald is guilty of wronging Felix. 12/-15",
+    ),
+  ])
+}
