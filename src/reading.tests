@@ -1638,3 +1638,32 @@ test "with no harm after them, `clear`, `blame` and `charge` are unknown words" 
     }
   }
 }
+
+test "a charge of lying is read just as one of cowardice is" {
+  frame = each(
+    "Oswald accuses Ada of X",
+    "Oswald accuses Ada and Bruno of X and flees",
+    "Ada is accused of X by Oswald",
+    "Ada is accused by Oswald of X",
+    "Oswald doesn't accuse Ada of X",
+    "Oswald will accuse Ada of X",
+    "Viola stops Oswald from accusing Ada of X",
+    "Viola says Oswald accused Ada of X",
+    "The rumor that Oswald accused Ada of X is false",
+  )
+  for charge in [
+    "lying",
+    "lying to Viola",
+    "lying about the murder of Felix",
+    "lying about killing Felix",
+    "having lied",
+    "a lie",
+    "telling a lie",
+    "telling Viola lies",
+    "being false",
+    "a cruel hoax",
+  ] {
+    line = frame.replace("X", charge)
+    expect (line, read_line(line)) == (line, read_line(frame.replace("X", "cowardice")))
+  }
+}
