@@ -121,6 +121,30 @@ pub fn accused_by(verb: Phrase, rest: [Phrase]) -> Accused? {
   }
 }
 
+// How many phrases the charge takes, if it's like "telling a lie" or "lying about Felix's murder".
+fn lying_size(rest: [Phrase]) -> Int? {
+  part = first_part(rest)
+  lie = try part.find_where(phrase => phrase.token == :falsehood or phrase.word == "lies")
+  is_led_up_to = part[..lie].all(phrase => {
+    phrase.token is :other | :says or is_someone(phrase) or phrase.word is "having" | "being"
+  })
+
+  if not is_led_up_to { return none }
+  topic = part[lie + 1..]
+  end = topic.find_where(phrase => {
+    phrase.token is not :other | :to | :verb(_) and not is_someone(phrase) and phrase.word != "'s"
+  })
+
+  lie + 1 + (end else topic.size)
+}
+
+// Where the charge begins and ends, if the verb and what follows are like "accuses Ada of lying".
+fn charge_of_lying(verb: Phrase, rest: [Phrase]) -> (Int, Int)? {
+  if verb.token is not :verb(_) or not accusing_verbs.has(verb.word) { return none }
+  Accused { size, has_of: true, .. } = accused_by(verb, rest) else return none
+  (size, size + try lying_size(rest[size..]))
+}
+
 // The names that the sentence's latest part, or else the sentence, begins with.
 fn subject_of(before: [Phrase]) -> List<Phrase> {
   near = before.last_items(max_words_near)
@@ -176,7 +200,12 @@ pub fn with_accusations(take phrases: List<Phrase>) -> List<Phrase> {
     is_accusing = accusing_verbs.has(phrase.word) and is_done and not scope.is_planned
     accused = if is_accusing { accused_by(phrase, rest) } else { none }
     scope = scope.after(phrases[at..])
-    if accused is some(found) and found.has_of and is_charge(rest[found.size..]) {
+    if charge_of_lying(phrase, rest) is some((start, end)) {
+      // The lie is only the charge, and doesn't make the accusing false.
+      plain.extend(phrases[at..at + 1 + start])
+      plain.push(Phrase { token: :other, word: "deceit", passage: rest[start].passage })
+      at += 1 + end
+    } else if accused is some(found) and found.has_of and is_charge(rest[found.size..]) {
       if found.is_passive {
         while plain.last()?.token == :be { _ = plain.pop() }
         plain.push(Phrase { ..phrase, token: :hearsay, word: "allegedly" })
