@@ -103,7 +103,7 @@
 - To blame someone for a harm, or charge them with it, is to accuse them of it in every way. So it disgraces
   them where "accuse" would, as with "for the murder" when there's no crime.
 - To clear someone of a harm is to say that they didn't do it, and of a list, that they did none. A clearing
-  that's only planned, or is denied or prevented, changes nothing, and nor does a stranger's.
+  that's only planned, or is denied or prevented, convicts and clears nobody. A stranger's changes nothing.
 - A plea of innocence in other words, such as "pleads that he didn't do it", is hearsay too.
 - Not confessing to a harm that's so, or being kept from it, is old news.
 - A confession that's old news is forgotten, so saying it again clears anyone who's been suspected since.

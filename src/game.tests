@@ -1909,3 +1909,22 @@ test "an accusation of lying is a disgrace" {
     ),
   ])
 }
+
+test "nobody becomes guilty by a blame, a charge or a clearing, however it's put" {
+  before = game_after(["Felix dies", "Ada accuses Oswald"])
+  for line in [
+    "Viola blames someone for killing Felix",
+    "Viola blames Bruno for lying and killing Felix",
+    "Bruno is charged for killing Felix",
+    "Bruno is charged with treason and killing Felix",
+    "Bruno is charged with the murder and robbing Viola",
+    "Bruno is charged with the robbery and the murder",
+    "Oswald is cleared of treason and killing Felix",
+    "Oswald is cleared of any part in killing Felix",
+    "Oswald is cleared of all blame for killing Felix",
+  ] {
+    var game = copy before
+    _ = game.respond(line)
+    expect (line, game.performance.play.plot) == (line, before.performance.play.plot)
+  }
+}

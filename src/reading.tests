@@ -1628,6 +1628,7 @@ test "with no harm after them, `clear`, `blame` and `charge` are unknown words" 
     "Bruno X the table of dishes before killing Felix",
     "Bruno X the room killing Felix",
     "Bruno X Felix's corpse",
+    "Bruno X up the murder of Felix",
     "Viola X Bruno for marrying Ada",
     "Viola X Bruno with saving Felix from death",
     "Viola X Bruno and Ada hangs him for killing Felix",

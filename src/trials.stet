@@ -3,7 +3,7 @@
 import ./accusations { add_charge, add_denying, charged_harm, first_part, suspects_size }
 import ./nouns { name_at }
 import ./phrases { Phrase, has_tense, is_someone }
-import ./preventions { spend_denials }
+import ./preventions { is_gerund, spend_denials }
 import ./scanner { Commission, Token, token_of }
 import ./short_forms { crime_size, is_guilty }
 import ./vocabulary { Verb, form_of, inflections }
@@ -32,16 +32,36 @@ fn ends_case(phrase: Phrase) -> Bool {
   phrase.token is :stop | :pause(:link | :who) or (is_verb and not phrase.is_noun)
 }
 
+// Where the harm begins in a list of charges. It's past the first in "treason and killing Felix",
+// or the killing would be taken for a deed of its own.
+fn first_harm(charges: [Phrase]) -> Int? {
+  if charges is [_, Phrase { token: :and_, .. }, next, ..]
+      and (crime_size(charges[2..]) is not none or (is_gerund(next) and is_harm(charges[2..]))) {
+    return 2
+  }
+
+  if is_harm(charges) { 0 } else { none }
+}
+
+// Where the charges begin, if the verb's link is at this position in the phrases after it.
+fn charges_at(verb: Phrase, rest: [Phrase], at: Int) -> Int? {
+  link = try links.get(verb.word)
+  word = rest[at].word
+  if word == link or word == "for" or (link == "of" and word == "in") { return at + 1 }
+
+  // An "of" is no phrase, and an adverb hides it in "is cleared entirely of killing Felix".
+  lead = rest.get(at - 1) else verb
+  follows_of = lead.precedes_of or at == 0 or (is_someone(lead) and word != "'s")
+  if link == "of" and follows_of { at } else { none }
+}
+
 // Where the harm begins in the phrases after a verb, if its link is at or just past `start`.
 fn harm_at(verb: Phrase, rest: [Phrase], start: Int) -> Int? {
-  link = try links.get(verb.word)
   for at in start..min(start + max_words_between, rest.size) {
-    if rest[at].word == link and is_harm(rest[at + 1..]) { return at + 1 }
+    if charges_at(verb, rest, at) is some(first) and first_harm(rest[first..]) is some(skipped) {
+      return first + skipped
+    }
 
-    // An "of" is no phrase, and an adverb hides it in "is cleared entirely of killing Felix".
-    lead = rest.get(at - 1) else verb
-    follows_of = lead.precedes_of or (at == start and not lead.is_noun and rest[at].word != "'s")
-    if link == "of" and follows_of and is_harm(rest[at..]) { return at }
     if ends_case(rest[at]) { break }
   }
 
@@ -64,7 +84,7 @@ fn case_after(before: [Phrase], verb: Phrase, rest: [Phrase]) -> Case? {
     return Case { suspects: copy rest[start..end], harm_at: try harm_at(verb, rest, end) }
   }
 
-  if not first.is_noun and first.token != :negation { return none }
+  if not first.is_noun and first.token is not :other | :negation { return none }
   Case { suspects: List<Phrase>(), harm_at: try harm_at(verb, rest, 1) }
 }
 
