@@ -77,9 +77,10 @@ pub fn charged_harm(rest: [Phrase]) -> Verb? {
 }
 
 // Whether the phrases after "denies" are like "killing Felix" or "the murder of Felix", and unlike
-// "the death of Felix" or "Felix is dying".
+// "the death of Felix" or "saying Felix is dead".
 fn is_own_deed(rest: [Phrase]) -> Bool {
   harm = charged_harm(rest) else return false
+  if first_part(rest).any(phrase => phrase.token == :be and phrase.word != "'s") { return false }
   first = rest[if rest[0].word == "ever" { 1 } else { 0 }]
   is_noun = first.is_noun
     or (rest is [_, Phrase { word: "'s", .. }, noun, ..] and form_of(noun.word) == :plain)
@@ -165,6 +166,10 @@ fn subject_of(before: [Phrase]) -> List<Phrase> {
 // Whether the phrases after an "and" are like "flees", which is the accuser's deed and no charge.
 fn is_second_deed(rest: [Phrase]) -> Bool {
   [verb, ..] = rest else return false
+  if verb.token == :negation and rest.get(1) is some(next) and is_denying(next.word) {
+    return has_tense(next)
+  }
+
   is_known = accusing_verbs.has(verb.word) or confessing_verbs.has(verb.word)
   has_tense(verb) and (is_known or opens_with_verb(first_part(rest)))
 }

@@ -1593,6 +1593,7 @@ test "a denial of the harm itself, or of a plan, is still a rumor against it" {
     "Viola denies the death of Felix",
     "Viola weeps and denies the death of Felix",
     "Viola denies Felix's death",
+    "Viola denies saying Felix is dead",
     "Viola doubts the murder of Felix",
     "Viola says Felix wasn't killed",
     "Viola says nobody killed Felix",

@@ -1495,7 +1495,7 @@ test "an accuser is no culprit, and has their own second deed" {
   expect gist("Oswald is accused of killing Felix by Ada") == "rumor: felix dead by oswald"
   expect gist("Ada accuses Oswald of killing Felix and accuses Bruno of robbing Viola")
     == "ada: felix dead by oswald; ada: viola ruined by bruno"
-  for deed in ["flees", "takes the throne", "hangs herself"] {
+  for deed in ["flees", "takes the throne", "hangs herself", "denies robbing Viola"] {
     expect read_line("Ada accuses Oswald of killing Felix and {deed}")
       == read_line("Ada accuses Oswald of killing Felix, and Ada {deed}")
   }
