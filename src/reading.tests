@@ -1617,6 +1617,9 @@ test "a clearing takes in each charge of a list" {
       expect (line, gist(line)) == (line, "not felix dead by oswald; not ada ruined by oswald")
     }
   }
+
+  expect gist("Oswald is cleared of the murder and robbing Ada")
+    == "oswald didn't; not ada ruined by oswald"
 }
 
 test "with no harm after them, `clear`, `blame` and `charge` are unknown words" {

@@ -18,6 +18,8 @@ const links: Map<Text, Text> = Map.of_pairs(
   )
 )
 
+fn is_clearing(verb: Phrase) -> Bool { verb.word.starts_with("clear") }
+
 fn is_harm(rest: [Phrase]) -> Bool {
   charged_harm(rest) is not none or crime_size(rest) is not none
 }
@@ -33,11 +35,12 @@ fn ends_case(phrase: Phrase) -> Bool {
 }
 
 // Where the harm begins in a list of charges. It's past the first in "treason and killing Felix",
-// or the killing would be taken for a deed of its own.
-fn first_harm(charges: [Phrase]) -> Int? {
-  if charges is [_, Phrase { token: :and_, .. }, next, ..]
-      and (crime_size(charges[2..]) is not none or (is_gerund(next) and is_harm(charges[2..]))) {
-    return 2
+// or the killing would be taken for a deed of its own. Only a clearing can go on from "the murder".
+fn first_harm(verb: Phrase, charges: [Phrase]) -> Int? {
+  if charges is [_, Phrase { token: :and_, .. }, next, ..] {
+    goes_on = is_clearing(verb) and is_harm(charges)
+    is_deed = is_gerund(next) and is_harm(charges[2..])
+    if crime_size(charges[2..]) is not none or (is_deed and not goes_on) { return 2 }
   }
 
   if is_harm(charges) { 0 } else { none }
@@ -58,7 +61,8 @@ fn charges_at(verb: Phrase, rest: [Phrase], at: Int) -> Int? {
 // Where the harm begins in the phrases after a verb, if its link is at or just past `start`.
 fn harm_at(verb: Phrase, rest: [Phrase], start: Int) -> Int? {
   for at in start..min(start + max_words_between, rest.size) {
-    if charges_at(verb, rest, at) is some(first) and first_harm(rest[first..]) is some(skipped) {
+    if charges_at(verb, rest, at) is some(first)
+        and first_harm(verb, rest[first..]) is some(skipped) {
       return first + skipped
     }
 
@@ -200,7 +204,7 @@ pub fn with_trials(take phrases: List<Phrase>) -> List<Phrase> {
     (phrase, rest) = (phrases[at], phrases[at + 1..])
     at += 1
     if case_after(plain, phrase, rest) is some(found) {
-      at += if phrase.word.starts_with("clear") {
+      at += if is_clearing(phrase) {
         add_clearing(edit plain, phrase, found, rest)
       } else {
         add_accusing(edit plain, phrase, found, rest)
