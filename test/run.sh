@@ -68,5 +68,17 @@ expect_text 'Rumored: Felix is dead.'
 expect_text 'So far:  Felix is dead.'
 expect_text 'Rumored: Ada is guilty of wronging Felix. Bruno is guilty'
 
+# A very long trial, and very long lists of those charged and of what's denied.
+{
+  echo 'Felix dies'
+  long_line '' 'Ada is blamed for it. Ada pleads not guilty. Ada is cleared of killing Felix. ' ''
+  long_line 'Viola charges Ada' ' and Bruno' ' with killing Felix'
+  long_line 'Ada denies killing Felix' ' or robbing Viola' ''
+  long_line 'Bruno is cleared of killing Felix' ' and the robbery of Viola' ''
+  echo plot
+} | "$PROGRAM" --seed 2 > out
+expect_text 'So far:  Felix is dead.'
+grep -qx 'Rumored: Ada is guilty of wronging Felix.' out
+
 "$PROGRAM" --help > out
 expect_text usage
