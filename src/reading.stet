@@ -179,12 +179,7 @@ fn noun_roles(noun: Verb, before: [Part], after: [Part], context: Context) -> Ro
   is_disowned = has(before, :negation)
     and not (has(before, :falsehood) or has(after, :falsehood))
     and not (context.is_reported and first_people(before).is_empty())
-  subject = if context.is_committing or context.is_cleared == true or is_disowned {
-    context.subject
-  } else {
-    []
-  }
-
+  subject = if context.is_committing or is_disowned { context.subject } else { [] }
   Roles {
     doers: if noun.sense == :marriage { [] } else { or_else(people_after(after, :by), subject) },
     targets: people_at(after, 0),
@@ -571,13 +566,16 @@ fn Context.read_subject(edit self, before: [Part], after: [Part], unnamed: Role?
     or (before is [] | [:word(:infinitive)] and @is_passive)
   @is_prevented = is_prevented(before)
     or ((before is [] | [:word(:infinitive)] or unnamed == :victim) and @is_prevented)
-  @is_committing =
-    before.any(part => part is :word(:commits(_))) or (before.is_empty() and @is_committing)
+
+  // As in "denies killing Felix and robbing Ada".
+  is_listed = unnamed == :agent and before.any(part => part is :word(:prevents(_)))
+  @is_committing = before.any(part => part is :word(:commits(_)))
+    or ((before.is_empty() or is_listed) and @is_committing)
   @is_cleared = if has(before, :commits(:cleared)) {
     @is_prevented
       and not (has(before, :negation) or has(before, :falsehood) or has(after, :falsehood))
-  } else if unnamed == :agent and before.any(part => part is :word(:prevents(_))) {
-    @is_cleared.map(is_made => is_made and @is_prevented)  // as in "and robbing Ada"
+  } else if is_listed {
+    @is_cleared.map(is_made => is_made and @is_prevented)
   } else {
     none
   }

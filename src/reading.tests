@@ -1487,8 +1487,9 @@ test "a charge that someone denies is their own" {
     expect gist("Ada and Bruno deny {charge}") == "ada: not felix dead by ada by bruno"
   }
 
-  expect gist("Oswald denies killing Felix {each("and", "or")} robbing Ada")
-    == "oswald: not felix dead by oswald; oswald: not ada ruined by oswald"
+  expect gist(
+    "Oswald denies killing Felix {each("and robbing", "or robbing", "and the robbery of")} Ada"
+  ) == "oswald: not felix dead by oswald; oswald: not ada ruined by oswald"
 }
 
 test "an accuser is no culprit, and has their own second deed" {
