@@ -45,6 +45,7 @@ data Model {
   harms: Set<(Harm, Victim)> = Set(),
   guilty: List<Charge> = [],
   suspected: List<Charge> = [],
+  doubted: Set<Matter> = Set(),  // the guilt that a rumor denies
   crime: (Harm, Victim)? = none,
 }
 
@@ -62,8 +63,9 @@ fn Model.act(edit self, act: Act, charge: Charge, is_harm_new: Bool) {
       @suspected.push(charge)
       @crime = (charge.harm, charge.victim)
     }
-    :deny => {}
+    :deny => if @guilty.has(charge) { @doubted.add(blame) }
     :clear => if (@guilty + @suspected).has(charge) {
+      _ = @doubted.swap_remove(blame)
       @guilty.retain(one => one.blame() != blame)
       @suspected.retain(one => one.blame() != blame)
     }
@@ -74,11 +76,14 @@ fn Model.act(edit self, act: Act, charge: Charge, is_harm_new: Bool) {
       )
 
       // Old news is forgotten.
-      if is_harm_new or @suspected.size < before or not @guilty.any(one => one.blame() == blame) {
+      is_settling = @suspected.size < before or @doubted.has(blame)
+      if is_harm_new or is_settling or not @guilty.any(one => one.blame() == blame) {
         @guilty.push(charge)
       }
     }
   }
+
+  if act == :convict { _ = @doubted.swap_remove(blame) }
 }
 
 fn Model.follow(edit self, step: Step) {
@@ -86,9 +91,10 @@ fn Model.follow(edit self, step: Step) {
     :happen(harm, victim) => _ = @happen(harm, victim)
     :undo(harm, victim) => _ = @harms.swap_remove((harm, victim))
     :full(:clear, who, harm, victim) if who == victim.who => _ = @harms.swap_remove((harm, victim))
+    :full(:deny, :oswald, _, _) => {}  // Neither mask takes his word.
     :full(act, who, harm, victim) => {
       is_harm_new = act == :convict and @happen(harm, victim)
-      if who != victim.who and (act != :accuse or @harms.has((harm, victim))) {
+      if who != victim.who and (act is not :accuse | :deny or @harms.has((harm, victim))) {
         @act(act, Charge { who, harm, victim }, is_harm_new)
       }
     }
@@ -106,7 +112,8 @@ test "a whodunit goes as the model's does" (steps: List<Step>) {
     facts = model.harms.map(((harm, victim)) => Matter.fate(harm.fate, victim.who))
       + model.guilty.map(charge => charge.blame())
     expect performance.play.plot.facts == Set.of(facts)
-    expect performance.play.rumors().all(rumor => rumor.holds or rumor.matter is :wrong(_, _))
+    doubts = performance.play.rumors().filter(rumor => not rumor.holds)
+    expect Set.of(doubts.map(rumor => rumor.matter)) == model.doubted
     expect performance.casebook.accusations == model.suspected.map(charge => charge.blame())
     expect performance.casebook.crime
       == model.crime.map(((harm, victim)) => Crime { deed: harm.fate, victim: victim.who })

@@ -279,3 +279,13 @@ test "taking a confession back makes none of the cleared guilty" {
   expect performance.play.rumors() == []
   expect performance.say(each("That was a lie", "It's true")) is none
 }
+
+test "a confession that ends a rumor of innocence is news, so its deed is remembered" {
+  story = [
+    "Felix is robbed",
+    "Bruno stabs Felix",
+    "Bruno denies stabbing Felix",
+    "Bruno robbed Felix",
+  ]
+  expect not facts_after(story[..] + ["Bruno didn't rob Felix"]).has(blame)
+}
