@@ -1,10 +1,11 @@
 # Notes
 
 ## Open questions about the spec
-- Oswald is suspected of robbing Felix, and not of killing him. "Oswald denies killing Felix" is old news, as
-  it is for anyone who's no suspect of that deed. But were the killing the crime, "Oswald says he didn't do it"
-  would get "One rumor can't settle another". Should that be old news too? Neither line changes anything.
-- Is "Oswald can't have killed Felix" a guess, as "couldn't have" is? Here "can't" is a plain "not", so it clears him.
+- Should "Rumor has it that King Felix is ill" or "Bruno plans to kill King Felix" crown Felix? The ticket has
+  a title crown wherever it stands, but rules 8 and 15 say that talk changes no fact. The rules win here, so a
+  title inside talk only names him. "King Felix says Ada is ill" and "King Felix plans to flee" do crown him.
+- With the throne empty, should "King Felix marries Queen Viola" be refused, as crowning two at once? Here each
+  title is a sentence of its own, so they're crowned in turn, and Viola ends up on the throne.
 
 ## Rules that must always hold
 1. A mask is relieved only when something that it feared turns out not to be so, and disappointed
@@ -35,6 +36,8 @@
 16. Repeating an accusation or a confession that the masks believe changes nothing.
 17. Hearsay that someone didn't do a harm never puts the harm itself in doubt, once it has happened.
 18. Nobody becomes guilty by being blamed, charged or cleared, or innocent by their own plea.
+19. A line with "the king" or "the queen" for someone does just what it would with their name.
+20. Giving a title to someone who's on the throne, or married to whoever is, never changes who's on it.
 
 ## Other rules
 - A fact is believed by both masks. A rumor is too, unless a mask wishes its teller ill.
@@ -132,6 +135,9 @@
   news of anyone else, even the victim or a stranger. With no doer, as in "Ada says Felix wasn't killed" or
   "says nobody killed Felix", it's a rumor against the harm. "Oswald denies the murder of Felix" is about
   Oswald, but "denies the death of Felix" isn't.
+- For a suspect of a different deed, "Oswald denies killing Felix" is old news, but "Oswald says he didn't do
+  it" gets "One rumor can't settle another". Neither changes anything.
+- "Oswald can't have killed Felix" is a plain denial, and clears him. "Couldn't have" is a guess.
 - "That was a lie" takes back all that was new in the last clause that wasn't old news. If that
   clause was refused because someone is dead, the game asks which news is meant. A rumor that a mask
   distrusts is the latest news again each time it's repeated. After a verdict, "that" is the news that it
@@ -148,6 +154,13 @@
   disgraced. A new fact ends the facts and rumors that it rules out.
 - A line that would crown several people at once, even by a verdict, is refused whole. A rumor or a
   denial of that is allowed, and so is crowning them in turn, in clauses of their own.
+- "The king" is the man, and "the queen" the woman, who's on the throne, or else is married to whoever is. If
+  nobody fits, it's a stranger. Rumors don't count, and the dead keep a title until they lose that throne or
+  marriage. Titles go by how things stand when the line begins.
+- "King" or "Queen" before a name crowns anyone else, as if the line began "Felix takes the throne." Several are
+  crowned in the order named. So a verdict in that line is passed over, and a refused line crowns nobody.
+- A title crowns nobody from inside hearsay, an accusation, a guess or a plan, or where that crowning is
+  prevented. Whoever does the telling, hearing, accusing or planning is outside it.
 - The dead can be loved, honored, disgraced and brought back, and can lose what they had. Other
   events are refused for them, and a death ends the rumors of their riches, crown, love or wedding. It
   drops the rumors of the troubles in rule 12, with no feeling and no word in the brackets.
