@@ -1929,3 +1929,18 @@ test "nobody becomes guilty by a blame, a charge or a clearing, however it's put
     expect (line, game.performance.play.plot) == (line, before.performance.play.plot)
   }
 }
+
+test "a suspect of a different deed gets different replies to his two denials" {
+  story = ["Felix is ruined", "Ada says Oswald robbed Felix", "Felix dies", "Ada accuses Bruno"]
+  (line, start) = each(
+    ("Oswald denies killing Felix", "[Nothing changes"),
+    ("Oswald says he didn't do it", "[One rumor can't settle another"),
+  )
+  expect reply(story[..] + [line]).starts_with(start)
+  expect game_after(story[..] + [line]) == game_after(story)
+}
+
+test "`can't have killed` is a plain denial" {
+  expect reply(["Felix dies", "Ada accuses Oswald", "Oswald can't have killed Felix"])
+    .starts_with("[Oswald is innocent of wronging Felix.]")
+}
