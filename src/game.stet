@@ -1,4 +1,5 @@
 // The game as the player meets it: a line goes in, and lines come out.
+import ./court { Court, court_of }
 import ./layout { direction, gauge, paragraph, speech }
 import ./line_rules {
   crowns_several, explain_next, have_same_facts, is_explained_by, is_old_news, is_talk, is_won,
@@ -302,46 +303,47 @@ fn Game.obey(edit self, command: Command) -> List<Text> {
 // What the player wants of a line.
 type Request = nothing | command(Command) | question(Question) | news(Reading) | refused(why: Text)
 
-fn read_request(line: Str) -> Request {
+fn read_request(line: Str, court: Court) -> Request {
   // Only a line that's followed from end to end is news, and a refusal always has a reason.
-  claim if result is :news(reading) { read_line(line) returns reading and not line.has('?') }
+  claim if result is :news(reading) { read_line(line, court) returns reading and not line.has('?') }
   claim if result is :refused(why) { not why.is_empty() }
   claim (result is :nothing) == line.is_blank()
 
   if line.is_blank() { return :nothing }
   if read_command(line) is some(command) { return :command(command) }
-  if read_question(line) is some(question) { return :question(question) }
+  if read_question(line, court) is some(question) { return :question(question) }
 
   // "Is Felix dead?" mustn't kill him.
   if line.has('?') {
     return :refused(`The masks only answer "why". Tell them what happens, or type "plot".`)
   }
 
-  :news(read_line(line) catch confusion { return :refused(complaint(confusion)) })
+  :news(read_line(line, court) catch confusion { return :refused(complaint(confusion)) })
 }
 
 pub fn Game.respond(edit self, line: Str) -> List<Text> {
+  // Titles go by how things stand when the line begins.
+  spec request = read_request(line, court_of(old @performance.play.plot))
+
   // A line that the game can't follow changes nothing, and the reply says why.
-  claim if read_request(line) is :refused(why) {
-    identical(self, old self) and result == direction(why)
-  }
+  claim if request is :refused(why) { identical(self, old self) and result == direction(why) }
 
   // Nor does a verdict that has nothing to be about.
-  claim if read_request(line) is :news(reading) {
+  claim if request is :news(reading) {
     if (old @performance).clauses_of(reading).is_empty() {
       identical(self, old self) and result == direction(which_news)
     }
   }
 
   // Nor does a line that would crown several people at once.
-  claim if read_request(line) is :news(reading) {
+  claim if request is :news(reading) {
     if (old @performance).clauses_of(reading).any(told => crowns_several(told)) {
       identical(self, old self) and result == direction(one_throne)
     }
   }
 
   // Nor does old news. The whole game is as it was, so any later line gets the same answer.
-  claim if read_request(line) is :news(reading) {
+  claim if request is :news(reading) {
     clauses = (old @performance).full_clauses_of(reading)
     if clauses.all(told => is_old_news(told, old @performance.play, old @performance.casebook)) {
       identical(self, old self)
@@ -351,16 +353,16 @@ pub fn Game.respond(edit self, line: Str) -> List<Text> {
   // The game ends just when it's won or the player brings the curtain down, and the reply then ends
   // with both reviews. So a game that goes on is still to be won.
   claim if not old @is_over and not is_won(old @performance.play) {
-    @is_over == (is_won(@performance.play) or read_request(line) is :command(:curtain))
+    @is_over == (is_won(@performance.play) or request is :command(:curtain))
       and if @is_over { ends_with(result, finale(@performance)) }
   }
 
   // Looking and asking leave the play alone.
-  claim read_request(line) is :news(_) or identical(@performance, old @performance)
+  claim request is :news(_) or identical(@performance, old @performance)
 
   // The line accounts for each change in the facts, and for each feeling. So talk changes no fact,
   // and the misfortunes of those a mask loves never cheer it.
-  claim if read_request(line) is :news(reading) {
+  claim if request is :news(reading) {
     clauses = (old @performance).full_clauses_of(reading)
     before = old @performance.play
     after = @performance.play
@@ -378,7 +380,7 @@ pub fn Game.respond(edit self, line: Str) -> List<Text> {
     only_pleasure_lifts(old @performance.play.tragedy, @performance.play.tragedy)
   }
 
-  match read_request(line) {
+  match read_request(line, court_of(@performance.play.plot)) {
     :nothing => []
     :command(command) => @obey(command)
     :question(question) => @answer(question)

@@ -1,6 +1,6 @@
 import ./cast { Character, couple }
 import ./fixtures { intents, known_deal, tellings, unsourced }
-import ./plot { Fate }
+import ./plot { Fate, Plot }
 import ./wishes { Loyalties, deal }
 
 fn game_after(lines: [Str]) -> Game {
@@ -1943,4 +1943,91 @@ test "a suspect of a different deed gets different replies to his two denials" {
 test "`can't have killed` is a plain denial" {
   expect reply(["Felix dies", "Ada accuses Oswald", "Oswald can't have killed Felix"])
     .starts_with("[Oswald is innocent of wronging Felix.]")
+}
+
+// Checks that each line does all that the plain one beside it does, in the game of `--seed 1`.
+fn expect_same_play(lines: [(Str, Str)]) {
+  var titled = Game(deal(1)), plain = Game(deal(1))
+  for (line, plain_line) in lines {
+    expect (line, titled.respond(line)) == (line, plain.respond(plain_line))
+    expect titled == plain
+  }
+}
+
+test "the king is whoever is on the throne when the line begins, even if he's dead" {
+  expect_same_play([
+    ("Felix takes the throne", "Felix takes the throne"),
+    ("The king banishes Bruno", "Felix banishes Bruno"),
+    ("The king says Ada is ill", "Felix says Ada is ill"),
+    ("Bruno kills the king", "Bruno kills Felix"),
+    ("why the king", "why Felix"),
+    ("The king is alive after all", "Felix is alive after all"),
+    ("Bruno takes the throne and banishes the king", "Bruno takes the throne and banishes Felix"),
+    ("Oswald is the king", "Oswald takes the throne"),
+    ("Felix may take the throne", "Felix may take the throne"),
+    ("The king is ill", "Oswald is ill"),
+  ])
+}
+
+test "a title comes by marriage too, and goes with it" {
+  expect_same_play([
+    ("Ada takes the throne", "Ada takes the throne"),
+    ("Bruno marries the queen", "Bruno marries Ada"),
+    ("Oswald steals the king's fortune", "Oswald steals Bruno's fortune"),
+    ("Rumor has it that the queen is ill", "Rumor has it that Ada is ill"),
+    ("The king dies", "Bruno dies"),
+    ("The queen stabs Oswald and honors the king", "Ada stabs Oswald and honors Bruno"),
+    ("The queen divorces the king", "Ada divorces Bruno"),
+    ("The king is alive", "The cook is alive"),
+    ("Felix takes the throne", "Felix takes the throne"),
+    ("Oswald marries the king", "Oswald marries Felix"),
+    ("Viola stabs the king", "Viola stabs Felix"),
+    ("The queen dies", "The cook dies"),
+  ])
+}
+
+test "with no king, he's a stranger" {
+  expect account([
+    "Bruno kills the king",
+    "The king says Ada is ill",
+    "Viola takes the throne",
+    "The king banishes Bruno",
+  ])
+    == [
+      "[To whom? It has to happen to Viola, Felix, Bruno, Ada or Oswald.] -/-",
+      "[Rumor has it that Ada may be ill.] hope/-",
+      "[Viola is on the throne.] gladness/sorrow",
+      "[Bruno is in exile.] -/gloating",
+    ]
+}
+
+// The line with a title for whoever has one, going by the ticket's words.
+fn with_titles(line: Str, plot: Plot) -> Text {
+  monarch = Character.all.first_where(who => plot.facts.has(:fate(:crowned, who))) else return line
+  var titled = copy line
+  for who in Character.all {
+    is_consort = couple(who, monarch) is some(pair) and plot.facts.has(:marriage(pair))
+    if who == monarch or (is_consort and who.gender != monarch.gender) {
+      titled = titled.replace(who.name, if who.gender == :man { "the king" } else { "the queen" })
+    }
+  }
+
+  titled
+}
+
+test "in any play, the king and the queen do just what their names would" (
+  seed: u8,
+  first: Character,
+  second: Character,
+  moves: List<Move>,
+) {
+  var game = Game(deal(seed))
+  _ = game.respond("{first} takes the throne")
+  _ = game.respond("{first} marries {second}")
+  for move in moves {
+    var titled = copy game
+    line = with_titles(move.line(), game.performance.play.plot)
+    expect (line, titled.respond(line)) == (line, game.respond(move.line()))
+    expect titled == game
+  }
 }

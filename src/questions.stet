@@ -1,8 +1,10 @@
 // Reads a question such as "why?" or "Tragedy, why did you pity Ada?", and finds what it's about.
 import ./cast { Character }
+import ./court { Court }
 import ./feelings { Emotion, Feeling }
 import ./mask { Mask, Muse }
 import ./scanner { scan, words_of }
+import ./titles { with_names }
 
 // Each part narrows the question. With no emotions, it's about any.
 pub data Question { muse: Muse?, emotions: List<Emotion>, about: Character? }
@@ -28,11 +30,12 @@ fn emotions_named(word: Str) -> List<Emotion> {
 }
 
 // Returns none unless the line asks for an explanation.
-pub fn read_question(line: Str) -> Question? {
+pub fn read_question(line: Str, court: Court = Court {}) -> Question? {
   words = words_of(line)
   if not words.any(word => word == "why" or word == "explain") { return none }
   muses = Muse.all.filter(muse => words.has(muse.name))
-  people = scan(line).filter_map(token => if token is :person(who) { who } else { none })
+  people = scan(with_names(line, court))
+    .filter_map(token => if token is :person(who) { who } else { none })
   Question {
     muse: if muses.size == 1 { muses[0] } else { none },
     emotions: words.flat_map(word => emotions_named(word)),

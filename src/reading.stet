@@ -1,10 +1,13 @@
-// Reads a line as developments in the plot. It knows nothing of what has happened so far.
+// Reads a line as developments in the plot. Of what has happened so far, it only knows who has
+// which title.
 import ./cast { Character, couple }
 import ./clauses { Clause, Part }
+import ./court { Court }
 import ./openings { Role }
 import ./plot { Fate, Matter, Outcome, Source }
 import ./scanner { Token, scan }
 import ./sources { quoted_sources }
+import ./titles { with_names }
 import ./vocabulary { Sense, Verb }
 
 // What a short form such as "Ada accuses Oswald" or "Bruno didn't do it" says about the crime.
@@ -648,12 +651,12 @@ fn Context.resume(edit self, outer: Context) {
   @agents = outer.agents
 }
 
-pub fn read_line(line: Str) -> Reading {
+pub fn read_line(line: Str, court: Court = Court {}) -> Reading {
   var developments = List<Development>(), verdicts = List<Verdict>()
   var context = Context {}, first_untagged = 0, is_after_event = false
   var opening = Token.stop  // the break before the clause
   var awaits_verb = false   // as "Viola" does before ", who is poor, dies"
-  all = clauses.split(scan(line))
+  all = clauses.split(scan(with_names(line, court)))
   quoted = quoted_sources(all)
 
   // A quotation's source has the last word, whatever is said inside it or after it.

@@ -7,7 +7,7 @@ import ./vocabulary { form_of }
 // How far to look on either side of a time that's between commas.
 const max_words_near = 6
 
-fn is_name(word: Text?) -> Bool { word is some(it) and token_of(it).is_someone() }
+pub fn is_name(word: Text?) -> Bool { word is some(it) and token_of(it).is_someone() }
 
 fn takes_object(word: Str) -> Bool {
   token_of(word) is :verb(verb) and verb.grammar == :transitive

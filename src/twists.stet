@@ -6,7 +6,7 @@ import ./vocabulary { form_of, inflections }
 const turns: List<Text> = inflections("turn")
 const finds: List<Text> = inflections("find")
 
-fn is_be(word: Str) -> Bool {
+pub fn is_be(word: Str) -> Bool {
   word is "is" | "are" | "was" | "were" | "be" | "been" | "being"
 }
 

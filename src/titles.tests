@@ -1,0 +1,99 @@
+import ./cast { Character }
+import ./reading { Reading, read_line }
+
+// What the line is read as, or none if it's refused.
+fn meaning(line: Str, court: Court = Court {}) -> Reading? {
+  read_line(line, court) catch _ { none }
+}
+
+// Lines with a place for a name, which is X.
+const places: List<Text> = [
+  "X dies,X banishes Bruno,Bruno kills X,Bruno is killed by X,Bruno has X killed,X is not ill",
+  "Ada loves X,X falls in love with Ada,X and Ada marry,The wedding of Ada and X is off",
+  "Bruno steals X's fortune,Bruno takes X’s crown,X's dog dies,Bruno is X's prisoner",
+  "Bruno orders the death of X,X's death is prevented,Ada stops X from killing Bruno",
+  "Ada accuses X,Ada accuses X of killing Bruno,X is suspected,X confesses,X did it",
+  "Ada blames X for the murder,Ada clears X of killing Bruno,X pleads not guilty,X lied",
+  "X says Ada is ill,Ada says X is ill,Ada tells X Bruno is ill,Ada tells Bruno X is ill",
+  "Word is X is dead,Word is X and Ada marry,The trouble is X is dead,It seems X is dead",
+  "It was X who killed Bruno,It must be X who killed Bruno,The murderer is X,X is Ada's prisoner",
+  "It turns out X is dead,X turns out to be rich,Ada finds out X is dead,Ada casts out X",
+  "Bruno makes X rich,Bruno crowns X,Bruno crowned X,Bruno is crowning X,Bruno makes X king",
+  "Bruno found X dead,Bruno gets X arrested,Bruno proves X did it,Bruno is killing X",
+  "Bruno has met X,Bruno is as tall as X,Bruno flees as X weeps,Bruno is ill and made X angry",
+  "Everyone but X dies,Bruno kills Ada and X,X robs Ada and flees,X robs Ada and he flees",
+  "X is the king,X becomes the queen,Today X dies,Bruno kills X the next day,Long live X",
+  `Ada cries "X is dead",Ada cries 'X is dead',"Ada is ill" says X,X: "Ada is ill",Ada kills "X"`,
+].join(",")
+  .split(',')
+  .map(place => copy place)
+
+test "a title is read as the name of whoever has it, wherever that can stand" {
+  who = each(Character.all)
+  (title, other) = if who.gender == :man { ("king", Character.ada) } else { ("queen", :oswald) }
+  court = each(Court { monarch: who }, Court { monarch: other, consort: who })
+  for place in places {
+    for words in ["the {title}", "THE  {title.upper_ascii()}"] {
+      line = place.replace("X", words)
+      expect (line, meaning(line, court)) == (line, meaning(place.replace("X", who.title)))
+    }
+  }
+}
+
+test "a title that fits nobody is read as any stranger is" {
+  court = each(Court {}, Court { monarch: :viola }, Court { monarch: :viola, consort: :ada })
+  for place in places {
+    line = place.replace("X", "the king")
+    expect (line, meaning(line, court)) == (line, meaning(place.replace("X", "the butler")))
+  }
+}
+
+const royal_pair = Court { monarch: :felix, consort: :viola }
+
+test "a title that's said of someone still crowns them" {
+  court = each(Court {}, royal_pair)
+  for lead in [
+    "Bruno is,Bruno's,Bruno is now,Bruno is at last,Bruno has been,Bruno alone is,Bruno is today",
+    "Bruno becomes,Bruno has finally become,Bruno ends up,Bruno remains,Bruno proves",
+    "Bruno turns into,Bruno turns out,Bruno turns out to be,It turns out Bruno is,Bruno rules as",
+    "Bruno is named,Bruno was made,Bruno gets elected,Bruno is hailed as,Bruno is pardoned and made",
+    "Ada makes Bruno,Ada names the captain,Bruno makes himself,Ada proclaims Duke Oswald",
+    "Bruno is not,Bruno is no longer,Bruno will be,Bruno wants to be,Bruno claims to be,Bruno seems",
+    "Bruno kills Ada and is,Ada stops Bruno from becoming,Ada says Bruno is,Ada loves Bruno who is",
+    "Ada is the queen and Bruno",
+  ].join(",").split(',') {
+    for title in ["the king", "the queen", "king"] {
+      line = "{lead} {title}"
+      expect (line, with_names(line, court)) == (line, line)
+      expect read_line(line, court).developments.last() is some(told)
+        and told.outcomes is [outcome]
+        and outcome.matter is :fate(:crowned, :bruno | :oswald)
+    }
+  }
+
+  for line in [
+    "The king is Bruno",
+    "Bruno is, it turns out, the king",
+    "Bruno is the king of Spain",
+  ] {
+    expect (line, meaning(line, court)) == (line, meaning("Bruno takes the throne"))
+  }
+}
+
+test "other kings and queens are left as they are" {
+  for line in [
+    "The old king dies",
+    "Ada meets the new queen",
+    "A king dies",
+    "Ada is the kingpin",
+  ] {
+    expect with_names(line, royal_pair) == line
+  }
+}
+
+test "the king and queen may share an article" {
+  expect meaning("Bruno kills the king and queen", royal_pair)
+    == meaning("Bruno kills Felix and Viola")
+  expect meaning("Bruno kills the king and queen", Court { monarch: :felix })
+    == meaning("Bruno kills Felix and the cook")
+}
