@@ -17,8 +17,9 @@ const making_verbs: Set<Text> = forms_of(
 
 fn is_boundary(word: Text?) -> Bool { word is none or token_of(word else "").is_break() }
 
-// Whether a clause may begin after this word.
-fn opens_clause(word: Text?) -> Bool {
+// Whether a clause may begin after this word. What follows "tells" is whoever listens.
+pub fn opens_clause(word: Text?) -> Bool {
+  if word is some("tell" | "tells" | "told" | "telling") { return false }
   is_boundary(word) or word == "that" or token_of(word else "") is :says | :hears | :hearsay
 }
 
@@ -54,13 +55,13 @@ fn is_auxiliary(word: Str) -> Bool { token_of(word) is :be | :cause | :helper | 
 // Whether the subject before an "is" could be made king, unlike those of "it was the king" and
 // "word is the king is dead".
 fn can_be_crowned(before: [Text], after: [Text]) -> Bool {
-  subject = before.last_where(word => not is_auxiliary(word))
-  if is_name(subject) or is_boundary(subject) { return true }
+  subject = before.last_where(word => not is_auxiliary(word)) else return false
+  if is_name(subject) or subject == "who" { return true }
   not tells_more(after)
-    and subject is not some(
-      "it" | "there" | "here" | "why" | "word" | "rumor" | "rumour" | "news" | "truth" | "murderer"
-        | "killer" | "culprit"
-    )
+    and not is_name(after.first())
+    and token_of(subject) is not :verb(_) | :rumor
+    and subject is not "it" | "there" | "here" | "why" | "word" | "news" | "truth" | "murderer"
+      | "killer" | "culprit"
 }
 
 // Whether the words end like "is named" or "makes Viola", and unlike "Bruno crowned".
@@ -98,7 +99,8 @@ fn names_holder(after: [Text]) -> Bool {
 
 // Whether "the king" or "the queen" between these words says what someone is or becomes.
 pub fn is_predicate(words_before: [Text], words_after: [Text]) -> Bool {
-  if words_after.first() == "'s" { return false }
+  is_inverted = words_before is [.., "so" | "nor" | "neither", "is" | "was"]
+  if is_inverted or words_after.first() == "'s" { return false }
 
   // A twist such as "turns out to be" is only known by what follows it.
   with_title = bare(words_before + ["the", "king"])

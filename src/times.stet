@@ -67,7 +67,7 @@ fn has_own_verb(before: [Text]) -> Bool {
 
 // Whether whoever the words begin with goes on to a verb, as in "Felix and Viola marry", and not
 // "Viola and flees" or "Oswald from killing".
-fn is_subject(words: [Text]) -> Bool {
+pub fn is_subject(words: [Text]) -> Bool {
   var at = 1
   while is_link(words.get(at)) and is_name(words.get(at + 1)) { at += 2 }
   verb = words.get(at) else return false

@@ -1,9 +1,10 @@
-// Puts a name in the place of "the king" or "the queen". That's done to the line as it was typed,
+// Puts a name in the place of "the king" or "King Felix". That's done to the line as it was typed,
 // so that nothing which reads it later can treat the two differently.
-import ./cast { Gender }
+import ./cast { Character, Gender }
 import ./court { Court }
-import ./predicates { is_predicate, max_words_near }
+import ./predicates { is_predicate, max_words_near, opens_clause }
 import ./scanner { words_of }
+import ./times { is_subject, without_times }
 
 table Title | gender: Gender {
   king      | :man
@@ -42,36 +43,69 @@ fn without_article(text: Str) -> Text {
   text[..end - "the".size] + text[end..].trim_start()
 }
 
+// Whether the title between these words belongs to the name after it. It doesn't in "Ada tells the
+// king Bruno is dead", or "when Bruno becomes king Ada flees".
+fn goes_with_name(before: [Text], after: [Text]) -> Bool {
+  if Character.from_name(after.first() else return false) is none { return false }
+  has_own_verb = is_subject(without_times(after))
+  match before {
+    [.., lead, "the" | "a"] | [.., lead, "the" | "a", "old" | "new"] if not opens_clause(lead) =>
+      not has_own_verb and after.get(1) != "'s"
+    [.., "the" | "a"] => true
+    else => not (has_own_verb and is_predicate(before, after))
+  }
+}
+
+// As in "King Felix", "the king dies", the end of "the king and queen", and "becomes king".
+type Use = before_name | alone | in_pair | other
+
+// `is_paired` is whether just an "and" parts this title from one that stood for someone.
+fn use_between(before: [Text], after: [Text], is_paired: Bool) -> Use {
+  if goes_with_name(before, after) { return :before_name }
+  if is_paired { return :in_pair }
+  if before.last() != "the" or is_predicate(before[..before.size - 1], after) {
+    :other
+  } else {
+    :alone
+  }
+}
+
 pub fn with_names(line: Str, court: Court) -> Text {
   mentions = mentions_in(line)
-  var named = "", before = List<Text>(), start = 0
-  var is_after_person = false  // whether the last title stood for someone
+  var named = "", before = List<Text>(), start = 0, last_use = Use.other
   for place, mention in mentions {
     lead = line[start..mention.at]
     between = words_of(lead)
     before.extend(between)
-    after = words_of(line[mention.end()..mentions.get(place + 1)?.end() else line.size])
+    rest = line[mention.end()..mentions.get(place + 1)?.end() else line.size]
+    after = words_of(rest)
+    use = use_between(
+      before.last_items(max_words_near),
+      after.first_items(max_words_near),
+      is_paired: last_use == :alone and between is ["and" | "or" | "nor"],
+    )
 
-    // The queen shares the king's article in "the king and queen".
-    has_article = between.last() == "the"
-    is_person = if has_article {
-      not is_predicate(before[..before.size - 1].last_items(max_words_near), after)
-    } else {
-      is_after_person and between is ["and" | "or" | "nor"]
-    }
-
-    holder = court.holder(mention.title.gender)
-    if not is_person {
-      named.add(line[start..mention.end()])
-    } else if holder is some(who) {
-      named.add(if has_article { without_article(lead) + who.name } else { lead + who.name })
-    } else {
-      named.add(if has_article { lead + stranger } else { "{lead}the {stranger}" })
-    }
-
-    before.push(if is_person and holder is some(who) { who.name } else { mention.title.name })
-    is_after_person = is_person
+    bare_lead = if between.last() == "the" { without_article(lead) } else { copy lead }
     start = mention.end()
+    last_use = use
+    match (use, court.holder(mention.title.gender)) {
+      (:before_name, _) => {
+        named.add(bare_lead)
+        start += rest.size - rest.trim_start().size
+      }
+      (:alone | :in_pair, some(who)) => {
+        named.add(bare_lead + who.name)
+        before.push(who.name)
+      }
+      (:alone | :in_pair, none) => {
+        named.add("{bare_lead}the {stranger}")
+        before.push(stranger)
+      }
+      (:other, _) => {
+        named.add(line[mention.at - lead.size..start])
+        before.push(mention.title.name)
+      }
+    }
   }
 
   named + line[start..]

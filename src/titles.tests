@@ -21,6 +21,7 @@ const places: List<Text> = [
   "Bruno makes X rich,Bruno crowns X,Bruno crowned X,Bruno is crowning X,Bruno makes X king",
   "Bruno found X dead,Bruno gets X arrested,Bruno proves X did it,Bruno is killing X",
   "Bruno has met X,Bruno is as tall as X,Bruno flees as X weeps,Bruno is ill and made X angry",
+  "Bruno is ill and so is X,Dead is X,Is X dead,After the wedding X dies,Ada tells the cook X is ill",
   "Everyone but X dies,Bruno kills Ada and X,X robs Ada and flees,X robs Ada and he flees",
   "X is the king,X becomes the queen,Today X dies,Bruno kills X the next day,Long live X",
   `Ada cries "X is dead",Ada cries 'X is dead',"Ada is ill" says X,X: "Ada is ill",Ada kills "X"`,
@@ -96,4 +97,32 @@ test "the king and queen may share an article" {
     == meaning("Bruno kills Felix and Viola")
   expect meaning("Bruno kills the king and queen", Court { monarch: :felix })
     == meaning("Bruno kills Felix and the cook")
+}
+
+test "either title adds nothing to the name of someone who's on the throne, or married to them" {
+  who = each(Character.all)
+  other = if who == :ada { Character.viola } else { :ada }
+  court = each(Court { monarch: who }, Court { monarch: other, consort: who })
+  for place in places {
+    for title in ["King", "queen", "KING "] {
+      line = place.replace("X", "{title} {who.title}")
+      expect (line, meaning(line, court)) == (line, meaning(place.replace("X", who.title), court))
+    }
+  }
+}
+
+test "a title doesn't go with a name that only happens to follow it" {
+  for (line, named) in [
+    ("Ada tells the king Bruno is dead", "Ada tells felix Bruno is dead"),
+    ("Ada tells the king Bruno and Oswald are dead", "Ada tells felix Bruno and Oswald are dead"),
+    ("Ada gives the queen Bruno's fortune", "Ada gives viola Bruno's fortune"),
+    ("Ada tells the old king Bruno is dead", "Ada tells the old king Bruno is dead"),
+    ("When Bruno becomes king Ada flees", "When Bruno becomes king Ada flees"),
+    ("Bruno is king, Ada is ill", "Bruno is king, Ada is ill"),
+    ("The King Felix dies", "Felix dies"),
+    ("Bruno kills the king Felix today", "Bruno kills Felix today"),
+    ("Bruno kills the king and Queen Viola", "Bruno kills felix and Viola"),
+  ] {
+    expect with_names(line, royal_pair) == named
+  }
 }
