@@ -14,6 +14,7 @@ pub data Clause {
   end: Token,       // the break that follows it
   quotation: Int?,  // which passage of the line it's quoted in, wholly or partly
   narration_size: Size,
+  titles: List<(Character, Int)>,  // who has a title that may crown them, and in which part
 }
 
 // The parts that come before any quotation.
@@ -33,7 +34,7 @@ fn with_people(tokens: [Token]) -> List<Part> {
     if token is :unnamed(_) { subject = doer }
     if tokens[at..] is [:unnamed(:agent), :prevents(_), ..] { subject = hindered else doer }
     people: List<Character> = match token {
-      :person(who) => [who]
+      :person(who) | :titled(who) => [who]
       :everyone => copy Character.all[..]
       :everyone_but(spared) => Character.all.filter(who => not spared.has(who))
       :everyone_else if not mentioned.is_empty() =>
@@ -144,7 +145,7 @@ pub fn split(marked: [Token]) -> List<Clause> {
   (tokens, passages) = without_marks(marked)
   all_parts = with_people(tokens)
   var clauses = List<Clause>(), parts = List<Part>(), has_verb = false, at = 0
-  var quotation: Int? = none, narration_size: Size = 0
+  var quotation: Int? = none, narration_size: Size = 0, titles = List<(Character, Int)>()
   while at < all_parts.size {
     part = all_parts[at]
     if is_quoted(passages[at]) { quotation = passages[at] }
@@ -171,6 +172,7 @@ pub fn split(marked: [Token]) -> List<Clause> {
             end: token,
             quotation: quotation.take(),
             narration_size,
+            titles: replace(edit titles, []),
           })
 
           has_verb = false
@@ -183,9 +185,10 @@ pub fn split(marked: [Token]) -> List<Clause> {
       }
     }
 
+    if tokens[at - 1] is :titled(who) { titles.push((who, parts.size - 1)) }
     if quotation is none { narration_size = parts.size }
   }
 
-  clauses.push(Clause { parts, end: :stop, quotation, narration_size })
+  clauses.push(Clause { parts, end: :stop, quotation, narration_size, titles })
   clauses
 }

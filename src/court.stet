@@ -31,6 +31,8 @@ pub fn court_of(plot: Plot) -> Court {
   Court { monarch, consort }
 }
 
+pub fn Court.has(self, who: Character) -> Bool { @monarch == who or @consort == who }
+
 // Who "the king" is, for a man, or "the queen", for a woman.
 pub fn Court.holder(self, gender: Gender) -> Character? {
   claim every who: Character {

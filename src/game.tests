@@ -651,7 +651,7 @@ test "a loved one's misfortune never cheers a mask, whatever came before" (
   }
 }
 
-const loose_words: List<Text> = "Felix Ada Bruno everyone he her they himself 's is not by and , . kills dies loves marries saves innocent wrongs jilts dead stabs crown throws in to says will rumor lie true why dog it turns found out of that be have takes taken the king prison then stop stopped kept from killing death orders considers today \" ' cries accuses accused suspects suspected confesses guilty murderer murder did do may could".words()
+const loose_words: List<Text> = "Felix Ada Bruno everyone he her they himself 's is not by and , . kills dies loves marries saves innocent wrongs jilts dead stabs crown throws in to says will rumor lie true why dog it turns found out of that be have takes taken the king queen prison then stop stopped kept from killing death orders considers today \" ' cries accuses accused suspects suspected confesses guilty murderer murder did do may could".words()
   .map(word => copy word)
 
 test "words in any order get an answer" (lines: List<List<u8>>) {
@@ -2030,4 +2030,57 @@ test "in any play, the king and the queen do just what their names would" (
     expect (line, titled.respond(line)) == (line, game.respond(move.line()))
     expect titled == game
   }
+}
+
+test "a title before a name crowns someone who has no right to it, and nobody else" {
+  expect_same_play([
+    ("King Felix kills the cook", "Felix kills the cook"),
+    ("why King Felix", "why Felix"),
+    ("King Felix banishes Bruno", "Felix takes the throne. Felix banishes Bruno"),
+    ("Ada robs King Felix", "Ada robs Felix"),
+    ("Viola marries King Oswald", "Oswald takes the throne. Viola marries Oswald"),
+    ("The queen stabs the king", "Viola stabs Oswald"),
+    ("Queen Viola jails Ada", "Viola jails Ada"),
+    ("King Bruno kills the king", "Bruno takes the throne. Bruno kills Oswald"),
+    ("King Oswald is honored", "Oswald takes the throne. Oswald is honored"),
+    ("Ada kills the king", "Ada kills Bruno"),
+  ])
+}
+
+test "in any play, a title for the monarch or their spouse adds nothing" (
+  seed: u8,
+  first: Character,
+  second: Character,
+  moves: List<Move>,
+) {
+  var game = Game(deal(seed))
+  _ = game.respond("{first} takes the throne")
+  _ = game.respond("{first} marries {second}")
+  for move in moves {
+    var titled = copy game, line = move.line()
+    facts = copy game.performance.play.plot.facts
+    for who in Character.all {
+      is_royal = Character.all.any(monarch => {
+        facts.has(:fate(:crowned, monarch))
+          and (who == monarch
+            or (couple(who, monarch) is some(pair) and facts.has(:marriage(pair))))
+      })
+
+      if is_royal { line = line.replace(who.name, "Queen {who.name}") }
+    }
+
+    expect (line, titled.respond(line)) == (line, game.respond(move.line()))
+    expect titled == game
+  }
+}
+
+test "a title inside talk never changes what has happened" (talk: Talk) {
+  var game = game_after(["Bruno takes the throne"])
+  before = copy game.performance.play.plot
+
+  // Viola makes any plan, and so is outside it.
+  var line = talk.line(:viola, :felix).replace("felix", "King Felix")
+  if talk is not :plan(_, _, _) { line = line.replace("viola", "Queen Viola") }
+  _ = game.respond(line)
+  expect (line, game.performance.play.plot) == (line, before)
 }

@@ -66,7 +66,7 @@ fn exception(phrases: [Phrase], at: Int) -> Exception? {
 // Who's named at this position. "Himself" is the doer in "Bruno robs everyone but himself".
 fn named_at(phrases: [Phrase], at: Int, everyone_at: Int) -> Character? {
   place = if phrases.get(at)?.token == :oneself { everyone_at - 2 } else { at }
-  if phrases.get(place)?.token is some(:person(who)) { who } else { none }
+  if phrases.get(place)?.token is some(:person(who) | :titled(who)) { who } else { none }
 }
 
 // Whether the phrases begin like the ", not Oswald" of "Bruno, not Oswald, kills Felix".

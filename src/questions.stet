@@ -34,8 +34,8 @@ pub fn read_question(line: Str, court: Court = Court {}) -> Question? {
   words = words_of(line)
   if not words.any(word => word == "why" or word == "explain") { return none }
   muses = Muse.all.filter(muse => words.has(muse.name))
-  people = scan(with_names(line, court))
-    .filter_map(token => if token is :person(who) { who } else { none })
+  people = scan(with_names(line, court).line)
+    .filter_map(token => if token is :person(who) | :titled(who) { who } else { none })
   Question {
     muse: if muses.size == 1 { muses[0] } else { none },
     emotions: words.flat_map(word => emotions_named(word)),

@@ -3,6 +3,7 @@
 import ./cast { Character, couple }
 import ./clauses { Clause, Part }
 import ./court { Court }
+import ./crownings { Crownings, Talk, is_idle_talk }
 import ./openings { Role }
 import ./plot { Fate, Matter, Outcome, Source }
 import ./scanner { Token, scan }
@@ -651,12 +652,23 @@ fn Context.resume(edit self, outer: Context) {
   @agents = outer.agents
 }
 
-pub fn read_line(line: Str, court: Court = Court {}) -> Reading {
+// Whether a title in the clause would be part of what's only talked of, or of a crowning that's
+// prevented.
+fn is_unreal(told: Development, verb: Verb, context: Context) -> Bool {
+  told.source != :stage
+    or told.is_denied_plan
+    or (told.allegation is some(alleged) and alleged.source != :stage)
+    or (context.is_prevented and verb.sense == :fate(:crowned))
+}
+
+// Reads a line whose titles have been taken out, and finds which of those crown someone.
+fn read_named(line: Str) -> (Reading, Crownings) {
   var developments = List<Development>(), verdicts = List<Verdict>()
   var context = Context {}, first_untagged = 0, is_after_event = false
   var opening = Token.stop  // the break before the clause
   var awaits_verb = false   // as "Viola" does before ", who is poor, dies"
-  all = clauses.split(scan(with_names(line, court)))
+  var crownings = Crownings()
+  all = clauses.split(scan(line))
   quoted = quoted_sources(all)
 
   // A quotation's source has the last word, whatever is said inside it or after it.
@@ -673,17 +685,28 @@ pub fn read_line(line: Str, court: Court = Court {}) -> Reading {
       context.is_sourced = true
     }
 
+    // The name is part of what's said in "King Felix, they say, is dead".
+    if awaits_verb
+        and context.source != :stage
+        and clause.end == :pause(:comma)
+        and opening == :pause(:comma) {
+      crownings.attribute_to(context.source)
+    }
+
+    var is_talk = context.source != :stage
     event = if is_setting(parts, context) { none } else { main_verb(parts) }
     if event is some((at, verb)) {
       context.read_subject(parts[..at], parts[at + 1..], unnamed)
       if not goes_on { context.read_doers(parts[..at], verb) }
       var told = development(parts, at, verb, context)
       told.allegation = allegation(parts, at, verb, context, is_cited: has(whole, :says))
+      if is_unreal(told, verb, context) { is_talk = true }
       if not told.outcomes.is_empty() or told.allegation is not none {
         if quoted[place] is some(source) { quoted_events.push((developments.size, source)) }
         developments.push(told)
       }
     } else {
+      if is_idle_talk(parts) { is_talk = true }
       named = or_else(first_people(innermost(parts)), first_people(parts))
       context.subject = or_else(people_after(parts, :cause), or_else(named, context.subject))
       if not goes_on { context.read_idle_doers(whole, parts, clause.end) }
@@ -707,12 +730,22 @@ pub fn read_line(line: Str, court: Court = Court {}) -> Reading {
         }
 
         first_untagged = developments.size
+        crownings.attribute_to(context.source)
         if context.is_reported and edit context.verdict is some(earlier) {
           earlier.source = context.source
         }
       }
     }
 
+    talk: Talk = if not is_talk {
+      :absent
+    } else if outer.source == :stage {
+      :begun
+    } else {
+      :continued
+    }
+
+    crownings.read(clause, talk, is_spoken: quoted[place] is not none, source: context.source)
     context.read_preventer(parts, outer, goes_on)
     if opening != :pause(:who) {
       if not clause.parts.is_empty() { awaits_verb = clause.parts is [:people(_)] }
@@ -729,13 +762,34 @@ pub fn read_line(line: Str, court: Court = Court {}) -> Reading {
       }
 
       context = Context {}
+      crownings.end_sentence()
       first_untagged = developments.size
     }
   }
 
   for (at, source) in quoted_events { developments[at].attribute_to(source) }
-  if not developments.is_empty() { return Reading { verdicts, developments } }
+  if not developments.is_empty() { return (Reading { verdicts, developments }, crownings) }
 
   // With no event, the last word stands, as in "It's true. No, it's a lie."
-  Reading { verdicts: [verdicts.last() else fail Confusion.no_event], developments }
+  (Reading { verdicts: [verdicts.last() else fail Confusion.no_event], developments }, crownings)
+}
+
+// The idle sentence keeps a line like "According to Felix, ..." from being taken for the source of
+// the crownings too.
+fn after_crowning(crowned: [Character], line: Str) -> Text {
+  if crowned.is_empty() { return line }
+  crowned.map(who => "{who.name} takes the throne. ").join("") + "Meanwhile. {line}"
+}
+
+pub fn read_line(line: Str, court: Court = Court {}) -> Reading {
+  named = with_names(line, court)
+  (reading, crownings) = read_named(after_crowning(named.pretenders, named.line))
+
+  // Only reading the line shows which titles are inside talk.
+  crowned = named.pretenders.filter(who => crownings.has(who))
+  if crowned == named.pretenders {
+    reading
+  } else {
+    read_named(after_crowning(crowned, named.line)).0
+  }
 }

@@ -21,6 +21,7 @@ import ./vocabulary { Verb, entries, inflections, light_verbs }
 
 pub type Token =
   | person(Character)
+  | titled(Character)  // one whose title may crown them, as in "King Felix"
   | everyone
   | everyone_but(List<Character>)
   | everyone_else
@@ -69,6 +70,7 @@ pub fn Token.is_break(self) -> Bool { self is :and_ | :but | :pause(_) | :stop }
 
 pub fn Token.is_someone(self) -> Bool {
   self is :person(_)
+    | :titled(_)
     | :everyone
     | :everyone_but(_)
     | :everyone_else
@@ -142,11 +144,15 @@ const fillers: Set<Text> = Set.of(
 
 const longest_phrase = 4
 
+// This is joined to a name in place of its title, so that the two are read as one word.
+pub const title_mark = "titled"
+
 fn make_dictionary() -> Map<Text, Token> {
   var known = Map<Text, Token>()
   for who in Character.all {
     known[who.name] = :person(who)
     known[who.role] = :person(who)
+    known[title_mark + who.name] = :titled(who)
   }
 
   for entry in entries {
@@ -334,7 +340,7 @@ pub fn scan(line: Str) -> List<Token> {
     (token, size) = first_token(words[at..])
 
     // "Felix's dog" isn't Felix.
-    is_owner = token is :person(_) and is_unknown_possession(words[at + size..])
+    is_owner = token is :person(_) | :titled(_) and is_unknown_possession(words[at + size..])
     is_noun = is_owner
       or all_words.get(places[at] - 1) is some("a" | "an" | "the" | "his" | "her" | "their" | "own")
     phrases.push(Phrase {

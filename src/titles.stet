@@ -3,7 +3,7 @@
 import ./cast { Character, Gender }
 import ./court { Court }
 import ./predicates { is_predicate, max_words_near, opens_clause }
-import ./scanner { words_of }
+import ./scanner { title_mark, words_of }
 import ./times { is_subject, without_times }
 
 table Title | gender: Gender {
@@ -46,7 +46,6 @@ fn without_article(text: Str) -> Text {
 // Whether the title between these words belongs to the name after it. It doesn't in "Ada tells the
 // king Bruno is dead", or "when Bruno becomes king Ada flees".
 fn goes_with_name(before: [Text], after: [Text]) -> Bool {
-  if Character.from_name(after.first() else return false) is none { return false }
   has_own_verb = is_subject(without_times(after))
   match before {
     [.., lead, "the" | "a"] | [.., lead, "the" | "a", "old" | "new"] if not opens_clause(lead) =>
@@ -57,11 +56,16 @@ fn goes_with_name(before: [Text], after: [Text]) -> Bool {
 }
 
 // As in "King Felix", "the king dies", the end of "the king and queen", and "becomes king".
-type Use = before_name | alone | in_pair | other
+type Use = before_name(Character) | alone | in_pair | other
 
 // `is_paired` is whether just an "and" parts this title from one that stood for someone.
 fn use_between(before: [Text], after: [Text], is_paired: Bool) -> Use {
-  if goes_with_name(before, after) { return :before_name }
+  if after is [next, ..]
+      and Character.from_name(next) is some(who)
+      and goes_with_name(before, after) {
+    return :before_name(who)
+  }
+
   if is_paired { return :in_pair }
   if before.last() != "the" or is_predicate(before[..before.size - 1], after) {
     :other
@@ -70,10 +74,20 @@ fn use_between(before: [Text], after: [Text], is_paired: Bool) -> Use {
   }
 }
 
-pub fn with_names(line: Str, court: Court) -> Text {
+// A line without its titles. The pretenders are those who were given one that they have no right
+// to, in the order named, and each of those names is marked.
+pub data Named { line: Text, pretenders: List<Character> }
+
+pub fn with_names(line: Str, court: Court) -> Named {
+  // Nobody who's on the throne, or married to whoever is, is ever crowned by a title.
+  claim every who in result.pretenders { who != court.monarch and who != court.consort }
+
   mentions = mentions_in(line)
   var named = "", before = List<Text>(), start = 0, last_use = Use.other
+  var pretenders = List<Character>()
   for place, mention in mentions {
+    invariant every who in pretenders { not court.has(who) }
+
     lead = line[start..mention.at]
     between = words_of(lead)
     before.extend(between)
@@ -89,9 +103,14 @@ pub fn with_names(line: Str, court: Court) -> Text {
     start = mention.end()
     last_use = use
     match (use, court.holder(mention.title.gender)) {
-      (:before_name, _) => {
-        named.add(bare_lead)
-        start += rest.size - rest.trim_start().size
+      (:before_name(who), _) => {
+        gap = rest.bytes.find_where(byte => is_in_word(byte)) else panic("a name follows")
+        named.add(bare_lead + rest[..gap].trim_start())
+        start += gap
+        if not court.has(who) {
+          pretenders.push_unique(who)
+          named.add(title_mark)
+        }
       }
       (:alone | :in_pair, some(who)) => {
         named.add(bare_lead + who.name)
@@ -108,5 +127,5 @@ pub fn with_names(line: Str, court: Court) -> Text {
     }
   }
 
-  named + line[start..]
+  Named { line: named + line[start..], pretenders }
 }

@@ -65,7 +65,7 @@ test "a title that's said of someone still crowns them" {
   ].join(",").split(',') {
     for title in ["the king", "the queen", "king"] {
       line = "{lead} {title}"
-      expect (line, with_names(line, court)) == (line, line)
+      expect (line, with_names(line, court).line) == (line, line)
       expect read_line(line, court).developments.last() is some(told)
         and told.outcomes is [outcome]
         and outcome.matter is :fate(:crowned, :bruno | :oswald)
@@ -88,7 +88,7 @@ test "other kings and queens are left as they are" {
     "A king dies",
     "Ada is the kingpin",
   ] {
-    expect with_names(line, royal_pair) == line
+    expect with_names(line, royal_pair).line == line
   }
 }
 
@@ -123,6 +123,107 @@ test "a title doesn't go with a name that only happens to follow it" {
     ("Bruno kills the king Felix today", "Bruno kills Felix today"),
     ("Bruno kills the king and Queen Viola", "Bruno kills felix and Viola"),
   ] {
-    expect with_names(line, royal_pair) == named
+    expect with_names(line, royal_pair).line == named
   }
+}
+
+test "a title crowns anyone else, as if the line began by saying so" {
+  court = each(Court {}, Court { monarch: :viola, consort: :oswald })
+  for place in [
+    "X",
+    "X banishes Bruno",
+    "Bruno kills X",
+    "Bruno doesn't kill X",
+    "Ada marries X",
+    "X confesses",
+    "Bruno steals X's fortune",
+    "Ada takes X's crown",
+    "Everyone but X dies",
+    "X kills the cook",
+    "Before he flees, X robs Ada",
+    "Ada stops Bruno from killing X",
+    "It's true. X dies",
+    "Ada may be ill but X dies",
+    "X dies. Ada is ill, says Bruno",
+    "X dies and Bruno says he lives",
+    "Ada accuses X of cowardice",
+    "X is cleared of killing Ada",
+    "X robs the queen",
+    `X is "ill"`,
+
+    // These take part in the talk, and aren't inside it.
+    "X says Ada is ill",
+    "X says Ada is ill and weeps",
+    "Ada is ill, says X",
+    `X cries "Ada is ill"`,
+    `"Ada is ill!" X says.`,
+    "X hears that Ada is ill",
+    "Ada tells X that Bruno is ill",
+    "Ada hears from X that Bruno is ill",
+    "X accuses Ada",
+    "X blames Ada for killing Bruno",
+    "X denies killing Ada",
+    "X plans to kill Ada",
+    "X hopes Ada dies",
+    "X plots the death of Ada",
+    "X hires Bruno to kill Ada",
+    "X proposes to Ada",
+    "X stops Bruno from taking the throne",
+  ] {
+    for title in ["King", "QUEEN"] {
+      line = place.replace("X", "{title} Felix")
+      plain = "Felix takes the throne. {place.replace("X", "Felix")}"
+      expect (line, meaning(line, court)) == (line, meaning(plain, court))
+    }
+  }
+}
+
+test "the crown is a fact even if the line opens with a source" {
+  expect meaning("According to King Felix, Ada is ill")
+    == meaning("Felix takes the throne. Felix says Ada is ill")
+}
+
+test "a title inside talk only names" {
+  for place in [
+    "Rumor has it that X is ill",
+    "Ada says X is ill",
+    "Ada says Bruno is ill and X is rich",
+    "X is ill, says Ada",
+    "X is ill says Ada",
+    "X is ill. Or so they say.",
+    "X, they say, is ill",
+    `"X is ill," says Ada`,
+    `Ada cries "X says Bruno is ill"`,
+    "Ada says X says Bruno is ill",
+    "X says Ada is ill, says Bruno",
+    "Ada says Bruno took X's crown",
+    "X is said to be dead",
+    "If X dies, Ada is rich",
+    "X may die",
+    "X won't die",
+    "X will kill Ada",
+    "X is dying",
+    "X is ill, Viola hopes",
+    "Bruno plans to kill X",
+    "Bruno plans to visit X",
+    "Bruno challenges X",
+    "Bruno plans to rob Ada and kill X",
+    "X's death is planned",
+    "Ada accuses X",
+    "X is suspected",
+    "Ada accuses X of killing Bruno",
+    "X is blamed for the murder",
+    "Ada stops X from being crowned",
+  ] {
+    line = place.replace("X", "King Felix")
+    expect (line, meaning(line)) == (line, meaning(place.replace("X", "Felix")))
+  }
+}
+
+test "several titles crown in turn, and each person once" {
+  expect meaning("King Felix marries Queen Viola, and King Felix dies") == meaning(
+    "Felix takes the throne. Viola takes the throne. Felix marries Viola, and Felix dies"
+  )
+  expect meaning("King Felix says Queen Viola is ill")
+    == meaning("Felix takes the throne. Felix says Viola is ill")
 }
