@@ -50,6 +50,15 @@ fn tells_more(after: [Text]) -> Bool {
     and (next == "guilty" or token_of(next) is :verb(_) | :be | :cause | :forecast)
 }
 
+// Whether the words after a title end its clause, which a list or an aside doesn't.
+fn is_clause_end(after: [Text]) -> Bool {
+  if after is ["and" | ",", next, ..] {
+    return not (is_name(next) or next is "king" | "queen" or token_of(next) == :other)
+  }
+
+  is_boundary(after.first())
+}
+
 fn is_auxiliary(word: Str) -> Bool { token_of(word) is :be | :cause | :helper | :forecast }
 
 // Whether the subject before an "is" could be made king, unlike those of "it was the king" and
@@ -76,6 +85,7 @@ fn ends_with_making(before: [Text], ends_clause: Bool) -> Bool {
   lead = before[..at].last_items(if ends_clause and before.get(at - 1) == "and" { at } else { 1 })
   (form_of(before[at]) == :past or before[at] is "made" | "chosen")
     and lead.any(word => token_of(word) == :be)
+    and can_be_crowned(before[..at], [])
 }
 
 // Whether the words end like "becomes", "ends up", "rules as" or "makes Viola".
@@ -106,7 +116,7 @@ pub fn is_predicate(words_before: [Text], words_after: [Text]) -> Bool {
   with_title = bare(words_before + ["the", "king"])
   before = with_title[..with_title.size - 1]
   after = bare(words_after.first_items(max_words_near))
-  ends_clause = is_boundary(after.first())
+  ends_clause = is_clause_end(after)
   if ends_with_becoming(before, ends_clause) { return not tells_more(after) }
   if opens_clause(before.last()) { return names_holder(after) }
   last = before[before.size - 1]

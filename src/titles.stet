@@ -3,7 +3,7 @@
 import ./cast { Character, Gender }
 import ./court { Court }
 import ./predicates { is_predicate, max_words_near, opens_clause }
-import ./scanner { title_mark, words_of }
+import ./scanner { is_empty_word, title_mark, words_of }
 import ./times { is_subject, without_times }
 
 table Title | gender: Gender {
@@ -46,7 +46,7 @@ fn without_article(text: Str) -> Text {
 // Whether the title between these words belongs to the name after it. It doesn't in "Ada tells the
 // king Bruno is dead", or "when Bruno becomes king Ada flees".
 fn goes_with_name(before: [Text], after: [Text]) -> Bool {
-  has_own_verb = is_subject(without_times(after))
+  has_own_verb = is_subject(without_times(after).filter(word => not is_empty_word(word)))
   match before {
     [.., lead, "the" | "a"] | [.., lead, "the" | "a", "old" | "new"] if not opens_clause(lead) =>
       not has_own_verb and after.get(1) != "'s"

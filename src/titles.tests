@@ -22,6 +22,7 @@ const places: List<Text> = [
   "Bruno found X dead,Bruno gets X arrested,Bruno proves X did it,Bruno is killing X",
   "Bruno has met X,Bruno is as tall as X,Bruno flees as X weeps,Bruno is ill and made X angry",
   "Bruno is ill and so is X,Dead is X,Is X dead,After the wedding X dies,Ada tells the cook X is ill",
+  "Ada weeps as X and Bruno die,It is declared X is dead,Bruno proves X and Ada did it",
   "Everyone but X dies,Bruno kills Ada and X,X robs Ada and flees,X robs Ada and he flees",
   "X is the king,X becomes the queen,Today X dies,Bruno kills X the next day,Long live X",
   `Ada cries "X is dead",Ada cries 'X is dead',"Ada is ill" says X,X: "Ada is ill",Ada kills "X"`,
@@ -120,6 +121,7 @@ test "a title doesn't go with a name that only happens to follow it" {
     ("When Bruno becomes king Ada flees", "When Bruno becomes king Ada flees"),
     ("Bruno is king, Ada is ill", "Bruno is king, Ada is ill"),
     ("The King Felix dies", "Felix dies"),
+    ("Bruno stabs the king Felix again", "Bruno stabs Felix again"),
     ("Bruno kills the king Felix today", "Bruno kills Felix today"),
     ("Bruno kills the king and Queen Viola", "Bruno kills felix and Viola"),
   ] {
