@@ -18,6 +18,9 @@ fn starts_talk(after: [Part]) -> Bool {
   match after[at..] {
     [:word(:says | :hears), ..] => after[..at].all(part => part.is_auxiliary())
     [:word(:forecast), :word(:verb(aim)), ..] => aim.is_noun
+
+    // Nothing is foretold of him in "wants revenge".
+    [:word(:forecast), :word(:other | :to), ..] => not after.any(part => is_event(part))
     [:word(:forecast)] | [:word(:forecast), :word(:infinitive | :that) | :people(_), ..] => true
     [:word(:infinitive), ..] | [:word(:prevents(_)), :word(:that), ..] => true
     [:word(:verb(verb)), ..] =>

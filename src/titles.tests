@@ -170,6 +170,8 @@ test "a title crowns anyone else, as if the line began by saying so" {
     "X plots the death of Ada",
     "X hires Bruno to kill Ada",
     "X proposes to Ada",
+    "X wants revenge and kills Ada",
+    "X plans to hide. Ada dies",
     "X stops Bruno from taking the throne",
   ] {
     for title in ["King", "QUEEN"] {
