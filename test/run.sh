@@ -80,5 +80,16 @@ expect_text 'Rumored: Ada is guilty of wronging Felix. Bruno is guilty'
 expect_text 'So far:  Felix is dead.'
 grep -qx 'Rumored: Ada is guilty of wronging Felix.' out
 
+# Very many titles, in sentences of their own, in a list and in hearsay.
+{
+  echo 'King Felix marries Viola'
+  long_line '' 'The queen stabs the king. King Felix is well. ' ''
+  long_line 'Ada robs the king' ' and the queen and Queen Viola' ''
+  long_line 'Ada says King Bruno is ill' ' and King Oswald is the king' ''
+  echo plot
+} | "$PROGRAM" --seed 2 > out
+expect_text 'So far:  Felix is on the throne. Viola is married to Felix.'
+expect_text 'Rumored: Bruno is ill. Oswald is on the throne.'
+
 "$PROGRAM" --help > out
 expect_text usage
