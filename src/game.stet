@@ -1,5 +1,5 @@
 // The game as the player meets it: a line goes in, and lines come out.
-import ./court { Court, court_of }
+import ./court { court_of }
 import ./layout { direction, gauge, paragraph, speech }
 import ./line_rules {
   crowns_several, explain_next, have_same_facts, is_explained_by, is_old_news, is_talk, is_won,
@@ -303,27 +303,40 @@ fn Game.obey(edit self, command: Command) -> List<Text> {
 // What the player wants of a line.
 type Request = nothing | command(Command) | question(Question) | news(Reading) | refused(why: Text)
 
-fn read_request(line: Str, court: Court) -> Request {
+// Titles go by how things stand when the line begins.
+fn read_news(line: Str, performance: Performance) -> Reading {
+  read_line(
+    line,
+    court_of(performance.play.plot),
+    has_crime: performance.casebook.crime is not none,
+  )
+}
+
+fn read_request(line: Str, performance: Performance) -> Request {
   // Only a line that's followed from end to end is news, and a refusal always has a reason.
-  claim if result is :news(reading) { read_line(line, court) returns reading and not line.has('?') }
+  claim if result is :news(reading) {
+    read_news(line, performance) returns reading and not line.has('?')
+  }
+
   claim if result is :refused(why) { not why.is_empty() }
   claim (result is :nothing) == line.is_blank()
 
   if line.is_blank() { return :nothing }
   if read_command(line) is some(command) { return :command(command) }
-  if read_question(line, court) is some(question) { return :question(question) }
+  if read_question(line, court_of(performance.play.plot)) is some(question) {
+    return :question(question)
+  }
 
   // "Is Felix dead?" mustn't kill him.
   if line.has('?') {
     return :refused(`The masks only answer "why". Tell them what happens, or type "plot".`)
   }
 
-  :news(read_line(line, court) catch confusion { return :refused(complaint(confusion)) })
+  :news(read_news(line, performance) catch confusion { return :refused(complaint(confusion)) })
 }
 
 pub fn Game.respond(edit self, line: Str) -> List<Text> {
-  // Titles go by how things stand when the line begins.
-  spec request = read_request(line, court_of(old @performance.play.plot))
+  spec request = read_request(line, old @performance)
 
   // A line that the game can't follow changes nothing, and the reply says why.
   claim if request is :refused(why) { identical(self, old self) and result == direction(why) }
@@ -380,7 +393,7 @@ pub fn Game.respond(edit self, line: Str) -> List<Text> {
     only_pleasure_lifts(old @performance.play.tragedy, @performance.play.tragedy)
   }
 
-  match read_request(line, court_of(@performance.play.plot)) {
+  match read_request(line, @performance) {
     :nothing => []
     :command(command) => @obey(command)
     :question(question) => @answer(question)

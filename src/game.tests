@@ -2084,3 +2084,10 @@ test "a title inside talk never changes what has happened" (talk: Talk) {
   _ = game.respond(line)
   expect (line, game.performance.play.plot) == (line, before)
 }
+
+test "a title in a bare accusation crowns only if that's a disgrace, for want of a crime" {
+  expect_same_play([("Ada accuses King Bruno", "Bruno takes the throne. Ada accuses Bruno")])
+  expect_same_play([("Ada suspects King Bruno", "Ada suspects Bruno")])
+  expect_same_play([("Felix dies. Ada accuses King Bruno", "Felix dies. Ada accuses Bruno")])
+  expect_same_play([("Felix dies", "Felix dies"), ("Ada accuses King Bruno", "Ada accuses Bruno")])
+}

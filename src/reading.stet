@@ -1,5 +1,5 @@
 // Reads a line as developments in the plot. Of what has happened so far, it only knows who has
-// which title.
+// which title, and whether there's a crime.
 import ./cast { Character, couple }
 import ./clauses { Clause, Part }
 import ./court { Court }
@@ -653,21 +653,22 @@ fn Context.resume(edit self, outer: Context) {
 }
 
 // Whether a title in the clause would be part of what's only talked of, or of a crowning that's
-// prevented.
-fn is_unreal(told: Development, verb: Verb, context: Context) -> Bool {
+// prevented. With no crime, "Ada accuses Oswald" is no talk, but a disgrace.
+fn is_unreal(told: Development, verb: Verb, context: Context, may_have_crime: Bool) -> Bool {
+  is_alleged = may_have_crime or told.outcomes.is_empty()
   told.source != :stage
     or told.is_denied_plan
-    or (told.allegation is some(alleged) and alleged.source != :stage)
+    or (is_alleged and told.allegation is some(alleged) and alleged.source != :stage)
     or (context.is_prevented and verb.sense == :fate(:crowned))
 }
 
 // Reads a line whose titles have been taken out, and finds which of those crown someone.
-fn read_named(line: Str) -> (Reading, Crownings) {
+fn read_named(line: Str, has_crime: Bool) -> (Reading, Crownings) {
   var developments = List<Development>(), verdicts = List<Verdict>()
   var context = Context {}, first_untagged = 0, is_after_event = false
   var opening = Token.stop  // the break before the clause
   var awaits_verb = false   // as "Viola" does before ", who is poor, dies"
-  var crownings = Crownings()
+  var crownings = Crownings(), may_have_crime = has_crime
   all = clauses.split(scan(line))
   quoted = quoted_sources(all)
 
@@ -700,7 +701,8 @@ fn read_named(line: Str) -> (Reading, Crownings) {
       if not goes_on { context.read_doers(parts[..at], verb) }
       var told = development(parts, at, verb, context)
       told.allegation = allegation(parts, at, verb, context, is_cited: has(whole, :says))
-      if is_unreal(told, verb, context) { is_talk = true }
+      if is_unreal(told, verb, context, may_have_crime) { is_talk = true }
+      if told.outcomes.any(outcome => outcome.misfortune() is not none) { may_have_crime = true }
       if not told.outcomes.is_empty() or told.allegation is not none {
         if quoted[place] is some(source) { quoted_events.push((developments.size, source)) }
         developments.push(told)
@@ -781,15 +783,15 @@ fn after_crowning(crowned: [Character], line: Str) -> Text {
   crowned.map(who => "{who.name} takes the throne. ").join("") + "Meanwhile. {line}"
 }
 
-pub fn read_line(line: Str, court: Court = Court {}) -> Reading {
+pub fn read_line(line: Str, court: Court = Court {}, has_crime: Bool = false) -> Reading {
   named = with_names(line, court)
-  (reading, crownings) = read_named(after_crowning(named.pretenders, named.line))
+  (reading, crownings) = read_named(after_crowning(named.pretenders, named.line), has_crime)
 
   // Only reading the line shows which titles are inside talk.
   crowned = named.pretenders.filter(who => crownings.has(who))
   if crowned == named.pretenders {
     reading
   } else {
-    read_named(after_crowning(crowned, named.line)).0
+    read_named(after_crowning(crowned, named.line), has_crime).0
   }
 }

@@ -1,9 +1,9 @@
 import ./cast { Character }
 import ./reading { Reading, read_line }
 
-// What the line is read as, or none if it's refused.
+// What the line is read as, or none if it's refused, once there's a crime.
 fn meaning(line: Str, court: Court = Court {}) -> Reading? {
-  read_line(line, court) catch _ { none }
+  read_line(line, court, has_crime: true) catch _ { none }
 }
 
 // Lines with a place for a name, which is X.
