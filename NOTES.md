@@ -154,13 +154,15 @@
   disgraced. A new fact ends the facts and rumors that it rules out.
 - A line that would crown several people at once, even by a verdict, is refused whole. A rumor or a
   denial of that is allowed, and so is crowning them in turn, in clauses of their own.
-- "The king" is the man, and "the queen" the woman, who's on the throne, or else is married to whoever is. If
-  nobody fits, it's a stranger. Rumors don't count, and the dead keep a title until they lose that throne or
-  marriage. Titles go by how things stand when the line begins.
+- A rumored crown or marriage gives no title. "The king is Bruno" and "Bruno rules as the king" crown Bruno, but
+  "it was the king" and "the king of France" mean the king. In "Ada tells the king Bruno is dead", the title
+  isn't Bruno's.
 - "King" or "Queen" before a name crowns anyone else, as if the line began "Felix takes the throne." Several are
   crowned in the order named. So a verdict in that line is passed over, and a refused line crowns nobody.
 - A title crowns nobody from inside hearsay, an accusation, a guess or a plan, or where that crowning is
-  prevented. Whoever does the telling, hearing, accusing or planning is outside it.
+  prevented. Whoever does the telling, hearing, accusing or planning is outside it. With no crime, and no
+  misfortune earlier in the line, "Ada accuses King Bruno" is a disgrace and no talk, and so crowns him. A title
+  on a name that the game passes over, as in "King Felix's dog", crowns only if the line has no talk at all.
 - The dead can be loved, honored, disgraced and brought back, and can lose what they had. Other
   events are refused for them, and a death ends the rumors of their riches, crown, love or wedding. It
   drops the rumors of the troubles in rule 12, with no feeling and no word in the brackets.
