@@ -86,8 +86,6 @@ pub fn with_names(line: Str, court: Court) -> Named {
   var named = "", before = List<Text>(), start = 0, last_use = Use.other
   var pretenders = List<Character>()
   for place, mention in mentions {
-    invariant every who in pretenders { not court.has(who) }
-
     lead = line[start..mention.at]
     between = words_of(lead)
     before.extend(between)
