@@ -58,9 +58,11 @@ fn goes_with_name(before: [Text], after: [Text]) -> Bool {
 // As in "King Felix", "the king dies", the end of "the king and queen", and "becomes king".
 type Use = before_name(Character) | alone | in_pair | other
 
-// `is_paired` is whether just an "and" parts this title from one that stood for someone.
-fn use_between(before: [Text], after: [Text], is_paired: Bool) -> Use {
-  if after is [next, ..]
+// `is_paired` is whether just an "and" parts this title from one that stood for someone, and
+// `is_adjoined` whether just spaces part it from the next word.
+fn use_between(before: [Text], after: [Text], is_paired: Bool, is_adjoined: Bool) -> Use {
+  if is_adjoined
+      and after is [next, ..]
       and Character.from_name(next) is some(who)
       and goes_with_name(before, after) {
     return :before_name(who)
@@ -95,6 +97,7 @@ pub fn with_names(line: Str, court: Court) -> Named {
       before.last_items(max_words_near),
       after.first_items(max_words_near),
       is_paired: last_use == :alone and between is ["and" | "or" | "nor"],
+      is_adjoined: is_in_word(rest.trim_start().get(0)),
     )
 
     bare_lead = if between.last() == "the" { without_article(lead) } else { copy lead }
@@ -102,9 +105,8 @@ pub fn with_names(line: Str, court: Court) -> Named {
     last_use = use
     match (use, court.holder(mention.title.gender)) {
       (:before_name(who), _) => {
-        gap = rest.bytes.find_where(byte => is_in_word(byte)) else panic("a name follows")
-        named.add(bare_lead + rest[..gap].trim_start())
-        start += gap
+        named.add(bare_lead)
+        start += rest.size - rest.trim_start().size
         if not court.has(who) {
           pretenders.push_unique(who)
           named.add(title_mark)

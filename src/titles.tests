@@ -120,6 +120,7 @@ test "a title doesn't go with a name that only happens to follow it" {
     ("Ada tells the old king Bruno is dead", "Ada tells the old king Bruno is dead"),
     ("When Bruno becomes king Ada flees", "When Bruno becomes king Ada flees"),
     ("Bruno is king, Ada is ill", "Bruno is king, Ada is ill"),
+    (`Ada tells the king "Bruno, alas, is dead"`, `Ada tells felix "Bruno, alas, is dead"`),
     ("The King Felix dies", "Felix dies"),
     ("Bruno stabs the king Felix again", "Bruno stabs Felix again"),
     ("Bruno kills the king Felix today", "Bruno kills Felix today"),
