@@ -2091,3 +2091,30 @@ test "a title in a bare accusation crowns only if that's a disgrace, for want of
   expect_same_play([("Felix dies. Ada accuses King Bruno", "Felix dies. Ada accuses Bruno")])
   expect_same_play([("Felix dies", "Felix dies"), ("Ada accuses King Bruno", "Ada accuses Bruno")])
 }
+
+test "a title moves the throne only once" {
+  expect account([
+    "King Felix loves Queen Viola",
+    "King Felix loves Queen Viola",
+    "King Felix abdicates",
+    "King Felix abdicates",
+    "King Bruno banishes Ada",
+  ])
+    == [
+      "[Felix is on the throne.] gladness/joy+gladness",
+      nothing_changes,
+      "[Felix is not on the throne.] -/sorrow",
+      nothing_changes,
+      "[Ada is in exile. Bruno is guilty of wronging Ada.] gloating/-",
+    ]
+}
+
+test "a title crowns no victim, and restores nobody" {
+  expect_same_play([
+    ("Bruno kills King Felix", "Bruno kills Felix"),
+    ("King Felix is honored", "Felix is honored"),
+    ("King Oswald is stabbed by Queen Viola", "Viola takes the throne. Oswald is stabbed by Viola"),
+    ("Bruno takes the throne", "Bruno takes the throne"),
+    ("Bruno jails Queen Viola", "Bruno jails Viola"),
+  ])
+}
