@@ -2118,3 +2118,71 @@ test "a title crowns no victim, and restores nobody" {
     ("Bruno jails Queen Viola", "Bruno jails Viola"),
   ])
 }
+
+// The line with a title before every name.
+fn titled_line(line: Str) -> Text {
+  var titled = copy line
+  for who in Character.all { titled = titled.replace(who.name, "King {who.name}") }
+  titled
+}
+
+test "once anyone has been on the throne, a title before a name only names, in any play" (
+  seed: u8,
+  first: Character,
+  stays: Bool,
+  moves: List<Move>,
+) {
+  var game = Game(deal(seed))
+  _ = game.respond("{first} takes the throne")
+  if not stays { _ = game.respond("{first} abdicates") }
+  for move in moves {
+    var titled = copy game
+    line = titled_line(move.line())
+    expect (line, titled.respond(line)) == (line, game.respond(move.line()))
+    expect titled == game
+  }
+}
+
+// A stands for someone with a title, and B for another. Each line is listed with those who are
+// titled outside talk, in order, and those who have a misfortune.
+table Titling | text: Str                      | outside_talk: Str | unlucky: Str {
+  loves       | "King A loves Queen B."        | "AB"              | ""
+  stabs       | "King A stabs King B."         | "AB"              | "B"
+  is_stabbed  | "King A is stabbed by King B." | "AB"              | "A"
+  is_unhurt   | "King A isn't wounded."        | "A"               | ""
+  says        | "King A says King B is rich."  | "A"               | ""
+  is_said     | "King A is rich, says King B." | "B"               | ""
+  says_ill    | "King A says B is ill."        | "A"               | "B"
+  plans       | "A plans to banish King B."    | ""                | "B"
+  untitled    | "A jails B."                   | ""                | "B"
+}
+
+test "until then, titles crown the first who's outside talk, alive and has no misfortune" (
+  dead: Character,
+  first: (Titling, Character, Character),
+  second: (Titling, Character, Character),
+) {
+  var line = "", outside_talk = List<Character>(), unlucky: List<Character> = [dead]
+  for (titling, a, b) in [first, second] {
+    if a == b { return }
+    line.add(titling.text.replace("B", b.name).replace("A", a.name) + " ")
+    for letter in titling.outside_talk.chars {
+      outside_talk.push(if letter == 'A' { a } else { b })
+    }
+
+    for letter in titling.unlucky.chars {
+      unlucky.push(if letter == 'A' { a } else { b })
+    }
+  }
+
+  crowning = outside_talk.first_where(who => not unlucky.has(who)).map(who => "{who} reigns. ")
+  plain = (crowning else "") + line.replace("King ", "").replace("Queen ", "")
+  expect_same_play([("{dead} dies"[..], "{dead} dies"[..]), (line[..], plain[..])])
+}
+
+test "a misfortune never cheers a mask that loves its victim, whatever title they're given" {
+  misfortune = each(Misfortune.all)
+  var game = Game(deal(1))
+  _ = game.respond(misfortune.text.replace("B", "King felix").replace("A", "bruno"))
+  expect not game.performance.play.tragedy.feelings.any(felt => felt.emotion.is_pleasant)
+}
