@@ -1,11 +1,7 @@
 # Notes
 
 ## Open questions about the spec
-- Should "Rumor has it that King Felix is ill" or "Bruno plans to kill King Felix" crown Felix? The ticket has
-  a title crown wherever it stands, but rules 8 and 15 say that talk changes no fact. The rules win here, so a
-  title inside talk only names him. "King Felix says Ada is ill" and "King Felix plans to flee" do crown him.
-- With the throne empty, should "King Felix marries Queen Viola" be refused, as crowning two at once? Here each
-  title is a sentence of its own, so they're crowned in turn, and Viola ends up on the throne.
+None.
 
 ## Rules that must always hold
 1. A mask is relieved only when something that it feared turns out not to be so, and disappointed
@@ -37,7 +33,7 @@
 17. Hearsay that someone didn't do a harm never puts the harm itself in doubt, once it has happened.
 18. Nobody becomes guilty by being blamed, charged or cleared, or innocent by their own plea.
 19. A line with "the king" or "the queen" for someone does just what it would with their name.
-20. Giving a title to someone who's on the throne, or married to whoever is, never changes who's on it.
+20. Once anyone has been on the throne, a title before a name never changes who's on it.
 
 ## Other rules
 - A fact is believed by both masks. A rumor is too, unless a mask wishes its teller ill.
@@ -157,12 +153,16 @@
 - A rumored crown or marriage gives no title. "The king is Bruno" and "Bruno rules as the king" crown Bruno, but
   "it was the king" and "the king of France" mean the king. In "Ada tells the king Bruno is dead", the title
   isn't Bruno's.
-- "King" or "Queen" before a name crowns anyone else, as if the line began "Felix takes the throne." Several are
-  crowned in the order named. So a verdict in that line is passed over, and a refused line crowns nobody.
+- Until anyone has been on the throne, "King" or "Queen" before a name crowns one person at most, as if the line
+  began "Felix takes the throne." That's the first who's titled outside talk, is alive when the line begins, and
+  has no misfortune in that line, even a rumored one. A verdict in a line that crowns is passed over, and a refused
+  line crowns nobody.
+- Someone has been on the throne even if that's later called a lie, but not if it's only rumored. It goes by how
+  things stand when the line begins, so "Bruno takes the throne. King Felix loves Viola" crowns Felix and then Bruno.
 - A title crowns nobody from inside hearsay, an accusation, a guess or a plan, or where that crowning is
-  prevented. Whoever does the telling, hearing, accusing or planning is outside it. With no crime, and no
-  misfortune earlier in the line, "Ada accuses King Bruno" is a disgrace and no talk, and so crowns him. A title
-  on a name that the game passes over, as in "King Felix's dog", crowns only if the line has no talk at all.
+  prevented. Whoever does the telling, hearing, accusing or planning is outside it. To be accused is a misfortune
+  only where it's a disgrace for want of a crime. A title on a name that the game passes over, as in "King Felix's
+  dog", crowns only if the line has no talk at all.
 - The dead can be loved, honored, disgraced and brought back, and can lose what they had. Other
   events are refused for them, and a death ends the rumors of their riches, crown, love or wedding. It
   drops the rumors of the troubles in rule 12, with no feeling and no word in the brackets.

@@ -120,8 +120,7 @@ pub fn Casebook.note_crime(edit self, beats: [Beat], told: Development, plot: Pl
     outcome = beat.news.outcome
     if beat.news.accusation() is some((_, victim)) and told.deed is some(deed) {
       @crime = Crime { deed, victim }
-    } else if outcome.misfortune() is some((victim, deed))
-        and deed is :dead | :wounded | :ruined | :betrayed {
+    } else if outcome.misfortune() is some((victim, deed)) and deed.is_crime() {
       has_happened = beat.news.source == :stage and not plot.is_so(outcome)
       if has_happened and @accusations.is_empty() { @crime = Crime { deed, victim } }
     }

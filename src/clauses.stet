@@ -100,7 +100,7 @@ fn ends_list(tokens: [Token], at: Int) -> Bool {
     and tokens[at + 1..].first_where(token => not token.is_break()) is some(:unnamed(_))
 }
 
-fn listed(who: Character?) -> List<Character> {
+pub fn listed(who: Character?) -> List<Character> {
   if who is some(one) { [one] } else { [] }
 }
 

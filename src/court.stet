@@ -3,7 +3,12 @@ import ./cast { Character, Gender, couple }
 import ./plot { Plot }
 import ./rules
 
-pub data Court { monarch: Character? = none, consort: Character? = none }
+// The heirs are those whom a title may crown.
+pub data Court {
+  monarch: Character? = none,
+  consort: Character? = none,
+  heirs: List<Character> = [],
+}
 
 spec fn reigns(who: Character, plot: Plot) -> Bool { plot.facts.has(:fate(:crowned, who)) }
 
@@ -22,6 +27,15 @@ pub fn court_of(plot: Plot) -> Court {
   claim every who: Character { (result.monarch == who) == reigns(who, plot) }
   claim every who: Character { (result.consort == who) == is_consort(who, plot) }
 
+  // A title can only crown the living, and only until anyone has been on the throne.
+  claim every who: Character {
+    result.heirs.has(who) == (not plot.has_had_monarch and not plot.facts.has(:fate(:dead, who)))
+  }
+
+  if not plot.has_had_monarch {
+    return Court { heirs: Character.all.filter(who => not plot.is_dead(who)) }
+  }
+
   monarch = Character.all.first_where(who => plot.facts.has(:fate(:crowned, who)))
     else return Court {}
   consort = Character.all.first_where(
@@ -30,8 +44,6 @@ pub fn court_of(plot: Plot) -> Court {
 
   Court { monarch, consort }
 }
-
-pub fn Court.has(self, who: Character) -> Bool { @monarch == who or @consort == who }
 
 // Who "the king" is, for a man, or "the queen", for a woman.
 pub fn Court.holder(self, gender: Gender) -> Character? {

@@ -1,8 +1,9 @@
-// Works out which of a line's titles crown someone. One inside hearsay or a plan doesn't, since
-// talk never changes what has happened.
+// Works out which of a line's titles crowns someone. One inside hearsay or a plan doesn't, since
+// talk never changes what has happened. Nor does a victim's, since that would make good news of a
+// misfortune.
 import ./cast { Character }
 import ./clauses { Clause, Part }
-import ./plot { Source }
+import ./plot { Outcome, Source }
 
 fn marks_talk(part: Part) -> Bool {
   part is :word(:says | :hears | :hearsay | :rumor | :forecast | :plan | :infinitive)
@@ -56,6 +57,7 @@ pub type Crownings {
   given: List<Given> = [],
   settled: Size = 0,  // how many of them are past being called somebody's word
   has_talk: Bool = false,
+  victims: Set<Character> = Set(),  // of any misfortune in the line, even a rumored one
 }
 
 pub fn Crownings.new() -> Crownings { Crownings {} }
@@ -81,10 +83,17 @@ pub fn Crownings.attribute_to(edit self, source: Source) {
 
 pub fn Crownings.end_sentence(edit self) { @settled = @given.size }
 
-// Whether this character's title crowns them. The scanner drops some names, as in "King Felix's
+pub fn Crownings.read_misfortunes(edit self, outcomes: [Outcome]) {
+  for outcome in outcomes {
+    if outcome.misfortune() is some((victim, _)) { @victims.add(victim) }
+  }
+}
+
+// Which of the pretenders is crowned, if any. The scanner drops some names, as in "King Felix's
 // dog", and those are only known to be outside talk if the line has none.
-pub fn Crownings.has(self, who: Character) -> Bool {
-  not @has_talk or @given.any(one => one.who == who)
+pub fn Crownings.choose(self, pretenders: [Character]) -> Character? {
+  outside_talk = if @has_talk { @given.map(one => one.who) } else { copy pretenders }
+  outside_talk.first_where(who => not @victims.has(who))
 }
 
 // Whether a clause with no event is talk, as "Ada plans to visit Felix" is.

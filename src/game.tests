@@ -2032,18 +2032,15 @@ test "in any play, the king and the queen do just what their names would" (
   }
 }
 
-test "a title before a name crowns someone who has no right to it, and nobody else" {
+test "a title before a name crowns the first monarch, and nobody after" {
   expect_same_play([
     ("King Felix kills the cook", "Felix kills the cook"),
     ("why King Felix", "why Felix"),
     ("King Felix banishes Bruno", "Felix takes the throne. Felix banishes Bruno"),
     ("Ada robs King Felix", "Ada robs Felix"),
-    ("Viola marries King Oswald", "Oswald takes the throne. Viola marries Oswald"),
-    ("The queen stabs the king", "Viola stabs Oswald"),
+    ("Viola marries King Oswald", "Viola marries Oswald"),
     ("Queen Viola jails Ada", "Viola jails Ada"),
-    ("King Bruno kills the king", "Bruno takes the throne. Bruno kills Oswald"),
-    ("King Oswald is honored", "Oswald takes the throne. Oswald is honored"),
-    ("Ada kills the king", "Ada kills Bruno"),
+    ("King Bruno kills the king", "Bruno kills Felix"),
   ])
 }
 
@@ -2075,7 +2072,7 @@ test "in any play, a title for the monarch or their spouse adds nothing" (
 }
 
 test "a title inside talk never changes what has happened" (talk: Talk) {
-  var game = game_after(["Bruno takes the throne"])
+  var game = game_after([each("", "Bruno takes the throne")])
   before = copy game.performance.play.plot
 
   // Viola makes any plan, and so is outside it.
@@ -2085,8 +2082,11 @@ test "a title inside talk never changes what has happened" (talk: Talk) {
   expect (line, game.performance.play.plot) == (line, before)
 }
 
-test "a title in a bare accusation crowns only if that's a disgrace, for want of a crime" {
-  expect_same_play([("Ada accuses King Bruno", "Bruno takes the throne. Ada accuses Bruno")])
+test "a title in a bare accusation never crowns, whether that's talk or a disgrace" {
+  expect_same_play([("Ada accuses King Bruno", "Ada accuses Bruno")])
+  expect_same_play([
+    ("King Bruno jails Viola and Ada accuses him", "Bruno jails Viola and Ada accuses him"),
+  ])
   expect_same_play([("Ada suspects King Bruno", "Ada suspects Bruno")])
   expect_same_play([("Felix dies. Ada accuses King Bruno", "Felix dies. Ada accuses Bruno")])
   expect_same_play([("Felix dies", "Felix dies"), ("Ada accuses King Bruno", "Ada accuses Bruno")])

@@ -17,6 +17,9 @@ pub table Fate | worth: Int | can_befall_the_dead: Bool {
   crowned      | 4          | false
 }
 
+// Whether the harm is one that becomes the crime just by happening.
+pub fn Fate.is_crime(self) -> Bool { self is :dead | :wounded | :ruined | :betrayed }
+
 const love_worth = 2
 const marriage_worth = 4
 const wrong_worth = -2
@@ -114,7 +117,11 @@ pub fn News.accusation(self) -> (Character, Character)? {
 }
 
 // What the stage has shown to be so. When the curtain rises, nothing holds.
-pub type Plot { pub readonly facts: Set<Matter> = Set() }
+pub type Plot {
+  pub readonly facts: Set<Matter> = Set(),
+  pub readonly has_had_monarch: Bool = false,
+}
+  claim every who: Character { @has_had_monarch or not @facts.has(:fate(:crowned, who)) }
 
 pub fn Plot.new() -> Plot { Plot {} }
 
@@ -130,5 +137,10 @@ pub fn Plot.settle(edit self, outcome: Outcome) {
 
   claim if (old self).is_so(outcome) { identical(self, old self) }
 
+  // No later news, not even that it was a lie, makes the plot forget a crowning.
+  claim @has_had_monarch
+    == (old @has_had_monarch or (outcome.holds and outcome.matter is :fate(:crowned, _)))
+
+  if outcome.holds and outcome.matter is :fate(:crowned, _) { @has_had_monarch = true }
   if outcome.holds { @facts.add(outcome.matter) } else { _ = @facts.swap_remove(outcome.matter) }
 }

@@ -1,7 +1,7 @@
 // Reads a line as developments in the plot. Of what has happened so far, it only knows who has
-// which title, and whether there's a crime.
+// which title or may gain one, and whether there's a crime.
 import ./cast { Character, couple }
-import ./clauses { Clause, Part }
+import ./clauses { Clause, Part, listed }
 import ./court { Court }
 import ./crownings { Crownings, Talk, is_idle_talk }
 import ./openings { Role }
@@ -653,16 +653,20 @@ fn Context.resume(edit self, outer: Context) {
 }
 
 // Whether a title in the clause would be part of what's only talked of, or of a crowning that's
-// prevented. With no crime, "Ada accuses Oswald" is no talk, but a disgrace.
-fn is_unreal(told: Development, verb: Verb, context: Context, may_have_crime: Bool) -> Bool {
-  is_alleged = may_have_crime or told.outcomes.is_empty()
+// prevented.
+fn is_unreal(told: Development, verb: Verb, context: Context, is_alleged: Bool) -> Bool {
   told.source != :stage
     or told.is_denied_plan
     or (is_alleged and told.allegation is some(alleged) and alleged.source != :stage)
     or (context.is_prevented and verb.sense == :fate(:crowned))
 }
 
-// Reads a line whose titles have been taken out, and finds which of those crown someone.
+fn tells_crime(told: Development) -> Bool {
+  told.source == :stage
+    and told.outcomes.any(outcome => outcome.misfortune() is some((_, harm)) and harm.is_crime())
+}
+
+// Reads a line whose titles have been taken out, and finds which of those may crown someone.
 fn read_named(line: Str, has_crime: Bool) -> (Reading, Crownings) {
   var developments = List<Development>(), verdicts = List<Verdict>()
   var context = Context {}, first_untagged = 0, is_after_event = false
@@ -701,8 +705,12 @@ fn read_named(line: Str, has_crime: Bool) -> (Reading, Crownings) {
       if not goes_on { context.read_doers(parts[..at], verb) }
       var told = development(parts, at, verb, context)
       told.allegation = allegation(parts, at, verb, context, is_cited: has(whole, :says))
-      if is_unreal(told, verb, context, may_have_crime) { is_talk = true }
-      if told.outcomes.any(outcome => outcome.misfortune() is not none) { may_have_crime = true }
+
+      // With no crime, "Ada accuses Oswald" is no talk, but a disgrace.
+      is_alleged = told.allegation is not none and (may_have_crime or told.outcomes.is_empty())
+      if is_unreal(told, verb, context, is_alleged) { is_talk = true }
+      if not is_alleged { crownings.read_misfortunes(told.outcomes) }
+      if tells_crime(told) { may_have_crime = true }
       if not told.outcomes.is_empty() or told.allegation is not none {
         if quoted[place] is some(source) { quoted_events.push((developments.size, source)) }
         developments.push(told)
@@ -786,9 +794,10 @@ fn after_crowning(crowned: [Character], line: Str) -> Text {
 pub fn read_line(line: Str, court: Court = Court {}, has_crime: Bool = false) -> Reading {
   named = with_names(line, court)
   (reading, crownings) = read_named(after_crowning(named.pretenders, named.line), has_crime)
+  if named.pretenders.is_empty() { return reading }
 
-  // Only reading the line shows which titles are inside talk.
-  crowned = named.pretenders.filter(who => crownings.has(who))
+  // Only reading the line shows which titles are inside talk, and who has a misfortune.
+  crowned = listed(crownings.choose(named.pretenders))
   if crowned == named.pretenders {
     reading
   } else {

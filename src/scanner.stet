@@ -153,6 +153,7 @@ fn make_dictionary() -> Map<Text, Token> {
     known[who.name] = :person(who)
     known[who.role] = :person(who)
     known[title_mark + who.name] = :titled(who)
+    known[title_mark + who.role] = :titled(who)
   }
 
   for entry in entries {

@@ -54,6 +54,14 @@ fn is_strangers_title(phrases: [Phrase], at: Int) -> Bool {
     and not ["prove", "remain", "stay", "turn", "look"].any(verb => lead.word.starts_with(verb))
 }
 
+// Whether the title here is just before a name. It's no event, even where it may not be theirs.
+fn precedes_name(phrases: [Phrase], at: Int) -> Bool {
+  phrases[at..] is [title, next, ..]
+    and title.word is "king" | "queen"
+    and next.token is :person(_)
+    and next.passage == title.passage
+}
+
 // Whether the phrases after "is" are like "murdering", which makes no passive.
 fn is_doing(rest: [Phrase]) -> Bool {
   rest.first_items(3).first_where(phrase => phrase.token is not :negation | :helper) is some(deed)
@@ -78,7 +86,7 @@ pub fn token_beside_stranger(phrases: [Phrase], at: Int) -> Token {
   has_noun_next = phrases.get(at + 1)?.is_noun == true
   match phrases[at].token {
     :be if phrases[at].word != "'s" and is_doing(phrases[at + 1..]) => :helper
-    :verb(_) if is_strangers_title(phrases, at) => :other
+    :verb(_) if is_strangers_title(phrases, at) or precedes_name(phrases, at) => :other
 
     // "Drowns the cat" isn't "drowns".
     :verb(verb)

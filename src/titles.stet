@@ -3,7 +3,7 @@
 import ./cast { Character, Gender }
 import ./court { Court }
 import ./predicates { is_predicate, max_words_near, opens_clause }
-import ./scanner { is_empty_word, title_mark, words_of }
+import ./scanner { is_empty_word, title_mark, token_of, words_of }
 import ./times { is_subject, without_times }
 
 table Title | gender: Gender {
@@ -63,7 +63,7 @@ type Use = before_name(Character) | alone | in_pair | other
 fn use_between(before: [Text], after: [Text], is_paired: Bool, is_adjoined: Bool) -> Use {
   if is_adjoined
       and after is [next, ..]
-      and Character.from_name(next) is some(who)
+      and token_of(next) is :person(who)
       and goes_with_name(before, after) {
     return :before_name(who)
   }
@@ -76,13 +76,12 @@ fn use_between(before: [Text], after: [Text], is_paired: Bool, is_adjoined: Bool
   }
 }
 
-// A line without its titles. The pretenders are those who were given one that they have no right
-// to, in the order named, and each of those names is marked.
+// A line without its titles. The pretenders are the heirs who were given one, in the order
+// named, and each of those names is marked.
 pub data Named { line: Text, pretenders: List<Character> }
 
 pub fn with_names(line: Str, court: Court) -> Named {
-  // Nobody who's on the throne, or married to whoever is, is ever crowned by a title.
-  claim every who in result.pretenders { who != court.monarch and who != court.consort }
+  claim every who in result.pretenders { court.heirs.has(who) }
 
   mentions = mentions_in(line)
   var named = "", before = List<Text>(), start = 0, last_use = Use.other
@@ -107,7 +106,7 @@ pub fn with_names(line: Str, court: Court) -> Named {
       (:before_name(who), _) => {
         named.add(bare_lead)
         start += rest.size - rest.trim_start().size
-        if not court.has(who) {
+        if court.heirs.has(who) {
           pretenders.push_unique(who)
           named.add(title_mark)
         }

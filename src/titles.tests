@@ -1,8 +1,11 @@
 import ./cast { Character }
 import ./reading { Reading, read_line }
 
+// As the curtain rises, a title may crown anyone.
+const opening_court = Court { heirs: copy Character.all[..] }
+
 // What the line is read as, or none if it's refused, once there's a crime.
-fn meaning(line: Str, court: Court = Court {}) -> Reading? {
+fn meaning(line: Str, court: Court = opening_court) -> Reading? {
   read_line(line, court, has_crime: true) catch _ { none }
 }
 
@@ -100,10 +103,15 @@ test "the king and queen may share an article" {
     == meaning("Bruno kills Felix and the cook")
 }
 
-test "either title adds nothing to the name of someone who's on the throne, or married to them" {
+test "a title adds nothing to a name, once anyone has been on the throne" {
   who = each(Character.all)
   other = if who == :ada { Character.viola } else { :ada }
-  court = each(Court { monarch: who }, Court { monarch: other, consort: who })
+  court = each(
+    Court { monarch: who },
+    Court { monarch: other, consort: who },
+    Court { monarch: other },
+    Court {},
+  )
   for place in places {
     for title in ["King", "queen", "KING "] {
       line = place.replace("X", "{title} {who.title}")
@@ -130,29 +138,29 @@ test "a title doesn't go with a name that only happens to follow it" {
   }
 }
 
-test "a title crowns anyone else, as if the line began by saying so" {
-  court = each(Court {}, Court { monarch: :viola, consort: :oswald })
+test "until then, a title crowns as if the line began by saying so" {
   for place in [
     "X",
     "X banishes Bruno",
-    "Bruno kills X",
+    "Bruno honors X",
     "Bruno doesn't kill X",
     "Ada marries X",
     "X confesses",
-    "Bruno steals X's fortune",
+    "Bruno saves X's fortune",
     "Ada takes X's crown",
     "Everyone but X dies",
     "X kills the cook",
-    "Before he flees, X robs Ada",
+    "Before he returns, X robs Ada",
     "Ada stops Bruno from killing X",
-    "It's true. X dies",
-    "Ada may be ill but X dies",
-    "X dies. Ada is ill, says Bruno",
-    "X dies and Bruno says he lives",
-    "Ada accuses X of cowardice",
+    "It's true. X is rich",
+    "Ada may be ill but X is rich",
+    "X is rich. Ada is ill, says Bruno",
+    "X is rich and Bruno says he isn't rich",
+    "Ada accuses Bruno of insulting Oswald. X is rich",
+    "X is rich and Ada accuses him",
     "X is cleared of killing Ada",
     "X robs the queen",
-    `X is "ill"`,
+    `X is "rich"`,
 
     // These take part in the talk, and aren't inside it.
     "X says Ada is ill",
@@ -178,7 +186,7 @@ test "a title crowns anyone else, as if the line began by saying so" {
     for title in ["King", "QUEEN"] {
       line = place.replace("X", "{title} Felix")
       plain = "Felix takes the throne. {place.replace("X", "Felix")}"
-      expect (line, meaning(line, court)) == (line, meaning(plain, court))
+      expect (line, meaning(line)) == (line, meaning(plain))
     }
   }
 }
@@ -225,10 +233,52 @@ test "a title inside talk only names" {
   }
 }
 
-test "several titles crown in turn, and each person once" {
-  expect meaning("King Felix marries Queen Viola, and King Felix dies") == meaning(
-    "Felix takes the throne. Viola takes the throne. Felix marries Viola, and Felix dies"
-  )
+test "a title never crowns someone who has a misfortune in the line" {
+  for place in [
+    "Bruno kills X",
+    "Bruno steals X's fortune",
+    "Before he flees, X robs Ada",
+    "It's true. X dies",
+    "Ada may be ill but X dies",
+    "X dies. Ada is ill, says Bruno",
+    "X dies and Bruno says he lives",
+    "Ada accuses X of cowardice",
+    `X is "ill"`,
+    "X is rich. Ada says he is ill",
+    "X plans to flee",
+  ] {
+    line = place.replace("X", "King Felix")
+    expect (line, meaning(line)) == (line, meaning(place.replace("X", "Felix")))
+  }
+}
+
+test "a title after a description or an `is` still only names" {
+  for place in [
+    "Now the new X is ill",
+    "Ada knows the old X is ill",
+    "At dawn the new X loves Ada",
+    "Behind Bruno is X herself",
+    "Behind Bruno is X dressed in black",
+    "The former X is banished",
+  ] {
+    for name in ["Viola", "Maid Ada"] {
+      line = place.replace("X", "Queen {name}")
+      expect (line, meaning(line, royal_pair)) == (line, meaning(place.replace("X", name)))
+    }
+  }
+}
+
+test "a title that doesn't go with the name after it crowns nobody" {
+  for line in ["When Bruno becomes king Ada is ill", `Queen "Ada" is ill`, "Queen-Ada is ill"] {
+    expect (line, meaning(line, royal_pair)) == (line, meaning("Ada is ill"))
+  }
+}
+
+test "of several titles, only one crowns" {
+  expect meaning("King Felix marries Queen Viola")
+    == meaning("Felix takes the throne. Felix marries Viola")
+  expect meaning("King Felix marries Queen Viola, and King Felix dies")
+    == meaning("Viola takes the throne. Felix marries Viola, and Felix dies")
   expect meaning("King Felix says Queen Viola is ill")
     == meaning("Felix takes the throne. Felix says Viola is ill")
 }
