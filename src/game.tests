@@ -2186,3 +2186,33 @@ test "a misfortune never cheers a mask that loves its victim, whatever title the
   _ = game.respond(misfortune.text.replace("B", "King felix").replace("A", "bruno"))
   expect not game.performance.play.tragedy.feelings.any(felt => felt.emotion.is_pleasant)
 }
+
+const to_whom = "[To whom? It has to happen to Viola, Felix, Bruno, Ada or Oswald.]"
+
+test "whoever finds, mourns or attends a death lives on" {
+  story = [
+    "Bruno visits Viola and finds her dead",
+    "Felix dies and Ada mourns his death",
+    "Ada finds the corpse",
+    "Oswald attends the funeral",
+    "Bruno stabs Oswald at the funeral",
+  ]
+  expect account(story) == [
+    "[Viola is dead.] pity/-",
+    "[Felix is dead.] -/pity",
+    "{to_whom} -/-",
+    "{to_whom} -/-",
+    "[Oswald is wounded. Bruno is guilty of wronging Oswald.] pity+anger/pity+anger",
+  ]
+  expect reply(story[..] + ["plot"])
+    == "So far: Viola is dead. Felix is dead. Oswald is wounded. Bruno is guilty of wronging Oswald. Rumored: Nothing."
+}
+
+test "a motive or an audience is no victim" {
+  expect_same_play([
+    ("Bruno kills Felix because of Viola", "Bruno kills Felix"),
+    ("Oswald kills Bruno while Viola and Ada watch", "Oswald kills Bruno"),
+    ("Ada is ill and Oswald watches her die", "Ada is ill. Ada dies"),
+    ("Oswald falls to his death", "Oswald dies"),
+  ])
+}
