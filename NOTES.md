@@ -34,6 +34,7 @@ None.
 18. Nobody becomes guilty by being blamed, charged or cleared, or innocent by their own plea.
 19. A line with "the king" or "the queen" for someone does just what it would with their name.
 20. Once anyone has been on the throne, a title before a name never changes who's on it.
+21. Finding, watching or mourning someone's death never kills anyone else.
 
 ## Other rules
 - A fact is believed by both masks. A rumor is too, unless a mask wishes its teller ill.
@@ -56,6 +57,10 @@ None.
 - A second deed belongs to whoever acted, so Oswald flees in "Oswald has Felix arrested and flees". A
   passive goes on about its victim, as in "has Felix arrested and hanged", and a plan about whoever is
   to carry it out, as in "hires Bruno to kill Felix and take the throne".
+- A death that's nobody's, as in "attends the funeral", spoils its whole line, even one that has told of a death.
+  It's passed over where it only sets the scene, or follows another event in its clause.
+- A "because", "while", "when" or "after" ends a list of names. A plural verb does too, so only Felix dies in "Bruno
+  kills Felix and Viola and Ada watch".
 - "Who" is whoever was just named, and "everyone else" is all whom the line hasn't named yet.
 - A rumor's teller is whoever does the saying. Someone who only hears it isn't its teller, and a
   passive has none.

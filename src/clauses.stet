@@ -1,5 +1,5 @@
 // Splits tokens into clauses, and works out whom each name and pronoun stands for.
-import ./cast { Character }
+import ./cast { Character, Gender }
 import ./passages { is_quoted }
 import ./scanner { Token }
 
@@ -15,42 +15,104 @@ pub data Clause {
   quotation: Int?,  // which passage of the line it's quoted in, wholly or partly
   narration_size: Size,
   titles: List<(Character, Int)>,  // who has a title that may crown them, and in which part
+  owner: (Gender?, Int)?,          // the pronoun for whose death it tells of, and in which part
 }
 
 // The parts that come before any quotation.
 pub fn Clause.narration(self) -> [Part] { @parts[..@narration_size] }
 
+pub fn or_else(first: [Character], second: [Character]) -> List<Character> {
+  if first.is_empty() { copy second } else { copy first }
+}
+
+// Whether the tokens after a pronoun are like "dead", "die" or the "death" of "his death".
+fn is_dying(rest: [Token]) -> Bool {
+  rest.first_items(3).first_where(token => token is not :be | :other) is some(:verb(verb))
+    and verb.sense == :fate(:dead)
+    and verb.grammar != :transitive
+}
+
+// Makes these people the latest of those mentioned.
+pub fn mention(edit mentioned: List<Character>, people: [Character]) {
+  for who in people {
+    mentioned.retain(other => other != who)
+    mentioned.push(who)
+  }
+}
+
+// The last of these people who has this gender, or the last two for a plural.
+pub fn latest(people: [Character], gender: Gender?) -> List<Character> {
+  if gender is none { return copy people.last_items(2) }
+  listed(people.last_where(who => who.gender == gender))
+}
+
+// Whether the name is like Ada's in "Viola and Ada watch", and unlike hers in "Bruno stabbed Viola
+// and Ada watched".
+fn goes_on_subjects(tokens: [Token], at: Int) -> Bool {
+  var start = at
+  while at - start < 2 * Character.all.size
+      and tokens[..start] is [.., name, :and_ | :pause(:comma)]
+      and name.is_someone() {
+    start -= 2
+  }
+
+  start < at and tokens[..start].last() is none | some(:and_ | :but | :pause(_) | :stop)
+}
+
 // Replaces each name and pronoun by the people it means. A pronoun only reaches back within its own
 // line, so that a line means the same whenever it's typed.
-fn with_people(tokens: [Token]) -> List<Part> {
+fn with_people(tokens: [Token], mentions: [List<Character>]) -> List<Part> {
   var parts = List<Part>()
   var mentioned = List<Character>()  // the latest last
-  var subject: Character? = none, is_clause_start = true
+  var subjects = List<Character>(), is_clause_start = true  // any who acts is last
   var doer: Character? = none, is_said_next = false  // In "Ada says Bruno flees", it's Bruno.
   var is_in_speech = false  // and nobody has been named in it yet
   var outer_doer: Character? = none  // the doer from before a "who"
   var hindered: Character? = none  // in "stops Oswald from fleeing and hanging himself"
+  var culprit: Character? = none  // in "is stabbed by Bruno", who isn't the one to be found dead
   for at, token in tokens {
-    if token is :unnamed(_) { subject = doer }
-    if tokens[at..] is [:unnamed(:agent), :prevents(_), ..] { subject = hindered else doer }
+    mention(edit mentioned, mentions[at])
+    if token is :unnamed(_) { subjects = listed(doer) }
+    if tokens[at..] is [:unnamed(:agent), :prevents(_), ..] {
+      subjects = listed(hindered else doer)
+    }
+
     people: List<Character> = match token {
       :person(who) | :titled(who) => [who]
       :everyone => copy Character.all[..]
       :everyone_but(spared) => Character.all.filter(who => not spared.has(who))
       :everyone_else if not mentioned.is_empty() =>
         Character.all.filter(who => not mentioned.has(who))
-      :they => copy mentioned.last_items(2)
-      :oneself => listed(subject)
-      :subject_pronoun(gender) => listed(mentioned.last_where(who => who.gender == gender))
-      :object_pronoun(gender) =>
-        listed(mentioned.last_where(who => who.gender == gender and who != subject))
+      :they => latest(mentioned, none)
+      :oneself => listed(subjects.last())
+      :subject_pronoun(gender) => latest(mentioned, gender)
+      :object_pronoun(gender) | :owner(gender) => {
+        is_subject = token is :owner(_) and is_clause_start
+        others = mentioned.filter(who => is_subject or not subjects.has(who))
+        victims = others.filter(who => who != culprit or not is_dying(tokens[at + 1..]))
+        is_own_plan = token is :owner(_) and tokens.get(at - 1) == :forecast
+        or_else(
+          latest(victims, gender),
+          latest(if is_own_plan { mentioned } else { others }, gender),
+        )
+      }
       else => []
     }
 
     if people.first() is some(who) {
       // It's Bruno in "Ada says that at dawn Bruno flees" too.
       is_said = is_said_next or (is_in_speech and tokens.get(at + 1) is some(:verb(_)))
-      if is_clause_start or is_said { subject = who }
+
+      // Bruno acts in "Viola watches Bruno hang himself", and neither of them is "him" or "her".
+      is_seen = tokens[at + 1..] is [:verb(_), :oneself | :object_pronoun(_), ..]
+      if is_clause_start or is_said {
+        if not goes_on_subjects(tokens, at) { subjects.clear() }
+        mention(edit subjects, [who])
+      } else if is_seen {
+        mention(edit subjects, [who])
+      }
+
+      if tokens.get(at - 1) == :by { culprit = who }
       if is_hindered(tokens, at) { hindered = who }
       if (is_said and not is_hindered(tokens, at))
           or (is_clause_start and not ends_list(tokens, at)) {
@@ -66,15 +128,14 @@ fn with_people(tokens: [Token]) -> List<Part> {
     if is_relative(tokens, at) {
       outer_doer = doer
       doer = mentioned.last()
-      subject = doer
+      subjects = listed(doer)
       is_clause_start = false
     } else if outer_doer is not none and token.is_break() {
       if tokens[at..] is [:pause(:comma), :and_ | :but | :pause(:link), ..] { doer = outer_doer }
       outer_doer = none
     }
 
-    mentioned.retain(who => not people.has(who))
-    mentioned.extend(people)
+    mention(edit mentioned, people)
     parts.push(if people.is_empty() { :word(token) } else { :people(people) })
   }
 
@@ -107,7 +168,7 @@ pub fn listed(who: Character?) -> List<Character> {
 // Whether the people who come after `link` belong with those before it, as in "Bruno kills Felix
 // and Ada", or begin a clause of their own, as in "Bruno kills Felix and Ada flees".
 fn continues_list(link: Token, is_first_part: Bool, has_verb: Bool, next: Part?) -> Bool {
-  if link == :stop { return false }
+  if link is :stop | :pause(:link | :who) { return false }
   if not has_verb { return link == :and_ or is_first_part }
   match next {
     none => true
@@ -129,23 +190,31 @@ fn last_named(clauses: [Clause]) -> Part {
   clause.parts[clause.parts.size - 1]
 }
 
-// The tokens without their quotation marks, and the passage that each is in.
-fn without_marks(marked: [Token]) -> (List<Token>, List<Int>) {
-  var tokens = List<Token>(), passages = List<Int>()
-  for at, token in marked {
-    if token == :quotation_mark { continue }
-    passages.push(at - tokens.size)
-    tokens.push(token)
+// The tokens without their marks, the passage that each is in, and who's mentioned before it.
+fn without_marks(marked: [Token]) -> (List<Token>, List<Int>, List<List<Character>>) {
+  var tokens = List<Token>(), passages = List<Int>(), mentions = List<List<Character>>()
+  var passage = 0, mentioned = List<Character>()
+  for token in marked {
+    match token {
+      :quotation_mark => passage += 1
+      :mention(who) => mentioned.push(who)
+      else => {
+        tokens.push(token)
+        passages.push(passage)
+        mentions.push(replace(edit mentioned, []))
+      }
+    }
   }
 
-  (tokens, passages)
+  (tokens, passages, mentions)
 }
 
 pub fn split(marked: [Token]) -> List<Clause> {
-  (tokens, passages) = without_marks(marked)
-  all_parts = with_people(tokens)
+  (tokens, passages, mentions) = without_marks(marked)
+  all_parts = with_people(tokens, mentions)
   var clauses = List<Clause>(), parts = List<Part>(), has_verb = false, at = 0
   var quotation: Int? = none, narration_size: Size = 0, titles = List<(Character, Int)>()
+  var owner: (Gender?, Int)? = none
   while at < all_parts.size {
     part = all_parts[at]
     if is_quoted(passages[at]) { quotation = passages[at] }
@@ -173,6 +242,7 @@ pub fn split(marked: [Token]) -> List<Clause> {
             quotation: quotation.take(),
             narration_size,
             titles: replace(edit titles, []),
+            owner: owner.take(),
           })
 
           has_verb = false
@@ -186,9 +256,10 @@ pub fn split(marked: [Token]) -> List<Clause> {
     }
 
     if tokens[at - 1] is :titled(who) { titles.push((who, parts.size - 1)) }
+    if tokens[at - 1] is :owner(gender) and not has_verb { owner = (gender, parts.size - 1) }
     if quotation is none { narration_size = parts.size }
   }
 
-  clauses.push(Clause { parts, end: :stop, quotation, narration_size, titles })
+  clauses.push(Clause { parts, end: :stop, quotation, narration_size, titles, owner })
   clauses
 }

@@ -1,6 +1,9 @@
 // Settles who is in a list of people, as in "everyone but Felix" or "Bruno, not Oswald".
 import ./cast { Character }
+import ./deaths { is_onlooking }
 import ./phrases { Phrase, has_tense, is_someone }
+import ./preventions { names_size }
+import ./scanner { Token }
 import ./vocabulary { form_of }
 
 // How far an exception may be from its "everyone", as in "everyone is thrown in prison but Felix".
@@ -84,12 +87,43 @@ fn is_contrast(before: [Phrase], rest: [Phrase]) -> Bool {
 fn parts_names(before: [Phrase], rest: [Phrase]) -> Bool {
   [link, who, verb, ..] = rest else return false
   [.., lead, last] = before else return false
+
+  // It's the wedding that's singular in "the wedding of Ada and Felix is off".
+  is_called_off = rest.get(if verb.token == :be { 3 } else { 2 })?.token == :falsehood
   link.token == :and_
     and is_someone(last)
     and is_someone(who)
     and takes_object(lead)
     and verb.word != "'s"
     and form_of(verb.word) == :present
+    and not is_called_off
+}
+
+// Whether the link here begins a clause with several subjects, as the plural verb shows in "Bruno
+// kills Felix and Viola and Ada watch".
+fn parts_lists(before: [Phrase], rest: [Phrase]) -> Bool {
+  [.., lead, last] = before else return false
+  is_object = lead.token is :verb(_) | :by | :preposition and not lead.is_noun and is_someone(last)
+  if not is_object or rest[0].token is not :and_ | :but | :pause(:comma) { return false }
+
+  size = names_size(rest[1..])
+  verb = rest.get(1 + size) else return false
+  if size < 3 or rest[size - 1].token != :and_ or verb.is_noun { return false }
+  is_plural = verb.token is :verb(deed) and deed.grammar != :state and form_of(verb.word) == :plain
+  is_plural
+    or verb.word is "are" | "were"
+    or is_onlooking(verb.word)
+    or (rest[0].token == :but and verb.token == :other)
+}
+
+// The link here, as one that either joins two names or parts them.
+fn link_at(phrases: [Phrase], at: Int) -> Token {
+  (before, rest) = (phrases[..at], phrases[at..])
+  if parts_names(before, rest) or parts_lists(before, rest) { return :pause(:link) }
+
+  // Unlike "while" or "because", "then" may go on with a list.
+  is_listed = rest[0].word == "then" and is_someone(before.last()) and is_someone(rest.get(1))
+  if is_listed { :pause(:comma) } else { rest[0].token }
 }
 
 // The phrases with just those people in each list who belong there.
@@ -103,10 +137,7 @@ pub fn with_plain_lists(phrases: [Phrase]) -> List<Phrase> {
     } else if is_contrast(phrases[..at], phrases[at..]) {
       at += 3
     } else {
-      is_new_clause = parts_names(phrases[..at], phrases[at..])
-      plain.push(
-        if is_new_clause { Phrase { ..phrases[at], token: :pause(:link) } } else { phrases[at] }
-      )
+      plain.push(Phrase { ..phrases[at], token: link_at(phrases, at) })
       at += 1
     }
   }

@@ -12,7 +12,7 @@ const committing_verbs: Set<Text> = forms_of("cause commit order")
 const carrying_verbs: Set<Text> = forms_of("carry")
 
 // What's mourned has happened, whoever mourns it or doesn't.
-const mourning_verbs: Set<Text> =
+pub const mourning_verbs: Set<Text> =
   forms_of("mourn lament grieve weep wept regret avenge forgive forgave forgiven witness attend")
 
 // Nouns that the vocabulary only has the verb for.

@@ -1,5 +1,6 @@
 // Settles the tokens whose meaning depends on their neighbors, as "feared" in "Ada feared that
 // Felix was dead" and "Felix is feared dead", or "to" in "schemes to flee" and "goes to prison".
+import ./cast { Character }
 import ./openings { Plan, link_size }
 import ./scanner { Token }
 import ./vocabulary { form_of }
@@ -8,7 +9,9 @@ import ./vocabulary { form_of }
 pub data Phrase {
   token: Token,
   word: Text,
-  is_noun: Bool = false,  // by its article or its owner
+  is_noun: Bool = false,            // by its article or its owner
+  determiner: Text = "",            // the article or possessive that was dropped before it
+  mentioned: List<Character> = [],  // in words that were taken out before it
   precedes_of: Bool = false,
   passage: Int = 0,  // how many quotation marks come before it, if it was typed
 }
@@ -151,6 +154,8 @@ pub fn tokens_of(phrases: [Phrase]) -> List<Token> {
       tokens.push(:quotation_mark)
       passage += 1
     }
+
+    for who in phrase.mentioned { tokens.push(:mention(who)) }
 
     // A lone "out", as in "bleeds out", says nothing.
     if at < resume_at or (phrase.word == "out" and phrase.token == :other) { continue }

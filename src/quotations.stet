@@ -54,7 +54,7 @@ fn opens_with_attribution(rest: [Token]) -> Bool {
   // `According to Ada, "Alas!"` is the source of what follows.
   if rest is [:says, _, :pause(:comma), :quotation_mark, ..] { return false }
 
-  tokens = rest.first_items(6).filter(token => token != :quotation_mark)[..]
+  tokens = rest.first_items(6).filter(token => token is not :quotation_mark | :mention(_))[..]
   match if tokens.first() == :other { tokens[1..] } else { tokens } {
     [:says, who] | [who, :says] | [who, :says, :stop, ..] => who.is_someone()
     [:says, who, next, ..] => who.is_someone() and next.is_break()

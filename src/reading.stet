@@ -1,7 +1,7 @@
 // Reads a line as developments in the plot. Of what has happened so far, it only knows who has
 // which title or may gain one, and whether there's a crime.
 import ./cast { Character, couple }
-import ./clauses { Clause, Part, listed }
+import ./clauses { Clause, Part, latest, listed, mention, or_else }
 import ./court { Court }
 import ./crownings { Crownings, Talk, is_idle_talk }
 import ./openings { Role }
@@ -92,10 +92,6 @@ fn last_people(parts: [Part]) -> List<Character> {
 
 fn people_after(parts: [Part], token: Token) -> List<Character> {
   people_at(parts, 1 + (parts.find(:word(token)) else return []))
-}
-
-fn or_else(first: [Character], second: [Character]) -> List<Character> {
-  if first.is_empty() { copy second } else { copy first }
 }
 
 // How likely a verb is to be its clause's main one. One that follows a preposition mostly gives the
@@ -325,7 +321,7 @@ fn development(parts: [Part], at: Int, verb: Verb, context: Context) -> Developm
   if verb.sense == :wrong and holds and not verb.holds { fail Confusion.needs_two }
 
   // A blow is fatal in "shoots Felix dead" and "is stabbed to death".
-  is_fatal = verb.sense == :fate(:wounded) and after.any(part => is_death(part))
+  is_fatal = verb.sense == :fate(:wounded) and tells_death_of(cast.targets, after)
   sense = if is_fatal { Sense.fate(:dead) } else { verb.sense }
   harm: Fate? = if sense is :fate(fate) and fate.worth < 0 and verb.holds { fate } else { none }
   is_harm_denied = harm is not none and not holds
@@ -397,6 +393,39 @@ fn allegation(parts: [Part], at: Int, verb: Verb, context: Context, is_cited: Bo
 fn is_death(part: Part) -> Bool {
   part is :word(:verb(verb))
     and Verb { ..verb, tense: :plain } == Verb { sense: :fate(:dead), holds: true, grammar: :state }
+}
+
+// Whether the words after a blow tell that it kills its victims. They don't in "at Ada's funeral".
+fn tells_death_of(victims: [Character], after: [Part]) -> Bool {
+  at = after.find_where(part => is_death(part)) else return false
+  lead = after[..at]
+  if lead is [.., :word(:preposition)] | [.., :word(:preposition), _, :word(:be)] { return false }
+  lead.last() == :word(:to) or or_else(last_people(lead), victims) == victims
+}
+
+// The clause's parts, where "his death" is that of whoever the line has told of as dead, if anyone.
+// The last man named may only be the killer.
+fn with_deceased(clause: Clause, dead: [Character]) -> List<Part> {
+  (gender, at) = clause.owner else return clause.parts
+  var parts = copy clause.parts
+  owners = if gender is none { copy dead } else { latest(dead, gender) }
+  if not owners.is_empty() {
+    parts[at] = :people(owners)
+  } else if parts[at] is :word(_) and parts[at + 1..] is [:word(:be), :word(:verb(_)), ..] {
+    parts.remove_range(at, at + 2)
+    parts[at] = :word(:unowned_death)
+  }
+
+  parts
+}
+
+// Whether the clause is about a death without saying whose, as "Viola finds the corpse" is. That
+// only sets the scene in "at the funeral", or after another event.
+fn is_about_unowned_death(parts: [Part]) -> Bool {
+  at = parts.find(:word(:unowned_death)) else return false
+  if parts.size == 1 or parts[..at] is [:word(:preposition)] { return false }
+  (event, _) = main_verb(parts) else return true
+  at < event and not first_people(parts[..at]).is_empty() and parts[at - 1] != :word(:preposition)
 }
 
 // Whoever does the saying at this position.
@@ -559,10 +588,22 @@ fn Context.read_preventer(edit self, parts: [Part], outer: Context, goes_on: Boo
   if not is_suffered { @subject = @doers else [] }
 }
 
+// Whether the last to be named is a pronoun that stands for nobody, as in "Viola finds him dead".
+// That's no subject in "makes her fortune" or "for her".
+fn ends_with_nobody(before: [Part]) -> Bool {
+  at = before.find_last_where(
+    part => part is :people(_) or (part is :word(token) and token.is_someone())
+  ) else return false
+  before[at] is :word(_)
+    and before.get(at - 1) is not some(:word(:cause | :preposition | :to | :by))
+}
+
 // A clause with no subject of its own shares the last one, as in "Felix is robbed and banished".
 fn Context.read_subject(edit self, before: [Part], after: [Part], unnamed: Role?) {
-  named = last_people(innermost(before))
+  is_nobody = ends_with_nobody(before)
+  named = if is_nobody { [] } else { last_people(innermost(before)) }
   is_shared = named.is_empty()
+    and not is_nobody
     and not before.any(part => part is :word(:other | :stranger | :that | :finds_out))
   if not is_shared { @subject = named }
   @is_passive = ends_with_be(before)
@@ -661,6 +702,14 @@ fn is_unreal(told: Development, verb: Verb, context: Context, is_alleged: Bool) 
     or (context.is_prevented and verb.sense == :fate(:crowned))
 }
 
+fn killed_in(told: Development) -> List<Character> {
+  told.outcomes.filter_map(outcome => if outcome.misfortune() is some((who, :dead)) {
+    who
+  } else {
+    none
+  })
+}
+
 fn tells_crime(told: Development) -> Bool {
   told.source == :stage
     and told.outcomes.any(outcome => outcome.misfortune() is some((_, harm)) and harm.is_crime())
@@ -673,6 +722,7 @@ fn read_named(line: Str, has_crime: Bool) -> (Reading, Crownings) {
   var opening = Token.stop  // the break before the clause
   var awaits_verb = false   // as "Viola" does before ", who is poor, dies"
   var crownings = Crownings(), may_have_crime = has_crime
+  var dead = List<Character>()  // in this line, even by rumor, with the latest last
   all = clauses.split(scan(line))
   quoted = quoted_sources(all)
 
@@ -684,8 +734,9 @@ fn read_named(line: Str, has_crime: Bool) -> (Reading, Crownings) {
     // A part such as "and taking the throne" goes on with the last one, and has no doer of its own.
     unnamed = if clause.parts.first() is some(:word(:unnamed(role))) { role } else { none }
     goes_on = unnamed is some(:agent | :victim)
-    whole = context.with_subject(clause.parts)
+    whole = context.with_subject(with_deceased(clause, dead))
     parts = context.read_source(whole)
+    if is_about_unowned_death(parts) { fail Confusion.no_one_named }
     if gives_source(whole, opening) and not only_quotes(all[place..], opening) {
       context.is_sourced = true
     }
@@ -710,6 +761,7 @@ fn read_named(line: Str, has_crime: Bool) -> (Reading, Crownings) {
       is_alleged = told.allegation is not none and (may_have_crime or told.outcomes.is_empty())
       if is_unreal(told, verb, context, is_alleged) { is_talk = true }
       if not is_alleged { crownings.read_misfortunes(told.outcomes) }
+      mention(edit dead, killed_in(told))
       if tells_crime(told) { may_have_crime = true }
       if not told.outcomes.is_empty() or told.allegation is not none {
         if quoted[place] is some(source) { quoted_events.push((developments.size, source)) }

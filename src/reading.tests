@@ -1707,9 +1707,6 @@ test "whoever finds, watches or mourns a death kills just the one who died" (par
         "B is killed by A, and C",
         "B dies and A and C",
       ] {
-        // "Him" is whoever was named last, even if that's the killer.
-        if lead.contains("by") and not frame.contains("X's") { continue }
-
         line = parts.fill("{lead} {onlooking(frame, object, owner)}")
         expect (line, killed_by(line)) == (line, Set.of([parts.b]))
       }

@@ -1,6 +1,8 @@
 // Turns a line of English into the tokens that matter to the plot.
 import ./accusations { with_accusations }
+import ./asides { marked_by, without_asides }
 import ./cast { Character, Gender }
+import ./deaths { is_determiner, is_object_her, with_death_owners, with_plain_deaths }
 import ./lists { with_plain_lists }
 import ./nouns { with_event_nouns }
 import ./openings { Role }
@@ -26,12 +28,14 @@ pub type Token =
   | everyone_but(List<Character>)
   | everyone_else
   | subject_pronoun(Gender)
-  | object_pronoun(Gender)
+  | object_pronoun(Gender?)
+  | owner(Gender?)  // the "his", "her" or "their" of a death
   | they
   | oneself
   | unnamed(Role)  // the subject that's left out after "and", as in "and takes the throne"
   | stranger       // comes before a subject who isn't in the cast, as in "the cook arrives"
   | verb(Verb)
+  | unowned_death        // of nobody who's named, as in "the corpse"
   | be                   // makes the next verb passive
   | cause                // as in "throws Felix in prison"
   | commits(Commission)  // as in "orders the death of Felix"
@@ -58,6 +62,7 @@ pub type Token =
   | pause(Pause)  // any other break between clauses
   | stop          // the end of a sentence
   | quotation_mark
+  | mention(Character)  // in words that were taken out, for a pronoun to reach back to
   | other
 
 // What's said of someone and a deed. It's unconfessed in "doesn't confess to killing Felix".
@@ -76,6 +81,7 @@ pub fn Token.is_someone(self) -> Bool {
     | :everyone_else
     | :subject_pronoun(_)
     | :object_pronoun(_)
+    | :owner(_)
     | :they
     | :oneself
 }
@@ -234,6 +240,7 @@ fn is_possessive_her(words: [Text], at: Int) -> Bool {
   if words[at] != "her" { return false }
   if words.get(at - 1) is some(before) and dictionary.get(before) == :cause { return false }
   after = words.get(at + 1) else return false
+  if is_object_her(words, at) { return false }
   if fillers.has(after) { return after == "own" }
   dictionary.get(after) is none | some(:verb(_))
 }
@@ -308,12 +315,20 @@ fn is_unknown_possession(words: [Text]) -> Bool {
   words.size >= 2 and words[0] == "'s" and first_token(words[1..]).0 == :other
 }
 
-// The line's words, put plainly, and the passage that each is in.
-fn plain_words(line: Str) -> (List<Text>, List<Int>) {
-  var words = List<Text>(), passages = List<Int>()
+// The line's words, put plainly, the passage that each is in, and who's mentioned before any.
+fn plain_words(line: Str) -> (List<Text>, List<Int>, Map<Int, List<Character>>) {
+  var words = List<Text>(), passages = List<Int>(), mentions = Map<Int, List<Character>>()
   for passage, text in passages_of(line) {
-    said = with_denials_said(without_emphasis(without_times(words_of(text))))
-    more = with_culprits(without_twists(said))
+    bare = with_plain_deaths(without_times(words_of(text)))
+    said = with_denials_said(without_emphasis(without_asides(bare)))
+    var more = List<Text>()
+    for word in with_culprits(without_twists(said)) {
+      if marked_by(word) is some(who) {
+        mentions.get_or_insert(words.size + more.size, []).push(who)
+      } else {
+        more.push(word)
+      }
+    }
 
     // The punctuation that ends a quotation belongs to the sentence around it.
     last = more.find_last_where(word => word is not "." | ",") else 0
@@ -324,11 +339,11 @@ fn plain_words(line: Str) -> (List<Text>, List<Int>) {
     words.append(more)
   }
 
-  (words, passages)
+  (words, passages, mentions)
 }
 
 pub fn scan(line: Str) -> List<Token> {
-  (all_words, passages) = plain_words(line)
+  (all_words, passages, mentions) = plain_words(line)
   var words = List<Text>(), places = List<Int>()  // where each is in all_words
   for at, word in all_words {
     if is_filler(all_words, at) { continue }
@@ -336,18 +351,26 @@ pub fn scan(line: Str) -> List<Token> {
     places.push(at)
   }
 
-  var phrases = List<Phrase>(), at = 0
+  var phrases = List<Phrase>(), at = 0, first_unread = 0  // in all_words
   while at < words.size {
     (token, size) = first_token(words[at..])
 
     // "Felix's dog" isn't Felix.
     is_owner = token is :person(_) | :titled(_) and is_unknown_possession(words[at + size..])
-    is_noun = is_owner
-      or all_words.get(places[at] - 1) is some("a" | "an" | "the" | "his" | "her" | "their" | "own")
+    is_dropped = places[at] > 0 and places.get(at - 1) != places[at] - 1
+    lead = if is_dropped { all_words[places[at] - 1][..] } else { "" }
+    var mentioned = List<Character>()
+    for place in first_unread..=places[at] {
+      if mentions.get(place) is some(people) { mentioned.extend(people) }
+    }
+
+    first_unread = places[at] + 1
     phrases.push(Phrase {
       token: if is_owner { :other } else { token },
       word: words[at],
-      is_noun,
+      is_noun: is_owner or is_determiner(lead),
+      determiner: if is_determiner(lead) { lead } else { "" },
+      mentioned,
       precedes_of: all_words.get(places[at + size - 1] + 1) == "of",
       passage: passages[places[at]],
     })
@@ -356,7 +379,7 @@ pub fn scan(line: Str) -> List<Token> {
   }
 
   for place in 0..phrases.size { phrases[place].token = token_in_place(phrases, place) }
-  phrases = with_trials(phrases)
+  phrases = with_trials(with_death_owners(phrases))
   for place in 0..phrases.size { phrases[place].token = token_beside_stranger(phrases, place) }
   said = without_hesitation(with_speakers(phrases))
   charged = with_short_forms(with_accusations(said))

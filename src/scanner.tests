@@ -11,6 +11,11 @@ expect scan("Felix's") == [:person(:felix), :be]
 
 test "every phrase in the dictionary can be typed" {
   for phrase, token in dictionary {
-    expect (phrase, scan("x {phrase}")) == (phrase, [:other, token])
+    // These two are only events when they're somebody's.
+    if phrase is "corpse" | "funeral" {
+      expect scan("Felix's {phrase}") == [:person(:felix), :be, token]
+    } else {
+      expect (phrase, scan("x {phrase}")) == (phrase, [:other, token])
+    }
   }
 }
