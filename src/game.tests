@@ -2216,3 +2216,22 @@ test "a motive or an audience is no victim" {
     ("Oswald falls to his death", "Oswald dies"),
   ])
 }
+
+test "an aside or a list of charges convicts nobody" {
+  expect_same_play([
+    ("Felix dies", "Felix dies"),
+    ("Viola accuses Oswald, the duke, of killing Felix", "Viola accuses Oswald of killing Felix"),
+    ("Oswald is cleared, after a long trial, of killing Felix", "Oswald didn't kill Felix"),
+    ("Viola accuses Bruno of treason and killing Felix", "Viola accuses Bruno of killing Felix"),
+    ("Ada is accused of robbing and killing Felix", "Ada is accused of killing Felix"),
+    ("Bruno, jealous of Oswald, stabs Viola", "Bruno stabs Viola"),
+  ])
+}
+
+test "a list of names is no aside" {
+  expect_same_play([
+    ("Felix, Ada, and Viola fall ill", "Felix and Ada and Viola fall ill"),
+    ("Felix is not, in fact, dead", "Felix is not dead"),
+    ("Bruno stabs Felix, Ada, and Viola", "Bruno stabs Felix and Ada and Viola"),
+  ])
+}
