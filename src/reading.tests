@@ -1786,3 +1786,172 @@ test "a funeral, a motive or an audience changes no deed" {
     == "felix dead by bruno; bruno banished"
   expect gist("Bruno kills Felix then Ada") == "felix dead, ada dead by bruno"
 }
+
+// Lines of one clause, each with a slash wherever an aside may stand.
+const single_clauses: List<Text> = [
+  "Viola / accuses / Oswald / of / killing / Felix,Oswald / is / accused / by Ada / of killing Felix",
+  "Oswald / is / cleared / of / the murder / of Felix,Viola / clears / Oswald / of killing Felix",
+  "Viola / blames / Oswald / for / killing Felix,Oswald / is / charged / with / the murder",
+  "Oswald / is / not / guilty / of killing Felix,Oswald / is acquitted / of killing Felix",
+  "Oswald / confesses / to / killing Felix,Oswald / pleads / not guilty,Oswald / did / it",
+  "Oswald / denies / killing Felix,Oswald / considers / killing Felix,Oswald / does not / die",
+  "Ada / stops / Oswald / from / killing Felix,Oswald / plans / the murder of Felix",
+  "Oswald / hires / Felix / to / kill Ada,Felix / is / killed / by / Oswald,Felix / and / Viola / marry",
+  "Ada / says / that / Oswald / kills / Felix,Ada says Oswald / kills Felix,Ada knows Felix / is dead",
+  "Ada watches Felix / die,Ada watches as Felix / dies,At dawn Oswald / kills Felix",
+  "The cook / kills Felix,Hamlet / kills Felix,Oswald / visits Viola and / kills Felix",
+  "Oswald kills Felix / and flees,Oswald kills Felix / and Ada,Oswald stabs Felix / to death",
+  "Oswald / is / the king,The king / is Oswald,The rumor / is / true,It / was / a lie,Ada / lied",
+  "The wedding of Viola and Felix / is off,Felix's death / was a hoax,Everyone / dies",
+].join(",")
+  .split(',')
+  .map(line => copy line)
+
+const idle_asides: List<Text> = [
+  "alas,in fact,after a long trial,her uncle,the old fool,jealous of Bruno,a friend of the captain",
+  "with Bruno at his side,watching Bruno,not surprisingly,to Bruno's horror,by mistake,no doubt",
+  "while Bruno sleeps,at the funeral,because of Bruno,in a false beard",
+].join(",")
+  .split(',')
+  .map(aside => copy aside)
+
+fn reading_of(line: Str) -> Reading? {
+  read_line(line) catch _ { none }
+}
+
+test "an aside with no event or talk changes nothing, wherever it stands in a clause" {
+  aside = each(idle_asides)
+  parts = Parts { a: :oswald, b: :felix, c: :ada }
+  deeds_told = Deed.all.map(deed => parts.fill("A {deed.present}").replace(" ", " / "))
+  for clause in single_clauses + deeds_told {
+    pieces = clause.split_text(" / ").list()
+    plain = pieces.join(" ")
+    for at in 1..pieces.size {
+      line = "{pieces[..at].join(" ")}, {aside}, {pieces[at..].join(" ")}"
+      expect (line, answer(line), reading_of(line)) == (line, answer(plain), reading_of(plain))
+    }
+  }
+}
+
+test "a deed is its subject's, whatever aside comes between them" (deed: Deed, parts: Parts) {
+  for (aside, meaning) in [
+    ("jealous of C", ""),
+    ("jealous of C, in tears", ""),
+    ("who is jealous of C", ""),
+    ("as C watches", ""),
+    ("the {parts.a.role}"[..], ""),
+    ("hoping to please C", ""),
+    ("mourning C's death", "C dead; "),
+    ("in love with C", "A loves C; "),
+  ] {
+    line = parts.fill("A, {aside}, {deed.present}")
+    expect (line, answer(line)) == (line, parts.fill(meaning + deed.meaning))
+  }
+}
+
+test "a pronoun may mean someone in an aside" {
+  expect gist("Bruno, jealous of Felix, kills him") == "felix dead by bruno"
+  expect gist("Bruno, jealous of Felix, plots his death") == "rumor: felix dead"
+}
+
+test "what's between two commas is no aside if it's a clause or a subject of its own" {
+  for (line, meaning) in [
+    ("At midnight, Bruno arrives, and dies", "bruno dead"),
+    ("Suddenly, Bruno arrives, and dies", "bruno dead"),
+    ("Felix walks in, Ada screams, and dies", "ada dead"),
+    ("At dawn, old Bruno, angry, kills Felix", "felix dead by bruno"),
+    ("When Felix dies, old Bruno, in tears, flees", "felix dead; bruno banished"),
+    (
+      "Felix and Ada rob Bruno, laugh, flee",
+      "bruno ruined by felix by ada; felix banished, ada banished",
+    ),
+    (
+      "Bruno robs Felix and Ada, laughs, flees",
+      "felix ruined, ada ruined by bruno; bruno banished",
+    ),
+    ("Felix is robbed, alas, banished", "felix ruined; felix banished"),
+    ("Felix dies, alas, at dawn Ada flees", "felix dead; ada banished"),
+    ("Felix arrives, alas, Hamlet dies", "refused: no_one_named"),
+    ("Ada is ill. No, alas, Felix is dead", "ada sick; felix dead"),
+    ("Everyone, except Felix, dies", "viola dead, bruno dead, ada dead, oswald dead"),
+  ] {
+    expect (line, answer(line)) == (line, meaning)
+  }
+}
+
+test "a list of names means the same with any commas" (parts: Parts) {
+  for frame in [
+    "X die",
+    "X, in tears, fall ill",
+    "The cook stabs X",
+    "The cook stabs X at dawn",
+    "They say X are dead",
+    "The cook says that X are dead",
+    "The cook watches X die",
+    "The cook has X arrested",
+    "X are cleared of the murder",
+    "The cook accuses X of the murder",
+  ] {
+    plain = parts.fill(frame.replace("X", "A and B and C"))
+    for names in ["A, B and C", "A, B, and C", "A, the {parts.a.role}, B, and C"] {
+      line = parts.fill(frame.replace("X", names))
+      expect (line, answer(line)) == (line, gist(plain))
+    }
+  }
+
+  expect gist("Bruno stabs Felix, Ada, and Viola flees").ends_with("by bruno; viola banished")
+  expect gist("Viola meets Felix, Ada, and Bruno dies") == "bruno dead"
+}
+
+test "a charge is read the same after any that name no harm or no victim" {
+  frame = each(
+    "Viola accuses Oswald of X",
+    "Viola suspects Oswald of X",
+    "Oswald is accused of X",
+    "Viola blames Oswald for X",
+    "Oswald is charged with X",
+    "Oswald is cleared of X",
+    "Oswald is acquitted of X",
+    "Oswald is not guilty of X",
+    "Oswald denies X",
+    "Oswald pleads not guilty to X",
+    "Oswald confesses to X",
+  )
+  for charge in ["killing Felix", "the murder of Felix"] {
+    for lead in [
+      "treason and",
+      "robbing and",
+      "high treason or",
+      "treason, theft and",
+      "treason, robbing, and",
+      "lying to Ada and",
+    ] {
+      line = frame.replace("X", "{lead} {charge}")
+      expect (line, answer(line)) == (line, gist(frame.replace("X", charge)))
+    }
+  }
+}
+
+test "no aside or list makes a fact of a charge, or of what someone is cleared of" {
+  for frame in [
+    "Viola accuses Oswald / of",
+    "Viola blames Oswald / for",
+    "Oswald is charged / with",
+    "Oswald is cleared / of",
+    "Oswald is innocent / of",
+    "Oswald is not guilty / of",
+  ] {
+    for aside in ["", ", the traitor,", ", who loves Ada,", ", they say,", ", and Bruno,"] {
+      for charge in [
+        "killing Felix",
+        "robbing Ada and killing Felix",
+        "robbing Ada, treason and killing Felix",
+      ] {
+        line = "{frame.replace(" /", aside)} {charge}"
+        told = read_line(line).developments
+        is_harmless = told.all(one => one.source != :stage or one.outcomes.all(it => not it.holds))
+        expect (line, is_harmless) == (line, true)
+      }
+    }
+  }
+}
