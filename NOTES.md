@@ -1,7 +1,9 @@
 # Notes
 
 ## Open questions about the spec
-None.
+- Is a title inside an aside an event? The ticket lets the first title outside talk crown, and says that an aside
+  with no event changes nothing. I count the crowning as an event, so until anyone has been on the throne, "Bruno,
+  jealous of King Felix, kills Viola" crowns Felix.
 
 ## Rules that must always hold
 1. A mask is relieved only when something that it feared turns out not to be so, and disappointed
@@ -35,6 +37,7 @@ None.
 19. A line with "the king" or "the queen" for someone does just what it would with their name.
 20. Once anyone has been on the throne, a title before a name never changes who's on it.
 21. Finding, watching or mourning someone's death never kills anyone else.
+22. An aside with no event or talk changes nothing, except whom a later pronoun means.
 
 ## Other rules
 - A fact is believed by both masks. A rumor is too, unless a mask wishes its teller ill.
@@ -61,6 +64,10 @@ None.
   It's passed over where it only sets the scene, or follows another event in its clause.
 - A "because", "while", "when" or "after" ends a list of names. A plural verb does too, so only Felix dies in "Bruno
   kills Felix and Viola and Ada watch".
+- An aside that parts a charge from its verb is passed over even if it has an event, as in "accuses Oswald, who is
+  rich, of killing Felix". Talk there, such as "or so they say", counts as if it ended the sentence.
+- In a list of charges, one that names no harm or no victim is passed over if a later one does. Only the last counts
+  after "accuses Oswald of the murder and", or where the accusing is only planned or is denied.
 - "Who" is whoever was just named, and "everyone else" is all whom the line hasn't named yet.
 - A rumor's teller is whoever does the saying. Someone who only hears it isn't its teller, and a
   passive has none.

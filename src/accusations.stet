@@ -48,7 +48,7 @@ pub fn first_part(rest: [Phrase]) -> [Phrase] {
 }
 
 // Whether the phrases begin like "killing Felix", "the murder of Felix" or "Felix's murder".
-fn is_charge(rest: [Phrase]) -> Bool {
+pub fn is_charge(rest: [Phrase]) -> Bool {
   part = first_part(rest)
   for at, phrase in part {
     if phrase.token is :preposition | :by or phrase.word == "that" { return false }

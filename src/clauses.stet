@@ -59,6 +59,18 @@ fn goes_on_subjects(tokens: [Token], at: Int) -> Bool {
   start < at and tokens[..start].last() is none | some(:and_ | :but | :pause(_) | :stop)
 }
 
+// Who has yet to have a verb, if the parts end like "Bruno, mourning Felix's death,".
+fn waiting_subject(before: [Part]) -> Character? {
+  [.., :word(:pause(:comma))] = before else return none
+  aside =
+    try before[..before.size - 1].find_last_where(part => part is :word(token) and token.is_break())
+  [.., :people(people), :word(:pause(:comma))] = before[..=aside] else return none
+  is_subject = before[..aside - 1] is not [.., :people(_), :word(:and_ | :pause(:comma))]
+    and before.get(aside - 2) is none
+      | some(:word(:stop | :that | :says | :and_ | :but | :pause(_)))
+  if is_subject { people.first() } else { none }
+}
+
 // Replaces each name and pronoun by the people it means. A pronoun only reaches back within its own
 // line, so that a line means the same whenever it's typed.
 fn with_people(tokens: [Token], mentions: [List<Character>]) -> List<Part> {
@@ -72,6 +84,7 @@ fn with_people(tokens: [Token], mentions: [List<Character>]) -> List<Part> {
   var culprit: Character? = none  // in "is stabbed by Bruno", who isn't the one to be found dead
   for at, token in tokens {
     mention(edit mentioned, mentions[at])
+    if token is :unnamed(_) and waiting_subject(parts) is some(who) { doer = who }
     if token is :unnamed(_) { subjects = listed(doer) }
     if tokens[at..] is [:unnamed(:agent), :prevents(_), ..] {
       subjects = listed(hindered else doer)
@@ -178,6 +191,12 @@ fn continues_list(link: Token, is_first_part: Bool, has_verb: Bool, next: Part?)
   }
 }
 
+// Whether the parts end with a name that may be the first of several subjects, as in "Ada says
+// Felix" or "Ada has Felix", and unlike "to spite Felix" or "according to Felix".
+fn opens_list(parts: [Part]) -> Bool {
+  parts is [.., :word(:that | :hearsay | :hears | :cause), _] | [.., _, :word(:says), _]
+}
+
 // The part at this position, unless the clause only goes on to deny itself, as in "the wedding of
 // Ada and Felix is called off".
 fn next_part(parts: [Part], at: Int) -> Part? {
@@ -226,6 +245,7 @@ pub fn split(marked: [Token]) -> List<Clause> {
         is_first_part = parts.size == 1
           or parts.get(parts.size - 2) == :word(:finds_out)
           or parts is [.., :word(:prevents(_)), :word(:that), _]
+          or (opens_list(parts) and next is some(:word(:and_ | :pause(:comma))))
         if all_parts.get(at) is some(:people(more))
             and parts.last() is some(:people(so_far))
             and not (token == :pause(:comma)

@@ -23,7 +23,7 @@ test "`and` joins names or clauses" {
 
 test "a title beside a name is one person" {
   expect people_in("Duke Oswald dies") == "oswald"
-  expect people_in("Bruno, the captain, dies") == "bruno / "
+  expect people_in("Bruno, the captain, dies") == "bruno"
 }
 
 test "pronouns reach back" {

@@ -9,7 +9,7 @@ import ./vocabulary { Verb, form_of, forms_of, linking_verbs }
 const max_epithets = 2
 const max_words_near = 12
 
-const watching_verbs: Set<Text> = forms_of("find see saw seen watch witness observe spot")
+pub const watching_verbs: Set<Text> = forms_of("find see saw seen watch witness observe spot")
 
 // These lead up to the subject's own death, as in "meets his death".
 const meeting_verbs: Set<Text> =

@@ -1,6 +1,6 @@
 // Settles who is in a list of people, as in "everyone but Felix" or "Bruno, not Oswald".
 import ./cast { Character }
-import ./deaths { is_onlooking }
+import ./deaths { is_onlooking, watching_verbs }
 import ./phrases { Phrase, has_tense, is_someone }
 import ./preventions { names_size }
 import ./scanner { Token }
@@ -116,10 +116,19 @@ fn parts_lists(before: [Phrase], rest: [Phrase]) -> Bool {
     or (rest[0].token == :but and verb.token == :other)
 }
 
-// The link here, as one that either joins two names or parts them.
-fn link_at(phrases: [Phrase], at: Int) -> Token {
-  (before, rest) = (phrases[..at], phrases[at..])
+// Whether the comma here is in a list of those who are seen, as in "watches Felix, Ada and Viola".
+fn joins_sights(before: [Phrase], rest: [Phrase]) -> Bool {
+  [.., lead, last] = before else return false
+  rest[0].word == ","
+    and is_someone(last)
+    and (watching_verbs.has(lead.word) or (lead.word == "," and lead.token == :and_))
+    and names_size(rest[1..].first_items(3)) == 3
+}
+
+// The link that `rest` begins with, as one that either joins two names or parts them.
+fn link_between(before: [Phrase], rest: [Phrase]) -> Token {
   if parts_names(before, rest) or parts_lists(before, rest) { return :pause(:link) }
+  if joins_sights(before, rest) { return :and_ }
 
   // Unlike "while" or "because", "then" may go on with a list.
   is_listed = rest[0].word == "then" and is_someone(before.last()) and is_someone(rest.get(1))
@@ -137,7 +146,7 @@ pub fn with_plain_lists(phrases: [Phrase]) -> List<Phrase> {
     } else if is_contrast(phrases[..at], phrases[at..]) {
       at += 3
     } else {
-      plain.push(Phrase { ..phrases[at], token: link_at(phrases, at) })
+      plain.push(Phrase { ..phrases[at], token: link_between(plain, phrases[at..]) })
       at += 1
     }
   }

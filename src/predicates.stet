@@ -1,5 +1,6 @@
 // Tells a title that's said of someone, as in "Bruno is the king", from one that stands for
 // someone, as in "Bruno kills the king".
+import ./asides { marked_by, without_asides }
 import ./scanner { is_empty_word, token_of }
 import ./times { is_name, without_times }
 import ./twists { is_be, without_twists }
@@ -26,8 +27,9 @@ pub fn opens_clause(word: Text?) -> Bool {
 // The words without those that change nothing about who is what, as in "is no longer the king".
 fn bare(words: [Text]) -> List<Text> {
   var kept = List<Text>()
-  for word in without_twists(without_times(words)) {
+  for word in without_twists(without_asides(without_times(words))) {
     is_idle = is_empty_word(word)
+      or marked_by(word) is not none
       or word is "not" | "never" | "no" | "longer" | "once" | "more" | "always" | "already" | "soon"
         | "even" | "indeed" | "perhaps" | "maybe" | "probably" | "apparently" | "supposedly"
     if word is "last" | "fact" and kept.last() is some("at" | "in") {
@@ -115,7 +117,7 @@ pub fn is_predicate(words_before: [Text], words_after: [Text]) -> Bool {
   // A twist such as "turns out to be" is only known by what follows it.
   with_title = bare(words_before + ["the", "king"])
   before = with_title[..with_title.size - 1]
-  after = bare(words_after.first_items(max_words_near))
+  after = bare(["the", "king"] + words_after.first_items(max_words_near))[1..]
   ends_clause = is_clause_end(after)
   if ends_with_becoming(before, ends_clause) { return not tells_more(after) }
   if opens_clause(before.last()) { return names_holder(after) }

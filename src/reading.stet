@@ -686,7 +686,15 @@ fn resumes(rest: [Clause]) -> Bool {
   rest.first() is some(next) and next.parts.is_empty() and next.end is :and_ | :but | :pause(:link)
 }
 
-// Goes back to the people that the sentence was about before a "who".
+// Whether the clause is like the middle of "Bruno, mourning Felix's death, kills Viola".
+fn is_aside(opening: Token, clause: Clause, rest: [Clause]) -> Bool {
+  clause.end == :pause(:comma)
+    and (opening == :pause(:link) or clause.parts.first() is not some(:people(_)))
+    and clause.parts.first() != :word(:unnamed(:doer))
+    and rest[0].parts.first() == :word(:unnamed(:doer))
+}
+
+// Goes back to the people that the sentence was about before a "who" or an aside.
 fn Context.resume(edit self, outer: Context) {
   @subject = outer.subject
   @doers = outer.doers
@@ -721,6 +729,7 @@ fn read_named(line: Str, has_crime: Bool) -> (Reading, Crownings) {
   var context = Context {}, first_untagged = 0, is_after_event = false
   var opening = Token.stop  // the break before the clause
   var awaits_verb = false   // as "Viola" does before ", who is poor, dies"
+  var follows_name = false  // and its comma, with no event yet
   var crownings = Crownings(), may_have_crime = has_crime
   var dead = List<Character>()  // in this line, even by rumor, with the latest last
   all = clauses.split(scan(line))
@@ -810,7 +819,12 @@ fn read_named(line: Str, has_crime: Bool) -> (Reading, Crownings) {
     crownings.read(clause, talk, is_spoken: quoted[place] is not none, source: context.source)
     context.read_preventer(parts, outer, goes_on)
     if opening != :pause(:who) {
-      if not clause.parts.is_empty() { awaits_verb = clause.parts is [:people(_)] }
+      if follows_name and is_aside(opening, clause, all[place + 1..]) { context.resume(outer) }
+      if not clause.parts.is_empty() {
+        awaits_verb = clause.parts is [:people(_)]
+        follows_name =
+          event is none and clause.parts is [.., :people(_)] and clause.end == :pause(:comma)
+      }
     } else if clause.end == :pause(:comma) and (awaits_verb or resumes(all[place + 1..])) {
       context.resume(outer)
     }

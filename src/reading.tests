@@ -223,7 +223,7 @@ test "a verdict is a fact only if it's the player's own" {
   expect gist("The plan was a hoax") == "that is false"
   expect gist("Ada says so, but it's a lie") == "that is false"
   expect gist("The rumor proves to be true") == "rumor is true"
-  expect gist("The rumor, alas, is true") == "that is true"
+  expect gist("The rumor, alas, is true") == "rumor is true"
   expect gist("The report that Felix is dead is false") == "not felix dead"
 }
 
@@ -1888,7 +1888,7 @@ test "a list of names means the same with any commas" (parts: Parts) {
     "They say X are dead",
     "The cook says that X are dead",
     "The cook watches X die",
-    "The cook has X arrested",
+    "The cook throws X in prison",
     "X are cleared of the murder",
     "The cook accuses X of the murder",
   ] {
@@ -1930,6 +1930,29 @@ test "a charge is read the same after any that name no harm or no victim" {
       expect (line, answer(line)) == (line, gist(frame.replace("X", charge)))
     }
   }
+}
+
+test "nor is a charge a deed when it's listed in some other way" {
+  for line in [
+    "Viola accuses Oswald of the murder and robbing Ada",
+    "Viola accuses Oswald of treason, killing Felix, and theft",
+    "Viola accuses Oswald of treason and then killing Felix",
+    "Viola accuses Oswald of visiting Ada and Bruno and killing Felix",
+    "Viola accuses Oswald of having robbed and killed Felix",
+    "Viola accuses Oswald of treason, and Bruno of killing Felix",
+    "Viola accuses Oswald, her uncle, the traitor, of killing Felix",
+    "Viola accuses Oswald, of killing Felix",
+    "Viola doesn't accuse Oswald of robbing Ada and killing Felix",
+  ] {
+    told = read_line(line).developments
+    is_harmless = told.all(one => one.source != :stage or one.deed is none | some(:disgraced))
+    expect (line, is_harmless) == (line, true)
+  }
+
+  expect gist("Bruno charges at Oswald, stabs him, with a knife") == "oswald wounded by bruno"
+  expect gist("Bruno clears the room of guests, killing Ada") == "ada dead by bruno"
+  expect gist("Oswald confesses to loving Ada and killing Felix").starts_with("oswald loves ada; ")
+  expect gist("Oswald confesses, then dies, of grief") == "oswald did; oswald dead"
 }
 
 test "no aside or list makes a fact of a charge, or of what someone is cleared of" {

@@ -2,6 +2,7 @@
 import ./accusations { with_accusations }
 import ./asides { marked_by, without_asides }
 import ./cast { Character, Gender }
+import ./charges { with_plain_charges }
 import ./deaths { is_determiner, is_object_her, with_death_owners, with_plain_deaths }
 import ./lists { with_plain_lists }
 import ./nouns { with_event_nouns }
@@ -378,6 +379,7 @@ pub fn scan(line: Str) -> List<Token> {
     at += if is_owner { size + 1 } else { size }
   }
 
+  phrases = with_plain_charges(phrases)
   for place in 0..phrases.size { phrases[place].token = token_in_place(phrases, place) }
   phrases = with_trials(with_death_owners(phrases))
   for place in 0..phrases.size { phrases[place].token = token_beside_stranger(phrases, place) }

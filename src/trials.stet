@@ -12,7 +12,7 @@ import ./vocabulary { Verb, form_of, inflections }
 const max_words_between = 8
 
 // Each verb, and the word that leads from its suspects to their harm.
-const links: Map<Text, Text> = Map.of_pairs(
+pub const links: Map<Text, Text> = Map.of_pairs(
   [("clear", "of"), ("blame", "for"), ("charge", "with")].flat_map(
     ((verb, link)) => inflections(verb).map(form => (copy form, copy link))
   )
@@ -151,7 +151,7 @@ fn add_accusing(edit plain: List<Phrase>, verb: Phrase, found: Case, rest: [Phra
   found.harm_at
 }
 
-fn is_pleading(word: Str) -> Bool {
+pub fn is_pleading(word: Str) -> Bool {
   word is "plead" | "pleads" | "pleaded" | "pled" | "pleading" | "plea"
 }
 
