@@ -2235,3 +2235,21 @@ test "a list of names is no aside" {
     ("Bruno stabs Felix, Ada, and Viola", "Bruno stabs Felix and Ada and Viola"),
   ])
 }
+
+test "a not about something else leaves the dead as they are" {
+  for line in [
+    "Nobody knows how Felix died",
+    "Viola doesn't yet know that Felix is dead",
+    "Ada is not sorry that Felix is dead",
+    "Viola doesn't mourn Felix's death",
+    "Nobody comes to Felix's funeral",
+    "The cook didn't kill Felix",
+    "Viola doesn't know who killed Felix",
+    "Ada knows who killed Felix",
+    "Bruno doesn't regret killing Felix",
+  ] {
+    for before in ["Felix dies", "Bruno kills Felix"] {
+      expect (line, account([before, line])[1]) == (line, nothing_changes)
+    }
+  }
+}
