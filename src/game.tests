@@ -2253,3 +2253,122 @@ test "a not about something else leaves the dead as they are" {
     }
   }
 }
+
+test "not knowing or mourning a death never undoes it, or changes who's guilty" {
+  lead = each("Viola doesn't", "Viola does not yet", "Viola can't even", "Viola will never")
+  games = [
+    game_after(["Felix dies"]),
+    game_after(["Bruno kills Felix", "Ada accuses Oswald"]),
+    game_after(["Oswald kills Felix", "Viola weeps"]),
+  ]
+  var lines = List<Text>()
+  for verb in ["know", "understand", "care", "guess", "see", "remember", "hear"] {
+    for what in [
+      "that Felix is dead",
+      "how Felix died",
+      "where Felix was killed",
+      "whether Felix is dead",
+      "who killed Felix",
+      "what killed Felix",
+      "about Felix's death",
+      "of the murder of Felix",
+    ] {
+      lines.append(["{lead} {verb} {what}", "Nobody will {verb} {what}"])
+    }
+  }
+
+  for verb in ["mourn", "weep at", "cry over", "come to", "investigate", "shed a tear for"] {
+    for what in ["Felix's death", "the death of Felix", "Felix's funeral", "Felix's corpse"] {
+      lines.append(["{lead} {verb} {what}", "No one can {verb} {what}"])
+    }
+  }
+
+  lines.append([
+    "Viola has no idea that Felix is dead",
+    "Viola is not at all sorry Felix is dead",
+    "Neither Viola nor Ada mourns Felix's death",
+    "Felix is dead and nobody mourns his death",
+    "Viola stops mourning Felix's death",
+    "Ada keeps Viola from learning that Felix is dead",
+    "Viola avoids Felix's funeral",
+    "Felix's death surprises nobody",
+    "Felix's death is not mourned by Viola",
+    "Felix's death is mourned by no one",
+  ])
+  for before in games {
+    for line in lines {
+      var game = copy before
+      is_old_news = game.respond(line)[0].starts_with("[Nothing changes")
+      expect (line, is_old_news, game == before) == (line, true, true)
+    }
+  }
+}
+
+test "what isn't known or mourned is still so" {
+  for line in [
+    "Viola doesn't yet know that Felix is dead",
+    "Nobody knows how Felix died",
+    "Viola is not sorry that Felix is dead",
+    "Viola doesn't mourn Felix's death",
+    "Viola doesn't know who killed Felix",
+  ] {
+    expect_same_play([(line, "Felix dies")])
+  }
+
+  expect_same_play([("Viola knows who killed Felix and flees", "Felix dies and Viola flees")])
+}
+
+test "a harm stands, and so does the blame, whoever doesn't regret it or asks who did it" {
+  expect_old_news([
+    "Oswald doesn't regret HARMING",
+    "Bruno never regretted having HARMED",
+    "Oswald feels no remorse for HARMING",
+    "Nobody is punished for HARMING",
+    "Nobody saw Oswald HARM",
+  ])
+
+  harm = each(harms)
+  before = game_after([with_harm("Oswald HARMED", harm)])
+  for frame in [
+    "The cook didn't HARM",
+    "Hamlet never HARMED",
+    "The cook is innocent of HARMING",
+    "Viola knows who HARMED",
+    "Viola asks Ada who HARMED",
+    "Viola wonders who has HARMED",
+    "Viola knows the man who HARMED",
+  ] {
+    var game = copy before
+    _ = game.respond(with_harm(frame, harm))
+    expect (frame, game == before) == (frame, true)
+  }
+}
+
+test "a not that's about the death itself still denies it" {
+  for line in [
+    "Felix didn't die",
+    "Felix is not quite dead",
+    "Felix is in no way dead",
+    "Nobody killed Felix",
+    "In fact no one ever killed Felix",
+    "Felix wasn't killed by anyone",
+    "Felix was killed by nobody",
+    "It is not the case that Felix is dead",
+    "Viola doesn't know that Felix isn't dead",
+  ] {
+    expect (line, account(["Felix dies", line])[1]) == (line, "[Felix is alive.] -/gladness")
+  }
+
+  for line in [
+    "Bruno had no part in the death of Felix",
+    "Bruno is not responsible for killing Felix",
+  ] {
+    expect_same_play([
+      ("Bruno kills Felix", "Bruno kills Felix"),
+      (line, "Bruno didn't kill Felix"),
+    ])
+  }
+
+  expect account(["Felix may be dead", "The cook didn't kill Felix"])[1]
+    == "[Felix is alive.] -/relief"
+}

@@ -248,12 +248,16 @@ pub spec fn is_believed(outcome: Outcome, is_fact: Bool, play: Play) -> Bool {
   }
 }
 
-// "Bruno didn't kill Felix" is only about Bruno, if Felix is dead.
+// "Bruno didn't kill Felix" is only about Bruno, if Felix is dead. It's the same for "the cook".
 pub spec fn only_denies_guilt(event: Outcome, told: Development, plot: Plot) -> Bool {
   not event.holds
     and plot.facts.has(event.matter)
     and event.matter is :fate(_, victim)
-    and if is_talk(told) { is_talk_of_doer(told) } else { told.culprits.any(who => who != victim) }
+    and if is_talk(told) {
+      is_talk_of_doer(told)
+    } else {
+      told.has_unknown_doer or told.culprits.any(who => who != victim)
+    }
 }
 
 // Whether the event is a pardon for someone who's dead, which is never believed.

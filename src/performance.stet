@@ -65,6 +65,7 @@ pub fn Performance.with_blame(self, outcome: Outcome, development: Development) 
     and @casebook.is_for_other_deeds(outcome.matter, development.deed, @play.plot)
   claim if development.culprits.is_empty()
       and not is_talk_of_doer(development)
+      and not (development.source == :stage and development.has_unknown_doer)
       and not is_beside_the_charge {
     result == [outcome]
   }
