@@ -1,6 +1,8 @@
 # Notes
 
 ## Open questions about the spec
+- Should "Bruno doesn't regret killing Felix" convict him, as "regrets killing" does? The ticket calls it old
+  news after just "Felix dies", so it never convicts or clears anyone.
 - Is a title inside an aside an event? The ticket lets the first title outside talk crown, and says that an aside
   with no event changes nothing. I count the crowning as an event, so until anyone has been on the throne, "Bruno,
   jealous of King Felix, kills Viola" crowns Felix.
@@ -36,7 +38,8 @@
 18. Nobody becomes guilty by being blamed, charged or cleared, or innocent by their own plea.
 19. A line with "the king" or "the queen" for someone does just what it would with their name.
 20. Once anyone has been on the throne, a title before a name never changes who's on it.
-21. Finding, watching or mourning someone's death never kills anyone else.
+21. Finding, watching or mourning someone's death never kills anyone else, and not knowing or mourning
+    it never undoes it.
 22. An aside with no event or talk changes nothing, except whom a later pronoun means.
 
 ## Other rules
@@ -56,7 +59,8 @@
   of prison" says that he's in it.
 - In hearsay, "himself" is whoever is said to act, and "him" or "her" is someone else.
 - Whoever finds something out is neither its teller nor its subject. What someone doesn't know or find
-  out is still so, as in "Viola doesn't know that Felix is dead". So is what they don't mourn.
+  out is still so, as in "Viola doesn't know that Felix is dead". So is what they don't mourn, or
+  aren't sorry or glad of. "Viola knows who killed Felix" only says that he's dead.
 - A second deed belongs to whoever acted, so Oswald flees in "Oswald has Felix arrested and flees". A
   passive goes on about its victim, as in "has Felix arrested and hanged", and a plan about whoever is
   to carry it out, as in "hires Bruno to kill Felix and take the throne".
@@ -134,10 +138,10 @@
 - A mask can't act, so its remorse is for its own ill will. That comes when someone it gloated over is
   cleared, or, while still suffering, turns out to be loved by or married to someone it loves. If it knew
   of that bond, it feels remorse in place of gloating.
-- "Bruno didn't kill Felix" ends a rumor, but leaves a dead Felix dead. It clears Bruno, unless he's
-  blamed only for other harm to Felix. Guilt isn't divided, so if he did both, he's cleared of both.
-  It clears a suspect in just the same cases. Any denial clears someone who's blamed or suspected for no
-  deed in particular.
+- "Bruno didn't kill Felix" ends a rumor, but leaves a dead Felix dead, and so does "the cook didn't". It
+  clears Bruno, unless he's blamed only for other harm to Felix. Guilt isn't divided, so if he did both,
+  he's cleared of both. It clears a suspect in just the same cases. Any denial clears someone who's blamed
+  or suspected for no deed in particular.
 - Hearsay or a guess that someone didn't do a harm that's so is about their guilt alone, and leaves the crime
   as it is. It settles nothing for a suspect of that deed, is a rumor of its culprit's innocence, and is old
   news of anyone else, even the victim or a stranger. With no doer, as in "Ada says Felix wasn't killed" or

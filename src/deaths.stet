@@ -92,6 +92,10 @@ fn death_in(phrase: Phrase) -> Verb? {
 // corpse".
 fn is_own(before: [Phrase], death: Phrase) -> Bool {
   if death.determiner == "own" { return true }
+  if before.last()?.word == "not" {
+    return is_own(before[..before.size - 1].last_items(2), death)
+  }
+
   lead = before.last() else return false
   earlier = before.get(before.size - 2)?.word else ""
   is_linked = (lead.token == :be and lead.word != "found" and earlier != "there")

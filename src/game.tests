@@ -2349,6 +2349,8 @@ test "a not that's about the death itself still denies it" {
     "Felix didn't die",
     "Felix is not quite dead",
     "Felix is in no way dead",
+    "Felix isn't a corpse",
+    "Felix didn't fall to his death",
     "Nobody killed Felix",
     "In fact no one ever killed Felix",
     "Felix wasn't killed by anyone",
@@ -2367,6 +2369,11 @@ test "a not that's about the death itself still denies it" {
       ("Bruno kills Felix", "Bruno kills Felix"),
       (line, "Bruno didn't kill Felix"),
     ])
+  }
+
+  for line in ["Felix doesn't remain a prisoner", "Bruno no longer holds Felix prisoner"] {
+    expect (line, reply(["Bruno jails Felix", line]).starts_with("[Felix is free.]"))
+      == (line, true)
   }
 
   expect account(["Felix may be dead", "The cook didn't kill Felix"])[1]

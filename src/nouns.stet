@@ -104,7 +104,6 @@ fn mark_mourning(edit before: List<Phrase>) {
 
 pub fn with_event_nouns(phrases: [Phrase]) -> List<Phrase> {
   var plain = List<Phrase>(), at = 0
-  var is_after_noun = false  // with no other event since
   while at < phrases.size {
     phrase = phrases[at]
     if noun_before_of(phrases, at) is some(noun) {
@@ -112,17 +111,16 @@ pub fn with_event_nouns(phrases: [Phrase]) -> List<Phrase> {
       if not mark_committing(edit plain) { mark_mourning(edit plain) }
       plain.push(Phrase { ..phrase, token: :verb(noun), is_noun: true })
       at += 1 + (name_at(phrases[at + 1..]) else 0)
-      is_after_noun = true
     } else if is_owned_harm(phrases[at..]) and mark_committing(edit plain) {
       plain.append([Phrase { ..phrases[at + 2], is_noun: true }, phrase])
       at += 3
     } else {
+      if is_owned_harm(phrases[at..]) { mark_mourning(edit plain) }
+
       // "The death of Felix is mourned by Viola" names no culprit.
-      is_mourners =
-        is_after_noun and phrase.token == :by and mourning_verbs.has(phrases[at - 1].word)
+      is_mourners = phrase.token == :by and mourning_verbs.has(plain.last()?.word else "")
       plain.push(if is_mourners { Phrase { ..phrase, token: :preposition } } else { phrase })
       at += 1
-      if phrase.token is :verb(_) { is_after_noun = false }
     }
   }
 

@@ -97,7 +97,7 @@ pub fn Performance.with_blame(self, outcome: Outcome, development: Development) 
   :fate(deed, victim) = outcome.matter else return [outcome]
   culprits = development.culprits.filter(who => who != victim)
   is_about_guilt = if development.source == :stage {
-    not culprits.is_empty()
+    development.has_unknown_doer or not culprits.is_empty()
   } else {
     development.has_doer() and not development.is_plan and @play.plot.facts.has(outcome.matter)
   }

@@ -294,11 +294,14 @@ fn is_called_false(parts: [Part]) -> Bool {
 fn is_someones_doing(verb: Verb, before: [Part], after: [Part], context: Context) -> Bool {
   is_active =
     verb.grammar != :intransitive and not verb.is_noun and not people_at(after, 0).is_empty()
-  has_subject = before.any(part => part is :word(token) and (token == :other or token.is_someone()))
-  (is_active and has_subject)
+  has_subject = before.any(
+    part => part is :word(token) and (token is :other | :finds_out or token.is_someone())
+  )
+  has_doer =
+    (is_active and has_subject) or (verb.grammar is :transitive | :either and has(after, :by))
+  (has_doer and verb.denial != :total)
     or context.is_committing
     or not people_after(before, :cause).is_empty()
-    or (verb.grammar is :transitive | :either and has(after, :by))
 }
 
 fn development(parts: [Part], at: Int, verb: Verb, context: Context) -> Development {
@@ -357,9 +360,11 @@ fn development(parts: [Part], at: Int, verb: Verb, context: Context) -> Developm
     is_pardon: sense == :peril(:pardon),
   }
 
-  // A clearing that isn't made, or isn't of one of the cast, is only talk.
-  if context.is_cleared is some(is_made)
-      and (not is_made or told.is_plan or told.has_unknown_doer) {
+  // A clearing that isn't made, or isn't of one of the cast, is only talk. So is a "not" that's
+  // about something else.
+  is_idle_clearing =
+    context.is_cleared is some(is_made) and (not is_made or told.is_plan or told.has_unknown_doer)
+  if is_idle_clearing or (is_harm_denied and verb.denial == :idle) {
     return Development { ..told.about_nobody(), source: context.source_of(is_forecast: true) }
   }
 
@@ -392,7 +397,8 @@ fn allegation(parts: [Part], at: Int, verb: Verb, context: Context, is_cited: Bo
 
 fn is_death(part: Part) -> Bool {
   part is :word(:verb(verb))
-    and Verb { ..verb, tense: :plain } == Verb { sense: :fate(:dead), holds: true, grammar: :state }
+    and Verb { ..verb, tense: :plain, denial: :plain }
+      == Verb { sense: :fate(:dead), holds: true, grammar: :state }
 }
 
 // Whether the words after a blow tell that it kills its victims. They don't in "at Ada's funeral".
@@ -522,7 +528,10 @@ fn subjects(parts: [Part]) -> List<List<Character>> {
 // Notes who acts in a clause with an event. Before a state or a plan it's whoever is named first,
 // as in "Oswald finds Felix dead" or "Oswald hires Bruno to kill Felix".
 fn Context.read_doers(edit self, before: [Part], verb: Verb) {
-  own = innermost(before)
+  // It's still Viola after "Viola knows who killed Felix".
+  inner = innermost(before)
+  is_asked = inner.first() == :word(:finds_out) and inner[1..].all(part => part.is_auxiliary())
+  own = if is_asked { before } else { inner }
   if first_people(own).is_empty() and not @subject.is_empty() { return }
   plan_at = own.find(:word(:infinitive))
   named = subjects(own)

@@ -5,6 +5,7 @@ import ./cast { Character, Gender }
 import ./charges { with_plain_charges }
 import ./deaths { is_determiner, is_object_her, with_death_owners, with_plain_deaths }
 import ./lists { with_plain_lists }
+import ./negations { with_denials_placed }
 import ./nouns { with_event_nouns }
 import ./openings { Role }
 import ./passages { is_quoted, passages_of }
@@ -368,7 +369,7 @@ pub fn scan(line: Str) -> List<Token> {
     first_unread = places[at] + 1
     phrases.push(Phrase {
       token: if is_owner { :other } else { token },
-      word: words[at],
+      word: if words[at..at + size] is ["no", "one"] { "nobody" } else { words[at] },
       is_noun: is_owner or is_determiner(lead),
       determiner: if is_determiner(lead) { lead } else { "" },
       mentioned,
@@ -386,5 +387,5 @@ pub fn scan(line: Str) -> List<Token> {
   said = without_hesitation(with_speakers(phrases))
   charged = with_short_forms(with_accusations(said))
   plain = with_preventions(with_plain_lists(with_event_nouns(charged)))
-  with_tellers_joined(tokens_of(with_tenses(plain)))
+  with_tellers_joined(tokens_of(with_tenses(with_denials_placed(plain))))
 }

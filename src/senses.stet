@@ -1,5 +1,6 @@
 // Settles the words that have a second sense. Nothing is judged or denied in "a false beard" or
 // "doesn't know that Felix is dead", and nobody is jilted in "leaves Felix ruined".
+import ./negations { opens_question, takes_for_granted }
 import ./phrases { Phrase, has_tense, is_someone }
 import ./scanner { Token }
 import ./vocabulary { form_of, forms_of }
@@ -41,13 +42,6 @@ pub fn without_emphasis(words: [Text]) -> List<Text> {
 pub const knowing_verbs: Set<Text> =
   forms_of("know knew known realize realise notice discover learn")
 
-// Whether the phrases after a "not" are like "know that Felix is dead".
-fn is_knowing(rest: [Phrase]) -> Bool {
-  [verb, next, ..] = rest else return false
-  verb.token == :finds_out
-    or (knowing_verbs.has(verb.word) and (next.word is "that" | "about" or is_someone(next)))
-}
-
 // Whether the phrases begin like "innocent of killing" or "acquitted of killing".
 fn clears_of_deed(rest: [Phrase]) -> Bool {
   [first, ..] = rest else return false
@@ -76,11 +70,13 @@ pub fn token_in_place(phrases: [Phrase], at: Int) -> Token {
   next = phrases.get(at + 1) else return phrase.token
   is_leaving = phrase.word is "leave" | "leaves" | "leaving" | "left" and is_someone(next)
   if is_leaving and phrases.get(at + 2) is some(state) and is_state(state) { return :cause }
+  if opens_question(phrases, at) { return :finds_out }
   if clears_of_deed(phrases[at..]) { return :negation }
   if phrase.token == :negation {
-    is_manner =
-      phrase.word == "no" and before.last()?.word is some("with" | "for") and next.token == :other
-    return if is_manner or is_knowing(phrases[at + 1..]) { :helper } else { :negation }
+    is_manner = phrase.word is "no" | "nobody"
+      and before.last()?.word is some("with" | "for")
+      and next.token == :other
+    return if is_manner or takes_for_granted(phrases[at + 1..]) { :helper } else { :negation }
   }
 
   if phrase.token is :falsehood | :other and phrase.word is "lie" | "lies" | "lay" | "lying" {

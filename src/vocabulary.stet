@@ -31,6 +31,10 @@ pub type Grammar =
 // "May have killed" is surmised, and "kills tomorrow" foretold.
 pub type Tense = plain | surmised | foretold
 
+// How a "not" bears on an event. It's total in "nobody killed Felix", and idle in "nobody saw Felix
+// die".
+pub type Denial = plain | total | idle
+
 // A promise, such as an engagement, says what's to come, and so counts as a rumor.
 pub data Verb {
   sense: Sense,
@@ -40,6 +44,7 @@ pub data Verb {
   is_noun: Bool = false,      // as in "the death of Felix"
   is_accusing: Bool = false,  // as in "Ada accuses Oswald"
   tense: Tense = :plain,
+  denial: Denial = :plain,
 }
 
 pub data Entry { verb: Verb, phrases: Text }

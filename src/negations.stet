@@ -1,0 +1,158 @@
+// Works out what a "not" is about, so that it denies no death in "Viola doesn't know how Felix
+// died" or "Nobody comes to Felix's funeral".
+import ./deaths { is_onlooking }
+import ./nouns { mourning_verbs }
+import ./phrases { Phrase, is_someone }
+import ./preventions { is_gerund, names_size }
+import ./senses { knowing_verbs }
+import ./vocabulary { Denial, Verb, forms_of }
+
+// How far a "not" may be from its event.
+const max_words_near = 16
+
+// What follows one of these and "that" is so, with or without a "not".
+const feeling_words: Set<Text> =
+  forms_of("care mind understand remember forget matter aware idea secret sorry glad sad happy")
+
+const asking_verbs: Set<Text> =
+  forms_of("ask wonder guess care understand remember forget reveal investigate idea")
+
+const burial_words: Set<Text> = forms_of("funeral corpse bury")
+
+// To deny one of these is to deny the event, as in "not the case that" or "had no part in".
+const partaking_words: Set<Text> = forms_of(
+  [
+    "case way mean time fact truth chance danger risk sign intention attempt capable responsible",
+    "let allow hold take part share hand role involve behind arrange succeed go end",
+  ].join(" ")
+)
+
+// Whether a "not" passes over this phrase to the next, as it does "yet" and "be".
+fn is_passed_over(phrase: Phrase) -> Bool {
+  phrase.token is :be | :helper
+    or phrase.word is "yet" | "ever" | "quite" | "at" | "can" | "will" | "'ll" | "would" | "has"
+      | "had"
+}
+
+// Whether the phrases after a "not" are like "yet know how Felix died" or "sorry that he's dead".
+pub fn takes_for_granted(rest: [Phrase]) -> Bool {
+  at = rest.first_items(max_words_near).find_where(phrase => not is_passed_over(phrase))
+    else return false
+  verb = rest[at]
+  after = rest[at + if rest.get(at + 1)?.word == "yet" { 2 } else { 1 }..]
+  next = after.first() else return false
+  if verb.token == :finds_out { return true }
+  if not knowing_verbs.has(verb.word) {
+    return next.word == "that" and (feeling_words.has(verb.word) or mourning_verbs.has(verb.word))
+  }
+
+  next.word is "that" | "about"
+    or is_someone(next)
+    or (next.word is "how" | "where" | "who" | "what" and after.get(1)?.token != :to)
+}
+
+// Whether the phrase here is like the "who" of "Viola knows who killed Felix", which isn't Viola.
+pub fn opens_question(phrases: [Phrase], at: Int) -> Bool {
+  if phrases[at].word is not "who" | "what" or is_someone(phrases.get(at + 1)) { return false }
+  before = phrases[..at].last_items(3)
+  if before is [.., verb, hearer] and is_someone(hearer) {
+    return verb.word is "ask" | "asks" | "asked" | "tell" | "tells" | "told"
+  }
+
+  // Any verb will do just after its subject or its "not".
+  if before is [.., lead, Phrase { token: :other, is_noun: false, word, .. }]
+      and word != "alone"
+      and (is_someone(lead) or lead.token is :negation | :helper) {
+    return true
+  }
+
+  start = 1 + (before.find_last_where(one => is_someone(one) or one.token.is_break()) else -1)
+  before[start..].any(
+    one => is_onlooking(one.word) or asking_verbs.has(one.word) or one.token is :says | :hears
+  )
+}
+
+fn is_event_noun(phrase: Phrase) -> Bool { phrase.token is :verb(verb) and verb.is_noun }
+
+// Whether the phrases go on to a subject of their own, as "that Felix is dead" and "killing Felix"
+// do, and "Felix to prison" doesn't. They end with the event.
+fn has_inner_clause(rest: [Phrase]) -> Bool {
+  for at, phrase in rest {
+    next = rest.get(at + 1) else return is_event_noun(phrase) or is_gerund(phrase)
+    if phrase.token == :to and not is_someone(next) and not next.is_noun { break }
+    if is_gerund(phrase) or (is_someone(phrase) and next.token is not :preposition | :to) {
+      return true
+    }
+  }
+
+  false
+}
+
+// Whether a "not" is about something else, if these phrases come between it and the event.
+fn is_about_other(between: [Phrase], event: Phrase) -> Bool {
+  // It's only a death in "Felix isn't a corpse".
+  is_burial = burial_words.has(event.word) and (event.determiner != "a" or is_event_noun(event))
+  if is_burial or between.any(phrase => phrase.token == :finds_out) { return true }
+
+  at = between.find_where(phrase => {
+    not (is_passed_over(phrase) or is_someone(phrase) or phrase.token == :preposition)
+      and phrase.word is not "nor" | "or" | "that"
+  }) else return false
+
+  head = between[at]
+  if head.token is not :other | :hears { return false }
+  is_owned = between.last()?.word == "'s" and event.word != "dead"
+  is_owned or (not partaking_words.has(head.word) and has_inner_clause(between[at + 1..] + [event]))
+}
+
+// The phrases of its clause that come before an event.
+fn lead_of(before: [Phrase]) -> [Phrase] {
+  near = before.last_items(max_words_near)
+  for at, phrase in reverse near {
+    is_listed = at > 0 and names_size(near[at - 1..]) > 1
+    if phrase.token.is_break() and not is_listed { return near[at + 1..] }
+  }
+
+  near
+}
+
+fn denial_of(before: [Phrase], event: Phrase, after: [Phrase]) -> Denial {
+  if after
+      is [Phrase { token: :by, .. }, Phrase { word: "nobody" | "anybody" | "anyone", .. }, ..] {
+    return :total
+  }
+
+  lead = lead_of(before)
+  at = lead.find_last_where(phrase => phrase.token is :negation | :prevents(true))
+    else return :plain
+  between = lead[at + 1..]
+  if lead[at].token != :negation {
+    // As in "stops mourning Felix's death".
+    return if between.any(phrase => is_onlooking(phrase.word)) { :idle } else { :plain }
+  }
+
+  if is_about_other(between, event) { return :idle }
+  if lead[at].word == "nobody" and between.first()?.word != "else" { :total } else { :plain }
+}
+
+// Whether the phrase here is like the end of "Felix's death surprises nobody".
+fn is_idle_nobody(phrases: [Phrase], at: Int) -> Bool {
+  phrases[at].word == "nobody"
+    and phrases.get(at + 1)?.token is none | some(:and_ | :but | :pause(_) | :stop)
+    and phrases.get(at - 1) is some(lead)
+    and (lead.token == :other or (lead.token == :preposition and lead.word == "by"))
+    and phrases[..at].last_items(max_words_near).any(phrase => phrase.token is :verb(_))
+}
+
+// The phrases with each event marked by what a "not" beside it is about.
+pub fn with_denials_placed(take phrases: List<Phrase>) -> List<Phrase> {
+  for at in 0..phrases.size {
+    if is_idle_nobody(phrases, at) { phrases[at].token = :other }
+    if phrases[at].token is :verb(verb) and not verb.is_promise {
+      denial = denial_of(phrases[..at], phrases[at], phrases[at + 1..])
+      phrases[at].token = :verb(Verb { ..verb, denial })
+    }
+  }
+
+  phrases
+}
