@@ -2379,3 +2379,28 @@ test "a not that's about the death itself still denies it" {
   expect account(["Felix may be dead", "The cook didn't kill Felix"])[1]
     == "[Felix is alive.] -/relief"
 }
+
+const no_event = "[The masks can't make out an event in that. Type \"help\" for what they follow.]"
+
+test "other talk is no verdict" {
+  expect account([
+    "Bruno kills Felix",
+    "Bruno regrets his mistake",
+    "The ball is cancelled",
+    "Ada lied to Viola",
+    "Bruno lied to Viola",
+    "Oswald says Viola is ill",
+    "Viola is true to Felix",
+    "Oswald lied to Ada",
+  ])
+    == [
+      "[Felix is dead. Bruno is guilty of wronging Felix.] -/pity+anger",
+      "{no_event} -/-",
+      "{no_event} -/-",
+      "[{which_news}] -/-",
+      "[{which_news}] -/-",
+      "[Oswald puts it about that Viola may be ill.] fear/-",
+      "{no_event} -/-",
+      "[Viola is well.] relief/-",
+    ]
+}
