@@ -2404,3 +2404,109 @@ test "other talk is no verdict" {
       "[Viola is well.] relief/-",
     ]
 }
+
+// What can be said of a piece of news, or of anything else, and whether it says that news is true.
+const judgments: List<(Text, Bool)> = [
+  ("is false", false),
+  ("is not true", false),
+  ("was a mistake", false),
+  ("was all a cruel hoax", false),
+  ("is cancelled", false),
+  ("has been called off", false),
+  ("is off", false),
+  ("proves to be false", false),
+  ("is quite true", true),
+  ("came true", true),
+  ("is confirmed", true),
+]
+
+test "a verdict is one just when it's said of the news" {
+  (judgment, is_true) = each(judgments)
+  before = game_after([each("Bruno kills Felix", "Ada says Felix is dead")])
+  for frame in ["X", "Alas, X", "Viola learns that X", "Oswald says X", "It turns out X"] {
+    var plain = copy before
+    want = plain.respond(frame.replace("X", "it is {is_true}"))
+    for news in ["it", "that", "this", "the story", "the whole tale", "the news of the day"] {
+      line = frame.replace("X", "{news} {judgment}")
+      var game = copy before
+      expect (line, game.respond(line)) == (line, want)
+    }
+
+    for thing in ["the ball", "dinner", "this party", "Viola", "her old house", "Ada's trip"] {
+      line = frame.replace("X", "{thing} {judgment}")
+      var game = copy before
+      expect (line, game.respond(line), game == before) == (line, [no_event], true)
+    }
+  }
+}
+
+test "a word for a verdict is none in its everyday uses" {
+  before = game_after([each("Bruno kills Felix", "Ada says Felix is dead")])
+  for line in [
+    "Bruno admits his mistake",
+    "Bruno learns from that mistake",
+    "The mistake costs Bruno dearly",
+    "It was a mistake to trust Bruno",
+    "Viola is kind and true",
+    "Viola stays true to her word",
+    "Oswald is false to Viola",
+    "It's true that Ada juggles",
+    "Oswald cancels dinner",
+    "Ada confirms the booking",
+    "Ada tells Viola a lie",
+    "Oswald invents a hoax",
+    "The rumor is not yet confirmed",
+  ] {
+    var game = copy before
+    expect (line, game.respond(line), game == before) == (line, [no_event], true)
+  }
+}
+
+test "a verdict needs no subject, and may have the news as its object" {
+  before = game_after(["Ada says Felix is dead"])
+  for (lines, plain) in [
+    (
+      "False,A lie,My mistake,Just kidding,False alarm,I lied to you,She lied,Cancel that",
+      "It's false",
+    ),
+    (
+      "Bruno calls it a lie,Bruno cancels it,It's nothing but a lie,It was a pure lie",
+      "It's false",
+    ),
+    ("True,Quite true,Bruno confirms it,Bruno confirms Ada's story,It's a true story", "It's true"),
+  ] {
+    for line in lines.split(',') {
+      var one = copy before, other = copy before
+      expect (line, one.respond(line)) == (line, other.respond(plain))
+    }
+  }
+}
+
+test "a lie to someone is about the latest news only if that's the liar's own rumor" (
+  liar: Character,
+  other: Character,
+) {
+  for (news, is_own) in [
+    ("{liar} says Felix is ill", true),
+    ("{other} says {liar} is ill", liar == other),
+    ("{liar} says Felix is ill. {other} is rich", false),
+    ("They say {liar} is ill", false),
+    ("{liar} robs {other}", false),
+  ] {
+    before = game_after([news])
+    for lie in [
+      "lied to Viola",
+      "has lied to everyone",
+      "was lying to Ada",
+      "lied about the cake",
+    ] {
+      line = "{liar} {lie}"
+      var game = copy before, plain = copy before
+      want = if is_own { plain.respond("That was a lie") } else { ["[{which_news}]"] }
+      expect (news, line, game.respond(line), game == plain) == (news, line, want, true)
+    }
+  }
+
+  expect reply(["Bruno kills Felix", "The cook lied to Viola"]) == "[{which_news}]"
+  expect reply(["Bruno kills Felix", "Ada has lied"]) == "[{which_news}]"
+}
