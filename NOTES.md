@@ -158,7 +158,8 @@
   be about, and any other beside an event, is passed over. Of several verdicts with no event, only the
   last counts.
 - "Ada lied" or "the rumor about Ada is false" is about the latest news only if Ada has a part in it.
-  Otherwise the game asks which news is meant.
+  Otherwise the game asks which news is meant. With more after it, as in "Ada lied to Viola" or "lied about
+  it", the news must be her own rumor. For a stranger, as in "the cook lied", it must be a rumor with no teller.
 - A cure ends illness and wounds, a pardon prison and exile, and a rescue all of those but exile. Each
   also ends the fear of a death. A cure or a rescue ends the death itself, but a pardon is refused for
   the dead, even as a rumor.

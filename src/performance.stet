@@ -347,7 +347,16 @@ fn Performance.remember(edit self, scene: Scene, news: [Outcome]) {
 // The news that the verdict is about.
 fn Performance.subject_of(self, verdict: Verdict) -> Told? {
   told = try (if verdict.is_of_rumor { @latest_rumor } else { @latest })
-  if verdict.named.all(who => told.has_part(who)) { told } else { none }
+  source = told.development.source
+  is_theirs = if not verdict.is_of_own_rumor {
+    verdict.named.all(who => told.has_part(who))
+  } else if verdict.named.is_empty() {
+    source == :rumor(none)
+  } else {
+    verdict.named.all(who => source == :rumor(who))
+  }
+
+  if is_theirs { told } else { none }
 }
 
 // What the verdict says in full. Returns none if there's nothing for it to be about.

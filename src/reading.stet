@@ -41,8 +41,13 @@ fn Development.attribute_to(edit self, source: Source) {
 }
 
 // A judgment on earlier news, as in "that was a lie" or "the rumor is true".
-// `named` is who must have a part in that news, as Ada must in "Ada lied".
-pub data Verdict { is_true: Bool, is_of_rumor: Bool, source: Source, named: List<Character> = [] }
+pub data Verdict {
+  is_true: Bool,
+  is_of_rumor: Bool,
+  source: Source,
+  named: List<Character> = [],    // who must have a part in that news, as Ada must in "Ada lied"
+  is_of_own_rumor: Bool = false,  // so that they must have started it, as in "Ada lied to Viola"
+}
 
 // The verdicts are staged first.
 pub data Reading { verdicts: List<Verdict>, developments: List<Development> }
@@ -643,9 +648,10 @@ fn Context.read_subject(edit self, before: [Part], after: [Part], unnamed: Role?
 
 // Who's named in "Ada lied", "Ada was lying", "Ada's rumor" or "the rumor about Ada".
 fn named_in_verdict(parts: [Part]) -> List<Character> {
+  if parts.find(:word(:own_rumor)) is some(at) { return last_people(parts[..at]) }
   own = innermost(parts)
   match if own.first() is some(:word(:that | :finds_out)) { own[1..] } else { own } {
-    [:people(people), :word(:falsehood)] => people
+    [:people(people), .., :word(:falsehood)] if not has(own, :other) => people
     [:people(people), :word(:be), :word(:falsehood | :rumor), ..] => people
     [:word(:rumor), :word(:other | :preposition), :people(people), ..] => people
     else => []
@@ -664,6 +670,7 @@ fn verdict_in(parts: [Part], context: Context) -> Verdict? {
     is_of_rumor: has(parts, :rumor),
     source: context.source_of(is_forecast),
     named: named_in_verdict(parts),
+    is_of_own_rumor: has(parts, :own_rumor),
   }
 }
 

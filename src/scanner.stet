@@ -21,6 +21,7 @@ import ./tenses { with_tenses }
 import ./times { without_times }
 import ./trials { with_trials }
 import ./twists { without_twists }
+import ./verdicts { with_plain_verdicts }
 import ./vocabulary { Verb, entries, inflections, light_verbs }
 
 pub type Token =
@@ -52,8 +53,9 @@ pub type Token =
   | prevents(is_done: Bool)  // before a deed that someone stops, or fails to
   | falsehood                // as in "it was a lie"
   | truth
-  | rumor    // the thing itself, which may be called true or false
-  | hearsay  // as in "perhaps" or "it is said"
+  | own_rumor  // follows a falsehood that must be the liar's own, as in "Ada lied to Viola"
+  | rumor      // the thing itself, which may be called true or false
+  | hearsay    // as in "perhaps" or "it is said"
   | says
   | hears
   | finds_out  // what follows is a fact, with a subject of its own
@@ -387,5 +389,5 @@ pub fn scan(line: Str) -> List<Token> {
   said = without_hesitation(with_speakers(phrases))
   charged = with_short_forms(with_accusations(said))
   plain = with_preventions(with_plain_lists(with_event_nouns(charged)))
-  with_tellers_joined(tokens_of(with_tenses(with_denials_placed(plain))))
+  with_tellers_joined(tokens_of(with_tenses(with_plain_verdicts(with_denials_placed(plain)))))
 }

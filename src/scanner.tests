@@ -15,7 +15,8 @@ test "every phrase in the dictionary can be typed" {
     if phrase is "corpse" | "funeral" {
       expect scan("Felix's {phrase}") == [:person(:felix), :be, token]
     } else {
-      expect (phrase, scan("x {phrase}")) == (phrase, [:other, token])
+      lead = if token is :falsehood | :truth { "it" } else { "x" }
+      expect (phrase, scan("{lead} {phrase}")) == (phrase, [:other, token])
     }
   }
 }
