@@ -651,7 +651,7 @@ test "a loved one's misfortune never cheers a mask, whatever came before" (
   }
 }
 
-const loose_words: List<Text> = "Felix Ada Bruno everyone he her they himself 's is not by and , . kills dies loves marries saves innocent wrongs jilts dead stabs crown throws in to says will rumor lie true why dog it turns found out of that be have takes taken the king queen prison then stop stopped kept from killing death orders considers today \" ' cries accuses accused suspects suspected confesses guilty murderer murder did do may could".words()
+const loose_words: List<Text> = "Felix Ada Bruno everyone he her they himself 's is not by and , . kills dies loves marries saves innocent wrongs jilts dead stabs crown throws in to says will rumor lie true why dog it turns found out of that be have takes taken the king queen prison then stop stopped kept from killing death orders considers today \" ' cries accuses accused suspects suspected confesses guilty murderer murder did do may could because his funeral mourns nobody knows how who lied mistake cancelled cleared a".words()
   .map(word => copy word)
 
 test "words in any order get an answer" (lines: List<List<u8>>) {

@@ -91,5 +91,18 @@ grep -qx 'Rumored: Ada is guilty of wronging Felix.' out
 expect_text 'So far:  Felix is on the throne. Viola is married to Felix.'
 expect_text 'Rumored: Bruno is ill. Oswald is on the throne.'
 
+# Very long runs of asides, names, charges, mourners, stray denials and other talk.
+{
+  long_line 'Bruno' ', jealous of Felix' ', stabs Viola'
+  long_line 'Felix' ', Ada' ', and Viola fall ill'
+  long_line 'Felix dies' ' and Viola mourns his death' ''
+  long_line 'Viola accuses Oswald, the duke, of treason' ' and theft' ' and killing Felix'
+  long_line '' "Nobody comes to Felix's funeral. Ada knows who killed Felix. " ''
+  long_line '' 'Ada lied to Viola and the ball is cancelled. ' ''
+  echo plot
+} | "$PROGRAM" --seed 2 | tr -s ' \n' ' ' > out
+expect_text 'So far: Viola is wounded. Bruno is guilty of wronging Viola.'
+expect_text 'Felix is dead. Rumored: Oswald is guilty of wronging Felix.'
+
 "$PROGRAM" --help > out
 expect_text usage
