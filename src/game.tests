@@ -2294,6 +2294,13 @@ test "not knowing or mourning a death never undoes it, or changes who's guilty" 
     "Felix's death surprises nobody",
     "Felix's death is not mourned by Viola",
     "Felix's death is mourned by no one",
+    "Felix's death is known to no one",
+    "Viola doesn't seem to know that Felix is dead",
+    "Viola has no way of knowing that Felix is dead",
+    "Viola doesn't want to mourn Felix's death",
+    "Viola doesn't take the news that Felix is dead well",
+    "Viola doesn't know, of course, who killed Felix",
+    "It's not true that Viola mourns Felix's death",
   ])
   for before in games {
     for line in lines {

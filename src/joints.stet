@@ -156,6 +156,7 @@ fn joint_after_link(before: [Text], coming: [Text]) -> Joint {
 
 // The joint before an "and" or a "but". The comma stays in "Viola met Felix, and Ada died".
 fn joint_before_link(clause: [Text], coming: [Text]) -> Joint {
+  if coming[0] == "who" and knowing_verbs.has(clause.last() else "") { return :loose }
   if coming[0] is "," | "." | "who" { return :absent }
   has_subject = is_name(coming.get(1)) and is_subject(coming[1..])
   if has_verb(clause) and has_subject { :paused } else { :loose }

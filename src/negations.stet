@@ -23,7 +23,7 @@ const burial_words: Set<Text> = forms_of("funeral corpse bury")
 const partaking_words: Set<Text> = forms_of(
   [
     "case way mean time fact truth chance danger risk sign intention attempt capable responsible",
-    "let allow hold take part share hand role involve behind arrange succeed go end",
+    "let allow hold part share hand role involve behind arrange succeed go end",
   ].join(" ")
 )
 
@@ -31,7 +31,7 @@ const partaking_words: Set<Text> = forms_of(
 fn is_passed_over(phrase: Phrase) -> Bool {
   phrase.token is :be | :helper
     or phrase.word is "yet" | "ever" | "quite" | "at" | "can" | "will" | "'ll" | "would" | "has"
-      | "had"
+      | "had" | "take"
 }
 
 // Whether the phrases after a "not" are like "yet know how Felix died" or "sorry that he's dead".
@@ -123,14 +123,14 @@ fn denial_of(before: [Phrase], event: Phrase, after: [Phrase]) -> Denial {
   }
 
   lead = lead_of(before)
-  at = lead.find_last_where(phrase => phrase.token is :negation | :prevents(true))
+  at = lead.find_last_where(phrase => phrase.token is :negation | :falsehood | :prevents(true))
     else return :plain
   between = lead[at + 1..]
-  if lead[at].token != :negation {
-    // As in "stops mourning Felix's death".
-    return if between.any(phrase => is_onlooking(phrase.word)) { :idle } else { :plain }
-  }
 
+  // As in "stops mourning Felix's death" or "doesn't seem to know that he's dead".
+  seen_at = between.find_last_where(phrase => is_onlooking(phrase.word))
+  if seen_at is some(seen) and has_inner_clause(between[seen + 1..] + [event]) { return :idle }
+  if lead[at].token != :negation { return :plain }
   if is_about_other(between, event) { return :idle }
   if lead[at].word == "nobody" and between.first()?.word != "else" { :total } else { :plain }
 }
@@ -140,7 +140,8 @@ fn is_idle_nobody(phrases: [Phrase], at: Int) -> Bool {
   phrases[at].word == "nobody"
     and phrases.get(at + 1)?.token is none | some(:and_ | :but | :pause(_) | :stop)
     and phrases.get(at - 1) is some(lead)
-    and (lead.token == :other or (lead.token == :preposition and lead.word == "by"))
+    and (lead.token == :other
+      or (lead.word is "by" | "to" and is_onlooking(phrases.get(at - 2)?.word else "")))
     and phrases[..at].last_items(max_words_near).any(phrase => phrase.token is :verb(_))
 }
 
