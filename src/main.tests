@@ -25,8 +25,25 @@ test "a seed repeats a game" with scenarios {
 
 test "a bad seed is refused, and bytes that aren't text are survived" with scenarios {
   with_program(() => {
-    expect run_command("--seed x").exit_code == 2
+    refused = run_command("--seed x")
+    expect refused.exit_code == 2 and refused.stdout == "" and refused.stderr.contains("integer")
     expect run_command("", input: concat([[0xff, 0], " Ada dies"])).stdout
       .contains("[Ada is dead.]")
+  })
+}
+
+// Each begins with "$" and the arguments. Then ">" marks what's typed, and the rest is printed.
+const plays = embed "../test/plays/"
+
+test "whole plays go as they're written" with scenarios {
+  with_program(() => {
+    for (name, bytes) in plays {
+      script = bytes.utf8_lossy()
+      rows = script.lines()
+      typed = rows.filter_map(row => "{(try row.strip_prefix(">")).trim()}\n").join("")
+      printed = rows[1..].filter(row => not row.starts_with(">")).join("\n") + "\n"
+      played = run_command(rows[0].trim_prefix("$ "), input: typed)
+      expect (name, played.exit_code, played.stdout) == (name, 0, printed)
+    }
   })
 }
