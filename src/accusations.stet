@@ -1,12 +1,12 @@
 // Puts accusations, denials and confessions plainly. "Ada accuses Oswald of killing Felix" is her
 // word that he did, "Oswald denies killing Felix" is his that he didn't, and "Bruno confesses to
 // killing Felix" says that he did.
+import ./lexicon { is_denying }
 import ./nouns { event_token, noun_before_of }
 import ./openings { opens_with_verb }
 import ./phrases { Phrase, has_tense, is_deed, is_someone }
 import ./preventions { as_deed, is_gerund, may_prevent, names_size }
-import ./quotations { is_denying }
-import ./scanner { Commission }
+import ./tokens { Commission }
 import ./vocabulary { Verb, form_of, forms_of }
 
 // How far to look for the event and the victim in a charge, or for the verb of a second deed.

@@ -6,7 +6,8 @@ import ./charges { is_charging }
 import ./joints {
   begins_with_own_verb, has_verb, is_inflected, joint_between, last_clause, list_start,
 }
-import ./scanner { scan, token_of }
+import ./lexicon { token_of }
+import ./scanner { scan }
 import ./times { is_name }
 import ./twists { is_link }
 import ./vocabulary { form_of }

@@ -1,7 +1,7 @@
 // Splits tokens into clauses, and works out whom each name and pronoun stands for.
 import ./cast { Character, Gender }
 import ./passages { is_quoted }
-import ./scanner { Token }
+import ./tokens { Token }
 
 pub type Part = people(List<Character>) | word(Token)
 

@@ -1,8 +1,9 @@
 // Settles whose a death is, so that it never falls to whoever finds, watches or mourns it.
+import ./lexicon { token_of }
 import ./nouns { event_token, mourning_verbs, name_at }
 import ./phrases { Phrase, is_someone }
-import ./scanner { Token, token_of }
 import ./senses { knowing_verbs }
+import ./tokens { Token }
 import ./vocabulary { Verb, form_of, forms_of, linking_verbs }
 
 // How many words may describe a death, and how far back to look for whoever sees it.

@@ -12,8 +12,8 @@ import ./programme { cast_list }
 import ./questions { Question, read_question }
 import ./reading { Confusion, Reading, read_line }
 import ./review { review }
-import ./scanner { words_of }
 import ./script { aside }
+import ./spelling { words_of }
 import ./voice { Voice, distrust, explanation, indifference }
 import ./wishes { Deal, Wish }
 import ./wording { announcement }

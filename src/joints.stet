@@ -1,9 +1,10 @@
 // Tells whether the words on either side of an aside are one clause, as "Bruno" and "kills Felix"
 // are, or two, as "Bruno stabs Felix" and "Ada flees" are.
 import ./deaths { is_determiner, is_onlooking }
+import ./lexicon { token_of }
 import ./phrases { Phrase }
 import ./preventions { is_gerund }
-import ./scanner { is_empty_word, token_of }
+import ./scanner { is_empty_word }
 import ./senses { knowing_verbs }
 import ./times { is_name, is_subject }
 import ./vocabulary { form_of, light_verbs }

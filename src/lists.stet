@@ -3,7 +3,7 @@ import ./cast { Character }
 import ./deaths { is_onlooking, watching_verbs }
 import ./phrases { Phrase, has_tense, is_someone }
 import ./preventions { names_size }
-import ./scanner { Token }
+import ./tokens { Token }
 import ./vocabulary { form_of }
 
 // How far an exception may be from its "everyone", as in "everyone is thrown in prison but Felix".

@@ -1,8 +1,9 @@
 // Settles an event that's told as a noun, as in "the death of Felix". The subject of its clause may
 // have ordered that, or may only mourn it.
+import ./lexicon { token_of }
 import ./phrases { Phrase, has_tense, is_someone }
-import ./scanner { Token, token_of }
 import ./senses { knowing_verbs }
+import ./tokens { Token }
 import ./vocabulary { Verb, form_of, forms_of }
 
 // How many words may describe an event, or whoever it befalls.

@@ -1,8 +1,8 @@
 // Works out, from how a part of a sentence opens, whose deed it tells if it names nobody, and
 // whether it goes on with a plan.
 import ./phrases { Phrase, begins_with_verb, has_tense, is_deed, is_someone }
-import ./scanner { Token }
 import ./strangers { opens_stranger_clause }
+import ./tokens { Token }
 import ./vocabulary { form_of, light_verbs, linking_verbs }
 
 // Whom a part leaves unnamed. In "Oswald hires Bruno to have Felix killed", Oswald is the doer,

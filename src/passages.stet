@@ -1,5 +1,6 @@
 // Divides a line at its quotation marks.
-import ./scanner { token_of, words_of }
+import ./lexicon { token_of }
+import ./spelling { words_of }
 
 data Mark { at: Int, is_double: Bool, opens: Bool }
 

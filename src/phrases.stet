@@ -2,7 +2,7 @@
 // Felix was dead" and "Felix is feared dead", or "to" in "schemes to flee" and "goes to prison".
 import ./cast { Character }
 import ./openings { Plan, link_size }
-import ./scanner { Token }
+import ./tokens { Token }
 import ./vocabulary { form_of }
 
 // A token, the first word that it was made from, and what the little words around it showed.

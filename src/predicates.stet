@@ -1,7 +1,8 @@
 // Tells a title that's said of someone, as in "Bruno is the king", from one that stands for
 // someone, as in "Bruno kills the king".
 import ./asides { marked_by, without_asides }
-import ./scanner { is_empty_word, token_of }
+import ./lexicon { token_of }
+import ./scanner { is_empty_word }
 import ./times { is_name, without_times }
 import ./twists { is_be, without_twists }
 import ./vocabulary { form_of, forms_of }

@@ -1,7 +1,8 @@
 // Marks each deed that's prevented or only considered, as both are in "stops Oswald from killing
 // Felix and robbing Ada".
+import ./lexicon { token_of }
 import ./phrases { Phrase, has_tense, is_someone }
-import ./scanner { Token, token_of }
+import ./tokens { Token }
 import ./vocabulary { form_of, forms_of }
 
 // How far to look for the next deed of a list, or back for the little words before a verb.

@@ -3,7 +3,8 @@ import ./cast { Character }
 import ./court { Court }
 import ./feelings { Emotion, Feeling }
 import ./mask { Mask, Muse }
-import ./scanner { scan, words_of }
+import ./scanner { scan }
+import ./spelling { words_of }
 import ./titles { with_names }
 
 // Each part narrows the question. With no emotions, it's about any.

@@ -1,10 +1,9 @@
 // Keeps what's said together with who says it, where the wording or punctuation would part them.
+import ./lexicon { is_denying }
 import ./passages { is_quoted }
 import ./phrases { Phrase, is_someone }
-import ./scanner { Token }
+import ./tokens { Token }
 import ./vocabulary { forms_of }
-
-pub fn is_denying(word: Str) -> Bool { word is "denies" | "denied" | "denying" }
 
 // The words with a "not" and a verb of saying for "denies" or "doubts", since a denial is only
 // somebody's word.

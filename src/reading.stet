@@ -6,9 +6,10 @@ import ./court { Court }
 import ./crownings { Crownings, Talk, is_idle_talk }
 import ./openings { Role }
 import ./plot { Fate, Matter, Outcome, Source }
-import ./scanner { Token, scan }
+import ./scanner { scan }
 import ./sources { quoted_sources }
 import ./titles { with_names }
+import ./tokens { Token }
 import ./vocabulary { Sense, Verb }
 
 // What a short form such as "Ada accuses Oswald" or "Bruno didn't do it" says about the crime.

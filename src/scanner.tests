@@ -1,7 +1,6 @@
 const dies = Token.verb(Verb { sense: :fate(:dead), holds: true, grammar: :intransitive })
 const is_ruined = Token.verb(Verb { sense: :fate(:ruined), holds: true, grammar: :intransitive })
 
-expect words_of("“Felix’s dead,” 'they' say!") == ["felix", "'s", "dead", ",", "they", "say", "."]
 expect scan("The POET suddenly died.") == [:person(:felix), dies, :stop]
 expect scan("Felix doesn't die") == [:person(:felix), :negation, dies]
 expect scan("No, Felix dies") == [:pause(:comma), :person(:felix), dies]

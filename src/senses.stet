@@ -2,7 +2,7 @@
 // "doesn't know that Felix is dead", and nobody is jilted in "leaves Felix ruined".
 import ./negations { opens_question, takes_for_granted }
 import ./phrases { Phrase, has_tense, is_someone }
-import ./scanner { Token }
+import ./tokens { Token }
 import ./vocabulary { form_of, forms_of }
 
 // Whether the word is as in "wears a false beard" or "finds true love", and not "a false alarm".

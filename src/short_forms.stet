@@ -3,7 +3,7 @@
 import ./accusations { Scope, accused_by, accusing_verbs, confessing_verbs }
 import ./phrases { Phrase, is_someone }
 import ./preventions { names_size }
-import ./scanner { Token }
+import ./tokens { Token }
 import ./vocabulary { Verb }
 
 // How many little words may come between a subject and its verb.

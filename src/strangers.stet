@@ -1,7 +1,7 @@
 // Finds people and things from outside the cast, so that their fate isn't taken for anyone's in it.
 import ./phrases { Phrase, is_someone }
-import ./scanner { Token }
 import ./senses { knowing_verbs }
+import ./tokens { Token }
 import ./vocabulary { Verb, form_of, forms_of, linking_verbs }
 
 // Verbs whose object may have an event of its own, as in "sees the cook die".

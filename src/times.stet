@@ -1,6 +1,7 @@
 // Takes the times out of a line, since they change nothing about it. "Tomorrow" stays, as the mark
 // of what's still to come.
-import ./scanner { is_empty_word, token_of }
+import ./lexicon { token_of }
+import ./scanner { is_empty_word }
 import ./twists { is_link }
 import ./vocabulary { form_of }
 

@@ -2,8 +2,10 @@
 // so that nothing which reads it later can treat the two differently.
 import ./cast { Character, Gender }
 import ./court { Court }
+import ./lexicon { title_mark, token_of }
 import ./predicates { is_predicate, max_words_near, opens_clause }
-import ./scanner { is_empty_word, title_mark, token_of, words_of }
+import ./scanner { is_empty_word }
+import ./spelling { words_of }
 import ./times { is_subject, without_times }
 
 table Title | gender: Gender {

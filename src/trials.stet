@@ -1,11 +1,12 @@
 // Puts the talk of a trial in words that the reader already knows. To blame or charge is to accuse,
 // to clear is to deny the deed, and to plead is to deny it or confess.
 import ./accusations { add_charge, add_denying, charged_harm, first_part, suspects_size }
+import ./lexicon { token_of }
 import ./nouns { name_at }
 import ./phrases { Phrase, has_tense, is_someone }
 import ./preventions { is_gerund, spend_denials }
-import ./scanner { Commission, Token, token_of }
 import ./short_forms { crime_size, is_guilty }
+import ./tokens { Commission, Token }
 import ./vocabulary { Verb, form_of, inflections }
 
 // How far a harm may be from its suspects, as in "clears Oswald in open court of killing Felix".

@@ -1,6 +1,7 @@
 // Rewrites a twist as the plain statement that it makes, so that "Felix turns out to be well" is
 // read as "Felix is well". "Viola finds out" is left for the scanner, since "she" may mean her.
-import ./scanner { is_empty_word, token_of }
+import ./lexicon { token_of }
+import ./scanner { is_empty_word }
 import ./vocabulary { form_of, inflections }
 
 const turns: List<Text> = inflections("turn")
