@@ -8,9 +8,7 @@ import ./phrases { Phrase, has_tense, is_deed, is_someone }
 import ./preventions { as_deed, is_gerund, may_prevent, names_size }
 import ./tokens { Commission }
 import ./vocabulary { Verb, form_of, forms_of }
-
-// How far to look for the event and the victim in a charge, or for the verb of a second deed.
-const max_words_near = 16
+import ./words { max_words_near }
 
 pub const accusing_verbs: Set<Text> = forms_of("accuse suspect")
 pub const confessing_verbs: Set<Text> = forms_of("confess")

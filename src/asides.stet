@@ -8,12 +8,11 @@ import ./joints {
 }
 import ./lexicon { token_of }
 import ./scanner { scan }
-import ./times { is_name }
-import ./twists { is_link }
 import ./vocabulary { form_of }
+import ./words { is_link, is_name }
 
 // How far to look on either side of a comma.
-const max_words_near = 24
+const max_words_around_comma = 24
 
 // This is joined to a name to make its mark.
 const mention_mark = "mentioned "
@@ -145,7 +144,7 @@ fn is_listing(before: [Text], words: [Text]) -> Bool {
 // that's parted from its verb would be taken for a deed.
 fn parts_charge(before: [Text], after: [Text]) -> Bool {
   [link, first, ..] = after else return false
-  near = after.first_items(max_words_near)
+  near = after.first_items(max_words_around_comma)
   (link == "of" or (link is "for" | "with" | "to" and not is_name(first)))
     and last_clause(before).any(word => is_charging(word))
     and near[..near.find(".") else near.size].any(word => token_of(word) is :verb(_))
@@ -155,7 +154,7 @@ fn parts_charge(before: [Text], after: [Text]) -> Bool {
 // look like one, as "of course" does.
 fn charge_at(before: [Text], words: [Text], gaps: Map<Int, Gap>, at: Int) -> Int? {
   var comma = at, found: Int? = none
-  while comma < at + max_words_near {
+  while comma < at + max_words_around_comma {
     if parts_charge(before, words[comma + 1..]) { found = comma + 1 }
     gap = gaps.get(comma) else return found
     is_aside = gap.content is :names | :talk or is_phrase(words[comma + 1..gap.end])
@@ -199,7 +198,7 @@ fn Plain.add(edit self, rest: [Text]) {
 
 // The words just before the place that has been reached.
 fn Plain.latest(self) -> List<Text> {
-  @words.last_items(max_words_near).filter(word => marked_by(word) is none)
+  @words.last_items(max_words_around_comma).filter(word => marked_by(word) is none)
 }
 
 // Adds names that stand between two commas of a list, so that the list stays whole.

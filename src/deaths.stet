@@ -1,16 +1,15 @@
 // Settles whose a death is, so that it never falls to whoever finds, watches or mourns it.
 import ./lexicon { token_of }
-import ./nouns { event_token, mourning_verbs, name_at }
+import ./nouns { event_token, name_at }
 import ./phrases { Phrase, is_someone }
-import ./senses { knowing_verbs }
 import ./tokens { Token }
 import ./vocabulary { Verb, form_of, forms_of, linking_verbs }
+import ./words {
+  is_determiner, is_onlooking, knowing_verbs, max_epithets, mourning_verbs, watching_verbs,
+}
 
-// How many words may describe a death, and how far back to look for whoever sees it.
-const max_epithets = 2
-const max_words_near = 12
-
-pub const watching_verbs: Set<Text> = forms_of("find see saw seen watch witness observe spot")
+// How far back from a death to look for whoever sees it.
+const max_words_to_onlooker = 12
 
 // These lead up to the subject's own death, as in "meets his death".
 const meeting_verbs: Set<Text> =
@@ -20,10 +19,6 @@ const meeting_verbs: Set<Text> =
 const reacting_verbs: Set<Text> =
   forms_of("react respond drink drank toast witness confess admit due owing thanks indifferent")
 
-pub fn is_onlooking(word: Str) -> Bool {
-  watching_verbs.has(word) or mourning_verbs.has(word) or knowing_verbs.has(word)
-}
-
 fn is_death_noun(word: Str) -> Bool { word is "death" | "deaths" | "corpse" | "funeral" }
 
 fn is_epithet(word: Str) -> Bool {
@@ -31,10 +26,6 @@ fn is_epithet(word: Str) -> Bool {
     and word is not "own" | "of"
     and not is_determiner(word)
     and (form_of(word) != :present or word.ends_with("ous") or word.ends_with("less"))
-}
-
-pub fn is_determiner(word: Str) -> Bool {
-  word is "a" | "an" | "the" | "his" | "her" | "their" | "own"
 }
 
 // The words with each death next to its owner, as it isn't in "Felix's tragic death".
@@ -111,7 +102,7 @@ fn is_own(before: [Phrase], death: Phrase) -> Bool {
 
 // The part of its sentence that the phrases end with.
 fn last_part(before: [Phrase]) -> [Phrase] {
-  near = before.last_items(max_words_near)
+  near = before.last_items(max_words_to_onlooker)
   near[1 + (near.find_last_where(phrase => phrase.token.is_break()) else -1)..]
 }
 

@@ -1,16 +1,13 @@
 // Tells whether the words on either side of an aside are one clause, as "Bruno" and "kills Felix"
 // are, or two, as "Bruno stabs Felix" and "Ada flees" are.
-import ./deaths { is_determiner, is_onlooking }
 import ./lexicon { token_of }
 import ./phrases { Phrase }
 import ./preventions { is_gerund }
-import ./scanner { is_empty_word }
-import ./senses { knowing_verbs }
-import ./times { is_name, is_subject }
 import ./vocabulary { form_of, light_verbs }
-
-// How far to look on either side.
-const max_words_near = 16
+import ./words {
+  is_break, is_determiner, is_empty_word, is_name, is_onlooking, is_subject, is_transitive,
+  knowing_verbs, max_words_near,
+}
 
 pub type Joint =
   | tight   // the clause can't end there, so whatever comes between is an aside
@@ -53,8 +50,6 @@ pub fn has_verb(words: [Text]) -> Bool {
 }
 
 fn has_event(words: [Text]) -> Bool { words.any(word => token_of(word) is :verb(_)) }
-
-fn is_break(word: Str) -> Bool { token_of(word).is_break() }
 
 // Where the list of names begins that the words end with, as in "Felix, the maid and Viola".
 pub fn list_start(words: [Text]) -> Size {
@@ -132,9 +127,7 @@ fn joint_before_verb(clause: [Text], verb: Str) -> Joint {
 fn joint_before_name(clause: [Text], coming: [Text]) -> Joint {
   last = clause[clause.size - 1]
   if is_name(last) { return :paused }
-  is_active = token_of(last) is :verb(verb)
-    and verb.grammar == :transitive
-    and token_of(clause.get(clause.size - 2) else "") != :be
+  is_active = is_transitive(last) and token_of(clause.get(clause.size - 2) else "") != :be
   is_object = is_active
     or not is_subject(coming)
     or coming.get(1) == "of"

@@ -1,13 +1,13 @@
 // Settles who is in a list of people, as in "everyone but Felix" or "Bruno, not Oswald".
 import ./cast { Character }
-import ./deaths { is_onlooking, watching_verbs }
 import ./phrases { Phrase, has_tense, is_someone }
 import ./preventions { names_size }
 import ./tokens { Token }
 import ./vocabulary { form_of }
+import ./words { is_onlooking, watching_verbs }
 
 // How far an exception may be from its "everyone", as in "everyone is thrown in prison but Felix".
-const max_words_between = 6
+const max_words_to_exception = 6
 
 // How many phrases stand for "except" at the start of these.
 fn except_size(rest: [Phrase]) -> Int? {
@@ -39,7 +39,7 @@ data Exception { spared: List<Character>, start: Int, end: Int }
 fn exception(phrases: [Phrase], at: Int) -> Exception? {
   if phrases[at].token != :everyone { return none }
   var start = at + 1
-  while start < at + max_words_between and except_size(phrases[start..]) is none {
+  while start < at + max_words_to_exception and except_size(phrases[start..]) is none {
     if (try phrases.get(start)).token.is_break() { return none }
     start += 1
   }

@@ -1,14 +1,9 @@
 // Works out what a "not" is about, so that it denies no death in "Viola doesn't know how Felix
 // died" or "Nobody comes to Felix's funeral".
-import ./deaths { is_onlooking }
-import ./nouns { mourning_verbs }
 import ./phrases { Phrase, is_someone }
 import ./preventions { is_gerund, names_size }
-import ./senses { knowing_verbs }
 import ./vocabulary { Denial, Verb, forms_of }
-
-// How far a "not" may be from its event.
-const max_words_near = 16
+import ./words { is_onlooking, knowing_verbs, max_words_near, mourning_verbs }
 
 // What follows one of these and "that" is so, with or without a "not".
 const feeling_words: Set<Text> =

@@ -2,19 +2,12 @@
 // have ordered that, or may only mourn it.
 import ./lexicon { token_of }
 import ./phrases { Phrase, has_tense, is_someone }
-import ./senses { knowing_verbs }
 import ./tokens { Token }
 import ./vocabulary { Verb, form_of, forms_of }
-
-// How many words may describe an event, or whoever it befalls.
-const max_epithets = 2
+import ./words { knowing_verbs, max_epithets, mourning_verbs }
 
 const committing_verbs: Set<Text> = forms_of("cause commit order")
 const carrying_verbs: Set<Text> = forms_of("carry")
-
-// What's mourned has happened, whoever mourns it or doesn't.
-pub const mourning_verbs: Set<Text> =
-  forms_of("mourn lament grieve weep wept regret avenge forgive forgave forgiven witness attend")
 
 // Nouns that the vocabulary only has the verb for.
 table verb_for(noun: Str) -> Str? {

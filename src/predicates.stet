@@ -2,13 +2,10 @@
 // someone, as in "Bruno kills the king".
 import ./asides { marked_by, without_asides }
 import ./lexicon { token_of }
-import ./scanner { is_empty_word }
-import ./times { is_name, without_times }
-import ./twists { is_be, without_twists }
+import ./times { without_times }
+import ./twists { without_twists }
 import ./vocabulary { form_of, forms_of }
-
-// How far to look on either side of a title.
-pub const max_words_near = 16
+import ./words { is_be, is_empty_word, is_name, max_words_near }
 
 const becoming_verbs: Set<Text> = forms_of("become remain stay")
 const seeming_verbs: Set<Text> = forms_of("prove seem")

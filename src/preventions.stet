@@ -4,9 +4,7 @@ import ./lexicon { token_of }
 import ./phrases { Phrase, has_tense, is_someone }
 import ./tokens { Token }
 import ./vocabulary { form_of, forms_of }
-
-// How far to look for the next deed of a list, or back for the little words before a verb.
-const max_words_near = 16
+import ./words { max_words_near }
 
 const stopping_verbs: Set<Text> = forms_of("prevent prevention stop")
 const keeping_verbs: Set<Text> = forms_of("keep kept")

@@ -3,7 +3,7 @@ import ./accusations { with_accusations }
 import ./asides { marked_by, without_asides }
 import ./cast { Character, Gender }
 import ./charges { with_plain_charges }
-import ./deaths { is_determiner, is_object_her, with_death_owners, with_plain_deaths }
+import ./deaths { is_object_her, with_death_owners, with_plain_deaths }
 import ./lexicon { dictionary, first_token, is_denying }
 import ./lists { with_plain_lists }
 import ./negations { with_denials_placed }
@@ -23,12 +23,7 @@ import ./trials { with_trials }
 import ./twists { without_twists }
 import ./verdicts { with_plain_verdicts }
 import ./vocabulary { Verb, entries, inflections, light_verbs }
-
-// These are dropped before phrases are matched. "ca" is what's left of can't.
-const fillers: Set<Text> = Set.of(
-  "a an the his their own of all both so still now also just again do does did ca mr mrs ms dr".words()
-    .map(word => copy word)
-)
+import ./words { fillers, is_determiner, is_empty_word }
 
 // Whether "her" is as in "loses her fortune", and not "marries her" or "makes her queen".
 fn is_possessive_her(words: [Text], at: Int) -> Bool {
@@ -51,11 +46,6 @@ fn is_fright(words: [Text], at: Int) -> Bool {
   words[at] == "fear"
     and words.get(at - 1) is some("of" | "in" | "with" | "from" | "without")
     and words.get(at + 1) != "that"
-}
-
-// Whether the word adds nothing to the plot wherever it stands, as "the" and "brutally" don't.
-pub fn is_empty_word(word: Str) -> Bool {
-  fillers.has(word) or (word.ends_with("ly") and not dictionary.has(word))
 }
 
 // Whether "both" is a subject, as in "Felix marries Viola and both grow rich". The game can't tell

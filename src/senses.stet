@@ -38,10 +38,6 @@ pub fn without_emphasis(words: [Text]) -> List<Text> {
   kept
 }
 
-// What's known or noticed is so, whoever doesn't know it.
-pub const knowing_verbs: Set<Text> =
-  forms_of("know knew known realize realise notice discover learn")
-
 // Whether the phrases begin like "innocent of killing" or "acquitted of killing".
 fn clears_of_deed(rest: [Phrase]) -> Bool {
   [first, ..] = rest else return false

@@ -1,8 +1,8 @@
 // Finds people and things from outside the cast, so that their fate isn't taken for anyone's in it.
 import ./phrases { Phrase, is_someone }
-import ./senses { knowing_verbs }
 import ./tokens { Token }
 import ./vocabulary { Verb, form_of, forms_of, linking_verbs }
+import ./words { knowing_verbs }
 
 // Verbs whose object may have an event of its own, as in "sees the cook die".
 const witness_verbs: Set<Text> = forms_of("find see saw seen watch let make made")

@@ -1,18 +1,11 @@
 // Takes the times out of a line, since they change nothing about it. "Tomorrow" stays, as the mark
 // of what's still to come.
 import ./lexicon { token_of }
-import ./scanner { is_empty_word }
-import ./twists { is_link }
 import ./vocabulary { form_of }
+import ./words { is_empty_word, is_link, is_name, is_subject, is_transitive }
 
 // How far to look on either side of a time that's between commas.
-const max_words_near = 6
-
-pub fn is_name(word: Text?) -> Bool { word is some(it) and token_of(it).is_someone() }
-
-fn takes_object(word: Str) -> Bool {
-  token_of(word) is :verb(verb) and verb.grammar == :transitive
-}
+const max_words_around_time = 6
 
 fn is_span(word: Str) -> Bool {
   word.trim_suffix("s") is "day" | "night" | "morning" | "afternoon" | "evening" | "moment"
@@ -66,23 +59,11 @@ fn has_own_verb(before: [Text]) -> Bool {
   false
 }
 
-// Whether whoever the words begin with goes on to a verb, as in "Felix and Viola marry", and not
-// "Viola and flees" or "Oswald from killing".
-pub fn is_subject(words: [Text]) -> Bool {
-  var at = 1
-  while is_link(words.get(at)) and is_name(words.get(at + 1)) { at += 2 }
-  verb = words.get(at) else return false
-  not is_link(verb)
-    and verb != "'s"
-    and form_of(verb) != :progressive
-    and token_of(verb) is not :preposition | :to
-}
-
 // Whether the words on either side of an aside would have a comma between them anyway, as "Bruno
 // stabs Felix" and "Ada flees" would, and "Felix is" and "killed" wouldn't.
 fn needs_comma(before: [Text], after: [Text]) -> Bool {
   last = before.last() else return false
-  coming = after.first_items(max_words_near).filter(word => not is_empty_word(word))
+  coming = after.first_items(max_words_around_time).filter(word => not is_empty_word(word))
   next = coming.first() else return false
   is_unfinished = last is "that" | "up" | "out"
     or is_empty_word(last)
@@ -95,7 +76,7 @@ fn needs_comma(before: [Text], after: [Text]) -> Bool {
     is_object = if token_of(last) is :other | :says {
       not is_subject(coming)
     } else {
-      takes_object(last) and token_of(before.get(before.size - 2) else "") != :be
+      is_transitive(last) and token_of(before.get(before.size - 2) else "") != :be
     }
 
     return not is_object
@@ -108,12 +89,12 @@ fn needs_comma(before: [Text], after: [Text]) -> Bool {
   }
 
   is_new_deed = match form_of(next) {
-    :past => not takes_object(next) or token_of(last) is :verb(_) or is_name(coming.get(1))
+    :past => not is_transitive(next) or token_of(last) is :verb(_) or is_name(coming.get(1))
     :present | :progressive => true
     :plain => token_of(next) is :be | :forecast | :negation
   }
 
-  is_new_deed and has_own_verb(before.last_items(max_words_near))
+  is_new_deed and has_own_verb(before.last_items(max_words_around_time))
 }
 
 pub fn without_times(words: [Text]) -> List<Text> {

@@ -3,10 +3,10 @@
 import ./cast { Character, Gender }
 import ./court { Court }
 import ./lexicon { title_mark, token_of }
-import ./predicates { is_predicate, max_words_near, opens_clause }
-import ./scanner { is_empty_word }
+import ./predicates { is_predicate, opens_clause }
 import ./spelling { words_of }
-import ./times { is_subject, without_times }
+import ./times { without_times }
+import ./words { is_empty_word, is_subject, max_words_near }
 
 table Title | gender: Gender {
   king      | :man

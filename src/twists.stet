@@ -1,19 +1,13 @@
 // Rewrites a twist as the plain statement that it makes, so that "Felix turns out to be well" is
 // read as "Felix is well". "Viola finds out" is left for the scanner, since "she" may mean her.
 import ./lexicon { token_of }
-import ./scanner { is_empty_word }
 import ./vocabulary { form_of, inflections }
+import ./words { is_be, is_empty_word, is_link }
 
 const turns: List<Text> = inflections("turn")
 const finds: List<Text> = inflections("find")
 
-pub fn is_be(word: Str) -> Bool {
-  word is "is" | "are" | "was" | "were" | "be" | "been" | "being"
-}
-
 fn is_denial(word: Str) -> Bool { word is "not" | "never" | "no" | "longer" }
-
-pub fn is_link(word: Text?) -> Bool { word is none | some("." | "," | "and" | "but" | "then") }
 
 // Whether the words begin like "Felix dies".
 fn is_new_clause(words: [Text]) -> Bool {

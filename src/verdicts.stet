@@ -4,7 +4,7 @@ import ./phrases { Phrase, has_tense, is_someone }
 import ./vocabulary { form_of, forms_of }
 
 // How far to look on either side of the word for a verdict.
-const max_words_near = 12
+const max_words_around_verdict = 12
 
 const news_nouns: Set<Text> = forms_of(
   [
@@ -158,8 +158,8 @@ fn clause_size(rest: [Phrase]) -> Int {
 fn add_talk(edit plain: List<Phrase>, clause: [Phrase], may_be_bare: Bool) {
   for at, phrase in clause {
     topic: Topic = if is_verdict_word(phrase) {
-      before = clause[..at].last_items(max_words_near)
-      topic_of(before, phrase, clause[at + 1..].first_items(max_words_near), may_be_bare)
+      before = clause[..at].last_items(max_words_around_verdict)
+      topic_of(before, phrase, clause[at + 1..].first_items(max_words_around_verdict), may_be_bare)
     } else {
       :news
     }
