@@ -4,8 +4,8 @@
 import ./lexicon { is_denying }
 import ./nouns { event_token, noun_before_of }
 import ./openings { opens_with_verb }
-import ./phrases { Phrase, has_tense, is_deed, is_someone }
-import ./preventions { as_deed, is_gerund, may_prevent, names_size }
+import ./phrases { Phrase, as_deed, has_tense, is_deed, is_gerund, is_someone, names_size }
+import ./preventions { may_prevent }
 import ./tokens { Commission }
 import ./vocabulary { Verb, form_of, forms_of }
 import ./words { max_words_near }

@@ -4,8 +4,7 @@ import ./accusations {
   Scope, accusing_verbs, charged_harm, confessing_verbs, first_part, is_charge,
 }
 import ./lexicon { is_denying }
-import ./phrases { Phrase, has_tense, is_someone }
-import ./preventions { is_gerund, names_size }
+import ./phrases { Phrase, has_tense, is_gerund, is_someone, names_size }
 import ./short_forms { crime_size }
 import ./trials { is_pleading, links }
 import ./vocabulary { form_of, forms_of }

@@ -1,7 +1,7 @@
 // Settles whose a death is, so that it never falls to whoever finds, watches or mourns it.
 import ./lexicon { token_of }
-import ./nouns { event_token, name_at }
-import ./phrases { Phrase, is_someone }
+import ./nouns { event_token }
+import ./phrases { Phrase, is_someone, name_at }
 import ./tokens { Token }
 import ./vocabulary { Verb, form_of, forms_of, linking_verbs }
 import ./words {

@@ -1,8 +1,7 @@
 // Tells whether the words on either side of an aside are one clause, as "Bruno" and "kills Felix"
 // are, or two, as "Bruno stabs Felix" and "Ada flees" are.
 import ./lexicon { token_of }
-import ./phrases { Phrase }
-import ./preventions { is_gerund }
+import ./phrases { Phrase, is_gerund }
 import ./vocabulary { form_of, light_verbs }
 import ./words {
   is_break, is_determiner, is_empty_word, is_name, is_onlooking, is_subject, is_transitive,

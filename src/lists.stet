@@ -1,7 +1,6 @@
 // Settles who is in a list of people, as in "everyone but Felix" or "Bruno, not Oswald".
 import ./cast { Character }
-import ./phrases { Phrase, has_tense, is_someone }
-import ./preventions { names_size }
+import ./phrases { Phrase, has_tense, is_someone, names_size }
 import ./tokens { Token }
 import ./vocabulary { form_of }
 import ./words { is_onlooking, watching_verbs }

@@ -1,7 +1,6 @@
 // Works out what a "not" is about, so that it denies no death in "Viola doesn't know how Felix
 // died" or "Nobody comes to Felix's funeral".
-import ./phrases { Phrase, is_someone }
-import ./preventions { is_gerund, names_size }
+import ./phrases { Phrase, is_gerund, is_someone, names_size }
 import ./vocabulary { Denial, Verb, forms_of }
 import ./words { is_onlooking, knowing_verbs, max_words_near, mourning_verbs }
 

@@ -1,7 +1,7 @@
 // Settles an event that's told as a noun, as in "the death of Felix". The subject of its clause may
 // have ordered that, or may only mourn it.
 import ./lexicon { token_of }
-import ./phrases { Phrase, has_tense, is_someone }
+import ./phrases { Phrase, has_tense, is_someone, name_at }
 import ./tokens { Token }
 import ./vocabulary { Verb, form_of, forms_of }
 import ./words { knowing_verbs, max_epithets, mourning_verbs }
@@ -22,17 +22,6 @@ table verb_for(noun: Str) -> Str? {
 // The phrase's token, even if it's one of those nouns.
 pub fn event_token(phrase: Phrase) -> Token {
   if verb_for(phrase.word) is some(word) { token_of(word) } else { phrase.token }
-}
-
-// Where the name is, if the phrases begin like "Felix" or "poor old Felix".
-pub fn name_at(rest: [Phrase]) -> Int? {
-  at = try rest.first_items(max_epithets + 1).find_where(phrase => is_someone(phrase))
-  is_described = rest[..at].all(phrase => {
-    phrase.word is "poor" | "beloved" | "king" | "queen"
-      or (phrase.token == :other and not has_tense(phrase))
-  })
-
-  if is_described { at } else { none }
 }
 
 // The event, if the phrase at this position is like "death" in "the death of Felix".

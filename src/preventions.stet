@@ -1,7 +1,8 @@
 // Marks each deed that's prevented or only considered, as both are in "stops Oswald from killing
 // Felix and robbing Ada".
-import ./lexicon { token_of }
-import ./phrases { Phrase, has_tense, is_someone }
+import ./phrases {
+  Phrase, as_deed, has_tense, is_between_names, is_gerund, is_someone, joins_names, names_size,
+}
 import ./tokens { Token }
 import ./vocabulary { form_of, forms_of }
 import ./words { max_words_near }
@@ -14,13 +15,6 @@ pub fn may_prevent(phrase: Phrase) -> Bool {
   phrase.token != :to and (stopping_verbs.has(phrase.word) or keeping_verbs.has(phrase.word))
 }
 
-pub fn is_gerund(phrase: Phrase) -> Bool {
-  not phrase.is_noun
-    and form_of(phrase.word) == :progressive
-    and phrase.word is not "king" | "wedding" | "morning" | "evening" | "during"
-    and not phrase.word.ends_with("thing")
-}
-
 // Whether the phrase is like "dies" or "is", and so has a subject of its own.
 fn is_finite(phrase: Phrase) -> Bool {
   match phrase.token {
@@ -30,40 +24,9 @@ fn is_finite(phrase: Phrase) -> Bool {
   }
 }
 
-// The phrase as a deed, since "dying" is elsewhere only a danger, and "going to" a plan.
-pub fn as_deed(phrase: Phrase) -> Phrase {
-  word = match phrase.word {
-    "dying" => "dies"
-    "fleeing" => "flees"
-    "freeing" => "frees"
-    "going" => "goes"
-    "getting" if phrase.token == :other => "gets"
-    "having" | "making" | "sending" | "putting" | "throwing" => "makes"
-    else => return phrase
-  }
-
-  Phrase { ..phrase, token: token_of(word) }
-}
-
 // Whether the phrases begin like "being killed".
 fn is_suffered(deed: [Phrase]) -> Bool {
   deed is [first, second, ..] and as_deed(first).token == :be and second.token is :verb(_)
-}
-
-fn is_between_names(phrases: [Phrase], at: Int) -> Bool {
-  is_someone(phrases.get(at - 1)) and is_someone(phrases.get(at + 1))
-}
-
-fn joins_names(phrases: [Phrase], at: Int) -> Bool {
-  is_between_names(phrases, at) and phrases[at].token is :and_ | :pause(:comma)
-}
-
-// How many of these phrases are a list of names, as in "Felix, Ada and Viola".
-pub fn names_size(rest: [Phrase]) -> Int {
-  if not is_someone(rest.first()) { return 0 }
-  var size = 1
-  while joins_names(rest, size) { size += 2 }
-  size
 }
 
 // The phrases as far as the end of their clause, or the next word that may prevent something.

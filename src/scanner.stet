@@ -7,9 +7,10 @@ import ./deaths { is_object_her, with_death_owners, with_plain_deaths }
 import ./lexicon { dictionary, first_token, is_denying }
 import ./lists { with_plain_lists }
 import ./negations { with_denials_placed }
+import ./neighbors { tokens_of }
 import ./nouns { with_event_nouns }
 import ./passages { is_quoted, passages_of }
-import ./phrases { Phrase, tokens_of }
+import ./phrases { Phrase }
 import ./preventions { with_preventions }
 import ./quotations { with_denials_said, with_speakers, with_tellers_joined, without_hesitation }
 import ./senses { token_in_place, without_emphasis }

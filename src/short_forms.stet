@@ -1,8 +1,7 @@
 // Marks the accusations and confessions that name no deed, as "Ada accuses Oswald" and "Bruno did
 // it" don't. They're about whatever the crime is when they're staged.
 import ./accusations { Scope, accused_by, accusing_verbs, confessing_verbs }
-import ./phrases { Phrase, is_someone }
-import ./preventions { names_size }
+import ./phrases { Phrase, is_someone, names_size }
 import ./tokens { Token }
 import ./vocabulary { Verb }
 

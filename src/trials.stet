@@ -2,9 +2,8 @@
 // to clear is to deny the deed, and to plead is to deny it or confess.
 import ./accusations { add_charge, add_denying, charged_harm, first_part, suspects_size }
 import ./lexicon { token_of }
-import ./nouns { name_at }
-import ./phrases { Phrase, has_tense, is_someone }
-import ./preventions { is_gerund, spend_denials }
+import ./phrases { Phrase, has_tense, is_gerund, is_someone, name_at }
+import ./preventions { spend_denials }
 import ./short_forms { crime_size, is_guilty }
 import ./tokens { Commission, Token }
 import ./vocabulary { Verb, form_of, inflections }
