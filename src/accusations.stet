@@ -4,7 +4,9 @@
 import ./lexicon { is_denying }
 import ./nouns { event_token, noun_before_of }
 import ./openings { opens_with_verb }
-import ./phrases { Phrase, as_deed, has_tense, is_deed, is_gerund, is_someone, names_size }
+import ./phrases {
+  Phrase, as_deed, first_part, has_tense, is_deed, is_gerund, is_someone, names_size,
+}
 import ./preventions { may_prevent }
 import ./tokens { Commission }
 import ./vocabulary { Verb, form_of, forms_of }
@@ -39,15 +41,15 @@ pub fn Scope.allows(self, verb: Phrase) -> Bool {
   not (verb.is_noun or @is_denied or (@is_governed and not has_tense(verb)))
 }
 
-// The phrases as far as the end of their clause.
-pub fn first_part(rest: [Phrase]) -> [Phrase] {
-  near = rest.first_items(max_words_near)
-  near[..near.find_where(phrase => phrase.token.is_break()) else near.size]
+// The phrases that one charge may take in. It ends at any break, or the next clause would be part
+// of it in "denies killing Felix and Ada is ill".
+pub fn charge_part(rest: [Phrase]) -> [Phrase] {
+  first_part(rest.first_items(max_words_near), :no_break)
 }
 
 // Whether the phrases begin like "killing Felix", "the murder of Felix" or "Felix's murder".
 pub fn is_charge(rest: [Phrase]) -> Bool {
-  part = first_part(rest)
+  part = charge_part(rest)
   for at, phrase in part {
     if phrase.token is :preposition | :by or phrase.word == "that" { return false }
     if noun_before_of(part, at) is not none or (at > 0 and part[at - 1].word == "'s") {
@@ -65,7 +67,7 @@ pub fn is_charge(rest: [Phrase]) -> Bool {
 // The harm, if the phrases begin with a charge of one, which "marrying Ada" isn't.
 pub fn charged_harm(rest: [Phrase]) -> Verb? {
   if not is_charge(rest) { return none }
-  for phrase in first_part(rest) {
+  for phrase in charge_part(rest) {
     :verb(verb) = event_token(as_deed(phrase)) else continue
     is_harm = verb.sense == :wrong or (verb.sense is :fate(fate) and fate.worth < 0)
     return if is_harm and verb.holds { verb } else { none }
@@ -78,7 +80,7 @@ pub fn charged_harm(rest: [Phrase]) -> Verb? {
 // "the death of Felix" or "saying Felix is dead".
 fn is_own_deed(rest: [Phrase]) -> Bool {
   harm = charged_harm(rest) else return false
-  if first_part(rest).any(phrase => phrase.token == :be and phrase.word != "'s") { return false }
+  if charge_part(rest).any(phrase => phrase.token == :be and phrase.word != "'s") { return false }
   first = rest[if rest[0].word == "ever" { 1 } else { 0 }]
   is_noun = first.is_noun
     or (rest is [_, Phrase { word: "'s", .. }, noun, ..] and form_of(noun.word) == :plain)
@@ -122,7 +124,7 @@ pub fn accused_by(verb: Phrase, rest: [Phrase]) -> Accused? {
 
 // How many phrases the charge takes, if it's like "telling a lie" or "lying about Felix's murder".
 fn lying_size(rest: [Phrase]) -> Int? {
-  part = first_part(rest)
+  part = charge_part(rest)
   lie = try part.find_where(phrase => phrase.token == :falsehood or phrase.word == "lies")
   is_led_up_to = part[..lie].all(phrase => {
     phrase.token is :other | :says or is_someone(phrase) or phrase.word is "having" | "being"
@@ -169,7 +171,7 @@ fn is_second_deed(rest: [Phrase]) -> Bool {
   }
 
   is_known = accusing_verbs.has(verb.word) or confessing_verbs.has(verb.word)
-  has_tense(verb) and (is_known or opens_with_verb(first_part(rest)))
+  has_tense(verb) and (is_known or opens_with_verb(charge_part(rest)))
 }
 
 // Adds the first word of a charge, as the deed of whoever was just named.

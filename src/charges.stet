@@ -1,7 +1,7 @@
 // Keeps a list of charges together. One that names no harm or no victim is passed over, or the next
 // would be taken for a deed of its own, as in "accuses Oswald of treason and killing Felix".
 import ./accusations {
-  Scope, accusing_verbs, charged_harm, confessing_verbs, first_part, is_charge,
+  Scope, accusing_verbs, charged_harm, confessing_verbs, charge_part, is_charge,
 }
 import ./lexicon { is_denying }
 import ./phrases { Phrase, has_tense, is_gerund, is_someone, names_size }
@@ -56,7 +56,7 @@ fn link_size(rest: [Phrase]) -> Int {
 
 // The phrases as far as the next link, leaving a list of victims whole.
 fn first_charge(rest: [Phrase]) -> [Phrase] {
-  part = first_part(rest)
+  part = charge_part(rest)
   size = part.find_where(phrase => phrase.word == "or") else part.size
   if size == 0 or not is_someone(part[size - 1]) { return part[..size] }
   more = names_size(rest[size - 1..]) - 1

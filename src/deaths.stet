@@ -1,7 +1,7 @@
 // Settles whose a death is, so that it never falls to whoever finds, watches or mourns it.
 import ./lexicon { token_of }
 import ./nouns { event_token }
-import ./phrases { Phrase, is_someone, name_at }
+import ./phrases { Phrase, is_someone, last_part, name_at }
 import ./tokens { Token }
 import ./vocabulary { Verb, form_of, forms_of, linking_verbs }
 import ./words {
@@ -100,10 +100,10 @@ fn is_own(before: [Phrase], death: Phrase) -> Bool {
     or (lead.token == :to and not reacting_verbs.has(earlier))
 }
 
-// The part of its sentence that the phrases end with.
-fn last_part(before: [Phrase]) -> [Phrase] {
-  near = before.last_items(max_words_to_onlooker)
-  near[1 + (near.find_last_where(phrase => phrase.token.is_break()) else -1)..]
+// The phrases that lead up to a death. They begin at any break, or they'd take in the killing in
+// "Bruno kills Felix and Viola finds him cold and dead".
+fn lead_up(before: [Phrase]) -> [Phrase] {
+  last_part(before.last_items(max_words_to_onlooker), :no_break)
 }
 
 // Where the phrases have someone find, watch or mourn something, as "is found" and "who watches"
@@ -125,7 +125,7 @@ fn onlooking_at(part: [Phrase]) -> Int? {
 
 // Whether the phrases before a death end like "watches Hamlet" or "finds the cook in the garden".
 fn ends_with_stranger(before: [Phrase]) -> Bool {
-  part = last_part(before)
+  part = lead_up(before)
   at = onlooking_at(part) else return false
   if at == 0 and before.get(before.size - part.size - 1)?.token == :pause(:who) { return false }
   seen = part[at + 1..]
@@ -136,7 +136,7 @@ fn ends_with_stranger(before: [Phrase]) -> Bool {
 // Whether the death opens a sentence like "A funeral is held for Felix" or "The corpse is Felix",
 // or a part like "but the death is a hoax". Neither names anyone else that it could fall to.
 fn is_explained(before: [Phrase], after: [Phrase]) -> Bool {
-  if not last_part(before).is_empty() { return false }
+  if not lead_up(before).is_empty() { return false }
   if after is [Phrase { token: :be, .. }, Phrase { token: :falsehood | :negation, .. }, ..] {
     return true
   }
@@ -149,7 +149,7 @@ fn is_explained(before: [Phrase], after: [Phrase]) -> Bool {
 
 // Whether the death only sets the scene, as in "Before his death, Felix marries".
 fn is_opening(before: [Phrase], after: [Phrase]) -> Bool {
-  last_part(before).all(phrase => phrase.token == :preposition)
+  lead_up(before).all(phrase => phrase.token == :preposition)
     and (is_someone(after.first()) or after.first()?.word == ",")
 }
 
@@ -180,7 +180,7 @@ fn whose(before: [Phrase], death: Phrase, after: [Phrase]) -> Whose {
     is_strangers = owner.token == :other
       or (is_described
         and may_be_described(after.first()?.word)
-        and onlooking_at(last_part(before)) is not none)
+        and onlooking_at(lead_up(before)) is not none)
     return if is_strangers { :unknown } else { :as_written }
   }
 
@@ -208,8 +208,8 @@ fn parts_sight(before: [Phrase], rest: [Phrase]) -> Bool {
     and link.word is "," | "and"
     and state.word is "dead" | "dying"
     and not state.is_noun
-    and onlooking_at(last_part(before)) is not none
-    and not last_part(before).any(phrase => phrase.token is :verb(_))
+    and onlooking_at(lead_up(before)) is not none
+    and not lead_up(before).any(phrase => phrase.token is :verb(_))
 }
 
 pub fn with_death_owners(phrases: [Phrase]) -> List<Phrase> {

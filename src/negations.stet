@@ -1,6 +1,6 @@
 // Works out what a "not" is about, so that it denies no death in "Viola doesn't know how Felix
 // died" or "Nobody comes to Felix's funeral".
-import ./phrases { Phrase, is_gerund, is_someone, names_size }
+import ./phrases { Phrase, is_gerund, is_someone, last_part, names_size }
 import ./vocabulary { Denial, Verb, forms_of }
 import ./words { is_onlooking, knowing_verbs, max_words_near, mourning_verbs }
 
@@ -99,24 +99,14 @@ fn is_about_other(between: [Phrase], event: Phrase) -> Bool {
   is_owned or (not partaking_words.has(head.word) and has_inner_clause(between[at + 1..] + [event]))
 }
 
-// The phrases of its clause that come before an event.
-fn lead_of(before: [Phrase]) -> [Phrase] {
-  near = before.last_items(max_words_near)
-  for at, phrase in reverse near {
-    is_listed = at > 0 and names_size(near[at - 1..]) > 1
-    if phrase.token.is_break() and not is_listed { return near[at + 1..] }
-  }
-
-  near
-}
-
 fn denial_of(before: [Phrase], event: Phrase, after: [Phrase]) -> Denial {
   if after
       is [Phrase { token: :by, .. }, Phrase { word: "nobody" | "anybody" | "anyone", .. }, ..] {
     return :total
   }
 
-  lead = lead_of(before)
+  // A "not" reaches across a list of names, as in "Nobody saw Felix and Ada die".
+  lead = last_part(before.last_items(max_words_near), :and_or_comma)
   at = lead.find_last_where(phrase => phrase.token is :negation | :falsehood | :prevents(true))
     else return :plain
   between = lead[at + 1..]

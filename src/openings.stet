@@ -1,6 +1,6 @@
 // Works out, from how a part of a sentence opens, whose deed it tells if it names nobody, and
 // whether it goes on with a plan.
-import ./phrases { Phrase, begins_with_verb, has_tense, is_deed, is_someone }
+import ./phrases { Phrase, begins_with_verb, first_part, has_tense, is_deed, is_someone }
 import ./strangers { opens_stranger_clause }
 import ./tokens { Token }
 import ./vocabulary { form_of, light_verbs, linking_verbs }
@@ -190,7 +190,7 @@ pub fn Plan.implied_tokens(edit self, phrases: [Phrase], at: Int) -> List<Token>
   if names_stranger(rest.first_items(6)) { return [:stranger] }
   if link is :stop | :finds_out { return [] }
 
-  part = rest[..rest.find_where(phrase => phrase.token.is_break()) else rest.size]
+  part = first_part(rest, :no_break)
   if part.is_empty() { return [] }
 
   is_further = self != :absent and is_further_deed(part)

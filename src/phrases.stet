@@ -96,3 +96,33 @@ pub fn names_size(rest: [Phrase]) -> Int {
   while joins_names(rest, size) { size += 2 }
   size
 }
+
+// Which of the breaks between two names are taken for part of a list, and so end no clause. The
+// words alone can't always tell, so each pass takes the view that suits what it's looking for.
+pub type Joiners = no_break | and_or_comma | all_but_stop
+
+pub fn is_clause_edge(phrases: [Phrase], at: Int, joiners: Joiners) -> Bool {
+  phrases[at].token.is_break() and match joiners {
+    :no_break => true
+    :and_or_comma => not joins_names(phrases, at)
+    :all_but_stop => phrases[at].token == :stop or not is_between_names(phrases, at)
+  }
+}
+
+// The phrases as far as the end of their first clause.
+pub fn first_part(rest: [Phrase], joiners: Joiners) -> [Phrase] {
+  for at in 0..rest.size {
+    if is_clause_edge(rest, at, joiners) { return rest[..at] }
+  }
+
+  rest
+}
+
+// The phrases since the start of their last clause.
+pub fn last_part(before: [Phrase], joiners: Joiners) -> [Phrase] {
+  for at in reverse 0..before.size {
+    if is_clause_edge(before, at, joiners) { return before[at + 1..] }
+  }
+
+  before
+}

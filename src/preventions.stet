@@ -1,7 +1,8 @@
 // Marks each deed that's prevented or only considered, as both are in "stops Oswald from killing
 // Felix and robbing Ada".
 import ./phrases {
-  Phrase, as_deed, has_tense, is_between_names, is_gerund, is_someone, joins_names, names_size,
+  Phrase, as_deed, has_tense, is_between_names, is_clause_edge, is_gerund, is_someone, joins_names,
+  names_size,
 }
 import ./tokens { Token }
 import ./vocabulary { form_of, forms_of }
@@ -29,11 +30,13 @@ fn is_suffered(deed: [Phrase]) -> Bool {
   deed is [first, second, ..] and as_deed(first).token == :be and second.token is :verb(_)
 }
 
-// The phrases as far as the end of their clause, or the next word that may prevent something.
-fn first_part(rest: [Phrase]) -> [Phrase] {
+// The phrases in which to look for one deed. A list of names stays whole, as in "stops Oswald and
+// Bruno from". The next word that may prevent something ends them, since any deed after it is its
+// own.
+fn deed_part(rest: [Phrase]) -> [Phrase] {
   for at, phrase in rest {
     if may_prevent(phrase) { return rest[..at + 1] }
-    if phrase.token.is_break() and not joins_names(rest, at) { return rest[..at] }
+    if is_clause_edge(rest, at, :and_or_comma) { return rest[..at] }
   }
 
   rest
@@ -63,7 +66,7 @@ fn from_at(rest: [Phrase], part: [Phrase]) -> Int? {
   after = rest[part.size..]
   at = match after {
     [Phrase { word: "who", .. }, ..] =>
-      1 + try first_part(after[1..]).find_where(phrase => phrase.word == "from")
+      1 + try deed_part(after[1..]).find_where(phrase => phrase.word == "from")
     [Phrase { word: ",", .. }, Phrase { word: "from", .. }, ..] => 1
     else => aside_size(after)
   }
@@ -73,7 +76,7 @@ fn from_at(rest: [Phrase], part: [Phrase]) -> Int? {
 
 // As in "Oswald from killing Felix" or "Felix from the throne".
 fn deed_after_from(rest: [Phrase]) -> Prevented? {
-  part = first_part(rest)
+  part = deed_part(rest)
   from = try from_at(rest, part)
   between = part.first_items(from)
 
@@ -96,7 +99,7 @@ fn deed_after_from(rest: [Phrase]) -> Prevented? {
 
 // As in "Oswald killing Felix", "Oswald before he kills Felix" or "the murder of Felix".
 fn deed_without_from(rest: [Phrase]) -> Prevented? {
-  part = first_part(rest)
+  part = deed_part(rest)
   end = part.find_where(phrase => {
     is_gerund(phrase) or is_finite(phrase) or phrase.token is :by | :preposition
   }) else part.size
@@ -151,7 +154,7 @@ fn prevented_by(verb: Phrase, rest: [Phrase]) -> Prevented? {
 // One more deed in the same list, as in "robbing Ada", "Bruno from fleeing" or "Ada's ruin".
 fn further_deed(rest: [Phrase]) -> Prevented? {
   found = try deed_past(0, rest)
-  part = first_part(rest)
+  part = deed_part(rest)
   deed = rest[found.deed_at]
   if is_gerund(deed) or found.deed_at > 0 {
     has_verb = part.first_items(found.deed_at).any(phrase => {
@@ -359,7 +362,7 @@ pub fn with_preventions(phrases: [Phrase]) -> List<Phrase> {
       plain.push(Phrase { ..phrase, token: :preposition })
       at += 1 + names_size(rest)
     } else {
-      if phrase.token.is_break() and not joins_names(phrases, at) {
+      if is_clause_edge(phrases, at, :and_or_comma) {
         governor = none
         is_by_preventer = false
       }

@@ -1,6 +1,6 @@
 // Puts the talk of a trial in words that the reader already knows. To blame or charge is to accuse,
 // to clear is to deny the deed, and to plead is to deny it or confess.
-import ./accusations { add_charge, add_denying, charged_harm, first_part, suspects_size }
+import ./accusations { add_charge, add_denying, charged_harm, charge_part, suspects_size }
 import ./lexicon { token_of }
 import ./phrases { Phrase, has_tense, is_gerund, is_someone, name_at }
 import ./preventions { spend_denials }
@@ -159,7 +159,7 @@ fn is_innocence(token: Token) -> Bool { token is :verb(Verb { sense: :wrong, hol
 
 // The token for any other pleading. One like "pleads that he's innocent" is only talk.
 fn other_plea(plea: Phrase, rest: [Phrase]) -> Token {
-  part = first_part(rest)
+  part = charge_part(rest)
   if not part.any(phrase => is_innocence(phrase.token) or phrase.token == :negation) {
     return plea.token
   }

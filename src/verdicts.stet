@@ -1,6 +1,6 @@
 // Tells a verdict on the news, as in "the story is false", from other talk in the same words, as in
 // "the ball is cancelled".
-import ./phrases { Phrase, has_tense, is_someone }
+import ./phrases { Phrase, first_part, has_tense, is_someone }
 import ./vocabulary { form_of, forms_of }
 
 // How far to look on either side of the word for a verdict.
@@ -143,17 +143,6 @@ fn topic_of(before: [Phrase], verdict: Phrase, after: [Phrase], may_be_bare: Boo
   if is_judged { :news } else { :other }
 }
 
-// How many of the phrases are one clause, which takes in a list of names whole.
-fn clause_size(rest: [Phrase]) -> Int {
-  for at, phrase in rest {
-    is_listed =
-      phrase.token != :stop and is_someone(rest.get(at - 1)) and is_someone(rest.get(at + 1))
-    if phrase.token.is_break() and not is_listed { return at }
-  }
-
-  rest.size
-}
-
 // Adds a clause that has no event, with just those of its verdicts that are about the news.
 fn add_talk(edit plain: List<Phrase>, clause: [Phrase], may_be_bare: Bool) {
   for at, phrase in clause {
@@ -173,7 +162,9 @@ pub fn with_plain_verdicts(phrases: [Phrase]) -> List<Phrase> {
   var plain = List<Phrase>(), at = 0
   var has_news = false, has_subject = false  // in this sentence so far
   while at < phrases.size {
-    clause = phrases[at..at + clause_size(phrases[at..])]
+    // clauses.stet may join two names across a "but" too. A verdict after them then stays with the
+    // event before them, as in "Bruno kills Felix but Ada cancels it".
+    clause = first_part(phrases[at..], :all_but_stop)
 
     // Nothing is judged in "Viola is kind and true".
     is_joined = plain.last()?.token is some(:and_ | :but | :pause(:link))
