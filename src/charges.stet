@@ -47,7 +47,7 @@ fn charges_at(verb: Phrase, rest: [Phrase]) -> Int? {
 }
 
 // How many phrases join one charge to the next, as ", and then" does.
-fn link_size(rest: [Phrase]) -> Int {
+fn charge_joiner_size(rest: [Phrase]) -> Int {
   comma = if rest.first()?.word == "," { 1 } else { 0 }
   words = rest[comma..].first_items(2)
   comma
@@ -106,7 +106,7 @@ fn charges_in(rest: [Phrase]) -> List<Charge> {
     end = start + charge.size
     if told_by(charge) is some(told) { charges.push(Charge { told, link_at, start, end }) }
     link_at = end
-    start = end + link_size(rest[end..])
+    start = end + charge_joiner_size(rest[end..])
     if start == end { return charges }
   }
 }

@@ -5,7 +5,7 @@ import ./tokens { Token }
 
 pub type Part = people(List<Character>) | word(Token)
 
-pub fn Part.is_auxiliary(self) -> Bool {
+pub fn Part.is_little_word(self) -> Bool {
   self is :word(:be | :cause | :helper | :forecast | :infinitive | :negation)
 }
 

@@ -17,7 +17,7 @@ fn starts_talk(after: [Part]) -> Bool {
   at = after.find_where(part => marks_talk(part) or part is :word(:verb(_) | :prevents(_)))
     else return false
   match after[at..] {
-    [:word(:says | :hears), ..] => after[..at].all(part => part.is_auxiliary())
+    [:word(:says | :hears), ..] => after[..at].all(part => part.is_little_word())
     [:word(:forecast), :word(:verb(aim)), ..] => aim.is_noun
 
     // Nothing is foretold of him in "wants revenge".

@@ -148,7 +148,7 @@ fn is_explained(before: [Phrase], after: [Phrase]) -> Bool {
 }
 
 // Whether the death only sets the scene, as in "Before his death, Felix marries".
-fn is_opening(before: [Phrase], after: [Phrase]) -> Bool {
+fn sets_scene(before: [Phrase], after: [Phrase]) -> Bool {
   lead_up(before).all(phrase => phrase.token == :preposition)
     and (is_someone(after.first()) or after.first()?.word == ",")
 }
@@ -192,7 +192,7 @@ fn whose(before: [Phrase], death: Phrase, after: [Phrase]) -> Whose {
 
   if is_own(before, death) { return :as_written }
   if owner_for(death.determiner) is some(owner) {
-    return if is_described or death.precedes_of or is_opening(before, after) {
+    return if is_described or death.precedes_of or sets_scene(before, after) {
       :unknown
     } else {
       :owner(owner)

@@ -1,6 +1,6 @@
 // Settles the tokens whose meaning depends on their neighbors, as "feared" in "Ada feared that
 // Felix was dead" and "Felix is feared dead", or "to" in "schemes to flee" and "goes to prison".
-import ./openings { Plan, link_size }
+import ./openings { Plan, linking_verb_size }
 import ./phrases { Phrase, begins_with_verb, has_tense, is_deed, is_someone }
 import ./tokens { Token }
 import ./vocabulary { form_of }
@@ -123,7 +123,7 @@ pub fn tokens_of(phrases: [Phrase]) -> List<Token> {
       resume_at = at + 1 + left
     }
 
-    if link_size(phrases[at..]) is some(size) {
+    if linking_verb_size(phrases[at..]) is some(size) {
       token = :be
       resume_at = at + size
     }

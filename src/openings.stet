@@ -23,7 +23,7 @@ pub fn Plan.after(self, token: Token, rest: [Phrase]) -> Plan {
 
   // "ve" is what's left of "might've".
   if self != :tensed and rest[0].word is "have" | "ve" and not has_object(rest) { return :perfect }
-  is_passive = rest[0].word is "be" | "get" | "have" or link_size(rest) is not none
+  is_passive = rest[0].word is "be" | "get" | "have" or linking_verb_size(rest) is not none
   if self == :active and is_passive { :passive } else { self }
 }
 
@@ -81,7 +81,7 @@ fn is_participle(part: [Phrase]) -> Bool {
 }
 
 // If the phrases are like "ends up ruined" or "falls wounded", how many of them stand for "is".
-pub fn link_size(rest: [Phrase]) -> Int? {
+pub fn linking_verb_size(rest: [Phrase]) -> Int? {
   if not is_light_verb(rest) or not linking_verbs.has(rest[0].word) { return none }
   size = if rest.get(1)?.word == "up" { 2 } else { 1 }
   state = try rest.get(size)

@@ -59,12 +59,12 @@ fn is_clause_end(after: [Text]) -> Bool {
   is_boundary(after.first())
 }
 
-fn is_auxiliary(word: Str) -> Bool { token_of(word) is :be | :cause | :helper | :forecast }
+fn is_be_or_helper(word: Str) -> Bool { token_of(word) is :be | :cause | :helper | :forecast }
 
 // Whether the subject before an "is" could be made king, unlike those of "it was the king" and
 // "word is the king is dead".
 fn can_be_crowned(before: [Text], after: [Text]) -> Bool {
-  subject = before.last_where(word => not is_auxiliary(word)) else return false
+  subject = before.last_where(word => not is_be_or_helper(word)) else return false
   if is_name(subject) or subject == "who" { return true }
   not tells_more(after)
     and not is_name(after.first())
@@ -103,7 +103,7 @@ fn ends_with_becoming(before: [Text], ends_clause: Bool) -> Bool {
 
 // Whether the words after a title are like "is Bruno" or "will be the poet".
 fn names_holder(after: [Text]) -> Bool {
-  at = after.find_where(word => not is_auxiliary(word)) else return false
+  at = after.find_where(word => not is_be_or_helper(word)) else return false
   at > 0 and is_be(after[at - 1]) and is_name(after[at]) and after.get(at + 1) != "'s"
 }
 

@@ -301,7 +301,7 @@ fn add_deed(edit plain: List<Phrase>, governor: Phrase, found: Prevented, rest: 
 }
 
 // How many phrases join one deed of a list to the next, as "and then" or ", but not" do.
-fn link_size(rest: [Phrase]) -> Int {
+fn deed_joiner_size(rest: [Phrase]) -> Int {
   links = rest.first_items(3)
   size = links.find_where(phrase => phrase.word is not "," | "and" | "or" | "then" | "but")
     else links.size
@@ -311,7 +311,7 @@ fn link_size(rest: [Phrase]) -> Int {
 // If `rest` goes on with the list of deeds that this token governs, adds the start of the next, and
 // returns how many phrases that stands for.
 fn add_further_deed(edit plain: List<Phrase>, governor: Token, rest: [Phrase]) -> Int? {
-  size = link_size(rest)
+  size = deed_joiner_size(rest)
   if size == 0 { return none }
   found = try further_deed(rest[size..].first_items(max_words_near))
   plain.push(Phrase { token: :and_, word: "and" })

@@ -337,7 +337,7 @@ fn development(parts: [Part], at: Int, verb: Verb, context: Context) -> Developm
 
   // "Bruno didn't put Felix in prison" is about Bruno, as "didn't jail Felix" is.
   if is_harm_denied and not verb.is_noun {
-    plain = before.filter(part => part == :word(:cause) or not part.is_auxiliary())
+    plain = before.filter(part => part == :word(:cause) or not part.is_little_word())
     cast = roles(verb, plain, after, context)
   }
 
@@ -445,7 +445,7 @@ fn speakers(parts: [Part], at: Int, context: Context) -> List<Character> {
   if at > 0 {
     return people_at(
       parts,
-      parts[..at].find_last_where(part => not part.is_auxiliary()) else return [],
+      parts[..at].find_last_where(part => not part.is_little_word()) else return [],
     )
   }
 
@@ -536,7 +536,7 @@ fn subjects(parts: [Part]) -> List<List<Character>> {
 fn Context.read_doers(edit self, before: [Part], verb: Verb) {
   // It's still Viola after "Viola knows who killed Felix".
   inner = innermost(before)
-  is_asked = inner.first() == :word(:finds_out) and inner[1..].all(part => part.is_auxiliary())
+  is_asked = inner.first() == :word(:finds_out) and inner[1..].all(part => part.is_little_word())
   own = if is_asked { before } else { inner }
   if first_people(own).is_empty() and not @subject.is_empty() { return }
   plan_at = own.find(:word(:infinitive))

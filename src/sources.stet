@@ -16,7 +16,7 @@ fn source_in(clause: Clause, subject: Character?) -> Source? {
   parts = clause.narration()
   if parts.find(:word(:says)) is some(at) {
     speaker =
-      parts[..at].last_where(part => not part.is_auxiliary() and part is not :word(:unnamed(_)))
+      parts[..at].last_where(part => not part.is_little_word() and part is not :word(:unnamed(_)))
     return :rumor(
       if speaker is none {
         first_named(parts.get(at + 1)) else subject

@@ -10,7 +10,7 @@ const finds: List<Text> = inflections("find")
 fn is_denial(word: Str) -> Bool { word is "not" | "never" | "no" | "longer" }
 
 // Whether the words begin like "Felix dies".
-fn is_new_clause(words: [Text]) -> Bool {
+fn begins_with_subject(words: [Text]) -> Bool {
   words is [first, second, ..] and token_of(first).is_someone() and not is_link(second)
 }
 
@@ -18,8 +18,8 @@ fn is_new_clause(words: [Text]) -> Bool {
 fn lead_start(before: [Text], verb: Str) -> Size {
   has_auxiliaries = form_of(verb) is :past | :progressive
   last_other = before.find_last_where(word => {
-    is_auxiliary = is_be(word) or word is "has" | "have" | "had" | "'s"
-    not (is_empty_word(word) or word == "later" or (has_auxiliaries and is_auxiliary))
+    is_be_or_have = is_be(word) or word is "has" | "have" | "had" | "'s"
+    not (is_empty_word(word) or word == "later" or (has_auxiliaries and is_be_or_have))
   })
 
   1 + (last_other else return 0)
@@ -28,7 +28,7 @@ fn lead_start(before: [Text], verb: Str) -> Size {
 // Where the comma is that opens an aside, as in ", as it turns out," or ", Viola finds out,".
 fn aside_start(before: [Text], is_finding: Bool, after: [Text]) -> Int? {
   if after.first() != "," { return none }
-  if is_finding and (is_link(after.get(1)) or is_new_clause(after[1..])) { return none }
+  if is_finding and (is_link(after.get(1)) or begins_with_subject(after[1..])) { return none }
   if before.last() == "," { return before.size - 1 }
   subject = try before.last()
   if subject != "it" and (not is_finding or is_link(subject) or subject == "who") { return none }
@@ -87,7 +87,7 @@ fn remove_twist(edit plain: List<Text>, rest: [Text]) -> Int? {
   start = lead_start(plain, verb)
   if aside_start(plain[..start], is_finding, after) is some(comma) {
     plain.truncate(comma)
-    return if is_new_clause(after[1..]) and not is_link(plain.last()) { 2 } else { 3 }
+    return if begins_with_subject(after[1..]) and not is_link(plain.last()) { 2 } else { 3 }
   }
 
   is_impersonal = plain.get(start - 1) == "it"

@@ -16,7 +16,7 @@ const news_nouns: Set<Text> = forms_of(
 )
 
 const acting_verbs: Set<Text> = forms_of("cancel call annul confirm")
-const linking_verbs: Set<Text> = forms_of("prove come turn ring sound look remain stay")
+const appearing_verbs: Set<Text> = forms_of("prove come turn ring sound look remain stay")
 
 fn is_verdict_word(phrase: Phrase) -> Bool { phrase.token is :falsehood | :truth }
 
@@ -36,7 +36,7 @@ fn is_linking(phrase: Phrase) -> Bool {
     and (phrase.token is :be | :cause | :helper | :negation | :forecast | :hearsay | :to
       or (phrase.token == :says and form_of(phrase.word) == :past)
       or phrase.word is "can" | "yet" | "out" | "m" | "am"
-      or linking_verbs.has(phrase.word))
+      or appearing_verbs.has(phrase.word))
 }
 
 // The phrases before a verdict, as far as the end of its subject. That's "it" in "it was a cruel".
@@ -78,7 +78,7 @@ fn is_opening(before: [Phrase]) -> Bool {
 }
 
 // Whether the verdict has no subject, as in "Quite true" or `Ada says "False"`.
-fn is_bare(subject: [Phrase], links: [Phrase], verdict: Phrase) -> Bool {
+fn lacks_subject(subject: [Phrase], links: [Phrase], verdict: Phrase) -> Bool {
   last = subject.last() else return true
   is_said = last.token is :says | :hears and not (verdict.is_noun and links.is_empty())
   needs_subject = acting_verbs.has(verdict.word) or verdict.word is "is" | "are" | "was"
@@ -131,7 +131,7 @@ fn topic_of(before: [Phrase], verdict: Phrase, after: [Phrase], may_be_bare: Boo
   } else if is_said_of_news {
     // "That" is no subject in "regrets that mistake".
     not (is_noun and not verdict.is_noun and before.last()?.word is some("that" | "this" | "one"))
-  } else if is_bare(subject, links, verdict) {
+  } else if lacks_subject(subject, links, verdict) {
     // It's a subject itself in "a lie spreads", but still a verdict in "the lie is revealed".
     is_subject =
       is_noun and has_tense(after.first()) and (verdict.word == "mistake" or after[0].token != :be)
