@@ -1,160 +1,108 @@
-// Turns a line of English into the tokens that matter to the plot.
+// Turns a line of English into the tokens that matter to the plot. This file only gives the order
+// of the passes. They work on the words of each passage, then on the phrases of the whole line, and
+// last on its tokens. A pass's comment says why it stands where it does.
 import ./accusations { with_accusations }
-import ./asides { marked_by, without_asides }
-import ./cast { Character, Gender }
+import ./asides { without_asides }
 import ./charges { with_plain_charges }
-import ./deaths { is_object_her, with_death_owners, with_plain_deaths }
-import ./lexicon { dictionary, first_token, is_denying }
+import ./deaths { with_death_owners, with_plain_deaths }
 import ./lists { with_plain_lists }
 import ./negations { with_denials_placed }
 import ./neighbors { tokens_of }
 import ./nouns { with_event_nouns }
-import ./passages { is_quoted, passages_of }
+import ./passages { passages_of }
 import ./phrases { Phrase }
+import ./phrasing { PlainLine }
 import ./preventions { with_preventions }
 import ./quotations { with_denials_said, with_speakers, with_tellers_joined, without_hesitation }
-import ./senses { token_in_place, without_emphasis }
+import ./senses { with_second_senses, without_emphasis }
 import ./short_forms { with_culprits, with_short_forms }
 import ./spelling { words_of }
-import ./strangers { token_beside_stranger }
+import ./strangers { with_strangers }
 import ./tenses { with_tenses }
 import ./times { without_times }
 import ./tokens { Token }
 import ./trials { with_trials }
 import ./twists { without_twists }
 import ./verdicts { with_plain_verdicts }
-import ./vocabulary { Verb, entries, inflections, light_verbs }
-import ./words { fillers, is_determiner, is_empty_word }
 
-// Whether "her" is as in "loses her fortune", and not "marries her" or "makes her queen".
-fn is_possessive_her(words: [Text], at: Int) -> Bool {
-  if words[at] != "her" { return false }
-  if words.get(at - 1) is some(before) and dictionary.get(before) == :cause { return false }
-  after = words.get(at + 1) else return false
-  if is_object_her(words, at) { return false }
-  if fillers.has(after) { return after == "own" }
-  dictionary.get(after) is none | some(:verb(_))
+// The words of one passage, put plainly. These passes need the articles, which phrases don't have.
+fn plain_words(passage: Str) -> List<Text> {
+  var words = words_of(passage)
+
+  // First, so that no other pass meets a time.
+  words = without_times(words)
+
+  // No other pass here waits on this one. It's for `with_death_owners`, below.
+  words = with_plain_deaths(words)
+
+  // Before the rest, which match words that an aside may part.
+  words = without_asides(words)
+
+  // These two could go in either order. One drops a "not", and the other gives one to "denies".
+  words = without_emphasis(words)
+  words = with_denials_said(words)
+
+  // Before "did it" is looked for, since the "it" of "it turns out" may follow a "did".
+  words = without_twists(words)
+  with_culprits(words)
 }
 
-// Whose crown it was doesn't matter in "Ada takes Oswald's crown", since there's only one.
-fn names_crown_owner(words: [Text], at: Int) -> Bool {
-  apostrophe = if words[at] == "'s" { at } else { at + 1 }
-  words.get(apostrophe) == "'s" and words.get(apostrophe + 1) is some("crown" | "throne")
+// Settles what each phrase stands for, and puts the talk of a trial in plainer words.
+fn with_senses_settled(take typed: List<Phrase>) -> List<Phrase> {
+  // First, since the passes below look for a harm just after its "accuses" or "innocent".
+  var phrases = with_plain_charges(typed)
+
+  // Before all that go by a token, so that "lies dead" is "is dead" to them, and no lie.
+  phrases = with_second_senses(phrases)
+
+  // Before trials and accusations, so that the charge of "his death" names its victim.
+  phrases = with_death_owners(phrases)
+
+  // Before strangers, accusations, short forms and preventions, which read the "accuses",
+  // "confesses" and clearings that it writes.
+  phrases = with_trials(phrases)
+
+  // Before the passes that look for an event, since "meets a beggar" has none.
+  phrases = with_strangers(phrases)
+
+  // Before verdicts and tokens, which go by the "says" that a speaker is given here.
+  phrases = with_speakers(phrases)
+  without_hesitation(phrases)
 }
 
-// Whether "fear" is as in "dies of fear", and reports nothing.
-fn is_fright(words: [Text], at: Int) -> Bool {
-  words[at] == "fear"
-    and words.get(at - 1) is some("of" | "in" | "with" | "from" | "without")
-    and words.get(at + 1) != "that"
+// Marks who does each deed, and whether it's done, denied or only talked of.
+fn with_deeds_marked(take settled: List<Phrase>) -> List<Phrase> {
+  // A short form is any accusing or confessing that's left once the full ones have been read.
+  var phrases = with_accusations(settled)
+  phrases = with_short_forms(phrases)
+
+  // After accusations, which mark the suspect as the one who commits "the murder of Felix".
+  phrases = with_event_nouns(phrases)
+
+  // Before preventions and denials, which need to know whether an "and" ends a clause.
+  phrases = with_plain_lists(phrases)
+
+  // After event nouns, which may be what's prevented.
+  phrases = with_preventions(phrases)
+
+  // After preventions, since "stops mourning Felix's death" has a stray denial too.
+  phrases = with_denials_placed(phrases)
+
+  // After every pass that makes or unmakes an event, since it leaves a clause with one alone.
+  phrases = with_plain_verdicts(phrases)
+
+  // After short forms and preventions, which write verbs that need a tense too.
+  with_tenses(phrases)
 }
 
-// Whether "both" is a subject, as in "Felix marries Viola and both grow rich". The game can't tell
-// who's meant.
-fn is_vague_subject(words: [Text], at: Int) -> Bool {
-  words[at] is "both" | "all"
-    and words.get(at - 1) is some("and" | "but" | "then" | ",")
-    and words.get(at + 1) is some(next)
-    and light_verbs.has(next)
-    and not dictionary.has(next)
-}
-
-// Whether the word is the period in "Mr. Felix" or "9.30", which ends no sentence.
-fn is_inner_period(words: [Text], at: Int) -> Bool {
-  if words[at] != "." { return false }
-  before = words.get(at - 1) else return false
-  before is "mr" | "mrs" | "ms" | "dr" | "st"
-    or (before.to_int() is not none and words.get(at + 1)?.to_int() is not none)
-}
-
-fn is_filler(words: [Text], at: Int) -> Bool {
-  word = words[at]
-  if word is "do" | "does" | "did" and words.get(at + 1) == "not" { return false }
-  if is_vague_subject(words, at) { return false }
-  if word == "of" and words.get(at - 1) == "out" { return false }
-  is_exclamation =
-    word == "no" and (at == 0 or words[at - 1] == "oh") and words.get(at + 1) != "one"
-  is_empty_word(word)
-    or is_exclamation
-    or is_possessive_her(words, at)
-    or names_crown_owner(words, at)
-    or is_fright(words, at)
-    or is_inner_period(words, at)
-}
-
-fn is_unknown_possession(words: [Text]) -> Bool {
-  words.size >= 2 and words[0] == "'s" and first_token(words[1..]).0 == :other
-}
-
-// The line's words, put plainly, the passage that each is in, and who's mentioned before any.
-fn plain_words(line: Str) -> (List<Text>, List<Int>, Map<Int, List<Character>>) {
-  var words = List<Text>(), passages = List<Int>(), mentions = Map<Int, List<Character>>()
-  for passage, text in passages_of(line) {
-    bare = with_plain_deaths(without_times(words_of(text)))
-    said = with_denials_said(without_emphasis(without_asides(bare)))
-    var more = List<Text>()
-    for word in with_culprits(without_twists(said)) {
-      if marked_by(word) is some(who) {
-        mentions.get_or_insert(words.size + more.size, []).push(who)
-      } else {
-        more.push(word)
-      }
-    }
-
-    // The punctuation that ends a quotation belongs to the sentence around it.
-    last = more.find_last_where(word => word is not "." | ",") else 0
-    for at in 0..more.size {
-      passages.push(if is_quoted(passage) and at > last { passage + 1 } else { passage })
-    }
-
-    words.append(more)
-  }
-
-  (words, passages, mentions)
-}
-
+// The pass for asides calls this again, one level deep. See `content_of` there.
 pub fn scan(line: Str) -> List<Token> {
-  (all_words, passages, mentions) = plain_words(line)
-  var words = List<Text>(), places = List<Int>()  // where each is in all_words
-  for at, word in all_words {
-    if is_filler(all_words, at) { continue }
-    words.push(word)
-    places.push(at)
-  }
+  var plain = PlainLine()
+  for passage, text in passages_of(line) { plain.add_passage(passage, plain_words(text)) }
+  settled = with_senses_settled(plain.phrases())
+  marked = with_deeds_marked(settled)
+  tokens = tokens_of(marked)
 
-  var phrases = List<Phrase>(), at = 0, first_unread = 0  // in all_words
-  while at < words.size {
-    (token, size) = first_token(words[at..])
-
-    // "Felix's dog" isn't Felix.
-    is_owner = token is :person(_) | :titled(_) and is_unknown_possession(words[at + size..])
-    is_dropped = places[at] > 0 and places.get(at - 1) != places[at] - 1
-    lead = if is_dropped { all_words[places[at] - 1][..] } else { "" }
-    var mentioned = List<Character>()
-    for place in first_unread..=places[at] {
-      if mentions.get(place) is some(people) { mentioned.extend(people) }
-    }
-
-    first_unread = places[at] + 1
-    phrases.push(Phrase {
-      token: if is_owner { :other } else { token },
-      word: if words[at..at + size] is ["no", "one"] { "nobody" } else { words[at] },
-      is_noun: is_owner or is_determiner(lead),
-      determiner: if is_determiner(lead) { lead } else { "" },
-      mentioned,
-      precedes_of: all_words.get(places[at + size - 1] + 1) == "of",
-      passage: passages[places[at]],
-    })
-
-    at += if is_owner { size + 1 } else { size }
-  }
-
-  phrases = with_plain_charges(phrases)
-  for place in 0..phrases.size { phrases[place].token = token_in_place(phrases, place) }
-  phrases = with_trials(with_death_owners(phrases))
-  for place in 0..phrases.size { phrases[place].token = token_beside_stranger(phrases, place) }
-  said = without_hesitation(with_speakers(phrases))
-  charged = with_short_forms(with_accusations(said))
-  plain = with_preventions(with_plain_lists(with_event_nouns(charged)))
-  with_tellers_joined(tokens_of(with_tenses(with_plain_verdicts(with_denials_placed(plain)))))
+  // Last, since only the tokens tell the verb in "Ada claims" from the noun in "Ada's claims".
+  with_tellers_joined(tokens)
 }

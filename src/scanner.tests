@@ -1,3 +1,6 @@
+import ./lexicon { dictionary }
+import ./vocabulary { Verb }
+
 const dies = Token.verb(Verb { sense: :fate(:dead), holds: true, grammar: :intransitive })
 const is_ruined = Token.verb(Verb { sense: :fate(:ruined), holds: true, grammar: :intransitive })
 

@@ -54,7 +54,7 @@ fn is_state(phrase: Phrase) -> Bool {
 }
 
 // The token that the phrase at this position stands for.
-pub fn token_in_place(phrases: [Phrase], at: Int) -> Token {
+fn token_in_place(phrases: [Phrase], at: Int) -> Token {
   (before, phrase) = (phrases[..at], phrases[at])
   if phrase.word == "mistake" and before.last()?.token is some(:by | :cause) { return :other }
 
@@ -88,4 +88,9 @@ pub fn token_in_place(phrases: [Phrase], at: Int) -> Token {
   }
 
   if is_everyday { :other } else { phrase.token }
+}
+
+pub fn with_second_senses(take phrases: List<Phrase>) -> List<Phrase> {
+  for at in 0..phrases.size { phrases[at].token = token_in_place(phrases, at) }
+  phrases
 }

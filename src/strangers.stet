@@ -82,7 +82,7 @@ fn is_state_used_as_verb(phrases: [Phrase], at: Int) -> Bool {
 }
 
 // The token at this position, changed if it would put one of the cast in a stranger's place.
-pub fn token_beside_stranger(phrases: [Phrase], at: Int) -> Token {
+fn token_beside_stranger(phrases: [Phrase], at: Int) -> Token {
   has_noun_next = phrases.get(at + 1)?.is_noun == true
   match phrases[at].token {
     :be if phrases[at].word != "'s" and is_doing(phrases[at + 1..]) => :helper
@@ -94,4 +94,9 @@ pub fn token_beside_stranger(phrases: [Phrase], at: Int) -> Token {
         :verb(Verb { ..verb, grammar: :transitive })
     else => phrases[at].token
   }
+}
+
+pub fn with_strangers(take phrases: List<Phrase>) -> List<Phrase> {
+  for at in 0..phrases.size { phrases[at].token = token_beside_stranger(phrases, at) }
+  phrases
 }
