@@ -3,16 +3,28 @@ import ./fixtures { intents, known_deal, tellings, unsourced }
 import ./plot { Fate, Plot }
 import ./wishes { Loyalties, deal }
 
-fn game_after(lines: [Str]) -> Game {
-  var game = Game(known_deal())
+fn game_after(lines: [Str], dealt: Deal = known_deal()) -> Game {
+  var game = Game(dealt)
   for line in lines { _ = game.respond(line) }
   game
+}
+
+// A reply as one line of text.
+fn unwrapped(rows: [Text]) -> Text { rows.join(" ").words().list().join(" ") }
+
+const old_news = "[Nothing changes: the masks have heard that already, or never thought otherwise.]"
+
+// Checks that the line is called old news, and leaves the game just as it was.
+fn expect_old_news(before: Game, line: Str) {
+  var game = copy before
+  is_called_old = unwrapped(game.respond(line)).starts_with(old_news)
+  expect (line, is_called_old, game == before) == (line, true, true)
 }
 
 // The reply to the last of the lines, unwrapped.
 fn reply(lines: [Str]) -> Text {
   var game = game_after(lines[..lines.size - 1])
-  game.respond(lines[lines.size - 1]).join(" ").words().list().join(" ")
+  unwrapped(game.respond(lines[lines.size - 1]))
 }
 
 test "a scene is what was understood, what each mask says, and their faces" {
@@ -30,7 +42,7 @@ test "a scene is what was understood, what each mask says, and their faces" {
 }
 
 test "the player is told why nothing changed" {
-  expect reply(["Felix dies", "Felix is dead"]).starts_with("[Nothing changes")
+  expect_old_news(game_after(["Felix dies"]), "Felix is dead")
   expect reply(["Ada may die", "They say Ada is alive"]).starts_with("[One rumor can't settle")
   expect reply(["Felix dies", "Felix marries Ada"])
     == "[Felix is dead, and would have to be brought back for that.]"
@@ -51,7 +63,7 @@ fn account(lines: [Str]) -> List<Text> {
   var game = Game(deal(1)), scenes = List<Text>()
   for line in lines {
     before = copy game
-    said = game.respond(line).join(" ").words().list().join(" ")
+    said = unwrapped(game.respond(line))
     felt = Muse.all.map(muse => emotions_since(before, game, muse)).join("/")
     scenes.push("{said.cut(']').0}] {felt}")
   }
@@ -115,11 +127,7 @@ test "a twist is staged as it's told" {
     "Rumor has it that Felix is dead",
     "It turns out that Felix is alive",
     "It turns out Felix isn't dead",
-  ])[1..]
-    == [
-      "[Felix is alive.] -/relief",
-      "[Nothing changes: the masks have heard that already, or never thought otherwise.] -/-",
-    ]
+  ])[1..] == ["[Felix is alive.] -/relief", "{old_news} -/-"]
   expect account([
     "Ada says Felix is dead",
     "Turns out it was a lie",
@@ -178,10 +186,8 @@ test "a second deed is staged after the first" {
 
 test "a darling's death is no relief, then or later" {
   story = ["Viola proposes to Felix", "Viola dies", "Viola is not married to Felix"]
-  expect account(story)[1..] == [
-    "[Viola is dead. Viola is not married to Felix.] pity/disappointment",
-    "[Nothing changes: the masks have heard that already, or never thought otherwise.] -/-",
-  ]
+  expect account(story)[1..]
+    == ["[Viola is dead. Viola is not married to Felix.] pity/disappointment", "{old_news} -/-"]
   expect account(["Oswald plans to seize the throne", "Oswald dies"])[1]
     == "[Oswald is dead. Oswald is not on the throne.] pity+disappointment/pity"
 }
@@ -310,7 +316,7 @@ test "the curtain falls once both faces have turned, and both masks review the p
   for line in winning_story { _ = game.respond(line) }
   expect not game.is_over
 
-  ending = game.respond("Felix is jailed").join(" ").words().list().join(" ")
+  ending = unwrapped(game.respond("Felix is jailed"))
   expect game.is_over and ending.contains("The masks have traded faces")
   expect ending.contains("COMEDY'S REVIEW ****-") and ending.contains("TRAGEDY'S REVIEW ****-")
   expect ending.contains("my disappointment on hearing that Viola was not married to Felix")
@@ -435,8 +441,8 @@ test "a line said twice changes nothing the second time" (seed: u8, moves: List<
 test "a repeat doesn't change what `the rumor` or `that` means" {
   (first, second) = ("Rumor has it that Felix is dead", "Rumor has it that Ada is ill")
   verdict = each("The rumor is false", "That was a lie")
-  old_news = each(first, second, "Felix may die", "They say Felix is alive", "Viola is alive")
-  expect account([first, second, old_news, verdict])[3] == "[Ada is well.] disappointment/-"
+  repeat = each(first, second, "Felix may die", "They say Felix is alive", "Viola is alive")
+  expect account([first, second, repeat, verdict])[3] == "[Ada is well.] disappointment/-"
 }
 
 test "whenever a line is called old news, the game is just as it was" (
@@ -448,8 +454,8 @@ test "whenever a line is called old news, the game is just as it was" (
     _ = game.respond(move.line())
     for earlier in moves[..at].last_items(6) {
       var repeated = copy game
-      said = repeated.respond(earlier.line())[0]
-      if said.starts_with("[Nothing changes") or said.starts_with("[One rumor can't") {
+      said = unwrapped(repeated.respond(earlier.line()))
+      if said.starts_with(old_news) or said.starts_with("[One rumor can't") {
         expect repeated == game
       }
     }
@@ -492,8 +498,7 @@ test "any feeling can be explained, and the game ends just when the faces are tr
 
     for muse in Muse.all {
       feeling = play.mask(muse).feelings.last() else continue
-      answer =
-        game.respond("why {muse.name} {feeling.emotion.name}").join(" ").words().list().join(" ")
+      answer = unwrapped(game.respond("why {muse.name} {feeling.emotion.name}"))
       expect answer.contains(wording.past(feeling.outcome))
       expect answer.contains(wording.confession(feeling.wish, play.mask(muse).loyalties))
     }
@@ -709,8 +714,7 @@ test "a denial isn't missed, or taken from another verb" {
   expect reply(["Felix may die", "Bruno doesnt kill Felix"]).starts_with("[Felix is alive.]")
   expect reply(["Bruno kills Felix", "Bruno is innocent of killing Felix"])
     .starts_with("[Bruno is innocent of wronging Felix.]")
-  expect reply(["Felix dies", "Viola doesn't know that Felix is dead"])
-    .starts_with("[Nothing changes")
+  expect_old_news(game_after(["Felix dies"]), "Viola doesn't know that Felix is dead")
   expect reply(["With no warning Bruno kills Felix"]).starts_with("[Felix is dead.")
   expect reply(["Felix may die", "None of it is true"]).starts_with("[Felix is alive.]")
 }
@@ -811,10 +815,8 @@ test "a line is refused whole just when it would crown several at once" {
 }
 
 test "the dead bring no relief by being well" {
-  expect account(["Viola may be ill", "Viola dies", "Viola is not ill"])[1..] == [
-    "[Viola is dead.] pity/-",
-    "[Nothing changes: the masks have heard that already, or never thought otherwise.] -/-",
-  ]
+  expect account(["Viola may be ill", "Viola dies", "Viola is not ill"])[1..]
+    == ["[Viola is dead.] pity/-", "{old_news} -/-"]
 }
 
 test "a pardon ends the fear of a death, but raises nobody" {
@@ -919,9 +921,6 @@ test "a time is no victim, and ends no list" {
   expect reply(["Bruno robs Felix and Ada today"]).contains("Ada is ruined.")
 }
 
-const nothing_changes =
-  "[Nothing changes: the masks have heard that already, or never thought otherwise.] -/-"
-
 test "hearsay of who did a harm is an accusation, but only once that harm is so" {
   for line in [
     "They say Ada killed Felix",
@@ -955,7 +954,7 @@ test "a plan or a threat is no accusation" {
     "If Ada kills Felix",
     "Ada kills Felix, Viola hopes",
   ] {
-    expect (line, account(["Felix dies", line])[1]) == (line, nothing_changes)
+    expect_old_news(game_after(["Felix dies"], deal(1)), line)
   }
 }
 
@@ -975,9 +974,9 @@ test "an accusation is old news against the guilty or the suspected, but not aga
     "Viola says Ada robbed Felix",
   ])[2..]
     == [
-      nothing_changes,
+      "{old_news} -/-",
       "[Viola puts it about that Ada may be guilty of wronging Felix.] hope/suspicion",
-      nothing_changes,
+      "{old_news} -/-",
     ]
 }
 
@@ -1010,7 +1009,7 @@ test "a mask that loves the victim is relieved by a denial, but not by another's
   cleared = "Oswald is innocent of wronging Felix."
   expect account(story[..] + ["Oswald didn't kill Felix"])[2] == "[{cleared}] relief/relief"
   expect account(story[..] + ["Bruno killed Felix", "Oswald is innocent"])[2..]
-    == ["[Bruno is guilty of wronging Felix. {cleared}] relief/anger", nothing_changes]
+    == ["[Bruno is guilty of wronging Felix. {cleared}] relief/anger", "{old_news} -/-"]
   expect account(["Bruno insults Felix"][..] + story[..] + ["Bruno killed Felix"])[3]
     == "[{cleared}] relief/-"
 }
@@ -1113,9 +1112,7 @@ fn transcript(lines: [Str]) -> List<Text> {
   for line in lines {
     rows = game.respond(line).filter(row => not row.ends_with(" laughter"))
     play = game.performance.play
-    replies.push(
-      "{rows.join(" ").words().list().join(" ")} {play.comedy.spirits}/{play.tragedy.spirits}"
-    )
+    replies.push("{unwrapped(rows)} {play.comedy.spirits}/{play.tragedy.spirits}")
   }
 
   replies
@@ -1388,7 +1385,7 @@ test "no mask wishes ill to one it loves, or goes on accusing one who's cleared"
 ) {
   var game = Game(deal(seed))
   for move in moves {
-    said = game.respond(move.line()).join(" ").words().list().join(" ").cut(']').0
+    said = unwrapped(game.respond(move.line())).cut(']').0
     play = game.performance.play
     for mask in [play.comedy, play.tragedy] {
       for who in Character.all {
@@ -1581,9 +1578,7 @@ test "talk that a stranger or the victim didn't do a harm is old news" {
     "Oswald arrives and the cook denies killing Felix",
     "The cook couldn't have killed Felix",
   ] {
-    var game = copy before
-    is_old_news = game.respond(line)[0].starts_with("[Nothing changes")
-    expect (line, is_old_news, game == before) == (line, true, true)
+    expect_old_news(before, line)
   }
 }
 
@@ -1632,20 +1627,15 @@ test "not confessing is old news" {
 }
 
 // Each frame is old news of each harm, whatever Oswald's part in it.
-fn expect_old_news(frames: [Str]) {
+fn expect_old_news_of_each_harm(frames: [Str]) {
   harm = each(harms)
   for before in whodunits(harm) {
-    for frame in frames {
-      line = with_harm(frame, harm)
-      var game = copy before
-      is_old_news = game.respond(line)[0].starts_with("[Nothing changes")
-      expect (line, is_old_news, game == before) == (line, true, true)
-    }
+    for frame in frames { expect_old_news(before, with_harm(frame, harm)) }
   }
 }
 
 test "a confession that isn't made changes nothing" {
-  expect_old_news([
+  expect_old_news_of_each_harm([
     "Oswald refuses to confess to HARMING",
     "Oswald doesn't confess to HARMING",
     "Oswald never confessed to having HARMED",
@@ -1933,7 +1923,7 @@ test "nobody becomes guilty by a blame, a charge or a clearing, however it's put
 test "a suspect of a different deed gets different replies to his two denials" {
   story = ["Felix is ruined", "Ada says Oswald robbed Felix", "Felix dies", "Ada accuses Bruno"]
   (line, start) = each(
-    ("Oswald denies killing Felix", "[Nothing changes"),
+    ("Oswald denies killing Felix", old_news),
     ("Oswald says he didn't do it", "[One rumor can't settle another"),
   )
   expect reply(story[..] + [line]).starts_with(start)
@@ -1947,10 +1937,10 @@ test "`can't have killed` is a plain denial" {
 
 // Checks that each line does all that the plain one beside it does, in the game of `--seed 1`.
 fn expect_same_play(lines: [(Str, Str)]) {
-  var titled = Game(deal(1)), plain = Game(deal(1))
+  var game = Game(deal(1)), plain = Game(deal(1))
   for (line, plain_line) in lines {
-    expect (line, titled.respond(line)) == (line, plain.respond(plain_line))
-    expect titled == plain
+    expect (line, game.respond(line)) == (line, plain.respond(plain_line))
+    expect game == plain
   }
 }
 
@@ -2001,7 +1991,8 @@ test "with no king, he's a stranger" {
     ]
 }
 
-// The line with a title for whoever has one, going by the ticket's words.
+// The line with a title for the monarch, and for a spouse of the other gender. It goes by the facts
+// alone, so that it shares no mistake with court.stet.
 fn with_titles(line: Str, plot: Plot) -> Text {
   monarch = Character.all.first_where(who => plot.facts.has(:fate(:crowned, who))) else return line
   var titled = copy line
@@ -2044,33 +2035,6 @@ test "a title before a name crowns the first monarch, and nobody after" {
   ])
 }
 
-test "in any play, a title for the monarch or their spouse adds nothing" (
-  seed: u8,
-  first: Character,
-  second: Character,
-  moves: List<Move>,
-) {
-  var game = Game(deal(seed))
-  _ = game.respond("{first} takes the throne")
-  _ = game.respond("{first} marries {second}")
-  for move in moves {
-    var titled = copy game, line = move.line()
-    facts = copy game.performance.play.plot.facts
-    for who in Character.all {
-      is_royal = Character.all.any(monarch => {
-        facts.has(:fate(:crowned, monarch))
-          and (who == monarch
-            or (couple(who, monarch) is some(pair) and facts.has(:marriage(pair))))
-      })
-
-      if is_royal { line = line.replace(who.name, "Queen {who.name}") }
-    }
-
-    expect (line, titled.respond(line)) == (line, game.respond(move.line()))
-    expect titled == game
-  }
-}
-
 test "a title inside talk never changes what has happened" (talk: Talk) {
   var game = game_after([each("", "Bruno takes the throne")])
   before = copy game.performance.play.plot
@@ -2102,9 +2066,9 @@ test "a title moves the throne only once" {
   ])
     == [
       "[Felix is on the throne.] gladness/joy+gladness",
-      nothing_changes,
+      "{old_news} -/-",
       "[Felix is not on the throne.] -/sorrow",
-      nothing_changes,
+      "{old_news} -/-",
       "[Ada is in exile. Bruno is guilty of wronging Ada.] gloating/-",
     ]
 }
@@ -2119,27 +2083,36 @@ test "a title crowns no victim, and restores nobody" {
   ])
 }
 
-// The line with a title before every name.
-fn titled_line(line: Str) -> Text {
+// The line with the title before the name of each of these people.
+fn titled_line(line: Str, title: Str, people: [Character]) -> Text {
   var titled = copy line
-  for who in Character.all { titled = titled.replace(who.name, "King {who.name}") }
+  for who in people { titled = titled.replace(who.name, "{title} {who.name}") }
   titled
 }
 
 test "once anyone has been on the throne, a title before a name only names, in any play" (
   seed: u8,
   first: Character,
+  spouse: Character?,
   stays: Bool,
   moves: List<Move>,
 ) {
   var game = Game(deal(seed))
   _ = game.respond("{first} takes the throne")
+  if spouse is some(who) { _ = game.respond("{first} marries {who}") }
   if not stays { _ = game.respond("{first} abdicates") }
   for move in moves {
-    var titled = copy game
-    line = titled_line(move.line())
-    expect (line, titled.respond(line)) == (line, game.respond(move.line()))
-    expect titled == game
+    before = copy game
+    said = game.respond(move.line())
+    groups: List<List<Character>> = [[move.one], [move.other], Character.all[..]]
+    for people in groups {
+      for title in ["King", "Queen"] {
+        var titled = copy before
+        line = titled_line(move.line(), title, people)
+        expect (line, titled.respond(line)) == (line, said)
+        expect titled == game
+      }
+    }
   }
 }
 
@@ -2249,7 +2222,7 @@ test "a not about something else leaves the dead as they are" {
     "Bruno doesn't regret killing Felix",
   ] {
     for before in ["Felix dies", "Bruno kills Felix"] {
-      expect (line, account([before, line])[1]) == (line, nothing_changes)
+      expect_old_news(game_after([before], deal(1)), line)
     }
   }
 }
@@ -2303,11 +2276,7 @@ test "not knowing or mourning a death never undoes it, or changes who's guilty" 
     "It's not true that Viola mourns Felix's death",
   ])
   for before in games {
-    for line in lines {
-      var game = copy before
-      is_old_news = game.respond(line)[0].starts_with("[Nothing changes")
-      expect (line, is_old_news, game == before) == (line, true, true)
-    }
+    for line in lines { expect_old_news(before, line) }
   }
 }
 
@@ -2326,7 +2295,7 @@ test "what isn't known or mourned is still so" {
 }
 
 test "a harm stands, and so does the blame, whoever doesn't regret it or asks who did it" {
-  expect_old_news([
+  expect_old_news_of_each_harm([
     "Oswald doesn't regret HARMING",
     "Bruno never regretted having HARMED",
     "Oswald feels no remorse for HARMING",

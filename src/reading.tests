@@ -1,4 +1,5 @@
 import ./fixtures { intents, tellings, unsourced }
+import ./gists { reading_of }
 import ./vocabulary
 import ./wording { present }
 
@@ -1814,10 +1815,6 @@ const idle_asides: List<Text> = [
 ].join(",")
   .split(',')
   .map(aside => copy aside)
-
-fn reading_of(line: Str) -> Reading? {
-  read_line(line) catch _ { none }
-}
 
 test "an aside with no event or talk changes nothing, wherever it stands in a clause" {
   aside = each(idle_asides)

@@ -1,13 +1,6 @@
 import ./cast { Character }
+import ./gists { reading_of }
 import ./reading { Reading, read_line }
-
-// As the curtain rises, a title may crown anyone.
-const opening_court = Court { heirs: copy Character.all[..] }
-
-// What the line is read as, or none if it's refused, once there's a crime.
-fn meaning(line: Str, court: Court = opening_court) -> Reading? {
-  read_line(line, court, has_crime: true) catch _ { none }
-}
 
 // Lines with a place for a name, which is X.
 const places: List<Text> = [
@@ -40,7 +33,7 @@ test "a title is read as the name of whoever has it, wherever that can stand" {
   for place in places {
     for words in ["the {title}", "THE  {title.upper_ascii()}"] {
       line = place.replace("X", words)
-      expect (line, meaning(line, court)) == (line, meaning(place.replace("X", who.title)))
+      expect (line, reading_of(line, court)) == (line, reading_of(place.replace("X", who.title)))
     }
   }
 }
@@ -49,7 +42,7 @@ test "a title that fits nobody is read as any stranger is" {
   court = each(Court {}, Court { monarch: :viola }, Court { monarch: :viola, consort: :ada })
   for place in places {
     line = place.replace("X", "the king")
-    expect (line, meaning(line, court)) == (line, meaning(place.replace("X", "the butler")))
+    expect (line, reading_of(line, court)) == (line, reading_of(place.replace("X", "the butler")))
   }
 }
 
@@ -81,7 +74,7 @@ test "a title that's said of someone still crowns them" {
     "Bruno is, it turns out, the king",
     "Bruno is the king of Spain",
   ] {
-    expect (line, meaning(line, court)) == (line, meaning("Bruno takes the throne"))
+    expect (line, reading_of(line, court)) == (line, reading_of("Bruno takes the throne"))
   }
 }
 
@@ -97,10 +90,10 @@ test "other kings and queens are left as they are" {
 }
 
 test "the king and queen may share an article" {
-  expect meaning("Bruno kills the king and queen", royal_pair)
-    == meaning("Bruno kills Felix and Viola")
-  expect meaning("Bruno kills the king and queen", Court { monarch: :felix })
-    == meaning("Bruno kills Felix and the cook")
+  expect reading_of("Bruno kills the king and queen", royal_pair)
+    == reading_of("Bruno kills Felix and Viola")
+  expect reading_of("Bruno kills the king and queen", Court { monarch: :felix })
+    == reading_of("Bruno kills Felix and the cook")
 }
 
 test "a title adds nothing to a name, once anyone has been on the throne" {
@@ -115,7 +108,8 @@ test "a title adds nothing to a name, once anyone has been on the throne" {
   for place in places {
     for title in ["King", "queen", "KING "] {
       line = place.replace("X", "{title} {who.title}")
-      expect (line, meaning(line, court)) == (line, meaning(place.replace("X", who.title), court))
+      expect (line, reading_of(line, court))
+        == (line, reading_of(place.replace("X", who.title), court))
     }
   }
 }
@@ -186,14 +180,14 @@ test "until then, a title crowns as if the line began by saying so" {
     for title in ["King", "QUEEN"] {
       line = place.replace("X", "{title} Felix")
       plain = "Felix takes the throne. {place.replace("X", "Felix")}"
-      expect (line, meaning(line)) == (line, meaning(plain))
+      expect (line, reading_of(line)) == (line, reading_of(plain))
     }
   }
 }
 
 test "the crown is a fact even if the line opens with a source" {
-  expect meaning("According to King Felix, Ada is ill")
-    == meaning("Felix takes the throne. Felix says Ada is ill")
+  expect reading_of("According to King Felix, Ada is ill")
+    == reading_of("Felix takes the throne. Felix says Ada is ill")
 }
 
 test "a title inside talk only names" {
@@ -229,7 +223,7 @@ test "a title inside talk only names" {
     "Ada stops X from being crowned",
   ] {
     line = place.replace("X", "King Felix")
-    expect (line, meaning(line)) == (line, meaning(place.replace("X", "Felix")))
+    expect (line, reading_of(line)) == (line, reading_of(place.replace("X", "Felix")))
   }
 }
 
@@ -248,7 +242,7 @@ test "a title never crowns someone who has a misfortune in the line" {
     "X plans to flee",
   ] {
     line = place.replace("X", "King Felix")
-    expect (line, meaning(line)) == (line, meaning(place.replace("X", "Felix")))
+    expect (line, reading_of(line)) == (line, reading_of(place.replace("X", "Felix")))
   }
 }
 
@@ -263,22 +257,22 @@ test "a title after a description or an `is` still only names" {
   ] {
     for name in ["Viola", "Maid Ada"] {
       line = place.replace("X", "Queen {name}")
-      expect (line, meaning(line, royal_pair)) == (line, meaning(place.replace("X", name)))
+      expect (line, reading_of(line, royal_pair)) == (line, reading_of(place.replace("X", name)))
     }
   }
 }
 
 test "a title that doesn't go with the name after it crowns nobody" {
   for line in ["When Bruno becomes king Ada is ill", `Queen "Ada" is ill`, "Queen-Ada is ill"] {
-    expect (line, meaning(line, royal_pair)) == (line, meaning("Ada is ill"))
+    expect (line, reading_of(line, royal_pair)) == (line, reading_of("Ada is ill"))
   }
 }
 
 test "of several titles, only one crowns" {
-  expect meaning("King Felix marries Queen Viola")
-    == meaning("Felix takes the throne. Felix marries Viola")
-  expect meaning("King Felix marries Queen Viola, and King Felix dies")
-    == meaning("Viola takes the throne. Felix marries Viola, and Felix dies")
-  expect meaning("King Felix says Queen Viola is ill")
-    == meaning("Felix takes the throne. Felix says Viola is ill")
+  expect reading_of("King Felix marries Queen Viola")
+    == reading_of("Felix takes the throne. Felix marries Viola")
+  expect reading_of("King Felix marries Queen Viola, and King Felix dies")
+    == reading_of("Viola takes the throne. Felix marries Viola, and Felix dies")
+  expect reading_of("King Felix says Queen Viola is ill")
+    == reading_of("Felix takes the throne. Felix says Viola is ill")
 }

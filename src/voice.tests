@@ -82,10 +82,10 @@ test "every emotion is explained by its own event and its own wish" {
 }
 
 // The words that a mask uses and the words that the game reads are listed apart, so each checks the
-// other. Guilt is left out, since the game doesn't read "guilty of wronging".
+// other.
 test "an event that a mask names is read back as that event" {
-  matters =
-    Fate.all.map(fate => Matter.fate(fate, :ada)) + [:love(:ada, :felix), wedding(:ada, :felix)]
+  matters = Fate.all.map(fate => Matter.fate(fate, :ada))
+    + [:love(:ada, :felix), wedding(:ada, :felix), :wrong(:ada, :felix)]
   matter = each(matters)
   outcome = each(matter.affirmed(), matter.denied())
   expect read_line(present(outcome)).developments is [told] and told.outcomes.has(outcome)
