@@ -1,6 +1,8 @@
 import ./cast { Character, couple }
 import ./fixtures { intents, known_deal, tellings, unsourced }
+import ./playing { unwrapped }
 import ./plot { Fate, Plot }
+import ./scenes { expect_scenes }
 import ./wishes { Loyalties, deal }
 
 fn game_after(lines: [Str], dealt: Deal = known_deal()) -> Game {
@@ -8,9 +10,6 @@ fn game_after(lines: [Str], dealt: Deal = known_deal()) -> Game {
   for line in lines { _ = game.respond(line) }
   game
 }
-
-// A reply as one line of text.
-fn unwrapped(rows: [Text]) -> Text { rows.join(" ").words().list().join(" ") }
 
 const old_news = "[Nothing changes: the masks have heard that already, or never thought otherwise.]"
 
@@ -1106,277 +1105,241 @@ test "each short form in a line is about the crime as it then stands" {
     == "So far: Felix is dead. Bruno is guilty of wronging Felix. Rumored: Nothing."
 }
 
-// For each line of the game of `--seed 1`, what was said in reply, and where the faces then stood.
-fn transcript(lines: [Str]) -> List<Text> {
-  var game = Game(deal(1)), replies = List<Text>()
-  for line in lines {
-    rows = game.respond(line).filter(row => not row.ends_with(" laughter"))
-    play = game.performance.play
-    replies.push("{unwrapped(rows)} {play.comedy.spirits}/{play.tragedy.spirits}")
-  }
-
-  replies
-}
-
-fn expect_scenes(scenes: [(Str, Str)]) {
-  replies = transcript(scenes.map(scene => scene.0))
-  for at, (line, expected) in scenes { expect (line, replies[at][..]) == (line, expected) }
-}
-
 test "a mask is sorry for the suspect that it saw hanged" {
-  expect_scenes([
-    (
-      "Felix is found dead",
-      "[Felix is dead.] COMEDY: Dead, eh? Well, it's a shorter queue for the dressing room. TRAGEDY: (pity) O Felix! Of all the doomed, the one I would have doomed last! 10/-15",
-    ),
-    (
-      "Viola says Ada killed Felix",
-      "[Viola puts it about that Ada may be guilty of wronging Felix.] COMEDY: (hope) Ada is guilty of wronging Felix? Oh, say it's so! I've already told the orchestra. TRAGEDY: (suspicion) Ada is guilty of wronging Felix? Then I shall watch. I have no eyelids. 12/-15",
-    ),
-    (
-      "why",
-      "COMEDY: I felt hope because I heard a rumor that Ada was guilty of wronging Felix. You see, I have always wished Ada ill. TRAGEDY: I felt suspicion because I heard a rumor that Ada was guilty of wronging Felix. You see, I love Felix and wish him well. 12/-15",
-    ),
-    (
-      "Ada is hanged",
-      "[Ada is dead.] COMEDY: (gloating) Ha! Ada, meet banana skin. Banana skin, Ada. TRAGEDY: (gloating) So the wheel turns, and Ada is under it. Heh. That was a cough. 15/-12",
-    ),
-    (
-      "Bruno confesses",
-      "[Bruno is guilty of wronging Felix. Ada is innocent of wronging Felix.] COMEDY: (disappointment) Ada is innocent of wronging Felix? But you said... I had believed it so nicely. TRAGEDY: (anger) Bruno is guilty of wronging Felix! Furies, wake up. I have a name for you. TRAGEDY: (remorse) I called this down on Ada, and it has fallen on the undeserving. The flaw was mine. 7/-15",
-    ),
-    (
-      "why",
-      "COMEDY: I felt disappointment because Ada was innocent of wronging Felix, when I had hoped that Ada was guilty of wronging Felix. You see, I have always wished Ada ill. TRAGEDY: I felt anger because Bruno was guilty of wronging Felix. You see, I love Felix and wish him well. TRAGEDY: I felt remorse because Ada was dead, just as I wanted, and yet Ada was innocent of wronging Felix. You see, I wished Ada ill for wronging someone I love. 7/-15",
-    ),
-    (
-      "Bruno confesses",
-      "[Nothing changes: the masks have heard that already, or never thought otherwise.] COMEDY: Heard it. It's never as good the second time. TRAGEDY: This is known to me. I do not suffer encores. 7/-15",
-    ),
-  ])
+  expect_scenes("""
+    > Felix is found dead
+    [Felix is dead.]
+    shrug_at_death / pity:Felix = 10/-15
+    > Viola says Ada killed Felix
+    [Viola puts it about that Ada may be guilty of wronging Felix.]
+    hope:Ada / suspicion:Ada = 12/-15
+    > why
+    COMEDY: I felt hope because I heard a rumor that Ada was guilty of wronging Felix. You see, I
+    have always wished Ada ill.
+    TRAGEDY: I felt suspicion because I heard a rumor that Ada was guilty of wronging Felix. You
+    see, I love Felix and wish him well.
+    = 12/-15
+    > Ada is hanged
+    [Ada is dead.]
+    gloating:Ada / gloating:Ada = 15/-12
+    > Bruno confesses
+    [Bruno is guilty of wronging Felix. Ada is innocent of wronging Felix.]
+    disappointment:Ada / anger:Bruno + remorse:Ada = 7/-15
+    > why
+    COMEDY: I felt disappointment because Ada was innocent of wronging Felix, when I had hoped that
+    Ada was guilty of wronging Felix. You see, I have always wished Ada ill.
+    TRAGEDY: I felt anger because Bruno was guilty of wronging Felix. You see, I love Felix and
+    wish him well.
+    TRAGEDY: I felt remorse because Ada was dead, just as I wanted, and yet Ada was innocent of
+    wronging Felix. You see, I wished Ada ill for wronging someone I love.
+    = 7/-15
+    > Bruno confesses
+    [Nothing changes: the masks have heard that already, or never thought otherwise.]
+    old_news / old_news = 7/-15
+    """)
 }
 
 test "a loved suspect's clearing is a relief, except to a mask that loves the victim" {
-  expect_scenes([
-    (
-      "Felix dies",
-      "[Felix is dead.] COMEDY: Dead, eh? Well, it's a shorter queue for the dressing room. TRAGEDY: (pity) O Felix! Of all the doomed, the one I would have doomed last! 10/-15",
-    ),
-    (
-      "Viola accuses Oswald of the murder",
-      "[Viola puts it about that Oswald may be guilty of wronging Felix.] COMEDY: (fear) Oswald is guilty of wronging Felix? Ha. Ha ha. It's a mix-up with twins. Tell me there are twins. TRAGEDY: (fear) Oswald is guilty of wronging Felix? I heard an owl this morning. I knew it was not a social call. 8/-15",
-    ),
-    (
-      "why",
-      "COMEDY: I felt fear because I heard a rumor that Oswald was guilty of wronging Felix. You see, I love Oswald and wish him well. TRAGEDY: I felt fear because I heard a rumor that Oswald was guilty of wronging Felix. You see, I love Oswald and wish him well. 8/-15",
-    ),
-    (
-      "Viola accuses Oswald",
-      "[Nothing changes: the masks have heard that already, or never thought otherwise.] COMEDY: Heard it. It's never as good the second time. TRAGEDY: This is known to me. I do not suffer encores. 8/-15",
-    ),
-    ("plot", "So far: Felix is dead. Rumored: Oswald is guilty of wronging Felix. 8/-15"),
-    (
-      "Bruno confesses to killing Felix",
-      "[Bruno is guilty of wronging Felix. Oswald is innocent of wronging Felix.] COMEDY: (relief) Oswald is innocent of wronging Felix! I knew it all along! Ignore the tooth marks on my ribbon. TRAGEDY: (anger) Bruno is guilty of wronging Felix! Furies, wake up. I have a name for you. 15/-15",
-    ),
-    ("plot", "So far: Felix is dead. Bruno is guilty of wronging Felix. Rumored: Nothing. 15/-15"),
-  ])
+  expect_scenes("""
+    > Felix dies
+    [Felix is dead.]
+    shrug_at_death / pity:Felix = 10/-15
+    > Viola accuses Oswald of the murder
+    [Viola puts it about that Oswald may be guilty of wronging Felix.]
+    fear:Oswald / fear:Oswald = 8/-15
+    > why
+    COMEDY: I felt fear because I heard a rumor that Oswald was guilty of wronging Felix. You see,
+    I love Oswald and wish him well.
+    TRAGEDY: I felt fear because I heard a rumor that Oswald was guilty of wronging Felix. You see,
+    I love Oswald and wish him well.
+    = 8/-15
+    > Viola accuses Oswald
+    [Nothing changes: the masks have heard that already, or never thought otherwise.]
+    old_news / old_news = 8/-15
+    > plot
+    So far: Felix is dead.
+    Rumored: Oswald is guilty of wronging Felix.
+    = 8/-15
+    > Bruno confesses to killing Felix
+    [Bruno is guilty of wronging Felix. Oswald is innocent of wronging Felix.]
+    relief:Oswald / anger:Bruno = 15/-15
+    > plot
+    So far: Felix is dead. Bruno is guilty of wronging Felix.
+    Rumored: Nothing.
+    = 15/-15
+    """)
 }
 
 test "a suspect's guilt brings pity, anger or gloating" {
-  expect_scenes([
-    (
-      "Viola is robbed",
-      "[Viola is ruined.] COMEDY: (pity) Not Viola! There's a joke in this somewhere. Give me a moment. No. TRAGEDY: Gold, dust. I can never tell them apart from up here. 8/-10",
-    ),
-    (
-      "Oswald is suspected",
-      "[Rumor has it that Oswald may be guilty of wronging Viola.] COMEDY: (fear) Oswald is guilty of wronging Viola? Ha. Ha ha. It's a mix-up with twins. Tell me there are twins. TRAGEDY: (fear) Oswald is guilty of wronging Viola? I heard an owl this morning. I knew it was not a social call. 6/-12",
-    ),
-    (
-      "It's true",
-      "[Oswald is guilty of wronging Viola.] COMEDY: (pity) Oh, poor Oswald. It's only funny when they get up again. TRAGEDY: (pity) O Oswald! Of all the doomed, the one I would have doomed last! 4/-15",
-    ),
-    (
-      "why",
-      "COMEDY: I felt pity because Oswald was guilty of wronging Viola. You see, I love Oswald and wish him well. TRAGEDY: I felt pity because Oswald was guilty of wronging Viola. You see, I love Oswald and wish him well. 4/-15",
-    ),
-    (
-      "Felix suspects Bruno of robbing Viola",
-      "[Felix puts it about that Bruno may be guilty of wronging Viola.] COMEDY: (suspicion) Bruno is guilty of wronging Viola? I always said that those eyes were too close together. TRAGEDY: (hope) Bruno is guilty of wronging Viola? No. I refuse to hope. ...When will we know? 2/-13",
-    ),
-    (
-      "Bruno did it",
-      "[Bruno is guilty of wronging Viola.] COMEDY: (anger) Bruno is guilty of wronging Viola! That is not slapstick. Slapstick has rules. TRAGEDY: (gloating) So the wheel turns, and Bruno is under it. Heh. That was a cough. 1/-11",
-    ),
-    (
-      "plot",
-      "So far: Viola is ruined. Oswald is guilty of wronging Viola. Bruno is guilty of wronging Viola. Rumored: Nothing. 1/-11",
-    ),
-  ])
+  expect_scenes("""
+    > Viola is robbed
+    [Viola is ruined.]
+    pity:Viola / shrug_at_money = 8/-10
+    > Oswald is suspected
+    [Rumor has it that Oswald may be guilty of wronging Viola.]
+    fear:Oswald / fear:Oswald = 6/-12
+    > It's true
+    [Oswald is guilty of wronging Viola.]
+    pity:Oswald / pity:Oswald = 4/-15
+    > why
+    COMEDY: I felt pity because Oswald was guilty of wronging Viola. You see, I love Oswald and
+    wish him well.
+    TRAGEDY: I felt pity because Oswald was guilty of wronging Viola. You see, I love Oswald and
+    wish him well.
+    = 4/-15
+    > Felix suspects Bruno of robbing Viola
+    [Felix puts it about that Bruno may be guilty of wronging Viola.]
+    suspicion:Bruno / hope:Bruno = 2/-13
+    > Bruno did it
+    [Bruno is guilty of wronging Viola.]
+    anger:Bruno / gloating:Bruno = 1/-11
+    > plot
+    So far: Viola is ruined. Oswald is guilty of wronging Viola. Bruno is guilty of wronging Viola.
+    Rumored: Nothing.
+    = 1/-11
+    """)
 }
 
 test "a suspect is distrusted until they're cleared" {
-  expect_scenes([
-    (
-      "Felix is stabbed",
-      "[Felix is wounded.] COMEDY: Send for a doctor. The one with the enormous syringe. TRAGEDY: (pity) O Felix! Of all the doomed, the one I would have doomed last! 10/-12",
-    ),
-    (
-      "Bruno accuses Ada",
-      "[Bruno puts it about that Ada may be guilty of wronging Felix.] COMEDY: (hope) Ada is guilty of wronging Felix? Oh, say it's so! I've already told the orchestra. TRAGEDY: On the word of Bruno? I would sooner trust a wooden horse. 12/-12",
-    ),
-    (
-      "Rumor has it that Viola stabbed Felix",
-      "[Rumor has it that Viola may be guilty of wronging Felix.] COMEDY: (fear) Viola is guilty of wronging Felix? Ha. Ha ha. It's a mix-up with twins. Tell me there are twins. TRAGEDY: (suspicion) Viola is guilty of wronging Felix? Then I shall watch. I have no eyelids. 10/-14",
-    ),
-    (
-      "Viola says Felix is rich",
-      "[Viola puts it about that Felix may be rich.] COMEDY: Lovely gossip. I don't mind which way it goes. TRAGEDY: On the word of Viola? I would sooner trust a wooden horse. 10/-14",
-    ),
-    (
-      "Viola didn't do it",
-      "[Viola is innocent of wronging Felix.] COMEDY: (relief) Viola is innocent of wronging Felix! I knew it all along! Ignore the tooth marks on my ribbon. TRAGEDY: Then I have been glaring at the wrong person. It will not go to waste. 15/-14",
-    ),
-    (
-      "Viola says Felix is rich",
-      "[Viola puts it about that Felix may be rich.] COMEDY: Heard it. It's never as good the second time. TRAGEDY: (hope) Felix is rich? No. I refuse to hope. ...When will we know? 15/-12",
-    ),
-  ])
+  expect_scenes("""
+    > Felix is stabbed
+    [Felix is wounded.]
+    shrug_at_ailment / pity:Felix = 10/-12
+    > Bruno accuses Ada
+    [Bruno puts it about that Ada may be guilty of wronging Felix.]
+    hope:Ada / distrust:Bruno = 12/-12
+    > Rumor has it that Viola stabbed Felix
+    [Rumor has it that Viola may be guilty of wronging Felix.]
+    fear:Viola / suspicion:Viola = 10/-14
+    > Viola says Felix is rich
+    [Viola puts it about that Felix may be rich.]
+    idle_rumor / distrust:Viola = 10/-14
+    > Viola didn't do it
+    [Viola is innocent of wronging Felix.]
+    relief:Viola / wrong_suspect = 15/-14
+    > Viola says Felix is rich
+    [Viola puts it about that Felix may be rich.]
+    old_news / hope:Felix = 15/-12
+    """)
 }
 
 test "a short form needs a crime, and someone other than its victim" {
-  expect_scenes([
-    ("Bruno confesses", `[Which crime? Say it in full, as in "Bruno killed Felix".] 10/-10`),
-    (
-      "Viola accuses Bruno",
-      "[Bruno is in disgrace. Viola is guilty of wronging Bruno.] COMEDY: Tut tut. Is there an interval soon? TRAGEDY: (gloating) So the wheel turns, and Bruno is under it. Heh. That was a cough. 10/-9",
-    ),
-    (
-      "Ada accuses Bruno of stabbing Felix",
-      "[Ada puts it about that Felix may be wounded.] COMEDY: Says Ada! I wouldn't believe Ada about the weather, outdoors. TRAGEDY: (fear) Felix is wounded? I heard an owl this morning. I knew it was not a social call. 10/-10",
-    ),
-    (
-      "Felix is wounded",
-      "[Felix is wounded.] COMEDY: Send for a doctor. The one with the enormous syringe. TRAGEDY: (pity) O Felix! Of all the doomed, the one I would have doomed last! 10/-12",
-    ),
-    (
-      "Bruno plans to stab Felix",
-      "[Nothing changes: the masks have heard that already, or never thought otherwise.] COMEDY: Heard it. It's never as good the second time. TRAGEDY: This is known to me. I do not suffer encores. 10/-12",
-    ),
-    ("Felix confesses", `[Which crime? Say it in full, as in "Bruno killed Felix".] 10/-12`),
-    (
-      "Felix is unhurt",
-      "[Felix is unhurt.] COMEDY: Fancy that. I wasn't losing any sleep. TRAGEDY: (gladness) Something has gone right for Felix. It cannot last. Still. 10/-11",
-    ),
-    (
-      "Bruno is guilty",
-      "[Bruno is guilty of wronging Felix.] COMEDY: Tut tut. Is there an interval soon? TRAGEDY: (anger) Bruno is guilty of wronging Felix! Furies, wake up. I have a name for you. 10/-13",
-    ),
-    (
-      "plot",
-      "So far: Bruno is in disgrace. Viola is guilty of wronging Bruno. Bruno is guilty of wronging Felix. Rumored: Nothing. 10/-13",
-    ),
-  ])
+  expect_scenes("""
+    > Bruno confesses
+    [Which crime? Say it in full, as in "Bruno killed Felix".]
+    = 10/-10
+    > Viola accuses Bruno
+    [Bruno is in disgrace. Viola is guilty of wronging Bruno.]
+    shrug_at_scandal / gloating:Bruno = 10/-9
+    > Ada accuses Bruno of stabbing Felix
+    [Ada puts it about that Felix may be wounded.]
+    distrust:Ada / fear:Felix = 10/-10
+    > Felix is wounded
+    [Felix is wounded.]
+    shrug_at_ailment / pity:Felix = 10/-12
+    > Bruno plans to stab Felix
+    [Nothing changes: the masks have heard that already, or never thought otherwise.]
+    old_news / old_news = 10/-12
+    > Felix confesses
+    [Which crime? Say it in full, as in "Bruno killed Felix".]
+    = 10/-12
+    > Felix is unhurt
+    [Felix is unhurt.]
+    idle_reversal / gladness:Felix = 10/-11
+    > Bruno is guilty
+    [Bruno is guilty of wronging Felix.]
+    shrug_at_scandal / anger:Bruno = 10/-13
+    > plot
+    So far: Bruno is in disgrace. Viola is guilty of wronging Bruno. Bruno is guilty of wronging
+    Felix.
+    Rumored: Nothing.
+    = 10/-13
+    """)
 }
 
 test "a deed clears its other suspects, even if its culprit was already guilty" {
-  expect_scenes([
-    (
-      "Bruno insults Felix",
-      "[Felix is in disgrace. Bruno is guilty of wronging Felix.] COMEDY: Tut tut. Is there an interval soon? TRAGEDY: (pity) O Felix! Of all the doomed, the one I would have doomed last! TRAGEDY: (anger) Bruno is guilty of wronging Felix! Furies, wake up. I have a name for you. 10/-14",
-    ),
-    (
-      "Felix dies",
-      "[Felix is dead.] COMEDY: Dead, eh? Well, it's a shorter queue for the dressing room. TRAGEDY: (pity) Howl, rafters! Weep, sandbags! It has come to Felix. 10/-15",
-    ),
-    (
-      "Viola accuses Bruno",
-      "[Nothing changes: the masks have heard that already, or never thought otherwise.] COMEDY: Heard it. It's never as good the second time. TRAGEDY: This is known to me. I do not suffer encores. 10/-15",
-    ),
-    (
-      "Viola accuses Ada",
-      "[Viola puts it about that Ada may be guilty of wronging Felix.] COMEDY: (hope) Ada is guilty of wronging Felix? Oh, say it's so! I've already told the orchestra. TRAGEDY: (suspicion) Ada is guilty of wronging Felix? Then I shall watch. I have no eyelids. 12/-15",
-    ),
-    (
-      "Ada didn't rob Felix",
-      "[Nothing changes: the masks have heard that already, or never thought otherwise.] COMEDY: Heard it. It's never as good the second time. TRAGEDY: This is known to me. I do not suffer encores. 12/-15",
-    ),
-    (
-      "Oswald insults Felix",
-      "[Oswald is guilty of wronging Felix.] COMEDY: Tut tut. Is there an interval soon? TRAGEDY: (anger) Oswald is guilty of wronging Felix. I shall carve it on the inside of my face, where I can read it. 12/-15",
-    ),
-    (
-      "Bruno is the murderer",
-      "[Ada is innocent of wronging Felix.] COMEDY: (disappointment) Ada is innocent of wronging Felix? But you said... I had believed it so nicely. TRAGEDY: Then I have been glaring at the wrong person. It will not go to waste. 4/-15",
-    ),
-    (
-      "plot",
-      "So far: Felix is in disgrace. Bruno is guilty of wronging Felix. Felix is dead. Oswald is guilty of wronging Felix. Rumored: Nothing. 4/-15",
-    ),
-  ])
+  expect_scenes("""
+    > Bruno insults Felix
+    [Felix is in disgrace. Bruno is guilty of wronging Felix.]
+    shrug_at_scandal / pity:Felix + anger:Bruno = 10/-14
+    > Felix dies
+    [Felix is dead.]
+    shrug_at_death / pity:Felix = 10/-15
+    > Viola accuses Bruno
+    [Nothing changes: the masks have heard that already, or never thought otherwise.]
+    old_news / old_news = 10/-15
+    > Viola accuses Ada
+    [Viola puts it about that Ada may be guilty of wronging Felix.]
+    hope:Ada / suspicion:Ada = 12/-15
+    > Ada didn't rob Felix
+    [Nothing changes: the masks have heard that already, or never thought otherwise.]
+    old_news / old_news = 12/-15
+    > Oswald insults Felix
+    [Oswald is guilty of wronging Felix.]
+    shrug_at_scandal / anger:Oswald = 12/-15
+    > Bruno is the murderer
+    [Ada is innocent of wronging Felix.]
+    disappointment:Ada / wrong_suspect = 4/-15
+    > plot
+    So far: Felix is in disgrace. Bruno is guilty of wronging Felix. Felix is dead. Oswald is
+    guilty of wronging Felix.
+    Rumored: Nothing.
+    = 4/-15
+    """)
 }
 
 test "a suspicion ends in a remark, or in remorse" {
-  expect_scenes([
-    (
-      "Viola is betrayed",
-      "[Viola is betrayed.] COMEDY: (pity) Not Viola! There's a joke in this somewhere. Give me a moment. No. TRAGEDY: In Thebes we called that a quiet breakfast. 9/-10",
-    ),
-    (
-      "Felix accuses Bruno",
-      "[Felix puts it about that Bruno may be guilty of wronging Viola.] COMEDY: (suspicion) Bruno is guilty of wronging Viola? I always said that those eyes were too close together. TRAGEDY: (hope) Bruno is guilty of wronging Viola? No. I refuse to hope. ...When will we know? 7/-8",
-    ),
-    (
-      "That was a lie",
-      "[Bruno is innocent of wronging Viola.] COMEDY: Innocent? I never thought otherwise. Stop looking at me. TRAGEDY: (disappointment) Bruno is innocent of wronging Viola. There. I hoped, and was punished. The system works. 7/-15",
-    ),
-    (
-      "Felix is accused of betraying Viola",
-      "[Rumor has it that Felix may be guilty of wronging Viola.] COMEDY: (suspicion) Felix is guilty of wronging Viola? I always said that those eyes were too close together. TRAGEDY: (fear) Felix is guilty of wronging Viola? I heard an owl this morning. I knew it was not a social call. 5/-15",
-    ),
-    (
-      "Felix is arrested",
-      "[Felix is in prison.] COMEDY: (gloating) Ha! Felix, meet banana skin. Banana skin, Felix. TRAGEDY: (pity) O Felix! Of all the doomed, the one I would have doomed last! 9/-15",
-    ),
-    (
-      "Felix is innocent",
-      "[Felix is innocent of wronging Viola.] COMEDY: (remorse) I wanted that for Felix. I thought it would be funny. Oh, what a cheap little face I am. TRAGEDY: (relief) Felix is innocent of wronging Viola? The axe... missed? Hah. Hah! Is that the noise? Am I doing it? 1/-7",
-    ),
-    (
-      "why",
-      "COMEDY: I felt remorse because Felix was in prison, just as I wanted, and yet Felix was innocent of wronging Viola. You see, I wished Felix ill for wronging someone I love. TRAGEDY: I felt relief because Felix was innocent of wronging Viola, when I had feared that Felix was guilty of wronging Viola. You see, I love Felix and wish him well. 1/-7",
-    ),
-  ])
+  expect_scenes("""
+    > Viola is betrayed
+    [Viola is betrayed.]
+    pity:Viola / shrug_at_scandal = 9/-10
+    > Felix accuses Bruno
+    [Felix puts it about that Bruno may be guilty of wronging Viola.]
+    suspicion:Bruno / hope:Bruno = 7/-8
+    > That was a lie
+    [Bruno is innocent of wronging Viola.]
+    wrong_suspect / disappointment:Bruno = 7/-15
+    > Felix is accused of betraying Viola
+    [Rumor has it that Felix may be guilty of wronging Viola.]
+    suspicion:Felix / fear:Felix = 5/-15
+    > Felix is arrested
+    [Felix is in prison.]
+    gloating:Felix / pity:Felix = 9/-15
+    > Felix is innocent
+    [Felix is innocent of wronging Viola.]
+    remorse:Felix / relief:Felix = 1/-7
+    > why
+    COMEDY: I felt remorse because Felix was in prison, just as I wanted, and yet Felix was
+    innocent of wronging Viola. You see, I wished Felix ill for wronging someone I love.
+    TRAGEDY: I felt relief because Felix was innocent of wronging Viola, when I had feared that
+    Felix was guilty of wronging Viola. You see, I love Felix and wish him well.
+    = 1/-7
+    """)
 }
 
 test "a second culprit clears the suspects, and a repeated one doesn't" {
-  expect_scenes([
-    (
-      "Ada couldn't stop Bruno from killing Felix",
-      "[Felix is dead. Bruno is guilty of wronging Felix.] COMEDY: Dead, eh? Well, it's a shorter queue for the dressing room. TRAGEDY: (pity) O Felix! Of all the doomed, the one I would have doomed last! TRAGEDY: (anger) Bruno is guilty of wronging Felix! Furies, wake up. I have a name for you. 10/-15",
-    ),
-    (
-      "Oswald accuses Viola",
-      "[Oswald puts it about that Viola may be guilty of wronging Felix.] COMEDY: (fear) Viola is guilty of wronging Felix? Ha. Ha ha. It's a mix-up with twins. Tell me there are twins. TRAGEDY: (suspicion) Viola is guilty of wronging Felix? Then I shall watch. I have no eyelids. 8/-15",
-    ),
-    (
-      "Oswald accuses Ada",
-      "[Oswald puts it about that Ada may be guilty of wronging Felix.] COMEDY: (hope) Ada is guilty of wronging Felix? Oh, say it's so! I've already told the orchestra. TRAGEDY: (suspicion) Ada is guilty of wronging Felix? Then I shall watch. I have no eyelids. 10/-15",
-    ),
-    (
-      "Bruno killed Felix",
-      "[Nothing changes: the masks have heard that already, or never thought otherwise.] COMEDY: Heard it. It's never as good the second time. TRAGEDY: This is known to me. I do not suffer encores. 10/-15",
-    ),
-    (
-      "Oswald confesses to the murder of Felix",
-      "[Oswald is guilty of wronging Felix. Viola is innocent of wronging Felix. Ada is innocent of wronging Felix.] COMEDY: (relief) Viola is innocent of wronging Felix! I knew it all along! Ignore the tooth marks on my ribbon. COMEDY: (disappointment) Ada is innocent of wronging Felix? But you said... I had believed it so nicely. TRAGEDY: (anger) Oswald is guilty of wronging Felix. I shall carve it on the inside of my face, where I can read it. 7/-15",
-    ),
-    (
-      "plot",
-      "So far: Felix is dead. Bruno is guilty of wronging Felix. Oswald is guilty of wronging Felix. Rumored: Nothing. 7/-15",
-    ),
-  ])
+  expect_scenes("""
+    > Ada couldn't stop Bruno from killing Felix
+    [Felix is dead. Bruno is guilty of wronging Felix.]
+    shrug_at_death / pity:Felix + anger:Bruno = 10/-15
+    > Oswald accuses Viola
+    [Oswald puts it about that Viola may be guilty of wronging Felix.]
+    fear:Viola / suspicion:Viola = 8/-15
+    > Oswald accuses Ada
+    [Oswald puts it about that Ada may be guilty of wronging Felix.]
+    hope:Ada / suspicion:Ada = 10/-15
+    > Bruno killed Felix
+    [Nothing changes: the masks have heard that already, or never thought otherwise.]
+    old_news / old_news = 10/-15
+    > Oswald confesses to the murder of Felix
+    [Oswald is guilty of wronging Felix. Viola is innocent of wronging Felix. Ada is innocent of
+    wronging Felix.]
+    relief:Viola + disappointment:Ada / anger:Oswald = 7/-15
+    > plot
+    So far: Felix is dead. Bruno is guilty of wronging Felix. Oswald is guilty of wronging Felix.
+    Rumored: Nothing.
+    = 7/-15
+    """)
 }
 
 test "no mask wishes ill to one it loves, or goes on accusing one who's cleared" (
@@ -1407,95 +1370,82 @@ test "no mask wishes ill to one it loves, or goes on accusing one who's cleared"
 }
 
 test "a suspect's denial settles nothing, and leaves the victim dead" {
-  expect_scenes([
-    (
-      "Felix dies",
-      "[Felix is dead.] COMEDY: Dead, eh? Well, it's a shorter queue for the dressing room. TRAGEDY: (pity) O Felix! Of all the doomed, the one I would have doomed last! 10/-15",
-    ),
-    (
-      "Ada accuses Oswald",
-      "[Ada puts it about that Oswald may be guilty of wronging Felix.] COMEDY: Says Ada! I wouldn't believe Ada about the weather, outdoors. TRAGEDY: (fear) Oswald is guilty of wronging Felix? I heard an owl this morning. I knew it was not a social call. 10/-15",
-    ),
-    (
-      "Oswald denies killing Felix",
-      "[One rumor can't settle another. Say it as a fact.] COMEDY: Heard it. It's never as good the second time. TRAGEDY: This is known to me. I do not suffer encores. 10/-15",
-    ),
-    (
-      "Viola doubts that Oswald killed Felix",
-      "[One rumor can't settle another. Say it as a fact.] COMEDY: Heard it. It's never as good the second time. TRAGEDY: This is known to me. I do not suffer encores. 10/-15",
-    ),
-    (
-      "Oswald couldn't have killed Felix",
-      "[One rumor can't settle another. Say it as a fact.] COMEDY: Heard it. It's never as good the second time. TRAGEDY: This is known to me. I do not suffer encores. 10/-15",
-    ),
-    ("plot", "So far: Felix is dead. Rumored: Oswald is guilty of wronging Felix. 10/-15"),
-    (
-      "Bruno confesses",
-      "[Bruno is guilty of wronging Felix. Oswald is innocent of wronging Felix.] COMEDY: Tut tut. Is there an interval soon? TRAGEDY: (anger) Bruno is guilty of wronging Felix! Furies, wake up. I have a name for you. 10/-15",
-    ),
-  ])
+  expect_scenes("""
+    > Felix dies
+    [Felix is dead.]
+    shrug_at_death / pity:Felix = 10/-15
+    > Ada accuses Oswald
+    [Ada puts it about that Oswald may be guilty of wronging Felix.]
+    distrust:Ada / fear:Oswald = 10/-15
+    > Oswald denies killing Felix
+    [One rumor can't settle another. Say it as a fact.]
+    old_news / old_news = 10/-15
+    > Viola doubts that Oswald killed Felix
+    [One rumor can't settle another. Say it as a fact.]
+    old_news / old_news = 10/-15
+    > Oswald couldn't have killed Felix
+    [One rumor can't settle another. Say it as a fact.]
+    old_news / old_news = 10/-15
+    > plot
+    So far: Felix is dead.
+    Rumored: Oswald is guilty of wronging Felix.
+    = 10/-15
+    > Bruno confesses
+    [Bruno is guilty of wronging Felix. Oswald is innocent of wronging Felix.]
+    shrug_at_scandal / anger:Bruno = 10/-15
+    """)
 }
 
 test "hearsay that the culprit didn't do it is a rumor of his innocence" {
-  expect_scenes([
-    (
-      "Bruno kills Felix",
-      "[Felix is dead. Bruno is guilty of wronging Felix.] COMEDY: Dead, eh? Well, it's a shorter queue for the dressing room. TRAGEDY: (pity) O Felix! Of all the doomed, the one I would have doomed last! TRAGEDY: (anger) Bruno is guilty of wronging Felix! Furies, wake up. I have a name for you. 10/-15",
-    ),
-    (
-      "Bruno swears he did not kill Felix",
-      "[Bruno puts it about that Bruno may be innocent of wronging Felix.] COMEDY: Lovely gossip. I don't mind which way it goes. TRAGEDY: On the word of Bruno? I would sooner trust a wooden horse. 10/-15",
-    ),
-    (
-      "Viola says Bruno didn't kill Felix",
-      "[Viola puts it about that Bruno may be innocent of wronging Felix.] COMEDY: Heard it. It's never as good the second time. TRAGEDY: (hope) Bruno is innocent of wronging Felix? No. I refuse to hope. ...When will we know? 10/-14",
-    ),
-    (
-      "plot",
-      "So far: Felix is dead. Bruno is guilty of wronging Felix. Rumored: Bruno is innocent of wronging Felix. 10/-14",
-    ),
-    (
-      "It's true",
-      "[Bruno is innocent of wronging Felix.] COMEDY: Fancy that. I wasn't losing any sleep. TRAGEDY: (gladness) Something has gone right for Felix. It cannot last. Still. 10/-13",
-    ),
-  ])
+  expect_scenes("""
+    > Bruno kills Felix
+    [Felix is dead. Bruno is guilty of wronging Felix.]
+    shrug_at_death / pity:Felix + anger:Bruno = 10/-15
+    > Bruno swears he did not kill Felix
+    [Bruno puts it about that Bruno may be innocent of wronging Felix.]
+    idle_rumor / distrust:Bruno = 10/-15
+    > Viola says Bruno didn't kill Felix
+    [Viola puts it about that Bruno may be innocent of wronging Felix.]
+    old_news / hope:Bruno = 10/-14
+    > plot
+    So far: Felix is dead. Bruno is guilty of wronging Felix.
+    Rumored: Bruno is innocent of wronging Felix.
+    = 10/-14
+    > It's true
+    [Bruno is innocent of wronging Felix.]
+    idle_reversal / gladness:Felix = 10/-13
+    """)
 }
 
 test "a denial is about its own deed, and doesn't change what the crime is" {
-  expect_scenes([
-    (
-      "Bruno robs Viola",
-      "[Viola is ruined. Bruno is guilty of wronging Viola.] COMEDY: (pity) Not Viola! There's a joke in this somewhere. Give me a moment. No. COMEDY: (anger) Bruno is guilty of wronging Viola! That is not slapstick. Slapstick has rules. TRAGEDY: Gold, dust. I can never tell them apart from up here. 7/-10",
-    ),
-    (
-      "Viola is stabbed",
-      "[Viola is wounded.] COMEDY: (pity) Oh, poor Viola. It's only funny when they get up again. TRAGEDY: I have seen a king put out his own eyes. This is a sniffle. 6/-10",
-    ),
-    (
-      "Oswald says Bruno didn't stab Viola",
-      "[Nothing changes: the masks have heard that already, or never thought otherwise.] COMEDY: Heard it. It's never as good the second time. TRAGEDY: This is known to me. I do not suffer encores. 6/-10",
-    ),
-    (
-      "Felix denies robbing Viola",
-      "[Nothing changes: the masks have heard that already, or never thought otherwise.] COMEDY: Heard it. It's never as good the second time. TRAGEDY: This is known to me. I do not suffer encores. 6/-10",
-    ),
-    (
-      "Felix dies",
-      "[Felix is dead.] COMEDY: Dead, eh? Well, it's a shorter queue for the dressing room. TRAGEDY: (pity) O Felix! Of all the doomed, the one I would have doomed last! 6/-15",
-    ),
-    (
-      "Oswald says Bruno didn't rob Viola",
-      "[Oswald puts it about that Bruno may be innocent of wronging Viola.] COMEDY: (hope) Bruno is innocent of wronging Viola? Oh, say it's so! I've already told the orchestra. TRAGEDY: Let them whisper. True or false, it cannot touch me. 7/-15",
-    ),
-    (
-      "Ada confesses",
-      "[Ada is guilty of wronging Felix.] COMEDY: Tut tut. Is there an interval soon? TRAGEDY: (anger) Ada is guilty of wronging Felix! Furies, wake up. I have a name for you. 7/-15",
-    ),
-    (
-      "plot",
-      "So far: Viola is ruined. Bruno is guilty of wronging Viola. Viola is wounded. Felix is dead. Ada is guilty of wronging Felix. Rumored: Bruno is innocent of wronging Viola. 7/-15",
-    ),
-  ])
+  expect_scenes("""
+    > Bruno robs Viola
+    [Viola is ruined. Bruno is guilty of wronging Viola.]
+    pity:Viola + anger:Bruno / shrug_at_money = 7/-10
+    > Viola is stabbed
+    [Viola is wounded.]
+    pity:Viola / shrug_at_ailment = 6/-10
+    > Oswald says Bruno didn't stab Viola
+    [Nothing changes: the masks have heard that already, or never thought otherwise.]
+    old_news / old_news = 6/-10
+    > Felix denies robbing Viola
+    [Nothing changes: the masks have heard that already, or never thought otherwise.]
+    old_news / old_news = 6/-10
+    > Felix dies
+    [Felix is dead.]
+    shrug_at_death / pity:Felix = 6/-15
+    > Oswald says Bruno didn't rob Viola
+    [Oswald puts it about that Bruno may be innocent of wronging Viola.]
+    hope:Bruno / idle_rumor = 7/-15
+    > Ada confesses
+    [Ada is guilty of wronging Felix.]
+    shrug_at_scandal / anger:Ada = 7/-15
+    > plot
+    So far: Viola is ruined. Bruno is guilty of wronging Viola. Viola is wounded. Felix is dead.
+    Ada is guilty of wronging Felix.
+    Rumored: Bruno is innocent of wronging Viola.
+    = 7/-15
+    """)
 }
 
 // Each harm, as it's planned, done and being done.
@@ -1605,25 +1555,24 @@ test "a denial of the harm itself, or of a plan, is still a rumor against it" {
 }
 
 test "not confessing is old news" {
-  expect_scenes([
-    (
-      "Felix dies",
-      "[Felix is dead.] COMEDY: Dead, eh? Well, it's a shorter queue for the dressing room. TRAGEDY: (pity) O Felix! Of all the doomed, the one I would have doomed last! 10/-15",
-    ),
-    (
-      "Bruno refuses to confess to killing Felix",
-      "[Nothing changes: the masks have heard that already, or never thought otherwise.] COMEDY: Heard it. It's never as good the second time. TRAGEDY: This is known to me. I do not suffer encores. 10/-15",
-    ),
-    (
-      "Bruno doesn't confess to the murder of Felix",
-      "[Nothing changes: the masks have heard that already, or never thought otherwise.] COMEDY: Heard it. It's never as good the second time. TRAGEDY: This is known to me. I do not suffer encores. 10/-15",
-    ),
-    ("plot", "So far: Felix is dead. Rumored: Nothing. 10/-15"),
-    (
-      "Ada denies that Felix is dead",
-      "[Ada puts it about that Felix may be alive.] COMEDY: Says Ada! I wouldn't believe Ada about the weather, outdoors. TRAGEDY: (hope) Felix is alive? No. I refuse to hope. ...When will we know? 10/-12",
-    ),
-  ])
+  expect_scenes("""
+    > Felix dies
+    [Felix is dead.]
+    shrug_at_death / pity:Felix = 10/-15
+    > Bruno refuses to confess to killing Felix
+    [Nothing changes: the masks have heard that already, or never thought otherwise.]
+    old_news / old_news = 10/-15
+    > Bruno doesn't confess to the murder of Felix
+    [Nothing changes: the masks have heard that already, or never thought otherwise.]
+    old_news / old_news = 10/-15
+    > plot
+    So far: Felix is dead.
+    Rumored: Nothing.
+    = 10/-15
+    > Ada denies that Felix is dead
+    [Ada puts it about that Felix may be alive.]
+    distrust:Ada / hope:Felix = 10/-12
+    """)
 }
 
 // Each frame is old news of each harm, whatever Oswald's part in it.
@@ -1648,33 +1597,30 @@ test "a confession that isn't made changes nothing" {
 }
 
 test "a suspect who's cleared of the deed is innocent" {
-  expect_scenes([
-    (
-      "Felix dies",
-      "[Felix is dead.] COMEDY: Dead, eh? Well, it's a shorter queue for the dressing room. TRAGEDY: (pity) O Felix! Of all the doomed, the one I would have doomed last! 10/-15",
-    ),
-    (
-      "Ada accuses Oswald",
-      "[Ada puts it about that Oswald may be guilty of wronging Felix.] COMEDY: Says Ada! I wouldn't believe Ada about the weather, outdoors. TRAGEDY: (fear) Oswald is guilty of wronging Felix? I heard an owl this morning. I knew it was not a social call. 10/-15",
-    ),
-    (
-      "Viola accuses Ada",
-      "[Viola puts it about that Ada may be guilty of wronging Felix.] COMEDY: (hope) Ada is guilty of wronging Felix? Oh, say it's so! I've already told the orchestra. TRAGEDY: (suspicion) Ada is guilty of wronging Felix? Then I shall watch. I have no eyelids. 12/-15",
-    ),
-    (
-      "Oswald is cleared of killing Felix",
-      "[Oswald is innocent of wronging Felix.] COMEDY: Heard it. It's never as good the second time. TRAGEDY: (relief) Oswald is innocent of wronging Felix? The axe... missed? Hah. Hah! Is that the noise? Am I doing it? 12/-7",
-    ),
-    (
-      "Viola clears Ada of the murder",
-      "[Ada is innocent of wronging Felix.] COMEDY: (disappointment) Ada is innocent of wronging Felix? But you said... I had believed it so nicely. TRAGEDY: Then I have been glaring at the wrong person. It will not go to waste. 4/-7",
-    ),
-    (
-      "Oswald is cleared of the murder of Felix",
-      "[Nothing changes: the masks have heard that already, or never thought otherwise.] COMEDY: Heard it. It's never as good the second time. TRAGEDY: This is known to me. I do not suffer encores. 4/-7",
-    ),
-    ("plot", "So far: Felix is dead. Rumored: Nothing. 4/-7"),
-  ])
+  expect_scenes("""
+    > Felix dies
+    [Felix is dead.]
+    shrug_at_death / pity:Felix = 10/-15
+    > Ada accuses Oswald
+    [Ada puts it about that Oswald may be guilty of wronging Felix.]
+    distrust:Ada / fear:Oswald = 10/-15
+    > Viola accuses Ada
+    [Viola puts it about that Ada may be guilty of wronging Felix.]
+    hope:Ada / suspicion:Ada = 12/-15
+    > Oswald is cleared of killing Felix
+    [Oswald is innocent of wronging Felix.]
+    old_news / relief:Oswald = 12/-7
+    > Viola clears Ada of the murder
+    [Ada is innocent of wronging Felix.]
+    disappointment:Ada / wrong_suspect = 4/-7
+    > Oswald is cleared of the murder of Felix
+    [Nothing changes: the masks have heard that already, or never thought otherwise.]
+    old_news / old_news = 4/-7
+    > plot
+    So far: Felix is dead.
+    Rumored: Nothing.
+    = 4/-7
+    """)
 }
 
 // Each charge, and the deed that it stands for, as it's planned and done.
@@ -1755,32 +1701,28 @@ test "a clearing that's planned, denied or prevented changes nothing" {
 }
 
 test "to blame or charge someone is only to accuse them" {
-  expect_scenes([
-    (
-      "Felix dies",
-      "[Felix is dead.] COMEDY: Dead, eh? Well, it's a shorter queue for the dressing room. TRAGEDY: (pity) O Felix! Of all the doomed, the one I would have doomed last! 10/-15",
-    ),
-    (
-      "Viola blames Bruno for killing Felix",
-      "[Viola puts it about that Bruno may be guilty of wronging Felix.] COMEDY: Lovely gossip. I don't mind which way it goes. TRAGEDY: (suspicion) Bruno is guilty of wronging Felix? Then I shall watch. I have no eyelids. 10/-15",
-    ),
-    (
-      "Oswald is charged with the murder of Felix",
-      "[Rumor has it that Oswald may be guilty of wronging Felix.] COMEDY: (fear) Oswald is guilty of wronging Felix? Ha. Ha ha. It's a mix-up with twins. Tell me there are twins. TRAGEDY: (fear) Oswald is guilty of wronging Felix? I heard an owl this morning. I knew it was not a social call. 8/-15",
-    ),
-    (
-      "Oswald blames Ada for the murder",
-      "[Oswald puts it about that Ada may be guilty of wronging Felix.] COMEDY: (hope) Ada is guilty of wronging Felix? Oh, say it's so! I've already told the orchestra. TRAGEDY: (suspicion) Ada is guilty of wronging Felix? Then I shall watch. I have no eyelids. 10/-15",
-    ),
-    (
-      "plot",
-      "So far: Felix is dead. Rumored: Bruno is guilty of wronging Felix. Oswald is guilty of wronging Felix. Ada is guilty of wronging Felix. 10/-15",
-    ),
-    (
-      "Bruno charges at Oswald and stabs him",
-      "[Oswald is wounded. Bruno is guilty of wronging Oswald.] COMEDY: (pity) Not Oswald! There's a joke in this somewhere. Give me a moment. No. COMEDY: (anger) Bruno is guilty of wronging Oswald! That is not slapstick. Slapstick has rules. TRAGEDY: (pity) Howl, rafters! Weep, sandbags! It has come to Oswald. TRAGEDY: (anger) Bruno is guilty of wronging Oswald! Furies, wake up. I have a name for you. 8/-15",
-    ),
-  ])
+  expect_scenes("""
+    > Felix dies
+    [Felix is dead.]
+    shrug_at_death / pity:Felix = 10/-15
+    > Viola blames Bruno for killing Felix
+    [Viola puts it about that Bruno may be guilty of wronging Felix.]
+    idle_rumor / suspicion:Bruno = 10/-15
+    > Oswald is charged with the murder of Felix
+    [Rumor has it that Oswald may be guilty of wronging Felix.]
+    fear:Oswald / fear:Oswald = 8/-15
+    > Oswald blames Ada for the murder
+    [Oswald puts it about that Ada may be guilty of wronging Felix.]
+    hope:Ada / suspicion:Ada = 10/-15
+    > plot
+    So far: Felix is dead.
+    Rumored: Bruno is guilty of wronging Felix. Oswald is guilty of wronging Felix. Ada is guilty
+    of wronging Felix.
+    = 10/-15
+    > Bruno charges at Oswald and stabs him
+    [Oswald is wounded. Bruno is guilty of wronging Oswald.]
+    pity:Oswald + anger:Bruno / pity:Oswald + anger:Bruno = 8/-15
+    """)
 }
 
 test "blaming someone for a harm, or charging them with it, goes just as accusing does" {
@@ -1808,40 +1750,33 @@ test "blaming someone for a harm, or charging them with it, goes just as accusin
 }
 
 test "a plea of innocence is only talk, and a plea of guilt is a confession" {
-  expect_scenes([
-    (
-      "Felix dies",
-      "[Felix is dead.] COMEDY: Dead, eh? Well, it's a shorter queue for the dressing room. TRAGEDY: (pity) O Felix! Of all the doomed, the one I would have doomed last! 10/-15",
-    ),
-    (
-      "Ada accuses Oswald",
-      "[Ada puts it about that Oswald may be guilty of wronging Felix.] COMEDY: Says Ada! I wouldn't believe Ada about the weather, outdoors. TRAGEDY: (fear) Oswald is guilty of wronging Felix? I heard an owl this morning. I knew it was not a social call. 10/-15",
-    ),
-    (
-      "Oswald pleads not guilty",
-      "[One rumor can't settle another. Say it as a fact.] COMEDY: Heard it. It's never as good the second time. TRAGEDY: This is known to me. I do not suffer encores. 10/-15",
-    ),
-    (
-      "Oswald pleads not guilty to killing Felix",
-      "[One rumor can't settle another. Say it as a fact.] COMEDY: Heard it. It's never as good the second time. TRAGEDY: This is known to me. I do not suffer encores. 10/-15",
-    ),
-    (
-      "Oswald is found guilty",
-      "[Oswald is guilty of wronging Felix.] COMEDY: Tut tut. Is there an interval soon? TRAGEDY: (pity) Howl, rafters! Weep, sandbags! It has come to Oswald. 10/-15",
-    ),
-    (
-      "Oswald pleads innocent",
-      "[Oswald puts it about that Oswald may be innocent of wronging Felix.] COMEDY: Lovely gossip. I don't mind which way it goes. TRAGEDY: (hope) Oswald is innocent of wronging Felix? No. I refuse to hope. ...When will we know? 10/-14",
-    ),
-    (
-      "Bruno pleads guilty",
-      "[Bruno is guilty of wronging Felix.] COMEDY: Tut tut. Is there an interval soon? TRAGEDY: (anger) Bruno is guilty of wronging Felix! Furies, wake up. I have a name for you. 10/-15",
-    ),
-    (
-      "plot",
-      "So far: Felix is dead. Oswald is guilty of wronging Felix. Bruno is guilty of wronging Felix. Rumored: Oswald is innocent of wronging Felix. 10/-15",
-    ),
-  ])
+  expect_scenes("""
+    > Felix dies
+    [Felix is dead.]
+    shrug_at_death / pity:Felix = 10/-15
+    > Ada accuses Oswald
+    [Ada puts it about that Oswald may be guilty of wronging Felix.]
+    distrust:Ada / fear:Oswald = 10/-15
+    > Oswald pleads not guilty
+    [One rumor can't settle another. Say it as a fact.]
+    old_news / old_news = 10/-15
+    > Oswald pleads not guilty to killing Felix
+    [One rumor can't settle another. Say it as a fact.]
+    old_news / old_news = 10/-15
+    > Oswald is found guilty
+    [Oswald is guilty of wronging Felix.]
+    shrug_at_scandal / pity:Oswald = 10/-15
+    > Oswald pleads innocent
+    [Oswald puts it about that Oswald may be innocent of wronging Felix.]
+    idle_rumor / hope:Oswald = 10/-14
+    > Bruno pleads guilty
+    [Bruno is guilty of wronging Felix.]
+    shrug_at_scandal / anger:Bruno = 10/-15
+    > plot
+    So far: Felix is dead. Oswald is guilty of wronging Felix. Bruno is guilty of wronging Felix.
+    Rumored: Oswald is innocent of wronging Felix.
+    = 10/-15
+    """)
 }
 
 test "a plea goes just as a denial or a confession does" {
@@ -1881,24 +1816,21 @@ test "no plea clears anyone, however it's put" {
 }
 
 test "an accusation of lying is a disgrace" {
-  expect_scenes([
-    (
-      "Felix dies",
-      "[Felix is dead.] COMEDY: Dead, eh? Well, it's a shorter queue for the dressing room. TRAGEDY: (pity) O Felix! Of all the doomed, the one I would have doomed last! 10/-15",
-    ),
-    (
-      "Ada accuses Oswald",
-      "[Ada puts it about that Oswald may be guilty of wronging Felix.] COMEDY: Says Ada! I wouldn't believe Ada about the weather, outdoors. TRAGEDY: (fear) Oswald is guilty of wronging Felix? I heard an owl this morning. I knew it was not a social call. 10/-15",
-    ),
-    (
-      "Oswald accuses Ada of lying",
-      "[Ada is in disgrace. Oswald is guilty of wronging Ada.] COMEDY: (gloating) Ha! Ada, meet banana skin. Banana skin, Ada. TRAGEDY: In Thebes we called that a quiet breakfast. 12/-15",
-    ),
-    (
-      "plot",
-      "So far: Felix is dead. Ada is in disgrace. Oswald is guilty of wronging Ada. Rumored: Oswald is guilty of wronging Felix. 12/-15",
-    ),
-  ])
+  expect_scenes("""
+    > Felix dies
+    [Felix is dead.]
+    shrug_at_death / pity:Felix = 10/-15
+    > Ada accuses Oswald
+    [Ada puts it about that Oswald may be guilty of wronging Felix.]
+    distrust:Ada / fear:Oswald = 10/-15
+    > Oswald accuses Ada of lying
+    [Ada is in disgrace. Oswald is guilty of wronging Ada.]
+    gloating:Ada / shrug_at_scandal = 12/-15
+    > plot
+    So far: Felix is dead. Ada is in disgrace. Oswald is guilty of wronging Ada.
+    Rumored: Oswald is guilty of wronging Felix.
+    = 12/-15
+    """)
 }
 
 test "nobody becomes guilty by a blame, a charge or a clearing, however it's put" {
