@@ -1,30 +1,12 @@
 import ./cast { Character, couple }
 import ./fixtures { intents, known_deal, tellings, unsourced }
-import ./playing { unwrapped }
+import ./playing {
+  Chatter, Move, Scheme, Statement, account, expect_old_news, expect_old_news_of_each_harm,
+  expect_same_play, game_after, harms, old_news, one_of, reply, unwrapped, whodunits, with_harm,
+}
 import ./plot { Fate, Plot }
 import ./scenes { expect_scenes }
 import ./wishes { Loyalties, deal }
-
-fn game_after(lines: [Str], dealt: Deal = known_deal()) -> Game {
-  var game = Game(dealt)
-  for line in lines { _ = game.respond(line) }
-  game
-}
-
-const old_news = "[Nothing changes: the masks have heard that already, or never thought otherwise.]"
-
-// Checks that the line is called old news, and leaves the game just as it was.
-fn expect_old_news(before: Game, line: Str) {
-  var game = copy before
-  is_called_old = unwrapped(game.respond(line)).starts_with(old_news)
-  expect (line, is_called_old, game == before) == (line, true, true)
-}
-
-// The reply to the last of the lines, unwrapped.
-fn reply(lines: [Str]) -> Text {
-  var game = game_after(lines[..lines.size - 1])
-  unwrapped(game.respond(lines[lines.size - 1]))
-}
 
 test "a scene is what was understood, what each mask says, and their faces" {
   var game = game_after([])
@@ -47,27 +29,6 @@ test "the player is told why nothing changed" {
     == "[Felix is dead, and would have to be brought back for that.]"
   expect reply(["Oswald says Ada is dead"]).contains("I wouldn't believe Oswald")
   expect reply(["That's a lie"]).starts_with("[Which news")
-}
-
-fn emotions_since(before: Game, now: Game, muse: Muse) -> Text {
-  known = before.performance.play.mask(muse).feelings.size
-  felt = now.performance.play.mask(muse).feelings[known..].map(feeling => feeling.emotion.name)
-  if felt.is_empty() { "-" } else { felt.join("+") }
-}
-
-// For each line of the game of `--seed 1`, what was staged and what Comedy and Tragedy felt. Comedy
-// loves Viola and Oswald, hates Ada, and wants Viola to marry Oswald. Tragedy loves Felix and
-// Oswald, hates Bruno, and wants Felix crowned.
-fn account(lines: [Str]) -> List<Text> {
-  var game = Game(deal(1)), scenes = List<Text>()
-  for line in lines {
-    before = copy game
-    said = unwrapped(game.respond(line))
-    felt = Muse.all.map(muse => emotions_since(before, game, muse)).join("/")
-    scenes.push("{said.cut(']').0}] {felt}")
-  }
-
-  scenes
 }
 
 test "a plan raises a fear that can be lifted" {
@@ -394,38 +355,6 @@ test "every deal can be won" {
   for dealt in deals { expect (dealt, can_be_won(dealt)) == (dealt, true) }
 }
 
-table Preface | text: Str {
-  plain       | ""
-  gossip      | "They say "
-  from_ada    | "Ada says "
-}
-
-// A and B stand for characters.
-table Statement | text: Str {
-  kills         | "A kills B"
-  did_not_kill  | "A didn't kill B"
-  alive         | "A is alive"
-  jails         | "A jails B"
-  saves         | "A saves B"
-  loves         | "A loves B"
-  marries       | "A marries B"
-  jilts         | "A jilts B"
-  crowned       | "A takes the throne"
-  innocent      | "A is innocent"
-  accuses       | "A accuses B"
-  suspected     | "A is suspected of killing B"
-  confesses     | "A confesses"
-  did_not_do_it | "A didn't do it"
-  lie           | "it was a lie"
-  truth         | "it is true"
-}
-
-type Move { preface: Preface, statement: Statement, one: Character, other: Character }
-
-fn Move.line(self) -> Text {
-  @preface.text + @statement.text.replace("B", @other.name).replace("A", @one.name)
-}
-
 test "a line said twice changes nothing the second time" (seed: u8, moves: List<Move>) {
   var game = Game(deal(seed))
   for move in moves {
@@ -539,51 +468,9 @@ test "a long run of feelings is spoken to the end" {
     == ["sorrow", "pity", "anger", "anger", "gloating", "pity", "anger", "anger", "gloating"]
 }
 
-// A and B stand for characters.
-table Deed    | text: Str {
-  kill        | "kill B"
-  jail        | "throw B in prison"
-  free        | "free B"
-  resurrect   | "resurrect B"
-  survive     | "survive"
-  marry       | "marry B"
-  jilt        | "jilt B"
-  seize       | "seize the throne"
-  cancel      | "cancel the wedding"
-  call_off    | "cancel the wedding of A and B"
-  waylay      | "lie in wait and kill B"
-  king_making | "kill B and make A king"
-  usurping    | "rob B, then take the throne and end up in prison"
-  twist       | "turn out to be dead"
-}
-
-// A line that's only talk. Each u8 picks the words that make it so.
-type Talk =
-  | plan(u8, is_negated: Bool, Deed)
-  | told(u8, Statement)
-  | told_after(u8, Statement)
-  | heard(u8, Statement)
-
-fn one_of(phrases: Str, pick: u8) -> Text {
-  all = phrases.split(',').list()
-  all[Int(pick) % all.size]
-}
-
-fn Talk.line(self, one: Character, other: Character) -> Text {
-  text = match self {
-    :plan(pick, is_negated, deed) =>
-      "A {one_of(intents, pick)} to {if is_negated { "not " } else { "" }}{deed.text}"
-    :told(pick, statement) => "ada {one_of(tellings, pick)} that {statement.text}"
-    :told_after(pick, statement) => "{statement.text}, ada {one_of(tellings, pick)}"
-    :heard(pick, statement) => "{one_of(unsourced, pick).lower_ascii()} that {statement.text}"
-  }
-
-  text.replace("B", other.name).replace("A", one.name)
-}
-
 test "talk never changes what has happened, or makes anyone guilty" (
   seed: u8,
-  turns: List<(Move, Talk)>,
+  turns: List<(Move, Chatter)>,
 ) {
   var game = Game(deal(seed))
   for (move, talk) in turns {
@@ -603,9 +490,9 @@ test "no wording of talk changes these plays" {
       ["Felix kills Viola", "Viola kills Felix"][..],
     )
   )
-  var talks = List<Talk>()
+  var talks = List<Chatter>()
   for pick in u8(0)..u8(max(intents.count(","), tellings.count(",")) + 1) {
-    for deed in Deed.all { talks += [:plan(pick, false, deed), :plan(pick, true, deed)] }
+    for deed in Scheme.all { talks += [:plan(pick, false, deed), :plan(pick, true, deed)] }
     for said in Statement.all {
       talks += [:told(pick, said), :told_after(pick, said), :heard(pick, said)]
     }
@@ -1448,36 +1335,6 @@ test "a denial is about its own deed, and doesn't change what the crime is" {
     """)
 }
 
-// Each harm, as it's planned, done and being done.
-const harms: List<(Text, Text, Text)> = [
-  ("kill Felix", "killed Felix", "killing Felix"),
-  ("stab Felix to death", "stabbed Felix to death", "stabbing Felix to death"),
-  ("order the death of Felix", "ordered the death of Felix", "ordering the death of Felix"),
-  ("jail Felix", "jailed Felix", "jailing Felix"),
-  ("put Felix in prison", "put Felix in prison", "putting Felix in prison"),
-  ("banish Felix", "banished Felix", "banishing Felix"),
-  ("rob Felix", "robbed Felix", "robbing Felix"),
-  ("infect Felix", "infected Felix", "infecting Felix"),
-  ("stab Felix", "stabbed Felix", "stabbing Felix"),
-  ("betray Felix", "betrayed Felix", "betraying Felix"),
-  ("shame Felix", "shamed Felix", "shaming Felix"),
-]
-
-fn with_harm(frame: Str, harm: (Text, Text, Text)) -> Text {
-  frame.replace("HARMING", harm.2).replace("HARMED", harm.1).replace("HARM", harm.0)
-}
-
-// The harm is the crime, and Oswald is a bystander, a suspect, its culprit or another harm's.
-fn whodunits(harm: (Text, Text, Text)) -> List<Game> {
-  crime = ["Bruno {harm.1}", "They say Ada {harm.1}"]
-  other = if harm.0 == "shame Felix" { "Oswald robs Felix" } else { "Oswald shames Felix" }
-  ["", "Oswald is suspected", "Oswald did it", other].map(since => game_after([
-    crime[0],
-    crime[1],
-    since,
-  ]))
-}
-
 test "talk that someone didn't do a harm goes just as `didn't do it` does" {
   harm = each(harms)
   games = whodunits(harm)
@@ -1573,14 +1430,6 @@ test "not confessing is old news" {
     [Ada puts it about that Felix may be alive.]
     distrust:Ada / hope:Felix = 10/-12
     """)
-}
-
-// Each frame is old news of each harm, whatever Oswald's part in it.
-fn expect_old_news_of_each_harm(frames: [Str]) {
-  harm = each(harms)
-  for before in whodunits(harm) {
-    for frame in frames { expect_old_news(before, with_harm(frame, harm)) }
-  }
 }
 
 test "a confession that isn't made changes nothing" {
@@ -1867,15 +1716,6 @@ test "`can't have killed` is a plain denial" {
     .starts_with("[Oswald is innocent of wronging Felix.]")
 }
 
-// Checks that each line does all that the plain one beside it does, in the game of `--seed 1`.
-fn expect_same_play(lines: [(Str, Str)]) {
-  var game = Game(deal(1)), plain = Game(deal(1))
-  for (line, plain_line) in lines {
-    expect (line, game.respond(line)) == (line, plain.respond(plain_line))
-    expect game == plain
-  }
-}
-
 test "the king is whoever is on the throne when the line begins, even if he's dead" {
   expect_same_play([
     ("Felix takes the throne", "Felix takes the throne"),
@@ -1967,7 +1807,7 @@ test "a title before a name crowns the first monarch, and nobody after" {
   ])
 }
 
-test "a title inside talk never changes what has happened" (talk: Talk) {
+test "a title inside talk never changes what has happened" (talk: Chatter) {
   var game = game_after([each("", "Bruno takes the throne")])
   before = copy game.performance.play.plot
 

@@ -1,44 +1,9 @@
 import ./fixtures { intents, tellings, unsourced }
-import ./gists { reading_of }
+import ./gists {
+  Casting, Deed, Frame, answer, deed_links, gist, line_and_gist, plain_lines, reading_of,
+}
 import ./vocabulary
 import ./wording { present }
-
-fn brief(outcome: Outcome) -> Text {
-  matter = match outcome.matter {
-    :fate(fate, who) => "{who} {fate}"
-    :love(lover, beloved) => "{lover} loves {beloved}"
-    :marriage(pair) => "{pair.first} weds {pair.second}"
-    :wrong(culprit, victim) => "{culprit} wrongs {victim}"
-  }
-
-  if outcome.holds { matter } else { "not {matter}" }
-}
-
-fn heading(source: Source) -> Text {
-  match source {
-    :stage => ""
-    :rumor(none) => "rumor: "
-    :rumor(some(teller)) => "{teller}: "
-  }
-}
-
-// What the line was understood to say, as in "rumor: felix dead by bruno".
-fn gist(line: Str) -> Text {
-  said = read_line(line)
-  verdicts = said.verdicts.map(
-    it => "{heading(it.source)}{if it.is_of_rumor { "rumor" } else { "that" }} is {it.is_true}"
-  )
-  events = said.developments.map(one => {
-    by = one.culprits.map(who => " by {who}").join("")
-    told = heading(one.source) + one.outcomes.map(outcome => brief(outcome)).join(", ") + by
-    alleged = one.allegation else return told
-    verb = if alleged.holds { "did" } else { "didn't" }
-    short = "{heading(alleged.source)}{alleged.suspects.map(who => who.name).join(", ")} {verb}"
-    if one.outcomes.is_empty() { short } else { "{short}, or else {told}" }
-  })
-
-  (verdicts + events).join("; ")
-}
 
 test "events, in the active and the passive" {
   expect gist("Felix dies") == "felix dead"
@@ -250,25 +215,6 @@ test "reversals" {
     == "not bruno wrongs viola, not bruno wrongs felix, not bruno wrongs ada, not bruno wrongs oswald"
 }
 
-// Lines of every kind, some of which are refused.
-const plain_lines: List<Text> = [
-  "Felix is dead,Felix is alive,Felix is not dead,Felix is well,Bruno is not guilty",
-  "Bruno killed Felix,Bruno did not kill Felix,Felix was killed by Bruno,Bruno killed himself",
-  "Oswald has Felix killed,Felix and Viola are married,Viola no longer loves Felix",
-  "Felix is out of prison,Felix may be ill,Oswald plans to kill Felix and marry Viola",
-  "Ada says Felix is dead,Felix is dead but Ada says Viola is ill,Felix's death was a hoax",
-  "Felix is robbed and banished,the wedding of Viola and Felix is off,it was a lie",
-  "the rumor is true,the rumor is not true,the cook is dead,the king is dead,Felix juggles",
-].join(",")
-    .split(',')
-    .map(line => copy line)
-  + ["Felix, Bruno and Ada die"]
-
-// What the line was understood to say, or why it wasn't.
-fn answer(line: Str) -> Text {
-  gist(line) catch confusion { "refused: {confusion}" }
-}
-
 test "what turns out or is found out is told as it would be plainly" {
   for frame in [
     "It turns out that X",
@@ -457,13 +403,11 @@ const second_deeds: List<Text> = [
   .split(',')
   .map(deed => copy deed)
 
-const links: List<Text> = [" and", " but", " then", ",", ", and", ", then", " and then"]
-
 test "two deeds are read as if their doer were named before each" {
   for first in first_deeds {
     for second in second_deeds {
       expected = gist("Oswald {first}, and Oswald {second}")
-      for link in links {
+      for link in deed_links {
         line = "Oswald {first}{link} {second}"
         expect (line, answer(line)) == (line, expected)
       }
@@ -471,91 +415,14 @@ test "two deeds are read as if their doer were named before each" {
   }
 }
 
-// What someone may do, and its gist, written out by hand. A is the doer, and B someone else. The
-// tests above compare one wording with another, and so can't see when both are misread.
-table Deed         | present: Str               | plain: Str                | meaning: Str {
-  kill             | "kills B"                  | "kill B"                  | "B dead by A"
-  rob              | "robs B"                   | "rob B"                   | "B ruined by A"
-  jail             | "throws B in prison"       | ""                        | "B jailed by A"
-  have_killed      | "has B killed"             | ""                        | "B dead by A"
-  free             | "frees B"                  | "free B"                  | "not B jailed"
-  make_king        | "makes B king"             | "make B king"             | "B crowned"
-  love             | "falls in love with B"     | "fall in love with B"     | "A loves B"
-  cool             | "falls out of love with B" | "fall out of love with B" | "not A loves B"
-  find_dead        | "finds B dead"             | "find B dead"             | "B dead"
-  end_up_killing   | "ends up killing B"        | "end up killing B"        | "B dead by A"
-  die              | "dies"                     | "die"                     | "A dead"
-  kill_self        | "poisons himself"          | "poison himself"          | "A dead by A"
-  survive          | "survives"                 | "survive"                 | "not A dead"
-  flee             | "flees"                    | "flee"                    | "A banished"
-  take             | "takes the throne"         | "take the throne"         | "A crowned"
-  seize            | "seized the crown"         | "seize the crown"         | "A crowned"
-  become           | "becomes king"             | "become king"             | "A crowned"
-  go               | "goes to prison"           | "go to prison"            | "A jailed"
-  get_out          | "gets out of prison"       | "get out of prison"       | "not A jailed"
-  fall             | "fell ill"                 | "fall ill"                | "A sick"
-  grow             | "grows rich"               | "grow rich"               | "A rich"
-  win              | "wins the duel"            | "win the duel"            | "A honored"
-  catch_fever      | "catches a fever"          | "catch a fever"           | "A sick"
-  find             | "finds a hidden treasure"  | "find a hidden treasure"  | "A rich"
-  be_ruined        | "is ruined"                | "be ruined"               | "A ruined"
-  be_robbed        | "is robbed by B"           | "be robbed by B"          | "A ruined by B"
-  end_up_poor      | "ends up poor"             | "end up poor"             | "A ruined"
-  end_up_in_jail   | "ended up in jail"         | "end up in jail"          | "A jailed"
-  end_up_ruined    | "ends up ruined"           | "end up ruined"           | "A ruined"
-  end_up_shot      | "has ended up shot"        | "end up shot"             | "A wounded"
-  end_up_robbed    | "ends up robbed by B"      | "end up robbed by B"      | "A ruined by B"
-  end_up_crowned   | "ended up crowned"         | "end up crowned"          | "A crowned"
-  become_disgraced | "became disgraced"         | "become disgraced"        | "A disgraced"
-  fall_wounded     | "falls wounded"            | "fall wounded"            | "A wounded"
-  turn_out_rich    | "turns out rich"           | "turn out rich"           | "A rich"
-  turn_out_alive   | "turns out to be alive"    | "turn out to be alive"    | "not A dead"
-  turn_out_ruined  | "turns out ruined"         | "turn out ruined"         | "A ruined"
-  turn_out_traitor | "turns out a traitor"      | "turn out a traitor"      | "A disgraced"
-}
-
-// How deeds may be told, and what their gists then begin with. X stands for the deeds, and C for a
-// third person. A plan takes their plain forms.
-table Frame        | text: Str                          | heading: Str | is_plan: Bool {
-  bare             | "A X"                              | ""           | false
-  turns_out        | "It turns out that A X"            | ""           | false
-  as_it_turned_out | "A X, as it turned out"            | ""           | false
-  aside            | "A, it turns out, X"               | ""           | false
-  found_out        | "C finds out that A X"             | ""           | false
-  gossip           | "They say A X"                     | "rumor: "    | false
-  heard            | "C hears that A X"                 | "rumor: "    | false
-  said             | "C says A X"                       | "C: "        | false
-  said_of_twist    | "C claimed it turned out that A X" | "C: "        | false
-  twist_of_said    | "It turns out that C says A X"     | "C: "        | false
-  tagged           | "A X, says C"                      | "C: "        | false
-  will             | "A will X"                         | "rumor: "    | true
-  twist_of_may     | "It turns out A may X"             | "rumor: "    | true
-  plans            | "A plans to X"                     | "rumor: "    | true
-}
-
-type Parts { a: Character, b: Character, c: Character } where a != b and b != c and c != a
-
-fn Parts.fill(self, text: Str) -> Text {
-  text.replace("A", @a.name).replace("B", @b.name).replace("C", @c.name)
-}
-
-// The line that tells the deeds, and the gist that it should have. A deed with no plain form is
-// left out of a plan.
-fn story(frame: Frame, told: [Deed], link: Str, parts: Parts) -> (Text, Text)? {
-  wordings = told.map(deed => if frame.is_plan { deed.plain } else { deed.present })
-  if wordings.has("") { return none }
-  line = frame.text.replace("X", wordings.join("{link} "))
-  (parts.fill(line), parts.fill(told.map(deed => "{frame.heading}{deed.meaning}").join("; ")))
-}
-
 test "each deed means what it says, alone or after any other" {
   frame = each(Frame.all)
-  parts = Parts { a: :oswald, b: :felix, c: :ada }
+  parts = Casting { a: :oswald, b: :felix, c: :ada }
   for last in Deed.all {
     var stories: List<List<Deed>> = [[last]]
     for first in Deed.all { stories.push([first, last]) }
     for told in stories {
-      (line, meaning) = story(frame, told, " and", parts) else continue
+      (line, meaning) = line_and_gist(frame, told, " and", parts) else continue
       expect (line, answer(line)) == (line, meaning)
     }
   }
@@ -565,10 +432,10 @@ test "a run of deeds means what it says, whoever does them and however they're j
   frame: Frame,
   told: (Deed, Deed, Deed),
   pick: u8,
-  parts: Parts,
+  parts: Casting,
 ) {
-  link = links[Int(pick) % links.size]
-  (line, meaning) = story(frame, [told.0, told.1, told.2], link, parts) else return
+  link = deed_links[Int(pick) % deed_links.size]
+  (line, meaning) = line_and_gist(frame, [told.0, told.1, told.2], link, parts) else return
   expect (line, answer(line)) == (line, meaning)
 }
 
@@ -647,7 +514,7 @@ test "in a plan or hearsay, the second deed is a rumor like the first" {
     ("Ada says Oswald robbed Felix", "ada", "took the throne,became king,is taking the throne"),
   ] {
     for second in seconds.split(',') {
-      for link in links {
+      for link in deed_links {
         line = "{opening}{link} {second}"
         expect (line, answer(line).split(';').last()?.trim()) == (line, "{teller}: oswald crowned")
       }
@@ -681,7 +548,7 @@ test "a part with a subject from outside the cast is refused" {
     "fallen soldiers",
   ] {
     for deed in ["falls ill", "took the throne", "dies", "is dead"] {
-      for link in links {
+      for link in deed_links {
         line = "Felix marries Viola{link} {stranger} {deed}"
         expect (line, answer(line)) == (line, "refused: no_one_named")
       }
@@ -723,7 +590,7 @@ test "what can't be followed is refused, and not guessed at" {
 }
 
 test "a setting changes no deed, even if it sounds like a verdict or a culprit" {
-  parts = Parts { a: :oswald, b: :felix, c: :ada }
+  parts = Casting { a: :oswald, b: :felix, c: :ada }
   setting = each(
     "by mistake",
     "by the river",
@@ -734,7 +601,7 @@ test "a setting changes no deed, even if it sounds like a verdict or a culprit" 
   )
   for deed in Deed.all {
     for frame in [Frame.bare, :gossip, :will] {
-      (line, meaning) = story(frame, [deed], "", parts) else continue
+      (line, meaning) = line_and_gist(frame, [deed], "", parts) else continue
       expect (line, answer("{line} {setting}")) == (line, meaning)
     }
   }
@@ -768,7 +635,7 @@ test "a verdict's word is none when it's used of something else" {
 }
 
 test "talk is talk, however it's punctuated or ordered" {
-  parts = Parts { a: :oswald, b: :felix, c: :ada }
+  parts = Casting { a: :oswald, b: :felix, c: :ada }
   (frame, source) = each(
     (`"X!" says C.`, "C"),
     (`“X.” C whispers`, "C"),
@@ -823,7 +690,7 @@ test "a fact stays one beside a plan or a telling" {
 }
 
 test "a deed stays a fact, whatever is then said or heard" {
-  parts = Parts { a: :oswald, b: :felix, c: :ada }
+  parts = Casting { a: :oswald, b: :felix, c: :ada }
   frame = each(
     "X and tells C",
     "X, then says nothing",
@@ -859,7 +726,7 @@ test "a denial is read the same with any apostrophe, or none" {
 }
 
 test "a `not` that belongs to another word denies no deed" {
-  parts = Parts { a: :oswald, b: :felix, c: :ada }
+  parts = Casting { a: :oswald, b: :felix, c: :ada }
   frame = each(
     "C doesn't know that A X",
     "Nobody knows A X",
@@ -894,7 +761,7 @@ test "what the game prints in brackets can be typed back" (outcome: Outcome) {
 }
 
 test "a deed is its own doer's, whoever else is named" {
-  parts = Parts { a: :oswald, b: :felix, c: :ada }
+  parts = Casting { a: :oswald, b: :felix, c: :ada }
   (frame, lead) = each(
     ("C stabs A, who X", "A wounded by C; "),
     ("C meets A who X", ""),
@@ -1404,7 +1271,7 @@ const times: List<Text> = [
 
 test "a time changes nothing about a line, wherever it stands" {
   time = each(times)
-  parts = Parts { a: :oswald, b: :felix, c: :ada }
+  parts = Casting { a: :oswald, b: :felix, c: :ada }
   more: List<Text> = [
     "Felix drowns",
     "Bruno robs Felix and Ada",
@@ -1696,7 +1563,7 @@ fn onlooking(frame: Str, object: Str, owner: Str) -> Text {
   frame.replace("X's", owner).replace("X", object)
 }
 
-test "whoever finds, watches or mourns a death kills just the one who died" (parts: Parts) {
+test "whoever finds, watches or mourns a death kills just the one who died" (parts: Casting) {
   pronouns = if parts.b.gender == :man { ("him", "his") } else { ("her", "her") }
   for frame in onlookings {
     for (object, owner) in [pronouns, (parts.b.name, "{parts.b}'s"[..])] {
@@ -1761,7 +1628,7 @@ test "a death may still be one's own" {
 }
 
 test "a funeral, a motive or an audience changes no deed" {
-  parts = Parts { a: :oswald, b: :felix, c: :ada }
+  parts = Casting { a: :oswald, b: :felix, c: :ada }
   frame = each(
     "X at the funeral",
     "X, at the funeral",
@@ -1818,7 +1685,7 @@ const idle_asides: List<Text> = [
 
 test "an aside with no event or talk changes nothing, wherever it stands in a clause" {
   aside = each(idle_asides)
-  parts = Parts { a: :oswald, b: :felix, c: :ada }
+  parts = Casting { a: :oswald, b: :felix, c: :ada }
   deeds_told = Deed.all.map(deed => parts.fill("A {deed.present}").replace(" ", " / "))
   for clause in single_clauses + deeds_told {
     pieces = clause.split_text(" / ").list()
@@ -1830,7 +1697,7 @@ test "an aside with no event or talk changes nothing, wherever it stands in a cl
   }
 }
 
-test "a deed is its subject's, whatever aside comes between them" (deed: Deed, parts: Parts) {
+test "a deed is its subject's, whatever aside comes between them" (deed: Deed, parts: Casting) {
   for (aside, meaning) in [
     ("jealous of C", ""),
     ("jealous of C, in tears", ""),
@@ -1876,7 +1743,7 @@ test "what's between two commas is no aside if it's a clause or a subject of its
   }
 }
 
-test "a list of names means the same with any commas" (parts: Parts) {
+test "a list of names means the same with any commas" (parts: Casting) {
   for frame in [
     "X die",
     "X, in tears, fall ill",
