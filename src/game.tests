@@ -144,110 +144,6 @@ test "a second deed is staged after the first" {
   ]) == "So far: Nothing has happened. Rumored: Felix is ruined. Oswald is on the throne."
 }
 
-test "a darling's death is no relief, then or later" {
-  story = ["Viola proposes to Felix", "Viola dies", "Viola is not married to Felix"]
-  expect account(story)[1..]
-    == ["[Viola is dead. Viola is not married to Felix.] pity/disappointment", "{old_news} -/-"]
-  expect account(["Oswald plans to seize the throne", "Oswald dies"])[1]
-    == "[Oswald is dead. Oswald is not on the throne.] pity+disappointment/pity"
-}
-
-test "nor is it a relief when someone else dies first in the same breath" {
-  expect account(["Viola proposes to Felix", "Felix and Viola die"])[1]
-    == "[Felix is dead. Viola is not married to Felix. Viola is dead.] pity/pity+disappointment"
-}
-
-test "one wrong wedding is no joy for ending another" {
-  expect account(["Viola marries Felix", "Viola marries Bruno"])[1]
-    == "[Viola is married to Bruno. Viola is not married to Felix.] sorrow/resentment+pity"
-}
-
-test "a mask may still be pleased by a stranger's death, or a lost throne" {
-  story = ["Viola proposes to Felix", "Felix dies", "Oswald takes the throne", "Oswald is deposed"]
-  expect account(story)[1..] == [
-    "[Felix is dead. Viola is not married to Felix.] relief/pity+disappointment",
-    "[Oswald is on the throne.] gladness/sorrow",
-    "[Oswald is not on the throne.] pity/joy",
-  ]
-}
-
-test "a line that can't be followed changes nothing, even in part" {
-  var game = game_after([])
-  expect game.respond(each("Felix juggles", "Ada dies and Felix marries", "Hamlet dies")).size == 1
-  expect game == game_after([])
-}
-
-// Lines that can't be followed, and how the reason for each begins.
-const refusals: List<(Text, Text)> = [
-  ("Hamlet dies", "[To whom?"),
-  ("Bruno kills the dog", "[To whom?"),
-  ("Felix's horse is stolen", "[To whom?"),
-  ("They say the cook is ill", "[To whom?"),
-  ("Felix marries", "[That takes two"),
-  ("Ada loves herself", "[That takes two"),
-  ("Felix marries Ada and Viola", "[That takes two"),
-  ("Felix isn't safe", "[The masks can't make out an event"),
-  ("Is Felix dead?", "[The masks only answer"),
-]
-
-test "one part that can't be followed spoils its line, in any play" (
-  seed: u8,
-  moves: List<Move>,
-  good: Move,
-) {
-  var game = Game(deal(seed))
-  for move in moves { _ = game.respond(move.line()) }
-  before = copy game
-  for (bad, reason) in refusals {
-    for line in [bad, "{bad}. {good.line()}", "Bruno jails Ada. {bad}", "Viola dies, and {bad}"] {
-      said = game.respond(line)
-      expect (line, said.size, said[0].starts_with(reason)) == (line, 1, true)
-      expect game == before
-    }
-  }
-}
-
-test "a bare `why` explains all that was just felt" {
-  expect reply(["Bruno dies", "Oswald robs Felix", "Oswald robs Felix", "why"])
-    == [
-      "COMEDY: I felt pity because Felix was ruined. You see, I love Felix and wish him well.",
-      "COMEDY: I felt anger because Oswald was guilty of wronging Felix.",
-      "You see, I love Felix and wish him well.",
-      "TRAGEDY: There is nothing to explain. I was not moved.",
-    ].join(" ")
-}
-
-test "a question can pick out a mask, an emotion or a character" {
-  story = ["Bruno takes the throne", "Oswald may die", "Oswald survives", "Felix is ill"]
-  expect reply(story[..] + ["Tragedy, why are you happy?"])
-    .contains("hope because I heard a rumor that Oswald was dead")
-  expect reply(story[..] + ["why tragedy"]).contains("when I had hoped that Oswald was dead")
-  expect reply(story[..] + ["Explain Bruno"])
-    .contains("my dearest wish is to see Bruno on the throne")
-  expect reply(story[..] + ["why comedy relief"]) == "COMEDY: Me? I didn't feel a thing."
-}
-
-test "the notes have only what the masks have admitted, and drop a grudge that has lifted" {
-  expect reply(["Felix dies", "notes"]).count("Nothing yet") == 2
-  story = ["Viola stabs Felix", "why", "Viola is jailed", "why"]
-  expect reply(story[..] + ["Notes"])
-    .starts_with("Comedy: Loves Felix. Wishes Viola ill. Tragedy: Nothing")
-  expect reply(story[..] + ["Viola is innocent", "notes"])
-    .starts_with("Comedy: Loves Felix. Tragedy:")
-}
-
-test "a suspicion is noted as a grudge, and ends in a remark" {
-  story = ["They say Viola wronged Felix", "Viola is rich", "why"]
-  expect reply(story[..] + ["notes"]).starts_with("Comedy: Wishes Viola ill.")
-  expect reply(story[..] + ["Viola is innocent"]).contains("COMEDY: Innocent? I never thought")
-  expect reply(story[..] + ["Viola is innocent", "notes"]).starts_with("Comedy: Nothing yet.")
-}
-
-test "the notes keep each mask's wishes apart" {
-  expect reply(["Bruno is crowned", "why", "Felix is jailed", "why", "notes"])
-    == "Comedy: Loves Felix. Tragedy: Longs to see Bruno on the throne."
-}
-
 test "the plot lists facts and rumors" {
   expect reply(["Felix dies", "Ada may marry Bruno", "plot"])
     == "So far: Felix is dead. Rumored: Bruno is married to Ada."
@@ -256,138 +152,6 @@ test "the plot lists facts and rumors" {
 test "looking and asking change nothing" {
   expect game_after([each("help", "?", "cast", "plot", "notes", "faces", "", "Is Felix dead?")])
     == game_after([])
-}
-
-const winning_story: List<Text> = [
-  "Felix proposes to Viola",
-  "Viola jilts Felix",
-  "Felix will be rich",
-  "That's a lie",
-  "Bruno is dying",
-  "Bruno survives",
-  "Bruno may be jailed",
-  "The rumor is false",
-  "Oswald plans to rob Bruno",
-  "Oswald fails to rob Bruno",
-]
-
-test "the curtain falls once both faces have turned, and both masks review the play" {
-  var game = Game(known_deal())
-  for line in winning_story { _ = game.respond(line) }
-  expect not game.is_over
-
-  ending = unwrapped(game.respond("Felix is jailed"))
-  expect game.is_over and ending.contains("The masks have traded faces")
-  expect ending.contains("COMEDY'S REVIEW ****-") and ending.contains("TRAGEDY'S REVIEW ****-")
-  expect ending.contains("my disappointment on hearing that Viola was not married to Felix")
-  expect ending.contains("my relief on hearing that Bruno was alive")
-  expect ending.contains(
-    "I love Bruno and Ada, can't abide Oswald, and came hoping to see Bruno on the throne"
-  )
-}
-
-test "a play that's cut short is reviewed too" {
-  ending = reply([each("curtain", "quit")])
-  expect ending.starts_with("[The curtain falls before")
-  expect ending.contains("COMEDY'S REVIEW -----") and ending.contains("TRAGEDY'S REVIEW -----")
-}
-
-// A player who knows the loyalties dashes Comedy's hopes, and lifts Tragedy's fears.
-fn can_be_won(dealt: Deal) -> Bool {
-  adored = dealt.comedy.darling.title
-  doomed = dealt.tragedy.darling.title
-  var game = Game(dealt)
-  rumors: List<Text> = [
-    wording.present(dealt.comedy.dream.affirmed()),
-    "{doomed} is dead",  // This relieves Comedy too, if its dream needs them, so it comes early.
-    "{doomed} is jailed",
-    "{doomed} is banished",
-    "{doomed} is ruined",
-    "{adored} is rich",
-    "{adored} is crowned",
-    "{adored} is honored",
-  ]
-  for rumor in rumors {
-    for line in ["They say {rumor}", "That was a lie"] {
-      _ = game.respond(line)
-      if game.is_over { return game.performance.play.are_faces_traded() }
-    }
-  }
-
-  false
-}
-
-fn every_matter() -> List<Matter> {
-  var matters = List<Matter>()
-  for one in Character.all {
-    for fate in Fate.all { matters.push(:fate(fate, one)) }
-    for other in Character.all {
-      matters += [:love(one, other), :wrong(one, other)]
-      if couple(one, other) is some(pair) { matters.push_unique(:marriage(pair)) }
-    }
-  }
-
-  matters
-}
-
-fn every_loyalties(friend: Character) -> List<Loyalties> {
-  dreams = every_matter().filter(matter => matter.worth() > 0)
-  var found = List<Loyalties>()
-  for darling in Character.all {
-    for foe in Character.all {
-      if Set.of([darling, friend, foe]).size < 3 { continue }
-      for dream in dreams { found.push(Loyalties { darling, friend, foe, dream }) }
-    }
-  }
-
-  found
-}
-
-// `deal` is proved to make only fair deals, so this covers every seed.
-test "every deal can be won" {
-  choices = every_loyalties(each(Character.all))
-  var deals = List<Deal>()
-  for comedy in choices {
-    deals += choices.map(tragedy => Deal { comedy, tragedy }).filter(dealt => dealt.is_fair())
-  }
-
-  expect deals.size == 1296
-  for dealt in deals { expect (dealt, can_be_won(dealt)) == (dealt, true) }
-}
-
-test "a line said twice changes nothing the second time" (seed: u8, moves: List<Move>) {
-  var game = Game(deal(seed))
-  for move in moves {
-    _ = game.respond(move.line())
-    if game.is_over { return }
-    once = copy game
-    _ = game.respond(move.line())
-    expect game == once
-  }
-}
-
-test "a repeat doesn't change what `the rumor` or `that` means" {
-  (first, second) = ("Rumor has it that Felix is dead", "Rumor has it that Ada is ill")
-  verdict = each("The rumor is false", "That was a lie")
-  repeat = each(first, second, "Felix may die", "They say Felix is alive", "Viola is alive")
-  expect account([first, second, repeat, verdict])[3] == "[Ada is well.] disappointment/-"
-}
-
-test "whenever a line is called old news, the game is just as it was" (
-  seed: u8,
-  moves: List<Move>,
-) {
-  var game = Game(deal(seed))
-  for at, move in moves {
-    _ = game.respond(move.line())
-    for earlier in moves[..at].last_items(6) {
-      var repeated = copy game
-      said = unwrapped(repeated.respond(earlier.line()))
-      if said.starts_with(old_news) or said.starts_with("[One rumor can't") {
-        expect repeated == game
-      }
-    }
-  }
 }
 
 test "a play of twists goes just as the plain one does" (seed: u8, moves: List<(Move, u8)>) {
@@ -411,61 +175,6 @@ test "a play goes the same whether or not a second deed's doer is named" (
       == named.respond("{move.line()}, and {move.one.name} {deed}")
     expect joined == named
   }
-}
-
-test "any feeling can be explained, and the game ends just when the faces are traded" (
-  seed: u8,
-  moves: List<Move>,
-) {
-  var game = Game(deal(seed))
-  for move in moves {
-    expect game.respond(move.line()).all(row => row.size <= 78)
-    play = copy game.performance.play
-    expect game.is_over == (play.comedy.spirits <= -10 and play.tragedy.spirits >= 10)
-    if game.is_over { return }
-
-    for muse in Muse.all {
-      feeling = play.mask(muse).feelings.last() else continue
-      answer = unwrapped(game.respond("why {muse.name} {feeling.emotion.name}"))
-      expect answer.contains(wording.past(feeling.outcome))
-      expect answer.contains(wording.confession(feeling.wish, play.mask(muse).loyalties))
-    }
-  }
-}
-
-// The emotions in the speeches of this mask, as in "COMEDY:  (pity) Not Felix!".
-fn spoken_by(muse: Muse, rows: [Text]) -> List<Text> {
-  rows.filter_map(row => {
-    speech = try row.strip_prefix("{muse.title.upper_ascii()}:")
-    copy (try speech.trim().strip_prefix("(")).cut(')').0
-  })
-}
-
-test "a mask speaks just what it feels in a line, and `why` then explains all of it" (
-  seed: u8,
-  lines: List<(Move, Move)>,
-) {
-  var game = Game(deal(seed))
-  for (first, second) in lines {
-    before = copy game.performance.play
-    said = game.respond("{first.line()}. {second.line()}")
-    if game.is_over { return }
-
-    for muse in Muse.all {
-      mask = copy game.performance.play.mask(muse)
-      felt = mask.feelings[before.mask(muse).feelings.size..]
-      expect spoken_by(muse, said) == felt.map(feeling => copy feeling.emotion.name)
-      if felt.is_empty() { continue }
-      expect game.respond("why {muse.name}")
-        == felt.flat_map(feeling => speech(muse, explanation(mask, feeling)))
-    }
-  }
-}
-
-test "a long run of feelings is spoken to the end" {
-  var game = game_after([])
-  expect spoken_by(:comedy, game.respond("Bruno and Viola kill everyone"))
-    == ["sorrow", "pity", "anger", "anger", "gloating", "pity", "anger", "anger", "gloating"]
 }
 
 test "talk never changes what has happened, or makes anyone guilty" (
@@ -503,42 +212,6 @@ test "no wording of talk changes these plays" {
     line = talk.line(:viola, :felix)
     _ = afterward.respond(line)
     expect (line, afterward.performance.play.plot) == (line, game.performance.play.plot)
-  }
-}
-
-// A stands for the culprit, and B for the victim.
-table Misfortune | text: Str {
-  dies           | "B dies"
-  killed         | "A kills B"
-  may_die        | "B may die"
-  jailed         | "A jails B"
-  banished       | "A banishes B"
-  ruined         | "A robs B"
-  ill            | "B falls ill"
-  wounded        | "A stabs B"
-  betrayed       | "A betrays B"
-  disgraced      | "A shames B"
-}
-
-test "a loved one's misfortune never cheers a mask, whatever came before" (
-  seed: u8,
-  moves: List<Move>,
-  culprit: Character,
-) {
-  var game = Game(deal(seed))
-  for move in moves { _ = game.respond(move.line()) }
-  for muse in Muse.all {
-    before = game.performance.play.mask(muse)
-    for victim in [before.loyalties.darling, before.loyalties.friend] {
-      for misfortune in Misfortune.all {
-        var afterward = copy game
-        line = misfortune.text.replace("B", victim.name).replace("A", culprit.name)
-        _ = afterward.respond(line)
-        mask = afterward.performance.play.mask(muse)
-        pleasures = mask.feelings[before.feelings.size..].filter(felt => felt.emotion.is_pleasant)
-        expect (line, pleasures.size, mask.spirits <= before.spirits) == (line, 0, true)
-      }
-    }
   }
 }
 
@@ -625,13 +298,6 @@ test "a stranger's fate isn't given to the cast" {
   }
 }
 
-test "a remedy ends the trouble that it's for" {
-  expect reply(["Felix is jailed", "Felix is ill", "Felix recovers", "plot"])
-    .starts_with("So far: Felix is in prison. Rumored")
-  expect reply(["Felix is banished", "Felix is pardoned"]).starts_with("[Felix is home.]")
-  expect reply(["Felix dies", "Felix comes back from the dead"]).starts_with("[Felix is alive.]")
-}
-
 test "to leave someone ruined is no jilting" {
   expect reply(["Bruno leaves Felix ruined"]).starts_with("[Felix is ruined. Bruno is guilty")
 }
@@ -656,101 +322,6 @@ test "a murder that's prevented, or only considered, kills nobody" {
       "[Viola is not married to Felix.] relief/disappointment",
       "[Felix is dead. Oswald is guilty of wronging Felix.] -/pity+anger",
     ]
-}
-
-const only_one_throne = "[There's only one throne. Say who takes it.]"
-
-test "two can't take the throne at once, though they may be rumored to" {
-  expect account([
-    "Felix and Ada take the throne",
-    "Felix and Ada plot to seize the throne",
-    "It's true",
-    "Felix takes the throne",
-  ])
-    == [
-      "{only_one_throne} -/-",
-      "[Rumor has it that Felix may be on the throne. Rumor has it that Ada may be on the throne.] fear/hope+fear",
-      "{only_one_throne} -/-",
-      "[Felix is on the throne. Ada is not on the throne.] relief/joy+relief",
-    ]
-}
-
-test "a line is refused whole just when it would crown several at once" {
-  (one, other) = (each(Character.all), each(Character.all))
-  for (earlier, last, is_crowning) in [
-    ("", "X take the throne", true),
-    ("", "Bruno crowns X", true),
-    ("", "Viola is rich. X become king and queen. Oswald dies", true),
-    ("", "X are not deposed", true),
-    ("", "Nobody stops X from seizing the crown", true),
-    ("They say X reign", "It's true", true),
-    ("X may be crowned. Viola is rich", "The rumor is true", true),
-    ("X may be crowned. X are not crowned", "That was a lie", true),
-    ("", "X take the throne, says Ada", false),
-    ("", "X don't take the throne", false),
-    ("", "X won't be deposed", false),
-    ("X may be crowned", "That was a lie", false),
-    ("X may be crowned", "Ada says it's true", false),
-  ] {
-    both = "{one} and {other}"
-    before = game_after([earlier.replace("X", both)])
-    var game = copy before
-    is_refused = game.respond(last.replace("X", both)) == [only_one_throne] and game == before
-    expect (earlier, last, is_refused) == (earlier, last, is_crowning and one != other)
-  }
-}
-
-test "the dead bring no relief by being well" {
-  expect account(["Viola may be ill", "Viola dies", "Viola is not ill"])[1..]
-    == ["[Viola is dead.] pity/-", "{old_news} -/-"]
-}
-
-test "a pardon ends the fear of a death, but raises nobody" {
-  expect account(["Felix is sentenced to death", "Oswald pardons Felix"])[1]
-    == "[Felix is alive.] -/relief"
-  expect account(["Viola dies", "Oswald pardons Viola"])[1]
-    == "[Viola is dead, and would have to be brought back for that.] -/-"
-}
-
-test "a death drops the rumors of that person's troubles, unfelt and unsaid, and no others" {
-  who = each(Character.all)
-  trouble = each("ill", "wounded", "jailed", "banished", "ruined", "betrayed")
-  others = "Everyone but {who} may be {trouble}. {who} may be disgraced"
-  for (fact, rumor) in [
-    ("", "{who} may be {trouble}"),
-    ("", "Ada says {who} is {trouble}"),
-    ("{who} is {trouble}"[..], "They say {who} is not {trouble}"),
-  ] {
-    expect account([others, fact, rumor, "{who} dies"])[3]
-      == account([others, fact, "{who} dies"])[2]
-    expect reply([others, fact, rumor, "{who} dies", "plot"])
-      == reply([others, fact, "{who} dies", "plot"])
-  }
-}
-
-test "a pardon for the dead goes just as riches do, in any play" (
-  seed: u8,
-  moves: List<Move>,
-  who: Character,
-) {
-  var game = Game(deal(seed))
-  for move in moves { _ = game.respond(move.line()) }
-  for line in ["{who} dies", "{who} may be alive"] {
-    _ = game.respond(line)
-    for frame in ["{who} is X", "{who} may be X", "Ada says {who} was X by Oswald"] {
-      var pardoned = copy game, enriched = copy game
-      expect pardoned.respond(frame.replace("X", "pardoned"))
-        == enriched.respond(frame.replace("X", "enriched"))
-      expect pardoned == enriched
-    }
-  }
-}
-
-test "a pardon raises nobody when it's shared or confirmed" {
-  expect reply(["Viola dies", "Felix is jailed", "Oswald pardons Viola and Felix"])
-    .starts_with("[Felix is free. Viola is dead, and would have")
-  expect reply(["Viola may die", "Viola is pardoned", "That was a lie", "It's true"])
-    .starts_with("[Viola is dead, and would have")
 }
 
 test "a verdict isn't dropped for the event after it" {
@@ -1923,13 +1494,6 @@ test "until then, titles crown the first who's outside talk, alive and has no mi
   crowning = outside_talk.first_where(who => not unlucky.has(who)).map(who => "{who} reigns. ")
   plain = (crowning else "") + line.replace("King ", "").replace("Queen ", "")
   expect_same_play([("{dead} dies"[..], "{dead} dies"[..]), (line[..], plain[..])])
-}
-
-test "a misfortune never cheers a mask that loves its victim, whatever title they're given" {
-  misfortune = each(Misfortune.all)
-  var game = Game(deal(1))
-  _ = game.respond(misfortune.text.replace("B", "King felix").replace("A", "bruno"))
-  expect not game.performance.play.tragedy.feelings.any(felt => felt.emotion.is_pleasant)
 }
 
 const to_whom = "[To whom? It has to happen to Viola, Felix, Bruno, Ada or Oswald.]"

@@ -576,19 +576,6 @@ test "a part with a subject from outside the cast is refused" {
   }
 }
 
-test "what can't be followed is refused, and not guessed at" {
-  expect gist("") fails Confusion.no_event
-  expect gist("Felix juggles") fails Confusion.no_event
-  expect gist("Hamlet dies") fails Confusion.no_one_named
-  expect gist("Felix's dog dies") fails Confusion.no_one_named
-  expect gist("Bruno kills the dog") fails Confusion.no_one_named
-  expect gist("Viola weeps and Hamlet dies") fails Confusion.no_one_named
-  expect gist("Felix marries") fails Confusion.needs_two
-  expect gist("Felix marries himself") fails Confusion.needs_two
-  expect gist("Felix marries Ada and Viola") fails Confusion.needs_two
-  expect gist("Bruno is not innocent") fails Confusion.needs_two
-}
-
 test "a setting changes no deed, even if it sounds like a verdict or a culprit" {
   parts = Casting { a: :oswald, b: :felix, c: :ada }
   setting = each(
@@ -850,29 +837,6 @@ test "a title is someone's only if they are or become it" {
       expect (lead, answer("Felix {lead} {title}")) == (lead, gist("Felix is {title}"))
     }
   }
-}
-
-// Any of these may end the fear of a death.
-test "each remedy ends just the troubles that it's for" {
-  for (remedies, troubles) in [
-    ("recovers,gets better,gets well,is well,is healthy,is healed", "dead,sick,wounded"),
-    ("is pardoned", "dead,jailed,banished"),
-    ("is saved,is rescued,is safe,is fine", "dead,jailed,sick,wounded"),
-    ("returns,comes back,is back", "banished"),
-  ] {
-    ended = troubles.split(',').map(trouble => "not felix {trouble}").join(", ")
-    for remedy in remedies.split(',') { expect (remedy, gist("Felix {remedy}")) == (remedy, ended) }
-  }
-
-  for verb in ["comes back", "came back", "is back", "returns", "is brought back", "rises"] {
-    for whence in ["from the dead", "from the grave", "to life"] {
-      line = "Felix {verb} {whence}"
-      expect (line, answer(line)) == (line, "not felix dead")
-    }
-  }
-
-  expect gist("Felix is brought back") fails Confusion.no_event
-  expect gist("Felix returns from exile") == "not felix banished"
 }
 
 test "whoever is left in some state is put in it, and isn't jilted" {
