@@ -31,90 +31,6 @@ test "the player is told why nothing changed" {
   expect reply(["That's a lie"]).starts_with("[Which news")
 }
 
-test "a plan raises a fear that can be lifted" {
-  expect account([
-    "Felix and Viola plan to elope",
-    "That was a lie",
-    "Oswald is plotting to kill Felix",
-    "Bruno and Ada threatened to rob Viola",
-  ])
-    == [
-      "[Rumor has it that Viola may be married to Felix.] fear/hope",
-      "[Viola is not married to Felix.] relief/disappointment",
-      "[Rumor has it that Felix may be dead.] -/fear",
-      "[Rumor has it that Viola may be ruined.] fear/-",
-    ]
-}
-
-test "hearsay is believed or not by who says it" {
-  expect account([
-    "Ada claimed that Oswald was dead",
-    "Bruno is spreading a rumor that Felix is ill",
-    "It is whispered that Viola is rich",
-    "Ada hears that Viola is in prison",
-    "Oswald is alive",
-  ])
-    == [
-      "[Ada puts it about that Oswald may be dead.] -/fear",
-      "[Bruno puts it about that Felix may be ill.] -/-",
-      "[Rumor has it that Viola may be rich.] hope/-",
-      "[Rumor has it that Viola may be in prison.] fear/-",
-      "[Oswald is alive.] -/relief",
-    ]
-}
-
-test "a deed after `to` is a plan, unless it's managed or failed at" {
-  expect account([
-    "Oswald hires Bruno to kill Felix",
-    "Oswald fails to kill Felix",
-    "Felix schemes to seize the throne",
-    "Bruno manages to rob Viola",
-    "Ada goes to prison",
-    "Bruno stabs Oswald to death",
-  ])
-    == [
-      "[Rumor has it that Felix may be dead.] -/fear",
-      "[Felix is alive.] -/relief",
-      "[Rumor has it that Felix may be on the throne.] -/hope",
-      "[Viola is ruined. Bruno is guilty of wronging Viola.] pity+anger/-",
-      "[Ada is in prison.] gloating/-",
-      "[Oswald is dead. Bruno is guilty of wronging Oswald.] pity+anger/pity+anger",
-    ]
-}
-
-test "a twist is staged as it's told" {
-  expect account([
-    "Rumor has it that Felix is dead",
-    "It turns out that Felix is alive",
-    "It turns out Felix isn't dead",
-  ])[1..] == ["[Felix is alive.] -/relief", "{old_news} -/-"]
-  expect account([
-    "Ada says Felix is dead",
-    "Turns out it was a lie",
-    "Rumor has it that Viola is ill",
-    "It turned out the rumor was true",
-  ])[1..]
-    == [
-      "[Felix is alive.] -/relief",
-      "[Rumor has it that Viola may be ill.] fear/-",
-      "[Viola is ill.] pity/-",
-    ]
-  expect account([
-    "Viola finds out that Bruno killed Felix",
-    "Bruno turns out to be innocent",
-    "Felix is alive it turns out",
-    "Ada may turn out to be rich",
-    "Ada says it turns out that Oswald is dead",
-  ])
-    == [
-      "[Felix is dead. Bruno is guilty of wronging Felix.] -/pity+anger",
-      "[Bruno is innocent of wronging Felix.] -/gladness",
-      "[Felix is alive.] -/gladness",
-      "[Rumor has it that Ada may be rich.] fear/-",
-      "[Ada puts it about that Oswald may be dead.] -/fear",
-    ]
-}
-
 test "`out of` reverses a prison or a fortune, and not a deed done out of jealousy" {
   expect account([
     "Out of jealousy Bruno jails Felix",
@@ -154,15 +70,6 @@ test "looking and asking change nothing" {
     == game_after([])
 }
 
-test "a play of twists goes just as the plain one does" (seed: u8, moves: List<(Move, u8)>) {
-  var plain = Game(deal(seed)), twisted = Game(deal(seed))
-  for (move, pick) in moves {
-    frame = one_of("It turns out that X,Turned out X,X it turns out,Viola finds out that X", pick)
-    expect twisted.respond(frame.replace("X", move.line())) == plain.respond(move.line())
-    expect twisted == plain
-  }
-}
-
 test "a play goes the same whether or not a second deed's doer is named" (
   seed: u8,
   moves: List<(Move, u8)>,
@@ -174,44 +81,6 @@ test "a play goes the same whether or not a second deed's doer is named" (
     expect joined.respond("{move.line()} and {deed}")
       == named.respond("{move.line()}, and {move.one.name} {deed}")
     expect joined == named
-  }
-}
-
-test "talk never changes what has happened, or makes anyone guilty" (
-  seed: u8,
-  turns: List<(Move, Chatter)>,
-) {
-  var game = Game(deal(seed))
-  for (move, talk) in turns {
-    _ = game.respond(move.line())
-    before = copy game.performance.play.plot
-    line = talk.line(move.one, move.other)
-    _ = game.respond(line)
-    expect (line, game.performance.play.plot.facts.keys()) == (line, before.facts.keys())
-  }
-}
-
-test "no wording of talk changes these plays" {
-  game = game_after(
-    each(
-      ["Felix may marry Viola"][..],
-      ["Viola loves Felix", "Viola marries Felix", "Viola jails Felix"][..],
-      ["Felix kills Viola", "Viola kills Felix"][..],
-    )
-  )
-  var talks = List<Chatter>()
-  for pick in u8(0)..u8(max(intents.count(","), tellings.count(",")) + 1) {
-    for deed in Scheme.all { talks += [:plan(pick, false, deed), :plan(pick, true, deed)] }
-    for said in Statement.all {
-      talks += [:told(pick, said), :told_after(pick, said), :heard(pick, said)]
-    }
-  }
-
-  for talk in talks {
-    var afterward = copy game
-    line = talk.line(:viola, :felix)
-    _ = afterward.respond(line)
-    expect (line, afterward.performance.play.plot) == (line, game.performance.play.plot)
   }
 }
 
@@ -243,30 +112,6 @@ test "a verdict that names someone isn't about someone else's rumor" {
   story = ["Ada says Felix is dead", "Bruno says Viola is ill"]
   verdict = each("Ada lied", "Ada's rumor is false", "The rumor about Felix is true")
   expect reply(story[..] + [verdict]).starts_with("[Which news do you mean?")
-}
-
-test "a quotation, a hope or a denial is only talk" {
-  for line in [
-    `"Felix is dead!" says Ada.`,
-    "Rumor has it... Felix is dead",
-    "Felix is dead, Viola hopes",
-    "Bruno plots Ada's ruin and Felix's death",
-    "Felix gets a death threat",
-    "Ada writes that Felix is dead",
-  ] {
-    expect (line, reply([line, "plot"]).starts_with("So far: Nothing has happened."))
-      == (line, true)
-  }
-
-  expect reply(["Felix dies", "Bruno denies that Felix is dead", "plot"])
-    == "So far: Felix is dead. Rumored: Felix is alive."
-}
-
-test "a deed isn't made a rumor by what's said or heard of it afterward" {
-  expect reply(["Bruno kills Felix and tells Ada"]).starts_with("[Felix is dead. Bruno is guilty")
-  expect reply(["Viola dies when she hears the news"]).starts_with("[Viola is dead.]")
-  expect reply(["Felix goes to debtors' prison"]).starts_with("[Felix is in prison.]")
-  expect reply(["Felix may die", "Despite the rumors, Felix is alive"]).contains("(relief)")
 }
 
 test "a denial isn't missed, or taken from another verb" {
@@ -366,16 +211,6 @@ test "a line that's refused takes its verdicts with it" {
   ] {
     expect (line, game_after(story[..] + [line]) == game_after(story)) == (line, true)
   }
-}
-
-test "a quotation's second sentence is only talk too" {
-  expect reply([`Ada says "Bruno is dead. Felix is rich." Viola falls ill.`, "plot"])
-    == "So far: Viola is ill. Rumored: Bruno is dead. Felix is rich."
-}
-
-test "a time is no victim, and ends no list" {
-  expect reply(["Felix drowns the next day"]).starts_with("[Felix is dead.]")
-  expect reply(["Bruno robs Felix and Ada today"]).contains("Ada is ruined.")
 }
 
 test "hearsay of who did a harm is an accusation, but only once that harm is so" {

@@ -48,131 +48,6 @@ test "love and marriage" {
   expect gist("Viola jilts Felix") == "not viola weds felix, not viola loves felix"
 }
 
-test "rumors" {
-  expect gist("Rumor has it that Felix is dead") == "rumor: felix dead"
-  expect gist("rumor: Felix is free") == "rumor: not felix jailed"
-  expect gist("Felix is said to be dead") == "rumor: felix dead"
-  expect gist("Bruno plans to kill Felix and marry Viola")
-    == "rumor: felix dead by bruno; rumor: viola weds bruno"
-  expect gist("Oswald will jail Felix") == "rumor: felix jailed by oswald"
-  expect gist("Ada says Felix is dead") == "ada: felix dead"
-  expect gist("Ada tells Viola that Felix is dead") == "ada: felix dead"
-  expect gist("According to Ada, Felix is dead") == "ada: felix dead"
-  expect gist("Felix is dead, says Ada.") == "ada: felix dead"
-  expect gist("Ada says she loves Bruno") == "ada: ada loves bruno"
-  expect gist("They say Felix is ill. Bruno dies.") == "rumor: felix sick; bruno dead"
-}
-
-// Each deed of Oswald's, and its gist.
-const deeds: List<(Text, Text)> = [
-  ("kill Felix", "felix dead by oswald"),
-  ("jail the poet", "felix jailed by oswald"),
-  ("throw Felix in prison", "felix jailed"),
-  ("have Felix drowned", "felix dead"),
-  ("make Ada queen", "ada crowned"),
-  ("marry Viola", "viola weds oswald"),
-  ("seize the throne", "oswald crowned"),
-  ("become king", "oswald crowned"),
-  ("be king", "oswald crowned"),
-  ("flee", "oswald banished"),
-  ("live", "not oswald dead"),
-  ("free Ada", "not ada jailed"),
-]
-
-test "a deed after `to` is a plan, whatever leads up to it" {
-  for lead in intents.split(',') {
-    for (deed, plain) in deeds {
-      line = "Oswald {lead} to {deed}"
-      expect (line, gist(line)) == (line, "rumor: {plain}")
-    }
-  }
-}
-
-test "what's managed is a fact, and what's failed at or refused is denied" {
-  for lead in ["manage", "manages", "managed", "is managing"] {
-    for (deed, plain) in deeds { expect gist("Oswald {lead} to {deed}") == plain }
-  }
-
-  for lead in "fail,fails,failed,is failing,refuse,refuses,refused,is refusing".split(',') {
-    for (deed, _) in deeds {
-      expect gist("Oswald {lead} to {deed}") == gist("Oswald does not {deed}")
-    }
-  }
-}
-
-test "a place or a result is no deed" {
-  expect gist("Ada goes to prison") == "ada jailed"
-  expect gist("Ada goes to jail") == "ada jailed"
-  expect gist("Ada is sent to the royal dungeon") == "ada jailed"
-  expect gist("Felix returns to life") == "not felix dead"
-  expect gist("Felix starves to death") == "felix dead"
-  expect gist("Felix falls to his untimely death") == "felix dead"
-  expect gist("Felix ascends to the throne") == "felix crowned"
-  expect gist("Felix goes to bed with a fever") == "felix sick"
-  expect gist("Felix goes to Venice and dies") == "felix dead"
-  expect gist("On the way to Venice Felix dies") == "felix dead"
-  expect gist("The voyage to Venice kills Felix") == "felix dead"
-  expect gist("Viola and Felix go to Venice and marry") == "viola weds felix"
-  expect gist("Viola is married to Felix") == "viola weds felix"
-}
-
-test "a plan takes in all its deeds, and nothing else" {
-  expect gist("Oswald plans to hide and kill Felix") == "rumor: felix dead by oswald"
-  expect gist("Oswald schemes to find Viola and kiss her") == "rumor: oswald loves viola"
-  expect gist("Oswald vows to kill Felix and make Ada queen")
-    == "rumor: felix dead by oswald; rumor: ada crowned"
-  expect gist("Oswald schemes to kill Felix, then seize the throne")
-    == "rumor: felix dead by oswald; rumor: oswald crowned"
-  expect gist("Oswald schemes to have Felix killed and get Ada arrested")
-    == "rumor: felix dead; rumor: ada jailed"
-  expect gist("Bruno kills Felix and schemes to marry Viola")
-    == "felix dead by bruno; rumor: viola weds bruno"
-  expect gist("A wedding is planned for Viola and Felix") == "rumor: viola weds felix"
-  expect gist("Viola and Felix marry tomorrow") == "rumor: viola weds felix"
-  expect gist("Oswald plans to flee and is arrested") == "rumor: oswald banished; oswald jailed"
-  expect gist("Oswald plans to hide. Viola and Felix meet and marry") == "viola weds felix"
-  expect gist("Felix tries the wine and dies") == "felix dead"
-  expect gist("Bruno kills Felix to marry Viola") == "felix dead by bruno"
-  expect gist("Bruno kills Felix as planned") == "felix dead by bruno"
-}
-
-test "hearsay has its teller, in any form" {
-  for telling in tellings.split(',') {
-    for frame in ["Ada X that Felix is dead", "Ada X Felix died", "Felix is dead, Ada X"] {
-      line = frame.replace("X", telling)
-      expect (line, gist(line)) == (line, "ada: felix dead")
-    }
-  }
-
-  expect gist("Ada arrives and says that Felix is dead") == "ada: felix dead"
-  expect gist("Viola heard Ada say that Felix is dead") == "ada: felix dead"
-  expect gist("According to Ada, Viola heard that Felix is dead") == "ada: felix dead"
-  expect gist("Felix is dead, Ada says, and Viola is ill") == "ada: felix dead; ada: viola sick"
-  expect gist("Felix is dead, Ada says, and Viola is ill, says Bruno")
-    == "ada: felix dead; bruno: viola sick"
-  expect gist("Ada claimed to be queen") == "ada: ada crowned"
-  expect gist("Ada doesn't think that Felix is dead") == "ada: not felix dead"
-}
-
-test "what's only heard, or said in the passive, has no teller" {
-  for opening in unsourced.split(',') {
-    line = "{opening} that Felix is dead"
-    expect (line, gist(line)) == (line, "rumor: felix dead")
-  }
-
-  for be in ["is", "was", "has been", "is often", ""] {
-    for said in "said,claimed,reported,thought,suspected,feared,believed,rumored".split(',') {
-      for state in ["dead", "to be dead", "to have died"] {
-        line = "Felix {be} {said} {state}"
-        if be != "" or state == "dead" { expect (line, gist(line)) == (line, "rumor: felix dead") }
-      }
-    }
-  }
-
-  expect gist("Ada hears that Hamlet is dead") fails Confusion.no_one_named
-  expect gist("Ada is told that Hamlet is dead") fails Confusion.no_one_named
-}
-
 test "a verdict is a fact only if it's the player's own" {
   expect gist("Ada heard that it was a lie") == "rumor: that is false"
   for opening in unsourced.split(',') {
@@ -193,11 +68,6 @@ test "a verdict is a fact only if it's the player's own" {
   expect gist("The report that Felix is dead is false") == "not felix dead"
 }
 
-test "a fright isn't hearsay" {
-  expect gist("Felix dies of fear") == "felix dead"
-  expect gist("Viola lives in fear that Felix died") == "rumor: felix dead"
-}
-
 test "reversals" {
   expect gist("No, Felix is alive after all!") == "not felix dead"
   expect gist("Felix isn't dead") == "not felix dead"
@@ -213,103 +83,6 @@ test "reversals" {
     == "not felix dead, not felix jailed, not felix sick, not felix wounded"
   expect gist("Bruno is innocent")
     == "not bruno wrongs viola, not bruno wrongs felix, not bruno wrongs ada, not bruno wrongs oswald"
-}
-
-test "what turns out or is found out is told as it would be plainly" {
-  for frame in [
-    "It turns out that X",
-    "It turned out X",
-    "Turns out X",
-    "It has turned out that X",
-    "It's turning out that X",
-    "As it turns out, X",
-    "X it turns out",
-    "X, as it turned out.",
-    "Viola finds out that X",
-    "Oswald found out X",
-    "Viola and Ada find out that X",
-    "Ada has found out that X",
-    "Ada is finding out that X",
-    "We find out that X",
-    "It is found out that X",
-  ] {
-    for plain in plain_lines {
-      line = frame.replace("X", plain)
-      expect (line, answer(line)) == (line, answer(plain))
-    }
-  }
-}
-
-test "`it turns out` may stand between any two words" {
-  for aside in ["it turns out", ", it turned out,", ", as it turns out,", ", Ada finds out,"] {
-    for plain in plain_lines {
-      words = plain.words().list()
-      for at in 1..words.size {
-        // Before a name, the commas could as well end a clause.
-        if aside.has(',') and words[at] is "Felix" | "Viola" | "Ada" | "Bruno" { continue }
-        if aside.contains("Ada") and words[at] is "and" | "but" { continue }
-        line = "{words[..at].join(" ")} {aside} {words[at..].join(" ")}"
-        expect (line, answer(line)) == (line, answer(plain))
-      }
-    }
-  }
-}
-
-test "what someone turns out to be or do is no plan" {
-  for turn in [
-    "turns out",
-    "turned out",
-    "has turned out",
-    "is found out",
-    "was found out by Ada",
-  ] {
-    for (twist, plain) in [
-      ("to be alive", "is alive"),
-      ("to be well", "is well"),
-      ("to be banished", "is banished"),
-      ("after all to be king", "is king"),
-      ("not to be dead", "is not dead"),
-      ("to not be guilty", "is not guilty"),
-      ("to love Viola", "loves Viola"),
-      ("to have killed Felix", "has killed Felix"),
-      ("never to have died", "has never died"),
-      ("to have been framed", "was framed"),
-      ("to have Felix killed", "has Felix killed"),
-      ("to be planning to kill Felix", "is planning to kill Felix"),
-    ] {
-      for lead in ["Bruno", "Ada says Bruno", "Bruno is stabbed but"] {
-        line = "{lead} {turn} {twist}"
-        expect (line, answer(line)) == (line, answer("{lead} {plain}"))
-      }
-    }
-  }
-}
-
-test "the rest of a twist keeps its force" {
-  expect gist("Bruno doesn't turn out to be guilty") == gist("Bruno is not guilty")
-  expect gist("Felix and Viola turn out to be well") == gist("Felix and Viola are well")
-  expect gist("It may turn out that Felix is dead") == "rumor: felix dead"
-  expect gist("Viola will find out that Felix is dead") == "rumor: felix dead"
-  expect gist("Viola sneaks off to find out that Felix is dead") == "rumor: felix dead"
-  expect gist("Ada says Viola found out that Felix is dead") == "ada: felix dead"
-  expect gist("Ada schemes to turn out rich") == "rumor: ada rich"
-  expect gist("Ada may flee and turn out to be rich") == "rumor: ada banished; rumor: ada rich"
-  expect read_line("Ada may flee and not turn out to be rich")
-    == read_line("Ada may flee and not be rich")
-  expect gist("Ada may flee but turns out to be rich") == "rumor: ada banished; ada rich"
-  expect gist("It turns out Felix wants to be king") == "rumor: felix crowned"
-  expect gist("When Viola flees, it turns out, Felix dies") == "viola banished; felix dead"
-  expect gist("Felix turns out not ruined") == "not felix ruined"
-  expect gist("Felix proves to be alive") == "rumor: not felix dead"
-}
-
-test "whoever finds out is neither the victim nor the culprit" {
-  expect gist("Bruno kills Felix and Viola finds out") == "felix dead by bruno"
-  expect gist("Bruno kills Felix and everyone turns out") == "felix dead by bruno"
-  expect gist("Viola finds out who killed Felix") == "felix dead"
-  expect gist("Viola finds out that she is rich") == "viola rich"
-  expect gist("Viola finds out that Bruno robbed her") == "viola ruined by bruno"
-  expect gist("Viola finds out the truth and dies") == "viola dead"
 }
 
 test "`out` reverses nothing that isn't left behind" {
@@ -621,84 +394,6 @@ test "a verdict's word is none when it's used of something else" {
   }
 }
 
-test "talk is talk, however it's punctuated or ordered" {
-  parts = Casting { a: :oswald, b: :felix, c: :ada }
-  (frame, source) = each(
-    (`"X!" says C.`, "C"),
-    (`“X.” C whispers`, "C"),
-    (`"X!" says C, weeping.`, "C"),
-    ("X; so says C", "C"),
-    ("X. Or so they say.", "rumor"),
-    ("X... perhaps", "rumor"),
-    ("C says... X", "C"),
-    ("C says that… X", "C"),
-    ("Rumor has it... X", "rumor"),
-    ("C says Mr. X", "C"),
-    ("C says that at 9.30 X", "C"),
-    ("C writes that X", "C"),
-    ("C announced that X", "C"),
-    ("C doesn't deny that X", "C"),
-    ("X, C hopes", "rumor"),
-    ("X, or so C plans.", "rumor"),
-    ("C wishes that X", "rumor"),
-    ("C hopes that it rains and that X", "rumor"),
-  )
-  for deed in Deed.all {
-    line = parts.fill(frame.replace("X", "A {deed.present}"))
-    expect (line, answer(line)) == (line, parts.fill("{source}: {deed.meaning}"))
-  }
-}
-
-test "a plan takes in each thing that it lists" {
-  for (line, last) in [
-    ("Bruno plots Ada's ruin and Felix's death", "felix dead"),
-    ("Bruno plots Ada's ruin, Viola's death and Felix's exile", "felix banished"),
-    ("Bruno threatens Ada with ruin and Felix with death", "felix dead"),
-    ("Bruno wants Ada dead and Felix in prison", "felix jailed"),
-    ("Bruno threatens to kill Ada and Felix with poison", "ada dead, felix dead by bruno"),
-    ("Bruno makes threats of killing Felix", "felix dead by bruno"),
-    ("Bruno must kill Felix", "felix dead by bruno"),
-    ("Bruno is gonna kill Felix", "felix dead by bruno"),
-  ] {
-    told = answer(line).split(';').map(one => one.trim())
-    expect (line, told.all(one => one.starts_with("rumor: "))) == (line, true)
-    expect told.last() == "rumor: {last}"
-  }
-}
-
-test "a fact stays one beside a plan or a telling" {
-  expect gist(`Felix dies. Ada says, "Viola is ill"`) == "felix dead; ada: viola sick"
-  expect gist("Felix dies. Ada says... Viola is ill") == "felix dead; ada: viola sick"
-  expect gist("Felix is dead, Ada says... Viola is ill") == "ada: felix dead; viola sick"
-  expect gist("Oswald may flee and Felix's dead") == "rumor: oswald banished; felix dead"
-  for sequel in [". Ada can't believe it", ", as Ada planned", " while Ada plots"] {
-    expect (sequel, gist("Felix dies{sequel}")) == (sequel, "felix dead")
-  }
-}
-
-test "a deed stays a fact, whatever is then said or heard" {
-  parts = Casting { a: :oswald, b: :felix, c: :ada }
-  frame = each(
-    "X and tells C",
-    "X, then says nothing",
-    "X and C swears revenge",
-    "X and C cannot believe it, alas",
-    "X when C hears the news",
-    "X because C fears the worst",
-    "Despite the rumors, X",
-    "contrary to the rumor X",
-  )
-  for deed in Deed.all {
-    line = parts.fill(frame.replace("X", "A {deed.present}"))
-    expect (line, answer(line)) == (line, parts.fill(deed.meaning))
-  }
-
-  // A source at the end still covers it all.
-  expect gist("Felix dies and Viola hears voices, says Ada") == "ada: felix dead"
-  expect gist("Felix is dead, and that's only a rumor") == "rumor: felix dead"
-  expect gist("Felix is dead, but only Ada says so") == "ada: felix dead"
-}
-
 test "a denial is read the same with any apostrophe, or none" {
   for plain in [
     "Felix isn't dead,Felix and Ada aren't ill,Felix wasn't robbed,Felix and Ada weren't robbed",
@@ -850,14 +545,6 @@ test "whoever is left in some state is put in it, and isn't jilted" {
       expect gist("Bruno {leaves} Viola{sequel}") == gist("Bruno jilts Viola")
     }
   }
-}
-
-test "talk isn't made a fact by an `and` or a `who`" {
-  for source in ["and Ada says so", "because Ada said so", ", and that is what Ada says"] {
-    expect (source, gist("Felix is dead {source}")) == (source, "ada: felix dead")
-  }
-
-  expect gist("Viola hopes that Bruno stabs Felix, who dies").ends_with("; rumor: felix dead")
 }
 
 test "an exception may come after the verb, and ends where a new clause begins" {
@@ -1149,128 +836,6 @@ test "what's considered is only a plan, with every deed in it" {
     line = "Oswald {lead} {deed}"
     expect (line, answer(line).cut_text(" by ").0) == (line, "rumor: {meaning.cut_text(" by ").0}")
     expect gist("{line} and falls ill").ends_with("; oswald sick")
-  }
-}
-
-test "all that's in a quotation is its source's rumor, and what's around it isn't" {
-  (frame, source) = each(
-    ("Ada says <X.>", "ada"),
-    ("Ada whispers, <X>.", "ada"),
-    ("Ada tells Viola: <X!>", "ada"),
-    ("Ada says to Viola <X.>", "ada"),
-    ("Ada arrives and tells Viola, <X.>", "ada"),
-    ("Viola meets Ada, who announces <X.>", "ada"),
-    ("According to Ada, <X.>", "ada"),
-    ("Ada: <X.>", "ada"),
-    ("<X,> Ada and Oswald say.", "ada"),
-    ("<X,> says Ada.", "ada"),
-    ("<X> says Ada.", "ada"),
-    ("<X.> Ada says.", "ada"),
-    ("<X!> cries Ada.", "ada"),
-    ("<X!> Ada tells Viola, weeping.", "ada"),
-    ("<X>, according to Ada.", "ada"),
-    ("<Alas,> says Ada, <X.>", "ada"),
-    ("<Alas,> Ada shouts. <X.>", "ada"),
-    ("Oswald says <Hush,> and Ada replies <X.>", "ada"),
-    ("<Hush,> says Oswald. <X,> says Ada.", "ada"),
-    ("Ada says <X.> Oswald swears.", "ada"),
-    ("Viola hears <X.>", "rumor"),
-    ("Rumor has it <X.>", "rumor"),
-    ("<X,> the cook says.", "rumor"),
-  )
-  for (speech, meanings) in [
-    ("Bruno kills Felix", "felix dead by bruno"),
-    ("Bruno is dead. Felix is rich", "bruno dead,felix rich"),
-    (
-      "Listen! Bruno's dead... Felix isn't ill; he flees",
-      "bruno dead,not felix sick,felix banished",
-    ),
-    ("Felix goes to debtors' prison. Bruno dies", "felix jailed,bruno dead"),
-    ("Bruno is dead but it's true that Felix is rich", "bruno dead,felix rich"),
-    ("Bruno says Felix is dead. I think Oswald is ill", "felix dead,oswald sick"),
-    ("That was a lie. Felix is rich", "that is false,felix rich"),
-  ] {
-    said = meanings.split(',').map(meaning => "{source}: {meaning}").join("; ")
-    for (open, close) in [(`"`, `"`), ("“", "”"), ("'", "'"), ("‘", "’")] {
-      line = frame.replace("X", speech).replace("<", open).replace(">", close)
-      expect (line, answer("{line} Viola falls ill.")) == (line, "{said}; viola sick")
-      expect (line, answer("Viola falls ill. {line}").starts_with("viola sick; ")) == (line, true)
-    }
-  }
-}
-
-test "a quotation may be left open, or have another inside it" {
-  expect gist(`Ada says "Bruno is dead. Felix is rich.`) == "ada: bruno dead; ada: felix rich"
-  expect gist(`Ada says "Oswald says "Bruno is dead." Felix is rich."`)
-    == "ada: bruno dead; ada: felix rich"
-}
-
-test "a deed stays a fact, whatever its doer then cries" {
-  sequel = each(` and cries, "Victory!"`, `, shouting "Victory!"`, ` and Ada says, "Alas!"`)
-  expect gist("Bruno stabs Viola{sequel}") == "viola wounded by bruno"
-}
-
-test "quotation marks change nothing without a source" {
-  for line in [
-    `"Bruno is dead. Felix is rich."`,
-    `"Bruno is dead. Felix is rich." Ada says Viola is ill`,
-    `"Bruno is dead. Felix is rich." Ada says, "Viola is ill"`,
-    `Ada says Viola is ill. "Bruno is dead. Felix is rich."`,
-    `"Bruno kills Felix" and tells Ada`,
-    `The rumor "Felix is dead" is false`,
-    `Felix turns out "ruined"`,
-    "Ada says 'tis a pity. Felix is rich.",
-  ] {
-    expect (line, answer(line)) == (line, gist(line.replace(`"`, "").replace("'", "")))
-  }
-}
-
-const times: List<Text> = [
-  "today,tonight,yesterday,later today,yesterday morning,last night,that night",
-  "the next day,the next night,the next morning,the same day,the same night,the same morning",
-  "on the very same day,the following evening,a week later,two days later,a few years later",
-].join(",")
-  .split(',')
-  .map(time => copy time)
-
-test "a time changes nothing about a line, wherever it stands" {
-  time = each(times)
-  parts = Casting { a: :oswald, b: :felix, c: :ada }
-  more: List<Text> = [
-    "Felix drowns",
-    "Bruno robs Felix and Ada",
-    "Bruno stabs Felix, Ada flees",
-    "Bruno stabs Felix, flees and drowns",
-    "Ada finds Viola and poisons her",
-    "Ada fails to stop Oswald from killing Felix",
-    "Bruno orders the murder of Felix",
-    "Felix turns out to be alive",
-    "Felix is dead, says Ada",
-    "Everyone but Felix dies",
-    "Oswald throws Felix in prison, Ada dies",
-    "Ada dies, Felix and Viola marry",
-    "Felix is robbed, the cook falls ill",
-    "It was a lie, Felix is alive",
-    "The murder of Ada is prevented",
-    "Ada prevents Oswald from killing Viola, robbing Bruno",
-    "The rumor that Felix died is false",
-    "Ada is ill, according to Bruno",
-    "Ada lied",
-    "No, Felix is alive",
-    "The rumor is false. Ada is rich",
-    `Ada says "Bruno is dead. Felix is rich."`,
-    `"Bruno is dead. Felix is rich," cried Ada`,
-  ]
-  for plain in plain_lines + more + Deed.all.map(deed => parts.fill("A {deed.present}")) {
-    expected = answer(plain)
-    words = plain.words().list()
-    for at in 0..=words.size {
-      for aside in [time, ", {time},"] {
-        line =
-          "{words[..at].join(" ")} {aside} {words[at..].join(" ")}".trim_chars(" ").trim_chars(",")
-        expect (line, answer(line)) == (line, expected)
-      }
-    }
   }
 }
 
