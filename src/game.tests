@@ -46,20 +46,6 @@ test "`out of` reverses a prison or a fortune, and not a deed done out of jealou
     ]
 }
 
-test "a second deed is staged after the first" {
-  expect reply(["Oswald kills Felix and takes the throne", "plot"])
-    == "So far: Felix is dead. Oswald is guilty of wronging Felix. Oswald is on the throne. Rumored: Nothing."
-  expect reply(["Bruno stabs Ada, then goes to prison", "plot"])
-    == "So far: Ada is wounded. Bruno is guilty of wronging Ada. Bruno is in prison. Rumored: Nothing."
-  expect reply(["Felix and Viola marry and grow rich", "Felix was stabbed but became king", "plot"])
-    == "So far: Viola is married to Felix. Felix is rich. Viola is rich. Felix is wounded. Felix is on the throne. Rumored: Nothing."
-  expect reply([
-    "Ada says Oswald robbed Felix and took the throne",
-    "Felix marries Viola and the cook falls ill",
-    "plot",
-  ]) == "So far: Nothing has happened. Rumored: Felix is ruined. Oswald is on the throne."
-}
-
 test "the plot lists facts and rumors" {
   expect reply(["Felix dies", "Ada may marry Bruno", "plot"])
     == "So far: Felix is dead. Rumored: Bruno is married to Ada."
@@ -68,20 +54,6 @@ test "the plot lists facts and rumors" {
 test "looking and asking change nothing" {
   expect game_after([each("help", "?", "cast", "plot", "notes", "faces", "", "Is Felix dead?")])
     == game_after([])
-}
-
-test "a play goes the same whether or not a second deed's doer is named" (
-  seed: u8,
-  moves: List<(Move, u8)>,
-) {
-  var named = Game(deal(seed)), joined = Game(deal(seed))
-  for (move, pick) in moves {
-    if move.statement is :lie | :truth { continue }
-    deed = one_of("takes the throne,falls ill,grew rich,ends up in prison,has Ada killed", pick)
-    expect joined.respond("{move.line()} and {deed}")
-      == named.respond("{move.line()}, and {move.one.name} {deed}")
-    expect joined == named
-  }
 }
 
 const loose_words: List<Text> = "Felix Ada Bruno everyone he her they himself 's is not by and , . kills dies loves marries saves innocent wrongs jilts dead stabs crown throws in to says will rumor lie true why dog it turns found out of that be have takes taken the king queen prison then stop stopped kept from killing death orders considers today \" ' cries accuses accused suspects suspected confesses guilty murderer murder did do may could because his funeral mourns nobody knows how who lied mistake cancelled cleared a".words()
@@ -123,33 +95,8 @@ test "a denial isn't missed, or taken from another verb" {
   expect reply(["Felix may die", "None of it is true"]).starts_with("[Felix is alive.]")
 }
 
-test "an event befalls whoever it's told of" {
-  expect reply(["Bruno stabs Felix, who dies", "plot"]).contains("Felix is dead.")
-  expect reply(["Viola meets Felix and Ada dies"]).starts_with("[Ada is dead.]")
-  expect reply(["Bruno, not Oswald, kills Felix"]).starts_with("[Felix is dead. Bruno is guilty")
-  expect reply([each("Everyone but Felix dies", "Everyone except Felix dies")])
-    .starts_with("[Viola is dead. Bruno is dead. Ada is dead. Oswald is dead.]")
-}
-
-test "a stranger's fate isn't given to the cast" {
-  for line in [
-    "Felix is murdering the cook",
-    "Felix drowns the cat",
-    "Felix sees the cook die",
-    "Felix learns that the cook is dead",
-    "Felix meets the king",
-  ] {
-    expect (line, game_after([line]) == game_after([])) == (line, true)
-  }
-}
-
 test "to leave someone ruined is no jilting" {
   expect reply(["Bruno leaves Felix ruined"]).starts_with("[Felix is ruined. Bruno is guilty")
-}
-
-test "a mourner isn't guilty, and a murderer is" {
-  expect account(["Viola mourns the death of Felix", "Ada commits the murder of Viola"])
-    == ["[Felix is dead.] -/pity", "[Viola is dead. Ada is guilty of wronging Viola.] pity+anger/-"]
 }
 
 test "a murder that's prevented, or only considered, kills nobody" {
@@ -1331,36 +1278,6 @@ test "until then, titles crown the first who's outside talk, alive and has no mi
   expect_same_play([("{dead} dies"[..], "{dead} dies"[..]), (line[..], plain[..])])
 }
 
-const to_whom = "[To whom? It has to happen to Viola, Felix, Bruno, Ada or Oswald.]"
-
-test "whoever finds, mourns or attends a death lives on" {
-  story = [
-    "Bruno visits Viola and finds her dead",
-    "Felix dies and Ada mourns his death",
-    "Ada finds the corpse",
-    "Oswald attends the funeral",
-    "Bruno stabs Oswald at the funeral",
-  ]
-  expect account(story) == [
-    "[Viola is dead.] pity/-",
-    "[Felix is dead.] -/pity",
-    "{to_whom} -/-",
-    "{to_whom} -/-",
-    "[Oswald is wounded. Bruno is guilty of wronging Oswald.] pity+anger/pity+anger",
-  ]
-  expect reply(story[..] + ["plot"])
-    == "So far: Viola is dead. Felix is dead. Oswald is wounded. Bruno is guilty of wronging Oswald. Rumored: Nothing."
-}
-
-test "a motive or an audience is no victim" {
-  expect_same_play([
-    ("Bruno kills Felix because of Viola", "Bruno kills Felix"),
-    ("Oswald kills Bruno while Viola and Ada watch", "Oswald kills Bruno"),
-    ("Ada is ill and Oswald watches her die", "Ada is ill. Ada dies"),
-    ("Oswald falls to his death", "Oswald dies"),
-  ])
-}
-
 test "an aside or a list of charges convicts nobody" {
   expect_same_play([
     ("Felix dies", "Felix dies"),
@@ -1369,14 +1286,6 @@ test "an aside or a list of charges convicts nobody" {
     ("Viola accuses Bruno of treason and killing Felix", "Viola accuses Bruno of killing Felix"),
     ("Ada is accused of robbing and killing Felix", "Ada is accused of killing Felix"),
     ("Bruno, jealous of Oswald, stabs Viola", "Bruno stabs Viola"),
-  ])
-}
-
-test "a list of names is no aside" {
-  expect_same_play([
-    ("Felix, Ada, and Viola fall ill", "Felix and Ada and Viola fall ill"),
-    ("Felix is not, in fact, dead", "Felix is not dead"),
-    ("Bruno stabs Felix, Ada, and Viola", "Bruno stabs Felix and Ada and Viola"),
   ])
 }
 

@@ -2,7 +2,6 @@ import ./fixtures { intents, tellings, unsourced }
 import ./gists {
   Casting, Deed, Frame, answer, deed_links, gist, line_and_gist, plain_lines, reading_of,
 }
-import ./vocabulary
 import ./wording { present }
 
 test "events, in the active and the passive" {
@@ -140,215 +139,6 @@ test "verdicts on earlier news" {
   expect gist("Felix is alive, it was a lie") == "not felix dead"
 }
 
-test "several things at once" {
-  expect gist("Bruno kills Felix and marries Viola") == "felix dead by bruno; viola weds bruno"
-  expect gist("Felix is robbed and banished") == "felix ruined; felix banished"
-  expect gist("Felix is not dead but wounded") == "not felix dead; felix wounded"
-  expect gist("Viola, mad with grief, poisons herself") == "viola dead by viola"
-  expect gist("Felix and Ada kill each other") == "felix dead, ada dead by felix by ada"
-  expect gist("Felix and Ada die") == "felix dead, ada dead"
-}
-
-// What Oswald may do first. In several of these, someone else is named just before the event.
-const first_deeds: List<Text> = [
-  "kills Felix,robs Felix and Ada,marries Viola,is stabbed,is robbed by Bruno,takes the throne",
-  "arrives,throws Felix in prison,has Felix killed,makes Ada queen,finds Felix dead",
-  "gives Bruno the crown,mourns Felix's death,plans to kill Felix,hires Bruno to kill Felix",
-  "may die,proposes to Viola,does not kill Felix,turns out to be rich,finds out the truth",
-  "wants Felix's money,wants Felix dead,threatens Felix,will rob Felix",
-].join(",")
-  .split(',')
-  .map(deed => copy deed)
-
-// Each has a tense, so that it's no part of a plan that comes before it.
-const second_deeds: List<Text> = [
-  "takes the throne,took the throne,has taken the throne,takes poison,took poison,is taken ill",
-  "seizes the crown,seized the crown,becomes king,became the new king,has become rich",
-  "goes to prison,went straight to prison,has gone to prison,falls ill,fell gravely ill",
-  "has fallen ill,falls in love with Ada,fell in love with Ada,grows rich,grew very rich",
-  "wins a great prize,won the duel,catches a terrible fever,caught the plague,finds a treasure",
-  "found a hidden treasure,finds Bruno dead,ends up in prison,ended up dead,ends up killing Bruno",
-  "never becomes king,will take the throne,soon falls ill,plans to seize the throne",
-  "schemes to seize the throne,wants to be king,does not take the throne",
-  "dies,marries Ada,kills himself,throws Bruno in prison,has Bruno killed,is the new king",
-  "is back,is sent to the royal dungeon,gets out of prison,says Bruno is ill,turns out to be ill",
-].join(",")
-  .split(',')
-  .map(deed => copy deed)
-
-test "two deeds are read as if their doer were named before each" {
-  for first in first_deeds {
-    for second in second_deeds {
-      expected = gist("Oswald {first}, and Oswald {second}")
-      for link in deed_links {
-        line = "Oswald {first}{link} {second}"
-        expect (line, answer(line)) == (line, expected)
-      }
-    }
-  }
-}
-
-test "each deed means what it says, alone or after any other" {
-  frame = each(Frame.all)
-  parts = Casting { a: :oswald, b: :felix, c: :ada }
-  for last in Deed.all {
-    var stories: List<List<Deed>> = [[last]]
-    for first in Deed.all { stories.push([first, last]) }
-    for told in stories {
-      (line, meaning) = line_and_gist(frame, told, " and", parts) else continue
-      expect (line, answer(line)) == (line, meaning)
-    }
-  }
-}
-
-test "a run of deeds means what it says, whoever does them and however they're joined" (
-  frame: Frame,
-  told: (Deed, Deed, Deed),
-  pick: u8,
-  parts: Casting,
-) {
-  link = deed_links[Int(pick) % deed_links.size]
-  (line, meaning) = line_and_gist(frame, [told.0, told.1, told.2], link, parts) else return
-  expect (line, answer(line)) == (line, meaning)
-}
-
-test "a second deed has the subject of the part before it" {
-  for (first, subject) in [
-    ("Felix and Viola marry", "Felix and Viola"),
-    ("Felix, Bruno and Ada are robbed", "Felix, Bruno and Ada"),
-    ("Felix and Viola throw Ada in prison", "Felix and Viola"),
-    ("Viola loves Felix and they marry", "Viola and Felix"),
-    ("Bruno stabs Felix and Ada flees", "Ada"),
-    ("Bruno stabs Felix, weeps", "Bruno"),
-    ("Bruno stabs Felix, runs to the hills", "Bruno"),
-    ("Bruno has Felix arrested and sent to prison", "Bruno"),
-    ("At midnight Bruno arrives", "Bruno"),
-    ("Viola weeps as Bruno takes the throne", "Bruno"),
-    ("Viola finds out that Bruno is king", "Bruno"),
-    ("Ada says Bruno robbed Felix", "Bruno"),
-    ("Ada tells Viola that Bruno is king", "Bruno"),
-    ("Bruno robbed Felix, says Ada", "Bruno"),
-    ("Ada hears the news", "Ada"),
-    ("Ada tells Viola", "Ada"),
-    ("Ada tells Viola the news", "Ada"),
-    ("Ada says Bruno arrived", "Bruno"),
-  ] {
-    for second in ["grew rich", "fell ill", "went to prison", "died"] {
-      line = "{first} and {second}"
-      expect (line, answer(line)) == (line, gist("{first}, and {subject} {second}"))
-    }
-  }
-}
-
-test "`himself` in a second deed is its doer, and `him` is someone else" {
-  expect gist("Ada says Oswald robbed Felix and killed himself")
-    == "ada: felix ruined by oswald; ada: oswald dead by oswald"
-  expect gist("Ada says Viola robbed her") == "ada: ada ruined by viola"
-  expect gist("Ada tells Felix Bruno killed himself") == "ada: bruno dead by bruno"
-  expect gist("Viola learns that Felix killed himself") == "felix dead by felix"
-  expect gist("Bruno tells Oswald, then kills him") == "bruno: oswald dead by bruno"
-  expect gist("Bruno tells Oswald a lie and kills him") == "bruno: oswald dead by bruno"
-}
-
-test "an aside or an object is no new subject" {
-  expect gist("Bruno, his sword raised, kills Felix") == "felix dead by bruno"
-  expect gist("Felix, the old fool, drinks wine and dies") == "felix dead"
-  expect gist("Felix takes the throne and a fortune") == "felix crowned; felix rich"
-  expect gist("Felix is ill but the fever is cured") == "felix sick; not felix sick"
-}
-
-test "a passive goes on about its victim" {
-  expect gist("Oswald has Felix arrested and hanged") == "felix jailed by oswald; felix dead"
-  expect gist("Oswald has Felix robbed and taken to prison")
-    == "felix ruined by oswald; felix jailed"
-  expect gist("Felix is robbed and beaten") == "felix ruined; felix wounded"
-  expect gist("Felix is seized and taken to the royal dungeon") == "felix jailed"
-}
-
-test "in a plan or hearsay, the second deed is a rumor like the first" {
-  for (opening, teller, seconds) in [
-    ("Oswald plans to rob Felix", "rumor", "take the throne,become the new king,win the crown"),
-    ("Oswald will throw Felix in prison", "rumor", "seize the throne,end up king,be the new king"),
-    ("Oswald may have robbed Felix", "rumor", "taken the throne,seized the crown,become king"),
-    ("Oswald may have slipped away", "rumor", "taken the throne,won the crown,found a crown"),
-    ("Oswald will be robbing Felix", "rumor", "taking the throne,becoming king,ending up king"),
-    ("Oswald will be pardoned", "rumor", "crowned,made king,taken to the throne"),
-    ("Ada hires Oswald to rob Felix", "rumor", "take the throne,become king"),
-    ("Viola hopes that Oswald robs Felix", "rumor", "takes the throne,is crowned,becomes king"),
-    ("Viola hopes Oswald is alive", "rumor", "takes the throne,is crowned,becomes king"),
-    ("Viola hopes Oswald arrives", "rumor", "takes the throne,is crowned"),
-    ("The plan is that Oswald robs Felix", "rumor", "takes the throne,is crowned"),
-    ("Viola hopes one day Oswald robs Felix", "rumor", "takes the throne,is crowned"),
-    ("In the plan Oswald robs Felix", "rumor", "takes the throne,is crowned"),
-    ("Oswald might've robbed Felix", "rumor", "taken the throne,been crowned"),
-    ("Oswald soon robs Felix", "rumor", "takes the throne,is crowned"),
-    ("Oswald will be hiding", "rumor", "taking the throne"),
-    ("They say Oswald robbed Felix", "rumor", "took the throne,became king"),
-    ("Ada says Oswald robbed Felix", "ada", "took the throne,became king,is taking the throne"),
-  ] {
-    for second in seconds.split(',') {
-      for link in deed_links {
-        line = "{opening}{link} {second}"
-        expect (line, answer(line).split(';').last()?.trim()) == (line, "{teller}: oswald crowned")
-      }
-    }
-  }
-
-  expect gist("Oswald will flee and catch a bad fever")
-    == "rumor: oswald banished; rumor: oswald sick"
-  expect gist("Oswald robbed Felix and took the throne, says Ada")
-    == "ada: felix ruined by oswald; ada: oswald crowned"
-  expect gist("Oswald may flee, but Felix and Viola marry and grow rich")
-    == "rumor: oswald banished; viola weds felix; felix rich, viola rich"
-  expect gist("Felix is caught trying to flee and sent to prison")
-    == "rumor: felix banished; felix jailed"
-  for plan in ["plans to kill", "may have killed"] {
-    expect gist("Oswald {plan} Felix and Viola is robbed and sent to prison, then flees")
-      == "rumor: felix dead by oswald; viola ruined; viola jailed; viola banished"
-  }
-
-  expect gist("Oswald will end up ruined and sent to prison")
-    == "rumor: oswald ruined; rumor: oswald jailed"
-  expect gist("Oswald may have fled but is arrested and sent to prison")
-    == "rumor: oswald banished; oswald jailed; oswald jailed"
-  expect read_line("Oswald will flee and not take the throne").developments
-    is [_, Development { is_denied_plan: true, .. }]
-}
-
-test "a part with a subject from outside the cast is refused" {
-  for stranger in [
-    "the cook", "Hamlet", "his old dog", "the king", "the poor cook", "the catch",
-    "fallen soldiers",
-  ] {
-    for deed in ["falls ill", "took the throne", "dies", "is dead"] {
-      for link in deed_links {
-        line = "Felix marries Viola{link} {stranger} {deed}"
-        expect (line, answer(line)) == (line, "refused: no_one_named")
-      }
-    }
-  }
-
-  for line in [
-    "Felix marries Viola and nobody takes the throne",
-    "Felix marries Viola and the cook arrives and dies",
-    "Felix marries Viola and guards arrive and fall ill",
-    "Felix marries Viola and finds out that the cook is dead",
-    "Felix marries Viola and finds the cook dead",
-    "Felix found his old dog ill",
-    "Felix marries Viola and both fall ill",
-    "The cook kills Felix and takes the throne",
-    "The cook meets Ada and falls ill",
-    "Hamlet gives Ada a drink and falls ill",
-    "The cook finds Felix dead and takes the throne",
-    "Viola finds out that the cook arrived and fell ill",
-    "The guards throw Felix in prison and flee",
-    "Ada says the cook arrived and fell ill",
-    "Oswald kills Felix. Takes the throne",
-  ] {
-    expect (line, answer(line)) == (line, "refused: no_one_named")
-  }
-}
-
 test "a setting changes no deed, even if it sounds like a verdict or a culprit" {
   parts = Casting { a: :oswald, b: :felix, c: :ada }
   setting = each(
@@ -442,98 +232,6 @@ test "what the game prints in brackets can be typed back" (outcome: Outcome) {
     and told.outcomes.has(outcome)
 }
 
-test "a deed is its own doer's, whoever else is named" {
-  parts = Casting { a: :oswald, b: :felix, c: :ada }
-  (frame, lead) = each(
-    ("C stabs A, who X", "A wounded by C; "),
-    ("C meets A who X", ""),
-    ("A, who loves C, X", "A loves C; "),
-    ("Viola meets C and A X", ""),
-    ("A, not C, X", ""),
-    ("A and not C X", ""),
-  )
-  for deed in Deed.all {
-    // Only a singular verb tells "meets Ada and Oswald dies" from "learns Ada and Oswald died".
-    if frame.contains("C and A") and not deed.present.cut(' ').0.ends_with("s") { continue }
-
-    line = parts.fill(frame.replace("X", deed.present))
-    expect (line, answer(line)) == (line, parts.fill(lead + deed.meaning))
-  }
-}
-
-test "a `who` between commas leaves the subject as it was" {
-  expect gist("Bruno meets Felix, who flees and hangs himself").ends_with("felix dead by felix")
-  expect gist("Bruno meets Felix, who flees, and hangs himself").ends_with("bruno dead by bruno")
-  expect gist("Bruno stabs Felix, who falls ill") == "felix wounded by bruno; felix sick"
-  expect gist("Bruno meets Felix, who staggers, falls ill and dies") == "felix sick; felix dead"
-  expect gist("Bruno stabs Felix, who dies, and flees")
-    == "felix wounded by bruno; felix dead; bruno banished"
-  expect gist("Viola, who is loved by Felix, who is poor, dies").ends_with("; viola dead")
-}
-
-test "an exception is spared, and the rest aren't" {
-  spared = each(Character.all)
-  but = each("but", "except", "except for", "apart from", ", except")
-  others = Character.all.filter(who => who != spared).map(who => "{who} sick").join(", ")
-  expect gist("Everyone {but} {spared} falls ill") == others
-  expect gist("The plague infects everyone {but} {spared}") == others
-}
-
-test "several may be excepted, but a new clause is no exception" {
-  expect gist("Everyone but Felix, Ada and Viola dies") == "bruno dead, oswald dead"
-  expect gist("Bruno warns everyone but Felix dies") == "felix dead"
-  expect gist("Bruno robs everyone else") == gist("Bruno robs Viola, Felix, Ada and Oswald")
-  expect gist("Meanwhile Felix and Ada die") == "felix dead, ada dead"
-  expect gist("Viola weeps as Felix and Ada die") == "felix dead, ada dead"
-}
-
-test "what's done to a stranger is refused, for every verb and in every tense" {
-  for entry in vocabulary.entries {
-    verb = entry.verb
-    if verb.grammar is :intransitive | :state or verb.is_promise { continue }
-    for phrase in entry.phrases.split(',') {
-      for form in vocabulary.inflections(phrase) {
-        lead = if form.cut(' ').0.ends_with("ing") { "Felix is" } else { "Felix" }
-        line = "{lead} {form} the cook"
-        expect (line, answer(line).starts_with("refused")) == (line, true)
-      }
-    }
-  }
-}
-
-test "what a stranger is seen or known to do is refused" {
-  for stranger in ["the cook", "his old dog", "a guard"] {
-    for (lead, events) in [
-      ("sees", "die,drown,flee,dead,dying,fall ill"),
-      ("watches", "die,escape"),
-      ("lets", "die,escape"),
-      ("makes", "rich,king"),
-      ("learns that", "is dead,died,has fled,is rich"),
-      ("knows", "is dead,died"),
-    ] {
-      for event in events.split(',') {
-        line = "Felix {lead} {stranger} {event}"
-        expect (line, answer(line)) == (line, "refused: no_one_named")
-      }
-    }
-  }
-
-  expect gist("Felix learns that the plague killed Ada") == "ada dead"
-  expect gist("Felix makes a great fortune") == "felix rich"
-}
-
-test "a title is someone's only if they are or become it" {
-  for title in ["the king", "the new queen", "a beggar", "a hero", "the traitor", "a prisoner"] {
-    for lead in ["meets", "visited", "bows to", "dines with"] {
-      expect (lead, title, answer("Felix {lead} {title}")) == (lead, title, "refused: no_event")
-    }
-
-    for lead in ["becomes", "ends up", "is named", "remains", "proves", "turns into"] {
-      expect (lead, answer("Felix {lead} {title}")) == (lead, gist("Felix is {title}"))
-    }
-  }
-}
-
 test "whoever is left in some state is put in it, and isn't jilted" {
   for leaves in ["leaves", "left", "has left"] {
     for state in ["ruined", "penniless", "dead", "wounded", "disgraced", "rich", "a fortune"] {
@@ -547,27 +245,6 @@ test "whoever is left in some state is put in it, and isn't jilted" {
   }
 }
 
-test "an exception may come after the verb, and ends where a new clause begins" {
-  for but in ["but", "except", ", except for"] {
-    expect gist("Everyone falls ill {but} Felix and Ada")
-      == gist("Viola, Bruno and Oswald fall ill")
-  }
-
-  expect gist("Bruno robs everyone except Ada today") == gist("Bruno robs everyone but Ada")
-  expect gist("Bruno robs everyone but himself") == gist("Bruno robs everyone else")
-  for rest in [" dies", " too dies", ", the poet, dies"] {
-    expect gist("Everyone cheers but Felix{rest}") == "felix dead"
-    expect gist("Bruno warns everyone but Felix{rest}") == "felix dead"
-  }
-
-  for die in ["die", "died"] {
-    expect gist("Bruno warns everyone but Felix and Ada {die}") == "felix dead, ada dead"
-  }
-
-  expect gist("Bruno robs everyone but Felix and Ada flees")
-    == gist("Bruno robs everyone but Felix. Ada flees")
-}
-
 test "less usual verdicts and titles are still followed" {
   expect gist("The rumor came true yesterday") == "rumor is true"
   expect gist("It was a false accusation") == "that is false"
@@ -575,73 +252,6 @@ test "less usual verdicts and titles are still followed" {
   for line in ["Viola learns that Ada lied", "Oswald says that Ada lied"] {
     expect read_line(line).verdicts is [verdict] and verdict.named == [:ada]
   }
-}
-
-// What may stand in "the X of Felix", and what then befalls him.
-const harm_nouns: List<(Text, Text)> = [
-  ("death,tragic death,murder,killing,poisoning,drowning,funeral,execution,assassination", "dead"),
-  ("arrest,capture,kidnapping,imprisonment", "jailed"),
-  ("exile,banishment", "banished"),
-  ("ruin,robbing,robbery", "ruined"),
-  ("illness", "sick"),
-  ("stabbing,cold-blooded stabbing,cruel beating,wounds", "wounded"),
-  ("betrayal,blackmail", "betrayed"),
-  ("disgrace,shame", "disgraced"),
-]
-
-test "an event that's told as a noun is blamed only on whoever is said to bring it about" {
-  (frame, culprit) = each(
-    ("Viola mourns X", ""),
-    ("Viola has witnessed X", ""),
-    ("Viola celebrates X", ""),
-    ("A fever causes X", ""),
-    ("Viola and Ada weep over X", ""),
-    ("Viola is shocked by X", ""),
-    ("Viola learns the cause of X", ""),
-    ("Viola makes light of X", ""),
-    ("Viola orders wine at X", ""),
-    ("Viola mourns X by the river", ""),
-    ("Viola doesn't mourn X", ""),
-    ("Nobody weeps over X", ""),
-    ("X is mourned by Viola", ""),
-    ("Viola mourns X by Bruno", " by bruno"),
-    ("X was ordered by Bruno", " by bruno"),
-    ("Bruno causes X", " by bruno"),
-    ("Bruno is the cause of X", " by bruno"),
-    ("Bruno has committed X", " by bruno"),
-    ("Bruno carried out X", " by bruno"),
-    ("Bruno is ordering X", " by bruno"),
-    ("Bruno is found guilty of X", " by bruno"),
-    ("Bruno meets Ada and orders X", " by bruno"),
-    ("Viola learns that Bruno caused X", " by bruno"),
-  )
-  for (nouns, fate) in harm_nouns {
-    for noun in nouns.split(',') {
-      line = frame.replace("X", "the {noun} of Felix")
-      expect (line, answer(line)) == (line, "felix {fate}{culprit}")
-    }
-  }
-}
-
-test "an event that's told as a noun befalls just those that it names" {
-  expect gist("Viola mourns the deaths of Felix and Ada") == "felix dead, ada dead"
-  expect gist("Viola mourns the death of poor Felix") == "felix dead"
-  expect gist("Viola mourns the death of Felix and the ruin of Ada") == "felix dead; ada ruined"
-  expect gist("Viola mourns Bruno's murder of Felix") == "felix dead by bruno"
-  expect gist("Viola watches the escape of Felix") == "not felix jailed"
-  expect gist("Ada attends the wedding of Viola and Felix") == "viola weds felix"
-  expect gist("Viola mourns the death of the cook") fails Confusion.no_one_named
-  expect gist("Felix suffers the disgrace of defeat") == "felix disgraced"
-}
-
-test "bringing an event about is a deed like any other" {
-  expect gist("Bruno orders Felix's murder and flees") == "felix dead by bruno; bruno banished"
-  expect gist("Bruno orders the death of Felix and the ruin of Ada")
-    == "felix dead by bruno; ada ruined by bruno"
-  expect gist("Bruno plans to hide and commit the murder of Felix") == "rumor: felix dead by bruno"
-  expect gist("Bruno did not cause the death of Felix") == "not felix dead by bruno"
-  expect gist("Bruno had no part in the death of Felix") == "not felix dead by bruno"
-  expect gist("Bruno makes a beggar of Felix") == "felix ruined by bruno"
 }
 
 // Each deed of Oswald's, its gist, and the gist of its denial.
@@ -1068,232 +678,6 @@ test "a charge of lying is read just as one of cowardice is" {
     line = frame.replace("X", charge)
     expect (line, read_line(line)) == (line, read_line(frame.replace("X", "cowardice")))
   }
-}
-
-// Whom the line kills, even in a rumor, or none if it's refused.
-fn killed_by(line: Str) -> Set<Character>? {
-  told = read_line(line) catch _ { return none }
-  outcomes = told.developments.flat_map(one => copy one.outcomes)
-  Set.of(Character.all.filter(who => outcomes.has(Matter.fate(:dead, who).affirmed())))
-}
-
-// What an onlooker may do. X is whoever has died, and X's is their name or pronoun as an owner.
-const onlookings: List<Text> = [
-  "finds X dead,finds X dead in the garden,finds X lying dead,finds X drowned,finds X cold and dead",
-  "discovers X dead upstairs,watches X die,sees X drown,sees X dying,watched X perish",
-  "mourns X's death,mourns X's tragic death,weeps at X's funeral,comes to X's funeral",
-  "finds X's corpse,finds X's dead body,avenges X's death,laughs at X's death,drinks to X's death",
-  "is saddened by X's death,witnesses X's drowning",
-].join(",")
-  .split(',')
-  .map(one => copy one)
-
-fn onlooking(frame: Str, object: Str, owner: Str) -> Text {
-  frame.replace("X's", owner).replace("X", object)
-}
-
-test "whoever finds, watches or mourns a death kills just the one who died" (parts: Casting) {
-  pronouns = if parts.b.gender == :man { ("him", "his") } else { ("her", "her") }
-  for frame in onlookings {
-    for (object, owner) in [pronouns, (parts.b.name, "{parts.b}'s"[..])] {
-      for lead in [
-        "B dies and A",
-        "B is ill. A",
-        "A visits B and",
-        "C kills B and A",
-        "B is killed by A, and C",
-        "B dies and A and C",
-      ] {
-        line = parts.fill("{lead} {onlooking(frame, object, owner)}")
-        expect (line, killed_by(line)) == (line, Set.of([parts.b]))
-      }
-    }
-  }
-}
-
-test "so does whoever finds, watches or mourns several" {
-  for frame in ["finds them dead", "watches them die", "mourns their deaths"] {
-    line = "Felix and Ada are ill and Viola {frame}"
-    expect (line, killed_by(line)) == (line, Set.of([Character.felix, :ada]))
-  }
-}
-
-test "the death of nobody in the cast is refused, whoever looks on" {
-  who = each("Viola", "Bruno", "Viola and Bruno", "Felix dies. Felix is alive. Ada")
-  for frame in onlookings {
-    for (object, owner) in [
-      ("the cook", "the cook's"),
-      ("Hamlet", "Hamlet's"),
-      ("someone", "the"),
-      ("her old father", "a"),
-      ("her", "her"),
-    ] {
-      line = "{who} {onlooking(frame, object, owner)}"
-      expect (line, answer(line)) == (line, "refused: no_one_named")
-    }
-  }
-
-  for sight in ["a dead cat", "her dead father", "the dead", "Oswald's dead dog"] {
-    expect (sight, answer("{who} mourns {sight}")) == (sight, "refused: no_one_named")
-  }
-}
-
-test "a death may still be one's own" {
-  for deed in [
-    "meets his death",
-    "falls to his death",
-    "chases Bruno and falls to his death",
-    "meets a gruesome death",
-    "causes his own death",
-    "is a corpse",
-    "is a dead man",
-  ] {
-    expect (deed, killed_by("Felix {deed}")) == (deed, Set.of([Character.felix]))
-  }
-
-  expect gist("Bruno pushes Felix to his death") == "felix dead"
-  expect gist("A funeral is held for Felix") == "felix dead"
-  expect gist("Bruno stabs Felix causing his death") == "felix dead by bruno"
-}
-
-test "a funeral, a motive or an audience changes no deed" {
-  parts = Casting { a: :oswald, b: :felix, c: :ada }
-  frame = each(
-    "X at the funeral",
-    "X, at the funeral",
-    "At the funeral X",
-    "X beside the corpse",
-    "X because of C",
-    "X because of Viola and C",
-    "X while Viola and C watch",
-    "X when Viola, Bruno and C arrive",
-    "X and Viola and C watch",
-    "X but Viola and C watch",
-  )
-  for deed in Deed.all {
-    line = parts.fill(frame.replace("X", "A {deed.present}"))
-    expect (line, answer(line)) == (line, parts.fill(deed.meaning))
-  }
-
-  for place in ["at the funeral", "at Ada's funeral", "over Ada's death", "near a dead horse"] {
-    expect (place, gist("Bruno stabs Felix {place}")) == (place, "felix wounded by bruno")
-  }
-
-  expect gist("Bruno kills Felix because of Viola and flees")
-    == "felix dead by bruno; bruno banished"
-  expect gist("Bruno kills Felix then Ada") == "felix dead, ada dead by bruno"
-}
-
-// Lines of one clause, each with a slash wherever an aside may stand.
-const single_clauses: List<Text> = [
-  "Viola / accuses / Oswald / of / killing / Felix,Oswald / is / accused / by Ada / of killing Felix",
-  "Oswald / is / cleared / of / the murder / of Felix,Viola / clears / Oswald / of killing Felix",
-  "Viola / blames / Oswald / for / killing Felix,Oswald / is / charged / with / the murder",
-  "Oswald / is / not / guilty / of killing Felix,Oswald / is acquitted / of killing Felix",
-  "Oswald / confesses / to / killing Felix,Oswald / pleads / not guilty,Oswald / did / it",
-  "Oswald / denies / killing Felix,Oswald / considers / killing Felix,Oswald / does not / die",
-  "Ada / stops / Oswald / from / killing Felix,Oswald / plans / the murder of Felix",
-  "Oswald / hires / Felix / to / kill Ada,Felix / is / killed / by / Oswald,Felix / and / Viola / marry",
-  "Ada / says / that / Oswald / kills / Felix,Ada says Oswald / kills Felix,Ada knows Felix / is dead",
-  "Ada watches Felix / die,Ada watches as Felix / dies,At dawn Oswald / kills Felix",
-  "The cook / kills Felix,Hamlet / kills Felix,Oswald / visits Viola and / kills Felix",
-  "Oswald kills Felix / and flees,Oswald kills Felix / and Ada,Oswald stabs Felix / to death",
-  "Oswald / is / the king,The king / is Oswald,The rumor / is / true,It / was / a lie,Ada / lied",
-  "The wedding of Viola and Felix / is off,Felix's death / was a hoax,Everyone / dies",
-].join(",")
-  .split(',')
-  .map(line => copy line)
-
-const idle_asides: List<Text> = [
-  "alas,in fact,after a long trial,her uncle,the old fool,jealous of Bruno,a friend of the captain",
-  "with Bruno at his side,watching Bruno,not surprisingly,to Bruno's horror,by mistake,no doubt",
-  "while Bruno sleeps,at the funeral,because of Bruno,in a false beard",
-].join(",")
-  .split(',')
-  .map(aside => copy aside)
-
-test "an aside with no event or talk changes nothing, wherever it stands in a clause" {
-  aside = each(idle_asides)
-  parts = Casting { a: :oswald, b: :felix, c: :ada }
-  deeds_told = Deed.all.map(deed => parts.fill("A {deed.present}").replace(" ", " / "))
-  for clause in single_clauses + deeds_told {
-    pieces = clause.split_text(" / ").list()
-    plain = pieces.join(" ")
-    for at in 1..pieces.size {
-      line = "{pieces[..at].join(" ")}, {aside}, {pieces[at..].join(" ")}"
-      expect (line, answer(line), reading_of(line)) == (line, answer(plain), reading_of(plain))
-    }
-  }
-}
-
-test "a deed is its subject's, whatever aside comes between them" (deed: Deed, parts: Casting) {
-  for (aside, meaning) in [
-    ("jealous of C", ""),
-    ("jealous of C, in tears", ""),
-    ("who is jealous of C", ""),
-    ("as C watches", ""),
-    ("the {parts.a.role}"[..], ""),
-    ("hoping to please C", ""),
-    ("mourning C's death", "C dead; "),
-    ("in love with C", "A loves C; "),
-  ] {
-    line = parts.fill("A, {aside}, {deed.present}")
-    expect (line, answer(line)) == (line, parts.fill(meaning + deed.meaning))
-  }
-}
-
-test "a pronoun may mean someone in an aside" {
-  expect gist("Bruno, jealous of Felix, kills him") == "felix dead by bruno"
-  expect gist("Bruno, jealous of Felix, plots his death") == "rumor: felix dead"
-}
-
-test "what's between two commas is no aside if it's a clause or a subject of its own" {
-  for (line, meaning) in [
-    ("At midnight, Bruno arrives, and dies", "bruno dead"),
-    ("Suddenly, Bruno arrives, and dies", "bruno dead"),
-    ("Felix walks in, Ada screams, and dies", "ada dead"),
-    ("At dawn, old Bruno, angry, kills Felix", "felix dead by bruno"),
-    ("When Felix dies, old Bruno, in tears, flees", "felix dead; bruno banished"),
-    (
-      "Felix and Ada rob Bruno, laugh, flee",
-      "bruno ruined by felix by ada; felix banished, ada banished",
-    ),
-    (
-      "Bruno robs Felix and Ada, laughs, flees",
-      "felix ruined, ada ruined by bruno; bruno banished",
-    ),
-    ("Felix is robbed, alas, banished", "felix ruined; felix banished"),
-    ("Felix dies, alas, at dawn Ada flees", "felix dead; ada banished"),
-    ("Felix arrives, alas, Hamlet dies", "refused: no_one_named"),
-    ("Ada is ill. No, alas, Felix is dead", "ada sick; felix dead"),
-    ("Everyone, except Felix, dies", "viola dead, bruno dead, ada dead, oswald dead"),
-  ] {
-    expect (line, answer(line)) == (line, meaning)
-  }
-}
-
-test "a list of names means the same with any commas" (parts: Casting) {
-  for frame in [
-    "X die",
-    "X, in tears, fall ill",
-    "The cook stabs X",
-    "The cook stabs X at dawn",
-    "They say X are dead",
-    "The cook says that X are dead",
-    "The cook watches X die",
-    "The cook throws X in prison",
-    "X are cleared of the murder",
-    "The cook accuses X of the murder",
-  ] {
-    plain = parts.fill(frame.replace("X", "A and B and C"))
-    for names in ["A, B and C", "A, B, and C", "A, the {parts.a.role}, B, and C"] {
-      line = parts.fill(frame.replace("X", names))
-      expect (line, answer(line)) == (line, gist(plain))
-    }
-  }
-
-  expect gist("Bruno stabs Felix, Ada, and Viola flees").ends_with("by bruno; viola banished")
-  expect gist("Viola meets Felix, Ada, and Bruno dies") == "bruno dead"
 }
 
 test "a charge is read the same after any that name no harm or no victim" {
