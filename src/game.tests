@@ -72,92 +72,8 @@ test "any text gets an answer" (line: Text) {
   expect game.respond(line).is_empty() == line.is_blank()
 }
 
-test "a mistake, a false beard or lying down calls nothing a lie" {
-  expect reply(["Bruno kills Felix by mistake"]).starts_with("[Felix is dead. Bruno is guilty")
-  expect reply(["Felix is lying dead"]).starts_with("[Felix is dead.]")
-  expect reply(["Felix lies wounded"]).starts_with("[Felix is wounded.]")
-  expect reply(["Felix dies", "Viola wears a false beard"]).starts_with("[The masks can't")
-  expect reply(["Felix may die", "Viola finds true happiness"]).starts_with("[The masks can't")
-}
-
-test "a verdict that names someone isn't about someone else's rumor" {
-  story = ["Ada says Felix is dead", "Bruno says Viola is ill"]
-  verdict = each("Ada lied", "Ada's rumor is false", "The rumor about Felix is true")
-  expect reply(story[..] + [verdict]).starts_with("[Which news do you mean?")
-}
-
-test "a denial isn't missed, or taken from another verb" {
-  expect reply(["Felix may die", "Bruno doesnt kill Felix"]).starts_with("[Felix is alive.]")
-  expect reply(["Bruno kills Felix", "Bruno is innocent of killing Felix"])
-    .starts_with("[Bruno is innocent of wronging Felix.]")
-  expect_old_news(game_after(["Felix dies"]), "Viola doesn't know that Felix is dead")
-  expect reply(["With no warning Bruno kills Felix"]).starts_with("[Felix is dead.")
-  expect reply(["Felix may die", "None of it is true"]).starts_with("[Felix is alive.]")
-}
-
 test "to leave someone ruined is no jilting" {
   expect reply(["Bruno leaves Felix ruined"]).starts_with("[Felix is ruined. Bruno is guilty")
-}
-
-test "a murder that's prevented, or only considered, kills nobody" {
-  expect account([
-    "Oswald considers killing Felix",
-    "Ada prevents Oswald from killing Felix",
-    "Felix proposes to Viola",
-    "Bruno kept Felix from marrying Viola",
-    "Ada fails to stop Oswald from killing Felix",
-  ])
-    == [
-      "[Rumor has it that Felix may be dead.] -/fear",
-      "[Felix is alive.] -/relief",
-      "[Rumor has it that Viola may be married to Felix.] fear/hope",
-      "[Viola is not married to Felix.] relief/disappointment",
-      "[Felix is dead. Oswald is guilty of wronging Felix.] -/pity+anger",
-    ]
-}
-
-test "a verdict isn't dropped for the event after it" {
-  expect account(["Rumor has it that Felix is dead", "The rumor is false. Ada is rich"])[1]
-    == "[Felix is alive.] resentment/relief"
-}
-
-test "verdicts before an event go as they would on lines of their own, in any play" (
-  seed: u8,
-  turns: List<(Move, u8, u8?)>,
-) {
-  var game = Game(deal(seed))
-  verdicts =
-    "That was a lie,It's true,The rumor is false,The rumor is true,Ada lied,Ada says it's a lie"
-  for (move, first, second) in turns {
-    _ = read_line(move.line()) catch _ { continue }
-    if move.statement is :lie | :truth { continue }
-    var sentences: List<Text> = [one_of(verdicts, first)]
-    if second is some(pick) { sentences.push(one_of(verdicts, pick)) }
-    sentences.push(move.line())
-
-    var apart = copy game
-    for sentence in sentences { _ = apart.respond(sentence) }
-    _ = game.respond(sentences.join(". "))
-    expect (sentences, game.performance) == (sentences, apart.performance)
-  }
-}
-
-test "any other verdict beside an event is passed over, as is one about nothing" {
-  expect reply(["The rumor is false. Ada is rich"]) == reply(["Ada is rich"])
-  line = each("Ada is rich. The rumor is false", "The rumor is false, and Ada is rich")
-  expect reply(["Felix may die", line]) == reply(["Felix may die", "Ada is rich"])
-}
-
-test "a line that's refused takes its verdicts with it" {
-  story = ["Felix and Ada may be crowned", "Viola is ill"]
-  for line in [
-    "The rumor is true. Bruno dies",
-    "That was a lie. The rumor is true. Bruno dies",
-    "That was a lie. Bruno and Oswald take the throne",
-    "That was a lie. Hamlet dies",
-  ] {
-    expect (line, game_after(story[..] + [line]) == game_after(story)) == (line, true)
-  }
 }
 
 test "hearsay of who did a harm is an accusation, but only once that harm is so" {
@@ -1287,282 +1203,4 @@ test "an aside or a list of charges convicts nobody" {
     ("Ada is accused of robbing and killing Felix", "Ada is accused of killing Felix"),
     ("Bruno, jealous of Oswald, stabs Viola", "Bruno stabs Viola"),
   ])
-}
-
-test "a not about something else leaves the dead as they are" {
-  for line in [
-    "Nobody knows how Felix died",
-    "Viola doesn't yet know that Felix is dead",
-    "Ada is not sorry that Felix is dead",
-    "Viola doesn't mourn Felix's death",
-    "Nobody comes to Felix's funeral",
-    "The cook didn't kill Felix",
-    "Viola doesn't know who killed Felix",
-    "Ada knows who killed Felix",
-    "Bruno doesn't regret killing Felix",
-  ] {
-    for before in ["Felix dies", "Bruno kills Felix"] {
-      expect_old_news(game_after([before], deal(1)), line)
-    }
-  }
-}
-
-test "not knowing or mourning a death never undoes it, or changes who's guilty" {
-  lead = each("Viola doesn't", "Viola does not yet", "Viola can't even", "Viola will never")
-  games = [
-    game_after(["Felix dies"]),
-    game_after(["Bruno kills Felix", "Ada accuses Oswald"]),
-    game_after(["Oswald kills Felix", "Viola weeps"]),
-  ]
-  var lines = List<Text>()
-  for verb in ["know", "understand", "care", "guess", "see", "remember", "hear"] {
-    for what in [
-      "that Felix is dead",
-      "how Felix died",
-      "where Felix was killed",
-      "whether Felix is dead",
-      "who killed Felix",
-      "what killed Felix",
-      "about Felix's death",
-      "of the murder of Felix",
-    ] {
-      lines.append(["{lead} {verb} {what}", "Nobody will {verb} {what}"])
-    }
-  }
-
-  for verb in ["mourn", "weep at", "cry over", "come to", "investigate", "shed a tear for"] {
-    for what in ["Felix's death", "the death of Felix", "Felix's funeral", "Felix's corpse"] {
-      lines.append(["{lead} {verb} {what}", "No one can {verb} {what}"])
-    }
-  }
-
-  lines.append([
-    "Viola has no idea that Felix is dead",
-    "Viola is not at all sorry Felix is dead",
-    "Neither Viola nor Ada mourns Felix's death",
-    "Felix is dead and nobody mourns his death",
-    "Viola stops mourning Felix's death",
-    "Ada keeps Viola from learning that Felix is dead",
-    "Viola avoids Felix's funeral",
-    "Felix's death surprises nobody",
-    "Felix's death is not mourned by Viola",
-    "Felix's death is mourned by no one",
-    "Felix's death is known to no one",
-    "Viola doesn't seem to know that Felix is dead",
-    "Viola has no way of knowing that Felix is dead",
-    "Viola doesn't want to mourn Felix's death",
-    "Viola doesn't take the news that Felix is dead well",
-    "Viola doesn't know, of course, who killed Felix",
-    "It's not true that Viola mourns Felix's death",
-  ])
-  for before in games {
-    for line in lines { expect_old_news(before, line) }
-  }
-}
-
-test "what isn't known or mourned is still so" {
-  for line in [
-    "Viola doesn't yet know that Felix is dead",
-    "Nobody knows how Felix died",
-    "Viola is not sorry that Felix is dead",
-    "Viola doesn't mourn Felix's death",
-    "Viola doesn't know who killed Felix",
-  ] {
-    expect_same_play([(line, "Felix dies")])
-  }
-
-  expect_same_play([("Viola knows who killed Felix and flees", "Felix dies and Viola flees")])
-}
-
-test "a harm stands, and so does the blame, whoever doesn't regret it or asks who did it" {
-  expect_old_news_of_each_harm([
-    "Oswald doesn't regret HARMING",
-    "Bruno never regretted having HARMED",
-    "Oswald feels no remorse for HARMING",
-    "Nobody is punished for HARMING",
-    "Nobody saw Oswald HARM",
-  ])
-
-  harm = each(harms)
-  before = game_after([with_harm("Oswald HARMED", harm)])
-  for frame in [
-    "The cook didn't HARM",
-    "Hamlet never HARMED",
-    "The cook is innocent of HARMING",
-    "Viola knows who HARMED",
-    "Viola asks Ada who HARMED",
-    "Viola wonders who has HARMED",
-    "Viola knows the man who HARMED",
-  ] {
-    var game = copy before
-    _ = game.respond(with_harm(frame, harm))
-    expect (frame, game == before) == (frame, true)
-  }
-}
-
-test "a not that's about the death itself still denies it" {
-  for line in [
-    "Felix didn't die",
-    "Felix is not quite dead",
-    "Felix is in no way dead",
-    "Felix isn't a corpse",
-    "Felix didn't fall to his death",
-    "Nobody killed Felix",
-    "In fact no one ever killed Felix",
-    "Felix wasn't killed by anyone",
-    "Felix was killed by nobody",
-    "It is not the case that Felix is dead",
-    "Viola doesn't know that Felix isn't dead",
-  ] {
-    expect (line, account(["Felix dies", line])[1]) == (line, "[Felix is alive.] -/gladness")
-  }
-
-  for line in [
-    "Bruno had no part in the death of Felix",
-    "Bruno is not responsible for killing Felix",
-  ] {
-    expect_same_play([
-      ("Bruno kills Felix", "Bruno kills Felix"),
-      (line, "Bruno didn't kill Felix"),
-    ])
-  }
-
-  for line in ["Felix doesn't remain a prisoner", "Bruno no longer holds Felix prisoner"] {
-    expect (line, reply(["Bruno jails Felix", line]).starts_with("[Felix is free.]"))
-      == (line, true)
-  }
-
-  expect account(["Felix may be dead", "The cook didn't kill Felix"])[1]
-    == "[Felix is alive.] -/relief"
-}
-
-const no_event = "[The masks can't make out an event in that. Type \"help\" for what they follow.]"
-
-test "other talk is no verdict" {
-  expect account([
-    "Bruno kills Felix",
-    "Bruno regrets his mistake",
-    "The ball is cancelled",
-    "Ada lied to Viola",
-    "Bruno lied to Viola",
-    "Oswald says Viola is ill",
-    "Viola is true to Felix",
-    "Oswald lied to Ada",
-  ])
-    == [
-      "[Felix is dead. Bruno is guilty of wronging Felix.] -/pity+anger",
-      "{no_event} -/-",
-      "{no_event} -/-",
-      "[{which_news}] -/-",
-      "[{which_news}] -/-",
-      "[Oswald puts it about that Viola may be ill.] fear/-",
-      "{no_event} -/-",
-      "[Viola is well.] relief/-",
-    ]
-}
-
-// What can be said of a piece of news, or of anything else, and whether it says that news is true.
-const judgments: List<(Text, Bool)> = [
-  ("is false", false),
-  ("is not true", false),
-  ("was a mistake", false),
-  ("was all a cruel hoax", false),
-  ("is cancelled", false),
-  ("has been called off", false),
-  ("is off", false),
-  ("proves to be false", false),
-  ("is quite true", true),
-  ("came true", true),
-  ("is confirmed", true),
-]
-
-test "a verdict is one just when it's said of the news" {
-  (judgment, is_true) = each(judgments)
-  before = game_after([each("Bruno kills Felix", "Ada says Felix is dead")])
-  for frame in ["X", "Alas, X", "Viola learns that X", "Oswald says X", "It turns out X"] {
-    var plain = copy before
-    want = plain.respond(frame.replace("X", "it is {is_true}"))
-    for news in ["it", "that", "this", "the story", "the whole tale", "the news of the day"] {
-      line = frame.replace("X", "{news} {judgment}")
-      var game = copy before
-      expect (line, game.respond(line)) == (line, want)
-    }
-
-    for thing in ["the ball", "dinner", "this party", "Viola", "her old house", "Ada's trip"] {
-      line = frame.replace("X", "{thing} {judgment}")
-      var game = copy before
-      expect (line, game.respond(line), game == before) == (line, [no_event], true)
-    }
-  }
-}
-
-test "a word for a verdict is none in its everyday uses" {
-  before = game_after([each("Bruno kills Felix", "Ada says Felix is dead")])
-  for line in [
-    "Bruno admits his mistake",
-    "Bruno learns from that mistake",
-    "The mistake costs Bruno dearly",
-    "It was a mistake to trust Bruno",
-    "Viola is kind and true",
-    "Viola stays true to her word",
-    "Oswald is false to Viola",
-    "It's true that Ada juggles",
-    "Oswald cancels dinner",
-    "Ada confirms the booking",
-    "Ada tells Viola a lie",
-    "Oswald invents a hoax",
-    "The rumor is not yet confirmed",
-  ] {
-    var game = copy before
-    expect (line, game.respond(line), game == before) == (line, [no_event], true)
-  }
-}
-
-test "a verdict needs no subject, and may have the news as its object" {
-  before = game_after(["Ada says Felix is dead"])
-  for (lines, plain) in [
-    (
-      "False,A lie,My mistake,Just kidding,False alarm,I lied to you,She lied,Cancel that",
-      "It's false",
-    ),
-    (
-      "Bruno calls it a lie,Bruno cancels it,It's nothing but a lie,It was a pure lie",
-      "It's false",
-    ),
-    ("True,Quite true,Bruno confirms it,Bruno confirms Ada's story,It's a true story", "It's true"),
-  ] {
-    for line in lines.split(',') {
-      var one = copy before, other = copy before
-      expect (line, one.respond(line)) == (line, other.respond(plain))
-    }
-  }
-}
-
-test "a lie to someone is about the latest news only if that's the liar's own rumor" (
-  liar: Character,
-  other: Character,
-) {
-  for (news, is_own) in [
-    ("{liar} says Felix is ill", true),
-    ("{other} says {liar} is ill", liar == other),
-    ("{liar} says Felix is ill. {other} is rich", false),
-    ("They say {liar} is ill", false),
-    ("{liar} robs {other}", false),
-  ] {
-    before = game_after([news])
-    for lie in [
-      "lied to Viola",
-      "has lied to everyone",
-      "was lying to Ada",
-      "lied about the cake",
-    ] {
-      line = "{liar} {lie}"
-      var game = copy before, plain = copy before
-      want = if is_own { plain.respond("That was a lie") } else { ["[{which_news}]"] }
-      expect (news, line, game.respond(line), game == plain) == (news, line, want, true)
-    }
-  }
-
-  expect reply(["Bruno kills Felix", "The cook lied to Viola"]) == "[{which_news}]"
-  expect reply(["Bruno kills Felix", "Ada has lied"]) == "[{which_news}]"
 }

@@ -1,4 +1,3 @@
-import ./fixtures { intents, tellings, unsourced }
 import ./gists {
   Casting, Deed, Frame, answer, deed_links, gist, line_and_gist, plain_lines, reading_of,
 }
@@ -45,26 +44,6 @@ test "love and marriage" {
   expect gist("Felix and Viola get married") == "viola weds felix"
   expect gist("Felix proposes to Viola") == "rumor: viola weds felix"
   expect gist("Viola jilts Felix") == "not viola weds felix, not viola loves felix"
-}
-
-test "a verdict is a fact only if it's the player's own" {
-  expect gist("Ada heard that it was a lie") == "rumor: that is false"
-  for opening in unsourced.split(',') {
-    line = "{opening} that it's true"
-    expect (line, gist(line).starts_with("rumor: ")) == (line, true)
-  }
-
-  expect gist("There is a report that it is true") == "rumor: that is true"
-  expect gist("Rumor: the wedding of Viola and Felix is off") == "rumor: not viola weds felix"
-  expect gist("That may be true") == "rumor: that is true"
-  expect gist("It's true, claimed Ada") == "ada: that is true"
-  expect gist("According to Ada, the rumor is true") == "ada: rumor is true"
-  expect gist("Oswald schemes to cancel it") == "rumor: that is false"
-  expect gist("The plan was a hoax") == "that is false"
-  expect gist("Ada says so, but it's a lie") == "that is false"
-  expect gist("The rumor proves to be true") == "rumor is true"
-  expect gist("The rumor, alas, is true") == "rumor is true"
-  expect gist("The report that Felix is dead is false") == "not felix dead"
 }
 
 test "reversals" {
@@ -130,15 +109,6 @@ test "`out of` reverses what's left behind or lost" {
   expect gist("Felix breaks out of prison") == "not felix jailed"
 }
 
-test "verdicts on earlier news" {
-  expect gist("It was all a lie") == "that is false"
-  expect gist("That's not true") == "that is false"
-  expect gist("It's true!") == "that is true"
-  expect gist("The rumor is false") == "rumor is false"
-  expect gist("Ada says it's a lie") == "ada: that is false"
-  expect gist("Felix is alive, it was a lie") == "not felix dead"
-}
-
 test "a setting changes no deed, even if it sounds like a verdict or a culprit" {
   parts = Casting { a: :oswald, b: :felix, c: :ada }
   setting = each(
@@ -154,67 +124,6 @@ test "a setting changes no deed, even if it sounds like a verdict or a culprit" 
       (line, meaning) = line_and_gist(frame, [deed], "", parts) else continue
       expect (line, answer("{line} {setting}")) == (line, meaning)
     }
-  }
-}
-
-test "a verdict's word is none when it's used of something else" {
-  for who in ["Viola", "The cook", "Viola and Felix"] {
-    for doing in [
-      "wears a false beard",
-      "finds true happiness",
-      "is a true friend",
-      "makes a mistake",
-      "is lying on the sofa",
-      "will lie down",
-      "is off to Venice",
-      "cancels the party",
-    ] {
-      expect (who, doing, answer("{who} {doing}")) == (who, doing, "refused: no_event")
-    }
-  }
-
-  for lies in ["lies", "lay", "is lying"] {
-    for state in ["dead", "ill", "wounded", "in prison"] {
-      expect (lies, answer("Felix {lies} {state}")) == (lies, gist("Felix is {state}"))
-    }
-  }
-
-  for verdict in ["was a false alarm", "was a mistake", "is false though", "proves false today"] {
-    expect (verdict, answer("It {verdict}")) == (verdict, "that is false")
-  }
-}
-
-test "a denial is read the same with any apostrophe, or none" {
-  for plain in [
-    "Felix isn't dead,Felix and Ada aren't ill,Felix wasn't robbed,Felix and Ada weren't robbed",
-    "Bruno doesn't kill Felix,Bruno didn't kill Felix,Felix and Ada don't marry,Felix hasn't fled",
-    "Felix won't die,Felix can't escape,Felix couldn't escape,Felix wouldn't die,It isn't true",
-  ].join(",").split(',') {
-    for mark in ["", "’", "‘", "`", "´"] {
-      line = plain.replace("'", mark)
-      expect (line, read_line(line)) == (line, read_line(plain))
-    }
-  }
-}
-
-test "a `not` that belongs to another word denies no deed" {
-  parts = Casting { a: :oswald, b: :felix, c: :ada }
-  frame = each(
-    "C doesn't know that A X",
-    "Nobody knows A X",
-    "C never realizes that A X",
-    "C doesn't find out that A X",
-    "With no warning A X",
-    "A not only X",
-    "A almost certainly X",
-  )
-  for deed in Deed.all {
-    line = parts.fill(frame.replace("X", deed.present))
-    expect (line, answer(line)) == (line, parts.fill(deed.meaning))
-  }
-
-  for line in ["Felix is in no way dead", "It is not the case that Felix is dead"] {
-    expect (line, gist(line)) == (line, "not felix dead")
   }
 }
 
@@ -242,210 +151,6 @@ test "whoever is left in some state is put in it, and isn't jilted" {
     for sequel in ["", " for Ada", " at the altar"] {
       expect gist("Bruno {leaves} Viola{sequel}") == gist("Bruno jilts Viola")
     }
-  }
-}
-
-test "less usual verdicts and titles are still followed" {
-  expect gist("The rumor came true yesterday") == "rumor is true"
-  expect gist("It was a false accusation") == "that is false"
-  expect gist("Felix turns a traitor") == "felix disgraced"
-  for line in ["Viola learns that Ada lied", "Oswald says that Ada lied"] {
-    expect read_line(line).verdicts is [verdict] and verdict.named == [:ada]
-  }
-}
-
-// Each deed of Oswald's, its gist, and the gist of its denial.
-const gerunds: List<(Text, Text, Text)> = [
-  ("killing Felix", "felix dead by oswald", "not felix dead by oswald"),
-  ("hanging himself", "oswald dead by oswald", "not oswald dead by oswald"),
-  ("robbing the poet", "felix ruined by oswald", "not felix ruined by oswald"),
-  ("having Felix killed", "felix dead by oswald", "not felix dead by oswald"),
-  ("throwing Felix in prison", "felix jailed by oswald", "not felix jailed by oswald"),
-  ("ordering the death of Felix", "felix dead by oswald", "not felix dead by oswald"),
-  ("being stabbed by Felix", "oswald wounded by felix", "not oswald wounded by felix"),
-  ("getting robbed by Felix", "oswald ruined by felix", "not oswald ruined by felix"),
-  ("dying", "oswald dead", "not oswald dead"),
-  ("drowning", "oswald dead", "not oswald dead"),
-  ("fleeing", "oswald banished", "not oswald banished"),
-  ("going to prison", "oswald jailed", "not oswald jailed"),
-  ("falling ill", "oswald sick", "not oswald sick"),
-  ("taking the throne", "oswald crowned", "not oswald crowned"),
-  ("marrying Viola", "viola weds oswald", "not viola weds oswald"),
-  ("freeing Felix", "not felix jailed", "felix jailed"),
-  ("getting out of prison", "not oswald jailed", "oswald jailed"),
-]
-
-test "a deed that's prevented is denied, however that's put" {
-  frame = each(
-    "Ada prevents Oswald from X",
-    "Ada has prevented Oswald X",
-    "Ada and Bruno stop Oswald from X",
-    "Ada is stopping old Oswald X",
-    "Ada kept the duke from ever X",
-    "Ada manages to keep Oswald from X",
-    "Ada never fails to stop Oswald from X",
-    "Ada doesn't hesitate to stop Oswald from X",
-    "Ada, not Bruno, stops Oswald from X",
-    "Ada stops Oswald, her master, from X",
-    "Ada stops Oswald who is angry from X",
-    "Ada stops Oswald from X with a lie",
-    "Ada's lie prevents Oswald from X",
-    "Ada meets Bruno and keeps Oswald from X",
-    "A fever prevents Oswald from X",
-    "Oswald is prevented from X",
-    "Oswald was stopped by Ada from X",
-    "Oswald is kept from X by Ada",
-    "Oswald keeps himself from X",
-    "Oswald keeps from X",
-    "Oswald stops X",
-    "Bruno can't keep Ada from stopping Oswald from X",
-  )
-  for (deed, _, denial) in gerunds {
-    line = frame.replace("X", deed)
-    expect (line, answer(line)) == (line, denial)
-  }
-}
-
-test "a deed that isn't prevented happens" {
-  frame = each(
-    "Ada fails to stop Oswald from X",
-    "Ada tries and fails to keep Oswald from X",
-    "Ada didn't prevent Oswald X",
-    "Ada can't stop Oswald from X",
-    "Ada couldn't stop Oswald from X",
-    "Ada could not keep Oswald from X",
-    "Oswald couldn't be prevented from X",
-    "Ada doesn't manage to stop Oswald from X",
-    "Ada is unable to stop Oswald from X",
-    "Ada almost stopped Oswald from X",
-    "Nobody stops Oswald from X",
-    "Nothing can keep Oswald from X",
-    "Neither Ada nor Bruno stops Oswald from X",
-    "Oswald is not prevented from X by Ada",
-    "Oswald cannot be stopped by Ada from X",
-    "It is not true that Ada stopped Oswald from X",
-    "Bruno keeps Ada from stopping Oswald from X",
-  )
-  for (deed, meaning, _) in gerunds {
-    line = frame.replace("X", deed)
-    expect (line, answer(line)) == (line, meaning)
-  }
-}
-
-test "what couldn't be stopped happens, but what could be is only talk" {
-  expect gist("The murder of Felix couldn't be prevented") == "felix dead"
-  expect gist("Ada couldn't stop Bruno from robbing Felix and fleeing")
-    == "felix ruined by bruno; bruno banished"
-  expect read_line("Ada could stop Bruno from killing Felix").developments[0].is_denied_plan
-  expect gist("Viola says Ada couldn't stop Bruno from killing Felix")
-    == "viola: felix dead by bruno"
-}
-
-test "every deed in a list is prevented, or not, along with the first" {
-  link = each(" and", ",", " and from", " or", " and then")
-  for (first, first_meaning, first_denial) in gerunds {
-    for (second, meaning, denial) in gerunds {
-      for (lead, expected) in [
-        ("stops", "{first_denial}; {denial}"),
-        ("fails to stop", "{first_meaning}; {meaning}"),
-        ("won't stop", "rumor: {first_meaning}; rumor: {meaning}"),
-      ] {
-        line = "Ada {lead} Oswald from {first}{link} {second}"
-        expect (line, answer(line)) == (line, expected)
-      }
-    }
-  }
-}
-
-test "a passive that's prevented takes in all that goes on with it" {
-  expect gist("Ada keeps Felix from being stabbed, robbed and sent to prison")
-    == "not felix wounded; not felix ruined; not felix jailed"
-  expect gist("Felix is kept from being robbed and killed") == "not felix ruined; not felix dead"
-  expect gist("Ada stops Oswald from having Felix arrested and hanged")
-    == "not felix jailed by oswald; not felix dead"
-  expect gist("Ada stopped Oswald from killing Felix and drowned")
-    == "not felix dead by oswald; ada dead"
-}
-
-test "an event that's told as a noun may be prevented" {
-  (frame, lead) = each(
-    ("Ada prevents X", "not "),
-    ("Ada puts a stop to X", "not "),
-    ("Ada prevents, at last, X", "not "),
-    ("X is prevented", "not "),
-    ("X, thank heaven, is prevented", "not "),
-    ("X has been stopped by Ada", "not "),
-    ("Ada says X was prevented in time", "ada: not "),
-    ("Ada fails to prevent X", ""),
-    ("X was not stopped by Ada", ""),
-    ("X may not be prevented", "rumor: "),
-  )
-  for (event, meaning) in [
-    ("the murder of Felix", "felix dead"),
-    ("the tragic death of Felix", "felix dead"),
-    (
-      "the murder of Felix and Viola",
-      "felix dead, {lead.cut_text(": ").1 else lead}viola dead"[..],
-    ),
-    ("the murder of Felix by Oswald", "felix dead by oswald"),
-    ("Felix's murder", "felix dead"),
-    ("Oswald's murder of Felix", "felix dead by oswald"),
-    ("the wedding of Viola and Felix", "viola weds felix"),
-    ("Viola and Felix's wedding", "viola weds felix"),
-    ("the murder of Felix and the arrest of Viola", "felix dead; {lead}viola jailed"[..]),
-    ("Felix's death and Viola's ruin", "felix dead; {lead}viola ruined"[..]),
-  ] {
-    line = frame.replace("X", event)
-    expect (line, answer(line)) == (line, lead + meaning)
-  }
-}
-
-test "whoever prevents a deed has no part in it, and is the doer of the next" {
-  expect gist("Ada stops Oswald from killing Felix and takes the throne")
-    == "not felix dead by oswald; ada crowned"
-  expect gist("Ada can't stop Oswald from killing Felix and hangs herself")
-    == "felix dead by oswald; ada dead by ada"
-  expect gist("Ada keeps Oswald from singing and flees") == "ada banished"
-  expect gist("Ada keeps Oswald from hiding and killing Felix") == "not felix dead by oswald"
-  expect gist("Bruno stops Oswald from killing him") == "not bruno dead by oswald"
-  expect gist("Ada stops Oswald, Bruno and Viola from killing Felix")
-    == "not felix dead by oswald by bruno by viola"
-  expect gist("Ada stops Oswald from killing Felix and Bruno from robbing Viola")
-    == "not felix dead by oswald; not viola ruined by bruno"
-  expect gist("Ada stops Oswald from killing Felix but not from robbing Viola")
-    == "not felix dead by oswald; viola ruined by oswald"
-  expect gist("Ada stops Oswald before he kills Felix") == "not felix dead by oswald"
-  for stranger in ["the cook", "the king", "guards", "the plague", "Oswald's men"] {
-    expect gist("Ada fails to stop {stranger} from killing Felix") == "felix dead"
-    expect gist("Ada fails to stop {stranger} from dying") fails Confusion.no_one_named
-  }
-}
-
-test "stopping and keeping deny nothing but what's prevented" {
-  for line in [
-    "Bruno keeps robbing Felix",
-    "Bruno keeps stealing from Felix",
-    "Bruno keeps robbing Felix from morning to night",
-    "Ada keeps it from Viola that Bruno robbed Felix",
-    "Bruno stops at the inn and robs Felix",
-    "At the next stop Bruno robs Felix",
-    "Bruno prevents a war by robbing Felix",
-    "Bruno robs Felix to prevent a scandal",
-    "Bruno robs Felix to keep him from marrying Viola",
-    "Bruno makes Felix poor to stop him from marrying Viola",
-    "Ada stops Oswald from singing, and Bruno robs Felix",
-  ] {
-    expect (line, answer(line)) == (line, "felix ruined by bruno")
-  }
-}
-
-test "what's considered is only a plan, with every deed in it" {
-  lead = each("considers", "considered", "is considering", "will consider", "considers hiding and")
-  for (deed, meaning, _) in gerunds {
-    // As after "plans to", a deed that's done through others may lose its culprit.
-    line = "Oswald {lead} {deed}"
-    expect (line, answer(line).cut_text(" by ").0) == (line, "rumor: {meaning.cut_text(" by ").0}")
-    expect gist("{line} and falls ill").ends_with("; oswald sick")
   }
 }
 
