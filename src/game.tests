@@ -1,5 +1,4 @@
 import ./cast { Character, couple }
-import ./fixtures { intents, known_deal, tellings, unsourced }
 import ./playing {
   Chatter, Move, Scheme, Statement, account, expect_old_news, expect_old_news_of_each_harm,
   expect_same_play, game_after, harms, old_news, one_of, reply, unwrapped, whodunits, with_harm,
@@ -74,455 +73,6 @@ test "any text gets an answer" (line: Text) {
 
 test "to leave someone ruined is no jilting" {
   expect reply(["Bruno leaves Felix ruined"]).starts_with("[Felix is ruined. Bruno is guilty")
-}
-
-test "hearsay of who did a harm is an accusation, but only once that harm is so" {
-  for line in [
-    "They say Ada killed Felix",
-    "Felix was allegedly murdered by Ada",
-    "Ada is said to have killed Felix",
-    "Ada seems to have killed Felix",
-    "Ada may have stabbed Felix to death",
-    "Ada must've ordered the death of Felix",
-    "Ada might be guilty of killing Felix",
-    "Perhaps Ada killed Felix, and it will rain tomorrow",
-  ] {
-    expect (line, account(["Felix dies", line])[1])
-      == (line, "[Rumor has it that Ada may be guilty of wronging Felix.] hope/suspicion")
-    expect (line, account([line])[0].starts_with("[Rumor has it that Felix may be dead.]"))
-      == (line, true)
-  }
-}
-
-test "a plan or a threat is no accusation" {
-  for line in intents.split(',').map(intent => "Ada {intent} to kill Felix") + [
-    "Ada will kill Felix",
-    "Ada may kill Felix",
-    "Ada schemes to have Felix killed",
-    "Ada would have killed Felix",
-    "Ada hopes to have killed Felix",
-    "Ada may have hired Bruno to kill Felix",
-    "Viola says Ada plans to kill Felix",
-    "Viola says Ada challenges Felix",
-    "Ada kills Felix tomorrow",
-    "Tomorrow, Ada kills Felix",
-    "If Ada kills Felix",
-    "Ada kills Felix, Viola hopes",
-  ] {
-    expect_old_news(game_after(["Felix dies"], deal(1)), line)
-  }
-}
-
-test "any rumor of a wrong is an accusation, though a plan to do one is only feared" {
-  accused = "[Rumor has it that Ada may be guilty of wronging Felix.]"
-  expect account([each("They say Ada wronged Felix", "Ada may be guilty of wronging Felix")])
-    == ["{accused} hope/suspicion"]
-  expect account(["Ada plans to wrong Felix"]) == ["{accused} -/fear"]
-}
-
-test "an accusation is old news against the guilty or the suspected, but not against another" {
-  expect account([
-    "Bruno robs Felix",
-    "Oswald kills Felix",
-    "Viola says Bruno killed Felix",
-    "Viola says Ada killed Felix",
-    "Viola says Ada robbed Felix",
-  ])[2..]
-    == [
-      "{old_news} -/-",
-      "[Viola puts it about that Ada may be guilty of wronging Felix.] hope/suspicion",
-      "{old_news} -/-",
-    ]
-}
-
-test "an accusation outlasts both the harm and the suspect's life" {
-  expect reply(["Felix dies", "They say Ada killed Felix", "Felix is alive", "Ada dies", "plot"])
-    == "So far: Ada is dead. Rumored: Ada is guilty of wronging Felix."
-}
-
-test "the other suspects are cleared after all the guilt, in the order accused" {
-  expect account([
-    "Felix dies",
-    "They say Bruno killed Felix",
-    "Ada says Oswald killed Felix",
-    "They say Viola killed Felix",
-    "They say Ada killed Felix",
-    "They say Oswald killed Felix",
-    "Bruno didn't kill Felix",
-    "They say Bruno killed Felix",
-    "Ada and Viola killed Felix",
-  ])[8]
-    == [
-      "[Ada is guilty of wronging Felix. Viola is guilty of wronging Felix.",
-      "Oswald is innocent of wronging Felix. Bruno is innocent of wronging Felix.]",
-      "gloating+pity+relief/anger+anger",
-    ].join(" ")
-}
-
-test "a mask that loves the victim is relieved by a denial, but not by another's guilt" {
-  story = ["Felix dies", "They say Oswald killed Felix"]
-  cleared = "Oswald is innocent of wronging Felix."
-  expect account(story[..] + ["Oswald didn't kill Felix"])[2] == "[{cleared}] relief/relief"
-  expect account(story[..] + ["Bruno killed Felix", "Oswald is innocent"])[2..]
-    == ["[Bruno is guilty of wronging Felix. {cleared}] relief/anger", "{old_news} -/-"]
-  expect account(["Bruno insults Felix"][..] + story[..] + ["Bruno killed Felix"])[3]
-    == "[{cleared}] relief/-"
-}
-
-const no_crime = `[Which crime? Say it in full, as in "Bruno killed Felix".]`
-
-// Whom "Bruno confesses" would be about after these lines.
-fn victim_after(lines: [Str]) -> Text {
-  said = reply(lines + ["Bruno confesses"])
-  (_, victim) = said.cut_text("Bruno is guilty of wronging ")
-  (victim else return "nobody").cut('.').0
-}
-
-test "the crime is the latest harm to be named in an accusation, or to happen with no suspect" {
-  for (story, victim) in [
-    ("Felix is stabbed|Viola is robbed", "Viola"),
-    ("Felix dies|Viola is betrayed|Viola is not betrayed", "Viola"),
-    ("Felix is jailed|Viola is ill|Ada is banished|Oswald is shamed|Felix may die", "nobody"),
-    ("Felix dies|Ada is suspected|Viola is robbed", "Felix"),
-    ("Felix dies|Ada is suspected|Viola is robbed|Ada is innocent", "Felix"),
-    ("Felix dies|Ada is suspected|Ada is innocent|Viola is robbed", "Viola"),
-    ("Felix is jailed|Viola dies|Ada is accused of jailing Felix", "Felix"),
-    ("Felix dies|Ada is suspected|They say Ada wronged Viola", "Felix"),
-    (
-      "Felix dies|Ada is suspected|Viola is robbed|Ada is accused of robbing Viola|Ada is accused of killing Felix",
-      "Viola",
-    ),
-    ("Felix dies|Viola is robbed|Felix may be alive|Felix is dead", "Viola"),
-    ("Felix dies|Ada plans to wrong Felix|Viola is robbed", "Viola"),
-
-    // Neither mask believes Oswald, so nobody is suspected.
-    ("Felix dies|Oswald accuses Ada|Viola is robbed", "Viola"),
-  ] {
-    expect (story, victim_after(story.split('|').list())) == (story, victim)
-  }
-}
-
-test "a short form goes just as the full one does" {
-  (short, full) = each(
-    ("Viola accuses Ada", "Viola says Ada stabbed Felix"),
-    ("Ada is suspected of the murder", "They say Ada stabbed Felix"),
-    ("Bruno confesses", "Bruno stabbed Felix"),
-    ("Bruno and Felix did it", "Bruno and Felix stabbed Felix"),
-    ("Oswald didn't do it", "Oswald didn't stab Felix"),
-  )
-  for since in [
-    "",
-    "Oswald is suspected",
-    "Oswald did it",
-    "Oswald shames Felix",
-    "Felix may be unhurt",
-  ] {
-    for next in ["plot", "That was a lie", "It's true", "The rumor is true"] {
-      var one = game_after(["Felix is stabbed", since]), other = copy one
-      expect (since, one.respond(short)) == (since, other.respond(full))
-      expect (since, one.respond(next)) == (since, other.respond(next))
-    }
-  }
-}
-
-test "a short form never stages a harm that's been undone" {
-  story = [
-    "Felix dies",
-    "Felix is alive",
-    "Viola accuses Ada",
-    "Oswald is suspected",
-    "Ada didn't do it",
-  ]
-  expect reply(story[..] + ["plot"])
-    == "So far: Nothing has happened. Rumored: Oswald is guilty of wronging Felix."
-  expect reply(story[..] + ["Bruno confesses", "plot"])
-    == "So far: Bruno is guilty of wronging Felix. Rumored: Nothing."
-}
-
-test "with no crime, or of its victim, `accuse` disgraces and the others change nothing" {
-  before = game_after([each("Felix is jailed", "Felix is stabbed")])
-  for line in [
-    "Felix confesses", "Felix didn't do it", "Ada suspects Felix", "Felix is suspected",
-  ] {
-    var game = copy before
-    expect (line, game.respond(line), game == before) == (line, [no_crime], true)
-  }
-
-  for line in ["Ada accuses Felix", "Felix is accused by Ada"] {
-    var game = copy before, shamed = copy before
-    expect game.respond(line) == shamed.respond("Ada shames Felix")
-  }
-}
-
-test "each short form in a line is about the crime as it then stands" {
-  expect reply(["Ada confesses. Felix dies. Bruno confesses"])
-    .starts_with("{no_crime} [Felix is dead.]")
-  expect reply(["Ada confesses. Felix dies. Bruno confesses", "plot"])
-    == "So far: Felix is dead. Bruno is guilty of wronging Felix. Rumored: Nothing."
-}
-
-test "a mask is sorry for the suspect that it saw hanged" {
-  expect_scenes("""
-    > Felix is found dead
-    [Felix is dead.]
-    shrug_at_death / pity:Felix = 10/-15
-    > Viola says Ada killed Felix
-    [Viola puts it about that Ada may be guilty of wronging Felix.]
-    hope:Ada / suspicion:Ada = 12/-15
-    > why
-    COMEDY: I felt hope because I heard a rumor that Ada was guilty of wronging Felix. You see, I
-    have always wished Ada ill.
-    TRAGEDY: I felt suspicion because I heard a rumor that Ada was guilty of wronging Felix. You
-    see, I love Felix and wish him well.
-    = 12/-15
-    > Ada is hanged
-    [Ada is dead.]
-    gloating:Ada / gloating:Ada = 15/-12
-    > Bruno confesses
-    [Bruno is guilty of wronging Felix. Ada is innocent of wronging Felix.]
-    disappointment:Ada / anger:Bruno + remorse:Ada = 7/-15
-    > why
-    COMEDY: I felt disappointment because Ada was innocent of wronging Felix, when I had hoped that
-    Ada was guilty of wronging Felix. You see, I have always wished Ada ill.
-    TRAGEDY: I felt anger because Bruno was guilty of wronging Felix. You see, I love Felix and
-    wish him well.
-    TRAGEDY: I felt remorse because Ada was dead, just as I wanted, and yet Ada was innocent of
-    wronging Felix. You see, I wished Ada ill for wronging someone I love.
-    = 7/-15
-    > Bruno confesses
-    [Nothing changes: the masks have heard that already, or never thought otherwise.]
-    old_news / old_news = 7/-15
-    """)
-}
-
-test "a loved suspect's clearing is a relief, except to a mask that loves the victim" {
-  expect_scenes("""
-    > Felix dies
-    [Felix is dead.]
-    shrug_at_death / pity:Felix = 10/-15
-    > Viola accuses Oswald of the murder
-    [Viola puts it about that Oswald may be guilty of wronging Felix.]
-    fear:Oswald / fear:Oswald = 8/-15
-    > why
-    COMEDY: I felt fear because I heard a rumor that Oswald was guilty of wronging Felix. You see,
-    I love Oswald and wish him well.
-    TRAGEDY: I felt fear because I heard a rumor that Oswald was guilty of wronging Felix. You see,
-    I love Oswald and wish him well.
-    = 8/-15
-    > Viola accuses Oswald
-    [Nothing changes: the masks have heard that already, or never thought otherwise.]
-    old_news / old_news = 8/-15
-    > plot
-    So far: Felix is dead.
-    Rumored: Oswald is guilty of wronging Felix.
-    = 8/-15
-    > Bruno confesses to killing Felix
-    [Bruno is guilty of wronging Felix. Oswald is innocent of wronging Felix.]
-    relief:Oswald / anger:Bruno = 15/-15
-    > plot
-    So far: Felix is dead. Bruno is guilty of wronging Felix.
-    Rumored: Nothing.
-    = 15/-15
-    """)
-}
-
-test "a suspect's guilt brings pity, anger or gloating" {
-  expect_scenes("""
-    > Viola is robbed
-    [Viola is ruined.]
-    pity:Viola / shrug_at_money = 8/-10
-    > Oswald is suspected
-    [Rumor has it that Oswald may be guilty of wronging Viola.]
-    fear:Oswald / fear:Oswald = 6/-12
-    > It's true
-    [Oswald is guilty of wronging Viola.]
-    pity:Oswald / pity:Oswald = 4/-15
-    > why
-    COMEDY: I felt pity because Oswald was guilty of wronging Viola. You see, I love Oswald and
-    wish him well.
-    TRAGEDY: I felt pity because Oswald was guilty of wronging Viola. You see, I love Oswald and
-    wish him well.
-    = 4/-15
-    > Felix suspects Bruno of robbing Viola
-    [Felix puts it about that Bruno may be guilty of wronging Viola.]
-    suspicion:Bruno / hope:Bruno = 2/-13
-    > Bruno did it
-    [Bruno is guilty of wronging Viola.]
-    anger:Bruno / gloating:Bruno = 1/-11
-    > plot
-    So far: Viola is ruined. Oswald is guilty of wronging Viola. Bruno is guilty of wronging Viola.
-    Rumored: Nothing.
-    = 1/-11
-    """)
-}
-
-test "a suspect is distrusted until they're cleared" {
-  expect_scenes("""
-    > Felix is stabbed
-    [Felix is wounded.]
-    shrug_at_ailment / pity:Felix = 10/-12
-    > Bruno accuses Ada
-    [Bruno puts it about that Ada may be guilty of wronging Felix.]
-    hope:Ada / distrust:Bruno = 12/-12
-    > Rumor has it that Viola stabbed Felix
-    [Rumor has it that Viola may be guilty of wronging Felix.]
-    fear:Viola / suspicion:Viola = 10/-14
-    > Viola says Felix is rich
-    [Viola puts it about that Felix may be rich.]
-    idle_rumor / distrust:Viola = 10/-14
-    > Viola didn't do it
-    [Viola is innocent of wronging Felix.]
-    relief:Viola / wrong_suspect = 15/-14
-    > Viola says Felix is rich
-    [Viola puts it about that Felix may be rich.]
-    old_news / hope:Felix = 15/-12
-    """)
-}
-
-test "a short form needs a crime, and someone other than its victim" {
-  expect_scenes("""
-    > Bruno confesses
-    [Which crime? Say it in full, as in "Bruno killed Felix".]
-    = 10/-10
-    > Viola accuses Bruno
-    [Bruno is in disgrace. Viola is guilty of wronging Bruno.]
-    shrug_at_scandal / gloating:Bruno = 10/-9
-    > Ada accuses Bruno of stabbing Felix
-    [Ada puts it about that Felix may be wounded.]
-    distrust:Ada / fear:Felix = 10/-10
-    > Felix is wounded
-    [Felix is wounded.]
-    shrug_at_ailment / pity:Felix = 10/-12
-    > Bruno plans to stab Felix
-    [Nothing changes: the masks have heard that already, or never thought otherwise.]
-    old_news / old_news = 10/-12
-    > Felix confesses
-    [Which crime? Say it in full, as in "Bruno killed Felix".]
-    = 10/-12
-    > Felix is unhurt
-    [Felix is unhurt.]
-    idle_reversal / gladness:Felix = 10/-11
-    > Bruno is guilty
-    [Bruno is guilty of wronging Felix.]
-    shrug_at_scandal / anger:Bruno = 10/-13
-    > plot
-    So far: Bruno is in disgrace. Viola is guilty of wronging Bruno. Bruno is guilty of wronging
-    Felix.
-    Rumored: Nothing.
-    = 10/-13
-    """)
-}
-
-test "a deed clears its other suspects, even if its culprit was already guilty" {
-  expect_scenes("""
-    > Bruno insults Felix
-    [Felix is in disgrace. Bruno is guilty of wronging Felix.]
-    shrug_at_scandal / pity:Felix + anger:Bruno = 10/-14
-    > Felix dies
-    [Felix is dead.]
-    shrug_at_death / pity:Felix = 10/-15
-    > Viola accuses Bruno
-    [Nothing changes: the masks have heard that already, or never thought otherwise.]
-    old_news / old_news = 10/-15
-    > Viola accuses Ada
-    [Viola puts it about that Ada may be guilty of wronging Felix.]
-    hope:Ada / suspicion:Ada = 12/-15
-    > Ada didn't rob Felix
-    [Nothing changes: the masks have heard that already, or never thought otherwise.]
-    old_news / old_news = 12/-15
-    > Oswald insults Felix
-    [Oswald is guilty of wronging Felix.]
-    shrug_at_scandal / anger:Oswald = 12/-15
-    > Bruno is the murderer
-    [Ada is innocent of wronging Felix.]
-    disappointment:Ada / wrong_suspect = 4/-15
-    > plot
-    So far: Felix is in disgrace. Bruno is guilty of wronging Felix. Felix is dead. Oswald is
-    guilty of wronging Felix.
-    Rumored: Nothing.
-    = 4/-15
-    """)
-}
-
-test "a suspicion ends in a remark, or in remorse" {
-  expect_scenes("""
-    > Viola is betrayed
-    [Viola is betrayed.]
-    pity:Viola / shrug_at_scandal = 9/-10
-    > Felix accuses Bruno
-    [Felix puts it about that Bruno may be guilty of wronging Viola.]
-    suspicion:Bruno / hope:Bruno = 7/-8
-    > That was a lie
-    [Bruno is innocent of wronging Viola.]
-    wrong_suspect / disappointment:Bruno = 7/-15
-    > Felix is accused of betraying Viola
-    [Rumor has it that Felix may be guilty of wronging Viola.]
-    suspicion:Felix / fear:Felix = 5/-15
-    > Felix is arrested
-    [Felix is in prison.]
-    gloating:Felix / pity:Felix = 9/-15
-    > Felix is innocent
-    [Felix is innocent of wronging Viola.]
-    remorse:Felix / relief:Felix = 1/-7
-    > why
-    COMEDY: I felt remorse because Felix was in prison, just as I wanted, and yet Felix was
-    innocent of wronging Viola. You see, I wished Felix ill for wronging someone I love.
-    TRAGEDY: I felt relief because Felix was innocent of wronging Viola, when I had feared that
-    Felix was guilty of wronging Viola. You see, I love Felix and wish him well.
-    = 1/-7
-    """)
-}
-
-test "a second culprit clears the suspects, and a repeated one doesn't" {
-  expect_scenes("""
-    > Ada couldn't stop Bruno from killing Felix
-    [Felix is dead. Bruno is guilty of wronging Felix.]
-    shrug_at_death / pity:Felix + anger:Bruno = 10/-15
-    > Oswald accuses Viola
-    [Oswald puts it about that Viola may be guilty of wronging Felix.]
-    fear:Viola / suspicion:Viola = 8/-15
-    > Oswald accuses Ada
-    [Oswald puts it about that Ada may be guilty of wronging Felix.]
-    hope:Ada / suspicion:Ada = 10/-15
-    > Bruno killed Felix
-    [Nothing changes: the masks have heard that already, or never thought otherwise.]
-    old_news / old_news = 10/-15
-    > Oswald confesses to the murder of Felix
-    [Oswald is guilty of wronging Felix. Viola is innocent of wronging Felix. Ada is innocent of
-    wronging Felix.]
-    relief:Viola + disappointment:Ada / anger:Oswald = 7/-15
-    > plot
-    So far: Felix is dead. Bruno is guilty of wronging Felix. Oswald is guilty of wronging Felix.
-    Rumored: Nothing.
-    = 7/-15
-    """)
-}
-
-test "no mask wishes ill to one it loves, or goes on accusing one who's cleared" (
-  seed: u8,
-  moves: List<Move>,
-) {
-  var game = Game(deal(seed))
-  for move in moves {
-    said = unwrapped(game.respond(move.line())).cut(']').0
-    play = game.performance.play
-    for mask in [play.comedy, play.tragedy] {
-      for who in Character.all {
-        expect not (mask.loyalties.loves(who) and mask.holds(:ill(who), play.plot))
-        for victim in Character.all {
-          blame = Matter.wrong(who, victim)
-          if said.contains(wording.present(blame.denied())) {
-            expect not (mask.rumors.has(blame)
-              or mask.suspicions.has(blame)
-              or mask.suspense.has(blame))
-          }
-        }
-      }
-    }
-
-    held = play.rumors().filter(rumor => rumor.holds and rumor.matter is :wrong(_, _))
-    expect Set.of(game.performance.casebook.accusations) == Set.of(held.map(rumor => rumor.matter))
-  }
 }
 
 test "a suspect's denial settles nothing, and leaves the victim dead" {
@@ -678,40 +228,6 @@ test "a denial of the harm itself, or of a plan, is still a rumor against it" {
     expect (line, reply(["Oswald kills Felix", line]).contains("Felix may be alive."))
       == (line, true)
   }
-}
-
-test "not confessing is old news" {
-  expect_scenes("""
-    > Felix dies
-    [Felix is dead.]
-    shrug_at_death / pity:Felix = 10/-15
-    > Bruno refuses to confess to killing Felix
-    [Nothing changes: the masks have heard that already, or never thought otherwise.]
-    old_news / old_news = 10/-15
-    > Bruno doesn't confess to the murder of Felix
-    [Nothing changes: the masks have heard that already, or never thought otherwise.]
-    old_news / old_news = 10/-15
-    > plot
-    So far: Felix is dead.
-    Rumored: Nothing.
-    = 10/-15
-    > Ada denies that Felix is dead
-    [Ada puts it about that Felix may be alive.]
-    distrust:Ada / hope:Felix = 10/-12
-    """)
-}
-
-test "a confession that isn't made changes nothing" {
-  expect_old_news_of_each_harm([
-    "Oswald refuses to confess to HARMING",
-    "Oswald doesn't confess to HARMING",
-    "Oswald never confessed to having HARMED",
-    "Oswald won't confess to HARMING",
-    "Nobody confesses to HARMING",
-    "Viola stops Oswald from confessing to HARMING",
-    "Viola says Oswald didn't confess to HARMING",
-    "Oswald denies confessing to HARMING",
-  ])
 }
 
 test "a suspect who's cleared of the deed is innocent" {

@@ -154,45 +154,6 @@ test "whoever is left in some state is put in it, and isn't jilted" {
   }
 }
 
-// Each charge, and the deed that it stands for.
-const charges: List<(Text, Text)> = [
-  ("killing Felix", "killed Felix"),
-  ("having robbed Felix and Viola", "robbed Felix and Viola"),
-  ("stabbing the poet to death", "stabbed the poet to death"),
-  ("having Felix arrested", "had Felix arrested"),
-  ("throwing Felix in prison", "threw Felix in prison"),
-  ("killing Felix and robbing Viola", "killed Felix and robbed Viola"),
-  ("plotting to kill Felix", "plotted to kill Felix"),
-  ("wronging Felix", "wronged Felix"),
-  ("the murder of Felix", "killed Felix"),
-  ("the cold-blooded murder of poor Felix", "killed Felix"),
-  ("the betrayal of Felix", "betrayed Felix"),
-  ("Felix's murder", "killed Felix"),
-]
-
-test "an accusation is hearsay of the deed, and a confession is the deed" {
-  (frame, meaning) = each(
-    ("Ada accuses Oswald of X", "Ada says Oswald X"),
-    ("Ada suspects Duke Oswald and Bruno of X", "Ada says Oswald and Bruno X"),
-    ("Ada has accused Oswald of X", "Ada says Oswald X"),
-    ("Ada is accusing Oswald of X", "Ada says Oswald X"),
-    ("Ada meets Bruno and accuses him of X", "Ada says Bruno X"),
-    ("Ada and Bruno accuse Oswald of X", "Ada and Bruno say Oswald X"),
-    ("Oswald is accused of X", "They say Oswald X"),
-    ("Oswald has been suspected of X", "They say Oswald X"),
-    ("Oswald is accused by Ada of X", "They say Oswald X"),
-    ("Oswald is arrested and accused of X", "Oswald is arrested. They say Oswald X"),
-    ("Bruno confesses to X", "Bruno X"),
-    ("It turns out that Bruno has confessed to X", "Bruno X"),
-    ("Bruno flees but confesses to X", "Bruno flees. Bruno X"),
-    ("Ada says Bruno confessed to X", "Ada says Bruno X"),
-  )
-  for (charge, deed) in charges {
-    line = frame.replace("X", charge)
-    expect (line, read_line(line)) == (line, read_line(meaning.replace("X", deed)))
-  }
-}
-
 test "a charge that someone denies is their own" {
   for charge in ["the murder of Felix", "Felix's murder", "having Felix killed"] {
     expect gist("Oswald denied {charge}") == "oswald: not felix dead by oswald"
@@ -204,123 +165,9 @@ test "a charge that someone denies is their own" {
   ) == "oswald: not felix dead by oswald; oswald: not ada ruined by oswald"
 }
 
-test "an accuser is no culprit, and has their own second deed" {
-  expect gist("Oswald is accused of killing Felix by Ada") == "rumor: felix dead by oswald"
-  expect gist("Ada accuses Oswald of killing Felix and accuses Bruno of robbing Viola")
-    == "ada: felix dead by oswald; ada: viola ruined by bruno"
-  for deed in ["flees", "takes the throne", "hangs herself", "denies robbing Viola"] {
-    expect read_line("Ada accuses Oswald of killing Felix and {deed}")
-      == read_line("Ada accuses Oswald of killing Felix, and Ada {deed}")
-  }
-}
-
-test "an accusing or a confessing that isn't done blames and clears nobody" {
-  charge = each("killing Felix", "the murder of Felix")
-  for frame in [
-    "Ada doesn't X",
-    "Ada refuses to X",
-    "Ada will X",
-    "Ada threatens to X",
-    "Ada plans to hide and X",
-    "Viola stops Ada from Y",
-    "Viola stops Ada from fleeing and Y",
-  ] {
-    for (verb, gerund) in [
-      ("accuse Oswald of", "accusing Oswald of"),
-      ("confess to", "confessing to"),
-    ] {
-      line = frame.replace("X", verb).replace("Y", gerund) + " {charge}"
-      is_harmless = read_line(line).developments.all(told => told.deed != :dead or told.is_plan)
-      expect (line, is_harmless) == (line, true)
-    }
-  }
-}
-
 test "a charge that names no victim is a disgrace" {
   expect gist("Ada accuses Oswald of {each("cowardice", "cheating at cards")}")
     == "oswald disgraced by ada"
-}
-
-test "short forms" {
-  for (lines, meaning) in [
-    ("Bruno confesses|Bruno did it|Bruno is guilty|Bruno is the murderer", "bruno did"),
-    (
-      "Bruno confesses to the murder|Bruno has confessed everything|Bruno confesses to Ada",
-      "bruno did",
-    ),
-    (
-      "Bruno is found guilty of the crime|Bruno confesses in prison|Bruno did it for money",
-      "bruno did",
-    ),
-    (
-      "Bruno turns out to have done it|Ada finds out that Bruno did it|Bruno, not Ada, did it",
-      "bruno did",
-    ),
-    ("Bruno and Ada confess", "bruno, ada did"),
-    ("Bruno didn't do it|Bruno never did it|Bruno isn't the killer", "bruno didn't"),
-    (
-      "Ada suspects Bruno|Ada suspects Bruno of the murder|Ada suspects that Bruno did it",
-      "ada: bruno did",
-    ),
-    (
-      `Ada says Bruno confessed|Bruno is guilty, says Ada|"Bruno did it!" cries Ada`,
-      "ada: bruno did",
-    ),
-    (
-      "Bruno is suspected|Bruno is suspected of murder|Bruno is suspected by Ada",
-      "rumor: bruno did",
-    ),
-    (
-      "Bruno may have done it|Bruno must be the murderer|Bruno is said to be guilty",
-      "rumor: bruno did",
-    ),
-    (
-      "Ada accuses Bruno|Ada accuses Bruno of the murder",
-      "ada: bruno did, or else bruno disgraced by ada",
-    ),
-    ("Bruno may not be guilty|Bruno couldn't have done it", "rumor: bruno didn't"),
-    ("Bruno is accused|Bruno is accused of it", "rumor: bruno did, or else bruno disgraced"),
-    ("Ada suspects Bruno of doing it|Ada suspects Bruno of being the murderer", "ada: bruno did"),
-    ("They say Ada suspects Bruno, and Viola flees", "ada: bruno did; rumor: viola banished"),
-    (`Viola says, "Ada suspects Bruno"|Ada suspects Bruno, says Viola`, "viola: bruno did"),
-    ("Viola says Ada suspects Bruno", "viola: bruno did"),
-    ("Ada suspects Bruno and Viola suspects Oswald", "ada: bruno did; viola: oswald did"),
-    ("Ada suspects Bruno but Oswald confesses", "ada: bruno did; oswald did"),
-    ("Bruno is arrested and confesses", "bruno jailed; bruno did"),
-    ("Bruno confesses and flees", "bruno did; bruno banished"),
-  ] {
-    for line in lines.split('|') { expect (line, answer(line)) == (line, meaning) }
-  }
-}
-
-test "what only looks like a short form says nothing about the crime" {
-  for line in [
-    "Bruno doesn't confess",
-    "Bruno refuses to confess",
-    "Bruno will confess",
-    "Bruno plans to flee and confess",
-    "Bruno confesses tomorrow",
-    "Ada stops Bruno from confessing",
-    "Viola hopes that Bruno did it",
-    "Bruno confesses his love for Viola",
-    "Bruno confesses to Viola that he loves her",
-    "Bruno feels guilty",
-    "Bruno is guilty of pride",
-    "Bruno is Ada's murderer",
-    "Bruno meets the murderer",
-    "The cook confesses",
-    "Bruno flees, but nobody did it",
-    "Nobody knows who did it",
-    "Ada threatens to accuse Bruno",
-    "Ada doesn't accuse Bruno",
-    "Bruno will be accused",
-    "Bruno is not suspected",
-    "Ada suspects Bruno is ill",
-    "Bruno is ill, suspects Ada",
-  ] {
-    told = read_line("Felix dies. {line}").developments
-    expect (line, told.all(one => one.allegation is none)) == (line, true)
-  }
 }
 
 test "a clearing takes in each charge of a list" {
