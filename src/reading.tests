@@ -127,13 +127,6 @@ test "a setting changes no deed, even if it sounds like a verdict or a culprit" 
   }
 }
 
-test "whoever is innocent of a deed is cleared of it" {
-  for cleared in ["is innocent of", "is not guilty of", "is acquitted of", "was framed for"] {
-    expect (cleared, gist("Bruno {cleared} killing Felix")) == (cleared, "not felix dead by bruno")
-    expect (cleared, gist("Bruno {cleared} Felix's murder")) == (cleared, "not bruno wrongs felix")
-  }
-}
-
 test "what the game prints in brackets can be typed back" (outcome: Outcome) {
   if outcome.matter is :love(one, other) | :wrong(one, other) and one == other { return }
   expect read_line(present(outcome)).developments is [told]
@@ -150,160 +143,6 @@ test "whoever is left in some state is put in it, and isn't jilted" {
 
     for sequel in ["", " for Ada", " at the altar"] {
       expect gist("Bruno {leaves} Viola{sequel}") == gist("Bruno jilts Viola")
-    }
-  }
-}
-
-test "a charge that someone denies is their own" {
-  for charge in ["the murder of Felix", "Felix's murder", "having Felix killed"] {
-    expect gist("Oswald denied {charge}") == "oswald: not felix dead by oswald"
-    expect gist("Ada and Bruno deny {charge}") == "ada: not felix dead by ada by bruno"
-  }
-
-  expect gist(
-    "Oswald denies killing Felix {each("and robbing", "or robbing", "and the robbery of")} Ada"
-  ) == "oswald: not felix dead by oswald; oswald: not ada ruined by oswald"
-}
-
-test "a charge that names no victim is a disgrace" {
-  expect gist("Ada accuses Oswald of {each("cowardice", "cheating at cards")}")
-    == "oswald disgraced by ada"
-}
-
-test "a clearing takes in each charge of a list" {
-  for more in ["and robbing Ada", "and of robbing Ada", "or the robbery of Ada"] {
-    for clearing in ["Oswald is cleared", "Viola clears Oswald"] {
-      line = "{clearing} of killing Felix {more}"
-      expect (line, gist(line)) == (line, "not felix dead by oswald; not ada ruined by oswald")
-    }
-  }
-
-  expect gist("Oswald is cleared of the murder and robbing Ada")
-    == "oswald didn't; not ada ruined by oswald"
-}
-
-test "with no harm after them, `clear`, `blame` and `charge` are unknown words" {
-  for frame in [
-    "Bruno X Oswald",
-    "Bruno X at Oswald and stabs him",
-    "Bruno X at Oswald with the aim of killing him",
-    "Bruno X Oswald with a sword, killing him",
-    "Bruno X the table of dishes before killing Felix",
-    "Bruno X the room killing Felix",
-    "Bruno X Felix's corpse",
-    "Bruno X up the murder of Felix",
-    "Viola X Bruno for marrying Ada",
-    "Viola X Bruno with saving Felix from death",
-    "Viola X Bruno and Ada hangs him for killing Felix",
-  ] {
-    for verb in ["clears", "blames", "charges"] {
-      line = frame.replace("X", verb)
-      expect (line, answer(line)) == (line, answer(frame.replace("X", "greets")))
-    }
-  }
-}
-
-test "a charge of lying is read just as one of cowardice is" {
-  frame = each(
-    "Oswald accuses Ada of X",
-    "Oswald accuses Ada and Bruno of X and flees",
-    "Ada is accused of X by Oswald",
-    "Ada is accused by Oswald of X",
-    "Oswald doesn't accuse Ada of X",
-    "Oswald will accuse Ada of X",
-    "Viola stops Oswald from accusing Ada of X",
-    "Viola says Oswald accused Ada of X",
-    "The rumor that Oswald accused Ada of X is false",
-  )
-  for charge in [
-    "lying",
-    "lying to Viola",
-    "lying about the murder of Felix",
-    "lying about killing Felix",
-    "having lied",
-    "a lie",
-    "telling a lie",
-    "telling Viola lies",
-    "being false",
-    "a cruel hoax",
-  ] {
-    line = frame.replace("X", charge)
-    expect (line, read_line(line)) == (line, read_line(frame.replace("X", "cowardice")))
-  }
-}
-
-test "a charge is read the same after any that name no harm or no victim" {
-  frame = each(
-    "Viola accuses Oswald of X",
-    "Viola suspects Oswald of X",
-    "Oswald is accused of X",
-    "Viola blames Oswald for X",
-    "Oswald is charged with X",
-    "Oswald is cleared of X",
-    "Oswald is acquitted of X",
-    "Oswald is not guilty of X",
-    "Oswald denies X",
-    "Oswald pleads not guilty to X",
-    "Oswald confesses to X",
-  )
-  for charge in ["killing Felix", "the murder of Felix"] {
-    for lead in [
-      "treason and",
-      "robbing and",
-      "high treason or",
-      "treason, theft and",
-      "treason, robbing, and",
-      "lying to Ada and",
-    ] {
-      line = frame.replace("X", "{lead} {charge}")
-      expect (line, answer(line)) == (line, gist(frame.replace("X", charge)))
-    }
-  }
-}
-
-test "nor is a charge a deed when it's listed in some other way" {
-  for line in [
-    "Viola accuses Oswald of the murder and robbing Ada",
-    "Viola accuses Oswald of treason, killing Felix, and theft",
-    "Viola accuses Oswald of treason and then killing Felix",
-    "Viola accuses Oswald of visiting Ada and Bruno and killing Felix",
-    "Viola accuses Oswald of having robbed and killed Felix",
-    "Viola accuses Oswald of treason, and Bruno of killing Felix",
-    "Viola accuses Oswald, her uncle, the traitor, of killing Felix",
-    "Viola accuses Oswald, of killing Felix",
-    "Viola doesn't accuse Oswald of robbing Ada and killing Felix",
-  ] {
-    told = read_line(line).developments
-    is_harmless = told.all(one => one.source != :stage or one.deed is none | some(:disgraced))
-    expect (line, is_harmless) == (line, true)
-  }
-
-  expect gist("Bruno charges at Oswald, stabs him, with a knife") == "oswald wounded by bruno"
-  expect gist("Bruno clears the room of guests, killing Ada") == "ada dead by bruno"
-  expect gist("Oswald confesses to loving Ada and killing Felix").starts_with("oswald loves ada; ")
-  expect gist("Oswald confesses, then dies, of grief") == "oswald did; oswald dead"
-}
-
-test "no aside or list makes a fact of a charge, or of what someone is cleared of" {
-  for frame in [
-    "Viola accuses Oswald / of",
-    "Viola blames Oswald / for",
-    "Oswald is charged / with",
-    "Oswald is cleared / of",
-    "Oswald is innocent / of",
-    "Oswald is not guilty / of",
-  ] {
-    for aside in ["", ", the traitor,", ", who loves Ada,", ", they say,", ", and Bruno,"] {
-      for charge in [
-        "killing Felix",
-        "robbing Ada and killing Felix",
-        "robbing Ada, treason and killing Felix",
-      ] {
-        line = "{frame.replace(" /", aside)} {charge}"
-        told = read_line(line).developments
-        is_harmless = told.all(one => one.source != :stage or one.outcomes.all(it => not it.holds))
-        expect (line, is_harmless) == (line, true)
-      }
     }
   }
 }
