@@ -1,6 +1,10 @@
-import ./cast { Character }
+import ./cast { Character, couple }
+import ./game { Game }
 import ./gists { reading_of }
+import ./playing { Move, account, expect_same_play }
+import ./plot { Plot }
 import ./reading { Reading, read_line }
+import ./wishes { deal }
 
 // Lines with a place for a name, which is X.
 const places: List<Text> = [
@@ -132,120 +136,6 @@ test "a title doesn't go with a name that only happens to follow it" {
   }
 }
 
-test "until then, a title crowns as if the line began by saying so" {
-  for place in [
-    "X",
-    "X banishes Bruno",
-    "Bruno honors X",
-    "Bruno doesn't kill X",
-    "Ada marries X",
-    "X confesses",
-    "Bruno saves X's fortune",
-    "Ada takes X's crown",
-    "Everyone but X dies",
-    "X kills the cook",
-    "Before he returns, X robs Ada",
-    "Ada stops Bruno from killing X",
-    "It's true. X is rich",
-    "Ada may be ill but X is rich",
-    "X is rich. Ada is ill, says Bruno",
-    "X is rich and Bruno says he isn't rich",
-    "Ada accuses Bruno of insulting Oswald. X is rich",
-    "X is rich and Ada accuses him",
-    "X is cleared of killing Ada",
-    "X robs the queen",
-    `X is "rich"`,
-
-    // These take part in the talk, and aren't inside it.
-    "X says Ada is ill",
-    "X says Ada is ill and weeps",
-    "Ada is ill, says X",
-    `X cries "Ada is ill"`,
-    `"Ada is ill!" X says.`,
-    "X hears that Ada is ill",
-    "Ada tells X that Bruno is ill",
-    "Ada hears from X that Bruno is ill",
-    "X accuses Ada",
-    "X blames Ada for killing Bruno",
-    "X denies killing Ada",
-    "X plans to kill Ada",
-    "X hopes Ada dies",
-    "X plots the death of Ada",
-    "X hires Bruno to kill Ada",
-    "X proposes to Ada",
-    "X wants revenge and kills Ada",
-    "X plans to hide. Ada dies",
-    "X stops Bruno from taking the throne",
-  ] {
-    for title in ["King", "QUEEN"] {
-      line = place.replace("X", "{title} Felix")
-      plain = "Felix takes the throne. {place.replace("X", "Felix")}"
-      expect (line, reading_of(line)) == (line, reading_of(plain))
-    }
-  }
-}
-
-test "the crown is a fact even if the line opens with a source" {
-  expect reading_of("According to King Felix, Ada is ill")
-    == reading_of("Felix takes the throne. Felix says Ada is ill")
-}
-
-test "a title inside talk only names" {
-  for place in [
-    "Rumor has it that X is ill",
-    "Ada says X is ill",
-    "Ada says Bruno is ill and X is rich",
-    "X is ill, says Ada",
-    "X is ill says Ada",
-    "X is ill. Or so they say.",
-    "X, they say, is ill",
-    `"X is ill," says Ada`,
-    `Ada cries "X says Bruno is ill"`,
-    "Ada says X says Bruno is ill",
-    "X says Ada is ill, says Bruno",
-    "Ada says Bruno took X's crown",
-    "X is said to be dead",
-    "If X dies, Ada is rich",
-    "X may die",
-    "X won't die",
-    "X will kill Ada",
-    "X is dying",
-    "X is ill, Viola hopes",
-    "Bruno plans to kill X",
-    "Bruno plans to visit X",
-    "Bruno challenges X",
-    "Bruno plans to rob Ada and kill X",
-    "X's death is planned",
-    "Ada accuses X",
-    "X is suspected",
-    "Ada accuses X of killing Bruno",
-    "X is blamed for the murder",
-    "Ada stops X from being crowned",
-  ] {
-    line = place.replace("X", "King Felix")
-    expect (line, reading_of(line)) == (line, reading_of(place.replace("X", "Felix")))
-  }
-}
-
-test "a title never crowns someone who has a misfortune in the line" {
-  for place in [
-    "Bruno kills X",
-    "Bruno steals X's fortune",
-    "Before he flees, X robs Ada",
-    "It's true. X dies",
-    "Ada may be ill but X dies",
-    "X dies. Ada is ill, says Bruno",
-    "X dies and Bruno says he lives",
-    "Ada accuses X of cowardice",
-    `X is "ill"`,
-    "X is rich. Ada says he is ill",
-    "X plans to flee",
-  ] {
-    line = place.replace("X", "King Felix")
-    expect (line, reading_of(line)) == (line, reading_of(place.replace("X", "Felix")))
-  }
-}
-
 test "a title after a description or an `is` still only names" {
   for place in [
     "Now the new X is ill",
@@ -268,11 +158,114 @@ test "a title that doesn't go with the name after it crowns nobody" {
   }
 }
 
-test "of several titles, only one crowns" {
-  expect reading_of("King Felix marries Queen Viola")
-    == reading_of("Felix takes the throne. Felix marries Viola")
-  expect reading_of("King Felix marries Queen Viola, and King Felix dies")
-    == reading_of("Viola takes the throne. Felix marries Viola, and Felix dies")
-  expect reading_of("King Felix says Queen Viola is ill")
-    == reading_of("Felix takes the throne. Felix says Viola is ill")
+test "the king is whoever is on the throne when the line begins, even if he's dead" {
+  expect_same_play([
+    ("Felix takes the throne", "Felix takes the throne"),
+    ("The king banishes Bruno", "Felix banishes Bruno"),
+    ("The king says Ada is ill", "Felix says Ada is ill"),
+    ("Bruno kills the king", "Bruno kills Felix"),
+    ("why the king", "why Felix"),
+    ("The king is alive after all", "Felix is alive after all"),
+    ("Bruno takes the throne and banishes the king", "Bruno takes the throne and banishes Felix"),
+    ("Oswald is the king", "Oswald takes the throne"),
+    ("Felix may take the throne", "Felix may take the throne"),
+    ("The king is ill", "Oswald is ill"),
+  ])
+}
+
+test "a title comes by marriage too, and goes with it" {
+  expect_same_play([
+    ("Ada takes the throne", "Ada takes the throne"),
+    ("Bruno marries the queen", "Bruno marries Ada"),
+    ("Oswald steals the king's fortune", "Oswald steals Bruno's fortune"),
+    ("Rumor has it that the queen is ill", "Rumor has it that Ada is ill"),
+    ("The king dies", "Bruno dies"),
+    ("The queen stabs Oswald and honors the king", "Ada stabs Oswald and honors Bruno"),
+    ("The queen divorces the king", "Ada divorces Bruno"),
+    ("The king is alive", "The cook is alive"),
+    ("Felix takes the throne", "Felix takes the throne"),
+    ("Oswald marries the king", "Oswald marries Felix"),
+    ("Viola stabs the king", "Viola stabs Felix"),
+    ("The queen dies", "The cook dies"),
+  ])
+}
+
+test "with no king, he's a stranger" {
+  expect account([
+    "Bruno kills the king",
+    "The king says Ada is ill",
+    "Viola takes the throne",
+    "The king banishes Bruno",
+  ])
+    == [
+      "[To whom? It has to happen to Viola, Felix, Bruno, Ada or Oswald.] -/-",
+      "[Rumor has it that Ada may be ill.] hope/-",
+      "[Viola is on the throne.] gladness/sorrow",
+      "[Bruno is in exile.] -/gloating",
+    ]
+}
+
+// The line with a title for the monarch, and for a spouse of the other gender. It goes by the facts
+// alone, so that it shares no mistake with court.stet.
+fn with_titles(line: Str, plot: Plot) -> Text {
+  monarch = Character.all.first_where(who => plot.facts.has(:fate(:crowned, who))) else return line
+  var titled = copy line
+  for who in Character.all {
+    is_consort = couple(who, monarch) is some(pair) and plot.facts.has(:marriage(pair))
+    if who == monarch or (is_consort and who.gender != monarch.gender) {
+      titled = titled.replace(who.name, if who.gender == :man { "the king" } else { "the queen" })
+    }
+  }
+
+  titled
+}
+
+test "in any play, the king and the queen do just what their names would" (
+  seed: u8,
+  first: Character,
+  second: Character,
+  moves: List<Move>,
+) {
+  var game = Game(deal(seed))
+  _ = game.respond("{first} takes the throne")
+  _ = game.respond("{first} marries {second}")
+  for move in moves {
+    var titled = copy game
+    line = with_titles(move.line(), game.performance.play.plot)
+    expect (line, titled.respond(line)) == (line, game.respond(move.line()))
+    expect titled == game
+  }
+}
+
+// The line with the title before the name of each of these people.
+fn titled_line(line: Str, title: Str, people: [Character]) -> Text {
+  var titled = copy line
+  for who in people { titled = titled.replace(who.name, "{title} {who.name}") }
+  titled
+}
+
+test "once anyone has been on the throne, a title before a name only names, in any play" (
+  seed: u8,
+  first: Character,
+  spouse: Character?,
+  stays: Bool,
+  moves: List<Move>,
+) {
+  var game = Game(deal(seed))
+  _ = game.respond("{first} takes the throne")
+  if spouse is some(who) { _ = game.respond("{first} marries {who}") }
+  if not stays { _ = game.respond("{first} abdicates") }
+  for move in moves {
+    before = copy game
+    said = game.respond(move.line())
+    groups: List<List<Character>> = [[move.one], [move.other], Character.all[..]]
+    for people in groups {
+      for title in ["King", "Queen"] {
+        var titled = copy before
+        line = titled_line(move.line(), title, people)
+        expect (line, titled.respond(line)) == (line, said)
+        expect titled == game
+      }
+    }
+  }
 }
