@@ -1,7 +1,7 @@
 import ./gists { reading_of }
 import ./playing { Chatter, account, expect_same_play, game_after, old_news }
 
-test "until then, a title crowns as if the line began by saying so" {
+test "until anyone has been on the throne, a title crowns as if the line began by saying so" {
   for place in [
     "X",
     "X banishes Bruno",
@@ -198,7 +198,7 @@ table Titling | text: Str                      | outside_talk: Str | unlucky: St
   untitled    | "A jails B."                   | ""                | "B"
 }
 
-test "until then, titles crown the first who's outside talk, alive and has no misfortune" (
+test "the first monarch is the first who's titled outside talk, alive and has no misfortune" (
   dead: Character,
   first: (Titling, Character, Character),
   second: (Titling, Character, Character),

@@ -1,6 +1,6 @@
 // A line that can't be followed changes nothing, and the player is told why.
 
-import ./cast
+import ./cast { Character }
 import ./game { Game }
 import ./gists { gist }
 import ./playing { Move, account, game_after }
@@ -74,7 +74,7 @@ test "two can't take the throne at once, though they may be rumored to" {
 }
 
 test "a line is refused whole just when it would crown several at once" {
-  (one, other) = (each(cast.Character.all), each(cast.Character.all))
+  (one, other) = (each(Character.all), each(Character.all))
   for (earlier, last, is_crowning) in [
     ("", "X take the throne", true),
     ("", "Bruno crowns X", true),
