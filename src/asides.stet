@@ -1,15 +1,31 @@
-// Takes out the words that only interrupt a clause: an aside between two commas, or a motive such
-// as "because of Viola". A later pronoun may still mean someone in them, so a mark for each person
-// is left before the next name or pronoun.
+// Settles the words that only interrupt a clause: an aside between two commas, or a motive such as
+// "because of Viola". An aside is decided by the first of these that takes it. Each decides some
+// lines that no other does, and asides.tests has one for each.
+//
+// 1. A time is taken out before any other pass, since it needs no commas. If it has them,
+//    `joints.needs_comma_for_time` says whether one stays.
+// 2. `without_asides` is the general rule. It takes out an aside with no event or talk, where
+//    `joints.joint_between` finds that its clause goes on, and any that parts a charge from its
+//    verb.
+// 3. `twist_aside_start` finds an "it turns out" that the general rule has left.
+// 4. `kept_aside_size` and `kept_aside_start` let a prevention reach across any other that's left.
+// 5. What's still there is read as a clause, and `is_aside_clause` says that the sentence then goes
+//    back to its subject.
+//
+// Titles are settled before the line is scanned, on a copy of the words around each. That goes
+// through 1 to 3, and then `closes_empty_aside`.
 import ./cast { Character }
 import ./charges { is_charging }
+import ./clauses { Clause }
 import ./joints {
   begins_with_own_verb, has_verb, is_inflected, joint_between, last_clause, list_start,
 }
 import ./lexicon { token_of }
+import ./phrases { Phrase }
 import ./scanner { scan }
+import ./tokens { Token }
 import ./vocabulary { form_of }
-import ./words { is_link, is_name }
+import ./words { begins_with_subject, is_be, is_link, is_name }
 
 // How far to look on either side of a comma.
 const max_words_around_comma = 24
@@ -59,6 +75,9 @@ fn motive_size(words: [Text]) -> Int? {
 // What the words between two commas have to tell. They tell nothing if they're only names.
 type Content = names | nothing | event | talk
 
+// This scans the words, though it's called from inside `scan`, because only the later passes can
+// tell that "at the funeral" has no event and "by mistake" no verdict. It goes no deeper, since the
+// words of a gap have no comma, and so no gap of their own.
 fn content_of(words: [Text]) -> Content {
   if words.all(word => is_name(word) or word is "the" | "and") { return :names }
   tokens = scan(words.join(" "))
@@ -246,6 +265,8 @@ fn Plain.read_comma(edit self, words: [Text], gaps: Map<Int, Gap>, at: Int) -> I
   if joint == :paused { gap.run_end } else { gap.run_end + 1 }
 }
 
+// The general rule. A later pronoun may still mean someone in what's taken out, so a mark for each
+// person is left before the next name or pronoun.
 pub fn without_asides(words: [Text]) -> List<Text> {
   gaps = gaps_in(words)
   var plain = Plain {}, at = 0
@@ -262,4 +283,43 @@ pub fn without_asides(words: [Text]) -> List<Text> {
   }
 
   plain.words + plain.talk + plain.marks
+}
+
+// Where the comma is that opens a twist, as in ", as it turns out," or ", Viola finds out,". The
+// general rule leaves one that could be a clause of its own.
+pub fn twist_aside_start(before: [Text], is_finding: Bool, after: [Text]) -> Int? {
+  if after.first() != "," { return none }
+  if is_finding and (is_link(after.get(1)) or begins_with_subject(after[1..])) { return none }
+  if before.last() == "," { return before.size - 1 }
+  subject = try before.last()
+  if subject != "it" and (not is_finding or is_link(subject) or subject == "who") { return none }
+  at = if before.get(before.size - 2) == "as" { before.size - 3 } else { before.size - 2 }
+  if before.get(at) == "," { at } else { none }
+}
+
+// How long the aside is that these phrases begin with, as in ", they say,".
+pub fn kept_aside_size(rest: [Phrase]) -> Int {
+  if rest.first()?.word != "," { return 0 }
+  end = 1 + (rest[1..].find_where(phrase => phrase.word is "," | ".") else return 0)
+  if rest[end].word == "," { end + 1 } else { 0 }
+}
+
+// Where the aside begins that's closed by the comma at the end of these phrases.
+pub fn kept_aside_start(before: [Phrase]) -> Size? {
+  at = try before[..before.size - 1].find_last_where(phrase => phrase.word is "," | ".")
+  if before[at].word == "," { at } else { none }
+}
+
+// Whether the clause is like the middle of "Bruno, mourning Felix's death, kills Viola".
+pub fn is_aside_clause(opening: Token, clause: Clause, rest: [Clause]) -> Bool {
+  clause.end == :pause(:comma)
+    and (opening == :pause(:link) or clause.parts.first() is not some(:people(_)))
+    and clause.parts.first() != :word(:unnamed(:doer))
+    and rest[0].parts.first() == :word(:unnamed(:doer))
+}
+
+// Whether the word is the second comma of "is, perhaps, the king", once "perhaps" has been dropped.
+// The general rule keeps that as talk, but it doesn't change whose title this is.
+pub fn closes_empty_aside(before: [Text], word: Str) -> Bool {
+  word == "," and before is [.., verb, ","] and is_be(verb)
 }

@@ -94,3 +94,19 @@ test "what's between two commas is no aside if it's a clause or a subject of its
     expect (line, answer(line)) == (line, meaning)
   }
 }
+
+// In the order of the list at the top of asides.stet.
+test "each way of settling an aside decides a line that no other does" {
+  for (line, meaning) in [
+    ("Felix is, the next day, killed", "felix dead"),
+    ("Bruno stabs Felix, the next day, Ada flees", "felix wounded by bruno; ada banished"),
+    ("Felix is, alas, killed", "felix dead"),
+    ("Bruno kills, Viola finds out, Felix", "felix dead by bruno"),
+    ("Ada stops Oswald, who is rich, from killing Felix", "not felix dead by oswald"),
+    ("The murder of Felix, who is rich, is prevented", "not felix dead"),
+    ("Bruno, while Ada dies, flees", "ada dead; bruno banished"),
+    ("Bruno is, perhaps, the king", "rumor: bruno crowned"),
+  ] {
+    expect (line, answer(line)) == (line, meaning)
+  }
+}

@@ -4,9 +4,12 @@ import ./lexicon { token_of }
 import ./phrases { Phrase, is_gerund }
 import ./vocabulary { form_of, light_verbs }
 import ./words {
-  is_break, is_determiner, is_empty_word, is_name, is_onlooking, is_subject, is_transitive,
+  is_break, is_determiner, is_empty_word, is_link, is_name, is_onlooking, is_subject, is_transitive,
   knowing_verbs, max_words_near,
 }
+
+// How far to look on either side of a time that's between commas.
+const max_words_around_time = 6
 
 pub type Joint =
   | tight   // the clause can't end there, so whatever comes between is an aside
@@ -199,4 +202,59 @@ pub fn joint_between(before: [Text], after: [Text]) -> Joint {
   }
 
   if is_new_clause(clause, first_clause(after)) { :absent } else { :loose }
+}
+
+// Whether the words end with a clause that has its verb, as "Felix's death" doesn't.
+fn has_own_verb(before: [Text]) -> Bool {
+  for at, word in reverse before {
+    if is_link(word) { break }
+    if word is "are" | "were" { return true }
+    if form_of(word) is :present | :past and word != "'s" and not is_empty_word(word) {
+      return true
+    }
+
+    if token_of(word) is :verb(_) and is_name(before.get(at - 1)) { return true }
+  }
+
+  false
+}
+
+// Whether the words on either side of a time would have a comma between them anyway, as "Bruno
+// stabs Felix" and "Ada flees" would, and "Felix is" and "killed" wouldn't. `joint_between` can't
+// stand in for this. In doubt it leaves the words alone, since they may be a clause, whereas a time
+// always goes, and may stand between any two words.
+pub fn needs_comma_for_time(before: [Text], after: [Text]) -> Bool {
+  last = before.last() else return false
+  coming = after.first_items(max_words_around_time).filter(word => not is_empty_word(word))
+  next = coming.first() else return false
+  is_unfinished = last is "that" | "up" | "out"
+    or is_empty_word(last)
+    or token_of(last).is_break()
+    or token_of(last) is :be | :cause | :helper | :negation | :forecast | :to | :by | :preposition
+  if is_unfinished or after[0] == "of" { return false }
+
+  // A new subject follows, unless it's the object of the last word.
+  if is_name(next) or (after[0] == "the" and token_of(next) == :other) {
+    is_object = if token_of(last) is :other | :says {
+      not is_subject(coming)
+    } else {
+      is_transitive(last) and token_of(before.get(before.size - 2) else "") != :be
+    }
+
+    return not is_object
+  }
+
+  // It's all one clause in "the rumor that Felix died is false" and "the wedding is off".
+  if coming.get(1) is some(word)
+      and (word is "off" | "called" or token_of(word) is :falsehood | :truth) {
+    return false
+  }
+
+  is_new_deed = match form_of(next) {
+    :past => not is_transitive(next) or token_of(last) is :verb(_) or is_name(coming.get(1))
+    :present | :progressive => true
+    :plain => token_of(next) is :be | :forecast | :negation
+  }
+
+  is_new_deed and has_own_verb(before.last_items(max_words_around_time))
 }

@@ -1,6 +1,6 @@
 // Tells a title that's said of someone, as in "Bruno is the king", from one that stands for
 // someone, as in "Bruno kills the king".
-import ./asides { marked_by, without_asides }
+import ./asides { closes_empty_aside, marked_by, without_asides }
 import ./lexicon { token_of }
 import ./times { without_times }
 import ./twists { without_twists }
@@ -34,8 +34,8 @@ fn bare(words: [Text]) -> List<Text> {
       _ = kept.pop()
     } else if word == "all" and kept.last() == "after" {
       _ = kept.pop()
-    } else if word == "," and kept is [.., verb, ","] and is_be(verb) {
-      _ = kept.pop()  // as in "is, at last, the king"
+    } else if closes_empty_aside(kept, word) {
+      _ = kept.pop()
     } else if not is_idle {
       kept.push(word)
     }

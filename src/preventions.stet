@@ -1,5 +1,6 @@
 // Marks each deed that's prevented or only considered, as both are in "stops Oswald from killing
 // Felix and robbing Ada".
+import ./asides { kept_aside_size, kept_aside_start }
 import ./phrases {
   Phrase, as_deed, has_tense, is_between_names, is_clause_edge, is_gerund, is_someone, joins_names,
   names_size,
@@ -53,13 +54,6 @@ fn hindered_in(between: [Phrase]) -> List<Phrase>? {
   copy between[first..first + names_size(between[first..])]
 }
 
-// How long the aside is that these phrases begin with, as in ", her master,".
-fn aside_size(rest: [Phrase]) -> Int {
-  if rest.first()?.word != "," { return 0 }
-  end = 1 + (rest[1..].find_where(phrase => phrase.word is "," | ".") else return 0)
-  if rest[end].word == "," { end + 1 } else { 0 }
-}
-
 // Where the "from" is in this part, or just past an aside or a "who".
 fn from_at(rest: [Phrase], part: [Phrase]) -> Int? {
   if part.find_where(phrase => phrase.word == "from") is some(at) { return at }
@@ -68,7 +62,7 @@ fn from_at(rest: [Phrase], part: [Phrase]) -> Int? {
     [Phrase { word: "who", .. }, ..] =>
       1 + try deed_part(after[1..]).find_where(phrase => phrase.word == "from")
     [Phrase { word: ",", .. }, Phrase { word: "from", .. }, ..] => 1
-    else => aside_size(after)
+    else => kept_aside_size(after)
   }
 
   if after.get(at)?.word == "from" { part.size + at } else { none }
@@ -148,7 +142,7 @@ fn prevented_by(verb: Phrase, rest: [Phrase]) -> Prevented? {
   }
 
   // One may simply stop, but one has to prevent something.
-  deed_past(if verb.word.starts_with("prevent") { aside_size(rest) } else { 0 }, rest)
+  deed_past(if verb.word.starts_with("prevent") { kept_aside_size(rest) } else { 0 }, rest)
 }
 
 // One more deed in the same list, as in "robbing Ada", "Bruno from fleeing" or "Ada's ruin".
@@ -254,10 +248,7 @@ fn mark_passive(edit before: List<Phrase>, verb: Phrase) -> Bool {
   if not stopping_verbs.has(verb.word) or form_of(verb.word) != :past { return false }
   var end = auxiliaries_start(before)
   if not before[end..].any(phrase => phrase.token == :be) { return false }
-  if before.get(end - 1)?.word == "," {
-    end = before[..end - 1].find_last_where(phrase => phrase.word is "," | ".") else return false
-    if before[end].word != "," { return false }
-  }
+  if before.get(end - 1)?.word == "," { end = kept_aside_start(before[..end]) else return false }
 
   var starts = event_starts(before[..end])
   first = starts.last() else return false

@@ -1,5 +1,6 @@
 // Reads a line as developments in the plot. Of what has happened so far, it only knows who has
 // which title or may gain one, and whether there's a crime.
+import ./asides { is_aside_clause }
 import ./cast { Character, couple }
 import ./clauses { Clause, Part, latest, listed, mention, or_else }
 import ./court { Court }
@@ -703,14 +704,6 @@ fn resumes(rest: [Clause]) -> Bool {
   rest.first() is some(next) and next.parts.is_empty() and next.end is :and_ | :but | :pause(:link)
 }
 
-// Whether the clause is like the middle of "Bruno, mourning Felix's death, kills Viola".
-fn is_aside(opening: Token, clause: Clause, rest: [Clause]) -> Bool {
-  clause.end == :pause(:comma)
-    and (opening == :pause(:link) or clause.parts.first() is not some(:people(_)))
-    and clause.parts.first() != :word(:unnamed(:doer))
-    and rest[0].parts.first() == :word(:unnamed(:doer))
-}
-
 // Goes back to the people that the sentence was about before a "who" or an aside.
 fn Context.resume(edit self, outer: Context) {
   @subject = outer.subject
@@ -836,7 +829,10 @@ fn read_named(line: Str, has_crime: Bool) -> (Reading, Crownings) {
     crownings.read(clause, talk, is_spoken: quoted[place] is not none, source: context.source)
     context.read_preventer(parts, outer, goes_on)
     if opening != :pause(:who) {
-      if follows_name and is_aside(opening, clause, all[place + 1..]) { context.resume(outer) }
+      if follows_name and is_aside_clause(opening, clause, all[place + 1..]) {
+        context.resume(outer)
+      }
+
       if not clause.parts.is_empty() {
         awaits_verb = clause.parts is [:people(_)]
         follows_name =

@@ -1,11 +1,7 @@
 // Takes the times out of a line, since they change nothing about it. "Tomorrow" stays, as the mark
 // of what's still to come.
-import ./lexicon { token_of }
-import ./vocabulary { form_of }
+import ./joints { needs_comma_for_time }
 import ./words { is_empty_word, is_link, is_name, is_subject, is_transitive }
-
-// How far to look on either side of a time that's between commas.
-const max_words_around_time = 6
 
 fn is_span(word: Str) -> Bool {
   word.trim_suffix("s") is "day" | "night" | "morning" | "afternoon" | "evening" | "moment"
@@ -44,59 +40,6 @@ fn time_size(words: [Text]) -> Int? {
   }
 }
 
-// Whether the words end with a clause that has its verb, as "Felix's death" doesn't.
-fn has_own_verb(before: [Text]) -> Bool {
-  for at, word in reverse before {
-    if is_link(word) { break }
-    if word is "are" | "were" { return true }
-    if form_of(word) is :present | :past and word != "'s" and not is_empty_word(word) {
-      return true
-    }
-
-    if token_of(word) is :verb(_) and is_name(before.get(at - 1)) { return true }
-  }
-
-  false
-}
-
-// Whether the words on either side of an aside would have a comma between them anyway, as "Bruno
-// stabs Felix" and "Ada flees" would, and "Felix is" and "killed" wouldn't.
-fn needs_comma(before: [Text], after: [Text]) -> Bool {
-  last = before.last() else return false
-  coming = after.first_items(max_words_around_time).filter(word => not is_empty_word(word))
-  next = coming.first() else return false
-  is_unfinished = last is "that" | "up" | "out"
-    or is_empty_word(last)
-    or token_of(last).is_break()
-    or token_of(last) is :be | :cause | :helper | :negation | :forecast | :to | :by | :preposition
-  if is_unfinished or after[0] == "of" { return false }
-
-  // A new subject follows, unless it's the object of the last word.
-  if is_name(next) or (after[0] == "the" and token_of(next) == :other) {
-    is_object = if token_of(last) is :other | :says {
-      not is_subject(coming)
-    } else {
-      is_transitive(last) and token_of(before.get(before.size - 2) else "") != :be
-    }
-
-    return not is_object
-  }
-
-  // It's all one clause in "the rumor that Felix died is false" and "the wedding is off".
-  if coming.get(1) is some(word)
-      and (word is "off" | "called" or token_of(word) is :falsehood | :truth) {
-    return false
-  }
-
-  is_new_deed = match form_of(next) {
-    :past => not is_transitive(next) or token_of(last) is :verb(_) or is_name(coming.get(1))
-    :present | :progressive => true
-    :plain => token_of(next) is :be | :forecast | :negation
-  }
-
-  is_new_deed and has_own_verb(before.last_items(max_words_around_time))
-}
-
 pub fn without_times(words: [Text]) -> List<Text> {
   var kept = List<Text>(), at = 0
   while at < words.size {
@@ -114,7 +57,7 @@ pub fn without_times(words: [Text]) -> List<Text> {
       }
       some(",") if is_link(kept.last()) => {
         at += 1
-        if kept.last() == "," and not needs_comma(kept[..kept.size - 1], words[at..]) {
+        if kept.last() == "," and not needs_comma_for_time(kept[..kept.size - 1], words[at..]) {
           _ = kept.pop()
         }
       }

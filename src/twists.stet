@@ -1,18 +1,14 @@
 // Rewrites a twist as the plain statement that it makes, so that "Felix turns out to be well" is
 // read as "Felix is well". "Viola finds out" is left for the scanner, since "she" may mean her.
+import ./asides { twist_aside_start }
 import ./lexicon { token_of }
 import ./vocabulary { form_of, inflections }
-import ./words { is_be, is_empty_word, is_link }
+import ./words { begins_with_subject, is_be, is_empty_word, is_link }
 
 const turns: List<Text> = inflections("turn")
 const finds: List<Text> = inflections("find")
 
 fn is_denial(word: Str) -> Bool { word is "not" | "never" | "no" | "longer" }
-
-// Whether the words begin like "Felix dies".
-fn begins_with_subject(words: [Text]) -> Bool {
-  words is [first, second, ..] and token_of(first).is_someone() and not is_link(second)
-}
 
 // Where the verb's own little words begin, as "has" does in "has finally turned out".
 fn lead_start(before: [Text], verb: Str) -> Size {
@@ -23,17 +19,6 @@ fn lead_start(before: [Text], verb: Str) -> Size {
   })
 
   1 + (last_other else return 0)
-}
-
-// Where the comma is that opens an aside, as in ", as it turns out," or ", Viola finds out,".
-fn aside_start(before: [Text], is_finding: Bool, after: [Text]) -> Int? {
-  if after.first() != "," { return none }
-  if is_finding and (is_link(after.get(1)) or begins_with_subject(after[1..])) { return none }
-  if before.last() == "," { return before.size - 1 }
-  subject = try before.last()
-  if subject != "it" and (not is_finding or is_link(subject) or subject == "who") { return none }
-  at = if before.get(before.size - 2) == "as" { before.size - 3 } else { before.size - 2 }
-  if before.get(at) == "," { at } else { none }
 }
 
 // Where the twist's own "to" is, as in "turns out, after all, not to be" or "found out by Ada to".
@@ -85,7 +70,7 @@ fn remove_twist(edit plain: List<Text>, rest: [Text]) -> Int? {
   if not (is_finding or turns.has(verb)) or after.first() == "of" { return none }
 
   start = lead_start(plain, verb)
-  if aside_start(plain[..start], is_finding, after) is some(comma) {
+  if twist_aside_start(plain[..start], is_finding, after) is some(comma) {
     plain.truncate(comma)
     return if begins_with_subject(after[1..]) and not is_link(plain.last()) { 2 } else { 3 }
   }

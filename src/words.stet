@@ -42,6 +42,11 @@ pub fn is_break(word: Str) -> Bool { token_of(word).is_break() }
 // aren't. Either end of a sentence counts too.
 pub fn is_link(word: Text?) -> Bool { word is none | some("." | "," | "and" | "but" | "then") }
 
+// Whether the words begin like "Felix dies".
+pub fn begins_with_subject(words: [Text]) -> Bool {
+  words is [first, second, ..] and token_of(first).is_someone() and not is_link(second)
+}
+
 // Whether whoever the words begin with goes on to a verb, as in "Felix and Viola marry", and not
 // "Viola and flees" or "Oswald from killing".
 pub fn is_subject(words: [Text]) -> Bool {
