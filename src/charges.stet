@@ -1,43 +1,62 @@
-// Keeps a list of charges together. One that names no harm or no victim is passed over, or the next
-// would be taken for a deed of its own, as in "accuses Oswald of treason and killing Felix".
+// Finds the charges after a verb such as "accuses" or "clears", and keeps a list of them together.
+// One that names no harm or no victim is passed over, or the next would be taken for a deed of its
+// own, as in "accuses Oswald of treason and killing Felix".
+//
+// `with_plain_charges` is the general rule, and decides such a list after any of these verbs. The
+// pass for trials then asks `harm_at` where a blame, a charge or a clearing names its harm. That
+// looks in more places, and so may meet a list that the general rule didn't, as in "is cleared of
+// any part in treason and killing Felix". Only then does `first_harm` pass over a charge.
 import ./accusations {
-  Scope, accusing_verbs, charged_harm, confessing_verbs, charge_part, is_charge,
+  Scope, accusing_verbs, charge_part, charged_harm, confessing_verbs, is_charge,
 }
 import ./lexicon { is_denying }
 import ./phrases { Phrase, has_tense, is_gerund, is_someone, names_size }
 import ./short_forms { crime_size }
-import ./trials { is_pleading, links }
-import ./vocabulary { form_of, forms_of }
+import ./vocabulary { form_of, forms_of, inflections }
 
-// How far the charges may be from their verb.
+// How far the charges may be from their verb or its suspects, as in "clears Oswald in open court of
+// killing Felix".
 const max_words_between = 8
 
 const acquitting_verbs: Set<Text> = forms_of("acquit exonerate")
+
+// Each verb, and the word that leads from its suspects to their harm.
+pub const trial_links: Map<Text, Text> = Map.of_pairs(
+  [("clear", "of"), ("blame", "for"), ("charge", "with")].flat_map(
+    ((verb, link)) => inflections(verb).map(form => (copy form, copy link))
+  )
+)
+
+pub fn is_clearing(verb: Phrase) -> Bool { verb.word.starts_with("clear") }
+
+pub fn is_pleading(word: Str) -> Bool {
+  word is "plead" | "pleads" | "pleaded" | "pled" | "pleading" | "plea"
+}
 
 // Whether charges may follow this word.
 pub fn is_charging(word: Str) -> Bool {
   accusing_verbs.has(word)
     or confessing_verbs.has(word)
     or acquitting_verbs.has(word)
-    or links.has(word)
+    or trial_links.has(word)
     or is_pleading(word)
     or is_denying(word)
     or word is "deny" | "guilty" | "innocent" | "blameless" | "framed"
 }
 
-fn is_acquitting(phrase: Phrase) -> Bool {
+pub fn is_acquitting(phrase: Phrase) -> Bool {
   phrase.token is :verb(verb) and verb.sense == :wrong and not verb.holds
 }
 
 // Whether the verb only accuses, as "blames" does and "clears" doesn't.
 fn is_accusing(verb: Phrase) -> Bool {
-  accusing_verbs.has(verb.word) or links.get(verb.word) is some("for" | "with")
+  accusing_verbs.has(verb.word) or trial_links.get(verb.word) is some("for" | "with")
 }
 
 // Where the charges begin in the phrases after a verb.
 fn charges_at(verb: Phrase, rest: [Phrase]) -> Int? {
   if verb.precedes_of or is_denying(verb.word) { return 0 }
-  link = links.get(verb.word) else if accusing_verbs.has(verb.word) { "of" } else { "to" }
+  link = trial_links.get(verb.word) else if accusing_verbs.has(verb.word) { "of" } else { "to" }
   for at, phrase in rest.first_items(max_words_between) {
     if phrase.precedes_of or phrase.word == link or phrase.word == "for" { return at + 1 }
     if phrase.token.is_break() and not is_someone(rest.get(at + 1)) { break }
@@ -182,4 +201,54 @@ pub fn with_plain_charges(phrases: [Phrase]) -> List<Phrase> {
   }
 
   plain
+}
+
+pub fn is_harm(rest: [Phrase]) -> Bool {
+  charged_harm(rest) is not none or crime_size(rest) is not none
+}
+
+// Whether the phrase can't stand between a verb and its harm, since it tells something else.
+fn ends_case(phrase: Phrase) -> Bool {
+  is_verb = phrase.token is :verb(_) or (has_tense(phrase) and not is_someone(phrase))
+  phrase.token is :stop | :pause(:link | :who) or (is_verb and not phrase.is_noun)
+}
+
+// Where the harm begins in charges that `with_plain_charges` may have missed. It's past the first
+// in "treason and killing Felix". Only a clearing can go on from "the murder".
+fn first_harm(verb: Phrase, charges: [Phrase]) -> Int? {
+  if charges is [_, Phrase { token: :and_, .. }, next, ..] {
+    goes_on = is_clearing(verb) and is_harm(charges)
+    is_deed = is_gerund(next) and is_harm(charges[2..])
+    if crime_size(charges[2..]) is not none or (is_deed and not goes_on) { return 2 }
+  }
+
+  if is_harm(charges) { 0 } else { none }
+}
+
+// The place just past a trial verb's link, if that may be at this position in the phrases after it.
+// It allows more than `charges_at`, which takes the first link that it finds, since this one only
+// counts if a harm follows.
+fn past_link(verb: Phrase, rest: [Phrase], at: Int) -> Int? {
+  link = try trial_links.get(verb.word)
+  word = rest[at].word
+  if word == link or word == "for" or (link == "of" and word == "in") { return at + 1 }
+
+  // An "of" is no phrase, and an adverb hides it in "is cleared entirely of killing Felix".
+  lead = rest.get(at - 1) else verb
+  follows_of = lead.precedes_of or at == 0 or (is_someone(lead) and word != "'s")
+  if link == "of" and follows_of { at } else { none }
+}
+
+// Where the harm begins in the phrases after a verb, if its link is at or just past `start`.
+pub fn harm_at(verb: Phrase, rest: [Phrase], start: Int) -> Int? {
+  for at in start..min(start + max_words_between, rest.size) {
+    if past_link(verb, rest, at) is some(first)
+        and first_harm(verb, rest[first..]) is some(skipped) {
+      return first + skipped
+    }
+
+    if ends_case(rest[at]) { break }
+  }
+
+  none
 }

@@ -153,3 +153,10 @@ test "an aside or a list of charges convicts nobody" {
     ("Bruno, jealous of Oswald, stabs Viola", "Bruno stabs Viola"),
   ])
 }
+
+test "a list is still kept whole where its link is hard to find" {
+  for clearing in ["cleared entirely of", "cleared of any part in"] {
+    line = "Oswald is {clearing} treason and killing Felix"
+    expect (line, answer(line)) == (line, "not felix dead by oswald")
+  }
+}

@@ -1,6 +1,7 @@
 // Puts the talk of a trial in words that the reader already knows. To blame or charge is to accuse,
 // to clear is to deny the deed, and to plead is to deny it or confess.
-import ./accusations { add_charge, add_denying, charged_harm, charge_part, suspects_size }
+import ./accusations { add_charge, add_denying, charge_part, charged_harm, suspects_size }
+import ./charges { harm_at, is_acquitting, is_clearing, is_harm, is_pleading, trial_links }
 import ./lexicon { token_of }
 import ./phrases { Phrase, has_tense, is_gerund, is_someone, name_at }
 import ./preventions { spend_denials }
@@ -8,73 +9,13 @@ import ./short_forms { crime_size, is_guilty }
 import ./tokens { Commission, Token }
 import ./vocabulary { Verb, form_of, inflections }
 
-// How far a harm may be from its suspects, as in "clears Oswald in open court of killing Felix".
-const max_words_between = 8
-
-// Each verb, and the word that leads from its suspects to their harm.
-pub const links: Map<Text, Text> = Map.of_pairs(
-  [("clear", "of"), ("blame", "for"), ("charge", "with")].flat_map(
-    ((verb, link)) => inflections(verb).map(form => (copy form, copy link))
-  )
-)
-
-fn is_clearing(verb: Phrase) -> Bool { verb.word.starts_with("clear") }
-
-fn is_harm(rest: [Phrase]) -> Bool {
-  charged_harm(rest) is not none or crime_size(rest) is not none
-}
-
 // What follows a verb such as "clears". A passive has no `suspects` there, and they're empty for a
 // stranger.
 data Case { suspects: List<Phrase>?, harm_at: Int }
 
-// Whether the phrase can't stand between a verb and its harm, since it tells something else.
-fn ends_case(phrase: Phrase) -> Bool {
-  is_verb = phrase.token is :verb(_) or (has_tense(phrase) and not is_someone(phrase))
-  phrase.token is :stop | :pause(:link | :who) or (is_verb and not phrase.is_noun)
-}
-
-// Where the harm begins in a list of charges. It's past the first in "treason and killing Felix",
-// or the killing would be taken for a deed of its own. Only a clearing can go on from "the murder".
-fn first_harm(verb: Phrase, charges: [Phrase]) -> Int? {
-  if charges is [_, Phrase { token: :and_, .. }, next, ..] {
-    goes_on = is_clearing(verb) and is_harm(charges)
-    is_deed = is_gerund(next) and is_harm(charges[2..])
-    if crime_size(charges[2..]) is not none or (is_deed and not goes_on) { return 2 }
-  }
-
-  if is_harm(charges) { 0 } else { none }
-}
-
-// Where the charges begin, if the verb's link is at this position in the phrases after it.
-fn charges_at(verb: Phrase, rest: [Phrase], at: Int) -> Int? {
-  link = try links.get(verb.word)
-  word = rest[at].word
-  if word == link or word == "for" or (link == "of" and word == "in") { return at + 1 }
-
-  // An "of" is no phrase, and an adverb hides it in "is cleared entirely of killing Felix".
-  lead = rest.get(at - 1) else verb
-  follows_of = lead.precedes_of or at == 0 or (is_someone(lead) and word != "'s")
-  if link == "of" and follows_of { at } else { none }
-}
-
-// Where the harm begins in the phrases after a verb, if its link is at or just past `start`.
-fn harm_at(verb: Phrase, rest: [Phrase], start: Int) -> Int? {
-  for at in start..min(start + max_words_between, rest.size) {
-    if charges_at(verb, rest, at) is some(first)
-        and first_harm(verb, rest[first..]) is some(skipped) {
-      return first + skipped
-    }
-
-    if ends_case(rest[at]) { break }
-  }
-
-  none
-}
-
 fn case_after(before: [Phrase], verb: Phrase, rest: [Phrase]) -> Case? {
   first = try rest.first()
-  if verb.is_noun or not links.has(verb.word) { return none }
+  if verb.is_noun or not trial_links.has(verb.word) { return none }
   follows_be =
     before.last_items(3).last_where(phrase => phrase.token is not :helper | :negation)?.token == :be
   if form_of(verb.word) == :past
@@ -151,16 +92,10 @@ fn add_accusing(edit plain: List<Phrase>, verb: Phrase, found: Case, rest: [Phra
   found.harm_at
 }
 
-pub fn is_pleading(word: Str) -> Bool {
-  word is "plead" | "pleads" | "pleaded" | "pled" | "pleading" | "plea"
-}
-
-fn is_innocence(token: Token) -> Bool { token is :verb(Verb { sense: :wrong, holds: false, .. }) }
-
 // The token for any other pleading. One like "pleads that he's innocent" is only talk.
 fn other_plea(plea: Phrase, rest: [Phrase]) -> Token {
   part = charge_part(rest)
-  if not part.any(phrase => is_innocence(phrase.token) or phrase.token == :negation) {
+  if not part.any(phrase => is_acquitting(phrase) or phrase.token == :negation) {
     return plea.token
   }
 
@@ -186,7 +121,7 @@ fn add_plea(edit plain: List<Phrase>, verb: Phrase, rest: [Phrase]) -> Int? {
   // By now, the "innocent" of "innocent of killing Felix" is a plain denial.
   start = end + if rest.get(end)?.word is some("to" | "for") { 1 } else { 0 }
   has_harm = is_harm(rest[start..])
-  if not is_innocence(plea.token) and not (plea.token == :negation and has_harm) { return none }
+  if not is_acquitting(plea) and not (plea.token == :negation and has_harm) { return none }
 
   add_denying(edit plain, verb)
   if has_harm { return start + add_harm(edit plain, rest[start..], :done) }
@@ -195,7 +130,7 @@ fn add_plea(edit plain: List<Phrase>, verb: Phrase, rest: [Phrase]) -> Int? {
 }
 
 pub fn with_trials(take phrases: List<Phrase>) -> List<Phrase> {
-  if not phrases.any(phrase => links.has(phrase.word) or is_pleading(phrase.word)) {
+  if not phrases.any(phrase => trial_links.has(phrase.word) or is_pleading(phrase.word)) {
     return phrases
   }
 

@@ -58,7 +58,7 @@ test "a suspect who's cleared of the deed is innocent" {
 }
 
 // Each charge, and the deed that it stands for, as it's planned and done.
-const charges: List<(Text, Text, Text)> = harms + [
+const worded_charges: List<(Text, Text, Text)> = harms + [
   ("kill Felix", "killed Felix", "the murder of Felix"),
   ("kill Felix", "killed Felix", "the death of poor Felix"),
   ("kill Felix", "killed Felix", "Felix's murder"),
@@ -72,7 +72,7 @@ const charges: List<(Text, Text, Text)> = harms + [
 
 // Each frame goes just as its meaning does, for each charge and whatever Oswald's part in it.
 fn expect_meanings(frames: [(Str, Str)]) {
-  charge = each(charges)
+  charge = each(worded_charges)
   for game in whodunits(charge) {
     for (frame, meaning) in frames {
       line = with_harm(frame, charge)
@@ -105,7 +105,7 @@ test "to clear someone of a harm is to say that they didn't do it" {
 }
 
 test "a clearing that's planned, denied or prevented changes nothing" {
-  charge = each(charges)
+  charge = each(worded_charges)
   for before in whodunits(charge) + [game_after([]), game_after(["They say Oswald {charge.1}"])] {
     for frame in [
       "Oswald will be cleared of HARMING",
