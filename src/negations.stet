@@ -1,5 +1,15 @@
 // Works out what a "not" is about, so that it denies no death in "Viola doesn't know how Felix
-// died" or "Nobody comes to Felix's funeral".
+// died" or "Nobody comes to Felix's funeral". A "not" is decided by the first of these to take it.
+//
+// 1. `without_emphasis` drops that of "not only".
+// 2. `is_spent_at_once` leaves it to the next words, as in "doesn't know" or "with no warning".
+// 3. `spend_on_mourning` does so in "doesn't mourn Felix's death". It has to wait for the pass that
+//    finds such nouns.
+// 4. `with_denials_placed` is the general rule for any that's left.
+//
+// After 1 to 3 the event is told as a fact, so those lines kill a living Felix. The general rule
+// can't stand in for them, since it only makes a line like "Nobody saw Felix die" change nothing.
+// "Bruno, not Oswald," and "fails to stop" aren't stray, and belong to lists and preventions.
 import ./phrases { Phrase, is_gerund, is_someone, last_part, names_size }
 import ./vocabulary { Denial, Verb, forms_of }
 import ./words { is_onlooking, knowing_verbs, max_words_near, mourning_verbs }
@@ -7,9 +17,6 @@ import ./words { is_onlooking, knowing_verbs, max_words_near, mourning_verbs }
 // What follows one of these and "that" is so, with or without a "not".
 const feeling_words: Set<Text> =
   forms_of("care mind understand remember forget matter aware idea secret sorry glad sad happy")
-
-const asking_verbs: Set<Text> =
-  forms_of("ask wonder guess care understand remember forget reveal investigate idea")
 
 const burial_words: Set<Text> = forms_of("funeral corpse bury")
 
@@ -21,6 +28,18 @@ const partaking_words: Set<Text> = forms_of(
   ].join(" ")
 )
 
+// The words without the first of "not only" or "almost certainly", which denies nothing.
+pub fn without_emphasis(words: [Text]) -> List<Text> {
+  var kept = List<Text>()
+  for at, word in words {
+    if words[at..] is not ["not", "only" | "merely", ..] | ["almost", "certainly" | "surely", ..] {
+      kept.push(word)
+    }
+  }
+
+  kept
+}
+
 // Whether a "not" passes over this phrase to the next, as it does "yet" and "be".
 fn is_passed_over(phrase: Phrase) -> Bool {
   phrase.token is :be | :helper
@@ -29,7 +48,7 @@ fn is_passed_over(phrase: Phrase) -> Bool {
 }
 
 // Whether the phrases after a "not" are like "yet know how Felix died" or "sorry that he's dead".
-pub fn takes_for_granted(rest: [Phrase]) -> Bool {
+fn takes_for_granted(rest: [Phrase]) -> Bool {
   at = rest.first_items(max_words_near).find_where(phrase => not is_passed_over(phrase))
     else return false
   verb = rest[at]
@@ -45,25 +64,20 @@ pub fn takes_for_granted(rest: [Phrase]) -> Bool {
     or (next.word is "how" | "where" | "who" | "what" and after.get(1)?.token != :to)
 }
 
-// Whether the phrase here is like the "who" of "Viola knows who killed Felix", which isn't Viola.
-pub fn opens_question(phrases: [Phrase], at: Int) -> Bool {
-  if phrases[at].word is not "who" | "what" or is_someone(phrases.get(at + 1)) { return false }
-  before = phrases[..at].last_items(3)
-  if before is [.., verb, hearer] and is_someone(hearer) {
-    return verb.word is "ask" | "asks" | "asked" | "tell" | "tells" | "told"
-  }
+// Whether the "not" at this position is only about the words just after it.
+pub fn is_spent_at_once(phrases: [Phrase], at: Int) -> Bool {
+  is_manner = phrases[at].word is "no" | "nobody"
+    and phrases.get(at - 1)?.word is some("with" | "for")
+    and phrases.get(at + 1)?.token == :other
+  is_manner or takes_for_granted(phrases[at + 1..])
+}
 
-  // Any verb will do just after its subject or its "not".
-  if before is [.., lead, Phrase { token: :other, is_noun: false, word, .. }]
-      and word != "alone"
-      and (is_someone(lead) or lead.token is :negation | :helper) {
-    return true
+// Leaves the "not" to its verb, if the phrases before an event end like "doesn't weep over".
+pub fn spend_on_mourning(edit before: List<Phrase>) {
+  for at in max(before.size - 2, 1)..before.size {
+    is_granting = mourning_verbs.has(before[at].word) or knowing_verbs.has(before[at].word)
+    if is_granting and before[at - 1].token == :negation { before[at - 1].token = :helper }
   }
-
-  start = 1 + (before.find_last_where(one => is_someone(one) or one.token.is_break()) else -1)
-  before[start..].any(
-    one => is_onlooking(one.word) or asking_verbs.has(one.word) or one.token is :says | :hears
-  )
 }
 
 fn is_event_noun(phrase: Phrase) -> Bool { phrase.token is :verb(verb) and verb.is_noun }

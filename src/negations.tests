@@ -195,3 +195,16 @@ test "a not that's about the death itself still denies it" {
   expect account(["Felix may be dead", "The cook didn't kill Felix"])[1]
     == "[Felix is alive.] -/relief"
 }
+
+test "a not that's spent leaves its event a fact, and one that's only idle tells nothing" {
+  for line in [
+    "Felix not only dies",
+    "With no warning Felix dies",
+    "Viola doesn't know that Felix is dead",
+    "Viola doesn't mourn the death of Felix",
+  ] {
+    expect_same_play([(line, "Felix dies")])
+  }
+
+  expect_old_news(game_after([]), "Nobody saw Felix die")
+}

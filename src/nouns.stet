@@ -1,6 +1,7 @@
 // Settles an event that's told as a noun, as in "the death of Felix". The subject of its clause may
 // have ordered that, or may only mourn it.
 import ./lexicon { token_of }
+import ./negations { spend_on_mourning }
 import ./phrases { Phrase, has_tense, is_someone, name_at }
 import ./tokens { Token }
 import ./vocabulary { Verb, form_of, forms_of }
@@ -77,28 +78,20 @@ fn mark_committing(edit before: List<Phrase>) -> Bool {
   true
 }
 
-// Leaves the "not" to its verb, if the phrases before an event end like "doesn't weep over".
-fn mark_mourning(edit before: List<Phrase>) {
-  for at in max(before.size - 2, 1)..before.size {
-    is_onlooking = mourning_verbs.has(before[at].word) or knowing_verbs.has(before[at].word)
-    if is_onlooking and before[at - 1].token == :negation { before[at - 1].token = :helper }
-  }
-}
-
 pub fn with_event_nouns(phrases: [Phrase]) -> List<Phrase> {
   var plain = List<Phrase>(), at = 0
   while at < phrases.size {
     phrase = phrases[at]
     if noun_before_of(phrases, at) is some(noun) {
       if not phrase.is_noun { remove_epithets(edit plain) }
-      if not mark_committing(edit plain) { mark_mourning(edit plain) }
+      if not mark_committing(edit plain) { spend_on_mourning(edit plain) }
       plain.push(Phrase { ..phrase, token: :verb(noun), is_noun: true })
       at += 1 + (name_at(phrases[at + 1..]) else 0)
     } else if is_owned_harm(phrases[at..]) and mark_committing(edit plain) {
       plain.append([Phrase { ..phrases[at + 2], is_noun: true }, phrase])
       at += 3
     } else {
-      if is_owned_harm(phrases[at..]) { mark_mourning(edit plain) }
+      if is_owned_harm(phrases[at..]) { spend_on_mourning(edit plain) }
 
       // "The death of Felix is mourned by Viola" names no culprit.
       is_mourners = phrase.token == :by and mourning_verbs.has(plain.last()?.word else "")

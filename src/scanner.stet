@@ -6,7 +6,7 @@ import ./asides { without_asides }
 import ./charges { with_plain_charges }
 import ./deaths { with_death_owners, with_plain_deaths }
 import ./lists { with_plain_lists }
-import ./negations { with_denials_placed }
+import ./negations { with_denials_placed, without_emphasis }
 import ./neighbors { tokens_of }
 import ./nouns { with_event_nouns }
 import ./passages { passages_of }
@@ -14,7 +14,7 @@ import ./phrases { Phrase }
 import ./phrasing { PlainLine }
 import ./preventions { with_preventions }
 import ./quotations { with_denials_said, with_speakers, with_tellers_joined, without_hesitation }
-import ./senses { with_second_senses, without_emphasis }
+import ./senses { with_second_senses }
 import ./short_forms { with_culprits, with_short_forms }
 import ./spelling { words_of }
 import ./strangers { with_strangers }

@@ -1,96 +1,89 @@
-// Settles the words that have a second sense. Nothing is judged or denied in "a false beard" or
-// "doesn't know that Felix is dead", and nobody is jilted in "leaves Felix ruined".
-import ./negations { opens_question, takes_for_granted }
-import ./phrases { Phrase, has_tense, is_someone }
+// Gives a word its second sense, where the words beside it call for that. Nobody is jilted in
+// "leaves Felix ruined", and nobody lies in "lies dead".
+import ./charges { is_acquitting }
+import ./negations { is_spent_at_once }
+import ./phrases { Phrase, is_someone }
 import ./tokens { Token }
+import ./verdicts { has_everyday_sense }
 import ./vocabulary { form_of, forms_of }
+import ./words { is_onlooking }
 
-// Whether the word is as in "wears a false beard" or "finds true love", and not "a false alarm".
-fn describes_thing(before: [Phrase], phrase: Phrase, next: Phrase) -> Bool {
-  if next.token is not :other | :verb(_) { return false }
-  if next.word is "that" | "alarm" | "news" | "story" | "tale" | "accusation" | "charge" {
-    return false
+const asking_verbs: Set<Text> =
+  forms_of("ask wonder guess care understand remember forget reveal investigate idea")
+
+// Whether the phrase here is like the "who" of "Viola knows who killed Felix", which isn't Viola.
+fn opens_question(phrases: [Phrase], at: Int) -> Bool {
+  [asking, next, ..] = phrases[at..] else return false
+  if asking.word is not "who" | "what" or is_someone(next) { return false }
+  before = phrases[..at].last_items(3)
+  if before is [.., verb, hearer] and is_someone(hearer) {
+    return verb.word is "ask" | "asks" | "asked" | "tell" | "tells" | "told"
   }
 
-  lead = before.last() else return phrase.is_noun
-  is_object = lead.token == :other
-    and lead.word is not "proves" | "proved" | "comes" | "came"
-    and (has_tense(lead) or is_someone(before.get(before.size - 2)))
-  phrase.is_noun or is_object or lead.token is :preposition | :verb(_) | :cause
+  // Any verb will do just after its subject or its "not".
+  if before is [.., lead, Phrase { token: :other, is_noun: false, word, .. }]
+      and word != "alone"
+      and (is_someone(lead) or lead.token is :negation | :helper) {
+    return true
+  }
+
+  start = 1 + (before.find_last_where(one => is_someone(one) or one.token.is_break()) else -1)
+  before[start..].any(
+    one => is_onlooking(one.word) or asking_verbs.has(one.word) or one.token is :says | :hears
+  )
 }
 
-fn is_posture(phrase: Phrase, next: Phrase) -> Bool {
-  not phrase.is_noun
+// Whether the phrases begin like "lies dead" or "lying down".
+fn is_posture(rest: [Phrase]) -> Bool {
+  rest is [verb, next, ..]
+    and verb.word is "lie" | "lies" | "lay" | "lying"
+    and not verb.is_noun
     and not next.is_noun
     and (next.token is :preposition | :verb(_)
       or next.word is "down" | "there" | "awake" | "asleep")
 }
 
-// The words without the first of "not only" or "almost certainly", which denies nothing.
-pub fn without_emphasis(words: [Text]) -> List<Text> {
-  var kept = List<Text>()
-  for at, word in words {
-    if words[at..] is not ["not", "only" | "merely", ..] | ["almost", "certainly" | "surely", ..] {
-      kept.push(word)
-    }
-  }
-
-  kept
-}
-
 // Whether the phrases begin like "innocent of killing" or "acquitted of killing".
 fn clears_of_deed(rest: [Phrase]) -> Bool {
-  [first, ..] = rest else return false
-  deed = rest.get(if rest.get(1)?.word == "for" { 2 } else { 1 }) else return false
-  first.token is :verb(verb)
-    and verb.sense == :wrong
-    and not verb.holds
+  is_acquitting(rest[0])
+    and rest.get(if rest.get(1)?.word == "for" { 2 } else { 1 }) is some(deed)
     and deed.token is :verb(_)
     and form_of(deed.word) == :progressive
 }
 
-fn is_state(phrase: Phrase) -> Bool {
-  phrase.token is :verb(verb) and (verb.grammar == :state or form_of(phrase.word) == :past)
+// Whether the phrases begin like "leaves Felix ruined".
+fn leaves_in_state(rest: [Phrase]) -> Bool {
+  rest is [leaving, who, state, ..]
+    and leaving.word is "leave" | "leaves" | "leaving" | "left"
+    and is_someone(who)
+    and state.token is :verb(verb)
+    and (verb.grammar == :state or form_of(state.word) == :past)
 }
 
-// The token that the phrase at this position stands for.
-fn token_in_place(phrases: [Phrase], at: Int) -> Token {
-  (before, phrase) = (phrases[..at], phrases[at])
-  if phrase.word == "mistake" and before.last()?.token is some(:by | :cause) { return :other }
-
-  // Oswald denies no deed in "Oswald no longer has Felix in prison".
-  if phrase.token == :cause and before is [.., who, Phrase { word: "no", .. }] and is_someone(who) {
-    return :helper
-  }
-
-  next = phrases.get(at + 1) else return phrase.token
-  is_leaving = phrase.word is "leave" | "leaves" | "leaving" | "left" and is_someone(next)
-  if is_leaving and phrases.get(at + 2) is some(state) and is_state(state) { return :cause }
-  if opens_question(phrases, at) { return :finds_out }
-  if clears_of_deed(phrases[at..]) { return :negation }
-  if phrase.token == :negation {
-    is_manner = phrase.word is "no" | "nobody"
-      and before.last()?.word is some("with" | "for")
-      and next.token == :other
-    return if is_manner or takes_for_granted(phrases[at + 1..]) { :helper } else { :negation }
-  }
-
-  if phrase.token is :falsehood | :other and phrase.word is "lie" | "lies" | "lay" | "lying" {
-    return if is_posture(phrase, next) { :be } else { phrase.token }
-  }
-
-  is_everyday = phrase.token is :falsehood | :truth and match phrase.word {
-    "true" | "false" => describes_thing(before, phrase, next)
-    "is" => next.token == :to  // "is off to Venice"
-    "cancel" | "cancels" | "canceled" | "cancelled" | "calls" | "called" =>
-      next.token == :other and next.is_noun
-    else => false
-  }
-
-  if is_everyday { :other } else { phrase.token }
+// Whether the phrases end like "Oswald no longer", who denies no deed in "has Felix in prison".
+fn ends_with_no_longer(before: [Phrase]) -> Bool {
+  before is [.., who, Phrase { word: "no", .. }] and is_someone(who)
 }
 
+fn second_sense(phrases: [Phrase], at: Int) -> Token? {
+  match phrases[at].token {
+    :verb(_) if leaves_in_state(phrases[at..]) => Token.cause
+    :verb(_) if clears_of_deed(phrases[at..]) => Token.negation
+    :cause if ends_with_no_longer(phrases[..at]) => Token.helper
+    :negation if is_spent_at_once(phrases, at) => Token.helper
+    :pause(:who) | :other if opens_question(phrases, at) => Token.finds_out
+    :falsehood | :other if is_posture(phrases[at..]) => Token.be
+    :falsehood | :truth if has_everyday_sense(phrases, at) => Token.other
+    else => none
+  }
+}
+
+// These share one pass because each goes by the settled sense of the words before it, and the first
+// sense of those after it.
 pub fn with_second_senses(take phrases: List<Phrase>) -> List<Phrase> {
-  for at in 0..phrases.size { phrases[at].token = token_in_place(phrases, at) }
+  for at in 0..phrases.size {
+    if second_sense(phrases, at) is some(token) { phrases[at].token = token }
+  }
+
   phrases
 }

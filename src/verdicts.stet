@@ -1,5 +1,9 @@
 // Tells a verdict on the news, as in "the story is false", from other talk in the same words, as in
-// "the ball is cancelled".
+// "the ball is cancelled". That's done in two steps.
+//
+// 1. `has_everyday_sense` goes by the words on either side, as in "a false beard". It alone reaches
+//    into a clause with an event, where the word would otherwise deny that event.
+// 2. `with_plain_verdicts` goes by what the word is said of, in a clause with no event.
 import ./phrases { Phrase, first_part, has_tense, is_someone }
 import ./vocabulary { form_of, forms_of }
 
@@ -17,6 +21,34 @@ const news_nouns: Set<Text> = forms_of(
 
 const acting_verbs: Set<Text> = forms_of("cancel call annul confirm")
 const appearing_verbs: Set<Text> = forms_of("prove come turn ring sound look remain stay")
+
+// Whether the word is as in "wears a false beard" or "finds true love", and not "a false alarm".
+fn describes_thing(before: [Phrase], phrase: Phrase, next: Phrase) -> Bool {
+  if next.token is not :other | :verb(_) { return false }
+  if next.word is "that" | "alarm" | "news" | "story" | "tale" | "accusation" | "charge" {
+    return false
+  }
+
+  lead = before.last() else return phrase.is_noun
+  is_object = lead.token == :other
+    and lead.word is not "proves" | "proved" | "comes" | "came"
+    and (has_tense(lead) or is_someone(before.get(before.size - 2)))
+  phrase.is_noun or is_object or lead.token is :preposition | :verb(_) | :cause
+}
+
+// Whether the word for a verdict at this position is plainly used of something else.
+pub fn has_everyday_sense(phrases: [Phrase], at: Int) -> Bool {
+  (before, phrase) = (phrases[..at], phrases[at])
+  if phrase.word == "mistake" { return before.last()?.token is some(:by | :cause) }
+  next = phrases.get(at + 1) else return false
+  match phrase.word {
+    "true" | "false" => describes_thing(before, phrase, next)
+    "is" => next.token == :to  // "is off to Venice"
+    "cancel" | "cancels" | "canceled" | "cancelled" | "calls" | "called" =>
+      next.token == :other and next.is_noun
+    else => false
+  }
+}
 
 fn is_verdict_word(phrase: Phrase) -> Bool { phrase.token is :falsehood | :truth }
 
