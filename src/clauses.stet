@@ -71,84 +71,117 @@ fn waiting_subject(before: [Part]) -> Character? {
   if is_subject { people.first() } else { none }
 }
 
+// Where a token stands in its clause, which shows whether a name there is a subject.
+type Position {
+  is_clause_start: Bool = true,
+  is_said_next: Bool = false,  // as Bruno is in "Ada says Bruno flees"
+  is_in_speech: Bool = false,  // and nobody has been named in it yet
+}
+
+// The position after this token. `is_named` is whether it stood for anyone.
+fn Position.after(self, tokens: [Token], at: Int, is_named: Bool) -> Position {
+  token = tokens[at]
+  is_begun = is_named or token is :verb(_) | :unnamed(_) or is_relative(tokens, at)
+  Position {
+    is_clause_start: not is_begun and (@is_clause_start or token.is_break() or token is :finds_out),
+
+    // It's Bruno in "Ada tells Felix Bruno flees" too.
+    is_said_next: token is :says | :hears | :that or (@is_said_next and token.is_someone()),
+    is_in_speech: token is :says | :hears or (@is_in_speech and token is :other | :preposition),
+  }
+}
+
+// Those whom a pronoun could mean, at some point in a line.
+type Referents {
+  mentioned: List<Character> = [],  // the latest last
+  subjects: List<Character> = [],   // any who acts is last
+  doer: Character? = none,
+  outer_doer: Character? = none,  // the doer from before a "who"
+  hindered: Character? = none,    // in "stops Oswald from fleeing and hanging himself"
+  culprit: Character? = none,     // in "is stabbed by Bruno", who isn't the one to be found dead
+}
+
+// Whom the token stands for, if anyone.
+fn Referents.meant_by(self, tokens: [Token], at: Int, position: Position) -> List<Character> {
+  match tokens[at] {
+    :person(who) | :titled(who) => [who]
+    :everyone => copy Character.all[..]
+    :everyone_but(spared) => Character.all.filter(who => not spared.has(who))
+    :everyone_else if not @mentioned.is_empty() =>
+      Character.all.filter(who => not @mentioned.has(who))
+    :they => latest(@mentioned, none)
+    :oneself => listed(@subjects.last())
+    :subject_pronoun(gender) => latest(@mentioned, gender)
+    :object_pronoun(gender) | :owner(gender) => {
+      is_owner = tokens[at] is :owner(_)
+      is_subject = is_owner and position.is_clause_start
+      others = @mentioned.filter(who => is_subject or not @subjects.has(who))
+      victims = others.filter(who => who != @culprit or not is_dying(tokens[at + 1..]))
+      is_own_plan = is_owner and tokens.get(at - 1) == :forecast
+      or_else(
+        latest(victims, gender),
+        latest(if is_own_plan { @mentioned } else { others }, gender),
+      )
+    }
+    else => []
+  }
+}
+
+// Notes who acts in a part that leaves its subject out, which `rest` begins with.
+fn Referents.read_unnamed(edit self, before: [Part], rest: [Token]) {
+  if waiting_subject(before) is some(who) { @doer = who }
+  is_still_hindered = rest is [:unnamed(:agent), :prevents(_), ..]
+  @subjects = listed(if is_still_hindered { @hindered else @doer } else { @doer })
+}
+
+// Notes what part someone has in their clause, by where they're named.
+fn Referents.read_name(edit self, who: Character, tokens: [Token], at: Int, position: Position) {
+  // It's Bruno in "Ada says that at dawn Bruno flees" too.
+  is_said =
+    position.is_said_next or (position.is_in_speech and tokens.get(at + 1) is some(:verb(_)))
+
+  // Bruno acts in "Viola watches Bruno hang himself", and neither of them is "him" or "her".
+  is_seen = tokens[at + 1..] is [:verb(_), :oneself | :object_pronoun(_), ..]
+  if position.is_clause_start or is_said {
+    if not goes_on_subjects(tokens, at) { @subjects.clear() }
+    mention(edit @subjects, [who])
+  } else if is_seen {
+    mention(edit @subjects, [who])
+  }
+
+  if tokens.get(at - 1) == :by { @culprit = who }
+  if is_hindered(tokens, at) { @hindered = who }
+  if (is_said and not is_hindered(tokens, at))
+      or (position.is_clause_start and not ends_list(tokens, at)) {
+    @doer = who
+  }
+}
+
+// A "who" makes the last person named the doer, and a later ", and" goes back to the one before.
+fn Referents.read_break(edit self, tokens: [Token], at: Int) {
+  if is_relative(tokens, at) {
+    @outer_doer = @doer
+    @doer = @mentioned.last()
+    @subjects = listed(@doer)
+  } else if @outer_doer.take() is some(who)
+      and tokens[at..] is [:pause(:comma), :and_ | :but | :pause(:link), ..] {
+    @doer = who
+  }
+}
+
 // Replaces each name and pronoun by the people it means. A pronoun only reaches back within its own
 // line, so that a line means the same whenever it's typed.
 fn with_people(tokens: [Token], mentions: [List<Character>]) -> List<Part> {
-  var parts = List<Part>()
-  var mentioned = List<Character>()  // the latest last
-  var subjects = List<Character>(), is_clause_start = true  // any who acts is last
-  var doer: Character? = none, is_said_next = false  // In "Ada says Bruno flees", it's Bruno.
-  var is_in_speech = false  // and nobody has been named in it yet
-  var outer_doer: Character? = none  // the doer from before a "who"
-  var hindered: Character? = none  // in "stops Oswald from fleeing and hanging himself"
-  var culprit: Character? = none  // in "is stabbed by Bruno", who isn't the one to be found dead
+  var parts = List<Part>(), referents = Referents {}, position = Position {}
   for at, token in tokens {
-    mention(edit mentioned, mentions[at])
-    if token is :unnamed(_) and waiting_subject(parts) is some(who) { doer = who }
-    if token is :unnamed(_) { subjects = listed(doer) }
-    if tokens[at..] is [:unnamed(:agent), :prevents(_), ..] {
-      subjects = listed(hindered else doer)
-    }
+    mention(edit referents.mentioned, mentions[at])
+    if token is :unnamed(_) { referents.read_unnamed(parts, tokens[at..]) }
+    if token.is_break() { referents.read_break(tokens, at) }
 
-    people: List<Character> = match token {
-      :person(who) | :titled(who) => [who]
-      :everyone => copy Character.all[..]
-      :everyone_but(spared) => Character.all.filter(who => not spared.has(who))
-      :everyone_else if not mentioned.is_empty() =>
-        Character.all.filter(who => not mentioned.has(who))
-      :they => latest(mentioned, none)
-      :oneself => listed(subjects.last())
-      :subject_pronoun(gender) => latest(mentioned, gender)
-      :object_pronoun(gender) | :owner(gender) => {
-        is_subject = token is :owner(_) and is_clause_start
-        others = mentioned.filter(who => is_subject or not subjects.has(who))
-        victims = others.filter(who => who != culprit or not is_dying(tokens[at + 1..]))
-        is_own_plan = token is :owner(_) and tokens.get(at - 1) == :forecast
-        or_else(
-          latest(victims, gender),
-          latest(if is_own_plan { mentioned } else { others }, gender),
-        )
-      }
-      else => []
-    }
-
-    if people.first() is some(who) {
-      // It's Bruno in "Ada says that at dawn Bruno flees" too.
-      is_said = is_said_next or (is_in_speech and tokens.get(at + 1) is some(:verb(_)))
-
-      // Bruno acts in "Viola watches Bruno hang himself", and neither of them is "him" or "her".
-      is_seen = tokens[at + 1..] is [:verb(_), :oneself | :object_pronoun(_), ..]
-      if is_clause_start or is_said {
-        if not goes_on_subjects(tokens, at) { subjects.clear() }
-        mention(edit subjects, [who])
-      } else if is_seen {
-        mention(edit subjects, [who])
-      }
-
-      if tokens.get(at - 1) == :by { culprit = who }
-      if is_hindered(tokens, at) { hindered = who }
-      if (is_said and not is_hindered(tokens, at))
-          or (is_clause_start and not ends_list(tokens, at)) {
-        doer = who
-      }
-    }
-
-    // It's Bruno in "Ada tells Felix Bruno flees" too.
-    is_said_next = token is :says | :hears | :that or (is_said_next and token.is_someone())
-    is_in_speech = token is :says | :hears or (is_in_speech and token is :other | :preposition)
-    if token.is_break() or token == :finds_out { is_clause_start = true }
-    if token is :verb(_) | :unnamed(_) or not people.is_empty() { is_clause_start = false }
-    if is_relative(tokens, at) {
-      outer_doer = doer
-      doer = mentioned.last()
-      subjects = listed(doer)
-      is_clause_start = false
-    } else if outer_doer is not none and token.is_break() {
-      if tokens[at..] is [:pause(:comma), :and_ | :but | :pause(:link), ..] { doer = outer_doer }
-      outer_doer = none
-    }
-
-    mention(edit mentioned, people)
+    people = referents.meant_by(tokens, at, position)
+    if people.first() is some(who) { referents.read_name(who, tokens, at, position) }
+    mention(edit referents.mentioned, people)
+    position = position.after(tokens, at, is_named: not people.is_empty())
     parts.push(if people.is_empty() { :word(token) } else { :people(people) })
   }
 
