@@ -9,6 +9,35 @@ pub fn Part.is_little_word(self) -> Bool {
   self is :word(:be | :cause | :helper | :forecast | :infinitive | :negation)
 }
 
+pub fn has(parts: [Part], token: Token) -> Bool { parts.has(:word(token)) }
+
+pub fn people_at(parts: [Part], at: Int) -> List<Character> {
+  if parts.get(at) is some(:people(people)) { people } else { [] }
+}
+
+pub fn first_people(parts: [Part]) -> List<Character> {
+  people_at(parts, parts.find_where(part => part is :people(_)) else return [])
+}
+
+pub fn last_people(parts: [Part]) -> List<Character> {
+  people_at(parts, parts.find_last_where(part => part is :people(_)) else return [])
+}
+
+pub fn people_after(parts: [Part], token: Token) -> List<Character> {
+  people_at(parts, 1 + (parts.find(:word(token)) else return []))
+}
+
+// Whether the words before a verb make it passive, as "is", "is not" and "is rumored" do.
+pub fn ends_with_be(before: [Part]) -> Bool {
+  before.last_where(part => part is not :word(:negation | :hearsay)) == :word(:be)
+}
+
+// The parts without a "Viola learns that" or "Viola finds out", since what follows has its own
+// subject.
+pub fn innermost(parts: [Part]) -> [Part] {
+  parts[parts.find_last_where(part => part is :word(:that | :finds_out)) else 0..]
+}
+
 pub data Clause {
   parts: List<Part>,
   end: Token,       // the break that follows it
