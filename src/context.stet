@@ -1,9 +1,10 @@
 // Follows a sentence from clause to clause: whose word it is, who acts, and what's only planned.
 import ./cast { Character }
 import ./clauses { Part, ends_with_be, first_people, has, innermost, last_people, people_at }
+import ./events { main_verb }
 import ./openings { Role }
 import ./plot { Source }
-import ./reading { Verdict, main_verb }
+import ./reading { Verdict }
 import ./tokens { Token }
 import ./vocabulary { Verb }
 
