@@ -1,5 +1,6 @@
 // Splits tokens into clauses, and works out whom each name and pronoun stands for.
 import ./cast { Character, Gender }
+import ./openings { Role }
 import ./passages { is_quoted }
 import ./tokens { Token }
 
@@ -49,6 +50,14 @@ pub data Clause {
 
 // The parts that come before any quotation.
 pub fn Clause.narration(self) -> [Part] { @parts[..@narration_size] }
+
+// Whom the clause leaves unnamed, if it opens like "and takes the throne".
+pub fn Clause.unnamed(self) -> Role? {
+  if @parts.first() is some(:word(:unnamed(role))) { role } else { none }
+}
+
+// Whether it only goes on with the last clause's deed, as "and taking the throne" does.
+pub fn Clause.goes_on(self) -> Bool { @unnamed() is some(:agent | :victim) }
 
 pub fn or_else(first: [Character], second: [Character]) -> List<Character> {
   if first.is_empty() { copy second } else { copy first }

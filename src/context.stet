@@ -25,6 +25,7 @@ pub data Context {
   is_forecast: Bool = false,
   is_sourced: Bool = false,  // whether a clause may give the source of those before it
   verdict: Verdict? = none,
+  verdict_quoted: Source? = none,  // the source of the quotation that the verdict is in
 }
 
 // What's only forecast is a rumor, even if nobody is quoted.

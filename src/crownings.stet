@@ -4,6 +4,7 @@
 import ./cast { Character }
 import ./clauses { Clause, Part }
 import ./plot { Outcome, Source }
+import ./reading { Development }
 
 fn marks_talk(part: Part) -> Bool {
   part is :word(:says | :hears | :hearsay | :rumor | :forecast | :plan | :infinitive)
@@ -50,6 +51,12 @@ fn is_party(parts: [Part], at: Int) -> Bool {
 // How much of a clause is talk. All of it is, if it only goes on with an earlier clause's.
 pub type Talk = absent | begun | continued
 
+pub table talk_of(is_talk: Bool, was_talk: Bool) -> Talk {
+  false | _     => :absent
+  true  | false => :begun
+  true  | true  => :continued
+}
+
 // A title that was given outside any talk, and whose word its sentence was at that point.
 data Given { who: Character, source: Source }
 
@@ -57,10 +64,11 @@ pub type Crownings {
   given: List<Given> = [],
   settled: Size = 0,  // how many of them are past being called somebody's word
   has_talk: Bool = false,
+  has_crime: Bool,                  // in the play, or in the line so far
   victims: Set<Character> = Set(),  // of any misfortune in the line, even a rumored one
 }
 
-pub fn Crownings.new() -> Crownings { Crownings {} }
+pub fn Crownings.new(has_crime: Bool) -> Crownings { Crownings { has_crime } }
 
 // Notes the clause's titles. `is_spoken` is whether a quotation in it has a source.
 pub fn Crownings.read(edit self, clause: Clause, talk: Talk, is_spoken: Bool, source: Source) {
@@ -83,10 +91,23 @@ pub fn Crownings.attribute_to(edit self, source: Source) {
 
 pub fn Crownings.end_sentence(edit self) { @settled = @given.size }
 
-pub fn Crownings.read_misfortunes(edit self, outcomes: [Outcome]) {
-  for outcome in outcomes {
-    if outcome.misfortune() is some((victim, _)) { @victims.add(victim) }
+fn tells_crime(told: Development) -> Bool {
+  told.source == :stage
+    and told.outcomes.any(outcome => outcome.misfortune() is some((_, harm)) and harm.is_crime())
+}
+
+// Notes the event's victims, and returns whether it's only talk.
+pub fn Crownings.read_event(edit self, told: Development) -> Bool {
+  // With no crime, "Ada accuses Oswald" is no talk, but a disgrace.
+  is_alleged = told.allegation is not none and (@has_crime or told.outcomes.is_empty())
+  if not is_alleged {
+    for outcome in told.outcomes {
+      if outcome.misfortune() is some((victim, _)) { @victims.add(victim) }
+    }
   }
+
+  if tells_crime(told) { @has_crime = true }
+  told.source != :stage or told.is_denied_plan or (is_alleged and told.allegation?.source != :stage)
 }
 
 // Which of the pretenders is crowned, if any. The scanner drops some names, as in "King Felix's

@@ -8,8 +8,9 @@ import ./clauses {
 }
 import ./context { Context }
 import ./court { Court }
-import ./crownings { Crownings, Talk, is_idle_talk }
+import ./crownings { Crownings, Talk, is_idle_talk, talk_of }
 import ./events { allegation, development, main_verb }
+import ./findings { Findings }
 import ./plot { Fate, Matter, Outcome, Source }
 import ./scanner { scan }
 import ./sources { quoted_sources }
@@ -41,7 +42,7 @@ pub fn Development.about_nobody(self) -> Development {
   Development { ..self, culprits: [], deed: none, has_unknown_doer: true, is_plan: false }
 }
 
-fn Development.attribute_to(edit self, source: Source) {
+pub fn Development.attribute_to(edit self, source: Source) {
   @source = source
   if edit @allegation is some(alleged) { alleged.source = source }
 }
@@ -147,15 +148,6 @@ fn resumes(rest: [Clause]) -> Bool {
   rest.first() is some(next) and next.parts.is_empty() and next.end is :and_ | :but | :pause(:link)
 }
 
-// Whether a title in the clause would be part of what's only talked of, or of a crowning that's
-// prevented.
-fn is_unreal(told: Development, verb: Verb, context: Context, is_alleged: Bool) -> Bool {
-  told.source != :stage
-    or told.is_denied_plan
-    or (is_alleged and told.allegation is some(alleged) and alleged.source != :stage)
-    or (context.is_prevented and verb.sense == :fate(:crowned))
-}
-
 fn killed_in(told: Development) -> List<Character> {
   told.outcomes.filter_map(outcome => if outcome.misfortune() is some((who, :dead)) {
     who
@@ -164,139 +156,157 @@ fn killed_in(told: Development) -> List<Character> {
   })
 }
 
-fn tells_crime(told: Development) -> Bool {
-  told.source == :stage
-    and told.outcomes.any(outcome => outcome.misfortune() is some((_, harm)) and harm.is_crime())
+// How the clauses before this one left off.
+type Lead {
+  link: Token = :stop,           // the break before the clause
+  is_after_event: Bool = false,  // and a pause
+  awaits_verb: Bool = false,     // as "Viola" does before ", who is poor, dies"
+  follows_name: Bool = false,    // and its comma, with no event yet
+}
+
+fn Lead.pass(edit self, clause: Clause, has_event: Bool) {
+  if @link is not :pause(:who) and not clause.parts.is_empty() {
+    @awaits_verb = clause.parts is [:people(_)]
+    @follows_name =
+      not has_event and clause.parts is [.., :people(_)] and clause.end is :pause(:comma)
+  }
+
+  @is_after_event = has_event and clause.end is :pause(_)
+  @link = clause.end
+}
+
+// Whether the clause only interrupts its sentence, which then goes back to its subject.
+fn Lead.is_interrupted_by(self, clause: Clause, rest: [Clause]) -> Bool {
+  if @link is :pause(:who) {
+    clause.end is :pause(:comma) and (@awaits_verb or resumes(rest))
+  } else {
+    @follows_name and is_aside_clause(@link, clause, rest)
+  }
+}
+
+// A clause, as it stands in its sentence.
+type Statement {
+  clause: read Clause,
+  whole: List<Part>,  // with its subject, even if it leaves that out
+  parts: List<Part>,  // the same, without any "Ada says"
+  quoted: Source?,    // the source of the quotation that it's in
+}
+
+// Reads a line, a clause at a time.
+type Reader {
+  context: Context = Context {},  // of this sentence
+  lead: Lead = Lead {},
+  dead: List<Character> = [],  // in this line, even by rumor, with the latest last
+  findings: Findings,
+  crownings: Crownings,
+}
+
+// Notes whose word the first of these clauses is, and returns what it says.
+fn Reader.read_source(edit self, rest: [Clause], whole: [Part]) -> List<Part> {
+  parts = @context.read_source(whole)
+  if gives_source(whole, @lead.link) and not only_quotes(rest, @lead.link) {
+    @context.is_sourced = true
+  }
+
+  // The name is part of what's said in "King Felix, they say, is dead".
+  is_between_commas = @lead.link is :pause(:comma) and rest[0].end is :pause(:comma)
+  if @lead.awaits_verb and is_between_commas and @context.source != :stage {
+    @crownings.attribute_to(@context.source)
+  }
+
+  parts
+}
+
+// Reads a clause whose event is the verb at this position. Returns whether a title in it would be
+// part of what's only talked of, or of a crowning that's prevented.
+fn Reader.read_event(edit self, said: Statement, at: Int, verb: Verb) -> Bool {
+  parts = said.parts
+  @context.read_subject(parts[..at], parts[at + 1..], said.clause.unnamed())
+  if not said.clause.goes_on() { @context.read_doers(parts[..at], verb) }
+  var told = development(parts, at, verb, @context)
+  told.allegation = allegation(parts, at, verb, @context, is_cited: has(said.whole, :says))
+
+  is_talk = @crownings.read_event(told)
+  mention(edit @dead, killed_in(told))
+  @findings.add(told, said.quoted)
+  is_talk or (@context.is_prevented and verb.sense == :fate(:crowned))
+}
+
+// Reads a clause with no event, which may still name a subject, or give a verdict or a source.
+fn Reader.read_remark(edit self, said: Statement) {
+  parts = said.parts
+  named = or_else(first_people(innermost(parts)), first_people(parts))
+  @context.subject = or_else(people_after(parts, :cause), or_else(named, @context.subject))
+  if not said.clause.goes_on() { @context.read_idle_doers(said.whole, parts, said.clause.end) }
+  if verdict_in(parts, @context) is some(verdict) {
+    @context.verdict = verdict
+    @context.verdict_quoted = said.quoted
+  }
+
+  @read_tag(parts, said.clause.end)
+}
+
+// A closing "says Ada" makes a rumor of all that came before, and a "Viola hopes" makes a plan.
+fn Reader.read_tag(edit self, parts: [Part], end: Token) {
+  if @lead.link is :pause(:comma) and end is :stop and is_bare_hope(parts) {
+    @findings.mark_planned()
+    @context.source = @context.source_of(is_forecast: true)
+    @context.is_sourced = true
+  }
+
+  is_tag = end is :stop or (@lead.is_after_event and parts.all(part => part == :word(:hearsay)))
+  source = @context.source
+  if is_tag and @context.is_sourced and source != :stage {
+    @findings.attribute_to(source)
+    @crownings.attribute_to(source)
+    if @context.is_reported and edit @context.verdict is some(earlier) { earlier.source = source }
+  }
+}
+
+fn Reader.end_sentence(edit self) {
+  var verdict = @context.verdict.take()
+  if @context.verdict_quoted is some(source) and edit verdict is some(given) {
+    given.source = source
+  }
+
+  @findings.end_sentence(verdict)
+  @crownings.end_sentence()
+  @context = Context {}
+}
+
+// Reads the first of these clauses.
+fn Reader.read_clause(edit self, rest: [Clause], quoted: Source?) {
+  clause = rest[0]
+  outer = copy @context
+  whole = @context.with_subject(with_deceased(clause, @dead))
+  parts = @read_source(rest, whole)
+  if is_about_unowned_death(parts) { fail Confusion.no_one_named }
+  said = Statement { clause, whole, parts, quoted }
+
+  var is_talk = @context.source != :stage
+  event = if is_setting(said.parts, @context) { none } else { main_verb(said.parts) }
+  if event is some((at, verb)) {
+    if @read_event(said, at, verb) { is_talk = true }
+  } else {
+    @read_remark(said)
+    if is_idle_talk(said.parts) { is_talk = true }
+  }
+
+  talk = talk_of(is_talk, was_talk: outer.source != :stage)
+  @crownings.read(clause, talk, is_spoken: quoted is not none, source: @context.source)
+  @context.read_preventer(said.parts, outer, clause.goes_on())
+  if @lead.is_interrupted_by(clause, rest[1..]) { @context.resume(outer) }
+  @lead.pass(clause, has_event: event is not none)
+  if clause.end is :but { @context.is_reported = false }
+  if clause.end is :stop { @end_sentence() }
 }
 
 // Reads a line whose titles have been taken out, and finds which of those may crown someone.
 fn read_named(line: Str, has_crime: Bool) -> (Reading, Crownings) {
-  var developments = List<Development>(), verdicts = List<Verdict>()
-  var context = Context {}, first_untagged = 0, is_after_event = false
-  var opening = Token.stop  // the break before the clause
-  var awaits_verb = false   // as "Viola" does before ", who is poor, dies"
-  var follows_name = false  // and its comma, with no event yet
-  var crownings = Crownings(), may_have_crime = has_crime
-  var dead = List<Character>()  // in this line, even by rumor, with the latest last
+  var reader = Reader { findings: Findings(), crownings: Crownings(has_crime) }
   all = clauses.split(scan(line))
-  quoted = quoted_sources(all)
-
-  // A quotation's source has the last word, whatever is said inside it or after it.
-  var quoted_events = List<(Int, Source)>(), quoted_verdict: Source? = none
-  for place, clause in all {
-    outer = copy context
-
-    // A part such as "and taking the throne" goes on with the last one, and has no doer of its own.
-    unnamed = if clause.parts.first() is some(:word(:unnamed(role))) { role } else { none }
-    goes_on = unnamed is some(:agent | :victim)
-    whole = context.with_subject(with_deceased(clause, dead))
-    parts = context.read_source(whole)
-    if is_about_unowned_death(parts) { fail Confusion.no_one_named }
-    if gives_source(whole, opening) and not only_quotes(all[place..], opening) {
-      context.is_sourced = true
-    }
-
-    // The name is part of what's said in "King Felix, they say, is dead".
-    if awaits_verb
-        and context.source != :stage
-        and clause.end == :pause(:comma)
-        and opening == :pause(:comma) {
-      crownings.attribute_to(context.source)
-    }
-
-    var is_talk = context.source != :stage
-    event = if is_setting(parts, context) { none } else { main_verb(parts) }
-    if event is some((at, verb)) {
-      context.read_subject(parts[..at], parts[at + 1..], unnamed)
-      if not goes_on { context.read_doers(parts[..at], verb) }
-      var told = development(parts, at, verb, context)
-      told.allegation = allegation(parts, at, verb, context, is_cited: has(whole, :says))
-
-      // With no crime, "Ada accuses Oswald" is no talk, but a disgrace.
-      is_alleged = told.allegation is not none and (may_have_crime or told.outcomes.is_empty())
-      if is_unreal(told, verb, context, is_alleged) { is_talk = true }
-      if not is_alleged { crownings.read_misfortunes(told.outcomes) }
-      mention(edit dead, killed_in(told))
-      if tells_crime(told) { may_have_crime = true }
-      if not told.outcomes.is_empty() or told.allegation is not none {
-        if quoted[place] is some(source) { quoted_events.push((developments.size, source)) }
-        developments.push(told)
-      }
-    } else {
-      if is_idle_talk(parts) { is_talk = true }
-      named = or_else(first_people(innermost(parts)), first_people(parts))
-      context.subject = or_else(people_after(parts, :cause), or_else(named, context.subject))
-      if not goes_on { context.read_idle_doers(whole, parts, clause.end) }
-      if verdict_in(parts, context) is some(verdict) {
-        context.verdict = verdict
-        quoted_verdict = quoted[place]
-      }
-
-      if opening == :pause(:comma) and clause.end == :stop and is_bare_hope(parts) {
-        for edit earlier in developments[first_untagged..] { earlier.is_plan = true }
-        context.source = context.source_of(is_forecast: true)
-        context.is_sourced = true
-      }
-
-      // "Felix is dead, says Ada" makes a rumor of all that came before.
-      is_tag =
-        clause.end == :stop or (is_after_event and parts.all(part => part == :word(:hearsay)))
-      if is_tag and context.is_sourced and context.source != :stage {
-        for edit earlier in developments[first_untagged..] {
-          if earlier.source != context.source { earlier.attribute_to(context.source) }
-        }
-
-        first_untagged = developments.size
-        crownings.attribute_to(context.source)
-        if context.is_reported and edit context.verdict is some(earlier) {
-          earlier.source = context.source
-        }
-      }
-    }
-
-    talk: Talk = if not is_talk {
-      :absent
-    } else if outer.source == :stage {
-      :begun
-    } else {
-      :continued
-    }
-
-    crownings.read(clause, talk, is_spoken: quoted[place] is not none, source: context.source)
-    context.read_preventer(parts, outer, goes_on)
-    if opening != :pause(:who) {
-      if follows_name and is_aside_clause(opening, clause, all[place + 1..]) {
-        context.resume(outer)
-      }
-
-      if not clause.parts.is_empty() {
-        awaits_verb = clause.parts is [:people(_)]
-        follows_name =
-          event is none and clause.parts is [.., :people(_)] and clause.end == :pause(:comma)
-      }
-    } else if clause.end == :pause(:comma) and (awaits_verb or resumes(all[place + 1..])) {
-      context.resume(outer)
-    }
-
-    is_after_event = event is not none and clause.end is :pause(_)
-    opening = clause.end
-    if clause.end == :but { context.is_reported = false }
-    if clause.end == :stop {
-      if developments.is_empty() and context.verdict is some(verdict) {
-        verdicts.push(Verdict { ..verdict, source: quoted_verdict else verdict.source })
-      }
-
-      context = Context {}
-      crownings.end_sentence()
-      first_untagged = developments.size
-    }
-  }
-
-  for (at, source) in quoted_events { developments[at].attribute_to(source) }
-  if not developments.is_empty() { return (Reading { verdicts, developments }, crownings) }
-
-  // With no event, the last word stands, as in "It's true. No, it's a lie."
-  (Reading { verdicts: [verdicts.last() else fail Confusion.no_event], developments }, crownings)
+  for at, quoted in quoted_sources(all) { reader.read_clause(all[at..], quoted) }
+  (reader.findings.into_reading(), reader.crownings)
 }
 
 // The idle sentence keeps a line like "According to Felix, ..." from being taken for the source of
