@@ -131,9 +131,9 @@ fn Position.after(self, tokens: [Token], at: Int, is_named: Bool) -> Position {
 
 // Those whom a pronoun could mean, at some point in a line.
 type Referents {
-  mentioned: List<Character> = [],  // the latest last
-  subjects: List<Character> = [],   // any who acts is last
-  doer: Character? = none,
+  mentioned: List<Character>,  // the latest last
+  subjects: List<Character>,   // any who acts is last
+  doer: Character?,
   outer_doer: Character? = none,  // the doer from before a "who"
   hindered: Character? = none,    // in "stops Oswald from fleeing and hanging himself"
   culprit: Character? = none,     // in "is stabbed by Bruno", who isn't the one to be found dead
@@ -209,8 +209,14 @@ fn Referents.read_break(edit self, tokens: [Token], at: Int) {
 
 // Replaces each name and pronoun by the people it means. A pronoun only reaches back within its own
 // line, so that a line means the same whenever it's typed.
-fn with_people(tokens: [Token], mentions: [List<Character>]) -> List<Part> {
-  var parts = List<Part>(), referents = Referents {}, position = Position {}
+fn with_people(
+  tokens: [Token],
+  mentions: [List<Character>],
+  introduced: [Character],
+) -> List<Part> {
+  doer = introduced.last()
+  var referents = Referents { mentioned: introduced, subjects: listed(doer), doer }
+  var parts = List<Part>(), position = Position {}
   for at, token in tokens {
     mention(edit referents.mentioned, mentions[at])
     if token is :unnamed(_) { referents.read_unnamed(parts, tokens[at..]) }
@@ -299,9 +305,10 @@ fn without_marks(marked: [Token]) -> (List<Token>, List<Int>, List<List<Characte
   (tokens, passages, mentions)
 }
 
-pub fn split(marked: [Token]) -> List<Clause> {
+// A pronoun may mean those who are `introduced`, as if each had been the subject of a sentence.
+pub fn split(marked: [Token], introduced: [Character] = []) -> List<Clause> {
   (tokens, passages, mentions) = without_marks(marked)
-  all_parts = with_people(tokens, mentions)
+  all_parts = with_people(tokens, mentions, introduced)
   var clauses = List<Clause>(), parts = List<Part>(), has_verb = false, at = 0
   var quotation: Int? = none, narration_size: Size = 0, titles = List<(Character, Int)>()
   var owner: (Gender?, Int)? = none

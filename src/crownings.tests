@@ -220,3 +220,16 @@ test "the first monarch is the first who's titled outside talk, alive and has no
   plain = (crowning else "") + line.replace("King ", "").replace("Queen ", "")
   expect_same_play([("{dead} dies"[..], "{dead} dies"[..]), (line[..], plain[..])])
 }
+
+test "the line is read as it is after the heir's crowning, and no other pretender's" {
+  for line in [
+    "He is rich and King Felix loves Viola",
+    "He is rich. King Felix honors King Bruno",
+    "Everyone else is rich but King Felix loves Queen Viola",
+    "She is rich but King Felix loves Queen Viola",
+    "No King Felix is rich",
+  ] {
+    plain = "Felix takes the throne. {line.replace("King ", "").replace("Queen ", "")}"
+    expect (line, reading_of(line)) == (line, reading_of(plain))
+  }
+}

@@ -39,13 +39,18 @@ pub fn Findings.end_sentence(edit self, take verdict: Verdict?) {
   @settled = @developments.size
 }
 
+pub fn Findings.into_developments(take self) -> List<Development> {
+  // A quotation's source has the last word, whatever is said inside it or after it.
+  for (at, source) in @quoted { @developments[at].attribute_to(source) }
+  @developments
+}
+
 pub fn Findings.into_reading(take self) -> Reading {
   // With no event, the last word stands, as in "It's true. No, it's a lie."
   if @developments.is_empty() {
     return Reading { verdicts: [@verdicts.pop() else fail Confusion.no_event], developments: [] }
   }
 
-  // A quotation's source has the last word, whatever is said inside it or after it.
-  for (at, source) in @quoted { @developments[at].attribute_to(source) }
-  Reading { verdicts: @verdicts, developments: @developments }
+  verdicts = replace(edit @verdicts, [])
+  Reading { verdicts, developments: @into_developments() }
 }

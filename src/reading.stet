@@ -14,7 +14,7 @@ import ./findings { Findings }
 import ./plot { Fate, Matter, Outcome, Source }
 import ./scanner { scan }
 import ./sources { quoted_sources }
-import ./titles { with_names }
+import ./titles { Named, with_names }
 import ./tokens { Token }
 import ./vocabulary { Sense, Verb }
 
@@ -301,31 +301,45 @@ fn Reader.read_clause(edit self, rest: [Clause], quoted: Source?) {
   if clause.end is :stop { @end_sentence() }
 }
 
-// Reads a line whose titles have been taken out, and finds which of those may crown someone.
-fn read_named(line: Str, has_crime: Bool) -> (Reading, Crownings) {
+fn read_tokens(tokens: [Token], has_crime: Bool, introduced: [Character] = []) -> Reader {
   var reader = Reader { findings: Findings(), crownings: Crownings(has_crime) }
-  all = clauses.split(scan(line))
+  all = clauses.split(tokens, introduced)
   for at, quoted in quoted_sources(all) { reader.read_clause(all[at..], quoted) }
-  (reader.findings.into_reading(), reader.crownings)
+  reader
 }
 
-// The idle sentence keeps a line like "According to Felix, ..." from being taken for the source of
-// the crownings too.
-fn after_crowning(crowned: [Character], line: Str) -> Text {
-  if crowned.is_empty() { return line }
-  crowned.map(who => "{who.name} takes the throne. ").join("") + "Meanwhile. {line}"
+// The tokens that a line has after a crowning, whoever's that is. They may not be those it has
+// alone, since a few words, such as "No" and "Rumor:", have a sense of their own at its very start.
+// The idle sentence is there to take an opening "says Ada", which would join the one before it.
+fn scan_after_crowning(line: Str) -> List<Token> {
+  var tokens = scan("Someone takes the throne. Meanwhile. {line}")
+  tokens.remove_range(0, 1 + (tokens.find(:stop) else panic("the crowning is a sentence")))
+  tokens
+}
+
+// The line as the crowning of one pretender and what follows it, or none if its titles crown
+// nobody.
+fn read_crowning(named: Named, has_crime: Bool) -> Reading? {
+  if named.pretenders.is_empty() { return none }
+
+  // Only reading the line shows which titles are inside talk, and who has a misfortune.
+  tokens = scan_after_crowning(named.line)
+  var reader = read_tokens(tokens, has_crime, named.pretenders)
+  heir = try reader.crownings.choose(named.pretenders)
+
+  // Until now, a pronoun could mean any pretender before they were named. Now it's only the heir.
+  if named.pretenders.size > 1 and tokens.any(token => token.is_pronoun()) {
+    reader = read_tokens(tokens, has_crime, [heir])
+  }
+
+  crowning = Development { outcomes: [Matter.fate(:crowned, heir).affirmed()], source: :stage }
+  var developments = reader.findings.into_developments()
+  developments.insert(0, crowning)
+  Reading { verdicts: [], developments }
 }
 
 pub fn read_line(line: Str, court: Court = Court {}, has_crime: Bool = false) -> Reading {
   named = with_names(line, court)
-  (reading, crownings) = read_named(after_crowning(named.pretenders, named.line), has_crime)
-  if named.pretenders.is_empty() { return reading }
-
-  // Only reading the line shows which titles are inside talk, and who has a misfortune.
-  crowned = listed(crownings.choose(named.pretenders))
-  if crowned == named.pretenders {
-    reading
-  } else {
-    read_named(after_crowning(crowned, named.line), has_crime).0
-  }
+  read_crowning(named, has_crime)
+    else read_tokens(scan(named.line), has_crime).findings.into_reading()
 }

@@ -68,3 +68,6 @@ pub fn Token.is_someone(self) -> Bool {
     | :they
     | :oneself
 }
+
+// Whether the token may stand for someone who was mentioned before it.
+pub fn Token.is_pronoun(self) -> Bool { @is_someone() and self is not :person(_) | :titled(_) }
