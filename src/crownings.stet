@@ -3,7 +3,7 @@
 // misfortune.
 import ./cast { Character }
 import ./clauses { Clause, Part }
-import ./plot { Outcome, Source }
+import ./plot { Source }
 import ./reading { Development }
 
 fn marks_talk(part: Part) -> Bool {

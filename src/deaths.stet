@@ -4,9 +4,7 @@ import ./nouns { event_token }
 import ./phrases { Phrase, is_someone, last_part, name_at }
 import ./tokens { Token }
 import ./vocabulary { Verb, form_of, forms_of, linking_verbs }
-import ./words {
-  is_determiner, is_onlooking, knowing_verbs, max_epithets, mourning_verbs, watching_verbs,
-}
+import ./words { is_determiner, is_onlooking, max_epithets, watching_verbs }
 
 // How far back from a death to look for whoever sees it.
 const max_words_to_onlooker = 12

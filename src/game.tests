@@ -1,7 +1,4 @@
-import ./playing {
-  Chatter, Move, Scheme, Statement, account, expect_old_news, expect_old_news_of_each_harm,
-  expect_same_play, game_after, harms, old_news, one_of, reply, unwrapped, whodunits, with_harm,
-}
+import ./playing { account, expect_old_news, game_after, reply }
 
 test "a scene is what was understood, what each mask says, and their faces" {
   var game = game_after([])

@@ -10,7 +10,7 @@
 // After 1 to 3 the event is told as a fact, so those lines kill a living Felix. The general rule
 // can't stand in for them, since it only makes a line like "Nobody saw Felix die" change nothing.
 // "Bruno, not Oswald," and "fails to stop" aren't stray, and belong to lists and preventions.
-import ./phrases { Phrase, is_gerund, is_someone, last_part, names_size }
+import ./phrases { Phrase, is_gerund, is_someone, last_part }
 import ./vocabulary { Denial, Verb, forms_of }
 import ./words { is_onlooking, knowing_verbs, max_words_near, mourning_verbs }
 

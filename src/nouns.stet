@@ -2,10 +2,10 @@
 // have ordered that, or may only mourn it.
 import ./lexicon { token_of }
 import ./negations { spend_on_mourning }
-import ./phrases { Phrase, has_tense, is_someone, name_at }
+import ./phrases { Phrase, is_someone, name_at }
 import ./tokens { Token }
 import ./vocabulary { Verb, form_of, forms_of }
-import ./words { knowing_verbs, max_epithets, mourning_verbs }
+import ./words { max_epithets, mourning_verbs }
 
 const committing_verbs: Set<Text> = forms_of("cause commit order")
 const carrying_verbs: Set<Text> = forms_of("carry")

@@ -1,14 +1,13 @@
 // Reads a line as developments in the plot. Of what has happened so far, it only knows who has
 // which title or may gain one, and whether there's a crime.
 import ./asides { is_aside_clause }
-import ./cast { Character, couple }
+import ./cast { Character }
 import ./clauses {
-  Clause, Part, ends_with_be, first_people, has, innermost, last_people, latest, listed, mention,
-  or_else, people_after, people_at,
+  Clause, Part, first_people, has, innermost, last_people, latest, mention, or_else, people_after,
 }
 import ./context { Context }
 import ./court { Court }
-import ./crownings { Crownings, Talk, is_idle_talk, talk_of }
+import ./crownings { Crownings, is_idle_talk, talk_of }
 import ./events { allegation, development, main_verb }
 import ./findings { Findings }
 import ./plot { Fate, Matter, Outcome, Source }
@@ -16,7 +15,7 @@ import ./scanner { scan }
 import ./sources { quoted_sources }
 import ./titles { Named, with_names }
 import ./tokens { Token }
-import ./vocabulary { Sense, Verb }
+import ./vocabulary { Verb }
 
 // What a short form such as "Ada accuses Oswald" or "Bruno didn't do it" says about the crime.
 pub data Allegation { suspects: List<Character>, holds: Bool, source: Source }

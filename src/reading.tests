@@ -1,6 +1,4 @@
-import ./gists {
-  Casting, Deed, Frame, answer, deed_links, gist, line_and_gist, plain_lines, reading_of,
-}
+import ./gists { Casting, Deed, Frame, answer, gist, line_and_gist }
 import ./wording { present }
 
 test "events, in the active and the passive" {

@@ -1,5 +1,4 @@
 // A line that can't be followed changes nothing, and the player is told why.
-
 import ./cast { Character }
 import ./game { Game }
 import ./gists { gist }

@@ -1,7 +1,7 @@
 // Takes the times out of a line, since they change nothing about it. "Tomorrow" stays, as the mark
 // of what's still to come.
 import ./joints { needs_comma_for_time }
-import ./words { is_empty_word, is_link, is_name, is_subject, is_transitive }
+import ./words { is_link, is_name }
 
 fn is_span(word: Str) -> Bool {
   word.trim_suffix("s") is "day" | "night" | "morning" | "afternoon" | "evening" | "moment"

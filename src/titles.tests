@@ -3,7 +3,7 @@ import ./game { Game }
 import ./gists { reading_of }
 import ./playing { Move, account, expect_same_play }
 import ./plot { Plot }
-import ./reading { Reading, read_line }
+import ./reading { read_line }
 import ./wishes { deal }
 
 // Lines with a place for a name, which is X.

@@ -1,13 +1,13 @@
 // Puts the talk of a trial in words that the reader already knows. To blame or charge is to accuse,
 // to clear is to deny the deed, and to plead is to deny it or confess.
-import ./accusations { add_charge, add_denying, charge_part, charged_harm, suspects_size }
+import ./accusations { add_charge, add_denying, charge_part, suspects_size }
 import ./charges { harm_at, is_acquitting, is_clearing, is_harm, is_pleading, trial_links }
 import ./lexicon { token_of }
-import ./phrases { Phrase, has_tense, is_gerund, is_someone, name_at }
+import ./phrases { Phrase, is_someone, name_at }
 import ./preventions { spend_denials }
 import ./short_forms { crime_size, is_guilty }
 import ./tokens { Commission, Token }
-import ./vocabulary { Verb, form_of, inflections }
+import ./vocabulary { form_of }
 
 // What follows a verb such as "clears". A passive has no `suspects` there, and they're empty for a
 // stranger.

@@ -1,6 +1,6 @@
 import ./feelings { Regret }
 import ./fixtures { known_deal, wedding }
-import ./plot { Fate, Outcome }
+import ./plot { Fate }
 import ./reading { read_line }
 import ./wishes { Wish }
 
