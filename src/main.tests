@@ -32,18 +32,39 @@ test "a bad seed is refused, and bytes that aren't text are survived" with scena
   })
 }
 
-// Each begins with "$" and the arguments. Then ">" marks what's typed, and the rest is printed.
+// A transcript begins with "$" and the command line. Then ">" marks what's typed, and the rest is
+// printed.
+fn typed_and_printed(transcript: Str) -> (Text, Text) {
+  rows = transcript.lines()
+  typed = rows.filter_map(row => "{(try row.strip_prefix(">")).trim()}\n").join("")
+  (typed, rows[1..].filter(row => not row.starts_with(">")).join("\n") + "\n")
+}
+
 const plays = embed "../test/plays/"
 
 test "whole plays go as they're written" with scenarios {
   with_program(() => {
     for (name, bytes) in plays {
-      script = bytes.utf8_lossy()
-      rows = script.lines()
-      typed = rows.filter_map(row => "{(try row.strip_prefix(">")).trim()}\n").join("")
-      printed = rows[1..].filter(row => not row.starts_with(">")).join("\n") + "\n"
-      played = run_command(rows[0].trim_prefix("$ "), input: typed)
+      transcript = bytes.utf8_lossy()
+      (typed, printed) = typed_and_printed(transcript)
+      played = run_command(transcript.cut('\n').0.trim_prefix("$ "), input: typed)
       expect (name, played.exit_code, played.stdout) == (name, 0, printed)
     }
+  })
+}
+
+const readme: [u8] = embed "../README.md"
+
+fn readme_block(language: Str) -> Text {
+  page = readme.utf8_lossy()
+  (page.cut_text("```{language}\n").1 else panic("the README has that block")).cut_text("```").0
+}
+
+test "the README's example runs as shown, and its further lines win" with scenarios {
+  with_program(() => {
+    (typed, printed) = typed_and_printed(readme_block("console"))
+    played = run_command("--seed 1", input: typed + readme_block("text")).stdout
+    expect played.first_bytes(printed.size + 1) == printed + "\n"
+    expect played.contains("Tragedy is laughing. Comedy is in tears.")
   })
 }
